@@ -31,6 +31,16 @@ pub fn Area.is_wide(self) -> Bool { @left < @right }
 
 pub fn Area.is_tall(self) -> Bool { @top < @bottom }
 
+// Returns the smallest area that covers both.
+pub fn Area.joined(self, other: Area) -> Area {
+  Area {
+    top: min(@top, other.top),
+    left: min(@left, other.left),
+    bottom: max(@bottom, other.bottom),
+    right: max(@right, other.right),
+  }
+}
+
 fn column_name(column: ColumnNumber) -> Text {
   var name = "", rest: Int = column
   while rest > 0 {

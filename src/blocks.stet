@@ -1,0 +1,169 @@
+// Divides a sheet into blocks that may be tables, and the loose cells around them. It cuts along
+// empty rows and columns, peels off titles and footnotes, and repeats until nothing more comes off.
+import ./cell { Cell, bounds_of, filled, is_heading_row, rows_of }
+
+// Each block is in reading order, and keeps its blank cells for the sake of their borders.
+pub data Layout { blocks: List<List<Cell>> = [], loose: List<Cell> = [] }
+
+pub fn find_blocks(take cells: List<Cell>) -> Layout {
+  var layout = Layout {}, waiting: List<List<Cell>> = [cells]
+  while waiting.pop() is some(group) {
+    if group.all(cell => cell.is_blank()) { continue }
+    if divide(group) is some(parts) {
+      layout.loose.extend(filled(parts.loose))
+      waiting.extend(parts.blocks)
+    } else {
+      layout.blocks.push(group)
+    }
+  }
+
+  layout.blocks.sort_by(block => (block[0].at.top, block[0].at.left))
+  layout
+}
+
+// Returns none if the group is all one block. Otherwise each part is smaller than the group.
+fn divide(group: [Cell]) -> Layout? {
+  cut_at_gaps(group, :rows) else cut_at_gaps(group, :columns) else peel_margins(group)
+}
+
+type Axis = rows | columns
+data Span { first: Int, last: Int }
+
+fn Axis.span(self, cell: Cell) -> Span {
+  match self {
+    :rows => Span { first: cell.at.top, last: cell.at.bottom }
+    :columns => Span { first: cell.at.left, last: cell.at.right }
+  }
+}
+
+// Whether a cell keeps its rows or its columns from being a gap. A blank one does so only by a rule
+// that crosses the gap, since an export may give a table's outline to the cells outside it too.
+fn Axis.is_filled_by(self, cell: Cell) -> Bool {
+  match self {
+    :rows => not cell.is_blank() or cell.has_side_rule()
+    :columns => if cell.is_blank() { cell.has_level_rule() } else { not is_open_remark(cell) }
+  }
+}
+
+// A remark with no box around it may run on past the edge of its table.
+fn is_open_remark(cell: Cell) -> Bool { cell.is_remark() and not cell.has_side_rule() }
+
+fn cut_at_gaps(group: [Cell], axis: Axis) -> Layout? {
+  bands = filled_bands(group, axis)
+  var pieces = List.filled(bands.size, List<Cell>()), layout = Layout {}
+  for cell in group {
+    start = axis.span(cell).first
+    index = bands.partition_point(band => band.last < start)
+    if index < bands.size and bands[index].first <= start {
+      pieces[index].push(cell)
+    } else {
+      layout.loose.push(cell)
+    }
+  }
+
+  for index, piece in pieces {
+    if index > 0
+        and is_continuation(
+          axis,
+          pieces[index - 1],
+          piece,
+          bands[index].first - bands[index - 1].last - 1,
+        ) {
+      layout.blocks[layout.blocks.size - 1].extend(piece)
+    } else {
+      layout.blocks.push(piece)
+    }
+  }
+
+  if layout.blocks.size == 1 and layout.loose.all(cell => cell.is_blank()) { return none }
+  for edit block in layout.blocks { block.sort_by(cell => (cell.at.top, cell.at.left)) }
+  layout
+}
+
+// Returns the runs of rows or columns that are in use, in order.
+fn filled_bands(group: [Cell], axis: Axis) -> List<Span> {
+  spans = group.filter(cell => axis.is_filled_by(cell)).map(cell => axis.span(cell))
+  var bands = List<Span>()
+  for span in spans.sorted_by(each => each.first) {
+    if edit bands.last() is some(band) and span.first <= band.last + 1 {
+      band.last = max(band.last, span.last)
+    } else {
+      bands.push(span)
+    }
+  }
+
+  bands
+}
+
+// Whether the gap before a piece is only spacing inside a table.
+fn is_continuation(axis: Axis, before: [Cell], piece: [Cell], gap: Int) -> Bool {
+  cells = filled(piece)
+  rows = rows_of(cells)
+  match axis {
+    // The piece has no headings of its own. It may begin with the name of a section.
+    :rows => {
+      first = rows.first_items(2).first_where(row => row.size > 1) else return false
+      gap == 1 and not is_heading_row(first) and first.any(cell => cell.is_figure())
+    }
+    // The piece is level with the one before, and has figures but nothing to say what they're of.
+    :columns => {
+      with_figures = rows.filter(row => row.any(cell => cell.is_figure()))
+      bare_count = with_figures.count(row => not row.any(cell => cell.is_words()))
+      gap == 1
+        and 2 * bare_count > with_figures.size
+        and not cells[0].is_figure()
+        and cells.all(cell => cell.content is not :date)
+        and bounds_of(piece).bottom == bounds_of(before).bottom
+    }
+  }
+}
+
+// Takes titles off the top of a group, and footnotes off the bottom.
+fn peel_margins(group: [Cell]) -> Layout? {
+  rows = rows_of(group)
+  frame = Frame {
+    left: bounds_of(filled(group)).left,
+    right: bounds_of(filled(group)).right,
+    has_side_rules: group.any(cell => cell.has_side_rule()),
+  }
+
+  var first = 0, end = rows.size
+  while first < end and frame.is_caption(rows[first], rows.get(first + 1)) { first += 1 }
+  while first < end and frame.is_footnote(rows[end - 1]) { end -= 1 }
+  if first == 0 and end == rows.size { return none }
+
+  Layout {
+    blocks: [rows[first..end].flat_map(row => copy row)],
+    loose: rows[..first].flat_map(row => copy row) + rows[end..].flat_map(row => copy row),
+  }
+}
+
+// What's known of a group as a whole.
+data Frame { left: Int, right: Int, has_side_rules: Bool }
+
+fn Frame.is_caption(self, row: [Cell], next: [Cell]?) -> Bool {
+  cells = filled(row)
+  plain = cells.filter(cell => not cell.is_remark() and not cell.key.contains(":"))
+  if plain.is_empty() { return true }
+  if plain is [only] and only.at.left <= @left and only.at.right >= @right { return true }
+  if cells.any(cell => cell.has_side_rule() or cell.borders.top is not none) { return false }
+
+  // Headings have no box if only the figures below them are ruled.
+  if next is some(below) and plain.size > 1 and not is_heading_row(filled(below)) { return false }
+  if @has_side_rules { return true }
+
+  // With no rules to go by, a heading over a group of columns differs from a title by being merged,
+  // and by starting further in. A title may have a date at the far end of its row.
+  match plain {
+    [only] => only.at.left == @left or not only.at.is_wide() or only.content is :date
+    [title, date] => date.content is :date and title.is_words()
+    else => false
+  }
+}
+
+fn Frame.is_footnote(self, row: [Cell]) -> Bool {
+  cells = filled(row)
+  if cells.any(cell => cell.has_side_rule()) { return false }
+  cells.all(cell => cell.is_remark() or cell.key.contains(":"))
+    or (@has_side_rules and not cells.any(cell => cell.is_figure()))
+}

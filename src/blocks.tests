@@ -1,0 +1,68 @@
+import ./drawing { cells_of, draw }
+import ./export { Sheet }
+
+// Lists the blocks, and then the loose cells.
+fn layout_of(sheet: Sheet) -> Text {
+  layout = find_blocks(cells_of(sheet))
+  blocks = layout.blocks.map(block => "{bounds_of(filled(block))}")
+  loose = layout.loose.sorted_by(cell => (cell.at.top, cell.at.left)).map(cell => "{cell.at}")
+  "{blocks.join(" ")}; {loose.join(" ")}".trim()
+}
+
+test "tables side by side are found under one title, with or without rules" {
+  picture = """
+    出荷表 | <    | < | <    | <
+    横浜   |      |   | 神戸 | 単位:kg
+    品名   | 数量 |   | 品名 | 数量
+    鋼材   | 10   |   | 銅線 | 5
+    ※速報  | <    | < | 鋼材 | 6
+    """
+  sheet = if each(true, false) { draw(picture, ruled: ["A3:B4", "D3:E5"]) } else { draw(picture) }
+  expect layout_of(sheet) == "A3:B4 D3:E5; A1:E1 A2 D2 E2 A5:C5"
+}
+
+test "an empty row ends a table only if new headings follow" {
+  sheet = draw("""
+    品名 | 数量
+    鋼材 | 10
+
+    銅線 | 20
+
+    品名 | 2025 | 2026
+    鋼材 | 1    | 5
+    """)
+  expect layout_of(sheet) == "A1:B4 A6:C7;"
+}
+
+test "an empty column between labels and their figures is only spacing" {
+  expect layout_of(draw("品名 | | 数量\n鋼材 | | 10\n銅線 | | 20")) == "A1:C3;"
+}
+
+test "rules hold a table together across empty rows and columns" {
+  sheet = draw("品名 | 数量 | | 備考\n | | |\n | | |\n鋼材 | 10 | | 至急", ruled: ["A1:D4"])
+  expect layout_of(sheet) == "A1:D4;"
+}
+
+test "an outline that's repeated on the cells outside it doesn't join two tables" {
+  var sheet = draw("品名 | 数量 | | 品名 | 数量\n鋼材 | 1 | | 銅線 | 2", ruled: ["A1:E2"])
+  for edit cell in sheet.cells {
+    if cell.at.left == 3 { cell.borders = export.Borders { left: :thin, right: :thin } }
+  }
+
+  expect layout_of(sheet) == "A1:B2 D1:E2;"
+}
+
+test "a heading over some of the columns isn't taken for a title" {
+  sheet = draw("""
+    出荷表 |      | 4月1日
+           | 出荷 | <
+    品名   | 数量 | 金額
+    鋼材   | 10   | 500
+    担当:山田
+    """)
+  expect layout_of(sheet) == "A2:C4; A1 C1 A5"
+}
+
+test "a sheet with nothing in it has no blocks" {
+  expect layout_of(draw(each("", " | \n | "), ruled: ["A1:B2"])) == ";"
+}

@@ -1,0 +1,84 @@
+// A cell, with its text normalized and read.
+import ./amount { Amount }
+import ./area { Area }
+import ./content { Content, Figure }
+import ./export { Borders, ExportedCell }
+import ./text { ends_with_any, key_of, starts_with_any, tidy }
+
+pub data CellFacts {
+  at: Area,
+  borders: Borders,
+  raw: Text,
+  text: Text,
+  key: Text,
+  content: Content,
+}
+
+// A merged cell or a ditto's source is shared by many rows.
+pub type Cell = Frozen<CellFacts>
+
+pub fn read_cell(exported: ExportedCell) -> Cell {
+  ExportedCell { at, borders, text: raw } = exported
+  tidied = tidy(raw)
+  content = content.read_content(tidied)
+  Frozen.of(CellFacts { at, borders, raw, key: key_of(tidied), text: tidied, content })
+}
+
+pub fn CellFacts.is_blank(self) -> Bool { @content is :blank }
+
+pub fn CellFacts.is_words(self) -> Bool { @content is :words }
+
+pub fn CellFacts.is_figure(self) -> Bool { @content is :figure(_) }
+
+pub fn CellFacts.figure(self) -> Figure? {
+  if @content is :figure(figure) { figure } else { none }
+}
+
+pub fn CellFacts.has_side_rule(self) -> Bool {
+  @borders.left is not none or @borders.right is not none
+}
+
+pub fn CellFacts.has_level_rule(self) -> Bool {
+  @borders.top is not none or @borders.bottom is not none
+}
+
+// Whether the wording alone marks it as a remark, a footnote or a note of units.
+pub fn CellFacts.is_remark(self) -> Bool {
+  key = @key.trim_prefix("(").trim_prefix("【").trim_prefix("[")
+  starts_with_any(key, remark_openings)
+    or ends_with_any(key, ["。", "現在", "現在)"])
+    or key is "以上" | "以下余白"
+}
+
+const remark_openings: [Str] = [
+  "※", "*", "注)", "注:", "注1", "注2", "注3", "注記", "備考:", "出所", "出典", "単位:", "単位は",
+  "note:", "unit:", "units:",
+]
+
+pub fn filled(cells: [Cell]) -> List<Cell> { cells.filter(cell => not cell.is_blank()) }
+
+// Groups cells that are in reading order by the row that they start on.
+pub fn rows_of(cells: [Cell]) -> List<[Cell]> { cells.chunks_by(cell => cell.at.top) }
+
+pub fn bounds_of(cells: [Cell]) -> Area {
+  require not cells.is_empty()
+
+  var bounds = cells[0].at
+  for cell in cells { bounds = bounds.joined(cell.at) }
+  bounds
+}
+
+// Whether a row could hold column headings. They're words, or else a series such as years or days.
+pub fn is_heading_row(row: [Cell]) -> Bool {
+  if row.any(cell => cell.content is :ditto | :placeholder) { return false }
+  if row.count(cell => cell.content is :date) == 1 { return false }
+  amounts = row.filter_map(cell => cell.figure()?.amount)
+  amounts.is_empty() or is_series(amounts)
+}
+
+fn is_series(amounts: [Amount]) -> Bool {
+  is_year = Amount.whole(1950).units <= amounts[0].units <= Amount.whole(2100).units
+  amounts.size >= (if is_year { 2 } else { 3 }) and every i in 1..amounts.size {
+    amounts[i].units == amounts[i - 1].units + Amount.whole(1).units
+  }
+}

@@ -1,0 +1,54 @@
+// Lets a test draw a sheet as text. Cells are separated by |. A cell that holds < is merged with
+// the one on its left, and one that holds ^ with the one above.
+import ./area { Area }
+import ./cell { Cell, read_cell }
+import ./export { Borders, ExportedCell, Sheet }
+
+pub fn area(text: Str) -> Area { Area.read(text) else panic("the test has a bad address") }
+
+pub fn square(row: Int, column: Int) -> Area {
+  Area { top: row, bottom: row, left: column, right: column }
+}
+
+fn is_inside(inner: Area, outer: Area) -> Bool { outer.joined(inner) == outer }
+
+// Every cell in a `ruled` range has all four borders. A `boxed` range only has an outline.
+pub fn draw(picture: Str, ruled: [Str] = [], boxed: [Str] = []) -> Sheet {
+  var cells = List<ExportedCell>()
+  for y, line in picture.lines() {
+    for x, part in line.split('|').list() {
+      at = square(y + 1, x + 1)
+      if part.trim() is "<" | "^" {
+        neighbor = if part.trim() == "<" { square(y + 1, x) } else { square(y, x + 1) }
+        index =
+          cells.find_where(cell => is_inside(neighbor, cell.at)) else panic("nothing to merge")
+        cells[index].at = cells[index].at.joined(at)
+      } else {
+        cells.push(ExportedCell { at, text: part.trim() })
+      }
+    }
+  }
+
+  for edit cell in cells {
+    if ruled.any(range => is_inside(cell.at, area(range))) {
+      cell.borders = outline(cell.at, cell.at)
+    }
+
+    for range in boxed {
+      if is_inside(cell.at, area(range)) { cell.borders = outline(cell.at, area(range)) }
+    }
+  }
+
+  Sheet { name: "S", cells }
+}
+
+fn outline(at: Area, box: Area) -> Borders {
+  Borders {
+    top: if at.top == box.top { :thin } else { none },
+    bottom: if at.bottom == box.bottom { :thin } else { none },
+    left: if at.left == box.left { :thin } else { none },
+    right: if at.right == box.right { :thin } else { none },
+  }
+}
+
+pub fn cells_of(sheet: Sheet) -> List<Cell> { sheet.cells.map(cell => read_cell(cell)) }

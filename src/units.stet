@@ -1,0 +1,31 @@
+// Units of measure.
+import ./text { key_of }
+
+pub type Dimension = money | weight | extent | count | ratio
+
+// Returns none for a unit that isn't known.
+pub fn dimension_of(unit: Str) -> Dimension? {
+  key = key_of(unit)
+  if basic_dimension(key) is some(dimension) { return dimension }
+
+  (above, below) = key.cut('/')
+  if basic_dimension(above) is not none and basic_dimension(try below) is not none { return :ratio }
+  none
+}
+
+table basic_dimension(key: Str) -> Dimension? {
+  "円" or "千円" or "万円" or "百万円" or "億円" or "jpy" => :money
+  "$" or "ドル" or "千ドル" or "米ドル" or "usd" or "us$" or "ユーロ" or "eur" => :money
+  "g" or "kg" or "t" or "mt" or "m/t" or "キロ" or "トン" or "千トン" or "lb" => :weight
+  "m" or "m2" or "m3" or "l" or "kl" or "リットル" or "cbm" => :extent
+  "個" or "千個" or "箱" or "本" or "枚" or "台" or "袋" or "件" or "缶" or "巻" => :count
+  "梱" or "俵" or "点" or "ケース" or "パレット" or "ダース" or "セット" => :count
+  "pcs" or "c/s" or "ctn" or "teu" => :count
+  "%"                              => :ratio
+  else                             => none
+}
+
+expect dimension_of("㎏") == :weight
+expect dimension_of("円/kg") == :ratio
+expect dimension_of("M/T") == :weight
+expect dimension_of("税込") is none
