@@ -31,6 +31,10 @@ pub fn Area.is_wide(self) -> Bool { @left < @right }
 
 pub fn Area.is_tall(self) -> Bool { @top < @bottom }
 
+pub fn Area.shares_column_with(self, other: Area) -> Bool {
+  @left <= other.right and other.left <= @right
+}
+
 // Returns the smallest area that covers both.
 pub fn Area.joined(self, other: Area) -> Area {
   Area {

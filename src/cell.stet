@@ -71,7 +71,7 @@ pub fn bounds_of(cells: [Cell]) -> Area {
 // Whether a row could hold column headings. They're words, or else a series such as years or days.
 pub fn is_heading_row(row: [Cell]) -> Bool {
   if row.any(cell => cell.content is :ditto | :placeholder) { return false }
-  if row.count(cell => cell.content is :date) == 1 { return false }
+  if row.count(cell => cell.content is :date and not cell.at.is_wide()) == 1 { return false }
   amounts = row.filter_map(cell => cell.figure()?.amount)
   amounts.is_empty() or is_series(amounts)
 }

@@ -1,0 +1,153 @@
+// Separates a block's rows of column headings from its body.
+import ./area { Area }
+import ./cell { Cell, bounds_of, filled, is_heading_row, rows_of }
+import ./vocabulary { meaning_of, unit_in_heading }
+
+// `reach` is wider than the cell if its box takes in blank cells beside it.
+pub data Heading { cell: Cell, reach: Area }
+
+// Each of the block's nonempty cells is in one of these lists, in reading order.
+pub data Parts {
+  headings: List<Heading> = [],
+  repeated_headings: List<Cell> = [],
+  notes: List<Cell> = [],
+  body: List<Cell> = [],
+}
+
+// Returns none if the block has no headings, or nothing under them.
+pub fn split_headings(block: [Cell]) -> Parts? {
+  rows = rows_of(block).filter(row => row.any(cell => not cell.is_blank()))
+  if not is_heading_row(filled(try rows.first())) { return none }
+
+  bounds = bounds_of(filled(block))
+  figure_columns = Set.of(block.filter(cell => cell.is_figure()).map(cell => Int(cell.at.left)))
+  var parts = Parts {}, depth = 0, last_row = 0
+  for row in rows {
+    is_heading = depth == 0
+      or row[0].at.top <= last_row
+      or is_subheading_row(row, parts.headings, figure_columns)
+    if not is_heading { break }
+
+    depth += 1
+    for heading in headings_in(row) {
+      // A cell that runs down the whole side of a table isn't over anything.
+      if heading.reach.bottom == bounds.bottom {
+        parts.notes.push(heading.cell)
+      } else {
+        last_row = max(last_row, heading.reach.bottom)
+        parts.headings.push(heading)
+      }
+    }
+  }
+
+  parts.add_body(rows[depth..])
+  parts.set_remarks_aside(bounds.left)
+  if parts.headings.is_empty() or parts.body.is_empty() { none } else { parts }
+}
+
+// Headings are printed again at the top of each page.
+fn Parts.add_body(edit self, rows: [[Cell]]) {
+  printed = Set.of(@headings.map(heading => (heading.cell.at.left, heading.cell.key)))
+  for row in rows {
+    cells = filled(row)
+    is_repeat = (cells.size > 1 or cells[0].at.is_wide())
+      and cells.all(cell => printed.has((cell.at.left, cell.key)))
+    if is_repeat { @repeated_headings.extend(cells) } else { @body.extend(cells) }
+  }
+}
+
+// A remark in the table's corner, or with nothing under it, isn't a heading.
+fn Parts.set_remarks_aside(edit self, left: Int) {
+  var kept = List<Heading>()
+  for heading in @headings {
+    is_aside = heading.cell.is_remark()
+      and (heading.reach.left == left
+        or not @body.any(cell => cell.at.shares_column_with(heading.reach)))
+    if is_aside { @notes.push(heading.cell) } else { kept.push(heading) }
+  }
+
+  @headings = kept
+}
+
+fn headings_in(row: [Cell]) -> List<Heading> {
+  var headings = List<Heading>()
+  for index, cell in row {
+    if not cell.is_blank() {
+      headings.push(Heading { cell, reach: box_around(row, index) else cell.at })
+    }
+  }
+
+  headings
+}
+
+// Clerks often imitate a merged cell by leaving out the rules between several.
+fn box_around(row: [Cell], index: Int) -> Area? {
+  var first = index, last = index
+  while not has_rule_before(row, first) {
+    first -= 1
+    if not is_boxed_blank(try row.get(first)) or not touch(row[first], row[first + 1]) {
+      return none
+    }
+  }
+
+  while not has_rule_before(row, last + 1) {
+    last += 1
+    if not is_boxed_blank(try row.get(last)) or not touch(row[last - 1], row[last]) { return none }
+  }
+
+  Area { ..row[index].at, left: row[first].at.left, right: row[last].at.right }
+}
+
+// Either of the two cells may have the rule that's between them.
+fn has_rule_before(row: [Cell], index: Int) -> Bool {
+  row.get(index)?.borders.left is not none or row.get(index - 1)?.borders.right is not none
+}
+
+fn is_boxed_blank(cell: Cell) -> Bool {
+  cell.is_blank() and cell.borders.top is not none and cell.borders.bottom is not none
+}
+
+fn touch(left: Cell, right: Cell) -> Bool { left.at.right + 1 == right.at.left }
+
+// Tells a further level of headings from a first shipment that happens to have no figures.
+fn is_subheading_row(row: [Cell], headings: [Heading], figure_columns: Set<Int>) -> Bool {
+  cells = filled(row)
+  if not is_heading_row(cells) { return false }
+
+  over_figures = cells.filter(cell => every_column(cell).any(column => figure_columns.has(column)))
+  is_all_words = cells.all(cell => cell.is_words())
+  if is_all_words {
+    if over_figures.any(cell => names_a_measure(cell)) { return true }
+    if row.any(cell => closes_box(cell, lowest_over(cell, headings))) { return true }
+  }
+
+  // Otherwise it has to divide a wider heading, or supply one that's missing.
+  refining = cells.count(cell => {
+    above = lowest_over(cell, headings) else return true
+    above.reach.left < cell.at.left or above.reach.right > cell.at.right
+  })
+
+  if is_all_words { refining > 0 and not over_figures.is_empty() } else { refining == cells.size }
+}
+
+fn every_column(cell: Cell) -> List<Int> {
+  List.filled_by(cell.at.right - cell.at.left + 1, offset => cell.at.left + offset)
+}
+
+fn names_a_measure(cell: Cell) -> Bool {
+  meaning_of(cell.key) is not none or unit_in_heading(cell.text) is not none
+}
+
+fn lowest_over(cell: Cell, headings: [Heading]) -> Heading? {
+  headings.last_where(heading => heading.reach.shares_column_with(cell.at))
+}
+
+// Whether the cell is the lower half of a box that has a heading in its upper half.
+fn closes_box(cell: Cell, above: Heading?) -> Bool {
+  upper = above?.cell else return false
+  upper.has_side_rule()
+    and upper.borders.top is not none
+    and upper.borders.bottom is none
+    and cell.borders.top is none
+    and cell.borders.bottom is not none
+}

@@ -1,0 +1,64 @@
+// What the words in headings mean. Each function takes a cell's key.
+import ./text { ends_with_any }
+import ./units
+
+// A code only looks like a number, and a rate is a number that makes no sense to add up.
+pub type Meaning = code | rate | money | weight | count | quantity | unit_name
+
+pub fn meaning_of(key: Str) -> Meaning? {
+  word = split_brackets(key).0
+  if word is "年" | "月" | "日" | "番" | "順" | "便" | "#" | "id" { return :code }
+  if word is "単位" | "unit" { return :unit_name }
+  for (meaning, endings) in endings_by_meaning {
+    if ends_with_any(word, endings) { return meaning }
+  }
+
+  none
+}
+
+// The first that matches wins.
+const endings_by_meaning: [(Meaning, [Str])] = [
+  (
+    :code,
+    ["no", "no.", "番号", "品番", "型番", "コード", "code", "伝票", "ロット", "規格", "サイズ"],
+  ),
+  (:code, ["日付", "月日", "年月", "出荷日", "納品日", "着日", "納期", "date"]),
+  (
+    :rate,
+    ["単価", "単重", "入数", "率", "比", "レート", "平均", "累計", "残", "残高", "price", "rate"],
+  ),
+  (
+    :money,
+    ["額", "価格", "代金", "運賃", "費", "料金", "手数料", "保険料", "売上", "税", "amount"],
+  ),
+  (:weight, ["重量", "目方", "weight"]),
+  (:count, ["個数", "件数", "箱数", "本数", "枚数", "台数"]),
+  (:quantity, ["量", "数", "容積", "qty", "quantity"]),
+]
+
+// Splits off what a text has in brackets at its end, as in 重量(kg).
+pub fn split_brackets(text: Str) -> (Str, Str?) {
+  for (opening, closing) in brackets {
+    inner = text.strip_suffix(closing) else continue
+    if inner.cut_text(opening) is (before, some(inside)) { return (before, inside) }
+  }
+
+  (text, none)
+}
+
+const brackets: [(Str, Str)] = [("(", ")"), ("[", "]"), ("【", "】"), ("〔", "〕"), ("<", ">")]
+
+// Returns the unit that a heading states, as in 重量(kg), (単位:kg) or just kg.
+pub fn unit_in_heading(text: Str) -> Str? {
+  (before, inside) = split_brackets(text)
+  unit = (inside else before).trim_prefix("単位").trim_prefix(":").trim()
+  if units.dimension_of(unit) is not none { unit } else { none }
+}
+
+expect meaning_of("伝票no.") == :code
+expect meaning_of("重量(kg)") == :weight
+expect meaning_of("入数") == :rate
+expect meaning_of("4月") is none
+expect unit_in_heading("金額 (千円)") == "千円"
+expect unit_in_heading("(単位:kg)") == "kg"
+expect unit_in_heading("金額(税込)") is none
