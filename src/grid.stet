@@ -1,0 +1,127 @@
+// Arranges a table's body into lines and columns. These needn't be the sheet's own rows and
+// columns, since a form may merge several of those for every cell.
+import ./area { RowNumber }
+import ./cell { Cell, rows_of }
+import ./headings { Heading }
+import ./vocabulary { Meaning, meaning_of }
+
+// A column with no heading holds row headings if it's on the left, and is `unheaded` anywhere else.
+pub type Role = row_heading | unheaded | code | label | amount | rate
+
+// `headings` go from the top down.
+pub data Column { left: Int, headings: List<Cell> = [], role: Role = :label }
+
+// A cell's place in a line. One that straddles is under several headings, and `column` is the
+// first.
+pub data Entry { cell: Cell, column: Size, straddles: Bool }
+
+// The entries go from left to right, and include cells that are merged down from a line above.
+pub data Line { row: RowNumber, entries: List<Entry> }
+
+pub data Grid { columns: List<Column>, lines: List<Line> }
+
+pub fn Column.meaning(self) -> Meaning? {
+  @headings.filter_map(cell => meaning_of(cell.key)).last()
+}
+
+pub fn arrange(headings: [Heading], body: [Cell]) -> Grid {
+  rows = with_merged_cells(rows_of(body))
+  var columns = column_edges(headings, rows).map(left => Column { left })
+  for heading in headings {
+    for index in column_at(columns, heading.reach.left)..=column_at(columns, heading.reach.right) {
+      columns[index].headings.push(heading.cell)
+    }
+  }
+
+  var lines =
+    rows.map(((row, cells)) => Line { row, entries: cells.map(cell => place(cell, columns)) })
+  assign_roles(edit columns, lines)
+
+  // An amount that's merged over several lines belongs to the first, or it would be counted again.
+  for edit line in lines {
+    row = line.row
+    line.entries.retain(entry => entry.cell.at.top == row or columns[entry.column].role != :amount)
+  }
+
+  Grid { columns, lines }
+}
+
+fn with_merged_cells(rows: [[Cell]]) -> List<(RowNumber, List<Cell>)> {
+  var result = List<(RowNumber, List<Cell>)>(), current = List<Cell>()
+  for cells in rows {
+    row = cells[0].at.top
+    current.retain(cell => cell.at.bottom >= row)
+    current.extend(cells)
+    current.sort_by(cell => cell.at.left)
+    result.push((row, current))
+  }
+
+  result
+}
+
+// A column starts at each edge of a heading, and wherever a line has a second cell under one.
+fn column_edges(headings: [Heading], rows: [(RowNumber, List<Cell>)]) -> List<Int> {
+  var edges = Set<Int>.of([1])
+  for heading in headings {
+    edges.extend([Int(heading.reach.left), heading.reach.right + 1])
+  }
+
+  heading_edges = edges.keys().sorted()
+  for (_, cells) in rows {
+    for index in 1..cells.size {
+      left = cells[index].at.left
+      nearest = heading_edges[heading_edges.partition_point(edge => edge <= left) - 1]
+      if nearest <= cells[index - 1].at.left { edges.add(left) }
+    }
+  }
+
+  edges.keys().sorted()
+}
+
+fn column_at(columns: [Column], sheet_column: Int) -> Size {
+  columns.partition_point(column => column.left <= sheet_column) - 1
+}
+
+fn place(cell: Cell, columns: [Column]) -> Entry {
+  first = column_at(columns, cell.at.left)
+  covered = columns[first..column_at(columns, cell.at.right) + 1]
+  lowest = covered[0].headings.last()?.at
+  Entry {
+    cell,
+    column: first,
+    straddles: covered.any(column => column.headings.last()?.at != lowest),
+  }
+}
+
+data Census { figures: Int = 0, percentages: Int = 0, others: Int = 0 }
+
+fn assign_roles(edit columns: List<Column>, lines: [Line]) {
+  var counts = List.filled(columns.size, Census {})
+  for line in lines {
+    for entry in line.entries {
+      edit count = counts[entry.column]
+      if entry.cell.figure() is some(figure) {
+        count.figures += 1
+        if figure.unit == "%" { count.percentages += 1 }
+      } else if entry.cell.content is :words | :date and line.entries.size > 1 {
+        count.others += 1
+      }
+    }
+  }
+
+  var is_left_of_headings = true
+  for index, edit column in columns {
+    if column.headings.is_empty() {
+      column.role = if is_left_of_headings { :row_heading } else { :unheaded }
+    } else {
+      is_left_of_headings = false
+      column.role = role_of(column.meaning(), counts[index])
+    }
+  }
+}
+
+fn role_of(meaning: Meaning?, count: Census) -> Role {
+  if meaning == :code { return :code }
+  if count.figures == 0 or (meaning is none and count.figures < count.others) { return :label }
+  if meaning == :rate or count.percentages == count.figures { :rate } else { :amount }
+}
