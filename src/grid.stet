@@ -122,6 +122,7 @@ fn assign_roles(edit columns: List<Column>, lines: [Line]) {
 
 fn role_of(meaning: Meaning?, count: Census) -> Role {
   if meaning == :code { return :code }
-  if count.figures == 0 or (meaning is none and count.figures < count.others) { return :label }
+  if meaning == :name or count.figures == 0 { return :label }
+  if meaning is none and count.figures < count.others { return :label }
   if meaning == :rate or count.percentages == count.figures { :rate } else { :amount }
 }

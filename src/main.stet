@@ -1,8 +1,13 @@
 // plainrows [FILE]
+//
+// Exits with 1 if the output has something that a person should look at, with 2 if the input can't
+// be used, and with 3 if output was lost.
 import cli
 import io
+import json
 import system
 import ./export
+import ./report
 
 // Turns spreadsheets that are laid out for printing into plain rows.
 data Options {
@@ -23,9 +28,12 @@ fn report_error(exit_code: u8, message: Str) -> u8 {
 fn main() -> u8 {
   options = cli.read<Options>("plainrows") catch e { return cli.report(e) }
   sheets = read_sheets(options.file) catch e { return report_error(2, "{e}") }
-  for sheet in sheets {
-    Console.print("{sheet.name}: {sheet.cells.size.with_noun("cell", "cells")}")
+  converted = report.convert(sheets)
+  io.write_stdout("{json.pretty(json.encode(converted))}\n") catch e {
+    return report_error(3, "the output is incomplete: {e}")
   }
 
-  0
+  problems = converted.problems()
+  for problem in problems { _ = report_error(1, problem) }
+  if problems.is_empty() { 0 } else { 1 }
 }

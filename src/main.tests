@@ -1,5 +1,7 @@
 // These tests run the real main on a simulated machine.
 import server/scenarios { CommandResult, run_command }
+import ./drawing { draw }
+import ./export { Export }
 
 fn with_tool(scene: fn()) { scenarios.run(main, autostart: false, scene) }
 
@@ -7,10 +9,22 @@ fn refusal(message: Str) -> CommandResult {
   CommandResult { exit_code: 2, stderr: "plainrows: {message}\n" }
 }
 
-test "an export is read from standard input" with scenarios {
+fn export_of(picture: Str) -> Text { json.encode(Export { sheets: [draw(picture)] }) }
+
+test "a clean sheet is printed as JSON" with scenarios {
   with_tool(() => {
-    expect run_command("", input: `{"sheets":[{"name":"S","cells":[{"at":"A1"}]}]}`)
-      == CommandResult { stdout: "S: 1 cell\n" }
+    result = run_command("", input: export_of("品名 | 数量\n鋼材 | １０"))
+    expect (result.exit_code, result.stderr) == (0, "")
+    expect json.parse(result.stdout).at("rows").item(1).at("number").text() == "10"
+  })
+}
+
+test "a cell that can't be placed is reported, and the rest is still printed" with scenarios {
+  with_tool(() => {
+    result = run_command("", input: export_of("品名 | 数量 | | 7\n鋼材 | 10"))
+    expect result.exit_code == 1
+    expect result.stderr == "plainrows: S!D1: couldn't place 7: it isn't in any table\n"
+    expect json.decode<report.Report>(result.stdout).rows.size == 2
   })
 }
 

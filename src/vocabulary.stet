@@ -3,7 +3,7 @@ import ./text { ends_with_any }
 import ./units
 
 // A code only looks like a number, and a rate is a number that makes no sense to add up.
-pub type Meaning = code | rate | money | weight | count | quantity | unit_name
+pub type Meaning = name | code | rate | money | weight | count | quantity | unit_name
 
 pub fn meaning_of(key: Str) -> Meaning? {
   word = split_brackets(key).0
@@ -18,6 +18,7 @@ pub fn meaning_of(key: Str) -> Meaning? {
 
 // The first that matches wins.
 const endings_by_meaning: [(Meaning, [Str])] = [
+  (:name, ["品名", "品目", "商品", "得意先", "仕向地", "仕向先", "備考", "摘要", "item"]),
   (
     :code,
     ["no", "no.", "番号", "品番", "型番", "コード", "code", "伝票", "ロット", "規格", "サイズ"],

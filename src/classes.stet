@@ -1,0 +1,86 @@
+// Gives every nonempty cell of a sheet its one class.
+import ./area { Area }
+import ./blocks
+import ./cell { Cell, filled }
+import ./grid { Column, Entry }
+import ./tables { Table }
+
+pub type Class = data | heading | total | note | unplaced(Reason)
+
+pub table Reason | message: Str {
+  outside_tables | "it isn't in any table"
+  no_headings    | "it's in a block that has no headings, or nothing under them"
+  no_heading     | "its column has no heading"
+  straddles      | "it's merged across columns that have different headings"
+}
+
+// `table` is the one that the cell is part of.
+pub data Verdict { cell: Cell, class: Class, table: Area? = none }
+
+pub data Reading { tables: List<Table>, verdicts: List<Verdict> }
+
+// The cells have to be in reading order, which the verdicts are too.
+pub fn classify(cells: [Cell]) -> Reading {
+  // Each nonempty cell has exactly one verdict, and nothing else has any.
+  claim result.verdicts.map(verdict => verdict.cell.at)
+    == cells.filter(cell => cell.content is not :blank).map(cell => cell.at)
+
+  layout = blocks.find_blocks(cells)
+  var found = List<Table>(), verdicts = layout.loose.map(cell => loose_verdict(cell))
+  for block in layout.blocks {
+    if tables.read_table(block) is some(table) {
+      verdicts.append(verdicts_in(table))
+      found.push(table)
+    } else {
+      verdicts.append(verdicts_without_table(filled(block)))
+    }
+  }
+
+  verdicts.sort_by(verdict => (verdict.cell.at.top, verdict.cell.at.left))
+  if verdicts.map(verdict => verdict.cell.at) != filled(cells).map(cell => cell.at) {
+    panic("a cell was lost or classified twice")
+  }
+
+  Reading { tables: found, verdicts }
+}
+
+fn looks_like_data(cell: Cell) -> Bool { cell.content is :figure(_) | :ditto }
+
+fn loose_verdict(cell: Cell) -> Verdict {
+  Verdict { cell, class: if looks_like_data(cell) { :unplaced(:outside_tables) } else { :note } }
+}
+
+// Words that stand beside figures may be a shipment's labels, so they aren't passed off as notes.
+fn verdicts_without_table(cells: [Cell]) -> List<Verdict> {
+  has_data = cells.any(cell => looks_like_data(cell))
+  cells.map(cell => Verdict {
+    cell,
+    class: if has_data and not cell.is_remark() { :unplaced(:no_headings) } else { :note },
+  })
+}
+
+fn verdicts_in(table: Table) -> List<Verdict> {
+  var verdicts = table.headings.map(cell => Verdict { cell, class: :heading, table: table.at })
+  for cell in table.notes {
+    verdicts.push(Verdict { cell, class: :note, table: table.at })
+  }
+
+  for line in table.lines {
+    for entry in line.entries {
+      if entry.cell.at.top != line.row { continue }
+      class = class_of(table.columns[entry.column], entry)
+      verdicts.push(Verdict { cell: entry.cell, class, table: table.at })
+    }
+  }
+
+  verdicts
+}
+
+pub fn class_of(column: Column, entry: Entry) -> Class {
+  if entry.straddles { return :unplaced(:straddles) }
+  match column.role {
+    :row_heading => :heading
+    :unheaded => if entry.cell.is_remark() { :note } else { :unplaced(:no_heading) }
+    :code | :label | :amount | :rate => :data
+  }
+}

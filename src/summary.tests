@@ -1,0 +1,16 @@
+// Short forms of a report, for tests to compare.
+import ./drawing { draw }
+import ./report { Report, convert }
+
+pub fn report_of(picture: Str, ruled: [Str] = []) -> Report { convert([draw(picture, ruled)]) }
+
+// Gives a line for each shipment, with its values' headings and text.
+pub fn shipments(report: Report) -> List<Text> {
+  report.rows.chunks_by(row => row.shipment).map(rows => {
+    rows.map(row => "{row.heading}={row.number else row.text}").join(", ")
+  })
+}
+
+pub fn cells_classed(report: Report, class: Str) -> Text {
+  report.cells.filter(cell => cell.class == class).map(cell => "{cell.cell}").join(" ")
+}

@@ -1,0 +1,34 @@
+// Reads one block as a table.
+import ./area { Area }
+import ./cell { Cell, bounds_of }
+import ./grid { Column, Grid, Line }
+import ./headings
+
+pub data Table {
+  at: Area,
+  columns: List<Column>,
+  lines: List<Line>,
+  headings: List<Cell>,
+  notes: List<Cell>,
+}
+
+pub fn read_table(block: [Cell]) -> Table? {
+  parts = try headings.split_headings(block)
+  arranged = grid.arrange(parts.headings, parts.body)
+  if not is_table(arranged) { return none }
+
+  heading_cells = parts.headings.map(heading => heading.cell) + parts.repeated_headings
+  Table {
+    at: bounds_of(heading_cells).joined(bounds_of(parts.body)),
+    columns: arranged.columns,
+    lines: arranged.lines,
+    headings: heading_cells,
+    notes: parts.notes,
+  }
+}
+
+// A form has other boxes with words in them, such as the ones for approval stamps.
+fn is_table(grid: Grid) -> Bool {
+  grid.columns.any(column => column.role is :amount | :rate or column.meaning() is not none)
+    or grid.lines.count(line => line.entries.size >= 3) >= 2
+}
