@@ -2,7 +2,7 @@
 import ./area { Area }
 import ./blocks
 import ./cell { Cell, filled }
-import ./grid { Column, Entry }
+import ./grid { Column, Entry, LineKind }
 import ./tables { Table }
 
 pub type Class = data | heading | total | note | unplaced(Reason)
@@ -11,6 +11,7 @@ pub table Reason | message: Str {
   outside_tables | "it isn't in any table"
   no_headings    | "it's in a block that has no headings, or nothing under them"
   no_heading     | "its column has no heading"
+  nothing_above  | "it's a ditto mark with no value above it"
   straddles      | "it's merged across columns that have different headings"
 }
 
@@ -68,7 +69,7 @@ fn verdicts_in(table: Table) -> List<Verdict> {
   for line in table.lines {
     for entry in line.entries {
       if entry.cell.at.top != line.row { continue }
-      class = class_of(table.columns[entry.column], entry)
+      class = class_of(line.kind, table.columns[entry.column], entry)
       verdicts.push(Verdict { cell: entry.cell, class, table: table.at })
     }
   }
@@ -76,7 +77,16 @@ fn verdicts_in(table: Table) -> List<Verdict> {
   verdicts
 }
 
-pub fn class_of(column: Column, entry: Entry) -> Class {
+pub fn class_of(kind: LineKind, column: Column, entry: Entry) -> Class {
+  match kind {
+    :shipment => class_in_shipment(column, entry)
+    :section => :heading
+    :note => :note
+  }
+}
+
+fn class_in_shipment(column: Column, entry: Entry) -> Class {
+  if entry.source.content is :ditto { return :unplaced(:nothing_above) }
   if entry.straddles { return :unplaced(:straddles) }
   match column.role {
     :row_heading => :heading

@@ -1,5 +1,6 @@
 // Lets a test draw a sheet as text. Cells are separated by |. A cell that holds < is merged with
-// the one on its left, and one that holds ^ with the one above.
+// the one on its left, and one that holds ^ with the one above. A " stands for the Japanese ditto
+// mark, which can't be written in source code without an escape.
 import ./area { Area }
 import ./cell { Cell, read_cell }
 import ./export { Borders, ExportedCell, Sheet }
@@ -24,7 +25,7 @@ pub fn draw(picture: Str, ruled: [Str] = [], boxed: [Str] = []) -> Sheet {
           cells.find_where(cell => is_inside(neighbor, cell.at)) else panic("nothing to merge")
         cells[index].at = cells[index].at.joined(at)
       } else {
-        cells.push(ExportedCell { at, text: part.trim() })
+        cells.push(ExportedCell { at, text: part.trim().replace("\"", "\u{3003}") })
       }
     }
   }

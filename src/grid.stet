@@ -12,11 +12,19 @@ pub type Role = row_heading | unheaded | code | label | amount | rate
 pub data Column { left: Int, headings: List<Cell> = [], role: Role = :label }
 
 // A cell's place in a line. One that straddles is under several headings, and `column` is the
-// first.
-pub data Entry { cell: Cell, column: Size, straddles: Bool }
+// first. `source` holds the value, and is the cell itself unless that's a ditto mark.
+pub data Entry { cell: Cell, source: Cell, column: Size, straddles: Bool }
+
+pub type LineKind = shipment | section | note
 
 // The entries go from left to right, and include cells that are merged down from a line above.
-pub data Line { row: RowNumber, entries: List<Entry> }
+// `sections` are the headings inside the table that govern the line.
+pub data Line {
+  row: RowNumber,
+  entries: List<Entry>,
+  kind: LineKind = :shipment,
+  sections: List<Cell> = [],
+}
 
 pub data Grid { columns: List<Column>, lines: List<Line> }
 
@@ -88,6 +96,7 @@ fn place(cell: Cell, columns: [Column]) -> Entry {
   lowest = covered[0].headings.last()?.at
   Entry {
     cell,
+    source: cell,
     column: first,
     straddles: covered.any(column => column.headings.last()?.at != lowest),
   }

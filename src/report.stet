@@ -16,6 +16,7 @@ pub data Row {
   heading: Text,
   heading_cells: Text,
   cell: Area,
+  source: Area,
   text: Text,
   number: Text?,
 }
@@ -82,10 +83,10 @@ fn Report.add_verdict(edit self, sheet: Str, verdict: Verdict) {
 
 fn rows_in(sheet: Str, table: Table, line: Line) -> List<Row> {
   shipment = Area { ..table.at, top: line.row, bottom: line.row }
-  var rows = List<Row>(), labels = List<Cell>()
+  var rows = List<Row>(), labels = line.sections
   for entry in line.entries {
     column = table.columns[entry.column]
-    class = classes.class_of(column, entry)
+    class = classes.class_of(line.kind, column, entry)
     if class == :data {
       rows.push(Row {
         sheet,
@@ -95,17 +96,18 @@ fn rows_in(sheet: Str, table: Table, line: Line) -> List<Row> {
         heading: path_of(column.headings),
         heading_cells: column.headings.map(cell => "{cell.at}").join(" "),
         cell: entry.cell.at,
-        text: entry.cell.text,
+        source: entry.source.at,
+        text: entry.source.text,
         number: if column.role == :code {
           none
         } else {
-          entry.cell.figure().map(each => "{each.amount}")
+          entry.source.figure().map(each => "{each.amount}")
         },
       })
     }
 
     if class is :data | :heading and column.role is :row_heading | :code | :label {
-      labels.push(entry.cell)
+      labels.push(entry.source)
     }
   }
 

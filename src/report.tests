@@ -15,6 +15,7 @@ test "a value comes with its headings and its address" {
     heading: "4月 / 数量",
     heading_cells: "C1:D1 C2",
     cell: area("C3"),
+    source: area("C3"),
     text: "1,200",
     number: "1200",
   }

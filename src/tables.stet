@@ -3,6 +3,7 @@ import ./area { Area }
 import ./cell { Cell, bounds_of }
 import ./grid { Column, Grid, Line }
 import ./headings
+import ./lines
 
 pub data Table {
   at: Area,
@@ -21,7 +22,7 @@ pub fn read_table(block: [Cell]) -> Table? {
   Table {
     at: bounds_of(heading_cells).joined(bounds_of(parts.body)),
     columns: arranged.columns,
-    lines: arranged.lines,
+    lines: lines.read_lines(arranged),
     headings: heading_cells,
     notes: parts.notes,
   }

@@ -1,0 +1,69 @@
+// Decides what each line of a table is.
+import ./cell { Cell }
+import ./dittos
+import ./grid { Entry, Grid, Line }
+import ./text { starts_with_any }
+
+pub fn read_lines(grid: Grid) -> List<Line> {
+  var lines = copy grid.lines
+  mark_lone_cells(edit lines, grid)
+
+  var above = List<Entry>()
+  for edit line in lines {
+    if line.kind != :shipment { continue }
+    line.entries = dittos.resolve(line.entries, above)
+    above = line.entries
+  }
+
+  assign_sections(edit lines)
+  lines
+}
+
+const section_marks: [Str] = [
+  "【", "[", "〔", "<", "《", "〈", "■", "□", "●", "○", "◆", "◇", "◎", "▼",
+]
+
+// Words on a line of their own may be a note, the heading of a section, or a shipment whose other
+// cells were left blank.
+fn mark_lone_cells(edit lines: List<Line>, grid: Grid) {
+  full_lines = grid.lines.filter(line => line.entries.size > 1)
+  first_column = grid.lines.map(line => line.entries.first()?.column else grid.columns.size).min()
+  has_names = full_lines.any(
+    line => line.entries[0].column == first_column and line.entries[0].cell.is_words()
+  )
+
+  for index, edit line in lines {
+    [entry] = grid.lines[index].entries else continue
+    runs_on = grid.lines.get(index + 1) is some(next) and next.row <= entry.cell.at.bottom
+    if not entry.cell.is_words() or entry.cell.at.top != line.row or runs_on { continue }
+
+    if entry.cell.is_remark() or grid.columns[entry.column].headings.last()?.key == "備考" {
+      line.kind = :note
+    } else if entry.straddles
+        or starts_with_any(entry.cell.text, section_marks)
+        or (entry.column == first_column and not has_names) {
+      line.kind = :section
+    }
+  }
+
+  // A section with nothing under it is only a note.
+  for index in reverse 0..lines.size {
+    if lines[index].kind == :shipment { break }
+    if lines[index].kind == :section { lines[index].kind = :note }
+  }
+}
+
+// The first run of section headings sets how deep they nest. A shorter run replaces the inner ones.
+fn assign_sections(edit lines: List<Line>) {
+  var sections = List<Cell>(), run = List<Cell>()
+  for edit line in lines {
+    if line.kind == :section {
+      run.push(line.entries[0].cell)
+    } else if line.kind != :note {
+      depth = if sections.is_empty() { run.size } else { sections.size }
+      sections = sections.first_items(max(depth - run.size, 0)) + run.last_items(depth)
+      run.clear()
+      line.sections = sections
+    }
+  }
+}

@@ -1,0 +1,67 @@
+import ./summary { cells_classed, report_of, shipments }
+
+fn row_headings(picture: Str) -> List<Text> {
+  report_of(picture).rows.filter(row => row.heading == "数量").map(row => row.row_headings)
+}
+
+test "a ditto repeats the value above, and names the cell that has it" {
+  report = report_of("""
+    港   | 品名 | 数量
+    横浜 | 鋼材 | １０
+    "    | 銅線 | "
+    同上 | "    | 5
+    """)
+  expect shipments(report)
+    == ["港=横浜, 品名=鋼材, 数量=10", "港=横浜, 品名=銅線, 数量=10", "港=横浜, 品名=銅線, 数量=5"]
+  expect report.rows.last_items(3).map(row => "{row.cell}<{row.source}")
+    == ["A4<A2", "B4<B3", "C4<C4"]
+}
+
+test "a blank isn't a ditto, and a ditto doesn't reach over one" {
+  report = report_of("""
+    港   | 品名 | 数量
+    横浜 | "    | 10
+         | 銅線 |
+    "    | 鋼材 | "
+    "    | 鉄板 | 5
+    """)
+  expect shipments(report) == ["港=横浜, 数量=10", "品名=銅線", "品名=鋼材", "品名=鉄板, 数量=5"]
+  expect cells_classed(report, "unplaced") == "B2 A4 C4 A5"
+  expect report.problems()[0].ends_with("it's a ditto mark with no value above it")
+}
+
+test "a section's heading governs the lines under it" {
+  expect row_headings("""
+    品名     | 数量
+    東日本   | <
+    【横浜】 |
+    鋼材     | 1
+    【川崎】 |
+    銅線     | 2
+    西日本   | <
+    【神戸】 |
+    鉄板     | 3
+    """)
+    == ["東日本 / 【横浜】 / 鋼材", "東日本 / 【川崎】 / 銅線", "西日本 / 【神戸】 / 鉄板"]
+}
+
+test "a plain word alone is a section under dates, and a shipment under names" {
+  expect row_headings("日付 | 数量\n横浜 |\n4/1 | 1") == ["横浜 / 4/1"]
+  expect shipments(report_of("品名 | 数量\n鋼材 |\n銅線 | 1")) == ["品名=鋼材", "品名=銅線, 数量=1"]
+}
+
+test "notes among the lines are kept apart, and a ditto looks past them" {
+  report = report_of(
+    """
+      品名       | 数量 | 備考
+      鋼材       | 1    |
+      ※分納      |      |
+                 |      | 来週着
+      "          | 2    |
+      天候で遅延 | <    | <
+      """,
+    ruled: ["A1:C6"],
+  )
+  expect shipments(report) == ["品名=鋼材, 数量=1", "品名=鋼材, 数量=2"]
+  expect cells_classed(report, "note") == "A3 C4 A6:C6"
+}
