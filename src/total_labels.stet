@@ -1,0 +1,96 @@
+// Recognizes the words that label a total.
+import unicode
+import ./cell { Cell }
+import ./text { ends_with_any }
+import ./vocabulary { meaning_of, split_brackets }
+
+// A total covers the shipments since the last total of its own rank or a higher one.
+pub type Rank = Int where 1 <= it <= 4
+
+// A plain 計 doesn't say how much it covers. A `figure` is a summary that isn't a sum.
+pub table Level | rank: Rank {
+  plain         | 1
+  subtotal      | 1
+  intermediate  | 2
+  total         | 3
+  grand         | 4
+  running       | 4
+  figure        | 1
+}
+
+// `name` is the group that it's the total of, as 東京 is in 東京計, or else is empty. A label is
+// uncertain if it could also be the name of a product, as 圧力計 (a pressure gauge) is.
+pub data TotalLabel { level: Level, name: Text = "", is_certain: Bool = true }
+
+// The first that matches wins.
+const endings: [(Str, Level)] = [
+  ("総合計", :grand),
+  ("総計", :grand),
+  ("grandtotal", :grand),
+  ("合計", :total),
+  ("中計", :intermediate),
+  ("小計", :subtotal),
+  ("subtotal", :subtotal),
+  ("sub-total", :subtotal),
+  ("total", :plain),
+  ("累計", :running),
+  ("繰越", :figure),
+  ("平均", :figure),
+]
+
+const periods: [Str] = ["日", "週", "月", "年", "期", "旬", "年度", "頁", "ページ"]
+
+const ordinary_words: [Str] = [
+  "時計", "設計", "会計", "統計", "温度計", "湿度計", "体温計", "体重計", "血圧計", "圧力計",
+  "流量計", "電圧計", "電流計", "速度計", "歩数計",
+]
+
+pub fn total_label(cell: Cell) -> TotalLabel? {
+  if not cell.is_words() or not may_be_label(cell.key) { return none }
+
+  (before, inside) = split_brackets(cell.key)
+  word = bare_name(if before.is_empty() { inside else "" } else { before })
+  var label = try read_word(unicode.trim_where(word, c => c.is_digit()), word)
+  if label.name.is_empty() and not before.is_empty() { label.name = inside else "" }
+
+  // A space sets the word apart in 東京 計, but not where every letter is spaced out.
+  if cell.text.ends_with(" 計") and cell.text.count(" ") == 1 { label.is_certain = true }
+
+  // 東京合計 may be one of several, under a 合計 of its own.
+  if label.level == :total and word != "合計" and word.ends_with("合計") { label.level = :plain }
+  label
+}
+
+// Returns a key without the marks and brackets around it.
+pub fn bare_name(key: Str) -> Str {
+  unicode.trim_where(key, c => unicode.is_punctuation_or_symbol(c))
+}
+
+// This only saves time.
+fn may_be_label(key: Str) -> Bool {
+  text.contains_any(key, ["計", "総数", "total", "繰越", "平均"])
+}
+
+// `unnumbered` lacks the number that tells 小計1 from 小計2.
+fn read_word(unnumbered: Str, word: Str) -> TotalLabel? {
+  if word == "総数" { return TotalLabel { level: :grand } }
+  if unnumbered == "計" { return TotalLabel { level: :plain } }
+  for (ending, level) in endings {
+    if word.strip_suffix(ending) is some(name) {
+      return TotalLabel { level, name: bare_name(name) }
+    }
+
+    // As in 合計金額, 合計 5件 and 小計1.
+    rest = word.strip_prefix(ending) else continue
+    if rest.bytes.first() is some('0'..='9')
+        or meaning_of(rest) is some(:money | :weight | :count | :quantity) {
+      return TotalLabel { level }
+    }
+  }
+
+  name = try word.strip_suffix("計")
+  if ends_with_any(word, ordinary_words) { return none }
+  TotalLabel { level: :plain, name: bare_name(name), is_certain: ends_with_any(name, periods) }
+}
+
+pub fn is_certain_total(cell: Cell) -> Bool { total_label(cell)?.is_certain == true }

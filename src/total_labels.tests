@@ -1,0 +1,24 @@
+import ./drawing { cells_of, draw }
+
+fn label_of(text: Str) -> TotalLabel? { total_label(cells_of(draw(text))[0]) }
+
+test "a label is recognized however it's spaced or decorated" {
+  expect label_of(each("小計", "小\u{3000}　計", "（小計）", "＊小計＊", "小計①", "Sub Total"))
+    == TotalLabel { level: :subtotal }
+  expect label_of(each("合計", "【合 計】", "合計金額", "合計 5件", "合計:"))
+    == TotalLabel { level: :total }
+  expect label_of(each("総計", "総合計", "Grand Total")) == TotalLabel { level: :grand }
+  expect label_of(each("計", "TOTAL")) == TotalLabel { level: :plain }
+}
+
+test "a label may name its group" {
+  expect label_of(each("東京小計", "小計(東京)", "【東京】小計"))
+    == TotalLabel { level: :subtotal, name: "東京" }
+  expect label_of(each("東京　計", "東京合計")) == TotalLabel { level: :plain, name: "東京" }
+  expect label_of("４月計") == TotalLabel { level: :plain, name: "4月" }
+}
+
+test "a word that only ends in 計 is uncertain, or no label at all" {
+  expect label_of(each("東京計", "照度計", "照 度 計"))?.is_certain == false
+  expect label_of(each("腕時計", "温度計", "計量器", "合計機", "鋼材", "100")) is none
+}
