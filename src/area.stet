@@ -45,6 +45,25 @@ pub fn Area.joined(self, other: Area) -> Area {
   }
 }
 
+// Lists areas as a formula would, with neighbors joined into ranges, as in C2:C4 C6.
+pub fn list_areas(areas: [Area]) -> Text {
+  var ranges = List<Area>()
+  for area in areas {
+    if edit ranges.last() is some(last) and last.is_continued_by(area) {
+      last = last.joined(area)
+    } else {
+      ranges.push(area)
+    }
+  }
+
+  ranges.map(range => "{range}").join(" ")
+}
+
+fn Area.is_continued_by(self, next: Area) -> Bool {
+  (next.left == @left and next.right == @right and next.top == @bottom + 1)
+    or (next.top == @top and next.bottom == @bottom and next.left == @right + 1)
+}
+
 fn column_name(column: ColumnNumber) -> Text {
   var name = "", rest: Int = column
   while rest > 0 {

@@ -1,6 +1,7 @@
 // Divides a sheet into blocks that may be tables, and the loose cells around them. It cuts along
 // empty rows and columns, peels off titles and footnotes, and repeats until nothing more comes off.
 import ./cell { Cell, bounds_of, filled, is_heading_row, rows_of }
+import ./total_labels { is_certain_total }
 
 // Each block is in reading order, and keeps its blank cells for the sake of their borders.
 pub data Layout { blocks: List<List<Cell>> = [], loose: List<Cell> = [] }
@@ -103,7 +104,8 @@ fn is_continuation(axis: Axis, before: [Cell], piece: [Cell], gap: Int) -> Bool 
     // The piece has no headings of its own. It may begin with the name of a section.
     :rows => {
       first = rows.first_items(2).first_where(row => row.size > 1) else return false
-      gap == 1 and not is_heading_row(first) and first.any(cell => cell.is_figure())
+      has_figures = first.any(cell => cell.is_figure()) and not is_heading_row(first)
+      has_figures and (gap == 1 or first.any(cell => is_certain_total(cell)))
     }
     // The piece is level with the one before, and has figures but nothing to say what they're of.
     :columns => {

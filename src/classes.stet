@@ -66,11 +66,20 @@ fn verdicts_in(table: Table) -> List<Verdict> {
     verdicts.push(Verdict { cell, class: :note, table: table.at })
   }
 
-  for line in table.lines {
-    for entry in line.entries {
-      if entry.cell.at.top != line.row { continue }
-      class = class_of(line.kind, table.columns[entry.column], entry)
-      verdicts.push(Verdict { cell: entry.cell, class, table: table.at })
+  // A label that's merged down over several lines is classed by the first shipment among them.
+  var seen = Set<Area>()
+  for wants_shipments in [true, false] {
+    for line in table.lines {
+      if (line.kind is :shipment) != wants_shipments { continue }
+      for entry in line.entries {
+        if entry.cell.at.is_tall() {
+          if seen.has(entry.cell.at) { continue }
+          seen.add(entry.cell.at)
+        }
+
+        class = class_of(line.kind, table.columns[entry.column], entry)
+        verdicts.push(Verdict { cell: entry.cell, class, table: table.at })
+      }
     }
   }
 
@@ -78,8 +87,12 @@ fn verdicts_in(table: Table) -> List<Verdict> {
 }
 
 pub fn class_of(kind: LineKind, column: Column, entry: Entry) -> Class {
+  // Only a shipment has data.
+  claim if result is :data { kind is :shipment }
+
   match kind {
     :shipment => class_in_shipment(column, entry)
+    :total(_) => class_in_total(column, entry)
     :section => :heading
     :note => :note
   }
@@ -93,4 +106,14 @@ fn class_in_shipment(column: Column, entry: Entry) -> Class {
     :unheaded => if entry.cell.is_remark() { :note } else { :unplaced(:no_heading) }
     :code | :label | :amount | :rate => :data
   }
+}
+
+// A figure that can't be checked against any one column is reported.
+fn class_in_total(column: Column, entry: Entry) -> Class {
+  if not entry.source.is_figure() {
+    return if entry.cell.is_remark() { :note } else { :total }
+  }
+
+  if entry.straddles { return :unplaced(:straddles) }
+  if column.role == :unheaded { :unplaced(:no_heading) } else { :total }
 }

@@ -3,6 +3,7 @@
 import ./area { RowNumber }
 import ./cell { Cell, rows_of }
 import ./headings { Heading }
+import ./total_labels { Level }
 import ./vocabulary { Meaning, meaning_of }
 
 // A column with no heading holds row headings if it's on the left, and is `unheaded` anywhere else.
@@ -15,7 +16,13 @@ pub data Column { left: Int, headings: List<Cell> = [], role: Role = :label }
 // first. `source` holds the value, and is the cell itself unless that's a ditto mark.
 pub data Entry { cell: Cell, source: Cell, column: Size, straddles: Bool }
 
-pub type LineKind = shipment | section | note
+// The lines from `start` up to `end`, by their indexes.
+pub data Run { start: Size, end: Size }
+
+// A total is the sum of the shipments in the runs that it `covers`.
+pub data Total { label: Cell?, level: Level, covers: List<Run> }
+
+pub type LineKind = shipment | total(Total) | section | note
 
 // The entries go from left to right, and include cells that are merged down from a line above.
 // `sections` are the headings inside the table that govern the line.
@@ -30,6 +37,17 @@ pub data Grid { columns: List<Column>, lines: List<Line> }
 
 pub fn Column.meaning(self) -> Meaning? {
   @headings.filter_map(cell => meaning_of(cell.key)).last()
+}
+
+pub fn Column.holds_labels(self) -> Bool { @role is :row_heading | :code | :label }
+
+pub fn Line.total(self) -> read Total? {
+  if @kind is :total(total) { total } else { none }
+}
+
+pub fn Line.entry_in(self, column: Int) -> read Entry? {
+  entry = try @entries.get(@entries.partition_point(each => each.column < column))
+  if entry.column == column { entry } else { none }
 }
 
 pub fn arrange(headings: [Heading], body: [Cell]) -> Grid {

@@ -1,21 +1,15 @@
 // Decides what each line of a table is.
 import ./cell { Cell }
-import ./dittos
-import ./grid { Entry, Grid, Line }
+import ./grid { Grid, Line }
+import ./subtotals
 import ./text { starts_with_any }
+import ./total_labels { is_certain_total }
 
 pub fn read_lines(grid: Grid) -> List<Line> {
   var lines = copy grid.lines
   mark_lone_cells(edit lines, grid)
-
-  var above = List<Entry>()
-  for edit line in lines {
-    if line.kind != :shipment { continue }
-    line.entries = dittos.resolve(line.entries, above)
-    above = line.entries
-  }
-
   assign_sections(edit lines)
+  subtotals.find_totals(edit lines, grid.columns)
   lines
 }
 
@@ -26,16 +20,19 @@ const section_marks: [Str] = [
 // Words on a line of their own may be a note, the heading of a section, or a shipment whose other
 // cells were left blank.
 fn mark_lone_cells(edit lines: List<Line>, grid: Grid) {
-  full_lines = grid.lines.filter(line => line.entries.size > 1)
-  first_column = grid.lines.map(line => line.entries.first()?.column else grid.columns.size).min()
-  has_names = full_lines.any(
-    line => line.entries[0].column == first_column and line.entries[0].cell.is_words()
-  )
+  first_column = grid.lines.filter_map(line => line.entries.first()?.column).min()
+  has_names = grid.lines.any(line => {
+    [first, _, ..] = line.entries else return false
+    first.column == first_column
+      and first.cell.is_words()
+      and total_labels.total_label(first.cell) is none
+  })
 
   for index, edit line in lines {
     [entry] = grid.lines[index].entries else continue
     runs_on = grid.lines.get(index + 1) is some(next) and next.row <= entry.cell.at.bottom
     if not entry.cell.is_words() or entry.cell.at.top != line.row or runs_on { continue }
+    if is_certain_total(entry.cell) { continue }
 
     if entry.cell.is_remark() or grid.columns[entry.column].headings.last()?.key == "備考" {
       line.kind = :note

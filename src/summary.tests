@@ -14,3 +14,8 @@ pub fn shipments(report: Report) -> List<Text> {
 pub fn cells_classed(report: Report, class: Str) -> Text {
   report.cells.filter(cell => cell.class == class).map(cell => "{cell.cell}").join(" ")
 }
+
+// Gives each total's cell, its status and the cells that were added.
+pub fn totals(report: Report) -> List<Text> {
+  report.totals.map(total => "{total.cell} {total.status} {total.added}".trim())
+}

@@ -1,0 +1,106 @@
+import ./summary { cells_classed, report_of, shipments, totals }
+
+test "a subtotal covers its own group, and the total covers every shipment" {
+  report = report_of("""
+    港     | 品名 | 数量
+    横浜   | 鋼材 | 10
+    "      | 銅線 | 15
+    小　計 | <    | 25
+    "      | 鉄板 | 7
+           | 小計 | 7
+
+    合計   |      | 32
+    """)
+  expect shipments(report)
+    == ["港=横浜, 品名=鋼材, 数量=10", "港=横浜, 品名=銅線, 数量=15", "港=横浜, 品名=鉄板, 数量=7"]
+  expect totals(report) == ["C4 agrees C2:C3", "C6 agrees C5", "C8 agrees C2:C3 C5"]
+  expect cells_classed(report, "total") == "A4:B4 C4 B6 C6 A8 C8"
+}
+
+test "a wrong total is still a total, and its mismatch is reported exactly" {
+  report = report_of("品名 | 重量\n鋼材 | 10.25\n銅線 | 未定\n鉄板 | △0.5\n合計 | 9.7")
+  expect shipments(report).size == 3
+  expect report.problems() == [
+    "S!B5: the total is 9.7, but the sum of B2 B4 is 9.75, a difference of -0.05 (left out: B3)",
+  ]
+}
+
+test "arithmetic doesn't excuse a total that covers the wrong rows" {
+  report = report_of("品名 | 数量\n鋼材 | 1\n小計 | 1\n銅線 | 5\n小計 | 6\n鉄板 | 9\n合計 | 9")
+  expect totals(report) == ["B3 agrees B2", "B5 mismatch B4", "B7 mismatch B2 B4 B6"]
+}
+
+test "a plain 計 covers whatever adds up to it" {
+  report = report_of("品名 | 数量\n鋼材 | 1\n計 | 1\n銅線 | 5\n計 | 5\n計 | 6\n鉄板 | 9\n計 | 15")
+  expect totals(report) == ["B3 agrees B2", "B5 agrees B4", "B6 agrees B2 B4", "B8 agrees B2 B4 B7"]
+}
+
+test "a total that names a group covers that group" {
+  report = report_of("""
+    港     | 品名 | 数量
+    清水   | 鋼材 | 3
+    横浜   | 鋼材 | 10
+           | 銅線 | 15
+    横浜計 |      | 26
+    神戸   | 銅線 | 1
+    ^      | 鉄板 | 7
+    ^      | 小計 | 8
+    合計   | 鋼材 | 13
+    "      | 銅線 | 16
+    総計   |      | 36
+    """)
+  expect totals(report) == [
+    "C5 mismatch C3:C4",
+    "C8 agrees C6:C7",
+    "C9 agrees C2:C3",
+    "C10 agrees C4 C6",
+    "C11 agrees C2:C4 C6:C7",
+  ]
+}
+
+test "a total may stand above its rows" {
+  report = report_of("品名 | 数量\n合計 | 13\n小計 | 6\n鋼材 | 1\n銅線 | 5\n小計 | 7\n鉄板 | 7")
+  expect totals(report) == ["B2 agrees B4:B5 B7", "B3 agrees B4:B5", "B6 agrees B7"]
+}
+
+test "running totals start at the top, and averages and unit prices aren't sums" {
+  report = report_of("""
+    品名 | 数量 | 単価
+    鋼材 | 1    | 50
+    累計 | 1    |
+    銅線 | 5    | 70
+    累計 | 6    |
+    小計 | 6    | 66
+    平均 | 3    |
+    """)
+  expect totals(report)
+    == ["B3 agrees B2", "B5 agrees B2 B4", "B6 agrees B2 B4", "C6 not_a_sum", "B7 not_a_sum"]
+  expect report.problems() == []
+}
+
+test "blanks don't add up to zero, and a blank total isn't checked" {
+  report = report_of("品名 | 陸 | 海 | 空\n鋼材 | | 4 | 2\n小計 | 5 | | #REF!")
+  expect report.totals.map(total => total.sum) == [none, some("2")]
+  expect report.problems() == [
+    "S!B3: the total is 5, but there are no figures to add",
+    "S!D3: the total is #REF!, but the sum of D2 is 2",
+  ]
+}
+
+test "a clock, or a remark that mentions a total, is a shipment" {
+  report = report_of("品名 | 数量 | 備考\n鋼材 | 1\n銅線 | 5\n鉄板 | 9 | 2便合計\n置時計 | 2")
+  expect shipments(report).size == 4 and report.totals.is_empty()
+}
+
+test "a label that's merged from a total down over shipments is data" {
+  report = report_of("港 | 品名 | 数量\n横浜 | 計 | 6\n^ | 鋼材 | 1\n^ | 銅線 | 5")
+  expect cells_classed(report, "total") == "B2 C2"
+  expect shipments(report) == ["港=横浜, 品名=鋼材, 数量=1", "港=横浜, 品名=銅線, 数量=5"]
+}
+
+test "the subtotal of an empty group covers nothing" {
+  report =
+    report_of("品名 | 数量\n鋼材 | 4\n小計 | 4\n小計 | 0\n小計 |\n小計 |\n銅線 | 1\n合計 | 5")
+  expect totals(report) == ["B3 agrees B2", "B4 nothing_to_add", "B8 agrees B2 B7"]
+  expect report.problems() == []
+}
