@@ -19,8 +19,19 @@ pub data Entry { cell: Cell, source: Cell, column: Size, straddles: Bool }
 // The lines from `start` up to `end`, by their indexes.
 pub data Run { start: Size, end: Size }
 
+// What showed a line to be a total. A line's `layout` is its rules, or its likeness to other
+// totals.
+pub type Evidence = label | arithmetic | layout
+
+// Why a line that's kept as a shipment may really be a total.
+pub table Doubt   | message: Str {
+  adds_up         | "its figures are the sum of the rows above"
+  ends_like_total | "its label ends in 計"
+  unlabeled       | "it has figures and no label"
+}
+
 // A total is the sum of the shipments in the runs that it `covers`.
-pub data Total { label: Cell?, level: Level, covers: List<Run> }
+pub data Total { label: Cell?, level: Level, evidence: Evidence, covers: List<Run> }
 
 pub type LineKind = shipment | total(Total) | section | note
 
@@ -31,6 +42,7 @@ pub data Line {
   entries: List<Entry>,
   kind: LineKind = :shipment,
   sections: List<Cell> = [],
+  doubt: Doubt? = none,
 }
 
 pub data Grid { columns: List<Column>, lines: List<Line> }

@@ -4,7 +4,7 @@ import ./area { Area, list_areas }
 import ./cell { Cell, bounds_of, read_cell }
 import ./classes { Verdict }
 import ./export { Sheet }
-import ./grid { Entry, Line }
+import ./grid { Evidence, Line }
 import ./tables { Table }
 import ./totals { CheckedTotal }
 
@@ -20,6 +20,7 @@ pub data Row {
   source: Area,
   text: Text,
   number: Text?,
+  doubt: Text?,
 }
 
 pub type Status = agrees | mismatch | unreadable | nothing_to_add | not_a_sum
@@ -30,6 +31,7 @@ pub data TotalRow {
   sheet: Text,
   table: Area,
   label: Text?,
+  recognized_by: Evidence,
   heading: Text,
   cell: Area,
   text: Text,
@@ -76,7 +78,12 @@ pub fn convert(sheets: [Sheet]) -> Report {
 
 // Says what a person should look at before the rows are trusted.
 pub fn Report.problems(self) -> List<Text> {
+  doubts = @rows.chunks_by(row => (row.sheet[..], row.shipment)).filter_map(rows => {
+    "{rows[0].sheet}!{rows[0].shipment}: kept as a shipment, but it may be a total: {try rows[0].doubt}"
+  })
+
   @totals.filter_map(total => total.problem())
+    + doubts
     + @unplaced.map(each => "{each.sheet}!{each.cell}: couldn't place {each.text}: {each.reason}")
 }
 
@@ -138,6 +145,7 @@ fn rows_in(sheet: Str, table: Table, line: Line) -> List<Row> {
         source: entry.source.at,
         text: entry.source.text,
         number: if column.role == :code { none } else { number_in(entry.source) },
+        doubt: line.doubt.map(doubt => Text(doubt.message)),
       })
     }
 
@@ -160,6 +168,7 @@ fn total_row(sheet: Str, table: Table, total: CheckedTotal) -> TotalRow {
     sheet,
     table: table.at,
     label: total.label?.text,
+    recognized_by: total.evidence,
     heading: path_of(table.columns[total.entry.column].headings),
     cell: total.entry.cell.at,
     text: total.entry.source.text,

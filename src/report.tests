@@ -18,6 +18,7 @@ test "a value comes with its headings and its address" {
     source: area("C3"),
     text: "1,200",
     number: "1200",
+    doubt: none,
   }
 
   expect report.cells.has(Classified {

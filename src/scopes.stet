@@ -13,6 +13,8 @@ pub type History {
   end: Size = 0,
   // For each rank, the index of the line after the latest total of that rank or a higher one.
   starts: List<Size> = List.filled(whole_table + 1, 0),
+  // The index of the line after the latest shipment that may have been a total.
+  after_doubt: Size = 0,
   // The name that each column last had. It's only used to group lines, and is never exported.
   names: Map<Int, Text> = Map(),
   runs_by_name: Map<Text, List<Run>> = Map(),
@@ -54,6 +56,7 @@ pub fn History.add_shipment(edit self, index: Size, line: Line, columns: [Column
   }
 
   @end = index + 1
+  if line.doubt is not none { @after_doubt = @end }
 }
 
 pub fn History.add_total(edit self, index: Size, rank: Rank) {
@@ -82,6 +85,11 @@ pub fn History.candidates(self, level: Level, name: Str?) -> List<Scope> {
       clipped = since.map(run => Run { start: max(run.start, start), end: run.end })
       named.push(Scope { runs: clipped, rank: max(level.rank, min(rank, 2)) })
     }
+  }
+
+  // One total that was missed mustn't hide all those after it.
+  if level == :plain and @starts[1] < @after_doubt < @end {
+    plain.insert(1, Scope { runs: [Run { start: @after_doubt, end: @end }], rank: 1 })
   }
 
   named + plain

@@ -1,9 +1,9 @@
 // Picks out the totals among a table's lines. Ditto marks are resolved in the same pass, since a
 // mark looks past a total, and a total's sum depends on the marks above it.
 import ./dittos
-import ./grid { Column, Entry, Line, Run, Total }
+import ./grid { Column, Doubt, Entry, Evidence, Line, Run, Total }
 import ./scopes { History }
-import ./total_labels { TotalLabel, bare_name, total_label }
+import ./total_labels { Level, TotalLabel, bare_name, total_label }
 
 // Every line that isn't a section or a note comes in as a shipment.
 pub fn find_totals(edit lines: List<Line>, columns: [Column]) {
@@ -21,6 +21,7 @@ type Reader {
   last_shipment: List<Entry> = [],
   // The line just above, if it's a total.
   total_above: Line? = none,
+  has_unlabeled_totals: Bool = false,
 }
 
 data Labeled { entry: Entry, label: TotalLabel }
@@ -32,19 +33,72 @@ fn Reader.read(edit self, index: Size, edit line: Line) {
     if @find_label(as_total) is not none { line.entries = as_total }
   }
 
-  found = @find_label(line.entries)
-  if found is some(labeled)
-      and (labeled.label.is_certain or @history.has_name(labeled.label.name)) {
-    return @add_total(index, edit line, labeled)
+  labeled = @find_label(line.entries)
+  match @judge(line, labeled) {
+    :total(evidence) => @add_total(index, edit line, labeled, evidence)
+    :shipment(doubt) => {
+      line.doubt = doubt
+      @history.add_shipment(index, line, @columns)
+      @last_shipment = line.entries
+      @total_above = none
+    }
   }
-
-  @history.add_shipment(index, line, @columns)
-  @last_shipment = line.entries
-  @total_above = none
 }
 
-fn Reader.add_total(edit self, index: Size, edit line: Line, labeled: Labeled) {
-  level = labeled.label.level
+type Judgment = total(Evidence) | shipment(Doubt?)
+
+// Round figures often add up by chance, so arithmetic only makes a total of a line that's also
+// unlike the shipments above it. Any other line that adds up is kept, and is put in doubt.
+fn Reader.judge(self, line: Line, labeled: Labeled?) -> Judgment {
+  if labeled?.label is some(label) and (label.is_certain or @history.has_name(label.name)) {
+    return :total(:label)
+  }
+
+  fits = @history.candidates(:plain, none).map(scope => @history.fit(line, @columns, scope))
+  mostly_adds_up = fits.any(fit => fit.convincing > 0 and 2 * fit.agreeing >= fit.stated)
+  wholly_adds_up = fits.any(fit => fit.convincing > 0 and fit.agreeing == fit.stated)
+  labels = line.entries.filter(entry => @is_label(entry) and entry.cell.at.top == line.row)
+
+  if labels.is_empty()
+      and @drops_a_label(line)
+      and line.entries.any(entry => entry.source.is_figure()) {
+    if mostly_adds_up { return :total(:arithmetic) }
+    if @has_unlabeled_totals or @is_under_double_rule(line) { return :total(:layout) }
+    if not line.entries.any(entry => @is_label(entry)) { return :shipment(:unlabeled) }
+  }
+
+  if labels is [only] and (labeled is not none or only.straddles) {
+    if mostly_adds_up { return :total(:arithmetic) }
+    if labeled is not none { return :shipment(:ends_like_total) }
+  }
+
+  :shipment(if wholly_adds_up { :adds_up } else { none })
+}
+
+fn Reader.is_label(self, entry: Entry) -> Bool {
+  @columns[entry.column].holds_labels() or (entry.source.is_words() and entry.straddles)
+}
+
+// Whether the line is blank where the shipment above has a label of its own.
+fn Reader.drops_a_label(self, line: Line) -> Bool {
+  @last_shipment.any(entry => @is_label(entry) and line.entry_in(entry.column) is none)
+}
+
+fn Reader.is_under_double_rule(self, line: Line) -> Bool {
+  line.entries.any(entry => entry.cell.at.top == line.row and entry.cell.borders.top == :double)
+    or @last_shipment.any(
+      entry => entry.cell.at.bottom + 1 == line.row and entry.cell.borders.bottom == :double
+    )
+}
+
+fn Reader.add_total(
+  edit self,
+  index: Size,
+  edit line: Line,
+  labeled: Labeled?,
+  evidence: Evidence,
+) {
+  level: Level = labeled?.label.level else :plain
   if @total_above is some(above) {
     // A ditto among a total's figures repeats the total that's just above it.
     for edit entry in line.entries {
@@ -62,7 +116,10 @@ fn Reader.add_total(edit self, index: Size, edit line: Line, labeled: Labeled) {
   scope = @history.best(line, @columns, candidates)
   if level is not :running | :figure { @history.add_total(index, scope?.rank else level.rank) }
 
-  line.kind = :total(Total { label: labeled.entry.source, level, covers: scope?.runs else [] })
+  label = labeled?.entry.source
+    else line.entries.first_where(entry => entry.straddles and entry.source.is_words())?.source
+  line.kind = :total(Total { label, level, evidence, covers: scope?.runs else [] })
+  if label is none { @has_unlabeled_totals = true }
   @total_above = line
 }
 
@@ -95,8 +152,8 @@ fn Reader.is_breakdown(self, total: [Entry]) -> Bool {
 }
 
 // The group is named in the label, or else in a cell beside it.
-fn Reader.group_name(self, line: Line, labeled: Labeled) -> Text? {
-  if @history.has_name(labeled.label.name) { return labeled.label.name }
+fn Reader.group_name(self, line: Line, labeled: Labeled?) -> Text? {
+  if labeled?.label.name is some(name) and @history.has_name(name) { return name }
   line.entries
     .filter(entry => @columns[entry.column].holds_labels())
     .map(entry => Text(bare_name(entry.source.key)))

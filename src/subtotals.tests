@@ -1,3 +1,5 @@
+import ./drawing
+import ./report { convert }
 import ./summary { cells_classed, report_of, shipments, totals }
 
 test "a subtotal covers its own group, and the total covers every shipment" {
@@ -103,4 +105,61 @@ test "the subtotal of an empty group covers nothing" {
     report_of("品名 | 数量\n鋼材 | 4\n小計 | 4\n小計 | 0\n小計 |\n小計 |\n銅線 | 1\n合計 | 5")
   expect totals(report) == ["B3 agrees B2", "B4 nothing_to_add", "B8 agrees B2 B7"]
   expect report.problems() == []
+}
+
+test "a line with no label that adds up is a total" {
+  report = report_of("""
+    品名 | 数量 | 金額
+    鋼材 | 1    | 100
+    銅線 | 5    | 300
+         | 6    | 400
+    鉄板 | 2    | 50
+    亜鉛 | 7    | 70
+         | 9    | 121
+         | 15   | 520
+    """)
+  expect shipments(report).size == 4
+  expect report.totals.all(total => total.recognized_by == :arithmetic)
+  expect report.problems()
+    == ["S!C7: the total is 121, but the sum of C5:C6 is 120, a difference of 1"]
+}
+
+test "a line with no label that doesn't add up is a total if its table has others" {
+  report = report_of("品名 | 数量\n鋼材 | 1\n銅線 | 5\n | 6\n鉄板 | 2\n亜鉛 | 7\n | 10")
+  expect totals(report) == ["B4 agrees B2:B3", "B7 mismatch B5:B6"]
+}
+
+test "a line with no label that doesn't add up is a total under a double rule, or else in doubt" {
+  var sheet = drawing.draw("品名 | 数量\n鋼材 | 1\n銅線 | 5\n | 7\n鉄板 | 2\n亜鉛 | 8\n | 10")
+  doubted = convert([sheet])
+  expect totals(doubted) == ["B7 agrees B5:B6"]
+  expect doubted.problems()
+    == ["S!A4:B4: kept as a shipment, but it may be a total: it has figures and no label"]
+
+  sheet.cells[7].borders.top = :double
+  expect totals(convert([sheet])) == ["B4 mismatch B2:B3", "B7 agrees B5:B6"]
+}
+
+test "a label that ends in 計 needs arithmetic to make it a total" {
+  expect totals(report_of("港 | 数量\n横浜 | 1\n川崎 | 5\n関東計 | 6")) == ["B4 agrees B2:B3"]
+
+  gauge = report_of("品名 | 数量\n鋼材 | 4\n照度計 | 4")
+  expect gauge.totals.is_empty() and gauge.rows[3].doubt == "its label ends in 計"
+  expect report_of("港 | 品名 | 数量\n横浜 | 鋼材 | 4\n神戸 | 照度計 | 9").problems() == []
+}
+
+test "a name that's merged across the labels is a total if it adds up" {
+  expect totals(report_of("港 | 品名 | 数量\n横浜 | 鋼材 | 1\n川崎 | 銅線 | 5\n関東 | < | 6"))
+    == ["C4 agrees C2:C3"]
+}
+
+test "a shipment that adds up by chance is kept, and put in doubt" {
+  report = report_of(
+    each(
+      "港 | 品名 | 数量\n横浜 | 鋼材 | 10\n横浜 | 銅線 | 20\n | 鉄板 | 30",
+      "品名 | 数量\n鋼材 | 10\n^ | 20\n^ | 30",
+    )
+  )
+  expect shipments(report).size == 3 and report.totals.is_empty()
+  expect report.rows.last()?.doubt == "its figures are the sum of the rows above"
 }

@@ -1,11 +1,11 @@
 // Checks each figure of each total against the cells that it covers.
 import ./cell { Cell }
 import ./checks { Check, Term }
-import ./grid { Entry, Line, Run }
+import ./grid { Entry, Evidence, Run }
 import ./tables { Table }
 
 // `check` is none for a figure that isn't a sum, such as an average or a unit price.
-pub data CheckedTotal { entry: Entry, label: Cell?, check: Check? }
+pub data CheckedTotal { entry: Entry, label: Cell?, evidence: Evidence, check: Check? }
 
 pub fn check_totals(table: Table) -> List<CheckedTotal> {
   var checked = List<CheckedTotal>()
@@ -22,7 +22,7 @@ pub fn check_totals(table: Table) -> List<CheckedTotal> {
         none
       }
 
-      checked.push(CheckedTotal { entry, label: total.label, check })
+      checked.push(CheckedTotal { entry, label: total.label, evidence: total.evidence, check })
     }
   }
 
