@@ -87,8 +87,8 @@ fn verdicts_in(table: Table) -> List<Verdict> {
 }
 
 pub fn class_of(kind: LineKind, column: Column, entry: Entry) -> Class {
-  // Only a shipment has data.
-  claim if result is :data { kind is :shipment }
+  // Only a shipment has data, and none of it is in a column of totals.
+  claim if result is :data { kind is :shipment and column.total is none }
 
   match kind {
     :shipment => class_in_shipment(column, entry)
@@ -104,7 +104,7 @@ fn class_in_shipment(column: Column, entry: Entry) -> Class {
   match column.role {
     :row_heading => :heading
     :unheaded => if entry.cell.is_remark() { :note } else { :unplaced(:no_heading) }
-    :code | :label | :amount | :rate => :data
+    :code | :label | :amount | :rate => if column.total is none { :data } else { :total }
   }
 }
 

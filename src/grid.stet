@@ -2,6 +2,7 @@
 // columns, since a form may merge several of those for every cell.
 import ./area { RowNumber }
 import ./cell { Cell, rows_of }
+import ./checks { Term }
 import ./headings { Heading }
 import ./total_labels { Level }
 import ./vocabulary { Meaning, meaning_of }
@@ -10,7 +11,15 @@ import ./vocabulary { Meaning, meaning_of }
 pub type Role = row_heading | unheaded | code | label | amount | rate
 
 // `headings` go from the top down.
-pub data Column { left: Int, headings: List<Cell> = [], role: Role = :label }
+pub data Column {
+  left: Int,
+  headings: List<Cell> = [],
+  role: Role = :label,
+  total: ColumnTotal? = none,
+}
+
+// `covers` has the indexes of the columns that it adds up.
+pub data ColumnTotal { label: Cell, evidence: Evidence, covers: List<Int> }
 
 // A cell's place in a line. One that straddles is under several headings, and `column` is the
 // first. `source` holds the value, and is the cell itself unless that's a ditto mark.
@@ -47,8 +56,15 @@ pub data Line {
 
 pub data Grid { columns: List<Column>, lines: List<Line> }
 
+// The lowest heading that means something decides. But the columns under 仕向地 or 日付 are each
+// one place or one day, and don't hold names or dates.
 pub fn Column.meaning(self) -> Meaning? {
-  @headings.filter_map(cell => meaning_of(cell.key)).last()
+  for depth, heading in reverse @headings {
+    meaning = meaning_of(heading.key) else continue
+    if depth == @headings.size - 1 or meaning is not :name | :code | :unit_name { return meaning }
+  }
+
+  none
 }
 
 pub fn Column.holds_labels(self) -> Bool { @role is :row_heading | :code | :label }
@@ -60,6 +76,15 @@ pub fn Line.total(self) -> read Total? {
 pub fn Line.entry_in(self, column: Int) -> read Entry? {
   entry = try @entries.get(@entries.partition_point(each => each.column < column))
   if entry.column == column { entry } else { none }
+}
+
+// A figure that's merged across columns can't be added to any one of them.
+pub fn Entry.term(self) -> Term {
+  Term { at: @cell.at, content: if @straddles { :words } else { @source.content } }
+}
+
+pub fn Line.terms_in(self, columns: [Int]) -> List<Term> {
+  columns.filter_map(column => @entry_in(column)?.term())
 }
 
 pub fn arrange(headings: [Heading], body: [Cell]) -> Grid {

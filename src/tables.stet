@@ -4,6 +4,7 @@ import ./cell { Cell, bounds_of }
 import ./grid { Column, Grid, Line }
 import ./headings
 import ./lines
+import ./total_columns
 
 pub data Table {
   at: Area,
@@ -18,11 +19,15 @@ pub fn read_table(block: [Cell]) -> Table? {
   arranged = grid.arrange(parts.headings, parts.body)
   if not is_table(arranged) { return none }
 
+  var columns = copy arranged.columns
+  body = lines.read_lines(arranged)
+  total_columns.find_total_columns(edit columns, body)
+
   heading_cells = parts.headings.map(heading => heading.cell) + parts.repeated_headings
   Table {
     at: bounds_of(heading_cells).joined(bounds_of(parts.body)),
-    columns: arranged.columns,
-    lines: lines.read_lines(arranged),
+    columns,
+    lines: body,
     headings: heading_cells,
     notes: parts.notes,
   }

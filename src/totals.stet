@@ -1,32 +1,53 @@
 // Checks each figure of each total against the cells that it covers.
 import ./cell { Cell }
 import ./checks { Check, Term }
-import ./grid { Entry, Evidence, Run }
+import ./grid { Entry, Evidence, Line, Run }
 import ./tables { Table }
 
 // `check` is none for a figure that isn't a sum, such as an average or a unit price.
-pub data CheckedTotal { entry: Entry, label: Cell?, evidence: Evidence, check: Check? }
+pub data CheckedTotal { entry: Entry, label: Cell?, evidence: Evidence, check: Check? = none }
 
 pub fn check_totals(table: Table) -> List<CheckedTotal> {
   var checked = List<CheckedTotal>()
   for line in table.lines {
-    total = line.total() else continue
     for entry in line.entries {
-      role = table.columns[entry.column].role
-      is_label = entry.source.at == total.label?.at
-      if role is not :amount | :rate or entry.straddles or is_label { continue }
-
-      check = if role == :amount and total.level != :figure {
-        some(checks.check(entry.source.content, terms_down(table, total.covers, entry.column)))
-      } else {
-        none
+      if not entry.straddles and check_entry(table, line, entry) is some(total) {
+        checked.push(total)
       }
-
-      checked.push(CheckedTotal { entry, label: total.label, evidence: total.evidence, check })
     }
   }
 
   checked
+}
+
+// Where a line of totals crosses a column of them, the figure is checked down its column.
+fn check_entry(table: Table, line: Line, entry: Entry) -> CheckedTotal? {
+  column = table.columns[entry.column]
+  stated = entry.source.content
+  match line.kind {
+    :total(total) => {
+      if column.holds_labels() or column.role == :unheaded or entry.source.at == total.label?.at {
+        return none
+      }
+
+      var checked = CheckedTotal { entry, label: total.label, evidence: total.evidence }
+      if column.role == :amount and total.level != :figure {
+        checked.check = checks.check(stated, terms_down(table, total.covers, entry.column))
+      }
+
+      checked
+    }
+    :shipment => {
+      total = try column.total
+      var checked = CheckedTotal { entry, label: total.label, evidence: total.evidence }
+      if column.role == :amount {
+        checked.check = checks.check(stated, line.terms_in(total.covers))
+      }
+
+      checked
+    }
+    :section | :note => none
+  }
 }
 
 fn terms_down(table: Table, runs: [Run], column: Int) -> List<Term> {
@@ -34,15 +55,10 @@ fn terms_down(table: Table, runs: [Run], column: Int) -> List<Term> {
   for run in runs {
     for line in table.lines[run.start..run.end] {
       if line.kind is :shipment and line.entry_in(column) is some(entry) {
-        terms.push(term_of(entry))
+        terms.push(entry.term())
       }
     }
   }
 
   terms
-}
-
-// A figure that's merged across columns can't be added to any one of them.
-fn term_of(entry: Entry) -> Term {
-  Term { at: entry.cell.at, content: if entry.straddles { :words } else { entry.source.content } }
 }

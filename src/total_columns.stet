@@ -1,0 +1,118 @@
+// Picks out the columns that total other columns.
+import ./checks
+import ./grid { Column, ColumnTotal, Line }
+import ./total_labels { Level, total_label }
+import ./vocabulary { unit_in_heading }
+
+pub fn find_total_columns(edit columns: List<Column>, lines: [Line]) {
+  shipments = lines.filter(line => line.kind is :shipment)
+  marks = columns.map(column => mark_of(column))
+  for index, mark in marks {
+    if mark is some(found) and columns[index].role == :amount {
+      columns[index].total = read_total(index, found, columns, marks, shipments)
+    }
+  }
+
+  // A unit price under 合計 belongs to the total too, though it isn't a sum.
+  labels = columns.filter_map(column => column.total?.label)
+  for edit column in columns {
+    if column.role == :rate
+        and labels.first_where(label => column.headings.has(label)) is some(label) {
+      column.total = ColumnTotal { label, evidence: :label, covers: [] }
+    }
+  }
+}
+
+// Where a total's label is among a column's headings. `measure` has the keys of those below it, as
+// 数量 is below 合計.
+data Mark { depth: Size, level: Level, is_certain: Bool, measure: List<Text> }
+
+fn mark_of(column: Column) -> Mark? {
+  for depth, heading in column.headings {
+    label = total_label(heading) else continue
+    if label.level is :running | :figure { continue }
+    measure = keys_of(column, depth + 1)
+    return Mark { depth, level: label.level, is_certain: label.is_certain, measure }
+  }
+
+  none
+}
+
+fn keys_of(column: Column, depth: Size) -> List<Text> {
+  column.headings[depth..].filter(cell => not is_only_a_unit(cell.text)).map(cell => cell.key)
+}
+
+fn is_only_a_unit(text: Str) -> Bool {
+  unit_in_heading(text) is not none and vocabulary.split_brackets(text) is ("", _) | (_, none)
+}
+
+// A label isn't enough, since 合計 also heads a quantity times a price, which is the shipment's
+// own.
+fn read_total(
+  index: Size,
+  mark: Mark,
+  columns: [Column],
+  marks: [Mark?],
+  shipments: [Line],
+) -> ColumnTotal? {
+  leftward = List.filled_by(index, step => index - 1 - step)
+  rightward = List.filled_by(columns.size - index - 1, step => index + 1 + step)
+  var candidates = candidates_among(leftward, index, mark, columns, marks)
+  follows_price = mark.depth == 0 and columns.get(index - 1)?.role == :rate
+  if candidates.is_empty() and not follows_price {
+    candidates = candidates_among(rightward, index, mark, columns, marks)
+  }
+
+  covers = try candidates.min_by(each => -count_agreeing(index, each, shipments))
+  label = columns[index].headings[mark.depth]
+  if mark.is_certain and covers.size >= 2 { return ColumnTotal { label, evidence: :label, covers } }
+
+  stated = shipments.count(line => line.entry_in(index)?.source.is_figure() == true)
+  adds_up = 2 * count_agreeing(index, covers, shipments) > stated
+  if adds_up and (mark.is_certain or covers.size >= 2) {
+    ColumnTotal { label, evidence: :arithmetic, covers }
+  } else {
+    none
+  }
+}
+
+// Returns the sets of columns that a total could cover, with the likeliest first. They're under the
+// same headings as its label, and measure the same thing. `others` start from the nearest.
+fn candidates_among(
+  others: [Int],
+  index: Size,
+  mark: Mark,
+  columns: [Column],
+  marks: [Mark?],
+) -> List<List<Int>> {
+  parent = columns[index].headings[..mark.depth]
+  var candidates = List<List<Int>>(), covers = List<Int>(), meaning = columns[index].meaning()
+  for other in others {
+    column = columns[other]
+    if column.headings.first_items(mark.depth) != parent { break }
+    if column.role == :rate and mark.measure.is_empty() and meaning is none { break }
+    if column.role != :amount { continue }
+    if keys_of(column, 0).last_items(mark.measure.size) != mark.measure { continue }
+
+    if marks[other] is some(inner) and (inner.is_certain or column.total is not none) {
+      ends_group = inner.depth == mark.depth and inner.level.rank >= mark.level.rank
+      if ends_group and covers.size > (candidates.last()?.size else 0) {
+        candidates.push(covers.sorted())
+        if mark.level != :plain { return candidates }
+      }
+    } else if meaning is none or column.meaning() is none or column.meaning() == meaning {
+      covers.push(other)
+      meaning = meaning else column.meaning()
+    }
+  }
+
+  if covers.size > (candidates.last()?.size else 0) { candidates.push(covers.sorted()) }
+  candidates
+}
+
+fn count_agreeing(index: Size, covers: [Int], shipments: [Line]) -> Int {
+  shipments.count(line => {
+    stated = line.entry_in(index) else return false
+    checks.check(stated.source.content, line.terms_in(covers)).outcome is :agrees(_)
+  })
+}

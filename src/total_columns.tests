@@ -1,0 +1,55 @@
+import ./summary { cells_classed, report_of, shipments, totals }
+
+test "a column of totals is checked across, and isn't exported" {
+  report = report_of("""
+    品名 | 4月 | 5月 | 計
+    鋼材 | 1   | 5   | 6
+    銅線 | 20  |     | 21
+    合計 | 21  | 5   | 27
+    """)
+  expect shipments(report) == ["品名=鋼材, 4月=1, 5月=5", "品名=銅線, 4月=20"]
+  expect totals(report)
+    == ["D2 agrees B2:C2", "D3 mismatch B3", "B4 agrees B2:B3", "C4 agrees C2", "D4 agrees D2:D3"]
+  expect cells_classed(report, "total") == "D2 D3 A4 B4 C4 D4"
+}
+
+test "each measure under a total adds up its own kind" {
+  report = report_of("""
+    品名 | 4月  | <    | 5月  | <    | 合計 | <    | <
+    ^    | 数量 | 金額 | 数量 | 金額 | 数量 | 金額 | 単価
+    鋼材 | 1    | 100  | 3    | 300  | 4    | 400  | 100
+    """)
+  expect totals(report) == ["F3 agrees B3 D3", "G3 agrees C3 E3", "H3 not_a_sum"]
+}
+
+test "totals nest, under a heading or along a row" {
+  nested = report_of("""
+    品名 | 国内 | <    | <      | 海外 | <  | 合計
+    ^    | 東京 | 大阪 | 国内計 | 上海 | 計 | ^
+    鋼材 | 1    | 5    | 6      | 20   | 20 | 26
+    """)
+  expect totals(nested) == ["D3 agrees B3:C3", "F3 agrees E3", "G3 agrees B3:C3 E3"]
+
+  flat = report_of(
+    "品名 | 4月 | 5月 | 小計 | 6月 | 7月 | 小計 | 計\n鋼材 | 1 | 5 | 6 | 20 | 30 | 50 | 56"
+  )
+  expect totals(flat) == ["D2 agrees B2:C2", "G2 agrees E2:F2", "H2 agrees B2:C2 E2:F2"]
+}
+
+test "a total may come before its columns" {
+  expect totals(report_of("品名 | 合計 | 陸 | 海\n鋼材 | 7 | 1 | 5")) == ["B2 mismatch C2:D2"]
+}
+
+test "a 合計 that's a quantity times a price is data, and one with tax adds only money" {
+  expect shipments(report_of("品名 | 数量 | 単価 | 合計\n鋼材 | 2 | 50 | 100"))
+    == ["品名=鋼材, 数量=2, 単価=50, 合計=100"]
+  expect report_of("品名 | 数量 | 単価 | 合計 | 運賃 | 保険料\n鋼材 | 2 | 50 | 100 | 7 | 1").totals
+    == []
+  expect totals(report_of("品名 | 数量 | 金額 | 消費税 | 合計\n鋼材 | 2 | 100 | 10 | 110"))
+    == ["E2 agrees C2:D2"]
+}
+
+test "columns under a heading such as 仕向地 still hold amounts" {
+  report = report_of("品名 | 仕向地 | < | 計\n^ | 釜山 | 上海 | ^\n鋼材 | 1 | 5 | 6")
+  expect totals(report) == ["D3 agrees B3:C3"]
+}
