@@ -1,6 +1,7 @@
 // Divides a sheet into blocks that may be tables, and the loose cells around them. It cuts along
 // empty rows and columns, peels off titles and footnotes, and repeats until nothing more comes off.
 import ./cell { Cell, bounds_of, filled, is_heading_row, rows_of }
+import ./seams
 import ./total_labels { is_certain_total }
 
 // Each block is in reading order, and keeps its blank cells for the sake of their borders.
@@ -24,7 +25,11 @@ pub fn find_blocks(take cells: List<Cell>) -> Layout {
 
 // Returns none if the group is all one block. Otherwise each part is smaller than the group.
 fn divide(group: [Cell]) -> Layout? {
-  cut_at_gaps(group, :rows) else cut_at_gaps(group, :columns) else peel_margins(group)
+  cut_at_gaps(group, :rows)
+    else cut_at_gaps(group, :columns)
+    else peel_margins(group)
+    else cut_at_seams(group, :columns, seams.side_seams(group))
+    else cut_at_seams(group, :rows, seams.level_seams(group))
 }
 
 type Axis = rows | columns
@@ -79,6 +84,17 @@ fn cut_at_gaps(group: [Cell], axis: Axis) -> Layout? {
   if layout.blocks.size == 1 and layout.loose.all(cell => cell.is_blank()) { return none }
   for edit block in layout.blocks { block.sort_by(cell => (cell.at.top, cell.at.left)) }
   layout
+}
+
+// Each of `starts` is the first row or column of a piece, and they're in order.
+fn cut_at_seams(group: [Cell], axis: Axis, starts: [Int]) -> Layout? {
+  if starts.is_empty() { return none }
+  var blocks = List.filled(starts.size + 1, List<Cell>())
+  for cell in group {
+    blocks[starts.partition_point(start => start <= axis.span(cell).first)].push(cell)
+  }
+
+  Layout { blocks }
 }
 
 // Returns the runs of rows or columns that are in use, in order.

@@ -66,3 +66,40 @@ test "a heading over some of the columns isn't taken for a title" {
 test "a sheet with nothing in it has no blocks" {
   expect layout_of(draw(each("", " | \n | "), ruled: ["A1:B2"])) == ";"
 }
+
+test "tables that touch side by side are cut where the first heading comes again" {
+  sheet = draw(
+    """
+      横浜 | <    | 神戸 | <
+      品名 | 数量 | 品名 | 数量
+      鋼材 | 10   | 銅線 | 5
+      小計 | 10   | 鉄板 | 6
+      """,
+    ruled: ["A1:D4"],
+  )
+  expect layout_of(sheet) == "A2:B4 C2:D4; A1:B1 C1:D1"
+  expect layout_of(draw("4月 | < | 5月 | <\n数量 | 金額 | 数量 | 金額\n1 | 50 | 3 | 70"))
+    == "A1:D3;"
+}
+
+test "tables that touch top to bottom are cut at new headings, but not at a new page" {
+  sheet = draw("""
+    品名 | 数量
+    鋼材 | 10
+    品名 | 数量
+    銅線 | 5
+    合計 | 15
+    品名 | 数量
+    鉄板 | 1
+    品名 | 重量
+    亜鉛 | 2
+    神戸 | <
+    品名 | 重量
+    鉛   | 3
+    """)
+  expect layout_of(sheet) == "A1:B5 A6:B7 A8:B9 A11:B12; A10:B10"
+}
+
+test "a total belongs to the table above it, however far down the form it's printed" {
+  expect layout_of(draw("品名 | 数量\n鋼材 | 10\n\n\n\n合計 | 10")) == "A1:B6;"
+}
