@@ -1,6 +1,7 @@
 // Gives every nonempty cell of a sheet its one class.
 import ./area { Area }
 import ./blocks
+import ./captions
 import ./cell { Cell, filled }
 import ./grid { Column, Entry, LineKind }
 import ./tables { Table }
@@ -15,8 +16,8 @@ pub table Reason | message: Str {
   straddles      | "it's merged across columns that have different headings"
 }
 
-// `table` is the one that the cell is part of.
-pub data Verdict { cell: Cell, class: Class, table: Area? = none }
+// `tables` has the one that the cell is part of, or those that a note stands by.
+pub data Verdict { cell: Cell, class: Class, tables: List<Area> = [] }
 
 pub data Reading { tables: List<Table>, verdicts: List<Verdict> }
 
@@ -37,12 +38,28 @@ pub fn classify(cells: [Cell]) -> Reading {
     }
   }
 
+  attach_notes(edit verdicts, edit found)
   verdicts.sort_by(verdict => (verdict.cell.at.top, verdict.cell.at.left))
   if verdicts.map(verdict => verdict.cell.at) != filled(cells).map(cell => cell.at) {
     panic("a cell was lost or classified twice")
   }
 
   Reading { tables: found, verdicts }
+}
+
+fn attach_notes(edit verdicts: List<Verdict>, edit found: List<Table>) {
+  areas = found.map(table => table.at)
+  for edit verdict in verdicts {
+    if verdict.class != :note { continue }
+    near: List<Int> = if verdict.tables is [own] {
+      [areas.find(own) else panic("a note's table was found")]
+    } else {
+      captions.tables_near(verdict.cell.at, areas)
+    }
+
+    verdict.tables = near.map(index => areas[index])
+    for index in near { found[index].captions.push(verdict.cell) }
+  }
 }
 
 fn looks_like_data(cell: Cell) -> Bool { cell.content is :figure(_) | :ditto }
@@ -61,9 +78,9 @@ fn verdicts_without_table(cells: [Cell]) -> List<Verdict> {
 }
 
 fn verdicts_in(table: Table) -> List<Verdict> {
-  var verdicts = table.headings.map(cell => Verdict { cell, class: :heading, table: table.at })
+  var verdicts = table.headings.map(cell => Verdict { cell, class: :heading, tables: [table.at] })
   for cell in table.notes {
-    verdicts.push(Verdict { cell, class: :note, table: table.at })
+    verdicts.push(Verdict { cell, class: :note, tables: [table.at] })
   }
 
   // A label that's merged down over several lines is classed by the first shipment among them.
@@ -78,7 +95,7 @@ fn verdicts_in(table: Table) -> List<Verdict> {
         }
 
         class = class_of(line.kind, table.columns[entry.column], entry)
-        verdicts.push(Verdict { cell: entry.cell, class, table: table.at })
+        verdicts.push(Verdict { cell: entry.cell, class, tables: [table.at] })
       }
     }
   }

@@ -1,17 +1,20 @@
 // The output: flat lists of records, each of which suits one database table.
 import json { Json }
 import ./area { Area, list_areas }
+import ./captions
 import ./cell { Cell, bounds_of, read_cell }
 import ./classes { Verdict }
 import ./export { Sheet }
-import ./grid { Evidence, Line }
+import ./grid { Entry, Evidence, Line }
 import ./tables { Table }
 import ./totals { CheckedTotal }
+import ./value_units { ColumnUnits }
 
 // One value of a shipment. A blank has no row. `number` is text so that no reader rounds it.
 pub data Row {
   sheet: Text,
   table: Area,
+  title: Text?,
   shipment: Area,
   row_headings: Text,
   heading: Text,
@@ -20,6 +23,8 @@ pub data Row {
   source: Area,
   text: Text,
   number: Text?,
+  unit: Text?,
+  unit_cell: Area?,
   doubt: Text?,
 }
 
@@ -36,6 +41,7 @@ pub data TotalRow {
   cell: Area,
   text: Text,
   number: Text?,
+  unit: Text?,
   status: Status,
   sum: Text?,
   difference: Text?,
@@ -43,7 +49,7 @@ pub data TotalRow {
   left_out: Text,
 }
 
-pub data Note { sheet: Text, table: Area?, cell: Area, text: Text }
+pub data Note { sheet: Text, tables: Text, cell: Area, text: Text }
 pub data Unplaced { sheet: Text, table: Area?, cell: Area, text: Text, reason: Text }
 
 // `text` is exactly as it was in the export.
@@ -63,13 +69,7 @@ pub fn convert(sheets: [Sheet]) -> Report {
   var report = Report {}
   for sheet in sheets {
     reading = classes.classify(sheet.cells.map(cell => read_cell(cell)))
-    for table in reading.tables {
-      for line in table.lines { report.rows.append(rows_in(sheet.name, table, line)) }
-      for total in totals.check_totals(table) {
-        report.totals.push(total_row(sheet.name, table, total))
-      }
-    }
-
+    for table in reading.tables { report.add_table(sheet.name, table) }
     for verdict in reading.verdicts { report.add_verdict(sheet.name, verdict) }
   }
 
@@ -101,20 +101,47 @@ fn TotalRow.problem(self) -> Text? {
   "{@sheet}!{@cell}: the total is {@text}, but {finding}{aside}"
 }
 
+// A table, with what's been worked out once for all of its rows.
+data Source { sheet: Str, table: read Table, title: Text?, units: List<ColumnUnits> }
+
+fn Report.add_table(edit self, sheet: Str, table: Table) {
+  source = Source {
+    sheet,
+    table,
+    title: captions.title_of(table.at, table.captions)?.text,
+    units: value_units.units_by_column(table.columns, table.captions),
+  }
+
+  for line in table.lines {
+    @rows.append(source.rows_in(line))
+    for entry in line.entries {
+      if totals.check_entry(table, line, entry) is some(total) {
+        @totals.push(source.total_row(line, entry, total))
+      }
+    }
+  }
+}
+
 fn Report.add_verdict(edit self, sheet: Str, verdict: Verdict) {
-  Verdict { cell, class, table } = verdict
+  Verdict { cell, class, tables: areas } = verdict
   name = match class {
     :data => "data"
     :heading => "heading"
     :total => "total"
     :note => {
-      @notes.push(Note { sheet, table, cell: cell.at, text: cell.text })
+      @notes.push(Note {
+        sheet,
+        tables: areas.map(area => "{area}").join(" "),
+        cell: cell.at,
+        text: cell.text,
+      })
+
       "note"
     }
     :unplaced(reason) => {
       @unplaced.push(Unplaced {
         sheet,
-        table,
+        table: areas.first(),
         cell: cell.at,
         text: cell.text,
         reason: reason.message,
@@ -127,35 +154,41 @@ fn Report.add_verdict(edit self, sheet: Str, verdict: Verdict) {
   @cells.push(Classified { sheet, cell: cell.at, class: name, text: cell.raw })
 }
 
-fn rows_in(sheet: Str, table: Table, line: Line) -> List<Row> {
-  shipment = Area { ..table.at, top: line.row, bottom: line.row }
+fn Source.rows_in(self, line: Line) -> List<Row> {
   var rows = List<Row>(), labels = line.sections
   for entry in line.entries {
-    column = table.columns[entry.column]
+    column = @table.columns[entry.column]
     class = classes.class_of(line.kind, column, entry)
-    if class == :data {
-      rows.push(Row {
-        sheet,
-        table: table.at,
-        shipment,
-        row_headings: path_of(labels),
-        heading: path_of(column.headings),
-        heading_cells: column.headings.map(cell => "{cell.at}").join(" "),
-        cell: entry.cell.at,
-        source: entry.source.at,
-        text: entry.source.text,
-        number: if column.role == :code { none } else { number_in(entry.source) },
-        doubt: line.doubt.map(doubt => Text(doubt.message)),
-      })
-    }
-
+    if class == :data { rows.push(@row(line, entry, path_of(labels))) }
     if class is :data | :heading and column.holds_labels() { labels.push(entry.source) }
   }
 
   rows
 }
 
-fn total_row(sheet: Str, table: Table, total: CheckedTotal) -> TotalRow {
+fn Source.row(self, line: Line, entry: Entry, take row_headings: Text) -> Row {
+  column = @table.columns[entry.column]
+  is_code = column.role == :code
+  unit = if is_code { none } else { @units[entry.column].unit_of(line, entry) }
+  Row {
+    sheet: @sheet,
+    table: @table.at,
+    title: @title,
+    shipment: Area { ..@table.at, top: line.row, bottom: line.row },
+    row_headings,
+    heading: path_of(column.headings),
+    heading_cells: column.headings.map(cell => "{cell.at}").join(" "),
+    cell: entry.cell.at,
+    source: entry.source.at,
+    text: entry.source.text,
+    number: if is_code { none } else { number_in(entry.source) },
+    unit: unit?.unit,
+    unit_cell: unit?.at,
+    doubt: line.doubt.map(doubt => Text(doubt.message)),
+  }
+}
+
+fn Source.total_row(self, line: Line, entry: Entry, total: CheckedTotal) -> TotalRow {
   (status, sum, difference): (Status, Text?, Text?) = match total.check?.outcome {
     some(:agrees(sum)) => (:agrees, "{sum}", "0")
     some(:mismatch(sum, difference)) => (:mismatch, "{sum}", "{difference}")
@@ -165,14 +198,15 @@ fn total_row(sheet: Str, table: Table, total: CheckedTotal) -> TotalRow {
   }
 
   TotalRow {
-    sheet,
-    table: table.at,
+    sheet: @sheet,
+    table: @table.at,
     label: total.label?.text,
     recognized_by: total.evidence,
-    heading: path_of(table.columns[total.entry.column].headings),
-    cell: total.entry.cell.at,
-    text: total.entry.source.text,
-    number: number_in(total.entry.source),
+    heading: path_of(@table.columns[entry.column].headings),
+    cell: entry.cell.at,
+    text: entry.source.text,
+    number: number_in(entry.source),
+    unit: @units[entry.column].unit_of(line, entry)?.unit,
     status,
     sum,
     difference,

@@ -10,6 +10,7 @@ test "a value comes with its headings and its address" {
   expect report.rows[2] == Row {
     sheet: "S",
     table: area("A1:D3"),
+    title: none,
     shipment: area("A3:D3"),
     row_headings: "横浜 / 鋼材",
     heading: "4月 / 数量",
@@ -18,6 +19,8 @@ test "a value comes with its headings and its address" {
     source: area("C3"),
     text: "1,200",
     number: "1200",
+    unit: none,
+    unit_cell: none,
     doubt: none,
   }
 

@@ -12,6 +12,8 @@ pub data Table {
   lines: List<Line>,
   headings: List<Cell>,
   notes: List<Cell>,
+  // The notes that are about the table, inside it or beside it.
+  captions: List<Cell> = [],
 }
 
 pub fn read_table(block: [Cell]) -> Table? {

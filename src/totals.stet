@@ -5,23 +5,13 @@ import ./grid { Entry, Evidence, Line, Run }
 import ./tables { Table }
 
 // `check` is none for a figure that isn't a sum, such as an average or a unit price.
-pub data CheckedTotal { entry: Entry, label: Cell?, evidence: Evidence, check: Check? = none }
+pub data CheckedTotal { label: Cell?, evidence: Evidence, check: Check? = none }
 
-pub fn check_totals(table: Table) -> List<CheckedTotal> {
-  var checked = List<CheckedTotal>()
-  for line in table.lines {
-    for entry in line.entries {
-      if not entry.straddles and check_entry(table, line, entry) is some(total) {
-        checked.push(total)
-      }
-    }
-  }
+// Returns none if the entry isn't one of a total's figures. Where a line of totals crosses a column
+// of them, the figure is checked down its column.
+pub fn check_entry(table: Table, line: Line, entry: Entry) -> CheckedTotal? {
+  if entry.straddles { return none }
 
-  checked
-}
-
-// Where a line of totals crosses a column of them, the figure is checked down its column.
-fn check_entry(table: Table, line: Line, entry: Entry) -> CheckedTotal? {
   column = table.columns[entry.column]
   stated = entry.source.content
   match line.kind {
@@ -30,7 +20,7 @@ fn check_entry(table: Table, line: Line, entry: Entry) -> CheckedTotal? {
         return none
       }
 
-      var checked = CheckedTotal { entry, label: total.label, evidence: total.evidence }
+      var checked = CheckedTotal { label: total.label, evidence: total.evidence }
       if column.role == :amount and total.level != :figure {
         checked.check = checks.check(stated, terms_down(table, total.covers, entry.column))
       }
@@ -39,7 +29,7 @@ fn check_entry(table: Table, line: Line, entry: Entry) -> CheckedTotal? {
     }
     :shipment => {
       total = try column.total
-      var checked = CheckedTotal { entry, label: total.label, evidence: total.evidence }
+      var checked = CheckedTotal { label: total.label, evidence: total.evidence }
       if column.role == :amount {
         checked.check = checks.check(stated, line.terms_in(total.covers))
       }

@@ -1,0 +1,99 @@
+// Finds the unit of each figure. The statement that's closest to the figure wins.
+import unicode
+import ./area { Area }
+import ./cell { Cell }
+import ./grid { Column, Entry, Line }
+import ./text { key_of }
+import ./units { Dimension, dimension_of }
+import ./vocabulary { Meaning, meaning_of, split_brackets, unit_in_heading }
+
+// `at` is the cell that states the unit. A note may name the heading that it's for, as `subject`.
+pub data StatedUnit { unit: Text, at: Area, subject: Text? = none }
+
+// `per_line` is the index of a 単位 column that gives this one a unit on each line.
+pub data ColumnUnits { per_line: Int?, shared: StatedUnit? }
+
+pub fn units_by_column(columns: [Column], notes: [Cell]) -> List<ColumnUnits> {
+  noted = notes.flat_map(note => noted_units(note))
+  List.filled_by(columns.size, index => {
+    column = columns[index]
+    per_line = unit_column_of(columns, index)
+    in_heading = column.headings
+      .filter_map(cell => StatedUnit { unit: try unit_in_heading(cell.text), at: cell.at })
+      .last()
+    in_note = if per_line is none { noted_unit_of(column, noted) } else { none }
+    ColumnUnits { per_line, shared: in_heading else in_note }
+  })
+}
+
+pub fn ColumnUnits.unit_of(self, line: Line, entry: Entry) -> StatedUnit? {
+  figure = try entry.source.figure()
+  if figure.unit is some(unit) { return StatedUnit { unit, at: entry.source.at } }
+  if @per_line is some(column) and line.entry_in(column)?.source is some(cell) and cell.is_words() {
+    return StatedUnit { unit: cell.text, at: cell.at }
+  }
+
+  @shared
+}
+
+// A 単位 column is for the quantity on its left, or if there's none, for the one on its right.
+fn unit_column_of(columns: [Column], index: Int) -> Int? {
+  if not is_quantity(columns[index]) { return none }
+  if columns.get(index + 1)?.meaning() == :unit_name { return index + 1 }
+  is_taken = columns.get(index - 2) is some(other) and is_quantity(other)
+  if columns.get(index - 1)?.meaning() == :unit_name and not is_taken { index - 1 } else { none }
+}
+
+fn is_quantity(column: Column) -> Bool { column.role == :amount and column.meaning() != :money }
+
+// Reads a note such as (単位:トン、千円) or 単位:重量=kg 金額=円, even if it ends a title.
+fn noted_units(note: Cell) -> List<StatedUnit> {
+  list = note.text.cut_text("単位").1 else note.text.cut_text("Unit").1 else return []
+  if not text.starts_with_any(list.trim_prefix("s").trim(), [":", "は", "…"])
+      and not list.starts_with(" ") {
+    return []
+  }
+
+  var found = List<StatedUnit>(), subject: Text? = none
+  for word in unicode.split_where(list.trim_prefix("s"), c => is_separator(c)) {
+    if word.is_empty() { continue }
+    if dimension_of(word) is none and meaning_of(key_of(word)) is not none {
+      subject = key_of(word)
+    } else {
+      found.push(StatedUnit { subject: subject.take(), unit: word, at: note.at })
+    }
+  }
+
+  found
+}
+
+fn is_separator(c: Char) -> Bool {
+  c is ' ' | ':' | '=' | ',' | '、' | '・' | '…' | '。' | 'は' | '(' | ')' | '[' | ']' | '【' | '】'
+}
+
+// Returns the noted unit of a column. If more than one would suit it, none is guessed.
+fn noted_unit_of(column: Column, noted: [StatedUnit]) -> StatedUnit? {
+  keys = column.headings.map(heading => Text(split_brackets(heading.key).0))
+  named =
+    noted.filter(each => each.subject is some(subject) and keys.any(key => key.ends_with(subject)))
+
+  // A table in thousands of yen usually gives its unit prices in yen.
+  suiting = if not named.is_empty() or column.role != :amount {
+    named
+  } else {
+    noted.filter(each => each.subject is none and suits(column.meaning(), dimension_of(each.unit)))
+  }
+
+  first = try suiting.first()
+  if suiting.all(each => each.unit == first.unit) { first } else { none }
+}
+
+table suits(meaning: Meaning?, dimension: Dimension?) -> Bool {
+  _               | some(:ratio)         => false
+  none            | _                    => true
+  some(:money)    | some(:money)         => true
+  some(:weight)   | some(:weight)        => true
+  some(:count)    | some(:count) or none => true
+  some(:quantity) | some(:weight) or some(:extent) or some(:count) or none => true
+  _               | _                    => false
+}
