@@ -1,4 +1,5 @@
 // These tests run the real main on a simulated machine.
+import json
 import server/scenarios { CommandResult, run_command }
 import ./drawing { draw }
 import ./export { Export }
@@ -37,5 +38,18 @@ test "input that can't be used is refused with the reason" with scenarios {
       "-",
       input: `{"sheets":[{"name":"4月","cells":[{"at":"A1:B2"},{"at":"B2"}]}]}`,
     ) == refusal("4月: cells A1:B2 and B2 overlap")
+  })
+}
+
+test "a mismatch is reported whichever list is printed" with scenarios {
+  with_tool(() => {
+    expect run_command("--csv shipments", input: export_of("品名 | 数量\n鋼材 | 10\n小計 | 12"))
+      == CommandResult {
+        exit_code: 1,
+        stdout: "sheet,table,title,shipment,row_headings,doubt,品名,数量\nS,A1:B3,,A2:B2,,,鋼材,10\n",
+        stderr: "plainrows: S!B3: the total is 12, but the sum of B2 is 10, a difference of 2\n",
+      }
+
+    expect run_command("--csv everything").exit_code == 2
   })
 }

@@ -1,11 +1,12 @@
 // The output: flat lists of records, each of which suits one database table.
+import csv
 import json { Json }
 import ./area { Area, list_areas }
 import ./captions
 import ./cell { Cell, bounds_of, read_cell }
 import ./classes { Verdict }
 import ./export { Sheet }
-import ./grid { Entry, Evidence, Line }
+import ./grid { Column, Entry, Evidence, Line }
 import ./tables { Table }
 import ./totals { CheckedTotal }
 import ./value_units { ColumnUnits }
@@ -64,6 +65,15 @@ pub data Report {
 }
 
 pub Report is Json { writes_null = true }
+pub Row is csv.Csv
+pub TotalRow is csv.Csv
+pub Note is csv.Csv
+pub Unplaced is csv.Csv
+pub Classified is csv.Csv
+
+pub fn by_shipment(rows: [Row]) -> List<[Row]> {
+  rows.chunks_by(row => (row.sheet[..], row.shipment))
+}
 
 pub fn convert(sheets: [Sheet]) -> Report {
   var report = Report {}
@@ -78,7 +88,7 @@ pub fn convert(sheets: [Sheet]) -> Report {
 
 // Says what a person should look at before the rows are trusted.
 pub fn Report.problems(self) -> List<Text> {
-  doubts = @rows.chunks_by(row => (row.sheet[..], row.shipment)).filter_map(rows => {
+  doubts = by_shipment(@rows).filter_map(rows => {
     "{rows[0].sheet}!{rows[0].shipment}: kept as a shipment, but it may be a total: {try rows[0].doubt}"
   })
 
@@ -102,13 +112,20 @@ fn TotalRow.problem(self) -> Text? {
 }
 
 // A table, with what's been worked out once for all of its rows.
-data Source { sheet: Str, table: read Table, title: Text?, units: List<ColumnUnits> }
+data Source {
+  sheet: Str,
+  table: read Table,
+  title: Text?,
+  headings: List<Text>,
+  units: List<ColumnUnits>,
+}
 
 fn Report.add_table(edit self, sheet: Str, table: Table) {
   source = Source {
     sheet,
     table,
     title: captions.title_of(table.at, table.captions)?.text,
+    headings: heading_names(table.columns),
     units: value_units.units_by_column(table.columns, table.captions),
   }
 
@@ -176,7 +193,7 @@ fn Source.row(self, line: Line, entry: Entry, take row_headings: Text) -> Row {
     title: @title,
     shipment: Area { ..@table.at, top: line.row, bottom: line.row },
     row_headings,
-    heading: path_of(column.headings),
+    heading: @headings[entry.column],
     heading_cells: column.headings.map(cell => "{cell.at}").join(" "),
     cell: entry.cell.at,
     source: entry.source.at,
@@ -202,7 +219,7 @@ fn Source.total_row(self, line: Line, entry: Entry, total: CheckedTotal) -> Tota
     table: @table.at,
     label: total.label?.text,
     recognized_by: total.evidence,
-    heading: path_of(@table.columns[entry.column].headings),
+    heading: @headings[entry.column],
     cell: entry.cell.at,
     text: entry.source.text,
     number: number_in(entry.source),
@@ -213,6 +230,24 @@ fn Source.total_row(self, line: Line, entry: Entry, total: CheckedTotal) -> Tota
     added: list_areas((total.check?.added else []).map(term => term.at)),
     left_out: list_areas((total.check?.left_out else []).map(term => term.at)),
   }
+}
+
+// Columns with the same headings are numbered, so that a shipment has one value for each name.
+fn heading_names(columns: [Column]) -> List<Text> {
+  var names = List<Text>(), used = Set<Text>()
+  for column in columns {
+    path = path_of(column.headings)
+    var name = copy path, number = 1
+    while not path.is_empty() and used.has(name) {
+      number += 1
+      name = "{path} ({number})"
+    }
+
+    used.add(name)
+    names.push(name)
+  }
+
+  names
 }
 
 fn number_in(cell: Cell) -> Text? { cell.figure().map(figure => "{figure.amount}") }
