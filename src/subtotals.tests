@@ -163,3 +163,8 @@ test "a shipment that adds up by chance is kept, and put in doubt" {
   expect shipments(report).size == 3 and report.totals.is_empty()
   expect report.rows.last()?.doubt == "its figures are the sum of the rows above"
 }
+
+test "a shipment's unit price, or a remark, isn't one of a total's figures" {
+  report = report_of("品名 | 数量 | 単価 | 金額\n鋼材 | 2 | 50 | 100\n小計 | 2 | ^ | ※別紙")
+  expect totals(report) == ["B3 agrees B2"]
+}

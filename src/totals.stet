@@ -1,6 +1,7 @@
 // Checks each figure of each total against the cells that it covers.
 import ./cell { Cell }
 import ./checks { Check, Term }
+import ./classes
 import ./grid { Entry, Evidence, Line, Run }
 import ./tables { Table }
 
@@ -10,9 +11,12 @@ pub data CheckedTotal { label: Cell?, evidence: Evidence, check: Check? = none }
 // Returns none if the entry isn't one of a total's figures. Where a line of totals crosses a column
 // of them, the figure is checked down its column.
 pub fn check_entry(table: Table, line: Line, entry: Entry) -> CheckedTotal? {
-  if entry.straddles { return none }
-
   column = table.columns[entry.column]
+  if entry.straddles or classes.class_of(line.kind, column, entry) != :total { return none }
+
+  // A unit price that's merged over several lines belongs to the shipments among them.
+  if column.role == :rate and entry.cell.at.is_tall() { return none }
+
   stated = entry.source.content
   match line.kind {
     :total(total) => {

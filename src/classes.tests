@@ -1,0 +1,228 @@
+// Whole sheets that are generated: orderly ones whose meaning is known, and arbitrary ones.
+import random
+import ./drawing { draw, square }
+import ./export { Borders, ExportedCell, Sheet }
+import ./output
+import ./report { convert }
+
+type Weight = Int where -99 <= it <= 9999
+type Written = plain(Weight) | full_width(Weight) | ditto | blank | undecided
+data Item { is_steel: Bool, first: Weight, second: Written }
+type PortStyle = repeated | dittoed | merged | first_only
+data Group { first: Item, more: List<Item>, style: PortStyle, error: i8 }
+
+fn full_width(number: Int) -> Text {
+  digits = ["０", "１", "２", "３", "４", "５", "６", "７", "８", "９"]
+  var text = number.with_commas().replace(",", "，").replace("-", "△")
+  for value, digit in digits { text = text.replace("{value}", digit) }
+  text
+}
+
+// A table as a clerk would draw it, with the values and the totals that it's meant to have.
+data Ledger { lines: List<Text>, values: List<Text> = [], totals: List<Text> = [] }
+
+fn ledger_of(groups: [Group], left: Int, place: Str) -> Ledger {
+  var ledger = Ledger {
+    lines: ["{place} | | | 単位:kg", "港 | 品名 | 重量 | <", "^ | ^ | 4月 | 5月"],
+  }
+
+  var above: (Int, Text)? = none, grand = 0
+  for number, group in groups {
+    port = "第{number + 1}港"
+    top = ledger.lines.size + 1
+    var first_sum = 0, second_sum: Int? = none
+    for index, item in [group.first] + group.more.first_items(3) {
+      row = ledger.lines.size + 1
+      (port_text, port_source): (Text, Int?) = match group.style {
+        _ if index == 0 => (port, row)
+        :repeated => (port, row)
+        :dittoed => ("\"", top)
+        :merged => ("^", top)
+        :first_only => ("", none)
+      }
+
+      (second_text, second): (Text, (Int, Text)?) = match item.second {
+        :plain(weight) => ("{weight}", (row, "{weight}"))
+        :full_width(weight) => (full_width(weight), (row, "{weight}"))
+        :ditto => ("\"", above)
+        :blank => ("", none)
+        :undecided => ("未定", (row, "未定"))
+      }
+
+      name = if item.is_steel { "鋼材" } else { "温度計" }
+      ledger.lines.push("{port_text} | {name} | {full_width(item.first)} | {second_text}")
+      if port_source is some(source) { ledger.values.push("{place} {row} 港 {port} from {source}") }
+      ledger.values.push("{place} {row} 品名 {name} from {row}")
+      ledger.values.push("{place} {row} 重量 / 4月 {item.first}kg from {row}")
+      if second is some((source, value)) {
+        unit = if value == "未定" { "" } else { "kg" }
+        ledger.values.push("{place} {row} 重量 / 5月 {value}{unit} from {source}")
+        if value.to_int() is some(weight) { second_sum = (second_sum else 0) + weight }
+      }
+
+      first_sum += item.first
+      above = second
+    }
+
+    ledger.lines.push("小 計 | < | {full_width(first_sum + group.error)} | {second_sum else 0}")
+    ledger.totals.push("{square(ledger.lines.size, left + 2)} {first_sum} {group.error}")
+    second_result = if second_sum is some(sum) { "{sum} 0" } else { "none none" }
+    ledger.totals.push("{square(ledger.lines.size, left + 3)} {second_result}")
+    grand += first_sum
+  }
+
+  ledger.lines.push("合計 | | {grand} |")
+  ledger.totals.push("{square(ledger.lines.size, left + 2)} {grand} 0")
+  ledger
+}
+
+test "ledgers side by side come out as they were meant" (
+  first: (Group, List<Group>),
+  second: (Group, List<Group>),
+  is_ruled: Bool,
+) {
+  left = ledger_of([first.0] + first.1.first_items(2), 1, "横浜")
+  right = ledger_of([second.0] + second.1.first_items(2), 6, "神戸")
+  picture = List.filled_by(max(left.lines.size, right.lines.size), index => {
+    "{left.lines.get(index) else "|||"} | | {right.lines.get(index) else ""}"
+  })
+
+  ranges = ["A2:D{left.lines.size}", "F2:I{right.lines.size}"]
+  ruled: List<Str> = if is_ruled { [ranges[0], ranges[1]] } else { [] }
+  report = convert([draw(picture.join("\n"), ruled)])
+
+  values = report.rows.map(row => {
+    value = "{row.number else row.text}{row.unit else ""}"
+    "{row.title else ""} {row.shipment.top} {row.heading} {value} from {row.source.top}"
+  })
+
+  expect values == left.values + right.values
+  expect report.totals.map(
+    total => "{total.cell} {total.sum else "none"} {total.difference else "none"}"
+  ) == left.totals + right.totals
+}
+
+table Word    | text: Str {
+  blank       | ""
+  space       | "\u{3000}"
+  item        | "品名"
+  quantity    | "数量"
+  price       | "単価"
+  unit        | "単位"
+  steel       | "鋼材"
+  steel_total | "鋼材計"
+  one         | "1"
+  two         | "２"
+  three       | "3"
+  ditto       | "同上"
+  dash        | "-"
+  date        | "4/1"
+  subtotal    | "小計"
+  total       | "合計"
+  plain_total | "計"
+  running     | "累計"
+  section     | "【横浜】"
+  remark      | "※注"
+  corner      | "単位:kg"
+}
+
+type Extra = Int where 0 <= it <= 7
+data Scribble { word: Word, wider: Extra, taller: Extra, borders: Borders }
+
+// Fills rows of five from the left. Three cells in four aren't merged in each direction.
+fn scribbled_sheet(heading: Bool, scribbles: [Scribble]) -> Sheet {
+  var sheet = draw(if heading { "品名 | 数量 | 4月 | 5月 | 計" } else { "" })
+  var position = sheet.cells.size
+  for scribble in scribbles {
+    while sheet.cells.any(cell => covers(cell.at, position / 5 + 1, position % 5 + 1)) {
+      position += 1
+    }
+
+    corner = square(position / 5 + 1, position % 5 + 1)
+    merged = Area {
+      ..corner,
+      right: corner.left + max(scribble.wider - 5, 0),
+      bottom: corner.top + max(scribble.taller - 5, 0),
+    }
+
+    is_free = not sheet.cells.any(
+      cell => cell.at.shares_column_with(merged) and cell.at.bottom >= merged.top
+    )
+    sheet.cells.push(ExportedCell {
+      at: if is_free { merged } else { corner },
+      text: scribble.word.text,
+      borders: scribble.borders,
+    })
+  }
+
+  sheet
+}
+
+fn covers(area: Area, row: Int, column: Int) -> Bool {
+  area.top <= row <= area.bottom and area.left <= column <= area.right
+}
+
+fn expect_rules_hold(sheet: Sheet) {
+  report = convert([sheet])
+  texts = Map.of(sheet.cells, cell => (cell.at, cell.text))
+  class_at = Map.of(report.cells, cell => (cell.cell, cell.class))
+  classed = List.filled_by(5, index => {
+    class = ["data", "heading", "total", "note", "unplaced"][index]
+    Set.of(report.cells.filter(cell => cell.class == class).map(cell => cell.cell))
+  })
+
+  // Each cell is classed once, and is in the list that its class says.
+  expect report.cells.map(cell => cell.cell)
+    == sheet.cells.filter(cell => cell.text is not "" | "\u{3000}").map(cell => cell.at)
+  expect Set.of(report.rows.map(row => row.cell)) == classed[0]
+  expect report.totals.all(total => class_at.get(total.cell) == "total")
+  expect Set.of(report.notes.map(note => note.cell)) == classed[3]
+  expect Set.of(report.unplaced.map(each => each.cell)) == classed[4]
+
+  for row in report.rows {
+    // A value is its own cell's, unless that's a ditto mark, and then it's from further up.
+    if texts.get(row.cell) == "同上" {
+      expect row.source.top < row.cell.top
+    } else {
+      expect row.source == row.cell
+    }
+
+    expect texts.get(row.source)?.replace("２", "2") == row.text and row.text is not "" | "同上"
+    expect row.number is none or row.number == row.text
+    for address in row.heading_cells.words() {
+      heading = drawing.area(address)
+      expect class_at.get(heading) == "heading" and heading.top < row.cell.top
+    }
+  }
+
+  // No shipment begins with a total's label.
+  expect not report.rows.any(
+    row => row.cell.left == row.table.left and row.text is "小計" | "合計" | "計"
+  )
+  for part in output.Part.all { expect not output.to_csv(report, part).is_empty() }
+}
+
+test "the rules hold on any sheet" (has_heading: Bool, scribbles: List<Scribble>) {
+  expect_rules_hold(scribbled_sheet(has_heading, scribbles.first_items(60)))
+}
+
+// Generated lists are mostly short, and mostly too broken up to have a table.
+test "the rules hold on full sheets" (seed: u64, has_heading: Bool, is_ruled: Bool) {
+  var rng = random.new(seed)
+  borders = if is_ruled {
+    Borders { top: :thin, bottom: :thin, left: :thin, right: :thin }
+  } else {
+    Borders {}
+  }
+
+  words =
+    Word.all + List.filled(6, Word.one) + List.filled(3, Word.two) + List.filled(4, Word.blank)
+  scribbles = List.filled_by(40, _ => Scribble {
+    word: words[rng.below(words.size)],
+    wider: if rng.below(3) == 0 { rng.below(8) } else { 0 },
+    taller: if rng.below(3) == 0 { rng.below(8) } else { 0 },
+    borders,
+  })
+
+  expect_rules_hold(scribbled_sheet(has_heading, scribbles))
+}
