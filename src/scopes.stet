@@ -76,7 +76,7 @@ pub fn History.candidates(self, level: Level, name: Str?) -> List<Scope> {
     start = @starts[rank]
     if start >= @end or (rank > lowest and start == @starts[rank - 1]) { continue }
 
-    if plain.is_empty() or level == :plain {
+    if plain.is_empty() or (level == :plain and name is none) {
       plain.push(Scope { runs: [Run { start, end: @end }], rank: min(rank, 4) })
     }
 
@@ -129,7 +129,10 @@ fn History.sum_before(self, column: Int, line: Int) -> PartialSum {
   sums.get(sums.partition_point(sum => sum.line < line) - 1) else PartialSum {}
 }
 
-// Returns the first of the scopes that agree in the most columns.
+// Returns the likeliest scope, unless another fits better and agrees in most of the columns.
 pub fn History.best(self, line: Line, columns: [Column], scopes: [Scope]) -> Scope? {
-  scopes.min_by(scope => -@fit(line, columns, scope).agreeing)
+  scopes.min_by(scope => {
+    fit = @fit(line, columns, scope)
+    if 2 * fit.agreeing > fit.stated { -fit.agreeing } else { 0 }
+  })
 }

@@ -168,3 +168,9 @@ test "a shipment's unit price, or a remark, isn't one of a total's figures" {
   report = report_of("品名 | 数量 | 単価 | 金額\n鋼材 | 2 | 50 | 100\n小計 | 2 | ^ | ※別紙")
   expect totals(report) == ["B3 agrees B2"]
 }
+
+test "one column that agrees by chance doesn't widen a total" {
+  label = each("神戸計", "計")
+  report = report_of("港 | 陸 | 海\n横浜 | 1 | 30\n小計 | 1 | 30\n神戸 | 5 |\n{label} | 6 | 40")
+  expect totals(report).last_items(2) == ["B5 mismatch B4", "C5 nothing_to_add"]
+}
