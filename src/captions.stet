@@ -1,6 +1,7 @@
 // Relates notes to the tables that they stand by.
 import ./area { Area }
 import ./cell { Cell }
+import ./vocabulary { meaning_of }
 
 // How many rows may lie between a table and a note that's about it.
 const max_gap = 3
@@ -32,10 +33,12 @@ fn distance_between(note: Area, table: Area) -> Int? {
     + (if note.shares_column_with(table) { 0 } else { 1 })
 }
 
-// The title is the lowest of the plain notes above a table, and the first in its row.
+// The title is the lowest of the plain notes above a table, and the first in its row. A
+// form's fields, such as its number and its addressee, aren't titles.
 pub fn title_of(table: Area, notes: [Cell]) -> Cell? {
   notes
     .filter(note => note.at.bottom < table.top and note.at.shares_column_with(table))
     .filter(note => note.is_words() and not note.is_remark() and not note.key.contains(":"))
+    .filter(note => meaning_of(note.key) != :code and not note.key.ends_with("御中"))
     .min_by(note => (-Int(note.at.top), note.at.left))
 }

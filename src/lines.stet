@@ -1,16 +1,30 @@
 // Decides what each line of a table is.
 import ./cell { Cell }
-import ./grid { Grid, Line }
+import ./grid { Column, Grid, Line }
 import ./subtotals
 import ./text { starts_with_any }
 import ./total_labels { is_certain_total }
 
 pub fn read_lines(grid: Grid) -> List<Line> {
   var lines = copy grid.lines
+  for edit line in lines {
+    if is_form_furniture(line, grid.columns) { line.kind = :note }
+  }
+
   mark_lone_cells(edit lines, grid)
   assign_sections(edit lines)
   subtotals.find_totals(edit lines, grid.columns)
   lines
+}
+
+// A form has lines that were numbered in advance and never used, and a box for remarks at its foot.
+fn is_form_furniture(line: Line, columns: [Column]) -> Bool {
+  match line.entries {
+    [only] if only.cell.is_figure() => columns[only.column].role is :code | :row_heading
+    [first, ..] =>
+      first.cell.key is "備考" | "注記" and line.entries.all(entry => entry.cell.is_words())
+    [] => false
+  }
 }
 
 const section_marks: [Str] = [
@@ -32,7 +46,7 @@ fn mark_lone_cells(edit lines: List<Line>, grid: Grid) {
     [entry] = grid.lines[index].entries else continue
     runs_on = grid.lines.get(index + 1) is some(next) and next.row <= entry.cell.at.bottom
     if not entry.cell.is_words() or entry.cell.at.top != line.row or runs_on { continue }
-    if is_certain_total(entry.cell) { continue }
+    if line.kind is :note or is_certain_total(entry.cell) { continue }
 
     if entry.cell.is_remark() or grid.columns[entry.column].headings.last()?.key == "備考" {
       line.kind = :note
