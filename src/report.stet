@@ -79,7 +79,10 @@ pub fn convert(sheets: [Sheet]) -> Report {
   var report = Report {}
   for sheet in sheets {
     reading = classes.classify(sheet.cells.map(cell => read_cell(cell)))
-    for table in reading.tables { report.add_table(sheet.name, table) }
+    for index, table in reading.tables {
+      report.add_table(sheet.name, table, reading.tables[..index])
+    }
+
     for verdict in reading.verdicts { report.add_verdict(sheet.name, verdict) }
   }
 
@@ -120,7 +123,7 @@ data Source {
   units: List<ColumnUnits>,
 }
 
-fn Report.add_table(edit self, sheet: Str, table: Table) {
+fn Report.add_table(edit self, sheet: Str, table: Table, earlier: [Table]) {
   source = Source {
     sheet,
     table,
@@ -132,7 +135,7 @@ fn Report.add_table(edit self, sheet: Str, table: Table) {
   for line in table.lines {
     @rows.append(source.rows_in(line))
     for entry in line.entries {
-      if totals.check_entry(table, line, entry) is some(total) {
+      if totals.check_entry(table, earlier, line, entry) is some(total) {
         @totals.push(source.total_row(line, entry, total))
       }
     }

@@ -2,15 +2,16 @@
 import ./cell { Cell }
 import ./checks { Check, Term }
 import ./classes
-import ./grid { Entry, Evidence, Line, Run }
+import ./grid { Entry, Evidence, Line, Run, Total }
 import ./tables { Table }
+import ./total_labels { Level }
 
 // `check` is none for a figure that isn't a sum, such as an average or a unit price.
 pub data CheckedTotal { label: Cell?, evidence: Evidence, check: Check? = none }
 
 // Returns none if the entry isn't one of a total's figures. Where a line of totals crosses a column
-// of them, the figure is checked down its column.
-pub fn check_entry(table: Table, line: Line, entry: Entry) -> CheckedTotal? {
+// of them, the figure is checked down its column. `earlier` has the sheet's tables before this one.
+pub fn check_entry(table: Table, earlier: [Table], line: Line, entry: Entry) -> CheckedTotal? {
   column = table.columns[entry.column]
   if entry.straddles or classes.class_of(line.kind, column, entry) != :total { return none }
 
@@ -26,7 +27,7 @@ pub fn check_entry(table: Table, line: Line, entry: Entry) -> CheckedTotal? {
 
       var checked = CheckedTotal { label: total.label, evidence: total.evidence }
       if column.role == :amount and total.level != :figure {
-        checked.check = checks.check(stated, terms_down(table, total.covers, entry.column))
+        checked.check = check_down(table, earlier, total, entry)
       }
 
       checked
@@ -42,6 +43,49 @@ pub fn check_entry(table: Table, line: Line, entry: Entry) -> CheckedTotal? {
     }
     :section | :note => none
   }
+}
+
+// A long table may be printed in parts, side by side or on several pages, with one total at its
+// end. The earlier parts count only if the total then agrees.
+fn check_down(table: Table, earlier: [Table], total: Total, entry: Entry) -> Check {
+  own_terms = terms_down(table, total.covers, entry.column)
+  own = checks.check(entry.source.content, own_terms)
+  may_go_back =
+    total.level is not :subtotal | :intermediate and total.covers is [Run { start: 0, .. }]
+  if own.outcome is :agrees(_) or not may_go_back { return own }
+
+  var terms = List<Term>()
+  position = headed_columns(table).find(entry.column) else panic("an amount has a heading")
+  for part in earlier_parts(table, earlier, total.level) {
+    whole = Run { start: 0, end: part.lines.size }
+    terms.append(terms_down(part, [whole], headed_columns(part)[position]))
+  }
+
+  combined = checks.check(entry.source.content, terms + own_terms)
+  if combined.outcome is :agrees(_) { combined } else { own }
+}
+
+// Returns the tables just before this one that have its headings, and no such total of their own.
+fn earlier_parts(table: Table, earlier: [Table], level: Level) -> [Table] {
+  rank = max(level.rank, Level.total.rank)
+  last_other = earlier.find_last_where(part => {
+    heading_keys(part) != heading_keys(table)
+      or part.lines.any(
+        line => line.total()?.level is some(other) and other != :running and other.rank >= rank
+      )
+  })
+
+  earlier[(last_other else -1) + 1..]
+}
+
+fn headed_columns(table: Table) -> List<Int> {
+  List
+    .filled_by(table.columns.size, index => index)
+    .filter(index => not table.columns[index].headings.is_empty())
+}
+
+fn heading_keys(table: Table) -> List<List<Text>> {
+  headed_columns(table).map(index => table.columns[index].headings.map(cell => cell.key))
 }
 
 fn terms_down(table: Table, runs: [Run], column: Int) -> List<Term> {
