@@ -1,0 +1,57 @@
+#!/usr/bin/env python3
+"""Runs the built program on a long ledger, on many small tables, and on the sheet's far corner."""
+import csv
+import io
+import json
+import os
+import subprocess
+
+GROUPS = int(os.environ.get("GROUPS", 10_000))
+
+
+def convert(cells, part):
+    export = json.dumps({"sheets": [{"name": "S", "cells": cells}]}, ensure_ascii=False)
+    run = subprocess.run(
+        [os.environ["PROGRAM"], "--csv", part], input=export, capture_output=True, encoding="utf-8"
+    )
+    return run.returncode, list(csv.DictReader(io.StringIO(run.stdout))), run.stderr
+
+
+def cells_of(rows):
+    return [
+        {"at": f"{column}{number}", "text": str(text)}
+        for number, row in enumerate(rows, 1)
+        for column, text in zip("ABCD", row)
+    ]
+
+
+def long_ledger():
+    rows = [["港", "品名", "数量", "金額"]]
+    for group in range(GROUPS):
+        rows += [[f"第{group}港", "鋼材", "１，０００", "0.1"]]
+        rows += [["〃", "銅線", 7, "0.25"]] * 8
+        rows += [[f"第{group}港計", "", 1056, "2.1"]]
+    rows += [["合計", "", 1056 * GROUPS + 1, ""]]
+
+    code, shipments, errors = convert(cells_of(rows), "shipments")
+    assert code == 1 and len(shipments) == 9 * GROUPS
+    assert sum(int(shipment["数量"]) for shipment in shipments) == 1056 * GROUPS
+    assert errors.count("\n") == 1 and "a difference of 1" in errors, errors[:200]
+
+
+def many_tables():
+    table = [["横浜", "単位:kg"], ["品名", "数量"], ["鋼材", 5], ["合計", 5], []]
+    code, totals, _ = convert(cells_of(table * (GROUPS // 5)), "totals")
+    assert code == 0 and len(totals) == GROUPS // 5
+    assert all(total["status"] == "agrees" and total["unit"] == "kg" for total in totals)
+
+
+def far_corner():
+    texts = {"A1:XFC1": "品名", "XFD1": "数量", "A2:XFC1048576": "鋼材", "XFD2:XFD1048576": "5"}
+    code, rows, _ = convert([{"at": at, "text": text} for at, text in texts.items()], "rows")
+    assert code == 0 and [row["text"] for row in rows] == ["鋼材", "5"]
+
+
+long_ledger()
+many_tables()
+far_corner()
