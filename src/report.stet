@@ -175,6 +175,14 @@ fn Report.add_verdict(edit self, sheet: Str, verdict: Verdict) {
 }
 
 fn Source.rows_in(self, line: Line) -> List<Row> {
+  // Nothing is exported from a line of totals, or from a column of them.
+  claim if line.kind is not :shipment { result.is_empty() }
+  claim every row in result {
+    line.entries.any(
+      entry => entry.cell.at == row.cell and @table.columns[entry.column].total is none
+    )
+  }
+
   var rows = List<Row>(), labels = line.sections
   for entry in line.entries {
     column = @table.columns[entry.column]
@@ -187,6 +195,11 @@ fn Source.rows_in(self, line: Line) -> List<Row> {
 }
 
 fn Source.row(self, line: Line, entry: Entry, take row_headings: Text) -> Row {
+  // A row has its source's text, and has a number only if that's a figure.
+  claim result.cell == entry.cell.at and result.source == entry.source.at
+  claim result.text == entry.source.text
+  claim if result.number is not none { entry.source.content is :figure(_) }
+
   column = @table.columns[entry.column]
   is_code = column.role == :code
   unit = if is_code { none } else { @units[entry.column].unit_of(line, entry) }
