@@ -131,6 +131,11 @@ fn History.sum_before(self, column: Int, line: Int) -> PartialSum {
 
 // Returns the likeliest scope, unless another fits better and agrees in most of the columns.
 pub fn History.best(self, line: Line, columns: [Column], scopes: [Scope]) -> Scope? {
+  // The wider scopes of a name that's totaled often are slow to add up, and are seldom needed.
+  likeliest = try scopes.first()
+  usual = @fit(line, columns, likeliest)
+  if usual.agreeing == usual.stated { return likeliest }
+
   scopes.min_by(scope => {
     fit = @fit(line, columns, scope)
     if 2 * fit.agreeing > fit.stated { -fit.agreeing } else { 0 }
