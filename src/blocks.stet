@@ -143,6 +143,7 @@ fn peel_margins(group: [Cell]) -> Layout? {
     left: bounds_of(filled(group)).left,
     right: bounds_of(filled(group)).right,
     has_side_rules: group.any(cell => cell.has_side_rule()),
+    has_ruled_figures: group.any(cell => cell.is_figure() and cell.has_side_rule()),
   }
 
   var first = 0, end = rows.size
@@ -157,7 +158,7 @@ fn peel_margins(group: [Cell]) -> Layout? {
 }
 
 // What's known of a group as a whole.
-data Frame { left: Int, right: Int, has_side_rules: Bool }
+data Frame { left: Int, right: Int, has_side_rules: Bool, has_ruled_figures: Bool }
 
 fn Frame.is_caption(self, row: [Cell], next: [Cell]?) -> Bool {
   cells = filled(row)
@@ -183,5 +184,5 @@ fn Frame.is_footnote(self, row: [Cell]) -> Bool {
   cells = filled(row)
   if cells.any(cell => cell.has_side_rule()) { return false }
   cells.all(cell => cell.is_remark() or cell.key.contains(":"))
-    or (@has_side_rules and not cells.any(cell => cell.is_figure()))
+    or (@has_ruled_figures and not cells.any(cell => cell.is_figure()))
 }

@@ -103,3 +103,7 @@ test "tables that touch top to bottom are cut at new headings, but not at a new 
 test "a total belongs to the table above it, however far down the form it's printed" {
   expect layout_of(draw("品名 | 数量\n鋼材 | 10\n\n\n\n合計 | 10")) == "A1:B6;"
 }
+
+test "a last shipment with no figures isn't a footnote when only the headings are ruled" {
+  expect layout_of(draw("品名 | 数量\n鋼材 | 10\n銅線 |", ruled: ["A1:B1"])) == "A1:B3;"
+}

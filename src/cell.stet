@@ -76,9 +76,17 @@ pub fn is_heading_row(row: [Cell]) -> Bool {
   amounts.is_empty() or is_series(amounts)
 }
 
+// Years may count down, months go on from 12 to 1, and a series may start again under each group.
 fn is_series(amounts: [Amount]) -> Bool {
-  is_year = Amount.whole(1950).units <= amounts[0].units <= Amount.whole(2100).units
-  amounts.size >= (if is_year { 2 } else { 3 }) and every i in 1..amounts.size {
-    amounts[i].units == amounts[i - 1].units + Amount.whole(1).units
+  one = Amount.whole(1).units
+  numbers = amounts.map(amount => amount.units)
+  is_year = 1950 * one <= numbers[0] <= 2100 * one
+  if numbers.size < (if is_year { 2 } else { 3 }) { return false }
+
+  step = if is_year and numbers[1] < numbers[0] { -one } else { one }
+  every i in 1..numbers.size {
+    numbers[i] == numbers[i - 1] + step
+      or (numbers[i - 1] == 12 * one and numbers[i] == one)
+      or (numbers[i] == numbers[0] and i >= (if is_year { 2 } else { 3 }))
   }
 }

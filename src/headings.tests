@@ -55,3 +55,8 @@ test "a corner's remark and a page's repeated headings are set aside" {
 test "figures with no headings, and headings with no body, aren't a table" {
   expect split_headings(cells_of(draw(each("鋼材 | 10\n銅線 | 20", "品名 | 数量")))) is none
 }
+
+test "years and months are headings in the orders that reports use" {
+  years = each("2025 | 2026 | 2025 | 2026", "2026 | 2025 | 2026 | 2025", "11 | 12 | 1 | 2")
+  expect parts_of(draw(" | 陸 | < | 海 | <\n品名 | {years}\n鋼材 | 1 | 5 | 3 | 9")).body.size == 5
+}
