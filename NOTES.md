@@ -5,7 +5,12 @@
 - The spec doesn't give the export's format. It's taken to be JSON that lists each cell's address or
   span, its displayed text and its borders.
 - The spec doesn't say what a database row is. Tables differ in their columns, so a row is one
-  value with its headings, and it names the shipment that it belongs to.
+  value with its headings, and it names the shipment that it belongs to. `--csv shipments` gives a
+  line for each shipment instead.
+- Should a line that only may be a total be exported? It is, with a `doubt` and exit code 1, since
+  round figures often add up by chance and dropping a real shipment would be worse.
+- Do any forms give each shipment two lines, under two lines of headings? Those are read as two
+  shipments, each under both headings.
 
 ## Rules that always hold
 
@@ -16,3 +21,50 @@
 4. A blank never turns into a zero, or into the value above it.
 5. Every value comes out under the headings that are printed over it, with the address of its cell.
 6. A number is never changed: full-width digits are read as the same digits, and nothing is rounded.
+
+## How a sheet is read
+
+Tables and headings:
+
+- A cell with only spaces is blank. Exported text is on one line, with full-width ASCII made narrow.
+- Tables are divided by empty rows or columns, or where headings start again. One empty row or
+  column inside a table is only spacing, and the same headings again are only a new page.
+- Headings are words, dates, or a series such as years. Figures with none above them are unplaced.
+- A heading governs the columns that it's merged or boxed over. A blank beside it isn't enough.
+- Columns with the same headings are numbered, as in `品名 (2)`.
+- Labels under an empty corner are headings. Labels under a heading are data, and are also the
+  `row_headings` of the values on their right.
+- Words alone on a line head a section if they're merged across columns, are marked as with 【 or ■,
+  or stand in a first column that has no other names. Otherwise they're a shipment with blanks.
+- A line with only its serial number is a note, and so is a box with no figures, such as for stamps.
+- A note belongs to the nearest table within three rows. The lowest plain one above is the title.
+
+Values:
+
+- A merged label or unit price is repeated on each of its lines. A merged amount is only on the
+  first, so that it's counted once. A value that's merged across different headings is unplaced.
+- A ditto mark repeats the shipment above, looking past totals and notes. Under a blank, it's
+  unplaced.
+- △ and ▲ are minus signs. These stay text, with no number: a dash, 未定, (100), 1万2千, 007, anything
+  under a heading such as 伝票No, and a number with over 15 digits on either side of its point.
+- Dates stay as they're written.
+- A unit comes from the cell, or else a 単位 column, or else the heading, or else a note. A note's unit
+  only goes to amounts that it suits, and not at all if two would. Numbers aren't scaled by it.
+
+Totals:
+
+- 小計, 中計, 合計, 総計, 計 and their variants mark a total whatever its figures are. So does a group's
+  name or a period followed by 計. Another word that ends in 計 has to add up.
+- A line with no label, or with one that's merged across columns, is a total if at least half of its
+  figures are sums of the lines above. One with no label also is if it's under a double rule, or if
+  an earlier total in its table had no label.
+- A total covers the shipments since the last total of its rank or higher, or those of the group that
+  it names. A plain 計 covers whichever level adds up. 累計 starts at the top of the table.
+- A level of total that comes before the first shipment covers the lines below it.
+- A final total also covers earlier tables with the same headings, if that makes it agree.
+- 平均, 繰越 and the unit prices on a total's line are totals that aren't checked, as `not_a_sum`.
+- A column headed as a total is checked across, if it has columns of its own kind to add. A 合計 that's
+  a quantity times a price is data.
+- A total is compared with the shipments and not with other subtotals, and no rounding is allowed
+  for. Text, and numbers that are written with another unit than the total's, are left out of the sum.
+- A total with no figures to add is reported unless it's 0 or isn't a number.
