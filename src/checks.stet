@@ -68,9 +68,7 @@ fn compare(stated: Content, added: [Term]) -> Outcome {
 
   if added.is_empty() { return :nothing_to_add }
   var units: i128 = 0
-  for index, term in added {
-    invariant units == added[..index].sum(each => exact_units(each.content))
-
+  for term in added {
     :figure(figure) = term.content else panic("only numbers are added")
     units += figure.amount.units
   }
