@@ -17,6 +17,7 @@ test "a clean sheet is printed as JSON" with scenarios {
     result = run_command("", input: export_of("品名 | 数量\n鋼材 | １０"))
     expect (result.exit_code, result.stderr) == (0, "")
     expect json.parse(result.stdout).at("rows").item(1).at("number").text() == "10"
+    expect result.stdout.contains(`"number": null`)
   })
 }
 

@@ -64,7 +64,13 @@ pub data Report {
   cells: List<Classified> = [],
 }
 
-pub Report is Json { writes_null = true }
+pub Report is Json
+
+// Every record of a list has the same fields, as a database expects.
+pub Row is Json { writes_null = true }
+pub TotalRow is Json { writes_null = true }
+pub Unplaced is Json { writes_null = true }
+
 pub Row is csv.Csv
 pub TotalRow is csv.Csv
 pub Note is csv.Csv
