@@ -52,9 +52,12 @@ spec fn exact_units(content: Content) -> Int {
 }
 
 fn can_add(term: Content, stated: Content) -> Bool {
-  // A number is left out only if it and the total each have a unit written beside them.
+  // A number is left out only if it and the total have different units written beside them.
   claim if term is :figure(figure) and not result {
-    figure.unit is not none and stated is :figure(total) and total.unit is not none
+    figure.unit is some(unit)
+      and stated is :figure(total)
+      and total.unit is some(other)
+      and key_of(unit) != key_of(other)
   }
 
   :figure(figure) = term else return false
