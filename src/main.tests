@@ -54,3 +54,62 @@ test "a mismatch is reported whichever list is printed" with scenarios {
     expect run_command("--csv everything").exit_code == 2
   })
 }
+
+// Gives the exit code, and the records of `--csv totals` without their heading line.
+fn totals_in(picture: Str) -> (Int, List<Text>) {
+  result = run_command("--csv totals", input: export_of(picture))
+  expect result.stderr.contains("difference") == (result.exit_code == 1)
+  (result.exit_code, result.stdout.lines()[1..].map(line => Text(line)))
+}
+
+test "kilograms aren't added to tons that a 単位 column states" with scenarios {
+  with_tool(() => {
+    expect totals_in("品名 | 数量 | 単位\n鋼材 | 10 | トン\n銅線 | 500 | kg\n合計 | 510 | トン")
+      == (1, ["S,A1:C4,合計,label,数量,B4,510,510,トン,mismatch,10,500,B2,B3"])
+  })
+}
+
+test "tons aren't added to kilograms that a heading states" with scenarios {
+  with_tool(() => {
+    expect totals_in("品名 | 重量（kg）\n鋼材 | 2t\n銅線 | 500\n合計 | 502")
+      == (1, ["S,A1:B4,合計,label,重量(kg),B4,502,502,kg,mismatch,500,2,B3,B2"])
+  })
+}
+
+test "dollars aren't added to yen that a note states" with scenarios {
+  with_tool(() => {
+    expect totals_in("""
+           | （単位：円）
+      品名 | 金額
+      鋼材 | 8000
+      銅線 | $500
+      鉄板 | ￥2000
+      合計 | 10500
+      """)
+      == (1, ["S,A2:B6,合計,label,金額,B6,10500,10500,円,mismatch,10000,500,B3 B5,B4"])
+  })
+}
+
+test "a column in kilograms isn't added into a column of totals in tons" with scenarios {
+  with_tool(() => {
+    expect totals_in("""
+      品名 | 国内（トン） | 輸出（kg） | 合計（トン）
+      鋼材 | 10           | 500        | 510
+      銅線 | 2            | 30         | 2
+      """)
+      == (
+        1,
+        [
+          "S,A1:D3,合計(トン),label,合計(トン),D2,510,510,トン,mismatch,10,500,B2,C2",
+          "S,A1:D3,合計(トン),label,合計(トン),D3,2,2,トン,agrees,2,0,B3,C3",
+        ],
+      )
+  })
+}
+
+test "a total with no unit adds every figure" with scenarios {
+  with_tool(() => {
+    expect totals_in("品名 | 数量 | 単位\n時計 | 10 | 個\n綿布 | 25 | 箱\n合計 | 35")
+      == (0, ["S,A1:C4,合計,label,数量,B4,35,35,,agrees,35,0,B2:B3,"])
+  })
+}
