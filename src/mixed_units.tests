@@ -1,0 +1,67 @@
+// Generated sheets that mix units, and state them in every place that they can be stated.
+import random
+import ./area { Area }
+import ./drawing { square }
+import ./summary { report_of }
+
+fn pick(edit rng: random.Rng, choices: [Str]) -> Text { choices[rng.below(choices.size)] }
+
+// Has totals down its columns and across its lines, most of which are wrong.
+fn arbitrary_sheet(seed: u64) -> Text {
+  var rng = random.new(seed)
+  units: [Str] = ["", "", "トン", "kg", "箱"]
+  bracketed: [Str] = ["", "", "(トン)", "(kg)", "(箱)"]
+  headings = List.filled_by(3, _ => pick(edit rng, bracketed))
+  var lines: List<Text> = [
+    pick(edit rng, ["出荷表", "単位:トン", "単位:kg"]),
+    "品名 | 陸{headings[0]} | 単位 | 海{headings[1]} | 計{headings[2]} | 単位",
+    "鋼材 | 1 | kg | 7 | 8 | kg",
+  ]
+
+  for _ in 0..8 {
+    label = pick(edit rng, ["鋼材", "銅線", "鉄板", "亜鉛", "小計", "合計", "計", "累計"])
+    values = List.filled_by(3, _ => match rng.below(6) {
+      0 => pick(edit rng, ["", "\"", "未定"])
+      else => "{rng.below(9)}{pick(edit rng, units)}"
+    })
+
+    stated = List.filled_by(2, _ => pick(edit rng, ["", "\"", "トン", "kg", "箱"]))
+    lines.push("{label} | {values[0]} | {stated[0]} | {values[1]} | {values[2]} | {stated[1]}")
+  }
+
+  lines.join("\n")
+}
+
+// Takes a list of ranges, such as C2:C4 C6.
+fn cells_in(list: Str) -> List<Area> {
+  var cells = List<Area>()
+  for address in list.words() {
+    range = drawing.area(address)
+    for row in range.top..=range.bottom {
+      for column in range.left..=range.right { cells.push(square(row, column)) }
+    }
+  }
+
+  cells
+}
+
+data Printed { number: Text?, unit: Text? }
+
+test "a figure is left out just when it's printed with another unit than its total" (seed: u64) {
+  report = report_of(arbitrary_sheet(seed))
+  var printed =
+    Map.of(report.rows, row => (row.cell, Printed { number: row.number, unit: row.unit }))
+  for total in report.totals {
+    printed[total.cell] = Printed { number: total.number, unit: total.unit }
+  }
+
+  for total in report.totals {
+    added = cells_in(total.added)
+    for cell in added + cells_in(total.left_out) {
+      // A ditto mark with nothing above it isn't printed.
+      value = printed.get(cell) else Printed { number: none, unit: none }
+      suits = total.unit is none or value.unit is none or value.unit == total.unit
+      expect added.has(cell) == (value.number is not none and suits)
+    }
+  }
+}
