@@ -21,6 +21,8 @@
 4. A blank never turns into a zero, or into the value above it.
 5. Every value comes out under the headings that are printed over it, with the address of its cell.
 6. A number is never changed: full-width digits are read as the same digits, and nothing is rounded.
+7. A total that has a unit never has a figure of another unit in its sum.
+8. Every nonempty cell that a total covers is either added or listed as left out.
 
 ## How a sheet is read
 
@@ -50,6 +52,7 @@ Values:
 - Dates stay as they're written.
 - A unit comes from the cell, or else a 単位 column, or else the heading, or else a note. A note's unit
   only goes to amounts that it suits, and not at all if two would. Numbers aren't scaled by it.
+  A total's own label isn't a unit, even in a 単位 column.
 
 Totals:
 
@@ -66,5 +69,6 @@ Totals:
 - A column headed as a total is checked across, if it has columns of its own kind to add. A 合計 that's
   a quantity times a price is data.
 - A total is compared with the shipments and not with other subtotals, and no rounding is allowed
-  for. Text, and numbers that are written with another unit than the total's, are left out of the sum.
+  for. Text is left out of the sum. So is a figure, just when it and the total are both printed with
+  units and these differ. Nothing is converted.
 - A total with no figures to add is reported unless it's 0 or isn't a number.

@@ -2,10 +2,10 @@
 import ./amount { Amount }
 import ./area { Area }
 import ./content { Content }
-import ./text { key_of }
 
-// A nonempty cell that a total covers. For a ditto mark, `content` is what it stands for.
-pub data Term { at: Area, content: Content }
+// A total, or a nonempty cell that it covers. For a ditto mark, `content` is what it stands for.
+// `unit` is the key of its unit, wherever the sheet states that.
+pub data Term { at: Area, content: Content, unit: Text? }
 
 // `difference` is the printed total less the sum.
 pub type Outcome =
@@ -17,16 +17,21 @@ pub type Outcome =
 // `left_out` has the terms that aren't numbers, or are in another unit than the total.
 pub data Check { outcome: Outcome, added: List<Term>, left_out: List<Term> }
 
-pub fn check(stated: Content, terms: [Term]) -> Check {
+pub fn check(stated: Term, terms: [Term]) -> Check {
   // Every term is either added or listed as left out, and only numbers are added.
-  claim result.added == terms.filter(term => can_add(term.content, stated))
-  claim result.left_out == terms.filter(term => not can_add(term.content, stated))
+  claim result.added == terms.filter(term => can_add(term, stated))
+  claim result.left_out == terms.filter(term => not can_add(term, stated))
   claim every term in result.added { term.content is :figure(_) }
-  claim is_exact(result.outcome, stated, result.added)
+  claim is_exact(result.outcome, stated.content, result.added)
 
-  added = terms.filter(term => can_add(term.content, stated))
-  left_out = terms.filter(term => not can_add(term.content, stated))
-  Check { outcome: compare(stated, added), added, left_out }
+  // A total that has a unit never has a figure of another unit in its sum.
+  claim every term in result.added {
+    if stated.unit is some(unit) and term.unit is some(other) { other == unit }
+  }
+
+  added = terms.filter(term => can_add(term, stated))
+  left_out = terms.filter(term => not can_add(term, stated))
+  Check { outcome: compare(stated.content, added), added, left_out }
 }
 
 // A total agrees just when it's the sum, and otherwise the difference makes up the whole gap.
@@ -51,19 +56,14 @@ spec fn exact_units(content: Content) -> Int {
   if content is :figure(figure) { figure.amount.units } else { 0 }
 }
 
-fn can_add(term: Content, stated: Content) -> Bool {
-  // A number is left out only if it and the total have different units written beside them.
-  claim if term is :figure(figure) and not result {
-    figure.unit is some(unit)
-      and stated is :figure(total)
-      and total.unit is some(other)
-      and key_of(unit) != key_of(other)
+fn can_add(term: Term, stated: Term) -> Bool {
+  // A number is left out only if it and the total both have units, and these differ.
+  claim if term.content is :figure(_) and not result {
+    term.unit is some(unit) and stated.unit is some(other) and unit != other
   }
 
-  :figure(figure) = term else return false
-  :figure(total) = stated else return true
-  (some(unit), some(total_unit)) = (figure.unit, total.unit) else return true
-  key_of(unit) == key_of(total_unit)
+  term.content is :figure(_)
+    and (term.unit is none or stated.unit is none or term.unit == stated.unit)
 }
 
 fn compare(stated: Content, added: [Term]) -> Outcome {

@@ -1,11 +1,15 @@
 import ./content { read_content }
 import ./drawing { square }
+import ./text { key_of }
+
+fn term_of(text: Str) -> Term {
+  content = read_content(text)
+  unit = if content is :figure(figure) { figure.unit } else { none }
+  Term { at: square(1, 1), content, unit: unit.map(each => key_of(each)) }
+}
 
 fn describe(stated: Str, texts: [Str]) -> Text {
-  result = check(
-    read_content(stated),
-    texts.map(text => Term { at: square(1, 1), content: read_content(text) }),
-  )
+  result = check(term_of(stated), texts.map(text => term_of(text)))
   outcome = match result.outcome {
     :agrees(sum) => "is {sum}"
     :mismatch(sum, difference) => "is {sum} + {difference}"

@@ -5,6 +5,7 @@ import ./captions
 import ./cell { Cell, filled }
 import ./grid { Column, Entry, LineKind }
 import ./tables { Table }
+import ./value_units
 
 pub type Class = data | heading | total | note | unplaced(Reason)
 
@@ -39,6 +40,10 @@ pub fn classify(cells: [Cell]) -> Reading {
   }
 
   attach_notes(edit verdicts, edit found)
+  for edit table in found {
+    value_units.assign_units(edit table.lines, table.columns, table.captions)
+  }
+
   verdicts.sort_by(verdict => (verdict.cell.at.top, verdict.cell.at.left))
   if verdicts.map(verdict => verdict.cell.at) != filled(cells).map(cell => cell.at) {
     panic("a cell was lost or classified twice")

@@ -5,6 +5,7 @@ import ./cell { Cell, rows_of }
 import ./checks { Term }
 import ./headings { Heading }
 import ./total_labels { Level }
+import ./units { Unit }
 import ./vocabulary { Meaning, meaning_of }
 
 // A column with no heading holds row headings if it's on the left, and is `unheaded` anywhere else.
@@ -22,8 +23,9 @@ pub data Column {
 pub data ColumnTotal { label: Cell, evidence: Evidence, covers: List<Int> }
 
 // A cell's place in a line. One that straddles is under several headings, and `column` is the
-// first. `source` holds the value, and is the cell itself unless that's a ditto mark.
-pub data Entry { cell: Cell, source: Cell, column: Size, straddles: Bool }
+// first. `source` holds the value, and is the cell itself unless that's a ditto mark. A
+// figure's `unit` may come from a note, so it's only filled in once the whole sheet has been read.
+pub data Entry { cell: Cell, source: Cell, column: Size, straddles: Bool, unit: Unit? = none }
 
 // The lines from `start` up to `end`, by their indexes.
 pub data Run { start: Size, end: Size }
@@ -80,7 +82,11 @@ pub fn Line.entry_in(self, column: Int) -> read Entry? {
 
 // A figure that's merged across columns can't be added to any one of them.
 pub fn Entry.term(self) -> Term {
-  Term { at: @cell.at, content: if @straddles { :words } else { @source.content } }
+  Term {
+    at: @cell.at,
+    content: if @straddles { :words } else { @source.content },
+    unit: @unit?.key,
+  }
 }
 
 pub fn Line.terms_in(self, columns: [Int]) -> List<Term> {

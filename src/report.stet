@@ -9,7 +9,6 @@ import ./export { Sheet }
 import ./grid { Column, Entry, Evidence, Line }
 import ./tables { Table }
 import ./totals { CheckedTotal }
-import ./value_units { ColumnUnits }
 
 // One value of a shipment. A blank has no row. `number` is text so that no reader rounds it.
 pub data Row {
@@ -121,13 +120,7 @@ fn TotalRow.problem(self) -> Text? {
 }
 
 // A table, with what's been worked out once for all of its rows.
-data Source {
-  sheet: Str,
-  table: read Table,
-  title: Text?,
-  headings: List<Text>,
-  units: List<ColumnUnits>,
-}
+data Source { sheet: Str, table: read Table, title: Text?, headings: List<Text> }
 
 fn Report.add_table(edit self, sheet: Str, table: Table, earlier: [Table]) {
   source = Source {
@@ -135,14 +128,13 @@ fn Report.add_table(edit self, sheet: Str, table: Table, earlier: [Table]) {
     table,
     title: captions.title_of(table.at, table.captions)?.text,
     headings: heading_names(table.columns),
-    units: value_units.units_by_column(table.columns, table.captions),
   }
 
   for line in table.lines {
     @rows.append(source.rows_in(line))
     for entry in line.entries {
       if totals.check_entry(table, earlier, line, entry) is some(total) {
-        @totals.push(source.total_row(line, entry, total))
+        @totals.push(source.total_row(entry, total))
       }
     }
   }
@@ -208,7 +200,7 @@ fn Source.row(self, line: Line, entry: Entry, take row_headings: Text) -> Row {
 
   column = @table.columns[entry.column]
   is_code = column.role == :code
-  unit = if is_code { none } else { @units[entry.column].unit_of(line, entry) }
+  unit = if is_code { none } else { entry.unit }
   Row {
     sheet: @sheet,
     table: @table.at,
@@ -221,13 +213,13 @@ fn Source.row(self, line: Line, entry: Entry, take row_headings: Text) -> Row {
     source: entry.source.at,
     text: entry.source.text,
     number: if is_code { none } else { number_in(entry.source) },
-    unit: unit?.unit,
+    unit: unit?.text,
     unit_cell: unit?.at,
     doubt: line.doubt.map(doubt => Text(doubt.message)),
   }
 }
 
-fn Source.total_row(self, line: Line, entry: Entry, total: CheckedTotal) -> TotalRow {
+fn Source.total_row(self, entry: Entry, total: CheckedTotal) -> TotalRow {
   (status, sum, difference): (Status, Text?, Text?) = match total.check?.outcome {
     some(:agrees(sum)) => (:agrees, "{sum}", "0")
     some(:mismatch(sum, difference)) => (:mismatch, "{sum}", "{difference}")
@@ -245,7 +237,7 @@ fn Source.total_row(self, line: Line, entry: Entry, total: CheckedTotal) -> Tota
     cell: entry.cell.at,
     text: entry.source.text,
     number: number_in(entry.source),
-    unit: @units[entry.column].unit_of(line, entry)?.unit,
+    unit: entry.unit?.text,
     status,
     sum,
     difference,

@@ -1,6 +1,7 @@
 // Picks out the columns that total other columns.
-import ./checks
-import ./grid { Column, ColumnTotal, Line }
+import ./checks { Term }
+import ./grid { Column, ColumnTotal, Entry, Line }
+import ./text { key_of }
 import ./total_labels { Level, total_label }
 import ./vocabulary { unit_in_heading }
 
@@ -113,6 +114,13 @@ fn candidates_among(
 fn count_agreeing(index: Size, covers: [Int], shipments: [Line]) -> Int {
   shipments.count(line => {
     stated = line.entry_in(index) else return false
-    checks.check(stated.source.content, line.terms_in(covers)).outcome is :agrees(_)
+    total = Term { ..as_written(stated), content: stated.source.content }
+    terms = covers.filter_map(column => as_written(try line.entry_in(column)))
+    checks.check(total, terms).outcome is :agrees(_)
   })
+}
+
+// Recognizing a total goes by the text of the cells alone.
+fn as_written(entry: Entry) -> Term {
+  Term { ..entry.term(), unit: entry.source.figure()?.unit.map(unit => key_of(unit)) }
 }

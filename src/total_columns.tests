@@ -53,3 +53,8 @@ test "columns under a heading such as 仕向地 still hold amounts" {
   report = report_of("品名 | 仕向地 | < | 計\n^ | 釜山 | 上海 | ^\n鋼材 | 1 | 5 | 6")
   expect totals(report) == ["D3 agrees B3:C3"]
 }
+
+test "a column whose figures add up is a total whatever units its headings state" {
+  report = report_of("品名 | 国内(トン) | 輸出(kg) | 関東計(トン)\n鋼材 | 10 | 500 | 510")
+  expect totals(report) == ["D2 mismatch B2"]
+}

@@ -18,7 +18,6 @@ pub fn check_entry(table: Table, earlier: [Table], line: Line, entry: Entry) -> 
   // A unit price that's merged over several lines belongs to the shipments among them.
   if column.role == :rate and entry.cell.at.is_tall() { return none }
 
-  stated = entry.source.content
   match line.kind {
     :total(total) => {
       if column.holds_labels() or column.role == :unheaded or entry.source.at == total.label?.at {
@@ -36,7 +35,7 @@ pub fn check_entry(table: Table, earlier: [Table], line: Line, entry: Entry) -> 
       total = try column.total
       var checked = CheckedTotal { label: total.label, evidence: total.evidence }
       if column.role == :amount {
-        checked.check = checks.check(stated, line.terms_in(total.covers))
+        checked.check = checks.check(entry.term(), line.terms_in(total.covers))
       }
 
       checked
@@ -49,7 +48,7 @@ pub fn check_entry(table: Table, earlier: [Table], line: Line, entry: Entry) -> 
 // end. The earlier parts count only if the total then agrees.
 fn check_down(table: Table, earlier: [Table], total: Total, entry: Entry) -> Check {
   own_terms = terms_down(table, total.covers, entry.column)
-  own = checks.check(entry.source.content, own_terms)
+  own = checks.check(entry.term(), own_terms)
   may_go_back =
     total.level is not :subtotal | :intermediate and total.covers is [Run { start: 0, .. }]
   if own.outcome is :agrees(_) or not may_go_back { return own }
@@ -61,7 +60,7 @@ fn check_down(table: Table, earlier: [Table], total: Total, entry: Entry) -> Che
     terms.append(terms_down(part, [whole], headed_columns(part)[position]))
   }
 
-  combined = checks.check(entry.source.content, terms + own_terms)
+  combined = checks.check(entry.term(), terms + own_terms)
   if combined.outcome is :agrees(_) { combined } else { own }
 }
 

@@ -1,5 +1,17 @@
 // Units of measure.
+import ./area { Area }
 import ./text { key_of }
+
+// `text` is how the unit is printed, `key` is how it's compared, and `at` is the cell that states
+// it.
+pub data UnitFacts { text: Text, key: Text, at: Area }
+
+// The unit in a heading or a note is shared by many figures.
+pub type Unit = Frozen<UnitFacts>
+
+pub fn read_unit(text: Str, at: Area) -> Unit {
+  Frozen.of(UnitFacts { text, key: key_of(text), at })
+}
 
 pub type Dimension = money | weight | extent | count | ratio
 

@@ -1,39 +1,52 @@
 // Finds the unit of each figure. The statement that's closest to the figure wins.
 import unicode
-import ./area { Area }
 import ./cell { Cell }
 import ./grid { Column, Entry, Line }
 import ./text { key_of }
-import ./units { Dimension, dimension_of }
+import ./units { Dimension, Unit, dimension_of, read_unit }
 import ./vocabulary { Meaning, meaning_of, split_brackets, unit_in_heading }
 
-// `at` is the cell that states the unit. A note may name the heading that it's for, as `subject`.
-pub data StatedUnit { unit: Text, at: Area, subject: Text? = none }
+pub fn assign_units(edit lines: List<Line>, columns: [Column], notes: [Cell]) {
+  by_column = units_by_column(columns, notes)
+  for edit line in lines {
+    for index in 0..line.entries.size {
+      unit = by_column[line.entries[index].column].unit_of(line, line.entries[index])
+      line.entries[index].unit = unit
+    }
+  }
+}
+
+// A note may name the heading that a unit is for, as `subject`.
+data NotedUnit { unit: Unit, subject: Text? }
 
 // `per_line` is the index of a 単位 column that gives this one a unit on each line.
-pub data ColumnUnits { per_line: Int?, shared: StatedUnit? }
+data ColumnUnits { per_line: Int?, shared: Unit? }
 
-pub fn units_by_column(columns: [Column], notes: [Cell]) -> List<ColumnUnits> {
+fn units_by_column(columns: [Column], notes: [Cell]) -> List<ColumnUnits> {
   noted = notes.flat_map(note => noted_units(note))
   List.filled_by(columns.size, index => {
     column = columns[index]
     per_line = unit_column_of(columns, index)
-    in_heading = column.headings
-      .filter_map(cell => StatedUnit { unit: try unit_in_heading(cell.text), at: cell.at })
-      .last()
+    in_heading =
+      column.headings.filter_map(cell => read_unit(try unit_in_heading(cell.text), cell.at)).last()
     in_note = if per_line is none { noted_unit_of(column, noted) } else { none }
     ColumnUnits { per_line, shared: in_heading else in_note }
   })
 }
 
-pub fn ColumnUnits.unit_of(self, line: Line, entry: Entry) -> StatedUnit? {
+fn ColumnUnits.unit_of(self, line: Line, entry: Entry) -> Unit? {
   figure = try entry.source.figure()
-  if figure.unit is some(unit) { return StatedUnit { unit, at: entry.source.at } }
-  if @per_line is some(column) and line.entry_in(column)?.source is some(cell) and cell.is_words() {
-    return StatedUnit { unit: cell.text, at: cell.at }
-  }
-
+  if figure.unit is some(unit) { return read_unit(unit, entry.source.at) }
+  if @per_line is some(column) and unit_in_line(line, column) is some(unit) { return unit }
   @shared
+}
+
+// Takes the index of a 単位 column. A clerk may put a total's label there, to be next to its
+// figure.
+fn unit_in_line(line: Line, column: Int) -> Unit? {
+  cell = try line.entry_in(column)?.source
+  if not cell.is_words() or cell.at == line.total()?.label?.at { return none }
+  read_unit(cell.text, cell.at)
 }
 
 // A 単位 column is for the quantity on its left, or if there's none, for the one on its right.
@@ -47,20 +60,20 @@ fn unit_column_of(columns: [Column], index: Int) -> Int? {
 fn is_quantity(column: Column) -> Bool { column.role == :amount and column.meaning() != :money }
 
 // Reads a note such as (単位:トン、千円) or 単位:重量=kg 金額=円, even if it ends a title.
-fn noted_units(note: Cell) -> List<StatedUnit> {
+fn noted_units(note: Cell) -> List<NotedUnit> {
   list = note.text.cut_text("単位").1 else note.text.cut_text("Unit").1 else return []
   if not text.starts_with_any(list.trim_prefix("s").trim(), [":", "は", "…"])
       and not list.starts_with(" ") {
     return []
   }
 
-  var found = List<StatedUnit>(), subject: Text? = none
+  var found = List<NotedUnit>(), subject: Text? = none
   for word in unicode.split_where(list.trim_prefix("s"), c => is_separator(c)) {
     if word.is_empty() { continue }
     if dimension_of(word) is none and meaning_of(key_of(word)) is not none {
       subject = key_of(word)
     } else {
-      found.push(StatedUnit { subject: subject.take(), unit: word, at: note.at })
+      found.push(NotedUnit { unit: read_unit(word, note.at), subject: subject.take() })
     }
   }
 
@@ -72,7 +85,7 @@ fn is_separator(c: Char) -> Bool {
 }
 
 // Returns the noted unit of a column. If more than one would suit it, none is guessed.
-fn noted_unit_of(column: Column, noted: [StatedUnit]) -> StatedUnit? {
+fn noted_unit_of(column: Column, noted: [NotedUnit]) -> Unit? {
   keys = column.headings.map(heading => Text(split_brackets(heading.key).0))
   named =
     noted.filter(each => each.subject is some(subject) and keys.any(key => key.ends_with(subject)))
@@ -81,11 +94,13 @@ fn noted_unit_of(column: Column, noted: [StatedUnit]) -> StatedUnit? {
   suiting = if not named.is_empty() or column.role != :amount {
     named
   } else {
-    noted.filter(each => each.subject is none and suits(column.meaning(), dimension_of(each.unit)))
+    noted.filter(
+      each => each.subject is none and suits(column.meaning(), dimension_of(each.unit.text))
+    )
   }
 
   first = try suiting.first()
-  if suiting.all(each => each.unit == first.unit) { first } else { none }
+  if suiting.all(each => each.unit.text == first.unit.text) { first.unit } else { none }
 }
 
 table suits(meaning: Meaning?, dimension: Dimension?) -> Bool {

@@ -50,3 +50,8 @@ test "tables side by side keep their own titles and units" {
 test "a unit between two tables goes with the nearer" {
   expect units_in("品名 | 数量\n鋼材 | 1\n\n | 単位:kg\n品名 | 数量\n銅線 | 5") == ["none", "kg@B4"]
 }
+
+test "a total's label in the 単位 column isn't its unit" {
+  report = report_of("品名 | 単位 | 数量\n鋼材 | kg | 10\n銅線 | kg | 5\n | 合計 | 15")
+  expect report.totals.map(total => (total.unit, total.status)) == [(none, :agrees)]
+}
