@@ -113,3 +113,10 @@ test "a total with no unit adds every figure" with scenarios {
       == (0, ["S,A1:C4,合計,label,数量,B4,35,35,,agrees,35,0,B2:B3,"])
   })
 }
+
+test "t and トン are one unit" with scenarios {
+  with_tool(() => {
+    expect totals_in("品名 | 数量\n鋼材 | 10t\n銅線 | 5トン\n合計 | 15トン")
+      == (0, ["S,A1:B4,合計,label,数量,B4,15トン,15,トン,agrees,15,0,B2:B3,"])
+  })
+}
