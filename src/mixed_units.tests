@@ -3,6 +3,7 @@ import random
 import ./area { Area }
 import ./drawing { square }
 import ./summary { report_of }
+import ./text
 
 fn pick(edit rng: random.Rng, choices: [Str]) -> Text { choices[rng.below(choices.size)] }
 
@@ -62,6 +63,42 @@ test "a figure is left out just when it's printed with another unit than its tot
       value = printed.get(cell) else Printed { number: none, unit: none }
       suits = total.unit is none or value.unit is none or value.unit == total.unit
       expect added.has(cell) == (value.number is not none and suits)
+    }
+  }
+}
+
+// Each line is one unit.
+const spellings: [Str] = [
+  "t トン MT M/T ｔ ﾄﾝ mt ｍ\u{ff0f}ｔ",
+  "kg キロ KG ㎏ ｷﾛ",
+  "円 ¥ JPY ￥ jpy",
+  "$ ドル 米ドル USD US$ ＄ ﾄﾞﾙ us$",
+  "ユーロ EUR ﾕｰﾛ eur",
+  "L リットル l Ｌ ﾘｯﾄﾙ",
+  "m3 CBM M3 ㎥ cbm",
+  "ケース C/S ｹｰｽ c/s",
+  "千円",
+  "千ドル",
+  "千トン",
+  "g",
+  "kl",
+  "m",
+  "箱",
+  "ctn",
+  "束",
+]
+
+test "two spellings are added together just when they're of one unit" {
+  first = each(spellings)
+  for second in spellings {
+    for unit in first.words() {
+      for other in second.words() {
+        [total] = report_of("品名 | 数量 | 単位\n鋼材 | 5 | {other}\n合計 | 5 | {unit}").totals
+          else panic("the sheet has one total")
+        expect (total.added, total.left_out)
+          == if first == second { ("B2", "") } else { ("", "B2") }
+        expect total.unit == text.tidy(unit)
+      }
     }
   }
 }
