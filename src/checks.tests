@@ -1,11 +1,11 @@
 import ./content { read_content }
 import ./drawing { square }
-import ./text { key_of }
+import ./units { unit_key }
 
 fn term_of(text: Str) -> Term {
   content = read_content(text)
   unit = if content is :figure(figure) { figure.unit } else { none }
-  Term { at: square(1, 1), content, unit: unit.map(each => key_of(each)) }
+  Term { at: square(1, 1), content, unit: unit.map(each => unit_key(each)) }
 }
 
 fn describe(stated: Str, texts: [Str]) -> Text {

@@ -10,7 +10,25 @@ pub data UnitFacts { text: Text, key: Text, at: Area }
 pub type Unit = Frozen<UnitFacts>
 
 pub fn read_unit(text: Str, at: Area) -> Unit {
-  Frozen.of(UnitFacts { text, key: key_of(text), at })
+  Frozen.of(UnitFacts { text, key: unit_key(text), at })
+}
+
+// Returns the same key for every spelling of a unit.
+pub fn unit_key(unit: Str) -> Text {
+  key = key_of(unit)
+  usual_spelling(key) else key
+}
+
+table usual_spelling(key: Str) -> Str? {
+  "トン" or "mt" or "m/t"            => "t"
+  "キロ"                             => "kg"
+  "¥" or "jpy"                       => "円"
+  "$" or "ドル" or "米ドル" or "us$" => "usd"
+  "ユーロ"                           => "eur"
+  "リットル"                         => "l"
+  "cbm"                              => "m3"
+  "c/s"                              => "ケース"
+  else                               => none
 }
 
 pub type Dimension = money | weight | extent | count | ratio
