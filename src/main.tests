@@ -120,3 +120,22 @@ test "t and トン are one unit" with scenarios {
       == (0, ["S,A1:B4,合計,label,数量,B4,15トン,15,トン,agrees,15,0,B2:B3,"])
   })
 }
+
+test "a 単位 column doesn't narrow the total of the money beside it" with scenarios {
+  with_tool(() => {
+    expect totals_in("""
+      品名 | 数量 | 単位 | 金額
+      鋼材 | 10   | トン | 800
+      銅線 | 500  | kg   | 60
+      鉄板 | 4    | トン | 300
+      合計 | 14   | トン | 1160
+      """)
+      == (
+        0,
+        [
+          "S,A1:D5,合計,label,数量,B5,14,14,トン,agrees,14,0,B2 B4,B3",
+          "S,A1:D5,合計,label,金額,D5,1160,1160,,agrees,1160,0,D2:D4,",
+        ],
+      )
+  })
+}
