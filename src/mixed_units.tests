@@ -102,3 +102,90 @@ test "two spellings are added together just when they're of one unit" {
     }
   }
 }
+
+table Measure | names: [Str] {
+  tons        | ["トン", "t", "MT"]
+  kilograms   | ["kg", "キロ", "KG"]
+  cases       | ["ケース", "C/S", "ｹｰｽ"]
+}
+
+// A heading or a note states tons, and any other unit is then in the figure's own cell.
+type Place = cells | column | heading | note
+
+type Number = Int where 1 <= it <= 999
+data Item { measure: Measure, quantity: Number, price: Number }
+data Group { first: Item, more: List<Item> }
+
+// A sheet whose totals are all right, with what the output should say of them.
+data Ledger { place: Place, lines: List<Text>, totals: List<Text> = [] }
+
+fn Ledger.new(place: Place) -> Ledger {
+  headings = match place {
+    :column => "品名 | 数量 | 単位 | 金額"
+    :heading => "品名 | 数量(トン) | 備考 | 金額"
+    :cells | :note => "品名 | 数量 | 備考 | 金額"
+  }
+
+  Ledger { place, lines: [if place == :note { "単位:トン" } else { "出荷表" }, headings] }
+}
+
+// Returns the line's row.
+fn Ledger.add_line(edit self, label: Str, quantity: Int, measure: Measure, money: Int) -> Int {
+  unit = measure.names[@lines.size % 3]
+  cells = match @place {
+    :column => "{quantity} | {unit}"
+    :heading | :note if measure == :tons => "{quantity} |"
+    :cells | :heading | :note => "{quantity}{unit} |"
+  }
+
+  @lines.push("{label} | {cells} | {money}")
+  @lines.size
+}
+
+data Shipped { row: Int, item: Item }
+
+fn Ledger.add_total(edit self, label: Str, covered: [Shipped]) {
+  measure = covered[0].item.measure
+  added = covered.filter(each => each.item.measure == measure)
+  left_out = covered.filter(each => each.item.measure != measure)
+  row = @add_line(
+    label,
+    added.sum(each => Int(each.item.quantity)),
+    measure,
+    covered.sum(each => Int(each.item.price)),
+  )
+  @totals.push("B{row} agrees {added.map(each => each.row)} {left_out.map(each => each.row)}")
+  @totals.push("D{row} agrees {covered.map(each => each.row)} []")
+}
+
+// The last group has no subtotal, so only arithmetic shows that a 計 covers the whole table.
+fn ledger_of(groups: [Group], place: Place, last_label: Str) -> Ledger {
+  var ledger = Ledger(place), all = List<Shipped>()
+  for index, group in groups {
+    start = all.size
+    for item in [group.first] + group.more.first_items(4) {
+      row = ledger.add_line("鋼材", item.quantity, item.measure, item.price)
+      all.push(Shipped { row, item })
+    }
+
+    if index < groups.size - 1 { ledger.add_total("小計", all[start..]) }
+  }
+
+  ledger.add_total(last_label, all)
+  ledger
+}
+
+fn rows_in(list: Str) -> List<Int> { cells_in(list).map(cell => Int(cell.top)) }
+
+test "a total covers the same shipments wherever the units are stated" (
+  first: Group,
+  more: List<Group>,
+  is_plain: Bool,
+) {
+  for place in Place.all {
+    ledger = ledger_of([first] + more.first_items(3), place, if is_plain { "計" } else { "合計" })
+    expect report_of(ledger.lines.join("\n")).totals.map(
+      total => "{total.cell} {total.status} {rows_in(total.added)} {rows_in(total.left_out)}"
+    ) == ledger.totals
+  }
+}
