@@ -11,6 +11,8 @@
   round figures often add up by chance and dropping a real shipment would be worse.
 - Do any forms give each shipment two lines, under two lines of headings? Those are read as two
   shipments, each under both headings.
+- Should a 単位 column also be for a 金額 beside it, or for a quantity that isn't next to it? It isn't,
+  so those figures are printed with no unit, and their totals add every figure.
 
 ## Rules that always hold
 
@@ -23,6 +25,7 @@
 6. A number is never changed: full-width digits are read as the same digits, and nothing is rounded.
 7. A total that has a unit never has a figure of another unit in its sum.
 8. Every nonempty cell that a total covers is either added or listed as left out.
+9. A total is checked the same way wherever the sheet states the units.
 
 ## How a sheet is read
 
@@ -63,6 +66,9 @@ Totals:
   an earlier total in its table had no label.
 - A total covers the shipments since the last total of its rank or higher, or those of the group that
   it names. A plain 計 covers whichever level adds up. 累計 starts at the top of the table.
+- The unit in a total's 単位 cell bears only on the quantity that it's for, and doesn't name a group.
+  A label such as トン計 does: it covers the shipments that have that unit in the 単位 column.
+- Units decide what adds up to a total, but not whether a line or a column is recognized as one.
 - A level of total that comes before the first shipment covers the lines below it.
 - A final total also covers earlier tables with the same headings, if that makes it agree.
 - 平均, 繰越 and the unit prices on a total's line are totals that aren't checked, as `not_a_sum`.

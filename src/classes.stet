@@ -3,6 +3,7 @@ import ./area { Area }
 import ./blocks
 import ./captions
 import ./cell { Cell, filled }
+import ./covers
 import ./grid { Column, Entry, LineKind }
 import ./tables { Table }
 import ./value_units
@@ -42,6 +43,7 @@ pub fn classify(cells: [Cell]) -> Reading {
   attach_notes(edit verdicts, edit found)
   for edit table in found {
     value_units.assign_units(edit table.lines, table.columns, table.captions)
+    covers.find_covers(edit table)
   }
 
   verdicts.sort_by(verdict => (verdict.cell.at.top, verdict.cell.at.left))

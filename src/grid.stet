@@ -41,8 +41,15 @@ pub table Doubt   | message: Str {
   unlabeled       | "it has figures and no label"
 }
 
-// A total is the sum of the shipments in the runs that it `covers`.
-pub data Total { label: Cell?, level: Level, evidence: Evidence, covers: List<Run> }
+// A total is the sum of the shipments in the runs that it `covers`. `name` is the group that its
+// label names, if there is one.
+pub data Total {
+  label: Cell?,
+  name: Text?,
+  level: Level,
+  evidence: Evidence,
+  covers: List<Run> = [],
+}
 
 pub type LineKind = shipment | total(Total) | section | note
 

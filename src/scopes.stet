@@ -1,6 +1,8 @@
 // Works out which shipments a total covers, from what has come before it in the table.
-import ./grid { Column, Line, Run }
+import ./amount { Amount }
+import ./grid { Column, Entry, Line, Run }
 import ./total_labels { Level, Rank, bare_name }
+import ./units { unit_key }
 
 // `rank` is what the total counts as for the totals that follow it.
 pub data Scope { runs: List<Run>, rank: Rank }
@@ -8,40 +10,44 @@ pub data Scope { runs: List<Run>, rank: Rank }
 // One above the highest rank, so that no total ends it.
 const whole_table = 5
 
+// Totals are recognized before any unit is known, by a history in which figures have none and a
+// 単位 column is like any other. A second history, which has the units, decides what they cover.
 pub type History {
+  unit_columns: List<Int>,
   // The index of the line after the latest shipment.
   end: Size = 0,
   // For each rank, the index of the line after the latest total of that rank or a higher one.
   starts: List<Size> = List.filled(whole_table + 1, 0),
   // The index of the line after the latest shipment that may have been a total.
   after_doubt: Size = 0,
+  is_after_total: Bool = false,
   // The name that each column last had. It's only used to group lines, and is never exported.
   names: Map<Int, Text> = Map(),
   runs_by_name: Map<Text, List<Run>> = Map(),
-  // For each column, its sum so far at each line that has a figure there.
-  sums: Map<Int, List<PartialSum>> = Map(),
+  // The sum so far, at each line that has one of the figures.
+  sums: Map<Figures, List<PartialSum>> = Map(),
 }
+
+type Figures = all_in(column: Int) | in_unit(column: Int, unit: Text?)
 
 data PartialSum { line: Int = -1, units: i128 = 0, figures: Int = 0, nonzero: Int = 0 }
 
-pub fn History.new() -> History { History {} }
+pub fn History.new(take unit_columns: List<Int> = []) -> History { History { unit_columns } }
 
 pub fn History.add_shipment(edit self, index: Size, line: Line, columns: [Column]) {
   for entry in line.entries {
     column = columns[entry.column]
     if column.holds_labels() {
-      @names[entry.column] = bare_name(entry.source.key)
+      @names[entry.column] = if @unit_columns.has(entry.column) {
+        unit_key(entry.source.text)
+      } else {
+        bare_name(entry.source.key)
+      }
     } else if column.role == :amount
         and not entry.straddles
         and entry.source.figure() is some(figure) {
-      edit sums = @sums.get_or_insert(entry.column, [])
-      before = sums.last() else PartialSum {}
-      sums.push(PartialSum {
-        line: index,
-        units: before.units + figure.amount.units,
-        figures: before.figures + 1,
-        nonzero: before.nonzero + if figure.amount.units == 0 { 0 } else { 1 },
-      })
+      @add_figure(:all_in(entry.column), index, figure.amount)
+      @add_figure(:in_unit(entry.column, entry.unit?.key), index, figure.amount)
     }
   }
 
@@ -56,14 +62,56 @@ pub fn History.add_shipment(edit self, index: Size, line: Line, columns: [Column
   }
 
   @end = index + 1
+  @is_after_total = false
   if line.doubt is not none { @after_doubt = @end }
 }
 
-pub fn History.add_total(edit self, index: Size, rank: Rank) {
-  for lower in 1..=rank { @starts[lower] = index + 1 }
+fn History.add_figure(edit self, take figures: Figures, index: Size, amount: Amount) {
+  edit sums = @sums.get_or_insert(figures, [])
+  before = sums.last() else PartialSum {}
+  sums.push(PartialSum {
+    line: index,
+    units: before.units + amount.units,
+    figures: before.figures + 1,
+    nonzero: before.nonzero + if amount.units == 0 { 0 } else { 1 },
+  })
+}
+
+pub fn History.add_total(edit self, index: Size, level: Level, scope: Scope?) {
+  @is_after_total = true
+  if level is :running | :figure { return }
+  for lower in 1..=(scope?.rank else level.rank) { @starts[lower] = index + 1 }
 }
 
 pub fn History.has_name(self, name: Str) -> Bool { @runs_by_name.has(name) }
+
+// Returns what the total on this line covers, if anything.
+pub fn History.scope_of(self, line: Line, columns: [Column]) -> Scope? {
+  total = try line.total()
+
+  // A form keeps its 小計 for a group with no shipments, which isn't a total of the groups above.
+  is_unused = total.level == :subtotal
+    and @is_after_total
+    and line.entries.all(entry => (entry.source.figure()?.amount.units else 0) == 0)
+  if is_unused { return none }
+  @best(line, columns, @candidates(total.level, @group_name(line, columns)))
+}
+
+// The group is named in the label, or else in a cell beside it. The unit in a 単位 column is only
+// that of one figure, and doesn't name a group.
+fn History.group_name(self, line: Line, columns: [Column]) -> Text? {
+  if line.total()?.name is some(name) and @known_name(name) is some(known) { return known }
+  line.entries
+    .filter(entry => columns[entry.column].holds_labels() and not @unit_columns.has(entry.column))
+    .filter_map(entry => @known_name(bare_name(entry.source.key)))
+    .last()
+}
+
+// A label such as トン計 names the shipments that have that unit in a 単位 column, in any spelling.
+fn History.known_name(self, name: Str) -> Text? {
+  if @has_name(name) { return name }
+  if not @unit_columns.is_empty() and @has_name(unit_key(name)) { unit_key(name) } else { none }
+}
 
 // Returns what a total here could cover, with the likeliest first. Only a label that leaves the
 // question open has more than one, so that arithmetic can't explain away a wrong total.
@@ -106,12 +154,15 @@ pub fn History.fit(self, line: Line, columns: [Column], scope: Scope) -> Fit {
     if columns[entry.column].role != :amount { continue }
 
     var units: i128 = 0, figures = 0, nonzero = 0
-    for run in scope.runs {
-      before = @sum_before(entry.column, run.start)
-      after = @sum_before(entry.column, run.end)
-      units += after.units - before.units
-      figures += after.figures - before.figures
-      nonzero += after.nonzero - before.nonzero
+    for added in figures_added_by(entry) {
+      sums = @sums.get(added) else continue
+      for run in scope.runs {
+        before = sum_before(sums, run.start)
+        after = sum_before(sums, run.end)
+        units += after.units - before.units
+        figures += after.figures - before.figures
+        nonzero += after.nonzero - before.nonzero
+      }
     }
 
     fit.stated += 1
@@ -124,13 +175,17 @@ pub fn History.fit(self, line: Line, columns: [Column], scope: Scope) -> Fit {
   fit
 }
 
-fn History.sum_before(self, column: Int, line: Int) -> PartialSum {
-  sums = @sums.get(column) else return PartialSum {}
+fn figures_added_by(total: Entry) -> List<Figures> {
+  unit = total.unit else return [:all_in(total.column)]
+  [:in_unit(total.column, unit.key), :in_unit(total.column, none)]
+}
+
+fn sum_before(sums: [PartialSum], line: Int) -> PartialSum {
   sums.get(sums.partition_point(sum => sum.line < line) - 1) else PartialSum {}
 }
 
 // Returns the likeliest scope, unless another fits better and agrees in most of the columns.
-pub fn History.best(self, line: Line, columns: [Column], scopes: [Scope]) -> Scope? {
+fn History.best(self, line: Line, columns: [Column], scopes: [Scope]) -> Scope? {
   // The wider scopes of a name that's totaled often are slow to add up, and are seldom needed.
   likeliest = try scopes.first()
   usual = @fit(line, columns, likeliest)

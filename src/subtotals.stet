@@ -1,7 +1,7 @@
 // Picks out the totals among a table's lines. Ditto marks are resolved in the same pass, since a
 // mark looks past a total, and a total's sum depends on the marks above it.
 import ./dittos
-import ./grid { Column, Doubt, Entry, Evidence, Line, Run, Total }
+import ./grid { Column, Doubt, Entry, Evidence, Line, Total }
 import ./scopes { History }
 import ./total_labels { Level, TotalLabel, bare_name, total_label }
 
@@ -11,8 +11,6 @@ pub fn find_totals(edit lines: List<Line>, columns: [Column]) {
   for index, edit line in lines {
     if line.kind is :shipment { reader.read(index, edit line) }
   }
-
-  point_leading_totals_down(edit lines)
 }
 
 type Reader {
@@ -108,17 +106,10 @@ fn Reader.add_total(
     }
   }
 
-  // A form keeps its 小計 for a group with no shipments, which isn't a total of the groups above.
-  is_unused = level == :subtotal
-    and @total_above is not none
-    and line.entries.all(entry => (entry.source.figure()?.amount.units else 0) == 0)
-  candidates = if is_unused { [] } else { @history.candidates(level, @group_name(line, labeled)) }
-  scope = @history.best(line, @columns, candidates)
-  if level is not :running | :figure { @history.add_total(index, scope?.rank else level.rank) }
-
   label = labeled?.entry.source
     else line.entries.first_where(entry => entry.straddles and entry.source.is_words())?.source
-  line.kind = :total(Total { label, level, evidence, covers: scope?.runs else [] })
+  line.kind = :total(Total { label, name: labeled?.label.name, level, evidence })
+  @history.add_total(index, level, @history.scope_of(line, @columns))
   if label is none { @has_unlabeled_totals = true }
   @total_above = line
 }
@@ -149,36 +140,4 @@ fn Reader.is_breakdown(self, total: [Entry]) -> Bool {
   total.any(
     entry => entry.column > labeled.entry.column and @history.has_name(bare_name(entry.source.key))
   )
-}
-
-// The group is named in the label, or else in a cell beside it.
-fn Reader.group_name(self, line: Line, labeled: Labeled?) -> Text? {
-  if labeled?.label.name is some(name) and @history.has_name(name) { return name }
-  line.entries
-    .filter(entry => @columns[entry.column].holds_labels())
-    .map(entry => Text(bare_name(entry.source.key)))
-    .last_where(name => @history.has_name(name))
-}
-
-// Some tables print a total above its rows. A level of total that comes before the first shipment
-// is read that way throughout.
-fn point_leading_totals_down(edit lines: List<Line>) {
-  first_shipment = lines.find_where(line => line.kind is :shipment) else return
-  leading = lines[..first_shipment].filter_map(line => line.total()?.level)
-  for index in 0..lines.size {
-    level = lines[index].total()?.level else continue
-    if not leading.has(level) or level is :running | :figure { continue }
-
-    below = lines[index + 1..]
-    size = below.find_where(line => {
-      line.total()?.level is some(other)
-        and other is not :running | :figure
-        and (other == level or other.rank > level.rank)
-    }) else below.size
-
-    has_rows = below[..size].any(line => line.kind is :shipment)
-    if has_rows and edit lines[index].kind is :total(total) {
-      total.covers = [Run { start: index + 1, end: index + 1 + size }]
-    }
-  }
 }

@@ -16,6 +16,12 @@ pub data Table {
   captions: List<Cell> = [],
 }
 
+pub fn Table.unit_columns(self) -> List<Int> {
+  List
+    .filled_by(@columns.size, index => index)
+    .filter(index => @columns[index].meaning() == :unit_name)
+}
+
 pub fn read_table(block: [Cell]) -> Table? {
   parts = try headings.split_headings(block)
   arranged = grid.arrange(parts.headings, parts.body)
