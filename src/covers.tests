@@ -37,3 +37,16 @@ test "tons and kilograms that add up by chance don't widen a 計" {
 test "a line with no label is recognized by its figures, and then checked in its unit" {
   expect totals(report_of("品名 | 重量(kg)\n鋼材 | 2t\n銅線 | 500\n | 502")) == ["B4 mismatch B3"]
 }
+
+test "a 小計 with a line for each unit covers only its own group" {
+  report = report_of("""
+    品名 | 数量
+    銅線 | 500kg
+    小計 | 500kg
+    鋼材 | 3t
+    銅線 | 60kg
+    小計 | 3t
+    小計 | 60kg
+    """)
+  expect totals(report) == ["B3 agrees B2", "B6 agrees B4", "B7 agrees B5"]
+}

@@ -139,3 +139,35 @@ test "a 単位 column doesn't narrow the total of the money beside it" with scen
       )
   })
 }
+
+test "a 小計 for each of three units covers the same shipments" with scenarios {
+  with_tool(() => {
+    expect totals_in("""
+      品名 | 数量 | 単位
+      鋼材 | 10   | トン
+      銅線 | 500  | kg
+      綿布 | 8    | 箱
+      小計 | 10   | トン
+      小計 | 500  | kg
+      小計 | 8    | 箱
+      鉄板 | 3    | t
+      銅線 | 60   | kg
+      銅管 | 7    | "
+      綿布 | 21   | 箱
+      小計 | 3    | トン
+      小計 | 67   | kg
+      小計 | 21   | 箱
+      """)
+      == (
+        0,
+        [
+          "S,A1:C14,小計,label,数量,B5,10,10,トン,agrees,10,0,B2,B3:B4",
+          "S,A1:C14,小計,label,数量,B6,500,500,kg,agrees,500,0,B3,B2 B4",
+          "S,A1:C14,小計,label,数量,B7,8,8,箱,agrees,8,0,B4,B2:B3",
+          "S,A1:C14,小計,label,数量,B12,3,3,トン,agrees,3,0,B8,B9:B11",
+          "S,A1:C14,小計,label,数量,B13,67,67,kg,agrees,67,0,B9:B10,B8 B11",
+          "S,A1:C14,小計,label,数量,B14,21,21,箱,agrees,21,0,B11,B8:B10",
+        ],
+      )
+  })
+}
