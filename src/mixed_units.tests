@@ -103,10 +103,12 @@ test "two spellings are added together just when they're of one unit" {
   }
 }
 
-table Measure | names: [Str] {
-  tons        | ["トン", "t", "MT"]
-  kilograms   | ["kg", "キロ", "KG"]
-  cases       | ["ケース", "C/S", "ｹｰｽ"]
+table Measure  | names: [Str] {
+  tons         | ["トン", "t", "MT"]
+  kilograms    | ["kg", "キロ", "KG"]
+  cases        | ["ケース", "C/S", "ｹｰｽ"]
+  liters       | ["L", "リットル", "l"]
+  cubic_meters | ["m3", "CBM", "㎥"]
 }
 
 // A heading or a note states tons, and any other unit is then in the figure's own cell.
@@ -130,7 +132,7 @@ fn Ledger.new(place: Place) -> Ledger {
 }
 
 // Returns the line's row.
-fn Ledger.add_line(edit self, label: Str, quantity: Int, measure: Measure, money: Int) -> Int {
+fn Ledger.add_line(edit self, label: Str, quantity: Int, measure: Measure, money: Str) -> Int {
   unit = measure.names[@lines.size % 3]
   cells = match @place {
     :column => "{quantity} | {unit}"
@@ -144,34 +146,45 @@ fn Ledger.add_line(edit self, label: Str, quantity: Int, measure: Measure, money
 
 data Shipped { row: Int, item: Item }
 
+// Adds a line for each unit that the shipments have. Only the first has the money.
 fn Ledger.add_total(edit self, label: Str, covered: [Shipped]) {
-  measure = covered[0].item.measure
-  added = covered.filter(each => each.item.measure == measure)
-  left_out = covered.filter(each => each.item.measure != measure)
-  row = @add_line(
-    label,
-    added.sum(each => Int(each.item.quantity)),
-    measure,
-    covered.sum(each => Int(each.item.price)),
-  )
-  @totals.push("B{row} agrees {added.map(each => each.row)} {left_out.map(each => each.row)}")
-  @totals.push("D{row} agrees {covered.map(each => each.row)} []")
+  for index, measure in measures_of(covered.map(each => each.item)) {
+    added = covered.filter(each => each.item.measure == measure)
+    left_out = covered.filter(each => each.item.measure != measure)
+    money = if index == 0 { "{covered.sum(each => Int(each.item.price))}" } else { "" }
+    row = @add_line(label, added.sum(each => Int(each.item.quantity)), measure, money)
+    @totals.push("B{row} agrees {added.map(each => each.row)} {left_out.map(each => each.row)}")
+    if index == 0 {
+      @totals.push("D{row} agrees {covered.map(each => each.row)} []")
+    }
+  }
 }
 
-// The last group has no subtotal, so only arithmetic shows that a 計 covers the whole table.
-fn ledger_of(groups: [Group], place: Place, last_label: Str) -> Ledger {
+fn measures_of(items: [Item]) -> List<Measure> { Set.of(items.map(item => item.measure)).keys() }
+
+// Says where the totals stand, and what they're called.
+type Layout = below | plain_total | above
+
+// With `plain_total` the last group has no subtotal, so only arithmetic shows that the 計 covers
+// the whole table.
+fn ledger_of(groups: [List<Item>], place: Place, layout: Layout) -> Ledger {
   var ledger = Ledger(place), all = List<Shipped>()
-  for index, group in groups {
-    start = all.size
-    for item in [group.first] + group.more.first_items(4) {
-      row = ledger.add_line("鋼材", item.quantity, item.measure, item.price)
-      all.push(Shipped { row, item })
+  for index, items in groups {
+    first_row = ledger.lines.size + 1 + if layout == :above { measures_of(items).size } else { 0 }
+    shipped = List.filled_by(items.size, at => Shipped { row: first_row + at, item: items[at] })
+    if layout == :above { ledger.add_total("小計", shipped) }
+    for item in items {
+      _ = ledger.add_line("鋼材", item.quantity, item.measure, "{item.price}")
     }
 
-    if index < groups.size - 1 { ledger.add_total("小計", all[start..]) }
+    if layout == :below or (layout == :plain_total and index < groups.size - 1) {
+      ledger.add_total("小計", shipped)
+    }
+
+    all.append(shipped)
   }
 
-  ledger.add_total(last_label, all)
+  ledger.add_total(if layout == :plain_total { "計" } else { "合計" }, all)
   ledger
 }
 
@@ -180,10 +193,11 @@ fn rows_in(list: Str) -> List<Int> { cells_in(list).map(cell => Int(cell.top)) }
 test "a total covers the same shipments wherever the units are stated" (
   first: Group,
   more: List<Group>,
-  is_plain: Bool,
+  layout: Layout,
 ) {
+  groups = ([first] + more.first_items(3)).map(group => [group.first] + group.more.first_items(5))
   for place in Place.all {
-    ledger = ledger_of([first] + more.first_items(3), place, if is_plain { "計" } else { "合計" })
+    ledger = ledger_of(groups, place, layout)
     expect report_of(ledger.lines.join("\n")).totals.map(
       total => "{total.cell} {total.status} {rows_in(total.added)} {rows_in(total.left_out)}"
     ) == ledger.totals
