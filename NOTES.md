@@ -13,6 +13,8 @@
   shipments, each under both headings.
 - Should a 単位 column also be for a 金額 beside it, or for a quantity that isn't next to it? It isn't,
   so those figures are printed with no unit, and their totals add every figure.
+- Do 合計 | 鋼材 | 10 トン and 合計 | 銅線 | 500 kg, on consecutive lines, cover the same shipments? The
+  name is taken as part of the label, so each covers its own group.
 
 ## Rules that always hold
 
@@ -66,6 +68,9 @@ Totals:
   an earlier total in its table had no label.
 - A total covers the shipments since the last total of its rank or higher, or those of the group that
   it names. A plain 計 covers whichever level adds up. 累計 starts at the top of the table.
+- Totals on consecutive lines, with the same label and a different unit on each, cover the same
+  shipments. A unit that comes again starts another total. A later line of a 小計 that has a dash or
+  words in place of its figures covers nothing.
 - The unit in a total's 単位 cell bears only on the quantity that it's for, and doesn't name a group.
   A label such as トン計 does: it covers the shipments that have that unit in the 単位 column.
 - Units decide what adds up to a total, but not whether a line or a column is recognized as one.

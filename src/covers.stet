@@ -3,41 +3,93 @@
 import ./grid { Line, Run }
 import ./scopes { History }
 import ./tables { Table }
+import ./value_units { unit_in_line }
 
 pub fn find_covers(edit table: Table) {
-  if table.lines.all(line => line.kind is not :total(_)) { return }
+  unit_columns = table.unit_columns()
+  sets = sets_of_totals(table.lines, unit_columns)
+  var history = History(unit_columns), next = 0
+  for set in sets {
+    for index in next..set.start {
+      line = table.lines[index]
+      if line.kind is :shipment { history.add_shipment(index, line, table.columns) }
+    }
 
-  var history = History(table.unit_columns())
-  for index, edit line in table.lines {
-    if line.kind is :shipment { history.add_shipment(index, line, table.columns) }
-    level = line.total()?.level else continue
-    scope = history.scope_of(line, table.columns)
-    history.add_total(index, level, scope)
-    if edit line.kind is :total(total) { total.covers = scope?.runs else [] }
+    covers = history.add_totals(set.end, table.lines[set.start..set.end], table.columns)
+    for offset, runs in covers { set_covers(edit table.lines[set.start + offset], runs) }
+    next = set.end
   }
 
-  point_leading_totals_down(edit table.lines)
+  point_leading_totals_down(edit table.lines, sets)
+}
+
+fn set_covers(edit line: Line, take runs: List<Run>) {
+  if edit line.kind is :total(total) { total.covers = runs }
+}
+
+// A total may take several consecutive lines, with the same label and a different unit on each.
+// Every line of totals is in one such set, though most are alone in it.
+fn sets_of_totals(lines: [Line], unit_columns: [Int]) -> List<Run> {
+  var sets = List<Run>(), units_in_set = List<LineUnits>()
+  for index, line in lines {
+    total = line.total() else continue
+    units = units_on(line, unit_columns)
+    if edit sets.last() is some(set)
+        and set.end == index
+        and lines[set.start].total()?.label?.key == total.label?.key
+        and units_in_set.all(other => differ(units, other)) {
+      set.end = index + 1
+    } else {
+      sets.push(Run { start: index, end: index + 1 })
+      units_in_set.clear()
+    }
+
+    units_in_set.push(units)
+  }
+
+  sets
+}
+
+// The key of the unit in each column that has one.
+type LineUnits = Map<Int, Text>
+
+// A form may name a unit in the 単位 column and have no figure for it.
+fn units_on(line: Line, unit_columns: [Int]) -> LineUnits {
+  Map.of_pairs(
+    line.entries.filter_map(entry => (Int(entry.column), try entry.unit?.key))
+      + unit_columns.filter_map(column => (column, try unit_in_line(line, column)?.key))
+  )
+}
+
+// A line that only fills in more columns than another doesn't have a different unit.
+fn differ(first: LineUnits, second: LineUnits) -> Bool {
+  first.any((column, unit) => second.get(column) is some(other) and other != unit)
+    or (has_unit_missing_from(first, second) and has_unit_missing_from(second, first))
+}
+
+fn has_unit_missing_from(units: LineUnits, others: LineUnits) -> Bool {
+  units.any((_, unit) => others.all((_, other) => other != unit))
 }
 
 // Some tables print a total above its rows. A level of total that comes before the first shipment
 // is read that way throughout.
-fn point_leading_totals_down(edit lines: List<Line>) {
+fn point_leading_totals_down(edit lines: List<Line>, sets: [Run]) {
   first_shipment = lines.find_where(line => line.kind is :shipment) else return
   leading = lines[..first_shipment].filter_map(line => line.total()?.level)
-  for index in 0..lines.size {
-    level = lines[index].total()?.level else continue
+  for set in sets {
+    level = lines[set.start].total()?.level else panic("a set has only totals")
     if not leading.has(level) or level is :running | :figure { continue }
 
-    below = lines[index + 1..]
+    below = lines[set.end..]
     size = below.find_where(line => {
       line.total()?.level is some(other)
         and other is not :running | :figure
         and (other == level or other.rank > level.rank)
     }) else below.size
 
-    has_rows = below[..size].any(line => line.kind is :shipment)
-    if has_rows and edit lines[index].kind is :total(total) {
-      total.covers = [Run { start: index + 1, end: index + 1 + size }]
+    if not below[..size].any(line => line.kind is :shipment) { continue }
+    for index in set.start..set.end {
+      set_covers(edit lines[index], [Run { start: set.end, end: set.end + size }])
     }
   }
 }

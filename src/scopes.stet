@@ -77,24 +77,52 @@ fn History.add_figure(edit self, take figures: Figures, index: Size, amount: Amo
   })
 }
 
-pub fn History.add_total(edit self, index: Size, level: Level, scope: Scope?) {
+// Takes the lines of one total, which come just before `end`, and returns what each covers. They
+// cover the same shipments, until one of them names another group.
+pub fn History.add_totals(
+  edit self,
+  end: Size,
+  lines: [Line],
+  columns: [Column],
+) -> List<List<Run>> {
+  level = lines[0].total()?.level else panic("the lines are totals")
+  var covers = List<List<Run>>(), rank: Rank = level.rank
+  while covers.size < lines.size {
+    rest = lines[covers.size..]
+    name = @group_name(rest[0], columns)
+    size = rest.find_where(line => @group_name(line, columns) is some(other) and other != name)
+      else rest.size
+    scope = @scope_of(rest[..size], columns, level, name)
+    rank = max(rank, scope?.rank else level.rank)
+    for line in rest[..size] {
+      // A form keeps a line of its 小計 for a unit that had no shipments, and puts a dash there.
+      is_unused = level == :subtotal and not covers.is_empty() and amounts_on(line).is_empty()
+      covers.push(if is_unused { [] } else { scope?.runs else [] })
+    }
+  }
+
   @is_after_total = true
-  if level is :running | :figure { return }
-  for lower in 1..=(scope?.rank else level.rank) { @starts[lower] = index + 1 }
+  if level is not :running | :figure {
+    for lower in 1..=rank { @starts[lower] = end }
+  }
+
+  covers
 }
 
 pub fn History.has_name(self, name: Str) -> Bool { @runs_by_name.has(name) }
 
-// Returns what the total on this line covers, if anything.
-pub fn History.scope_of(self, line: Line, columns: [Column]) -> Scope? {
-  total = try line.total()
+fn History.scope_of(self, lines: [Line], columns: [Column], level: Level, name: Str?) -> Scope? {
+  nonzero = lines.filter(line => amounts_on(line).any(amount => amount.units != 0))
 
   // A form keeps its 小計 for a group with no shipments, which isn't a total of the groups above.
-  is_unused = total.level == :subtotal
-    and @is_after_total
-    and line.entries.all(entry => (entry.source.figure()?.amount.units else 0) == 0)
-  if is_unused { return none }
-  @best(line, columns, @candidates(total.level, @group_name(line, columns)))
+  if nonzero.is_empty() and level == :subtotal and @is_after_total { return none }
+
+  // A 0 for a unit that had no shipments says nothing about how much the other lines cover.
+  @best(if nonzero.is_empty() { lines } else { nonzero }, columns, @candidates(level, name))
+}
+
+fn amounts_on(line: Line) -> List<Amount> {
+  line.entries.filter_map(entry => entry.source.figure()?.amount)
 }
 
 // The group is named in the label, or else in a cell beside it. The unit in a 単位 column is only
@@ -143,13 +171,13 @@ pub fn History.candidates(self, level: Level, name: Str?) -> List<Scope> {
   named + plain
 }
 
-// How a line's amounts compare with a scope's sums. A sum of fewer than two nonzero figures may
+// How a total's amounts compare with a scope's sums. A sum of fewer than two nonzero figures may
 // agree, but it isn't `convincing`.
 pub data Fit { stated: Int = 0, agreeing: Int = 0, convincing: Int = 0 }
 
-pub fn History.fit(self, line: Line, columns: [Column], scope: Scope) -> Fit {
+pub fn History.fit(self, entries: [Entry], columns: [Column], scope: Scope) -> Fit {
   var fit = Fit {}
-  for entry in line.entries {
+  for entry in entries {
     figure = entry.source.figure() else continue
     if columns[entry.column].role != :amount { continue }
 
@@ -185,14 +213,15 @@ fn sum_before(sums: [PartialSum], line: Int) -> PartialSum {
 }
 
 // Returns the likeliest scope, unless another fits better and agrees in most of the columns.
-fn History.best(self, line: Line, columns: [Column], scopes: [Scope]) -> Scope? {
+fn History.best(self, lines: [Line], columns: [Column], scopes: [Scope]) -> Scope? {
   // The wider scopes of a name that's totaled often are slow to add up, and are seldom needed.
   likeliest = try scopes.first()
-  usual = @fit(line, columns, likeliest)
+  entries = lines.flat_map(line => line.entries)
+  usual = @fit(entries, columns, likeliest)
   if usual.agreeing == usual.stated { return likeliest }
 
   scopes.min_by(scope => {
-    fit = @fit(line, columns, scope)
+    fit = @fit(entries, columns, scope)
     if 2 * fit.agreeing > fit.stated { -fit.agreeing } else { 0 }
   })
 }

@@ -52,7 +52,7 @@ fn Reader.judge(self, line: Line, labeled: Labeled?) -> Judgment {
     return :total(:label)
   }
 
-  fits = @history.candidates(:plain, none).map(scope => @history.fit(line, @columns, scope))
+  fits = @history.candidates(:plain, none).map(scope => @history.fit(line.entries, @columns, scope))
   mostly_adds_up = fits.any(fit => fit.convincing > 0 and 2 * fit.agreeing >= fit.stated)
   wholly_adds_up = fits.any(fit => fit.convincing > 0 and fit.agreeing == fit.stated)
   labels = line.entries.filter(entry => @is_label(entry) and entry.cell.at.top == line.row)
@@ -109,7 +109,7 @@ fn Reader.add_total(
   label = labeled?.entry.source
     else line.entries.first_where(entry => entry.straddles and entry.source.is_words())?.source
   line.kind = :total(Total { label, name: labeled?.label.name, level, evidence })
-  @history.add_total(index, level, @history.scope_of(line, @columns))
+  _ = @history.add_totals(index + 1, [line], @columns)
   if label is none { @has_unlabeled_totals = true }
   @total_above = line
 }

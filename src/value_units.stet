@@ -43,7 +43,7 @@ fn ColumnUnits.unit_of(self, line: Line, entry: Entry) -> Unit? {
 
 // Takes the index of a 単位 column. A clerk may put a total's label there, to be next to its
 // figure.
-fn unit_in_line(line: Line, column: Int) -> Unit? {
+pub fn unit_in_line(line: Line, column: Int) -> Unit? {
   cell = try line.entry_in(column)?.source
   if not cell.is_words() or cell.at == line.total()?.label?.at { return none }
   read_unit(cell.text, cell.at)
