@@ -24,3 +24,31 @@ test "an amount that's carried to the next page isn't a shipment" {
   )
   expect totals(report) == ["B3 not_a_sum", "B6 not_a_sum", "B8 agrees B2 B7"]
 }
+
+fn two_parts_in_units(tons: Int, kilograms: Int) -> List<Text> {
+  report = report_of("""
+    品名 | 数量  | | 品名 | 数量
+    鋼材 | 10t   | | 鉄板 | 7t
+    銅線 | 500kg | | 銅管 | 60kg
+         |       | | 合計 | {tons}t
+         |       | | 合計 | {kilograms}kg
+    """)
+  report.totals.map(total => "{total.status} {total.added}, not {total.left_out}")
+}
+
+test "a total's lines for each unit all cover the earlier parts of a table, or none does" {
+  expect two_parts_in_units(17, 560) == ["agrees B2 E2, not B3 E3", "agrees B3 E3, not B2 E2"]
+  expect two_parts_in_units(7, 60) == ["agrees E2, not E3", "agrees E3, not E2"]
+  expect two_parts_in_units(17, 60) == ["mismatch E2, not E3", "agrees E3, not E2"]
+  expect two_parts_in_units(17, 561) == ["agrees B2 E2, not B3 E3", "mismatch B3 E3, not B2 E2"]
+}
+
+test "each part of a table has its own units, in a note or in its headings" {
+  body = "鋼材 | 10 | | 鉄板 | 7\n銅線 | 2t | | 合計"
+  for (unit, total, expected) in [("トン", 19, "B3:B4 E3"), ("kg", 9, "B4 E3")] {
+    noted = report_of("単位:{unit} | | | 単位:t\n品名 | 重量 | | 品名 | 重量\n{body} | {total}")
+    headed = report_of("\n品名 | 重量({unit}) | | 品名 | 重量(t)\n{body} | {total}")
+    expect totals(noted) == ["E4 agrees {expected}"]
+    expect totals(headed) == ["E4 agrees {expected}"]
+  }
+}
