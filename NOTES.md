@@ -75,7 +75,8 @@ Totals:
   A label such as トン計 does: it covers the shipments that have that unit in the 単位 column.
 - Units decide what adds up to a total, but not whether a line or a column is recognized as one.
 - A level of total that comes before the first shipment covers the lines below it.
-- A final total also covers earlier tables with the same headings, if that makes it agree.
+- A final total also covers earlier tables with the same headings, apart from their units, if that
+  makes it agree. If it has a line for each unit, they all do, if more of them then agree.
 - 平均, 繰越 and the unit prices on a total's line are totals that aren't checked, as `not_a_sum`.
 - A column headed as a total is checked across, if it has columns of its own kind to add. A 合計 that's
   a quantity times a price is data.

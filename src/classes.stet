@@ -41,9 +41,10 @@ pub fn classify(cells: [Cell]) -> Reading {
   }
 
   attach_notes(edit verdicts, edit found)
-  for edit table in found {
+  for index in 0..found.size {
+    edit table = found[index]
     value_units.assign_units(edit table.lines, table.columns, table.captions)
-    covers.find_covers(edit table)
+    covers.find_covers(edit found[index], found[..index])
   }
 
   verdicts.sort_by(verdict => (verdict.cell.at.top, verdict.cell.at.left))

@@ -3,9 +3,11 @@
 import ./grid { Line, Run }
 import ./scopes { History }
 import ./tables { Table }
+import ./totals
 import ./value_units { unit_in_line }
 
-pub fn find_covers(edit table: Table) {
+// `earlier` has the sheet's tables before this one.
+pub fn find_covers(edit table: Table, earlier: [Table]) {
   unit_columns = table.unit_columns()
   sets = sets_of_totals(table.lines, unit_columns)
   var history = History(unit_columns), next = 0
@@ -21,6 +23,18 @@ pub fn find_covers(edit table: Table) {
   }
 
   point_leading_totals_down(edit table.lines, sets)
+  for set in sets { continue_into_earlier_parts(edit table, earlier, set) }
+}
+
+fn continue_into_earlier_parts(edit table: Table, earlier: [Table], set: Run) {
+  by_line = table.lines[set.start..set.end]
+    .chunks_by(line => line.total()?.covers else [])
+    .flat_map(lines => List.filled(lines.size, totals.continued_columns(table, earlier, lines)))
+  for offset, columns in by_line {
+    if edit table.lines[set.start + offset].kind is :total(total) {
+      total.continued_columns = columns
+    }
+  }
 }
 
 fn set_covers(edit line: Line, take runs: List<Run>) {

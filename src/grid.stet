@@ -6,7 +6,7 @@ import ./checks { Term }
 import ./headings { Heading }
 import ./total_labels { Level }
 import ./units { Unit }
-import ./vocabulary { Meaning, meaning_of }
+import ./vocabulary { Meaning, meaning_of, without_unit }
 
 // A column with no heading holds row headings if it's on the left, and is `unheaded` anywhere else.
 pub type Role = row_heading | unheaded | code | label | amount | rate
@@ -49,6 +49,8 @@ pub data Total {
   level: Level,
   evidence: Evidence,
   covers: List<Run> = [],
+  // The columns in which it also covers the tables that are earlier parts of its own.
+  continued_columns: List<Int> = [],
 }
 
 pub type LineKind = shipment | total(Total) | section | note
@@ -74,6 +76,11 @@ pub fn Column.meaning(self) -> Meaning? {
   }
 
   none
+}
+
+// Says what the column measures, however its unit is stated.
+pub fn Column.keys_without_units(self, depth: Size = 0) -> List<Text> {
+  @headings[depth..].map(cell => Text(without_unit(cell.key))).filter(key => not key.is_empty())
 }
 
 pub fn Column.holds_labels(self) -> Bool { @role is :row_heading | :code | :label }

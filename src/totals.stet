@@ -44,24 +44,47 @@ pub fn check_entry(table: Table, earlier: [Table], line: Line, entry: Entry) -> 
   }
 }
 
-// A long table may be printed in parts, side by side or on several pages, with one total at its
-// end. The earlier parts count only if the total then agrees.
 fn check_down(table: Table, earlier: [Table], total: Total, entry: Entry) -> Check {
-  own_terms = terms_down(table, total.covers, entry.column)
-  own = checks.check(entry.term(), own_terms)
-  may_go_back =
-    total.level is not :subtotal | :intermediate and total.covers is [Run { start: 0, .. }]
-  if own.outcome is :agrees(_) or not may_go_back { return own }
-
-  var terms = List<Term>()
-  position = headed_columns(table).find(entry.column) else panic("an amount has a heading")
-  for part in earlier_parts(table, earlier, total.level) {
-    whole = Run { start: 0, end: part.lines.size }
-    terms.append(terms_down(part, [whole], headed_columns(part)[position]))
+  var terms = terms_down(table, total.covers, entry.column)
+  if total.continued_columns.has(entry.column) {
+    terms = earlier_terms(table, earlier, total.level, entry.column) + terms
   }
 
-  combined = checks.check(entry.term(), terms + own_terms)
-  if combined.outcome is :agrees(_) { combined } else { own }
+  checks.check(entry.term(), terms)
+}
+
+// A long table may be printed in parts, side by side or on several pages, with one total at its
+// end. Takes that total's lines, which cover the same shipments, and returns the columns in which
+// the earlier parts count. They count only if more of the column's figures then agree.
+pub fn continued_columns(table: Table, earlier: [Table], lines: [Line]) -> List<Int> {
+  total = lines[0].total() else panic("the lines are totals")
+  if earlier.is_empty() or not may_go_back(total) { return [] }
+
+  headed_columns(table).filter(column => {
+    stated = lines.filter_map(line => line.entry_in(column)?.term())
+    if table.columns[column].role != :amount or stated.is_empty() { return false }
+
+    own = terms_down(table, total.covers, column)
+    agreeing = count_agreeing(stated, own)
+    agreeing < stated.size
+      and count_agreeing(stated, earlier_terms(table, earlier, total.level, column) + own)
+        > agreeing
+  })
+}
+
+fn may_go_back(total: Total) -> Bool {
+  total.level is not :subtotal | :intermediate | :figure and total.covers is [Run { start: 0, .. }]
+}
+
+fn count_agreeing(stated: [Term], terms: [Term]) -> Int {
+  stated.count(total => checks.check(total, terms).outcome is :agrees(_))
+}
+
+fn earlier_terms(table: Table, earlier: [Table], level: Level, column: Int) -> List<Term> {
+  position = headed_columns(table).find(column) else panic("an amount has a heading")
+  earlier_parts(table, earlier, level).flat_map(part => {
+    terms_down(part, [Run { start: 0, end: part.lines.size }], headed_columns(part)[position])
+  })
 }
 
 // Returns the tables just before this one that have its headings, and no such total of their own.
@@ -84,7 +107,7 @@ fn headed_columns(table: Table) -> List<Int> {
 }
 
 fn heading_keys(table: Table) -> List<List<Text>> {
-  headed_columns(table).map(index => table.columns[index].headings.map(cell => cell.key))
+  headed_columns(table).map(index => table.columns[index].keys_without_units())
 }
 
 fn terms_down(table: Table, runs: [Run], column: Int) -> List<Term> {

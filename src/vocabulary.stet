@@ -56,6 +56,11 @@ pub fn unit_in_heading(text: Str) -> Str? {
   if units.dimension_of(unit) is not none { unit } else { none }
 }
 
+pub fn without_unit(key: Str) -> Str {
+  if unit_in_heading(key) is none { return key }
+  if split_brackets(key) is (before, some(_)) { before } else { "" }
+}
+
 expect meaning_of("伝票no.") == :code
 expect meaning_of("重量(kg)") == :weight
 expect meaning_of("入数") == :rate
@@ -63,3 +68,4 @@ expect meaning_of("4月") is none
 expect unit_in_heading("金額 (千円)") == "千円"
 expect unit_in_heading("(単位:kg)") == "kg"
 expect unit_in_heading("金額(税込)") is none
+expect ["重量(kg)", "kg", "金額(税込)"].map(key => without_unit(key)) == ["重量", "", "金額(税込)"]
