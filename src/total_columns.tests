@@ -58,3 +58,29 @@ test "a column whose figures add up is a total whatever units its headings state
   report = report_of("品名 | 国内(トン) | 輸出(kg) | 関東計(トン)\n鋼材 | 10 | 500 | 510")
   expect totals(report) == ["D2 mismatch B2"]
 }
+
+test "a 計 covers the columns that add up in its unit" {
+  body = "\n鋼材 | 1 | 5 | 6 | 20 | 30"
+  headings = "品名 | 4月(t) | 5月(t) | 小計(t) | 6月(トン) | 7月(kg) | 計(t)"
+  expect totals(report_of("{headings}{body} | 26"))[1] == "G2 agrees B2:C2 E2"
+  expect totals(report_of("{headings}{body} | 56"))[1] == "G2 mismatch E2"
+}
+
+test "a measure under a total is the same one whatever unit its heading states" {
+  report = report_of("""
+    品名 | 4月     | <    | 5月        | <    | 6月        | 7月      | 合計       | <
+    ^    | 重量(t) | 金額 | 重量(トン) | 金額 | 重量(トン) | 重量(kg) | 重量(トン) | 金額
+    鋼材 | 1       | 100  | 3          | 300  | 8          | 500      | 12         | 400
+    """)
+  expect totals(report) == ["H3 agrees B3 D3 F3", "I3 agrees C3 E3"]
+  expect report.totals[0].left_out == "G3"
+}
+
+test "measures that only their units tell apart keep to their own totals" {
+  report = report_of("""
+    品名 | 4月  | <         | 5月  | <         | 合計 | <
+    ^    | 金額 | 金額(USD) | 金額 | 金額(USD) | 金額 | 金額(USD)
+    鋼材 | 150  | 1         | 450  | 3         | 600  | 4
+    """)
+  expect totals(report) == ["F3 agrees B3 D3", "G3 agrees C3 E3"]
+}
