@@ -79,7 +79,7 @@ Totals:
   makes it agree. If it has a line for each unit, they all do, if more of them then agree.
 - 平均, 繰越 and the unit prices on a total's line are totals that aren't checked, as `not_a_sum`.
 - A column headed as a total is checked across, if it has columns of its own kind to add. A 合計 that's
-  a quantity times a price is data.
+  a quantity times a price is data. 重量(t) and 重量(kg) are of one kind, unless the total has a column for each.
 - A total is compared with the shipments and not with other subtotals, and no rounding is allowed
   for. Text is left out of the sum. So is a figure, just when it and the total are both printed with
   units and these differ. Nothing is converted.

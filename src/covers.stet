@@ -1,5 +1,6 @@
 // Decides what each total covers. This comes after the totals have been recognized, since it needs
 // the units, and a note beside the table may state those.
+import ./checks
 import ./grid { Line, Run }
 import ./scopes { History }
 import ./tables { Table }
@@ -8,6 +9,28 @@ import ./value_units { unit_in_line }
 
 // `earlier` has the sheet's tables before this one.
 pub fn find_covers(edit table: Table, earlier: [Table]) {
+  for index, edit column in table.columns {
+    if edit column.total is some(total) {
+      total.covers = best_choice(total.choices, index, table.lines)
+    }
+  }
+
+  cover_shipments(edit table, earlier)
+}
+
+// Returns the columns that a column of totals agrees with on the most lines.
+fn best_choice(choices: [List<Int>], column: Int, lines: [Line]) -> List<Int> {
+  if choices is [only] { return only }
+  choices.min_by(covers => -lines.count(line => agrees_across(line, column, covers))) else []
+}
+
+fn agrees_across(line: Line, column: Int, covers: [Int]) -> Bool {
+  stated = line.entry_in(column) else return false
+  line.kind is :shipment
+    and checks.check(stated.term(), line.terms_in(covers)).outcome is :agrees(_)
+}
+
+fn cover_shipments(edit table: Table, earlier: [Table]) {
   unit_columns = table.unit_columns()
   sets = sets_of_totals(table.lines, unit_columns)
   var history = History(unit_columns), next = 0

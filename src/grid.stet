@@ -19,8 +19,14 @@ pub data Column {
   total: ColumnTotal? = none,
 }
 
-// `covers` has the indexes of the columns that it adds up.
-pub data ColumnTotal { label: Cell, evidence: Evidence, covers: List<Int> }
+// `covers` has the indexes of the columns that it adds up. It's one of the `choices`, which have
+// the likeliest first.
+pub data ColumnTotal {
+  label: Cell,
+  evidence: Evidence,
+  choices: List<List<Int>> = [],
+  covers: List<Int> = [],
+}
 
 // A cell's place in a line. One that straddles is under several headings, and `column` is the
 // first. `source` holds the value, and is the cell itself unless that's a ditto mark. A

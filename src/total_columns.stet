@@ -1,6 +1,6 @@
 // Picks out the columns that total other columns.
 import ./checks { Term }
-import ./grid { Column, ColumnTotal, Entry, Line }
+import ./grid { Column, ColumnTotal, Entry, Evidence, Line }
 import ./text { key_of }
 import ./total_labels { Level, total_label }
 import ./vocabulary { unit_in_heading }
@@ -19,7 +19,7 @@ pub fn find_total_columns(edit columns: List<Column>, lines: [Line]) {
   for edit column in columns {
     if column.role == :rate
         and labels.first_where(label => column.headings.has(label)) is some(label) {
-      column.total = ColumnTotal { label, evidence: :label, covers: [] }
+      column.total = ColumnTotal { label, evidence: :label }
     }
   }
 }
@@ -58,23 +58,52 @@ fn read_total(
 ) -> ColumnTotal? {
   leftward = List.filled_by(index, step => index - 1 - step)
   rightward = List.filled_by(columns.size - index - 1, step => index + 1 + step)
-  var candidates = candidates_among(leftward, index, mark, columns, marks)
+  var others = leftward
+  var candidates = candidates_among(others, index, mark, columns, marks, each => mark.heads(each))
   follows_price = mark.depth == 0 and columns.get(index - 1)?.role == :rate
   if candidates.is_empty() and not follows_price {
-    candidates = candidates_among(rightward, index, mark, columns, marks)
+    others = rightward
+    candidates = candidates_among(others, index, mark, columns, marks, each => mark.heads(each))
   }
 
-  covers = try candidates.min_by(each => -count_agreeing(index, each, shipments))
-  label = columns[index].headings[mark.depth]
-  if mark.is_certain and covers.size >= 2 { return ColumnTotal { label, evidence: :label, covers } }
-
+  covers = try candidates.min_by(each => -count_adding_up(index, each, shipments))
   stated = shipments.count(line => line.entry_in(index)?.source.is_figure() == true)
-  adds_up = 2 * count_agreeing(index, covers, shipments) > stated
-  if adds_up and (mark.is_certain or covers.size >= 2) {
-    ColumnTotal { label, evidence: :arithmetic, covers }
+  evidence: Evidence = if mark.is_certain and covers.size >= 2 {
+    :label
+  } else if 2 * count_adding_up(index, covers, shipments) > stated
+      and (mark.is_certain or covers.size >= 2) {
+    :arithmetic
   } else {
-    none
+    return none
   }
+
+  choices = choices_among(others, index, mark, columns, marks)
+  ColumnTotal { label: columns[index].headings[mark.depth], evidence, choices }
+}
+
+// Whether the column's headings end just as the total's do.
+fn Mark.heads(self, column: Column) -> Bool {
+  keys_of(column, 0).last_items(@measure.size) == @measure
+}
+
+// A total may also cover its measure with another unit in the heading, unless its label has a
+// column of its own for that one.
+fn choices_among(
+  others: [Int],
+  index: Size,
+  mark: Mark,
+  columns: [Column],
+  marks: [Mark?],
+) -> List<List<Int>> {
+  label = columns[index].headings[mark.depth]
+  under_label =
+    columns.filter(column => column.headings.has(label)).filter_map(column => mark_of(column))
+  measure = columns[index].keys_without_units(mark.depth + 1)
+  candidates_among(others, index, mark, columns, marks, column => {
+    mark.heads(column)
+      or (column.keys_without_units().last_items(measure.size) == measure
+        and not under_label.any(other => other.heads(column)))
+  })
 }
 
 // Returns the sets of columns that a total could cover, with the likeliest first. They're under the
@@ -85,6 +114,7 @@ fn candidates_among(
   mark: Mark,
   columns: [Column],
   marks: [Mark?],
+  has_measure: fn(Column) -> Bool,
 ) -> List<List<Int>> {
   parent = columns[index].headings[..mark.depth]
   var candidates = List<List<Int>>(), covers = List<Int>(), meaning = columns[index].meaning()
@@ -92,8 +122,7 @@ fn candidates_among(
     column = columns[other]
     if column.headings.first_items(mark.depth) != parent { break }
     if column.role == :rate and mark.measure.is_empty() and meaning is none { break }
-    if column.role != :amount { continue }
-    if keys_of(column, 0).last_items(mark.measure.size) != mark.measure { continue }
+    if column.role != :amount or not has_measure(column) { continue }
 
     if marks[other] is some(inner) and (inner.is_certain or column.total is not none) {
       ends_group = inner.depth == mark.depth and inner.level.rank >= mark.level.rank
@@ -111,7 +140,7 @@ fn candidates_among(
   candidates
 }
 
-fn count_agreeing(index: Size, covers: [Int], shipments: [Line]) -> Int {
+fn count_adding_up(index: Size, covers: [Int], shipments: [Line]) -> Int {
   shipments.count(line => {
     stated = line.entry_in(index) else return false
     total = Term { ..as_written(stated), content: stated.source.content }
