@@ -15,7 +15,13 @@ pub fn find_covers(edit table: Table, earlier: [Table]) {
     }
   }
 
-  cover_shipments(edit table, earlier)
+  unit_columns = table.unit_columns()
+  sets = sets_of_totals(table.lines, unit_columns)
+
+  // If units can make no difference, the shipments that were found with each total are right.
+  if not unit_columns.is_empty() or mixes_units(table.lines) { cover_in_units(edit table, sets) }
+  point_leading_totals_down(edit table.lines, sets)
+  for set in sets { continue_into_earlier_parts(edit table, earlier, set) }
 }
 
 // Returns the columns that a column of totals agrees with on the most lines.
@@ -30,10 +36,19 @@ fn agrees_across(line: Line, column: Int, covers: [Int]) -> Bool {
     and checks.check(stated.term(), line.terms_in(covers)).outcome is :agrees(_)
 }
 
-fn cover_shipments(edit table: Table, earlier: [Table]) {
-  unit_columns = table.unit_columns()
-  sets = sets_of_totals(table.lines, unit_columns)
-  var history = History(unit_columns), next = 0
+fn mixes_units(lines: [Line]) -> Bool {
+  var keys = Set<Str>()
+  for line in lines {
+    for entry in line.entries {
+      if entry.unit is some(unit) { keys.add(unit.key) }
+    }
+  }
+
+  keys.size > 1
+}
+
+fn cover_in_units(edit table: Table, sets: [Run]) {
+  var history = History(table.unit_columns()), next = 0
   for set in sets {
     for index in next..set.start {
       line = table.lines[index]
@@ -41,12 +56,9 @@ fn cover_shipments(edit table: Table, earlier: [Table]) {
     }
 
     covers = history.add_totals(set.end, table.lines[set.start..set.end], table.columns)
-    for offset, runs in covers { set_covers(edit table.lines[set.start + offset], runs) }
+    for offset, runs in covers { table.lines[set.start + offset].set_covers(runs) }
     next = set.end
   }
-
-  point_leading_totals_down(edit table.lines, sets)
-  for set in sets { continue_into_earlier_parts(edit table, earlier, set) }
 }
 
 fn continue_into_earlier_parts(edit table: Table, earlier: [Table], set: Run) {
@@ -58,10 +70,6 @@ fn continue_into_earlier_parts(edit table: Table, earlier: [Table], set: Run) {
       total.continued_columns = columns
     }
   }
-}
-
-fn set_covers(edit line: Line, take runs: List<Run>) {
-  if edit line.kind is :total(total) { total.covers = runs }
 }
 
 // A total may take several consecutive lines, with the same label and a different unit on each.
@@ -126,7 +134,7 @@ fn point_leading_totals_down(edit lines: List<Line>, sets: [Run]) {
 
     if not below[..size].any(line => line.kind is :shipment) { continue }
     for index in set.start..set.end {
-      set_covers(edit lines[index], [Run { start: set.end, end: set.end + size }])
+      lines[index].set_covers([Run { start: set.end, end: set.end + size }])
     }
   }
 }

@@ -95,6 +95,10 @@ pub fn Line.total(self) -> read Total? {
   if @kind is :total(total) { total } else { none }
 }
 
+pub fn Line.set_covers(edit self, take runs: List<Run>) {
+  if edit @kind is :total(total) { total.covers = runs }
+}
+
 pub fn Line.entry_in(self, column: Int) -> read Entry? {
   entry = try @entries.get(@entries.partition_point(each => each.column < column))
   if entry.column == column { entry } else { none }

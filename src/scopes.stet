@@ -11,7 +11,7 @@ pub data Scope { runs: List<Run>, rank: Rank }
 const whole_table = 5
 
 // Totals are recognized before any unit is known, by a history in which figures have none and a
-// 単位 column is like any other. A second history, which has the units, decides what they cover.
+// 単位 column is like any other. If units matter, a second history then decides what they cover.
 pub type History {
   unit_columns: List<Int>,
   // The index of the line after the latest shipment.
