@@ -1,12 +1,16 @@
 #!/usr/bin/env python3
-"""Runs the built program on a long ledger, on many small tables, and on the sheet's far corner."""
+"""Runs the built program on long ledgers, on many small tables, and on the sheet's far corner."""
 import csv
 import io
 import json
 import os
 import subprocess
+import sys
 
 GROUPS = int(os.environ.get("GROUPS", 10_000))
+
+# A total lists every cell that it adds.
+csv.field_size_limit(sys.maxsize)
 
 
 def convert(cells, part):
@@ -39,6 +43,20 @@ def long_ledger():
     assert errors.count("\n") == 1 and "a difference of 1" in errors, errors[:200]
 
 
+def mixed_units():
+    units = [f"梱{number}" for number in range(100)]
+    rows = [["品名", "数量", "単位"]]
+    for _ in range(GROUPS // 2):
+        rows += [["鋼材", 10, "トン"], ["銅線", 7, "kg"]] * 4
+        rows += [["小計", 40, "t"], ["小計", 28, "キロ"]]
+    rows += [["綿布", 3, unit] for unit in units] + [["小計", 3, unit] for unit in units]
+    rows += [["合計", 20 * GROUPS, "トン"], ["合計", 14 * GROUPS + 1, "kg"]]
+
+    code, totals, errors = convert(cells_of(rows), "totals")
+    assert code == 1 and errors.count("\n") == 1 and "a difference of 1 " in errors, errors[:200]
+    assert [total["status"] for total in totals] == ["agrees"] * (GROUPS + 101) + ["mismatch"]
+
+
 def many_tables():
     table = [["横浜", "単位:kg"], ["品名", "数量"], ["鋼材", 5], ["合計", 5], []]
     code, totals, _ = convert(cells_of(table * (GROUPS // 5)), "totals")
@@ -53,5 +71,6 @@ def far_corner():
 
 
 long_ledger()
+mixed_units()
 many_tables()
 far_corner()
