@@ -12,7 +12,8 @@
 - Do any forms give each shipment two lines, under two lines of headings? Those are read as two
   shipments, each under both headings.
 - Should a 単位 column also be for a 金額 beside it, or for a quantity that isn't next to it? It isn't,
-  so those figures are printed with no unit, and their totals add every figure.
+  so those figures are printed with no unit, and their totals add every figure. That goes for a
+  金額 with 円 on some lines and ドル on others.
 - Do 合計 | 鋼材 | 10 トン and 合計 | 銅線 | 500 kg, on consecutive lines, cover the same shipments? The
   name is taken as part of the label, so each covers its own group.
 
@@ -73,13 +74,15 @@ Totals:
   words in place of its figures covers nothing.
 - The unit in a total's 単位 cell bears only on the quantity that it's for, and doesn't name a group.
   A label such as トン計 does: it covers the shipments that have that unit in the 単位 column.
-- Units decide what adds up to a total, but not whether a line or a column is recognized as one.
+- Recognizing a total by its arithmetic ignores units, except that across a line it leaves out a
+  figure whose own cell spells its unit differently from the total's cell.
 - A level of total that comes before the first shipment covers the lines below it.
 - A final total also covers earlier tables with the same headings, apart from their units, if that
   makes it agree. If it has a line for each unit, they all do, if more of them then agree.
 - 平均, 繰越 and the unit prices on a total's line are totals that aren't checked, as `not_a_sum`.
 - A column headed as a total is checked across, if it has columns of its own kind to add. A 合計 that's
-  a quantity times a price is data. 重量(t) and 重量(kg) are of one kind, unless the total has a column for each.
+  a quantity times a price is data. 重量(t) and 重量(kg) are of one kind, unless the total has a
+  column for each.
 - A total is compared with the shipments and not with other subtotals, and no rounding is allowed
   for. Text is left out of the sum. So is a figure, just when it and the total are both printed with
   units and these differ. Nothing is converted.

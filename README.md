@@ -59,6 +59,9 @@ List a blank cell only if it has borders. Overlapping cells and unknown fields a
 strings in JSON. The CSV is UTF-8 and is meant for a database: text that begins with `=` isn't
 escaped. [NOTES.md](NOTES.md) has the rules by which a sheet is read.
 
+Units are never converted. A figure in another unit than its total's is `left_out` of the sum, and
+NOTES.md lists the spellings that count as one unit, such as t and トン.
+
 A sheet of 100,000 lines and four columns takes about a second and 450 MB. A full one of a million
 lines takes about 12 seconds and 4 GB.
 
@@ -70,6 +73,9 @@ Proved, for every input:
 - Given the cells that a total covers, it agrees just when it equals the exact sum of their numbers,
   and otherwise the difference is exact. Each of those cells is either added or listed as left out.
   With no numbers there's no sum, not even zero.
+- Given their units too, a total that has a unit never has a figure of another unit in its sum, and
+  a figure is left out for no other reason. One that's merged across different headings counts as
+  text.
 - Empty text is read as blank, and never as a number or a ditto mark. Only a ditto mark takes its
   value from the line above, and it takes the one in its own column. A row has a number only if its
   source is a figure.
@@ -78,7 +84,8 @@ Proved, for every input:
 Checked on every run: each nonempty cell has exactly one class. The program would stop rather than
 print a result that breaks this.
 
-Only tested: finding tables, headings, notes and units; recognizing totals and choosing the cells
-that they cover; choosing the line that a ditto mark looks at; reading and printing numbers; and
-writing the JSON and CSV. The tests include generated ledgers whose meaning is known, and arbitrary
-sheets on which the rules still have to hold.
+Only tested: finding tables, headings, notes and units; which spellings are one unit; that a total
+is checked in the units that are printed, wherever the sheet states them; recognizing totals and
+choosing the cells that they cover; choosing the line that a ditto mark looks at; reading and
+printing numbers; and writing the JSON and CSV. The tests include generated ledgers whose meaning is
+known, and arbitrary sheets on which the rules still have to hold.
