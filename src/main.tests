@@ -171,3 +171,51 @@ test "a 小計 for each of three units covers the same shipments" with scenarios
       )
   })
 }
+
+// Gives the exit code, and the lines of `--csv shipments`.
+fn shipments_in(picture: Str) -> (Int, List<Text>) {
+  result = run_command("--csv shipments", input: export_of(picture))
+  (result.exit_code, result.stdout.lines().map(line => Text(line)))
+}
+
+test "amounts that begin with US$ or USD are added up" with scenarios {
+  with_tool(() => {
+    expect totals_in("""
+      品名 | 数量 | 金額
+      鋼材 | 10   | US$1,200.50
+      銅線 | 5    | USD 300
+      合計 | 15   | US$1,600.50
+      """)
+      == (
+        1,
+        [
+          "S,A1:C4,合計,label,数量,B4,15,15,,agrees,15,0,B2:B3,",
+          `S,A1:C4,合計,label,金額,C4,"US$1,600.50",1600.5,US$,mismatch,1500.5,100,C2:C3,`,
+        ],
+      )
+  })
+}
+
+test "a currency before a number is its unit, unless it isn't known" with scenarios {
+  with_tool(() => {
+    expect shipments_in("""
+      品名 | 金額
+      鋼材 | ＵＳ＄１，２００．５０
+      銅線 | JPY800,000
+      鉄板 | €30
+      綿布 | △EUR 5
+      亜鉛 | GBP 70
+      """)
+      == (
+        0,
+        [
+          "sheet,table,title,shipment,row_headings,doubt,品名,金額,金額 unit",
+          "S,A1:B6,,A2:B2,,,鋼材,1200.5,US$",
+          "S,A1:B6,,A3:B3,,,銅線,800000,JPY",
+          "S,A1:B6,,A4:B4,,,鉄板,30,€",
+          "S,A1:B6,,A5:B5,,,綿布,-5,EUR",
+          "S,A1:B6,,A6:B6,,,亜鉛,GBP 70,",
+        ],
+      )
+  })
+}
