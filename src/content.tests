@@ -54,3 +54,35 @@ test "blanks, dittos, placeholders and dates are told apart" {
 test "a figure always has a digit" (raw: Text) {
   if read_content(tidy(raw)) is :figure(_) { expect tidy(raw).bytes.any(byte => byte.is_digit()) }
 }
+
+fn widened(text: Str) -> Text {
+  var wide = ""
+  for c in text.chars {
+    wide.push_char(if c is '!'..='~' { Char.of(u32(Int(c) + 0xfee0)) else c } else { c })
+  }
+
+  wide
+}
+
+test "every currency that may stand before a number is read just as $ is" {
+  currency = each("US$", "us$", "Us$", "USD", "usd", "JPY", "jPy", "EUR", "Eur", "€")
+  for before in ["", "-", "△ ", "▲", "+", "約", "¥"] {
+    for between in ["", " ", "-", " △", "$"] {
+      for number in ["5", "1,200.50", "500.-", "007", "1,5", "5kg", "5円", "O", ""] {
+        expected: Content = match read_content(tidy("{before}${between}{number}")) {
+          :figure(figure) => :figure(Figure { amount: figure.amount, unit: currency })
+          else => :words
+        }
+
+        written = "{before}{currency}{between}{number}"
+        expect read_content(tidy(written)) == expected
+        expect read_content(tidy(widened(written))) == expected
+      }
+    }
+  }
+}
+
+test "no other currency or unit is read before a number" {
+  prefix = each("GBP", "£", "HK$", "A$", "CNY", "US", "US $", "USDT", "EURO", "ドル", "円", "kg")
+  expect read_content(tidy("{prefix}{each("", " ")}70")) == :words
+}

@@ -73,7 +73,7 @@ const spellings: [Str] = [
   "kg キロ KG ㎏ ｷﾛ",
   "円 ¥ JPY ￥ jpy",
   "$ ドル 米ドル USD US$ ＄ ﾄﾞﾙ us$",
-  "ユーロ EUR ﾕｰﾛ eur",
+  "ユーロ EUR € ﾕｰﾛ eur",
   "L リットル l Ｌ ﾘｯﾄﾙ",
   "m3 CBM M3 ㎥ cbm",
   "ケース C/S ｹｰｽ c/s",
