@@ -55,6 +55,8 @@ Values:
   unplaced.
 - △ and ▲ are minus signs. These stay text, with no number: a dash, 未定, (100), 1万2千, 007, anything
   under a heading such as 伝票No, and a number with over 15 digits on either side of its point.
+- A currency before a number is printed as the sheet spells it, except that ¥ is printed as 円. A minus
+  sign may come before or after it. After a number, or in a heading or a note, ¥ and € aren't known.
 - Dates stay as they're written.
 - A unit comes from the cell, or else a 単位 column, or else the heading, or else a note. A note's unit
   only goes to amounts that it suits, and not at all if two would. Numbers aren't scaled by it.
@@ -87,6 +89,6 @@ Totals:
   for. Text is left out of the sum. So is a figure, just when it and the total are both printed with
   units and these differ. Nothing is converted.
 - Each of these is one unit, whatever its case or width: t, トン, MT and M/T; kg and キロ; 円, ¥ and JPY;
-  $, ドル, 米ドル, USD and US$; ユーロ and EUR; L and リットル; m3 and CBM; ケース and C/S. Other spellings
-  are different units, so 千円 isn't 円. The output keeps the sheet's own spelling.
+  $, ドル, 米ドル, USD and US$; ユーロ, EUR and €; L and リットル; m3 and CBM; ケース and C/S. Other
+  spellings are different units, so 千円 isn't 円. The output keeps the sheet's own spelling.
 - A total with no figures to add is reported unless it's 0 or isn't a number.

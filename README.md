@@ -62,6 +62,9 @@ escaped. [NOTES.md](NOTES.md) has the rules by which a sheet is read.
 Units are never converted. A figure in another unit than its total's is `left_out` of the sum, and
 NOTES.md lists the spellings that count as one unit, such as t and トン.
 
+¥, $, US$, USD, JPY, EUR and € may stand before a number, in any case or width, with or without a
+space. An amount with any other currency before it, such as `GBP 70`, stays text and has no number.
+
 A sheet of 100,000 lines and four columns takes about a second and 450 MB. A full one of a million
 lines takes about 12 seconds and 4 GB.
 

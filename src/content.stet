@@ -31,17 +31,30 @@ const digits = ascii_set("0123456789")
 // often mean "of which".
 const minus_signs: [Str] = ["-", "△", "▲"]
 
-// The yen sign has the backslash's code in Japanese fonts.
-const currency_signs: [(Str, Str)] = [("¥", "円"), ("\\", "円"), ("$", "$")]
+// What may stand before a number, with its unit if that isn't printed as it's written. The yen sign
+// has the backslash's code in Japanese fonts.
+const currency_signs: [(Str, Str?)] = [
+  ("¥", "円"),
+  ("\\", "円"),
+  ("$", none),
+  ("US$", none),
+  ("USD", none),
+  ("JPY", none),
+  ("EUR", none),
+  ("€", none),
+]
 
 fn read_figure(text: Str) -> Figure? {
   var rest = text, unit: Text? = none
   var is_negative = skip_minus(edit rest)
   if not is_negative { rest = rest.trim_prefix("+") }
   for (sign, currency) in currency_signs {
-    if unit is none and rest.strip_prefix(sign) is some(after) {
-      rest = after.trim_start().trim_suffix("-").trim_suffix(".")  // A price may end as in ¥500.-
-      unit = currency
+    written = rest.first_bytes(sign.size)
+    if unit is none and written.bytes.equals_no_case_ascii(sign) {
+      unit = currency else written
+
+      // A price may end as in ¥500.-
+      rest = rest[written.size..].trim_start().trim_suffix("-").trim_suffix(".")
       is_negative = is_negative or skip_minus(edit rest)
     }
   }

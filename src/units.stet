@@ -24,7 +24,7 @@ table usual_spelling(key: Str) -> Str? {
   "キロ"                             => "kg"
   "¥" or "jpy"                       => "円"
   "$" or "ドル" or "米ドル" or "us$" => "usd"
-  "ユーロ"                           => "eur"
+  "ユーロ" or "€"                    => "eur"
   "リットル"                         => "l"
   "cbm"                              => "m3"
   "c/s"                              => "ケース"
