@@ -219,3 +219,19 @@ test "a currency before a number is its unit, unless it isn't known" with scenar
       )
   })
 }
+
+test "a currency in a 単位 column is the unit of the 金額 beside it" with scenarios {
+  with_tool(() => {
+    top = "品名 | 金額 | 単位\n鋼材 | 800000 | 円\n銅線 | 500 | ドル"
+    expect totals_in("{top}\n鉄板 | 300000 | 円\n合計 | 1100000 | 円\n合計 | 500 | USD")
+      == (
+        0,
+        [
+          "S,A1:C6,合計,label,金額,B5,1100000,1100000,円,agrees,1100000,0,B2 B4,B3",
+          "S,A1:C6,合計,label,金額,B6,500,500,USD,agrees,500,0,B3,B2 B4",
+        ],
+      )
+    expect totals_in("{top}\n合計 | 800500 | 円")
+      == (1, ["S,A1:C4,合計,label,金額,B4,800500,800500,円,mismatch,800000,500,B2,B3"])
+  })
+}

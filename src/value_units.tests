@@ -55,3 +55,31 @@ test "a total's label in the 単位 column isn't its unit" {
   report = report_of("品名 | 単位 | 数量\n鋼材 | kg | 10\n銅線 | kg | 5\n | 合計 | 15")
   expect report.totals.map(total => (total.unit, total.status)) == [(none, :agrees)]
 }
+
+test "a 単位 column that's for no quantity gives a currency to the 金額 on its left, or else right" {
+  unit = each("円", "千円", "ドル", "usd", "¥", "€")
+  expect units_in("品名 | 金額 | 単位 | 運賃\n鋼材 | 8 | {unit} | 5") == ["{unit}@C2", "none"]
+  expect units_in("品名 | 単価 | 単位 | 金額\n鋼材 | 8 | {unit} | 5") == ["none", "{unit}@C2"]
+  expect units_in("品名 | 金額 | 単位 | 数量 | 単位\n鋼材 | 8 | {unit} | 5 | kg")
+    == ["{unit}@C2", "kg@E2"]
+}
+
+test "a 金額 takes no other unit from a 単位 column, and none that a quantity takes" {
+  unit = each("kg", "箱", "円/kg", "式")
+  expect units_in("品名 | 数量 | 金額 | 単位\n鋼材 | 8 | 5 | {unit}") == ["none", "none"]
+  expect units_in("品名 | 金額 | 単位 | 数量\n鋼材 | 8 | 円 | 5") == ["none", "円@C2"]
+  expect units_in("品名 | 数量 | 単位 | 金額\n鋼材 | 8 | 円 | 5") == ["円@C2", "none"]
+}
+
+test "a 金額 keeps its noted unit on the lines that state no currency" {
+  expect units_in("""
+    単位:千円
+    品名 | 金額 | 単位
+    鋼材 | $1   | 円
+    銅線 | 2    | ドル
+    鉄板 | 4    | "
+    亜鉛 | 8    | kg
+    綿布 | 16   |
+    """)
+    == ["$@B3", "ドル@C4", "ドル@C4", "千円@A1", "千円@A1"]
+}
