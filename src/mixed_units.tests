@@ -103,40 +103,49 @@ test "two spellings are added together just when they're of one unit" {
   }
 }
 
-table Measure  | names: [Str] {
-  tons         | ["トン", "t", "MT"]
-  kilograms    | ["kg", "キロ", "KG"]
-  cases        | ["ケース", "C/S", "ｹｰｽ"]
-  liters       | ["L", "リットル", "l"]
-  cubic_meters | ["m3", "CBM", "㎥"]
+// A ledger mixes either units of goods or currencies. Each list has three spellings of one unit.
+table Measure | of_goods: [Str]          | of_money: [Str] {
+  usual       | ["トン", "t", "MT"]      | ["円", "JPY", "jpy"]
+  second      | ["kg", "キロ", "KG"]     | ["ドル", "USD", "US$"]
+  third       | ["ケース", "C/S", "ｹｰｽ"] | ["ユーロ", "EUR", "ﾕｰﾛ"]
+  fourth      | ["L", "リットル", "l"]   | ["千円", "千円", "千円"]
+  fifth       | ["m3", "CBM", "㎥"]      | ["千ドル", "千ﾄﾞﾙ", "千ドル"]
 }
 
-// A heading or a note states tons, and any other unit is then in the figure's own cell.
-type Place = cells | column | heading | note
+table Kind | heading: Str | usual_unit: Str {
+  goods    | "数量"       | "トン"
+  money    | "金額"       | "円"
+}
+
+// A heading or a note states the usual unit, and any other is then in the figure's own cell.
+type Place = cells | column | column_before | heading | note
 
 type Number = Int where 1 <= it <= 999
 data Item { measure: Measure, quantity: Number, price: Number }
 data Group { first: Item, more: List<Item> }
 
 // A sheet whose totals are all right, with what the output should say of them.
-data Ledger { place: Place, lines: List<Text>, totals: List<Text> = [] }
+data Ledger { kind: Kind, place: Place, lines: List<Text>, totals: List<Text> = [] }
 
-fn Ledger.new(place: Place) -> Ledger {
+fn Ledger.new(kind: Kind, place: Place) -> Ledger {
   headings = match place {
-    :column => "品名 | 数量 | 単位 | 金額"
-    :heading => "品名 | 数量(トン) | 備考 | 金額"
-    :cells | :note => "品名 | 数量 | 備考 | 金額"
+    :column => "{kind.heading} | 単位"
+    :column_before => "単位 | {kind.heading}"
+    :heading => "{kind.heading}({kind.usual_unit}) | 備考"
+    :cells | :note => "{kind.heading} | 備考"
   }
 
-  Ledger { place, lines: [if place == :note { "単位:トン" } else { "出荷表" }, headings] }
+  title = if place == :note { "単位:{kind.usual_unit}" } else { "出荷表" }
+  Ledger { kind, place, lines: [title, "品名 | {headings} | 運賃"] }
 }
 
 // Returns the line's row.
 fn Ledger.add_line(edit self, label: Str, quantity: Int, measure: Measure, money: Str) -> Int {
-  unit = measure.names[@lines.size % 3]
+  unit = (if @kind == :goods { measure.of_goods } else { measure.of_money })[@lines.size % 3]
   cells = match @place {
     :column => "{quantity} | {unit}"
-    :heading | :note if measure == :tons => "{quantity} |"
+    :column_before => "{unit} | {quantity}"
+    :heading | :note if measure == :usual => "{quantity} |"
     :cells | :heading | :note => "{quantity}{unit} |"
   }
 
@@ -153,7 +162,10 @@ fn Ledger.add_total(edit self, label: Str, covered: [Shipped]) {
     left_out = covered.filter(each => each.item.measure != measure)
     money = if index == 0 { "{covered.sum(each => Int(each.item.price))}" } else { "" }
     row = @add_line(label, added.sum(each => Int(each.item.quantity)), measure, money)
-    @totals.push("B{row} agrees {added.map(each => each.row)} {left_out.map(each => each.row)}")
+    column = if @place == :column_before { "C" } else { "B" }
+    @totals.push(
+      "{column}{row} agrees {added.map(each => each.row)} {left_out.map(each => each.row)}"
+    )
     if index == 0 {
       @totals.push("D{row} agrees {covered.map(each => each.row)} []")
     }
@@ -167,8 +179,8 @@ type Layout = below | plain_total | above
 
 // With `plain_total` the last group has no subtotal, so only arithmetic shows that the 計 covers
 // the whole table.
-fn ledger_of(groups: [List<Item>], place: Place, layout: Layout) -> Ledger {
-  var ledger = Ledger(place), all = List<Shipped>()
+fn ledger_of(groups: [List<Item>], kind: Kind, place: Place, layout: Layout) -> Ledger {
+  var ledger = Ledger(kind, place), all = List<Shipped>()
   for index, items in groups {
     first_row = ledger.lines.size + 1 + if layout == :above { measures_of(items).size } else { 0 }
     shipped = List.filled_by(items.size, at => Shipped { row: first_row + at, item: items[at] })
@@ -193,11 +205,12 @@ fn rows_in(list: Str) -> List<Int> { cells_in(list).map(cell => Int(cell.top)) }
 test "a total covers the same shipments wherever the units are stated" (
   first: Group,
   more: List<Group>,
+  kind: Kind,
   layout: Layout,
 ) {
   groups = ([first] + more.first_items(3)).map(group => [group.first] + group.more.first_items(5))
   for place in Place.all {
-    ledger = ledger_of(groups, place, layout)
+    ledger = ledger_of(groups, kind, place, layout)
     expect report_of(ledger.lines.join("\n")).totals.map(
       total => "{total.cell} {total.status} {rows_in(total.added)} {rows_in(total.left_out)}"
     ) == ledger.totals
