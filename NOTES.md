@@ -11,9 +11,8 @@
   round figures often add up by chance and dropping a real shipment would be worse.
 - Do any forms give each shipment two lines, under two lines of headings? Those are read as two
   shipments, each under both headings.
-- Should a 単位 column also be for a 金額 beside it, or for a quantity that isn't next to it? It isn't,
-  so those figures are printed with no unit, and their totals add every figure. That goes for a
-  金額 with 円 on some lines and ドル on others.
+- Should a currency in a 単位 column reach a 金額 that isn't next to it, as in 金額 | 備考 | 単位? It
+  doesn't, so those amounts are printed with no unit, and a total of one line adds them all.
 - Do 合計 | 鋼材 | 10 トン and 合計 | 銅線 | 500 kg, on consecutive lines, cover the same shipments? The
   name is taken as part of the label, so each covers its own group.
 
@@ -28,7 +27,9 @@
 6. A number is never changed: full-width digits are read as the same digits, and nothing is rounded.
 7. A total that has a unit never has a figure of another unit in its sum.
 8. Every nonempty cell that a total covers is either added or listed as left out.
-9. A total is checked the same way wherever the sheet states the units.
+9. A total is checked the same way wherever the sheet states the units, even if it has a line for
+   each.
+10. A total printed with one currency never adds an amount printed with another.
 
 ## How a sheet is read
 
@@ -61,6 +62,10 @@ Values:
 - A unit comes from the cell, or else a 単位 column, or else the heading, or else a note. A note's unit
   only goes to amounts that it suits, and not at all if two would. Numbers aren't scaled by it.
   A total's own label isn't a unit, even in a 単位 column.
+- A 単位 column is for the quantity next to it, on its left or else its right. If it's for none, as
+  the first isn't in 金額 | 単位 | 数量 | 単位, a currency in it goes to the 金額 next to it, in the same
+  order. A currency is any spelling of a known unit of money, including ¥ and €. No other unit goes
+  to a 金額, which on such a line has the unit of its heading or a note.
 
 Totals:
 

@@ -19,8 +19,9 @@ pub fn assign_units(edit lines: List<Line>, columns: [Column], notes: [Cell]) {
 // A note may name the heading that a unit is for, as `subject`.
 data NotedUnit { unit: Unit, subject: Text? }
 
-// `per_line` is the index of a 単位 column that gives this one a unit on each line.
-data ColumnUnits { per_line: Int?, shared: Unit? }
+// `per_line` is the index of a 単位 column that gives this one a unit on each line. A column of
+// money takes only a currency from there.
+data ColumnUnits { per_line: Int?, is_money: Bool, shared: Unit? }
 
 fn units_by_column(columns: [Column], notes: [Cell]) -> List<ColumnUnits> {
   noted = notes.flat_map(note => noted_units(note))
@@ -29,16 +30,21 @@ fn units_by_column(columns: [Column], notes: [Cell]) -> List<ColumnUnits> {
     per_line = unit_column_of(columns, index)
     in_heading =
       column.headings.filter_map(cell => read_unit(try unit_in_heading(cell.text), cell.at)).last()
-    in_note = if per_line is none { noted_unit_of(column, noted) } else { none }
-    ColumnUnits { per_line, shared: in_heading else in_note }
+    is_money = column.meaning() == :money
+    in_note = if per_line is none or is_money { noted_unit_of(column, noted) } else { none }
+    ColumnUnits { per_line, is_money, shared: in_heading else in_note }
   })
 }
 
 fn ColumnUnits.unit_of(self, line: Line, entry: Entry) -> Unit? {
   figure = try entry.source.figure()
   if figure.unit is some(unit) { return read_unit(unit, entry.source.at) }
-  if @per_line is some(column) and unit_in_line(line, column) is some(unit) { return unit }
-  @shared
+  @unit_beside(line) else @shared
+}
+
+fn ColumnUnits.unit_beside(self, line: Line) -> Unit? {
+  unit = try unit_in_line(line, try @per_line)
+  if @is_money and dimension_of(unit.key) != :money { none } else { unit }
 }
 
 // Takes the index of a 単位 column. A clerk may put a total's label there, to be next to its
@@ -50,11 +56,29 @@ pub fn unit_in_line(line: Line, column: Int) -> Unit? {
 }
 
 // A 単位 column is for the quantity on its left, or if there's none, for the one on its right.
+// One that no quantity takes is for a column of money, in the same order.
 fn unit_column_of(columns: [Column], index: Int) -> Int? {
-  if not is_quantity(columns[index]) { return none }
-  if columns.get(index + 1)?.meaning() == :unit_name { return index + 1 }
+  if columns[index].role != :amount { return none }
+  if is_quantity(columns[index]) { return unit_column_of_quantity(columns, index) }
+
+  if is_unit_column(columns, index + 1)
+      and unit_column_of_quantity(columns, index + 2) != index + 1 {
+    return index + 1
+  }
+
+  is_taken = columns.get(index - 2)?.role == :amount
+  if is_unit_column(columns, index - 1) and not is_taken { index - 1 } else { none }
+}
+
+fn unit_column_of_quantity(columns: [Column], index: Int) -> Int? {
+  if not is_quantity(try columns.get(index)) { return none }
+  if is_unit_column(columns, index + 1) { return index + 1 }
   is_taken = columns.get(index - 2) is some(other) and is_quantity(other)
-  if columns.get(index - 1)?.meaning() == :unit_name and not is_taken { index - 1 } else { none }
+  if is_unit_column(columns, index - 1) and not is_taken { index - 1 } else { none }
+}
+
+fn is_unit_column(columns: [Column], index: Int) -> Bool {
+  columns.get(index)?.meaning() == :unit_name
 }
 
 fn is_quantity(column: Column) -> Bool { column.role == :amount and column.meaning() != :money }
