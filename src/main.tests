@@ -235,3 +235,49 @@ test "a currency in a 単位 column is the unit of the 金額 beside it" with sc
       == (1, ["S,A1:C4,合計,label,金額,B4,800500,800500,円,mismatch,800000,500,B2,B3"])
   })
 }
+
+test "each unit's line of a total has the money of its own shipments" with scenarios {
+  with_tool(() => {
+    expect totals_in("""
+      品名 | 数量 | 単位 | 金額 | 運賃
+      鋼材 | 10   | トン | 800  | 30
+      銅線 | 500  | kg   | 60   | 5
+      亜鉛 | 70   | kg   | 65   | 7
+      鉄板 | 4    | トン | 300  | 20
+      合計 | 14   | トン | 1100 | 62
+      合計 | 570  | kg   | 125  |
+      """)
+      == (
+        0,
+        [
+          "S,A1:E7,合計,label,数量,B6,14,14,トン,agrees,14,0,B2 B5,B3:B4",
+          "S,A1:E7,合計,label,金額,D6,1100,1100,,agrees,1100,0,D2 D5,",
+          "S,A1:E7,合計,label,運賃,E6,62,62,,agrees,62,0,E2:E5,",
+          "S,A1:E7,合計,label,数量,B7,570,570,kg,agrees,570,0,B3:B4,B2 B5",
+          "S,A1:E7,合計,label,金額,D7,125,125,,agrees,125,0,D3:D4,",
+        ],
+      )
+  })
+}
+
+test "a 単位 column that's next to no quantity still tells a total's lines apart" with scenarios {
+  with_tool(() => {
+    expect totals_in("""
+      品名 | 数量 | 金額 | 単位
+      鋼材 | 10   | 800  | トン
+      銅線 | 500  | 60   | kg
+      鉄板 | 4    | 300  | トン
+      合計 | 14   | 1100 | トン
+      合計 | 500  | 60   | kg
+      """)
+      == (
+        0,
+        [
+          "S,A1:D6,合計,label,数量,B5,14,14,,agrees,14,0,B2 B4,",
+          "S,A1:D6,合計,label,金額,C5,1100,1100,,agrees,1100,0,C2 C4,",
+          "S,A1:D6,合計,label,数量,B6,500,500,,agrees,500,0,B3,",
+          "S,A1:D6,合計,label,金額,C6,60,60,,agrees,60,0,C3,",
+        ],
+      )
+  })
+}
