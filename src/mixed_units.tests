@@ -117,70 +117,84 @@ table Kind | heading: Str | usual_unit: Str {
   money    | "金額"       | "円"
 }
 
-// A heading or a note states the usual unit, and any other is then in the figure's own cell.
-type Place = cells | column | column_before | heading | note
+// A heading or a note states the usual unit, and any other is then in the figure's own cell. A
+// `far_column` is a 単位 column that's next to no figures.
+type Place = cells | column | column_before | far_column | heading | note
+
+// Says where the totals stand, and what they're called.
+type Layout = below | plain_total | above
+
+// If a total's freight `is_divided`, each unit's line has its own. Otherwise the first has it all.
+data Style { kind: Kind, layout: Layout, is_divided: Bool }
 
 type Number = Int where 1 <= it <= 999
 data Item { measure: Measure, quantity: Number, price: Number }
 data Group { first: Item, more: List<Item> }
 
 // A sheet whose totals are all right, with what the output should say of them.
-data Ledger { kind: Kind, place: Place, lines: List<Text>, totals: List<Text> = [] }
+data Ledger { style: Style, place: Place, lines: List<Text>, totals: List<Text> = [] }
 
-fn Ledger.new(kind: Kind, place: Place) -> Ledger {
+fn Ledger.new(style: Style, place: Place) -> Ledger {
+  kind = style.kind
   headings = match place {
-    :column => "{kind.heading} | 単位"
-    :column_before => "単位 | {kind.heading}"
-    :heading => "{kind.heading}({kind.usual_unit}) | 備考"
-    :cells | :note => "{kind.heading} | 備考"
+    :column => "{kind.heading} | 単位 | 運賃"
+    :column_before => "単位 | {kind.heading} | 運賃"
+    :far_column => "{kind.heading} | 備考 | 運賃 | 摘要 | 単位"
+    :heading => "{kind.heading}({kind.usual_unit}) | 備考 | 運賃"
+    :cells | :note => "{kind.heading} | 備考 | 運賃"
   }
 
   title = if place == :note { "単位:{kind.usual_unit}" } else { "出荷表" }
-  Ledger { kind, place, lines: [title, "品名 | {headings} | 運賃"] }
+  Ledger { style, place, lines: [title, "品名 | {headings}"] }
 }
 
 // Returns the line's row.
 fn Ledger.add_line(edit self, label: Str, quantity: Int, measure: Measure, money: Str) -> Int {
-  unit = (if @kind == :goods { measure.of_goods } else { measure.of_money })[@lines.size % 3]
+  unit = (if @style.kind == :goods { measure.of_goods } else { measure.of_money })[@lines.size % 3]
   cells = match @place {
-    :column => "{quantity} | {unit}"
-    :column_before => "{unit} | {quantity}"
-    :heading | :note if measure == :usual => "{quantity} |"
-    :cells | :heading | :note => "{quantity}{unit} |"
+    :column => "{quantity} | {unit} | {money}"
+    :column_before => "{unit} | {quantity} | {money}"
+    :far_column => "{quantity} | | {money} | | {unit}"
+    :heading | :note if measure == :usual => "{quantity} | | {money}"
+    :cells | :heading | :note => "{quantity}{unit} | | {money}"
   }
 
-  @lines.push("{label} | {cells} | {money}")
+  @lines.push("{label} | {cells}")
   @lines.size
 }
 
 data Shipped { row: Int, item: Item }
 
-// Adds a line for each unit that the shipments have. Only the first has the money.
+// Adds a line for each unit that the shipments have.
 fn Ledger.add_total(edit self, label: Str, covered: [Shipped]) {
   for index, measure in measures_of(covered.map(each => each.item)) {
     added = covered.filter(each => each.item.measure == measure)
-    left_out = covered.filter(each => each.item.measure != measure)
-    money = if index == 0 { "{covered.sum(each => Int(each.item.price))}" } else { "" }
+    left_out = covered.filter(each => each.item.measure != measure and @place != :far_column)
+    charged = covered.filter(each => if @style.is_divided {
+      each.item.measure == measure
+    } else {
+      index == 0
+    })
+
+    money = if charged.is_empty() { "" } else { "{charged.sum(each => Int(each.item.price))}" }
     row = @add_line(label, added.sum(each => Int(each.item.quantity)), measure, money)
     column = if @place == :column_before { "C" } else { "B" }
     @totals.push(
       "{column}{row} agrees {added.map(each => each.row)} {left_out.map(each => each.row)}"
     )
-    if index == 0 {
-      @totals.push("D{row} agrees {covered.map(each => each.row)} []")
+    if not charged.is_empty() {
+      @totals.push("D{row} agrees {charged.map(each => each.row)} []")
     }
   }
 }
 
 fn measures_of(items: [Item]) -> List<Measure> { Set.of(items.map(item => item.measure)).keys() }
 
-// Says where the totals stand, and what they're called.
-type Layout = below | plain_total | above
-
 // With `plain_total` the last group has no subtotal, so only arithmetic shows that the 計 covers
 // the whole table.
-fn ledger_of(groups: [List<Item>], kind: Kind, place: Place, layout: Layout) -> Ledger {
-  var ledger = Ledger(kind, place), all = List<Shipped>()
+fn ledger_of(groups: [List<Item>], style: Style, place: Place) -> Ledger {
+  layout = style.layout
+  var ledger = Ledger(style, place), all = List<Shipped>()
   for index, items in groups {
     first_row = ledger.lines.size + 1 + if layout == :above { measures_of(items).size } else { 0 }
     shipped = List.filled_by(items.size, at => Shipped { row: first_row + at, item: items[at] })
@@ -205,12 +219,11 @@ fn rows_in(list: Str) -> List<Int> { cells_in(list).map(cell => Int(cell.top)) }
 test "a total covers the same shipments wherever the units are stated" (
   first: Group,
   more: List<Group>,
-  kind: Kind,
-  layout: Layout,
+  style: Style,
 ) {
   groups = ([first] + more.first_items(3)).map(group => [group.first] + group.more.first_items(5))
   for place in Place.all {
-    ledger = ledger_of(groups, kind, place, layout)
+    ledger = ledger_of(groups, style, place)
     expect report_of(ledger.lines.join("\n")).totals.map(
       total => "{total.cell} {total.status} {rows_in(total.added)} {rows_in(total.left_out)}"
     ) == ledger.totals
