@@ -43,7 +43,8 @@ pub fn classify(cells: [Cell]) -> Reading {
   attach_notes(edit verdicts, edit found)
   for index in 0..found.size {
     edit table = found[index]
-    value_units.assign_units(edit table.lines, table.columns, table.captions)
+    value_units.find_column_units(edit table.columns, table.captions)
+    for edit line in table.lines { value_units.assign_units(edit line, table.columns) }
     covers.find_covers(edit found[index], found[..index])
   }
 

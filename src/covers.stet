@@ -4,8 +4,8 @@ import ./checks
 import ./grid { Line, Run }
 import ./scopes { History }
 import ./tables { Table }
+import ./total_lines { TotalLines }
 import ./totals
-import ./value_units { unit_in_line }
 
 // `earlier` has the sheet's tables before this one.
 pub fn find_covers(edit table: Table, earlier: [Table]) {
@@ -15,11 +15,13 @@ pub fn find_covers(edit table: Table, earlier: [Table]) {
     }
   }
 
-  unit_columns = table.unit_columns()
-  sets = sets_of_totals(table.lines, unit_columns)
-
   // If units can make no difference, the shipments that were found with each total are right.
-  if not unit_columns.is_empty() or mixes_units(table.lines) { cover_in_units(edit table, sets) }
+  sets = if table.unit_columns().is_empty() and not mixes_units(table.lines) {
+    single_totals(table.lines)
+  } else {
+    cover_in_units(edit table)
+  }
+
   point_leading_totals_down(edit table.lines, sets)
   for set in sets { continue_into_earlier_parts(edit table, earlier, set) }
 }
@@ -47,18 +49,41 @@ fn mixes_units(lines: [Line]) -> Bool {
   keys.size > 1
 }
 
-fn cover_in_units(edit table: Table, sets: [Run]) {
-  var history = History(table.unit_columns()), next = 0
-  for set in sets {
-    for index in next..set.start {
-      line = table.lines[index]
-      if line.kind is :shipment { history.add_shipment(index, line, table.columns) }
-    }
-
-    covers = history.add_totals(set.end, table.lines[set.start..set.end], table.columns)
-    for offset, runs in covers { table.lines[set.start + offset].set_covers(runs) }
-    next = set.end
+fn single_totals(lines: [Line]) -> List<Run> {
+  var sets = List<Run>()
+  for index, line in lines {
+    if line.kind is :total(_) { sets.push(Run { start: index, end: index + 1 }) }
   }
+
+  sets
+}
+
+// Returns the set of lines that each total takes.
+fn cover_in_units(edit table: Table) -> List<Run> {
+  var history = History(table.unit_columns()), sets = List<Run>()
+  for index in 0..table.lines.size {
+    line = table.lines[index]
+    if line.kind is :shipment { history.add_shipment(index, line, table.columns) }
+    if line.kind is not :total(_) or index < (sets.last()?.end else 0) { continue }
+
+    total = total_at(index, table, history)
+    groups = total.groups.map(group => table.lines[group.start..group.end])
+    covers = history.add_totals(total.run().end, groups, table.columns)
+    for offset, runs in covers { table.lines[index + offset].set_covers(runs) }
+    sets.push(total.run())
+  }
+
+  sets
+}
+
+fn total_at(start: Size, table: Table, history: History) -> TotalLines {
+  first = table.lines[start]
+  var total = TotalLines(start, first, history.group_name(first, table.columns), table.columns)
+  for line in table.lines[start + 1..] {
+    if not total.add(line, history.group_name(line, table.columns), table.columns) { break }
+  }
+
+  total
 }
 
 fn continue_into_earlier_parts(edit table: Table, earlier: [Table], set: Run) {
@@ -70,50 +95,6 @@ fn continue_into_earlier_parts(edit table: Table, earlier: [Table], set: Run) {
       total.continued_columns = columns
     }
   }
-}
-
-// A total may take several consecutive lines, with the same label and a different unit on each.
-// Every line of totals is in one such set, though most are alone in it.
-fn sets_of_totals(lines: [Line], unit_columns: [Int]) -> List<Run> {
-  var sets = List<Run>(), units_in_set = List<LineUnits>()
-  for index, line in lines {
-    total = line.total() else continue
-    units = units_on(line, unit_columns)
-    if edit sets.last() is some(set)
-        and set.end == index
-        and lines[set.start].total()?.label?.key == total.label?.key
-        and units_in_set.all(other => differ(units, other)) {
-      set.end = index + 1
-    } else {
-      sets.push(Run { start: index, end: index + 1 })
-      units_in_set.clear()
-    }
-
-    units_in_set.push(units)
-  }
-
-  sets
-}
-
-// The key of the unit in each column that has one.
-type LineUnits = Map<Int, Text>
-
-// A form may name a unit in the 単位 column and have no figure for it.
-fn units_on(line: Line, unit_columns: [Int]) -> LineUnits {
-  Map.of_pairs(
-    line.entries.filter_map(entry => (Int(entry.column), try entry.unit?.key))
-      + unit_columns.filter_map(column => (column, try unit_in_line(line, column)?.key))
-  )
-}
-
-// A line that only fills in more columns than another doesn't have a different unit.
-fn differ(first: LineUnits, second: LineUnits) -> Bool {
-  first.any((column, unit) => second.get(column) is some(other) and other != unit)
-    or (has_unit_missing_from(first, second) and has_unit_missing_from(second, first))
-}
-
-fn has_unit_missing_from(units: LineUnits, others: LineUnits) -> Bool {
-  units.any((_, unit) => others.all((_, other) => other != unit))
 }
 
 // Some tables print a total above its rows. A level of total that comes before the first shipment

@@ -17,6 +17,16 @@ pub data Column {
   headings: List<Cell> = [],
   role: Role = :label,
   total: ColumnTotal? = none,
+  units: ColumnUnits = ColumnUnits {},
+}
+
+// Where a column's figures get their units. `per_line` is the index of a 単位 column that gives
+// this one a unit on each line. A column of money takes only a currency from there.
+pub data ColumnUnits {
+  is_unit_column: Bool = false,
+  is_money: Bool = false,
+  per_line: Int? = none,
+  shared: Unit? = none,
 }
 
 // `covers` has the indexes of the columns that it adds up. It's one of the `choices`, which have

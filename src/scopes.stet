@@ -77,24 +77,20 @@ fn History.add_figure(edit self, take figures: Figures, index: Size, amount: Amo
   })
 }
 
-// Takes the lines of one total, which come just before `end`, and returns what each covers. They
-// cover the same shipments, until one of them names another group.
+// Takes the lines of one total, which come just before `end`, and returns what each covers. The
+// lines in each of the `groups` cover the same shipments.
 pub fn History.add_totals(
   edit self,
   end: Size,
-  lines: [Line],
+  groups: [[Line]],
   columns: [Column],
 ) -> List<List<Run>> {
-  level = lines[0].total()?.level else panic("the lines are totals")
+  level = groups[0][0].total()?.level else panic("the lines are totals")
   var covers = List<List<Run>>(), rank: Rank = level.rank
-  while covers.size < lines.size {
-    rest = lines[covers.size..]
-    name = @group_name(rest[0], columns)
-    size = rest.find_where(line => @group_name(line, columns) is some(other) and other != name)
-      else rest.size
-    scope = @scope_of(rest[..size], columns, level, name)
+  for lines in groups {
+    scope = @scope_of(lines, columns, level, @group_name(lines[0], columns))
     rank = max(rank, scope?.rank else level.rank)
-    for line in rest[..size] {
+    for line in lines {
       // A form keeps a line of its 小計 for a unit that had no shipments, and puts a dash there.
       is_unused = level == :subtotal and not covers.is_empty() and amounts_on(line).is_empty()
       covers.push(if is_unused { [] } else { scope?.runs else [] })
@@ -127,7 +123,7 @@ fn amounts_on(line: Line) -> List<Amount> {
 
 // The group is named in the label, or else in a cell beside it. The unit in a 単位 column is only
 // that of one figure, and doesn't name a group.
-fn History.group_name(self, line: Line, columns: [Column]) -> Text? {
+pub fn History.group_name(self, line: Line, columns: [Column]) -> Text? {
   if line.total()?.name is some(name) and @known_name(name) is some(known) { return known }
   line.entries
     .filter(entry => columns[entry.column].holds_labels() and not @unit_columns.has(entry.column))

@@ -109,7 +109,7 @@ fn Reader.add_total(
   label = labeled?.entry.source
     else line.entries.first_where(entry => entry.straddles and entry.source.is_words())?.source
   line.kind = :total(Total { label, name: labeled?.label.name, level, evidence })
-  covers = @history.add_totals(index + 1, [line], @columns)
+  covers = @history.add_totals(index + 1, [[line]], @columns)
   line.set_covers(covers[0])
   if label is none { @has_unlabeled_totals = true }
   @total_above = line

@@ -31,6 +31,24 @@ table usual_spelling(key: Str) -> Str? {
   else                               => none
 }
 
+// The key of the unit that a line has in each of some columns.
+pub type LineUnits = List<Text?>
+
+// A line that only fills in more columns than another doesn't have a different unit.
+pub fn differ(first: LineUnits, second: LineUnits) -> Bool {
+  require first.size == second.size
+
+  for index, unit in first {
+    if unit is not none and second[index] is not none and unit != second[index] { return true }
+  }
+
+  has_unit_missing_from(first, second) and has_unit_missing_from(second, first)
+}
+
+fn has_unit_missing_from(units: LineUnits, others: LineUnits) -> Bool {
+  units.any(unit => unit is not none and not others.has(unit))
+}
+
 pub type Dimension = money | weight | extent | count | ratio
 
 // Returns none for a unit that isn't known.

@@ -1,27 +1,36 @@
 // Finds the unit of each figure. The statement that's closest to the figure wins.
 import unicode
 import ./cell { Cell }
-import ./grid { Column, Entry, Line }
+import ./grid { Column, ColumnUnits, Entry, Line }
 import ./text { key_of }
-import ./units { Dimension, Unit, dimension_of, read_unit }
+import ./units { Dimension, LineUnits, Unit, dimension_of, read_unit }
 import ./vocabulary { Meaning, meaning_of, split_brackets, unit_in_heading }
 
-pub fn assign_units(edit lines: List<Line>, columns: [Column], notes: [Cell]) {
-  by_column = units_by_column(columns, notes)
-  for edit line in lines {
-    for index in 0..line.entries.size {
-      unit = by_column[line.entries[index].column].unit_of(line, line.entries[index])
-      line.entries[index].unit = unit
-    }
+pub fn find_column_units(edit columns: List<Column>, notes: [Cell]) {
+  for index, units in units_by_column(columns, notes) { columns[index].units = units }
+}
+
+pub fn assign_units(edit line: Line, columns: [Column]) {
+  for index in 0..line.entries.size {
+    entry = line.entries[index]
+    unit = unit_of(entry, line, columns[entry.column].units)
+    line.entries[index].unit = unit
   }
+}
+
+pub fn units_on(line: Line, columns: [Column]) -> LineUnits {
+  List.filled_by(columns.size, index => unit_key_in(line, columns, index))
+}
+
+// A line may name a unit in the 単位 column and have no figure for it.
+pub fn unit_key_in(line: Line, columns: [Column], index: Int) -> Text? {
+  sources = columns[index].units
+  if line.entry_in(index)?.unit is some(unit) { return unit.key }
+  (if sources.is_unit_column { unit_in_line(line, index) } else { unit_beside(line, sources) })?.key
 }
 
 // A note may name the heading that a unit is for, as `subject`.
 data NotedUnit { unit: Unit, subject: Text? }
-
-// `per_line` is the index of a 単位 column that gives this one a unit on each line. A column of
-// money takes only a currency from there.
-data ColumnUnits { per_line: Int?, is_money: Bool, shared: Unit? }
 
 fn units_by_column(columns: [Column], notes: [Cell]) -> List<ColumnUnits> {
   noted = notes.flat_map(note => noted_units(note))
@@ -32,24 +41,29 @@ fn units_by_column(columns: [Column], notes: [Cell]) -> List<ColumnUnits> {
       column.headings.filter_map(cell => read_unit(try unit_in_heading(cell.text), cell.at)).last()
     is_money = column.meaning() == :money
     in_note = if per_line is none or is_money { noted_unit_of(column, noted) } else { none }
-    ColumnUnits { per_line, is_money, shared: in_heading else in_note }
+    ColumnUnits {
+      is_unit_column: is_unit_column(columns, index),
+      is_money,
+      per_line,
+      shared: in_heading else in_note,
+    }
   })
 }
 
-fn ColumnUnits.unit_of(self, line: Line, entry: Entry) -> Unit? {
+fn unit_of(entry: Entry, line: Line, sources: ColumnUnits) -> Unit? {
   figure = try entry.source.figure()
   if figure.unit is some(unit) { return read_unit(unit, entry.source.at) }
-  @unit_beside(line) else @shared
+  unit_beside(line, sources) else sources.shared
 }
 
-fn ColumnUnits.unit_beside(self, line: Line) -> Unit? {
-  unit = try unit_in_line(line, try @per_line)
-  if @is_money and dimension_of(unit.key) != :money { none } else { unit }
+fn unit_beside(line: Line, sources: ColumnUnits) -> Unit? {
+  unit = try unit_in_line(line, try sources.per_line)
+  if sources.is_money and dimension_of(unit.key) != :money { none } else { unit }
 }
 
 // Takes the index of a 単位 column. A clerk may put a total's label there, to be next to its
 // figure.
-pub fn unit_in_line(line: Line, column: Int) -> Unit? {
+fn unit_in_line(line: Line, column: Int) -> Unit? {
   cell = try line.entry_in(column)?.source
   if not cell.is_words() or cell.at == line.total()?.label?.at { return none }
   read_unit(cell.text, cell.at)
