@@ -79,7 +79,13 @@ Totals:
 - Totals on consecutive lines, with the same label and a different unit on each, cover the same
   shipments. A unit that comes again starts another total. A later line of a 小計 that has a dash or
   words in place of its figures covers nothing.
-- The unit in a total's 単位 cell bears only on the quantity that it's for, and doesn't name a group.
+- If another column has figures on two or more of those lines, in no more than one unit, each covers
+  only the shipments that aren't in another unit than its line. The rest aren't `left_out`, and a
+  shipment with no unit counts on every line. A column with just one figure covers them all.
+- A line's unit is then the one in the first column that tells all the lines apart, or in that
+  column's 単位 cell if it has no figure. If no one column does, as with 重量(t) beside 重量(kg), it goes
+  by all those in which the lines differ.
+- The unit in a total's 単位 cell doesn't name a group, so a total of one line has all of the money.
   A label such as トン計 does: it covers the shipments that have that unit in the 単位 column.
 - Recognizing a total by its arithmetic ignores units, except that across a line it leaves out a
   figure whose own cell spells its unit differently from the total's cell.

@@ -3,9 +3,11 @@
 import ./checks
 import ./grid { Line, Run }
 import ./scopes { History }
+import ./shares
 import ./tables { Table }
 import ./total_lines { TotalLines }
 import ./totals
+import ./value_units { units_on }
 
 // `earlier` has the sheet's tables before this one.
 pub fn find_covers(edit table: Table, earlier: [Table]) {
@@ -63,10 +65,17 @@ fn cover_in_units(edit table: Table) -> List<Run> {
   var history = History(table.unit_columns()), sets = List<Run>()
   for index in 0..table.lines.size {
     line = table.lines[index]
-    if line.kind is :shipment { history.add_shipment(index, line, table.columns) }
+    if line.kind is :shipment {
+      history.add_shipment(index, line, table.columns, units_on(line, table.columns))
+    }
+
     if line.kind is not :total(_) or index < (sets.last()?.end else 0) { continue }
 
     total = total_at(index, table, history)
+    for group in total.groups {
+      shares.assign_shares(edit table.lines[group.start..group.end], table.columns)
+    }
+
     groups = total.groups.map(group => table.lines[group.start..group.end])
     covers = history.add_totals(total.run().end, groups, table.columns)
     for offset, runs in covers { table.lines[index + offset].set_covers(runs) }

@@ -4,6 +4,7 @@ import ./area { RowNumber }
 import ./cell { Cell, rows_of }
 import ./checks { Term }
 import ./headings { Heading }
+import ./shares { Share }
 import ./total_labels { Level }
 import ./units { Unit }
 import ./vocabulary { Meaning, meaning_of, without_unit }
@@ -65,6 +66,7 @@ pub data Total {
   level: Level,
   evidence: Evidence,
   covers: List<Run> = [],
+  share: Share? = none,
   // The columns in which it also covers the tables that are earlier parts of its own.
   continued_columns: List<Int> = [],
 }
@@ -101,8 +103,20 @@ pub fn Column.keys_without_units(self, depth: Size = 0) -> List<Text> {
 
 pub fn Column.holds_labels(self) -> Bool { @role is :row_heading | :code | :label }
 
+pub fn headed_columns(columns: [Column]) -> List<Int> {
+  List
+    .filled_by(columns.size, index => index)
+    .filter(index => not columns[index].headings.is_empty())
+}
+
 pub fn Line.total(self) -> read Total? {
   if @kind is :total(total) { total } else { none }
+}
+
+// Returns none if a total's figure in this column is for all the shipments that the line covers.
+pub fn Line.share_in(self, column: Int) -> read Share? {
+  share = try @total()?.share
+  if share.divided_columns.has(column) { share } else { none }
 }
 
 pub fn Line.set_covers(edit self, take runs: List<Run>) {

@@ -1,8 +1,9 @@
 // Works out which shipments a total covers, from what has come before it in the table.
 import ./amount { Amount }
 import ./grid { Column, Entry, Line, Run }
+import ./shares { Share }
 import ./total_labels { Level, Rank, bare_name }
-import ./units { unit_key }
+import ./units { LineUnits, unit_key }
 
 // `rank` is what the total counts as for the totals that follow it.
 pub data Scope { runs: List<Run>, rank: Rank }
@@ -24,17 +25,30 @@ pub type History {
   // The name that each column last had. It's only used to group lines, and is never exported.
   names: Map<Int, Text> = Map(),
   runs_by_name: Map<Text, List<Run>> = Map(),
+  // Shipments are of one kind if they have the same unit in each column. The kinds are numbered.
+  kinds: Map<LineUnits, Int> = Map(),
   // The sum so far, at each line that has one of the figures.
   sums: Map<Figures, List<PartialSum>> = Map(),
 }
 
-type Figures = all_in(column: Int) | in_unit(column: Int, unit: Text?)
+type Figures =
+  | all_in(column: Int)
+  | in_unit(column: Int, unit: Text?)
+  | of_kind(column: Int, kind: Int)
 
 data PartialSum { line: Int = -1, units: i128 = 0, figures: Int = 0, nonzero: Int = 0 }
 
 pub fn History.new(take unit_columns: List<Int> = []) -> History { History { unit_columns } }
 
-pub fn History.add_shipment(edit self, index: Size, line: Line, columns: [Column]) {
+// The line's `units` are only needed if a total may divide its figures among its lines.
+pub fn History.add_shipment(
+  edit self,
+  index: Size,
+  line: Line,
+  columns: [Column],
+  take units: LineUnits? = none,
+) {
+  kind = units.map(each => @kinds.get_or_insert(each, @kinds.size))
   for entry in line.entries {
     column = columns[entry.column]
     if column.holds_labels() {
@@ -48,6 +62,9 @@ pub fn History.add_shipment(edit self, index: Size, line: Line, columns: [Column
         and entry.source.figure() is some(figure) {
       @add_figure(:all_in(entry.column), index, figure.amount)
       @add_figure(:in_unit(entry.column, entry.unit?.key), index, figure.amount)
+      if kind is some(number) {
+        @add_figure(:of_kind(entry.column, number), index, figure.amount)
+      }
     }
   }
 
@@ -171,14 +188,14 @@ pub fn History.candidates(self, level: Level, name: Str?) -> List<Scope> {
 // agree, but it isn't `convincing`.
 pub data Fit { stated: Int = 0, agreeing: Int = 0, convincing: Int = 0 }
 
-pub fn History.fit(self, entries: [Entry], columns: [Column], scope: Scope) -> Fit {
+pub fn History.fit(self, line: Line, columns: [Column], scope: Scope) -> Fit {
   var fit = Fit {}
-  for entry in entries {
+  for entry in line.entries {
     figure = entry.source.figure() else continue
     if columns[entry.column].role != :amount { continue }
 
     var units: i128 = 0, figures = 0, nonzero = 0
-    for added in figures_added_by(entry) {
+    for added in @figures_added_by(entry, line.share_in(entry.column)) {
       sums = @sums.get(added) else continue
       for run in scope.runs {
         before = sum_before(sums, run.start)
@@ -199,7 +216,19 @@ pub fn History.fit(self, entries: [Entry], columns: [Column], scope: Scope) -> F
   fit
 }
 
-fn figures_added_by(total: Entry) -> List<Figures> {
+fn History.figures_added_by(self, total: Entry, share: Share?) -> List<Figures> {
+  if share is some(own) {
+    return @kinds.filter_map((units, kind) => {
+      unit = units[total.column]
+      can_add = total.unit is none or unit is none or unit == total.unit?.key
+      if can_add and own.has(own.key_columns.map(key => units[key])) {
+        Figures.of_kind(total.column, kind)
+      } else {
+        none
+      }
+    })
+  }
+
   unit = total.unit else return [:all_in(total.column)]
   [:in_unit(total.column, unit.key), :in_unit(total.column, none)]
 }
@@ -212,12 +241,14 @@ fn sum_before(sums: [PartialSum], line: Int) -> PartialSum {
 fn History.best(self, lines: [Line], columns: [Column], scopes: [Scope]) -> Scope? {
   // The wider scopes of a name that's totaled often are slow to add up, and are seldom needed.
   likeliest = try scopes.first()
-  entries = lines.flat_map(line => line.entries)
-  usual = @fit(entries, columns, likeliest)
-  if usual.agreeing == usual.stated { return likeliest }
+  if scopes.size == 1 { return likeliest }
+  if lines.map(line => @fit(line, columns, likeliest)).all(fit => fit.agreeing == fit.stated) {
+    return likeliest
+  }
 
   scopes.min_by(scope => {
-    fit = @fit(entries, columns, scope)
-    if 2 * fit.agreeing > fit.stated { -fit.agreeing } else { 0 }
+    fits = lines.map(line => @fit(line, columns, scope))
+    agreeing = fits.sum(fit => fit.agreeing)
+    if 2 * agreeing > fits.sum(fit => fit.stated) { -agreeing } else { 0 }
   })
 }

@@ -52,7 +52,7 @@ fn Reader.judge(self, line: Line, labeled: Labeled?) -> Judgment {
     return :total(:label)
   }
 
-  fits = @history.candidates(:plain, none).map(scope => @history.fit(line.entries, @columns, scope))
+  fits = @history.candidates(:plain, none).map(scope => @history.fit(line, @columns, scope))
   mostly_adds_up = fits.any(fit => fit.convincing > 0 and 2 * fit.agreeing >= fit.stated)
   wholly_adds_up = fits.any(fit => fit.convincing > 0 and fit.agreeing == fit.stated)
   labels = line.entries.filter(entry => @is_label(entry) and entry.cell.at.top == line.row)

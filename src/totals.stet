@@ -2,7 +2,8 @@
 import ./cell { Cell }
 import ./checks { Check, Term }
 import ./classes
-import ./grid { Entry, Evidence, Line, Run, Total }
+import ./grid { Entry, Evidence, Line, Run, Total, headed_columns }
+import ./shares { Share }
 import ./tables { Table }
 import ./total_labels { Level }
 
@@ -26,7 +27,8 @@ pub fn check_entry(table: Table, earlier: [Table], line: Line, entry: Entry) -> 
 
       var checked = CheckedTotal { label: total.label, evidence: total.evidence }
       if column.role == :amount and total.level != :figure {
-        checked.check = check_down(table, earlier, total, entry)
+        goes_back = total.continued_columns.has(entry.column)
+        checked.check = check_down(table, if goes_back { earlier } else { [] }, line, entry)
       }
 
       checked
@@ -44,12 +46,11 @@ pub fn check_entry(table: Table, earlier: [Table], line: Line, entry: Entry) -> 
   }
 }
 
-fn check_down(table: Table, earlier: [Table], total: Total, entry: Entry) -> Check {
-  var terms = terms_down(table, total.covers, entry.column)
-  if total.continued_columns.has(entry.column) {
-    terms = earlier_terms(table, earlier, total.level, entry.column) + terms
-  }
-
+fn check_down(table: Table, earlier: [Table], line: Line, entry: Entry) -> Check {
+  total = line.total() else panic("the line is a total")
+  share = line.share_in(entry.column)
+  var terms = earlier_terms(table, earlier, total.level, entry.column, share)
+  terms.append(terms_down(table, total.covers, entry.column, share))
   checks.check(entry.term(), terms)
 }
 
@@ -60,15 +61,12 @@ pub fn continued_columns(table: Table, earlier: [Table], lines: [Line]) -> List<
   total = lines[0].total() else panic("the lines are totals")
   if earlier.is_empty() or not may_go_back(total) { return [] }
 
-  headed_columns(table).filter(column => {
-    stated = lines.filter_map(line => line.entry_in(column)?.term())
-    if table.columns[column].role != :amount or stated.is_empty() { return false }
+  headed_columns(table.columns).filter(column => {
+    stated = lines.count(line => line.entry_in(column) is not none)
+    if table.columns[column].role != :amount { return false }
 
-    own = terms_down(table, total.covers, column)
-    agreeing = count_agreeing(stated, own)
-    agreeing < stated.size
-      and count_agreeing(stated, earlier_terms(table, earlier, total.level, column) + own)
-        > agreeing
+    agreeing = count_agreeing(table, [], lines, column)
+    agreeing < stated and count_agreeing(table, earlier, lines, column) > agreeing
   })
 }
 
@@ -76,15 +74,39 @@ fn may_go_back(total: Total) -> Bool {
   total.level is not :subtotal | :intermediate | :figure and total.covers is [Run { start: 0, .. }]
 }
 
-fn count_agreeing(stated: [Term], terms: [Term]) -> Int {
-  stated.count(total => checks.check(total, terms).outcome is :agrees(_))
+fn count_agreeing(table: Table, earlier: [Table], lines: [Line], column: Int) -> Int {
+  lines.count(line => {
+    entry = line.entry_in(column) else return false
+    check_down(table, earlier, line, entry).outcome is :agrees(_)
+  })
 }
 
-fn earlier_terms(table: Table, earlier: [Table], level: Level, column: Int) -> List<Term> {
-  position = headed_columns(table).find(column) else panic("an amount has a heading")
+fn earlier_terms(
+  table: Table,
+  earlier: [Table],
+  level: Level,
+  column: Int,
+  share: Share?,
+) -> List<Term> {
   earlier_parts(table, earlier, level).flat_map(part => {
-    terms_down(part, [Run { start: 0, end: part.lines.size }], headed_columns(part)[position])
+    in_part = share.map(own => Share {
+      ..own,
+      key_columns: own.key_columns.map(key => same_column(table, part, key)),
+    })
+
+    terms_down(
+      part,
+      [Run { start: 0, end: part.lines.size }],
+      same_column(table, part, column),
+      in_part,
+    )
   })
+}
+
+// Returns the index that one of a table's columns has in another part of it.
+fn same_column(table: Table, part: Table, column: Int) -> Int {
+  position = headed_columns(table.columns).find(column) else panic("the column has a heading")
+  headed_columns(part.columns)[position]
 }
 
 // Returns the tables just before this one that have its headings, and no such total of their own.
@@ -100,21 +122,17 @@ fn earlier_parts(table: Table, earlier: [Table], level: Level) -> [Table] {
   earlier[(last_other else -1) + 1..]
 }
 
-fn headed_columns(table: Table) -> List<Int> {
-  List
-    .filled_by(table.columns.size, index => index)
-    .filter(index => not table.columns[index].headings.is_empty())
-}
-
 fn heading_keys(table: Table) -> List<List<Text>> {
-  headed_columns(table).map(index => table.columns[index].keys_without_units())
+  headed_columns(table.columns).map(index => table.columns[index].keys_without_units())
 }
 
-fn terms_down(table: Table, runs: [Run], column: Int) -> List<Term> {
+fn terms_down(table: Table, runs: [Run], column: Int, share: Share?) -> List<Term> {
   var terms = List<Term>()
   for run in runs {
     for line in table.lines[run.start..run.end] {
-      if line.kind is :shipment and line.entry_in(column) is some(entry) {
+      if line.kind is :shipment
+          and line.entry_in(column) is some(entry)
+          and share?.has_line(line, table.columns) != false {
         terms.push(entry.term())
       }
     }

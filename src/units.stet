@@ -38,6 +38,10 @@ pub type LineUnits = List<Text?>
 pub fn differ(first: LineUnits, second: LineUnits) -> Bool {
   require first.size == second.size
 
+  claim if first is [one] and second is [other] {
+    result == (one is not none and other is not none and one != other)
+  }
+
   for index, unit in first {
     if unit is not none and second[index] is not none and unit != second[index] { return true }
   }
