@@ -83,3 +83,19 @@ test "a line's share goes on into the earlier parts of its table" {
     """)
     == ["agrees C2 G2", "agrees C3 G3"]
 }
+
+test "a group's lines are one total, whichever units the group before it has" {
+  label = each("小計", "合計", "計")
+  before = each("t", "kg", "箱")
+  (first, second) = each(("t", "kg"), ("kg", "t"))
+  expect freight_in("""
+    港   | 品名    | 数量      | 運賃
+    横浜 | 鋼材    | 1{before} | 1
+    神戸 | 銅線    | 5{first}  | 2
+    神戸 | 綿布    | 8{second} | 4
+    横浜 | {label} | 1{before} | 1
+    神戸 | {label} | 5{first}  | 2
+    神戸 | {label} | 8{second} | 4
+    """)
+    == ["agrees D2", "agrees D3", "agrees D4"]
+}
