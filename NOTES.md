@@ -13,8 +13,6 @@
   shipments, each under both headings.
 - Should a currency in a 単位 column reach a 金額 that isn't next to it, as in 金額 | 備考 | 単位? It
   doesn't, so those amounts are printed with no unit, and a total of one line adds them all.
-- Do 合計 | 鋼材 | 10 トン and 合計 | 銅線 | 500 kg, on consecutive lines, cover the same shipments? The
-  name is taken as part of the label, so each covers its own group.
 
 ## Rules that always hold
 
@@ -79,6 +77,8 @@ Totals:
 - Totals on consecutive lines, with the same label and a different unit on each, cover the same
   shipments. A unit that comes again starts another total. A later line of a 小計 that has a dash or
   words in place of its figures covers nothing.
+- Consecutive totals that name different groups, such as 合計 | 鋼材 and 合計 | 銅線, each cover their own
+  group. Each group may have a line for each unit.
 - If another column has figures on two or more of those lines, in no more than one unit, each covers
   only the shipments that aren't in another unit than its line. The rest aren't `left_out`, and a
   shipment with no unit counts on every line. A column with just one figure covers them all.

@@ -34,7 +34,15 @@ pub fn TotalLines.run(self) -> Run {
 pub fn TotalLines.add(edit self, line: Line, take group_name: Text?, columns: [Column]) -> Bool {
   total = line.total() else return false
   units = units_on(line, columns)
-  if total.label?.key != @label or not @units.all(other => differ(units, other)) { return false }
+
+  // A line that names its group again may have a unit of the groups before.
+  others = if group_name is not none and group_name == @group_name {
+    @units_in_group()
+  } else {
+    @units
+  }
+
+  if total.label?.key != @label or not others.all(other => differ(units, other)) { return false }
 
   index = @run().end
   if group_name is none or group_name == @group_name {
@@ -46,4 +54,8 @@ pub fn TotalLines.add(edit self, line: Line, take group_name: Text?, columns: [C
 
   @units.push(units)
   true
+}
+
+fn TotalLines.units_in_group(self) -> [LineUnits] {
+  @units[@groups[@groups.size - 1].start - @groups[0].start..]
 }
