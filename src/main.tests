@@ -281,3 +281,78 @@ test "a 単位 column that's next to no quantity still tells a total's lines apa
       )
   })
 }
+
+test "a total's second line isn't a shipment, though its label is written only once"
+    with scenarios {
+  with_tool(() => {
+    expect shipments_in("""
+      品名 | 数量 | 単位
+      鋼材 | 10   | トン
+      銅線 | 500  | kg
+      亜鉛 | 70   | kg
+      合計 | 10   | トン
+           | 570  | kg
+      """)
+      == (
+        0,
+        [
+          "sheet,table,title,shipment,row_headings,doubt,品名,数量,数量 unit,単位",
+          "S,A1:C6,,A2:C2,,,鋼材,10,トン,トン",
+          "S,A1:C6,,A3:C3,,,銅線,500,kg,kg",
+          "S,A1:C6,,A4:C4,,,亜鉛,70,kg,kg",
+        ],
+      )
+  })
+}
+
+test "a total's further line is checked, and isn't added into the next total" with scenarios {
+  with_tool(() => {
+    expect totals_in("""
+      品名 | 数量 | 単位
+      鋼材 | 10   | トン
+      銅線 | 500  | kg
+      亜鉛 | 70   | kg
+      小計 | 10   | トン
+           | 570  | kg
+      鉄板 | 4    | トン
+      銅線 | 30   | kg
+      小計 | 4    | トン
+           | 31   | kg
+      合計 | 14   | トン
+           | 600  | kg
+      """)
+      == (
+        1,
+        [
+          "S,A1:C12,小計,label,数量,B5,10,10,トン,agrees,10,0,B2,B3:B4",
+          "S,A1:C12,,label,数量,B6,570,570,kg,agrees,570,0,B3:B4,B2",
+          "S,A1:C12,小計,label,数量,B9,4,4,トン,agrees,4,0,B7,B8",
+          "S,A1:C12,,label,数量,B10,31,31,kg,mismatch,30,1,B8,B7",
+          "S,A1:C12,合計,label,数量,B11,14,14,トン,agrees,14,0,B2 B7,B3:B4 B8",
+          "S,A1:C12,,label,数量,B12,600,600,kg,agrees,600,0,B3:B4 B8,B2 B7",
+        ],
+      )
+  })
+}
+
+test "a total's further line has its own share of the money" with scenarios {
+  with_tool(() => {
+    expect totals_in("""
+      品名 | 数量   | 金額
+      鋼材 | 10t    | 800
+      銅線 | 500kg  | 60
+      鉄板 | 4トン  | 300
+      合計 | 14トン | 1100
+           | 500kg  | 65
+      """)
+      == (
+        1,
+        [
+          "S,A1:C6,合計,label,数量,B5,14トン,14,トン,agrees,14,0,B2 B4,B3",
+          "S,A1:C6,合計,label,金額,C5,1100,1100,,agrees,1100,0,C2 C4,",
+          "S,A1:C6,,label,数量,B6,500kg,500,kg,agrees,500,0,B3,B2 B4",
+          "S,A1:C6,,label,金額,C6,65,65,,mismatch,60,5,C3,",
+        ],
+      )
+  })
+}

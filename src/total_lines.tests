@@ -1,0 +1,104 @@
+import ./summary { cells_classed, report_of, shipments, totals }
+
+const goods: Str = "品名 | 数量 | 単位 | 備考\n鋼材 | 10 | トン\n銅線 | 500 | kg\n綿布 | 8 | 箱"
+
+test "further lines may follow each other, a repeated label, or a unit with no figure" {
+  rest = each(
+    " | 500 | kg\n | 8 | 箱",
+    "合計 | 500 | kg\n | 8 | 箱",
+    " | 500 | kg\n合計 | 8 | 箱",
+    "^ | 500 | kg\n | 8 | 箱",
+    " | 500 | kg\n | | 本\n | 8 | 箱",
+    "\n | 500 | kg\n\n | 8 | 箱",
+  )
+  report = report_of("{goods}\n合計 | 10 | トン\n{rest}")
+  expect shipments(report).size == 3 and report.problems() == []
+  expect report.totals.map(total => total.added) == ["B2", "B3", "B4"]
+}
+
+test "any other line under a total is a shipment" {
+  rest = each(
+    "合計 | 10 | トン\n | 7 | t",
+    "合計 | 10 | トン\n | 7 |",
+    "合計 | 518 |\n | 7 | kg",
+    "合計 | 10 | トン\n | 500 | kg\n | 7 | トン",
+    "合計 | 10 | トン\n | 7 | \"",
+    "合計 | 10 | トン\n | 7 | kg | 追加",
+    "合計 | 10 | トン\n | 7 | kg | -",
+    "合計 | 10 | トン\n\" | 7 | kg",
+    "合計 | 10 | トン\n304 | 7 | kg",
+    "合計 | 10 | トン\n※別便\n | 7 | kg",
+    " | 518t |\n | 7 | kg",
+  )
+  report = report_of("{goods}\n{rest}")
+  expect shipments(report).size == 4 and report.rows.any(row => row.number == "7")
+}
+
+test "a further line has its total's level, and was recognized as the first line was" {
+  report = report_of("""
+    品名   | 数量  | 運賃
+    鋼材   | 10t   | 800
+    銅線   | 500kg | 60
+    関東計 | 10t   | 860
+           | 500kg |
+    平均   | 10t   |
+           | 500kg |
+    """)
+  expect report.totals.map(total => "{total.label else ""} {total.recognized_by} {total.status}")
+    == [
+      "関東計 arithmetic agrees",
+      "関東計 arithmetic agrees",
+      " arithmetic agrees",
+      "平均 label not_a_sum",
+      " label not_a_sum",
+    ]
+}
+
+test "a further line belongs to the group just above it, whatever is merged down beside it" {
+  report = report_of("""
+    港   | 区分 | 品名 | 数量
+    横浜 | 輸出 | 鋼材 | 10t
+    ^    | 輸出 | 銅線 | 500kg
+    ^    | 輸出 | 銅線 | 2t
+    ^    | 輸出 | 鉄板 | 8箱
+    ^    | 合計 | 鋼材 | 10t
+    ^    | "    | 銅線 | 500kg
+    ^    |      |      | 2t
+    ^    | "    | 鉄板 | 8箱
+    """)
+  expect totals(report) == ["D6 agrees D2", "D7 agrees D3", "D8 agrees D4", "D9 agrees D5"]
+}
+
+test "the lines below are read as if a further line had never been a shipment" {
+  report = report_of("""
+    品名 | 数量
+    鋼材 | 10t
+    銅線 | 500kg
+    小計 | 10t
+         | 500kg
+    "    | 3t
+    鉄板 | 4t
+         | 7t
+    """)
+  expect shipments(report)[2] == "品名=銅線, 数量=3"
+  expect totals(report) == ["B4 agrees B2", "B5 agrees B3", "B8 agrees B6:B7"]
+  expect cells_classed(report, "total") == "A4 B4 B5 B8"
+}
+
+test "a further line doesn't make totals of the other lines that have no label" {
+  report = report_of("品名 | 数量\n鋼材 | 10t\n小計 | 10t\n | 0kg\n鉄板 | 4t\n | 9t")
+  expect report.problems()
+    == ["S!A6:B6: kept as a shipment, but it may be a total: it has figures and no label"]
+}
+
+test "a ditto mark on a further line repeats the total above it" {
+  report = report_of("""
+    品名 | 数量  | 運賃 | 単位
+    鋼材 | 10t   | 60   | 円
+    銅線 | 500kg | 60   | 円
+    鉄板 | 4t    | 5    | ドル
+    合計 | 14t   | 60   | 円
+         | 500kg | "    | "
+    """)
+  expect totals(report) == ["B5 agrees B2 B4", "C5 agrees C2", "B6 agrees B3", "C6 agrees C3"]
+}
