@@ -125,7 +125,7 @@ type Place = cells | column | column_before | far_column | heading | note
 type Layout = below | plain_total | above
 
 // If a total's freight `is_divided`, each unit's line has its own. Otherwise the first has it all.
-data Style { kind: Kind, layout: Layout, is_divided: Bool }
+data Style { kind: Kind, layout: Layout, is_divided: Bool, repeats_labels: Bool }
 
 type Number = Int where 1 <= it <= 999
 data Item { measure: Measure, quantity: Number, price: Number }
@@ -177,7 +177,8 @@ fn Ledger.add_total(edit self, label: Str, covered: [Shipped]) {
     })
 
     money = if charged.is_empty() { "" } else { "{charged.sum(each => Int(each.item.price))}" }
-    row = @add_line(label, added.sum(each => Int(each.item.quantity)), measure, money)
+    written = if index == 0 or @style.repeats_labels { label } else { "" }
+    row = @add_line(written, added.sum(each => Int(each.item.quantity)), measure, money)
     column = if @place == :column_before { "C" } else { "B" }
     @totals.push(
       "{column}{row} agrees {added.map(each => each.row)} {left_out.map(each => each.row)}"
@@ -224,8 +225,13 @@ test "a total covers the same shipments wherever the units are stated" (
   groups = ([first] + more.first_items(3)).map(group => [group.first] + group.more.first_items(5))
   for place in Place.all {
     ledger = ledger_of(groups, style, place)
-    expect report_of(ledger.lines.join("\n")).totals.map(
+    report = report_of(ledger.lines.join("\n"))
+    expect report.totals.map(
       total => "{total.cell} {total.status} {rows_in(total.added)} {rows_in(total.left_out)}"
     ) == ledger.totals
+
+    // No line of a total comes out as a shipment, and no shipment is lost.
+    expect summary.shipments(report).size == groups.sum(items => items.size)
+    expect report.problems() == []
   }
 }
