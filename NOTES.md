@@ -18,7 +18,8 @@
 
 1. Every cell with something in it is accounted for exactly once: as data, a heading, a total, a
    note or unplaced.
-2. A subtotal that was recognized never comes out as a shipment.
+2. A subtotal that was recognized never comes out as a shipment. Nor does any line of it, whether
+   its label is repeated or left blank.
 3. When a total doesn't match its rows, I'm told which cells were added and the exact difference.
 4. A blank never turns into a zero, or into the value above it.
 5. Every value comes out under the headings that are printed over it, with the address of its cell.
@@ -79,6 +80,10 @@ Totals:
   words in place of its figures covers nothing.
 - Consecutive totals that name different groups, such as 合計 | 鋼材 and 合計 | 銅線, each cover their own
   group. Each group may have a line for each unit.
+- The label may be left blank after the first line. The next line is then a further line of the total
+  if it has only figures and units, and its unit is new, whether or not it adds up. It has no `label`,
+  and its `recognized_by` is the first line's. An empty row may come between them, but a note may
+  not. Cells that are merged down from above don't count, and a unit needn't have a figure.
 - If another column has figures on two or more of those lines, in no more than one unit, each covers
   only the shipments that aren't in another unit than its line. The rest aren't `left_out`, and a
   shipment with no unit counts on every line. A column with just one figure covers them all.

@@ -31,8 +31,10 @@ pub fn classify(cells: [Cell]) -> Reading {
 
   layout = blocks.find_blocks(cells)
   var found = List<Table>(), verdicts = layout.loose.map(cell => loose_verdict(cell))
+  var first_verdicts = List<Size>()
   for block in layout.blocks {
     if tables.read_table(block) is some(table) {
+      first_verdicts.push(verdicts.size)
       verdicts.append(verdicts_in(table))
       found.push(table)
     } else {
@@ -44,6 +46,12 @@ pub fn classify(cells: [Cell]) -> Reading {
   for index in 0..found.size {
     edit table = found[index]
     value_units.find_column_units(edit table.columns, table.captions)
+    if table.find_further_lines() {
+      for offset, verdict in verdicts_in(table) {
+        verdicts[first_verdicts[index] + offset] = verdict
+      }
+    }
+
     for edit line in table.lines { value_units.assign_units(edit line, table.columns) }
     covers.find_covers(edit found[index], found[..index])
   }

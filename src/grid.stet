@@ -65,6 +65,8 @@ pub data Total {
   name: Text?,
   level: Level,
   evidence: Evidence,
+  // Whether it's only known to be a total as a further line of the one above, in another unit.
+  is_further_line: Bool = false,
   covers: List<Run> = [],
   share: Share? = none,
   // The columns in which it also covers the tables that are earlier parts of its own.

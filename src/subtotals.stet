@@ -4,21 +4,44 @@ import ./dittos
 import ./grid { Column, Doubt, Entry, Evidence, Line, Total }
 import ./scopes { History }
 import ./total_labels { Level, TotalLabel, bare_name, total_label }
+import ./total_lines { TotalLines, as_further_line }
+import ./value_units
 
-// Every line that isn't a section or a note comes in as a shipment.
-pub fn find_totals(edit lines: List<Line>, columns: [Column]) {
-  var reader = Reader { columns, history: History() }
+// Reads every line that isn't a section or a note. Only if the columns' units are known can it find
+// the further lines of a total.
+pub fn find_totals(edit lines: List<Line>, columns: [Column], knows_units: Bool = false) {
+  var reader = Reader { columns, knows_units, history: History() }
   for index, edit line in lines {
-    if line.kind is :shipment { reader.read(index, edit line) }
+    if line.kind is :section | :note { continue }
+    line.kind = :shipment
+    line.doubt = none
+    reader.read(index, edit line)
   }
+}
+
+// Whether knowing the units could change which lines are totals.
+pub fn may_have_further_lines(lines: [Line], columns: [Column]) -> Bool {
+  for index in 1..lines.size {
+    label = lines[index - 1].total()?.label else continue
+    if lines[index].total()?.evidence != :label
+        and as_further_line(lines[index], lines[index - 1], label.key, columns) is not none {
+      return true
+    }
+  }
+
+  false
 }
 
 type Reader {
   columns: [Column],
+  knows_units: Bool,
   history: History,
   last_shipment: List<Entry> = [],
   // The line just above, if it's a total.
   total_above: Line? = none,
+  // What a ditto mark repeats in a breakdown. A line that leaves its labels blank passes them on.
+  total_labels: List<Entry> = [],
+  latest_total: TotalLines? = none,
   has_unlabeled_totals: Bool = false,
 }
 
@@ -26,13 +49,16 @@ data Labeled { entry: Entry, label: TotalLabel }
 
 fn Reader.read(edit self, index: Size, edit line: Line) {
   line.entries = dittos.resolve(line.entries, @last_shipment)
-  if @total_above is some(above) and @is_breakdown(above.entries) {
-    as_total = dittos.resolve(line.entries, above.entries)
+  if @total_above is not none and @is_breakdown(@total_labels) {
+    as_total = dittos.resolve(line.entries, @total_labels)
     if @find_label(as_total) is not none { line.entries = as_total }
   }
 
   labeled = @find_label(line.entries)
-  match @judge(line, labeled) {
+  judgment = @judge(line, labeled)
+  if judgment is not :total(:label) and @add_further_line(index, edit line) { return }
+
+  match judgment {
     :total(evidence) => @add_total(index, edit line, labeled, evidence)
     :shipment(doubt) => {
       line.doubt = doubt
@@ -113,6 +139,43 @@ fn Reader.add_total(
   line.set_covers(covers[0])
   if label is none { @has_unlabeled_totals = true }
   @total_above = line
+  @total_labels = line.entries
+  if @knows_units and not @extend_total(index, line) {
+    @latest_total = TotalLines(index, @with_units(line), @group_name(line), @columns)
+  }
+}
+
+// Returns false, and leaves the line alone, if it isn't a further line of the total above.
+fn Reader.add_further_line(edit self, index: Size, edit line: Line) -> Bool {
+  above = @total_above else return false
+  label = @latest_total?.label else return false
+  further = as_further_line(line, above, label, @columns) else return false
+  if not @extend_total(index, further) { return false }
+
+  @total_labels = @without_unit_cells(@total_labels)
+  @total_above = further
+  line = further
+  true
+}
+
+fn Reader.extend_total(edit self, index: Size, line: Line) -> Bool {
+  if @latest_total?.run().end != index { return false }
+  (in_units, group_name) = (@with_units(line), @group_name(line))
+  edit @latest_total is some(total) and total.add(in_units, group_name, @columns)
+}
+
+// The lines themselves stay without units, which the arithmetic here ignores.
+fn Reader.with_units(self, take line: Line) -> Line {
+  value_units.assign_units(edit line, @columns)
+  line
+}
+
+fn Reader.group_name(self, line: Line) -> Text? {
+  @history.group_name(Line { ..line, entries: @without_unit_cells(line.entries) }, @columns)
+}
+
+fn Reader.without_unit_cells(self, entries: [Entry]) -> List<Entry> {
+  entries.filter(entry => not @columns[entry.column].units.is_unit_column)
 }
 
 // A total's label comes before its figures. One that follows them is a remark about a shipment,

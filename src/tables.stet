@@ -4,6 +4,7 @@ import ./cell { Cell, bounds_of }
 import ./grid { Column, Grid, Line }
 import ./headings
 import ./lines
+import ./subtotals
 import ./total_columns
 
 pub data Table {
@@ -39,6 +40,16 @@ pub fn read_table(block: [Cell]) -> Table? {
     headings: heading_cells,
     notes: parts.notes,
   }
+}
+
+// A further line of a total is known by its unit, which a note may state. So a table that may have
+// one is read again once its columns have their units. Returns whether it was.
+pub fn Table.find_further_lines(edit self) -> Bool {
+  if not subtotals.may_have_further_lines(@lines, @columns) { return false }
+  subtotals.find_totals(edit @lines, @columns, knows_units: true)
+  for edit column in @columns { column.total = none }
+  total_columns.find_total_columns(edit @columns, @lines)
+  true
 }
 
 // A form has other boxes with words in them, such as the ones for approval stamps.

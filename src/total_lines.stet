@@ -1,5 +1,7 @@
-// A total may take several consecutive lines, with the same label and a different unit on each.
-import ./grid { Column, Line, Run }
+// A total may take several consecutive lines, with a different unit on each. Its label is either
+// repeated or left blank.
+import ./dittos
+import ./grid { Column, Entry, Line, LineKind, Run, Total }
 import ./units { LineUnits, differ }
 import ./value_units { units_on }
 
@@ -8,7 +10,8 @@ pub type TotalLines {
   // The lines cover the same shipments, until one of them names another group.
   pub readonly groups: List<Run>,
   group_name: Text?,
-  label: Text?,
+  // The key of the first line's label.
+  pub readonly label: Text?,
   units: List<LineUnits>,
 }
 
@@ -35,17 +38,14 @@ pub fn TotalLines.add(edit self, line: Line, take group_name: Text?, columns: [C
   total = line.total() else return false
   units = units_on(line, columns)
 
-  // A line that names its group again may have a unit of the groups before.
-  others = if group_name is not none and group_name == @group_name {
-    @units_in_group()
-  } else {
-    @units
-  }
-
-  if total.label?.key != @label or not others.all(other => differ(units, other)) { return false }
+  // A line that's plainly of the latest group may have a unit of the groups before.
+  is_in_group = total.is_further_line or (group_name is not none and group_name == @group_name)
+  others = if is_in_group { @units_in_group() } else { @units }
+  if not total.is_further_line and total.label?.key != @label { return false }
+  if not others.all(other => differ(units, other)) { return false }
 
   index = @run().end
-  if group_name is none or group_name == @group_name {
+  if is_in_group or group_name is none {
     @groups[@groups.size - 1].end = index + 1
   } else {
     @groups.push(Run { start: index, end: index + 1 })
@@ -58,4 +58,36 @@ pub fn TotalLines.add(edit self, line: Line, take group_name: Text?, columns: [C
 
 fn TotalLines.units_in_group(self) -> [LineUnits] {
   @units[@groups[@groups.size - 1].start - @groups[0].start..]
+}
+
+// Reads a line as a further line of the labeled total `above`, if it has only figures and units,
+// and perhaps that label again. Whether its units are new is left to `TotalLines.add`.
+pub fn as_further_line(line: Line, above: Line, key: Str, columns: [Column]) -> Line? {
+  total = try above.total()
+  entries = dittos.resolve(line.entries, above.entries)
+  is_bare = entries.all(
+    entry => entry.cell.at.top < line.row
+      or entry.cell.key == key
+      or is_figure_or_unit(entry, columns[entry.column])
+  )
+  if not is_bare { return none }
+
+  label = entries.first_where(entry => entry.cell.key == key)?.cell
+  kind = LineKind.total(Total {
+    label,
+    name: none,
+    level: total.level,
+    evidence: total.evidence,
+    is_further_line: true,
+  })
+
+  Line { row: line.row, entries, kind, sections: line.sections }
+}
+
+fn is_figure_or_unit(entry: Entry, column: Column) -> Bool {
+  if entry.source.is_figure() { return not column.holds_labels() }
+  column.units.is_unit_column
+    and entry.source.is_words()
+    and not entry.source.is_remark()
+    and not entry.straddles
 }

@@ -25,7 +25,7 @@ test "any other line under a total is a shipment" {
     "合計 | 10 | トン\n | 7 | \"",
     "合計 | 10 | トン\n | 7 | kg | 追加",
     "合計 | 10 | トン\n | 7 | kg | -",
-    "合計 | 10 | トン\n\" | 7 | kg",
+    "合計 | 10 | トン\n | 500 | kg\n\" | 7 | 箱",
     "合計 | 10 | トン\n304 | 7 | kg",
     "合計 | 10 | トン\n※別便\n | 7 | kg",
     " | 518t |\n | 7 | kg",
@@ -101,4 +101,11 @@ test "a ditto mark on a further line repeats the total above it" {
          | 500kg | "    | "
     """)
   expect totals(report) == ["B5 agrees B2 B4", "C5 agrees C2", "B6 agrees B3", "C6 agrees C3"]
+}
+
+test "a label that needs arithmetic may be repeated on a further line, or merged down over it" {
+  top = "品名 | 数量 | 運賃\n鋼材 | 10t | 800\n銅線 | 500kg | 60\n関東計 | 10t | 860"
+  report = report_of("{top}\n{each("関東計", "^")} | 501kg |")
+  expect totals(report) == ["B4 agrees B2", "C4 agrees C2:C3", "B5 mismatch B3"]
+  expect report.totals[2].label == "関東計"
 }
