@@ -109,3 +109,10 @@ test "a label that needs arithmetic may be repeated on a further line, or merged
   expect totals(report) == ["B4 agrees B2", "C4 agrees C2:C3", "B5 mismatch B3"]
   expect report.totals[2].label == "関東計"
 }
+
+test "a ditto mark repeats a total's label on a line with a new unit" {
+  top = "港 | 品名 | 数量\n横浜 | 鋼材 | 10t\n横浜 | 銅線 | 500kg\n横浜 | 合計 | 10t"
+  report = report_of("{top}\n{each("", "\"", "横浜")} | \" | 500kg")
+  expect totals(report) == ["C4 agrees C2", "C5 agrees C3"] and report.totals[1].label == "合計"
+  expect shipments(report_of("{top}\n神戸 | \" | 7kg"))[2] == "港=神戸, 品名=銅線, 数量=7"
+}
