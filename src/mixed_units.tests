@@ -124,8 +124,11 @@ type Place = cells | column | column_before | far_column | heading | note
 // Says where the totals stand, and what they're called.
 type Layout = below | plain_total | above
 
+// What a total has for a label after its first line.
+type LaterLabels = repeated | dittoed | blank
+
 // If a total's freight `is_divided`, each unit's line has its own. Otherwise the first has it all.
-data Style { kind: Kind, layout: Layout, is_divided: Bool, repeats_labels: Bool }
+data Style { kind: Kind, layout: Layout, is_divided: Bool, later_labels: LaterLabels }
 
 type Number = Int where 1 <= it <= 999
 data Item { measure: Measure, quantity: Number, price: Number }
@@ -177,7 +180,13 @@ fn Ledger.add_total(edit self, label: Str, covered: [Shipped]) {
     })
 
     money = if charged.is_empty() { "" } else { "{charged.sum(each => Int(each.item.price))}" }
-    written = if index == 0 or @style.repeats_labels { label } else { "" }
+    written = match @style.later_labels {
+      _ if index == 0 => label
+      :repeated => label
+      :dittoed => "\""
+      :blank => ""
+    }
+
     row = @add_line(written, added.sum(each => Int(each.item.quantity)), measure, money)
     column = if @place == :column_before { "C" } else { "B" }
     @totals.push(
