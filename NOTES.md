@@ -82,8 +82,9 @@ Totals:
   group. Each group may have a line for each unit.
 - The label may be left blank after the first line. The next line is then a further line of the total
   if it has only figures and units, and its unit is new, whether or not it adds up. It has no `label`,
-  and its `recognized_by` is the first line's. An empty row may come between them, but a note may
+  and its `recognized_by` is the first line's. A row of spacing may come between, but a note may
   not. Cells that are merged down from above don't count, and a unit needn't have a figure.
+- A line with a new unit may also repeat the label by a ditto mark, and the total's other words with it.
 - If another column has figures on two or more of those lines, in no more than one unit, each covers
   only the shipments that aren't in another unit than its line. The rest aren't `left_out`, and a
   shipment with no unit counts on every line. A column with just one figure covers them all.

@@ -60,19 +60,20 @@ fn TotalLines.units_in_group(self) -> [LineUnits] {
   @units[@groups[@groups.size - 1].start - @groups[0].start..]
 }
 
-// Reads a line as a further line of the labeled total `above`, if it has only figures and units,
-// and perhaps that label again. Whether its units are new is left to `TotalLines.add`.
+// Reads a line as a further line of the total `above`, whose label has this `key`. It has to have
+// only figures and units, unless it repeats that label. Whether its unit is new is left to
+// `TotalLines.add`.
 pub fn as_further_line(line: Line, above: Line, key: Str, columns: [Column]) -> Line? {
   total = try above.total()
   entries = dittos.resolve(line.entries, above.entries)
-  is_bare = entries.all(
-    entry => entry.cell.at.top < line.row
-      or entry.cell.key == key
-      or is_figure_or_unit(entry, columns[entry.column])
-  )
-  if not is_bare { return none }
+  label = entries.first_where(entry => entry.source.key == key)?.source
+  for entry in entries {
+    if entry.cell.at.top < line.row or is_figure_or_unit(entry, columns[entry.column]) { continue }
+    is_repeated =
+      entry.source.key == key or entry.source.key == above.entry_in(entry.column)?.source.key
+    if label is none or not is_repeated { return none }
+  }
 
-  label = entries.first_where(entry => entry.cell.key == key)?.cell
   kind = LineKind.total(Total {
     label,
     name: none,
