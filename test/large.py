@@ -57,6 +57,20 @@ def mixed_units():
     assert [total["status"] for total in totals] == ["agrees"] * (GROUPS + 101) + ["mismatch"]
 
 
+def lines_for_each_unit():
+    """Each 計 is wrong, so every wider level is tried for it too."""
+    rows = [["品名", "数量", "単位", "金額"]]
+    for _ in range(GROUPS // 2):
+        rows += [["鋼材", 10, "トン", 800], ["銅線", 7, "kg", 60]] * 4
+        rows += [["計", 40, "t", 3200], ["", 28, "キロ", 241]]
+    rows += [["合計", 20 * GROUPS, "トン", 1600 * GROUPS], ["", 14 * GROUPS, "kg", 120 * GROUPS]]
+
+    code, totals, errors = convert(cells_of(rows), "totals")
+    assert code == 1 and errors.count("a difference of 1\n") == GROUPS // 2, errors[:200]
+    group = ["agrees", "agrees", "agrees", "mismatch"]
+    assert [total["status"] for total in totals] == group * (GROUPS // 2) + ["agrees"] * 4
+
+
 def many_tables():
     table = [["横浜", "単位:kg"], ["品名", "数量"], ["鋼材", 5], ["合計", 5], []]
     code, totals, _ = convert(cells_of(table * (GROUPS // 5)), "totals")
@@ -72,5 +86,6 @@ def far_corner():
 
 long_ledger()
 mixed_units()
+lines_for_each_unit()
 many_tables()
 far_corner()
