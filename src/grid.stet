@@ -68,7 +68,8 @@ pub data Total {
   // Whether it's only known to be a total as a further line of the one above, in another unit.
   is_further_line: Bool = false,
   covers: List<Run> = [],
-  share: Share? = none,
+  // Few lines have one, and a pointer keeps all the others small.
+  share: Frozen<Share>? = none,
   // The columns in which it also covers the tables that are earlier parts of its own.
   continued_columns: List<Int> = [],
 }

@@ -32,11 +32,11 @@ pub fn assign_shares(edit lines: [Line], columns: [Column]) {
   key_columns = key_columns_among(headed, units, columns)
   for index, edit line in lines {
     if edit line.kind is :total(total) {
-      total.share = Share {
+      total.share = Frozen.of(Share {
         divided_columns,
         key_columns,
         units: key_columns.map(key => units[index][key]),
-      }
+      })
     }
   }
 }
