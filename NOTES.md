@@ -2,15 +2,12 @@
 
 ## Open questions
 
-- The spec doesn't give the export's format. It's taken to be JSON that lists each cell's address or
-  span, its displayed text and its borders.
-- The spec doesn't say what a database row is. Tables differ in their columns, so a row is one
-  value with its headings, and it names the shipment that it belongs to. `--csv shipments` gives a
-  line for each shipment instead.
-- Should a line that only may be a total be exported? It is, with a `doubt` and exit code 1, since
-  round figures often add up by chance and dropping a real shipment would be worse.
-- Do any forms give each shipment two lines, under two lines of headings? Those are read as two
-  shipments, each under both headings.
+- Is an unlabeled line under a total still part of it if it also has a dash, a remark or a group's
+  name, as in 570 | kg | -? It has more than figures and units, so it isn't, and it may come out as a
+  shipment with no doubt.
+- Is a ditto mark straight under a total's label that label, or the last shipment's? It's the label
+  if the line has a new unit. With a 単位 column to the right, it usually is even if the unit is the
+  same, so a shipment written that way is reported as a wrong total.
 - Should a currency in a 単位 column reach a 金額 that isn't next to it, as in 金額 | 備考 | 単位? It
   doesn't, so those amounts are printed with no unit, and a total of one line adds them all.
 
@@ -73,24 +70,26 @@ Totals:
 - A line with no label, or with one that's merged across columns, is a total if at least half of its
   figures are sums of the lines above. One with no label also is if it's under a double rule, or if
   an earlier total in its table had no label.
+- A line that only may be a total is exported with its `doubt`, since round figures often add up by
+  chance.
 - A total covers the shipments since the last total of its rank or higher, or those of the group that
   it names. A plain 計 covers whichever level adds up. 累計 starts at the top of the table.
 - Totals on consecutive lines, with the same label and a different unit on each, cover the same
   shipments. A unit that comes again starts another total. A later line of a 小計 that has a dash or
   words in place of its figures covers nothing.
-- Consecutive totals that name different groups, such as 合計 | 鋼材 and 合計 | 銅線, each cover their own
-  group. Each group may have a line for each unit.
-- The label may be left blank after the first line. The next line is then a further line of the total
-  if it has only figures and units, and its unit is new, whether or not it adds up. It has no `label`,
-  and its `recognized_by` is the first line's. A row of spacing may come between, but a note may
-  not. Cells that are merged down from above don't count, and a unit needn't have a figure.
-- A line with a new unit may also repeat the label by a ditto mark, and the total's other words with it.
-- If another column has figures on two or more of those lines, in no more than one unit, each covers
-  only the shipments that aren't in another unit than its line. The rest aren't `left_out`, and a
-  shipment with no unit counts on every line. A column with just one figure covers them all.
+- The label may be left blank after the first of those lines. A line under a labeled total is a further
+  line of it if it has only figures and units, and its unit is new, whether or not it adds up. It has
+  no `label`, and its `recognized_by` is the first line's. A row of spacing may come between, but a
+  note may not. Cells that are merged down from above don't count, and a unit needn't have a figure.
+- A line with a new unit may also repeat the label by a ditto mark, along with the total's other words.
+- If another column has figures on two or more of a total's lines, in no more than one unit, each
+  covers only the shipments that aren't in another unit than its line. The rest aren't `left_out`, and
+  a shipment with no unit counts on every line. A column with just one figure covers them all.
 - A line's unit is then the one in the first column that tells all the lines apart, or in that
   column's 単位 cell if it has no figure. If no one column does, as with 重量(t) beside 重量(kg), it goes
   by all those in which the lines differ.
+- Consecutive totals that name different groups, such as 合計 | 鋼材 and 合計 | 銅線, each cover their own
+  group. Each group may have a line for each unit.
 - The unit in a total's 単位 cell doesn't name a group, so a total of one line has all of the money.
   A label such as トン計 does: it covers the shipments that have that unit in the 単位 column.
 - Recognizing a total by its arithmetic ignores units, except that across a line it leaves out a

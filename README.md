@@ -62,11 +62,24 @@ escaped. [NOTES.md](NOTES.md) has the rules by which a sheet is read.
 Units are never converted. A figure in another unit than its total's is `left_out` of the sum, and
 NOTES.md lists the spellings that count as one unit, such as t and トン.
 
+A total may have a line for each unit or currency, with its label repeated or written only once.
+If the money is on each of those lines, each is checked against the shipments in its own unit. If
+it's on just one, it's checked against them all.
+
+    品名  数量  単位  金額
+    鋼材    10  トン   800
+    銅線   500  kg      60
+    合計    10  トン   800
+           500  kg      60
+
 ¥, $, US$, USD, JPY, EUR and € may stand before a number, in any case or width, with or without a
 space. An amount with any other currency before it, such as `GBP 70`, stays text and has no number.
 
+Each line is one shipment. A form that gives each shipment two lines, under two lines of headings, is
+read as two shipments, each under both headings.
+
 A sheet of 100,000 lines and four columns takes about a second and 450 MB. A full one of a million
-lines takes about 12 seconds and 4 GB.
+lines takes 12 to 15 seconds and 4 GB.
 
 ## What's proved and what's tested
 
@@ -79,6 +92,9 @@ Proved, for every input:
 - Given their units too, a total that has a unit never has a figure of another unit in its sum, and
   a figure is left out for no other reason. One that's merged across different headings counts as
   text.
+- When a total's money is divided among its lines by the units in one column, a shipment is picked
+  for a line just when it has that line's unit there, or none. Deciding that the money is divided,
+  finding the column and its units, and adding up only the picked shipments are only tested.
 - Empty text is read as blank, and never as a number or a ditto mark. Only a ditto mark takes its
   value from the line above, and it takes the one in its own column. A row has a number only if its
   source is a figure.
@@ -89,6 +105,6 @@ print a result that breaks this.
 
 Only tested: finding tables, headings, notes and units; which spellings are one unit; that a total
 is checked in the units that are printed, wherever the sheet states them; recognizing totals and
-choosing the cells that they cover; choosing the line that a ditto mark looks at; reading and
-printing numbers; and writing the JSON and CSV. The tests include generated ledgers whose meaning is
-known, and arbitrary sheets on which the rules still have to hold.
+their further lines; choosing the cells that they cover; choosing the line that a ditto mark looks
+at; reading and printing numbers; and writing the JSON and CSV. The tests include generated ledgers
+whose meaning is known, and arbitrary sheets on which the rules still have to hold.
