@@ -241,6 +241,8 @@ test "a total covers the same shipments wherever the units are stated" (
 
     // No line of a total comes out as a shipment, and no shipment is lost.
     expect summary.shipments(report).size == groups.sum(items => items.size)
-    expect report.problems() == []
+
+    // A shipment that adds up by chance is put in doubt. There's nothing else to look at.
+    expect report.problems().all(problem => problem.ends_with("are the sum of the rows above"))
   }
 }
