@@ -10,6 +10,8 @@
   same, so a shipment written that way is reported as a wrong total.
 - Should a currency in a 単位 column reach a 金額 that isn't next to it, as in 金額 | 備考 | 単位? It
   doesn't, so those amounts are printed with no unit, and a total of one line adds them all.
+- Does a cell that's merged across two touching tables, below their headings, belong to both? It
+  only belongs to the left one, so a section's heading there doesn't govern the right one's rows.
 
 ## Rules that always hold
 
@@ -34,6 +36,8 @@ Tables and headings:
 - A cell with only spaces is blank. Exported text is on one line, with full-width ASCII made narrow.
 - Tables are divided by empty rows or columns, or where headings start again. One empty row or
   column inside a table is only spacing, and the same headings again are only a new page.
+- Tables side by side aren't divided through a heading, unless it starts at a table's left edge.
+  Then it's their title.
 - Headings are words, dates, or a series such as years. Figures with none above them are unplaced.
 - A heading governs the columns that it's merged or boxed over. A blank beside it isn't enough.
 - Columns with the same headings are numbered, as in `品名 (2)`.
@@ -47,7 +51,8 @@ Tables and headings:
 Values:
 
 - A merged label or unit price is repeated on each of its lines. A merged amount is only on the
-  first, so that it's counted once. A value that's merged across different headings is unplaced.
+  first, so that it's counted once. A value that's merged across different headings, at any level,
+  is unplaced.
 - A ditto mark repeats the shipment above, looking past totals and notes. Under a blank, it's
   unplaced.
 - △ and ▲ are minus signs. These stay text, with no number: a dash, 未定, (100), 1万2千, 007, anything

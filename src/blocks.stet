@@ -28,7 +28,7 @@ fn divide(group: [Cell]) -> Layout? {
   cut_at_gaps(group, :rows)
     else cut_at_gaps(group, :columns)
     else peel_margins(group)
-    else cut_at_seams(group, :columns, seams.side_seams(group))
+    else cut_at_side_seams(group)
     else cut_at_seams(group, :rows, seams.level_seams(group))
 }
 
@@ -84,6 +84,13 @@ fn cut_at_gaps(group: [Cell], axis: Axis) -> Layout? {
   if layout.blocks.size == 1 and layout.loose.all(cell => cell.is_blank()) { return none }
   for edit block in layout.blocks { block.sort_by(cell => (cell.at.top, cell.at.left)) }
   layout
+}
+
+fn cut_at_side_seams(group: [Cell]) -> Layout? {
+  found = try seams.side_seams(group)
+  if found.starts.is_empty() { return none }
+  rest = group.filter(cell => not found.titles.has(cell))
+  Layout { ..(try cut_at_seams(rest, :columns, found.starts)), loose: found.titles }
 }
 
 // Each of `starts` is the first row or column of a piece, and they're in order.

@@ -82,6 +82,18 @@ test "tables that touch side by side are cut where the first heading comes again
     == "A1:D3;"
 }
 
+test "a cut between tables may go through their title, but not through a heading" {
+  body = "品名 | 数量 | 品名 | 数量 | 品名 | 数量\n鋼材 | 1 | 銅線 | 5 | 鉄板 | 9"
+  expect layout_of(draw("東日本 | < | < | < | 西日本 | <\n{body}"))
+    == "A2:B3 C2:D3 E2:F3; A1:D1 E1:F1"
+  expect layout_of(draw(" | 輸出 | < | < | 国内 | <\n{body}")) == "A1:D3 E2:F3; E1:F1"
+
+  // A ruled title comes off even if a remark that runs on makes its table look wider.
+  remarked =
+    draw("東日本 | < | < | < | 西日本 | <\n{body}\n※注 | < | < | < | < | <", ruled: ["A1:F4"])
+  expect layout_of(remarked).ends_with("; A1:D1 E1:F1")
+}
+
 test "tables that touch top to bottom are cut at new headings, but not at a new page" {
   sheet = draw("""
     品名 | 数量

@@ -3,7 +3,7 @@ import random
 import ./drawing { draw, square }
 import ./export { Borders, ExportedCell, Sheet }
 import ./output
-import ./report { convert }
+import ./report { Report, Row, convert }
 
 type Weight = Int where -99 <= it <= 9999
 type Written = plain(Weight) | full_width(Weight) | ditto | blank | undecided
@@ -126,13 +126,21 @@ table Word    | text: Str {
   corner      | "単位:kg"
 }
 
+// The headings that an arbitrary sheet starts with.
+table Top       | picture: Str {
+  nothing       | ""
+  one_level     | "品名 | 数量 | 4月 | 5月 | 計"
+  two_levels    | "品名 | 4月 | < | 5月 | <\n^ | 数量 | 計 | 数量 | 重量"
+  wider_below   | "品名 | 4月 | 5月 | 6月 | 計\n^ | 数量 | < | < | ^"
+  wide_headings | "品名 | < | 数量 | < | 4月"
+}
+
 type Extra = Int where 0 <= it <= 7
 data Scribble { word: Word, wider: Extra, taller: Extra, borders: Borders }
 
 // Fills rows of five from the left. Three cells in four aren't merged in each direction.
-fn scribbled_sheet(heading: Bool, scribbles: [Scribble]) -> Sheet {
-  var sheet = draw(if heading { "品名 | 数量 | 4月 | 5月 | 計" } else { "" })
-  var position = sheet.cells.size
+fn scribbled_sheet(top: Top, scribbles: [Scribble]) -> Sheet {
+  var sheet = draw(top.picture), position = 0
   for scribble in scribbles {
     while sheet.cells.any(cell => covers(cell.at, position / 5 + 1, position % 5 + 1)) {
       position += 1
@@ -162,8 +170,53 @@ fn covers(area: Area, row: Int, column: Int) -> Bool {
   area.top <= row <= area.bottom and area.left <= column <= area.right
 }
 
+fn headings_of(row: Row) -> List<Area> {
+  row.heading_cells.words().map(address => drawing.area(address))
+}
+
+fn is_under(value: Area, heading: Area, sheet: Sheet) -> Bool {
+  every column in value.left..=value.right { governs(heading, column, sheet) }
+}
+
+// A heading reaches past its own cell only over blanks that are ruled above and below.
+fn governs(heading: Area, column: Int, sheet: Sheet) -> Bool {
+  every step in min(column, heading.left)..=max(column, heading.right) {
+    covers(heading, heading.top, step) or sheet.cells.any(cell => {
+      covers(cell.at, heading.top, step)
+        and cell.text is "" | "\u{3000}"
+        and cell.borders.top is not none
+        and cell.borders.bottom is not none
+    })
+  }
+}
+
+fn expect_headings_govern(row: Row, report: Report, sheet: Sheet, verdicts: [Verdict]) {
+  // Its headings are over the whole of its cell, and are named from the top down.
+  listed = headings_of(row)
+  expect not listed.is_empty() and listed.all(heading => is_under(row.cell, heading, sheet))
+  printed = report.cells.filter(cell => listed.has(cell.cell))
+  expect printed.map(cell => cell.cell) == listed
+  expect row.heading.cut_text(" (").0
+    == printed.map(cell => cell.text).join(" / ").replace("２", "2")
+
+  // None of its table's headings over it is left out. A section's heading is lower than these.
+  for verdict in verdicts {
+    at = verdict.cell.at
+    if verdict.class == :heading and verdict.tables == [row.table] {
+      expect listed.has(at)
+        or not at.shares_column_with(row.cell)
+        or listed.all(each => each.top < at.top)
+    }
+  }
+
+  // The same sheet, shipment and heading never have two values.
+  expect report.rows.count(other => other.shipment == row.shipment and other.heading == row.heading)
+    == 1
+}
+
 fn expect_rules_hold(sheet: Sheet) {
   report = convert([sheet])
+  verdicts = classify(drawing.cells_of(sheet)).verdicts
   texts = Map.of(sheet.cells, cell => (cell.at, cell.text))
   class_at = Map.of(report.cells, cell => (cell.cell, cell.class))
   classed = List.filled_by(5, index => {
@@ -189,10 +242,11 @@ fn expect_rules_hold(sheet: Sheet) {
 
     expect texts.get(row.source)?.replace("２", "2") == row.text and row.text is not "" | "同上"
     expect row.number is none or row.number == row.text
-    for address in row.heading_cells.words() {
-      heading = drawing.area(address)
+    for heading in headings_of(row) {
       expect class_at.get(heading) == "heading" and heading.top < row.cell.top
     }
+
+    expect_headings_govern(row, report, sheet, verdicts)
   }
 
   // No shipment begins with a total's label.
@@ -202,12 +256,12 @@ fn expect_rules_hold(sheet: Sheet) {
   for part in output.Part.all { expect not output.to_csv(report, part).is_empty() }
 }
 
-test "the rules hold on any sheet" (has_heading: Bool, scribbles: List<Scribble>) {
-  expect_rules_hold(scribbled_sheet(has_heading, scribbles.first_items(60)))
+test "the rules hold on any sheet" (top: Top, scribbles: List<Scribble>) {
+  expect_rules_hold(scribbled_sheet(top, scribbles.first_items(60)))
 }
 
 // Generated lists are mostly short, and mostly too broken up to have a table.
-test "the rules hold on full sheets" (seed: u64, has_heading: Bool, is_ruled: Bool) {
+test "the rules hold on full sheets" (seed: u64, top: Top, is_ruled: Bool) {
   var rng = random.new(seed)
   borders = if is_ruled {
     Borders { top: :thin, bottom: :thin, left: :thin, right: :thin }
@@ -224,5 +278,5 @@ test "the rules hold on full sheets" (seed: u64, has_heading: Bool, is_ruled: Bo
     borders,
   })
 
-  expect_rules_hold(scribbled_sheet(has_heading, scribbles))
+  expect_rules_hold(scribbled_sheet(top, scribbles))
 }

@@ -204,13 +204,12 @@ fn column_at(columns: [Column], sheet_column: Int) -> Size {
 
 fn place(cell: Cell, columns: [Column]) -> Entry {
   first = column_at(columns, cell.at.left)
-  covered = columns[first..column_at(columns, cell.at.right) + 1]
-  lowest = covered[0].headings.last()?.at
+  others = columns[first + 1..column_at(columns, cell.at.right) + 1]
   Entry {
     cell,
     source: cell,
     column: first,
-    straddles: covered.any(column => column.headings.last()?.at != lowest),
+    straddles: others.any(column => column.headings != columns[first].headings),
   }
 }
 

@@ -57,3 +57,13 @@ test "a column's role comes from its heading and what's in it" {
   expect grid.columns.map(column => column.role.name).join(" ")
     == "row_heading code label amount rate amount rate unheaded"
 }
+
+test "a value that's merged across different upper headings straddles them" {
+  expect lines_of("""
+    品名 | 4月  | 5月
+    ^    | 数量 | <
+    鋼材 | 1    | 5
+    銅線 | 7    | <
+    """)
+    == ["品名=鋼材 4月/数量=1 5月/数量=5", "品名=銅線 ?=7"]
+}

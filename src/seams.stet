@@ -1,25 +1,51 @@
 // Finds where two tables touch, with no empty row or column between them.
 import ./cell { Cell, bounds_of, filled, is_heading_row, rows_of }
-import ./headings
+import ./headings { Heading }
 import ./total_labels { total_label }
 import ./vocabulary { meaning_of }
 
-// Returns the sheet's columns at which another table starts. Its first heading is the sign.
-pub fn side_seams(group: [Cell]) -> List<Int> {
-  parts = headings.split_headings(group) else return []
+// `starts` are the sheet's columns at which another table starts, and `titles` are the headings
+// that are merged across those.
+pub data SideSeams { starts: List<Int>, titles: List<Cell> }
+
+// A table's first heading is the sign that it starts.
+pub fn side_seams(group: [Cell]) -> SideSeams? {
+  parts = try headings.split_headings(group)
   left = bounds_of(filled(group)).left
-  first = parts.headings.last_where(heading => heading.reach.left == left) else return []
+  first = try parts.headings.last_where(heading => heading.reach.left == left)
 
   // Amounts repeat within one table, as 数量 does under each month.
   below = parts.body.filter(cell => cell.at.left == left)
   holds_labels = meaning_of(first.cell.key) is some(:name | :code)
     or 2 * below.count(cell => cell.is_figure()) < below.size
-  if not holds_labels { return [] }
+  if not holds_labels { return none }
 
-  parts.headings
+  repeats = parts.headings
     .filter(heading => heading.cell.key == first.cell.key and heading.reach.top == first.reach.top)
     .map(heading => Int(heading.reach.left))
     .filter(column => column > first.reach.right + 1)
+
+  // A cut through any other heading than a title would take values from under it.
+  edges = [Int(left)] + repeats
+  starts = repeats.filter(seam => {
+    parts.headings.all(
+      each => not crosses(each, seam) or is_shared_title(each, parts.headings, edges)
+    )
+  })
+
+  titles = parts.headings.filter(heading => starts.any(seam => crosses(heading, seam)))
+  SideSeams { starts, titles: titles.map(heading => heading.cell) }
+}
+
+fn crosses(heading: Heading, seam: Int) -> Bool { heading.reach.left < seam <= heading.reach.right }
+
+// Whether it starts at one of the tables' left `edges`, as all those above it do.
+fn is_shared_title(heading: Heading, headings: [Heading], edges: [Int]) -> Bool {
+  headings.all(other => {
+    other.reach.top > heading.reach.top
+      or not other.reach.shares_column_with(heading.reach)
+      or edges.has(other.reach.left)
+  })
 }
 
 // Returns the sheet's rows at which another table starts. The same headings again are only a new
