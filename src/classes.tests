@@ -3,7 +3,7 @@ import random
 import ./drawing { draw, square }
 import ./export { Borders, ExportedCell, Sheet }
 import ./output
-import ./report { Report, Row, convert }
+import ./report { Report, Row, Status, TotalRow, convert }
 
 type Weight = Int where -99 <= it <= 9999
 type Written = plain(Weight) | full_width(Weight) | ditto | blank | undecided
@@ -132,6 +132,8 @@ table Top       | picture: Str {
   one_level     | "品名 | 数量 | 4月 | 5月 | 計"
   two_levels    | "品名 | 4月 | < | 5月 | <\n^ | 数量 | 計 | 数量 | 重量"
   wider_below   | "品名 | 4月 | 5月 | 6月 | 計\n^ | 数量 | < | < | ^"
+  total_first   | "品名 | 合計 | 4月 | 5月 | 関東計"
+  two_parts     | "品名 | 4月 | | 品名 | 4月"
   wide_headings | "品名 | < | 数量 | < | 4月"
 }
 
@@ -214,6 +216,55 @@ fn expect_headings_govern(row: Row, report: Report, sheet: Sheet, verdicts: [Ver
     == 1
 }
 
+// Takes a list of ranges, such as C2:C4 C6, each of which has to be made of whole nonempty cells.
+fn cells_listed(list: Str, report: Report) -> List<Area> {
+  list.words().list().flat_map(address => {
+    range = drawing.area(address)
+    inside = report.cells.map(cell => cell.cell).filter(cell => range.joined(cell) == range)
+    expect inside.sum(cell => size_of(cell)) == size_of(range)
+    inside
+  })
+}
+
+fn size_of(area: Area) -> Int { (area.bottom - area.top + 1) * (area.right - area.left + 1) }
+
+// Whether it's in a column of totals, and adds up no line but its own.
+fn is_across(total: TotalRow, report: Report) -> Bool {
+  total.label is some(label)
+    and total.heading.contains(label)
+    and cells_listed("{total.added} {total.left_out}", report)
+      .all(cell => cell.top == total.cell.top)
+}
+
+// Works the total out again from the numbers that are printed, which are all whole.
+fn expect_total_is_exact(total: TotalRow, report: Report) {
+  added = cells_listed(total.added, report)
+  listed = [total.cell] + added + cells_listed(total.left_out, report)
+  expect Set.of(listed).size == listed.size
+
+  // It adds shipments' values. A total of lines may also add each line's own total.
+  var numbers = Map.of(report.rows, row => (row.cell, row.number))
+  for other in report.totals {
+    if is_across(other, report) and other.cell.top != total.cell.top {
+      numbers[other.cell] = other.number
+    }
+  }
+
+  terms = added.filter_map(cell => (try try numbers.get(cell)).to_int())
+  expect terms.size == added.size
+  expect total.sum == if added.is_empty() { none } else { some("{terms.sum()}") }
+
+  stated = total.number?.to_int() else return
+  if added.is_empty() { return }
+  difference = stated - terms.sum()
+  expect total.difference == "{difference}"
+  expect total.status == if difference == 0 { Status.agrees } else { Status.mismatch }
+
+  finding = "S!{total.cell}: the total is {total.text}, but the sum of {total.added} is {terms.sum()}, a difference of {difference}"
+  expect report.problems().count(problem => problem.starts_with(finding))
+    == if difference == 0 { 0 } else { 1 }
+}
+
 fn expect_rules_hold(sheet: Sheet) {
   report = convert([sheet])
   verdicts = classify(drawing.cells_of(sheet)).verdicts
@@ -248,6 +299,8 @@ fn expect_rules_hold(sheet: Sheet) {
 
     expect_headings_govern(row, report, sheet, verdicts)
   }
+
+  for total in report.totals { expect_total_is_exact(total, report) }
 
   // No shipment begins with a total's label.
   expect not report.rows.any(

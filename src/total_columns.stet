@@ -22,6 +22,18 @@ pub fn find_total_columns(edit columns: List<Column>, lines: [Line]) {
       column.total = ColumnTotal { label, evidence: :label }
     }
   }
+
+  leave_out_totals(edit columns)
+}
+
+// A total that comes before its columns is read before it's known which of them are totals too.
+fn leave_out_totals(edit columns: List<Column>) {
+  is_total = columns.map(column => column.total is not none)
+  for edit column in columns {
+    if edit column.total is some(total) {
+      total.choices = total.choices.map(covers => covers.filter(index => not is_total[index]))
+    }
+  }
 }
 
 // Where a total's label is among a column's headings. `measure` has the keys of those below it, as

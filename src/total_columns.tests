@@ -84,3 +84,8 @@ test "measures that only their units tell apart keep to their own totals" {
     """)
   expect totals(report) == ["F3 agrees B3 D3", "G3 agrees C3 E3"]
 }
+
+test "a total that comes first doesn't add a later column that proves to be a total" {
+  report = report_of("品名 | 合計 | 東京 | 横浜 | 関東計\n鋼材 | 6 | 1 | 5 | 6")
+  expect totals(report) == ["B2 agrees C2:D2", "E2 agrees C2:D2"]
+}

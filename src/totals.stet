@@ -126,12 +126,14 @@ fn heading_keys(table: Table) -> List<List<Text>> {
   headed_columns(table.columns).map(index => table.columns[index].keys_without_units())
 }
 
+// A cell that's merged over several lines is only counted on the first.
 fn terms_down(table: Table, runs: [Run], column: Int, share: Share?) -> List<Term> {
   var terms = List<Term>()
   for run in runs {
     for line in table.lines[run.start..run.end] {
       if line.kind is :shipment
           and line.entry_in(column) is some(entry)
+          and entry.cell.at.top == line.row
           and share?.has_line(line, table.columns) != false {
         terms.push(entry.term())
       }

@@ -52,3 +52,17 @@ test "each part of a table has its own units, in a note or in its headings" {
     expect totals(headed) == ["E4 agrees {expected}"]
   }
 }
+
+test "a merged figure is added once, even from an earlier part where it's among words" {
+  for (total, expected) in [(17, "E3 agrees B2:B3 E2"), (27, "E3 mismatch E2")] {
+    expect totals(report_of("""
+      品名 | 4月  | | 品名 | 4月
+      鋼材 | 10   | | 鉄板 | 7
+      銅線 | ^    | | 合計 | {total}
+      亜鉛 | 欠航
+      綿布 | 欠航
+      時計 | 欠航
+      """))
+      == [expected]
+  }
+}
