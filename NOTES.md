@@ -109,6 +109,8 @@ Totals:
 - A total is compared with the shipments and not with other subtotals, and no rounding is allowed
   for. Text is left out of the sum. So is a figure, just when it and the total are both printed with
   units and these differ. Nothing is converted.
+- A cell that's merged across different headings is left out of the total under each of them. One
+  that's merged over several lines is only counted with the first.
 - Each of these is one unit, whatever its case or width: t, トン, MT and M/T; kg and キロ; 円, ¥ and JPY;
   $, ドル, 米ドル, USD and US$; ユーロ, EUR and €; L and リットル; m3 and CBM; ケース and C/S. Other
   spellings are different units, so 千円 isn't 円. The output keeps the sheet's own spelling.

@@ -134,7 +134,7 @@ pub fn class_of(kind: LineKind, column: Column, entry: Entry) -> Class {
 
 fn class_in_shipment(column: Column, entry: Entry) -> Class {
   if entry.source.content is :ditto { return :unplaced(:nothing_above) }
-  if entry.straddles { return :unplaced(:straddles) }
+  if entry.straddles() { return :unplaced(:straddles) }
   match column.role {
     :row_heading => :heading
     :unheaded => if entry.cell.is_remark() { :note } else { :unplaced(:no_heading) }
@@ -148,6 +148,6 @@ fn class_in_total(column: Column, entry: Entry) -> Class {
     return if entry.cell.is_remark() { :note } else { :total }
   }
 
-  if entry.straddles { return :unplaced(:straddles) }
+  if entry.straddles() { return :unplaced(:straddles) }
   if column.role == :unheaded { :unplaced(:no_heading) } else { :total }
 }

@@ -28,7 +28,7 @@ fn source_of(entry: Entry, above: [Entry]) -> Cell {
 }
 
 fn is_over(upper: Entry, lower: Entry) -> Bool {
-  claim result == (upper.column == lower.column and not upper.straddles)
+  claim result == (upper.column == lower.column and not upper.straddles())
 
-  upper.column == lower.column and not upper.straddles
+  upper.column == lower.column and not upper.straddles()
 }

@@ -39,10 +39,11 @@ pub data ColumnTotal {
   covers: List<Int> = [],
 }
 
-// A cell's place in a line. One that straddles is under several headings, and `column` is the
-// first. `source` holds the value, and is the cell itself unless that's a ditto mark. A
-// figure's `unit` may come from a note, so it's only filled in once the whole sheet has been read.
-pub data Entry { cell: Cell, source: Cell, column: Size, straddles: Bool, unit: Unit? = none }
+// A cell's place in a line. It's in just one column unless it straddles different headings, and
+// then `column` is the first. `source` holds the value, and is the cell itself unless that's a
+// ditto mark. A figure's `unit` may come from a note, so it's only filled in once the whole sheet
+// has been read.
+pub data Entry { cell: Cell, source: Cell, column: Size, last_column: Size, unit: Unit? = none }
 
 // The lines from `start` up to `end`, by their indexes.
 pub data Run { start: Size, end: Size }
@@ -131,17 +132,37 @@ pub fn Line.entry_in(self, column: Int) -> read Entry? {
   if entry.column == column { entry } else { none }
 }
 
+pub fn Entry.straddles(self) -> Bool { @last_column > @column }
+
+// Returns the entries that have any part in the columns from `first` to `last`.
+pub fn Line.entries_in(self, first: Int, last: Int) -> [Entry] {
+  rest = @entries[@entries.partition_point(entry => entry.last_column < first)..]
+  rest[..rest.partition_point(entry => entry.column <= last)]
+}
+
+// A cell that's merged over several lines is only counted on the first.
+pub fn Line.counts(self, entry: Entry) -> Bool { entry.cell.at.top == @row }
+
 // A figure that's merged across columns can't be added to any one of them.
 pub fn Entry.term(self) -> Term {
   Term {
     at: @cell.at,
-    content: if @straddles { :words } else { @source.content },
+    content: if @straddles() { :words } else { @source.content },
     unit: @unit?.key,
   }
 }
 
+// The columns have to be in order.
 pub fn Line.terms_in(self, columns: [Int]) -> List<Term> {
-  columns.filter_map(column => @entry_in(column)?.term())
+  if columns.is_empty() { return [] }
+  @entries_in(columns[0], columns[columns.size - 1]).filter_map(entry => {
+    if @counts(entry) and entry.is_in_any(columns) { entry.term() } else { none }
+  })
+}
+
+fn Entry.is_in_any(self, columns: [Int]) -> Bool {
+  columns.get(columns.partition_point(column => column < @column)) is some(next)
+    and next <= @last_column
 }
 
 pub fn arrange(headings: [Heading], body: [Cell]) -> Grid {
@@ -204,13 +225,9 @@ fn column_at(columns: [Column], sheet_column: Int) -> Size {
 
 fn place(cell: Cell, columns: [Column]) -> Entry {
   first = column_at(columns, cell.at.left)
-  others = columns[first + 1..column_at(columns, cell.at.right) + 1]
-  Entry {
-    cell,
-    source: cell,
-    column: first,
-    straddles: others.any(column => column.headings != columns[first].headings),
-  }
+  last = column_at(columns, cell.at.right)
+  straddles = columns[first + 1..last + 1].any(column => column.headings != columns[first].headings)
+  Entry { cell, source: cell, column: first, last_column: if straddles { last } else { first } }
 }
 
 data Census { figures: Int = 0, percentages: Int = 0, others: Int = 0 }

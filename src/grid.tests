@@ -12,7 +12,7 @@ fn lines_of(picture: Str) -> List<Text> {
     line => line.entries
       .map(entry => {
         path = grid.columns[entry.column].headings.map(cell => cell.text).join("/")
-        "{if entry.straddles { "?" } else { path }}={entry.cell.text}"
+        "{if entry.straddles() { "?" } else { path }}={entry.cell.text}"
       })
       .join(" ")
   )

@@ -50,7 +50,7 @@ fn mark_lone_cells(edit lines: List<Line>, grid: Grid) {
 
     if entry.cell.is_remark() or grid.columns[entry.column].headings.last()?.key == "備考" {
       line.kind = :note
-    } else if entry.straddles
+    } else if entry.straddles()
         or starts_with_any(entry.cell.text, section_marks)
         or (entry.column == first_column and not has_names) {
       line.kind = :section

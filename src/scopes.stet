@@ -58,7 +58,7 @@ pub fn History.add_shipment(
         bare_name(entry.source.key)
       }
     } else if column.role == :amount
-        and not entry.straddles
+        and not entry.straddles()
         and entry.source.figure() is some(figure) {
       @add_figure(:all_in(entry.column), index, figure.amount)
       @add_figure(:in_unit(entry.column, entry.unit?.key), index, figure.amount)

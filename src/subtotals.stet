@@ -91,7 +91,7 @@ fn Reader.judge(self, line: Line, labeled: Labeled?) -> Judgment {
     if not line.entries.any(entry => @is_label(entry)) { return :shipment(:unlabeled) }
   }
 
-  if labels is [only] and (labeled is not none or only.straddles) {
+  if labels is [only] and (labeled is not none or only.straddles()) {
     if mostly_adds_up { return :total(:arithmetic) }
     if labeled is not none { return :shipment(:ends_like_total) }
   }
@@ -100,7 +100,7 @@ fn Reader.judge(self, line: Line, labeled: Labeled?) -> Judgment {
 }
 
 fn Reader.is_label(self, entry: Entry) -> Bool {
-  @columns[entry.column].holds_labels() or (entry.source.is_words() and entry.straddles)
+  @columns[entry.column].holds_labels() or (entry.source.is_words() and entry.straddles())
 }
 
 // Whether the line is blank where the shipment above has a label of its own.
@@ -133,7 +133,7 @@ fn Reader.add_total(
   }
 
   label = labeled?.entry.source
-    else line.entries.first_where(entry => entry.straddles and entry.source.is_words())?.source
+    else line.entries.first_where(entry => entry.straddles() and entry.source.is_words())?.source
   line.kind = :total(Total { label, name: labeled?.label.name, level, evidence })
   covers = @history.add_totals(index + 1, [[line]], @columns)
   line.set_covers(covers[0])

@@ -90,5 +90,5 @@ fn is_figure_or_unit(entry: Entry, column: Column) -> Bool {
   column.units.is_unit_column
     and entry.source.is_words()
     and not entry.source.is_remark()
-    and not entry.straddles
+    and not entry.straddles()
 }

@@ -14,7 +14,7 @@ pub data CheckedTotal { label: Cell?, evidence: Evidence, check: Check? = none }
 // of them, the figure is checked down its column. `earlier` has the sheet's tables before this one.
 pub fn check_entry(table: Table, earlier: [Table], line: Line, entry: Entry) -> CheckedTotal? {
   column = table.columns[entry.column]
-  if entry.straddles or classes.class_of(line.kind, column, entry) != :total { return none }
+  if entry.straddles() or classes.class_of(line.kind, column, entry) != :total { return none }
 
   // A unit price that's merged over several lines belongs to the shipments among them.
   if column.role == :rate and entry.cell.at.is_tall() { return none }
@@ -126,16 +126,13 @@ fn heading_keys(table: Table) -> List<List<Text>> {
   headed_columns(table.columns).map(index => table.columns[index].keys_without_units())
 }
 
-// A cell that's merged over several lines is only counted on the first.
 fn terms_down(table: Table, runs: [Run], column: Int, share: Share?) -> List<Term> {
   var terms = List<Term>()
   for run in runs {
     for line in table.lines[run.start..run.end] {
-      if line.kind is :shipment
-          and line.entry_in(column) is some(entry)
-          and entry.cell.at.top == line.row
-          and share?.has_line(line, table.columns) != false {
-        terms.push(entry.term())
+      if line.kind is not :shipment or share?.has_line(line, table.columns) == false { continue }
+      for entry in line.entries_in(column, column) {
+        if line.counts(entry) { terms.push(entry.term()) }
       }
     }
   }

@@ -66,3 +66,21 @@ test "a merged figure is added once, even from an earlier part where it's among 
       == [expected]
   }
 }
+
+test "a cell that's merged across headings is left out of each total that it reaches, once" {
+  report = report_of("""
+    品名 | 4月 | 5月 | 計
+    鋼材 | 1   | 5   | 6
+    銅線 | 7   | <   | 0
+    鉄板 | <   | 9   | 9
+    合計 | 1   | 14  | 15
+    """)
+  expect report.totals.map(total => "{total.cell} {total.added}, not {total.left_out}") == [
+    "D2 B2:C2, not ",
+    "D3 , not B3:C3",
+    "D4 C4, not A4:B4",
+    "B5 B2, not B3:C3 A4:B4",
+    "C5 C2 C4, not B3:C3",
+    "D5 D2:D4, not ",
+  ]
+}
