@@ -12,6 +12,8 @@
   doesn't, so those amounts are printed with no unit, and a total of one line adds them all.
 - Does a cell that's merged across two touching tables, below their headings, belong to both? It
   only belongs to the left one, so a section's heading there doesn't govern the right one's rows.
+- Is 350 a wrong total if its column is headed 4月 and has only words, such as 約100 and 約200? It's
+  taken for a label, as 5件 would be, so it's neither checked nor listed among the totals.
 
 ## Rules that always hold
 
@@ -115,3 +117,6 @@ Totals:
   $, ドル, 米ドル, USD and US$; ユーロ, EUR and €; L and リットル; m3 and CBM; ケース and C/S. Other
   spellings are different units, so 千円 isn't 円. The output keeps the sheet's own spelling.
 - A total with no figures to add is reported unless it's 0 or isn't a number.
+- A column whose heading doesn't say what it holds, such as 4月, has labels if it's mostly words. A
+  total's figure there is still checked if it's right of the label and has figures to add, unless
+  it only repeats one of them, as the name of a group would.

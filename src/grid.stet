@@ -107,6 +107,10 @@ pub fn Column.keys_without_units(self, depth: Size = 0) -> List<Text> {
 
 pub fn Column.holds_labels(self) -> Bool { @role is :row_heading | :code | :label }
 
+pub fn Column.may_hold_amounts(self) -> Bool {
+  @role == :amount or (@role == :label and @meaning() is none)
+}
+
 pub fn headed_columns(columns: [Column]) -> List<Int> {
   List
     .filled_by(columns.size, index => index)

@@ -2,7 +2,7 @@
 import ./cell { Cell }
 import ./checks { Check, Term }
 import ./classes
-import ./grid { Entry, Evidence, Line, Run, Total, headed_columns }
+import ./grid { Column, Entry, Evidence, Line, Run, Total, headed_columns }
 import ./shares { Share }
 import ./tables { Table }
 import ./total_labels { Level }
@@ -21,16 +21,16 @@ pub fn check_entry(table: Table, earlier: [Table], line: Line, entry: Entry) -> 
 
   match line.kind {
     :total(total) => {
-      if column.holds_labels() or column.role == :unheaded or entry.source.at == total.label?.at {
-        return none
-      }
+      if column.role == :unheaded or entry.source.at == total.label?.at { return none }
+      if column.holds_labels() and not may_be_sum(column, total, entry) { return none }
 
       var checked = CheckedTotal { label: total.label, evidence: total.evidence }
-      if column.role == :amount and total.level != :figure {
+      if column.role != :rate and total.level != :figure {
         goes_back = total.continued_columns.has(entry.column)
         checked.check = check_down(table, if goes_back { earlier } else { [] }, line, entry)
       }
 
+      if column.holds_labels() and not is_sum_of_labels(entry, try checked.check) { return none }
       checked
     }
     :shipment => {
@@ -43,6 +43,23 @@ pub fn check_entry(table: Table, earlier: [Table], line: Line, entry: Entry) -> 
       checked
     }
     :section | :note => none
+  }
+}
+
+// A column such as 4月 is taken for labels if it's mostly words, but its figures may have a total.
+fn may_be_sum(column: Column, total: Total, entry: Entry) -> Bool {
+  column.may_hold_amounts()
+    and entry.source.is_figure()
+    and not entry.cell.at.is_tall()
+    and (total.label?.at.left else 0) < entry.cell.at.left
+}
+
+// A figure that only repeats a shipment's is the name of a group, such as a grade of steel.
+fn is_sum_of_labels(entry: Entry, check: Check) -> Bool {
+  match check.outcome {
+    :agrees(_) => true
+    :mismatch(_, _) => not check.added.any(term => term.content == entry.source.content)
+    :unreadable(_) | :nothing_to_add => false
   }
 }
 
@@ -63,7 +80,7 @@ pub fn continued_columns(table: Table, earlier: [Table], lines: [Line]) -> List<
 
   headed_columns(table.columns).filter(column => {
     stated = lines.count(line => line.entry_in(column) is not none)
-    if table.columns[column].role != :amount { return false }
+    if not table.columns[column].may_hold_amounts() { return false }
 
     agreeing = count_agreeing(table, [], lines, column)
     agreeing < stated and count_agreeing(table, earlier, lines, column) > agreeing

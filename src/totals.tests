@@ -84,3 +84,24 @@ test "a cell that's merged across headings is left out of each total that it rea
     "D5 D2:D4, not ",
   ]
 }
+
+const mostly_words: Str =
+  "品名 | 4月\n鋼材 | 10\n銅線 | 5\n亜鉛 | 欠航\n綿布 | 欠航\n時計 | 欠航\n鉄板 | 欠航"
+
+test "a total is checked even if its column is mostly words" {
+  expect totals(report_of("{mostly_words}\n合計 | 15")) == ["B8 agrees B2:B3"]
+  expect report_of("{mostly_words}\n合計 | 99").problems()
+    == ["S!B8: the total is 99, but the sum of B2:B3 is 15, a difference of 84 (left out: B4:B7)"]
+  expect totals(report_of("品名 | 4月\n鉛 | 7\n\n{mostly_words}\n合計 | 22"))
+    == ["B11 agrees B2 B5:B6"]
+}
+
+test "a figure among a total's labels isn't a sum if it names a group, or has nothing to add" {
+  top = "材質 | 形 | 数量\n304 | 板 | 1\n304 | 棒 | 5\nSS400 | 板 | 2\nSS400 | 棒 | 20\nS45C | 板 | 7\nS45C | 棒 | 3"
+  last = each("304 | 合計 | 6", "合計 | 6件 | 38")
+  expect report_of("{top}\n{last}").totals.map(total => (total.heading, total.status))
+    == [("数量", :agrees)]
+
+  grades = "品名 | 材質\n板 | 304\n棒 | 304\n板 | SS400\n棒 | SS400\n板 | S45C\n棒 | S45C"
+  expect report_of("{grades}\n合計 | 304").totals == []
+}
