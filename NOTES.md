@@ -41,6 +41,9 @@ Tables and headings:
 - Tables side by side aren't divided through a heading, unless it starts at a table's left edge.
   Then it's their title.
 - Headings are words, dates, or a series such as years. Figures with none above them are unplaced.
+- After one empty row, a series such as 1, 2, 3 is a shipment's if it isn't years, is beside a name
+  that isn't a heading, and fits under the headings of a table that hasn't had its final total. A
+  line that begins with a total's label is never taken for headings there.
 - A heading governs the columns that it's merged or boxed over. A blank beside it isn't enough.
 - Columns with the same headings are numbered, as in `品名 (2)`.
 - Labels under an empty corner are headings. Labels under a heading are data, and are also the

@@ -1,8 +1,9 @@
 // Divides a sheet into blocks that may be tables, and the loose cells around them. It cuts along
 // empty rows and columns, peels off titles and footnotes, and repeats until nothing more comes off.
-import ./cell { Cell, bounds_of, filled, is_heading_row, rows_of }
+import ./cell { Cell, bounds_of, could_be_year, filled, is_heading_row, rows_of }
 import ./seams
 import ./total_labels { is_certain_total }
+import ./vocabulary { meaning_of }
 
 // Each block is in reading order, and keeps its blank cells for the sake of their borders.
 pub data Layout { blocks: List<List<Cell>> = [], loose: List<Cell> = [] }
@@ -71,6 +72,7 @@ fn cut_at_gaps(group: [Cell], axis: Axis) -> Layout? {
     if index > 0
         and is_continuation(
           axis,
+          layout.blocks[layout.blocks.size - 1],
           pieces[index - 1],
           piece,
           bands[index].first - bands[index - 1].last - 1,
@@ -119,15 +121,18 @@ fn filled_bands(group: [Cell], axis: Axis) -> List<Span> {
   bands
 }
 
-// Whether the gap before a piece is only spacing inside a table.
-fn is_continuation(axis: Axis, before: [Cell], piece: [Cell], gap: Int) -> Bool {
+// Whether the gap before a piece is only spacing inside a `block`, whose latest piece is `before`.
+fn is_continuation(axis: Axis, block: [Cell], before: [Cell], piece: [Cell], gap: Int) -> Bool {
   cells = filled(piece)
   rows = rows_of(cells)
   match axis {
     // The piece has no headings of its own. It may begin with the name of a section.
     :rows => {
-      first = rows.first_items(2).first_where(row => row.size > 1) else return false
-      has_figures = first.any(cell => cell.is_figure()) and not is_heading_row(first)
+      first = rows.first_items(2).first_where(row => not may_name_sections(row)) else return false
+      has_figures = first.any(cell => cell.is_figure())
+        and (not is_heading_row(first)
+          or is_certain_total(first[0])
+          or is_series_by_chance(first, block, before))
       has_figures and (gap == 1 or first.any(cell => is_certain_total(cell)))
     }
     // The piece is level with the one before, and has figures but nothing to say what they're of.
@@ -141,6 +146,31 @@ fn is_continuation(axis: Axis, before: [Cell], piece: [Cell], gap: Int) -> Bool 
         and bounds_of(piece).bottom == bounds_of(before).bottom
     }
   }
+}
+
+// Tables that are side by side may each start a section on the same row.
+fn may_name_sections(row: [Cell]) -> Bool {
+  row.size == 1 or every index, cell in row {
+    cell.is_words()
+      and (cell.has_section_mark() or (cell.at.is_wide() and meaning_of(cell.key) is none))
+      and (index == 0 or row[index - 1].at.right + 1 < cell.at.left)
+  }
+}
+
+// A shipment's figures may happen to be 1, 2 and 3. It has a name that isn't a heading, and fits
+// under the headings of a table that hasn't had its final total.
+fn is_series_by_chance(row: [Cell], block: [Cell], before: [Cell]) -> Bool {
+  first_figure = block.first_where(cell => cell.is_figure()) else row[0]
+  headings = filled(block[..block.partition_point(cell => cell.at.top < first_figure.at.top)])
+  names = row.filter(cell => not cell.is_figure())
+  bounds = bounds_of(row)
+  not names.is_empty()
+    and names.all(
+      name => meaning_of(name.key) is none and headings.all(each => each.key != name.key)
+    )
+    and row.all(cell => headings.any(each => each.at.shares_column_with(cell.at)))
+    and not could_be_year(row.filter_map(cell => cell.figure())[0].amount)
+    and not seams.is_final_total(before.filter(cell => cell.at.shares_column_with(bounds)))
 }
 
 // Takes titles off the top of a group, and footnotes off the bottom.

@@ -34,6 +34,28 @@ test "an empty row ends a table only if new headings follow" {
   expect layout_of(sheet) == "A1:B4 A6:C7;"
 }
 
+test "a shipment after an empty row isn't headings for having 1, 2 and 3" {
+  top = "港 | 4月 | 5月 | 計\n横浜 | 10 | 5 | 15"
+  rest = "\n清水 | 4 | 4 | 8"
+  expect layout_of(draw("{top}\n\n{each("神戸", "横浜")} | 1 | 2 | 3{rest}")) == "A1:D5;"
+  expect layout_of(draw("{top}\n\n\n小計 | {each("1 | 2 | 3", "2025 | 2026")}{rest}")) == "A1:D6;"
+
+  beside = "港 | 4月 | 5月 | 計 | | 港 | 数量\n横浜 | 10 | 5 | 15 | | 合計 | 0"
+  expect layout_of(draw("{beside}\n\n神戸 | 1 | 2 | 3{rest}")) == "A1:D5 F1:G2;"
+
+  headings = each("港 | 1 | 2 | 3", "品名 | 1 | 2 | 3", " | 1 | 2 | 3", "船名 | 2025 | 2026 | 2027")
+  expect layout_of(draw("{top}\n\n{headings}{rest}")) == "A1:D2 A4:D5;"
+  expect layout_of(draw("{top}\n\n船名 | 1 | 2 | 3 | 4{rest}")) == "A1:D2 A4:E5;"
+  expect layout_of(draw("{top}\n合計 | 10 | 5 | 15\n\n船名 | 1 | 2 | 3{rest}")) == "A1:D3 A5:D6;"
+}
+
+test "tables side by side may both start a section after an empty row" {
+  sections = each("【輸出】 | | | 【輸出】", "輸出 | < | | 輸出 | <")
+  sheet =
+    draw("品名 | 数量 | | 品名 | 数量\n鋼材 | 1 | | 銅線 | 5\n\n{sections}\n鉛 | 9 | | 錫 | 4")
+  expect layout_of(sheet) == "A1:B5 D1:E5;"
+}
+
 test "an empty column between labels and their figures is only spacing" {
   expect layout_of(draw("品名 | | 数量\n鋼材 | | 10\n銅線 | | 20")) == "A1:C3;"
 }

@@ -55,6 +55,12 @@ const remark_openings: [Str] = [
   "note:", "unit:", "units:",
 ]
 
+pub fn CellFacts.has_section_mark(self) -> Bool { starts_with_any(@text, section_marks) }
+
+const section_marks: [Str] = [
+  "【", "[", "〔", "<", "《", "〈", "■", "□", "●", "○", "◆", "◇", "◎", "▼",
+]
+
 pub fn filled(cells: [Cell]) -> List<Cell> { cells.filter(cell => not cell.is_blank()) }
 
 // Groups cells that are in reading order by the row that they start on.
@@ -80,7 +86,7 @@ pub fn is_heading_row(row: [Cell]) -> Bool {
 fn is_series(amounts: [Amount]) -> Bool {
   one = Amount.whole(1).units
   numbers = amounts.map(amount => amount.units)
-  is_year = 1950 * one <= numbers[0] <= 2100 * one
+  is_year = could_be_year(amounts[0])
   if numbers.size < (if is_year { 2 } else { 3 }) { return false }
 
   step = if is_year and numbers[1] < numbers[0] { -one } else { one }
@@ -89,4 +95,8 @@ fn is_series(amounts: [Amount]) -> Bool {
       or (numbers[i - 1] == 12 * one and numbers[i] == one)
       or (numbers[i] == numbers[0] and i >= (if is_year { 2 } else { 3 }))
   }
+}
+
+pub fn could_be_year(amount: Amount) -> Bool {
+  Amount.whole(1950).units <= amount.units <= Amount.whole(2100).units
 }

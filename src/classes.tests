@@ -7,9 +7,24 @@ import ./report { Report, Row, Status, TotalRow, convert }
 
 type Weight = Int where -99 <= it <= 9999
 type Written = plain(Weight) | full_width(Weight) | ditto | blank | undecided
-data Item { is_steel: Bool, first: Weight, second: Written }
+
+// `error` is how far the line's own total is out. If it `is_spaced`, an empty row comes before it,
+// or for a group's first item, before the group's subtotal.
+data Item { is_steel: Bool, first: Weight, second: Written, error: i8, is_spaced: Bool }
 type PortStyle = repeated | dittoed | merged | first_only
-data Group { first: Item, more: List<Item>, style: PortStyle, error: i8 }
+type SectionStyle = marked | merged
+
+// If it `is_spaced`, an empty row comes before it, or for the first group, before the final total.
+data Group {
+  first: Item,
+  more: List<Item>,
+  style: PortStyle,
+  error: i8,
+  heading: SectionStyle?,
+  is_spaced: Bool,
+}
+
+data Plan { first: Group, more: List<Group>, has_line_totals: Bool }
 
 fn full_width(number: Int) -> Text {
   digits = ["０", "１", "２", "３", "４", "５", "６", "７", "８", "９"]
@@ -18,88 +33,193 @@ fn full_width(number: Int) -> Text {
   text
 }
 
-// A table as a clerk would draw it, with the values and the totals that it's meant to have.
-data Ledger { lines: List<Text>, values: List<Text> = [], totals: List<Text> = [] }
+// A cell that a total may cover, with the number that it stands for.
+data Covered { at: Area, number: Int? }
 
-fn ledger_of(groups: [Group], left: Int, place: Str) -> Ledger {
-  var ledger = Ledger {
-    lines: ["{place} | | | 単位:kg", "港 | 品名 | 重量 | <", "^ | ^ | 4月 | 5月"],
+// A table as a clerk would draw it, with the values and the totals that it's meant to have. It has
+// columns for the port, the item, 4月 and 5月, and may have one more for their total.
+data Ledger {
+  place: Text,
+  left: Int,
+  has_line_totals: Bool,
+  lines: List<Text> = [],
+  values: List<Text> = [],
+  totals: List<Text> = [],
+  section: Text? = none,
+  // The row and the value that a ditto mark under 5月 would stand for.
+  above: (Int, Text)? = none,
+}
+
+fn Ledger.add_line(edit self, cells: Str, last: Str = "") {
+  @lines.push(if @has_line_totals { "{cells} | {last}" } else { cells })
+}
+
+// Gives a cell of the latest line.
+fn Ledger.cell(self, offset: Int) -> Area { square(@lines.size, @left + offset) }
+
+fn Ledger.add_value(edit self, labels: [Text], heading: Str, value: Str, source: Int) {
+  path = labels.join(" / ")
+  @values.push("{@place} {@lines.size} [{path}] {heading} {value} from {source}")
+}
+
+fn Ledger.add_total(edit self, offset: Int, covered: [Covered], error: Int) {
+  added = covered.filter(cell => cell.number is not none).map(cell => cell.at)
+  left_out = covered.filter(cell => cell.number is none).map(cell => cell.at)
+  result = if added.is_empty() { "none none" } else { "{sum_of(covered)} {error}" }
+  @totals.push("{@cell(offset)} {result} {added} {left_out}")
+}
+
+fn sum_of(covered: [Covered]) -> Int { covered.sum(cell => cell.number else 0) }
+
+// `port` is its name, and the row that has that. Returns the cells that totals may cover.
+fn Ledger.add_shipment(edit self, item: Item, port_text: Str, port: (Text, Int)?) -> List<Covered> {
+  row = @lines.size + 1
+  (second_text, second): (Text, (Int, Text)?) = match item.second {
+    :plain(weight) => ("{weight}", (row, "{weight}"))
+    :full_width(weight) => (full_width(weight), (row, "{weight}"))
+    :ditto => ("\"", @above)
+    :blank => ("", none)
+    :undecided => ("未定", (row, "未定"))
   }
 
-  var above: (Int, Text)? = none, grand = 0
-  for number, group in groups {
-    port = "第{number + 1}港"
-    top = ledger.lines.size + 1
-    var first_sum = 0, second_sum: Int? = none
-    for index, item in [group.first] + group.more.first_items(3) {
-      row = ledger.lines.size + 1
-      (port_text, port_source): (Text, Int?) = match group.style {
-        _ if index == 0 => (port, row)
-        :repeated => (port, row)
-        :dittoed => ("\"", top)
-        :merged => ("^", top)
-        :first_only => ("", none)
-      }
+  name: Text = if item.is_steel { "鋼材" } else { "温度計" }
+  second_number = second?.1.to_int()
+  line_total = item.first + (second_number else 0) + item.error
+  @add_line("{port_text} | {name} | {full_width(item.first)} | {second_text}", "{line_total}")
+  @above = second
 
-      (second_text, second): (Text, (Int, Text)?) = match item.second {
-        :plain(weight) => ("{weight}", (row, "{weight}"))
-        :full_width(weight) => (full_width(weight), (row, "{weight}"))
-        :ditto => ("\"", above)
-        :blank => ("", none)
-        :undecided => ("未定", (row, "未定"))
-      }
+  var labels = List<Text>()
+  if @section is some(section) { labels.push(section) }
+  if port is some((port_name, source)) {
+    @add_value(labels, "港", port_name, source)
+    labels.push(port_name)
+  }
 
-      name = if item.is_steel { "鋼材" } else { "温度計" }
-      ledger.lines.push("{port_text} | {name} | {full_width(item.first)} | {second_text}")
-      if port_source is some(source) { ledger.values.push("{place} {row} 港 {port} from {source}") }
-      ledger.values.push("{place} {row} 品名 {name} from {row}")
-      ledger.values.push("{place} {row} 重量 / 4月 {item.first}kg from {row}")
-      if second is some((source, value)) {
-        unit = if value == "未定" { "" } else { "kg" }
-        ledger.values.push("{place} {row} 重量 / 5月 {value}{unit} from {source}")
-        if value.to_int() is some(weight) { second_sum = (second_sum else 0) + weight }
-      }
+  @add_value(labels, "品名", name, row)
+  labels.push(name)
+  @add_value(labels, "重量 / 4月", "{item.first}kg", row)
+  if second is some((source, value)) {
+    @add_value(labels, "重量 / 5月", if value == "未定" { value } else { "{value}kg" }, source)
+  }
 
-      first_sum += item.first
-      above = second
+  var covered: List<Covered> = [Covered { at: @cell(2), number: item.first }]
+  if item.second != :blank {
+    covered.push(Covered { at: @cell(3), number: second_number })
+  }
+
+  if @has_line_totals {
+    @add_total(4, covered, item.error)
+    covered.push(Covered { at: @cell(4), number: line_total })
+  }
+
+  covered
+}
+
+// After an empty row, a name with 2025 and 2026 beside it is the headings of another table.
+fn Item.may_be_years(self) -> Bool { 1950 <= @first <= 2100 }
+
+fn Ledger.add_group(edit self, number: Int, group: Group) -> List<Covered> {
+  if group.is_spaced and number > 1 and not group.first.may_be_years() { @add_line("|||") }
+  if group.heading is some(style) {
+    name = if style == :marked { "【第{number}便】" } else { "第{number}便" }
+    filler = if style == :marked { "" } else { "<" }
+    @add_line("{name} | {filler} | {filler} | {filler}", filler)
+    @section = name
+  }
+
+  port = "第{number}港"
+  top = @lines.size + 1
+  var covered = List<Covered>()
+  for index, item in [group.first] + group.more.first_items(3) {
+    if index > 0 and item.is_spaced and not item.may_be_years() {
+      @add_line(if group.style == :merged { "^ |||" } else { "|||" })
     }
 
-    ledger.lines.push("小 計 | < | {full_width(first_sum + group.error)} | {second_sum else 0}")
-    ledger.totals.push("{square(ledger.lines.size, left + 2)} {first_sum} {group.error}")
-    second_result = if second_sum is some(sum) { "{sum} 0" } else { "none none" }
-    ledger.totals.push("{square(ledger.lines.size, left + 3)} {second_result}")
-    grand += first_sum
+    (port_text, source): (Text, (Text, Int)?) = match group.style {
+      _ if index == 0 => (port, (port, top))
+      :repeated => (port, (port, @lines.size + 1))
+      :dittoed => ("\"", (port, top))
+      :merged => ("^", (port, top))
+      :first_only => ("", none)
+    }
+
+    covered.append(@add_shipment(item, port_text, source))
   }
 
-  ledger.lines.push("合計 | | {grand} |")
-  ledger.totals.push("{square(ledger.lines.size, left + 2)} {grand} 0")
+  if group.first.is_spaced { @add_line("|||") }
+  (first, second, last) = (@column_of(covered, 2), @column_of(covered, 3), @column_of(covered, 4))
+  @add_line(
+    "小 計 | < | {full_width(sum_of(first) + group.error)} | {sum_of(second)}",
+    "{sum_of(last)}",
+  )
+  @add_total(2, first, group.error)
+  @add_total(3, second, 0)
+  if @has_line_totals { @add_total(4, last, 0) }
+  covered
+}
+
+fn Ledger.column_of(self, covered: [Covered], offset: Int) -> List<Covered> {
+  covered.filter(cell => cell.at.left == @left + offset)
+}
+
+fn ledger_of(plan: Plan, left: Int, place: Str) -> Ledger {
+  var ledger = Ledger { place, left, has_line_totals: plan.has_line_totals }
+  ledger.add_line("{place} | | | 単位:kg")
+  ledger.add_line("港 | 品名 | 重量 | <", "<")
+  ledger.add_line("^ | ^ | 4月 | 5月", "計")
+
+  var covered = List<Covered>()
+  for index, group in [plan.first] + plan.more.first_items(2) {
+    covered.append(ledger.add_group(index + 1, group))
+  }
+
+  if plan.first.is_spaced { ledger.add_line("|||") }
+  first = ledger.column_of(covered, 2)
+  ledger.add_line("合計 | | {sum_of(first)} |")
+  ledger.add_total(2, first, 0)
   ledger
 }
 
-test "ledgers side by side come out as they were meant" (
-  first: (Group, List<Group>),
-  second: (Group, List<Group>),
-  is_ruled: Bool,
-) {
-  left = ledger_of([first.0] + first.1.first_items(2), 1, "横浜")
-  right = ledger_of([second.0] + second.1.first_items(2), 6, "神戸")
-  picture = List.filled_by(max(left.lines.size, right.lines.size), index => {
-    "{left.lines.get(index) else "|||"} | | {right.lines.get(index) else ""}"
+fn Ledger.width(self) -> Int {
+  if @has_line_totals { 5 } else { 4 }
+}
+
+fn Ledger.range(self) -> Text { "{square(2, @left).joined(@cell(@width() - 1))}" }
+
+// Draws the ledgers side by side, with an empty column after each.
+fn expect_read_as_meant(ledgers: [Ledger], is_ruled: Bool) {
+  picture = List.filled_by(ledgers.map(ledger => ledger.lines.size).max() else 0, index => {
+    ledgers.map(ledger => ledger.lines.get(index) else "|".repeat(ledger.width() - 1)).join(" | | ")
   })
 
-  ranges = ["A2:D{left.lines.size}", "F2:I{right.lines.size}"]
-  ruled: List<Str> = if is_ruled { [ranges[0], ranges[1]] } else { [] }
-  report = convert([draw(picture.join("\n"), ruled)])
+  ranges = if is_ruled { ledgers.map(ledger => ledger.range()) } else { [] }
+  report = convert([draw(picture.join("\n"), ranges.map(range => range[..]))])
 
   values = report.rows.map(row => {
-    value = "{row.number else row.text}{row.unit else ""}"
-    "{row.title else ""} {row.shipment.top} {row.heading} {value} from {row.source.top}"
+    value = "{row.heading} {row.number else row.text}{row.unit else ""}"
+    "{row.title else ""} {row.shipment.top} [{row.row_headings}] {value} from {row.source.top}"
   })
 
-  expect values == left.values + right.values
-  expect report.totals.map(
-    total => "{total.cell} {total.sum else "none"} {total.difference else "none"}"
-  ) == left.totals + right.totals
+  totals = report.totals.map(total => {
+    listed = "{cells_listed(total.added, report)} {cells_listed(total.left_out, report)}"
+    "{total.cell} {total.sum else "none"} {total.difference else "none"} {listed}"
+  })
+
+  expect values == ledgers.flat_map(ledger => ledger.values)
+  expect totals == ledgers.flat_map(ledger => ledger.totals)
+}
+
+test "a ledger comes out as it was meant" (plan: Plan, is_ruled: Bool) {
+  expect_read_as_meant([ledger_of(plan, 1, "横浜")], is_ruled)
+}
+
+test "ledgers side by side come out as they were meant" (
+  first: Plan,
+  second: Plan,
+  is_ruled: Bool,
+) {
+  left = ledger_of(first, 1, "横浜")
+  expect_read_as_meant([left, ledger_of(second, left.width() + 2, "神戸")], is_ruled)
 }
 
 table Word    | text: Str {

@@ -2,7 +2,6 @@
 import ./cell { Cell }
 import ./grid { Column, Grid, Line }
 import ./subtotals
-import ./text { starts_with_any }
 import ./total_labels { is_certain_total }
 
 pub fn read_lines(grid: Grid) -> List<Line> {
@@ -27,10 +26,6 @@ fn is_form_furniture(line: Line, columns: [Column]) -> Bool {
   }
 }
 
-const section_marks: [Str] = [
-  "【", "[", "〔", "<", "《", "〈", "■", "□", "●", "○", "◆", "◇", "◎", "▼",
-]
-
 // Words on a line of their own may be a note, the heading of a section, or a shipment whose other
 // cells were left blank.
 fn mark_lone_cells(edit lines: List<Line>, grid: Grid) {
@@ -51,7 +46,7 @@ fn mark_lone_cells(edit lines: List<Line>, grid: Grid) {
     if entry.cell.is_remark() or grid.columns[entry.column].headings.last()?.key == "備考" {
       line.kind = :note
     } else if entry.straddles()
-        or starts_with_any(entry.cell.text, section_marks)
+        or entry.cell.has_section_mark()
         or (entry.column == first_column and not has_names) {
       line.kind = :section
     }

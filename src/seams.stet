@@ -89,6 +89,6 @@ fn is_title(row: [Cell]) -> Bool {
     and (only.at.is_wide() or not only.has_side_rule())
 }
 
-fn is_final_total(row: [Cell]) -> Bool {
+pub fn is_final_total(row: [Cell]) -> Bool {
   row.any(cell => total_label(cell)?.level is some(:total | :grand))
 }
