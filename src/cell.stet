@@ -1,23 +1,29 @@
 // A cell, with its text normalized and read.
 import ./amount { Amount }
 import ./area { Area }
-import ./content { Content, Figure }
+import ./content { Content, Figure, is_written }
 import ./export { Borders, ExportedCell }
 import ./text { ends_with_any, key_of, starts_with_any, tidy }
 
-pub data CellFacts {
-  at: Area,
-  borders: Borders,
-  raw: Text,
-  text: Text,
-  key: Text,
-  content: Content,
+pub type CellFacts {
+  pub readonly at: Area,
+  pub readonly borders: Borders,
+  pub readonly raw: Text,
+  pub readonly text: Text,
+  pub readonly key: Text,
+  pub readonly content: Content,
 }
+  // A cell is blank just when it has no text, and a figure is exactly the number in its text.
+  claim (@content is :blank) == @text.is_empty()
+  claim if @content is :figure(figure) { is_written(@text, figure.amount.units) }
 
 // A merged cell or a ditto's source is shared by many rows.
 pub type Cell = Frozen<CellFacts>
 
 pub fn read_cell(exported: ExportedCell) -> Cell {
+  claim result.at == exported.at and result.raw == exported.text
+  claim result.text == tidy(exported.text)
+
   ExportedCell { at, borders, text: raw } = exported
   tidied = tidy(raw)
   content = content.read_content(tidied)

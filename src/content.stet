@@ -1,5 +1,5 @@
 // What kind of thing a cell holds, judged by its text alone.
-import ./amount { Amount }
+import ./amount { Amount, spells }
 import ./units
 
 // A number, with the unit that's written in its own cell.
@@ -12,6 +12,9 @@ pub type Content = blank | ditto | placeholder | figure(Figure) | date | words
 pub fn read_content(text: Str) -> Content {
   // An empty cell is blank, and so is neither a number nor a ditto mark.
   claim (result is :blank) == text.is_empty()
+
+  // A figure is exactly the number that's written.
+  claim if result is :figure(figure) { is_written(text, figure.amount.units) }
 
   if text.is_empty() { return :blank }
   if text is "\u{3003}" | "同上" | "同" | "仝" | "々" | "\u{2033}" | "”" | "\"" | "''" {
@@ -44,20 +47,26 @@ const currency_signs: [(Str, Str?)] = [
   ("€", none),
 ]
 
-fn read_figure(text: Str) -> Figure? {
-  var rest = text, unit: Text? = none
-  var is_negative = skip_minus(edit rest)
-  if not is_negative { rest = rest.trim_prefix("+") }
-  for (sign, currency) in currency_signs {
-    written = rest.first_bytes(sign.size)
-    if unit is none and written.bytes.equals_no_case_ascii(sign) {
-      unit = currency else written
+// The number in a text is its whole first run of digits, commas and points, apart from a point that
+// closes a price. It's negative just when a minus sign comes before it.
+pub spec fn is_written(text: [u8], units: Int) -> Bool {
+  start = text.find_where(c => c is '0'..='9' | ',' | '.') else return false
+  run = text[start..text.skip(start, number_bytes)]
+  size = if has_minus(text[..start]) { -units } else { units }
+  spells(run, size) or (run.last() == '.' and spells(run[..run.size - 1], size))
+}
 
-      // A price may end as in ¥500.-
-      rest = rest[written.size..].trim_start().trim_suffix("-").trim_suffix(".")
-      is_negative = is_negative or skip_minus(edit rest)
-    }
-  }
+spec fn has_minus(text: [u8]) -> Bool { text.has('-') or text.contains("△") or text.contains("▲") }
+
+fn read_figure(text: Str) -> Figure? {
+  claim if result is some(figure) { is_written(text, figure.amount.units) }
+
+  start = try text.bytes.find_in(number_bytes)
+  prefix = try read_prefix(text[..start])
+  var rest = text[start..], unit = prefix.currency
+
+  // A price may end as in ¥500.-
+  if unit is not none { rest = rest.trim_suffix("-").trim_suffix(".") }
 
   end = rest.bytes.skip(0, number_bytes)
   size = try amount.read_unsigned(rest[..end])
@@ -67,10 +76,26 @@ fn read_figure(text: Str) -> Figure? {
     unit = suffix
   }
 
-  Figure { amount: if is_negative { Amount { units: -size.units } } else { size }, unit }
+  Figure { amount: if prefix.is_negative { Amount { units: -size.units } } else { size }, unit }
+}
+
+data Prefix { is_negative: Bool, currency: Text? }
+
+// Takes all that stands before a number.
+fn read_prefix(text: Str) -> Prefix? {
+  claim if result is some(prefix) { prefix.is_negative == has_minus(text) }
+
+  var rest = text
+  var is_negative = skip_minus(edit rest)
+  if not is_negative { rest = rest.trim_prefix("+") }
+  currency = skip_currency(edit rest)
+  if currency is not none and not is_negative { is_negative = skip_minus(edit rest) }
+  if rest.is_empty() { Prefix { is_negative, currency } } else { none }
 }
 
 fn skip_minus(edit text: Str) -> Bool {
+  claim if result { has_minus(old text) } else { text == old text }
+
   for sign in minus_signs {
     if text.strip_prefix(sign) is some(rest) {
       text = rest.trim_start()
@@ -79,6 +104,21 @@ fn skip_minus(edit text: Str) -> Bool {
   }
 
   false
+}
+
+fn skip_currency(edit text: Str) -> Text? {
+  claim (old text).ends_with(text)
+  claim every c in (old text).bytes[..(old text).size - text.size] { c != '-' and c != 0x96 }
+
+  for (sign, currency) in currency_signs {
+    written = text.first_bytes(sign.size)
+    if written.bytes.equals_no_case_ascii(sign) {
+      text = text[written.size..].trim_start()
+      return currency else written
+    }
+  }
+
+  none
 }
 
 // Recognizes a day, such as 4/1, 2026-04-01, R8.4.1 or 令和8年4月1日(水). A month is just words.

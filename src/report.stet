@@ -1,10 +1,12 @@
 // The output: flat lists of records, each of which suits one database table.
 import csv
 import json { Json }
+import ./amount { prints }
 import ./area { Area, list_areas }
 import ./captions
 import ./cell { Cell, bounds_of, read_cell }
 import ./classes { Verdict }
+import ./content { is_written }
 import ./export { Sheet }
 import ./grid { Column, Entry, Evidence, Line }
 import ./tables { Table }
@@ -193,10 +195,14 @@ fn Source.rows_in(self, line: Line) -> List<Row> {
 }
 
 fn Source.row(self, line: Line, entry: Entry, take row_headings: Text) -> Row {
-  // A row has its source's text, and has a number only if that's a figure.
+  // A row has its source's text. It has a number just when that's a figure and isn't a code.
   claim result.cell == entry.cell.at and result.source == entry.source.at
   claim result.text == entry.source.text
-  claim if result.number is not none { entry.source.content is :figure(_) }
+  claim if @table.columns[entry.column].role == :code {
+    result.number is none
+  } else {
+    is_number_of(result.number, entry.source)
+  }
 
   column = @table.columns[entry.column]
   is_code = column.role == :code
@@ -264,6 +270,18 @@ fn heading_names(columns: [Column]) -> List<Text> {
   names
 }
 
-fn number_in(cell: Cell) -> Text? { cell.figure().map(figure => "{figure.amount}") }
+// A figure's number is printed, and has exactly the value that's in its text. Nothing else has one.
+spec fn is_number_of(number: Text?, cell: Cell) -> Bool {
+  :figure(figure) = cell.content else return number is none
+  number is some(printed)
+    and prints(printed, figure.amount.units)
+    and is_written(cell.text, figure.amount.units)
+}
+
+fn number_in(cell: Cell) -> Text? {
+  claim is_number_of(result, cell)
+
+  cell.figure().map(figure => "{figure.amount}")
+}
 
 fn path_of(cells: [Cell]) -> Text { cells.map(cell => cell.text).join(" / ") }

@@ -19,10 +19,28 @@ fn narrow(c: Char) -> Char {
 
 // Returns the text as it's exported: on one line, with ordinary digits and single spaces.
 pub fn tidy(raw: Str) -> Text {
-  var narrowed = ""
-  for c in raw.chars { narrowed.push_char(narrow(c)) }
-  narrowed.words().list().join(" ")
+  // Apart from spaces, it has the same characters in the same order, each in its ordinary form.
+  claim without_spaces(result.char_list()) == ordinary_chars(raw)
+
+  var tidied = "", owes_space = false
+  for c in raw.chars {
+    invariant without_spaces(tidied.char_list()) + ordinary_chars(_rest) == ordinary_chars(raw)
+
+    ordinary = narrow(c)
+    if ordinary != ' ' {
+      if owes_space { tidied.push_char(' ') }
+      tidied.push_char(ordinary)
+    }
+
+    owes_space = ordinary == ' ' and not tidied.is_empty()
+  }
+
+  tidied
 }
+
+spec fn without_spaces(chars: [Char]) -> [Char] { chars.filter(c => c != ' ') }
+
+spec fn ordinary_chars(text: Str) -> [Char] { without_spaces(text.char_list().map(c => narrow(c))) }
 
 // Returns the form in which labels are compared. Clerks space words out to fill a cell, as in 合
 // 計.
@@ -45,3 +63,9 @@ expect tidy("　１，２３４．５\n ｋｇ ") == "1,234.5 kg"
 expect tidy("10² ①") == "10² ①"
 expect tidy("\u{3000} \t") == ""
 expect key_of("合 計 ｹｰｽ No") == "合計ケースno"
+
+test "tidying keeps words apart, with one space between them" (words: List<u16>) {
+  gap = each(" ", "\u{3000}", "\n\t ", "\r\u{c}\u{a0}")
+  texts = words.map(word => "{word}")
+  expect tidy("{gap}{texts.join(gap)}{gap}") == texts.join(" ")
+}
