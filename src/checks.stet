@@ -24,6 +24,8 @@ pub fn check(stated: Term, terms: [Term]) -> Check {
   claim every term in result.added { term.content is :figure(_) }
   claim is_exact(result.outcome, stated.content, result.added)
 
+  claim is_check_of(result, stated, terms)
+
   // A total that has a unit never has a figure of another unit in its sum.
   claim every term in result.added {
     if stated.unit is some(unit) and term.unit is some(other) { other == unit }
@@ -32,6 +34,19 @@ pub fn check(stated: Term, terms: [Term]) -> Check {
   added = terms.filter(term => can_add(term, stated))
   left_out = terms.filter(term => not can_add(term, stated))
   Check { outcome: compare(stated.content, added), added, left_out }
+}
+
+// The check adds each of the terms that's a figure and isn't in another unit than the total, lists
+// all the others, and has the exact outcome.
+pub spec fn is_check_of(check: Check, stated: Term, terms: [Term]) -> Bool {
+  check.added == terms.filter(term => belongs_in_sum(term, stated))
+    and check.left_out == terms.filter(term => not belongs_in_sum(term, stated))
+    and is_exact(check.outcome, stated.content, check.added)
+}
+
+spec fn belongs_in_sum(term: Term, stated: Term) -> Bool {
+  units_differ = term.unit is some(unit) and stated.unit is some(other) and unit != other
+  term.content is :figure(_) and not units_differ
 }
 
 // A total agrees just when it's the sum, and otherwise the difference makes up the whole gap.

@@ -29,6 +29,8 @@ pub fn classify(cells: [Cell]) -> Reading {
   claim result.verdicts.map(verdict => verdict.cell.at)
     == cells.filter(cell => cell.content is not :blank).map(cell => cell.at)
 
+  claim every table in result.tables { table.covers_no_total_column() }
+
   layout = blocks.find_blocks(cells)
   var found = List<Table>(), verdicts = layout.loose.map(cell => loose_verdict(cell))
   var first_verdicts = List<Size>()
@@ -44,6 +46,8 @@ pub fn classify(cells: [Cell]) -> Reading {
 
   attach_notes(edit verdicts, edit found)
   for index in 0..found.size {
+    invariant every table in found[..index] { table.covers_no_total_column() }
+
     edit table = found[index]
     value_units.find_column_units(edit table.columns, table.captions)
     if table.find_further_lines() {

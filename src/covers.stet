@@ -1,7 +1,7 @@
 // Decides what each total covers. This comes after the totals have been recognized, since it needs
 // the units, and a note beside the table may state those.
 import ./checks
-import ./grid { Line, Run }
+import ./grid { ColumnSet, Line, Run }
 import ./scopes { History }
 import ./shares
 import ./tables { Table }
@@ -11,9 +11,14 @@ import ./value_units { units_on }
 
 // `earlier` has the sheet's tables before this one.
 pub fn find_covers(edit table: Table, earlier: [Table]) {
+  claim table.covers_no_total_column()
+
+  // A total that comes before its columns was read before it was known which are totals too.
+  is_total = table.columns.map(column => column.total is not none)
   for index, edit column in table.columns {
     if edit column.total is some(total) {
-      total.covers = best_choice(total.choices, index, table.lines)
+      choices = total.choices.map(covers => without_totals(covers, is_total))
+      total.covers = best_choice(choices, index, table.lines)
     }
   }
 
@@ -28,13 +33,19 @@ pub fn find_covers(edit table: Table, earlier: [Table]) {
   for set in sets { continue_into_earlier_parts(edit table, earlier, set) }
 }
 
+fn without_totals(columns: ColumnSet, is_total: [Bool]) -> ColumnSet {
+  columns.filter(index => not is_total[index])
+}
+
 // Returns the columns that a column of totals agrees with on the most lines.
-fn best_choice(choices: [List<Int>], column: Int, lines: [Line]) -> List<Int> {
+fn best_choice(choices: [ColumnSet], column: Int, lines: [Line]) -> ColumnSet {
+  claim result.is_empty() or choices.has(result)
+
   if choices is [only] { return only }
   choices.min_by(covers => -lines.count(line => agrees_across(line, column, covers))) else []
 }
 
-fn agrees_across(line: Line, column: Int, covers: [Int]) -> Bool {
+fn agrees_across(line: Line, column: Int, covers: ColumnSet) -> Bool {
   stated = line.entry_in(column) else return false
   line.kind is :shipment
     and checks.check(stated.term(), line.terms_in(covers)).outcome is :agrees(_)

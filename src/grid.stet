@@ -3,6 +3,7 @@
 import ./area { RowNumber }
 import ./cell { Cell, rows_of }
 import ./checks { Term }
+import ./content { Content }
 import ./headings { Heading }
 import ./shares { Share }
 import ./total_labels { Level }
@@ -35,8 +36,8 @@ pub data ColumnUnits {
 pub data ColumnTotal {
   label: Cell,
   evidence: Evidence,
-  choices: List<List<Int>> = [],
-  covers: List<Int> = [],
+  choices: List<ColumnSet> = [],
+  covers: ColumnSet = [],
 }
 
 // A cell's place in a line. It's in just one column unless it straddles different headings, and
@@ -44,9 +45,22 @@ pub data ColumnTotal {
 // ditto mark. A figure's `unit` may come from a note, so it's only filled in once the whole sheet
 // has been read.
 pub data Entry { cell: Cell, source: Cell, column: Size, last_column: Size, unit: Unit? = none }
+  where column <= last_column
+
+// A line's entries are looked up by a binary search, which would miss one that was out of order.
+pub type Entries = List<Entry>
+  where every i in 1..it.size {
+    it[i - 1].column < it[i].column and it[i - 1].last_column <= it[i].column
+  }
+
+// The indexes of some columns, in order and each once.
+pub type ColumnSet = List<Int> where every i in 1..it.size { it[i - 1] < it[i] }
 
 // The lines from `start` up to `end`, by their indexes.
-pub data Run { start: Size, end: Size }
+pub data Run { start: Size, end: Size } where start <= end
+
+// A line that was in two runs would be added twice.
+pub type Runs = List<Run> where every i in 1..it.size { it[i - 1].end <= it[i].start }
 
 // What showed a line to be a total. A line's `layout` is its rules, or its likeness to other
 // totals.
@@ -68,7 +82,7 @@ pub data Total {
   evidence: Evidence,
   // Whether it's only known to be a total as a further line of the one above, in another unit.
   is_further_line: Bool = false,
-  covers: List<Run> = [],
+  covers: Runs = [],
   // Few lines have one, and a pointer keeps all the others small.
   share: Frozen<Share>? = none,
   // The columns in which it also covers the tables that are earlier parts of its own.
@@ -81,7 +95,7 @@ pub type LineKind = shipment | total(Total) | section | note
 // `sections` are the headings inside the table that govern the line.
 pub data Line {
   row: RowNumber,
-  entries: List<Entry>,
+  entries: Entries,
   kind: LineKind = :shipment,
   sections: List<Cell> = [],
   doubt: Doubt? = none,
@@ -139,16 +153,46 @@ pub fn Line.entry_in(self, column: Int) -> read Entry? {
 pub fn Entry.straddles(self) -> Bool { @last_column > @column }
 
 // Returns the entries that have any part in the columns from `first` to `last`.
-pub fn Line.entries_in(self, first: Int, last: Int) -> [Entry] {
-  rest = @entries[@entries.partition_point(entry => entry.last_column < first)..]
-  rest[..rest.partition_point(entry => entry.column <= last)]
+fn Line.entries_in(self, first: Int, last: Int) -> [Entry] {
+  claim result == @entries.filter(entry => first <= entry.last_column and entry.column <= last)
+
+  prove every j in 0..@entries.size {
+    every i in 0..j {
+      @entries[i].column < @entries[j].column and @entries[i].last_column <= @entries[j].column
+    }
+  }
+
+  start = @entries.partition_point(entry => entry.last_column < first)
+  end = start + @entries[start..].partition_point(entry => entry.column <= last)
+  proof filter_is_slice(
+    @entries,
+    start,
+    end,
+    entry => first <= entry.last_column and entry.column <= last,
+  )
+  @entries[start..end]
+}
+
+proof fn filter_is_slice(entries: [Entry], start: Int, end: Int, keep: fn(Entry) -> Bool) {
+  require 0 <= start <= end <= entries.size
+  require every i in 0..entries.size { keep(entries[i]) == (start <= i < end) }
+  claim entries.filter(keep) == entries[start..end]
+
+  filter_none(entries[..start], keep)
+  filter_all(entries[start..end], keep)
+  filter_none(entries[end..], keep)
+  filter_join(entries[..start], entries[start..end], keep)
+  filter_join(entries[..end], entries[end..], keep)
 }
 
 // A cell that's merged over several lines is only counted on the first.
-pub fn Line.counts(self, entry: Entry) -> Bool { entry.cell.at.top == @row }
+fn Line.counts(self, entry: Entry) -> Bool { entry.cell.at.top == @row }
 
 // A figure that's merged across columns can't be added to any one of them.
 pub fn Entry.term(self) -> Term {
+  claim result.at == @cell.at
+  claim result.content == if @column == @last_column { @source.content } else { Content.words }
+
   Term {
     at: @cell.at,
     content: if @straddles() { :words } else { @source.content },
@@ -156,15 +200,66 @@ pub fn Entry.term(self) -> Term {
   }
 }
 
-// The columns have to be in order.
-pub fn Line.terms_in(self, columns: [Int]) -> List<Term> {
-  if columns.is_empty() { return [] }
-  @entries_in(columns[0], columns[columns.size - 1]).filter_map(entry => {
-    if @counts(entry) and entry.is_in_any(columns) { entry.term() } else { none }
-  })
+// The cells that begin on a line and have any part in these columns, each once.
+pub spec fn Line.cells_in(self, columns: [Int]) -> [Entry] {
+  @entries.filter(entry => @has_cell_in(entry, columns))
 }
 
-fn Entry.is_in_any(self, columns: [Int]) -> Bool {
+spec fn Line.has_cell_in(self, entry: Entry, columns: [Int]) -> Bool {
+  entry.cell.at.top == @row and columns.any(column => entry.column <= column <= entry.last_column)
+}
+
+pub fn Line.terms_in(self, columns: ColumnSet) -> List<Term> {
+  claim result == @cells_in(columns).map(entry => entry.term())
+
+  if columns.is_empty() { return [] }
+  (first, last) = (columns[0], columns[columns.size - 1])
+  prove every column in columns { first <= column <= last }
+  proof filter_twice(
+    @entries,
+    entry => first <= entry.last_column and entry.column <= last,
+    entry => @has_cell_in(entry, columns),
+    entry => @has_cell_in(entry, columns),
+  )
+
+  @entries_in(first, last)
+    .filter(entry => @counts(entry) and entry.is_in_any(columns))
+    .map(entry => entry.term())
+}
+
+// Does the same for one column, without making a list for each line of a long table.
+pub fn Line.add_terms_in(self, column: Int, edit terms: List<Term>) {
+  claim terms == old terms + @cells_in([column]).map(entry => entry.term())
+
+  entries = @entries_in(column, column)
+  for at, entry in entries {
+    invariant terms
+      == old terms + entries[..at].filter(each => each.cell.at.top == @row).map(each => each.term())
+
+    if @counts(entry) { terms.push(entry.term()) }
+  }
+
+  proof filter_twice(
+    @entries,
+    entry => column <= entry.last_column and entry.column <= column,
+    entry => entry.cell.at.top == @row,
+    entry => @has_cell_in(entry, [column]),
+  )
+}
+
+proof fn filter_twice(
+  entries: [Entry],
+  first: fn(Entry) -> Bool,
+  second: fn(Entry) -> Bool,
+  both: fn(Entry) -> Bool,
+) {
+  require every entry in entries { both(entry) == (first(entry) and second(entry)) }
+  claim entries.filter(first).filter(second) == entries.filter(both)
+}
+
+fn Entry.is_in_any(self, columns: ColumnSet) -> Bool {
+  claim result == columns.any(column => @column <= column <= @last_column)
+
   columns.get(columns.partition_point(column => column < @column)) is some(next)
     and next <= @last_column
 }

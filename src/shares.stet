@@ -7,6 +7,7 @@ import ./value_units { unit_key_in, units_on }
 
 // `units` are those of the total's line, in the `key_columns` that tell it from the other lines.
 pub data Share { divided_columns: List<Int>, key_columns: List<Int>, units: LineUnits }
+  where key_columns.size == units.size
 
 // Takes a shipment's units in the key columns.
 pub fn Share.has(self, shipment: LineUnits) -> Bool {
@@ -17,6 +18,13 @@ pub fn Share.has(self, shipment: LineUnits) -> Bool {
 }
 
 pub fn Share.has_line(self, shipment: Line, columns: [Column]) -> Bool {
+  // It goes by the unit that the shipment's figure in that column is printed with.
+  claim if @key_columns is [key]
+      and @units is [some(unit)]
+      and shipment.entry_in(key)?.unit is some(its) {
+    result == (its.key == unit)
+  }
+
   @has(@key_columns.map(index => unit_key_in(shipment, columns, index)))
 }
 

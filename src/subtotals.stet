@@ -125,11 +125,13 @@ fn Reader.add_total(
   level: Level = labeled?.label.level else :plain
   if @total_above is some(above) {
     // A ditto among a total's figures repeats the total that's just above it.
-    for edit entry in line.entries {
-      if not @columns[entry.column].holds_labels() {
-        entry = dittos.resolve([entry], above.entries)[0]
+    line.entries = line.entries.map(entry => {
+      if @columns[entry.column].holds_labels() {
+        entry
+      } else {
+        dittos.resolve([entry], above.entries)[0]
       }
-    }
+    })
   }
 
   label = labeled?.entry.source

@@ -23,6 +23,12 @@ pub fn Table.unit_columns(self) -> List<Int> {
     .filter(index => @columns[index].meaning() == :unit_name)
 }
 
+pub spec fn Table.covers_no_total_column(self) -> Bool {
+  every column in @columns {
+    every index in column.total?.covers else [] { @columns.get(index)?.total is none }
+  }
+}
+
 pub fn read_table(block: [Cell]) -> Table? {
   parts = try headings.split_headings(block)
   arranged = grid.arrange(parts.headings, parts.body)

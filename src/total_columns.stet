@@ -1,6 +1,6 @@
 // Picks out the columns that total other columns.
 import ./checks { Term }
-import ./grid { Column, ColumnTotal, Entry, Evidence, Line }
+import ./grid { Column, ColumnSet, ColumnTotal, Entry, Evidence, Line }
 import ./text { key_of }
 import ./total_labels { Level, total_label }
 import ./vocabulary { unit_in_heading }
@@ -20,18 +20,6 @@ pub fn find_total_columns(edit columns: List<Column>, lines: [Line]) {
     if column.role == :rate
         and labels.first_where(label => column.headings.has(label)) is some(label) {
       column.total = ColumnTotal { label, evidence: :label }
-    }
-  }
-
-  leave_out_totals(edit columns)
-}
-
-// A total that comes before its columns is read before it's known which of them are totals too.
-fn leave_out_totals(edit columns: List<Column>) {
-  is_total = columns.map(column => column.total is not none)
-  for edit column in columns {
-    if edit column.total is some(total) {
-      total.choices = total.choices.map(covers => covers.filter(index => not is_total[index]))
     }
   }
 }
@@ -106,7 +94,7 @@ fn choices_among(
   mark: Mark,
   columns: [Column],
   marks: [Mark?],
-) -> List<List<Int>> {
+) -> List<ColumnSet> {
   label = columns[index].headings[mark.depth]
   under_label =
     columns.filter(column => column.headings.has(label)).filter_map(column => mark_of(column))
@@ -127,9 +115,9 @@ fn candidates_among(
   columns: [Column],
   marks: [Mark?],
   has_measure: fn(Column) -> Bool,
-) -> List<List<Int>> {
+) -> List<ColumnSet> {
   parent = columns[index].headings[..mark.depth]
-  var candidates = List<List<Int>>(), covers = List<Int>(), meaning = columns[index].meaning()
+  var candidates = List<ColumnSet>(), covers = List<Int>(), meaning = columns[index].meaning()
   for other in others {
     column = columns[other]
     if column.headings.first_items(mark.depth) != parent { break }

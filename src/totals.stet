@@ -1,8 +1,8 @@
 // Checks each figure of each total against the cells that it covers.
 import ./cell { Cell }
-import ./checks { Check, Term }
+import ./checks { Check, Term, is_check_of }
 import ./classes
-import ./grid { Column, Entry, Evidence, Line, Run, Total, headed_columns }
+import ./grid { Column, Entry, Evidence, Line, Run, Runs, Total, headed_columns }
 import ./shares { Share }
 import ./tables { Table }
 import ./total_labels { Level }
@@ -13,6 +13,29 @@ pub data CheckedTotal { label: Cell?, evidence: Evidence, check: Check? = none }
 // Returns none if the entry isn't one of a total's figures. Where a line of totals crosses a column
 // of them, the figure is checked down its column. `earlier` has the sheet's tables before this one.
 pub fn check_entry(table: Table, earlier: [Table], line: Line, entry: Entry) -> CheckedTotal? {
+  // Each of a total's amounts is checked, and against just the cells that it covers.
+  claim if is_stated_sum(table, line, entry) { result?.check is not none }
+  claim if result?.check is some(check) {
+    is_check_of(check, entry.term(), terms_of(covered_cells(table, earlier, line, entry)))
+  }
+
+  // A total never adds a line of totals, and one across a line never adds a column of them.
+  claim if result?.check is some(check) and line.kind is :total(_) {
+    every term in check.added {
+      is_shipped(term, table) or earlier.any(part => is_shipped(term, part))
+    }
+  }
+
+  claim if result?.check is some(check)
+      and line.kind is :shipment
+      and table.covers_no_total_column() {
+    every term in check.added {
+      line.entries.any(
+        cell => cell.term() == term and table.columns.get(cell.column)?.total is none
+      )
+    }
+  }
+
   column = table.columns[entry.column]
   if entry.straddles() or classes.class_of(line.kind, column, entry) != :total { return none }
 
@@ -46,6 +69,34 @@ pub fn check_entry(table: Table, earlier: [Table], line: Line, entry: Entry) -> 
   }
 }
 
+// Whether it's a figure in a column of amounts, and is on a line of sums or in a column of totals.
+pub spec fn is_stated_sum(table: Table, line: Line, entry: Entry) -> Bool {
+  column = table.columns.get(entry.column) else return false
+  is_amount = column.role == :amount
+    and entry.source.content is :figure(_)
+    and entry.column == entry.last_column
+  is_amount and match line.kind {
+    :total(total) => total.level != :figure and total.label?.at != entry.source.at
+    :shipment => column.total is not none
+    :section | :note => false
+  }
+}
+
+// A figure on a line of totals covers its column, and any other covers part of its own line.
+pub spec fn covered_cells(table: Table, earlier: [Table], line: Line, entry: Entry) -> [Entry] {
+  :total(total) =
+    line.kind else return line.cells_in(table.columns.get(entry.column)?.total?.covers else [])
+
+  share = line.share_in(entry.column)
+  own = cells_down(table, total.covers, entry.column, share, table.lines.size)
+  if not total.continued_columns.has(entry.column) { return own }
+  cells_of_parts(table, earlier_parts(table, earlier, total.level), entry.column, share) + own
+}
+
+spec fn is_shipped(term: Term, table: Table) -> Bool {
+  table.lines.any(line => line.kind is :shipment and line.entries.any(cell => cell.term() == term))
+}
+
 // A column such as 4月 is taken for labels if it's mostly words, but its figures may have a total.
 fn may_be_sum(column: Column, total: Total, entry: Entry) -> Bool {
   column.may_hold_amounts()
@@ -66,7 +117,7 @@ fn is_sum_of_labels(entry: Entry, check: Check) -> Bool {
 fn check_down(table: Table, earlier: [Table], line: Line, entry: Entry) -> Check {
   total = line.total() else panic("the line is a total")
   share = line.share_in(entry.column)
-  var terms = earlier_terms(table, earlier, total.level, entry.column, share)
+  var terms = terms_of_parts(table, earlier_parts(table, earlier, total.level), entry.column, share)
   terms.append(terms_down(table, total.covers, entry.column, share))
   checks.check(entry.term(), terms)
 }
@@ -98,26 +149,40 @@ fn count_agreeing(table: Table, earlier: [Table], lines: [Line], column: Int) ->
   })
 }
 
-fn earlier_terms(
-  table: Table,
-  earlier: [Table],
-  level: Level,
-  column: Int,
-  share: Share?,
-) -> List<Term> {
-  earlier_parts(table, earlier, level).flat_map(part => {
-    in_part = share.map(own => Share {
-      ..own,
-      key_columns: own.key_columns.map(key => same_column(table, part, key)),
-    })
+// A total covers every shipment in the earlier parts of its table.
+spec fn cells_of_parts(table: Table, parts: [Table], column: Int, share: Share?) -> [Entry] {
+  claim every cell in result { parts.any(part => is_shipped(cell.term(), part)) }
 
-    terms_down(
-      part,
-      [Run { start: 0, end: part.lines.size }],
-      same_column(table, part, column),
-      in_part,
+  part = parts.last() else return []
+  all = [Run { start: 0, end: part.lines.size }]
+  cells_of_parts(table, parts[..parts.size - 1], column, share) + cells_down(
+    part,
+    all,
+    same_column(table, part, column),
+    same_share(table, part, share),
+    part.lines.size,
+  )
+}
+
+fn terms_of_parts(table: Table, parts: [Table], column: Int, share: Share?) -> List<Term> {
+  claim result == terms_of(cells_of_parts(table, parts, column, share))
+
+  var terms = List<Term>()
+  for at, part in parts {
+    invariant terms == terms_of(cells_of_parts(table, parts[..at], column, share))
+
+    all: Runs = [Run { start: 0, end: part.lines.size }]
+    terms.append(
+      terms_down(part, all, same_column(table, part, column), same_share(table, part, share))
     )
-  })
+  }
+
+  terms
+}
+
+fn same_share(table: Table, part: Table, share: Share?) -> Share? {
+  own = try share
+  Share { ..own, key_columns: own.key_columns.map(key => same_column(table, part, key)) }
 }
 
 // Returns the index that one of a table's columns has in another part of it.
@@ -128,6 +193,8 @@ fn same_column(table: Table, part: Table, column: Int) -> Int {
 
 // Returns the tables just before this one that have its headings, and no such total of their own.
 fn earlier_parts(table: Table, earlier: [Table], level: Level) -> [Table] {
+  claim result.size <= earlier.size and identical(result, earlier[earlier.size - result.size..])
+
   rank = max(level.rank, Level.total.rank)
   last_other = earlier.find_last_where(part => {
     heading_keys(part) != heading_keys(table)
@@ -143,16 +210,71 @@ fn heading_keys(table: Table) -> List<List<Text>> {
   headed_columns(table.columns).map(index => table.columns[index].keys_without_units())
 }
 
-fn terms_down(table: Table, runs: [Run], column: Int, share: Share?) -> List<Term> {
-  var terms = List<Term>()
-  for run in runs {
-    for line in table.lines[run.start..run.end] {
-      if line.kind is not :shipment or share?.has_line(line, table.columns) == false { continue }
-      for entry in line.entries_in(column, column) {
-        if line.counts(entry) { terms.push(entry.term()) }
-      }
+// The cells in a column, on the shipments before line `end` that are in any of the runs and in the
+// share. It goes through the lines once, so it has no cell twice.
+spec fn cells_down(table: Table, runs: [Run], column: Int, share: Share?, end: Int) -> [Entry] {
+  claim every cell in result { is_shipped(cell.term(), table) }
+
+  if end <= 0 or end > table.lines.size { return [] }
+  cells_down(table, runs, column, share, end - 1)
+    + if is_in_runs(end - 1, runs) {
+      shipped_cells(table, table.lines[end - 1], column, share)
+    } else {
+      []
     }
+}
+
+spec fn is_in_runs(index: Int, runs: [Run]) -> Bool {
+  runs.any(run => run.start <= index < run.end)
+}
+
+spec fn shipped_cells(table: Table, line: Line, column: Int, share: Share?) -> [Entry] {
+  if line.kind is not :shipment { return [] }
+  if share is some(own) and not own.has_line(line, table.columns) { return [] }
+  line.cells_in([column])
+}
+
+pub spec fn terms_of(cells: [Entry]) -> [Term] { cells.map(entry => entry.term()) }
+
+fn terms_down(table: Table, runs: Runs, column: Int, share: Share?) -> List<Term> {
+  claim result == terms_of(cells_down(table, runs, column, share, table.lines.size))
+
+  prove every j in 0..runs.size {
+    every i in 0..j { runs[i].end <= runs[j].start }
+  }
+
+  var terms = List<Term>()
+  spec var done = 0
+  for at, run in runs {
+    invariant done == if at == 0 { 0 } else { runs[at - 1].end }
+    invariant done <= table.lines.size
+      and terms == terms_of(cells_down(table, runs, column, share, done))
+
+    lines = table.lines[run.start..run.end]
+    prove every end in done..=run.start {
+      terms == terms_of(cells_down(table, runs, column, share, end))
+    }
+
+    for offset, line in lines {
+      invariant terms == terms_of(cells_down(table, runs, column, share, run.start + offset))
+
+      prove is_in_runs(run.start + offset, runs)
+      add_terms(edit terms, table, line, column, share)
+    }
+
+    spec done = run.end
+  }
+
+  prove every end in done..=table.lines.size {
+    terms == terms_of(cells_down(table, runs, column, share, end))
   }
 
   terms
+}
+
+fn add_terms(edit terms: List<Term>, table: Table, line: Line, column: Int, share: Share?) {
+  claim terms == old terms + terms_of(shipped_cells(table, line, column, share))
+
+  if line.kind is not :shipment or share?.has_line(line, table.columns) == false { return }
+  line.add_terms_in(column, edit terms)
 }
