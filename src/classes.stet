@@ -128,12 +128,23 @@ pub fn class_of(kind: LineKind, column: Column, entry: Entry) -> Class {
   // Only a shipment has data, and none of it is in a column of totals.
   claim if result is :data { kind is :shipment and column.total is none }
 
+  // Every other cell of a shipment is data if it has a value and a heading of its own.
+  claim (result is :data) == is_value(kind, column, entry)
+
   match kind {
     :shipment => class_in_shipment(column, entry)
     :total(_) => class_in_total(column, entry)
     :section => :heading
     :note => :note
   }
+}
+
+pub spec fn is_value(kind: LineKind, column: Column, entry: Entry) -> Bool {
+  kind is :shipment
+    and column.total is none
+    and column.role is not :row_heading | :unheaded
+    and entry.source.content is not :ditto
+    and entry.column == entry.last_column
 }
 
 fn class_in_shipment(column: Column, entry: Entry) -> Class {

@@ -1,16 +1,19 @@
 // The output: flat lists of records, each of which suits one database table.
+part report_rules
+
 import csv
 import json { Json }
 import ./amount { prints }
 import ./area { Area, list_areas }
 import ./captions
 import ./cell { Cell, bounds_of, read_cell }
-import ./classes { Verdict }
+import ./classes { Reading, Verdict, is_value }
 import ./content { is_written }
 import ./export { Sheet }
 import ./grid { Column, Entry, Evidence, Line }
 import ./tables { Table }
 import ./totals { CheckedTotal }
+import ./units { unit_key }
 
 // One value of a shipment. A blank has no row. `number` is text so that no reader rounds it.
 pub data Row {
@@ -83,17 +86,21 @@ pub fn by_shipment(rows: [Row]) -> List<[Row]> {
 }
 
 pub fn convert(sheets: [Sheet]) -> Report {
-  var report = Report {}
-  for sheet in sheets {
-    reading = classes.classify(sheet.cells.map(cell => read_cell(cell)))
-    for index, table in reading.tables {
-      report.add_table(sheet.name, table, reading.tables[..index])
-    }
+  // There's one row for each value of each shipment, in order, and for nothing else.
+  claim are_rows_for(result.rows, places_in_sheets(sheets))
 
-    for verdict in reading.verdicts { report.add_verdict(sheet.name, verdict) }
+  var report = Report {}
+  for at, sheet in sheets {
+    invariant are_rows_for(report.rows, places_in_sheets(sheets[..at]))
+
+    report.add_sheet(sheet.name, read_sheet(sheet))
   }
 
   report
+}
+
+fn read_sheet(sheet: Sheet) -> Reading {
+  classes.classify(sheet.cells.map(cell => read_cell(cell)))
 }
 
 // Says what a person should look at before the rows are trusted.
@@ -122,17 +129,44 @@ fn TotalRow.problem(self) -> Text? {
 }
 
 // A table, with what's been worked out once for all of its rows.
-data Source { sheet: Str, table: read Table, title: Text?, headings: List<Text> }
+data Source { sheet: Str, earlier: [Table], table: read Table, title: Text?, headings: List<Text> }
+
+fn Report.add_sheet(edit self, sheet: Str, reading: Reading) {
+  claim (old @rows).is_prefix_of(@rows)
+  claim are_rows_for(@rows[old @rows.size..], places_in_tables(sheet, reading.tables))
+
+  for index, table in reading.tables {
+    invariant (old @rows).is_prefix_of(@rows)
+    invariant are_rows_for(
+      @rows[old @rows.size..],
+      places_in_tables(sheet, reading.tables[..index]),
+    )
+
+    @add_table(sheet, table, reading.tables[..index])
+  }
+
+  for verdict in reading.verdicts { @add_verdict(sheet, verdict) }
+}
 
 fn Report.add_table(edit self, sheet: Str, table: Table, earlier: [Table]) {
+  claim (old @rows).is_prefix_of(@rows)
+  claim are_rows_for(@rows[old @rows.size..], places_in_lines(sheet, earlier, table, table.lines))
+
   source = Source {
     sheet,
+    earlier,
     table,
     title: captions.title_of(table.at, table.captions)?.text,
     headings: heading_names(table.columns),
   }
 
-  for line in table.lines {
+  for at, line in table.lines {
+    invariant (old @rows).is_prefix_of(@rows)
+    invariant are_rows_for(
+      @rows[old @rows.size..],
+      places_in_lines(sheet, earlier, table, table.lines[..at]),
+    )
+
     @rows.append(source.rows_in(line))
     for entry in line.entries {
       if totals.check_entry(table, earlier, line, entry) is some(total) {
@@ -183,8 +217,12 @@ fn Source.rows_in(self, line: Line) -> List<Row> {
     )
   }
 
+  claim are_rows_for(result, line.entries.map(each => @place(line, each)))
+
   var rows = List<Row>(), labels = line.sections
-  for entry in line.entries {
+  for at, entry in line.entries {
+    invariant are_rows_for(rows, line.entries[..at].map(each => @place(line, each)))
+
     column = @table.columns[entry.column]
     class = classes.class_of(line.kind, column, entry)
     if class == :data { rows.push(@row(line, entry, path_of(labels))) }
@@ -203,6 +241,8 @@ fn Source.row(self, line: Line, entry: Entry, take row_headings: Text) -> Row {
   } else {
     is_number_of(result.number, entry.source)
   }
+
+  claim is_row_for(result, @place(line, entry))
 
   column = @table.columns[entry.column]
   is_code = column.role == :code
@@ -268,14 +308,6 @@ fn heading_names(columns: [Column]) -> List<Text> {
   }
 
   names
-}
-
-// A figure's number is printed, and has exactly the value that's in its text. Nothing else has one.
-spec fn is_number_of(number: Text?, cell: Cell) -> Bool {
-  :figure(figure) = cell.content else return number is none
-  number is some(printed)
-    and prints(printed, figure.amount.units)
-    and is_written(cell.text, figure.amount.units)
 }
 
 fn number_in(cell: Cell) -> Text? {

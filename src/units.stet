@@ -4,7 +4,9 @@ import ./text { key_of }
 
 // `text` is how the unit is printed, `key` is how it's compared, and `at` is the cell that states
 // it.
-pub data UnitFacts { text: Text, key: Text, at: Area }
+pub type UnitFacts { pub readonly text: Text, pub readonly key: Text, pub readonly at: Area }
+  // A unit is compared by the key of the very spelling that's printed.
+  claim @key == unit_key(@text)
 
 // The unit in a heading or a note is shared by many figures.
 pub type Unit = Frozen<UnitFacts>

@@ -1,0 +1,65 @@
+// What the report has to say of the tables that were found. Only claims use these.
+part of report
+
+// An entry, with all that it's a part of. `earlier` has the sheet's tables before its own.
+spec data Place { sheet: Text, earlier: List<Table>, table: Table, line: Line, entry: Entry }
+
+spec fn places_in_sheets(sheets: [Sheet]) -> [Place] {
+  last = sheets.last() else return []
+  places_in_sheets(sheets[..sheets.size - 1]) + places_in_tables(last.name, read_sheet(last).tables)
+}
+
+spec fn places_in_tables(sheet: Str, tables: [Table]) -> [Place] {
+  last = tables.last() else return []
+  earlier = tables[..tables.size - 1]
+  places_in_tables(sheet, earlier) + places_in_lines(sheet, earlier, last, last.lines)
+}
+
+spec fn places_in_lines(sheet: Str, earlier: [Table], table: Table, lines: [Line]) -> [Place] {
+  lines.flat_map(line => line.entries.map(entry => Place { sheet, earlier, table, line, entry }))
+}
+
+spec fn Place.is_value(self) -> Bool {
+  @table.columns.get(@entry.column) is some(column) and is_value(@line.kind, column, @entry)
+}
+
+// The rows are for just those of the places that hold a shipment's value, one for each.
+spec fn are_rows_for(rows: [Row], places: [Place]) -> Bool {
+  values = places.filter(place => place.is_value())
+  rows.size == values.size and every i in 0..rows.size { is_row_for(rows[i], values[i]) }
+}
+
+// The row has the entry's addresses and text. Unless it's a code, it has its exact number, and the
+// unit by which any total adds it or leaves it out.
+spec fn is_row_for(row: Row, place: Place) -> Bool {
+  opaque
+  entry = place.entry
+  column = place.table.columns.get(entry.column) else return false
+  (row.sheet, row.table, row.shipment.top) == (place.sheet, place.table.at, place.line.row)
+    and (row.cell, row.source, row.text) == (entry.cell.at, entry.source.at, entry.source.text)
+    and if column.role == :code {
+      row.number is none and row.unit is none
+    } else {
+      is_number_of(row.number, entry.source) and is_unit_of(row.unit, entry)
+    }
+}
+
+spec fn is_unit_of(unit: Text?, entry: Entry) -> Bool {
+  if unit is some(printed) {
+    entry.term().unit == unit_key(printed)
+  } else {
+    entry.term().unit is none
+  }
+}
+
+// A figure's number is printed, and has exactly the value that's in its text. Nothing else has one.
+spec fn is_number_of(number: Text?, cell: Cell) -> Bool {
+  :figure(figure) = cell.content else return number is none
+  number is some(printed)
+    and prints(printed, figure.amount.units)
+    and is_written(cell.text, figure.amount.units)
+}
+
+spec fn Source.place(self, line: Line, entry: Entry) -> Place {
+  Place { sheet: @sheet, earlier: @earlier, table: @table, line, entry }
+}
