@@ -46,9 +46,20 @@ pub fn Area.joined(self, other: Area) -> Area {
 }
 
 // Lists areas as a formula would, with neighbors joined into ranges, as in C2:C4 C6.
-pub fn list_areas(areas: [Area]) -> Text {
+pub fn list_areas(areas: [Area]) -> Text { join_neighbors(areas).map(range => "{range}").join(" ") }
+
+fn join_neighbors(areas: [Area]) -> List<Area> {
+  // Joining neither adds a cell to the list nor drops one.
+  claim every cell: (RowNumber, ColumnNumber) {
+    times_listed(cell, result) == times_listed(cell, areas)
+  }
+
   var ranges = List<Area>()
-  for area in areas {
+  for at, area in areas {
+    invariant every cell: (RowNumber, ColumnNumber) {
+      times_listed(cell, ranges) == times_listed(cell, areas[..at])
+    }
+
     if edit ranges.last() is some(last) and last.is_continued_by(area) {
       last = last.joined(area)
     } else {
@@ -56,7 +67,11 @@ pub fn list_areas(areas: [Area]) -> Text {
     }
   }
 
-  ranges.map(range => "{range}").join(" ")
+  ranges
+}
+
+spec fn times_listed(cell: (Int, Int), areas: [Area]) -> Int {
+  areas.count(area => area.top <= cell.0 <= area.bottom and area.left <= cell.1 <= area.right)
 }
 
 fn Area.is_continued_by(self, next: Area) -> Bool {

@@ -3,16 +3,17 @@ part report_rules
 
 import csv
 import json { Json }
-import ./amount { prints }
+import ./amount { Amount, prints }
 import ./area { Area, list_areas }
 import ./captions
 import ./cell { Cell, bounds_of, read_cell }
+import ./checks { Check, Term, is_check_of }
 import ./classes { Reading, Verdict, is_value }
 import ./content { is_written }
 import ./export { Sheet }
 import ./grid { Column, Entry, Evidence, Line }
 import ./tables { Table }
-import ./totals { CheckedTotal }
+import ./totals { CheckedTotal, covered_cells, is_stated_sum, terms_of }
 import ./units { unit_key }
 
 // One value of a shipment. A blank has no row. `number` is text so that no reader rounds it.
@@ -89,9 +90,13 @@ pub fn convert(sheets: [Sheet]) -> Report {
   // There's one row for each value of each shipment, in order, and for nothing else.
   claim are_rows_for(result.rows, places_in_sheets(sheets))
 
+  // Each figure of a total is listed once, with its exact check against the cells that it covers.
+  claim are_totals_for(result.totals, places_in_sheets(sheets))
+
   var report = Report {}
   for at, sheet in sheets {
     invariant are_rows_for(report.rows, places_in_sheets(sheets[..at]))
+    invariant are_totals_for(report.totals, places_in_sheets(sheets[..at]))
 
     report.add_sheet(sheet.name, read_sheet(sheet))
   }
@@ -132,13 +137,18 @@ fn TotalRow.problem(self) -> Text? {
 data Source { sheet: Str, earlier: [Table], table: read Table, title: Text?, headings: List<Text> }
 
 fn Report.add_sheet(edit self, sheet: Str, reading: Reading) {
-  claim (old @rows).is_prefix_of(@rows)
+  claim (old @rows).is_prefix_of(@rows) and (old @totals).is_prefix_of(@totals)
   claim are_rows_for(@rows[old @rows.size..], places_in_tables(sheet, reading.tables))
+  claim are_totals_for(@totals[old @totals.size..], places_in_tables(sheet, reading.tables))
 
   for index, table in reading.tables {
-    invariant (old @rows).is_prefix_of(@rows)
+    invariant (old @rows).is_prefix_of(@rows) and (old @totals).is_prefix_of(@totals)
     invariant are_rows_for(
       @rows[old @rows.size..],
+      places_in_tables(sheet, reading.tables[..index]),
+    )
+    invariant are_totals_for(
+      @totals[old @totals.size..],
       places_in_tables(sheet, reading.tables[..index]),
     )
 
@@ -149,8 +159,12 @@ fn Report.add_sheet(edit self, sheet: Str, reading: Reading) {
 }
 
 fn Report.add_table(edit self, sheet: Str, table: Table, earlier: [Table]) {
-  claim (old @rows).is_prefix_of(@rows)
+  claim (old @rows).is_prefix_of(@rows) and (old @totals).is_prefix_of(@totals)
   claim are_rows_for(@rows[old @rows.size..], places_in_lines(sheet, earlier, table, table.lines))
+  claim are_totals_for(
+    @totals[old @totals.size..],
+    places_in_lines(sheet, earlier, table, table.lines),
+  )
 
   source = Source {
     sheet,
@@ -161,18 +175,18 @@ fn Report.add_table(edit self, sheet: Str, table: Table, earlier: [Table]) {
   }
 
   for at, line in table.lines {
-    invariant (old @rows).is_prefix_of(@rows)
+    invariant (old @rows).is_prefix_of(@rows) and (old @totals).is_prefix_of(@totals)
     invariant are_rows_for(
       @rows[old @rows.size..],
       places_in_lines(sheet, earlier, table, table.lines[..at]),
     )
+    invariant are_totals_for(
+      @totals[old @totals.size..],
+      places_in_lines(sheet, earlier, table, table.lines[..at]),
+    )
 
     @rows.append(source.rows_in(line))
-    for entry in line.entries {
-      if totals.check_entry(table, earlier, line, entry) is some(total) {
-        @totals.push(source.total_row(entry, total))
-      }
-    }
+    @totals.append(source.totals_in(line))
   }
 }
 
@@ -265,7 +279,32 @@ fn Source.row(self, line: Line, entry: Entry, take row_headings: Text) -> Row {
   }
 }
 
+fn Source.totals_in(self, line: Line) -> List<TotalRow> {
+  claim are_totals_for(result, line.entries.map(each => @place(line, each)))
+
+  var rows = List<TotalRow>()
+  for at, entry in line.entries {
+    invariant are_totals_for(rows, line.entries[..at].map(each => @place(line, each)))
+
+    if totals.check_entry(@table, @earlier, line, entry) is some(total) {
+      row = @total_row(entry, total)
+      prove is_total_for(row, @place(line, entry))
+      rows.push(row)
+    }
+  }
+
+  rows
+}
+
 fn Source.total_row(self, entry: Entry, total: CheckedTotal) -> TotalRow {
+  claim (result.sheet, result.cell, result.text) == (@sheet, entry.cell.at, entry.source.text)
+  claim is_number_of(result.number, entry.source) and is_unit_of(result.unit, entry)
+  claim if total.check is some(check) {
+    tells_of(result, check)
+  } else {
+    result.status == :not_a_sum
+  }
+
   (status, sum, difference): (Status, Text?, Text?) = match total.check?.outcome {
     some(:agrees(sum)) => (:agrees, "{sum}", "0")
     some(:mismatch(sum, difference)) => (:mismatch, "{sum}", "{difference}")
@@ -287,10 +326,12 @@ fn Source.total_row(self, entry: Entry, total: CheckedTotal) -> TotalRow {
     status,
     sum,
     difference,
-    added: list_areas((total.check?.added else []).map(term => term.at)),
-    left_out: list_areas((total.check?.left_out else []).map(term => term.at)),
+    added: addresses_of(total.check?.added else []),
+    left_out: addresses_of(total.check?.left_out else []),
   }
 }
+
+fn addresses_of(terms: [Term]) -> Text { list_areas(terms.map(term => term.at)) }
 
 // Columns with the same headings are numbered, so that a shipment has one value for each name.
 fn heading_names(columns: [Column]) -> List<Text> {

@@ -44,6 +44,55 @@ spec fn is_row_for(row: Row, place: Place) -> Bool {
     }
 }
 
+spec fn Place.is_stated_sum(self) -> Bool { is_stated_sum(@table, @line, @entry) }
+
+spec fn Place.checked(self) -> CheckedTotal? {
+  if @earlier.size > Size.max_items() { return none }  // No real list is that long.
+  totals.check_entry(@table, @earlier, @line, @entry)
+}
+
+// Every sum has a record. So may a total's other cells, such as its words and its unit prices.
+spec fn are_totals_for(rows: [TotalRow], places: [Place]) -> Bool {
+  figures = places.filter(place => place.is_stated_sum() or place.checked() is not none)
+  rows.size == figures.size and every i in 0..rows.size { is_total_for(rows[i], figures[i]) }
+}
+
+// A total's figure is never a shipment's value too. It's checked in the unit that it's printed
+// with.
+spec fn is_total_for(row: TotalRow, place: Place) -> Bool {
+  opaque
+  entry = place.entry
+  not place.is_value()
+    and (row.sheet, row.cell, row.text) == (place.sheet, entry.cell.at, entry.source.text)
+    and is_number_of(row.number, entry.source)
+    and is_unit_of(row.unit, entry)
+    and if place.checked()?.check is some(check) {
+      covered = covered_cells(place.table, place.earlier, place.line, entry)
+      is_check_of(check, entry.term(), terms_of(covered)) and tells_of(row, check)
+    } else {
+      row.status == :not_a_sum and not place.is_stated_sum()
+    }
+}
+
+spec fn tells_of(row: TotalRow, check: Check) -> Bool {
+  row.added == addresses_of(check.added)
+    and row.left_out == addresses_of(check.left_out)
+    and match check.outcome {
+      :agrees(sum) => row.status == :agrees and is_printed(row.sum, sum) and row.difference == "0"
+      :mismatch(sum, difference) => row.status == :mismatch
+        and is_printed(row.sum, sum)
+        and is_printed(row.difference, difference)
+      :unreadable(sum) =>
+        row.status == :unreadable and is_printed(row.sum, sum) and row.difference is none
+      :nothing_to_add =>
+        row.status == :nothing_to_add and row.sum is none and row.difference is none
+    }
+}
+
+spec fn is_printed(text: Text?, amount: Amount) -> Bool {
+  text is some(printed) and prints(printed, amount.units)
+}
+
 spec fn is_unit_of(unit: Text?, entry: Entry) -> Bool {
   if unit is some(printed) {
     entry.term().unit == unit_key(printed)
@@ -55,9 +104,7 @@ spec fn is_unit_of(unit: Text?, entry: Entry) -> Bool {
 // A figure's number is printed, and has exactly the value that's in its text. Nothing else has one.
 spec fn is_number_of(number: Text?, cell: Cell) -> Bool {
   :figure(figure) = cell.content else return number is none
-  number is some(printed)
-    and prints(printed, figure.amount.units)
-    and is_written(cell.text, figure.amount.units)
+  is_printed(number, figure.amount) and is_written(cell.text, figure.amount.units)
 }
 
 spec fn Source.place(self, line: Line, entry: Entry) -> Place {
