@@ -23,22 +23,48 @@ fn read_sheets(file: cli.FileOrDash?) -> List<export.Sheet> {
 }
 
 fn report_error(exit_code: u8, message: Str) -> u8 {
+  claim io.report(exit_code, "plainrows: {system.unquoted_line(message)}") called
+
   io.report(exit_code, "plainrows: {system.unquoted_line(message)}")
 }
 
-fn main() -> u8 {
-  options = cli.read<Options>("plainrows") catch e { return cli.report(e) }
-  sheets = read_sheets(options.file) catch e { return report_error(2, "{e}") }
-  converted = report.convert(sheets)
-  text = if options.csv is some(part) {
-    output.to_csv(converted, part)
-  } else {
-    output.to_json(converted)
+// Returns the exit code.
+fn print_report(converted: report.Report, part: output.Part?) -> u8 {
+  // The report is printed once, and the exit code is 3 just when that fails.
+  claim io.write_stdout.calls.size == 1
+  claim before io.write_stdout(text) { text == output.render(converted, part) }
+  claim (result == 3) == not io.write_stdout returned _
+
+  // Otherwise each problem goes to standard error, and the exit code is 0 just when there are none.
+  claim if result != 3 {
+    result == (if converted.problems().is_empty() { 0 } else { 1 })
+      and every problem in converted.problems() { report_error(message: problem) called }
   }
 
-  io.write_stdout(text) catch e { return report_error(3, "the output is incomplete: {e}") }
+  io.write_stdout(output.render(converted, part)) catch e {
+    return report_error(3, "the output is incomplete: {e}")
+  }
 
   problems = converted.problems()
   for problem in problems { _ = report_error(1, problem) }
   if problems.is_empty() { 0 } else { 1 }
+}
+
+fn main() -> u8 {
+  // Once the sheets are read, it's their report that's printed, and that decides the exit code.
+  claim before report.convert(sheets) {
+    last read_sheets returned found and identical(found, sheets)
+  }
+
+  claim before print_report(printed, _) {
+    last report.convert returned converted and identical(converted, printed)
+  }
+
+  claim after read_sheets(_) returned _ { print_report called }
+  claim every print_report(_, _) returned exit_code { result == exit_code }
+  claim never uses Stdout except [print_report, cli.read, cli.report]
+
+  options = cli.read<Options>("plainrows") catch e { return cli.report(e) }
+  sheets = read_sheets(options.file) catch e { return report_error(2, "{e}") }
+  print_report(report.convert(sheets), options.csv)
 }

@@ -2,7 +2,7 @@
 import json
 import server/scenarios { CommandResult, run_command }
 import ./drawing { draw }
-import ./export { Export }
+import ./export { Export, Sheet }
 
 fn with_tool(scene: fn()) { scenarios.run(main, autostart: false, scene) }
 
@@ -52,6 +52,27 @@ test "a mismatch is reported whichever list is printed" with scenarios {
       }
 
     expect run_command("--csv everything").exit_code == 2
+  })
+}
+
+test "each problem on each sheet has its own line, and a clean sheet doesn't hide them"
+    with scenarios {
+  with_tool(() => {
+    sheets: List<Sheet> = [
+      Sheet { ..draw("品名 | 陸 | 海\n鋼材 | 10 | 4\n合計 | 12 | 3"), name: "4月" },
+      Sheet { ..draw("品名 | 陸 | 海\n鋼材 | 7 | \"\n照度計 | 2\n合計 | 8"), name: "5月" },
+      Sheet { ..draw("品名 | 陸 | 海\n銅線 | 5 | 1\n合計 | 5 | 1"), name: "6月" },
+    ]
+
+    result = run_command(each("", "--csv notes"), input: json.encode(Export { sheets }))
+    expect result.exit_code == 1
+    expect result.stderr.lines() == [
+      "plainrows: 4月!B3: the total is 12, but the sum of B2 is 10, a difference of 2",
+      "plainrows: 4月!C3: the total is 3, but the sum of C2 is 4, a difference of -1",
+      "plainrows: 5月!B4: the total is 8, but the sum of B2:B3 is 9, a difference of -1",
+      "plainrows: 5月!A3:C3: kept as a shipment, but it may be a total: its label ends in 計",
+      "plainrows: 5月!C2: couldn't place \u{3003}: it's a ditto mark with no value above it",
+    ]
   })
 }
 

@@ -6,7 +6,12 @@ import ./report { Report, Row, by_shipment }
 // `shipments` has the same values as `rows`, with a column for each heading.
 pub type Part = rows | shipments | totals | notes | unplaced | cells
 
-pub fn to_json(report: Report) -> Text { json.pretty(json.encode(report)) + "\n" }
+// Gives one list as CSV, or with none, everything as JSON.
+pub fn render(report: Report, part: Part?) -> Text {
+  if part is some(list) { to_csv(report, list) } else { to_json(report) }
+}
+
+fn to_json(report: Report) -> Text { json.pretty(json.encode(report)) + "\n" }
 
 pub fn to_csv(report: Report, part: Part) -> Text {
   match part {

@@ -110,6 +110,19 @@ fn read_sheet(sheet: Sheet) -> Reading {
 
 // Says what a person should look at before the rows are trusted.
 pub fn Report.problems(self) -> List<Text> {
+  // Every mismatch is told, with the cells that were added and the difference.
+  claim every total in @totals {
+    if total.status == :mismatch and total.sum is not none {
+      result.any(problem => tells_mismatch(problem, total))
+    }
+  }
+
+  // It's empty just when no total, shipment or cell needs a look.
+  claim result.is_empty()
+    == (@totals.all(total => not total.needs_a_look())
+      and by_shipment(@rows).all(rows => rows.first()?.doubt is none)
+      and @unplaced.is_empty())
+
   doubts = by_shipment(@rows).filter_map(rows => {
     "{rows[0].sheet}!{rows[0].shipment}: kept as a shipment, but it may be a total: {try rows[0].doubt}"
   })
@@ -120,6 +133,11 @@ pub fn Report.problems(self) -> List<Text> {
 }
 
 fn TotalRow.problem(self) -> Text? {
+  claim (result is not none) == @needs_a_look()
+  claim if @status == :mismatch and @sum is not none {
+    result is some(problem) and tells_mismatch(problem, self)
+  }
+
   finding = match (@sum, @difference) {
     _ if @status is :agrees | :not_a_sum => return none
     (some(sum), some(difference)) => "the sum of {@added} is {sum}, a difference of {difference}"

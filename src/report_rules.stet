@@ -93,6 +93,20 @@ spec fn is_printed(text: Text?, amount: Amount) -> Bool {
   text is some(printed) and prints(printed, amount.units)
 }
 
+spec fn tells_mismatch(problem: Text, total: TotalRow) -> Bool {
+  if total.sum is some(sum) and total.difference is some(difference) {
+    problem.starts_with(
+      "{total.sheet}!{total.cell}: the total is {total.text}, but the sum of {total.added} is {sum}, a difference of {difference}"
+    )
+  }
+}
+
+// A total with nothing to add is in order only if it's 0 or isn't a number.
+spec fn TotalRow.needs_a_look(self) -> Bool {
+  @status is not :agrees | :not_a_sum
+    and (@sum is not none or (@number is some(number) and number != "0"))
+}
+
 spec fn is_unit_of(unit: Text?, entry: Entry) -> Bool {
   if unit is some(printed) {
     entry.term().unit == unit_key(printed)

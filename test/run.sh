@@ -42,6 +42,12 @@ echo 'plainrows: 4月!C9: the total is 790, but the sum of C7:C8 is 780, a diffe
 expect_exit 1 "$PROGRAM" < "$example"
 expect_text out '"difference": "10"'
 
+# Lost output has its own exit code, even if there's a mismatch too.
+if [ -c /dev/full ]; then
+  expect_exit 3 sh -c '"$PROGRAM" "$0" > /dev/full' "$example"
+  expect_text err 'the output is incomplete'
+fi
+
 head -c 500 "$example" > truncated
 expect_exit 2 "$PROGRAM" truncated
 test ! -s out
