@@ -31,10 +31,15 @@ pub fn classify(cells: [Cell]) -> Reading {
 
   claim every table in result.tables { table.covers_no_total_column() }
 
+  // Each cell of each table is in the column that has just the headings that are over it.
+  claim every table in result.tables { table.is_under_headings() }
+
   layout = blocks.find_blocks(cells)
   var found = List<Table>(), verdicts = layout.loose.map(cell => loose_verdict(cell))
   var first_verdicts = List<Size>()
   for block in layout.blocks {
+    invariant every table in found { table.is_under_headings() }
+
     if tables.read_table(block) is some(table) {
       first_verdicts.push(verdicts.size)
       verdicts.append(verdicts_in(table))
@@ -46,6 +51,7 @@ pub fn classify(cells: [Cell]) -> Reading {
 
   attach_notes(edit verdicts, edit found)
   for index in 0..found.size {
+    invariant every table in found { table.is_under_headings() }
     invariant every table in found[..index] { table.covers_no_total_column() }
 
     edit table = found[index]
@@ -69,6 +75,10 @@ pub fn classify(cells: [Cell]) -> Reading {
 }
 
 fn attach_notes(edit verdicts: List<Verdict>, edit found: List<Table>) {
+  claim if every table in old found { table.is_under_headings() } {
+    every table in found { table.is_under_headings() }
+  }
+
   areas = found.map(table => table.at)
   for edit verdict in verdicts {
     if verdict.class != :note { continue }

@@ -11,6 +11,7 @@ import ./value_units { units_on }
 
 // `earlier` has the sheet's tables before this one.
 pub fn find_covers(edit table: Table, earlier: [Table]) {
+  claim if (old table).is_under_headings() { table.is_under_headings() }
   claim table.covers_no_total_column()
 
   // A total that comes before its columns was read before it was known which are totals too.
@@ -73,6 +74,8 @@ fn single_totals(lines: [Line]) -> List<Run> {
 
 // Returns the set of lines that each total takes.
 fn cover_in_units(edit table: Table) -> List<Run> {
+  claim grid.all_same_places(table.lines, old table.lines)
+
   var history = History(table.unit_columns()), sets = List<Run>()
   for index in 0..table.lines.size {
     line = table.lines[index]
@@ -107,6 +110,8 @@ fn total_at(start: Size, table: Table, history: History) -> TotalLines {
 }
 
 fn continue_into_earlier_parts(edit table: Table, earlier: [Table], set: Run) {
+  claim grid.all_same_places(table.lines, old table.lines)
+
   by_line = table.lines[set.start..set.end]
     .chunks_by(line => line.total()?.covers else [])
     .flat_map(lines => List.filled(lines.size, totals.continued_columns(table, earlier, lines)))
@@ -120,6 +125,8 @@ fn continue_into_earlier_parts(edit table: Table, earlier: [Table], set: Run) {
 // Some tables print a total above its rows. A level of total that comes before the first shipment
 // is read that way throughout.
 fn point_leading_totals_down(edit lines: List<Line>, sets: [Run]) {
+  claim grid.all_same_places(lines, old lines)
+
   first_shipment = lines.find_where(line => line.kind is :shipment) else return
   leading = lines[..first_shipment].filter_map(line => line.total()?.level)
   for set in sets {

@@ -7,7 +7,9 @@ pub fn resolve(entries: [Entry], above: [Entry]) -> List<Entry> {
   // No value appears where the line had none.
   claim result.size == entries.size
   claim every i in 0..entries.size {
-    result[i].cell == entries[i].cell and result[i].column == entries[i].column
+    result[i].cell == entries[i].cell
+      and result[i].column == entries[i].column
+      and result[i].last_column == entries[i].last_column
   }
 
   // Only a ditto mark takes another cell's value, and it takes the one that's just above it.

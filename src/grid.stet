@@ -264,17 +264,57 @@ fn Entry.is_in_any(self, columns: ColumnSet) -> Bool {
     and next <= @last_column
 }
 
-pub fn arrange(headings: [Heading], body: [Cell]) -> Grid {
-  rows = with_merged_cells(rows_of(body))
-  var columns = column_edges(headings, rows).map(left => Column { left })
-  for heading in headings {
-    for index in column_at(columns, heading.reach.left)..=column_at(columns, heading.reach.right) {
-      columns[index].headings.push(heading.cell)
-    }
-  }
+// The headings that are printed over one of the sheet's columns.
+pub spec fn headings_over(headings: [Heading], sheet_column: Int) -> [Cell] {
+  headings
+    .filter(heading => heading.reach.left <= sheet_column <= heading.reach.right)
+    .map(heading => heading.cell)
+}
 
-  var lines =
-    rows.map(((row, cells)) => Line { row, entries: cells.map(cell => place(cell, columns)) })
+// An entry's column has just the headings that are over its cell. It straddles just when those
+// aren't the same all across the cell.
+pub spec fn is_placed(entry: Entry, columns: [Column], headings: [Heading]) -> Bool {
+  column = columns.get(entry.column) else return false
+  at = entry.cell.at
+  column.headings == headings_over(headings, at.left)
+    and (entry.column == entry.last_column)
+      == every x in at.left..=at.right { headings_over(headings, x) == column.headings }
+}
+
+pub spec fn are_placed(lines: [Line], columns: [Column], headings: [Heading]) -> Bool {
+  every line in lines {
+    every entry in line.entries { is_placed(entry, columns, headings) }
+  }
+}
+
+// Once a table is arranged, reading its lines doesn't move a cell or change a column's headings.
+pub spec fn same_places(line: Line, before: Line) -> Bool {
+  line.entries.size == before.entries.size and every i, entry in line.entries {
+    was = before.entries[i]
+    (entry.cell.at, entry.column, entry.last_column) == (was.cell.at, was.column, was.last_column)
+  }
+}
+
+pub spec fn all_same_places(lines: [Line], before: [Line]) -> Bool {
+  lines.size == before.size and every i in 0..lines.size { same_places(lines[i], before[i]) }
+}
+
+pub spec fn same_headings(columns: [Column], before: [Column]) -> Bool {
+  columns.size == before.size
+    and every i in 0..columns.size { columns[i].headings == before[i].headings }
+}
+
+pub fn arrange(headings: [Heading], body: [Cell]) -> Grid {
+  claim are_placed(result.lines, result.columns, headings)
+
+  rows = with_merged_cells(rows_of(body))
+  var columns = columns_under(headings, column_edges(headings, rows))
+  printed: ProofOnly<List<Heading>> = proof_only(headings)
+  var lines = rows.map(((row, cells)) => Line {
+    row,
+    entries: cells.map(cell => place(cell, columns, printed)),
+  })
+
   assign_roles(edit columns, lines)
 
   // An amount that's merged over several lines belongs to the first, or it would be counted again.
@@ -301,30 +341,123 @@ fn with_merged_cells(rows: [[Cell]]) -> List<(RowNumber, List<Cell>)> {
 
 // A column starts at each edge of a heading, and wherever a line has a second cell under one.
 fn column_edges(headings: [Heading], rows: [(RowNumber, List<Cell>)]) -> List<Int> {
+  claim are_edges_for(result, headings)
+
   var edges = Set<Int>.of([1])
-  for heading in headings {
-    edges.extend([Int(heading.reach.left), heading.reach.right + 1])
+  for at, heading in headings {
+    invariant edges.has(1)
+    invariant every each in headings[..at] {
+      edges.has(each.reach.left) and edges.has(each.reach.right + 1)
+    }
+
+    edges.add(heading.reach.left)
+    edges.add(heading.reach.right + 1)
   }
 
   heading_edges = edges.keys().sorted()
+  prove are_edges_for(heading_edges, headings)
   for (_, cells) in rows {
+    invariant every edge in heading_edges { edges.has(edge) }
+
     for index in 1..cells.size {
+      invariant every edge in heading_edges { edges.has(edge) }
+
       left = cells[index].at.left
       nearest = heading_edges[heading_edges.partition_point(edge => edge <= left) - 1]
       if nearest <= cells[index - 1].at.left { edges.add(left) }
     }
   }
 
-  edges.keys().sorted()
+  all_edges = edges.keys().sorted()
+  prove every edge in heading_edges { all_edges.has(edge) }
+  all_edges
+}
+
+spec fn are_edges_for(edges: [Int], headings: [Heading]) -> Bool {
+  edges.has(1)
+    and (every j in 0..edges.size {
+      every i in 0..j { edges[i] < edges[j] }
+    })
+    and every heading in headings {
+      edges.has(heading.reach.left) and edges.has(heading.reach.right + 1)
+    }
+}
+
+spec fn are_columns_for(columns: [Column], headings: [Heading]) -> Bool {
+  are_edges_for(columns.map(column => column.left), headings)
+    and every column in columns { column.headings == headings_over(headings, column.left) }
+}
+
+fn columns_under(headings: [Heading], edges: [Int]) -> List<Column> {
+  proved require are_edges_for(edges, headings)
+  claim are_columns_for(result, headings)
+
+  var columns = edges.map(left => Column { left })
+  for at, heading in headings {
+    invariant columns.map(column => column.left) == edges
+    invariant every column in columns {
+      column.headings == headings_over(headings[..at], column.left)
+    }
+
+    (first, last) =
+      (column_at(columns, heading.reach.left), column_at(columns, heading.reach.right))
+    prove every i in 0..edges.size {
+      (first <= i <= last) == (heading.reach.left <= edges[i] <= heading.reach.right)
+    }
+
+    for index in first..last + 1 {
+      invariant columns.map(column => column.left) == edges
+      invariant every i in 0..columns.size {
+        columns[i].headings
+          == headings_over(headings[..if first <= i < index { at + 1 } else { at }], edges[i])
+      }
+
+      columns[index].headings.push(heading.cell)
+    }
+  }
+
+  columns
+}
+
+// No heading starts or ends inside a column.
+proof fn same_headings_across(columns: [Column], headings: [Heading], index: Int, x: Int) {
+  require are_columns_for(columns, headings), 0 <= index < columns.size
+  require columns[index].left <= x, index + 1 == columns.size or x < columns[index + 1].left
+  claim headings_over(headings, x) == columns[index].headings
+
+  left = columns[index].left
+  filter_same(
+    headings,
+    heading => heading.reach.left <= x <= heading.reach.right,
+    heading => heading.reach.left <= left <= heading.reach.right,
+  )
 }
 
 fn column_at(columns: [Column], sheet_column: Int) -> Size {
+  claim result < columns.size and columns[result].left <= sheet_column
+  claim result + 1 == columns.size or sheet_column < columns[result + 1].left
+
   columns.partition_point(column => column.left <= sheet_column) - 1
 }
 
-fn place(cell: Cell, columns: [Column]) -> Entry {
+fn place(cell: Cell, columns: [Column], headings: ProofOnly<List<Heading>>) -> Entry {
+  proved require are_columns_for(columns, headings)
+  claim result.cell == cell and is_placed(result, columns, headings)
+
   first = column_at(columns, cell.at.left)
   last = column_at(columns, cell.at.right)
+  proof same_headings_across(columns, headings, first, cell.at.left)
+  prove every x in cell.at.left..=cell.at.right {
+    columns[first..last + 1].any(column => column.headings == headings_over(headings, x))
+  } by {
+    same_headings_across(columns, headings, column_at(columns, x), x)
+  }
+
+  prove every i in first + 1..last + 1 {
+    cell.at.left <= columns[i].left <= cell.at.right
+      and columns[i].headings == headings_over(headings, columns[i].left)
+  }
+
   straddles = columns[first + 1..last + 1].any(column => column.headings != columns[first].headings)
   Entry { cell, source: cell, column: first, last_column: if straddles { last } else { first } }
 }
@@ -332,6 +465,8 @@ fn place(cell: Cell, columns: [Column]) -> Entry {
 data Census { figures: Int = 0, percentages: Int = 0, others: Int = 0 }
 
 fn assign_roles(edit columns: List<Column>, lines: [Line]) {
+  claim same_headings(columns, old columns)
+
   var counts = List.filled(columns.size, Census {})
   for line in lines {
     for entry in line.entries {

@@ -4,7 +4,8 @@ import ./cell { Cell, bounds_of, filled, is_heading_row, rows_of }
 import ./vocabulary { meaning_of, unit_in_heading }
 
 // `reach` is wider than the cell if its box takes in blank cells beside it.
-pub data Heading { cell: Cell, reach: Area }
+pub type Heading { pub readonly cell: Cell, pub readonly reach: Area }
+  claim @reach.left <= @cell.at.left and @cell.at.right <= @reach.right
 
 // Each of the block's nonempty cells is in one of these lists, in reading order.
 pub data Parts {
@@ -82,8 +83,23 @@ fn headings_in(row: [Cell]) -> List<Heading> {
 
 // Clerks often imitate a merged cell by leaving out the rules between several.
 fn box_around(row: [Cell], index: Int) -> Area? {
+  require 0 <= index < row.size
+
+  // The box has the cell in it, and apart from that only blanks that are ruled above and below.
+  claim if result is some(box) {
+    box.left <= row[index].at.left
+      and row[index].at.right <= box.right
+      and every x in box.left..=box.right { is_boxed_with(x, row, index) }
+  }
+
   var first = index, last = index
   while not has_rule_before(row, first) {
+    invariant first <= index
+      and if row.get(first) is some(start) {
+        start.at.left <= row[index].at.left
+          and every x in start.at.left..=row[index].at.right { is_boxed_with(x, row, index) }
+      }
+
     first -= 1
     if not is_boxed_blank(try row.get(first)) or not touch(row[first], row[first + 1]) {
       return none
@@ -91,11 +107,27 @@ fn box_around(row: [Cell], index: Int) -> Area? {
   }
 
   while not has_rule_before(row, last + 1) {
+    invariant index <= last
+      and if row.get(last) is some(end) {
+        row[index].at.right <= end.at.right
+          and every x in row[index].at.left..=end.at.right { is_boxed_with(x, row, index) }
+      }
+
     last += 1
     if not is_boxed_blank(try row.get(last)) or not touch(row[last - 1], row[last]) { return none }
   }
 
   Area { ..row[index].at, left: row[first].at.left, right: row[last].at.right }
+}
+
+spec fn is_boxed_with(sheet_column: Int, row: [Cell], index: Int) -> Bool {
+  any i, cell in row {
+    cell.at.left <= sheet_column <= cell.at.right
+      and (i == index
+        or (cell.content is :blank
+          and cell.borders.top is not none
+          and cell.borders.bottom is not none))
+  }
 }
 
 // Either of the two cells may have the rule that's between them.

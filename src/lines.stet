@@ -1,10 +1,12 @@
 // Decides what each line of a table is.
 import ./cell { Cell }
-import ./grid { Column, Grid, Line }
+import ./grid { Column, Grid, Line, all_same_places }
 import ./subtotals
 import ./total_labels { is_certain_total }
 
 pub fn read_lines(grid: Grid) -> List<Line> {
+  claim all_same_places(result, grid.lines)
+
   var lines = copy grid.lines
   for edit line in lines {
     if is_form_furniture(line, grid.columns) { line.kind = :note }
@@ -29,6 +31,8 @@ fn is_form_furniture(line: Line, columns: [Column]) -> Bool {
 // Words on a line of their own may be a note, the heading of a section, or a shipment whose other
 // cells were left blank.
 fn mark_lone_cells(edit lines: List<Line>, grid: Grid) {
+  claim all_same_places(lines, old lines)
+
   first_column = grid.lines.filter_map(line => line.entries.first()?.column).min()
   has_names = grid.lines.any(line => {
     [first, _, ..] = line.entries else return false
@@ -61,6 +65,8 @@ fn mark_lone_cells(edit lines: List<Line>, grid: Grid) {
 
 // The first run of section headings sets how deep they nest. A shorter run replaces the inner ones.
 fn assign_sections(edit lines: List<Line>) {
+  claim all_same_places(lines, old lines)
+
   var sections = List<Cell>(), run = List<Cell>()
   for edit line in lines {
     if line.kind == :section {

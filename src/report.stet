@@ -152,7 +152,8 @@ fn TotalRow.problem(self) -> Text? {
 }
 
 // A table, with what's been worked out once for all of its rows.
-data Source { sheet: Str, earlier: [Table], table: read Table, title: Text?, headings: List<Text> }
+type Source { sheet: Str, earlier: [Table], table: read Table, title: Text?, headings: List<Text> }
+  claim are_names_for(@headings, @table.columns)
 
 fn Report.add_sheet(edit self, sheet: Str, reading: Reading) {
   claim (old @rows).is_prefix_of(@rows) and (old @totals).is_prefix_of(@totals)
@@ -286,7 +287,7 @@ fn Source.row(self, line: Line, entry: Entry, take row_headings: Text) -> Row {
     shipment: Area { ..@table.at, top: line.row, bottom: line.row },
     row_headings,
     heading: @headings[entry.column],
-    heading_cells: column.headings.map(cell => "{cell.at}").join(" "),
+    heading_cells: addresses_of_cells(column.headings),
     cell: entry.cell.at,
     source: entry.source.at,
     text: entry.source.text,
@@ -349,15 +350,23 @@ fn Source.total_row(self, entry: Entry, total: CheckedTotal) -> TotalRow {
   }
 }
 
+fn addresses_of_cells(cells: [Cell]) -> Text { cells.map(cell => "{cell.at}").join(" ") }
+
 fn addresses_of(terms: [Term]) -> Text { list_areas(terms.map(term => term.at)) }
 
 // Columns with the same headings are numbered, so that a shipment has one value for each name.
 fn heading_names(columns: [Column]) -> List<Text> {
+  claim are_names_for(result, columns)
+
   var names = List<Text>(), used = Set<Text>()
-  for column in columns {
+  for at, column in columns {
+    invariant are_names_for(names, columns[..at])
+
     path = path_of(column.headings)
     var name = copy path, number = 1
     while not path.is_empty() and used.has(name) {
+      invariant is_name_for(name, column)
+
       number += 1
       name = "{path} ({number})"
     }

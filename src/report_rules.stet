@@ -29,19 +29,31 @@ spec fn are_rows_for(rows: [Row], places: [Place]) -> Bool {
   rows.size == values.size and every i in 0..rows.size { is_row_for(rows[i], values[i]) }
 }
 
-// The row has the entry's addresses and text. Unless it's a code, it has its exact number, and the
-// unit by which any total adds it or leaves it out.
+// The row has the entry's addresses and text, and its column's headings. Unless it's a code, it has
+// its exact number, and the unit by which any total adds it or leaves it out.
 spec fn is_row_for(row: Row, place: Place) -> Bool {
   opaque
   entry = place.entry
   column = place.table.columns.get(entry.column) else return false
   (row.sheet, row.table, row.shipment.top) == (place.sheet, place.table.at, place.line.row)
     and (row.cell, row.source, row.text) == (entry.cell.at, entry.source.at, entry.source.text)
+    and row.heading_cells == addresses_of_cells(column.headings)
+    and is_name_for(row.heading, column)
     and if column.role == :code {
       row.number is none and row.unit is none
     } else {
       is_number_of(row.number, entry.source) and is_unit_of(row.unit, entry)
     }
+}
+
+spec fn are_names_for(names: [Text], columns: [Column]) -> Bool {
+  names.size == columns.size and every i in 0..names.size { is_name_for(names[i], columns[i]) }
+}
+
+// A name is the text of the column's headings, which a number in brackets may follow.
+spec fn is_name_for(name: Text, column: Column) -> Bool {
+  path = path_of(column.headings)
+  name == path or name.starts_with("{path} (")
 }
 
 spec fn Place.is_stated_sum(self) -> Bool { is_stated_sum(@table, @line, @entry) }

@@ -30,6 +30,8 @@ pub fn Share.has_line(self, shipment: Line, columns: [Column]) -> Bool {
 
 // Takes the lines of one total that cover the same shipments.
 pub fn assign_shares(edit lines: [Line], columns: [Column]) {
+  claim grid.all_same_places(lines, old lines)
+
   if lines.size < 2 { return }
   headed = grid.headed_columns(columns)
   divided_columns =

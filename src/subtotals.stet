@@ -10,6 +10,8 @@ import ./value_units
 // Reads every line that isn't a section or a note. Only if the columns' units are known can it find
 // the further lines of a total.
 pub fn find_totals(edit lines: List<Line>, columns: [Column], knows_units: Bool = false) {
+  claim grid.all_same_places(lines, old lines)
+
   var reader = Reader { columns, knows_units, history: History() }
   for index, edit line in lines {
     if line.kind is :section | :note { continue }
@@ -48,6 +50,8 @@ type Reader {
 data Labeled { entry: Entry, label: TotalLabel }
 
 fn Reader.read(edit self, index: Size, edit line: Line) {
+  claim grid.same_places(line, old line)
+
   line.entries = dittos.resolve(line.entries, @last_shipment)
   if @total_above is not none and @is_breakdown(@total_labels) {
     as_total = dittos.resolve(line.entries, @total_labels)
@@ -122,6 +126,8 @@ fn Reader.add_total(
   labeled: Labeled?,
   evidence: Evidence,
 ) {
+  claim grid.same_places(line, old line)
+
   level: Level = labeled?.label.level else :plain
   if @total_above is some(above) {
     // A ditto among a total's figures repeats the total that's just above it.
@@ -149,6 +155,8 @@ fn Reader.add_total(
 
 // Returns false, and leaves the line alone, if it isn't a further line of the total above.
 fn Reader.add_further_line(edit self, index: Size, edit line: Line) -> Bool {
+  claim grid.same_places(line, old line)
+
   above = @total_above else return false
   label = @latest_total?.label else return false
   further = as_further_line(line, above, label, @columns) else return false

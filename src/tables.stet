@@ -2,7 +2,7 @@
 import ./area { Area }
 import ./cell { Cell, bounds_of }
 import ./grid { Column, Grid, Line }
-import ./headings
+import ./headings { Heading }
 import ./lines
 import ./subtotals
 import ./total_columns
@@ -13,6 +13,8 @@ pub data Table {
   lines: List<Line>,
   headings: List<Cell>,
   notes: List<Cell>,
+  // The columns' headings with how far each reaches, which only proofs need.
+  printed: ProofOnly<List<Heading>>,
   // The notes that are about the table, inside it or beside it.
   captions: List<Cell> = [],
 }
@@ -23,6 +25,8 @@ pub fn Table.unit_columns(self) -> List<Int> {
     .filter(index => @columns[index].meaning() == :unit_name)
 }
 
+pub spec fn Table.is_under_headings(self) -> Bool { grid.are_placed(@lines, @columns, @printed) }
+
 pub spec fn Table.covers_no_total_column(self) -> Bool {
   every column in @columns {
     every index in column.total?.covers else [] { @columns.get(index)?.total is none }
@@ -30,7 +34,12 @@ pub spec fn Table.covers_no_total_column(self) -> Bool {
 }
 
 pub fn read_table(block: [Cell]) -> Table? {
+  claim if result is some(table) {
+    table.is_under_headings() and table.printed == headings.split_headings(block)?.headings
+  }
+
   parts = try headings.split_headings(block)
+  spec printed = parts.headings
   arranged = grid.arrange(parts.headings, parts.body)
   if not is_table(arranged) { return none }
 
@@ -45,12 +54,15 @@ pub fn read_table(block: [Cell]) -> Table? {
     lines: body,
     headings: heading_cells,
     notes: parts.notes,
+    printed: proof_only(printed),
   }
 }
 
 // A further line of a total is known by its unit, which a note may state. So a table that may have
 // one is read again once its columns have their units. Returns whether it was.
 pub fn Table.find_further_lines(edit self) -> Bool {
+  claim if (old self).is_under_headings() { @is_under_headings() }
+
   if not subtotals.may_have_further_lines(@lines, @columns) { return false }
   subtotals.find_totals(edit @lines, @columns, knows_units: true)
   for edit column in @columns { column.total = none }

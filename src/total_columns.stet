@@ -6,6 +6,8 @@ import ./total_labels { Level, total_label }
 import ./vocabulary { unit_in_heading }
 
 pub fn find_total_columns(edit columns: List<Column>, lines: [Line]) {
+  claim grid.same_headings(columns, old columns)
+
   shipments = lines.filter(line => line.kind is :shipment)
   marks = columns.map(column => mark_of(column))
   for index, mark in marks {

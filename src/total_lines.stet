@@ -64,6 +64,8 @@ fn TotalLines.units_in_group(self) -> [LineUnits] {
 // only figures and units, unless it repeats that label. Whether its unit is new is left to
 // `TotalLines.add`.
 pub fn as_further_line(line: Line, above: Line, key: Str, columns: [Column]) -> Line? {
+  claim if result is some(further) { grid.same_places(further, line) }
+
   total = try above.total()
   entries = dittos.resolve(line.entries, above.entries)
   label = entries.first_where(entry => entry.source.key == key)?.source

@@ -7,10 +7,14 @@ import ./units { Dimension, LineUnits, Unit, dimension_of, read_unit }
 import ./vocabulary { Meaning, meaning_of, split_brackets, unit_in_heading }
 
 pub fn find_column_units(edit columns: List<Column>, notes: [Cell]) {
+  claim grid.same_headings(columns, old columns)
+
   for index, units in units_by_column(columns, notes) { columns[index].units = units }
 }
 
 pub fn assign_units(edit line: Line, columns: [Column]) {
+  claim grid.same_places(line, old line)
+
   for index in 0..line.entries.size {
     entry = line.entries[index]
     unit = unit_of(entry, line, columns[entry.column].units)
