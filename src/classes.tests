@@ -1,4 +1,6 @@
 // Whole sheets that are generated: orderly ones whose meaning is known, and arbitrary ones.
+import csv
+import json
 import random
 import ./drawing { draw, square }
 import ./export { Borders, ExportedCell, Sheet }
@@ -385,6 +387,42 @@ fn expect_total_is_exact(total: TotalRow, report: Report) {
     == if difference == 0 { 0 } else { 1 }
 }
 
+// Gives each record's fields that aren't empty, by their names.
+fn records_in(report: Report, part: output.Part) -> List<Map<Text, Text>> {
+  lines = csv.rows(output.render(report, part), ',')
+  lines[1..].map(line => {
+    expect line.size == lines[0].size
+    Map.of_pairs(
+      List.filled_by(line.size, at => (lines[0][at], line[at])).filter(((_, field)) => field != "")
+    )
+  })
+}
+
+fn expect_output_reads_back(report: Report) {
+  expect json.decode<Report>(output.render(report, none)) == report
+  expect records_in(report, :rows).map(record => (record.get("cell"), record.get("number")))
+    == report.rows.map(row => (some("{row.cell}"), row.number))
+  expect records_in(report, :totals).map(record => (record.get("cell"), record.get("difference")))
+    == report.totals.map(total => (some("{total.cell}"), total.difference))
+
+  // A shipment's line has its values and their units, and is empty under every other heading.
+  var shipments = Map<(Area, Area), Map<Text, Text>>()
+  for row in report.rows {
+    edit values = shipments.get_or_insert((row.table, row.shipment), Map())
+    values[row.heading] = row.number else row.text
+    if row.unit is some(unit) { values["{row.heading} unit"] = unit }
+  }
+
+  var printed = records_in(report, :shipments)
+  for edit record in printed {
+    record.retain(
+      (name, _) => name is not "sheet" | "table" | "title" | "shipment" | "row_headings" | "doubt"
+    )
+  }
+
+  expect printed == shipments.values()
+}
+
 fn expect_rules_hold(sheet: Sheet) {
   report = convert([sheet])
   verdicts = classify(drawing.cells_of(sheet)).verdicts
@@ -427,6 +465,7 @@ fn expect_rules_hold(sheet: Sheet) {
     row => row.cell.left == row.table.left and row.text is "小計" | "合計" | "計"
   )
   for part in output.Part.all { expect not output.to_csv(report, part).is_empty() }
+  expect_output_reads_back(report)
 }
 
 test "the rules hold on any sheet" (top: Top, scribbles: List<Scribble>) {

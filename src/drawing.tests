@@ -13,6 +13,10 @@ pub fn square(row: Int, column: Int) -> Area {
 
 fn is_inside(inner: Area, outer: Area) -> Bool { outer.joined(inner) == outer }
 
+fn overlap(first: Area, second: Area) -> Bool {
+  first.shares_column_with(second) and first.top <= second.bottom and second.top <= first.bottom
+}
+
 // Every cell in a `ruled` range has all four borders. A `boxed` range only has an outline.
 pub fn draw(picture: Str, ruled: [Str] = [], boxed: [Str] = []) -> Sheet {
   var cells = List<ExportedCell>()
@@ -38,6 +42,11 @@ pub fn draw(picture: Str, ruled: [Str] = [], boxed: [Str] = []) -> Sheet {
     for range in boxed {
       if is_inside(cell.at, area(range)) { cell.borders = outline(cell.at, area(range)) }
     }
+  }
+
+  // The program refuses an export whose cells overlap, so nothing after that has to cope with one.
+  for merged in cells.filter(cell => cell.at.is_wide() and cell.at.is_tall()) {
+    if cells.count(cell => overlap(cell.at, merged.at)) > 1 { panic("the picture's cells overlap") }
   }
 
   Sheet { name: "S", cells }

@@ -45,7 +45,7 @@ pub data ColumnTotal {
 // ditto mark. A figure's `unit` may come from a note, so it's only filled in once the whole sheet
 // has been read.
 pub data Entry { cell: Cell, source: Cell, column: Size, last_column: Size, unit: Unit? = none }
-  where column <= last_column
+  where column <= last_column and (cell.content is :ditto or source.at == cell.at)
 
 // A line's entries are looked up by a binary search, which would miss one that was out of order.
 pub type Entries = List<Entry>
