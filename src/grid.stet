@@ -141,6 +141,7 @@ pub fn Line.share_in(self, column: Int) -> read Share? {
   if share.divided_columns.has(column) { share } else { none }
 }
 
+// allow(slow-guard): the runs were each just worked out
 pub fn Line.set_covers(edit self, take runs: List<Run>) {
   if edit @kind is :total(total) { total.covers = runs }
 }
@@ -304,6 +305,7 @@ pub spec fn same_headings(columns: [Column], before: [Column]) -> Bool {
     and every i in 0..columns.size { columns[i].headings == before[i].headings }
 }
 
+// allow(slow-guard): it goes through each line anyway
 pub fn arrange(headings: [Heading], body: [Cell]) -> Grid {
   claim are_placed(result.lines, result.columns, headings)
 

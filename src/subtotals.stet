@@ -119,6 +119,7 @@ fn Reader.is_under_double_rule(self, line: Line) -> Bool {
     )
 }
 
+// allow(slow-guard): it goes through the line anyway
 fn Reader.add_total(
   edit self,
   index: Size,
@@ -180,6 +181,7 @@ fn Reader.with_units(self, take line: Line) -> Line {
   line
 }
 
+// allow(slow-guard): it goes through the line anyway
 fn Reader.group_name(self, line: Line) -> Text? {
   @history.group_name(Line { ..line, entries: @without_unit_cells(line.entries) }, @columns)
 }

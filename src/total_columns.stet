@@ -110,6 +110,7 @@ fn choices_among(
 
 // Returns the sets of columns that a total could cover, with the likeliest first. They're under the
 // same headings as its label, and measure the same thing. `others` start from the nearest.
+// allow(slow-guard): it has just sorted the same columns
 fn candidates_among(
   others: [Int],
   index: Size,
