@@ -55,10 +55,7 @@ fn unsigned_text(units: i128) -> Text {
 
   whole = "{units / one}"
   fraction = fraction_text(Int(units % one))
-  proof decimal_back(units / one)
-  prove are_digits(whole) and not whole.is_empty()
   proof filter_all(whole.bytes, c => c != ',')
-  proof cut_join(whole, '.', fraction)
   if fraction.is_empty() { whole } else { "{whole}.{fraction}" }
 }
 
@@ -67,7 +64,6 @@ fn fraction_text(units: Int) -> Text {
   claim are_digits(result) and result.size <= 15 and fraction_units(result) == units
 
   var digits = units.zero_pad(max_digits)
-  proof number_reads_back(units, 15)
   while digits.ends_with("0") {
     invariant are_digits(digits) and digits.size <= 15 and fraction_units(digits) == units
 

@@ -55,11 +55,7 @@ fn join_neighbors(areas: [Area]) -> List<Area> {
   }
 
   var ranges = List<Area>()
-  for at, area in areas {
-    invariant every cell: (RowNumber, ColumnNumber) {
-      times_listed(cell, ranges) == times_listed(cell, areas[..at])
-    }
-
+  for area in areas {
     if edit ranges.last() is some(last) and last.is_continued_by(area) {
       last = last.joined(area)
     } else {

@@ -181,9 +181,6 @@ proof fn filter_is_slice(entries: [Entry], start: Int, end: Int, keep: fn(Entry)
 
   filter_none(entries[..start], keep)
   filter_all(entries[start..end], keep)
-  filter_none(entries[end..], keep)
-  filter_join(entries[..start], entries[start..end], keep)
-  filter_join(entries[..end], entries[end..], keep)
 }
 
 // A cell that's merged over several lines is only counted on the first.
@@ -396,26 +393,14 @@ fn columns_under(headings: [Heading], edges: [Int]) -> List<Column> {
 
   var columns = edges.map(left => Column { left })
   for at, heading in headings {
-    invariant columns.map(column => column.left) == edges
     invariant every column in columns {
       column.headings == headings_over(headings[..at], column.left)
     }
 
     (first, last) =
       (column_at(columns, heading.reach.left), column_at(columns, heading.reach.right))
-    prove every i in 0..edges.size {
-      (first <= i <= last) == (heading.reach.left <= edges[i] <= heading.reach.right)
-    }
 
-    for index in first..last + 1 {
-      invariant columns.map(column => column.left) == edges
-      invariant every i in 0..columns.size {
-        columns[i].headings
-          == headings_over(headings[..if first <= i < index { at + 1 } else { at }], edges[i])
-      }
-
-      columns[index].headings.push(heading.cell)
-    }
+    for index in first..last + 1 { columns[index].headings.push(heading.cell) }
   }
 
   columns
@@ -453,11 +438,6 @@ fn place(cell: Cell, columns: [Column], headings: ProofOnly<List<Heading>>) -> E
     columns[first..last + 1].any(column => column.headings == headings_over(headings, x))
   } by {
     same_headings_across(columns, headings, column_at(columns, x), x)
-  }
-
-  prove every i in first + 1..last + 1 {
-    cell.at.left <= columns[i].left <= cell.at.right
-      and columns[i].headings == headings_over(headings, columns[i].left)
   }
 
   straddles = columns[first + 1..last + 1].any(column => column.headings != columns[first].headings)

@@ -161,7 +161,6 @@ fn Report.add_sheet(edit self, sheet: Str, reading: Reading) {
   claim are_totals_for(@totals[old @totals.size..], places_in_tables(sheet, reading.tables))
 
   for index, table in reading.tables {
-    invariant (old @rows).is_prefix_of(@rows) and (old @totals).is_prefix_of(@totals)
     invariant are_rows_for(
       @rows[old @rows.size..],
       places_in_tables(sheet, reading.tables[..index]),
@@ -253,9 +252,7 @@ fn Source.rows_in(self, line: Line) -> List<Row> {
   claim are_rows_for(result, line.entries.map(each => @place(line, each)))
 
   var rows = List<Row>(), labels = line.sections
-  for at, entry in line.entries {
-    invariant are_rows_for(rows, line.entries[..at].map(each => @place(line, each)))
-
+  for entry in line.entries {
     column = @table.columns[entry.column]
     class = classes.class_of(line.kind, column, entry)
     if class == :data { rows.push(@row(line, entry, path_of(labels))) }
@@ -365,8 +362,6 @@ fn heading_names(columns: [Column]) -> List<Text> {
     path = path_of(column.headings)
     var name = copy path, number = 1
     while not path.is_empty() and used.has(name) {
-      invariant is_name_for(name, column)
-
       number += 1
       name = "{path} ({number})"
     }

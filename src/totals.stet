@@ -258,7 +258,6 @@ fn terms_down(table: Table, runs: Runs, column: Int, share: Share?) -> List<Term
     for offset, line in lines {
       invariant terms == terms_of(cells_down(table, runs, column, share, run.start + offset))
 
-      prove is_in_runs(run.start + offset, runs)
       add_terms(edit terms, table, line, column, share)
     }
 
