@@ -80,3 +80,8 @@ test "titles, footnotes and approval boxes are notes" {
   expect shipments(report) == ["品名=鋼材, 数量=1"]
   expect cells_classed(report, "note") == "A1 D1 E1 D2 E2 A5"
 }
+
+test "a month or a day in a column of its own is a code, and isn't added up" {
+  report = report_of("月 | 日 | 品名 | 数量\n4 | 9 | 鋼材 | 10\n4 | 20 | 銅線 | 5\n | | 合計 | 15")
+  expect report.rows.filter_map(row => row.number) == ["10", "5"] and report.totals.size == 1
+}

@@ -7,7 +7,7 @@ test "a label is recognized however it's spaced or decorated" {
     == TotalLabel { level: :subtotal }
   expect label_of(each("合計", "【合 計】", "合計金額", "合計 5件", "合計:"))
     == TotalLabel { level: :total }
-  expect label_of(each("総計", "総合計", "Grand Total")) == TotalLabel { level: :grand }
+  expect label_of(each("総計", "総合計", "総数", "Grand Total")) == TotalLabel { level: :grand }
   expect label_of(each("計", "TOTAL")) == TotalLabel { level: :plain }
 }
 

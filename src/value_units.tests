@@ -83,3 +83,11 @@ test "a 金額 keeps its noted unit on the lines that state no currency" {
     """)
     == ["$@B3", "ドル@C4", "ドル@C4", "千円@A1", "千円@A1"]
 }
+
+test "a count takes a noted unit of count or an unknown one, and no amount takes a ratio" {
+  table = "\n品名 | 個数 | 4月\n鋼材 | 1 | 5"
+  unit = each("箱", "束")
+  expect units_in("単位:{unit}{table}") == ["{unit}@A1", "{unit}@A1"]
+  expect units_in("単位:kg{table}") == ["none", "kg@A1"]
+  expect units_in("単位:%{table}") == ["none", "none"]
+}
