@@ -83,28 +83,53 @@ lines takes 12 to 15 seconds and 4 GB.
 
 ## What's proved and what's tested
 
-Proved, for every input:
+The proofs start from how a sheet was read: which cells are its tables and their headings, which
+lines and columns are totals, and which lines or columns each total covers. Deciding those is only
+tested. Given them, this is proved for every input on which the program finishes:
 
-- No row is exported from a line or a column that was recognized as a total.
-- Given the cells that a total covers, it agrees just when it equals the exact sum of their numbers,
-  and otherwise the difference is exact. Each of those cells is either added or listed as left out.
-  With no numbers there's no sum, not even zero.
-- Given their units too, a total that has a unit never has a figure of another unit in its sum, and
-  a figure is left out for no other reason. One that's merged across different headings counts as
-  text.
-- When a total's money is divided among its lines by the units in one column, a shipment is picked
-  for a line just when it has that line's unit there, or none. Deciding that the money is divided,
-  finding the column and its units, and adding up only the picked shipments are only tested.
+- The report has one row for each value of each shipment, and none from a line or a column of
+  totals. A value is any cell under a heading, except one that's merged across different headings,
+  or a ditto mark with nothing to repeat.
+- A row has its cell's address, and just those of its table's column headings that reach over the
+  whole cell. A heading reaches past its own cell only over blanks that are ruled above and below.
+  The order of the headings, sections and `row_headings` are only tested.
+- A row has a number just when its source is a figure and its column doesn't hold codes. That's
+  exactly the first number in its text, with its sign, and it's printed without rounding. Which
+  texts are figures, and which columns hold codes, is only tested.
+- Apart from spaces, a cell's text keeps each of its characters in order, in its ordinary form. A
+  full-width digit becomes the same digit, and no other character becomes a digit.
 - Empty text is read as blank, and never as a number or a ditto mark. Only a ditto mark takes its
-  value from the line above, and it takes the one in its own column. A row has a number only if its
-  source is a figure.
-- A full-width digit becomes the same digit, and no other character becomes a digit.
+  value from another line, and it takes the one in its own column. Choosing the line is only
+  tested.
+- Each figure of a total in a column of amounts is listed and checked, unless it's an average, is
+  carried over or is merged across different headings. Checking one in a column that's mostly words
+  is only tested.
+- Each cell that a total covers is either added or listed as left out, once. It never adds a line
+  of totals, and across a line, it never adds a column of totals. Down a column of totals, it adds
+  each shipment's own. Finding the earlier parts of a table, and their columns, is only tested.
+- A total agrees just when it equals the exact sum of what it added, and otherwise the difference
+  that's printed is exact. With no numbers there's no sum, not even zero. Joining the cells into
+  ranges neither adds one nor drops one.
+- A total never adds a figure that's printed with another unit or currency than its own, and a
+  figure is left out for no other reason. One that's merged across different headings counts as
+  text. Finding each figure's unit, and which spellings are one unit, are only tested.
+- When a total's money is divided among its lines by the units in one column, a line only covers
+  the shipments that are picked for it. One whose figure there has a unit is picked just when that's
+  the line's. Deciding that the money is divided, finding the column, and picking any other
+  shipment are only tested.
+- Once the report is printed, each mismatch is sent to standard error with the cells that were
+  added and the difference. The exit code is then 0 just when there's nothing to look at, and
+  otherwise 1. It's 3 just when printing failed.
 
-Checked on every run: each nonempty cell has exactly one class. The program would stop rather than
-print a result that breaks this.
+Checked on every run, where the program would stop rather than print a result that breaks them:
 
-Only tested: finding tables, headings, notes and units; which spellings are one unit; that a total
-is checked in the units that are printed, wherever the sheet states them; recognizing totals and
-their further lines; choosing the cells that they cover; choosing the line that a ditto mark looks
-at; reading and printing numbers; and writing the JSON and CSV. The tests include generated ledgers
-whose meaning is known, and arbitrary sheets on which the rules still have to hold.
+- Each nonempty cell has exactly one class.
+- A line's cells are in order, and a total doesn't cover the same line or column twice. The proofs
+  about totals rely on this.
+- A value's source is its own cell, unless that's a ditto mark.
+
+Also only tested: finding notes and titles; putting a shipment in doubt; that a total is checked the
+same way wherever the sheet states the units; and writing addresses, the JSON and the CSV. The tests
+include generated ledgers whose meaning is known, with empty rows, sections, columns of totals and
+mixed units. On arbitrary sheets, they check each row's headings, work each total out again from
+the printed numbers, and read the JSON and the CSV of rows, totals and shipments back.
