@@ -141,3 +141,21 @@ test "a total belongs to the table above it, however far down the form it's prin
 test "a last shipment with no figures isn't a footnote when only the headings are ruled" {
   expect layout_of(draw("品名 | 数量\n鋼材 | 10\n銅線 |", ruled: ["A1:B1"])) == "A1:B3;"
 }
+
+test "tables that touch are cut if only their lower headings differ" {
+  months =
+    "品名 | 出荷 | <\n^ | 4月 | 5月\n鋼材 | 10 | 1\n品名 | 出荷 | <\n^ | 6月 | 7月\n銅線 | 5 | 7"
+  expect layout_of(draw(months)) == "A1:C3 A4:C6;"
+  expect layout_of(draw("品名 | 重量\n | (t)\n鋼材 | 10\n品名 | 重量\n | (kg)\n銅線 | 500"))
+    == "A1:B3 A4:B6;"
+}
+
+test "tables that touch are cut at new headings beside an empty corner" {
+  expect layout_of(draw(" | 4月 | 5月\n鋼材 | 10 | 1\n | 6月 | 7月\n銅線 | 5 | 7"))
+    == "A1:C2 A3:C4;"
+}
+
+test "tables that touch are cut at a title that has a unit beside it" {
+  sheet = draw("横浜 | 単位:t\n品名 | 重量\n鋼材 | 10\n神戸 | 単位:kg\n品名 | 重量\n銅線 | 500")
+  expect layout_of(sheet) == "A2:B3 A5:B6; A1 B1 A4 B4"
+}
