@@ -37,7 +37,9 @@ Tables and headings:
 
 - A cell with only spaces is blank. Exported text is on one line, with full-width ASCII made narrow.
 - Tables are divided by empty rows or columns, or where headings start again. One empty row or
-  column inside a table is only spacing, and the same headings again are only a new page.
+  column inside a table is only spacing, and the same headings again are only a new page, unless
+  they differ at any level, have a title or a note of units over them, or follow the final total.
+- Beside an empty corner, a row of different words in just the headings' columns is new headings.
 - Tables side by side aren't divided through a heading, unless it starts at a table's left edge.
   Then it's their title.
 - Headings are words, dates, or a series such as years. Figures with none above them are unplaced.
@@ -52,6 +54,7 @@ Tables and headings:
   or stand in a first column that has no other names. Otherwise they're a shipment with blanks.
 - A line with only its serial number is a note, and so is a box with no figures, such as for stamps.
 - A note belongs to the nearest table within three rows. The lowest plain one above is the title.
+  Unless it's a footnote, other notes don't count as rows between it and a table below.
 
 Values:
 

@@ -7,11 +7,11 @@ import ./vocabulary { meaning_of }
 const max_gap = 3
 
 // Returns the indexes of the nearest tables that a note is over, under or touching. There are
-// several if it spans tables that are side by side.
-pub fn tables_near(note: Area, tables: [Area]) -> List<Int> {
+// several if it spans tables that are side by side. `note_rows` has the rows that have notes.
+pub fn tables_near(note: Cell, tables: [Area], note_rows: Set<Int>) -> List<Int> {
   var nearest = List<Int>(), least = Int.max_value()
   for index, table in tables {
-    distance = distance_between(note, table) else continue
+    distance = distance_between(note, table, note_rows) else continue
     if distance < least { nearest.clear() }
     if distance <= least {
       nearest.push(index)
@@ -24,10 +24,19 @@ pub fn tables_near(note: Area, tables: [Area]) -> List<Int> {
 
 // Of two tables that are equally far, a note goes with the one below it, and with the one in its
 // own columns.
-fn distance_between(note: Area, table: Area) -> Int? {
+fn distance_between(cell: Cell, table: Area, note_rows: Set<Int>) -> Int? {
+  note = cell.at
   if note.left > table.right + 1 or note.right < table.left - 1 { return none }
-  gap = max(max(table.top - note.bottom, note.top - table.bottom) - 1, 0)
+  var gap = max(max(table.top - note.bottom, note.top - table.bottom) - 1, 0)
   if gap > max_gap { return none }
+
+  // The lines of a caption stay together, but a footnote over them isn't one of them.
+  if cell.is_note_of_units() or not cell.is_remark() {
+    for row in Int(note.bottom) + 1..table.top {
+      if note_rows.has(row) { gap -= 1 }
+    }
+  }
+
   4 * gap
     + (if note.top > table.bottom { 2 } else { 0 })
     + (if note.shares_column_with(table) { 0 } else { 1 })

@@ -3,7 +3,7 @@ import ./amount { Amount }
 import ./area { Area }
 import ./content { Content, Figure, is_written }
 import ./export { Borders, ExportedCell }
-import ./text { ends_with_any, key_of, starts_with_any, tidy }
+import ./text { contains_any, ends_with_any, key_of, starts_with_any, tidy }
 
 pub type CellFacts {
   pub readonly at: Area,
@@ -60,6 +60,10 @@ const remark_openings: [Str] = [
   "※", "*", "注)", "注:", "注1", "注2", "注3", "注記", "備考:", "出所", "出典", "単位:", "単位は",
   "note:", "unit:", "units:",
 ]
+
+pub fn CellFacts.is_note_of_units(self) -> Bool {
+  @is_remark() and contains_any(@key, ["単位", "unit"])
+}
 
 pub fn CellFacts.has_section_mark(self) -> Bool { starts_with_any(@text, section_marks) }
 

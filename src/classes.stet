@@ -80,12 +80,18 @@ fn attach_notes(edit verdicts: List<Verdict>, edit found: List<Table>) {
   }
 
   areas = found.map(table => table.at)
+  note_rows = Set.of(verdicts.filter_map(each => if each.class == :note {
+    Int(each.cell.at.top)
+  } else {
+    none
+  }))
+
   for edit verdict in verdicts {
     if verdict.class != :note { continue }
     near: List<Int> = if verdict.tables is [own] {
       [areas.find(own) else panic("a note's table was found")]
     } else {
-      captions.tables_near(verdict.cell.at, areas)
+      captions.tables_near(verdict.cell, areas, note_rows)
     }
 
     verdict.tables = near.map(index => areas[index])

@@ -49,9 +49,11 @@ pub fn split_headings(block: [Cell]) -> Parts? {
 // Headings are printed again at the top of each page.
 fn Parts.add_body(edit self, rows: [[Cell]]) {
   printed = Set.of(@headings.map(heading => (heading.cell.at.left, heading.cell.key)))
+  var is_repeat = false
   for row in rows {
+    // One cell alone could be a shipment's, unless it's a lower level of the row just repeated.
     cells = filled(row)
-    is_repeat = (cells.size > 1 or cells[0].at.is_wide())
+    is_repeat = (cells.size > 1 or cells[0].at.is_wide() or is_repeat)
       and cells.all(cell => printed.has((cell.at.left, cell.key)))
     if is_repeat { @repeated_headings.extend(cells) } else { @body.extend(cells) }
   }

@@ -49,37 +49,87 @@ fn is_shared_title(heading: Heading, headings: [Heading], edges: [Int]) -> Bool 
 }
 
 // Returns the sheet's rows at which another table starts. The same headings again are only a new
-// page, unless they have a title or follow the final total.
+// page, unless they have a caption or follow the final total.
 pub fn level_seams(group: [Cell]) -> List<Int> {
   cells = filled(group)
   rows = rows_of(cells)
-  var seams = List<Int>(), first = 0, has_figures = false
-  for index, row in rows {
-    if not is_heading_row(row) {
-      has_figures = true
-    } else if has_figures and index + 1 < rows.size and starts_headings(row, rows[first]) {
-      above = rows[index - 1]
-      if is_title(above) {
-        seams.push(above[0].at.top)
-      } else if positions(row) != positions(rows[first]) or is_final_total(above) {
-        seams.push(row[0].at.top)
-      }
+  starts = heading_starts(rows, bounds_of(cells).left)
+  if starts.is_empty() { return [] }
 
+  var seams = List<Int>(), first = 0, printed = headings_between(group, rows, 0, starts[0])
+  for at, index in starts {
+    own = headings_between(group, rows, index, starts.get(at + 1) else rows.size)
+    top = index - caption_depth(rows[..index])
+    is_new_page = top == index
+      and positions(rows[index]) == positions(rows[first])
+      and printed.has_all(own)
+      and not is_final_total(rows[index - 1])
+    if not is_new_page {
+      seams.push(rows[top][0].at.top)
       first = index
-      has_figures = false
+      printed = own
     }
   }
 
   seams
 }
 
+// Returns the indexes of the rows at which headings start again.
+fn heading_starts(rows: [[Cell]], left: Int) -> List<Int> {
+  var starts = List<Int>(), has_figures = false
+  for index, row in rows {
+    if not is_heading_row(row) {
+      has_figures = true
+    } else if has_figures
+        and index + 1 < rows.size
+        and starts_headings(row, rows[starts.last() else 0], left) {
+      starts.push(index)
+      has_figures = false
+    }
+  }
+
+  starts
+}
+
+// Returns every level of the headings that the rows from `start` up to `end` have as a table.
+fn headings_between(group: [Cell], rows: [[Cell]], start: Int, end: Int) -> Set<(Int, Text)> {
+  from = group.partition_point(cell => cell.at.top < rows[start][0].at.top)
+  to = group.partition_point(cell => cell.at.top <= rows[end - 1][0].at.top)
+  found = headings.split_headings(group[from..to])?.headings else []
+  Set.of(positions(found.map(heading => heading.cell)))
+}
+
 fn positions(row: [Cell]) -> List<(Int, Text)> { row.map(cell => (Int(cell.at.left), cell.key)) }
 
-fn starts_headings(row: [Cell], earlier: [Cell]) -> Bool {
+fn starts_headings(row: [Cell], earlier: [Cell], left: Int) -> Bool {
   if row.size < 2 or total_label(row[0]) is not none { return false }
   known = Set.of(positions(earlier))
   positions(row).any(position => known.has(position))
     or row.count(cell => meaning_of(cell.key) is not none) >= 2
+    or (row[0].at.left > left and is_shaped_like(row, earlier))
+}
+
+// Beside an empty corner, new headings may have no word in common with the earlier ones.
+fn is_shaped_like(row: [Cell], earlier: [Cell]) -> Bool {
+  row.map(cell => (cell.at.left, cell.is_figure()))
+      == earlier.map(cell => (cell.at.left, cell.is_figure()))
+    and row.any(cell => cell.key != row[0].key)
+}
+
+// Counts the last rows that are a caption: a title, a note of units, or one of each.
+fn caption_depth(rows: [[Cell]]) -> Int {
+  var depth = 0, has_title = false
+  for row in reverse rows.last_items(2) {
+    words = row.filter(cell => not cell.is_note_of_units())
+    if not words.is_empty() {
+      if has_title or not is_title(words) { break }
+      has_title = true
+    }
+
+    depth += 1
+  }
+
+  depth
 }
 
 fn is_title(row: [Cell]) -> Bool {
