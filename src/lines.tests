@@ -82,3 +82,23 @@ test "a form's unused lines, its box for remarks and its fields aren't shipments
   expect report.rows[0].title == "出荷明細"
   expect cells_classed(report, "note") == "A1 A2 C2 A5 A6 B6:C6"
 }
+
+test "a shipment whose amounts are in words isn't taken for headings" {
+  expect shipments(report_of("品名 | 数量 | 金額\n見本 | 少量 | 無償\n銅線 | 20 | 5"))
+    == ["品名=見本, 数量=少量, 金額=無償", "品名=銅線, 数量=20, 金額=5"]
+  gap = each("", "\n")
+  report =
+    report_of("品名 | 数量 | 金額\n鋼材 | 10 | 800\n{gap}保険料 | 一式 | 実費\n銅線 | 20 | 5")
+  expect shipments(report)[1..]
+    == ["品名=保険料, 数量=一式, 金額=実費", "品名=銅線, 数量=20, 金額=5"]
+}
+
+test "a shipment with no figures after an empty row isn't a note" {
+  expect shipments(report_of("品名 | 仕向地 | 数量\n鋼材 | 釜山 | 10\n\n銅線 | 上海 | 未定"))
+    == ["品名=鋼材, 仕向地=釜山, 数量=10", "品名=銅線, 仕向地=上海, 数量=未定"]
+}
+
+test "the first section's name isn't a heading of the columns" {
+  expect row_headings("品名 | 数量\n輸出商品 | <\n鋼材 | 10\n国内商品 | <\n銅線 | 5")
+    == ["輸出商品 / 鋼材", "国内商品 / 銅線"]
+}
