@@ -54,3 +54,44 @@ test "tables that touch top to bottom are read as each is alone" (
   expect values_in(report_of(pictures.join("\n")))
     == pictures.flat_map(picture => values_in(report_of(picture)))
 }
+
+table Wordy | line: Str {
+  sample    | "見本 | 釜山 | 少量 | 無償"
+  insurance | "保険料 | 釜山 | 一式 | 実費"
+  packing   | "梱包費 | | 一式 | 別途"
+  rough     | "鉄板 | 上海 | 約10 | 約800"
+  undecided | "鉄板 | 上海 | 未定 | -"
+  unpriced  | "鉄板 | 上海 | 少量 |"
+  unshipped | "鉄板 | 上海 | |"
+}
+
+const goods_headings: [Str] = ["品名 | 仕向地 | 数量 | 金額", "品名 | < | 数量 | 金額"]
+
+test "a shipment with no figures comes out under its headings, wherever it stands" {
+  var lines: List<Text> = ["鋼材 | 釜山 | 10 | 800", "銅線 | 上海 | 25 | 60", "亜鉛 | 釜山 | 7 | 9"]
+  at = each(0..3)
+  lines.insert(at, each(Wordy.all).line)
+  expected = lines.flat_map(line => line.split('|').filter_map(part => {
+    if part.is_blank() { none } else { Text(part.trim()) }
+  }))
+
+  if at > 0 and each(true, false) { lines.insert(at, "") }
+  report = report_of("{each(goods_headings)}\n{lines.join("\n")}")
+  expect report.rows.map(row => row.text) == expected
+  expect report.rows.all(row => row.heading_cells is "A1" | "B1" | "A1:B1" | "C1" | "D1")
+}
+
+test "sections govern their own shipments, whatever they're called and however they're spaced" {
+  name = each("便", "商品", "運賃", "数量")
+  (inner, path) = each(("", ""), ("\n【横浜】", " / 【横浜】"))
+  gap = each("", "\n")
+  report = report_of("""
+    品名 | 数量
+    輸出{name} | <{inner}
+    鋼材 | 10{gap}
+    国内{name} | <{inner}
+    銅線 | 5
+    """)
+  expect values_in(report).filter(value => value.contains(" 数量="))
+    == [" [輸出{name}{path} / 鋼材] 数量=10", " [国内{name}{path} / 銅線] 数量=5"]
+}
