@@ -46,6 +46,9 @@ Tables and headings:
 - After one empty row, a series such as 1, 2, 3 is a shipment's if it isn't years, is beside a name
   that isn't a heading, and fits under the headings of a table that hasn't had its final total. A
   line that begins with a total's label is never taken for headings there.
+- A line with no figures is a shipment, and not headings, if most of its amounts are dashes or words
+  such as 未定, 一式, 少量, 実費 or 約10. After an empty row it also is if it has a ditto mark, or if its
+  amounts are blank and the next line has figures.
 - A heading governs the columns that it's merged or boxed over. A blank beside it isn't enough.
 - Columns with the same headings are numbered, as in `品名 (2)`.
 - Labels under an empty corner are headings. Labels under a heading are data, and are also the

@@ -1,6 +1,8 @@
 // Divides a sheet into blocks that may be tables, and the loose cells around them. It cuts along
 // empty rows and columns, peels off titles and footnotes, and repeats until nothing more comes off.
-import ./cell { Cell, bounds_of, could_be_year, filled, is_heading_row, rows_of }
+import ./cell {
+  Cell, are_amounts_in_words, bounds_of, could_be_year, filled, is_heading_row, rows_of,
+}
 import ./seams
 import ./total_labels { is_certain_total }
 import ./vocabulary { meaning_of }
@@ -126,14 +128,21 @@ fn is_continuation(axis: Axis, block: [Cell], before: [Cell], piece: [Cell], gap
   cells = filled(piece)
   rows = rows_of(cells)
   match axis {
-    // The piece has no headings of its own. It may begin with the name of a section.
+    // The piece has no headings of its own. It may begin with the names of sections.
     :rows => {
-      first = rows.first_items(2).first_where(row => not may_name_sections(row)) else return false
-      has_figures = first.any(cell => cell.is_figure())
-        and (not is_heading_row(first)
+      start = rows.find_where(row => not may_name_sections(row)) else return false
+      if start > 1 and not rows[..start].all(row => is_marked_as_inner(row[0])) { return false }
+
+      first = rows[start]
+      is_body = if first.any(cell => cell.is_figure()) {
+        not is_heading_row(first)
           or is_certain_total(first[0])
-          or is_series_by_chance(first, block, before))
-      has_figures and (gap == 1 or first.any(cell => is_certain_total(cell)))
+          or is_series_by_chance(first, block, before)
+      } else {
+        gap == 1 and is_shipment_in_words(first, rows.get(start + 1) else [], block, before)
+      }
+
+      is_body and (gap == 1 or first.any(cell => is_certain_total(cell)))
     }
     // The piece is level with the one before, and has figures but nothing to say what they're of.
     :columns => {
@@ -157,20 +166,50 @@ fn may_name_sections(row: [Cell]) -> Bool {
   }
 }
 
-// A shipment's figures may happen to be 1, 2 and 3. It has a name that isn't a heading, and fits
-// under the headings of a table that hasn't had its final total.
+// Two plain words on rows of their own could be a title and a heading.
+fn is_marked_as_inner(cell: Cell) -> Bool {
+  not cell.is_note_of_units() and (cell.has_section_mark() or cell.at.is_wide() or cell.is_remark())
+}
+
+// A shipment's figures may happen to be 1, 2 and 3. It has a name that isn't a heading.
 fn is_series_by_chance(row: [Cell], block: [Cell], before: [Cell]) -> Bool {
-  first_figure = block.first_where(cell => cell.is_figure()) else row[0]
-  headings = filled(block[..block.partition_point(cell => cell.at.top < first_figure.at.top)])
   names = row.filter(cell => not cell.is_figure())
-  bounds = bounds_of(row)
+  headings = headings_of(block)
   not names.is_empty()
     and names.all(
       name => meaning_of(name.key) is none and headings.all(each => each.key != name.key)
     )
-    and row.all(cell => headings.any(each => each.at.shares_column_with(cell.at)))
     and not could_be_year(row.filter_map(cell => cell.figure())[0].amount)
+    and fits_open_table(row, block, before)
+}
+
+// Takes a row with no figures. Headings would have other words over the figures, and no ditto
+// marks.
+fn is_shipment_in_words(row: [Cell], next: [Cell], block: [Cell], before: [Cell]) -> Bool {
+  figures = before.filter(cell => cell.is_figure() or cell.stands_for_figure())
+    + next.filter(cell => cell.is_figure())
+  amounts = row.filter(cell => figures.any(figure => figure.at.shares_column_with(cell.at)))
+  has_blank_amounts = amounts.is_empty()
+    and next.any(cell => cell.is_figure())
+    and not is_heading_row(next)
+    and not row.any(cell => cell.is_heading_word())
+  (has_blank_amounts or are_amounts_in_words(amounts) or row.any(cell => cell.content is :ditto))
+    and fits_open_table(row, block, before)
+}
+
+// Whether a row is under the headings of a table that hasn't had its final total.
+fn fits_open_table(row: [Cell], block: [Cell], before: [Cell]) -> Bool {
+  headings = headings_of(block)
+  bounds = bounds_of(row)
+  row.all(cell => headings.any(each => each.at.shares_column_with(cell.at)))
     and not seams.is_final_total(before.filter(cell => cell.at.shares_column_with(bounds)))
+}
+
+// Returns all that's above a block's first figure or placeholder.
+fn headings_of(block: [Cell]) -> List<Cell> {
+  first_figure =
+    block.first_where(cell => cell.content is :figure(_) | :placeholder) else return filled(block)
+  filled(block[..block.partition_point(cell => cell.at.top < first_figure.at.top)])
 }
 
 // Takes titles off the top of a group, and footnotes off the bottom.

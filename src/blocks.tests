@@ -159,3 +159,7 @@ test "tables that touch are cut at a title that has a unit beside it" {
   sheet = draw("横浜 | 単位:t\n品名 | 重量\n鋼材 | 10\n神戸 | 単位:kg\n品名 | 重量\n銅線 | 500")
   expect layout_of(sheet) == "A2:B3 A5:B6; A1 B1 A4 B4"
 }
+
+test "shipments with no figures may follow each other, with an empty row before each" {
+  expect layout_of(draw("品名 | 数量\n鋼材 | 未定\n\n銅線 | 少量\n\n鉄板 | 未定")) == "A1:B6;"
+}

@@ -4,6 +4,7 @@ import ./area { Area }
 import ./content { Content, Figure, is_written }
 import ./export { Borders, ExportedCell }
 import ./text { contains_any, ends_with_any, key_of, starts_with_any, tidy }
+import ./vocabulary { is_amount_in_words, meaning_of }
 
 pub type CellFacts {
   pub readonly at: Area,
@@ -65,6 +66,14 @@ pub fn CellFacts.is_note_of_units(self) -> Bool {
   @is_remark() and contains_any(@key, ["単位", "unit"])
 }
 
+pub fn CellFacts.stands_for_figure(self) -> Bool {
+  @content is :placeholder or is_amount_in_words(@key)
+}
+
+pub fn CellFacts.is_heading_word(self) -> Bool {
+  meaning_of(@key) is not none and not is_amount_in_words(@key)
+}
+
 pub fn CellFacts.has_section_mark(self) -> Bool { starts_with_any(@text, section_marks) }
 
 const section_marks: [Str] = [
@@ -90,6 +99,12 @@ pub fn is_heading_row(row: [Cell]) -> Bool {
   if row.count(cell => cell.content is :date and not cell.at.is_wide()) == 1 { return false }
   amounts = row.filter_map(cell => cell.figure()?.amount)
   amounts.is_empty() or is_series(amounts)
+}
+
+// Takes the cells that a row has in columns of figures. One alone may be a heading, as 無償 is
+// beside 有償.
+pub fn are_amounts_in_words(cells: [Cell]) -> Bool {
+  2 * cells.count(cell => cell.stands_for_figure()) > cells.size
 }
 
 // Years may count down, months go on from 12 to 1, and a series may start again under each group.

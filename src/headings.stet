@@ -1,7 +1,7 @@
 // Separates a block's rows of column headings from its body.
 import ./area { Area }
-import ./cell { Cell, bounds_of, filled, is_heading_row, rows_of }
-import ./vocabulary { meaning_of, unit_in_heading }
+import ./cell { Cell, are_amounts_in_words, bounds_of, filled, is_heading_row, rows_of }
+import ./vocabulary { unit_in_heading }
 
 // `reach` is wider than the cell if its box takes in blank cells beside it.
 pub type Heading { pub readonly cell: Cell, pub readonly reach: Area }
@@ -26,7 +26,7 @@ pub fn split_headings(block: [Cell]) -> Parts? {
   for row in rows {
     is_heading = depth == 0
       or row[0].at.top <= last_row
-      or is_subheading_row(row, parts.headings, figure_columns)
+      or is_subheading_row(row, parts.headings, figure_columns, bounds.left)
     if not is_heading { break }
 
     depth += 1
@@ -143,16 +143,26 @@ fn is_boxed_blank(cell: Cell) -> Bool {
 
 fn touch(left: Cell, right: Cell) -> Bool { left.at.right + 1 == right.at.left }
 
-// Tells a further level of headings from a first shipment that happens to have no figures.
-fn is_subheading_row(row: [Cell], headings: [Heading], figure_columns: Set<Int>) -> Bool {
+// Tells a further level of headings from a first section, or a shipment that has no figures.
+fn is_subheading_row(
+  row: [Cell],
+  headings: [Heading],
+  figure_columns: Set<Int>,
+  left: Int,
+) -> Bool {
   cells = filled(row)
   if not is_heading_row(cells) { return false }
 
   over_figures = cells.filter(cell => every_column(cell).any(column => figure_columns.has(column)))
   is_all_words = cells.all(cell => cell.is_words())
   if is_all_words {
-    if over_figures.any(cell => names_a_measure(cell)) { return true }
     if row.any(cell => closes_box(cell, lowest_over(cell, headings))) { return true }
+    is_section = cells is [only]
+      and only.at.left == left
+      and lowest_over(only, headings) is not none
+      and unit_in_heading(only.text) is none
+    if is_section or are_amounts_in_words(over_figures) { return false }
+    if over_figures.any(cell => names_a_measure(cell)) { return true }
   }
 
   // Otherwise it has to divide a wider heading, or supply one that's missing.
@@ -169,7 +179,7 @@ fn every_column(cell: Cell) -> List<Int> {
 }
 
 fn names_a_measure(cell: Cell) -> Bool {
-  meaning_of(cell.key) is not none or unit_in_heading(cell.text) is not none
+  cell.is_heading_word() or unit_in_heading(cell.text) is not none
 }
 
 fn lowest_over(cell: Cell, headings: [Heading]) -> Heading? {

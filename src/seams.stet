@@ -105,7 +105,7 @@ fn starts_headings(row: [Cell], earlier: [Cell], left: Int) -> Bool {
   if row.size < 2 or total_label(row[0]) is not none { return false }
   known = Set.of(positions(earlier))
   positions(row).any(position => known.has(position))
-    or row.count(cell => meaning_of(cell.key) is not none) >= 2
+    or row.count(cell => cell.is_heading_word()) >= 2
     or (row[0].at.left > left and is_shaped_like(row, earlier))
 }
 

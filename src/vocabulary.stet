@@ -37,6 +37,16 @@ const endings_by_meaning: [(Meaning, [Str])] = [
   (:quantity, ["量", "数", "容積", "qty", "quantity"]),
 ]
 
+// Whether it's what a clerk writes in place of a figure. Several of these end as headings do.
+pub fn is_amount_in_words(key: Str) -> Bool {
+  amounts_in_words.has(key) or key.strip_prefix("約")?.bytes.first() is some('0'..='9')
+}
+
+const amounts_in_words: [Str] = [
+  "一式", "少量", "微量", "適量", "全量", "同量", "若干", "少数", "多数", "同数", "別途", "実費",
+  "時価", "無償", "無料", "全額", "半額", "同額", "無税", "免税", "非課税", "欠品", "欠航", "休止",
+]
+
 // Splits off what a text has in brackets at its end, as in 重量(kg).
 pub fn split_brackets(text: Str) -> (Str, Str?) {
   for (opening, closing) in brackets {
