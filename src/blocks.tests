@@ -163,3 +163,8 @@ test "tables that touch are cut at a title that has a unit beside it" {
 test "shipments with no figures may follow each other, with an empty row before each" {
   expect layout_of(draw("品名 | 数量\n鋼材 | 未定\n\n銅線 | 少量\n\n鉄板 | 未定")) == "A1:B6;"
 }
+
+test "headings with a colon in them aren't a form's fields" {
+  expect layout_of(draw("品名 | 出荷量(単位:kg) | <\n | 4月 | 5月\n鋼材 | 10 | 20")) == "A1:C3;"
+  expect layout_of(draw("品名 | 9:00 | 12:00\n鋼材 | 10 | 20")) == "A1:C2;"
+}
