@@ -95,3 +95,17 @@ test "sections govern their own shipments, whatever they're called and however t
   expect values_in(report).filter(value => value.contains(" 数量="))
     == [" [輸出{name}{path} / 鋼材] 数量=10", " [国内{name}{path} / 銅線] 数量=5"]
 }
+
+test "a table is read the same with rules and without" {
+  heading = "{each("重量", "出荷量")}{each("", "(kg)", "(単位:kg)", "【単位:kg】")}"
+  top = each(
+    "品名 | {heading} | 金額",
+    "品名 | 4月(単位:kg) | 5月(単位:kg)",
+    "品名 | 9:00 | 12:00",
+    "品名 | {heading} | <\n{each("", "^")} | 4月 | 5月",
+  )
+  caption = each("", "出荷表 | | 担当:山田", "出荷表(単位:t) | | 4月分", "発行 9:00 | | No:15")
+  picture = "{caption}\n{top}\n鋼材 | 10 | 5\n銅線 | 25 | 7"
+  ruled = values_in(report_of(picture, ruled: ["A2:C9"]))
+  expect values_in(report_of(picture)) == ruled and ruled.size == 6
+}
