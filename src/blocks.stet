@@ -5,7 +5,7 @@ import ./cell {
 }
 import ./seams
 import ./total_labels { is_certain_total }
-import ./vocabulary { meaning_of }
+import ./vocabulary { meaning_of, unit_in_heading }
 
 // Each block is in reading order, and keeps its blank cells for the sake of their borders.
 pub data Layout { blocks: List<List<Cell>> = [], loose: List<Cell> = [] }
@@ -238,13 +238,14 @@ data Frame { left: Int, right: Int, has_side_rules: Bool, has_ruled_figures: Boo
 
 fn Frame.is_caption(self, row: [Cell], next: [Cell]?) -> Bool {
   cells = filled(row)
-  plain = cells.filter(cell => not cell.is_remark() and not cell.key.contains(":"))
+  is_over_body = next is some(below) and not is_heading_row(filled(below))
+  plain = cells.filter(cell => not cell.is_remark() and not is_field(cell, is_over_body))
   if plain.is_empty() { return true }
   if plain is [only] and only.at.left <= @left and only.at.right >= @right { return true }
   if cells.any(cell => cell.has_side_rule() or cell.borders.top is not none) { return false }
 
   // Headings have no box if only the figures below them are ruled.
-  if next is some(below) and plain.size > 1 and not is_heading_row(filled(below)) { return false }
+  if is_over_body and plain.size > 1 { return false }
   if @has_side_rules { return true }
 
   // With no rules to go by, a heading over a group of columns differs from a title by being merged,
@@ -254,6 +255,13 @@ fn Frame.is_caption(self, row: [Cell], next: [Cell]?) -> Bool {
     [title, date] => date.content is :date and title.is_words()
     else => false
   }
+}
+
+// A form's field has a colon, as in 担当:山田. So may a heading, as in 9:00 or 数量(単位:kg).
+fn is_field(cell: Cell, is_over_body: Bool) -> Bool {
+  if not cell.key.contains(":") { return false }
+  may_be_heading = unit_in_heading(cell.text) is not none or cell.key.bytes[0].is_digit()
+  not (may_be_heading and (is_over_body or cell.is_heading_word()))
 }
 
 fn Frame.is_footnote(self, row: [Cell]) -> Bool {
