@@ -174,3 +174,15 @@ test "one column that agrees by chance doesn't widen a total" {
   report = report_of("港 | 陸 | 海\n横浜 | 1 | 30\n小計 | 1 | 30\n神戸 | 5 |\n{label} | 6 | 40")
   expect totals(report).last_items(2) == ["B5 mismatch B4", "C5 nothing_to_add"]
 }
+
+test "a subtotal isn't a shipment for having its group's name after its label" {
+  report =
+    report_of("品名 | 金額\n鋼材 | 10\n小計 東京 | 10\n銅線 | 25\n小計B | 25\n4月合計額 | 35")
+  expect shipments(report) == ["品名=鋼材, 金額=10", "品名=銅線, 金額=25"]
+  expect totals(report) == ["B3 agrees B2", "B5 agrees B4", "B6 agrees B2 B4"]
+}
+
+test "a balance that's carried over, or an average price, isn't a shipment" {
+  report = report_of("品名 | 金額\n前月繰越高 | 70\n鋼材 | 10\n平均単価 | 3")
+  expect totals(report) == ["B2 not_a_sum", "B4 not_a_sum"]
+}
