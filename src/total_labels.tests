@@ -22,3 +22,25 @@ test "a word that only ends in 計 is uncertain, or no label at all" {
   expect label_of(each("東京計", "照度計", "照 度 計"))?.is_certain == false
   expect label_of(each("腕時計", "温度計", "計量器", "合計機", "鋼材", "100")) is none
 }
+
+test "a label is certain with a name on either side, and with what it measures after it" {
+  (word, level): (Str, Level) = each(("小計", :subtotal), ("中計", :intermediate), ("総計", :grand))
+  measure = each("", "額", "金額", "数量", "重量(kg)")
+  (text, name) = each(
+    ("{word}{measure}", ""),
+    ("東京{word}{measure}", "東京"),
+    ("{word} 東京", "東京"),
+    ("{word}：東京", "東京"),
+    ("{word}・東京", "東京"),
+    ("{word}Ａ", "a"),
+  )
+  label = label_of(text) else panic("{text} is a label")
+  expect label.level == level and label.is_certain and (name.is_empty() or label.name == name)
+}
+
+test "every kind of summary is a label, whatever it measures" {
+  before = each("", "4月", "前月")
+  word = each("合計", "累計", "繰越", "平均")
+  expect label_of("{before}{word}{each("", "額", "高", "分", "残高", "単価", "数量")}")?.is_certain
+    == true
+}
