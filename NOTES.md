@@ -83,6 +83,8 @@ Totals:
 
 - 小計, 中計, 合計, 総計, 計 and their variants mark a total whatever its figures are. So does a group's
   name or a period followed by 計. Another word that ends in 計 has to add up.
+- A label may be followed by what it measures, as in 4月合計額 or 前月繰越高, or by a name that's set
+  apart, as in 小計 東京, 小計:東京 or 小計A.
 - A line with no label, or with one that's merged across columns, is a total if at least half of its
   figures are sums of the lines above. One with no label also is if it's under a double rule, or if
   an earlier total in its table had no label.

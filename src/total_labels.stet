@@ -38,6 +38,11 @@ const endings: [(Str, Level)] = [
   ("平均", :figure),
 ]
 
+// What a summary is of, as in 4月合計額 and 前月繰越高.
+const measures: [Str] = [
+  "額", "金額", "高", "残高", "分", "単価", "値", "数量", "重量", "個数", "件数",
+]
+
 const periods: [Str] = ["日", "週", "月", "年", "期", "旬", "年度", "頁", "ページ"]
 
 const ordinary_words: [Str] = [
@@ -50,14 +55,15 @@ pub fn total_label(cell: Cell) -> TotalLabel? {
 
   (before, inside) = split_brackets(cell.key)
   word = bare_name(if before.is_empty() { inside else "" } else { before })
-  var label = try read_word(unicode.trim_where(word, c => c.is_digit()), word)
+  var label = try (read_word(unicode.trim_where(word, c => c.is_digit()), word)
+    else read_name_after(word, cell.text))
   if label.name.is_empty() and not before.is_empty() { label.name = inside else "" }
 
   // A space sets the word apart in 東京 計, but not where every letter is spaced out.
   if cell.text.ends_with(" 計") and cell.text.count(" ") == 1 { label.is_certain = true }
 
   // 東京合計 may be one of several, under a 合計 of its own.
-  if label.level == :total and word != "合計" and word.ends_with("合計") { label.level = :plain }
+  if label.level == :total and not word.starts_with("合計") { label.level = :plain }
   label
 }
 
@@ -80,7 +86,11 @@ fn read_word(unnumbered: Str, word: Str) -> TotalLabel? {
       return TotalLabel { level, name: bare_name(name) }
     }
 
-    // As in 合計金額, 合計 5件 and 小計1.
+    if word.cut_text(ending) is (name, some(measure)) and measures.has(measure) {
+      return TotalLabel { level, name: bare_name(name) }
+    }
+
+    // As in 合計運賃, 合計 5件 and 小計1.
     rest = word.strip_prefix(ending) else continue
     if rest.bytes.first() is some('0'..='9')
         or meaning_of(rest) is some(:money | :weight | :count | :quantity) {
@@ -91,6 +101,20 @@ fn read_word(unnumbered: Str, word: Str) -> TotalLabel? {
   name = try word.strip_suffix("計")
   if ends_with_any(word, ordinary_words) { return none }
   TotalLabel { level: :plain, name: bare_name(name), is_certain: ends_with_any(name, periods) }
+}
+
+// A name after the label has to be set apart, as in 小計 東京, 小計:東京 and 小計A, but not in
+// 合計機.
+fn read_name_after(word: Str, text: Str) -> TotalLabel? {
+  for (ending, level) in endings {
+    rest = word.strip_prefix(ending) else continue
+    name = bare_name(rest)
+    if ending.ends_with("計") and (text.contains("計 ") or name != rest or name.size == 1) {
+      return TotalLabel { level, name }
+    }
+  }
+
+  none
 }
 
 pub fn is_certain_total(cell: Cell) -> Bool { total_label(cell)?.is_certain == true }
