@@ -186,3 +186,19 @@ test "a balance that's carried over, or an average price, isn't a shipment" {
   report = report_of("品名 | 金額\n前月繰越高 | 70\n鋼材 | 10\n平均単価 | 3")
   expect totals(report) == ["B2 not_a_sum", "B4 not_a_sum"]
 }
+
+test "a remark that mentions a total doesn't make one of a shipment that has no figure" {
+  report = report_of("品名 | 数量 | 備考\n鋼材 | 10\n銅線 | | 4月合計\n鉄板 | 未定 | 次月繰越")
+  expect shipments(report)[1..]
+    == ["品名=銅線, 備考=4月合計", "品名=鉄板, 数量=未定, 備考=次月繰越"]
+}
+
+test "a ditto mark under a total repeats the shipment above, even with a 単位 column" {
+  report = report_of("""
+    仕向地 | 品名 | 数量 | 単位
+    釜山   | 鋼材 | 10   | トン
+    小計   |      | 10   | トン
+    "      | 鉄板 | 10   | トン
+    """)
+  expect shipments(report)[1..] == ["仕向地=釜山, 品名=鉄板, 数量=10, 単位=トン"]
+}
