@@ -109,3 +109,29 @@ test "a table is read the same with rules and without" {
   ruled = values_in(report_of(picture, ruled: ["A2:C9"]))
   expect values_in(report_of(picture)) == ruled and ruled.size == 6
 }
+
+// Where a line states its unit.
+table UnitPlace | headings: Str | picture: Str {
+  nowhere       | "数量"        | "X"
+  in_cell       | "数量"        | "XY"
+  after         | "数量 | 単位" | "X | Y"
+  before        | "単位 | 数量" | "Y | X"
+}
+
+fn UnitPlace.cells(self, quantity: Str, unit: Str) -> Text { filled_in(@picture, (quantity, unit)) }
+
+test "a line with a name of its own is a shipment, whatever its remark and wherever its unit" {
+  place = each(UnitPlace.all)
+  label = each("小計", "計", "釜山計")
+  port = each("釜山", "\"")
+  (quantity, unit) = each(("10", "t"), ("4", "t"), ("未定", ""), ("", ""))
+  remark = each("", "次月繰越", "4月合計", "平均")
+  report = report_of("""
+    港 | 品名 | {place.headings} | 備考
+    釜山 | 鋼材 | {place.cells("10", "t")} |
+    {label} | | {place.cells("10", "t")} |
+    {port} | 鉄板 | {place.cells(quantity, unit)} | {remark}
+    """)
+  expect report.rows.filter(row => row.heading is "港" | "品名").map(row => row.text)
+    == ["釜山", "鋼材", "釜山", "鉄板"]
+}
