@@ -6,8 +6,8 @@
   name, as in 570 | kg | -? It has more than figures and units, so it isn't, and it may come out as a
   shipment with no doubt.
 - Is a ditto mark straight under a total's label that label, or the last shipment's? It's the label
-  if the line has a new unit. With a 単位 column to the right, it usually is even if the unit is the
-  same, so a shipment written that way is reported as a wrong total.
+  if the line has a new unit, or if the total names a group beside its label. So a shipment that's
+  written that way is checked as a total.
 - Should a currency in a 単位 column reach a 金額 that isn't next to it, as in 金額 | 備考 | 単位? It
   doesn't, so those amounts are printed with no unit, and a total of one line adds them all.
 - Does a cell that's merged across two touching tables, below their headings, belong to both? It
@@ -85,6 +85,8 @@ Totals:
   name or a period followed by 計. Another word that ends in 計 has to add up.
 - A label may be followed by what it measures, as in 4月合計額 or 前月繰越高, or by a name that's set
   apart, as in 小計 東京, 小計:東京 or 小計A.
+- On a line that has another label, a total's label after the amounts is only a remark, even if
+  they're blank.
 - A line with no label, or with one that's merged across columns, is a total if at least half of its
   figures are sums of the lines above. One with no label also is if it's under a double rule, or if
   an earlier total in its table had no label.

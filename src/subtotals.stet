@@ -187,17 +187,17 @@ fn Reader.group_name(self, line: Line) -> Text? {
 }
 
 fn Reader.without_unit_cells(self, entries: [Entry]) -> List<Entry> {
-  entries.filter(entry => not @columns[entry.column].units.is_unit_column)
+  entries.filter(entry => @columns[entry.column].meaning() != :unit_name)
 }
 
-// A total's label comes before its figures. One that follows them is a remark about a shipment,
-// unless the line has no other label.
+// A total's label comes before its figures. One that follows them, or follows where they would be,
+// is a remark about a shipment, unless the line has no other label.
 fn Reader.find_label(self, entries: [Entry]) -> Labeled? {
   var found: Labeled? = none, is_past_figures = false, has_other_label = false
   for entry in entries {
     if entry.source.is_figure() and not @columns[entry.column].holds_labels() {
       is_past_figures = true
-    } else if is_past_figures and has_other_label {
+    } else if has_other_label and (is_past_figures or @follows_missing_figures(entry, entries)) {
       break
     } else if total_label(entry.source) is some(label) {
       if label.is_certain { return Labeled { entry, label } }
@@ -210,10 +210,16 @@ fn Reader.find_label(self, entries: [Entry]) -> Labeled? {
   found
 }
 
+fn Reader.follows_missing_figures(self, entry: Entry, entries: [Entry]) -> Bool {
+  @columns[entry.column].holds_labels()
+    and @columns[..entry.column].any(column => column.role == :amount)
+    and not entries.any(other => other.column > entry.column and other.source.is_figure())
+}
+
 // Whether a total is one of several that share a label, as in 合計 | 鋼材, then 合計 | 銅線.
 fn Reader.is_breakdown(self, total: [Entry]) -> Bool {
   labeled = @find_label(total) else return false
-  total.any(
+  @without_unit_cells(total).any(
     entry => entry.column > labeled.entry.column and @history.has_name(bare_name(entry.source.key))
   )
 }
