@@ -116,3 +116,12 @@ test "a ditto mark repeats a total's label on a line with a new unit" {
   expect totals(report) == ["C4 agrees C2", "C5 agrees C3"] and report.totals[1].label == "合計"
   expect shipments(report_of("{top}\n神戸 | \" | 7kg"))[2] == "港=神戸, 品名=銅線, 数量=7"
 }
+
+test "a line that may be the rest of a total isn't exported without a doubt" {
+  report = report_of("{goods}\n合計 | 10 | トン\n | 500 | kg | {each("-", "概算")}")
+  expect report.problems()
+    == ["S!A6:D6: kept as a shipment, but it may be a total: it has figures and no label"]
+
+  by_item = "港 | 品名 | 数量\n横浜 | 鋼材 | 10\n神戸 | 銅線 | 25\n合計 | 鋼材 | 10\n | 銅線 | 25"
+  expect report_of(by_item).rows.last()?.doubt is not none
+}
