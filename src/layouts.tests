@@ -135,3 +135,25 @@ test "a line with a name of its own is a shipment, whatever its remark and where
   expect report.rows.filter(row => row.heading is "港" | "品名").map(row => row.text)
     == ["釜山", "鋼材", "釜山", "鉄板"]
 }
+
+test "a total whose label is left blank is never exported without a doubt, even if it's wrong" {
+  place = each(UnitPlace.all)
+  remark = each("", "-", "概算")
+  error = each(0, 1)
+  (first, rest): (Text, List<(Str, Int, Str)>) = each(
+    ("", [("", 35, "t")]),
+    ("合計 | | {place.cells("35", "t")}\n", [("", 500, "kg"), ("", 8, "箱")]),
+    ("合計 | 鋼材 | {place.cells("35", "t")}\n", [("銅線", 500, "kg"), ("綿布", 8, "箱")]),
+  )
+  lines =
+    rest.map(((name, sum, unit)) => " | {name} | {place.cells("{sum + error}", unit)} | {remark}")
+  report = report_of("""
+    港 | 品名 | {place.headings} | 備考
+    横浜 | 銅線 | {place.cells("500", "kg")}
+    横浜 | 綿布 | {place.cells("8", "箱")}
+    神戸 | 鋼材 | {place.cells("10", "t")}
+    神戸 | 鋼材 | {place.cells("25", "t")}
+    {first}{lines.join("\n")}
+    """)
+  expect report.rows.all(row => (row.doubt is none) == (row.cell.top <= 5))
+}
