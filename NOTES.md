@@ -3,8 +3,8 @@
 ## Open questions
 
 - Is an unlabeled line under a total still part of it if it also has a dash, a remark or a group's
-  name, as in 570 | kg | -? It has more than figures and units, so it isn't, and it may come out as a
-  shipment with no doubt.
+  name, as in 570 | kg | -? It has more than figures and units, so it's exported as a shipment, with
+  a doubt. Reading it as a total would lose a shipment whose name was left blank.
 - Is a ditto mark straight under a total's label that label, or the last shipment's? It's the label
   if the line has a new unit, or if the total names a group beside its label. So a shipment that's
   written that way is checked as a total.
@@ -91,7 +91,8 @@ Totals:
   figures are sums of the lines above. One with no label also is if it's under a double rule, or if
   an earlier total in its table had no label.
 - A line that only may be a total is exported with its `doubt`, since round figures often add up by
-  chance.
+  chance. That includes one with no label but a unit, a dash or a 備考, and one that's blank under
+  the label of a total such as 合計 | 鋼材 and names another group.
 - A total covers the shipments since the last total of its rank or higher, or those of the group that
   it names. A plain 計 covers whichever level adds up. 累計 starts at the top of the table.
 - Totals on consecutive lines, with the same label and a different unit on each, cover the same

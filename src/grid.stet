@@ -71,6 +71,7 @@ pub table Doubt   | message: Str {
   adds_up         | "its figures are the sum of the rows above"
   ends_like_total | "its label ends in 計"
   unlabeled       | "it has figures and no label"
+  under_total     | "it's under a total, and has no label in that total's column"
 }
 
 // A total is the sum of the shipments in the runs that it `covers`. `name` is the group that its

@@ -43,6 +43,8 @@ type Reader {
   total_above: Line? = none,
   // What a ditto mark repeats in a breakdown. A line that leaves its labels blank passes them on.
   total_labels: List<Entry> = [],
+  // Whether every line since the latest total may be the rest of it.
+  is_under_total: Bool = false,
   latest_total: TotalLines? = none,
   has_unlabeled_totals: Bool = false,
 }
@@ -65,7 +67,8 @@ fn Reader.read(edit self, index: Size, edit line: Line) {
   match judgment {
     :total(evidence) => @add_total(index, edit line, labeled, evidence)
     :shipment(doubt) => {
-      line.doubt = doubt
+      @is_under_total = @is_under_total and @may_continue_total(line)
+      line.doubt = doubt else (if @is_under_total { :under_total } else { none })
       @history.add_shipment(index, line, @columns)
       @last_shipment = line.entries
       @total_above = none
@@ -100,7 +103,32 @@ fn Reader.judge(self, line: Line, labeled: Labeled?) -> Judgment {
     if labeled is not none { return :shipment(:ends_like_total) }
   }
 
-  :shipment(if wholly_adds_up { :adds_up } else { none })
+  if wholly_adds_up { return :shipment(:adds_up) }
+  drops_name = @is_nameless(line) and @last_shipment.any(entry => @is_name(entry))
+  :shipment(if drops_name { :unlabeled } else { none })
+}
+
+// A unit, a dash or a remark is a label that doesn't say what was shipped.
+fn Reader.is_name(self, entry: Entry) -> Bool {
+  column = @columns[entry.column]
+  @is_label(entry)
+    and entry.source.content is not :placeholder
+    and column.meaning() != :unit_name
+    and column.headings.last()?.key != "備考"
+}
+
+fn Reader.is_nameless(self, line: Line) -> Bool {
+  line.entries.any(entry => entry.source.is_figure())
+    and not line.entries.any(entry => @is_name(entry))
+}
+
+// Whether a line is blank under the latest total's label, and has no name but that of a group in
+// its breakdown.
+fn Reader.may_continue_total(self, line: Line) -> Bool {
+  labeled = @find_label(@total_labels) else return false
+  line.entry_in(labeled.entry.column) is none
+    and (@is_nameless(line)
+      or (@is_breakdown(@total_labels) and @names_group_after(labeled.entry, line.entries)))
 }
 
 fn Reader.is_label(self, entry: Entry) -> Bool {
@@ -148,6 +176,7 @@ fn Reader.add_total(
   line.set_covers(covers[0])
   if label is none { @has_unlabeled_totals = true }
   @total_above = line
+  @is_under_total = true
   @total_labels = line.entries
   if @knows_units and not @extend_total(index, line) {
     @latest_total = TotalLines(index, @with_units(line), @group_name(line), @columns)
@@ -219,7 +248,10 @@ fn Reader.follows_missing_figures(self, entry: Entry, entries: [Entry]) -> Bool 
 // Whether a total is one of several that share a label, as in 合計 | 鋼材, then 合計 | 銅線.
 fn Reader.is_breakdown(self, total: [Entry]) -> Bool {
   labeled = @find_label(total) else return false
-  @without_unit_cells(total).any(
-    entry => entry.column > labeled.entry.column and @history.has_name(bare_name(entry.source.key))
-  )
+  @names_group_after(labeled.entry, total)
+}
+
+fn Reader.names_group_after(self, label: Entry, entries: [Entry]) -> Bool {
+  @without_unit_cells(entries)
+    .any(entry => entry.column > label.column and @history.has_name(bare_name(entry.source.key)))
 }
