@@ -89,3 +89,21 @@ test "a total that comes first doesn't add a later column that proves to be a to
   report = report_of("品名 | 合計 | 東京 | 横浜 | 関東計\n鋼材 | 6 | 1 | 5 | 6")
   expect totals(report) == ["B2 agrees C2:D2", "E2 agrees C2:D2"]
 }
+
+test "a column of totals is checked though one of its columns is blank, or mostly words" {
+  expect totals(report_of("品名 | 4月 | 5月 | 計\n鋼材 | 5 | | 6\n銅線 | 2 | | 7"))
+    == ["D2 mismatch B2", "D3 mismatch B3"]
+
+  report = report_of("""
+    品名 | 4月 | 5月  | 6月 | 計
+    鋼材 | 5   | 休止 | 1   | 6
+    銅線 | 5   | 休止 | 2   | 7
+    鉄板 | 5   | 3    | 2   | 7
+    """)
+  expect totals(report) == ["E2 agrees B2 D2", "E3 agrees B3 D3", "E4 mismatch B4:D4"]
+}
+
+test "an average before a column of totals isn't a unit price" {
+  expect totals(report_of("品名 | 4月 | 5月 | 平均 | 合計\n鋼材 | 5 | 7 | 6 | 13"))
+    == ["E2 mismatch B2:C2"]
+}

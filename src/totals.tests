@@ -105,3 +105,8 @@ test "a figure among a total's labels isn't a sum if it names a group, or has no
   grades = "品名 | 材質\n板 | 304\n棒 | 304\n板 | SS400\n棒 | SS400\n板 | S45C\n棒 | S45C"
   expect report_of("{grades}\n合計 | 304").totals == []
 }
+
+test "a month's total is reported if there are only words to add" {
+  expect report_of("品名 | 4月\n鋼材 | 約100\n銅線 | 約200\n合計 | 350").problems()
+    == ["S!B4: the total is 350, but there are no figures to add (left out: B2:B3)"]
+}
