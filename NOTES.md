@@ -12,8 +12,6 @@
   doesn't, so those amounts are printed with no unit, and a total of one line adds them all.
 - Does a cell that's merged across two touching tables, below their headings, belong to both? It
   only belongs to the left one, so a section's heading there doesn't govern the right one's rows.
-- Is 350 a wrong total if its column is headed 4月 and has only words, such as 約100 and 約200? It's
-  taken for a label, as 5件 would be, so it's neither checked nor listed among the totals.
 
 ## Rules that always hold
 
@@ -120,7 +118,8 @@ Totals:
   makes it agree. If it has a line for each unit, they all do, if more of them then agree.
 - 平均, 繰越 and the unit prices on a total's line are totals that aren't checked, as `not_a_sum`.
 - A column headed as a total is checked across, if it has columns of its own kind to add. A 合計 that's
-  a quantity times a price is data. 重量(t) and 重量(kg) are of one kind, unless the total has a
+  a quantity times a price is data, but 平均, 累計 and 前年比 aren't prices.
+  重量(t) and 重量(kg) are of one kind, unless the total has a
   column for each.
 - A total is compared with the shipments and not with other subtotals, and no rounding is allowed
   for. Text is left out of the sum. So is a figure, just when it and the total are both printed with
@@ -131,6 +130,8 @@ Totals:
   $, ドル, 米ドル, USD and US$; ユーロ, EUR and €; L and リットル; m3 and CBM; ケース and C/S. Other
   spellings are different units, so 千円 isn't 円. The output keeps the sheet's own spelling.
 - A total with no figures to add is reported unless it's 0 or isn't a number.
-- A column whose heading doesn't say what it holds, such as 4月, has labels if it's mostly words. A
-  total's figure there is still checked if it's right of the label and has figures to add, unless
-  it only repeats one of them, as the name of a group would.
+- A column under a period, such as 4月 or 上旬, holds amounts whatever is in it, unless it's the
+  table's first. So does one that follows amounts and has only blanks, dashes or words such as 欠航.
+- Any other column whose heading doesn't say what it holds, such as 東京, has labels if it's mostly
+  words. No total across a line covers it. A total's figure below it is still checked if it's right
+  of the label and has figures to add, unless it only repeats one of them, as a group's name would.

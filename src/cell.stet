@@ -4,7 +4,7 @@ import ./area { Area }
 import ./content { Content, Figure, is_written }
 import ./export { Borders, ExportedCell }
 import ./text { contains_any, ends_with_any, key_of, starts_with_any, tidy }
-import ./vocabulary { is_amount_in_words, meaning_of }
+import ./vocabulary { is_amount_in_words, meaning_of, names_period }
 
 pub type CellFacts {
   pub readonly at: Area,
@@ -69,6 +69,9 @@ pub fn CellFacts.is_note_of_units(self) -> Bool {
 pub fn CellFacts.stands_for_figure(self) -> Bool {
   @content is :placeholder or is_amount_in_words(@key)
 }
+
+// Takes a heading, which is only a figure if it's one of a series such as years.
+pub fn CellFacts.is_period(self) -> Bool { @content is :date | :figure(_) or names_period(@key) }
 
 pub fn CellFacts.is_heading_word(self) -> Bool {
   meaning_of(@key) is not none and not is_amount_in_words(@key)

@@ -457,26 +457,41 @@ fn assign_roles(edit columns: List<Column>, lines: [Line]) {
       if entry.cell.figure() is some(figure) {
         count.figures += 1
         if figure.unit == "%" { count.percentages += 1 }
-      } else if entry.cell.content is :words | :date and line.entries.size > 1 {
+      } else if entry.cell.content is :words | :date
+          and line.entries.size > 1
+          and not entry.cell.stands_for_figure() {
         count.others += 1
       }
     }
   }
 
-  var is_left_of_headings = true
+  var is_left_of_headings = true, is_past_labels = false, follows_amounts = false
   for index, edit column in columns {
-    if column.headings.is_empty() {
-      column.role = if is_left_of_headings { :row_heading } else { :unheaded }
-    } else {
+    count = counts[index]
+    if column.headings.last() is some(lowest) {
       is_left_of_headings = false
-      column.role = role_of(column.meaning(), counts[index])
+
+      // A month in the table's corner is only its caption.
+      is_for_figures =
+        (is_past_labels and lowest.is_period()) or (follows_amounts and count.others == 0)
+      column.role = role_of(column.meaning(), count, is_for_figures)
+    } else {
+      column.role = if is_left_of_headings { :row_heading } else { :unheaded }
     }
+
+    is_past_labels = is_past_labels or count.figures + count.others > 0
+    follows_amounts = column.role == :amount
   }
 }
 
-fn role_of(meaning: Meaning?, count: Census) -> Role {
+// A column that `is_for_figures` holds amounts even if it has few figures or none.
+fn role_of(meaning: Meaning?, count: Census, is_for_figures: Bool) -> Role {
   if meaning == :code { return :code }
-  if meaning == :name or count.figures == 0 { return :label }
-  if meaning is none and count.figures < count.others { return :label }
+  if meaning == :name { return :label }
+  if count.figures == 0 {
+    return if is_for_figures and meaning is not some(:rate | :unit_name) { :amount } else { :label }
+  }
+
+  if meaning is none and count.figures < count.others and not is_for_figures { return :label }
   if meaning == :rate or count.percentages == count.figures { :rate } else { :amount }
 }

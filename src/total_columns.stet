@@ -3,7 +3,7 @@ import ./checks { Term }
 import ./grid { Column, ColumnSet, ColumnTotal, Entry, Evidence, Line }
 import ./text { key_of }
 import ./total_labels { Level, total_label }
-import ./vocabulary { unit_in_heading }
+import ./vocabulary { is_derived_rate, unit_in_heading }
 
 pub fn find_total_columns(edit columns: List<Column>, lines: [Line]) {
   claim grid.same_headings(columns, old columns)
@@ -62,7 +62,7 @@ fn read_total(
   rightward = List.filled_by(columns.size - index - 1, step => index + 1 + step)
   var others = leftward
   var candidates = candidates_among(others, index, mark, columns, marks, each => mark.heads(each))
-  follows_price = mark.depth == 0 and columns.get(index - 1)?.role == :rate
+  follows_price = mark.depth == 0 and columns.get(index - 1) is some(before) and is_price(before)
   if candidates.is_empty() and not follows_price {
     others = rightward
     candidates = candidates_among(others, index, mark, columns, marks, each => mark.heads(each))
@@ -81,6 +81,10 @@ fn read_total(
 
   choices = choices_among(others, index, mark, columns, marks)
   ColumnTotal { label: columns[index].headings[mark.depth], evidence, choices }
+}
+
+fn is_price(column: Column) -> Bool {
+  column.role == :rate and not column.headings.any(heading => is_derived_rate(heading.key))
 }
 
 // Whether the column's headings end just as the total's do.
@@ -124,7 +128,7 @@ fn candidates_among(
   for other in others {
     column = columns[other]
     if column.headings.first_items(mark.depth) != parent { break }
-    if column.role == :rate and mark.measure.is_empty() and meaning is none { break }
+    if is_price(column) and mark.measure.is_empty() and meaning is none { break }
     if column.role != :amount or not has_measure(column) { continue }
 
     if marks[other] is some(inner) and (inner.is_certain or column.total is not none) {

@@ -97,7 +97,7 @@ spec fn is_shipped(term: Term, table: Table) -> Bool {
   table.lines.any(line => line.kind is :shipment and line.entries.any(cell => cell.term() == term))
 }
 
-// A column such as 4月 is taken for labels if it's mostly words, but its figures may have a total.
+// A column such as 東京 is taken for labels if it's mostly words, but its figures may have a total.
 fn may_be_sum(column: Column, total: Total, entry: Entry) -> Bool {
   column.may_hold_amounts()
     and entry.source.is_figure()

@@ -54,14 +54,15 @@ test "each part of a table has its own units, in a note or in its headings" {
 }
 
 test "a merged figure is added once, even from an earlier part where it's among words" {
+  (heading, word) = each(wordy_columns)
   for (total, expected) in [(17, "E3 agrees B2:B3 E2"), (27, "E3 mismatch E2")] {
     expect totals(report_of("""
-      品名 | 4月  | | 品名 | 4月
+      品名 | {heading} | | 品名 | {heading}
       鋼材 | 10   | | 鉄板 | 7
       銅線 | ^    | | 合計 | {total}
-      亜鉛 | 欠航
-      綿布 | 欠航
-      時計 | 欠航
+      亜鉛 | {word}
+      綿布 | {word}
+      時計 | {word}
       """))
       == [expected]
   }
@@ -85,14 +86,16 @@ test "a cell that's merged across headings is left out of each total that it rea
   ]
 }
 
-const mostly_words: Str =
-  "品名 | 4月\n鋼材 | 10\n銅線 | 5\n亜鉛 | 欠航\n綿布 | 欠航\n時計 | 欠航\n鉄板 | 欠航"
+// The first pair makes a column of amounts, and the second a column of labels.
+const wordy_columns: [(Str, Str)] = [("4月", "欠航"), ("東京", "直送")]
 
 test "a total is checked even if its column is mostly words" {
+  (heading, word) = each(wordy_columns)
+  mostly_words = "品名 | {heading}\n鋼材 | 10\n銅線 | 5\n亜鉛 | {word}\n綿布 | {word}\n時計 | {word}\n鉄板 | {word}"
   expect totals(report_of("{mostly_words}\n合計 | 15")) == ["B8 agrees B2:B3"]
   expect report_of("{mostly_words}\n合計 | 99").problems()
     == ["S!B8: the total is 99, but the sum of B2:B3 is 15, a difference of 84 (left out: B4:B7)"]
-  expect totals(report_of("品名 | 4月\n鉛 | 7\n\n{mostly_words}\n合計 | 22"))
+  expect totals(report_of("品名 | {heading}\n鉛 | 7\n\n{mostly_words}\n合計 | 22"))
     == ["B11 agrees B2 B5:B6"]
 }
 

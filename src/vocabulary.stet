@@ -37,6 +37,18 @@ const endings_by_meaning: [(Meaning, [Str])] = [
   (:quantity, ["量", "数", "容積", "qty", "quantity"]),
 ]
 
+pub fn names_period(key: Str) -> Bool {
+  word = split_brackets(key).0
+  word is "上旬" | "中旬" | "下旬" | "上期" | "下期"
+    or (word.bytes.any(byte => byte.is_digit())
+      and ends_with_any(word, ["週", "月", "期", "年", "年度"]))
+}
+
+// Whether a rate is worked out from the amounts on its line, so that nothing is a multiple of it.
+pub fn is_derived_rate(key: Str) -> Bool {
+  ends_with_any(split_brackets(key).0, ["平均", "累計", "比"])
+}
+
 // Whether it's what a clerk writes in place of a figure. Several of these end as headings do.
 pub fn is_amount_in_words(key: Str) -> Bool {
   amounts_in_words.has(key) or key.strip_prefix("約")?.bytes.first() is some('0'..='9')
