@@ -91,3 +91,18 @@ test "a count takes a noted unit of count or an unknown one, and no amount takes
   expect units_in("単位:kg{table}") == ["none", "kg@A1"]
   expect units_in("単位:%{table}") == ["none", "none"]
 }
+
+test "a note's other words aren't units" {
+  table = "\n品名 | 数量 | 金額\n鋼材 | 3 | 7"
+  expect units_in("(単位:円、税込){table}") == ["none", "円@A1"]
+  expect units_in("(単位:トン 4月1日現在){table}") == ["トン@A1", "none"]
+  expect units_in("※100kg単位 で出荷{table}") == ["none", "none"]
+  expect units_in("単位:¥{table}") == ["none", "¥@A1"]
+}
+
+test "a unit in the corner needs no 単位 in its own cell" {
+  table = "\n品名 | 4月 | 5月\n鋼材 | 3 | 7"
+  expect units_in(" | | (千円){table}") == ["千円@C1", "千円@C1"]
+  expect units_in(" | 単位 | トン{table}") == ["トン@C1", "トン@C1"]
+  expect units_in("(千円) | 4月 | 5月\n鋼材 | 3 | 7") == ["千円@A1", "千円@A1"]
+}
