@@ -27,6 +27,8 @@ table Caption | picture: Str {
   unit        | " | | 単位:Y\n"
   both        | "X | | 単位:Y\n"
   title_first | "X\n | | 単位:Y\n"
+  bracketed   | "X | | (Y)\n"
+  split       | "X | 単位 | Y\n"
   unit_first  | " | | 単位:Y\nX\n"
 }
 
@@ -184,4 +186,28 @@ test "a column of totals adds or lists every month on its line" (
 
   expect report_of(picture).totals.map(total => (total.sum, not total.left_out.is_empty()))
     == expected
+}
+
+test "a note gives its unit to the amounts that it suits, and no other word as a unit" {
+  (unit, expected): (Str, List<Text?>) = each(
+    ("トン", ["トン", none]),
+    ("束", ["束", none]),
+    ("千円", [none, "千円"]),
+    ("€", [none, "€"]),
+    ("千円、束", ["束", "千円"]),
+    ("円・ドラム", ["ドラム", "円"]),
+  )
+  aside = each("", "、税込", "・税抜", " 4月1日現在", "(四捨五入)", " 速報値")
+  note = each("単位:{unit}{aside}", "(単位 {unit}{aside})", "※単位は{unit}{aside}")
+  report = report_of("{each("", " | | ")}{note}\n品名 | 数量 | 金額\n鋼材 | 3 | 7")
+  expect report.rows[1..].map(row => row.unit) == expected
+}
+
+test "a unit that's alone in a corner is read as if 単位 stood before it" {
+  unit = each("トン", "kg", "千円", "箱")
+  note = each(" | ({unit})", " | 【{unit}】", "単位 | {unit}", "単位: | {unit}")
+  table = "\n品名 | 4月 | 5月\n鋼材 | 3 | 7"
+  ruled: [Str] = if each(true, false) { ["A3:C4"] } else { [] }
+  expect values_in(report_of("横浜\n | {note}{table}", ruled))
+    == values_in(report_of("横浜\n | | 単位:{unit}{table}"))
 }
