@@ -67,11 +67,14 @@ Values:
 - △ and ▲ are minus signs. These stay text, with no number: a dash, 未定, (100), 1万2千, 007, anything
   under a heading such as 伝票No, and a number with over 15 digits on either side of its point.
 - A currency before a number is printed as the sheet spells it, except that ¥ is printed as 円. A minus
-  sign may come before or after it. After a number, or in a heading or a note, ¥ and € aren't known.
+  sign may come before or after it. After a number, or in a heading, ¥ and € aren't known.
 - Dates stay as they're written.
 - A unit comes from the cell, or else a 単位 column, or else the heading, or else a note. A note's unit
   only goes to amounts that it suits, and not at all if two would. Numbers aren't scaled by it.
   A total's own label isn't a unit, even in a 単位 column.
+- A note of units has 単位 before them, in its cell or on its row, or is just a unit in brackets. A
+  word in it that isn't a known unit is only taken for one if it comes straight after 単位: or a
+  heading's name, is one character, or is in katakana. So 税込 isn't one.
 - A 単位 column is for the quantity next to it, on its left or else its right. If it's for none, as
   the first isn't in 金額 | 単位 | 数量 | 単位, a currency in it goes to the 金額 next to it, in the same
   order. A currency is any spelling of a known unit of money, including ¥ and €. No other unit goes

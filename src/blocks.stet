@@ -5,7 +5,7 @@ import ./cell {
 }
 import ./seams
 import ./total_labels { is_certain_total }
-import ./vocabulary { meaning_of, unit_in_heading }
+import ./vocabulary { is_only_a_unit, meaning_of, unit_in_heading }
 
 // Each block is in reading order, and keeps its blank cells for the sake of their borders.
 pub data Layout { blocks: List<List<Cell>> = [], loose: List<Cell> = [] }
@@ -239,7 +239,13 @@ data Frame { left: Int, right: Int, has_side_rules: Bool, has_ruled_figures: Boo
 fn Frame.is_caption(self, row: [Cell], next: [Cell]?) -> Bool {
   cells = filled(row)
   is_over_body = next is some(below) and not is_heading_row(filled(below))
-  plain = cells.filter(cell => not cell.is_remark() and not is_field(cell, is_over_body))
+  var plain = cells.filter(cell => not cell.is_remark() and not is_field(cell, is_over_body))
+
+  // One unit is for the whole table, but several are the headings of their columns.
+  if not is_over_body and plain.count(cell => is_only_a_unit(cell.text)) == 1 {
+    plain.retain(cell => not cell.is_note_of_units())
+  }
+
   if plain.is_empty() { return true }
   if plain is [only] and only.at.left <= @left and only.at.right >= @right { return true }
   if cells.any(cell => cell.has_side_rule() or cell.borders.top is not none) { return false }

@@ -48,6 +48,7 @@ pub fn title_of(table: Area, notes: [Cell]) -> Cell? {
   notes
     .filter(note => note.at.bottom < table.top and note.at.shares_column_with(table))
     .filter(note => note.is_words() and not note.is_remark() and not note.key.contains(":"))
+    .filter(note => not note.is_note_of_units())
     .filter(note => meaning_of(note.key) != :code and not note.key.ends_with("御中"))
     .min_by(note => (-Int(note.at.top), note.at.left))
 }

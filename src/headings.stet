@@ -59,14 +59,18 @@ fn Parts.add_body(edit self, rows: [[Cell]]) {
   }
 }
 
-// A remark in the table's corner, or with nothing under it, isn't a heading.
+// A remark in the table's corner, or with nothing under it, isn't a heading. Nor is a unit in the
+// corner that has no figures under it.
 fn Parts.set_remarks_aside(edit self, left: Int) {
   var kept = List<Heading>()
   for heading in @headings {
     is_aside = heading.cell.is_remark()
       and (heading.reach.left == left
         or not @body.any(cell => cell.at.shares_column_with(heading.reach)))
-    if is_aside { @notes.push(heading.cell) } else { kept.push(heading) }
+    is_corner_unit = heading.reach.left == left
+      and heading.cell.is_bracketed_unit()
+      and not @body.any(cell => cell.is_figure() and cell.at.shares_column_with(heading.reach))
+    if is_aside or is_corner_unit { @notes.push(heading.cell) } else { kept.push(heading) }
   }
 
   @headings = kept

@@ -3,7 +3,7 @@ import ./checks { Term }
 import ./grid { Column, ColumnSet, ColumnTotal, Entry, Evidence, Line }
 import ./text { key_of }
 import ./total_labels { Level, total_label }
-import ./vocabulary { is_derived_rate, unit_in_heading }
+import ./vocabulary { is_derived_rate, is_only_a_unit }
 
 pub fn find_total_columns(edit columns: List<Column>, lines: [Line]) {
   claim grid.same_headings(columns, old columns)
@@ -43,10 +43,6 @@ fn mark_of(column: Column) -> Mark? {
 
 fn keys_of(column: Column, depth: Size) -> List<Text> {
   column.headings[depth..].filter(cell => not is_only_a_unit(cell.text)).map(cell => cell.key)
-}
-
-fn is_only_a_unit(text: Str) -> Bool {
-  unit_in_heading(text) is not none and vocabulary.split_brackets(text) is ("", _) | (_, none)
 }
 
 // A label isn't enough, since 合計 also heads a quantity times a price, which is the shipment's

@@ -3,8 +3,8 @@ import unicode
 import ./cell { Cell }
 import ./grid { Column, ColumnUnits, Entry, Line }
 import ./text { key_of }
-import ./units { Dimension, LineUnits, Unit, dimension_of, read_unit }
-import ./vocabulary { Meaning, meaning_of, split_brackets, unit_in_heading }
+import ./units { Dimension, LineUnits, Unit, dimension_of, read_unit, unit_key }
+import ./vocabulary { Meaning, is_only_a_unit, meaning_of, split_brackets, unit_in_heading }
 
 pub fn find_column_units(edit columns: List<Column>, notes: [Cell]) {
   claim grid.same_headings(columns, old columns)
@@ -37,7 +37,12 @@ pub fn unit_key_in(line: Line, columns: [Column], index: Int) -> Text? {
 data NotedUnit { unit: Unit, subject: Text? }
 
 fn units_by_column(columns: [Column], notes: [Cell]) -> List<ColumnUnits> {
-  noted = notes.flat_map(note => noted_units(note))
+  noted = notes.flat_map(note => if lone_unit(note, notes) is some(unit) {
+    [NotedUnit { unit, subject: none }]
+  } else {
+    noted_units(note)
+  })
+
   List.filled_by(columns.size, index => {
     column = columns[index]
     per_line = unit_column_of(columns, index)
@@ -101,6 +106,14 @@ fn is_unit_column(columns: [Column], index: Int) -> Bool {
 
 fn is_quantity(column: Column) -> Bool { column.role == :amount and column.meaning() != :money }
 
+// Reads a note such as (千円), or a unit with 単位 in a cell to its left.
+fn lone_unit(note: Cell, notes: [Cell]) -> Unit? {
+  if not is_only_a_unit(note.text) { return none }
+  is_marked = note.is_bracketed_unit()
+    or notes.any(other => other.at.top == note.at.top and other.key is "単位" | "単位:")
+  if is_marked { read_unit(try unit_in_heading(note.text), note.at) } else { none }
+}
+
 // Reads a note such as (単位:トン、千円) or 単位:重量=kg 金額=円, even if it ends a title.
 fn noted_units(note: Cell) -> List<NotedUnit> {
   list = note.text.cut_text("単位").1 else note.text.cut_text("Unit").1 else return []
@@ -110,16 +123,26 @@ fn noted_units(note: Cell) -> List<NotedUnit> {
   }
 
   var found = List<NotedUnit>(), subject: Text? = none
+  has_colon = list.trim_prefix("s").trim().starts_with(":")
   for word in unicode.split_where(list.trim_prefix("s"), c => is_separator(c)) {
     if word.is_empty() { continue }
     if dimension_of(word) is none and meaning_of(key_of(word)) is not none {
       subject = key_of(word)
-    } else {
+    } else if looks_like_unit(word) or subject is not none or (has_colon and found.is_empty()) {
       found.push(NotedUnit { unit: read_unit(word, note.at), subject: subject.take() })
     }
   }
 
   found
+}
+
+// A note may go on with words such as 税込. A unit that isn't known is usually one character, as 束
+// is, or is in katakana.
+fn looks_like_unit(word: Str) -> Bool {
+  counter = key_of(word.trim_prefix("千").trim_prefix("万"))
+  dimension_of(unit_key(word)) is not none
+    or counter.char_count() == 1
+    or counter.char_list().all(c => c is 'ァ'..='ー')
 }
 
 fn is_separator(c: Char) -> Bool {
@@ -137,7 +160,7 @@ fn noted_unit_of(column: Column, noted: [NotedUnit]) -> Unit? {
     named
   } else {
     noted.filter(
-      each => each.subject is none and suits(column.meaning(), dimension_of(each.unit.text))
+      each => each.subject is none and suits(column.meaning(), dimension_of(each.unit.key))
     )
   }
 

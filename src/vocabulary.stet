@@ -78,6 +78,10 @@ pub fn unit_in_heading(text: Str) -> Str? {
   if units.dimension_of(unit) is not none { unit } else { none }
 }
 
+pub fn is_only_a_unit(text: Str) -> Bool {
+  unit_in_heading(text) is not none and split_brackets(text) is ("", _) | (_, none)
+}
+
 pub fn without_unit(key: Str) -> Str {
   if unit_in_heading(key) is none { return key }
   if split_brackets(key) is (before, some(_)) { before } else { "" }
