@@ -202,3 +202,8 @@ test "a ditto mark under a total repeats the shipment above, even with a 単位 
     """)
   expect shipments(report)[1..] == ["仕向地=釜山, 品名=鉄板, 数量=10, 単位=トン"]
 }
+
+test "an empty first group doesn't turn the other subtotals upside down" {
+  report = report_of("品名 | 数量\n小計 | 0\n鋼材 | 10\n銅線 | 25\n小計 | 35\n鉄板 | 5\n小計 | 5")
+  expect totals(report) == ["B2 nothing_to_add", "B5 agrees B3:B4", "B7 agrees B6"]
+}
