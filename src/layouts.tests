@@ -211,3 +211,27 @@ test "a unit that's alone in a corner is read as if 単位 stood before it" {
   expect values_in(report_of("横浜\n | {note}{table}", ruled))
     == values_in(report_of("横浜\n | | 単位:{unit}{table}"))
 }
+
+test "each subtotal has its own group, whichever groups are empty" (
+  sizes: [u8; 4],
+  is_above: Bool,
+) {
+  nothing = each("0", "-", "")
+  var lines: List<Text> = ["品名 | 数量"], expected = List<Text?>()
+  for group, size in sizes {
+    quantities = List.filled_by(size % 3, at => 100 * group + at + 1)
+    subtotal: Text = if quantities.is_empty() {
+      "小計 | {nothing}"
+    } else {
+      "小計 | {quantities.sum()}"
+    }
+
+    shipped = quantities.map(quantity => "鋼材 | {quantity}")
+    lines.append(if is_above { [subtotal] + shipped } else { shipped + [subtotal] })
+    if not quantities.is_empty() { expected.push("{quantities.sum()}") }
+  }
+
+  report = report_of(lines.join("\n"))
+  expect report.totals.map(total => total.sum).filter(sum => sum is not none) == expected
+  expect report.totals.all(total => total.status is :agrees | :nothing_to_add)
+}
