@@ -116,7 +116,8 @@ Totals:
   A label such as トン計 does: it covers the shipments that have that unit in the 単位 column.
 - Recognizing a total by its arithmetic ignores units, except that across a line it leaves out a
   figure whose own cell spells its unit differently from the total's cell.
-- A level of total that comes before the first shipment covers the lines below it.
+- A level of total that comes before the first shipment covers the lines below it, unless it's a
+  group's total that's 0 or blank there, and has a figure after the last shipment.
 - A final total also covers earlier tables with the same headings, apart from their units, if that
   makes it agree. If it has a line for each unit, they all do, if more of them then agree.
 - 平均, 繰越 and the unit prices on a total's line are totals that aren't checked, as `not_a_sum`.

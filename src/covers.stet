@@ -5,6 +5,7 @@ import ./grid { ColumnSet, Line, Run }
 import ./scopes { History }
 import ./shares
 import ./tables { Table }
+import ./total_labels { Level }
 import ./total_lines { TotalLines }
 import ./totals
 import ./value_units { units_on }
@@ -123,12 +124,19 @@ fn continue_into_earlier_parts(edit table: Table, earlier: [Table], set: Run) {
 }
 
 // Some tables print a total above its rows. A level of total that comes before the first shipment
-// is read that way throughout.
+// is read that way throughout, unless that's only because the first group is empty.
 fn point_leading_totals_down(edit lines: List<Line>, sets: [Run]) {
   claim grid.all_same_places(lines, old lines)
 
   first_shipment = lines.find_where(line => line.kind is :shipment) else return
-  leading = lines[..first_shipment].filter_map(line => line.total()?.level)
+  last_shipment = lines.find_last_where(line => line.kind is :shipment) else first_shipment
+  stated_first = levels_with_amounts(lines[..first_shipment])
+  stated_last = levels_with_amounts(lines[last_shipment..])
+  leading = lines[..first_shipment]
+    .filter_map(line => line.total()?.level)
+    .filter(
+      level => level is :total | :grand or stated_first.has(level) or not stated_last.has(level)
+    )
   for set in sets {
     level = lines[set.start].total()?.level else panic("a set has only totals")
     if not leading.has(level) or level is :running | :figure { continue }
@@ -140,9 +148,15 @@ fn point_leading_totals_down(edit lines: List<Line>, sets: [Run]) {
         and (other == level or other.rank > level.rank)
     }) else below.size
 
-    if not below[..size].any(line => line.kind is :shipment) { continue }
+    // A total with no shipments below repeats one at the foot, unless it's an empty group's 小計.
+    is_unused = level == :subtotal and levels_with_amounts(lines[set.start..set.end]).is_empty()
+    if not is_unused and not below[..size].any(line => line.kind is :shipment) { continue }
     for index in set.start..set.end {
       lines[index].set_covers([Run { start: set.end, end: set.end + size }])
     }
   }
+}
+
+fn levels_with_amounts(lines: [Line]) -> List<Level> {
+  lines.filter(line => line.has_nonzero_figure()).filter_map(line => line.total()?.level)
 }

@@ -152,6 +152,10 @@ pub fn Line.entry_in(self, column: Int) -> read Entry? {
   if entry.column == column { entry } else { none }
 }
 
+pub fn Line.has_nonzero_figure(self) -> Bool {
+  @entries.any(entry => entry.source.figure() is some(figure) and figure.amount.units != 0)
+}
+
 pub fn Entry.straddles(self) -> Bool { @last_column > @column }
 
 // Returns the entries that have any part in the columns from `first` to `last`.

@@ -125,7 +125,7 @@ pub fn History.add_totals(
 pub fn History.has_name(self, name: Str) -> Bool { @runs_by_name.has(name) }
 
 fn History.scope_of(self, lines: [Line], columns: [Column], level: Level, name: Str?) -> Scope? {
-  nonzero = lines.filter(line => amounts_on(line).any(amount => amount.units != 0))
+  nonzero = lines.filter(line => line.has_nonzero_figure())
 
   // A form keeps its 小計 for a group with no shipments, which isn't a total of the groups above.
   if nonzero.is_empty() and level == :subtotal and @is_after_total { return none }

@@ -207,3 +207,8 @@ test "an empty first group doesn't turn the other subtotals upside down" {
   report = report_of("品名 | 数量\n小計 | 0\n鋼材 | 10\n銅線 | 25\n小計 | 35\n鉄板 | 5\n小計 | 5")
   expect totals(report) == ["B2 nothing_to_add", "B5 agrees B3:B4", "B7 agrees B6"]
 }
+
+test "a 合計 of 0 above the rows is checked, though another follows them" {
+  expect totals(report_of("品名 | 数量\n合計 | 0\n鋼材 | 10\n合計 | 10"))
+    == ["B2 mismatch B3", "B4 agrees B3"]
+}
