@@ -102,3 +102,8 @@ test "the first section's name isn't a heading of the columns" {
   expect row_headings("品名 | 数量\n輸出商品 | <\n鋼材 | 10\n国内商品 | <\n銅線 | 5")
     == ["輸出商品 / 鋼材", "国内商品 / 銅線"]
 }
+
+test "a ditto that's spaced out or in brackets is still a ditto" {
+  expect shipments(report_of("品名 | 数量\n鋼材 | 10\n同\u{3000}上 | （同上）"))[1]
+    == "品名=鋼材, 数量=10"
+}
