@@ -86,3 +86,9 @@ test "no other currency or unit is read before a number" {
   prefix = each("GBP", "£", "HK$", "A$", "CNY", "US", "US $", "USDT", "EURO", "ドル", "円", "kg")
   expect read_content(tidy("{prefix}{each("", " ")}70")) == :words
 }
+
+test "a ditto or a placeholder is the same however it's spaced or bracketed" {
+  word = each("同上", "\u{3003}", "未定", "不明", "なし", "確認中")
+  spaced = word.char_list().map(c => "{c}").join(each("", " ", "\u{3000}", "\n"))
+  expect read_content(tidy(each(spaced, "({spaced})", "（ {spaced} ）"))) == read_content(word)
+}
