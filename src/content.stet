@@ -17,14 +17,19 @@ pub fn read_content(text: Str) -> Content {
   claim if result is :figure(figure) { is_written(text, figure.amount.units) }
 
   if text.is_empty() { return :blank }
-  if text is "\u{3003}" | "同上" | "同" | "仝" | "々" | "\u{2033}" | "”" | "\"" | "''" {
+  if read_figure(text) is some(figure) { return :figure(figure) }
+  if is_date(text) { return :date }
+
+  // Clerks space words out to fill a cell, and put them in brackets.
+  unspaced = text.replace(" ", "")
+  word = unspaced.strip_prefix("(")?.strip_suffix(")") else unspaced[..]
+  if word is "\u{3003}" | "同上" | "同" | "仝" | "々" | "\u{2033}" | "”" | "\"" | "''" {
     return :ditto
   }
 
+  // A dash in brackets may be a heading's, as the unit of a column that has none.
   if text is "-" | "--" | "ー" | "―" | "—" | "‐" | "…" | "×" | "/" | "?" { return :placeholder }
-  if text is "未定" | "不明" | "なし" | "無し" | "確認中" | "N/A" { return :placeholder }
-  if read_figure(text) is some(figure) { return :figure(figure) }
-  if is_date(text) { :date } else { :words }
+  if word is "未定" | "不明" | "なし" | "無し" | "確認中" | "N/A" { :placeholder } else { :words }
 }
 
 const number_bytes = ascii_set("0123456789,.")
