@@ -32,3 +32,8 @@ test "each list has a header and its records" {
   expect csv_of(:unplaced) == ["sheet,table,cell,text,reason"]
   expect csv_of(:cells).first_items(2) == ["sheet,cell,class,text", "S,A1,note,横浜"]
 }
+
+test "a heading that's named like one of the fixed columns doesn't share its name" {
+  expect to_csv(report_of("品名 | title | 数量\n本 | 鉄の話 | 5"), :shipments).lines()[0]
+    == "sheet,table,title,shipment,row_headings,doubt,品名,title (2),数量"
+}
