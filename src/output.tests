@@ -37,3 +37,12 @@ test "a heading that's named like one of the fixed columns doesn't share its nam
   expect to_csv(report_of("品名 | title | 数量\n本 | 鉄の話 | 5"), :shipments).lines()[0]
     == "sheet,table,title,shipment,row_headings,doubt,品名,title (2),数量"
 }
+
+// A database ignores the case of a column's name.
+test "every column of shipments has a name of its own, and its own values" {
+  headings: [Str] = ["sheet", "Shipment", "doubt", "Qty", "QTY", "Qty unit", "Qty (2)"]
+  report = report_of("品名 | {each(headings)} | {each(headings)} | Qty\n鋼材 | 1kg | 5kg | 9kg")
+  [names, values] = csv.rows(to_csv(report, :shipments), ',') else panic("there's one shipment")
+  expect Set.of(names.map(name => name.lower_ascii())).size == names.size
+  expect values[6..] == ["鋼材", "1", "kg", "5", "kg", "9", "kg"]
+}
