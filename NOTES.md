@@ -48,7 +48,8 @@ Tables and headings:
   such as 未定, 一式, 少量, 実費 or 約10. After an empty row it also is if it has a ditto mark, or if its
   amounts are blank and the next line has figures.
 - A heading governs the columns that it's merged or boxed over. A blank beside it isn't enough.
-- Columns with the same headings are numbered, as in `品名 (2)`.
+- Columns with the same headings are numbered, as in `品名 (2)`. In the CSV of shipments, so is any
+  column whose name is taken in either case, as `Title` is.
 - Labels under an empty corner are headings. Labels under a heading are data, and are also the
   `row_headings` of the values on their right.
 - Words alone on a line head a section if they're merged across columns, are marked as with 【 or ■,

@@ -45,11 +45,12 @@ fn shipments_csv(rows: [Row]) -> Text {
   }
 
   var names: List<Text> = ["sheet", "table", "title", "shipment", "row_headings", "doubt"]
-  var positions = Map<Text, Int>()
+  var positions = Map<Text, Int>(), used = Set.of(names)
   for heading, has_unit in has_unit_by_heading {
     positions[heading] = names.size
-    names.push(heading)
-    if has_unit { names.push("{heading} unit") }
+    name = unused_name(heading, edit used)
+    names.push(name)
+    if has_unit { names.push(unused_name("{name} unit", edit used)) }
   }
 
   var writer = new_writer()
@@ -75,4 +76,16 @@ fn shipments_csv(rows: [Row]) -> Text {
   }
 
   writer.take_text()
+}
+
+// `used` is in lower case, since a database ignores the case of a column's name.
+fn unused_name(wanted: Str, edit used: Set<Text>) -> Text {
+  var name = Text(wanted), number = 1
+  while used.has(name.lower_ascii()) {
+    number += 1
+    name = "{wanted} ({number})"
+  }
+
+  used.add(name.lower_ascii())
+  name
 }
