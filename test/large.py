@@ -6,6 +6,7 @@ import json
 import os
 import subprocess
 import sys
+import time
 
 GROUPS = int(os.environ.get("GROUPS", 10_000))
 
@@ -21,11 +22,15 @@ def convert(cells, part):
     return run.returncode, list(csv.DictReader(io.StringIO(run.stdout))), run.stderr
 
 
+def column_name(index):
+    return (column_name(index // 26 - 1) if index >= 26 else "") + chr(ord("A") + index % 26)
+
+
 def cells_of(rows):
     return [
-        {"at": f"{column}{number}", "text": str(text)}
+        {"at": f"{column_name(index)}{number}", "text": str(text)}
         for number, row in enumerate(rows, 1)
-        for column, text in zip("ABCD", row)
+        for index, text in enumerate(row)
     ]
 
 
@@ -71,6 +76,27 @@ def lines_for_each_unit():
     assert [total["status"] for total in totals] == group * (GROUPS // 2) + ["agrees"] * 4
 
 
+def seconds_for_weeks(label, wrong_lines):
+    """Times a year of days, with a total after each week."""
+    lines = GROUPS // 20
+    rows = [["品名"] + [*"ABCDEFG", label] * 53]
+    rows += [["鋼材"] + ([line + 1] * 7 + [7 * line + 7 + (line < wrong_lines)]) * 53 for line in range(lines)]
+    cells = cells_of(rows)
+
+    start = time.monotonic()
+    _, totals, errors = convert(cells, "totals")
+    seconds = time.monotonic() - start
+    assert len(totals) == 53 * lines and errors.count("a difference of 1\n") == 53 * wrong_lines
+    return seconds
+
+
+def weekly_totals():
+    """A 週計 could cover any run of weeks, but takes about as long as a 小計, which can't."""
+    for wrong_lines in [0]:
+        plain, subtotal = (seconds_for_weeks(label, wrong_lines) for label in ["週計", "小計"])
+        assert plain < 4 * subtotal + 1, f"{plain:.1f} s, against {subtotal:.1f} s"
+
+
 def many_tables():
     table = [["横浜", "単位:kg"], ["品名", "数量"], ["鋼材", 5], ["合計", 5], []]
     code, totals, _ = convert(cells_of(table * (GROUPS // 5)), "totals")
@@ -87,5 +113,6 @@ def far_corner():
 long_ledger()
 mixed_units()
 lines_for_each_unit()
+weekly_totals()
 many_tables()
 far_corner()
