@@ -76,25 +76,28 @@ def lines_for_each_unit():
     assert [total["status"] for total in totals] == group * (GROUPS // 2) + ["agrees"] * 4
 
 
-def seconds_for_weeks(label, wrong_lines):
+def seconds_for_weeks(label, wrong_lines, empty_weeks):
     """Times a year of days, with a total after each week."""
     lines = GROUPS // 20
     rows = [["品名"] + [*"ABCDEFG", label] * 53]
-    rows += [["鋼材"] + ([line + 1] * 7 + [7 * line + 7 + (line < wrong_lines)]) * 53 for line in range(lines)]
+    for line in range(lines):
+        week = [line + 1] * 7 + [7 * line + 7 + (line < wrong_lines)]
+        rows += [["鋼材"] + week * (53 - empty_weeks) + ([""] * 7 + [0]) * empty_weeks]
     cells = cells_of(rows)
 
     start = time.monotonic()
     _, totals, errors = convert(cells, "totals")
     seconds = time.monotonic() - start
-    assert len(totals) == 53 * lines and errors.count("a difference of 1\n") == 53 * wrong_lines
+    assert len(totals) == 53 * lines
+    assert errors.count("a difference of 1\n") == (53 - empty_weeks) * wrong_lines
     return seconds
 
 
 def weekly_totals():
     """A 週計 could cover any run of weeks, but takes about as long as a 小計, which can't."""
-    for wrong_lines in [0]:
-        plain, subtotal = (seconds_for_weeks(label, wrong_lines) for label in ["週計", "小計"])
-        assert plain < 4 * subtotal + 1, f"{plain:.1f} s, against {subtotal:.1f} s"
+    for shape in [(0, 0), (3, 0), (0, 20)]:
+        plain, subtotal = (seconds_for_weeks(label, *shape) for label in ["週計", "小計"])
+        assert plain < 4 * subtotal + 1, f"{shape}: {plain:.1f} s, against {subtotal:.1f} s"
 
 
 def many_tables():
