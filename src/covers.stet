@@ -5,6 +5,7 @@ import ./grid { ColumnSet, Line, Run }
 import ./scopes { History }
 import ./shares
 import ./tables { Table }
+import ./total_columns { best_fit }
 import ./total_labels { Level }
 import ./total_lines { TotalLines }
 import ./totals
@@ -20,7 +21,12 @@ pub fn find_covers(edit table: Table, earlier: [Table]) {
   for index, edit column in table.columns {
     if edit column.total is some(total) {
       choices = total.choices.map(covers => without_totals(covers, is_total))
-      total.covers = best_choice(choices, index, table.lines)
+      total.covers = best_fit(
+        choices,
+        index,
+        table.lines,
+        (line, stated, covers) => checks.check(stated.term(), line.terms_in(covers)),
+      )
     }
   }
 
@@ -37,20 +43,6 @@ pub fn find_covers(edit table: Table, earlier: [Table]) {
 
 fn without_totals(columns: ColumnSet, is_total: [Bool]) -> ColumnSet {
   columns.filter(index => not is_total[index])
-}
-
-// Returns the columns that a column of totals agrees with on the most lines.
-fn best_choice(choices: [ColumnSet], column: Int, lines: [Line]) -> ColumnSet {
-  claim result.is_empty() or choices.has(result)
-
-  if choices is [only] { return only }
-  choices.min_by(covers => -lines.count(line => agrees_across(line, column, covers))) else []
-}
-
-fn agrees_across(line: Line, column: Int, covers: ColumnSet) -> Bool {
-  stated = line.entry_in(column) else return false
-  line.kind is :shipment
-    and checks.check(stated.term(), line.terms_in(covers)).outcome is :agrees(_)
 }
 
 fn mixes_units(lines: [Line]) -> Bool {

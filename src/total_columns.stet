@@ -1,5 +1,6 @@
 // Picks out the columns that total other columns.
-import ./checks { Term }
+import ./checks { Check, Term }
+import ./content { Figure }
 import ./grid { Column, ColumnSet, ColumnTotal, Entry, Evidence, Line }
 import ./text { key_of }
 import ./total_labels { Level, total_label }
@@ -64,7 +65,8 @@ fn read_total(
     candidates = candidates_among(others, index, mark, columns, marks, each => mark.heads(each))
   }
 
-  covers = try candidates.min_by(each => -count_adding_up(index, each, shipments))
+  if candidates.is_empty() { return none }
+  covers = best_fit(candidates, index, shipments, check_as_written)
   stated = shipments.count(line => line.entry_in(index)?.source.is_figure() == true)
   evidence: Evidence = if mark.is_certain and covers.size >= 2 {
     :label
@@ -143,13 +145,55 @@ fn candidates_among(
   candidates
 }
 
-fn count_adding_up(index: Size, covers: [Int], shipments: [Line]) -> Int {
+// Returns the first of the choices that the totals in a column contradict on the fewest shipments.
+pub fn best_fit(
+  choices: [ColumnSet],
+  column: Int,
+  lines: [Line],
+  check: fn(Line, Entry, ColumnSet) -> Check,
+) -> ColumnSet {
+  claim result.is_empty() or choices.has(result)
+
+  if choices is [only] { return only }
+  var best: ColumnSet = [], fewest = Int.max_value()
+  for choice in choices {
+    // A wide table has many choices, so each is given up as soon as it can't be the best.
+    var misses = 0
+    for line in lines {
+      if misses >= fewest { break }
+      total = line.entry_in(column) else continue
+      figure = total.source.figure() else continue
+      if line.kind is :shipment and contradicts(check(line, total, choice), figure) { misses += 1 }
+    }
+
+    if misses < fewest {
+      best = choice
+      fewest = misses
+    }
+  }
+
+  best
+}
+
+// A spreadsheet prints 0 as the total of nothing.
+fn contradicts(check: Check, total: Figure) -> Bool {
+  if check.outcome is :nothing_to_add {
+    total.amount.units != 0
+  } else {
+    check.outcome is not :agrees(_)
+  }
+}
+
+fn count_adding_up(index: Size, covers: ColumnSet, shipments: [Line]) -> Int {
   shipments.count(line => {
-    stated = line.entry_in(index) else return false
-    total = Term { ..as_written(stated), content: stated.source.content }
-    terms = covers.filter_map(column => as_written(try line.entry_in(column)))
-    checks.check(total, terms).outcome is :agrees(_)
+    line.entry_in(index) is some(stated)
+      and check_as_written(line, stated, covers).outcome is :agrees(_)
   })
+}
+
+fn check_as_written(line: Line, stated: Entry, covers: ColumnSet) -> Check {
+  total = Term { ..as_written(stated), content: stated.source.content }
+  checks.check(total, covers.filter_map(column => as_written(try line.entry_in(column))))
 }
 
 // Recognizing a total goes by the text of the cells alone.
