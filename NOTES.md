@@ -136,7 +136,8 @@ Totals:
   spellings are different units, so 千円 isn't 円. The output keeps the sheet's own spelling.
 - A total with no figures to add is reported unless it's 0 or isn't a number.
 - A column under a period, such as 4月 or 上旬, holds amounts whatever is in it, unless it's the
-  table's first. So does one that follows amounts and has only blanks, dashes or words such as 欠航.
+  table's first. So does one with only blanks, dashes or words such as 欠航, if it follows amounts
+  of its kind, as 大阪 follows 東京, or 消費税 follows 金額.
 - Any other column whose heading doesn't say what it holds, such as 東京, has labels if it's mostly
   words. No total across a line covers it. A total's figure below it is still checked if it's right
   of the label and has figures to add, unless it only repeats one of them, as a group's name would.

@@ -241,8 +241,7 @@ fn Frame.is_caption(self, row: [Cell], next: [Cell]?) -> Bool {
   is_over_body = next is some(below) and not is_heading_row(filled(below))
   var plain = cells.filter(cell => not cell.is_remark() and not is_field(cell, is_over_body))
 
-  // One unit is for the whole table, but several are the headings of their columns.
-  if not is_over_body and plain.count(cell => is_only_a_unit(cell.text)) == 1 {
+  if not is_over_body and has_corner_unit(plain) {
     plain.retain(cell => not cell.is_note_of_units())
   }
 
@@ -261,6 +260,14 @@ fn Frame.is_caption(self, row: [Cell], next: [Cell]?) -> Bool {
     [title, date] => date.content is :date and title.is_words()
     else => false
   }
+}
+
+// A unit is a heading instead if it's boxed, or is in a row with other headings or units.
+fn has_corner_unit(row: [Cell]) -> Bool {
+  row.count(cell => is_only_a_unit(cell.text)) == 1
+    and row.all(
+      cell => not cell.has_side_rule() and (cell.is_note_of_units() or not cell.is_heading_word())
+    )
 }
 
 // A form's field has a colon, as in 担当:山田. So may a heading, as in 9:00 or 数量(単位:kg).

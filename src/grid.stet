@@ -469,23 +469,29 @@ fn assign_roles(edit columns: List<Column>, lines: [Line]) {
     }
   }
 
-  var is_left_of_headings = true, is_past_labels = false, follows_amounts = false
-  for index, edit column in columns {
+  var is_left_of_headings = true, is_past_labels = false
+  for index in 0..columns.size {
     count = counts[index]
-    if column.headings.last() is some(lowest) {
+    columns[index].role = if columns[index].headings.last() is some(lowest) {
       is_left_of_headings = false
 
       // A month in the table's corner is only its caption.
-      is_for_figures =
-        (is_past_labels and lowest.is_period()) or (follows_amounts and count.others == 0)
-      column.role = role_of(column.meaning(), count, is_for_figures)
+      is_for_figures = (is_past_labels and lowest.is_period())
+        or (count.others == 0 and columns.get(index - 1)?.leads_on_to(columns[index]) == true)
+      role_of(columns[index].meaning(), count, is_for_figures)
+    } else if is_left_of_headings {
+      :row_heading
     } else {
-      column.role = if is_left_of_headings { :row_heading } else { :unheaded }
+      :unheaded
     }
 
     is_past_labels = is_past_labels or count.figures + count.others > 0
-    follows_amounts = column.role == :amount
   }
+}
+
+// Whether the next column may have more amounts, as 大阪 may after 東京, but not 確認 after 数量.
+fn Column.leads_on_to(self, next: Column) -> Bool {
+  @role == :amount and (@meaning() is none or next.meaning() is not none)
 }
 
 // A column that `is_for_figures` holds amounts even if it has few figures or none.

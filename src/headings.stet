@@ -165,7 +165,9 @@ fn is_subheading_row(
       and only.at.left == left
       and lowest_over(only, headings) is not none
       and unit_in_heading(only.text) is none
-    if is_section or are_amounts_in_words(over_figures) { return false }
+    has_name =
+      cells.any(cell => not over_figures.has(cell) and lowest_over(cell, headings) is not none)
+    if is_section or (has_name and are_amounts_in_words(over_figures)) { return false }
     if over_figures.any(cell => names_a_measure(cell)) { return true }
   }
 

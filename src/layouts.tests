@@ -235,3 +235,18 @@ test "each subtotal has its own group, whichever groups are empty" (
   expect report.totals.map(total => total.sum).filter(sum => sum is not none) == expected
   expect report.totals.all(total => total.status is :agrees | :nothing_to_add)
 }
+
+test "headings aren't lost for looking like a corner's unit, or like amounts in words" {
+  (top, ruled, expected): (Str, [Str], Str) = each(
+    ("品名 | (kg) | <\n | 陸 | 海", [], "(kg) / 海"),
+    (" | kg | <\n品名 | 陸 | 海", ["A1:C3"], "kg / 海"),
+    ("品名 | 金額 | <\n | 非課税 | 免税", [], "金額 / 免税"),
+    (" | 金額 | <\n品名 | 非課税 | 免税", [], "金額 / 免税"),
+  )
+  expect report_of("{top}\n鋼材 | 10 | 5", ruled).rows.map(row => row.heading).get(2) == expected
+}
+
+test "amounts in words beside an empty corner aren't new headings" {
+  report = report_of(" | 東京 | 大阪\n鋼材 | 10 | 5\n | 約10 | 約20\n銅線 | 1 | 7")
+  expect report.rows.size == 6 and report.rows.all(row => row.heading is "東京" | "大阪")
+}

@@ -1,5 +1,5 @@
 // Finds where two tables touch, with no empty row or column between them.
-import ./cell { Cell, bounds_of, filled, is_heading_row, rows_of }
+import ./cell { Cell, are_amounts_in_words, bounds_of, filled, is_heading_row, rows_of }
 import ./headings { Heading }
 import ./total_labels { total_label }
 import ./vocabulary { meaning_of }
@@ -114,6 +114,7 @@ fn is_shaped_like(row: [Cell], earlier: [Cell]) -> Bool {
   row.map(cell => (cell.at.left, cell.is_figure()))
       == earlier.map(cell => (cell.at.left, cell.is_figure()))
     and row.any(cell => cell.key != row[0].key)
+    and not are_amounts_in_words(row)
 }
 
 // Counts the last rows that are a caption: a title, a note of units, or one of each.

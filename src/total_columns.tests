@@ -107,3 +107,9 @@ test "an average before a column of totals isn't a unit price" {
   expect totals(report_of("品名 | 4月 | 5月 | 平均 | 合計\n鋼材 | 5 | 7 | 6 | 13"))
     == ["E2 mismatch B2:C2"]
 }
+
+test "a blank column is only one of a total's if it's like the one before it" {
+  expect totals(report_of("品名 | 東京 | 大阪 | 合計\n鋼材 | 10 | | 500")) == ["D2 mismatch B2"]
+  expect totals(report_of("品名 | 金額 | 消費税 | 合計\n鋼材 | 10 | | 500")) == ["D2 mismatch B2"]
+  expect totals(report_of("品名 | 数量 | 確認 | 合計\n鋼材 | 10 | | 500")) == []
+}
