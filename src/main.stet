@@ -24,6 +24,7 @@ fn read_sheets(file: cli.FileOrDash?) -> List<export.Sheet> {
 
 fn report_error(exit_code: u8, message: Str) -> u8 {
   claim io.report(exit_code, "plainrows: {system.unquoted_line(message)}") called
+  claim result == exit_code
 
   io.report(exit_code, "plainrows: {system.unquoted_line(message)}")
 }
@@ -61,6 +62,13 @@ fn main() -> u8 {
   }
 
   claim after read_sheets(_) returned _ { print_report called }
+
+  // Once the options are read, the exit code is 0 or 1 only if a report was printed.
+  claim cli.read called
+  claim if result <= 1 {
+    after cli.read(_, _, _, _, _) returned _ { print_report called }
+  }
+
   claim every print_report(_, _) returned exit_code { result == exit_code }
   claim never uses Stdout except [print_report, cli.read, cli.report]
 
