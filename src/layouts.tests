@@ -250,3 +250,17 @@ test "amounts in words beside an empty corner aren't new headings" {
   report = report_of(" | 東京 | 大阪\n鋼材 | 10 | 5\n | 約10 | 約20\n銅線 | 1 | 7")
   expect report.rows.size == 6 and report.rows.all(row => row.heading is "東京" | "大阪")
 }
+
+test "a section is read the same whether its unit is beside its name or under it" {
+  name = each("【X】 |", "■X |", "X | <")
+  (first, second) = (each("", "単位:t"), each("", "単位:t", "(単位:kg)"))
+  gap = each("", "\n")
+  readings = [" | ", "\n | | "].map(between => values_in(report_of("""
+    品名 | 仕向地 | 重量
+    {name.replace("X", "横浜")}{if first == "" { "" } else { between }}{first}
+    鋼材 | 釜山 | 10{gap}
+    {name.replace("X", "神戸")}{if second == "" { "" } else { between }}{second}
+    銅線 | 上海 | 500
+    """)))
+  expect readings[0] == readings[1] and readings[0].size == 6
+}
