@@ -54,6 +54,7 @@ Tables and headings:
   `row_headings` of the values on their right.
 - Words alone on a line head a section if they're merged across columns, are marked as with 【 or ■,
   or stand in a first column that has no other names. Otherwise they're a shipment with blanks.
+  A note of units may stand beside a section's name, and is then a note of the whole table.
 - A line with only its serial number is a note, and so is a box with no figures, such as for stamps.
 - A note belongs to the nearest table within three rows. The lowest plain one above is the title.
   Unless it's a footnote, other notes don't count as rows between it and a table below.

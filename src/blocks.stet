@@ -2,6 +2,7 @@
 // empty rows and columns, peels off titles and footnotes, and repeats until nothing more comes off.
 import ./cell {
   Cell, are_amounts_in_words, bounds_of, could_be_year, filled, is_heading_row, rows_of,
+  unit_beside_section,
 }
 import ./seams
 import ./total_labels { is_certain_total }
@@ -159,7 +160,7 @@ fn is_continuation(axis: Axis, block: [Cell], before: [Cell], piece: [Cell], gap
 
 // Tables that are side by side may each start a section on the same row.
 fn may_name_sections(row: [Cell]) -> Bool {
-  row.size == 1 or every index, cell in row {
+  row.size == 1 or unit_beside_section(row) is not none or every index, cell in row {
     cell.is_words()
       and (cell.has_section_mark() or (cell.at.is_wide() and meaning_of(cell.key) is none))
       and (index == 0 or row[index - 1].at.right + 1 < cell.at.left)
@@ -168,7 +169,7 @@ fn may_name_sections(row: [Cell]) -> Bool {
 
 // Two plain words on rows of their own could be a title and a heading.
 fn is_marked_as_inner(cell: Cell) -> Bool {
-  not cell.is_note_of_units() and (cell.has_section_mark() or cell.at.is_wide() or cell.is_remark())
+  cell.has_section_mark() or cell.at.is_wide() or cell.is_remark()
 }
 
 // A shipment's figures may happen to be 1, 2 and 3. It has a name that isn't a heading.

@@ -88,6 +88,14 @@ const section_marks: [Str] = [
   "【", "[", "〔", "<", "《", "〈", "■", "□", "●", "○", "◆", "◇", "◎", "▼",
 ]
 
+// Returns the note in a row such as 【神戸】 | 単位:kg. Takes only cells that aren't blank.
+pub fn unit_beside_section(row: [Cell]) -> Cell? {
+  [name, note] = row else return none
+  is_section = name.has_section_mark()
+    or (name.is_words() and name.at.is_wide() and not name.is_heading_word())
+  if is_section and note.is_remark() and note.is_note_of_units() { note } else { none }
+}
+
 pub fn filled(cells: [Cell]) -> List<Cell> { cells.filter(cell => not cell.is_blank()) }
 
 // Groups cells that are in reading order by the row that they start on.

@@ -1,6 +1,8 @@
 // Separates a block's rows of column headings from its body.
 import ./area { Area }
-import ./cell { Cell, are_amounts_in_words, bounds_of, filled, is_heading_row, rows_of }
+import ./cell {
+  Cell, are_amounts_in_words, bounds_of, filled, is_heading_row, rows_of, unit_beside_section,
+}
 import ./vocabulary { unit_in_heading }
 
 // `reach` is wider than the cell if its box takes in blank cells beside it.
@@ -55,7 +57,14 @@ fn Parts.add_body(edit self, rows: [[Cell]]) {
     cells = filled(row)
     is_repeat = (cells.size > 1 or cells[0].at.is_wide() or is_repeat)
       and cells.all(cell => printed.has((cell.at.left, cell.key)))
-    if is_repeat { @repeated_headings.extend(cells) } else { @body.extend(cells) }
+    if is_repeat {
+      @repeated_headings.extend(cells)
+    } else if unit_beside_section(cells) is some(note) {
+      @body.push(cells[0])
+      @notes.push(note)
+    } else {
+      @body.extend(cells)
+    }
   }
 }
 
@@ -155,7 +164,7 @@ fn is_subheading_row(
   left: Int,
 ) -> Bool {
   cells = filled(row)
-  if not is_heading_row(cells) { return false }
+  if not is_heading_row(cells) or unit_beside_section(cells) is not none { return false }
 
   over_figures = cells.filter(cell => every_column(cell).any(column => figure_columns.has(column)))
   is_all_words = cells.all(cell => cell.is_words())
