@@ -2,16 +2,39 @@
 
 ## Open questions
 
+These can give a wrong answer with exit code 0:
+
+- Should a currency in a 単位 column reach a 金額 that isn't next to it, as in 金額 | 備考 | 単位? It
+  doesn't, so those amounts have no unit, and 30 円 agrees as the total of 10 円 and 20 USD.
+- Does a cell that's merged across two touching tables, below their headings, belong to both? It
+  only belongs to the left one, so a section's heading there doesn't govern the right one's rows.
+- After an empty row, is 銅線 | 2000 | 2001 a shipment? Is 銅線 | 応相談 | 応相談? Years, and words that
+  aren't known as amounts, are read as another table's headings. Reading them as shipments would
+  put a real table's values under the headings above it.
+- Is a line after the final total a shipment, as in うち輸出 or 前年同月? It's exported as one, since
+  a late shipment looks the same. It could be exported with a doubt instead.
+- Should a total need a look if it agrees, but left out text such as (5), 1万2千 or 20※? It doesn't.
+  The cells are only listed in `left_out`.
+- Can each section have its own unit? A note of units is for the whole table, so one section's
+  reaches the others, and two different ones leave the figures with none.
+- With no rules, is 出荷表 | | 山田商事 a caption? Two plain words over the headings are read as upper
+  headings, as 東京 | 大阪 would be, which gives 出荷表 / 品名.
+- Is 年 | 数量 a table of its own, if it's level with the table on its left and one empty column away?
+  It has only figures, so it's read as more columns of that table's shipments.
+
+These give exit code 1, though the sheet may be right:
+
 - Is an unlabeled line under a total still part of it if it also has a dash, a remark or a group's
   name, as in 570 | kg | -? It has more than figures and units, so it's exported as a shipment, with
   a doubt. Reading it as a total would lose a shipment whose name was left blank.
 - Is a ditto mark straight under a total's label that label, or the last shipment's? It's the label
   if the line has a new unit, or if the total names a group beside its label. So a shipment that's
   written that way is checked as a total.
-- Should a currency in a 単位 column reach a 金額 that isn't next to it, as in 金額 | 備考 | 単位? It
-  doesn't, so those amounts are printed with no unit, and a total of one line adds them all.
-- Does a cell that's merged across two touching tables, below their headings, belong to both? It
-  only belongs to the left one, so a section's heading there doesn't govern the right one's rows.
+- Does a 合計 include the 前月繰越 above it? Only shipments are added, so one that does is a mismatch.
+- Is 4件 a sum, if it's on a total's line in a column of grades such as 304 and SS400? It's checked
+  against the 304, and is a mismatch.
+- Are 品名 | 数量 and 得意先 | 金額 two tables if they touch side by side? They're only cut apart where
+  the first heading comes again, so one's 合計 makes a total of the other's shipment on that row.
 
 ## Rules that always hold
 
@@ -124,9 +147,8 @@ Totals:
   makes it agree. If it has a line for each unit, they all do, if more of them then agree.
 - 平均, 繰越 and the unit prices on a total's line are totals that aren't checked, as `not_a_sum`.
 - A column headed as a total is checked across, if it has columns of its own kind to add. A 合計 that's
-  a quantity times a price is data, but 平均, 累計 and 前年比 aren't prices.
-  重量(t) and 重量(kg) are of one kind, unless the total has a
-  column for each.
+  a quantity times a price is data, but 平均, 累計 and 前年比 aren't prices. 重量(t) and 重量(kg) are
+  of one kind, unless the total has a column for each.
 - A total is compared with the shipments and not with other subtotals, and no rounding is allowed
   for. Text is left out of the sum. So is a figure, just when it and the total are both printed with
   units and these differ. Nothing is converted.

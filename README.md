@@ -78,6 +78,9 @@ space. An amount with any other currency before it, such as `GBP 70`, stays text
 Each line is one shipment. A form that gives each shipment two lines, under two lines of headings, is
 read as two shipments, each under both headings.
 
+Exit code 0 doesn't show that a sheet was understood. The open questions in NOTES.md list the
+layouts that are known to be misread without a message.
+
 A sheet of 100,000 lines and four columns takes about a second and 450 MB. A full one of a million
 lines takes 12 to 15 seconds and 4 GB.
 
@@ -119,7 +122,8 @@ tested. Given them, this is proved for every input on which the program finishes
   shipment are only tested.
 - Once the report is printed, each mismatch is sent to standard error with the cells that were
   added and the difference. The exit code is then 0 just when there's nothing to look at, and
-  otherwise 1. It's 3 just when printing failed.
+  otherwise 1. It's 3 just when printing failed. Apart from `--help`, it's never 0 or 1 without a
+  report.
 
 Checked on every run, where the program would stop rather than print a result that breaks them:
 
@@ -131,5 +135,6 @@ Checked on every run, where the program would stop rather than print a result th
 Also only tested: finding notes and titles; putting a shipment in doubt; that a total is checked the
 same way wherever the sheet states the units; and writing addresses, the JSON and the CSV. The tests
 include generated ledgers whose meaning is known, with empty rows, sections, columns of totals and
-mixed units. On arbitrary sheets, they check each row's headings, work each total out again from
-the printed numbers, and read the JSON and the CSV of rows, totals and shipments back.
+mixed units. They check that a table reads the same with rules or without, and whether or not it
+touches the one above. On arbitrary sheets, they check each row's headings, work each total out
+again from the printed numbers, and read the JSON and the CSV of rows, totals and shipments back.
