@@ -377,3 +377,57 @@ test "a total's further line has its own share of the money" with scenarios {
       )
   })
 }
+
+test "a section's note of units governs just its own lines" with scenarios {
+  with_tool(() => {
+    expect shipments_in("""
+      品名     | 重量
+      【横浜】
+      鋼材     | 10
+      銅線     | 25
+      【神戸】 | 単位：kg
+      亜鉛     | 500
+      鉄板     | 2t
+      【門司】
+               | （単位：t）
+      石炭     | 70
+      """)
+      == (
+        0,
+        [
+          "sheet,table,title,shipment,row_headings,doubt,品名,重量,重量 unit",
+          "S,A1:B10,,A3:B3,【横浜】,,鋼材,10,",
+          "S,A1:B10,,A4:B4,【横浜】,,銅線,25,",
+          "S,A1:B10,,A6:B6,【神戸】,,亜鉛,500,kg",
+          "S,A1:B10,,A7:B7,【神戸】,,鉄板,2,t",
+          "S,A1:B10,,A10:B10,【門司】,,石炭,70,t",
+        ],
+      )
+  })
+}
+
+test "a total has the noted unit of all its shipments, or else the table's" with scenarios {
+  with_tool(() => {
+    expect totals_in("""
+               | （単位：t）
+      品名     | 重量
+      【横浜】
+      鋼材     | 10
+      銅線     | 25
+      小計     | 35
+      【神戸】 | 単位：kg
+      亜鉛     | 500
+      鉄板     | 70
+      小計     | 570
+      合計     | 605
+      """)
+      == (
+        1,
+        [
+          "S,A2:B11,小計,label,重量,B6,35,35,t,agrees,35,0,B4:B5,",
+          "S,A2:B11,小計,label,重量,B10,570,570,kg,agrees,570,0,B8:B9,",
+          "S,A2:B11,合計,label,重量,B11,605,605,t,mismatch,35,570,B4:B5,B8:B9",
+        ],
+      )
+  })
+}
