@@ -15,8 +15,6 @@ These can give a wrong answer with exit code 0:
   a late shipment looks the same. It could be exported with a doubt instead.
 - Should a total need a look if it agrees, but left out text such as (5), 1万2千 or 20※? It doesn't.
   The cells are only listed in `left_out`.
-- Can each section have its own unit? A note of units is for the whole table, so one section's
-  reaches the others, and two different ones leave the figures with none.
 - With no rules, is 出荷表 | | 山田商事 a caption? Two plain words over the headings are read as upper
   headings, as 東京 | 大阪 would be, which gives 出荷表 / 品名.
 - Is 年 | 数量 a table of its own, if it's level with the table on its left and one empty column away?
@@ -51,6 +49,8 @@ These give exit code 1, though the sheet may be right:
 9. A total is checked the same way wherever the sheet states the units, even if it has a line for
    each.
 10. A total printed with one currency never adds an amount printed with another.
+11. A figure never takes its unit from the note of a section that it isn't in. A total is in the
+    sections of the shipments that it covers.
 
 ## How a sheet is read
 
@@ -77,7 +77,8 @@ Tables and headings:
   `row_headings` of the values on their right.
 - Words alone on a line head a section if they're merged across columns, are marked as with 【 or ■,
   or stand in a first column that has no other names. Otherwise they're a shipment with blanks.
-  A note of units may stand beside a section's name, and is then a note of the whole table.
+- A note of units that's on the right of a section's name, or alone on the next line, governs just
+  the lines that the section does. If the section has no shipments, it governs nothing.
 - A line with only its serial number is a note, and so is a box with no figures, such as for stamps.
 - A note belongs to the nearest table within three rows. The lowest plain one above is the title.
   Unless it's a footnote, other notes don't count as rows between it and a table below.
@@ -97,6 +98,9 @@ Values:
 - A unit comes from the cell, or else a 単位 column, or else the heading, or else a note. A note's unit
   only goes to amounts that it suits, and not at all if two would. Numbers aren't scaled by it.
   A total's own label isn't a unit, even in a 単位 column.
+- Of the notes that suit a column, an inner section's outranks an outer one's, and that the table's,
+  even if it has two units and so gives none. A total takes the noted unit that all of its shipments
+  share, or else the table's.
 - A note of units has 単位 before them, in its cell or on its row, or is just a unit in brackets. A
   word in it that isn't a known unit is only taken for one if it comes straight after 単位: or a
   heading's name, is one character, or is in katakana. So 税込 isn't one.

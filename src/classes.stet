@@ -5,6 +5,7 @@ import ./captions
 import ./cell { Cell, filled }
 import ./covers
 import ./grid { Column, Entry, LineKind }
+import ./section_notes
 import ./tables { Table }
 import ./value_units
 
@@ -50,12 +51,13 @@ pub fn classify(cells: [Cell]) -> Reading {
   }
 
   attach_notes(edit verdicts, edit found)
+  section_notes.hand_out(edit found)
   for index in 0..found.size {
     invariant every table in found { table.is_under_headings() }
     invariant every table in found[..index] { table.covers_no_total_column() }
 
     edit table = found[index]
-    value_units.find_column_units(edit table.columns, table.captions)
+    value_units.find_column_units(edit table.columns, table.captions, table.section_notes)
     if table.find_further_lines() {
       for offset, verdict in verdicts_in(table) {
         verdicts[first_verdicts[index] + offset] = verdict

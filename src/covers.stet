@@ -9,7 +9,7 @@ import ./total_columns { best_fit }
 import ./total_labels { Level }
 import ./total_lines { TotalLines }
 import ./totals
-import ./value_units { units_on }
+import ./value_units { assign_total_units, units_on }
 
 // `earlier` has the sheet's tables before this one.
 pub fn find_covers(edit table: Table, earlier: [Table]) {
@@ -31,7 +31,10 @@ pub fn find_covers(edit table: Table, earlier: [Table]) {
   }
 
   // If units can make no difference, the shipments that were found with each total are right.
-  sets = if table.unit_columns().is_empty() and not mixes_units(table.lines) {
+  has_section_units = table.columns.any(column => not column.units.by_section.is_empty())
+  sets = if table.unit_columns().is_empty()
+      and not has_section_units
+      and not mixes_units(table.lines) {
     single_totals(table.lines)
   } else {
     cover_in_units(edit table)
@@ -39,6 +42,21 @@ pub fn find_covers(edit table: Table, earlier: [Table]) {
 
   point_leading_totals_down(edit table.lines, sets)
   for set in sets { continue_into_earlier_parts(edit table, earlier, set) }
+  if has_section_units { settle_total_units(edit table, earlier) }
+}
+
+fn settle_total_units(edit table: Table, earlier: [Table]) {
+  claim grid.all_same_places(table.lines, old table.lines)
+
+  for index in 0..table.lines.size {
+    total = table.lines[index].total() else continue
+    noted = List.filled_by(table.columns.size, column => {
+      parts = if total.continued_columns.has(column) { earlier } else { [] }
+      totals.noted_unit_of(table, parts, table.lines[index], column)
+    })
+
+    assign_total_units(edit table.lines[index], table.columns, noted)
+  }
 }
 
 fn without_totals(columns: ColumnSet, is_total: [Bool]) -> ColumnSet {
@@ -79,6 +97,10 @@ fn cover_in_units(edit table: Table) -> List<Run> {
     if line.kind is not :total(_) or index < (sets.last()?.end else 0) { continue }
 
     total = total_at(index, table, history)
+    for edit each in table.lines[index..total.run().end] {
+      assign_total_units(edit each, table.columns, total.noted)
+    }
+
     for group in total.groups {
       shares.assign_shares(edit table.lines[group.start..group.end], table.columns)
     }
@@ -94,7 +116,9 @@ fn cover_in_units(edit table: Table) -> List<Run> {
 
 fn total_at(start: Size, table: Table, history: History) -> TotalLines {
   first = table.lines[start]
-  var total = TotalLines(start, first, history.group_name(first, table.columns), table.columns)
+  noted = history.likely_noted_units(first, table.columns)
+  var total =
+    TotalLines(start, first, history.group_name(first, table.columns), table.columns, noted)
   for line in table.lines[start + 1..] {
     if not total.add(line, history.group_name(line, table.columns), table.columns) { break }
   }

@@ -1,6 +1,6 @@
 // Arranges a table's body into lines and columns. These needn't be the sheet's own rows and
 // columns, since a form may merge several of those for every cell.
-import ./area { RowNumber }
+import ./area { Area, RowNumber }
 import ./cell { Cell, rows_of }
 import ./checks { Term }
 import ./content { Content }
@@ -28,7 +28,11 @@ pub data ColumnUnits {
   is_unit_column: Bool = false,
   is_money: Bool = false,
   per_line: Int? = none,
-  shared: Unit? = none,
+  in_heading: Unit? = none,
+  // The sections whose notes suit the column, by the addresses of their names. One that gives it
+  // two units has none here, and still outranks the table's note.
+  by_section: Map<Area, Unit?> = Map(),
+  in_table_note: Unit? = none,
 }
 
 // `covers` has the indexes of the columns that it adds up. It's one of the `choices`, which have

@@ -111,5 +111,5 @@ test "a ditto that's spaced out or in brackets is still a ditto" {
 test "a section with a unit beside its name is a section, and doesn't take the unit above" {
   report = report_of("品名 | 重量\n【横浜】 | 単位:t\n鋼材 | 10\n【神戸】 | 単位:kg\n銅線 | 500")
   expect shipments(report) == ["品名=鋼材, 重量=10", "品名=銅線, 重量=500"]
-  expect report.rows[3].row_headings == "【神戸】 / 銅線" and report.rows[3].unit != "t"
+  expect report.rows[3].row_headings == "【神戸】 / 銅線" and report.rows[3].unit == "kg"
 }

@@ -119,7 +119,7 @@ table Kind | heading: Str | usual_unit: Str {
 
 // A heading or a note states the usual unit, and any other is then in the figure's own cell. A
 // `far_column` is a 単位 column that's next to no figures.
-type Place = cells | column | column_before | far_column | heading | note
+type Place = cells | column | column_before | far_column | heading | note | sections
 
 // Says where the totals stand, and what they're called.
 type Layout = below | plain_total | above
@@ -144,7 +144,7 @@ fn Ledger.new(style: Style, place: Place) -> Ledger {
     :column_before => "単位 | {kind.heading} | 運賃"
     :far_column => "{kind.heading} | 備考 | 運賃 | 摘要 | 単位"
     :heading => "{kind.heading}({kind.usual_unit}) | 備考 | 運賃"
-    :cells | :note => "{kind.heading} | 備考 | 運賃"
+    :cells | :note | :sections => "{kind.heading} | 備考 | 運賃"
   }
 
   title = if place == :note { "単位:{kind.usual_unit}" } else { "出荷表" }
@@ -158,8 +158,8 @@ fn Ledger.add_line(edit self, label: Str, quantity: Int, measure: Measure, money
     :column => "{quantity} | {unit} | {money}"
     :column_before => "{unit} | {quantity} | {money}"
     :far_column => "{quantity} | | {money} | | {unit}"
-    :heading | :note if measure == :usual => "{quantity} | | {money}"
-    :cells | :heading | :note => "{quantity}{unit} | | {money}"
+    :heading | :note | :sections if measure == :usual => "{quantity} | | {money}"
+    :cells | :heading | :note | :sections => "{quantity}{unit} | | {money}"
   }
 
   @lines.push("{label} | {cells}")
@@ -206,6 +206,7 @@ fn ledger_of(groups: [List<Item>], style: Style, place: Place) -> Ledger {
   layout = style.layout
   var ledger = Ledger(style, place), all = List<Shipped>()
   for index, items in groups {
+    if place == :sections { ledger.lines.push("【便】 | 単位:{style.kind.usual_unit}") }
     first_row = ledger.lines.size + 1 + if layout == :above { measures_of(items).size } else { 0 }
     shipped = List.filled_by(items.size, at => Shipped { row: first_row + at, item: items[at] })
     if layout == :above { ledger.add_total("小計", shipped) }

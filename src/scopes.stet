@@ -3,7 +3,8 @@ import ./amount { Amount }
 import ./grid { Column, Entry, Line, Run }
 import ./shares { Share }
 import ./total_labels { Level, Rank, bare_name }
-import ./units { LineUnits, unit_key }
+import ./units { LineUnits, Unit, unit_key }
+import ./value_units { noted_unit, noted_unit_of_total, unit_of }
 
 // `rank` is what the total counts as for the totals that follow it.
 pub data Scope { runs: List<Run>, rank: Rank }
@@ -29,7 +30,14 @@ pub type History {
   kinds: Map<LineUnits, Int> = Map(),
   // The sum so far, at each line that has one of the figures.
   sums: Map<Figures, List<PartialSum>> = Map(),
+  // Where the shipments' noted unit changes, in each column that a section's note suits.
+  changes: Map<Int, List<NotedChange>> = Map(),
+  // The sheet's row of the latest shipment.
+  last_row: Int = 0,
 }
+
+// `start` is the index of the line after the last shipment that had another unit.
+data NotedChange { start: Size, unit: Unit? }
 
 type Figures =
   | all_in(column: Int)
@@ -78,9 +86,45 @@ pub fn History.add_shipment(
     }
   }
 
+  @add_noted_units(line, columns)
   @end = index + 1
+  @last_row = line.row
   @is_after_total = false
   if line.doubt is not none { @after_doubt = @end }
+}
+
+fn History.add_noted_units(edit self, line: Line, columns: [Column]) {
+  for index, column in columns {
+    if column.units.by_section.is_empty() { continue }
+    unit = noted_unit(line, column.units)
+    edit changes = @changes.get_or_insert(index, [])
+    if changes.is_empty() or changes.last()?.unit?.key != unit?.key {
+      changes.push(NotedChange { start: @end, unit })
+    }
+  }
+}
+
+// Returns the noted unit of a total that covers these runs, each of which ends with a shipment.
+fn History.noted_unit_over(self, runs: [Run], columns: [Column], column: Int) -> Unit? {
+  sources = columns[column].units
+  changes = @changes.get(column) else return sources.in_table_note
+  noted = runs.map(run => {
+    latest = changes[changes.partition_point(change => change.start < run.end) - 1]
+    if latest.start <= run.start { latest.unit } else { none }
+  })
+
+  noted_unit_of_total(noted, sources)
+}
+
+// A total's lines are told apart by their units before it's settled what they cover. Until then,
+// they go by what the `first` was found to cover, unless it stands above its section's shipments.
+pub fn History.likely_noted_units(self, first: Line, columns: [Column]) -> List<Unit?> {
+  heads_section = first.sections.last() is some(name) and name.at.top > @last_row
+  List.filled_by(columns.size, index => if heads_section {
+    noted_unit(first, columns[index].units)
+  } else {
+    @noted_unit_over(first.total()?.covers else [], columns, index)
+  })
 }
 
 fn History.add_figure(edit self, take figures: Figures, index: Size, amount: Amount) {
@@ -195,7 +239,10 @@ pub fn History.fit(self, line: Line, columns: [Column], scope: Scope) -> Fit {
     if columns[entry.column].role != :amount { continue }
 
     var units: i128 = 0, figures = 0, nonzero = 0
-    for added in @figures_added_by(entry, line.share_in(entry.column)) {
+    for added in @figures_added_by(
+      @in_scope(entry, line, columns, scope),
+      line.share_in(entry.column),
+    ) {
       sums = @sums.get(added) else continue
       for run in scope.runs {
         before = sum_before(sums, run.start)
@@ -214,6 +261,13 @@ pub fn History.fit(self, line: Line, columns: [Column], scope: Scope) -> Fit {
   }
 
   fit
+}
+
+// Gives a total's figure the unit that it would have if it covered the scope.
+fn History.in_scope(self, entry: Entry, line: Line, columns: [Column], scope: Scope) -> Entry {
+  if not @changes.has(entry.column) { return entry }
+  noted = @noted_unit_over(scope.runs, columns, entry.column)
+  Entry { ..entry, unit: unit_of(entry, line, columns[entry.column].units, noted) }
 }
 
 fn History.figures_added_by(self, total: Entry, share: Share?) -> List<Figures> {

@@ -66,7 +66,9 @@ fn ledger_of(plan: Plan) -> Ledger {
   var ledger = Ledger { note: plan.note, lines: [" | | {plan.note.text}", "品名 | 重量 | 金額"] }
   var all = List<Shipped>()
   for region in [some(plan.first), plan.second].filter_map(each => each) {
-    ledger.add_heading("■地方", region.heading)
+    // A name that has an empty row on both sides ends its table.
+    is_spaced = region.heading.is_spaced and not region.first.heading.is_spaced
+    ledger.add_heading("■地方", Heading { ..region.heading, is_spaced })
     for port in [some(region.first), region.second].filter_map(each => each) {
       ledger.add_heading("【港】", port.heading)
       units = units_under([plan.note, region.heading.note, port.heading.note])
@@ -105,4 +107,86 @@ test "each figure has the unit of the closest section that it's in, and each tot
   expect figures.sorted_by(((cell, _)) => (cell.top, cell.left)).map(((_, unit)) => unit)
     == ledger.units
   expect report.problems() == []
+}
+
+// Gives the unit of each of the shipments' figures, or a dash.
+fn units_in(picture: Str) -> Text {
+  report_of(picture).rows
+    .filter(row => row.number is not none)
+    .map(row => row.unit else "-")
+    .join(" ")
+}
+
+fn totals_in(picture: Str) -> List<Text> {
+  report_of(picture).totals.map(total => "{total.unit else "-"} {total.status} {total.added}")
+}
+
+test "a section's note doesn't outrank a cell, a 単位 column or a heading" {
+  expect units_in("""
+    品名     | 陸 | 海(t) | 空 | 単位
+    【神戸】 | 単位:kg
+    鋼材     | 1  | 5     | 9  | 箱
+    銅線     | 2g | 7     | 4
+    """)
+    == "kg t 箱 g t -"
+}
+
+test "a section that gives a column two units gives it none, and not the table's" {
+  expect units_in("単位:t\n品名 | 重量\n【神戸】 | 単位:kg、g\n鋼材 | 1\n【門司】\n銅線 | 5")
+    == "- t"
+}
+
+test "a ditto mark has the unit of its own section" {
+  expect units_in("品名 | 重量\n【横浜】 | 単位:t\n鋼材 | 1\n【神戸】\n銅線 | \"") == "t -"
+}
+
+test "a note that's further from a section's name is the table's" {
+  top = "品名 | 重量\n【横浜】\n鋼材 | 1\n【神戸】"
+  rest = each("※速報\n単位:kg\n銅線 | 5", "銅線 | 5\n単位:kg", "銅線 | 5\n【備考】 | 単位:kg")
+  expect units_in("{top}\n{rest}") == "kg kg"
+  expect units_in("品名 | 重量\n鋼材 | 1\n\n■注意事項\n※単位はkg") == "kg"
+}
+
+test "a section with no shipments gives its unit to nothing" {
+  top = each("", "【横浜】\n")
+  expect units_in("品名 | 重量\n{top}鋼材 | 1\n【神戸】{each(" | ", "\n")}単位:kg") == "-"
+  expect units_in("日付 | 重量\n横浜\n4/1 | 1\n神戸\n単位:kg") == "-"
+}
+
+test "a section's note between two tables is for neither's other lines" {
+  expect units_in("""
+    品名     | 重量 |         | 品名 | 重量
+    鋼材     | 1    |         | 綿布 | 3
+    【神戸】 |      | 単位:kg | 石炭 | 9
+    銅線     | 5    |         | 亜鉛 | 4
+    """)
+    == "- kg - - -"
+}
+
+const two_ports: Str = "【横浜】\n鋼材 | 10 | 1\n銅線 | 25 | 2\n【神戸】 | 単位:kg\n亜鉛 | 570 | 4"
+
+test "a total may have a line for the table's unit, and one for a section's" {
+  (label, next) = each(("合計", "合計"), ("合計", ""), ("計", ""))
+  expect totals_in("単位:t\n品名 | 重量 | 運賃\n{two_ports}\n{label} | 35 | 3\n{next} | 570kg | 4")
+    == ["t agrees B4:B5", "- agrees C4:C5", "kg agrees B7", "- agrees C7"]
+}
+
+test "totals that follow each other aren't one total for having different noted units" {
+  ports = two_ports.replace("【神戸】", "計 | 35\n【神戸】")
+  expect totals_in("単位:t\n品名 | 重量 | 運賃\n{ports}\n鉄板 | 2t\n計 | 570\n計 | 37")
+    == ["t agrees B4:B5", "kg agrees B8", "t agrees B4:B5 B9"]
+}
+
+test "a total's shipments are those of its group, of its line's share, and of its earlier parts" {
+  expect totals_in("品名 | 重量 | 運賃\n{two_ports}\n【門司】\n綿布 | 8\n亜鉛計 | 570")
+    == ["kg agrees B6"]
+
+  sections = "【国内】 | 単位:t、円\n鋼材 | 10 | 800\n【輸出】 | 単位:kg、ドル\n銅線 | 500 | 7"
+  expect totals_in("品名 | 重量 | 金額\n{sections}\n合計 | 10t | 800\n合計 | 500kg | 7")
+    == ["t agrees B3", "円 agrees C3", "kg agrees B5", "ドル agrees C5"]
+
+  top = "単位:t\n品名 | 重量"
+  parts = "{top}\n鋼材 | 10\n\n{top}\n【神戸】 | 単位:kg\n銅線 | 500"
+  expect totals_in("{parts}\n合計 | 10") == ["t agrees B3"]
+  expect totals_in("{parts}\n合計 | 500") == ["kg agrees B8"]
 }

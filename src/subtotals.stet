@@ -5,7 +5,6 @@ import ./grid { Column, Doubt, Entry, Evidence, Line, Total }
 import ./scopes { History }
 import ./total_labels { Level, TotalLabel, bare_name, total_label }
 import ./total_lines { TotalLines, as_further_line }
-import ./value_units
 
 // Reads every line that isn't a section or a note. Only if the columns' units are known can it find
 // the further lines of a total.
@@ -179,7 +178,8 @@ fn Reader.add_total(
   @is_under_total = true
   @total_labels = line.entries
   if @knows_units and not @extend_total(index, line) {
-    @latest_total = TotalLines(index, @with_units(line), @group_name(line), @columns)
+    noted = @history.likely_noted_units(line, @columns)
+    @latest_total = TotalLines(index, line, @group_name(line), @columns, noted)
   }
 }
 
@@ -200,14 +200,8 @@ fn Reader.add_further_line(edit self, index: Size, edit line: Line) -> Bool {
 
 fn Reader.extend_total(edit self, index: Size, line: Line) -> Bool {
   if @latest_total?.run().end != index { return false }
-  (in_units, group_name) = (@with_units(line), @group_name(line))
-  edit @latest_total is some(total) and total.add(in_units, group_name, @columns)
-}
-
-// The lines themselves stay without units, which the arithmetic here ignores.
-fn Reader.with_units(self, take line: Line) -> Line {
-  value_units.assign_units(edit line, @columns)
-  line
+  group_name = @group_name(line)
+  edit @latest_total is some(total) and total.add(line, group_name, @columns)
 }
 
 // allow(slow-guard): it goes through the line anyway

@@ -4,6 +4,7 @@ import ./cell { Cell, bounds_of }
 import ./grid { Column, Grid, Line }
 import ./headings { Heading }
 import ./lines
+import ./section_notes { SectionNotes }
 import ./subtotals
 import ./total_columns
 
@@ -15,8 +16,9 @@ pub data Table {
   notes: List<Cell>,
   // The columns' headings with how far each reaches, which only proofs need.
   printed: ProofOnly<List<Heading>>,
-  // The notes that are about the table, inside it or beside it.
+  // The notes that are about the whole table, inside it or beside it.
   captions: List<Cell> = [],
+  section_notes: SectionNotes = Map(),
 }
 
 pub fn Table.unit_columns(self) -> List<Int> {

@@ -2,8 +2,8 @@
 // repeated or left blank.
 import ./dittos
 import ./grid { Column, Entry, Line, LineKind, Run, Total }
-import ./units { LineUnits, differ }
-import ./value_units { units_on }
+import ./units { LineUnits, Unit, differ }
+import ./value_units { assign_total_units, units_on }
 
 // The lines of one total, so far. Most totals have just one.
 pub type TotalLines {
@@ -12,6 +12,8 @@ pub type TotalLines {
   group_name: Text?,
   // The key of the first line's label.
   pub readonly label: Text?,
+  // The unit that notes give to each column, which is the same on all the lines.
+  pub readonly noted: List<Unit?>,
   units: List<LineUnits>,
 }
 
@@ -20,13 +22,21 @@ pub fn TotalLines.new(
   line: Line,
   take group_name: Text?,
   columns: [Column],
+  take noted: List<Unit?>,
 ) -> TotalLines {
+  units = units_with(noted, line, columns)
   TotalLines {
     groups: [Run { start: index, end: index + 1 }],
     group_name,
     label: line.total()?.label?.key,
-    units: [units_on(line, columns)],
+    noted,
+    units: [units],
   }
+}
+
+fn units_with(noted: [Unit?], take line: Line, columns: [Column]) -> LineUnits {
+  assign_total_units(edit line, columns, noted)
+  units_on(line, columns)
 }
 
 pub fn TotalLines.run(self) -> Run {
@@ -36,7 +46,7 @@ pub fn TotalLines.run(self) -> Run {
 // Takes the next line of the table, and returns false if it isn't one of this total's.
 pub fn TotalLines.add(edit self, line: Line, take group_name: Text?, columns: [Column]) -> Bool {
   total = line.total() else return false
-  units = units_on(line, columns)
+  units = units_with(@noted, line, columns)
 
   // A line that's plainly of the latest group may have a unit of the groups before.
   is_in_group = total.is_further_line or (group_name is not none and group_name == @group_name)

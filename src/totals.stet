@@ -6,6 +6,8 @@ import ./grid { Column, Entry, Evidence, Line, Run, Runs, Total, headed_columns 
 import ./shares { Share }
 import ./tables { Table }
 import ./total_labels { Level }
+import ./units { Unit }
+import ./value_units
 
 // `check` is none for a figure that isn't a sum, such as an average or a unit price.
 pub data CheckedTotal { label: Cell?, evidence: Evidence, check: Check? = none }
@@ -145,8 +147,44 @@ fn may_go_back(total: Total) -> Bool {
 fn count_agreeing(table: Table, earlier: [Table], lines: [Line], column: Int) -> Int {
   lines.count(line => {
     entry = line.entry_in(column) else return false
-    check_down(table, earlier, line, entry).outcome is :agrees(_)
+    noted = noted_unit_of(table, earlier, line, column)
+    unit = value_units.unit_of(entry, line, table.columns[column].units, noted)
+    check_down(table, earlier, line, Entry { ..entry, unit }).outcome is :agrees(_)
   })
+}
+
+// Returns the unit that notes give to a total in one column, if it also covers the earlier parts of
+// its table that are among `earlier`.
+pub fn noted_unit_of(table: Table, earlier: [Table], line: Line, column: Int) -> Unit? {
+  sources = table.columns[column].units
+  if sources.by_section.is_empty() { return sources.in_table_note }
+
+  total = line.total() else panic("the line is a total")
+  share = line.share_in(column)
+  in_parts = earlier_parts(table, earlier, total.level).flat_map(part => {
+    noted_units_on(
+      part.lines,
+      part,
+      same_column(table, part, column),
+      same_share(table, part, share),
+    )
+  })
+
+  own = total.covers.flat_map(
+    run => noted_units_on(table.lines[run.start..run.end], table, column, share)
+  )
+  value_units.noted_unit_of_total(in_parts + own, sources)
+}
+
+fn noted_units_on(lines: [Line], table: Table, column: Int, share: Share?) -> List<Unit?> {
+  var noted = List<Unit?>()
+  for line in lines {
+    if line.kind is :shipment and share?.has_line(line, table.columns) != false {
+      noted.push(value_units.noted_unit(line, table.columns[column].units))
+    }
+  }
+
+  noted
 }
 
 // A total covers every shipment in the earlier parts of its table.

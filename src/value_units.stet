@@ -2,24 +2,55 @@
 import unicode
 import ./cell { Cell }
 import ./grid { Column, ColumnUnits, Entry, Line }
+import ./section_notes { SectionNotes }
 import ./text { key_of }
 import ./units { Dimension, LineUnits, Unit, dimension_of, read_unit, unit_key }
 import ./vocabulary { Meaning, is_only_a_unit, meaning_of, split_brackets, unit_in_heading }
 
-pub fn find_column_units(edit columns: List<Column>, notes: [Cell]) {
+pub fn find_column_units(edit columns: List<Column>, notes: [Cell], section_notes: SectionNotes) {
   claim grid.same_headings(columns, old columns)
 
-  for index, units in units_by_column(columns, notes) { columns[index].units = units }
+  for index, units in units_by_column(columns, notes, section_notes) {
+    columns[index].units = units
+  }
 }
 
+// Goes by the notes over the line itself. A total's noted units come from its shipments instead.
 pub fn assign_units(edit line: Line, columns: [Column]) {
   claim grid.same_places(line, old line)
 
   for index in 0..line.entries.size {
     entry = line.entries[index]
-    unit = unit_of(entry, line, columns[entry.column].units)
+    sources = columns[entry.column].units
+    unit = unit_of(entry, line, sources, noted_unit(line, sources))
     line.entries[index].unit = unit
   }
+}
+
+// `noted` has the unit that notes give to each column.
+pub fn assign_total_units(edit line: Line, columns: [Column], noted: [Unit?]) {
+  claim grid.same_places(line, old line)
+
+  for index in 0..line.entries.size {
+    entry = line.entries[index]
+    unit = unit_of(entry, line, columns[entry.column].units, noted[entry.column])
+    line.entries[index].unit = unit
+  }
+}
+
+// The innermost of a line's sections whose note suits the column decides, or else the table's note.
+pub fn noted_unit(line: Line, sources: ColumnUnits) -> Unit? {
+  for section in reverse line.sections {
+    if sources.by_section.get(section.at) is some(unit) { return unit }
+  }
+
+  sources.in_table_note
+}
+
+// Takes the noted units of a total's shipments.
+pub fn noted_unit_of_total(noted: [Unit?], sources: ColumnUnits) -> Unit? {
+  if noted.last() is some(some(last)) and noted.all(unit => unit?.key == last.key) { return last }
+  sources.in_table_note
 }
 
 pub fn units_on(line: Line, columns: [Column]) -> LineUnits {
@@ -36,33 +67,49 @@ pub fn unit_key_in(line: Line, columns: [Column], index: Int) -> Text? {
 // A note may name the heading that a unit is for, as `subject`.
 data NotedUnit { unit: Unit, subject: Text? }
 
-fn units_by_column(columns: [Column], notes: [Cell]) -> List<ColumnUnits> {
-  noted = notes.flat_map(note => if lone_unit(note, notes) is some(unit) {
+fn units_in_notes(notes: [Cell]) -> List<NotedUnit> {
+  notes.flat_map(note => if lone_unit(note, notes) is some(unit) {
     [NotedUnit { unit, subject: none }]
   } else {
     noted_units(note)
   })
+}
 
+fn units_by_column(
+  columns: [Column],
+  notes: [Cell],
+  section_notes: SectionNotes,
+) -> List<ColumnUnits> {
+  for_table = units_in_notes(notes)
+  for_sections = section_notes.map((section, its_notes) => (section, units_in_notes(its_notes)))
   List.filled_by(columns.size, index => {
     column = columns[index]
-    per_line = unit_column_of(columns, index)
-    in_heading =
-      column.headings.filter_map(cell => read_unit(try unit_in_heading(cell.text), cell.at)).last()
-    is_money = column.meaning() == :money
-    in_note = if per_line is none or is_money { noted_unit_of(column, noted) } else { none }
-    ColumnUnits {
+    var units = ColumnUnits {
       is_unit_column: is_unit_column(columns, index),
-      is_money,
-      per_line,
-      shared: in_heading else in_note,
+      is_money: column.meaning() == :money,
+      per_line: unit_column_of(columns, index),
+      in_heading: column.headings
+        .filter_map(cell => read_unit(try unit_in_heading(cell.text), cell.at))
+        .last(),
     }
+
+    if units.per_line is none or units.is_money {
+      units.in_table_note = only_unit(suiting_units(column, for_table))
+      for (section, noted) in for_sections {
+        suiting = suiting_units(column, noted)
+        if not suiting.is_empty() { units.by_section[section] = only_unit(suiting) }
+      }
+    }
+
+    units
   })
 }
 
-fn unit_of(entry: Entry, line: Line, sources: ColumnUnits) -> Unit? {
+// `noted` is the unit that notes give to the figure.
+pub fn unit_of(entry: Entry, line: Line, sources: ColumnUnits, noted: Unit?) -> Unit? {
   figure = try entry.source.figure()
   if figure.unit is some(unit) { return read_unit(unit, entry.source.at) }
-  unit_beside(line, sources) else sources.shared
+  unit_beside(line, sources) else sources.in_heading else noted
 }
 
 fn unit_beside(line: Line, sources: ColumnUnits) -> Unit? {
@@ -149,21 +196,23 @@ fn is_separator(c: Char) -> Bool {
   c is ' ' | ':' | '=' | ',' | '、' | '・' | '…' | '。' | 'は' | '(' | ')' | '[' | ']' | '【' | '】'
 }
 
-// Returns the noted unit of a column. If more than one would suit it, none is guessed.
-fn noted_unit_of(column: Column, noted: [NotedUnit]) -> Unit? {
+fn suiting_units(column: Column, noted: [NotedUnit]) -> List<NotedUnit> {
   keys = column.headings.map(heading => Text(split_brackets(heading.key).0))
   named =
     noted.filter(each => each.subject is some(subject) and keys.any(key => key.ends_with(subject)))
 
   // A table in thousands of yen usually gives its unit prices in yen.
-  suiting = if not named.is_empty() or column.role != :amount {
+  if not named.is_empty() or column.role != :amount {
     named
   } else {
     noted.filter(
       each => each.subject is none and suits(column.meaning(), dimension_of(each.unit.key))
     )
   }
+}
 
+// If more than one unit would suit a column, none is guessed.
+fn only_unit(suiting: [NotedUnit]) -> Unit? {
   first = try suiting.first()
   if suiting.all(each => each.unit.text == first.unit.text) { first.unit } else { none }
 }
