@@ -113,3 +113,11 @@ test "a section with a unit beside its name is a section, and doesn't take the u
   expect shipments(report) == ["品名=鋼材, 重量=10", "品名=銅線, 重量=500"]
   expect report.rows[3].row_headings == "【神戸】 / 銅線" and report.rows[3].unit == "kg"
 }
+
+test "a section's unit may be in brackets, and its name may be plain" {
+  top = "日付 | 重量\n【横浜】 | 単位:t\n4/1 | 10"
+  report =
+    report_of("{top}\n{each("【神戸】 | (kg)", "【神戸】\n | (kg)", "神戸 | 単位:kg")}\n4/2 | 500")
+  expect shipments(report) == ["日付=4/1, 重量=10", "日付=4/2, 重量=500"]
+  expect report.rows[3].unit == "kg"
+}
