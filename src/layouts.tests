@@ -264,3 +264,35 @@ test "a section is read the same whether its unit is beside its name or under it
     """)))
   expect readings[0] == readings[1] and readings[0].size == 6
 }
+
+test "a section and its units are read the same, however they're written" {
+  name = each("【X】 |", "X | <", "X |")
+  note = each("単位:Y | 単位:円", "(Y) | (円)", "[Y] | [円]", "単位 | Y", "(単位 Y) |", "(Y) | <")
+  (between, gap) = (each(" | ", "\n | | "), each("", "\n"))
+  sections = [("横浜", "t"), ("神戸", "kg")].map(words => filled_in("{name}{between}{note}", words))
+  report = report_of("""
+    日付 | 品名 | 重量 | 金額
+    {sections[0]}
+    4/1 | 鋼材 | 10 | 800{gap}
+    {sections[1]}
+    4/2 | 銅線 | 500 | 60
+    """)
+  names = ["横浜", "神戸"].map(port => Text(name.replace("X", port).cut(' ').0))
+  expect values_in(report).filter(value => value.contains(" 重量="))
+    == [" [{names[0]} / 4/1 / 鋼材] 重量=10t", " [{names[1]} / 4/2 / 銅線] 重量=500kg"]
+  expect report.rows.size == 8 and report.problems() == []
+}
+
+test "tables side by side may each start a section with its own unit" {
+  (between, gap) = (each(true, false), each("", "\n"))
+  sections = if between {
+    "【A】 | 単位:t | | 【B】 | 単位:kg"
+  } else {
+    "【A】 | | | 【B】\n | (t) | | | (kg)"
+  }
+
+  report =
+    report_of("品名 | 重量 | | 品名 | 重量\n鉛 | 1 | | 錫 | 5{gap}\n{sections}\n鉛 | 9 | | 錫 | 4")
+  expect values_in(report).filter(value => value.contains(" 重量="))
+    == [" [鉛] 重量=1", " [【A】 / 鉛] 重量=9t", " [錫] 重量=5", " [【B】 / 錫] 重量=4kg"]
+}
