@@ -78,7 +78,8 @@ Tables and headings:
 - Words alone on a line head a section if they're merged across columns, are marked as with 【 or ■,
   or stand in a first column that has no other names. Otherwise they're a shipment with blanks.
 - A note of units that's on the right of a section's name, or alone on the next line, governs just
-  the lines that the section does. If the section has no shipments, it governs nothing.
+  the lines that the section does. If the section has no shipments, it governs nothing. Straight
+  under the headings, (kg) beside a plain word is a lower heading if no other section is plain.
 - A line with only its serial number is a note, and so is a box with no figures, such as for stamps.
 - A note belongs to the nearest table within three rows. The lowest plain one above is the title.
   Unless it's a footnote, other notes don't count as rows between it and a table below.

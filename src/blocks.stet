@@ -1,9 +1,10 @@
 // Divides a sheet into blocks that may be tables, and the loose cells around them. It cuts along
 // empty rows and columns, peels off titles and footnotes, and repeats until nothing more comes off.
 import ./cell {
-  Cell, are_amounts_in_words, bounds_of, could_be_year, filled, is_heading_row, rows_of,
-  unit_beside_section,
+  Cell, are_amounts_in_words, are_notes_of_units, bounds_of, could_be_year, filled, is_heading_row,
+  is_name_with_units, rows_of,
 }
+import ./headings { plain_section_names }
 import ./seams
 import ./total_labels { is_certain_total }
 import ./vocabulary { is_only_a_unit, meaning_of, unit_in_heading }
@@ -131,9 +132,7 @@ fn is_continuation(axis: Axis, block: [Cell], before: [Cell], piece: [Cell], gap
   match axis {
     // The piece has no headings of its own. It may begin with the names of sections.
     :rows => {
-      start = rows.find_where(row => not may_name_sections(row)) else return false
-      if start > 1 and not rows[..start].all(row => is_marked_as_inner(row[0])) { return false }
-
+      start = count_section_rows(rows, before) else return false
       first = rows[start]
       is_body = if first.any(cell => cell.is_figure()) {
         not is_heading_row(first)
@@ -158,13 +157,43 @@ fn is_continuation(axis: Axis, block: [Cell], before: [Cell], piece: [Cell], gap
   }
 }
 
+// Counts the first rows that may be the names of sections, or their units. Returns none if they're
+// all that there is, or look more like another table's top.
+fn count_section_rows(rows: [[Cell]], before: [Cell]) -> Int? {
+  var names = List<Cell>()
+  for index, row in rows {
+    if index > 0 and are_notes_of_units(row) { continue }
+    if not may_name_sections(row) and not has_plain_name_with_units(row, rows, before) {
+      return if names.size <= 1 or names.all(name => is_marked_as_inner(name)) {
+        index
+      } else {
+        none
+      }
+    }
+
+    names.push(row[0])
+  }
+
+  none
+}
+
 // Tables that are side by side may each start a section on the same row.
 fn may_name_sections(row: [Cell]) -> Bool {
-  row.size == 1 or unit_beside_section(row) is not none or every index, cell in row {
+  if row.size == 1 { return true }
+  notes = row[1..].filter(cell => cell.is_note_of_units())
+  has_units = are_notes_of_units(notes) and (notes[0].is_remark() or not row[0].is_note_of_units())
+  names = if has_units { row.filter(cell => not notes.has(cell)) } else { copy row }
+  every index, cell in names {
     cell.is_words()
       and (cell.has_section_mark() or (cell.at.is_wide() and meaning_of(cell.key) is none))
-      and (index == 0 or row[index - 1].at.right + 1 < cell.at.left)
+      and (index == 0 or names[index - 1].at.right + 1 < cell.at.left)
   }
+}
+
+fn has_plain_name_with_units(row: [Cell], rows: [[Cell]], before: [Cell]) -> Bool {
+  is_name_with_units(row)
+    and plain_section_names(rows_of(before) + rows, bounds_of(filled(before) + row).left)
+      .has(row[0].at)
 }
 
 // Two plain words on rows of their own could be a title and a heading.

@@ -88,12 +88,21 @@ const section_marks: [Str] = [
   "【", "[", "〔", "<", "《", "〈", "■", "□", "●", "○", "◆", "◇", "◎", "▼",
 ]
 
-// Returns the note in a row such as 【神戸】 | 単位:kg. Takes only cells that aren't blank.
-pub fn unit_beside_section(row: [Cell]) -> Cell? {
-  [name, note] = row else return none
-  is_section = name.has_section_mark()
-    or (name.is_words() and name.at.is_wide() and not name.is_heading_word())
-  if is_section and note.is_remark() and note.is_note_of_units() { note } else { none }
+// Whether some cells of a row say nothing but units, as 単位:kg, (kg) and 単位 | kg do.
+pub fn are_notes_of_units(cells: [Cell]) -> Bool {
+  if not cells.all(cell => cell.is_words()) { return false }
+  is_marked = cells.any(cell => cell.key.starts_with("単位"))
+  cells.any(cell => cell.key != "単位") and cells.all(cell => {
+    cell.is_note_of_units() and (is_marked or cell.is_remark() or cell.is_bracketed_unit())
+  })
+}
+
+// Whether a row is like 神戸 | 単位:kg, and so may start a section. Takes only cells that aren't
+// blank.
+pub fn is_name_with_units(row: [Cell]) -> Bool {
+  [name, ..] = row else return false
+  are_notes_of_units(row[1..])
+    and (name.has_section_mark() or (name.is_words() and not name.is_heading_word()))
 }
 
 pub fn filled(cells: [Cell]) -> List<Cell> { cells.filter(cell => not cell.is_blank()) }

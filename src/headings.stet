@@ -1,8 +1,9 @@
 // Separates a block's rows of column headings from its body.
 import ./area { Area }
 import ./cell {
-  Cell, are_amounts_in_words, bounds_of, filled, is_heading_row, rows_of, unit_beside_section,
+  Cell, are_amounts_in_words, bounds_of, filled, is_heading_row, is_name_with_units, rows_of,
 }
+import ./total_labels { total_label }
 import ./vocabulary { unit_in_heading }
 
 // `reach` is wider than the cell if its box takes in blank cells beside it.
@@ -24,11 +25,13 @@ pub fn split_headings(block: [Cell]) -> Parts? {
 
   bounds = bounds_of(filled(block))
   figure_columns = Set.of(block.filter(cell => cell.is_figure()).map(cell => Int(cell.at.left)))
+  plain_names = plain_section_names(rows[1..], bounds.left)
   var parts = Parts {}, depth = 0, last_row = 0
   for row in rows {
     is_heading = depth == 0
       or row[0].at.top <= last_row
-      or is_subheading_row(row, parts.headings, figure_columns, bounds.left)
+      or (not parts.is_first_section(filled(row), plain_names, bounds.left)
+        and is_subheading_row(row, parts.headings, figure_columns, bounds.left))
     if not is_heading { break }
 
     depth += 1
@@ -43,13 +46,44 @@ pub fn split_headings(block: [Cell]) -> Parts? {
     }
   }
 
-  parts.add_body(rows[depth..])
+  parts.add_body(rows[depth..], plain_names)
   parts.set_remarks_aside(bounds.left)
   if parts.headings.is_empty() or parts.body.is_empty() { none } else { parts }
 }
 
+// Returns where there are words in the first column, unless any of them names a line of figures.
+pub fn plain_section_names(rows: [[Cell]], left: Int) -> Set<Area> {
+  var names = Set<Area>()
+  for row in rows {
+    first = row.first_where(cell => not cell.is_blank()) else continue
+    if first.at.left != left or not first.is_words() or total_label(first) is not none { continue }
+    if row.any(cell => cell.is_figure()) { return Set() }
+    names.add(first.at)
+  }
+
+  names
+}
+
+// A form may merge every name. So beside just (kg), one that's merged has to leave its heading.
+fn Parts.is_section_with_units(self, row: [Cell], plain_names: Set<Area>) -> Bool {
+  if not is_name_with_units(row) { return false }
+  name = row[0].at
+  row[0].has_section_mark()
+    or plain_names.has(name)
+    or (name.is_wide() and row[1].is_remark())
+    or @headings.any(heading => name.left <= heading.reach.right < name.right)
+}
+
+// Words beside just (kg) may be lower headings. They are if they aren't at the table's `left`, or
+// are plain and no other section is named like them.
+fn Parts.is_first_section(self, row: [Cell], plain_names: Set<Area>, left: Int) -> Bool {
+  if not @is_section_with_units(row, plain_names) { return false }
+  row[1].is_remark()
+    or (row[0].at.left == left and (plain_names.size > 1 or @is_section_with_units(row, Set())))
+}
+
 // Headings are printed again at the top of each page.
-fn Parts.add_body(edit self, rows: [[Cell]]) {
+fn Parts.add_body(edit self, rows: [[Cell]], plain_names: Set<Area>) {
   printed = Set.of(@headings.map(heading => (heading.cell.at.left, heading.cell.key)))
   var is_repeat = false
   for row in rows {
@@ -59,9 +93,9 @@ fn Parts.add_body(edit self, rows: [[Cell]]) {
       and cells.all(cell => printed.has((cell.at.left, cell.key)))
     if is_repeat {
       @repeated_headings.extend(cells)
-    } else if unit_beside_section(cells) is some(note) {
+    } else if @is_section_with_units(cells, plain_names) {
       @body.push(cells[0])
-      @notes.push(note)
+      @notes.extend(cells[1..])
     } else {
       @body.extend(cells)
     }
@@ -164,7 +198,7 @@ fn is_subheading_row(
   left: Int,
 ) -> Bool {
   cells = filled(row)
-  if not is_heading_row(cells) or unit_beside_section(cells) is not none { return false }
+  if not is_heading_row(cells) { return false }
 
   over_figures = cells.filter(cell => every_column(cell).any(column => figure_columns.has(column)))
   is_all_words = cells.all(cell => cell.is_words())

@@ -296,3 +296,19 @@ test "tables side by side may each start a section with its own unit" {
   expect values_in(report).filter(value => value.contains(" 重量="))
     == [" [鉛] 重量=1", " [【A】 / 鉛] 重量=9t", " [錫] 重量=5", " [【B】 / 錫] 重量=4kg"]
 }
+
+test "headings and names aren't lost for looking like a section with its unit" {
+  (top, expected): (Str, Str) = each(
+    ("品名 | 重量 | 金額\n | [kg] | [円]", "金額 / [円]"),
+    ("品名 | 重量 | 金額\n | 【正味】 | (円)", "金額 / (円)"),
+    ("区分 | 重量 | 金額\n(連番) | (kg) | (円)", "金額 / (円)"),
+    ("品名 | 数量 | 単価\n鉛 | 1 | 9\n\n | [kg] | [円]", "[円]"),
+  )
+  expect report_of("{top}\n4/1 | 10 | 5").rows.last()?.heading == expected
+
+  merged = report_of("品名 | < | 数量 | 備考\n鋼材 | < | 10\n銅線 | < | | (箱)\n鉄板 | < | 5")
+  expect merged.rows.map(row => "{row.text}{row.unit else ""}")
+    == ["鋼材", "10", "銅線", "(箱)", "鉄板", "5"]
+  expect values_in(report_of("品名 | 数量\n■輸出\n【箱】\n鋼材 | 10"))[1]
+    == " [■輸出 / 【箱】 / 鋼材] 数量=10"
+}

@@ -1,5 +1,5 @@
 // Decides what each line of a table is.
-import ./cell { Cell }
+import ./cell { Cell, are_notes_of_units }
 import ./grid { Column, Grid, Line, all_same_places }
 import ./subtotals
 import ./total_labels { is_certain_total }
@@ -53,6 +53,16 @@ fn mark_lone_cells(edit lines: List<Line>, grid: Grid) {
         or entry.cell.has_section_mark()
         or (entry.column == first_column and not has_names) {
       line.kind = :section
+    }
+  }
+
+  // Under a section's name, 【箱】 in the first column is an inner section and not a unit.
+  for index in 1..lines.size {
+    if lines[index - 1].kind != :section { continue }
+    entries = lines[index].entries
+    is_inner = entries is [only] and only.column == first_column and only.cell.has_section_mark()
+    if not is_inner and are_notes_of_units(entries.map(entry => entry.cell)) {
+      lines[index].kind = :note
     }
   }
 
