@@ -431,3 +431,15 @@ test "a total has the noted unit of all its shipments, or else the table's" with
       )
   })
 }
+
+test "a currency reaches a 金額 that its 単位 column isn't next to" with scenarios {
+  with_tool(() => {
+    expect totals_in("""
+      品名 | 金額 | 備考 | 単位
+      鋼材 | 10   |      | 円
+      銅線 | 20   | 至急 | USD
+      合計 | 30   |      | 円
+      """)
+      == (1, ["S,A1:D4,合計,label,金額,B4,30,30,円,mismatch,10,20,B2,B3"])
+  })
+}
