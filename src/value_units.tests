@@ -1,3 +1,4 @@
+import ./drawing
 import ./summary { report_of }
 
 // Gives each number's unit, and the cell that states it.
@@ -105,4 +106,42 @@ test "a unit in the corner needs no 単位 in its own cell" {
   expect units_in(" | | (千円){table}") == ["千円@C1", "千円@C1"]
   expect units_in(" | 単位 | トン{table}") == ["トン@C1", "トン@C1"]
   expect units_in("(千円) | 4月 | 5月\n鋼材 | 3 | 7") == ["千円@A1", "千円@A1"]
+}
+
+table Kind | heading: Str | text: Str {
+  money    | "金額"       | "7"
+  quantity | "数量"       | "5"
+  price    | "単価"       | "3"
+  remark   | "備考"       | "至急"
+  units    | "単位"       | "箱"
+}
+
+// The currencies are in a 単位 column between the `left` columns and the `right` ones.
+test "a currency that's next to no amount goes to one 金額, and no total adds another currency" (
+  left: List<Kind>,
+  right: List<Kind>,
+  has_price: Bool,
+) {
+  before = left.first_items(4) + [if has_price { Kind.price } else { Kind.remark }]
+  kinds = before + [Kind.units, Kind.remark] + right.first_items(4)
+  var picture = "品名 | {kinds.map(kind => kind.heading).join(" | ")}"
+  for (name, currency) in [("鋼材", "円"), ("銅線", "USD"), ("合計", "円")] {
+    var cells = kinds.map(kind => kind.text)
+    cells[before.size] = currency
+    picture.add("\n{name} | {cells.join(" | ")}")
+  }
+
+  // Another 単位 column is a 金額's own if no quantity has it, and no 金額 on its left.
+  free = List.filled_by(kinds.size, at => at).filter(at => {
+    has_next = kinds.get(at + 1) == :units
+      and (kinds.get(at + 2) != :quantity or kinds.get(at + 3) == :units)
+    has_previous = kinds.get(at - 1) == :units and kinds.get(at - 2) is not some(:money | :quantity)
+    kinds[at] == :money and not has_next and not has_previous
+  })
+
+  nearest = free.last_where(at => at < before.size) else free.first()
+  expected = nearest.map(at => (at + 2, "{drawing.square(3, at + 2)}"))
+  found = report_of(picture).totals.filter(total => total.unit == "円")
+  expect found.map(total => (Int(total.cell.left), total.left_out))
+    == [expected].filter_map(each => each)
 }
