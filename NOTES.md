@@ -4,8 +4,6 @@
 
 These can give a wrong answer with exit code 0:
 
-- Should a currency in a 単位 column reach a 金額 that isn't next to it, as in 金額 | 備考 | 単位? It
-  doesn't, so those amounts have no unit, and 30 円 agrees as the total of 10 円 and 20 USD.
 - Does a cell that's merged across two touching tables, below their headings, belong to both? It
   only belongs to the left one, so a section's heading there doesn't govern the right one's rows.
 - After an empty row, is 銅線 | 2000 | 2001 a shipment? Is 銅線 | 応相談 | 応相談? Years, and words that
@@ -109,6 +107,9 @@ Values:
   the first isn't in 金額 | 単位 | 数量 | 単位, a currency in it goes to the 金額 next to it, in the same
   order. A currency is any spelling of a known unit of money, including ¥ and €. No other unit goes
   to a 金額, which on such a line has the unit of its heading or a note.
+- If a 単位 column is next to neither a quantity nor a 金額, a currency in it goes to the nearest 金額 on
+  its left, or else its right, that has no 単位 column of its own. If several such columns have
+  currencies, they choose from left to right, and each gets a different 金額.
 
 Totals:
 

@@ -57,7 +57,7 @@ pub fn classify(cells: [Cell]) -> Reading {
     invariant every table in found[..index] { table.covers_no_total_column() }
 
     edit table = found[index]
-    value_units.find_column_units(edit table.columns, table.captions, table.section_notes)
+    value_units.find_column_units(edit table)
     if table.find_further_lines() {
       for offset, verdict in verdicts_in(table) {
         verdicts[first_verdicts[index] + offset] = verdict

@@ -118,7 +118,7 @@ table Kind | heading: Str | usual_unit: Str {
 }
 
 // A heading or a note states the usual unit, and any other is then in the figure's own cell. A
-// `far_column` is a 単位 column that's next to no figures.
+// `far_column` is a 単位 column that's next to no figures, and so only gives them a currency.
 type Place = cells | column | column_before | far_column | heading | note | sections
 
 // Says where the totals stand, and what they're called.
@@ -142,7 +142,7 @@ fn Ledger.new(style: Style, place: Place) -> Ledger {
   headings = match place {
     :column => "{kind.heading} | 単位 | 運賃"
     :column_before => "単位 | {kind.heading} | 運賃"
-    :far_column => "{kind.heading} | 備考 | 運賃 | 摘要 | 単位"
+    :far_column => "{kind.heading} | 備考 | 単位 | 摘要 | 運賃"
     :heading => "{kind.heading}({kind.usual_unit}) | 備考 | 運賃"
     :cells | :note | :sections => "{kind.heading} | 備考 | 運賃"
   }
@@ -157,7 +157,7 @@ fn Ledger.add_line(edit self, label: Str, quantity: Int, measure: Measure, money
   cells = match @place {
     :column => "{quantity} | {unit} | {money}"
     :column_before => "{unit} | {quantity} | {money}"
-    :far_column => "{quantity} | | {money} | | {unit}"
+    :far_column => "{quantity} | | {unit} | | {money}"
     :heading | :note | :sections if measure == :usual => "{quantity} | | {money}"
     :cells | :heading | :note | :sections => "{quantity}{unit} | | {money}"
   }
@@ -172,7 +172,8 @@ data Shipped { row: Int, item: Item }
 fn Ledger.add_total(edit self, label: Str, covered: [Shipped]) {
   for index, measure in measures_of(covered.map(each => each.item)) {
     added = covered.filter(each => each.item.measure == measure)
-    left_out = covered.filter(each => each.item.measure != measure and @place != :far_column)
+    has_units = @place != :far_column or @style.kind == :money
+    left_out = covered.filter(each => each.item.measure != measure and has_units)
     charged = covered.filter(each => if @style.is_divided {
       each.item.measure == measure
     } else {
@@ -193,7 +194,9 @@ fn Ledger.add_total(edit self, label: Str, covered: [Shipped]) {
       "{column}{row} agrees {added.map(each => each.row)} {left_out.map(each => each.row)}"
     )
     if not charged.is_empty() {
-      @totals.push("D{row} agrees {charged.map(each => each.row)} []")
+      @totals.push(
+        "{if @place == :far_column { "F" } else { "D" }}{row} agrees {charged.map(each => each.row)} []"
+      )
     }
   }
 }

@@ -2,17 +2,15 @@
 import unicode
 import ./cell { Cell }
 import ./grid { Column, ColumnUnits, Entry, Line }
-import ./section_notes { SectionNotes }
+import ./tables { Table }
 import ./text { key_of }
 import ./units { Dimension, LineUnits, Unit, dimension_of, read_unit, unit_key }
 import ./vocabulary { Meaning, is_only_a_unit, meaning_of, split_brackets, unit_in_heading }
 
-pub fn find_column_units(edit columns: List<Column>, notes: [Cell], section_notes: SectionNotes) {
-  claim grid.same_headings(columns, old columns)
+pub fn find_column_units(edit table: Table) {
+  claim if (old table).is_under_headings() { table.is_under_headings() }
 
-  for index, units in units_by_column(columns, notes, section_notes) {
-    columns[index].units = units
-  }
+  for index, units in units_by_column(table) { table.columns[index].units = units }
 }
 
 // Goes by the notes over the line itself. A total's noted units come from its shipments instead.
@@ -75,19 +73,18 @@ fn units_in_notes(notes: [Cell]) -> List<NotedUnit> {
   })
 }
 
-fn units_by_column(
-  columns: [Column],
-  notes: [Cell],
-  section_notes: SectionNotes,
-) -> List<ColumnUnits> {
-  for_table = units_in_notes(notes)
-  for_sections = section_notes.map((section, its_notes) => (section, units_in_notes(its_notes)))
+fn units_by_column(table: Table) -> List<ColumnUnits> {
+  columns = table.columns
+  unit_columns = unit_columns_by_column(table)
+  for_table = units_in_notes(table.captions)
+  for_sections =
+    table.section_notes.map((section, its_notes) => (section, units_in_notes(its_notes)))
   List.filled_by(columns.size, index => {
     column = columns[index]
     var units = ColumnUnits {
       is_unit_column: is_unit_column(columns, index),
       is_money: column.meaning() == :money,
-      per_line: unit_column_of(columns, index),
+      per_line: unit_columns[index],
       in_heading: column.headings
         .filter_map(cell => read_unit(try unit_in_heading(cell.text), cell.at))
         .last(),
@@ -114,8 +111,10 @@ pub fn unit_of(entry: Entry, line: Line, sources: ColumnUnits, noted: Unit?) -> 
 
 fn unit_beside(line: Line, sources: ColumnUnits) -> Unit? {
   unit = try unit_in_line(line, try sources.per_line)
-  if sources.is_money and dimension_of(unit.key) != :money { none } else { unit }
+  if sources.is_money and not is_currency(unit) { none } else { unit }
 }
+
+fn is_currency(unit: Unit) -> Bool { dimension_of(unit.key) == :money }
 
 // Takes the index of a 単位 column. A clerk may put a total's label there, to be next to its
 // figure.
@@ -123,6 +122,26 @@ fn unit_in_line(line: Line, column: Int) -> Unit? {
   cell = try line.entry_in(column)?.source
   if not cell.is_words() or cell.at == line.total()?.label?.at { return none }
   read_unit(cell.text, cell.at)
+}
+
+// The currencies in a 単位 column that's next to no amounts are for the nearest column of money on
+// its left, or else its right, that has no 単位 column yet.
+fn unit_columns_by_column(table: Table) -> List<Int?> {
+  columns = table.columns
+  var found = List.filled_by(columns.size, index => unit_column_of(columns, index))
+  for far in table.unit_columns() {
+    if [far - 1, far + 1].any(next => columns.get(next)?.role == :amount) { continue }
+    if not table.lines.any(line => unit_in_line(line, far) is some(unit) and is_currency(unit)) {
+      continue
+    }
+
+    free = grid.headed_columns(columns)
+      .filter(index => is_money(columns[index]) and found[index] is none)
+    nearest = free.last_where(index => index < far) else free.first() else continue
+    found[nearest] = far
+  }
+
+  found
 }
 
 // A 単位 column is for the quantity on its left, or if there's none, for the one on its right.
@@ -152,6 +171,8 @@ fn is_unit_column(columns: [Column], index: Int) -> Bool {
 }
 
 fn is_quantity(column: Column) -> Bool { column.role == :amount and column.meaning() != :money }
+
+fn is_money(column: Column) -> Bool { column.role == :amount and column.meaning() == :money }
 
 // Reads a note such as (千円), or a unit with 単位 in a cell to its left.
 fn lone_unit(note: Cell, notes: [Cell]) -> Unit? {
