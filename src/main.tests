@@ -443,3 +443,29 @@ test "a currency reaches a 金額 that its 単位 column isn't next to" with sce
       == (1, ["S,A1:D4,合計,label,金額,B4,30,30,円,mismatch,10,20,B2,B3"])
   })
 }
+
+test "a section that's merged across two tables governs both" with scenarios {
+  with_tool(() => {
+    expect shipments_in("""
+      品名    | 数量 | 品名 | 数量
+      【4月】 | <    | <    | <
+      鋼材    | 10   | 綿布 | 3
+      銅線    | 25   | 石炭 | 4
+      【5月】 | <    | <    | <
+      鉄板    | 7    | 亜鉛 | 9
+      合計    | 42   | 合計 | 16
+      """)
+      == (
+        0,
+        [
+          "sheet,table,title,shipment,row_headings,doubt,品名,数量",
+          "S,A1:B7,,A3:B3,【4月】,,鋼材,10",
+          "S,A1:B7,,A4:B4,【4月】,,銅線,25",
+          "S,A1:B7,,A6:B6,【5月】,,鉄板,7",
+          "S,C1:D7,,C3:D3,【4月】,,綿布,3",
+          "S,C1:D7,,C4:D4,【4月】,,石炭,4",
+          "S,C1:D7,,C6:D6,【5月】,,亜鉛,9",
+        ],
+      )
+  })
+}
