@@ -4,8 +4,6 @@
 
 These can give a wrong answer with exit code 0:
 
-- Does a cell that's merged across two touching tables, below their headings, belong to both? It
-  only belongs to the left one, so a section's heading there doesn't govern the right one's rows.
 - After an empty row, is 銅線 | 2000 | 2001 a shipment? Is 銅線 | 応相談 | 応相談? Years, and words that
   aren't known as amounts, are read as another table's headings. Reading them as shipments would
   put a real table's values under the headings above it.
@@ -61,6 +59,10 @@ Tables and headings:
 - Beside an empty corner, a row of different words in just the headings' columns is new headings.
 - Tables side by side aren't divided through a heading, unless it starts at a table's left edge.
   Then it's their title.
+- A section's heading governs each table that it's merged across, touching or not, and so do its
+  notes of units, unless a table has its own on the next line. A remark that's merged across them is
+  a note of each. Neither widens a table's address, nor does a shorter table end at the empty rows
+  next to one. Across an empty column, it's two tables if each side has names and figures.
 - Headings are words, dates, or a series such as years. Figures with none above them are unplaced.
 - After one empty row, a series such as 1, 2, 3 is a shipment's if it isn't years, is beside a name
   that isn't a heading, and fits under the headings of a table that hasn't had its final total. A

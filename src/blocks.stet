@@ -1,5 +1,7 @@
 // Divides a sheet into blocks that may be tables, and the loose cells around them. It cuts along
 // empty rows and columns, peels off titles and footnotes, and repeats until nothing more comes off.
+import ./area { Area }
+import ./bridges { Bridge }
 import ./cell {
   Cell, are_amounts_in_words, are_notes_of_units, bounds_of, could_be_year, filled, is_heading_row,
   is_name_with_units, rows_of,
@@ -9,30 +11,52 @@ import ./seams
 import ./total_labels { is_certain_total }
 import ./vocabulary { is_only_a_unit, meaning_of, unit_in_heading }
 
-// Each block is in reading order, and keeps its blank cells for the sake of their borders.
-pub data Layout { blocks: List<List<Cell>> = [], loose: List<Cell> = [] }
+// The `cells` are in reading order, and include blank ones for the sake of their borders.
+pub data Block { cells: List<Cell>, bridges: List<Bridge> }
+
+// Each nonempty cell is in one block's `cells`, or is `loose`, or is `shared` as a bridge.
+pub data Layout { blocks: List<Block> = [], loose: List<Cell> = [], shared: List<Bridge> = [] }
+
+// While pieces are divided further, each has a stand-in for a bridge that it shares. `bridges` has
+// each one by its own address, and by those of its stand-ins.
+data Cut {
+  blocks: List<List<Cell>> = [],
+  loose: List<Cell> = [],
+  bridges: Map<Area, Bridge> = Map(),
+}
 
 pub fn find_blocks(take cells: List<Cell>) -> Layout {
-  var layout = Layout {}, waiting: List<List<Cell>> = [cells]
+  var layout = Layout {}, waiting: List<List<Cell>> = [cells], known = Map<Area, Bridge>()
   while waiting.pop() is some(group) {
     if group.all(cell => cell.is_blank()) { continue }
-    if divide(group) is some(parts) {
-      layout.loose.extend(filled(parts.loose))
-      waiting.extend(parts.blocks)
+    if divide(group) is some(cut) {
+      // What crosses this cut may itself be a stand-in.
+      for at, bridge in cut.bridges { known[at] = known.get(bridge.cell.at) else bridge }
+      layout.loose.extend(filled(cut.loose).filter(cell => not known.has(cell.at)))
+      waiting.extend(cut.blocks)
     } else {
-      layout.blocks.push(group)
+      layout.add_block(group, known)
     }
   }
 
-  layout.blocks.sort_by(block => (block[0].at.top, block[0].at.left))
+  layout.shared = known.filter_map((at, bridge) => if at == bridge.cell.at { bridge } else { none })
+  layout.blocks.sort_by(block => (block.cells[0].at.top, block.cells[0].at.left))
   layout
 }
 
-// Returns none if the group is all one block. Otherwise each part is smaller than the group.
-fn divide(group: [Cell]) -> Layout? {
+fn Layout.add_block(edit self, take cells: List<Cell>, known: Map<Area, Bridge>) {
+  shared = cells.filter_map(cell => copy known.get(cell.at))
+  cells.retain(cell => not known.has(cell.at))
+  top = cells.first_where(cell => not cell.is_blank())?.at.top else return
+  @blocks.push(Block { cells, bridges: shared.filter(bridge => bridge.cell.at.top > top) })
+}
+
+// Returns none if the group is all one block. Otherwise each piece is smaller than the group.
+fn divide(group: [Cell]) -> Cut? {
   cut_at_gaps(group, :rows)
     else cut_at_gaps(group, :columns)
     else peel_margins(group)
+    else cut_at_bridged_gaps(group)
     else cut_at_side_seams(group)
     else cut_at_seams(group, :rows, seams.level_seams(group))
 }
@@ -59,16 +83,16 @@ fn Axis.is_filled_by(self, cell: Cell) -> Bool {
 // A remark with no box around it may run on past the edge of its table.
 fn is_open_remark(cell: Cell) -> Bool { cell.is_remark() and not cell.has_side_rule() }
 
-fn cut_at_gaps(group: [Cell], axis: Axis) -> Layout? {
+fn cut_at_gaps(group: [Cell], axis: Axis) -> Cut? {
   bands = filled_bands(group, axis)
-  var pieces = List.filled(bands.size, List<Cell>()), layout = Layout {}
+  var pieces = List.filled(bands.size, List<Cell>()), cut = Cut {}
   for cell in group {
     start = axis.span(cell).first
     index = bands.partition_point(band => band.last < start)
     if index < bands.size and bands[index].first <= start {
       pieces[index].push(cell)
     } else {
-      layout.loose.push(cell)
+      cut.loose.push(cell)
     }
   }
 
@@ -76,38 +100,87 @@ fn cut_at_gaps(group: [Cell], axis: Axis) -> Layout? {
     if index > 0
         and is_continuation(
           axis,
-          layout.blocks[layout.blocks.size - 1],
+          cut.blocks[cut.blocks.size - 1],
           pieces[index - 1],
           piece,
           bands[index].first - bands[index - 1].last - 1,
         ) {
-      layout.blocks[layout.blocks.size - 1].extend(piece)
+      cut.blocks[cut.blocks.size - 1].extend(piece)
     } else {
-      layout.blocks.push(piece)
+      cut.blocks.push(piece)
     }
   }
 
-  if layout.blocks.size == 1 and layout.loose.all(cell => cell.is_blank()) { return none }
-  for edit block in layout.blocks { block.sort_by(cell => (cell.at.top, cell.at.left)) }
-  layout
+  if cut.blocks.size == 1 and cut.loose.all(cell => cell.is_blank()) { return none }
+  for edit block in cut.blocks { block.sort_by(cell => (cell.at.top, cell.at.left)) }
+  cut
 }
 
-fn cut_at_side_seams(group: [Cell]) -> Layout? {
+fn cut_at_side_seams(group: [Cell]) -> Cut? {
   found = try seams.side_seams(group)
   if found.starts.is_empty() { return none }
   rest = group.filter(cell => not found.titles.has(cell))
-  Layout { ..(try cut_at_seams(rest, :columns, found.starts)), loose: found.titles }
+  var cut = try cut_side_by_side(rest, found.starts)
+  cut.loose.extend(found.titles)
+  cut
+}
+
+// Parts tables that would have an empty column between them, but for a section's heading.
+fn cut_at_bridged_gaps(group: [Cell]) -> Cut? {
+  lone = bridges.lone_merged_words(group)
+  if lone.is_empty() { return none }
+
+  apart = try cut_at_gaps(group.filter(cell => not lone.has(cell.at)), :columns)
+  lefts = apart.blocks
+    .filter(piece => has_labeled_figures(piece))
+    .map(piece => Int(bounds_of(piece).left))
+  if lefts.size < 2 { return none }
+
+  sections = bridges.find(group, lefts[1..]).filter(bridge => not bridge.cell.is_remark())
+  cut_side_by_side(group, lefts[1..].filter(left => sections.any(bridge => bridge.crosses(left))))
+}
+
+// Whether most of the rows that have figures also say what they're of, as a table's own do.
+fn has_labeled_figures(piece: [Cell]) -> Bool {
+  labeled = rows_of(piece).filter_map(row => {
+    last = try row.find_last_where(cell => cell.is_figure() or cell.stands_for_figure())
+    row[..last].any(cell => cell.content is :words | :date)
+  })
+
+  2 * labeled.count(is_labeled => is_labeled) > labeled.size
+}
+
+fn cut_side_by_side(group: [Cell], starts: [Int]) -> Cut? {
+  found = bridges.find(group, starts)
+  notes = found.flat_map(bridge => bridge.notes)
+  taken = Set.of(found.map(bridge => bridge.cell.at) + notes.map(note => note.at))
+  var cut = try cut_at_seams(group.filter(cell => not taken.has(cell.at)), :columns, starts)
+  cut.loose = notes
+  cut.bridges = Map.of(found, bridge => (bridge.cell.at, bridge))
+  for edit block in cut.blocks {
+    own = block.filter(cell => not cell.is_blank() and not is_open_remark(cell))
+    if own.is_empty() { continue }
+
+    for (stand_in, bridge) in bridges.stand_ins(found, filled(block), bounds_of(own)) {
+      cut.bridges[stand_in.at] = bridge
+      block.push(stand_in)
+    }
+
+    block.sort_by(cell => (cell.at.top, cell.at.left))
+  }
+
+  cut
 }
 
 // Each of `starts` is the first row or column of a piece, and they're in order.
-fn cut_at_seams(group: [Cell], axis: Axis, starts: [Int]) -> Layout? {
+fn cut_at_seams(group: [Cell], axis: Axis, starts: [Int]) -> Cut? {
   if starts.is_empty() { return none }
   var blocks = List.filled(starts.size + 1, List<Cell>())
   for cell in group {
     blocks[starts.partition_point(start => start <= axis.span(cell).first)].push(cell)
   }
 
-  Layout { blocks }
+  Cut { blocks }
 }
 
 // Returns the runs of rows or columns that are in use, in order.
@@ -243,7 +316,7 @@ fn headings_of(block: [Cell]) -> List<Cell> {
 }
 
 // Takes titles off the top of a group, and footnotes off the bottom.
-fn peel_margins(group: [Cell]) -> Layout? {
+fn peel_margins(group: [Cell]) -> Cut? {
   rows = rows_of(group)
   frame = Frame {
     left: bounds_of(filled(group)).left,
@@ -257,7 +330,7 @@ fn peel_margins(group: [Cell]) -> Layout? {
   while first < end and frame.is_footnote(rows[end - 1]) { end -= 1 }
   if first == 0 and end == rows.size { return none }
 
-  Layout {
+  Cut {
     blocks: [rows[first..end].flat_map(row => copy row)],
     loose: rows[..first].flat_map(row => copy row) + rows[end..].flat_map(row => copy row),
   }

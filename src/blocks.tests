@@ -4,7 +4,7 @@ import ./export { Sheet }
 // Lists the blocks, and then the loose cells.
 fn layout_of(sheet: Sheet) -> Text {
   layout = find_blocks(cells_of(sheet))
-  blocks = layout.blocks.map(block => "{bounds_of(filled(block))}")
+  blocks = layout.blocks.map(block => "{bounds_of(filled(block.cells))}")
   loose = layout.loose.sorted_by(cell => (cell.at.top, cell.at.left)).map(cell => "{cell.at}")
   "{blocks.join(" ")}; {loose.join(" ")}".trim()
 }

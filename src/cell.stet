@@ -31,6 +31,8 @@ pub fn read_cell(exported: ExportedCell) -> Cell {
   Frozen.of(CellFacts { at, borders, raw, key: key_of(tidied), text: tidied, content })
 }
 
+pub fn CellFacts.moved_to(self, at: Area) -> Cell { Frozen.of(CellFacts { ..self, at }) }
+
 pub fn CellFacts.is_blank(self) -> Bool { @content is :blank }
 
 pub fn CellFacts.is_words(self) -> Bool { @content is :words }

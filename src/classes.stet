@@ -1,6 +1,7 @@
 // Gives every nonempty cell of a sheet its one class.
 import ./area { Area }
 import ./blocks
+import ./bridges { Bridge }
 import ./captions
 import ./cell { Cell, filled }
 import ./covers
@@ -19,7 +20,8 @@ pub table Reason | message: Str {
   straddles      | "it's merged across columns that have different headings"
 }
 
-// `tables` has the one that the cell is part of, or those that a note stands by.
+// `tables` has the one that the cell is part of, if there's just one, or those that a note stands
+// by.
 pub data Verdict { cell: Cell, class: Class, tables: List<Area> = [] }
 
 pub data Reading { tables: List<Table>, verdicts: List<Verdict> }
@@ -46,12 +48,13 @@ pub fn classify(cells: [Cell]) -> Reading {
       verdicts.append(verdicts_in(table))
       found.push(table)
     } else {
-      verdicts.append(verdicts_without_table(filled(block)))
+      verdicts.append(verdicts_without_table(filled(block.cells)))
     }
   }
 
+  verdicts.append(shared_verdicts(layout.shared, found))
   attach_notes(edit verdicts, edit found)
-  section_notes.hand_out(edit found)
+  section_notes.hand_out(edit found, layout.shared, cells)
   for index in 0..found.size {
     invariant every table in found { table.is_under_headings() }
     invariant every table in found[..index] { table.covers_no_total_column() }
@@ -107,6 +110,15 @@ fn loose_verdict(cell: Cell) -> Verdict {
   Verdict { cell, class: if looks_like_data(cell) { :unplaced(:outside_tables) } else { :note } }
 }
 
+// A cell that's merged across tables is a heading if it heads a section in any of them.
+fn shared_verdicts(shared: [Bridge], found: [Table]) -> List<Verdict> {
+  names = Set.of(found.flat_map(table => table.lines.filter_map(line => line.section_name()?.at)))
+  shared.map(bridge => Verdict {
+    cell: bridge.cell,
+    class: if names.has(bridge.cell.at) { :heading } else { :note },
+  })
+}
+
 // Words that stand beside figures may be a shipment's labels, so they aren't passed off as notes.
 fn verdicts_without_table(cells: [Cell]) -> List<Verdict> {
   has_data = cells.any(cell => looks_like_data(cell))
@@ -152,7 +164,7 @@ pub fn class_of(kind: LineKind, column: Column, entry: Entry) -> Class {
   match kind {
     :shipment => class_in_shipment(column, entry)
     :total(_) => class_in_total(column, entry)
-    :section => :heading
+    :section(_, _) => :heading
     :note => :note
   }
 }

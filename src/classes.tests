@@ -256,6 +256,8 @@ table Top       | picture: Str {
   wider_below   | "品名 | 4月 | 5月 | 6月 | 計\n^ | 数量 | < | < | ^"
   total_first   | "品名 | 合計 | 4月 | 5月 | 関東計"
   two_parts     | "品名 | 4月 | | 品名 | 4月"
+  touching      | "品名 | 4月 | 品名 | 4月 | 5月\n【横浜】 | < | < | < | <"
+  bridged       | "品名 | 4月 | | 得意先 | 数量\n【横浜】 | < | < | < | <"
   wide_headings | "品名 | < | 数量 | < | 4月"
 }
 

@@ -94,7 +94,8 @@ pub data Total {
   continued_columns: List<Int> = [],
 }
 
-pub type LineKind = shipment | total(Total) | section | note
+// A section that `starts_run` isn't nested in the section lines just above it.
+pub type LineKind = shipment | total(Total) | section(name: Cell, starts_run: Bool) | note
 
 // The entries go from left to right, and include cells that are merged down from a line above.
 // `sections` are the headings inside the table that govern the line.
@@ -138,6 +139,10 @@ pub fn headed_columns(columns: [Column]) -> List<Int> {
 
 pub fn Line.total(self) -> read Total? {
   if @kind is :total(total) { total } else { none }
+}
+
+pub fn Line.section_name(self) -> Cell? {
+  if @kind is :section(name, _) { name } else { none }
 }
 
 // Returns none if a total's figure in this column is for all the shipments that the line covers.

@@ -18,8 +18,9 @@ pub data Parts {
   body: List<Cell> = [],
 }
 
-// Returns none if the block has no headings, or nothing under them.
-pub fn split_headings(block: [Cell]) -> Parts? {
+// Returns none if the block has no headings, or nothing under them. No row of headings starts below
+// `section_row`, which has a section's heading that isn't among the block's own cells.
+pub fn split_headings(block: [Cell], section_row: Int = Int.max_value()) -> Parts? {
   rows = rows_of(block).filter(row => row.any(cell => not cell.is_blank()))
   if not is_heading_row(filled(try rows.first())) { return none }
 
@@ -32,7 +33,7 @@ pub fn split_headings(block: [Cell]) -> Parts? {
       or row[0].at.top <= last_row
       or (not parts.is_first_section(filled(row), plain_names, bounds.left)
         and is_subheading_row(row, parts.headings, figure_columns, bounds.left))
-    if not is_heading { break }
+    if not is_heading or row[0].at.top > section_row { break }
 
     depth += 1
     for heading in headings_in(row) {

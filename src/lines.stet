@@ -52,13 +52,13 @@ fn mark_lone_cells(edit lines: List<Line>, grid: Grid) {
     } else if entry.straddles()
         or entry.cell.has_section_mark()
         or (entry.column == first_column and not has_names) {
-      line.kind = :section
+      line.kind = :section(entry.cell, false)
     }
   }
 
   // Under a section's name, 【箱】 in the first column is an inner section and not a unit.
   for index in 1..lines.size {
-    if lines[index - 1].kind != :section { continue }
+    if lines[index - 1].kind is not :section(_, _) { continue }
     entries = lines[index].entries
     is_inner = entries is [only] and only.column == first_column and only.cell.has_section_mark()
     if not is_inner and are_notes_of_units(entries.map(entry => entry.cell)) {
@@ -69,7 +69,7 @@ fn mark_lone_cells(edit lines: List<Line>, grid: Grid) {
   // A section with nothing under it is only a note.
   for index in reverse 0..lines.size {
     if lines[index].kind == :shipment { break }
-    if lines[index].kind == :section { lines[index].kind = :note }
+    if lines[index].kind is :section(_, _) { lines[index].kind = :note }
   }
 }
 
@@ -79,13 +79,13 @@ fn assign_sections(edit lines: List<Line>) {
 
   var sections = List<Cell>(), run = List<Cell>()
   for edit line in lines {
-    if line.kind == :section {
-      run.push(line.entries[0].cell)
-    } else if line.kind != :note {
+    if line.kind is :note { continue }
+    if line.kind is not :section(_, false) {
       depth = if sections.is_empty() { run.size } else { sections.size }
       sections = sections.first_items(max(depth - run.size, 0)) + run.last_items(depth)
       run.clear()
-      line.sections = sections
     }
+
+    if line.section_name() is some(name) { run.push(name) } else { line.sections = sections }
   }
 }

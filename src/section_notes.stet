@@ -1,6 +1,7 @@
 // Picks out the notes that are for one section of a table, and not for all of it.
 import ./area { Area }
-import ./cell { Cell, rows_of }
+import ./bridges { Bridge }
+import ./cell { Cell, are_notes_of_units, filled, rows_of }
 import ./tables { Table }
 import ./total_labels { bare_name }
 
@@ -8,22 +9,47 @@ import ./total_labels { bare_name }
 pub type SectionNotes = Map<Area, List<Cell>>
 
 // Gives each section the notes that are beside its name, or alone on the next line. No table keeps
-// those as captions of its own.
-pub fn hand_out(edit found: List<Table>) {
+// those as captions of its own. `cells` are the whole sheet's.
+pub fn hand_out(edit found: List<Table>, bridges: [Bridge], cells: [Cell]) {
   claim if every table in old found { table.is_under_headings() } {
     every table in found { table.is_under_headings() }
   }
 
-  var taken = Set<Area>()
+  shared = notes_by_bridge(bridges, found, cells)
+  var taken = Set.of(shared.values().flat_map(notes => notes.map(note => note.at)))
   for edit table in found {
-    table.section_notes = notes_by_section(table)
+    table.section_notes = notes_by_section(table, shared)
     for _, notes in table.section_notes { taken.extend(notes.map(note => note.at)) }
   }
 
   for edit table in found { table.captions.retain(note => not taken.has(note.at)) }
 }
 
-fn notes_by_section(table: Table) -> SectionNotes {
+// The notes of a section that tables share may stand in any of them, even one that has ended. A
+// bridge isn't a section if it's a remark, or a caption over a table.
+fn notes_by_bridge(bridges: [Bridge], found: [Table], cells: [Cell]) -> SectionNotes {
+  var by_bridge = SectionNotes()
+  if bridges.is_empty() { return by_bridge }
+
+  titles = Set.of(
+    found.flat_map(table => table.captions.map(note => note.at).filter(at => at.top < table.at.top))
+  )
+  rows = rows_of(cells).filter(row => row.any(cell => not cell.is_blank()))
+  for Bridge { cell: name, last_column, .. } in bridges {
+    if name.is_remark() or titles.has(name.at) { continue }
+    own_row = rows.partition_point(row => row[0].at.top < name.at.top)
+    by_bridge[name.at] = rows[own_row..].first_items(2).flat_map(row => {
+      notes =
+        filled(row).filter(cell => name.at.left <= cell.at.left <= last_column and cell != name)
+      is_inner = notes.any(cell => cell.has_section_mark() and not cell.is_remark())
+      if are_notes_of_units(notes) and not is_inner { notes } else { [] }
+    })
+  }
+
+  by_bridge
+}
+
+fn notes_by_section(table: Table, shared: SectionNotes) -> SectionNotes {
   captions = table.captions.sorted_by(note => (note.at.top, note.at.left))
   note_rows = rows_of(captions)
   other_rows = table.lines.filter_map(line => if line.kind is :note { none } else { line.row })
@@ -41,6 +67,12 @@ fn notes_by_section(table: Table) -> SectionNotes {
       notes.extend(row)
     }
 
+    // A table with a note of its own on the next line doesn't take the others' there.
+    has_own_line = notes.any(note => note.at.top > name.at.bottom)
+    for note in shared.get(name.at) else [] {
+      if note.at.top == name.at.top or not has_own_line { notes.push_unique(note) }
+    }
+
     if not notes.is_empty() { by_section[name.at] = notes }
   }
 
@@ -49,8 +81,7 @@ fn notes_by_section(table: Table) -> SectionNotes {
 
 // A last section that has no shipments was classed as a note, but its unit still isn't the table's.
 fn section_names(table: Table) -> List<Cell> {
-  names =
-    table.lines.filter_map(line => if line.kind is :section { line.entries[0].cell } else { none })
+  names = table.lines.filter_map(line => line.section_name())
   last_row = table.lines.last_where(line => line.kind is :shipment)?.row else return names
   names + table.captions.filter(note => {
     note.at.top > last_row and names_empty_section(note, table.at, not names.is_empty())

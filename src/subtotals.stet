@@ -13,7 +13,7 @@ pub fn find_totals(edit lines: List<Line>, columns: [Column], knows_units: Bool 
 
   var reader = Reader { columns, knows_units, history: History() }
   for index, edit line in lines {
-    if line.kind is :section | :note { continue }
+    if line.kind is :section(_, _) | :note { continue }
     line.kind = :shipment
     line.doubt = none
     reader.read(index, edit line)

@@ -1,8 +1,10 @@
 // Reads one block as a table.
 import ./area { Area }
+import ./blocks { Block }
+import ./bridges { Bridge }
 import ./cell { Cell, bounds_of }
-import ./grid { Column, Grid, Line }
-import ./headings { Heading }
+import ./grid { Column, Grid, Line, LineKind }
+import ./headings { Heading, Parts }
 import ./lines
 import ./section_notes { SectionNotes }
 import ./subtotals
@@ -35,15 +37,16 @@ pub spec fn Table.covers_no_total_column(self) -> Bool {
   }
 }
 
-pub fn read_table(block: [Cell]) -> Table? {
+pub fn read_table(block: Block) -> Table? {
   claim if result is some(table) {
-    table.is_under_headings() and table.printed == headings.split_headings(block)?.headings
+    table.is_under_headings() and table.printed == parts_of(block)?.headings
   }
 
-  parts = try headings.split_headings(block)
+  parts = try parts_of(block)
   spec printed = parts.headings
-  arranged = grid.arrange(parts.headings, parts.body)
+  var arranged = grid.arrange(parts.headings, parts.body)
   if not is_table(arranged) { return none }
+  add_bridges(edit arranged.lines, block.bridges)
 
   var columns = copy arranged.columns
   body = lines.read_lines(arranged)
@@ -58,6 +61,22 @@ pub fn read_table(block: [Cell]) -> Table? {
     notes: parts.notes,
     printed: proof_only(printed),
   }
+}
+
+fn parts_of(block: Block) -> Parts? {
+  headings.split_headings(block.cells, block.bridges.first()?.cell.at.top else Int.max_value())
+}
+
+// A bridge is in none of the table's columns, so its line has no entries.
+fn add_bridges(edit lines: List<Line>, bridges: [Bridge]) {
+  if bridges.is_empty() { return }
+  for Bridge { cell, follows_figures, .. } in bridges {
+    is_note = cell.is_remark() or (cell.is_bracketed_unit() and not cell.has_section_mark())
+    kind: LineKind = if is_note { :note } else { :section(cell, follows_figures) }
+    lines.push(Line { row: cell.at.top, entries: [], kind })
+  }
+
+  lines.sort_by(line => line.row)
 }
 
 // A further line of a total is known by its unit, which a note may state. So a table that may have

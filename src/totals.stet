@@ -67,7 +67,7 @@ pub fn check_entry(table: Table, earlier: [Table], line: Line, entry: Entry) -> 
 
       checked
     }
-    :section | :note => none
+    :section(_, _) | :note => none
   }
 }
 
@@ -80,7 +80,7 @@ pub spec fn is_stated_sum(table: Table, line: Line, entry: Entry) -> Bool {
   is_amount and match line.kind {
     :total(total) => total.level != :figure and total.label?.at != entry.source.at
     :shipment => column.total is not none
-    :section | :note => false
+    :section(_, _) | :note => false
   }
 }
 
