@@ -469,3 +469,21 @@ test "a section that's merged across two tables governs both" with scenarios {
       )
   })
 }
+
+test "a shipment below the final total is in doubt" with scenarios {
+  with_tool(() => {
+    picture = "品名 | 数量\n鋼材 | 100\n銅線 | 50\n合計 | 150\n前年同月 | 120\n鉄板 | 40"
+    expect shipments_in(picture)
+      == (
+        1,
+        [
+          "sheet,table,title,shipment,row_headings,doubt,品名,数量",
+          "S,A1:B6,,A2:B2,,,鋼材,100",
+          "S,A1:B6,,A3:B3,,,銅線,50",
+          "S,A1:B6,,A5:B5,,it's below the final total,前年同月,120",
+          "S,A1:B6,,A6:B6,,it's below the final total,鉄板,40",
+        ],
+      )
+    expect run_command("", input: export_of(picture)).stderr.count("the final total\n") == 2
+  })
+}
