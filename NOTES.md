@@ -7,8 +7,6 @@ These can give a wrong answer with exit code 0:
 - After an empty row, is 銅線 | 2000 | 2001 a shipment? Is 銅線 | 応相談 | 応相談? Years, and words that
   aren't known as amounts, are read as another table's headings. Reading them as shipments would
   put a real table's values under the headings above it.
-- Is a line after the final total a shipment, as in うち輸出 or 前年同月? It's exported as one, since
-  a late shipment looks the same. It could be exported with a doubt instead.
 - Should a total need a look if it agrees, but left out text such as (5), 1万2千 or 20※? It doesn't.
   The cells are only listed in `left_out`.
 - With no rules, is 出荷表 | | 山田商事 a caption? Two plain words over the headings are read as upper
@@ -127,6 +125,9 @@ Totals:
 - A line that only may be a total is exported with its `doubt`, since round figures often add up by
   chance. That includes one with no label but a unit, a dash or a 備考, and one that's blank under
   the label of a total such as 合計 | 鋼材 and names another group.
+- A shipment below a 合計 or 総計 of its table has the doubt `it's below the final total`, unless it has
+  another, or a line of totals covers it. That may be in a later part of the table, but 平均 and 繰越
+  don't count. Nor is 東京合計 or 4月合計 a final total.
 - A total covers the shipments since the last total of its rank or higher, or those of the group that
   it names. A plain 計 covers whichever level adds up. 累計 starts at the top of the table.
 - Totals on consecutive lines, with the same label and a different unit on each, cover the same

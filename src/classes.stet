@@ -6,6 +6,7 @@ import ./captions
 import ./cell { Cell, filled }
 import ./covers
 import ./grid { Column, Entry, LineKind }
+import ./late_lines
 import ./section_notes
 import ./tables { Table }
 import ./value_units
@@ -71,6 +72,7 @@ pub fn classify(cells: [Cell]) -> Reading {
     covers.find_covers(edit found[index], found[..index])
   }
 
+  late_lines.put_in_doubt(edit found)
   verdicts.sort_by(verdict => (verdict.cell.at.top, verdict.cell.at.left))
   if verdicts.map(verdict => verdict.cell.at) != filled(cells).map(cell => cell.at) {
     panic("a cell was lost or classified twice")

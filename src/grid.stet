@@ -70,12 +70,13 @@ pub type Runs = List<Run> where every i in 1..it.size { it[i - 1].end <= it[i].s
 // totals.
 pub type Evidence = label | arithmetic | layout
 
-// Why a line that's kept as a shipment may really be a total.
-pub table Doubt   | message: Str {
-  adds_up         | "its figures are the sum of the rows above"
-  ends_like_total | "its label ends in 計"
-  unlabeled       | "it has figures and no label"
-  under_total     | "it's under a total, and has no label in that total's column"
+// Why a line that's kept as a shipment may really be a total, or some other summary.
+pub table Doubt     | message: Str {
+  adds_up           | "its figures are the sum of the rows above"
+  ends_like_total   | "its label ends in 計"
+  unlabeled         | "it has figures and no label"
+  under_total       | "it's under a total, and has no label in that total's column"
+  below_final_total | "it's below the final total"
 }
 
 // A total is the sum of the shipments in the runs that it `covers`. `name` is the group that its

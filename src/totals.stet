@@ -230,7 +230,7 @@ fn same_column(table: Table, part: Table, column: Int) -> Int {
 }
 
 // Returns the tables just before this one that have its headings, and no such total of their own.
-fn earlier_parts(table: Table, earlier: [Table], level: Level) -> [Table] {
+pub fn earlier_parts(table: Table, earlier: [Table], level: Level) -> [Table] {
   claim result.size <= earlier.size and identical(result, earlier[earlier.size - result.size..])
 
   rank = max(level.rank, Level.total.rank)
