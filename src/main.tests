@@ -487,3 +487,16 @@ test "a shipment below the final total is in doubt" with scenarios {
     expect run_command("", input: export_of(picture)).stderr.count("the final total\n") == 2
   })
 }
+
+test "a total that agrees only without some text that has a digit is reported" with scenarios {
+  with_tool(() => {
+    picture = "品名 | 数量\n鋼材 | 10\n銅線 | 20※\n亜鉛 | 未定\n鉄板 | 25\n合計 | 35"
+    result = run_command("--csv totals", input: export_of(picture))
+    expect result.stdout.lines() == [
+      "sheet,table,label,recognized_by,heading,cell,text,number,unit,status,sum,difference,added,left_out",
+      "S,A1:B6,合計,label,数量,B6,35,35,,agrees,35,0,B2 B5,B3:B4",
+    ]
+    expect (result.exit_code, result.stderr)
+      == (1, "plainrows: S!B6: the total is 35, but it leaves out text that has a digit: B3\n")
+  })
+}
