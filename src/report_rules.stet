@@ -70,7 +70,7 @@ spec fn are_totals_for(rows: [TotalRow], places: [Place]) -> Bool {
 }
 
 // A total's figure is never a shipment's value too. It's checked in the unit that it's printed
-// with.
+// with. If it agrees, but covers text that has a digit, it needs a look.
 spec fn is_total_for(row: TotalRow, place: Place) -> Bool {
   opaque
   entry = place.entry
@@ -80,10 +80,20 @@ spec fn is_total_for(row: TotalRow, place: Place) -> Bool {
     and is_unit_of(row.unit, entry)
     and if place.checked()?.check is some(check) {
       covered = covered_cells(place.table, place.earlier, place.line, entry)
-      is_check_of(check, entry.term(), terms_of(covered)) and tells_of(row, check)
+      is_check_of(check, entry.term(), terms_of(covered))
+        and tells_of(row, check)
+        and if row.status == :agrees and covered.any(cell => is_text_with_digit(cell)) {
+          row.needs_a_look()
+        }
     } else {
       row.status == :not_a_sum and not place.is_stated_sum()
     }
+}
+
+// A figure that's merged across different headings counts as text.
+spec fn is_text_with_digit(entry: Entry) -> Bool {
+  (entry.source.content is not :figure(_) or entry.column != entry.last_column)
+    and entry.source.text.bytes.any(byte => '0' <= byte <= '9')
 }
 
 spec fn tells_of(row: TotalRow, check: Check) -> Bool {
