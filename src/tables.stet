@@ -69,6 +69,8 @@ fn parts_of(block: Block) -> Parts? {
 
 // A bridge is in none of the table's columns, so its line has no entries.
 fn add_bridges(edit lines: List<Line>, bridges: [Bridge]) {
+  claim every line in lines { line.entries.is_empty() or (old lines).has(line) }
+
   if bridges.is_empty() { return }
   for Bridge { cell, follows_figures, .. } in bridges {
     is_note = cell.is_remark() or (cell.is_bracketed_unit() and not cell.has_section_mark())
