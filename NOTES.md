@@ -7,8 +7,6 @@ These can give a wrong answer with exit code 0:
 - After an empty row, is 銅線 | 2000 | 2001 a shipment? Is 銅線 | 応相談 | 応相談? Years, and words that
   aren't known as amounts, are read as another table's headings. Reading them as shipments would
   put a real table's values under the headings above it.
-- Should a total need a look if it agrees, but left out text such as (5), 1万2千 or 20※? It doesn't.
-  The cells are only listed in `left_out`.
 - With no rules, is 出荷表 | | 山田商事 a caption? Two plain words over the headings are read as upper
   headings, as 東京 | 大阪 would be, which gives 出荷表 / 品名.
 - Is 年 | 数量 a table of its own, if it's level with the table on its left and one empty column away?
@@ -45,6 +43,7 @@ These give exit code 1, though the sheet may be right:
 10. A total printed with one currency never adds an amount printed with another.
 11. A figure never takes its unit from the note of a section that it isn't in. A total is in the
     sections of the shipments that it covers.
+12. With exit code 0, no total agrees by leaving out text that has a digit.
 
 ## How a sheet is read
 
@@ -166,6 +165,8 @@ Totals:
 - Each of these is one unit, whatever its case or width: t, トン, MT and M/T; kg and キロ; 円, ¥ and JPY;
   $, ドル, 米ドル, USD and US$; ユーロ, EUR and €; L and リットル; m3 and CBM; ケース and C/S. Other
   spellings are different units, so 千円 isn't 円. The output keeps the sheet's own spelling.
+- A total that agrees is still reported, with those cells, if it left out text with a digit in it, such
+  as 20※, (5) or a date. Text with no digit doesn't count, nor does a figure in another unit.
 - A total with no figures to add is reported unless it's 0 or isn't a number.
 - A column under a period, such as 4月 or 上旬, holds amounts whatever is in it, unless it's the
   table's first. So does one with only blanks, dashes or words such as 欠航, if it follows amounts

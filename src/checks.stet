@@ -5,7 +5,10 @@ import ./content { Content }
 
 // A total, or a nonempty cell that it covers. For a ditto mark, `content` is what it stands for.
 // `unit` is the key of its unit, wherever the sheet states that.
-pub data Term { at: Area, content: Content, unit: Text? }
+pub data Term { at: Area, content: Content, unit: Text?, has_digit: Bool }
+
+// Whether it's text that a person might have added, such as 20※ or 1万2千.
+pub fn Term.may_hide_figure(self) -> Bool { @has_digit and @content is not :figure(_) }
 
 // `difference` is the printed total less the sum.
 pub type Outcome =

@@ -5,7 +5,12 @@ import ./units { unit_key }
 fn term_of(text: Str) -> Term {
   content = read_content(text)
   unit = if content is :figure(figure) { figure.unit } else { none }
-  Term { at: square(1, 1), content, unit: unit.map(each => unit_key(each)) }
+  Term {
+    at: square(1, 1),
+    content,
+    unit: unit.map(each => unit_key(each)),
+    has_digit: text.bytes.any(byte => byte.is_digit()),
+  }
 }
 
 fn describe(stated: Str, texts: [Str]) -> Text {

@@ -401,7 +401,8 @@ fn records_in(report: Report, part: output.Part) -> List<Map<Text, Text>> {
 }
 
 fn expect_output_reads_back(report: Report) {
-  expect json.decode<Report>(output.render(report, none)) == report
+  totals = report.totals.map(total => TotalRow { ..total, hidden_figures: [] })
+  expect json.decode<Report>(output.render(report, none)) == Report { ..report, totals }
   expect records_in(report, :rows).map(record => (record.get("cell"), record.get("number")))
     == report.rows.map(row => (some("{row.cell}"), row.number))
   expect records_in(report, :totals).map(record => (record.get("cell"), record.get("difference")))

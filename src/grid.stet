@@ -210,6 +210,7 @@ pub fn Entry.term(self) -> Term {
     at: @cell.at,
     content: if @straddles() { :words } else { @source.content },
     unit: @unit?.key,
+    has_digit: @source.text.bytes.any(byte => byte.is_digit()),
   }
 }
 

@@ -53,6 +53,8 @@ pub data TotalRow {
   difference: Text?,
   added: Text,
   left_out: Text,
+  // The cells among those whose text has a digit. They're only for the message.
+  hidden_figures: List<Area> = [],
 }
 
 pub data Note { sheet: Text, tables: Text, cell: Area, text: Text }
@@ -73,11 +75,16 @@ pub Report is Json
 
 // Every record of a list has the same fields, as a database expects.
 pub Row is Json { writes_null = true }
-pub TotalRow is Json { writes_null = true }
+
+pub TotalRow is Json {
+  writes_null = true
+  skip hidden_figures
+}
+
 pub Unplaced is Json { writes_null = true }
 
 pub Row is csv.Csv
-pub TotalRow is csv.Csv
+pub TotalRow is csv.Csv { skip hidden_figures }
 pub Note is csv.Csv
 pub Unplaced is csv.Csv
 pub Classified is csv.Csv
@@ -136,6 +143,10 @@ fn TotalRow.problem(self) -> Text? {
   claim (result is not none) == @needs_a_look()
   claim if @status == :mismatch and @sum is not none {
     result is some(problem) and tells_mismatch(problem, self)
+  }
+
+  if @status == :agrees and not @hidden_figures.is_empty() {
+    return "{@sheet}!{@cell}: the total is {@text}, but it leaves out text that has a digit: {list_areas(@hidden_figures)}"
   }
 
   finding = match (@sum, @difference) {
@@ -304,6 +315,10 @@ fn Source.totals_in(self, line: Line) -> List<TotalRow> {
 
     if totals.check_entry(@table, @earlier, line, entry) is some(total) {
       row = @total_row(entry, total)
+      proof if total.check is some(check) {
+        finds_text_with_digit(check, entry.term(), covered_cells(@table, @earlier, line, entry))
+      }
+
       prove is_total_for(row, @place(line, entry))
       rows.push(row)
     }
@@ -344,7 +359,12 @@ fn Source.total_row(self, entry: Entry, total: CheckedTotal) -> TotalRow {
     difference,
     added: addresses_of(total.check?.added else []),
     left_out: addresses_of(total.check?.left_out else []),
+    hidden_figures: hidden_figures_in(total.check?.left_out else []),
   }
+}
+
+fn hidden_figures_in(left_out: [Term]) -> List<Area> {
+  left_out.filter(term => term.may_hide_figure()).map(term => term.at)
 }
 
 fn addresses_of_cells(cells: [Cell]) -> Text { cells.map(cell => "{cell.at}").join(" ") }

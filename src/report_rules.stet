@@ -70,7 +70,7 @@ spec fn are_totals_for(rows: [TotalRow], places: [Place]) -> Bool {
 }
 
 // A total's figure is never a shipment's value too. It's checked in the unit that it's printed
-// with. If it agrees, but covers text that has a digit, it needs a look.
+// with. If it agrees, it needs a look just when it covers text that has a digit.
 spec fn is_total_for(row: TotalRow, place: Place) -> Bool {
   opaque
   entry = place.entry
@@ -82,8 +82,8 @@ spec fn is_total_for(row: TotalRow, place: Place) -> Bool {
       covered = covered_cells(place.table, place.earlier, place.line, entry)
       is_check_of(check, entry.term(), terms_of(covered))
         and tells_of(row, check)
-        and if row.status == :agrees and covered.any(cell => is_text_with_digit(cell)) {
-          row.needs_a_look()
+        and if row.status == :agrees {
+          row.needs_a_look() == covered.any(cell => is_text_with_digit(cell))
         }
     } else {
       row.status == :not_a_sum and not place.is_stated_sum()
@@ -96,9 +96,20 @@ spec fn is_text_with_digit(entry: Entry) -> Bool {
     and entry.source.text.bytes.any(byte => '0' <= byte <= '9')
 }
 
+proof fn finds_text_with_digit(check: Check, stated: Term, covered: [Entry]) {
+  require is_check_of(check, stated, terms_of(covered))
+  claim hidden_figures_in(check.left_out).is_empty()
+    == not covered.any(cell => is_text_with_digit(cell))
+
+  prove every cell in covered { cell.term().may_hide_figure() == is_text_with_digit(cell) }
+  prove check.left_out.any(term => term.may_hide_figure())
+    == terms_of(covered).any(term => term.may_hide_figure())
+}
+
 spec fn tells_of(row: TotalRow, check: Check) -> Bool {
   row.added == addresses_of(check.added)
     and row.left_out == addresses_of(check.left_out)
+    and row.hidden_figures == hidden_figures_in(check.left_out)
     and match check.outcome {
       :agrees(sum) => row.status == :agrees and is_printed(row.sum, sum) and row.difference == "0"
       :mismatch(sum, difference) => row.status == :mismatch
@@ -125,8 +136,8 @@ spec fn tells_mismatch(problem: Text, total: TotalRow) -> Bool {
 
 // A total with nothing to add is in order only if it's 0 or isn't a number.
 spec fn TotalRow.needs_a_look(self) -> Bool {
-  @status is not :agrees | :not_a_sum
-    and (@sum is not none or (@number is some(number) and number != "0"))
+  if @status == :agrees { return not @hidden_figures.is_empty() }
+  @status != :not_a_sum and (@sum is not none or (@number is some(number) and number != "0"))
 }
 
 spec fn is_unit_of(unit: Text?, entry: Entry) -> Bool {

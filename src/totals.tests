@@ -113,3 +113,19 @@ test "a month's total is reported if there are only words to add" {
   expect report_of("品名 | 4月\n鋼材 | 約100\n銅線 | 約200\n合計 | 350").problems()
     == ["S!B4: the total is 350, but there are no figures to add (left out: B2:B3)"]
 }
+
+test "a total that agrees names just the text with a digit that it left out, down or across" {
+  text = each("20※", "（５）", "1万2千", "約10", "007", "4/1", "GBP 70")
+  report = report_of("""
+    品名 | 4月    | 5月 | 計
+    鋼材 | 10t    | 1   | 11
+    銅線 | {text} | 5   | 5
+    亜鉛 | "      | 未定
+    鉄板 | 7kg    | 欠航
+    合計 | 10t    | 6
+    """)
+  expect report.problems() == [
+    "S!D3: the total is 5, but it leaves out text that has a digit: B3",
+    "S!B6: the total is 10t, but it leaves out text that has a digit: B3:B4",
+  ]
+}
