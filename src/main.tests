@@ -500,3 +500,27 @@ test "a total that agrees only without some text that has a digit is reported" w
       == (1, "plainrows: S!B6: the total is 35, but it leaves out text that has a digit: B3\n")
   })
 }
+
+test "a separately ruled table may be headed by a series" with scenarios {
+  with_tool(() => {
+    picture = """
+      品名   | 4月 | 5月 | 6月
+      鋼材   | 10  | 20  | 4
+      銅線   | 11  | 25  | 7
+
+      横浜港 | 1   | 2   | 3
+      釜山   | 5   | 9   | 7
+      上海   | 6   | 2   | 8
+      """
+    input = json.encode(Export { sheets: [draw(picture, ruled: ["A1:D3", "A5:D7"])] })
+    result = run_command("--csv shipments", input: input)
+    expect result.exit_code == 0
+    expect result.stdout.lines() == [
+      "sheet,table,title,shipment,row_headings,doubt,品名,4月,5月,6月,横浜港,1,2,3",
+      "S,A1:D3,,A2:D2,,,鋼材,10,20,4,,,,",
+      "S,A1:D3,,A3:D3,,,銅線,11,25,7,,,,",
+      "S,A5:D7,,A6:D6,,,,,,,釜山,5,9,7",
+      "S,A5:D7,,A7:D7,,,,,,,上海,6,2,8",
+    ]
+  })
+}
