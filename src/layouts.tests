@@ -1,5 +1,6 @@
 // Generated sheets that say the same thing in different layouts, and have to be read alike.
-import ./report { Report }
+import ./drawing { draw }
+import ./report { Report, convert }
 import ./summary { report_of }
 
 // Gives all that's said of each value, apart from where it is.
@@ -311,4 +312,37 @@ test "headings and names aren't lost for looking like a section with its unit" {
     == ["鋼材", "10", "銅線", "(箱)", "鉄板", "5"]
   expect values_in(report_of("品名 | 数量\n■輸出\n【箱】\n鋼材 | 10"))[1]
     == " [■輸出 / 【箱】 / 鋼材] 数量=10"
+}
+
+test "a series after an empty row is headings if its own box starts there, and else a shipment" {
+  series = each("1 | 2 | 3", "11 | 12 | 1")
+  title = each("", "【神戸】")
+  top = "品名 | 4月 | 5月 | 6月\n鋼材 | 10 | 20 | 4"
+  lower = "横浜港 | {series}\n釜山 | 5 | 9 | 7"
+  between = if title == "" { "銅線 | 8 | 1 | 6\n | | |" } else { " | | |\n{title} | | |" }
+  picture = "{top}\n{between}\n{lower}"
+  (ranges, is_new): ([Str], Bool) = each(
+    (["A1:D2", "A5:D6"], true),
+    (["A5:D6"], true),
+    (["A5:D5"], true),
+    ([], false),
+    (["A1:D2"], false),
+    (["A6:D6"], false),
+    (["A1:D6"], false),
+  )
+  sheet = if each(true, false) {
+    draw(picture, ruled: ranges)
+  } else {
+    draw(picture, boxed: ranges)
+  }
+
+  expect convert([sheet]).rows.filter(row => row.text == "釜山").map(row => row.heading)
+    == [if is_new { "横浜港" } else { "品名" }]
+}
+
+test "a ruled series after an empty row stays in its table if it's a total, or is in a ruled section" {
+  rest = each("小計 | 1 | 2 | 3\n銅線 | 5 | 9 | 7", "【神戸】 | | |\n銅線 | 1 | 2 | 3")
+  report =
+    report_of("品名 | 4月 | 5月 | 6月\n鋼材 | 1 | 2 | 3\n\n{rest}", ruled: ["A1:D2", "A4:D5"])
+  expect report.rows.map(row => "{row.table}") == List.filled(8, Text("A1:D5"))
 }
