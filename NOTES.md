@@ -62,8 +62,10 @@ Tables and headings:
   next to one. Across an empty column, it's two tables if each side has names and figures.
 - Headings are words, dates, or a series such as years. Figures with none above them are unplaced.
 - After one empty row, a series such as 1, 2, 3 is a shipment's if it isn't years, is beside a name
-  that isn't a heading, and fits under the headings of a table that hasn't had its final total. A
-  line that begins with a total's label is never taken for headings there.
+  that isn't a heading, and fits under the headings of a table that hasn't had its final total. But
+  it's new headings if its line has borders and the empty row has none at its sides, even with an
+  unruled title between them. A line that begins with a total's label is never taken for headings
+  there.
 - A line with no figures is a shipment, and not headings, if most of its amounts are dashes or words
   such as 未定, 一式, 少量, 実費 or 約10. After an empty row it also is if it has a ditto mark, or if its
   amounts are blank and the next line has figures.

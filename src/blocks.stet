@@ -210,7 +210,7 @@ fn is_continuation(axis: Axis, block: [Cell], before: [Cell], piece: [Cell], gap
       is_body = if first.any(cell => cell.is_figure()) {
         not is_heading_row(first)
           or is_certain_total(first[0])
-          or is_series_by_chance(first, block, before)
+          or (not starts_box(first, rows[..start]) and is_series_by_chance(first, block, before))
       } else {
         gap == 1 and is_shipment_in_words(first, rows.get(start + 1) else [], block, before)
       }
@@ -272,6 +272,14 @@ fn has_plain_name_with_units(row: [Cell], rows: [[Cell]], before: [Cell]) -> Boo
 // Two plain words on rows of their own could be a title and a heading.
 fn is_marked_as_inner(cell: Cell) -> Bool {
   cell.has_section_mark() or cell.at.is_wide() or cell.is_remark()
+}
+
+// Takes the first row of a piece after any `names`. The gap before a piece has no rules at its
+// sides.
+fn starts_box(row: [Cell], names: [[Cell]]) -> Bool { has_rules(row) and not names.any(has_rules) }
+
+fn has_rules(row: [Cell]) -> Bool {
+  row.any(cell => cell.has_side_rule() or cell.has_level_rule())
 }
 
 // A shipment's figures may happen to be 1, 2 and 3. It has a name that isn't a heading.
