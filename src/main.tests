@@ -524,3 +524,26 @@ test "a separately ruled table may be headed by a series" with scenarios {
     ]
   })
 }
+
+test "a count of lines under a column of grades isn't a sum" with scenarios {
+  with_tool(() => {
+    expect shipments_in("""
+      品名 | 材質  | 数量
+      鋼材 | SS400 | 10
+      銅線 | 304   | 22
+      鉄板 | SPCC  | 35
+      鋼管 | STK   | 5
+      合計 | 4件   | 72
+      """)
+      == (
+        0,
+        [
+          "sheet,table,title,shipment,row_headings,doubt,品名,材質,数量",
+          "S,A1:C6,,A2:C2,,,鋼材,SS400,10",
+          "S,A1:C6,,A3:C3,,,銅線,304,22",
+          "S,A1:C6,,A4:C4,,,鉄板,SPCC,35",
+          "S,A1:C6,,A5:C5,,,鋼管,STK,5",
+        ],
+      )
+  })
+}
