@@ -129,3 +129,43 @@ test "a total that agrees names just the text with a digit that it left out, dow
     "S!B6: the total is 10t, but it leaves out text that has a digit: B3:B4",
   ]
 }
+
+type Grade = words | figure | blank
+
+test "a total in 件 is checked unless its column is mostly words and has no figures in 件" (
+  groups: [[Grade; 3]; 2],
+  has_subtotals: Bool,
+) {
+  (heading, unit, is_counted) = each(
+    ("材質", "", false),
+    ("4月", "", false),
+    ("材質", "kg", false),
+    ("東京", "件", true),
+    ("東京(件)", "", true),
+    ("件数", "", true),
+  )
+  var picture = "品名 | {heading} | 数量", words = 0, figures = 0
+  for group in groups {
+    for grade in group {
+      if grade == :words { words += 1 }
+      if grade == :figure { figures += 1 }
+      text = match grade {
+        :words => "SPCC"
+        :figure => "304{unit}"
+        :blank => ""
+      }
+
+      picture.add("\n鋼材 | {text} | 0")
+    }
+
+    if has_subtotals { picture.add("\n小計 | 3件 | 0") }
+  }
+
+  report = report_of("{picture}\n合計 | 6件 | 0")
+  checked = report.totals.filter(total => total.heading == heading)
+  if words > figures and not is_counted {
+    expect checked == [] and report.problems() == []
+  } else if figures > 0 {
+    expect checked.any(total => total.text == "6件") and report.problems() != []
+  }
+}
