@@ -21,8 +21,6 @@ These give exit code 1, though the sheet may be right:
   if the line has a new unit, or if the total names a group beside its label. So a shipment that's
   written that way is checked as a total.
 - Does a 合計 include the 前月繰越 above it? Only shipments are added, so one that does is a mismatch.
-- Is 4件 a sum, if it's on a total's line in a column of grades such as 304 and SS400? It's checked
-  against the 304, and is a mismatch.
 - Are 品名 | 数量 and 得意先 | 金額 two tables if they touch side by side? They're only cut apart where
   the first heading comes again, so one's 合計 makes a total of the other's shipment on that row.
 
@@ -176,3 +174,5 @@ Totals:
 - Any other column whose heading doesn't say what it holds, such as 東京, has labels if it's mostly
   words. No total across a line covers it. A total's figure below it is still checked if it's right
   of the label and has figures to add, unless it only repeats one of them, as a group's name would.
+- If a column's shipments are mostly words, whatever its heading, a total's figure in 件 there isn't
+  checked and has no record, unless the column has figures in 件 or is headed 件数.

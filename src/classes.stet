@@ -70,6 +70,7 @@ pub fn classify(cells: [Cell]) -> Reading {
 
     for edit line in table.lines { value_units.assign_units(edit line, table.columns) }
     covers.find_covers(edit found[index], found[..index])
+    found[index].find_tallies()
   }
 
   late_lines.put_in_doubt(edit found)

@@ -20,6 +20,8 @@ pub data Column {
   role: Role = :label,
   total: ColumnTotal? = none,
   units: ColumnUnits = ColumnUnits {},
+  // Whether a total's figure in 件 here only says how many shipments there are.
+  has_tallies: Bool = false,
 }
 
 // Where a column's figures get their units. `per_line` is the index of a 単位 column that gives
@@ -132,6 +134,9 @@ pub fn Column.may_hold_amounts(self) -> Bool {
   @role == :amount or (@role == :label and @meaning() is none)
 }
 
+// Takes one of a total's entries.
+pub fn Column.is_tally(self, entry: Entry) -> Bool { @has_tallies and entry.is_in_cases() }
+
 pub fn headed_columns(columns: [Column]) -> List<Int> {
   List
     .filled_by(columns.size, index => index)
@@ -167,6 +172,8 @@ pub fn Line.has_nonzero_figure(self) -> Bool {
 }
 
 pub fn Entry.straddles(self) -> Bool { @last_column > @column }
+
+pub fn Entry.is_in_cases(self) -> Bool { @unit?.key == "件" }
 
 // Returns the entries that have any part in the columns from `first` to `last`.
 fn Line.entries_in(self, first: Int, last: Int) -> [Entry] {

@@ -93,6 +93,38 @@ pub fn Table.find_further_lines(edit self) -> Bool {
   true
 }
 
+// A total's 4件 isn't a sum in a column that's mostly words, unless that has figures in 件.
+pub fn Table.find_tallies(edit self) {
+  claim if (old self).is_under_headings() { @is_under_headings() }
+  claim if (old self).covers_no_total_column() { @covers_no_total_column() }
+
+  var counted = Set<Int>()
+  for line in @lines {
+    if line.kind is not :total(_) { continue }
+    counted.extend(
+      line.entries.filter(entry => entry.is_in_cases()).map(entry => Int(entry.column))
+    )
+  }
+
+  for index in counted { @columns[index].has_tallies = @is_wordy_without_cases(index) }
+}
+
+// A column's role also goes by its heading and its totals, so the shipments are counted here.
+fn Table.is_wordy_without_cases(self, index: Int) -> Bool {
+  column = @columns[index]
+  var words = 0, figures = 0
+  for line in @lines {
+    entry = line.entry_in(index) else continue
+    if line.kind is not :shipment { continue }
+    if entry.is_in_cases() { return false }
+    if entry.source.is_figure() { figures += 1 }
+    if entry.source.content is :words | :date { words += 1 }
+  }
+
+  (column.role == :label or words > figures)
+    and not column.headings.any(heading => heading.key.contains("件数"))
+}
+
 // A form has other boxes with words in them, such as the ones for approval stamps.
 fn is_table(grid: Grid) -> Bool {
   grid.columns.any(column => column.role is :amount | :rate or column.meaning() is not none)

@@ -47,6 +47,7 @@ pub fn check_entry(table: Table, earlier: [Table], line: Line, entry: Entry) -> 
   match line.kind {
     :total(total) => {
       if column.role == :unheaded or entry.source.at == total.label?.at { return none }
+      if column.is_tally(entry) { return none }
       if column.holds_labels() and not may_be_sum(column, total, entry) { return none }
 
       var checked = CheckedTotal { label: total.label, evidence: total.evidence }
@@ -78,7 +79,9 @@ pub spec fn is_stated_sum(table: Table, line: Line, entry: Entry) -> Bool {
     and entry.source.content is :figure(_)
     and entry.column == entry.last_column
   is_amount and match line.kind {
-    :total(total) => total.level != :figure and total.label?.at != entry.source.at
+    :total(total) => total.level != :figure
+      and total.label?.at != entry.source.at
+      and not (column.has_tallies and entry.unit?.key == "件")
     :shipment => column.total is not none
     :section(_, _) | :note => false
   }
