@@ -235,8 +235,14 @@ fn is_continuation(axis: Axis, block: [Cell], before: [Cell], piece: [Cell], gap
 fn count_section_rows(rows: [[Cell]], before: [Cell]) -> Int? {
   var names = List<Cell>()
   for index, row in rows {
-    if index > 0 and are_notes_of_units(row) { continue }
-    if not may_name_sections(row) and not has_plain_name_with_units(row, rows, before) {
+    if are_notes_of_units(row)
+        and names.last() is some(name)
+        and (is_marked_as_inner(name) or is_plain_section_name(name, rows, before)) {
+      continue
+    }
+
+    if not may_name_sections(row)
+        and not (is_name_with_units(row) and is_plain_section_name(row[0], rows, before)) {
       return if names.size <= 1 or names.all(name => is_marked_as_inner(name)) {
         index
       } else {
@@ -263,10 +269,9 @@ fn may_name_sections(row: [Cell]) -> Bool {
   }
 }
 
-fn has_plain_name_with_units(row: [Cell], rows: [[Cell]], before: [Cell]) -> Bool {
-  is_name_with_units(row)
-    and plain_section_names(rows_of(before) + rows, bounds_of(filled(before) + row).left)
-      .has(row[0].at)
+fn is_plain_section_name(name: Cell, rows: [[Cell]], before: [Cell]) -> Bool {
+  left = bounds_of(filled(before) + [name]).left
+  plain_section_names(rows_of(before) + rows, left).has(name.at)
 }
 
 // Two plain words on rows of their own could be a title and a heading.

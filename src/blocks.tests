@@ -168,3 +168,9 @@ test "headings with a colon in them aren't a form's fields" {
   expect layout_of(draw("品名 | 出荷量(単位:kg) | <\n | 4月 | 5月\n鋼材 | 10 | 20")) == "A1:C3;"
   expect layout_of(draw("品名 | 9:00 | 12:00\n鋼材 | 10 | 20")) == "A1:C2;"
 }
+
+test "a plain word and a unit after an empty row don't start a section in a column of names" {
+  top = "品名 | 数量\n鋼材 | 10\n\n神戸"
+  expect layout_of(draw("{top}\n | 単位:kg\n銅線 | 5")) == "A1:B2 A6:B6; A4 B5"
+  expect layout_of(draw("{top} | 単位:kg\n銅線 | 5")) == "A1:B2 A5:B5; A4 B4"
+}
