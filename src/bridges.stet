@@ -28,7 +28,7 @@ pub fn find(group: [Cell], starts: [Int]) -> List<Bridge> {
   var found = List<Bridge>(), follows_figures = false
   past_margin = bounds_of(group).right + 2
   for row in rows_of(group) {
-    crossing = row.filter(cell => starts.any(start => crosses(cell, start)) and may_be_bridge(cell))
+    crossing = row.filter(cell => may_be_bridge(cell) and starts.any(start => crosses(cell, start)))
     for cell in crossing {
       left = starts.last_where(start => start <= cell.at.left) else 1
       end = starts.first_where(start => start > cell.at.right) else past_margin
@@ -79,6 +79,11 @@ pub fn lone_merged_words(group: [Cell]) -> Set<Area> {
   var lone = Set<Area>()
   rows = rows_of(group)
   top = rows.find_where(row => filled(row).size > 1) else return lone
+
+  // This only saves time: under headings that fill every column, there's no gap to bridge.
+  width = filled(rows[top]).filter(cell => not cell.is_remark()).sum(cell => width_of(cell.at))
+  if width == width_of(bounds_of(group)) { return lone }
+
   for row in rows[top + 1..] {
     for cell in row {
       if cell.at.is_wide() and not row.any(other => crowds(other, cell)) and may_be_bridge(cell) {
@@ -89,6 +94,8 @@ pub fn lone_merged_words(group: [Cell]) -> Set<Area> {
 
   lone
 }
+
+fn width_of(area: Area) -> Int { area.right - area.left + 1 }
 
 fn crowds(other: Cell, cell: Cell) -> Bool {
   (other.at.right + 1 == cell.at.left or other.at.left == cell.at.right + 1)

@@ -76,6 +76,26 @@ def lines_for_each_unit():
     assert [total["status"] for total in totals] == group * (GROUPS // 2) + ["agrees"] * 4
 
 
+def shared_sections():
+    """Two tables share each section and its unit. Each 計 on the left is wrong."""
+    rows, names = [["品名", "重量", "", "品名", "重量"]], []
+    for group in range(GROUPS // 2):
+        names.append({"at": f"A{len(rows) + 1}:E{len(rows) + 1}", "text": f"第{group}便"})
+        rows += [[], ["", "単位:kg" if group % 2 else "単位:t"]]
+        rows += [["鋼材", 7, "", "銅線", 3]] * 7 + [["計", 50, "", "計", 21]]
+
+    code, totals, errors = convert(cells_of(rows) + names, "totals")
+    assert code == 1 and errors.count("a difference of 1\n") == GROUPS // 2, errors[:200]
+    assert [total["unit"] for total in totals] == ["t", "kg"] * (GROUPS // 2)
+
+
+def late_shipments():
+    rows = [["品名", "数量"], ["鋼材", 5], ["合計", 5]] + [["銅線", 0]] * (5 * GROUPS)
+    code, shipments, errors = convert(cells_of(rows), "shipments")
+    assert code == 1 and len(shipments) == 5 * GROUPS + 1
+    assert errors.count("below the final total\n") == 5 * GROUPS
+
+
 def seconds_for_weeks(label, wrong_lines, empty_weeks):
     """Times a year of days, with a total after each week."""
     lines = GROUPS // 20
@@ -116,6 +136,8 @@ def far_corner():
 long_ledger()
 mixed_units()
 lines_for_each_unit()
+shared_sections()
+late_shipments()
 weekly_totals()
 many_tables()
 far_corner()
