@@ -4,25 +4,17 @@
 
 These can give a wrong answer with exit code 0:
 
-- After an empty row, is 銅線 | 2000 | 2001 a shipment? Is 銅線 | 応相談 | 応相談? Years, and words that
-  aren't known as amounts, are read as another table's headings. Reading them as shipments would
-  put a real table's values under the headings above it.
-- With no rules, is 出荷表 | | 山田商事 a caption? Two plain words over the headings are read as upper
-  headings, as 東京 | 大阪 would be, which gives 出荷表 / 品名.
-- Is 年 | 数量 a table of its own, if it's level with the table on its left and one empty column away?
-  It has only figures, so it's read as more columns of that table's shipments.
+- Should 合計 0 over nothing but text such as 20※ be reported? It isn't. It has nothing to add, so it
+  doesn't count as agreeing, and a 0 there has always been in order.
+- Should a total with no unit be reported if its sections note different ones? With 円 in one, ドル in
+  another and no note on the table, it has no unit, so it adds them all and may agree.
+- Is 【神戸】(単位:kg), all in one cell, a section's note of units? It's only the section's name, so its
+  figures have the table's unit.
 
-These give exit code 1, though the sheet may be right:
+This gives exit code 1, though the sheet may be right:
 
-- Is an unlabeled line under a total still part of it if it also has a dash, a remark or a group's
-  name, as in 570 | kg | -? It has more than figures and units, so it's exported as a shipment, with
-  a doubt. Reading it as a total would lose a shipment whose name was left blank.
-- Is a ditto mark straight under a total's label that label, or the last shipment's? It's the label
-  if the line has a new unit, or if the total names a group beside its label. So a shipment that's
-  written that way is checked as a total.
-- Does a 合計 include the 前月繰越 above it? Only shipments are added, so one that does is a mismatch.
-- Are 品名 | 数量 and 得意先 | 金額 two tables if they touch side by side? They're only cut apart where
-  the first heading comes again, so one's 合計 makes a total of the other's shipment on that row.
+- Should a section's name with an empty row on both sides keep its table going? It ends the table,
+  and the lines below it are unplaced.
 
 ## Rules that always hold
 

@@ -26,8 +26,9 @@ Six shipments come out, and standard error says:
     plainrows: 4月!C9: the total is 790, but the sum of C7:C8 is 780, a difference of 10
 
 The exit code is 0 if all is well, and 1 if the output is complete but has something to look at: a
-total that doesn't match, a shipment that may be a total, or a cell that couldn't be placed. Each of
-those is a line on standard error. It's 2 if the input can't be used, and 3 if output was lost.
+total that doesn't match, or that agrees by leaving out text such as `20※`; a shipment that may be a
+total, or is below the final one; or a cell that couldn't be placed. Each of those is a line on
+standard error. It's 2 if the input can't be used, and 3 if output was lost.
 
 ## Input
 
@@ -62,6 +63,9 @@ escaped. [NOTES.md](NOTES.md) has the rules by which a sheet is read.
 Units are never converted. A figure in another unit than its total's is `left_out` of the sum, and
 NOTES.md lists the spellings that count as one unit, such as t and トン.
 
+A section may have its own note of units, beside its name or alone on the next line. It governs just
+that section's lines, in every table that the name is merged across.
+
 A total may have a line for each unit or currency, with its label repeated or written only once.
 If the money is on each of those lines, each is checked against the shipments in its own unit. If
 it's on just one, it's checked against them all.
@@ -75,14 +79,27 @@ it's on just one, it's checked against them all.
 ¥, $, US$, USD, JPY, EUR and € may stand before a number, in any case or width, with or without a
 space. An amount with any other currency before it, such as `GBP 70`, stays text and has no number.
 
+## Limits
+
+Exit code 0 doesn't show that a sheet was understood. NOTES.md has some open questions, and these
+are settled:
+
+- After an unruled empty row, years or unknown words are headings, as in `銅線 | 2000 | 2001` or
+  `銅線 | 応相談 | 応相談`.
+- With no rules, two plain words over the headings are upper headings, even `出荷表 | | 山田商事`.
+- Columns of only figures, one empty column away, belong to the table on their left.
+- Touching tables with different headings are one. They're only cut apart where the first heading
+  comes again.
+- A total's unlabeled line with a dash or a remark is a shipment in doubt, as `570 | kg | -` is.
+- A ditto mark under a total's label, with a new unit, repeats that label.
+- A 合計 doesn't add a 繰越, so one that includes it is a mismatch.
+- Thousands of 累計 lines, or of tables with wrong totals, are slow.
+
 Each line is one shipment. A form that gives each shipment two lines, under two lines of headings, is
 read as two shipments, each under both headings.
 
-Exit code 0 doesn't show that a sheet was understood. The open questions in NOTES.md list the
-layouts that are known to be misread without a message.
-
 A sheet of 100,000 lines and four columns takes about a second and 450 MB. A full one of a million
-lines takes 12 to 15 seconds and 4 GB.
+lines takes 10 to 15 seconds and 4 GB, or about twice as long if two tables share its sections.
 
 ## What's proved and what's tested
 
@@ -105,17 +122,20 @@ tested. Given them, this is proved for every input on which the program finishes
   value from another line, and it takes the one in its own column. Choosing the line is only
   tested.
 - Each figure of a total in a column of amounts is listed and checked, unless it's an average, is
-  carried over or is merged across different headings. Checking one in a column that's mostly words
-  is only tested.
+  carried over, is merged across different headings, or is in 件 in a column that's mostly words.
+  Finding such columns, and checking any figure in a column of labels, are only tested.
 - Each cell that a total covers is either added or listed as left out, once. It never adds a line
   of totals, and across a line, it never adds a column of totals. Down a column of totals, it adds
   each shipment's own. Finding the earlier parts of a table, and their columns, is only tested.
 - A total agrees just when it equals the exact sum of what it added, and otherwise the difference
   that's printed is exact. With no numbers there's no sum, not even zero. Joining the cells into
   ranges neither adds one nor drops one.
+- A total that agrees is something to look at just when it covers text that has a digit, so it never
+  does that with exit code 0. Which cells the message names is only tested.
 - A total never adds a figure that's printed with another unit or currency than its own, and a
   figure is left out for no other reason. One that's merged across different headings counts as
-  text. Finding each figure's unit, and which spellings are one unit, are only tested.
+  text. Finding each figure's unit, including which section's note or 単位 column it comes from, and
+  which spellings are one unit, are only tested.
 - When a total's money is divided among its lines by the units in one column, a line only covers
   the shipments that are picked for it. One whose figure there has a unit is picked just when that's
   the line's. Deciding that the money is divided, finding the column, and picking any other
@@ -134,7 +154,8 @@ Checked on every run, where the program would stop rather than print a result th
 
 Also only tested: finding notes and titles; putting a shipment in doubt; that a total is checked the
 same way wherever the sheet states the units; and writing addresses, the JSON and the CSV. The tests
-include generated ledgers whose meaning is known, with empty rows, sections, columns of totals and
-mixed units. They check that a table reads the same with rules or without, and whether or not it
-touches the one above. On arbitrary sheets, they check each row's headings, work each total out
-again from the printed numbers, and read the JSON and the CSV of rows, totals and shipments back.
+include generated ledgers whose meaning is known, with empty rows, columns of totals, mixed units,
+and sections that have their own units or are shared by tables side by side. They check that a table
+reads the same with rules or without, and whether or not it touches the one above. On arbitrary
+sheets, they check each row's headings, work each total out again from the printed numbers, and read
+the JSON and the CSV of rows, totals and shipments back.
