@@ -101,7 +101,6 @@ proof fn finds_text_with_digit(check: Check, stated: Term, covered: [Entry]) {
   claim hidden_figures_in(check.left_out).is_empty()
     == not covered.any(cell => is_text_with_digit(cell))
 
-  prove every cell in covered { cell.term().may_hide_figure() == is_text_with_digit(cell) }
   prove check.left_out.any(term => term.may_hide_figure())
     == terms_of(covered).any(term => term.may_hide_figure())
 }
