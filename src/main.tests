@@ -547,3 +547,100 @@ test "a count of lines under a column of grades isn't a sum" with scenarios {
       )
   })
 }
+
+test "the subtotals of 鈴木商会 and 大林建設 aren't shipments" with scenarios {
+  with_tool(() => {
+    expect shipments_in("""
+      得意先       | 品名 | 数量 | 金額
+      山田商事     | 鋼材 | 10   | 800
+      "            | 銅線 | 5    | 60
+      山田商事　計 |      | 15   | 860
+      鈴木商会     | 鋼材 | 3    | 240
+      "            | 銅線 | 7    | 40
+      鈴木商会　計 |      | 10   | 280
+      大林建設     | 鉄板 | 4    | 90
+      大林建設　計 |      | 4    | 90
+      合計         |      | 29   | 1230
+      """)
+      == (
+        0,
+        [
+          "sheet,table,title,shipment,row_headings,doubt,得意先,品名,数量,金額",
+          "S,A1:D10,,A2:D2,,,山田商事,鋼材,10,800",
+          "S,A1:D10,,A3:D3,,,山田商事,銅線,5,60",
+          "S,A1:D10,,A5:D5,,,鈴木商会,鋼材,3,240",
+          "S,A1:D10,,A6:D6,,,鈴木商会,銅線,7,40",
+          "S,A1:D10,,A8:D8,,,大林建設,鉄板,4,90",
+        ],
+      )
+  })
+}
+
+test "a wrong subtotal of 大林建設 is a mismatch" with scenarios {
+  with_tool(() => {
+    expect totals_in("""
+      得意先     | 品名 | 数量
+      山田商事   | 鋼材 | 10
+      "          | 銅線 | 5
+      山田商事計 |      | 15
+      大林建設   | 鋼材 | 3
+      "          | 銅線 | 7
+      大林建設計 |      | 11
+      """)
+      == (
+        1,
+        [
+          "S,A1:C7,山田商事計,label,数量,C4,15,15,,agrees,15,0,C2:C3,",
+          "S,A1:C7,大林建設計,label,数量,C7,11,11,,mismatch,10,1,C5:C6,",
+        ],
+      )
+  })
+}
+
+test "a subtotal may name a section that ends in 会" with scenarios {
+  with_tool(() => {
+    expect totals_in("""
+      日付             | 品名   | 数量
+      【漁業協会】     | <      | <
+      4/1              | 漁網   | 12
+      4/2              | ロープ | 5
+      漁業協会計       | <      | 18
+      【(株)鈴木商会】 | <      | <
+      4/1              | 鋼材   | 3
+      4/3              | 銅線   | 8
+      鈴木商会 計      |        | 12
+      """)
+      == (
+        1,
+        [
+          "S,A1:C9,漁業協会計,label,数量,C5,18,18,,mismatch,17,1,C3:C4,",
+          "S,A1:C9,鈴木商会 計,label,数量,C9,12,12,,mismatch,11,1,C7:C8,",
+        ],
+      )
+  })
+}
+
+test "goods that end in 計 are shipments, even in a group that's named like them" with scenarios {
+  with_tool(() => {
+    expect shipments_in("""
+      分類 | 品名     | 数量
+      温度 | センサー | 12
+      "    | 温度計   | 25
+      雑貨 | 時 計    | 10
+      "    | 置時計   | 4
+      図面 | 基本設計 | 2
+      合計 |          | 53
+      """)
+      == (
+        0,
+        [
+          "sheet,table,title,shipment,row_headings,doubt,分類,品名,数量",
+          "S,A1:C7,,A2:C2,,,温度,センサー,12",
+          "S,A1:C7,,A3:C3,,,温度,温度計,25",
+          "S,A1:C7,,A4:C4,,,雑貨,時 計,10",
+          "S,A1:C7,,A5:C5,,,雑貨,置時計,4",
+          "S,A1:C7,,A6:C6,,,図面,基本設計,2",
+        ],
+      )
+  })
+}
