@@ -1,0 +1,143 @@
+// Generated ledgers that are grouped by customer, and have to be read alike whoever that is.
+import json
+import ./summary { report_of, shipments, totals }
+
+// With 計 after it, each ends as goods do, or as another label does.
+table Customer | called: Str {
+  firm         | "鈴木商会"
+  builder      | "大林建設"
+  clock        | "日本定時"
+  statistics   | "丸統"
+  thermometer  | "東洋温度"
+  union        | "漁業組合"
+  intermediate | "田中"
+  subtotal     | "第一小"
+  grand        | "房総"
+  general      | "丸山総合"
+  running      | "大累"
+}
+
+// How a group is named, where its customer is X. Only `column` gives the table one for it.
+table Naming     | top: Str | has_column: Bool {
+  column         | "X"      | true
+  marked_section | "【X】"  | false
+  merged_section | "X | <"  | false
+}
+
+// The subtotal's label, where the customer is X.
+table Label | text: Str {
+  joined    | "X計"
+  apart     | "X 計"
+  bracketed | "【X計】"
+  remarked  | "X計(税込)"
+}
+
+type Place = below | spaced_below | far_below | above | before_new_page
+type Count = Int where 1 <= it <= 3
+
+// The `stray` line is another customer's, and has no subtotal of its own.
+data Plan {
+  naming: Naming,
+  label: Label,
+  place: Place,
+  count: Count,
+  is_wrong: Bool,
+  has_stray: Bool,
+  has_total: Bool,
+}
+
+fn Plan.group(self, name: Str, figures: [Int]) -> List<Text> {
+  top = @naming.top.replace("X", name)
+  var lines: List<Text> = if @naming.has_column { [] } else { [top] }
+  for index, figure in figures {
+    first: Text = if not @naming.has_column { "4/1" } else if index == 0 { top } else { "\"" }
+    lines.push("{first} | 鋼材 | {figure}")
+  }
+
+  lines
+}
+
+fn Plan.picture(self, customer: Str) -> Text {
+  headings = "{if @naming.has_column { "得意先" } else { "日付" }} | 品名 | 数量"
+  figures = List.filled_by(@count, index => Int(3).pow(index))
+  subtotal =
+    "{@label.text.replace("X", customer)} | | {figures.sum() + if @is_wrong { 1 } else { 0 }}"
+  var lines = [headings] + if @has_stray { @group("佐藤物産", [100]) } else { [] }
+  if @place == :above { lines.push(subtotal) }
+  lines.append(@group(customer, figures))
+  lines.append(match @place {
+    :below => [subtotal]
+    :spaced_below => ["", subtotal]
+    :far_below => ["", "", subtotal]
+    :above => []
+    :before_new_page => [subtotal, headings]
+  })
+
+  lines.append(@group("高橋製作所", [1000]))
+  if @has_total {
+    lines.push("合計 | | {1000 + figures.sum() + if @has_stray { 100 } else { 0 }}")
+  }
+
+  lines.join("\n")
+}
+
+// Gives the whole report and its problems, with X for the customer.
+fn reading(picture: Str, customer: Str) -> Text {
+  report = report_of(picture)
+  "{json.encode(report)} {report.problems()}".replace(customer, "X")
+}
+
+test "a customer's subtotal is read just as it is for 山田商事, however the name ends" (
+  plan: Plan,
+) {
+  expected = reading(plan.picture("山田商事"), "山田商事")
+  for customer in Customer.all {
+    expect reading(plan.picture(customer.called), customer.called) == expected
+  }
+}
+
+test "a subtotal under its group covers just that group" (plan: Plan, customer: Customer) {
+  report = report_of(Plan { ..plan, place: :below }.picture(customer.called))
+  total = report.totals[0]
+  expect total.recognized_by == :label and total.sum == ["1", "4", "13"][plan.count - 1]
+  expect report.problems().size == if plan.is_wrong { 1 } else { 0 }
+}
+
+test "a name with 計 set apart is a total, even if its group is written another way" {
+  name = "{each("", "株式会社 ")}{each(Customer.all).called}"
+  label = each("{name} 計", "【{name} 計】", "{name} 計(税込)")
+  report = report_of("得意先 | 数量\n本店 | 4\n{label} | 5\n支店 | 9\n合計 | 13")
+  expect totals(report) == ["B3 mismatch B2", "B5 agrees B2 B4"]
+}
+
+test "a name that's only part of its group's has to add up, as 山田商事 does" {
+  group = each("(株)X", "株式会社X", "X 東京支店", "得意先:X", "X様")
+  picture = "得意先 | 数量\n{group} | 4\n\" | 7\nX計 | {each(11, 12)}"
+  name = each("鈴木商会", "大林建設")
+  expect reading(picture.replace("X", name), name)
+    == reading(picture.replace("X", "山田商事"), "山田商事")
+}
+
+test "goods stay shipments, whatever their group is called" {
+  goods = each("時計", "置時計", "基本設計", "温度計", "時 計", "温 度 計", "デジタル 時 計")
+  group = each("温度", "時", "置", "基本設備", "雑貨")
+  report = report_of(
+    each(
+      "分類 | 品名 | 数量\n{group} | 部品 | 4\n\" | {goods} | 4",
+      "品名 | 数量\n【{group}】\n部品 | 4\n{goods} | 4",
+    )
+  )
+  expect shipments(report).size == 2 and report.problems() == []
+}
+
+test "a label keeps its level beside a group whose name it only resembles" {
+  (group, label) =
+    each(("小", "小計"), ("小", "小 計"), ("東京小", "東京 小計"), ("東京", "東京小計"))
+  report = report_of("区分 | 数量\n大 | 1\n{group} | 4\n{label} | 6")
+  expect totals(report) == [if group == "東京" { "B4 mismatch B3" } else { "B4 mismatch B2:B3" }]
+}
+
+test "a heading or a title isn't a group, so 組合計 under one needs no arithmetic" {
+  report = report_of("{each("\n組合", "組合\n得意先")} | 数量\n焼津 | 4\n組合計 | 5")
+  expect totals(report) == ["B4 mismatch B3"]
+}
