@@ -11,8 +11,12 @@ These can give a wrong answer with exit code 0:
 - Is 【神戸】(単位:kg), all in one cell, a section's note of units? It's only the section's name, so its
   figures have the table's unit.
 
-This gives exit code 1, though the sheet may be right:
+These give exit code 1, though the sheet may be right:
 
+- Should 山田商事計 be a total if it stands above its group, or two empty rows below it? It's a shipment
+  in doubt, or unplaced, and so is any other customer's. The exception, to rule 13, is a label that's
+  a total with no group at all, and so still is: 朝日計, which ends as a period does, and 田中計 under
+  (株)田中.
 - Should a section's name with an empty row on both sides keep its table going? It ends the table,
   and the lines below it are unplaced.
 
@@ -34,6 +38,7 @@ This gives exit code 1, though the sheet may be right:
 11. A figure never takes its unit from the note of a section that it isn't in. A total is in the
     sections of the shipments that it covers.
 12. With exit code 0, no total agrees by leaving out text that has a digit.
+13. Whether a group's subtotal is recognized doesn't depend on how the customer's name ends.
 
 ## How a sheet is read
 
@@ -105,7 +110,12 @@ Values:
 Totals:
 
 - 小計, 中計, 合計, 総計, 計 and their variants mark a total whatever its figures are. So does a group's
-  name or a period followed by 計. Another word that ends in 計 has to add up.
+  name or a period followed by 計, and any name with 計 set apart by a space, unless the word is
+  spaced out, as in `時 計`. Another word that ends in 計 has to add up.
+- A word that ends as goods such as 時計, 設計 and 会計 do is no label, unless what's before its 計 is a
+  name elsewhere on the sheet, even in a longer one such as (株)大林建設. One that ends as a label
+  does, such as 田中計, is that label unless it's a group's whole name and 計. Each is then read as
+  山田商事計 is. 温度計, 時計 and 小計 by themselves never are.
 - A label may be followed by what it measures, as in 4月合計額 or 前月繰越高, or by a name that's set
   apart, as in 小計 東京, 小計:東京 or 小計A.
 - On a line that has another label, a total's label after the amounts is only a remark, even if

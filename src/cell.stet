@@ -13,6 +13,8 @@ pub type CellFacts {
   pub readonly text: Text,
   pub readonly key: Text,
   pub readonly content: Content,
+  // Whether the rest of the sheet shows it to be a name and 計, whatever word it seems to end in.
+  pub readonly names_group: Bool = false,
 }
   // A cell is blank just when it has no text, and a figure is exactly the number in its text.
   claim (@content is :blank) == @text.is_empty()
@@ -32,6 +34,8 @@ pub fn read_cell(exported: ExportedCell) -> Cell {
 }
 
 pub fn CellFacts.moved_to(self, at: Area) -> Cell { Frozen.of(CellFacts { ..self, at }) }
+
+pub fn CellFacts.naming_group(self) -> Cell { Frozen.of(CellFacts { ..self, names_group: true }) }
 
 pub fn CellFacts.is_blank(self) -> Bool { @content is :blank }
 

@@ -141,3 +141,14 @@ test "a heading or a title isn't a group, so 組合計 under one needs no arithm
   report = report_of("{each("\n組合", "組合\n得意先")} | 数量\n焼津 | 4\n組合計 | 5")
   expect totals(report) == ["B4 mismatch B3"]
 }
+
+test "a group is found under any headings" {
+  report = report_of(" | 4月 | 5月\n佐藤 | 1\n田中 | 4\n田中計 | 4\n\n品名 | 数量\n鋼材 | 9")
+  expect totals(report) == ["B4 agrees B3"]
+}
+
+test "a column of a customer's totals is found as it is for 山田商事" {
+  picture = "品名 | X | < | <\n^ | 陸 | 海 | X計\n鋼材 | 1 | 4 | 5"
+  report = report_of(picture.replace("X", each("山田商事", "鈴木商会", "漁業組合")))
+  expect totals(report) == ["D3 agrees B3:C3"]
+}

@@ -12,6 +12,7 @@ import ./classes { Reading, Verdict, is_value }
 import ./content { is_written }
 import ./export { Sheet }
 import ./grid { Column, Entry, Evidence, Line }
+import ./group_totals
 import ./tables { Table }
 import ./totals { CheckedTotal, covered_cells, is_stated_sum, terms_of }
 import ./units { unit_key }
@@ -112,7 +113,7 @@ pub fn convert(sheets: [Sheet]) -> Report {
 }
 
 fn read_sheet(sheet: Sheet) -> Reading {
-  classes.classify(sheet.cells.map(cell => read_cell(cell)))
+  classes.classify(group_totals.mark(sheet.cells.map(cell => read_cell(cell))))
 }
 
 // Says what a person should look at before the rows are trusted.

@@ -53,23 +53,67 @@ const ordinary_words: [Str] = [
 pub fn total_label(cell: Cell) -> TotalLabel? {
   if not cell.is_words() or not may_be_label(cell.key) { return none }
 
-  (before, inside) = split_brackets(cell.key)
-  word = bare_name(if before.is_empty() { inside else "" } else { before })
-  var label = try (read_word(unicode.trim_where(word, c => c.is_digit()), word)
-    else read_name_after(word, cell.text))
-  if label.name.is_empty() and not before.is_empty() { label.name = inside else "" }
+  word = main_word(cell.key)
+  unnumbered = unicode.trim_where(word, c => c.is_digit())
+  is_apart = has_name_apart(cell.text)
+  var label = if (is_apart or cell.names_group) and unnumbered != "計" {
+    total_of(word.trim_suffix("計"))
+  } else {
+    try (read_word(unnumbered, word) else read_name_after(word, cell.text))
+  }
 
-  // A space sets the word apart in 東京 計, but not where every letter is spaced out.
-  if cell.text.ends_with(" 計") and cell.text.count(" ") == 1 { label.is_certain = true }
+  (before, inside) = split_brackets(cell.key)
+  if label.name.is_empty() and not before.is_empty() { label.name = inside else "" }
+  if is_apart { label.is_certain = true }
 
   // 東京合計 may be one of several, under a 合計 of its own.
   if label.level == :total and not word.starts_with("合計") { label.level = :plain }
   label
 }
 
-// Returns a key without the marks and brackets around it.
+// Returns a key or a text without the marks and brackets around it.
 pub fn bare_name(key: Str) -> Str {
-  unicode.trim_where(key, c => unicode.is_punctuation_or_symbol(c))
+  unicode.trim_where(key, c => c == ' ' or unicode.is_punctuation_or_symbol(c))
+}
+
+// Leaves out what's in brackets after the word, too.
+fn main_word(text: Str) -> Str {
+  (before, inside) = split_brackets(text)
+  bare_name(if before.is_empty() { inside else "" } else { before })
+}
+
+// A space sets the name apart in 東京 計 and 林 計, but not in a word that's spaced out, as 時 計,
+// 東京 小 計 and 照 度 計 are.
+fn has_name_apart(text: Str) -> Bool {
+  if not text.contains(" 計") { return false }
+  name = main_word(text).strip_suffix(" 計") else return false
+  words = name.split(' ').list()
+  last = words[words.size - 1]
+  last.char_count() > 1
+    or (not is_known_word("{last}計") and words.get(words.size - 2)?.char_count() != 1)
+}
+
+fn is_known_word(word: Str) -> Bool {
+  ordinary_words.has(word) or endings.any(((ending, _)) => ending == word)
+}
+
+// What would stand before 計 if a cell were a group's total, though it ends as goods do, like
+// 大林建設計, or as another label does, like 田中計.
+pub data HiddenName { name: Text, is_like_goods: Bool }
+
+pub fn hidden_name(cell: Cell) -> HiddenName? {
+  if not cell.is_words() or not cell.key.contains("計") { return none }
+  word = main_word(cell.key)
+  name = try word.strip_suffix("計")
+  is_like_goods = ends_with_any(word, ordinary_words)
+  if not is_like_goods and not endings.any(((ending, _)) => word.ends_with(ending)) { return none }
+
+  // 温度計 and 東京 小計 are what they seem, even beside groups named 温度 and 東京小.
+  if is_known_word(word) or is_known_word(try main_word(cell.text).split(' ').last()) {
+    return none
+  }
+
+  HiddenName { name: bare_name(name), is_like_goods }
 }
 
 // This only saves time.
@@ -99,7 +143,10 @@ fn read_word(unnumbered: Str, word: Str) -> TotalLabel? {
   }
 
   name = try word.strip_suffix("計")
-  if ends_with_any(word, ordinary_words) { return none }
+  if ends_with_any(word, ordinary_words) { none } else { total_of(name) }
+}
+
+fn total_of(name: Str) -> TotalLabel {
   TotalLabel { level: :plain, name: bare_name(name), is_certain: ends_with_any(name, periods) }
 }
 
