@@ -644,3 +644,26 @@ test "goods that end in 計 are shipments, even in a group that's named like the
       )
   })
 }
+
+test "a total's label may be in brackets after a name" with scenarios {
+  with_tool(() => {
+    expect totals_in("""
+      得意先           | 品名 | 数量
+      佐藤物産         | 鋼材 | 10
+      "                | 銅線 | 5
+      佐藤物産（計）   |      | 15
+      山田商事         | 鋼材 | 3
+      "                | 銅線 | 8
+      山田商事（小計） |      | 12
+      合計             |      | 26
+      """)
+      == (
+        1,
+        [
+          "S,A1:C8,佐藤物産(計),label,数量,C4,15,15,,agrees,15,0,C2:C3,",
+          "S,A1:C8,山田商事(小計),label,数量,C7,12,12,,mismatch,11,1,C5:C6,",
+          "S,A1:C8,合計,label,数量,C8,26,26,,agrees,26,0,C2:C3 C5:C6,",
+        ],
+      )
+  })
+}
