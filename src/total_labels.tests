@@ -44,3 +44,18 @@ test "every kind of summary is a label, whatever it measures" {
   expect label_of("{before}{word}{each("", "額", "高", "分", "残高", "単価", "数量")}")?.is_certain
     == true
 }
+
+test "a label in brackets after a name is read as if a space set it apart" {
+  name =
+    each("佐藤物産", "鈴木商会", "田中", "林", "山田設計", "(株)丸紅", "丸紅（株）", "【神戸】")
+  word = each("計", "小計", "小 計", "中計", "合計", "総計", "累計", "平均", "合計金額", "Total")
+  (opening, closing) =
+    each(("（", "）"), (" (", ")"), ("[", "]"), ("【", "】"), ("〔", "〕"), ("＜", "＞"))
+  expected = label_of("{name} {word}") else panic("{name} {word} is a label")
+  expect label_of("{name}{opening}{word}{closing}") == expected and expected.is_certain
+}
+
+test "goods in brackets don't make a label, and a label before the brackets outranks one in them" {
+  expect label_of(each("部品(時計)", "計器(照度計)", "鋼材(計量済)")) is none
+  expect label_of("小計(累計)")?.level == :subtotal
+}
