@@ -118,6 +118,8 @@ Totals:
   山田商事計 is. 温度計, 時計 and 小計 by themselves never are.
 - A label may be followed by what it measures, as in 4月合計額 or 前月繰越高, or by a name that's set
   apart, as in 小計 東京, 小計:東京 or 小計A.
+- A label in brackets after a name, as in 佐藤物産(計) or 金額(合計), is read as if a space set it apart,
+  on a line or over a column. Its `label` keeps the brackets.
 - On a line that has another label, a total's label after the amounts is only a remark, even if
   they're blank.
 - A line with no label, or with one that's merged across columns, is a total if at least half of its

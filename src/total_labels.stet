@@ -1,8 +1,8 @@
 // Recognizes the words that label a total.
 import unicode
 import ./cell { Cell }
-import ./text { ends_with_any }
-import ./vocabulary { meaning_of, split_brackets }
+import ./text { ends_with_any, key_of }
+import ./vocabulary { brackets, meaning_of, split_brackets }
 
 // A total covers the shipments since the last total of its own rank or a higher one.
 pub type Rank = Int where 1 <= it <= 4
@@ -53,16 +53,42 @@ const ordinary_words: [Str] = [
 pub fn total_label(cell: Cell) -> TotalLabel? {
   if not cell.is_words() or not may_be_label(cell.key) { return none }
 
-  word = main_word(cell.key)
-  unnumbered = unicode.trim_where(word, c => c.is_digit())
-  is_apart = has_name_apart(cell.text)
-  var label = if (is_apart or cell.names_group) and unnumbered != "計" {
-    total_of(word.trim_suffix("計"))
-  } else {
-    try (read_word(unnumbered, word) else read_name_after(word, cell.text))
+  spaced = with_label_apart(cell.text) else return read_label(cell.text, cell.key, cell.names_group)
+  read_label(spaced, key_of(spaced))
+}
+
+// Turns 佐藤物産(計) into 佐藤物産 計. The name may have brackets too, as (株)丸紅 does.
+fn with_label_apart(text: Str) -> Text? {
+  for (opening, closing) in brackets {
+    if not text.contains(closing) { continue }
+    parts = text.split_text(opening)
+    for index in reverse 1..parts.size {
+      (inside, some(_)) = parts[index].cut_text(closing) else continue
+      if not is_certain_label(inside) { continue }
+
+      name = parts[..index].join(opening)
+      if bare_name(name).is_empty() or is_certain_label(name) { return none }
+      after = text[name.size + opening.size + inside.size + closing.size..]
+      return "{name.trim()} {inside.trim()}{after}"
+    }
   }
 
-  (before, inside) = split_brackets(cell.key)
+  none
+}
+
+fn is_certain_label(text: Str) -> Bool { read_label(text, key_of(text))?.is_certain == true }
+
+fn read_label(text: Str, key: Str, names_group: Bool = false) -> TotalLabel? {
+  word = main_word(key)
+  unnumbered = unicode.trim_where(word, c => c.is_digit())
+  is_apart = has_name_apart(text)
+  var label = if (is_apart or names_group) and unnumbered != "計" {
+    total_of(word.trim_suffix("計"))
+  } else {
+    try (read_word(unnumbered, word) else read_name_after(word, text))
+  }
+
+  (before, inside) = split_brackets(key)
   if label.name.is_empty() and not before.is_empty() { label.name = inside else "" }
   if is_apart { label.is_certain = true }
 
@@ -72,9 +98,9 @@ pub fn total_label(cell: Cell) -> TotalLabel? {
 }
 
 // Returns a key or a text without the marks and brackets around it.
-pub fn bare_name(key: Str) -> Str {
-  unicode.trim_where(key, c => c == ' ' or unicode.is_punctuation_or_symbol(c))
-}
+pub fn bare_name(key: Str) -> Str { unicode.trim_where(key, is_between_words) }
+
+fn is_between_words(c: Char) -> Bool { c == ' ' or unicode.is_punctuation_or_symbol(c) }
 
 // Leaves out what's in brackets after the word, too.
 fn main_word(text: Str) -> Str {
@@ -88,9 +114,9 @@ fn has_name_apart(text: Str) -> Bool {
   if not text.contains(" 計") { return false }
   name = main_word(text).strip_suffix(" 計") else return false
   words = name.split(' ').list()
-  last = words[words.size - 1]
-  last.char_count() > 1
-    or (not is_known_word("{last}計") and words.get(words.size - 2)?.char_count() != 1)
+  if words.size > 1 and words.last_items(2).all(word => word.char_count() == 1) { return false }
+  last = unicode.split_where(name, is_between_words).last() else ""
+  last.char_count() != 1 or not is_known_word("{last}計")
 }
 
 fn is_known_word(word: Str) -> Bool {

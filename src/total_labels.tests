@@ -59,3 +59,13 @@ test "goods in brackets don't make a label, and a label before the brackets outr
   expect label_of(each("部品(時計)", "計器(照度計)", "鋼材(計量済)")) is none
   expect label_of("小計(累計)")?.level == :subtotal
 }
+
+test "a label that's spaced out isn't a name with 計 set apart" {
+  expect label_of(each("東京 小 計", "【東京】小 計", "東京・小 計", "東京(小 計)"))
+    == TotalLabel { level: :subtotal, name: "東京" }
+}
+
+test "a label in brackets may be decorated, or have a remark after it" {
+  expect label_of(each("【丸紅(計)】", "丸紅(計):", "丸紅(計)(税込)"))
+    == TotalLabel { level: :plain, name: "丸紅" }
+}

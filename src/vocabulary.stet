@@ -69,7 +69,7 @@ pub fn split_brackets(text: Str) -> (Str, Str?) {
   (text, none)
 }
 
-const brackets: [(Str, Str)] = [("(", ")"), ("[", "]"), ("【", "】"), ("〔", "〕"), ("<", ">")]
+pub const brackets: [(Str, Str)] = [("(", ")"), ("[", "]"), ("【", "】"), ("〔", "〕"), ("<", ">")]
 
 // Returns the unit that a heading states, as in 重量(kg), (単位:kg) or just kg.
 pub fn unit_in_heading(text: Str) -> Str? {
