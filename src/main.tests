@@ -667,3 +667,29 @@ test "a total's label may be in brackets after a name" with scenarios {
       )
   })
 }
+
+test "a note of units may be in the same cell as its section's name" with scenarios {
+  with_tool(() => {
+    expect shipments_in("""
+      品名                | 重量
+      【横浜】（単位：t） | <
+      鋼材                | 10
+      【神戸】（kg）      | <
+      銅線                | 20
+      【門司】            | <
+      石炭                | 8
+      【博多】 単位：kg
+      亜鉛                | 500
+      """)
+      == (
+        0,
+        [
+          "sheet,table,title,shipment,row_headings,doubt,品名,重量,重量 unit",
+          "S,A1:B9,,A3:B3,【横浜】(単位:t),,鋼材,10,t",
+          "S,A1:B9,,A5:B5,【神戸】(kg),,銅線,20,kg",
+          "S,A1:B9,,A7:B7,【門司】,,石炭,8,",
+          "S,A1:B9,,A9:B9,【博多】 単位:kg,,亜鉛,500,kg",
+        ],
+      )
+  })
+}
