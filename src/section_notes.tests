@@ -1,5 +1,5 @@
 // Generated ledgers whose sections have their own notes of units.
-import ./summary { report_of }
+import ./summary { cells_classed, report_of }
 
 // A note suits 重量, 金額, both or neither.
 table Note  | text: Str     | weight: Str? | money: Str? {
@@ -13,6 +13,8 @@ table Note  | text: Str     | weight: Str? | money: Str? {
 
 // Where a note stands. The tables have three columns.
 table Place | before: Str {
+  same_cell | ""
+  spaced    | " "
   beside    | " | "
   far_end   | " | | "
   outside   | " | | | "
@@ -189,4 +191,71 @@ test "a total's shipments are those of its group, of its line's share, and of it
   parts = "{top}\n鋼材 | 10\n\n{top}\n【神戸】 | 単位:kg\n銅線 | 500"
   expect totals_in("{parts}\n合計 | 10") == ["t agrees B3"]
   expect totals_in("{parts}\n合計 | 500") == ["kg agrees B8"]
+}
+
+// Each picture has X and Y for the notes of its two sections.
+const layouts: [Str] = [
+  "品名 | 重量\n【横浜】X | <\n鋼材 | 10\n【神戸】Y | <\n銅線 | 20\n【門司】 | <\n石炭 | 7",
+  "品名 | 重量\n■横浜X\n鋼材 | 10\n\n■神戸Y\n銅線 | 20\n■門司\n石炭 | 7",
+  "品名 | 重量\n\n輸出商品X | <\n鋼材 | 10\n国内運賃Y | <\n銅線 | 20\n門司 | <\n石炭 | 7",
+  "品名 | 重量\n国内運賃X | <\n鋼材 | 10\n輸出商品Y | <\n銅線 | 20\n門司 | <\n石炭 | 7",
+  "No | 重量\n横浜X\n1 | 10\n神戸Y\n2 | 20\n門司\n3 | 7",
+  "品名 | 重量\n | 【横浜】X\n鋼材 | 10\n | 【神戸】Y\n銅線 | 20\n | 【門司】\n石炭 | 7",
+  "品名 | 出荷 | <\n^ | 陸 | 海\n横浜X | < | <\n鋼材 | 10\n神戸Y | < | <\n銅線 | 20\n門司 | < | <\n石炭 | | 7",
+  "品名 | 重量 | 品名 | 重量\n横浜X | < | 神戸Y | <\n鋼材 | 10 | 銅線 | 20\n | | 門司 | <\n | | 石炭 | 7",
+  "品名 | 重量\n【横浜X】\n鋼材 | 10\n【神戸Y】\n銅線 | 20\n【門司】\n石炭 | 7",
+]
+
+// Z is the unit.
+const notes_in_cell: [Str] = [
+  "(単位:Z)", " 単位:Z", "単位:Z", "(Z)", " [Z]", "【単位:Z】", "(単位 Z)", " ※単位はZ。",
+  " Unit: Z", "(Z)(%)",
+]
+
+// Gives each cell's class, and each figure's headings.
+fn layout_of(picture: Str) -> List<Text> {
+  report = report_of(picture)
+  report.cells.map(cell => "{cell.cell} {cell.class}")
+    + report.rows.map(row => "{row.cell} {row.heading_cells}")
+}
+
+test "a note in its section's cell governs that section, and leaves the layout as it would be" {
+  (layout, note) = (each(layouts), each(notes_in_cell))
+  picture = layout.replace("X", note.replace("Z", "t")).replace("Y", note.replace("Z", "kg"))
+  expect layout_of(picture) == layout_of(layout.replace("X", "").replace("Y", ""))
+  expect units_in(picture) == "t kg -"
+}
+
+test "a note in its cell doesn't make a section of what wouldn't be one" {
+  line = each("鉄板X", "備考X | <", "※速報X | <", "4月1日現在X | <", "東京小計X | <")
+  layout = "品名 | 重量\n鋼材 | 10\n{line}\n銅線 | 20"
+  report = report_of(layout.replace("X", each("(単位:kg)", " 単位:kg", "(kg)")))
+  expect cells_classed(report, "heading") == "A1 B1"
+}
+
+test "a section with no shipments gives the note in its cell to nothing" {
+  top = each("", "【横浜】\n")
+  last = each("【神戸】(単位:kg)", "【神戸】 単位:kg | <", "【神戸】単位:kg\n【門司】単位:kg")
+  expect units_in("品名 | 重量\n{top}鋼材 | 1\n{last}{each("", "\n合計 | 1")}") == "-"
+  expect units_in("日付 | 重量\n横浜\n4/1 | 1\n神戸(単位:kg)") == "-"
+}
+
+test "a title or a footnote that ends in a note of units is still the table's" {
+  table = "品名 | 重量\n【横浜】\n鋼材 | 1"
+  expect units_in("【4月】(単位:kg)\n{table}") == "kg"
+  footnote =
+    each("【備考】単位:kg", "(注)単位:kg", "重量(単位:kg) | <", "上記の単位:kg | <", "概算 単位:kg")
+  expect units_in("{table}\n{footnote}") == "kg"
+}
+
+test "a lower heading with a unit isn't taken for a section" {
+  expect units_in("出荷 | 備考\n重量(kg)\n10 | 至急") == "kg"
+  expect units_in("品名 | 重量\n | 正味(kg)\n鋼材 | 10") == "kg"
+  expect units_in("品名 | 陸 | 海\n | 【国内】(t) | 【輸出】(kg)\n鋼材 | 10 | 5") == "t kg"
+}
+
+test "a subtotal names its section without the note" {
+  name = each("山田商事", "漁業協会", "田中")
+  picture = "品名 | 重量\n【横浜】\n鋼材 | 1\n【{name}】(単位:kg)\n銅線 | 5\n{name}計 | 6"
+  expect totals_in(picture) == ["kg mismatch B5"]
 }

@@ -10,7 +10,7 @@ type Count = Int where 0 <= it <= 3
 // its number of shipments in each section.
 data Side { gap: Gap, has_other_headings: Bool, counts: [Count; 3] }
 
-type UnitNote = unstated | beside | below | merged_below
+type UnitNote = unstated | in_cell | beside | below | merged_below
 
 // If it `stops_short`, it's only merged as far as the first column of the last table.
 data Section { is_marked: Bool, stops_short: Bool, is_spaced: Bool, note: UnitNote }
@@ -27,7 +27,7 @@ data Plan {
 fn section_lines(section: Section, name: Str, width: Int) -> List<Text> {
   merged = " | <".repeat(if section.stops_short { width - 2 } else { width - 1 })
   match section.note {
-    :unstated => ["{name}{merged}"]
+    :unstated | :in_cell => ["{name}{merged}"]
     :beside => ["{name}{merged} | 単位:kg"]
     :below => ["{name}{merged}", "{"|".repeat(width - 1)} (kg)"]
     :merged_below => ["{name}{merged}", "単位:kg{merged}"]
@@ -73,7 +73,8 @@ test "a section governs each table that it's merged across, and each keeps to it
 
   var expected = List.filled(sides.size, List<Text>()), names = List<Text>()
   for number, section in plan.sections {
-    name = if section.is_marked { "【第{number}便】" } else { "第{number}便" }
+    bare = if section.is_marked { "【第{number}便】" } else { "第{number}便" }
+    name = if section.note == :in_cell { "{bare}(単位:kg)" } else { bare }
     names.push(name)
     if section.is_spaced and number > 0 { lines.push("") }
     lines.append(section_lines(section, name, width))
