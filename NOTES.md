@@ -8,8 +8,6 @@ These can give a wrong answer with exit code 0:
   doesn't count as agreeing, and a 0 there has always been in order.
 - Should a total with no unit be reported if its sections note different ones? With 円 in one, ドル in
   another and no note on the table, it has no unit, so it adds them all and may agree.
-- Is 【神戸】(単位:kg), all in one cell, a section's note of units? It's only the section's name, so its
-  figures have the table's unit.
 
 These give exit code 1, though the sheet may be right:
 
@@ -71,9 +69,14 @@ Tables and headings:
   `row_headings` of the values on their right.
 - Words alone on a line head a section if they're merged across columns, are marked as with 【 or ■,
   or stand in a first column that has no other names. Otherwise they're a shipment with blanks.
-- A note of units that's on the right of a section's name, or alone on the next line, governs just
-  the lines that the section does. If the section has no shipments, it governs nothing. Straight
-  under the headings, (kg) beside a plain word is a lower heading if no other section is plain.
+- A note of units that's after a section's name in its cell, on the right of it, or alone on the next
+  line, governs just the lines that the section does. If the section has no shipments, it governs
+  nothing. Straight under the headings, (kg) beside a plain word is a lower heading if no other
+  section is plain.
+- A line is a section just when it would be without the note in its cell, but an amount's name such
+  as 重量(kg) is still a lower heading in its own column. `row_headings` has the whole text, and a
+  subtotal may leave the note out. Below the last shipment, 金額(単位:円) and 上記の単位:kg are the
+  table's notes, as is any unmarked name with a note if the table has no other section.
 - A line with only its serial number is a note, and so is a box with no figures, such as for stamps.
 - A note belongs to the nearest table within three rows. The lowest plain one above is the title.
   Unless it's a footnote, other notes don't count as rows between it and a table below.

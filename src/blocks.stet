@@ -7,6 +7,7 @@ import ./cell {
   is_name_with_units, rows_of,
 }
 import ./headings { plain_section_names }
+import ./noted_names { name_in }
 import ./seams
 import ./total_labels { is_certain_total }
 import ./vocabulary { is_only_a_unit, meaning_of, unit_in_heading }
@@ -136,7 +137,7 @@ fn cut_at_bridged_gaps(group: [Cell]) -> Cut? {
     .map(piece => Int(bounds_of(piece).left))
   if lefts.size < 2 { return none }
 
-  sections = bridges.find(group, lefts[1..]).filter(bridge => not bridge.cell.is_remark())
+  sections = bridges.find(group, lefts[1..]).filter(bridge => not name_in(bridge.cell).is_remark())
   cut_side_by_side(group, lefts[1..].filter(left => sections.any(bridge => bridge.crosses(left))))
 }
 
@@ -264,7 +265,7 @@ fn may_name_sections(row: [Cell]) -> Bool {
   names = if has_units { row.filter(cell => not notes.has(cell)) } else { copy row }
   every index, cell in names {
     cell.is_words()
-      and (cell.has_section_mark() or (cell.at.is_wide() and meaning_of(cell.key) is none))
+      and (cell.has_section_mark() or (cell.at.is_wide() and meaning_of(name_in(cell).key) is none))
       and (index == 0 or names[index - 1].at.right + 1 < cell.at.left)
   }
 }

@@ -35,6 +35,10 @@ pub fn read_cell(exported: ExportedCell) -> Cell {
 
 pub fn CellFacts.moved_to(self, at: Area) -> Cell { Frozen.of(CellFacts { ..self, at }) }
 
+pub fn CellFacts.with_text(self, text: Str) -> Cell {
+  read_cell(ExportedCell { at: @at, borders: @borders, text })
+}
+
 pub fn CellFacts.naming_group(self) -> Cell { Frozen.of(CellFacts { ..self, names_group: true }) }
 
 pub fn CellFacts.is_blank(self) -> Bool { @content is :blank }

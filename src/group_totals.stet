@@ -3,6 +3,7 @@
 // anything else is read, so that such a label is treated everywhere as 山田商事計 is.
 import unicode
 import ./cell { Cell, filled, is_heading_row, is_name_with_units, rows_of }
+import ./noted_names { name_in }
 import ./text { key_of }
 import ./total_labels { bare_name, hidden_name }
 
@@ -39,6 +40,10 @@ fn group_names(cells: [Cell]) -> Set<Text> {
     for cell in row {
       if cell.is_words() { names.add(bare_name(cell.key)) }
     }
+
+    if not row.any(cell => cell.is_figure()) {
+      names.extend(row.map(cell => Text(bare_name(name_in(cell).key))))
+    }
   }
 
   names
@@ -52,7 +57,7 @@ fn are_known_headings(row: [Cell]) -> Bool {
 }
 
 // What may be written with a customer's name, with nothing between them.
-const company_words: [Str] = ["株式会社", "有限会社", "合同会社", "御中", "様", "殿"]
+const attached_words: [Str] = ["株式会社", "有限会社", "合同会社", "御中", "様", "殿", "単位"]
 
 // Returns each cell's words, both as a whole and one by one, as 大林建設 is in (株)大林建設
 // 東京支店.
@@ -66,7 +71,7 @@ fn mentioned_names(cells: [Cell]) -> Set<Text> {
     for part in [text] + text.split(' ').list() {
       var key = key_of(part)
       names.add(bare_name(key))
-      for word in company_words { key = key.replace(word, "/") }
+      for word in attached_words { key = key.replace(word, "/") }
       for name in unicode.split_where(key, c => unicode.is_punctuation_or_symbol(c)) {
         names.add(name)
       }

@@ -3,8 +3,9 @@ import ./area { Area }
 import ./cell {
   Cell, are_amounts_in_words, bounds_of, filled, is_heading_row, is_name_with_units, rows_of,
 }
+import ./noted_names { name_in }
 import ./total_labels { total_label }
-import ./vocabulary { unit_in_heading }
+import ./vocabulary { meaning_of, names_an_amount, unit_in_heading }
 
 // `reach` is wider than the cell if its box takes in blank cells beside it.
 pub type Heading { pub readonly cell: Cell, pub readonly reach: Area }
@@ -198,7 +199,7 @@ fn is_subheading_row(
   figure_columns: Set<Int>,
   left: Int,
 ) -> Bool {
-  cells = filled(row)
+  cells = without_sections_notes(filled(row), headings, left)
   if not is_heading_row(cells) { return false }
 
   over_figures = cells.filter(cell => every_column(cell).any(column => figure_columns.has(column)))
@@ -222,6 +223,31 @@ fn is_subheading_row(
   })
 
   if is_all_words { refining > 0 and not over_figures.is_empty() } else { refining == cells.size }
+}
+
+// A unit is a sign of a lower heading, but not if it follows what may be a section's name. Tables
+// that touch may each have one on the row.
+fn without_sections_notes(cells: [Cell], headings: [Heading], left: Int) -> List<Cell> {
+  names = cells.map(cell => name_in(cell))
+  is_lone = names.size == 1
+  may_be_sections = (is_lone or names[0].at.left == left) and names.all(name => {
+    is_in_first_column = if is_lone {
+      name.at.left == left
+    } else {
+      meaning_of(lowest_over(name, headings)?.cell.key else "") is some(:name | :code)
+    }
+
+    name.has_section_mark()
+      or headings.any(heading => is_partly_under(name.at, heading))
+      or (is_in_first_column and not names_an_amount(name.key))
+  })
+
+  if may_be_sections { names } else { copy cells }
+}
+
+fn is_partly_under(at: Area, heading: Heading) -> Bool {
+  at.shares_column_with(heading.reach)
+    and (at.left < heading.reach.left or heading.reach.right < at.right)
 }
 
 fn every_column(cell: Cell) -> List<Int> {

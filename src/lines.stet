@@ -1,6 +1,7 @@
 // Decides what each line of a table is.
 import ./cell { Cell, are_notes_of_units }
 import ./grid { Column, Grid, Line, all_same_places }
+import ./noted_names { name_in }
 import ./subtotals
 import ./total_labels { is_certain_total }
 
@@ -44,10 +45,13 @@ fn mark_lone_cells(edit lines: List<Line>, grid: Grid) {
   for index, edit line in lines {
     [entry] = grid.lines[index].entries else continue
     runs_on = grid.lines.get(index + 1) is some(next) and next.row <= entry.cell.at.bottom
-    if not entry.cell.is_words() or entry.cell.at.top != line.row or runs_on { continue }
-    if line.kind is :note or is_certain_total(entry.cell) { continue }
+    name = name_in(entry.cell)
+    if not name.is_words() or entry.cell.at.top != line.row or runs_on { continue }
+    if line.kind is :note or is_certain_total(name) { continue }
 
-    if entry.cell.is_remark() or grid.columns[entry.column].headings.last()?.key == "備考" {
+    if name.is_remark()
+        or name.key == "備考"
+        or grid.columns[entry.column].headings.last()?.key == "備考" {
       line.kind = :note
     } else if entry.straddles()
         or entry.cell.has_section_mark()

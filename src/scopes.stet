@@ -1,6 +1,8 @@
 // Works out which shipments a total covers, from what has come before it in the table.
 import ./amount { Amount }
+import ./area { Area }
 import ./grid { Column, Entry, Line, Run }
+import ./noted_names { name_in }
 import ./shares { Share }
 import ./total_labels { Level, Rank, bare_name }
 import ./units { LineUnits, Unit, unit_key }
@@ -25,6 +27,8 @@ pub type History {
   is_after_total: Bool = false,
   // The name that each column last had. It's only used to group lines, and is never exported.
   names: Map<Int, Text> = Map(),
+  // What a label may call each section: all of its text, or just its name if that has a note.
+  section_names: Map<Area, List<Text>> = Map(),
   runs_by_name: Map<Text, List<Run>> = Map(),
   // Shipments are of one kind if they have the same unit in each column. The kinds are numbered.
   kinds: Map<LineUnits, Int> = Map(),
@@ -76,7 +80,14 @@ pub fn History.add_shipment(
     }
   }
 
-  for name in Set.of(@names.values() + line.sections.map(cell => Text(bare_name(cell.key)))) {
+  var names = Set.of(@names.values())
+  for section in line.sections {
+    names.extend(@section_names.get_or_insert_by(section.at, () => {
+      [Text(bare_name(section.key)), Text(bare_name(name_in(section).key))]
+    }))
+  }
+
+  for name in names {
     if name.is_empty() { continue }
     edit runs = @runs_by_name.get_or_insert(name, [])
     if edit runs.last() is some(run) and run.end == @end {

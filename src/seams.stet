@@ -1,6 +1,7 @@
 // Finds where two tables touch, with no empty row or column between them.
 import ./cell { Cell, are_amounts_in_words, bounds_of, filled, is_heading_row, rows_of }
 import ./headings { Heading }
+import ./noted_names { name_in }
 import ./total_labels { total_label }
 import ./vocabulary { meaning_of }
 
@@ -16,7 +17,7 @@ pub fn side_seams(group: [Cell]) -> SideSeams? {
 
   // Amounts repeat within one table, as 数量 does under each month.
   below = parts.body.filter(cell => cell.at.left == left)
-  holds_labels = meaning_of(first.cell.key) is some(:name | :code)
+  holds_labels = meaning_of(name_in(first.cell).key) is some(:name | :code)
     or 2 * below.count(cell => cell.is_figure()) < below.size
   if not holds_labels { return none }
 

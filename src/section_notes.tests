@@ -256,6 +256,6 @@ test "a lower heading with a unit isn't taken for a section" {
 
 test "a subtotal names its section without the note" {
   name = each("山田商事", "漁業協会", "田中")
-  picture = "品名 | 重量\n【横浜】\n鋼材 | 1\n【{name}】(単位:kg)\n銅線 | 5\n{name}計 | 6"
+  picture = "品名 | 重量\n【横浜】\n鋼材 | 1\n【{name}】(単位:kg)\n銅線 | 5\n{name}計 | 7"
   expect totals_in(picture) == ["kg mismatch B5"]
 }

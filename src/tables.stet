@@ -6,6 +6,7 @@ import ./cell { Cell, bounds_of }
 import ./grid { Column, Grid, Line, LineKind }
 import ./headings { Heading, Parts }
 import ./lines
+import ./noted_names { name_in }
 import ./section_notes { SectionNotes }
 import ./subtotals
 import ./total_columns
@@ -73,7 +74,8 @@ fn add_bridges(edit lines: List<Line>, bridges: [Bridge]) {
 
   if bridges.is_empty() { return }
   for Bridge { cell, follows_figures, .. } in bridges {
-    is_note = cell.is_remark() or (cell.is_bracketed_unit() and not cell.has_section_mark())
+    is_note =
+      name_in(cell).is_remark() or (cell.is_bracketed_unit() and not cell.has_section_mark())
     kind: LineKind = if is_note { :note } else { :section(cell, follows_figures) }
     lines.push(Line { row: cell.at.top, entries: [], kind })
   }

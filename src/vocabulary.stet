@@ -37,6 +37,10 @@ const endings_by_meaning: [(Meaning, [Str])] = [
   (:quantity, ["量", "数", "容積", "qty", "quantity"]),
 ]
 
+pub fn names_an_amount(key: Str) -> Bool {
+  meaning_of(key) is some(:rate | :money | :weight | :count | :quantity)
+}
+
 pub fn names_period(key: Str) -> Bool {
   word = split_brackets(key).0
   word is "上旬" | "中旬" | "下旬" | "上期" | "下期"
