@@ -693,3 +693,21 @@ test "a note of units may be in the same cell as its section's name" with scenar
       )
   })
 }
+
+test "a total that agrees by adding yen to dollars is reported" with scenarios {
+  with_tool(() => {
+    picture = """
+      品名     | 金額
+      【国内】 | 単位：円
+      鋼材     | 1000
+      【海外】 | 単位：ドル
+      銅線     | 20
+      合計     | 1020
+      """
+    result = run_command("--csv totals", input: export_of(picture))
+    expect result.stdout.lines()[1..]
+      == ["S,A1:B6,合計,label,金額,B6,1020,1020,,agrees,1020,0,B3 B5,"]
+    expect (result.exit_code, result.stderr)
+      == (1, "plainrows: S!B6: the total is 1020, but it adds money in different units: 円, ドル\n")
+  })
+}
