@@ -250,3 +250,54 @@ test "a total covers the same shipments wherever the units are stated" (
     expect report.problems().all(problem => problem.ends_with("are the sum of the rows above"))
   }
 }
+
+// Each is a right total with no unit, over a figure in the unit X and one in Y.
+const unitless_totals: [Str] = [
+  "品名 | 金額\n鋼材 | 10X\n銅線 | 25Y\n合計 | 35",
+  "品名 | 金額 | 単位\n鋼材 | 10 | X\n銅線 | 25 | Y\n合計 | 35",
+  "品名 | 金額 | 備考 | 単位\n鋼材 | 10 | | X\n銅線 | 25 | | Y\n合計 | 35",
+  "品名 | 金額\n【国内】 | 単位:X\n鋼材 | 10\n【海外】(Y)\n銅線 | 25\n【他】\n鉄板 | 4\n合計 | 39",
+  "品名 | 国内(X) | 輸出(Y) | 合計\n鋼材 | 10 | 25 | 35",
+  "単位:X\n品名 | 金額\n鋼材 | 10\n\n出荷表\n品名 | 金額\n銅線 | 25Y\n合計 | 35",
+  "品名 | 金額\n鋼材 | 10X\n銅線 | 25Y\n | 35",
+]
+
+test "a total with no unit is reported just when it adds money in different units" {
+  layout = each(unitless_totals)
+  (first, second) = (each(Measure.all), each(Measure.all))
+  (unit, other) = (first.of_money[0], second.of_money[1])
+  report = report_of(layout.replace("X", unit).replace("Y", other))
+  [total] = report.totals else panic("the sheet has one total")
+  expect total.status == :agrees and total.unit is none
+  expect report.problems()
+    == if first == second {
+      []
+    } else {
+      [
+        "S!{total.cell}: the total is {total.text}, but it adds money in different units: {unit}, {text.tidy(other)}",
+      ]
+    }
+}
+
+test "goods in different units aren't reported, nor is one currency beside them or beside no unit" {
+  (unit, other) = each(("t", "kg"), ("円", "kg"), ("円", ""), ("バンドル", "円"), ("束", "箱"))
+  report = report_of("品名 | 4月 | 単位\n鋼材 | 10 | {unit}\n銅線 | 25 | {other}\n合計 | 35")
+  expect summary.totals(report) == ["B4 agrees B2:B3"] and report.problems() == []
+}
+
+test "money that only a note can name is money too" {
+  unit = each("元", "百万ドル", "千ユーロ", "GBP")
+  sections = "【国内】 | 単位:円\n鋼材 | 10\n【海外】 | 単位:金額={unit}\n銅線 | 25"
+  expect report_of("品名 | 金額\n{sections}\n合計 | 35").problems()
+    == ["S!B6: the total is 35, but it adds money in different units: 円, {unit}"]
+}
+
+test "a total that mixes money is still told what text it left out, or by how much it's wrong" {
+  top = "品名 | 金額\n鋼材 | ¥10\n銅線 | $25\n鉄板 | 4※\n亜鉛 | JPY 2"
+  expect report_of("{top}\n合計 | 37").problems() == [
+    "S!B6: the total is 37, but it leaves out text that has a digit: B4",
+    "S!B6: the total is 37, but it adds money in different units: 円, $",
+  ]
+  expect report_of("{top}\n合計 | 38").problems()
+    == ["S!B6: the total is 38, but the sum of B2:B3 B5 is 37, a difference of 1 (left out: B4)"]
+}

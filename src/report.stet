@@ -15,7 +15,7 @@ import ./grid { Column, Entry, Evidence, Line }
 import ./group_totals
 import ./tables { Table }
 import ./totals { CheckedTotal, covered_cells, is_stated_sum, terms_of }
-import ./units { unit_key }
+import ./units { is_unit_of_money, unit_key }
 
 // One value of a shipment. A blank has no row. `number` is text so that no reader rounds it.
 pub data Row {

@@ -70,7 +70,8 @@ spec fn are_totals_for(rows: [TotalRow], places: [Place]) -> Bool {
 }
 
 // A total's figure is never a shipment's value too. It's checked in the unit that it's printed
-// with. If it agrees, it needs a look just when it covers text that has a digit.
+// with. If it agrees, it needs a look just when it covers text that has a digit, or adds money in
+// different units.
 spec fn is_total_for(row: TotalRow, place: Place) -> Bool {
   opaque
   entry = place.entry
@@ -83,7 +84,8 @@ spec fn is_total_for(row: TotalRow, place: Place) -> Bool {
       is_check_of(check, entry.term(), terms_of(covered))
         and tells_of(row, check)
         and if row.status == :agrees {
-          row.needs_a_look() == covered.any(cell => is_text_with_digit(cell))
+          row.needs_a_look()
+            == (covered.any(cell => is_text_with_digit(cell)) or has_different_money(check.added))
         }
     } else {
       row.status == :not_a_sum and not place.is_stated_sum()
@@ -94,6 +96,18 @@ spec fn is_total_for(row: TotalRow, place: Place) -> Bool {
 spec fn is_text_with_digit(entry: Entry) -> Bool {
   (entry.source.content is not :figure(_) or entry.column != entry.last_column)
     and entry.source.text.bytes.any(byte => '0' <= byte <= '9')
+}
+
+spec fn has_different_money(terms: [Term]) -> Bool {
+  any one in terms {
+    any other in terms {
+      one.unit is some(first)
+        and other.unit is some(second)
+        and is_unit_of_money(first)
+        and is_unit_of_money(second)
+        and first != second
+    }
+  }
 }
 
 proof fn finds_text_with_digit(check: Check, stated: Term, covered: [Entry]) {

@@ -1,4 +1,5 @@
 // Units of measure.
+import unicode
 import ./area { Area }
 import ./text { key_of }
 
@@ -66,6 +67,19 @@ pub fn dimension_of(unit: Str) -> Dimension? {
   if basic_dimension(above) is not none and basic_dimension(try below) is not none { return :ratio }
   none
 }
+
+// Takes a unit's key. A note or a 単位 column may also give a unit that no figure is written with,
+// such as 百万ドル or 元.
+pub fn is_unit_of_money(key: Str) -> Bool {
+  currency = unicode.trim_where(key, c => c is '十' | '百' | '千' | '万' | '億')
+  basic_dimension(usual_spelling(currency) else currency) == :money
+    or other_currencies.has(currency)
+}
+
+const other_currencies: [Str] = [
+  "元", "人民元", "ウォン", "ポンド", "バーツ", "香港ドル", "台湾ドル", "豪ドル", "cny", "rmb",
+  "krw", "gbp", "thb", "hkd", "twd", "aud", "sgd",
+]
 
 table basic_dimension(key: Str) -> Dimension? {
   "円" or "千円" or "万円" or "百万円" or "億円" or "jpy" => :money
