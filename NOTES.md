@@ -6,8 +6,8 @@ These can give a wrong answer with exit code 0:
 
 - Should 合計 0 over nothing but text such as 20※ be reported? It isn't. It has nothing to add, so it
   doesn't count as agreeing, and a 0 there has always been in order.
-- Should a total with no unit be reported if its sections note different ones? With 円 in one, ドル in
-  another and no note on the table, it has no unit, so it adds them all and may agree.
+- Should 単位:元, or GBP in a 単位 column, give a 金額 its unit? Only a known currency does, so those
+  figures have none, and a total may add them to 円 and agree.
 
 These give exit code 1, though the sheet may be right:
 
@@ -37,6 +37,7 @@ These give exit code 1, though the sheet may be right:
     sections of the shipments that it covers.
 12. With exit code 0, no total agrees by leaving out text that has a digit.
 13. Whether a group's subtotal is recognized doesn't depend on how the customer's name ends.
+14. With exit code 0, no total agrees by adding money in different units.
 
 ## How a sheet is read
 
@@ -174,6 +175,9 @@ Totals:
   spellings are different units, so 千円 isn't 円. The output keeps the sheet's own spelling.
 - A total that agrees is still reported, with those cells, if it left out text with a digit in it, such
   as 20※, (5) or a date. Text with no digit doesn't count, nor does a figure in another unit.
+- A total with no unit that agrees is still reported, with the units, if it added money in different
+  ones, even 円 and 千円. A figure with no unit doesn't count. Money is a known currency, or another
+  common one such as 元, ウォン or GBP, with or without 千 or 百万 before it.
 - A total with no figures to add is reported unless it's 0 or isn't a number.
 - A column under a period, such as 4月 or 上旬, holds amounts whatever is in it, unless it's the
   table's first. So does one with only blanks, dashes or words such as 欠航, if it follows amounts

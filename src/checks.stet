@@ -2,13 +2,44 @@
 import ./amount { Amount }
 import ./area { Area }
 import ./content { Content }
+import ./units { is_unit_of_money }
 
 // A total, or a nonempty cell that it covers. For a ditto mark, `content` is what it stands for.
-// `unit` is the key of its unit, wherever the sheet states that.
-pub data Term { at: Area, content: Content, unit: Text?, has_digit: Bool }
+// `unit` is the key of its unit, wherever the sheet states that, and `spelling` is only for
+// messages.
+pub data Term { at: Area, content: Content, unit: Text?, has_digit: Bool, spelling: Text? = none }
 
 // Whether it's text that a person might have added, such as 20※ or 1万2千.
 pub fn Term.may_hide_figure(self) -> Bool { @has_digit and @content is not :figure(_) }
+
+fn Term.is_money(self) -> Bool { @unit is some(key) and is_unit_of_money(key) }
+
+// Lists the units of money that the terms have, if there's more than one.
+pub fn different_money(terms: [Term]) -> Text? {
+  claim (result is not none) == has_different_money(terms)
+
+  first = try terms.first_where(term => term.is_money())
+  if not terms.any(term => term.unit != first.unit and term.is_money()) { return none }
+
+  var spellings = Map<Text?, Text?>()
+  for term in terms {
+    if term.is_money() and not spellings.has(term.unit) { spellings[term.unit] = term.spelling }
+  }
+
+  spellings.filter_map((_, spelling) => spelling).join(", ")
+}
+
+pub spec fn has_different_money(terms: [Term]) -> Bool {
+  any one in terms {
+    any other in terms {
+      one.unit is some(first)
+        and other.unit is some(second)
+        and is_unit_of_money(first)
+        and is_unit_of_money(second)
+        and first != second
+    }
+  }
+}
 
 // `difference` is the printed total less the sum.
 pub type Outcome =

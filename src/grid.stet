@@ -217,6 +217,7 @@ pub fn Entry.term(self) -> Term {
     at: @cell.at,
     content: if @straddles() { :words } else { @source.content },
     unit: @unit?.key,
+    spelling: @unit?.text,
     has_digit: @source.text.bytes.any(byte => byte.is_digit()),
   }
 }

@@ -7,7 +7,7 @@ import ./amount { Amount, prints }
 import ./area { Area, list_areas }
 import ./captions
 import ./cell { Cell, bounds_of, read_cell }
-import ./checks { Check, Term, is_check_of }
+import ./checks { Check, Term, has_different_money, is_check_of }
 import ./classes { Reading, Verdict, is_value }
 import ./content { is_written }
 import ./export { Sheet }
@@ -15,7 +15,7 @@ import ./grid { Column, Entry, Evidence, Line }
 import ./group_totals
 import ./tables { Table }
 import ./totals { CheckedTotal, covered_cells, is_stated_sum, terms_of }
-import ./units { is_unit_of_money, unit_key }
+import ./units { unit_key }
 
 // One value of a shipment. A blank has no row. `number` is text so that no reader rounds it.
 pub data Row {
@@ -56,6 +56,8 @@ pub data TotalRow {
   left_out: Text,
   // The cells among those whose text has a digit. They're only for the message.
   hidden_figures: List<Area> = [],
+  // The units of the money that was added, if they differ. They're only for a message too.
+  different_money: Text? = none,
 }
 
 pub data Note { sheet: Text, tables: Text, cell: Area, text: Text }
@@ -79,13 +81,13 @@ pub Row is Json { writes_null = true }
 
 pub TotalRow is Json {
   writes_null = true
-  skip hidden_figures
+  skip hidden_figures, different_money
 }
 
 pub Unplaced is Json { writes_null = true }
 
 pub Row is csv.Csv
-pub TotalRow is csv.Csv { skip hidden_figures }
+pub TotalRow is csv.Csv { skip hidden_figures, different_money }
 pub Note is csv.Csv
 pub Unplaced is csv.Csv
 pub Classified is csv.Csv
@@ -136,12 +138,13 @@ pub fn Report.problems(self) -> List<Text> {
   })
 
   @totals.filter_map(total => total.problem())
+    + @totals.filter_map(total => total.problem_with_money())
     + doubts
     + @unplaced.map(each => "{each.sheet}!{each.cell}: couldn't place {each.text}: {each.reason}")
 }
 
 fn TotalRow.problem(self) -> Text? {
-  claim (result is not none) == @needs_a_look()
+  claim (result is not none) == @has_doubtful_sum()
   claim if @status == :mismatch and @sum is not none {
     result is some(problem) and tells_mismatch(problem, self)
   }
@@ -161,6 +164,11 @@ fn TotalRow.problem(self) -> Text? {
 
   aside = if @left_out.is_empty() { "" } else { " (left out: {@left_out})" }
   "{@sheet}!{@cell}: the total is {@text}, but {finding}{aside}"
+}
+
+fn TotalRow.problem_with_money(self) -> Text? {
+  if @status != :agrees { return none }
+  "{@sheet}!{@cell}: the total is {@text}, but it adds money in different units: {try @different_money}"
 }
 
 // A table, with what's been worked out once for all of its rows.
@@ -361,6 +369,7 @@ fn Source.total_row(self, entry: Entry, total: CheckedTotal) -> TotalRow {
     added: addresses_of(total.check?.added else []),
     left_out: addresses_of(total.check?.left_out else []),
     hidden_figures: hidden_figures_in(total.check?.left_out else []),
+    different_money: checks.different_money(total.check?.added else []),
   }
 }
 

@@ -98,18 +98,6 @@ spec fn is_text_with_digit(entry: Entry) -> Bool {
     and entry.source.text.bytes.any(byte => '0' <= byte <= '9')
 }
 
-spec fn has_different_money(terms: [Term]) -> Bool {
-  any one in terms {
-    any other in terms {
-      one.unit is some(first)
-        and other.unit is some(second)
-        and is_unit_of_money(first)
-        and is_unit_of_money(second)
-        and first != second
-    }
-  }
-}
-
 proof fn finds_text_with_digit(check: Check, stated: Term, covered: [Entry]) {
   require is_check_of(check, stated, terms_of(covered))
   claim hidden_figures_in(check.left_out).is_empty()
@@ -123,6 +111,7 @@ spec fn tells_of(row: TotalRow, check: Check) -> Bool {
   row.added == addresses_of(check.added)
     and row.left_out == addresses_of(check.left_out)
     and row.hidden_figures == hidden_figures_in(check.left_out)
+    and (row.different_money is not none) == has_different_money(check.added)
     and match check.outcome {
       :agrees(sum) => row.status == :agrees and is_printed(row.sum, sum) and row.difference == "0"
       :mismatch(sum, difference) => row.status == :mismatch
@@ -147,8 +136,12 @@ spec fn tells_mismatch(problem: Text, total: TotalRow) -> Bool {
   }
 }
 
-// A total with nothing to add is in order only if it's 0 or isn't a number.
 spec fn TotalRow.needs_a_look(self) -> Bool {
+  @has_doubtful_sum() or (@status == :agrees and @different_money is not none)
+}
+
+// A total with nothing to add is in order only if it's 0 or isn't a number.
+spec fn TotalRow.has_doubtful_sum(self) -> Bool {
   if @status == :agrees { return not @hidden_figures.is_empty() }
   @status != :not_a_sum and (@sum is not none or (@number is some(number) and number != "0"))
 }

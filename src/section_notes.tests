@@ -34,7 +34,7 @@ data Plan { note: Note, first: Region, second: Region?, subtotals: Subtotals, em
 data Shipped { figure: Int, units: [Text?; 2] }
 
 // `units` has the unit that each figure should have, in reading order.
-data Ledger { note: Note, lines: List<Text>, units: List<Text?> = [] }
+data Ledger { note: Note, lines: List<Text>, units: List<Text?> = [], problems: List<Text> = [] }
 
 fn units_under(notes: [Note]) -> [Text?; 2] {
   [
@@ -51,14 +51,23 @@ fn Ledger.add_heading(edit self, name: Str, heading: Heading) {
 }
 
 fn Ledger.add_total(edit self, label: Str, covered: [Shipped]) {
+  row = @lines.sum(each => each.count("\n") + 1) + 1
   var line = Text(label)
   for column in 0..2 {
     first = covered[0].units[column]
     is_shared = covered.all(each => each.units[column] == first)
     unit = if is_shared { first } else { units_under([@note])[column] }
     added = covered.filter(each => unit is none or each.units[column] == unit)
-    line.add(" | {added.sum(each => each.figure)}")
+    sum = added.sum(each => each.figure)
+    line.add(" | {sum}")
     @units.push(unit)
+
+    stated = Set.of(added.filter_map(each => each.units[column])).keys()
+    if column == 1 and stated.size > 1 {
+      @problems.push(
+        "S!C{row}: the total is {sum}, but it adds money in different units: {stated.join(", ")}"
+      )
+    }
   }
 
   @lines.push(line)
@@ -108,7 +117,7 @@ test "each figure has the unit of the closest section that it's in, and each tot
     + report.totals.map(total => (total.cell, total.unit))
   expect figures.sorted_by(((cell, _)) => (cell.top, cell.left)).map(((_, unit)) => unit)
     == ledger.units
-  expect report.problems() == []
+  expect report.problems() == ledger.problems
 }
 
 // Gives the unit of each of the shipments' figures, or a dash.
