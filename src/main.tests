@@ -711,3 +711,16 @@ test "a total that agrees by adding yen to dollars is reported" with scenarios {
       == (1, "plainrows: S!B6: the total is 1020, but it adds money in different units: 円, ドル\n")
   })
 }
+
+test "a total of 0 over nothing but text with digits is reported" with scenarios {
+  with_tool(() => {
+    picture = "品名 | 数量 | 重量\n鋼材 | 3 | 20※\n銅線 | 4 | 35※\n合計 | 7 | 0"
+    result = run_command("--csv totals", input: export_of(picture))
+    expect result.stdout.lines()[1..] == [
+      "S,A1:C4,合計,label,数量,B4,7,7,,agrees,7,0,B2:B3,",
+      "S,A1:C4,合計,label,重量,C4,0,0,,nothing_to_add,,,,C2:C3",
+    ]
+    expect (result.exit_code, result.stderr)
+      == (1, "plainrows: S!C4: the total is 0, but it leaves out text that has a digit: C2:C3\n")
+  })
+}
