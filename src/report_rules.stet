@@ -71,7 +71,7 @@ spec fn are_totals_for(rows: [TotalRow], places: [Place]) -> Bool {
 
 // A total's figure is never a shipment's value too. It's checked in the unit that it's printed
 // with. If it agrees, it needs a look just when it covers text that has a digit, or adds money in
-// different units.
+// different units. Any other number does, unless it's a 0 with nothing to add and no such text.
 spec fn is_total_for(row: TotalRow, place: Place) -> Bool {
   opaque
   entry = place.entry
@@ -86,6 +86,11 @@ spec fn is_total_for(row: TotalRow, place: Place) -> Bool {
         and if row.status == :agrees {
           row.needs_a_look()
             == (covered.any(cell => is_text_with_digit(cell)) or has_different_money(check.added))
+        } else if row.number is not none {
+          row.needs_a_look()
+            == (row.sum is not none
+              or row.number != "0"
+              or covered.any(cell => is_text_with_digit(cell)))
         }
     } else {
       row.status == :not_a_sum and not place.is_stated_sum()

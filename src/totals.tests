@@ -130,6 +130,27 @@ test "a total that agrees names just the text with a digit that it left out, dow
   ]
 }
 
+test "a total of 0 with nothing to add names just the text with a digit, down or across" {
+  text = each("20※", "（５）", "1万2千", "約10", "007", "4/1", "GBP 70")
+  zero = each("0", "0.00", "0t")
+  report = report_of("""
+    品名 | 4月    | 5月  | 計
+    銅線 | {text} | 未定 | {zero}
+    亜鉛 | 欠航   | -    | {zero}
+    合計 | {zero} | {zero}
+    """)
+  expect report.problems() == [
+    "S!D2: the total is {zero}, but it leaves out text that has a digit: B2",
+    "S!B4: the total is {zero}, but it leaves out text that has a digit: B2",
+  ]
+}
+
+test "a total with nothing to add isn't reported for a figure in another unit, or if it's a dash" {
+  (figure, total) = each(("7kg", "0t"), ("20※", "-"))
+  report = report_of("品名 | 4月\n鋼材 | {figure}\n合計 | {total}")
+  expect report.totals.map(each => each.status) == [:nothing_to_add] and report.problems() == []
+}
+
 type Grade = words | figure | blank
 
 test "a total in 件 is checked unless its column is mostly words and has no figures in 件" (
