@@ -4,8 +4,8 @@
 
 These can give a wrong answer with exit code 0:
 
-- Should 合計 0 over nothing but text such as 20※ be reported? It isn't. It has nothing to add, so it
-  doesn't count as agreeing, and a 0 there has always been in order.
+- Should a 合計 over nothing but 20※ and 35※ be reported under a heading such as 東京, which doesn't say
+  what it holds? That column is taken for labels, so the total has no record and isn't checked.
 - Should 単位:元, or GBP in a 単位 column, give a 金額 its unit? Only a known currency does, so those
   figures have none, and a total may add them to 円 and agree.
 
@@ -178,7 +178,8 @@ Totals:
 - A total with no unit that agrees is still reported, with the units, if it added money in different
   ones, even 円 and 千円. A figure with no unit doesn't count. Money is a known currency, or another
   common one such as 元, ウォン or GBP, with or without 千 or 百万 before it.
-- A total with no figures to add is reported unless it's 0 or isn't a number.
+- A total with no figures to add is reported unless it isn't a number, or is 0. A 0 is still
+  reported, with those cells, if it left out text with a digit in it.
 - A column under a period, such as 4月 or 上旬, holds amounts whatever is in it, unless it's the
   table's first. So does one with only blanks, dashes or words such as 欠航, if it follows amounts
   of its kind, as 大阪 follows 東京, or 消費税 follows 金額.

@@ -149,16 +149,18 @@ fn TotalRow.problem(self) -> Text? {
     result is some(problem) and tells_mismatch(problem, self)
   }
 
-  if @status == :agrees and not @hidden_figures.is_empty() {
+  // A spreadsheet prints 0 as the total of nothing.
+  is_empty_total = @status != :not_a_sum and @sum is none and @number == "0"
+  if @status == :agrees or is_empty_total {
+    if @hidden_figures.is_empty() { return none }
     return "{@sheet}!{@cell}: the total is {@text}, but it leaves out text that has a digit: {list_areas(@hidden_figures)}"
   }
 
   finding = match (@sum, @difference) {
-    _ if @status is :agrees | :not_a_sum => return none
+    _ if @status == :not_a_sum => return none
     (some(sum), some(difference)) => "the sum of {@added} is {sum}, a difference of {difference}"
     (some(sum), none) => "the sum of {@added} is {sum}"
-    // A spreadsheet prints 0 as the total of nothing.
-    (none, _) if @number is none or @number == "0" => return none
+    (none, _) if @number is none => return none
     (none, _) => "there are no figures to add"
   }
 

@@ -145,10 +145,12 @@ spec fn TotalRow.needs_a_look(self) -> Bool {
   @has_doubtful_sum() or (@status == :agrees and @different_money is not none)
 }
 
-// A total with nothing to add is in order only if it's 0 or isn't a number.
+// A total with nothing to add is in order only if it isn't a number, or is 0 and hides no figure.
 spec fn TotalRow.has_doubtful_sum(self) -> Bool {
   if @status == :agrees { return not @hidden_figures.is_empty() }
-  @status != :not_a_sum and (@sum is not none or (@number is some(number) and number != "0"))
+  @status != :not_a_sum
+    and (@sum is not none
+      or (@number is some(number) and (number != "0" or not @hidden_figures.is_empty())))
 }
 
 spec fn is_unit_of(unit: Text?, entry: Entry) -> Bool {
