@@ -62,21 +62,27 @@ const attached_words: [Str] = ["株式会社", "有限会社", "合同会社", "
 // Returns each cell's words, both as a whole and one by one, as 大林建設 is in (株)大林建設
 // 東京支店.
 fn mentioned_names(cells: [Cell]) -> Set<Text> {
-  var texts = Set<Str>(), names = Set<Text>()
+  var seen = Set<Str>(), names = Set<Text>()
   for cell in cells {
-    if cell.is_words() { texts.add(cell.text) }
-  }
-
-  for text in texts {
-    for part in [text] + text.split(' ').list() {
-      var key = key_of(part)
-      names.add(bare_name(key))
-      for word in attached_words { key = key.replace(word, "/") }
-      for name in unicode.split_where(key, c => unicode.is_punctuation_or_symbol(c)) {
-        names.add(name)
-      }
+    if not cell.is_words() or seen.has(cell.text) { continue }
+    seen.add(cell.text)
+    add_names(edit names, cell.key)
+    if cell.text.contains(" ") {
+      for part in cell.text.split(' ') { add_names(edit names, key_of(part)) }
     }
   }
 
   names
+}
+
+fn add_names(edit names: Set<Text>, key: Str) {
+  names.add(bare_name(key))
+  var parted = Text(key)
+  for word in attached_words {
+    if parted.contains(word) { parted = parted.replace(word, "/") }
+  }
+
+  for name in unicode.split_where(parted, c => unicode.is_punctuation_or_symbol(c)) {
+    names.add(name)
+  }
 }

@@ -89,6 +89,21 @@ def shared_sections():
     assert [total["unit"] for total in totals] == ["t", "kg"] * (GROUPS // 2)
 
 
+def customers():
+    """Each customer's section has its own currency, and each subtotal ends as another word does."""
+    rows = [["品名", "金額"]]
+    for group in range(GROUPS):
+        name = f"第{group}{['商会', '建設', '組合', '田中'][group % 4]}"
+        rows += [[f"【{name}】（単位：{'ドル' if group % 2 else '円'}）"]] + [["鋼材", 7]] * 8
+        rows += [[f"{name}（計）" if group % 3 == 0 else f"{name}計", 56]]
+    rows += [["合計", 56 * GROUPS]]
+
+    code, totals, errors = convert(cells_of(rows), "totals")
+    assert code == 1 and errors.count("\n") == 1 and errors.endswith(": 円, ドル\n"), errors[:200]
+    assert [total["unit"] for total in totals] == ["円", "ドル"] * (GROUPS // 2) + [""]
+    assert all(total["status"] == "agrees" for total in totals)
+
+
 def late_shipments():
     rows = [["品名", "数量"], ["鋼材", 5], ["合計", 5]] + [["銅線", 0]] * (5 * GROUPS)
     code, shipments, errors = convert(cells_of(rows), "shipments")
@@ -137,6 +152,7 @@ long_ledger()
 mixed_units()
 lines_for_each_unit()
 shared_sections()
+customers()
 late_shipments()
 weekly_totals()
 many_tables()
