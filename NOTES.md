@@ -8,15 +8,15 @@ These can give a wrong answer with exit code 0:
   what it holds? That column is taken for labels, so the total has no record and isn't checked.
 - Should 単位:元, or GBP in a 単位 column, give a 金額 its unit? Only a known currency does, so those
   figures have none, and a total may add them to 円 and agree.
+- Should a column of totals pass on the currency of what it adds? Under 国内(円) | 輸出(ドル) | 合計, if no
+  line has both, each line's 合計 has no unit, and the figure at their foot adds them and agrees.
 
-These give exit code 1, though the sheet may be right:
+This gives exit code 1, though the sheet may be right:
 
 - Should 山田商事計 be a total if it stands above its group, or two empty rows below it? It's a shipment
   in doubt, or unplaced, and so is any other customer's. The exception, to rule 13, is a label that's
   a total with no group at all, and so still is: 朝日計, which ends as a period does, and 田中計 under
   (株)田中.
-- Should a section's name with an empty row on both sides keep its table going? It ends the table,
-  and the lines below it are unplaced.
 
 ## Rules that always hold
 

@@ -26,9 +26,10 @@ Six shipments come out, and standard error says:
     plainrows: 4月!C9: the total is 790, but the sum of C7:C8 is 780, a difference of 10
 
 The exit code is 0 if all is well, and 1 if the output is complete but has something to look at: a
-total that doesn't match, or that agrees by leaving out text such as `20※`; a shipment that may be a
-total, or is below the final one; or a cell that couldn't be placed. Each of those is a line on
-standard error. It's 2 if the input can't be used, and 3 if output was lost.
+total that doesn't match, that passes only by leaving out text such as `20※`, or that adds money in
+different units; a shipment that may be a total, or is below the final one; or a cell that couldn't
+be placed. Each of those is a line on standard error. It's 2 if the input can't be used, and 3 if
+output was lost.
 
 ## Input
 
@@ -63,8 +64,12 @@ escaped. [NOTES.md](NOTES.md) has the rules by which a sheet is read.
 Units are never converted. A figure in another unit than its total's is `left_out` of the sum, and
 NOTES.md lists the spellings that count as one unit, such as t and トン.
 
-A section may have its own note of units, beside its name or alone on the next line. It governs just
-that section's lines, in every table that the name is merged across.
+A section may have its own note of units: after its name in the same cell, as in `【神戸】（単位：kg）`,
+beside it, or alone on the next line. It governs just that section's lines, in every table that the
+name is merged across.
+
+A customer's subtotal may be labeled `大林建設計`, `鈴木商会 計` or `佐藤物産（計）`, whatever the name ends
+in. Goods such as 置時計 and 基本設計 are shipments.
 
 A total may have a line for each unit or currency, with its label repeated or written only once.
 If the money is on each of those lines, each is checked against the shipments in its own unit. If
@@ -93,6 +98,9 @@ are settled:
 - A total's unlabeled line with a dash or a remark is a shipment in doubt, as `570 | kg | -` is.
 - A ditto mark under a total's label, with a new unit, repeats that label.
 - A 合計 doesn't add a 繰越, so one that includes it is a mismatch.
+- A total with no unit adds quantities in any units, such as tons and kilograms, and isn't reported
+  for it.
+- A section's name with an empty row on both sides ends its table, and the lines below are unplaced.
 - Thousands of 累計 lines, or of tables with wrong totals, are slow.
 
 Each line is one shipment. A form that gives each shipment two lines, under two lines of headings, is
@@ -130,8 +138,10 @@ tested. Given them, this is proved for every input on which the program finishes
 - A total agrees just when it equals the exact sum of what it added, and otherwise the difference
   that's printed is exact. With no numbers there's no sum, not even zero. Joining the cells into
   ranges neither adds one nor drops one.
-- A total that agrees is something to look at just when it covers text that has a digit, so it never
-  does that with exit code 0. Which cells the message names is only tested.
+- A total that agrees is something to look at just when it covers text that has a digit, or adds
+  money in different units, so it never does either with exit code 0. A checked total of 0 with
+  nothing to add is one just when it covers such text. Which units are money, and which cells and
+  units the message names, are only tested.
 - A total never adds a figure that's printed with another unit or currency than its own, and a
   figure is left out for no other reason. One that's merged across different headings counts as
   text. Finding each figure's unit, including which section's note or 単位 column it comes from, and
@@ -156,6 +166,6 @@ Also only tested: finding notes and titles; putting a shipment in doubt; that a 
 same way wherever the sheet states the units; and writing addresses, the JSON and the CSV. The tests
 include generated ledgers whose meaning is known, with empty rows, columns of totals, mixed units,
 and sections that have their own units or are shared by tables side by side. They check that a table
-reads the same with rules or without, and whether or not it touches the one above. On arbitrary
-sheets, they check each row's headings, work each total out again from the printed numbers, and read
-the JSON and the CSV of rows, totals and shipments back.
+reads the same with rules or without, whether or not it touches the one above, and however a
+customer's name ends. On arbitrary sheets, they check each row's headings, work each total out again
+from the printed numbers, and read the JSON and the CSV of rows, totals and shipments back.
