@@ -4,19 +4,20 @@
 
 These can give a wrong answer with exit code 0:
 
-- Should a 合計 over nothing but 20※ and 35※ be reported under a heading such as 東京, which doesn't say
-  what it holds? That column is taken for labels, so the total has no record and isn't checked.
-- Should 単位:元, or GBP in a 単位 column, give a 金額 its unit? Only a known currency does, so those
-  figures have none, and a total may add them to 円 and agree.
-- Should a column of totals pass on the currency of what it adds? Under 国内(円) | 輸出(ドル) | 合計, if no
-  line has both, each line's 合計 has no unit, and the figure at their foot adds them and agrees.
+- Should a name that only happens to fit be an adjustment? Spaces and case are ignored, so PENTAX
+  and `Amount before tax` are taxes. With 品名 blank or missing, the customer うちだ商店 is `included`.
+- Should a tax that agrees be reported if its base left out 20※, or added 円 to ドル? A total is, but
+  a tax is only reported for a mismatch.
+- Should a column of totals be checked across an `included` line? It is, since that counts nothing
+  twice, and rule 3 would otherwise be lost there. It's the one exception to rule 16.
 
-This gives exit code 1, though the sheet may be right:
+These give exit code 1, though the sheet may be right:
 
-- Should 山田商事計 be a total if it stands above its group, or two empty rows below it? It's a shipment
-  in doubt, or unplaced, and so is any other customer's. The exception, to rule 13, is a label that's
-  a total with no group at all, and so still is: 朝日計, which ends as a period does, and 田中計 under
-  (株)田中.
+- Should a 小計 pass over the tax of the group before it? In 小計, 消費税, 銅線, 小計, the second 小計
+  covers that tax, unless it has 税抜 in its label or another total follows the tax.
+- Should a line that's a total by its figures or its layout be an adjustment if its label fits? It
+  stays a total. So does a merged 運賃 that happens to be the sum of the lines above, and a 消費税 in
+  the 単価 column that's under a double rule or follows a total with no label.
 
 ## Rules that always hold
 
@@ -36,8 +37,13 @@ This gives exit code 1, though the sheet may be right:
 11. A figure never takes its unit from the note of a section that it isn't in. A total is in the
     sections of the shipments that it covers.
 12. With exit code 0, no total agrees by leaving out text that has a digit.
-13. Whether a group's subtotal is recognized doesn't depend on how the customer's name ends.
+13. Whether a group's subtotal is recognized doesn't depend on how the customer's name ends, apart
+    from the limit that README.md gives.
 14. With exit code 0, no total agrees by adding money in different units.
+15. Every value of an adjustment comes out once, in `adjustments`, and never as a shipment.
+16. No total or base adds an `included` line.
+17. With exit code 0, every checked tax differs from its rate times its exact base by less than 1 in
+    its last printed place.
 
 ## How a sheet is read
 
@@ -87,8 +93,8 @@ Values:
 - A merged label or unit price is repeated on each of its lines. A merged amount is only on the
   first, so that it's counted once. A value that's merged across different headings, at any level,
   is unplaced.
-- A ditto mark repeats the shipment above, looking past totals and notes. Under a blank, it's
-  unplaced. It may be spaced out or in brackets, as may 未定.
+- A ditto mark repeats the shipment or adjustment above, looking past totals and notes. Under a
+  blank, it's unplaced. It may be spaced out or in brackets, as may 未定.
 - △ and ▲ are minus signs. These stay text, with no number: a dash, 未定, (100), 1万2千, 007, anything
   under a heading such as 伝票No, and a number with over 15 digits on either side of its point.
 - A currency before a number is printed as the sheet spells it, except that ¥ is printed as 円. A minus
@@ -96,7 +102,7 @@ Values:
 - Dates stay as they're written.
 - A unit comes from the cell, or else a 単位 column, or else the heading, or else a note. A note's unit
   only goes to amounts that it suits, and not at all if two would. Numbers aren't scaled by it.
-  A total's own label isn't a unit, even in a 単位 column.
+  The label of a total or an adjustment isn't a unit, even in a 単位 column.
 - Of the notes that suit a column, an inner section's outranks an outer one's, and that the table's,
   even if it has two units and so gives none. A total takes the noted unit that all of its shipments
   share, or else the table's.
@@ -105,8 +111,9 @@ Values:
   heading's name, is one character, or is in katakana. So 税込 isn't one.
 - A 単位 column is for the quantity next to it, on its left or else its right. If it's for none, as
   the first isn't in 金額 | 単位 | 数量 | 単位, a currency in it goes to the 金額 next to it, in the same
-  order. A currency is any spelling of a known unit of money, including ¥ and €. No other unit goes
-  to a 金額, which on such a line has the unit of its heading or a note.
+  order. No other unit goes to a 金額, which on such a line has the unit of its heading or a note.
+- In a note of units or a 単位 column, a currency is any unit of money, such as ¥, €, 元, ポンド, GBP or
+  百万ドル. In a heading or a figure's own cell, those last four aren't known.
 - If a 単位 column is next to neither a quantity nor a 金額, a currency in it goes to the nearest 金額 on
   its left, or else its right, that has no 単位 column of its own. If several such columns have
   currencies, they choose from left to right, and each gets a different 金額.
@@ -188,3 +195,39 @@ Totals:
   of the label and has figures to add, unless it only repeats one of them, as a group's name would.
 - If a column's shipments are mostly words, whatever its heading, a total's figure in 件 there isn't
   checked and has no record, unless the column has figures in 件 or is headed 件数.
+
+Adjustments:
+
+- A line's label is its cell under 品名, 品目, 商品名 or Description. If that's blank or missing, it's
+  any cell left of the line's last figure, or else its only cell. It may be merged or dittoed. Case,
+  spaces, brackets around it, anything bracketed after it, a rate, and a final き, 等 or 額 are ignored.
+- A line that would be a shipment is an adjustment of the first kind that its label fits. Of several
+  cells that fit that kind, the last is the label.
+  - `included` begins with うち or 内消費税, but not うちわ.
+  - `tax` ends in 消費税, Tax or VAT.
+  - `discount` ends in 値引, 割引 or Discount.
+  - `charge` ends in 運賃, 送料, 保険料, 手数料, 梱包費, Freight or Insurance.
+- With nothing but its label, it's a note. A ditto mark under that label still repeats it.
+- An adjustment is never in doubt. Its label is data wherever it stands. Its other cells are classed
+  as a shipment's are, so one in a column of totals is checked across, and not as a tax.
+- Totals cover adjustments as they do shipments, with the printed signs. None covers an `included`
+  line, or an adjustment's label or rate. A cell with other digits too, as 80(10%) has, is covered.
+- A total with 税抜 in its label covers no tax.
+- 消費税計 or 消費税合計 covers only taxes, at whichever level adds up. Another total may cover the lines
+  since it, or go back past it.
+- With no taxes to cover, it's a tax itself. It has none if there are shipments since the last tax,
+  and that tax either has its own label, or was followed by a 合計 with no more totals just above.
+- Any other total that would cover only adjustments also covers what the nearest total above them
+  does, unless all of its money agrees without. If it has no money, its other amounts decide.
+- Straight below an adjustment, a label that ends in 請求額 or 請求金額 is a 合計.
+- Empty rows and notes don't keep one line from being straight below another. Nor are 平均 and 繰越
+  ever the total above an adjustment.
+- A tax is checked if it prints one rate, in its label or other cells, even twice. A percentage
+  under a heading such as 構成比 or 前年比 isn't a rate.
+- Each of its amounts is checked, apart from quantities and unit prices. Under a heading such as 4月,
+  that's a figure on the right of the label, unless it has a known unit that isn't money.
+- The `base` is the sum of the shipments, charges and discounts above it, back to the last total or
+  tax. If those include no shipment, it also has the ones that that total covers, on all of its
+  lines and in earlier parts of the table. It's added up as a total in the tax's unit would be.
+- A tax `agrees` if it differs from the base times the rate by less than 1 in its last printed place.
+  One with no figures in its base, or straight above or below another tax, isn't checked.
