@@ -10,7 +10,7 @@ import ./headings { plain_section_names }
 import ./noted_names { name_in }
 import ./seams
 import ./total_labels { is_certain_total }
-import ./vocabulary { is_only_a_unit, meaning_of, unit_in_heading }
+import ./vocabulary { meaning_of, unit_in_heading }
 
 // The `cells` are in reading order, and include blank ones for the sake of their borders.
 pub data Block { cells: List<Cell>, bridges: List<Bridge> }
@@ -381,7 +381,7 @@ fn Frame.is_caption(self, row: [Cell], next: [Cell]?) -> Bool {
 
 // A unit is a heading instead if it's boxed, or is in a row with other headings or units.
 fn has_corner_unit(row: [Cell]) -> Bool {
-  row.count(cell => is_only_a_unit(cell.text)) == 1
+  row.count(cell => cell.is_lone_unit()) == 1
     and row.all(
       cell => not cell.has_side_rule() and (cell.is_note_of_units() or not cell.is_heading_word())
     )

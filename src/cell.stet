@@ -4,7 +4,9 @@ import ./area { Area }
 import ./content { Content, Figure, is_written }
 import ./export { Borders, ExportedCell }
 import ./text { contains_any, ends_with_any, key_of, starts_with_any, tidy }
-import ./vocabulary { is_amount_in_words, is_only_a_unit, meaning_of, names_period, split_brackets }
+import ./vocabulary {
+  is_amount_in_words, meaning_of, names_period, split_brackets, unit_alone_in_note,
+}
 
 pub type CellFacts {
   pub readonly at: Area,
@@ -74,11 +76,13 @@ const remark_openings: [Str] = [
 
 // Whether it would be a note of units, or half of one, if it stood over a table.
 pub fn CellFacts.is_note_of_units(self) -> Bool {
-  (@is_remark() and contains_any(@key, ["単位", "unit"])) or @key == "単位" or is_only_a_unit(@text)
+  (@is_remark() and contains_any(@key, ["単位", "unit"])) or @key == "単位" or @is_lone_unit()
 }
 
+pub fn CellFacts.is_lone_unit(self) -> Bool { unit_alone_in_note(@text) is not none }
+
 pub fn CellFacts.is_bracketed_unit(self) -> Bool {
-  is_only_a_unit(@text) and split_brackets(@text).0.is_empty()
+  @is_lone_unit() and split_brackets(@text).0.is_empty()
 }
 
 pub fn CellFacts.stands_for_figure(self) -> Bool {

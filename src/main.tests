@@ -724,3 +724,24 @@ test "a total of 0 over nothing but text with digits is reported" with scenarios
       == (1, "plainrows: S!C4: the total is 0, but it leaves out text that has a digit: C2:C3\n")
   })
 }
+
+test "a section's 元 goes to its money, which a total doesn't add to 円 in silence" with scenarios {
+  with_tool(() => {
+    picture = """
+      品名     | 数量 | 金額
+      【国内】 |      | 単位：円
+      鋼材     | 10   | 8,000
+      【上海】 |      | 単位：元
+      銅線     | 5    | 60
+      合計     | 15   | 8,060
+      """
+    result = run_command("--csv shipments", input: export_of(picture))
+    expect result.stdout.lines() == [
+      "sheet,table,title,shipment,row_headings,doubt,品名,数量,金額,金額 unit",
+      "S,A1:C6,,A3:C3,【国内】,,鋼材,10,8000,円",
+      "S,A1:C6,,A5:C5,【上海】,,銅線,5,60,元",
+    ]
+    expect (result.exit_code, result.stderr)
+      == (1, "plainrows: S!C6: the total is 8,060, but it adds money in different units: 円, 元\n")
+  })
+}

@@ -76,6 +76,11 @@ pub fn is_unit_of_money(key: Str) -> Bool {
     or other_currencies.has(currency)
 }
 
+// Takes a unit's key.
+pub fn dimension_in_note(key: Str) -> Dimension? {
+  if is_unit_of_money(key) { :money } else { dimension_of(key) }
+}
+
 const other_currencies: [Str] = [
   "元", "人民元", "ウォン", "ポンド", "バーツ", "香港ドル", "台湾ドル", "豪ドル", "cny", "rmb",
   "krw", "gbp", "thb", "hkd", "twd", "aud", "sgd",

@@ -4,8 +4,11 @@ import ./cell { Cell }
 import ./grid { Column, ColumnUnits, Entry, Line }
 import ./tables { Table }
 import ./text { key_of }
-import ./units { Dimension, LineUnits, Unit, dimension_of, read_unit, unit_key }
-import ./vocabulary { Meaning, is_only_a_unit, meaning_of, split_brackets, unit_in_heading }
+import ./units {
+  Dimension, LineUnits, Unit, dimension_in_note, dimension_of, is_unit_of_money, read_unit,
+  unit_key,
+}
+import ./vocabulary { Meaning, meaning_of, split_brackets, unit_alone_in_note, unit_in_heading }
 
 pub fn find_column_units(edit table: Table) {
   claim if (old table).is_under_headings() { table.is_under_headings() }
@@ -114,7 +117,7 @@ fn unit_beside(line: Line, sources: ColumnUnits) -> Unit? {
   if sources.is_money and not is_currency(unit) { none } else { unit }
 }
 
-fn is_currency(unit: Unit) -> Bool { dimension_of(unit.key) == :money }
+fn is_currency(unit: Unit) -> Bool { is_unit_of_money(unit.key) }
 
 // Takes the index of a 単位 column. A clerk may put a total's label there, to be next to its
 // figure.
@@ -176,10 +179,10 @@ fn is_money(column: Column) -> Bool { column.role == :amount and column.meaning(
 
 // Reads a note such as (千円), or a unit with 単位 in a cell to its left.
 fn lone_unit(note: Cell, notes: [Cell]) -> Unit? {
-  if not is_only_a_unit(note.text) { return none }
+  unit = try unit_alone_in_note(note.text)
   is_marked = note.is_bracketed_unit()
     or notes.any(other => other.at.top == note.at.top and other.key is "単位" | "単位:")
-  if is_marked { read_unit(try unit_in_heading(note.text), note.at) } else { none }
+  if is_marked { read_unit(unit, note.at) } else { none }
 }
 
 // Reads a note such as (単位:トン、千円) or 単位:重量=kg 金額=円, even if it ends a title.
@@ -208,7 +211,7 @@ fn noted_units(note: Cell) -> List<NotedUnit> {
 // is, or is in katakana.
 fn looks_like_unit(word: Str) -> Bool {
   counter = key_of(word.trim_prefix("千").trim_prefix("万"))
-  dimension_of(unit_key(word)) is not none
+  dimension_in_note(unit_key(word)) is not none
     or counter.char_count() == 1
     or counter.char_list().all(c => c is 'ァ'..='ー')
 }
@@ -227,7 +230,7 @@ fn suiting_units(column: Column, noted: [NotedUnit]) -> List<NotedUnit> {
     named
   } else {
     noted.filter(
-      each => each.subject is none and suits(column.meaning(), dimension_of(each.unit.key))
+      each => each.subject is none and suits(column.meaning(), dimension_in_note(each.unit.key))
     )
   }
 }

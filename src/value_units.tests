@@ -145,3 +145,28 @@ test "a currency that's next to no amount goes to one 金額, and no total adds 
   expect found.map(total => (Int(total.cell.left), total.left_out))
     == [expected].filter_map(each => each)
 }
+
+// Each has X where the currency is stated.
+const currency_places: [Str] = [
+  "単位:X\n品名 | 数量 | 金額\n鋼材 | 3 | 7",
+  "単位:トン、X\n品名 | 数量 | 金額\n鋼材 | 3 | 7",
+  " | | (X)\n品名 | 個数 | 金額\n鋼材 | 3 | 7",
+  " | 単位 | X\n品名 | 数量 | 金額\n鋼材 | 3 | 7",
+  "(X) | 数量 | 金額\n鋼材 | 3 | 7",
+  "品名 | 数量 | 金額\n【上海】(X)\n鋼材 | 3 | 7",
+  "品名 | 数量 | 金額\n【上海】 | | (X)\n鋼材 | 3 | 7",
+  "品名 | 数量 | 金額 | 単位\n鋼材 | 3 | 7 | X",
+  "品名 | 単位 | 備考 | 金額\n鋼材 | X | 至急 | 7",
+]
+
+test "any currency in a note or a 単位 column goes to the money, as 円 does" {
+  picture = each(currency_places)
+  currency = each("元", "GBP", "人民元", "千元", "ウォン", "百万ドル")
+  found = units_in(picture.replace("X", currency))
+  expect found == units_in(picture.replace("X", "円")).map(unit => unit.replace("円", currency))
+  expect found[found.size - 1].starts_with(currency)
+}
+
+test "a heading or a figure's own cell names only a known currency" {
+  expect units_in("品名 | 金額(元)\n鋼材 | 7\n銅線 | 60元") == ["none"]
+}

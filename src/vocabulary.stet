@@ -1,5 +1,5 @@
 // What the words in headings mean. Each function takes a cell's key.
-import ./text { ends_with_any }
+import ./text { ends_with_any, key_of }
 import ./units
 
 // A code only looks like a number, and a rate is a number that makes no sense to add up.
@@ -77,9 +77,20 @@ pub const brackets: [(Str, Str)] = [("(", ")"), ("[", "]"), ("【", "】"), ("�
 
 // Returns the unit that a heading states, as in 重量(kg), (単位:kg) or just kg.
 pub fn unit_in_heading(text: Str) -> Str? {
-  (before, inside) = split_brackets(text)
-  unit = (inside else before).trim_prefix("単位").trim_prefix(":").trim()
+  unit = stated_unit(text)
   if units.dimension_of(unit) is not none { unit } else { none }
+}
+
+fn stated_unit(text: Str) -> Str {
+  (before, inside) = split_brackets(text)
+  (inside else before).trim_prefix("単位").trim_prefix(":").trim()
+}
+
+// Returns the unit if that's all that a text says. A note may name any currency, as (元) does.
+pub fn unit_alone_in_note(text: Str) -> Str? {
+  if split_brackets(text) is not ("", _) | (_, none) { return none }
+  unit = stated_unit(text)
+  if units.dimension_in_note(key_of(unit)) is not none { unit } else { none }
 }
 
 pub fn is_only_a_unit(text: Str) -> Bool {
