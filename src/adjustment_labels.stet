@@ -1,0 +1,94 @@
+// Recognizes the words that label a tax, a charge, a discount, or a part of another line.
+import ./amount { Amount }
+import ./cell { Cell }
+import ./text { contains_any, ends_with_any, key_of, starts_with_any }
+import ./vocabulary { brackets }
+
+// An `included` line repeats part of another, so nothing adds it.
+pub type AdjustmentKind = included | tax | discount | charge
+
+const included_openings: [Str] = ["うち", "内消費税"]
+const tax_endings: [Str] = ["消費税", "tax", "vat"]
+const discount_endings: [Str] = ["値引", "割引", "discount"]
+const charge_endings: [Str] = ["運賃", "送料", "保険料", "手数料", "梱包費", "freight", "insurance"]
+
+// Returns the first kind that a label fits.
+pub fn kind_of(cell: Cell) -> AdjustmentKind? {
+  if not cell.is_words() or not may_be_label(cell.key) { return none }
+
+  word = main_word(cell.text)
+  if starts_with_any(word, included_openings) and not word.starts_with("うちわ") {
+    return :included
+  }
+
+  if ends_with_any(word, tax_endings) { return :tax }
+  if ends_with_any(word, discount_endings) { return :discount }
+  if ends_with_any(word, charge_endings) { :charge } else { none }
+}
+
+// This only saves time.
+fn may_be_label(key: Str) -> Bool {
+  contains_any(key, included_openings)
+    or contains_any(key, tax_endings)
+    or contains_any(key, discount_endings)
+    or contains_any(key, charge_endings)
+}
+
+// Returns a label's key without all that's ignored in it.
+fn main_word(text: Str) -> Text {
+  key = key_of(split_rates(text).rest)
+  var word = key[..]
+  while (without_last_brackets(word) else without_final(word)) is some(shorter) { word = shorter }
+  word
+}
+
+fn without_final(word: Str) -> Str? {
+  word.strip_suffix("き") else word.strip_suffix("等") else word.strip_suffix("額")
+}
+
+// Takes off the brackets around a word, or else what's bracketed after it.
+fn without_last_brackets(word: Str) -> Str? {
+  for (opening, closing) in brackets + [("《", "》"), ("〈", "〉"), ("「", "」")] {
+    inner = word.strip_suffix(closing) else continue
+    var depth = 1
+    for at in reverse 0..inner.size {
+      if inner.bytes[at..].starts_with(closing) { depth += 1 }
+      if inner.bytes[at..].starts_with(opening) { depth -= 1 }
+      if depth == 0 {
+        return if at == 0 { inner[opening.size..] } else { inner[..at] }
+      }
+    }
+  }
+
+  none
+}
+
+// The percentages in a text, and all else that it has.
+pub data RatedText { rates: List<Amount>, rest: Text }
+
+const number_bytes = ascii_set("0123456789,.")
+
+// A mark that leads up to a rate goes with it, as in VAT @ 7.5% and 値引 △5%.
+pub fn split_rates(text: Str) -> RatedText {
+  var rates = List<Amount>(), rest = "", unread = text
+  while unread.cut('%') is (before, some(after)) {
+    spaced = before.trim_end()
+    start = (spaced.bytes.find_last_where(byte => not number_bytes.has(byte)) else -1) + 1
+    if amount.read_unsigned(spaced[start..].trim_prefix(",")) is some(rate) {
+      rates.push(rate)
+      rest.add(
+        spaced[..start].trim_end()
+          .trim_suffix("@")
+          .trim_suffix("-")
+          .trim_suffix("△")
+          .trim_suffix("▲")
+      )
+    } else {
+      rest.add("{before}%")
+    }
+
+    unread = after
+  }
+
+  RatedText { rates, rest: rest + unread }
+}

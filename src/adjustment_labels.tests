@@ -1,0 +1,60 @@
+import ./drawing { cells_of, draw }
+
+fn cell_with(text: Str) -> Cell { cells_of(draw(text))[0] }
+
+const words: [(Str, AdjustmentKind)] = [
+  ("うち輸出", :included),
+  ("内消費税", :included),
+  ("消費税", :tax),
+  ("地方消費税", :tax),
+  ("Sales Tax", :tax),
+  ("ｖａｔ", :tax),
+  ("出精値引", :discount),
+  ("割 引", :discount),
+  ("DISCOUNT", :discount),
+  ("海上運賃", :charge),
+  ("送料", :charge),
+  ("保険料", :charge),
+  ("振込手数料", :charge),
+  ("梱包費", :charge),
+  ("Ocean Freight", :charge),
+  ("Insurance", :charge),
+]
+
+const dressings: [Str] = [
+  "X", "（X）", "【 X 】", "《X》", "X（横浜）", "X(横浜(本牧))[4月]", "(X(10%))", "(X)(税込)",
+  "X10%", "X ７．５ ％", "10%X", "X @ 5%", "X △5%", "Xき", "X等", "X額", "X額等（8%）", "X(4月)等",
+]
+
+test "a label has its kind, however it's dressed" {
+  (word, kind) = each(words)
+  expect kind_of(cell_with(each(dressings).replace("X", word))) == kind
+}
+
+test "the first kind that fits wins" {
+  expect kind_of(cell_with(each("うち消費税", "うち運賃", "うち値引"))) == :included
+  expect kind_of(cell_with("うちわ運賃")) == :charge
+  expect kind_of(cell_with("運賃値引")) == :discount
+}
+
+test "other labels have no kind" {
+  text =
+    each("うちわ", "（うちわ）", "鋼材（運賃込）", "鋼材(運賃)", "運賃表", "内訳", "Taxi", "運賃%")
+  expect kind_of(cell_with(text)) is none
+}
+
+test "every percentage in a text is a rate" {
+  (text, rates) = each(
+    ("消費税(軽減8%)", "8"),
+    ("VAT 7.5 %", "7.5"),
+    ("消費税(8%,10%)", "8 10"),
+    ("No.1 10%", "10"),
+    ("VAT 7,5%", ""),
+    ("消費税 %", ""),
+  )
+  expect split_rates(text).rates.map(rate => "{rate}").join(" ") == rates
+}
+
+test "a label may have any text before its ending" (before: Text) {
+  expect kind_of(cell_with("運賃").with_text("{before}品運賃")) is some(:charge | :included)
+}
