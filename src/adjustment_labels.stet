@@ -4,7 +4,7 @@ import ./cell { Cell }
 import ./text { contains_any, ends_with_any, key_of, starts_with_any }
 import ./vocabulary { brackets }
 
-// An `included` line repeats part of another, so nothing adds it.
+// An `included` line repeats part of another, so nothing adds it. The first that fits wins.
 pub type AdjustmentKind = included | tax | discount | charge
 
 const included_openings: [Str] = ["うち", "内消費税"]

@@ -137,11 +137,11 @@ fn verdicts_in(table: Table) -> List<Verdict> {
     verdicts.push(Verdict { cell, class: :note, tables: [table.at] })
   }
 
-  // A label that's merged down over several lines is classed by the first shipment among them.
+  // A label that's merged down over several lines is classed by the first that has values.
   var seen = Set<Area>()
-  for wants_shipments in [true, false] {
+  for wants_values in [true, false] {
     for line in table.lines {
-      if (line.kind is :shipment) != wants_shipments { continue }
+      if line.has_values() != wants_values { continue }
       for entry in line.entries {
         if entry.cell.at.is_tall() {
           if seen.has(entry.cell.at) { continue }
@@ -158,14 +158,25 @@ fn verdicts_in(table: Table) -> List<Verdict> {
 }
 
 pub fn class_of(kind: LineKind, column: Column, entry: Entry) -> Class {
-  // Only a shipment has data, and none of it is in a column of totals.
-  claim if result is :data { kind is :shipment and column.total is none }
+  // Apart from an adjustment's label, only a shipment or an adjustment has data, and none of it is
+  // in a column of totals.
+  claim if result is :data and not is_label(kind, entry) {
+    kind is :shipment | :adjustment(_) and column.total is none
+  }
 
-  // Every other cell of a shipment is data if it has a value and a heading of its own.
-  claim (result is :data) == is_value(kind, column, entry)
+  // Every other cell of those lines is data if it has a value and a heading of its own.
+  claim (result is :data)
+    == (is_value(kind, column, entry)
+      or is_adjustment_value(kind, column, entry)
+      or is_label(kind, entry))
 
   match kind {
     :shipment => class_in_shipment(column, entry)
+    :adjustment(adjustment) => if entry.column == adjustment.column {
+      :data
+    } else {
+      class_in_shipment(column, entry)
+    }
     :total(_) => class_in_total(column, entry)
     :section(_, _) => :heading
     :note => :note
@@ -173,8 +184,19 @@ pub fn class_of(kind: LineKind, column: Column, entry: Entry) -> Class {
 }
 
 pub spec fn is_value(kind: LineKind, column: Column, entry: Entry) -> Bool {
-  kind is :shipment
-    and column.total is none
+  kind is :shipment and has_value(column, entry)
+}
+
+pub spec fn is_adjustment_value(kind: LineKind, column: Column, entry: Entry) -> Bool {
+  kind is :adjustment(_) and not is_label(kind, entry) and has_value(column, entry)
+}
+
+spec fn is_label(kind: LineKind, entry: Entry) -> Bool {
+  kind is :adjustment(adjustment) and entry.column == adjustment.column
+}
+
+spec fn has_value(column: Column, entry: Entry) -> Bool {
+  column.total is none
     and column.role is not :row_heading | :unheaded
     and entry.source.content is not :ditto
     and entry.column == entry.last_column

@@ -90,7 +90,7 @@ fn cover_in_units(edit table: Table) -> List<Run> {
   var history = History(table.unit_columns()), sets = List<Run>()
   for index in 0..table.lines.size {
     line = table.lines[index]
-    if line.kind is :shipment {
+    if line.is_addable() {
       history.add_shipment(index, line, table.columns, units_on(line, table.columns))
     }
 
@@ -144,8 +144,8 @@ fn continue_into_earlier_parts(edit table: Table, earlier: [Table], set: Run) {
 fn point_leading_totals_down(edit lines: List<Line>, sets: [Run]) {
   claim grid.all_same_places(lines, old lines)
 
-  first_shipment = lines.find_where(line => line.kind is :shipment) else return
-  last_shipment = lines.find_last_where(line => line.kind is :shipment) else first_shipment
+  first_shipment = lines.find_where(line => line.is_addable()) else return
+  last_shipment = lines.find_last_where(line => line.is_addable()) else first_shipment
   stated_first = levels_with_amounts(lines[..first_shipment])
   stated_last = levels_with_amounts(lines[last_shipment..])
   leading = lines[..first_shipment]
@@ -166,7 +166,7 @@ fn point_leading_totals_down(edit lines: List<Line>, sets: [Run]) {
 
     // A total with no shipments below repeats one at the foot, unless it's an empty group's 小計.
     is_unused = level == :subtotal and levels_with_amounts(lines[set.start..set.end]).is_empty()
-    if not is_unused and not below[..size].any(line => line.kind is :shipment) { continue }
+    if not is_unused and not below[..size].any(line => line.is_addable()) { continue }
     for index in set.start..set.end {
       lines[index].set_covers([Run { start: set.end, end: set.end + size }])
     }

@@ -1,5 +1,6 @@
 // Arranges a table's body into lines and columns. These needn't be the sheet's own rows and
 // columns, since a form may merge several of those for every cell.
+import ./adjustment_labels { AdjustmentKind, split_rates }
 import ./area { Area, RowNumber }
 import ./cell { Cell, rows_of }
 import ./checks { Term }
@@ -97,8 +98,16 @@ pub data Total {
   continued_columns: List<Int> = [],
 }
 
+// A line that isn't goods. `column` is that of the entry that has its `label`.
+pub data Adjustment { kind: AdjustmentKind, label: Cell, column: Size }
+
 // A section that `starts_run` isn't nested in the section lines just above it.
-pub type LineKind = shipment | total(Total) | section(name: Cell, starts_run: Bool) | note
+pub type LineKind =
+  | shipment
+  | adjustment(Adjustment)
+  | total(Total)
+  | section(name: Cell, starts_run: Bool)
+  | note
 
 // The entries go from left to right, and include cells that are merged down from a line above.
 // `sections` are the headings inside the table that govern the line.
@@ -108,6 +117,8 @@ pub data Line {
   kind: LineKind = :shipment,
   sections: List<Cell> = [],
   doubt: Doubt? = none,
+  // Whether it's only a note because it has nothing but an adjustment's label.
+  is_bare_label: Bool = false,
 }
 
 pub data Grid { columns: List<Column>, lines: List<Line> }
@@ -147,6 +158,20 @@ pub fn Line.total(self) -> read Total? {
   if @kind is :total(total) { total } else { none }
 }
 
+pub fn Line.adjustment(self) -> read Adjustment? {
+  if @kind is :adjustment(adjustment) { adjustment } else { none }
+}
+
+pub fn Line.has_values(self) -> Bool { @kind is :shipment | :adjustment(_) }
+
+// Whether a total above or below it may cover it.
+pub fn Line.is_addable(self) -> Bool { @has_values() and @adjustment()?.kind != :included }
+
+// Whether an entry only says what kind of adjustment its line is, or at what rate.
+pub fn Line.is_label_or_rate(self, entry: Entry) -> Bool {
+  @kind is :adjustment(adjustment) and (entry.column == adjustment.column or entry.is_rate())
+}
+
 pub fn Line.section_name(self) -> Cell? {
   if @kind is :section(name, _) { name } else { none }
 }
@@ -172,6 +197,17 @@ pub fn Line.has_nonzero_figure(self) -> Bool {
 }
 
 pub fn Entry.straddles(self) -> Bool { @last_column > @column }
+
+pub fn Entry.is_percentage(self) -> Bool {
+  @source.figure() is some(figure) and (figure.unit == "%" or @unit?.key == "%")
+}
+
+// Text such as 税率10% is a rate too, but 80(10%) may be hiding an amount.
+fn Entry.is_rate(self) -> Bool {
+  if not @source.is_words() { return @is_percentage() }
+  split = split_rates(@source.text)
+  not split.rates.is_empty() and not split.rest.bytes.any(byte => byte.is_digit())
+}
 
 pub fn Entry.is_in_cases(self) -> Bool { @unit?.key == "件" }
 
@@ -206,7 +242,9 @@ proof fn filter_is_slice(entries: [Entry], start: Int, end: Int, keep: fn(Entry)
 }
 
 // A cell that's merged over several lines is only counted on the first.
-fn Line.counts(self, entry: Entry) -> Bool { entry.cell.at.top == @row }
+fn Line.counts(self, entry: Entry) -> Bool {
+  entry.cell.at.top == @row and not @is_label_or_rate(entry)
+}
 
 // A figure that's merged across columns can't be added to any one of them.
 pub fn Entry.term(self) -> Term {
@@ -222,13 +260,16 @@ pub fn Entry.term(self) -> Term {
   }
 }
 
-// The cells that begin on a line and have any part in these columns, each once.
+// The cells that begin on a line and have any part in these columns, each once. An adjustment's
+// label and rate aren't among them.
 pub spec fn Line.cells_in(self, columns: [Int]) -> [Entry] {
   @entries.filter(entry => @has_cell_in(entry, columns))
 }
 
 spec fn Line.has_cell_in(self, entry: Entry, columns: [Int]) -> Bool {
-  entry.cell.at.top == @row and columns.any(column => entry.column <= column <= entry.last_column)
+  entry.cell.at.top == @row
+    and not @is_label_or_rate(entry)
+    and columns.any(column => entry.column <= column <= entry.last_column)
 }
 
 pub fn Line.terms_in(self, columns: ColumnSet) -> List<Term> {
@@ -256,7 +297,7 @@ pub fn Line.add_terms_in(self, column: Int, edit terms: List<Term>) {
   entries = @entries_in(column, column)
   for at, entry in entries {
     invariant terms
-      == old terms + entries[..at].filter(each => each.cell.at.top == @row).map(each => each.term())
+      == old terms + entries[..at].filter(each => @counts(each)).map(each => each.term())
 
     if @counts(entry) { terms.push(entry.term()) }
   }
@@ -264,7 +305,7 @@ pub fn Line.add_terms_in(self, column: Int, edit terms: List<Term>) {
   proof filter_twice(
     @entries,
     entry => column <= entry.last_column and entry.column <= column,
-    entry => entry.cell.at.top == @row,
+    entry => @counts(entry),
     entry => @has_cell_in(entry, [column]),
   )
 }

@@ -70,7 +70,7 @@ table Wordy | line: Str {
 
 const goods_headings: [Str] = ["品名 | 仕向地 | 数量 | 金額", "品名 | < | 数量 | 金額"]
 
-test "a shipment with no figures comes out under its headings, wherever it stands" {
+test "a line with no figures comes out under its headings, wherever it stands" {
   var lines: List<Text> = ["鋼材 | 釜山 | 10 | 800", "銅線 | 上海 | 25 | 60", "亜鉛 | 釜山 | 7 | 9"]
   at = each(0..3)
   lines.insert(at, each(Wordy.all).line)
@@ -80,8 +80,15 @@ test "a shipment with no figures comes out under its headings, wherever it stand
 
   if at > 0 and each(true, false) { lines.insert(at, "") }
   report = report_of("{each(goods_headings)}\n{lines.join("\n")}")
-  expect report.rows.map(row => row.text) == expected
+  values = report.rows.map(row => (row.cell.top, row.text))
+    + report.adjustments
+      .chunks_by(row => row.line)
+      .flat_map(
+        rows => [(rows[0].cell.top, rows[0].label)] + rows.map(row => (row.cell.top, row.text))
+      )
+  expect values.sorted_by(value => value.0).map(value => value.1) == expected
   expect report.rows.all(row => row.heading_cells is "A1" | "B1" | "A1:B1" | "C1" | "D1")
+  expect report.adjustments.all(row => row.heading is "品名 (2)" | "仕向地" | "数量" | "金額")
 }
 
 test "sections govern their own shipments, whatever they're called and however they're spaced" {

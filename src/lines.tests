@@ -87,10 +87,10 @@ test "a shipment whose amounts are in words isn't taken for headings" {
   expect shipments(report_of("品名 | 数量 | 金額\n見本 | 少量 | 無償\n銅線 | 20 | 5"))
     == ["品名=見本, 数量=少量, 金額=無償", "品名=銅線, 数量=20, 金額=5"]
   gap = each("", "\n")
-  report =
-    report_of("品名 | 数量 | 金額\n鋼材 | 10 | 800\n{gap}保険料 | 一式 | 実費\n銅線 | 20 | 5")
-  expect shipments(report)[1..]
-    == ["品名=保険料, 数量=一式, 金額=実費", "品名=銅線, 数量=20, 金額=5"]
+  picture = "品名 | 数量 | 金額\n鋼材 | 10 | 800\n{gap}保険料 | 一式 | 実費\n銅線 | 20 | 5"
+  expect summary.adjustments(report_of(picture)) == ["charge 保険料: 数量=一式, 金額=実費"]
+  expect shipments(report_of(picture.replace("保険料", "検査料")))[1..]
+    == ["品名=検査料, 数量=一式, 金額=実費", "品名=銅線, 数量=20, 金額=5"]
 }
 
 test "a shipment with no figures after an empty row isn't a note" {

@@ -4,7 +4,7 @@ import json
 import ./report { Report, Row, by_shipment }
 
 // `shipments` has the same values as `rows`, with a column for each heading.
-pub type Part = rows | shipments | totals | notes | unplaced | cells
+pub type Part = rows | shipments | adjustments | totals | notes | unplaced | cells
 
 // Gives one list as CSV, or with none, everything as JSON.
 pub fn render(report: Report, part: Part?) -> Text {
@@ -17,6 +17,7 @@ pub fn to_csv(report: Report, part: Part) -> Text {
   match part {
     :rows => records_csv(report.rows)
     :shipments => shipments_csv(report.rows)
+    :adjustments => records_csv(report.adjustments)
     :totals => records_csv(report.totals)
     :notes => records_csv(report.notes)
     :unplaced => records_csv(report.unplaced)

@@ -3,6 +3,7 @@ part report_rules
 
 import csv
 import json { Json }
+import ./adjustment_labels { AdjustmentKind }
 import ./amount { Amount, prints }
 import ./area { Area, list_areas }
 import ./captions
@@ -11,7 +12,7 @@ import ./checks { Check, Term, has_different_money, is_check_of }
 import ./classes { Reading, Verdict, is_value }
 import ./content { is_written }
 import ./export { Sheet }
-import ./grid { Column, Entry, Evidence, Line }
+import ./grid { Adjustment, Column, Entry, Evidence, Line }
 import ./group_totals
 import ./tables { Table }
 import ./totals { CheckedTotal, covered_cells, is_stated_sum, terms_of }
@@ -36,6 +37,26 @@ pub data Row {
 }
 
 pub type Status = agrees | mismatch | unreadable | nothing_to_add | not_a_sum
+
+// One value of an adjustment, other than its label. The last four are only for a checked tax.
+pub data AdjustmentRow {
+  sheet: Text,
+  table: Area,
+  line: Area,
+  row_headings: Text,
+  kind: AdjustmentKind,
+  label: Text,
+  heading: Text,
+  cell: Area,
+  source: Area,
+  text: Text,
+  number: Text?,
+  unit: Text?,
+  rate: Text? = none,
+  base: Text? = none,
+  base_cells: Text? = none,
+  status: Status? = none,
+}
 
 // One figure of a total. `difference` is `number` less `sum`, and `added` lists the cells in the
 // sum.
@@ -68,6 +89,7 @@ pub data Classified { sheet: Text, cell: Area, class: Text, text: Text }
 
 pub data Report {
   rows: List<Row> = [],
+  adjustments: List<AdjustmentRow> = [],
   totals: List<TotalRow> = [],
   notes: List<Note> = [],
   unplaced: List<Unplaced> = [],
@@ -79,6 +101,8 @@ pub Report is Json
 // Every record of a list has the same fields, as a database expects.
 pub Row is Json { writes_null = true }
 
+pub AdjustmentRow is Json { writes_null = true }
+
 pub TotalRow is Json {
   writes_null = true
   skip hidden_figures, different_money
@@ -87,6 +111,7 @@ pub TotalRow is Json {
 pub Unplaced is Json { writes_null = true }
 
 pub Row is csv.Csv
+pub AdjustmentRow is csv.Csv
 pub TotalRow is csv.Csv { skip hidden_figures, different_money }
 pub Note is csv.Csv
 pub Unplaced is csv.Csv
@@ -226,6 +251,7 @@ fn Report.add_table(edit self, sheet: Str, table: Table, earlier: [Table]) {
     )
 
     @rows.append(source.rows_in(line))
+    @adjustments.append(source.adjustments_in(line))
     @totals.append(source.totals_in(line))
   }
 }
@@ -273,6 +299,7 @@ fn Source.rows_in(self, line: Line) -> List<Row> {
 
   claim are_rows_for(result, line.entries.map(each => @place(line, each)))
 
+  if line.kind is not :shipment { return [] }
   var rows = List<Row>(), labels = line.sections
   for entry in line.entries {
     column = @table.columns[entry.column]
@@ -314,6 +341,52 @@ fn Source.row(self, line: Line, entry: Entry, take row_headings: Text) -> Row {
     unit: unit?.text,
     unit_cell: unit?.at,
     doubt: line.doubt.map(doubt => Text(doubt.message)),
+  }
+}
+
+fn Source.adjustments_in(self, line: Line) -> List<AdjustmentRow> {
+  adjustment = line.adjustment() else return []
+  var rows = List<AdjustmentRow>()
+  row_headings = @row_headings(line)
+  for entry in line.entries {
+    class = classes.class_of(line.kind, @table.columns[entry.column], entry)
+    if class == :data and entry.column != adjustment.column {
+      rows.push(@adjustment_row(line, adjustment, entry, row_headings))
+    }
+  }
+
+  rows
+}
+
+// Gives what a shipment's first value would have on this line.
+fn Source.row_headings(self, line: Line) -> Text {
+  labels = line.entries.filter(
+    entry => classes.class_of(:shipment, @table.columns[entry.column], entry) == :heading
+  )
+  path_of(line.sections + labels.map(entry => entry.source))
+}
+
+fn Source.adjustment_row(
+  self,
+  line: Line,
+  adjustment: Adjustment,
+  entry: Entry,
+  row_headings: Str,
+) -> AdjustmentRow {
+  row = @row(line, entry, row_headings)
+  AdjustmentRow {
+    sheet: row.sheet,
+    table: row.table,
+    line: row.shipment,
+    row_headings: row.row_headings,
+    kind: adjustment.kind,
+    label: adjustment.label.text,
+    heading: row.heading,
+    cell: row.cell,
+    source: row.source,
+    text: row.text,
+    number: row.number,
+    unit: row.unit,
   }
 }
 

@@ -1,4 +1,5 @@
-// Works out which shipments a total covers, from what has come before it in the table.
+// Works out which shipments a total covers, from what has come before it in the table. Here an
+// adjustment counts as a shipment, unless it's `included`.
 import ./amount { Amount }
 import ./area { Area }
 import ./grid { Column, Entry, Line, Run }
@@ -71,6 +72,7 @@ pub fn History.add_shipment(
       }
     } else if column.role == :amount
         and not entry.straddles()
+        and not line.is_label_or_rate(entry)
         and entry.source.figure() is some(figure) {
       @add_figure(:all_in(entry.column), index, figure.amount)
       @add_figure(:in_unit(entry.column, entry.unit?.key), index, figure.amount)

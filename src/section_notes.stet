@@ -84,7 +84,8 @@ fn notes_by_section(table: Table, shared: SectionNotes) -> SectionNotes {
 // A last section that has no shipments was classed as a note, but its unit still isn't the table's.
 fn section_names(table: Table, captions: [Cell]) -> List<Cell> {
   names = table.lines.filter_map(line => line.section_name())
-  last_row = table.lines.last_where(line => line.kind is :shipment)?.row else return names
+  last_row =
+    table.lines.last_where(line => line.has_values() or line.is_bare_label)?.row else return names
   var empty = List<Cell>(), bottom = table.at.bottom
   is_ruled = table.headings.any(cell => cell.has_side_rule())
   for note in captions {
@@ -129,6 +130,8 @@ fn names_empty_section(note: Cell, table: Table, is_inside: Bool, has_sections: 
 fn has_names_at_left(table: Table) -> Bool {
   table.lines.any(line => {
     first = line.entries.first()?.cell else return false
-    line.kind is :shipment and first.is_words() and first.at.left == table.at.left
+    (line.has_values() or line.is_bare_label)
+      and first.is_words()
+      and first.at.left == table.at.left
   })
 }

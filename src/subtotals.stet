@@ -1,7 +1,8 @@
-// Picks out the totals among a table's lines. Ditto marks are resolved in the same pass, since a
-// mark looks past a total, and a total's sum depends on the marks above it.
+// Picks out the totals and adjustments among a table's lines. Ditto marks are resolved in the same
+// pass, since a mark looks past a total, and a total's sum depends on the marks above it.
+import ./adjustments
 import ./dittos
-import ./grid { Column, Doubt, Entry, Evidence, Line, Total }
+import ./grid { Adjustment, Column, Doubt, Entry, Evidence, Line, Total }
 import ./scopes { History }
 import ./total_labels { Level, TotalLabel, bare_name, total_label }
 import ./total_lines { TotalLines, as_further_line }
@@ -11,11 +12,18 @@ import ./total_lines { TotalLines, as_further_line }
 pub fn find_totals(edit lines: List<Line>, columns: [Column], knows_units: Bool = false) {
   claim grid.all_same_places(lines, old lines)
 
-  var reader = Reader { columns, knows_units, history: History() }
+  var reader = Reader {
+    columns,
+    goods: adjustments.goods_columns(columns),
+    knows_units,
+    history: History(),
+  }
+
   for index, edit line in lines {
-    if line.kind is :section(_, _) | :note { continue }
+    if line.kind is :section(_, _) | :note and not line.is_bare_label { continue }
     line.kind = :shipment
     line.doubt = none
+    line.is_bare_label = false
     reader.read(index, edit line)
   }
 }
@@ -35,8 +43,10 @@ pub fn may_have_further_lines(lines: [Line], columns: [Column]) -> Bool {
 
 type Reader {
   columns: [Column],
+  goods: List<Int>,
   knows_units: Bool,
   history: History,
+  // The latest shipment or adjustment.
   last_shipment: List<Entry> = [],
   // The line just above, if it's a total.
   total_above: Line? = none,
@@ -65,6 +75,8 @@ fn Reader.read(edit self, index: Size, edit line: Line) {
 
   match judgment {
     :total(evidence) => @add_total(index, edit line, labeled, evidence)
+    :shipment(_) if adjustments.read_adjustment(line, @goods) is some(adjustment) =>
+      @add_adjustment(index, edit line, adjustment)
     :shipment(doubt) => {
       @is_under_total = @is_under_total and @may_continue_total(line)
       line.doubt = doubt else (if @is_under_total { :under_total } else { none })
@@ -73,6 +85,25 @@ fn Reader.read(edit self, index: Size, edit line: Line) {
       @total_above = none
     }
   }
+}
+
+fn Reader.add_adjustment(edit self, index: Size, edit line: Line, adjustment: Adjustment) {
+  claim grid.same_places(line, old line)
+
+  if line.entries is [label] {
+    // A ditto mark under the label repeats it, while those in other columns look past the note.
+    @last_shipment.retain(entry => entry.column != label.column)
+    @last_shipment.push(label)
+    line.kind = :note
+    line.is_bare_label = true
+    return
+  }
+
+  line.kind = :adjustment(adjustment)
+  if line.is_addable() { @history.add_shipment(index, line, @columns) }
+  @is_under_total = false
+  @last_shipment = line.entries
+  @total_above = none
 }
 
 type Judgment = total(Evidence) | shipment(Doubt?)

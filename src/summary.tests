@@ -11,6 +11,14 @@ pub fn shipments(report: Report) -> List<Text> {
   })
 }
 
+// Gives a line for each adjustment, with its kind, its label and its other values.
+pub fn adjustments(report: Report) -> List<Text> {
+  report.adjustments.chunks_by(row => row.line).map(rows => {
+    values = rows.map(row => "{row.heading}={row.number else row.text}")
+    "{rows[0].kind} {rows[0].label}: {values.join(", ")}"
+  })
+}
+
 pub fn cells_classed(report: Report, class: Str) -> Text {
   report.cells.filter(cell => cell.class == class).map(cell => "{cell.cell}").join(" ")
 }

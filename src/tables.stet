@@ -117,7 +117,7 @@ fn Table.is_wordy_without_cases(self, index: Int) -> Bool {
   var words = 0, figures = 0
   for line in @lines {
     entry = line.entry_in(index) else continue
-    if line.kind is not :shipment { continue }
+    if not line.has_values() { continue }
     if entry.is_in_cases() { return false }
     if entry.source.is_figure() { figures += 1 }
     if entry.source.content is :words | :date { words += 1 }

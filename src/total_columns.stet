@@ -9,7 +9,7 @@ import ./vocabulary { is_derived_rate, is_only_a_unit }
 pub fn find_total_columns(edit columns: List<Column>, lines: [Line]) {
   claim grid.same_headings(columns, old columns)
 
-  shipments = lines.filter(line => line.kind is :shipment)
+  shipments = lines.filter(line => line.has_values())
   marks = columns.map(column => mark_of(column))
   for index, mark in marks {
     if mark is some(found) and columns[index].role == :amount {
@@ -163,7 +163,7 @@ pub fn best_fit(
       if misses >= fewest { break }
       total = line.entry_in(column) else continue
       figure = total.source.figure() else continue
-      if line.kind is :shipment and contradicts(check(line, total, choice), figure) { misses += 1 }
+      if line.has_values() and contradicts(check(line, total, choice), figure) { misses += 1 }
     }
 
     if misses < fewest {
@@ -193,7 +193,10 @@ fn count_adding_up(index: Size, covers: ColumnSet, shipments: [Line]) -> Int {
 
 fn check_as_written(line: Line, stated: Entry, covers: ColumnSet) -> Check {
   total = Term { ..as_written(stated), content: stated.source.content }
-  checks.check(total, covers.filter_map(column => as_written(try line.entry_in(column))))
+  checks.check(total, covers.filter_map(column => {
+    entry = try line.entry_in(column)
+    if line.is_label_or_rate(entry) { none } else { as_written(entry) }
+  }))
 }
 
 // Recognizing a total goes by the text of the cells alone.

@@ -1,5 +1,6 @@
 // A total may take several consecutive lines, with a different unit on each. Its label is either
 // repeated or left blank.
+import ./adjustment_labels
 import ./dittos
 import ./grid { Column, Entry, Line, LineKind, Run, Total }
 import ./units { LineUnits, Unit, differ }
@@ -102,5 +103,6 @@ fn is_figure_or_unit(entry: Entry, column: Column) -> Bool {
   column.units.is_unit_column
     and entry.source.is_words()
     and not entry.source.is_remark()
+    and adjustment_labels.kind_of(entry.source) is none
     and not entry.straddles()
 }

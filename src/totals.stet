@@ -21,16 +21,15 @@ pub fn check_entry(table: Table, earlier: [Table], line: Line, entry: Entry) -> 
     is_check_of(check, entry.term(), terms_of(covered_cells(table, earlier, line, entry)))
   }
 
-  // A total never adds a line of totals, and one across a line never adds a column of them.
+  // A total never adds a line of totals or an included line, and one across a line never adds a
+  // column of totals.
   claim if result?.check is some(check) and line.kind is :total(_) {
     every term in check.added {
       is_shipped(term, table) or earlier.any(part => is_shipped(term, part))
     }
   }
 
-  claim if result?.check is some(check)
-      and line.kind is :shipment
-      and table.covers_no_total_column() {
+  claim if result?.check is some(check) and line.has_values() and table.covers_no_total_column() {
     every term in check.added {
       line.entries.any(
         cell => cell.term() == term and table.columns.get(cell.column)?.total is none
@@ -59,7 +58,7 @@ pub fn check_entry(table: Table, earlier: [Table], line: Line, entry: Entry) -> 
       if column.holds_labels() and not is_sum_of_labels(entry, try checked.check) { return none }
       checked
     }
-    :shipment => {
+    :shipment | :adjustment(_) => {
       total = try column.total
       var checked = CheckedTotal { label: total.label, evidence: total.evidence }
       if column.role == :amount {
@@ -82,7 +81,7 @@ pub spec fn is_stated_sum(table: Table, line: Line, entry: Entry) -> Bool {
     :total(total) => total.level != :figure
       and total.label?.at != entry.source.at
       and not (column.has_tallies and entry.unit?.key == "件")
-    :shipment => column.total is not none
+    :shipment | :adjustment(_) => column.total is not none
     :section(_, _) | :note => false
   }
 }
@@ -98,8 +97,13 @@ pub spec fn covered_cells(table: Table, earlier: [Table], line: Line, entry: Ent
   cells_of_parts(table, earlier_parts(table, earlier, total.level), entry.column, share) + own
 }
 
+// A shipment, a tax, a discount or a charge.
+spec fn is_counted(line: Line) -> Bool {
+  line.kind is :shipment or (line.kind is :adjustment(adjustment) and adjustment.kind != :included)
+}
+
 spec fn is_shipped(term: Term, table: Table) -> Bool {
-  table.lines.any(line => line.kind is :shipment and line.entries.any(cell => cell.term() == term))
+  table.lines.any(line => is_counted(line) and line.entries.any(cell => cell.term() == term))
 }
 
 // A column such as 東京 is taken for labels if it's mostly words, but its figures may have a total.
@@ -182,7 +186,7 @@ pub fn noted_unit_of(table: Table, earlier: [Table], line: Line, column: Int) ->
 fn noted_units_on(lines: [Line], table: Table, column: Int, share: Share?) -> List<Unit?> {
   var noted = List<Unit?>()
   for line in lines {
-    if line.kind is :shipment and share?.has_line(line, table.columns) != false {
+    if line.is_addable() and share?.has_line(line, table.columns) != false {
       noted.push(value_units.noted_unit(line, table.columns[column].units))
     }
   }
@@ -270,7 +274,7 @@ spec fn is_in_runs(index: Int, runs: [Run]) -> Bool {
 }
 
 spec fn shipped_cells(table: Table, line: Line, column: Int, share: Share?) -> [Entry] {
-  if line.kind is not :shipment { return [] }
+  if not is_counted(line) { return [] }
   if share is some(own) and not own.has_line(line, table.columns) { return [] }
   line.cells_in([column])
 }
@@ -315,6 +319,6 @@ fn terms_down(table: Table, runs: Runs, column: Int, share: Share?) -> List<Term
 fn add_terms(edit terms: List<Term>, table: Table, line: Line, column: Int, share: Share?) {
   claim terms == old terms + terms_of(shipped_cells(table, line, column, share))
 
-  if line.kind is not :shipment or share?.has_line(line, table.columns) == false { return }
+  if not line.is_addable() or share?.has_line(line, table.columns) == false { return }
   line.add_terms_in(column, edit terms)
 }

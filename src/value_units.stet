@@ -119,11 +119,16 @@ fn unit_beside(line: Line, sources: ColumnUnits) -> Unit? {
 
 fn is_currency(unit: Unit) -> Bool { is_unit_of_money(unit.key) }
 
-// Takes the index of a 単位 column. A clerk may put a total's label there, to be next to its
-// figure.
+// Takes the index of a 単位 column. A clerk may put the label of a total or an adjustment there, to
+// be next to its figure.
 fn unit_in_line(line: Line, column: Int) -> Unit? {
   cell = try line.entry_in(column)?.source
-  if not cell.is_words() or cell.at == line.total()?.label?.at { return none }
+  if not cell.is_words()
+      or cell.at == line.total()?.label?.at
+      or column == line.adjustment()?.column {
+    return none
+  }
+
   read_unit(cell.text, cell.at)
 }
 
