@@ -82,13 +82,17 @@ pub table Doubt     | message: Str {
   below_final_total | "it's below the final total"
 }
 
-// A total is the sum of the shipments in the runs that it `covers`. `name` is the group that its
-// label names, if there is one.
+// Which of the shipments, taxes, discounts and charges in its runs a total covers.
+pub type Selection = everything | no_tax
+
+// A total is the sum of the selected lines in the runs that it `covers`. `name` is the group that
+// its label names, if there is one.
 pub data Total {
   label: Cell?,
   name: Text?,
   level: Level,
   evidence: Evidence,
+  selection: Selection,
   // Whether it's only known to be a total as a further line of the one above, in another unit.
   is_further_line: Bool = false,
   covers: Runs = [],
@@ -164,8 +168,15 @@ pub fn Line.adjustment(self) -> read Adjustment? {
 
 pub fn Line.has_values(self) -> Bool { @kind is :shipment | :adjustment(_) }
 
+pub fn Line.is_tax(self) -> Bool { @adjustment()?.kind == :tax }
+
 // Whether a total above or below it may cover it.
-pub fn Line.is_addable(self) -> Bool { @has_values() and @adjustment()?.kind != :included }
+pub fn Line.is_addable(self, selection: Selection = :everything) -> Bool {
+  @has_values() and @adjustment()?.kind != :included and match selection {
+    :everything => true
+    :no_tax => not @is_tax()
+  }
+}
 
 // Whether an entry only says what kind of adjustment its line is, or at what rate.
 pub fn Line.is_label_or_rate(self, entry: Entry) -> Bool {

@@ -2,7 +2,7 @@
 // adjustment counts as a shipment, unless it's `included`.
 import ./amount { Amount }
 import ./area { Area }
-import ./grid { Column, Entry, Line, Run }
+import ./grid { Column, Entry, Line, Run, Selection, Total }
 import ./noted_names { name_in }
 import ./shares { Share }
 import ./total_labels { Level, Rank, bare_name }
@@ -10,7 +10,7 @@ import ./units { LineUnits, Unit, unit_key }
 import ./value_units { noted_unit, noted_unit_of_total, unit_of }
 
 // `rank` is what the total counts as for the totals that follow it.
-pub data Scope { runs: List<Run>, rank: Rank }
+data Scope { runs: List<Run>, rank: Rank, selection: Selection }
 
 // One above the highest rank, so that no total ends it.
 const whole_table = 5
@@ -35,11 +35,21 @@ pub type History {
   kinds: Map<LineUnits, Int> = Map(),
   // The sum so far, at each line that has one of the figures.
   sums: Map<Figures, List<PartialSum>> = Map(),
+  // The same for the taxes alone.
+  tax_sums: Map<Figures, List<PartialSum>> = Map(),
+  // The indexes of the lines that are goods, of those that are adjustments, and of the taxes.
+  goods: List<Size> = [],
+  adjustments: List<Size> = [],
+  taxes: List<Size> = [],
+  totals: List<EarlierTotal> = [],
   // Where the shipments' noted unit changes, in each column that a section's note suits.
   changes: Map<Int, List<NotedChange>> = Map(),
   // The sheet's row of the latest shipment.
   last_row: Int = 0,
 }
+
+// `end` is the index of the line after it.
+data EarlierTotal { end: Size, scope: Scope }
 
 // `start` is the index of the line after the last shipment that had another unit.
 data NotedChange { start: Size, unit: Unit? }
@@ -74,10 +84,10 @@ pub fn History.add_shipment(
         and not entry.straddles()
         and not line.is_label_or_rate(entry)
         and entry.source.figure() is some(figure) {
-      @add_figure(:all_in(entry.column), index, figure.amount)
-      @add_figure(:in_unit(entry.column, entry.unit?.key), index, figure.amount)
+      @add_figure(:all_in(entry.column), index, line, figure.amount)
+      @add_figure(:in_unit(entry.column, entry.unit?.key), index, line, figure.amount)
       if kind is some(number) {
-        @add_figure(:of_kind(entry.column, number), index, figure.amount)
+        @add_figure(:of_kind(entry.column, number), index, line, figure.amount)
       }
     }
   }
@@ -99,6 +109,8 @@ pub fn History.add_shipment(
     }
   }
 
+  if line.kind is :shipment { @goods.push(index) } else { @adjustments.push(index) }
+  if line.is_tax() { @taxes.push(index) }
   @add_noted_units(line, columns)
   @end = index + 1
   @last_row = line.row
@@ -140,8 +152,15 @@ pub fn History.likely_noted_units(self, first: Line, columns: [Column]) -> List<
   })
 }
 
-fn History.add_figure(edit self, take figures: Figures, index: Size, amount: Amount) {
-  edit sums = @sums.get_or_insert(figures, [])
+fn History.add_figure(edit self, take figures: Figures, index: Size, line: Line, amount: Amount) {
+  if line.is_tax() {
+    add_to(edit @tax_sums.get_or_insert(figures, []), index, amount)
+  }
+
+  add_to(edit @sums.get_or_insert(figures, []), index, amount)
+}
+
+fn add_to(edit sums: List<PartialSum>, index: Size, amount: Amount) {
   before = sums.last() else PartialSum {}
   sums.push(PartialSum {
     line: index,
@@ -159,15 +178,23 @@ pub fn History.add_totals(
   groups: [[Line]],
   columns: [Column],
 ) -> List<List<Run>> {
-  level = groups[0][0].total()?.level else panic("the lines are totals")
+  Total { level, selection, .. } = groups[0][0].total() else panic("the lines are totals")
   var covers = List<List<Run>>(), rank: Rank = level.rank
   for lines in groups {
-    scope = @scope_of(lines, columns, level, @group_name(lines[0], columns))
-    rank = max(rank, scope?.rank else level.rank)
+    scope = @scope_of(lines, columns, level, selection)
+      else Scope { runs: [], rank: level.rank, selection }
+    rank = max(rank, scope.rank)
     for line in lines {
       // A form keeps a line of its 小計 for a unit that had no shipments, and puts a dash there.
       is_unused = level == :subtotal and not covers.is_empty() and amounts_on(line).is_empty()
-      covers.push(if is_unused { [] } else { scope?.runs else [] })
+      covers.push(if is_unused { [] } else { scope.runs })
+    }
+
+    if level != :figure {
+      @totals.push(EarlierTotal {
+        end,
+        scope: Scope { ..scope, rank: if level == :running { 1 } else { rank } },
+      })
     }
   }
 
@@ -181,14 +208,109 @@ pub fn History.add_totals(
 
 pub fn History.has_name(self, name: Str) -> Bool { @runs_by_name.has(name) }
 
-fn History.scope_of(self, lines: [Line], columns: [Column], level: Level, name: Str?) -> Scope? {
+fn History.scope_of(
+  self,
+  lines: [Line],
+  columns: [Column],
+  level: Level,
+  selection: Selection,
+) -> Scope? {
   nonzero = lines.filter(line => line.has_nonzero_figure())
 
   // A form keeps its 小計 for a group with no shipments, which isn't a total of the groups above.
   if nonzero.is_empty() and level == :subtotal and @is_after_total { return none }
 
   // A 0 for a unit that had no shipments says nothing about how much the other lines cover.
-  @best(if nonzero.is_empty() { lines } else { nonzero }, columns, @candidates(level, name))
+  telling: [Line] = if nonzero.is_empty() { lines } else { nonzero }
+  scopes = @candidates(level, @group_name(lines[0], columns), selection).map(scope => {
+    if not @has_only_adjustments(scope) or @money_agrees(telling, columns, scope) { return scope }
+    @with_total_above(scope, level)
+  })
+
+  @best(telling, columns, scopes)
+}
+
+// Tries a line as a plain 計, at each level.
+pub fn History.plain_fits(self, line: Line, columns: [Column], selection: Selection) -> List<Fit> {
+  @candidates(:plain, none, selection).map(scope => {
+    if not @has_only_adjustments(scope) or @money_agrees([copy line], columns, scope) {
+      return @fit(line, columns, scope)
+    }
+
+    @fit(line, columns, @with_total_above(scope, :plain))
+  })
+}
+
+fn History.has_only_adjustments(self, scope: Scope) -> Bool {
+  not @adjustments.is_empty() and scope.runs.all(run => among(@goods, run).is_empty())
+}
+
+// Returns those of some lines' indexes that are in a run.
+fn among(indexes: [Size], run: Run) -> [Size] {
+  rest = indexes[indexes.partition_point(index => index < run.start)..]
+  rest[..rest.partition_point(index => index < run.end)]
+}
+
+// A total with no 金額 goes by its columns such as 4月, or else by its quantities.
+fn History.money_agrees(self, lines: [Line], columns: [Column], scope: Scope) -> Bool {
+  var money = List<Bool>(), unknown = List<Bool>(), quantities = List<Bool>()
+  for line in lines {
+    for entry in line.entries {
+      figure = entry.source.figure() else continue
+      if columns[entry.column].role != :amount { continue }
+
+      agrees = @sum_for(entry, line, columns, scope).units == figure.amount.units
+      match columns[entry.column].meaning() {
+        some(:money) => money.push(agrees)
+        none => unknown.push(agrees)
+        else => quantities.push(agrees)
+      }
+    }
+  }
+
+  deciding = [money, unknown, quantities].first_where(each => not each.is_empty()) else return false
+  deciding.all(agrees => agrees)
+}
+
+// Widens a scope of only adjustments by what the total above the first of them covers. A plain 計
+// then counts as that total's level.
+fn History.with_total_above(self, scope: Scope, level: Level) -> Scope {
+  own = scope.runs[0]
+  first = among(@adjustments, own)[0]
+  above =
+    @totals.get(@totals.partition_point(total => total.end <= first) - 1)?.scope else return scope
+  var runs = if above.selection == :no_tax { @without_taxes(above.runs) } else { copy above.runs }
+  if edit runs.last() is some(last) and @is_empty(Run { start: last.end, end: own.start }) {
+    last.end = own.end
+  } else {
+    runs.push(own)
+  }
+
+  runs.extend(scope.runs[1..])
+  Scope {
+    ..scope,
+    runs,
+    rank: if level == :plain { max(scope.rank, above.rank) } else { scope.rank },
+  }
+}
+
+fn History.is_empty(self, run: Run) -> Bool {
+  among(@goods, run).is_empty() and among(@adjustments, run).is_empty()
+}
+
+fn History.without_taxes(self, runs: [Run]) -> List<Run> {
+  var parts = List<Run>()
+  for run in runs {
+    var start = run.start
+    for tax in among(@taxes, run) {
+      parts.push(Run { start, end: tax })
+      start = tax + 1
+    }
+
+    parts.push(Run { start, end: run.end })
+  }
+
+  parts.filter(part => not @is_empty(part))
 }
 
 fn amounts_on(line: Line) -> List<Amount> {
@@ -213,7 +335,7 @@ fn History.known_name(self, name: Str) -> Text? {
 
 // Returns what a total here could cover, with the likeliest first. Only a label that leaves the
 // question open has more than one, so that arithmetic can't explain away a wrong total.
-pub fn History.candidates(self, level: Level, name: Str?) -> List<Scope> {
+fn History.candidates(self, level: Level, name: Str?, selection: Selection) -> List<Scope> {
   lowest = if level == :running { whole_table } else { level.rank }
   var plain = List<Scope>(), named = List<Scope>()
   runs = name.map(each => @runs_by_name.get(each) else []) else []
@@ -223,19 +345,19 @@ pub fn History.candidates(self, level: Level, name: Str?) -> List<Scope> {
     if start >= @end or (rank > lowest and start == @starts[rank - 1]) { continue }
 
     if plain.is_empty() or (level == :plain and name is none) {
-      plain.push(Scope { runs: [Run { start, end: @end }], rank: min(rank, 4) })
+      plain.push(Scope { runs: [Run { start, end: @end }], rank: min(rank, 4), selection })
     }
 
     since = runs[runs.partition_point(run => run.end <= start)..]
     if not since.is_empty() and (named.is_empty() or level == :plain) {
       clipped = since.map(run => Run { start: max(run.start, start), end: run.end })
-      named.push(Scope { runs: clipped, rank: max(level.rank, min(rank, 2)) })
+      named.push(Scope { runs: clipped, rank: max(level.rank, min(rank, 2)), selection })
     }
   }
 
   // One total that was missed mustn't hide all those after it.
   if level == :plain and @starts[1] < @after_doubt < @end {
-    plain.insert(1, Scope { runs: [Run { start: @after_doubt, end: @end }], rank: 1 })
+    plain.insert(1, Scope { runs: [Run { start: @after_doubt, end: @end }], rank: 1, selection })
   }
 
   named + plain
@@ -245,35 +367,46 @@ pub fn History.candidates(self, level: Level, name: Str?) -> List<Scope> {
 // agree, but it isn't `convincing`.
 pub data Fit { stated: Int = 0, agreeing: Int = 0, convincing: Int = 0 }
 
-pub fn History.fit(self, line: Line, columns: [Column], scope: Scope) -> Fit {
+fn History.fit(self, line: Line, columns: [Column], scope: Scope) -> Fit {
   var fit = Fit {}
   for entry in line.entries {
     figure = entry.source.figure() else continue
     if columns[entry.column].role != :amount { continue }
 
-    var units: i128 = 0, figures = 0, nonzero = 0
-    for added in @figures_added_by(
-      @in_scope(entry, line, columns, scope),
-      line.share_in(entry.column),
-    ) {
-      sums = @sums.get(added) else continue
-      for run in scope.runs {
-        before = sum_before(sums, run.start)
-        after = sum_before(sums, run.end)
-        units += after.units - before.units
-        figures += after.figures - before.figures
-        nonzero += after.nonzero - before.nonzero
-      }
-    }
-
+    sum = @sum_for(entry, line, columns, scope)
     fit.stated += 1
-    if figures > 0 and units == figure.amount.units {
+    if sum.figures > 0 and sum.units == figure.amount.units {
       fit.agreeing += 1
-      if nonzero >= 2 { fit.convincing += 1 }
+      if sum.nonzero >= 2 { fit.convincing += 1 }
     }
   }
 
   fit
+}
+
+// Adds up what one of a total's figures would, if it covered the scope.
+fn History.sum_for(self, entry: Entry, line: Line, columns: [Column], scope: Scope) -> PartialSum {
+  var sum = PartialSum {}
+  for added in @figures_added_by(
+    @in_scope(entry, line, columns, scope),
+    line.share_in(entry.column),
+  ) {
+    sum.add_runs(@sums.get(added) else [], scope.runs, 1)
+    if scope.selection == :no_tax { sum.add_runs(@tax_sums.get(added) else [], scope.runs, -1) }
+  }
+
+  sum
+}
+
+fn PartialSum.add_runs(edit self, sums: [PartialSum], runs: [Run], sign: Int) {
+  if sums.is_empty() { return }
+  for run in runs {
+    before = sum_before(sums, run.start)
+    after = sum_before(sums, run.end)
+    @units += sign * (after.units - before.units)
+    @figures += sign * (after.figures - before.figures)
+    @nonzero += sign * (after.nonzero - before.nonzero)
+  }
 }
 
 // Gives a total's figure the unit that it would have if it covered the scope.

@@ -1,8 +1,9 @@
 // Picks out the totals and adjustments among a table's lines. Ditto marks are resolved in the same
 // pass, since a mark looks past a total, and a total's sum depends on the marks above it.
 import ./adjustments
+import ./cell { Cell }
 import ./dittos
-import ./grid { Adjustment, Column, Doubt, Entry, Evidence, Line, Total }
+import ./grid { Adjustment, Column, Doubt, Entry, Evidence, Line, Selection, Total }
 import ./scopes { History }
 import ./total_labels { Level, TotalLabel, bare_name, total_label }
 import ./total_lines { TotalLines, as_further_line }
@@ -115,7 +116,7 @@ fn Reader.judge(self, line: Line, labeled: Labeled?) -> Judgment {
     return :total(:label)
   }
 
-  fits = @history.candidates(:plain, none).map(scope => @history.fit(line, @columns, scope))
+  fits = @history.plain_fits(line, @columns, selection_of(label_cell(line, labeled)))
   mostly_adds_up = fits.any(fit => fit.convincing > 0 and 2 * fit.agreeing >= fit.stated)
   wholly_adds_up = fits.any(fit => fit.convincing > 0 and fit.agreeing == fit.stated)
   labels = line.entries.filter(entry => @is_label(entry) and entry.cell.at.top == line.row)
@@ -199,9 +200,9 @@ fn Reader.add_total(
     })
   }
 
-  label = labeled?.entry.source
-    else line.entries.first_where(entry => entry.straddles() and entry.source.is_words())?.source
-  line.kind = :total(Total { label, name: labeled?.label.name, level, evidence })
+  label = label_cell(line, labeled)
+  selection = selection_of(label)
+  line.kind = :total(Total { label, name: labeled?.label.name, level, evidence, selection })
   covers = @history.add_totals(index + 1, [[line]], @columns)
   line.set_covers(covers[0])
   if label is none { @has_unlabeled_totals = true }
@@ -212,6 +213,16 @@ fn Reader.add_total(
     noted = @history.likely_noted_units(line, @columns)
     @latest_total = TotalLines(index, line, @group_name(line), @columns, noted)
   }
+}
+
+// Returns the label that a line would have as a total.
+fn label_cell(line: Line, labeled: Labeled?) -> Cell? {
+  labeled?.entry.source
+    else line.entries.first_where(entry => entry.straddles() and entry.source.is_words())?.source
+}
+
+fn selection_of(label: Cell?) -> Selection {
+  if label?.key.contains("税抜") == true { :no_tax } else { :everything }
 }
 
 // Returns false, and leaves the line alone, if it isn't a further line of the total above.

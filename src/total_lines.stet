@@ -92,6 +92,7 @@ pub fn as_further_line(line: Line, above: Line, key: Str, columns: [Column]) -> 
     name: none,
     level: total.level,
     evidence: total.evidence,
+    selection: total.selection,
     is_further_line: true,
   })
 

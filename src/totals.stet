@@ -2,7 +2,7 @@
 import ./cell { Cell }
 import ./checks { Check, Term, is_check_of }
 import ./classes
-import ./grid { Column, Entry, Evidence, Line, Run, Runs, Total, headed_columns }
+import ./grid { Column, Entry, Evidence, Line, Run, Runs, Selection, Total, headed_columns }
 import ./shares { Share }
 import ./tables { Table }
 import ./total_labels { Level }
@@ -92,9 +92,15 @@ pub spec fn covered_cells(table: Table, earlier: [Table], line: Line, entry: Ent
     line.kind else return line.cells_in(table.columns.get(entry.column)?.total?.covers else [])
 
   share = line.share_in(entry.column)
-  own = cells_down(table, total.covers, entry.column, share, table.lines.size)
+  own = cells_down(table, total.covers, entry.column, share, total.selection, table.lines.size)
   if not total.continued_columns.has(entry.column) { return own }
-  cells_of_parts(table, earlier_parts(table, earlier, total.level), entry.column, share) + own
+  cells_of_parts(
+    table,
+    earlier_parts(table, earlier, total.level),
+    entry.column,
+    share,
+    total.selection,
+  ) + own
 }
 
 // A shipment, a tax, a discount or a charge.
@@ -126,8 +132,14 @@ fn is_sum_of_labels(entry: Entry, check: Check) -> Bool {
 fn check_down(table: Table, earlier: [Table], line: Line, entry: Entry) -> Check {
   total = line.total() else panic("the line is a total")
   share = line.share_in(entry.column)
-  var terms = terms_of_parts(table, earlier_parts(table, earlier, total.level), entry.column, share)
-  terms.append(terms_down(table, total.covers, entry.column, share))
+  var terms = terms_of_parts(
+    table,
+    earlier_parts(table, earlier, total.level),
+    entry.column,
+    share,
+    total.selection,
+  )
+  terms.append(terms_down(table, total.covers, entry.column, share, total.selection))
   checks.check(entry.term(), terms)
 }
 
@@ -174,19 +186,26 @@ pub fn noted_unit_of(table: Table, earlier: [Table], line: Line, column: Int) ->
       part,
       same_column(table, part, column),
       same_share(table, part, share),
+      total.selection,
     )
   })
 
   own = total.covers.flat_map(
-    run => noted_units_on(table.lines[run.start..run.end], table, column, share)
+    run => noted_units_on(table.lines[run.start..run.end], table, column, share, total.selection)
   )
   value_units.noted_unit_of_total(in_parts + own, sources)
 }
 
-fn noted_units_on(lines: [Line], table: Table, column: Int, share: Share?) -> List<Unit?> {
+fn noted_units_on(
+  lines: [Line],
+  table: Table,
+  column: Int,
+  share: Share?,
+  selection: Selection,
+) -> List<Unit?> {
   var noted = List<Unit?>()
   for line in lines {
-    if line.is_addable() and share?.has_line(line, table.columns) != false {
+    if line.is_addable(selection) and share?.has_line(line, table.columns) != false {
       noted.push(value_units.noted_unit(line, table.columns[column].units))
     }
   }
@@ -195,30 +214,49 @@ fn noted_units_on(lines: [Line], table: Table, column: Int, share: Share?) -> Li
 }
 
 // A total covers every shipment in the earlier parts of its table.
-spec fn cells_of_parts(table: Table, parts: [Table], column: Int, share: Share?) -> [Entry] {
+spec fn cells_of_parts(
+  table: Table,
+  parts: [Table],
+  column: Int,
+  share: Share?,
+  selection: Selection,
+) -> [Entry] {
   claim every cell in result { parts.any(part => is_shipped(cell.term(), part)) }
 
   part = parts.last() else return []
   all = [Run { start: 0, end: part.lines.size }]
-  cells_of_parts(table, parts[..parts.size - 1], column, share) + cells_down(
+  cells_of_parts(table, parts[..parts.size - 1], column, share, selection) + cells_down(
     part,
     all,
     same_column(table, part, column),
     same_share(table, part, share),
+    selection,
     part.lines.size,
   )
 }
 
-fn terms_of_parts(table: Table, parts: [Table], column: Int, share: Share?) -> List<Term> {
-  claim result == terms_of(cells_of_parts(table, parts, column, share))
+fn terms_of_parts(
+  table: Table,
+  parts: [Table],
+  column: Int,
+  share: Share?,
+  selection: Selection,
+) -> List<Term> {
+  claim result == terms_of(cells_of_parts(table, parts, column, share, selection))
 
   var terms = List<Term>()
   for at, part in parts {
-    invariant terms == terms_of(cells_of_parts(table, parts[..at], column, share))
+    invariant terms == terms_of(cells_of_parts(table, parts[..at], column, share, selection))
 
     all: Runs = [Run { start: 0, end: part.lines.size }]
     terms.append(
-      terms_down(part, all, same_column(table, part, column), same_share(table, part, share))
+      terms_down(
+        part,
+        all,
+        same_column(table, part, column),
+        same_share(table, part, share),
+        selection,
+      )
     )
   }
 
@@ -257,13 +295,20 @@ fn heading_keys(table: Table) -> List<List<Text>> {
 
 // The cells in a column, on the shipments before line `end` that are in any of the runs and in the
 // share. It goes through the lines once, so it has no cell twice.
-spec fn cells_down(table: Table, runs: [Run], column: Int, share: Share?, end: Int) -> [Entry] {
+spec fn cells_down(
+  table: Table,
+  runs: [Run],
+  column: Int,
+  share: Share?,
+  selection: Selection,
+  end: Int,
+) -> [Entry] {
   claim every cell in result { is_shipped(cell.term(), table) }
 
   if end <= 0 or end > table.lines.size { return [] }
-  cells_down(table, runs, column, share, end - 1)
+  cells_down(table, runs, column, share, selection, end - 1)
     + if is_in_runs(end - 1, runs) {
-      shipped_cells(table, table.lines[end - 1], column, share)
+      shipped_cells(table, table.lines[end - 1], column, share, selection)
     } else {
       []
     }
@@ -273,16 +318,33 @@ spec fn is_in_runs(index: Int, runs: [Run]) -> Bool {
   runs.any(run => run.start <= index < run.end)
 }
 
-spec fn shipped_cells(table: Table, line: Line, column: Int, share: Share?) -> [Entry] {
-  if not is_counted(line) { return [] }
+spec fn is_selected(line: Line, selection: Selection) -> Bool {
+  is_tax = line.kind is :adjustment(adjustment) and adjustment.kind == :tax
+  is_counted(line) and not (selection == :no_tax and is_tax)
+}
+
+spec fn shipped_cells(
+  table: Table,
+  line: Line,
+  column: Int,
+  share: Share?,
+  selection: Selection,
+) -> [Entry] {
+  if not is_selected(line, selection) { return [] }
   if share is some(own) and not own.has_line(line, table.columns) { return [] }
   line.cells_in([column])
 }
 
 pub spec fn terms_of(cells: [Entry]) -> [Term] { cells.map(entry => entry.term()) }
 
-fn terms_down(table: Table, runs: Runs, column: Int, share: Share?) -> List<Term> {
-  claim result == terms_of(cells_down(table, runs, column, share, table.lines.size))
+fn terms_down(
+  table: Table,
+  runs: Runs,
+  column: Int,
+  share: Share?,
+  selection: Selection,
+) -> List<Term> {
+  claim result == terms_of(cells_down(table, runs, column, share, selection, table.lines.size))
 
   prove every j in 0..runs.size {
     every i in 0..j { runs[i].end <= runs[j].start }
@@ -293,32 +355,40 @@ fn terms_down(table: Table, runs: Runs, column: Int, share: Share?) -> List<Term
   for at, run in runs {
     invariant done == if at == 0 { 0 } else { runs[at - 1].end }
     invariant done <= table.lines.size
-      and terms == terms_of(cells_down(table, runs, column, share, done))
+      and terms == terms_of(cells_down(table, runs, column, share, selection, done))
 
     lines = table.lines[run.start..run.end]
     prove every end in done..=run.start {
-      terms == terms_of(cells_down(table, runs, column, share, end))
+      terms == terms_of(cells_down(table, runs, column, share, selection, end))
     }
 
     for offset, line in lines {
-      invariant terms == terms_of(cells_down(table, runs, column, share, run.start + offset))
+      invariant terms
+        == terms_of(cells_down(table, runs, column, share, selection, run.start + offset))
 
-      add_terms(edit terms, table, line, column, share)
+      add_terms(edit terms, table, line, column, share, selection)
     }
 
     spec done = run.end
   }
 
   prove every end in done..=table.lines.size {
-    terms == terms_of(cells_down(table, runs, column, share, end))
+    terms == terms_of(cells_down(table, runs, column, share, selection, end))
   }
 
   terms
 }
 
-fn add_terms(edit terms: List<Term>, table: Table, line: Line, column: Int, share: Share?) {
-  claim terms == old terms + terms_of(shipped_cells(table, line, column, share))
+fn add_terms(
+  edit terms: List<Term>,
+  table: Table,
+  line: Line,
+  column: Int,
+  share: Share?,
+  selection: Selection,
+) {
+  claim terms == old terms + terms_of(shipped_cells(table, line, column, share, selection))
 
-  if not line.is_addable() or share?.has_line(line, table.columns) == false { return }
+  if not line.is_addable(selection) or share?.has_line(line, table.columns) == false { return }
   line.add_terms_in(column, edit terms)
 }
