@@ -216,12 +216,13 @@ Adjustments:
 - 消費税計 or 消費税合計 covers only taxes, at whichever level adds up. Another total may cover the lines
   since it, or go back past it.
 - With no taxes to cover, it's a tax itself. It has none if there are shipments since the last tax,
-  and that tax either has its own label, or was followed by a 合計 with no more totals just above.
-- Any other total that would cover only adjustments also covers what the nearest total above them
-  does, unless all of its money agrees without. If it has no money, its other amounts decide.
+  and that tax either has the same label, or is above a 合計 that has further lines below it.
+- Any other total that would cover only adjustments also covers what the nearest such total
+  above them does, unless all of its money agrees without. If it has no money, its other amounts
+  decide. A plain 計, such as 税込合計, then counts as that total's level.
 - Straight below an adjustment, a label that ends in 請求額 or 請求金額 is a 合計.
-- Empty rows and notes don't keep one line from being straight below another. Nor are 平均 and 繰越
-  ever the total above an adjustment.
+- Empty rows and notes don't keep one line from being straight below another. 平均 and 繰越 are never
+  the total above an adjustment.
 - A tax is checked if it prints one rate, in its label or other cells, even twice. A percentage
   under a heading such as 構成比 or 前年比 isn't a rate.
 - Each of its amounts is checked, apart from quantities and unit prices. Under a heading such as 4月,

@@ -1,7 +1,9 @@
-// Recognizes the words that label a tax, a charge, a discount, or a part of another line.
+// Recognizes the words that label a tax, a charge, a discount, or a part of another line, and
+// the totals that go with them.
 import ./amount { Amount }
 import ./cell { Cell }
 import ./text { contains_any, ends_with_any, key_of, starts_with_any }
+import ./total_labels { total_label }
 import ./vocabulary { brackets }
 
 // An `included` line repeats part of another, so nothing adds it. The first that fits wins.
@@ -32,6 +34,25 @@ fn may_be_label(key: Str) -> Bool {
     or contains_any(key, tax_endings)
     or contains_any(key, discount_endings)
     or contains_any(key, charge_endings)
+}
+
+// Whether it's 消費税計 or 消費税合計, which may be written as 消費税等合計額 or 消費税(計).
+pub fn is_total_of_taxes(cell: Cell) -> Bool {
+  if not cell.key.contains("消費税") { return false }
+  word = main_word(cell.text)
+  name = word.strip_suffix("合計")
+    else word.strip_suffix("計")
+    else return word == "消費税" and total_label(cell)?.level == :plain
+
+  main_word(name) == "消費税"
+}
+
+// Whether it's a label such as ご請求額, which is a 合計 if it's straight below an adjustment.
+pub fn is_amount_billed(cell: Cell) -> Bool {
+  if not cell.key.contains("請求") { return false }
+  var word = cell.key[..]
+  while without_last_brackets(word) is some(shorter) { word = shorter }
+  ends_with_any(word, ["請求額", "請求金額"])
 }
 
 // Returns a label's key without all that's ignored in it.

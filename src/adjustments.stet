@@ -14,7 +14,7 @@ pub fn goods_columns(columns: [Column]) -> List<Int> {
 }
 
 // Returns the entries that may be a line's label. `goods` are its table's `goods_columns`.
-fn possible_labels(line: Line, goods: [Int]) -> List<Entry> {
+pub fn possible_labels(line: Line, goods: [Int]) -> List<Entry> {
   named =
     line.entries.filter(entry => goods.any(index => entry.column <= index <= entry.last_column))
   if not named.is_empty() { return named }
@@ -22,9 +22,9 @@ fn possible_labels(line: Line, goods: [Int]) -> List<Entry> {
   copy line.entries[..line.entries.find_last_where(entry => entry.source.is_figure()) else 0]
 }
 
-// Takes a line that isn't a total.
-pub fn read_adjustment(line: Line, goods: [Int]) -> Adjustment? {
-  found = possible_labels(line, goods).filter_map(entry => Adjustment {
+// Takes the possible labels of a line that isn't a total.
+pub fn read_adjustment(labels: [Entry]) -> Adjustment? {
+  found = labels.filter_map(entry => Adjustment {
     kind: try kind_of(entry.source),
     label: entry.source,
     column: entry.column,

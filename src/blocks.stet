@@ -318,8 +318,9 @@ fn is_shipment_in_words(row: [Cell], next: [Cell], block: [Cell], before: [Cell]
 fn fits_open_table(row: [Cell], block: [Cell], before: [Cell]) -> Bool {
   headings = headings_of(block)
   bounds = bounds_of(row)
-  row.all(cell => headings.any(each => each.at.shares_column_with(cell.at)))
-    and not seams.is_final_total(before.filter(cell => cell.at.shares_column_with(bounds)))
+  if not row.all(cell => headings.any(each => each.at.shares_column_with(cell.at))) { return false }
+  above = before.filter(cell => cell.at.shares_column_with(bounds))
+  not seams.is_final_total(above) and not seams.has_amount_billed(rows_of(filled(above)))
 }
 
 // Returns all that's above a block's first figure or placeholder.

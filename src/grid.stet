@@ -83,7 +83,7 @@ pub table Doubt     | message: Str {
 }
 
 // Which of the shipments, taxes, discounts and charges in its runs a total covers.
-pub type Selection = everything | no_tax
+pub type Selection = everything | no_tax | only_tax
 
 // A total is the sum of the selected lines in the runs that it `covers`. `name` is the group that
 // its label names, if there is one.
@@ -175,6 +175,7 @@ pub fn Line.is_addable(self, selection: Selection = :everything) -> Bool {
   @has_values() and @adjustment()?.kind != :included and match selection {
     :everything => true
     :no_tax => not @is_tax()
+    :only_tax => @is_tax()
   }
 }
 

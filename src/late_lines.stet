@@ -26,7 +26,7 @@ fn covered_parts(found: [Table]) -> Set<Int> {
   for index, table in found {
     for line in table.lines {
       total = line.total() else continue
-      if total.continued_columns.is_empty() { continue }
+      if total.continued_columns.is_empty() or total.selection == :only_tax { continue }
       count = totals.earlier_parts(table, found[..index], total.level).size
       for part in index - count..index { parts.add(part) }
     }
@@ -38,11 +38,12 @@ fn covered_parts(found: [Table]) -> Set<Int> {
 fn late_shipments(lines: [Line]) -> List<Int> {
   final = lines.find_where(line => line.total()?.level is some(:total | :grand)) else return []
 
-  // For each line, the furthest end of a covered run that starts there. An average covers nothing.
+  // For each line, the furthest end of a covered run that starts there. An average or a total of
+  // taxes covers no shipment.
   var ends = List.filled(lines.size + 1, 0)
   for line in lines {
     total = line.total() else continue
-    if total.level == :figure { continue }
+    if total.level == :figure or total.selection == :only_tax { continue }
     for run in total.covers { ends[run.start] = max(ends[run.start], run.end) }
   }
 

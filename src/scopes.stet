@@ -41,7 +41,12 @@ pub type History {
   goods: List<Size> = [],
   adjustments: List<Size> = [],
   taxes: List<Size> = [],
+  // Apart from averages and totals of taxes.
   totals: List<EarlierTotal> = [],
+  // The index of the line after the latest total of taxes.
+  after_tax_total: Size = 0,
+  // The key of the latest tax's label.
+  tax_label: Text? = none,
   // Where the shipments' noted unit changes, in each column that a section's note suits.
   changes: Map<Int, List<NotedChange>> = Map(),
   // The sheet's row of the latest shipment.
@@ -110,7 +115,11 @@ pub fn History.add_shipment(
   }
 
   if line.kind is :shipment { @goods.push(index) } else { @adjustments.push(index) }
-  if line.is_tax() { @taxes.push(index) }
+  if line.is_tax() {
+    @taxes.push(index)
+    @tax_label = line.adjustment()?.label.key
+  }
+
   @add_noted_units(line, columns)
   @end = index + 1
   @last_row = line.row
@@ -190,7 +199,7 @@ pub fn History.add_totals(
       covers.push(if is_unused { [] } else { scope.runs })
     }
 
-    if level != :figure {
+    if level != :figure and selection != :only_tax {
       @totals.push(EarlierTotal {
         end,
         scope: Scope { ..scope, rank: if level == :running { 1 } else { rank } },
@@ -199,7 +208,9 @@ pub fn History.add_totals(
   }
 
   @is_after_total = true
-  if level is not :running | :figure {
+  if selection == :only_tax {
+    @after_tax_total = end
+  } else if level is not :running | :figure {
     for lower in 1..=rank { @starts[lower] = end }
   }
 
@@ -207,6 +218,14 @@ pub fn History.add_totals(
 }
 
 pub fn History.has_name(self, name: Str) -> Bool { @runs_by_name.has(name) }
+
+// Whether a 消費税計 here has taxes to cover. One after further shipments may be their own tax. It
+// is if the last tax had the same `label`, or belonged to a slip that a 合計 has ended.
+pub fn History.has_taxes_for(self, label: Str) -> Bool {
+  last = @taxes.last() else return false
+  if (@goods.last() else 0) <= last { return true }
+  @tax_label != label and not (last < @starts[Level.total.rank] < @end)
+}
 
 fn History.scope_of(
   self,
@@ -222,7 +241,14 @@ fn History.scope_of(
 
   // A 0 for a unit that had no shipments says nothing about how much the other lines cover.
   telling: [Line] = if nonzero.is_empty() { lines } else { nonzero }
-  scopes = @candidates(level, @group_name(lines[0], columns), selection).map(scope => {
+  candidates = @candidates(level, @group_name(lines[0], columns), selection)
+  if selection == :only_tax {
+    with_taxes =
+      candidates.filter(scope => scope.runs.any(run => not among(@taxes, run).is_empty()))
+    return @best(telling, columns, with_taxes)
+  }
+
+  scopes = candidates.map(scope => {
     if not @has_only_adjustments(scope) or @money_agrees(telling, columns, scope) { return scope }
     @with_total_above(scope, level)
   })
@@ -360,6 +386,15 @@ fn History.candidates(self, level: Level, name: Str?, selection: Selection) -> L
     plain.insert(1, Scope { runs: [Run { start: @after_doubt, end: @end }], rank: 1, selection })
   }
 
+  // A total of taxes may end a group, or be only one of the lines that lead up to a group's total.
+  if lowest == 1 and @starts[1] < @after_tax_total < @end {
+    plain.insert(0, Scope {
+      runs: [Run { start: @after_tax_total, end: @end }],
+      rank: 1,
+      selection,
+    })
+  }
+
   named + plain
 }
 
@@ -391,8 +426,11 @@ fn History.sum_for(self, entry: Entry, line: Line, columns: [Column], scope: Sco
     @in_scope(entry, line, columns, scope),
     line.share_in(entry.column),
   ) {
-    sum.add_runs(@sums.get(added) else [], scope.runs, 1)
-    if scope.selection == :no_tax { sum.add_runs(@tax_sums.get(added) else [], scope.runs, -1) }
+    if scope.selection != :only_tax { sum.add_runs(@sums.get(added) else [], scope.runs, 1) }
+    if scope.selection != :everything {
+      sign = if scope.selection == :only_tax { 1 } else { -1 }
+      sum.add_runs(@tax_sums.get(added) else [], scope.runs, sign)
+    }
   }
 
   sum

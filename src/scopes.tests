@@ -58,3 +58,64 @@ test "a total of only adjustments goes back to the earlier parts that the total 
   expect totals_of("鋼材 | 800;; 品名 | 金額; 銅線 | 5; 合計 | 805; 消費税 | 80; 合計 | 885")
     == ["B6 agrees B2 B5", "B8 agrees B2 B5 B7"]
 }
+
+const tax_totals: [Str] = [
+  "消費税計", "消費税合計", "消費税 計", "消費税（計）", "消費税等合計額", "消費税額計",
+  "【消費税合計】", "消費税合計 10%",
+]
+
+test "a total of taxes covers only taxes, even if it's wrong" {
+  top = "鋼材 | 800; 消費税 | 80; 銅線 | 50; 運賃 | 20; VAT | 7; うち消費税 | 3; {each(tax_totals)}"
+  expect totals_of("{top} | 87; 小計 | 957") == ["B8 agrees B3 B6", "B9 agrees B2:B6"]
+  expect totals_of("{top} | 957") == ["B8 mismatch B3 B6"]
+}
+
+test "with no tax to cover, it's a tax itself" {
+  label = each(tax_totals)
+  report = report_of("品名 | 金額\n鋼材 | 800\nうち消費税 | 3\n{label} | 80\n合計 | 880")
+  expect report.adjustments.map(row => row.kind) == [:included, :tax]
+  expect totals(report) == ["B5 agrees B2 B4"]
+}
+
+test "each group may have a 消費税計 for its tax, and the table a 消費税合計 of those" {
+  groups = [100, 200, 300].map(tax => "鋼材 | {10 * tax}; 消費税計 | {tax}; 小計 | {11 * tax}")
+  expect totals_of("{groups.join(";")}; 消費税合計 | 600; 合計 | 6600")[2..]
+    == ["B10 agrees B8:B9", "B11 agrees B3 B6 B9", "B12 agrees B2:B3 B5:B6 B8:B9"]
+}
+
+test "a total of taxes doesn't go back to a slip that has ended, but does past untaxed goods" {
+  expect totals_of("鋼材 | 800; 消費税 | 80; 合計 | 880; 銅線 | 50; 消費税合計 | 5; 合計 | 55")
+    == ["B4 agrees B2:B3", "B7 agrees B5:B6"]
+  expect totals_of("鋼材 | 800; 消費税 | 80; 小計 | 880; 銅線 | 50; 消費税合計 | 5")[1]
+    == "B6 mismatch B3"
+}
+
+test "a later total may cover the lines since a total of taxes, or go back past it" {
+  top = "鋼材 | 800; 小計 | 800; 消費税 | 80; 消費税計 | 80"
+  expect totals_of("{top}; 運賃 | 20; 小計 | 20")[2] == "B7 agrees B6"
+  expect totals_of("{top}; 運賃 | 20; 小計 | 900")[2] == "B7 agrees B2 B4 B6"
+  expect totals_of("{top}; 銅線 | 50; 消費税 | 5; 消費税計 | 5; 消費税合計 | 85")[2..]
+    == ["B8 agrees B7", "B9 agrees B4 B7"]
+}
+
+test "a total of taxes doesn't clear a late shipment of doubt" {
+  report = report_of("品名 | 金額\n鋼材 | 800\n合計 | 800\n銅線 | 50\n消費税 | 5\n消費税計 | 5")
+  expect report.rows.last()?.doubt == "it's below the final total"
+}
+
+test "an amount billed is a 合計 only straight below an adjustment" {
+  label = each("ご請求額", "今回 御請求金額（税込）", "【請求額】")
+  between = each("", ";", "値引;", "うち消費税 | 80;")
+  report = report_of(
+    "品名 | 金額\n鋼材 | 800\n消費税 | 80\n{between.replace(";", "\n")}{label} | 881\n銅線 | 5"
+  )
+  expect report.totals.map(total => (total.status, total.added)) == [(:mismatch, "B2:B3")]
+  expect report.rows.last()?.doubt == "it's below the final total"
+  expect totals_of("鋼材 | 800; {label} | 800") == []
+  expect totals_of("鋼材 | 800; 運賃 | 20; 【神戸】; {label} | 820") == []
+}
+
+test "the same headings after an amount billed start another table, as after a 合計" {
+  slip = "品名 | 金額\n鋼材 | 800\n消費税 | 80\n{each("合計", "ご請求額")} | 880"
+  expect report_of("{slip}\n{slip}").totals.map(total => "{total.table}") == ["A1:B4", "A5:B8"]
+}

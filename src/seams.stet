@@ -1,4 +1,5 @@
 // Finds where two tables touch, with no empty row or column between them.
+import ./adjustment_labels { is_amount_billed, kind_of }
 import ./cell { Cell, are_amounts_in_words, bounds_of, filled, is_heading_row, rows_of }
 import ./headings { Heading }
 import ./noted_names { name_in }
@@ -65,6 +66,7 @@ pub fn level_seams(group: [Cell]) -> List<Int> {
       and positions(rows[index]) == positions(rows[first])
       and printed.has_all(own)
       and not is_final_total(rows[index - 1])
+      and not has_amount_billed(rows[..index].last_items(2))
     if not is_new_page {
       seams.push(rows[top][0].at.top)
       first = index
@@ -143,4 +145,12 @@ fn is_title(row: [Cell]) -> Bool {
 
 pub fn is_final_total(row: [Cell]) -> Bool {
   row.any(cell => total_label(cell)?.level is some(:total | :grand))
+}
+
+// Whether one of the rows is a 請求額 that's a 合計, for being straight below an adjustment.
+pub fn has_amount_billed(rows: [[Cell]]) -> Bool {
+  any index in 1..rows.size {
+    rows[index].any(cell => is_amount_billed(cell))
+      and rows[index - 1].any(cell => kind_of(cell) is not none)
+  }
 }

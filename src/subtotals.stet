@@ -1,5 +1,6 @@
 // Picks out the totals and adjustments among a table's lines. Ditto marks are resolved in the same
 // pass, since a mark looks past a total, and a total's sum depends on the marks above it.
+import ./adjustment_labels { is_amount_billed, is_total_of_taxes }
 import ./adjustments
 import ./cell { Cell }
 import ./dittos
@@ -21,6 +22,7 @@ pub fn find_totals(edit lines: List<Line>, columns: [Column], knows_units: Bool 
   }
 
   for index, edit line in lines {
+    if line.kind is :section(_, _) { reader.is_under_adjustment = false }
     if line.kind is :section(_, _) | :note and not line.is_bare_label { continue }
     line.kind = :shipment
     line.doubt = none
@@ -55,6 +57,8 @@ type Reader {
   total_labels: List<Entry> = [],
   // Whether every line since the latest total may be the rest of it.
   is_under_total: Bool = false,
+  // Whether the line just above, apart from notes, is an adjustment.
+  is_under_adjustment: Bool = false,
   latest_total: TotalLines? = none,
   has_unlabeled_totals: Bool = false,
 }
@@ -70,13 +74,27 @@ fn Reader.read(edit self, index: Size, edit line: Line) {
     if @find_label(as_total) is not none { line.entries = as_total }
   }
 
-  labeled = @find_label(line.entries)
+  labels = adjustments.possible_labels(line, @goods)
+  labeled = @label_as_total(line, labels)
+  if labeled?.entry is some(entry)
+      and labels.has(entry)
+      and is_total_of_taxes(entry.source)
+      and not @history.has_taxes_for(entry.source.key) {
+    @add_adjustment(index, edit line, Adjustment {
+      kind: :tax,
+      label: entry.source,
+      column: entry.column,
+    })
+
+    return
+  }
+
   judgment = @judge(line, labeled)
   if judgment is not :total(:label) and @add_further_line(index, edit line) { return }
 
   match judgment {
     :total(evidence) => @add_total(index, edit line, labeled, evidence)
-    :shipment(_) if adjustments.read_adjustment(line, @goods) is some(adjustment) =>
+    :shipment(_) if adjustments.read_adjustment(labels) is some(adjustment) =>
       @add_adjustment(index, edit line, adjustment)
     :shipment(doubt) => {
       @is_under_total = @is_under_total and @may_continue_total(line)
@@ -84,8 +102,30 @@ fn Reader.read(edit self, index: Size, edit line: Line) {
       @history.add_shipment(index, line, @columns)
       @last_shipment = line.entries
       @total_above = none
+      @is_under_adjustment = false
     }
   }
+}
+
+// Takes the line's possible `labels` as an adjustment, since the totals that go with adjustments
+// have theirs in the same places.
+fn Reader.label_as_total(self, line: Line, labels: [Entry]) -> Labeled? {
+  found = @find_label(line.entries)
+  for entry in reverse labels {
+    if found is some(other) and other.label.is_certain and other.entry.column != entry.column {
+      continue
+    }
+
+    if is_total_of_taxes(entry.source) {
+      return Labeled { entry, label: TotalLabel { level: :plain } }
+    }
+
+    if @is_under_adjustment and is_amount_billed(entry.source) {
+      return Labeled { entry, label: TotalLabel { level: :total } }
+    }
+  }
+
+  found
 }
 
 fn Reader.add_adjustment(edit self, index: Size, edit line: Line, adjustment: Adjustment) {
@@ -103,6 +143,7 @@ fn Reader.add_adjustment(edit self, index: Size, edit line: Line, adjustment: Ad
   line.kind = :adjustment(adjustment)
   if line.is_addable() { @history.add_shipment(index, line, @columns) }
   @is_under_total = false
+  @is_under_adjustment = true
   @last_shipment = line.entries
   @total_above = none
 }
@@ -208,6 +249,7 @@ fn Reader.add_total(
   if label is none { @has_unlabeled_totals = true }
   @total_above = line
   @is_under_total = true
+  @is_under_adjustment = false
   @total_labels = line.entries
   if @knows_units and not @extend_total(index, line) {
     noted = @history.likely_noted_units(line, @columns)
@@ -222,7 +264,9 @@ fn label_cell(line: Line, labeled: Labeled?) -> Cell? {
 }
 
 fn selection_of(label: Cell?) -> Selection {
-  if label?.key.contains("税抜") == true { :no_tax } else { :everything }
+  cell = label else return :everything
+  if is_total_of_taxes(cell) { return :only_tax }
+  if cell.key.contains("税抜") { :no_tax } else { :everything }
 }
 
 // Returns false, and leaves the line alone, if it isn't a further line of the total above.

@@ -320,7 +320,7 @@ spec fn is_in_runs(index: Int, runs: [Run]) -> Bool {
 
 spec fn is_selected(line: Line, selection: Selection) -> Bool {
   is_tax = line.kind is :adjustment(adjustment) and adjustment.kind == :tax
-  is_counted(line) and not (selection == :no_tax and is_tax)
+  is_counted(line) and selection != (if is_tax { Selection.no_tax } else { Selection.only_tax })
 }
 
 spec fn shipped_cells(
