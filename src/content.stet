@@ -84,6 +84,12 @@ fn read_figure(text: Str) -> Figure? {
   Figure { amount: if prefix.is_negative { Amount { units: -size.units } } else { size }, unit }
 }
 
+// Takes a figure's text, and returns how many digits are printed after its point.
+pub fn places_in(text: Str) -> Int {
+  fraction = text.cut('.').1 else return 0
+  fraction.bytes.skip(0, digits)
+}
+
 data Prefix { is_negative: Bool, currency: Text? }
 
 // Takes all that stands before a number.
