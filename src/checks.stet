@@ -51,6 +51,13 @@ pub type Outcome =
 // `left_out` has the terms that aren't numbers, or are in another unit than the total.
 pub data Check { outcome: Outcome, added: List<Term>, left_out: List<Term> }
 
+pub fn Check.sum(self) -> Amount? {
+  match @outcome {
+    :agrees(sum) | :mismatch(sum, _) | :unreadable(sum) => sum
+    :nothing_to_add => none
+  }
+}
+
 pub fn check(stated: Term, terms: [Term]) -> Check {
   // Every term is either added or listed as left out, and only numbers are added.
   claim result.added == terms.filter(term => can_add(term, stated))

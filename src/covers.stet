@@ -1,10 +1,11 @@
-// Decides what each total covers. This comes after the totals have been recognized, since it needs
-// the units, and a note beside the table may state those.
+// Decides what each total covers, and each tax. This comes after the totals have been recognized,
+// since it needs the units, and a note beside the table may state those.
 import ./checks
 import ./grid { ColumnSet, Line, Run }
 import ./scopes { History }
 import ./shares
 import ./tables { Table }
+import ./taxes
 import ./total_columns { best_fit }
 import ./total_labels { Level }
 import ./total_lines { TotalLines }
@@ -43,6 +44,7 @@ pub fn find_covers(edit table: Table, earlier: [Table]) {
   point_leading_totals_down(edit table.lines, sets)
   for set in sets { continue_into_earlier_parts(edit table, earlier, set) }
   if has_section_units { settle_total_units(edit table, earlier) }
+  table.levies = taxes.find_levies(table, sets)
 }
 
 fn settle_total_units(edit table: Table, earlier: [Table]) {

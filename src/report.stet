@@ -15,6 +15,8 @@ import ./export { Sheet }
 import ./grid { Adjustment, Column, Entry, Evidence, Line }
 import ./group_totals
 import ./tables { Table }
+import ./tax_checks { Comparison }
+import ./taxes { TaxCheck }
 import ./totals { CheckedTotal, covered_cells, is_stated_sum, terms_of }
 import ./units { unit_key }
 
@@ -56,6 +58,8 @@ pub data AdjustmentRow {
   base: Text? = none,
   base_cells: Text? = none,
   status: Status? = none,
+  // The message for a tax that doesn't agree.
+  problem: Text? = none,
 }
 
 // One figure of a total. `difference` is `number` less `sum`, and `added` lists the cells in the
@@ -101,7 +105,10 @@ pub Report is Json
 // Every record of a list has the same fields, as a database expects.
 pub Row is Json { writes_null = true }
 
-pub AdjustmentRow is Json { writes_null = true }
+pub AdjustmentRow is Json {
+  writes_null = true
+  skip problem
+}
 
 pub TotalRow is Json {
   writes_null = true
@@ -111,7 +118,7 @@ pub TotalRow is Json {
 pub Unplaced is Json { writes_null = true }
 
 pub Row is csv.Csv
-pub AdjustmentRow is csv.Csv
+pub AdjustmentRow is csv.Csv { skip problem }
 pub TotalRow is csv.Csv { skip hidden_figures, different_money }
 pub Note is csv.Csv
 pub Unplaced is csv.Csv
@@ -152,9 +159,10 @@ pub fn Report.problems(self) -> List<Text> {
     }
   }
 
-  // It's empty just when no total, shipment or cell needs a look.
+  // It's empty just when no total, tax, shipment or cell needs a look.
   claim result.is_empty()
     == (@totals.all(total => not total.needs_a_look())
+      and @adjustments.all(row => row.problem is none)
       and by_shipment(@rows).all(rows => rows.first()?.doubt is none)
       and @unplaced.is_empty())
 
@@ -164,6 +172,7 @@ pub fn Report.problems(self) -> List<Text> {
 
   @totals.filter_map(total => total.problem())
     + @totals.filter_map(total => total.problem_with_money())
+    + @adjustments.filter_map(row => row.problem)
     + doubts
     + @unplaced.map(each => "{each.sheet}!{each.cell}: couldn't place {each.text}: {each.reason}")
 }
@@ -374,6 +383,7 @@ fn Source.adjustment_row(
   row_headings: Str,
 ) -> AdjustmentRow {
   row = @row(line, entry, row_headings)
+  check = taxes.check_entry(@table, @earlier, line, entry)
   AdjustmentRow {
     sheet: row.sheet,
     table: row.table,
@@ -387,7 +397,24 @@ fn Source.adjustment_row(
     text: row.text,
     number: row.number,
     unit: row.unit,
+    rate: check.map(each => "{each.rate}"),
+    base: check.map(each => "{each.sum}"),
+    base_cells: check.map(each => addresses_of(each.terms.added)),
+    status: check.map(each => if each.comparison.agrees { Status.agrees } else { Status.mismatch }),
+    problem: if check is some(each) and not each.comparison.agrees {
+      tax_problem(row, each)
+    } else {
+      none
+    },
   }
+}
+
+fn tax_problem(row: Row, check: TaxCheck) -> Text {
+  Comparison { exact, difference, .. } = check.comparison
+  base = "{check.sum}, the sum of {addresses_of(check.terms.added)},"
+  left_out = addresses_of(check.terms.left_out)
+  aside = if left_out.is_empty() { "" } else { " (left out: {left_out})" }
+  "{row.sheet}!{row.cell}: the tax is {row.text}, but {check.rate}% of {base} is {exact}, a difference of {difference}{aside}"
 }
 
 fn Source.totals_in(self, line: Line) -> List<TotalRow> {

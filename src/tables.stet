@@ -1,15 +1,17 @@
 // Reads one block as a table.
-import ./area { Area }
+import ./amount { Amount }
+import ./area { Area, RowNumber }
 import ./blocks { Block }
 import ./bridges { Bridge }
 import ./cell { Cell, bounds_of }
-import ./grid { Column, Grid, Line, LineKind }
+import ./grid { Column, Grid, Line, LineKind, Runs }
 import ./headings { Heading, Parts }
 import ./lines
 import ./noted_names { name_in }
 import ./section_notes { SectionNotes }
 import ./subtotals
 import ./total_columns
+import ./total_labels { Level }
 
 pub data Table {
   at: Area,
@@ -22,7 +24,16 @@ pub data Table {
   // The notes that are about the whole table, inside it or beside it.
   captions: List<Cell> = [],
   section_notes: SectionNotes = Map(),
+  levies: Levies = Map(),
 }
+
+// What each tax that's checked is levied on, by its row. The rate is a percentage.
+pub type Levies = Map<RowNumber, Levy>
+pub data Levy { rate: Amount, base: Base }
+
+// The shipments, charges and discounts in the runs that it `covers`. In the `continued_columns`, it
+// also has those of the table's earlier parts, as a total of that `level` does.
+pub data Base { covers: Runs, level: Level = :plain, continued_columns: List<Int> = [] }
 
 pub fn Table.unit_columns(self) -> List<Int> {
   List

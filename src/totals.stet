@@ -4,7 +4,7 @@ import ./checks { Check, Term, is_check_of }
 import ./classes
 import ./grid { Column, Entry, Evidence, Line, Run, Runs, Selection, Total, headed_columns }
 import ./shares { Share }
-import ./tables { Table }
+import ./tables { Base, Table }
 import ./total_labels { Level }
 import ./units { Unit }
 import ./value_units
@@ -140,6 +140,15 @@ fn check_down(table: Table, earlier: [Table], line: Line, entry: Entry) -> Check
     total.selection,
   )
   terms.append(terms_down(table, total.covers, entry.column, share, total.selection))
+  checks.check(entry.term(), terms)
+}
+
+// Adds up a tax's base in one entry's column, as a total in that entry's unit would.
+pub fn add_up_base(table: Table, earlier: [Table], base: Base, entry: Entry) -> Check {
+  goes_back = base.continued_columns.has(entry.column)
+  parts = if goes_back { earlier_parts(table, earlier, base.level) } else { [] }
+  var terms = terms_of_parts(table, parts, entry.column, none, :no_tax)
+  terms.append(terms_down(table, base.covers, entry.column, none, :no_tax))
   checks.check(entry.term(), terms)
 }
 

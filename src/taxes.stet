@@ -1,0 +1,95 @@
+// Finds the rate and the base of each tax, and checks its amounts.
+import ./adjustment_labels { split_rates }
+import ./amount { Amount }
+import ./checks { Check }
+import ./content { places_in }
+import ./grid { Column, Entry, Line, Run, Total }
+import ./tables { Base, Levies, Levy, Table }
+import ./tax_checks { Comparison }
+import ./totals
+import ./units { dimension_in_note }
+import ./vocabulary { is_derived_rate }
+
+// `sets` has the lines that each of the table's totals takes.
+pub fn find_levies(table: Table, sets: [Run]) -> Levies {
+  lines = table.lines
+  var levies = Levies(), start: Size = 0, above: Total? = none, next_set = 0
+  for index, line in lines {
+    if sets.get(next_set) is some(set) and set.start == index {
+      next_set += 1
+      if line.total()?.level == :figure { continue }
+
+      // A line for a unit that had no shipments covers nothing.
+      own = lines[set.start..set.end].filter_map(each => each.total())
+      above = own.last_where(total => not total.covers.is_empty())
+      start = set.end
+    } else if line.is_tax() {
+      if only_rate(line, table.columns) is some(rate) and not is_next_to_tax(lines, index) {
+        levies[line.row] = Levy { rate, base: base_of(lines, Run { start, end: index }, above) }
+      }
+
+      above = none
+      start = index + 1
+    }
+  }
+
+  levies
+}
+
+fn only_rate(line: Line, columns: [Column]) -> Amount? {
+  rates = line.entries.flat_map(entry => {
+    if entry.source.is_words() { return split_rates(entry.source.text).rates }
+    is_share = columns[entry.column].headings.any(heading => is_derived_rate(heading.key))
+    figure = entry.source.figure() else return []
+    if entry.is_percentage() and not is_share { [figure.amount] } else { [] }
+  })
+
+  first = try rates.first()
+  if rates.all(rate => rate == first) { first } else { none }
+}
+
+fn is_next_to_tax(lines: [Line], index: Size) -> Bool {
+  lines[..index].last_where(line => line.kind is not :note)?.is_tax() == true
+    or lines[index + 1..].first_where(line => line.kind is not :note)?.is_tax() == true
+}
+
+// `own` has the lines back to the last total or tax. `above` is that total, if it's one.
+fn base_of(lines: [Line], own: Run, above: Total?) -> Base {
+  total = above else return Base { covers: [own] }
+  if total.selection == :only_tax or lines[own.start..own.end].any(line => line.kind is :shipment) {
+    return Base { covers: [own] }
+  }
+
+  // A total that stands above its lines already covers those between it and the tax.
+  is_leading = total.covers.any(run => run.end > own.start)
+  Base {
+    covers: if is_leading { total.covers } else { total.covers + [own] },
+    level: total.level,
+    continued_columns: total.continued_columns,
+  }
+}
+
+// `terms` says which cells of the base were added up to its `sum`.
+pub data TaxCheck { rate: Amount, terms: Check, sum: Amount, comparison: Comparison }
+
+// Returns none if the entry isn't an amount of a tax that's checked. `earlier` has the sheet's
+// tables before this one.
+pub fn check_entry(table: Table, earlier: [Table], line: Line, entry: Entry) -> TaxCheck? {
+  if not line.is_tax() { return none }
+  levy = try table.levies.get(line.row)
+  figure = try entry.source.figure()
+  if not is_tax_amount(line, table.columns[entry.column], entry) { return none }
+
+  terms = totals.add_up_base(table, earlier, levy.base, entry)
+  sum = try terms.sum()
+  comparison = tax_checks.compare(figure.amount, places_in(entry.source.text), sum, levy.rate)
+  TaxCheck { rate: levy.rate, terms, sum, comparison }
+}
+
+// A heading such as 4月 doesn't say what it's over. On the left, that may be a serial number.
+fn is_tax_amount(line: Line, column: Column, entry: Entry) -> Bool {
+  if column.role != :amount or line.is_label_or_rate(entry) { return false }
+  if column.meaning() is some(meaning) { return meaning == :money }
+  (line.adjustment()?.column else 0) < entry.column
+    and dimension_in_note(entry.unit?.key else "") is none | some(:money)
+}

@@ -1,0 +1,91 @@
+import ./summary { report_of }
+
+// Gives each checked amount's cell, rate, base and status.
+fn taxes_in(picture: Str) -> List<Text> {
+  report_of(picture.replace(";", "\n")).adjustments.filter_map(row => {
+    "{row.cell} {try row.rate}% of {try row.base} in {try row.base_cells} {try row.status}"
+  })
+}
+
+// Takes lines of a label and its money, with ; between them. The first is on row 2.
+fn taxes_of(lines: Str) -> List<Text> { taxes_in("品名 | 金額; {lines}") }
+
+const goods = "品名 | 数量 | 単位 | 単価 | 金額 | 構成比 | 備考; 鋼材 | 4 | t | 200 | 800"
+
+test "the rate may be in the label or in another cell, and only the money is checked" {
+  line = each(
+    "消費税(10%) | 1 | 式 | 80 | 80",
+    "消費税 | | | 10% | 80",
+    "消費税 | 10 | % | | 80",
+    "消費税 | | | (10%) | 80",
+    "消費税 | | | | 80 | | 税率10%",
+    "消費税10% | 10.0% | | | 80 | 9.1%",
+    " | | | VAT 10% | 80",
+  )
+  expect taxes_in("{goods}; {line}") == ["E3 10% of 800 in E2 agrees"]
+}
+
+test "a tax with no rate or with two isn't checked, nor is any other adjustment" {
+  line = each(
+    "消費税 | | | | 1",
+    "消費税 | | | | 1 | 9.1%",
+    "消費税(8%・10%) | | | | 1",
+    "消費税(8%) | | | 10% | 1",
+    "うち消費税(10%) | | | | 1",
+    "値引(10%) | | | | 1",
+  )
+  expect taxes_in("{goods}; {line}") == []
+}
+
+test "each month is checked, but not a serial number, a weight or a column of totals" {
+  expect taxes_in("""
+    項 | 品名        | 4月 | 5月 | 計   | 船積
+    1  | 鋼材        | 800 | 500 | 1300 | 7t
+    2  | 消費税(10%) | 80  | 55  | 135  | 5t
+    """)
+    == ["C3 10% of 800 in C2 agrees", "D3 10% of 500 in D2 mismatch"]
+}
+
+test "a base goes back to the last total or tax, and past an included line or an average" {
+  lines = "銅線 | 500; うち輸出 | 90; 平均 | 500; 運賃 | 30; 値引 | △10; 消費税10% | 52"
+  expect taxes_of("鋼材 | 800; {each("小計 | 800", "消費税 | 80")}; {lines}")
+    == ["B9 10% of 520 in B4 B7:B8 agrees"]
+}
+
+test "a base with no shipment also has what the total above covers, apart from taxes" {
+  top = "鉄板 | 7; 小計 | 7; 鋼材 | 800; 消費税 | 80; 運賃 | 20; 小計 | 900"
+  expect taxes_of("{top}; 値引 | -10; 消費税10% | 81") == ["B9 10% of 810 in B4 B6 B8 agrees"]
+  expect taxes_of("{top}; 消費税 | 82; 送料 | 50; 消費税10% | 5") == ["B10 10% of 50 in B9 agrees"]
+  expect taxes_of("{top}; 消費税計 | 80; 送料 | 50; 消費税10% | 5")
+    == ["B10 10% of 50 in B9 agrees"]
+}
+
+test "a base follows its total to earlier parts, to the lines below, and over all of its lines" {
+  expect taxes_of("鋼材 | 800;; 品名 | 金額; 銅線 | 50; 合計 | 850; 消費税10% | 85")
+    == ["B7 10% of 850 in B2 B5 agrees"]
+  expect taxes_of("合計(税抜) | 820; 運賃 | 20; 消費税10% | 82; 鋼材 | 800")
+    == ["B4 10% of 820 in B3 B5 agrees"]
+  expect taxes_in(
+    "品名 | 数量 | 単位 | 金額; 鋼材 | 3 | t | 800; 銅線 | 5 | kg | 50; 小計 | 3 | t | 800; 小計 | 5 | kg | 50; 小計 | - | 箱; 消費税10% | | | 85"
+  ) == ["D7 10% of 850 in D2:D3 agrees"]
+}
+
+test "a base leaves out text and other units, and a mismatch says so" {
+  report =
+    report_of("品名 | 金額\n鋼材 | 805円\n銅線 | $50\n鉄板 | 未定\n運賃 | 20\n消費税10% | ¥84")
+  expect report.problems() == [
+    "S!B6: the tax is ¥84, but 10% of 825, the sum of B2 B5, is 82.5, a difference of 1.5 (left out: B3:B4)",
+  ]
+}
+
+test "a tax with no figures in its base isn't checked, nor one that's next to another tax" {
+  expect taxes_of("鋼材 | 未定; 銅線 | $5; 消費税10% | 80円") == []
+  expect taxes_of("消費税10% | 80; 鋼材 | 800") == []
+  expect taxes_of("鋼材 | 800; 小計 | 800; 小計 | 0; 消費税10% | 0") == []
+  expect taxes_of("鋼材 | 800; 消費税10% | 50;{each("", ";", "※軽減;")} 消費税 | 24") == []
+  expect taxes_of("鋼材 | 800; 消費税8%; 消費税10% | 80") == ["B4 10% of 800 in B2 agrees"]
+}
+
+test "a 消費税合計 that's a tax itself is checked" {
+  expect taxes_of("鋼材 | 800; 消費税合計(10%) | 88") == ["B3 10% of 800 in B2 mismatch"]
+}
