@@ -745,3 +745,174 @@ test "a section's 元 goes to its money, which a total doesn't add to 円 in sil
       == (1, "plainrows: S!C6: the total is 8,060, but it adds money in different units: 円, 元\n")
   })
 }
+
+// Gives the records of one list, with its heading line, for sheets that have nothing to look at.
+fn clean_list(part: Str, take sheets: List<Sheet>) -> List<Text> {
+  result = run_command("--csv {part}", input: json.encode(Export { sheets }))
+  expect (result.exit_code, result.stderr) == (0, "")
+  result.stdout.lines().map(line => Text(line))
+}
+
+test "a slip's discount, freight and tax are listed apart from its shipments" with scenarios {
+  with_tool(() => {
+    slip = draw("""
+      品名           | 数量 | 単位 | 単価   | 金額    | 備考
+      鋼材（運賃込） | 10   | トン | 80,000 | 800,000
+      うちわ         | 50   | 本   | 120    | 6,000   | 着払運賃
+      小計           |      |      |        | 806,000
+      出精値引き     |      |      |        | △6,000
+      海上運賃       | 1    | 式   | 20,000 | 20,000  | 横浜発
+      保険料
+      消 費 税       |      |      | 10%    | 82,000
+      ご請求額       |      |      |        | 902,000
+      （うち消費税） |      |      |        | 82,000
+      """)
+    expect clean_list("shipments", [slip]) == [
+      `sheet,table,title,shipment,row_headings,doubt,品名,数量,数量 unit,単位,単価,金額,備考`,
+      `S,A1:F10,,A2:F2,,,鋼材(運賃込),10,トン,トン,80000,800000,`,
+      `S,A1:F10,,A3:F3,,,うちわ,50,本,本,120,6000,着払運賃`,
+    ]
+    expect clean_list("adjustments", [slip]) == [
+      `sheet,table,line,row_headings,kind,label,heading,cell,source,text,number,unit,rate,base,base_cells,status`,
+      `S,A1:F10,A5:F5,,discount,出精値引き,金額,E5,E5,"△6,000",-6000,,,,,`,
+      `S,A1:F10,A6:F6,,charge,海上運賃,数量,B6,B6,1,1,式,,,,`,
+      `S,A1:F10,A6:F6,,charge,海上運賃,単位,C6,C6,式,,,,,,`,
+      `S,A1:F10,A6:F6,,charge,海上運賃,単価,D6,D6,"20,000",20000,,,,,`,
+      `S,A1:F10,A6:F6,,charge,海上運賃,金額,E6,E6,"20,000",20000,,,,,`,
+      `S,A1:F10,A6:F6,,charge,海上運賃,備考,F6,F6,横浜発,,,,,,`,
+      `S,A1:F10,A8:F8,,tax,消 費 税,単価,D8,D8,10%,10,%,,,,`,
+      `S,A1:F10,A8:F8,,tax,消 費 税,金額,E8,E8,"82,000",82000,,10,820000,E2:E3 E5:E6,agrees`,
+      `S,A1:F10,A10:F10,,included,(うち消費税),金額,E10,E10,"82,000",82000,,,,,`,
+    ]
+  })
+}
+
+test "合計(税抜), a merged 消費税 and 合計(税込) add up" with scenarios {
+  with_tool(() => {
+    slip = draw("""
+      品名          | 数量 | 単価   | 金額
+      鋼材          | 10   | 80,000 | 800,000
+      銅線          | 5    | 1,200  | 6,000
+      合計（税抜）  | 15   |        | 806,000
+      消費税（10%） | <    | <      | 80,600
+      合計（税込）  | 15   |        | 886,600
+      """)
+    expect clean_list("totals", [slip])[1..] == [
+      `S,A1:D6,合計(税抜),label,数量,B4,15,15,,agrees,15,0,B2:B3,`,
+      `S,A1:D6,合計(税抜),label,金額,D4,"806,000",806000,,agrees,806000,0,D2:D3,`,
+      `S,A1:D6,合計(税込),label,数量,B6,15,15,,agrees,15,0,B2:B3,`,
+      `S,A1:D6,合計(税込),label,金額,D6,"886,600",886600,,agrees,886600,0,D2:D3 D5,`,
+    ]
+  })
+}
+
+test "charges may have their own 小計, and 消費税合計 may be the tax itself" with scenarios {
+  with_tool(() => {
+    slip = draw("""
+      品名       | 数量 | 金額
+      鋼材       | 100  | 800,000
+      うち輸出   | 40   | 320,000
+      銅線       | 50   | 6,000
+      小計       | 150  | 806,000
+      運賃       |      | 20,000
+      保険料     |      | 1,500
+      小計       |      | 21,500
+      消費税合計 |      | 82,750
+      合計       | 150  | 910,250
+      """)
+    expect clean_list("totals", [slip])[1..] == [
+      `S,A1:C10,小計,label,数量,B5,150,150,,agrees,150,0,B2 B4,`,
+      `S,A1:C10,小計,label,金額,C5,"806,000",806000,,agrees,806000,0,C2 C4,`,
+      `S,A1:C10,小計,label,金額,C8,"21,500",21500,,agrees,21500,0,C6:C7,`,
+      `S,A1:C10,合計,label,数量,B10,150,150,,agrees,150,0,B2 B4,`,
+      `S,A1:C10,合計,label,金額,C10,"910,250",910250,,agrees,910250,0,C2 C4 C6:C7 C9,`,
+    ]
+  })
+}
+
+test "each customer has a tax, and the foot has totals without it, of it and with it"
+    with scenarios {
+  with_tool(() => {
+    slip = draw("""
+      日付 | 得意先      | 品名        | 数量 | 金額
+      4/1  | 山田商事    | 鋼材        | 10   | 800,000
+      "    | "           | 運賃        |      | 20,000
+           | 山田商事 計 |             |      | 820,000
+           |             | 消費税(10%) |      | 82,000
+           |             | 税込計      |      | 902,000
+      4/2  | 鈴木商会    | 銅線        | 5    | 6,005
+           | 鈴木商会 計 |             |      | 6,005
+           |             | 消費税(10%) |      | 600
+           |             | 税込計      |      | 6,605
+           |             | 税抜合計    |      | 826,005
+           |             | 消費税合計  |      | 82,600
+           |             | 税込合計    |      | 908,605
+      """)
+    expect clean_list("totals", [slip])[1..] == [
+      `S,A1:E13,山田商事 計,label,金額,E4,"820,000",820000,,agrees,820000,0,E2:E3,`,
+      `S,A1:E13,税込計,arithmetic,金額,E6,"902,000",902000,,agrees,902000,0,E2:E3 E5,`,
+      `S,A1:E13,鈴木商会 計,label,金額,E8,"6,005",6005,,agrees,6005,0,E7,`,
+      `S,A1:E13,税込計,arithmetic,金額,E10,"6,605",6605,,agrees,6605,0,E7 E9,`,
+      `S,A1:E13,税抜合計,label,金額,E11,"826,005",826005,,agrees,826005,0,E2:E3 E7,`,
+      `S,A1:E13,消費税合計,label,金額,E12,"82,600",82600,,agrees,82600,0,E5 E9,`,
+      `S,A1:E13,税込合計,label,金額,E13,"908,605",908605,,agrees,908605,0,E2:E3 E5 E7 E9,`,
+    ]
+  })
+}
+
+test "a tax that's out by a whole yen is reported" with scenarios {
+  with_tool(() => {
+    picture = """
+      品名     | 数量 | 単価      | 金額
+      【横浜】
+      鋼材     | 5    | 1,201     | 6,005
+               |      | 消費税10% | 601
+      【神戸】
+      銅線     | 5    | 1,200     | 6,000
+               |      | 消費税10% | 601
+      合計     | 10   |           | 13,207
+      """
+    result = run_command("--csv adjustments", input: export_of(picture))
+    expect result.stdout.lines()[1..] == [
+      `S,A1:D8,A4:D4,【横浜】,tax,消費税10%,金額,D4,D4,601,601,,10,6005,D3,agrees`,
+      `S,A1:D8,A7:D7,【神戸】,tax,消費税10%,金額,D7,D7,601,601,,10,6000,D6,mismatch`,
+    ]
+    expect (result.exit_code, result.stderr)
+      == (
+        1,
+        "plainrows: S!D7: the tax is 601, but 10% of 6000, the sum of D6, is 600, a difference of 1\n",
+      )
+
+    record = json.parse(run_command("", input: export_of(picture)).stdout).at("adjustments").item(1)
+    expect ["kind", "rate", "base", "status"].map(name => Text(record.at(name).text()))
+      == ["tax", "10", "6000", "mismatch"]
+  })
+}
+
+test "VAT is checked to the cent, and taxes at two rates aren't checked" with scenarios {
+  with_tool(() => {
+    invoice = draw("""
+      Customer        | Description   | Quantity | Amount
+      Nippon Freight  | Steel         | 10       | US$8,000.00
+      Pacific Trading | Copper        | 5        | US$62.50
+      "               | Ocean Freight |          | US$450.00
+                      | VAT 7.5%      |          | US$638.44
+                      | Total         |          | US$9,150.94
+      """)
+    slip = draw("""
+      品名        | 金額
+      鋼材        | 10,000
+      緑茶        | 5,000
+      消費税(10%) | 1,000
+      消費税(8%)  | 400
+      合計        | 16,400
+      """)
+    expect clean_list("adjustments", [invoice, Sheet { ..slip, name: "T" }])[1..] == [
+      `S,A1:D6,A4:D4,,charge,Ocean Freight,Customer,A4,A3,Pacific Trading,,,,,,`,
+      `S,A1:D6,A4:D4,,charge,Ocean Freight,Amount,D4,D4,US$450.00,450,US$,,,,`,
+      `S,A1:D6,A5:D5,,tax,VAT 7.5%,Amount,D5,D5,US$638.44,638.44,US$,7.5,8512.5,D2:D4,agrees`,
+      `T,A1:B6,A4:B4,,tax,消費税(10%),金額,B4,B4,"1,000",1000,,,,,`,
+      `T,A1:B6,A5:B5,,tax,消費税(8%),金額,B5,B5,400,400,,,,,`,
+    ]
+  })
+}
