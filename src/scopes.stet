@@ -9,8 +9,9 @@ import ./total_labels { Level, Rank, bare_name }
 import ./units { LineUnits, Unit, unit_key }
 import ./value_units { noted_unit, noted_unit_of_total, unit_of }
 
-// `rank` is what the total counts as for the totals that follow it.
-data Scope { runs: List<Run>, rank: Rank, selection: Selection }
+// `rank` is what the total counts as for the totals that follow it. The lines before `untaxed_end`
+// come from a 税抜 total above, so their taxes aren't covered.
+data Scope { runs: List<Run>, rank: Rank, selection: Selection, untaxed_end: Size = 0 }
 
 // One above the highest rank, so that no total ends it.
 const whole_table = 5
@@ -196,7 +197,7 @@ pub fn History.add_totals(
     for line in lines {
       // A form keeps a line of its 小計 for a unit that had no shipments, and puts a dash there.
       is_unused = level == :subtotal and not covers.is_empty() and amounts_on(line).is_empty()
-      covers.push(if is_unused { [] } else { scope.runs })
+      covers.push(if is_unused { [] } else { @covered_runs(scope) })
     }
 
     if level != :figure and selection != :only_tax {
@@ -305,7 +306,7 @@ fn History.with_total_above(self, scope: Scope, level: Level) -> Scope {
   first = among(@adjustments, own)[0]
   above =
     @totals.get(@totals.partition_point(total => total.end <= first) - 1)?.scope else return scope
-  var runs = if above.selection == :no_tax { @without_taxes(above.runs) } else { copy above.runs }
+  var runs = copy above.runs
   if edit runs.last() is some(last) and @is_empty(Run { start: last.end, end: own.start }) {
     last.end = own.end
   } else {
@@ -316,6 +317,7 @@ fn History.with_total_above(self, scope: Scope, level: Level) -> Scope {
   Scope {
     ..scope,
     runs,
+    untaxed_end: if above.selection == :no_tax { own.start } else { above.untaxed_end },
     rank: if level == :plain { max(scope.rank, above.rank) } else { scope.rank },
   }
 }
@@ -324,11 +326,14 @@ fn History.is_empty(self, run: Run) -> Bool {
   among(@goods, run).is_empty() and among(@adjustments, run).is_empty()
 }
 
-fn History.without_taxes(self, runs: [Run]) -> List<Run> {
+// Returns a scope's runs, cut at the taxes that its selection doesn't already leave out.
+fn History.covered_runs(self, scope: Scope) -> List<Run> {
+  if scope.untaxed_end == 0 or scope.selection == :no_tax { return scope.runs }
+
   var parts = List<Run>()
-  for run in runs {
+  for run in scope.runs {
     var start = run.start
-    for tax in among(@taxes, run) {
+    for tax in among(@taxes, scope.untaxed_part(run)) {
       parts.push(Run { start, end: tax })
       start = tax + 1
     }
@@ -337,6 +342,10 @@ fn History.without_taxes(self, runs: [Run]) -> List<Run> {
   }
 
   parts.filter(part => not @is_empty(part))
+}
+
+fn Scope.untaxed_part(self, run: Run) -> Run {
+  Run { start: min(run.start, @untaxed_end), end: min(run.end, @untaxed_end) }
 }
 
 fn amounts_on(line: Line) -> List<Amount> {
@@ -426,10 +435,16 @@ fn History.sum_for(self, entry: Entry, line: Line, columns: [Column], scope: Sco
     @in_scope(entry, line, columns, scope),
     line.share_in(entry.column),
   ) {
-    if scope.selection != :only_tax { sum.add_runs(@sums.get(added) else [], scope.runs, 1) }
-    if scope.selection != :everything {
-      sign = if scope.selection == :only_tax { 1 } else { -1 }
-      sum.add_runs(@tax_sums.get(added) else [], scope.runs, sign)
+    if scope.selection == :only_tax {
+      sum.add_runs(@tax_sums.get(added) else [], scope.runs, 1)
+      continue
+    }
+
+    sum.add_runs(@sums.get(added) else [], scope.runs, 1)
+    if scope.selection == :no_tax {
+      sum.add_runs(@tax_sums.get(added) else [], scope.runs, -1)
+    } else if scope.untaxed_end > 0 {
+      sum.add_runs(@tax_sums.get(added) else [], scope.runs.map(run => scope.untaxed_part(run)), -1)
     }
   }
 

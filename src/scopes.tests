@@ -36,6 +36,12 @@ test "a tax that the total above left out stays out" {
     == "B7 agrees B2 B4 B6"
 }
 
+test "a total that leaves out the same taxes as the one above is recognized by its figures" {
+  top = "鉄板 | 7; 総計 | 7; 鋼材 | 800; 消費税 | 80; 銅線 | 5; 合計(税抜) | 805"
+  expect totals_of("{top}; 消費税 | 1; 税込計 | 806; 運賃 | 20; 差引計 | 826")[2..]
+    == ["B9 agrees B4 B6 B8", "B11 agrees B4 B6 B8 B10"]
+}
+
 test "only the money decides whether a total of adjustments stands alone" {
   top = "品名 | 数量 | 金額\n鋼材 | 10 | 800\n小計 | 10 | 800\n運賃 | 1 | 20"
   expect totals(report_of("{top}\n小計 | 11 | 20"))[2..] == ["B5 mismatch B4", "C5 agrees C4"]

@@ -104,6 +104,31 @@ def customers():
     assert all(total["status"] == "agrees" for total in totals)
 
 
+def taxed_customers():
+    """Each customer has freight and a tax, and the last tax is wrong."""
+    rows = [["品名", "数量", "金額"]]
+    for group in range(GROUPS):
+        tax = 601 + (group == GROUPS - 1)
+        rows += [["鋼材", 2, 1500]] * 4 + [["うち輸出", 1, 700], ["小計", 8, 6000], ["運賃", "", 5]]
+        rows += [["税抜計", 8, 6005], ["消費税(10%)", "", tax], ["税込計", 8, 6005 + tax]]
+    taxes = 601 * GROUPS + 1
+    rows += [["税抜合計", "", 6005 * GROUPS], ["消費税合計", "", taxes]]
+    rows += [["税込合計", "", 6005 * GROUPS + taxes]]
+
+    code, adjustments, errors = convert(cells_of(rows), "adjustments")
+    assert code == 1 and errors.count("\n") == 1, errors[:200]
+    assert errors.endswith("is 600.5, a difference of 1.5\n") and len(adjustments) == 4 * GROUPS
+    assert sum(adjustment["status"] == "agrees" for adjustment in adjustments) == GROUPS - 1
+
+
+def charges_after_taxes():
+    """Each charge is tried as a total, of the others and of what the 税抜 total covers."""
+    rows = [["品名", "金額"]] + [["鋼材", 70], ["消費税", 7]] * (2 * GROUPS)
+    rows += [["合計(税抜)", 140 * GROUPS]] + [["運賃", 5]] * (2 * GROUPS) + [["合計", 150 * GROUPS]]
+    code, totals, _ = convert(cells_of(rows), "totals")
+    assert code == 0 and len(totals) == 2
+
+
 def late_shipments():
     rows = [["品名", "数量"], ["鋼材", 5], ["合計", 5]] + [["銅線", 0]] * (5 * GROUPS)
     code, shipments, errors = convert(cells_of(rows), "shipments")
@@ -153,6 +178,8 @@ mixed_units()
 lines_for_each_unit()
 shared_sections()
 customers()
+taxed_customers()
+charges_after_taxes()
 late_shipments()
 weekly_totals()
 many_tables()
