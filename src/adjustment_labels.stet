@@ -28,8 +28,12 @@ pub fn kind_of(cell: Cell) -> AdjustmentKind? {
   if ends_with_any(word, charge_endings) { :charge } else { none }
 }
 
-// This only saves time.
+// This only saves time. Each of the words has one of these characters, and most goods have none.
 fn may_be_label(key: Str) -> Bool {
+  if not key.chars.any(c => c is 'う' | '税' | '引' | '賃' | '料' | '梱' | 'f' | 'u' | 'v' | 'x') {
+    return false
+  }
+
   contains_any(key, included_openings)
     or contains_any(key, tax_endings)
     or contains_any(key, discount_endings)
@@ -38,7 +42,7 @@ fn may_be_label(key: Str) -> Bool {
 
 // Whether it's 消費税計 or 消費税合計, which may be written as 消費税等合計額 or 消費税(計).
 pub fn is_total_of_taxes(cell: Cell) -> Bool {
-  if not cell.key.contains("消費税") { return false }
+  if cell.key.size < "消費税計".size or not cell.key.contains("消費税") { return false }
   word = main_word(cell.text)
   name = word.strip_suffix("合計")
     else word.strip_suffix("計")
