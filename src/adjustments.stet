@@ -1,5 +1,5 @@
 // Finds the label that makes a line an adjustment.
-import ./adjustment_labels { AdjustmentKind, kind_of }
+import ./adjustment_labels { AdjustmentKind, RatedText, kind_of, split_rates }
 import ./grid { Adjustment, Column, Entry, Line }
 import ./vocabulary { split_brackets }
 
@@ -32,4 +32,14 @@ pub fn read_adjustment(labels: [Entry]) -> Adjustment? {
 
   first_kind = try AdjustmentKind.all.first_where(kind => found.any(each => each.kind == kind))
   found.last_where(each => each.kind == first_kind)
+}
+
+// Returns the columns of a line's words that have a rate and no other digit, since 80(10%) may be
+// hiding an amount.
+pub fn worded_rates(line: Line) -> List<Size> {
+  line.entries.filter_map(entry => {
+    if not entry.source.is_words() { return none }
+    RatedText { rates, rest } = split_rates(entry.source.text)
+    if rates.is_empty() or rest.bytes.any(byte => byte.is_digit()) { none } else { entry.column }
+  })
 }

@@ -108,7 +108,7 @@ spec fn is_exact(outcome: Outcome, stated: Content, added: [Term]) -> Bool {
   }
 }
 
-spec fn exact_units(content: Content) -> Int {
+pub spec fn exact_units(content: Content) -> Int {
   if content is :figure(figure) { figure.amount.units } else { 0 }
 }
 

@@ -86,8 +86,15 @@ fn read_figure(text: Str) -> Figure? {
 
 // Takes a figure's text, and returns how many digits are printed after its point.
 pub fn places_in(text: Str) -> Int {
+  claim result == printed_places(text)
+
   fraction = text.cut('.').1 else return 0
   fraction.bytes.skip(0, digits)
+}
+
+pub spec fn printed_places(text: [u8]) -> Int {
+  fraction = text.cut('.').1 else return 0
+  fraction.find_where(c => c is not '0'..='9') else fraction.size
 }
 
 data Prefix { is_negative: Bool, currency: Text? }

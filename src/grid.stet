@@ -1,6 +1,6 @@
 // Arranges a table's body into lines and columns. These needn't be the sheet's own rows and
 // columns, since a form may merge several of those for every cell.
-import ./adjustment_labels { AdjustmentKind, split_rates }
+import ./adjustment_labels { AdjustmentKind }
 import ./area { Area, RowNumber }
 import ./cell { Cell, rows_of }
 import ./checks { Term }
@@ -103,7 +103,13 @@ pub data Total {
 }
 
 // A line that isn't goods. `column` is that of the entry that has its `label`.
-pub data Adjustment { kind: AdjustmentKind, label: Cell, column: Size }
+pub data Adjustment {
+  kind: AdjustmentKind,
+  label: Cell,
+  column: Size,
+  // The columns in which it has a rate that isn't a plain figure, such as 税率10%.
+  worded_rates: List<Size> = [],
+}
 
 // A section that `starts_run` isn't nested in the section lines just above it.
 pub type LineKind =
@@ -181,7 +187,10 @@ pub fn Line.is_addable(self, selection: Selection = :everything) -> Bool {
 
 // Whether an entry only says what kind of adjustment its line is, or at what rate.
 pub fn Line.is_label_or_rate(self, entry: Entry) -> Bool {
-  @kind is :adjustment(adjustment) and (entry.column == adjustment.column or entry.is_rate())
+  @kind is :adjustment(adjustment)
+    and (entry.column == adjustment.column
+      or entry.is_percentage()
+      or adjustment.worded_rates.has(entry.column))
 }
 
 pub fn Line.section_name(self) -> Cell? {
@@ -212,13 +221,6 @@ pub fn Entry.straddles(self) -> Bool { @last_column > @column }
 
 pub fn Entry.is_percentage(self) -> Bool {
   @source.figure() is some(figure) and (figure.unit == "%" or @unit?.key == "%")
-}
-
-// Text such as 税率10% is a rate too, but 80(10%) may be hiding an amount.
-fn Entry.is_rate(self) -> Bool {
-  if not @source.is_words() { return @is_percentage() }
-  split = split_rates(@source.text)
-  not split.rates.is_empty() and not split.rest.bytes.any(byte => byte.is_digit())
 }
 
 pub fn Entry.is_in_cases(self) -> Bool { @unit?.key == "件" }

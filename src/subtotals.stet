@@ -140,7 +140,7 @@ fn Reader.add_adjustment(edit self, index: Size, edit line: Line, adjustment: Ad
     return
   }
 
-  line.kind = :adjustment(adjustment)
+  line.kind = :adjustment(Adjustment { ..adjustment, worded_rates: adjustments.worded_rates(line) })
   if line.is_addable() { @history.add_shipment(index, line, @columns) }
   @is_under_total = false
   @is_under_adjustment = true

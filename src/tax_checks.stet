@@ -22,9 +22,21 @@ pub FineAmount is Shown {
 // `difference` is the printed tax less the `exact` one.
 pub data Comparison { agrees: Bool, exact: FineAmount, difference: FineAmount }
 
+// Both sides are multiplied by 100 for the percentage, and by 10^15 for the rate's own steps.
+pub spec fn is_within_last_place(tax: Amount, places: Int, base: Amount, rate: Amount) -> Bool {
+  last_place = Int(10).power(max(15 - places, 0))
+  scale = 100 * 1_000_000_000_000_000
+  scale * (tax.units - last_place) < base.units * rate.units < scale * (tax.units + last_place)
+}
+
 // The tax is printed with so many `places` after its point, and the rate is a percentage.
 pub fn compare(tax: Amount, places: Int, base: Amount, rate: Amount) -> Comparison {
   require 0 <= places <= 15
+
+  claim result.agrees == is_within_last_place(tax, places, base, rate)
+  claim result.exact.steps.value() == base.units * rate.units
+  claim result.difference.steps.value()
+    == 100 * 1_000_000_000_000_000 * tax.units - base.units * rate.units
 
   exact = Integer.from_i128(base.units).mul(Integer.from_i128(rate.units))
   difference = Integer.from_i128(tax.units).mul_int(steps_per_unit).sub(exact)

@@ -1,11 +1,11 @@
 // Finds the rate and the base of each tax, and checks its amounts.
 import ./adjustment_labels { split_rates }
 import ./amount { Amount }
-import ./checks { Check }
-import ./content { places_in }
+import ./checks { Check, exact_units, is_check_of }
+import ./content { places_in, printed_places }
 import ./grid { Column, Entry, Line, Run, Total }
 import ./tables { Base, Levies, Levy, Table }
-import ./tax_checks { Comparison }
+import ./tax_checks { Comparison, is_within_last_place }
 import ./totals
 import ./units { dimension_in_note }
 import ./vocabulary { is_derived_rate }
@@ -75,6 +75,19 @@ pub data TaxCheck { rate: Amount, terms: Check, sum: Amount, comparison: Compari
 // Returns none if the entry isn't an amount of a tax that's checked. `earlier` has the sheet's
 // tables before this one.
 pub fn check_entry(table: Table, earlier: [Table], line: Line, entry: Entry) -> TaxCheck? {
+  claim if result is some(check) { is_tax_check_of(check, table, earlier, line, entry) }
+
+  // A tax's money is checked whenever it has a rate, and its base has a figure to add.
+  claim if line.is_tax()
+      and table.levies.get(line.row) is some(levy)
+      and table.columns.get(entry.column) is some(column)
+      and column.role == :amount
+      and column.meaning() == :money
+      and entry.source.content is :figure(_)
+      and not line.is_label_or_rate(entry) {
+    (result is none) == totals.add_up_base(table, earlier, levy.base, entry).added.is_empty()
+  }
+
   if not line.is_tax() { return none }
   levy = try table.levies.get(line.row)
   figure = try entry.source.figure()
@@ -84,6 +97,25 @@ pub fn check_entry(table: Table, earlier: [Table], line: Line, entry: Entry) -> 
   sum = try terms.sum()
   comparison = tax_checks.compare(figure.amount, places_in(entry.source.text), sum, levy.rate)
   TaxCheck { rate: levy.rate, terms, sum, comparison }
+}
+
+// The base is the exact sum that a total of its cells would have, and the tax agrees just when it's
+// less than 1 in its last printed place from the rate times that.
+pub spec fn is_tax_check_of(
+  check: TaxCheck,
+  table: Table,
+  earlier: [Table],
+  line: Line,
+  entry: Entry,
+) -> Bool {
+  levy = table.levies.get(line.row) else return false
+  :figure(tax) = entry.source.content else return false
+  cells = totals.base_cells(table, earlier, levy.base, entry.column)
+  check.rate == levy.rate
+    and is_check_of(check.terms, entry.term(), totals.terms_of(cells))
+    and check.sum.units == check.terms.added.sum(term => exact_units(term.content))
+    and check.comparison.agrees
+      == is_within_last_place(tax.amount, printed_places(entry.source.text), check.sum, levy.rate)
 }
 
 // A heading such as 4月 doesn't say what it's over. On the left, that may be a serial number.

@@ -23,9 +23,10 @@ pub fn check_entry(table: Table, earlier: [Table], line: Line, entry: Entry) -> 
 
   // A total never adds a line of totals or an included line, and one across a line never adds a
   // column of totals.
-  claim if result?.check is some(check) and line.kind is :total(_) {
+  claim if result?.check is some(check) and line.kind is :total(total) {
     every term in check.added {
-      is_shipped(term, table) or earlier.any(part => is_shipped(term, part))
+      is_shipped(term, table, total.selection)
+        or earlier.any(part => is_shipped(term, part, total.selection))
     }
   }
 
@@ -81,7 +82,8 @@ pub spec fn is_stated_sum(table: Table, line: Line, entry: Entry) -> Bool {
     :total(total) => total.level != :figure
       and total.label?.at != entry.source.at
       and not (column.has_tallies and entry.unit?.key == "件")
-    :shipment | :adjustment(_) => column.total is not none
+    :shipment => column.total is not none
+    :adjustment(adjustment) => column.total is not none and entry.column != adjustment.column
     :section(_, _) | :note => false
   }
 }
@@ -103,13 +105,22 @@ pub spec fn covered_cells(table: Table, earlier: [Table], line: Line, entry: Ent
   ) + own
 }
 
-// A shipment, a tax, a discount or a charge.
-spec fn is_counted(line: Line) -> Bool {
-  line.kind is :shipment or (line.kind is :adjustment(adjustment) and adjustment.kind != :included)
+spec fn is_shipped(term: Term, table: Table, selection: Selection) -> Bool {
+  table.lines.any(
+    line => is_selected(line, selection) and line.entries.any(cell => cell.term() == term)
+  )
 }
 
-spec fn is_shipped(term: Term, table: Table) -> Bool {
-  table.lines.any(line => is_counted(line) and line.entries.any(cell => cell.term() == term))
+spec fn is_selected(line: Line, selection: Selection) -> Bool {
+  match line.kind {
+    :shipment => selection != :only_tax
+    :adjustment(adjustment) => match adjustment.kind {
+      :included => false
+      :tax => selection != :no_tax
+      :discount | :charge => selection != :only_tax
+    }
+    :total(_) | :section(_, _) | :note => false
+  }
 }
 
 // A column such as 東京 is taken for labels if it's mostly words, but its figures may have a total.
@@ -145,11 +156,24 @@ fn check_down(table: Table, earlier: [Table], line: Line, entry: Entry) -> Check
 
 // Adds up a tax's base in one entry's column, as a total in that entry's unit would.
 pub fn add_up_base(table: Table, earlier: [Table], base: Base, entry: Entry) -> Check {
+  claim is_check_of(result, entry.term(), terms_of(base_cells(table, earlier, base, entry.column)))
+
+  // A base never adds an included line, a tax or a total.
+  claim every term in result.added {
+    is_shipped(term, table, :no_tax) or earlier.any(part => is_shipped(term, part, :no_tax))
+  }
+
   goes_back = base.continued_columns.has(entry.column)
   parts = if goes_back { earlier_parts(table, earlier, base.level) } else { [] }
   var terms = terms_of_parts(table, parts, entry.column, none, :no_tax)
   terms.append(terms_down(table, base.covers, entry.column, none, :no_tax))
   checks.check(entry.term(), terms)
+}
+
+pub spec fn base_cells(table: Table, earlier: [Table], base: Base, column: Int) -> [Entry] {
+  own = cells_down(table, base.covers, column, none, :no_tax, table.lines.size)
+  if not base.continued_columns.has(column) { return own }
+  cells_of_parts(table, earlier_parts(table, earlier, base.level), column, none, :no_tax) + own
 }
 
 // A long table may be printed in parts, side by side or on several pages, with one total at its
@@ -230,7 +254,7 @@ spec fn cells_of_parts(
   share: Share?,
   selection: Selection,
 ) -> [Entry] {
-  claim every cell in result { parts.any(part => is_shipped(cell.term(), part)) }
+  claim every cell in result { parts.any(part => is_shipped(cell.term(), part, selection)) }
 
   part = parts.last() else return []
   all = [Run { start: 0, end: part.lines.size }]
@@ -312,7 +336,7 @@ spec fn cells_down(
   selection: Selection,
   end: Int,
 ) -> [Entry] {
-  claim every cell in result { is_shipped(cell.term(), table) }
+  claim every cell in result { is_shipped(cell.term(), table, selection) }
 
   if end <= 0 or end > table.lines.size { return [] }
   cells_down(table, runs, column, share, selection, end - 1)
@@ -325,11 +349,6 @@ spec fn cells_down(
 
 spec fn is_in_runs(index: Int, runs: [Run]) -> Bool {
   runs.any(run => run.start <= index < run.end)
-}
-
-spec fn is_selected(line: Line, selection: Selection) -> Bool {
-  is_tax = line.kind is :adjustment(adjustment) and adjustment.kind == :tax
-  is_counted(line) and selection != (if is_tax { Selection.no_tax } else { Selection.only_tax })
 }
 
 spec fn shipped_cells(
