@@ -9,14 +9,14 @@ import ./area { Area, list_areas }
 import ./captions
 import ./cell { Cell, bounds_of, read_cell }
 import ./checks { Check, Term, has_different_money, is_check_of }
-import ./classes { Reading, Verdict, is_value }
+import ./classes { Reading, Verdict, is_adjustment_value, is_value }
 import ./content { is_written }
 import ./export { Sheet }
 import ./grid { Adjustment, Column, Entry, Evidence, Line }
 import ./group_totals
 import ./tables { Table }
 import ./tax_checks { Comparison }
-import ./taxes { TaxCheck }
+import ./taxes { TaxCheck, is_tax_check_of }
 import ./totals { CheckedTotal, covered_cells, is_stated_sum, terms_of }
 import ./units { unit_key }
 
@@ -132,12 +132,16 @@ pub fn convert(sheets: [Sheet]) -> Report {
   // There's one row for each value of each shipment, in order, and for nothing else.
   claim are_rows_for(result.rows, places_in_sheets(sheets))
 
+  // There's one record for each value of each adjustment, with its exact check if it's a tax.
+  claim are_adjustments_for(result.adjustments, places_in_sheets(sheets))
+
   // Each figure of a total is listed once, with its exact check against the cells that it covers.
   claim are_totals_for(result.totals, places_in_sheets(sheets))
 
   var report = Report {}
   for at, sheet in sheets {
     invariant are_rows_for(report.rows, places_in_sheets(sheets[..at]))
+    invariant are_adjustments_for(report.adjustments, places_in_sheets(sheets[..at]))
     invariant are_totals_for(report.totals, places_in_sheets(sheets[..at]))
 
     report.add_sheet(sheet.name, read_sheet(sheet))
@@ -157,6 +161,11 @@ pub fn Report.problems(self) -> List<Text> {
     if total.status == :mismatch and total.sum is not none {
       result.any(problem => tells_mismatch(problem, total))
     }
+  }
+
+  // So is every tax that doesn't agree.
+  claim every row in @adjustments {
+    if row.problem is some(problem) { result.has(problem) }
   }
 
   // It's empty just when no total, tax, shipment or cell needs a look.
@@ -213,12 +222,21 @@ type Source { sheet: Str, earlier: [Table], table: read Table, title: Text?, hea
 
 fn Report.add_sheet(edit self, sheet: Str, reading: Reading) {
   claim (old @rows).is_prefix_of(@rows) and (old @totals).is_prefix_of(@totals)
+  claim (old @adjustments).is_prefix_of(@adjustments)
   claim are_rows_for(@rows[old @rows.size..], places_in_tables(sheet, reading.tables))
+  claim are_adjustments_for(
+    @adjustments[old @adjustments.size..],
+    places_in_tables(sheet, reading.tables),
+  )
   claim are_totals_for(@totals[old @totals.size..], places_in_tables(sheet, reading.tables))
 
   for index, table in reading.tables {
     invariant are_rows_for(
       @rows[old @rows.size..],
+      places_in_tables(sheet, reading.tables[..index]),
+    )
+    invariant are_adjustments_for(
+      @adjustments[old @adjustments.size..],
       places_in_tables(sheet, reading.tables[..index]),
     )
     invariant are_totals_for(
@@ -234,7 +252,12 @@ fn Report.add_sheet(edit self, sheet: Str, reading: Reading) {
 
 fn Report.add_table(edit self, sheet: Str, table: Table, earlier: [Table]) {
   claim (old @rows).is_prefix_of(@rows) and (old @totals).is_prefix_of(@totals)
+  claim (old @adjustments).is_prefix_of(@adjustments)
   claim are_rows_for(@rows[old @rows.size..], places_in_lines(sheet, earlier, table, table.lines))
+  claim are_adjustments_for(
+    @adjustments[old @adjustments.size..],
+    places_in_lines(sheet, earlier, table, table.lines),
+  )
   claim are_totals_for(
     @totals[old @totals.size..],
     places_in_lines(sheet, earlier, table, table.lines),
@@ -250,8 +273,13 @@ fn Report.add_table(edit self, sheet: Str, table: Table, earlier: [Table]) {
 
   for at, line in table.lines {
     invariant (old @rows).is_prefix_of(@rows) and (old @totals).is_prefix_of(@totals)
+    invariant (old @adjustments).is_prefix_of(@adjustments)
     invariant are_rows_for(
       @rows[old @rows.size..],
+      places_in_lines(sheet, earlier, table, table.lines[..at]),
+    )
+    invariant are_adjustments_for(
+      @adjustments[old @adjustments.size..],
       places_in_lines(sheet, earlier, table, table.lines[..at]),
     )
     invariant are_totals_for(
@@ -354,10 +382,14 @@ fn Source.row(self, line: Line, entry: Entry, take row_headings: Text) -> Row {
 }
 
 fn Source.adjustments_in(self, line: Line) -> List<AdjustmentRow> {
+  claim are_adjustments_for(result, line.entries.map(each => @place(line, each)))
+
   adjustment = line.adjustment() else return []
   var rows = List<AdjustmentRow>()
   row_headings = @row_headings(line)
-  for entry in line.entries {
+  for at, entry in line.entries {
+    invariant are_adjustments_for(rows, line.entries[..at].map(each => @place(line, each)))
+
     class = classes.class_of(line.kind, @table.columns[entry.column], entry)
     if class == :data and entry.column != adjustment.column {
       rows.push(@adjustment_row(line, adjustment, entry, row_headings))
@@ -382,6 +414,8 @@ fn Source.adjustment_row(
   entry: Entry,
   row_headings: Str,
 ) -> AdjustmentRow {
+  claim if line.kind == :adjustment(adjustment) { is_adjustment_for(result, @place(line, entry)) }
+
   row = @row(line, entry, row_headings)
   check = taxes.check_entry(@table, @earlier, line, entry)
   AdjustmentRow {

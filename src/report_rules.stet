@@ -46,6 +46,54 @@ spec fn is_row_for(row: Row, place: Place) -> Bool {
     }
 }
 
+spec fn Place.is_adjustment_value(self) -> Bool {
+  @table.columns.get(@entry.column) is some(column)
+    and is_adjustment_value(@line.kind, column, @entry)
+}
+
+spec fn Place.checked_tax(self) -> TaxCheck? {
+  if @earlier.size > Size.max_items() { return none }  // No real list is that long.
+  taxes.check_entry(@table, @earlier, @line, @entry)
+}
+
+spec fn are_adjustments_for(rows: [AdjustmentRow], places: [Place]) -> Bool {
+  values = places.filter(place => place.is_adjustment_value())
+  rows.size == values.size and every i in 0..rows.size { is_adjustment_for(rows[i], values[i]) }
+}
+
+// An adjustment's value is never a shipment's too, though it's given in the same way. A tax that's
+// checked has its rate and its exact base, and is a problem just when it doesn't agree.
+spec fn is_adjustment_for(row: AdjustmentRow, place: Place) -> Bool {
+  opaque
+  entry = place.entry
+  column = place.table.columns.get(entry.column) else return false
+  :adjustment(adjustment) = place.line.kind else return false
+  not place.is_value()
+    and (row.sheet, row.table, row.line.top) == (place.sheet, place.table.at, place.line.row)
+    and (row.kind, row.label) == (adjustment.kind, adjustment.label.text)
+    and (row.cell, row.source, row.text) == (entry.cell.at, entry.source.at, entry.source.text)
+    and is_name_for(row.heading, column)
+    and (if column.role == :code {
+      row.number is none and row.unit is none
+    } else {
+      is_number_of(row.number, entry.source) and is_unit_of(row.unit, entry)
+    })
+    and if place.checked_tax() is some(check) {
+      is_tax_check_of(check, place.table, place.earlier, place.line, entry)
+        and is_printed(row.rate, check.rate)
+        and is_printed(row.base, check.sum)
+        and row.base_cells == addresses_of(check.terms.added)
+        and row.status == (if check.comparison.agrees { Status.agrees } else { Status.mismatch })
+        and (row.problem is none) == check.comparison.agrees
+    } else {
+      row.rate is none
+        and row.base is none
+        and row.base_cells is none
+        and row.status is none
+        and row.problem is none
+    }
+}
+
 spec fn are_names_for(names: [Text], columns: [Column]) -> Bool {
   names.size == columns.size and every i in 0..names.size { is_name_for(names[i], columns[i]) }
 }
