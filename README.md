@@ -2,7 +2,7 @@
 
 Turns spreadsheets that are laid out for printing into database rows. It finds each table and the
 headings over every value, follows merged cells and ditto marks, reads full-width digits and units,
-and keeps subtotals out of the shipments while checking their arithmetic.
+and keeps subtotals, taxes, freight and discounts out of the shipments while checking the arithmetic.
 
     stet build -o plainrows
     ./plainrows examples/april.json --csv shipments    # one list, as CSV
@@ -27,9 +27,9 @@ Six shipments come out, and standard error says:
 
 The exit code is 0 if all is well, and 1 if the output is complete but has something to look at: a
 total that doesn't match, that passes only by leaving out text such as `20※`, or that adds money in
-different units; a shipment that may be a total, or is below the final one; or a cell that couldn't
-be placed. Each of those is a line on standard error. It's 2 if the input can't be used, and 3 if
-output was lost.
+different units; a tax that doesn't match its rate; a shipment that may be a total, or is below the
+final one; or a cell that couldn't be placed. Each of those is a line on standard error. It's 2 if
+the input can't be used, and 3 if output was lost.
 
 ## Input
 
@@ -52,6 +52,7 @@ List a blank cell only if it has borders. Overlapping cells and unknown fields a
 |-|-|
 | `rows` | value of a shipment, with its `heading`, `row_headings`, `cell`, `text`, `number` and `unit`. `source` is the cell that a ditto mark stands for. A blank has no record |
 | `shipments` | line of a table, with a column for each heading. It has the same values as `rows`, and is only in CSV |
+| `adjustments` | value of a `tax`, `discount`, `charge` or `included` line, other than its `label`. A tax that was checked has its `rate`, `base`, `base_cells` and `status` |
 | `totals` | figure of a total, with its `status`, the `sum` of the cells that were `added`, the `difference`, and the cells `left_out` |
 | `notes` | title, footnote or remark, with the `tables` that it stands by |
 | `unplaced` | cell that couldn't be placed, with the `reason` |
@@ -81,6 +82,25 @@ it's on just one, it's checked against them all.
     合計    10  トン   800
            500  kg      60
 
+Lines such as 消費税, 値引, 運賃 and うち輸出 are adjustments. Totals cover them with their printed
+signs, but never an `included` line such as うち輸出, which repeats part of another. A 税抜 total
+covers no tax, and 消費税合計 covers only taxes.
+
+    品名            金額
+    鋼材           6,000
+    うち輸出       2,000
+    運賃               5
+    合計（税抜）   6,005
+    消費税（10%）    602
+    合計（税込）   6,607
+
+A tax that prints one rate is checked against the lines above it. It may be rounded either way in
+its last printed place, so 600 and 601 would both agree here:
+
+    plainrows: S!B6: the tax is 602, but 10% of 6005, the sum of B2 B4, is 600.5, a difference of 1.5
+
+A currency such as 元 or GBP, in a note of units or a 単位 column, goes to the money, as 円 does.
+
 ¥, $, US$, USD, JPY, EUR and € may stand before a number, in any case or width, with or without a
 space. An amount with any other currency before it, such as `GBP 70`, stays text and has no number.
 
@@ -101,6 +121,16 @@ are settled:
 - A total with no unit adds quantities in any units, such as tons and kilograms, and isn't reported
   for it.
 - A section's name with an empty row on both sides ends its table, and the lines below are unplaced.
+- Under a heading such as 東京, which doesn't say what it holds, a column of nothing but 20※ and 35※
+  is taken for labels. Its 合計 has no record and isn't checked.
+- Under 国内(円) | 輸出(ドル) | 合計, if no line has both, each line's 合計 has no unit, and the figure at
+  their foot adds them and agrees.
+- 山田商事計 isn't a total if it stands above its group, or two empty rows below it. It's a shipment in
+  doubt, or unplaced. But 朝日計, which ends as a period does, and 田中計 under (株)田中 still are totals.
+- Only the labels in NOTES.md make an adjustment. Others, such as 諸掛, 関税 and Shipping, stay shipments.
+- A tax's base includes tax-free lines, so a right tax on a slip that has any is a mismatch.
+- A base only goes back to an earlier part of its table through a total that covers that part.
+- An adjustment's label that's alone and merged across columns heads a section, if lines follow it.
 - Thousands of 累計 lines, or of tables with wrong totals, are slow.
 
 Each line is one shipment. A form that gives each shipment two lines, under two lines of headings, is
@@ -112,12 +142,16 @@ lines takes 10 to 15 seconds and 4 GB, or about twice as long if two tables shar
 ## What's proved and what's tested
 
 The proofs start from how a sheet was read: which cells are its tables and their headings, which
-lines and columns are totals, and which lines or columns each total covers. Deciding those is only
-tested. Given them, this is proved for every input on which the program finishes:
+lines and columns are totals, which lines are adjustments and of what kind, which of their cells are
+labels and rates, which lines or columns each total covers, and which taxes are checked, at what
+rate and over which lines. Deciding those is only tested. Given them, this is proved for every input
+on which the program finishes:
 
 - The report has one row for each value of each shipment, and none from a line or a column of
   totals. A value is any cell under a heading, except one that's merged across different headings,
   or a ditto mark with nothing to repeat.
+- Each value of an adjustment, other than its label, has one record in `adjustments`, and no row. It
+  has the address, text, number and heading that a row would. Its `row_headings` are only tested.
 - A row has its cell's address, and just those of its table's column headings that reach over the
   whole cell. A heading reaches past its own cell only over blanks that are ruled above and below.
   The order of the headings, sections and `row_headings` are only tested.
@@ -134,7 +168,12 @@ tested. Given them, this is proved for every input on which the program finishes
   Finding such columns, and checking any figure in a column of labels, are only tested.
 - Each cell that a total covers is either added or listed as left out, once. It never adds a line
   of totals, and across a line, it never adds a column of totals. Down a column of totals, it adds
-  each shipment's own. Finding the earlier parts of a table, and their columns, is only tested.
+  each line's own. Finding the earlier parts of a table, and their columns, is only tested.
+- No total down a column adds an `included` line, and no base does. A total that was read as 税抜
+  adds no tax, nor does a base, and one that was read as 消費税計 adds only taxes.
+- A checked tax's `base` is the exact sum that a total of those cells would have. The tax agrees just
+  when it's less than 1 in its last printed place from the rate times that, and otherwise it's
+  reported, so the exit code isn't 0. The wording of that message and its numbers are only tested.
 - A total agrees just when it equals the exact sum of what it added, and otherwise the difference
   that's printed is exact. With no numbers there's no sum, not even zero. Joining the cells into
   ranges neither adds one nor drops one.
@@ -168,4 +207,5 @@ include generated ledgers whose meaning is known, with empty rows, columns of to
 and sections that have their own units or are shared by tables side by side. They check that a table
 reads the same with rules or without, whether or not it touches the one above, and however a
 customer's name ends. On arbitrary sheets, they check each row's headings, work each total out again
-from the printed numbers, and read the JSON and the CSV of rows, totals and shipments back.
+from the printed numbers, and read the JSON and the CSV of rows, totals and shipments back. On
+generated slips, they find each tax's base again and work the tax out.
