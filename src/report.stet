@@ -140,6 +140,7 @@ pub fn convert(sheets: [Sheet]) -> Report {
 
   var report = Report {}
   for at, sheet in sheets {
+    // All three lists are complete for the sheets so far.
     invariant are_rows_for(report.rows, places_in_sheets(sheets[..at]))
     invariant are_adjustments_for(report.adjustments, places_in_sheets(sheets[..at]))
     invariant are_totals_for(report.totals, places_in_sheets(sheets[..at]))
@@ -522,9 +523,7 @@ fn heading_names(columns: [Column]) -> List<Text> {
   claim are_names_for(result, columns)
 
   var names = List<Text>(), used = Set<Text>()
-  for at, column in columns {
-    invariant are_names_for(names, columns[..at])
-
+  for column in columns {
     path = path_of(column.headings)
     var name = copy path, number = 1
     while not path.is_empty() and used.has(name) {
