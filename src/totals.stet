@@ -63,7 +63,14 @@ pub fn check_entry(table: Table, earlier: [Table], line: Line, entry: Entry) -> 
       total = try column.total
       var checked = CheckedTotal { label: total.label, evidence: total.evidence }
       if column.role == :amount {
-        checked.check = checks.check(entry.term(), line.terms_in(total.covers))
+        // Each term is of a cell in a covered column, or else it straddles and isn't added.
+        terms = line.terms_in(total.covers)
+        prove every term in terms {
+          term.content is not :figure(_)
+            or line.entries.any(cell => cell.term() == term and total.covers.has(cell.column))
+        }
+
+        checked.check = checks.check(entry.term(), terms)
       }
 
       checked
