@@ -916,3 +916,52 @@ test "VAT is checked to the cent, and taxes at two rates aren't checked" with sc
     ]
   })
 }
+
+test "one tax may be on several subtotals, or on just the last" with scenarios {
+  with_tool(() => {
+    groups = """
+      仕向地 | 品名 | 数量 | 金額
+      横浜   | 鋼材 | 10   | 800,000
+      "      | 銅線 | 5    | 6,000
+      小計   |      | 15   | 806,000
+      神戸   | 鉄板 | 3    | 90,000
+      "      | 亜鉛 | 4    | 12,000
+      小計   |      | 7    | 102,000
+      """
+    on_both = draw("{groups}\n | 消費税(10%) | | 90,800\n合計 | | 22 | 998,800")
+    on_last = draw("{groups}\n | 消費税(10%) | | 10,200\n合計 | | 22 | 918,200")
+    expect clean_list("adjustments", [on_both, Sheet { ..on_last, name: "T" }])[1..] == [
+      `S,A1:D9,A8:D8,,tax,消費税(10%),金額,D8,D8,"90,800",90800,,10,908000,D2:D3 D5:D6,agrees`,
+      `T,A1:D9,A8:D8,,tax,消費税(10%),金額,D8,D8,"10,200",10200,,10,102000,D5:D6,agrees`,
+    ]
+  })
+}
+
+test "a wrong tax on several subtotals is compared with them all" with scenarios {
+  with_tool(() => {
+    slip = """
+      品名        | 金額
+      綿布        | 5,000
+      消費税(10%) | 500
+      合計        | 5,500
+      鋼材        | 800,000
+      うち特注    | 300,000
+      小計        | 800,000
+      鉄板        | 90,000
+      小計        | 90,000
+      運賃        | 2,000
+      消費税(10%) | 89,300
+      合計        | 981,300
+      """
+    result = run_command("--csv adjustments", input: export_of(slip))
+    expect result.stdout.lines()[1..] == [
+      `S,A1:B12,A3:B3,,tax,消費税(10%),金額,B3,B3,500,500,,10,5000,B2,agrees`,
+      `S,A1:B12,A6:B6,,included,うち特注,金額,B6,B6,"300,000",300000,,,,,`,
+      `S,A1:B12,A10:B10,,charge,運賃,金額,B10,B10,"2,000",2000,,,,,`,
+      `S,A1:B12,A11:B11,,tax,消費税(10%),金額,B11,B11,"89,300",89300,,10,892000,B5 B8 B10,mismatch`,
+    ]
+    expect result.exit_code == 1
+    expect result.stderr
+      == "plainrows: S!B11: the tax is 89,300, but 10% of 892000, the sum of B5 B8 B10, is 89200, a difference of 100\n"
+  })
+}
