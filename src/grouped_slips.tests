@@ -1,0 +1,97 @@
+// Generated slips of several groups, each with a 小計. They're worked out as a clerk would, and
+// know nothing of the rules for what a total or a base covers.
+import ./report { Report }
+import ./summary { report_of }
+
+type Yen = Int where 1000 <= it <= 999_999
+
+data Group { goods: Yen, more_goods: Yen?, freight: Yen? }
+
+// The groups that one tax is on, and a discount that comes between them and the tax.
+data Batch { first: Group, second: Group?, third: Group?, discount: u8?, rounds_up: Bool }
+
+fn Batch.groups(self) -> List<Group> { [some(@first), @second, @third].filter_map(group => group) }
+
+// `money` is the sum of all but the totals.
+data Slip { lines: List<Text>, money: Int = 0 }
+
+// With a 単位 column, what the totals cover is decided a second time.
+fn Slip.new(has_units: Bool) -> Slip {
+  Slip { lines: ["品名 | 数量 | {if has_units { "単位" } else { "備考" }} | 金額"] }
+}
+
+// The quantities go down, so that no shipment is the sum of others by chance.
+fn Slip.add_goods(edit self, money: Int) {
+  @lines.push("鋼材 | {900 - @lines.size} | t | {money}")
+  @money += money
+}
+
+fn Slip.add_adjustment(edit self, label: Str, money: Int) {
+  @lines.push("{label} | | | {money}")
+  @money += money
+}
+
+fn Slip.add_total(edit self, label: Str, money: Int) { @lines.push("{label} | | | {money}") }
+
+fn Slip.add_group(edit self, group: Group) {
+  before = @money
+  @add_goods(group.goods)
+  if group.more_goods is some(money) { @add_goods(money) }
+  if group.freight is some(money) { @add_adjustment("運賃", money) }
+  @add_total("小計", @money - before)
+}
+
+// Adds all but the tax, and returns its base.
+fn Slip.add_untaxed(edit self, batch: Batch) -> Int {
+  before = @money
+  for group in batch.groups() { @add_group(group) }
+  if batch.discount is some(money) { @add_adjustment("値引", -Int(money)) }
+  @money - before
+}
+
+// Returns the base.
+fn Slip.add_batch(edit self, batch: Batch, error: Int = 0) -> Int {
+  base = @add_untaxed(batch)
+  tax = if batch.rounds_up { base.ceil_div(10) } else { base.floor_div(10) }
+  @add_adjustment("消費税(10%)", tax + error)
+  base
+}
+
+fn Slip.report(self) -> Report { report_of(@lines.join("\n")) }
+
+test "a tax on several subtotals has them all for its base, and is only reported if it's wrong" (
+  exports: Group?,
+  batch: Batch,
+  error: i8,
+  has_units: Bool,
+) {
+  var slip = Slip(has_units)
+  if exports is some(group) {
+    slip.add_group(group)
+    slip.add_total("合計", slip.money)
+  }
+
+  base = slip.add_batch(batch, error: 2 * (error % 10))
+  report = slip.report()
+  expect report.adjustments.last()?.base == "{base}"
+  expect report.problems().size == if error % 10 == 0 { 0 } else { 1 }
+  expect report.problems().all(problem => problem.contains("10% of {base},"))
+}
+
+test "a tax on the last group agrees, whatever tax-free groups are above it" (
+  exports: Group,
+  group: Group,
+  has_units: Bool,
+) {
+  var slip = Slip(has_units)
+  slip.add_group(exports)
+  base = slip.add_batch(Batch {
+    first: group,
+    second: none,
+    third: none,
+    discount: none,
+    rounds_up: false,
+  })
+
+  expect slip.report().adjustments.last()?.base == "{base}" and slip.report().problems() == []
+}
