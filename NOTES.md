@@ -230,5 +230,8 @@ Adjustments:
 - The `base` is the sum of the shipments, charges and discounts above it, back to the last total or
   tax. If those include no shipment, it also has the ones that that total covers, on all of its
   lines and in earlier parts of the table. It's added up as a total in the tax's unit would be.
+- An amount that doesn't agree with that base is tried on all the shipments, charges and discounts
+  back to the last tax, 合計 or 総計, or the top of its table. Those are its base if they include each
+  figure of the other, and leave a smaller difference. A 税抜合計 is a plain 計, and doesn't stop them.
 - A tax `agrees` if it differs from the base times the rate by less than 1 in its last printed place.
   One with no figures in its base, or straight above or below another tax, isn't checked.

@@ -34,8 +34,32 @@ fn rows_in(list: Str) -> List<Int> {
   })
 }
 
-// The base as the ticket words it. Every total has a figure, so its record lists what it covers.
-fn base_rows(row: Int, report: Report) -> List<Int> {
+// The base as NOTES.md words it.
+fn base_rows(row: Int, report: Report, steps: [Step], figures: [Int]) -> List<Int> {
+  usual = usual_base_rows(row, report)
+  if usual.is_empty() or tenths_off(row, usual, figures) < 10 { return usual }
+
+  var wide = List<Int>()
+  for above in 2..row {
+    kind = report.adjustments.first_where(each => each.cell.top == above)?.kind
+    is_final = steps[above - 2] is :final | :untaxed | :billed
+      and report.totals.any(each => each.cell.top == above)
+    if kind == :tax or is_final { wide.clear() }
+    if kind is some(:charge | :discount) or report.rows.any(each => each.cell.top == above) {
+      wide.push(above)
+    }
+  }
+
+  is_closer = tenths_off(row, wide, figures) < tenths_off(row, usual, figures)
+  if is_closer and usual.all(each => wide.has(each)) { wide } else { usual }
+}
+
+fn tenths_off(tax_row: Int, base: [Int], figures: [Int]) -> Int {
+  (10 * figures[tax_row - 2] - base.sum(row => figures[row - 2])).abs()
+}
+
+// Every total has a figure, so its record lists what it covers.
+fn usual_base_rows(row: Int, report: Report) -> List<Int> {
   taxes = report.adjustments.filter(each => each.kind == :tax).map(each => Int(each.cell.top))
   if taxes.has(row - 1) or taxes.has(row + 1) { return [] }
 
@@ -92,14 +116,19 @@ test "the rules hold on any slip" (seed: u64) {
   }
 
   for tax in report.adjustments {
-    base = if tax.label == Step.tax.label { base_rows(tax.cell.top, report) } else { [] }
+    base = if tax.label == Step.tax.label {
+      base_rows(tax.cell.top, report, steps, figures)
+    } else {
+      []
+    }
+
     expect rows_in(tax.base_cells else "") == base
     is_reported = report.problems().any(problem => problem.starts_with("S!{tax.cell}:"))
     if base.is_empty() {
       expect tax.status is none and not is_reported
     } else {
       sum = base.sum(row => figures[row - 2])
-      agrees = (10 * figures[tax.cell.top - 2] - sum).abs() < 10
+      agrees = tenths_off(tax.cell.top, base, figures) < 10
       expect tax.base == "{sum}" and (tax.status == :agrees) == agrees and is_reported != agrees
     }
   }

@@ -27,9 +27,10 @@ pub data Table {
   levies: Levies = Map(),
 }
 
-// What each tax that's checked is levied on, by its row. The rate is a percentage.
+// What each tax that's checked is levied on, by its row. The rate is a percentage. An amount that
+// doesn't agree with the `base` is also tried on the `wide` one, which goes back past subtotals.
 pub type Levies = Map<RowNumber, Levy>
-pub data Levy { rate: Amount, base: Base }
+pub data Levy { rate: Amount, base: Base, wide: Base }
 
 // The shipments, charges and discounts in the runs that it `covers`. In the `continued_columns`, it
 // also has those of the table's earlier parts, as a total of that `level` does.

@@ -22,6 +22,12 @@ pub FineAmount is Shown {
 // `difference` is the printed tax less the `exact` one.
 pub data Comparison { agrees: Bool, exact: FineAmount, difference: FineAmount }
 
+pub fn Comparison.is_closer_than(self, other: Comparison) -> Bool {
+  claim result == (@difference.steps.value().abs() < other.difference.steps.value().abs())
+
+  @difference.steps.abs().compare(other.difference.steps.abs()) < 0
+}
+
 // Both sides are multiplied by 100 for the percentage, and by 10^15 for the rate's own steps.
 pub spec fn is_within_last_place(tax: Amount, places: Int, base: Amount, rate: Amount) -> Bool {
   last_place = Int(10).power(max(15 - places, 0))

@@ -13,7 +13,7 @@ import ./vocabulary { is_derived_rate }
 // `sets` has the lines that each of the table's totals takes.
 pub fn find_levies(table: Table, sets: [Run]) -> Levies {
   lines = table.lines
-  var levies = Levies(), start: Size = 0, above: Total? = none, next_set = 0
+  var levies = Levies(), start: Size = 0, wide_start: Size = 0, above: Total? = none, next_set = 0
   for index, line in lines {
     if sets.get(next_set) is some(set) and set.start == index {
       next_set += 1
@@ -23,13 +23,19 @@ pub fn find_levies(table: Table, sets: [Run]) -> Levies {
       own = lines[set.start..set.end].filter_map(each => each.total())
       above = own.last_where(total => not total.covers.is_empty())
       start = set.end
+      if line.total()?.level is some(:total | :grand) { wide_start = start }
     } else if line.is_tax() {
       if only_rate(line, table.columns) is some(rate) and not is_next_to_tax(lines, index) {
-        levies[line.row] = Levy { rate, base: base_of(lines, Run { start, end: index }, above) }
+        levies[line.row] = Levy {
+          rate,
+          base: base_of(lines, Run { start, end: index }, above),
+          wide: Base { covers: [Run { start: wide_start, end: index }] },
+        }
       }
 
       above = none
       start = index + 1
+      wide_start = start
     }
   }
 
@@ -69,8 +75,8 @@ fn base_of(lines: [Line], own: Run, above: Total?) -> Base {
   }
 }
 
-// `terms` says which cells of the base were added up to its `sum`.
-pub data TaxCheck { rate: Amount, terms: Check, sum: Amount, comparison: Comparison }
+// `terms` says which cells of the `base` were added up to its `sum`.
+pub data TaxCheck { rate: Amount, base: Base, terms: Check, sum: Amount, comparison: Comparison }
 
 // Returns none if the entry isn't an amount of a tax that's checked. `earlier` has the sheet's
 // tables before this one.
@@ -90,13 +96,29 @@ pub fn check_entry(table: Table, earlier: [Table], line: Line, entry: Entry) -> 
 
   if not line.is_tax() { return none }
   levy = try table.levies.get(line.row)
-  figure = try entry.source.figure()
   if not is_tax_amount(line, table.columns[entry.column], entry) { return none }
 
-  terms = totals.add_up_base(table, earlier, levy.base, entry)
+  // A tax that agrees keeps its base, since the groups before that may be tax-free.
+  usual = try check_on(table, earlier, levy.base, levy.rate, entry)
+  if usual.comparison.agrees { return usual }
+
+  wide = check_on(table, earlier, levy.wide, levy.rate, entry) else return usual
+  is_better =
+    wide.comparison.is_closer_than(usual.comparison) and adds_all_of(wide.terms, usual.terms)
+  if is_better { wide } else { usual }
+}
+
+fn check_on(table: Table, earlier: [Table], base: Base, rate: Amount, entry: Entry) -> TaxCheck? {
+  figure = try entry.source.figure()
+  terms = totals.add_up_base(table, earlier, base, entry)
   sum = try terms.sum()
-  comparison = tax_checks.compare(figure.amount, places_in(entry.source.text), sum, levy.rate)
-  TaxCheck { rate: levy.rate, terms, sum, comparison }
+  comparison = tax_checks.compare(figure.amount, places_in(entry.source.text), sum, rate)
+  TaxCheck { rate, base, terms, sum, comparison }
+}
+
+fn adds_all_of(check: Check, other: Check) -> Bool {
+  cells = Set.of(check.added.map(term => term.at))
+  other.added.all(term => cells.has(term.at))
 }
 
 // The base is the exact sum that a total of its cells would have, and the tax agrees just when it's
@@ -110,8 +132,9 @@ pub spec fn is_tax_check_of(
 ) -> Bool {
   levy = table.levies.get(line.row) else return false
   :figure(tax) = entry.source.content else return false
-  cells = totals.base_cells(table, earlier, levy.base, entry.column)
+  cells = totals.base_cells(table, earlier, check.base, entry.column)
   check.rate == levy.rate
+    and (check.base == levy.base or check.base == levy.wide)
     and is_check_of(check.terms, entry.term(), totals.terms_of(cells))
     and check.sum.units == check.terms.added.sum(term => exact_units(term.content))
     and check.comparison.agrees

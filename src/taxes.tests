@@ -89,3 +89,26 @@ test "a tax with no figures in its base isn't checked, nor one that's next to an
 test "a 消費税合計 that's a tax itself is checked" {
   expect taxes_of("鋼材 | 800; 消費税合計(10%) | 88") == ["B3 10% of 800 in B2 mismatch"]
 }
+
+test "a wider base goes back past subtotals, but not past a tax or a final total" {
+  lines = "銅線 | 300; 小計 | 300; 鉄板 | 50; 小計 | 50; 消費税10% | 115"
+  expect taxes_of("鋼材 | 800; {each("小計", "中計", "計", "税抜合計", "累計")} | 800; {lines}")
+    == ["B8 10% of 1150 in B2 B4 B6 agrees"]
+  expect taxes_of("鋼材 | 800; {each("合計", "総計", "合計(税抜)", "VAT")} | 800; {lines}")
+    == ["B8 10% of 350 in B4 B6 mismatch"]
+}
+
+test "a base is only changed for one that's wider and closer, and only if the tax disagrees" {
+  expect taxes_of("鋼材 | 800; 小計 | 800; 銅線 | 200; 消費税10% | 60")
+    == ["B5 10% of 200 in B4 mismatch"]
+  expect taxes_of("鋼材 | 5; 小計 | 5; 銅線 | 205; 消費税10% | 21")
+    == ["B5 10% of 205 in B4 agrees"]
+  expect taxes_of("鋼材 | 800; 合計 | 800; 運賃 | 20; 消費税10% | 2")
+    == ["B5 10% of 820 in B2 B4 mismatch"]
+}
+
+test "each amount of a tax has its own base" {
+  groups = "鋼材 | 800 | 500; 小計 | 800 | 500; 銅線 | 50 | 70; 小計 | 50 | 70"
+  expect taxes_in("品名 | 4月 | 5月; {groups}; 消費税10% | 85 | 7")
+    == ["B6 10% of 850 in B2 B4 agrees", "C6 10% of 70 in C4 agrees"]
+}
