@@ -965,3 +965,26 @@ test "a wrong tax on several subtotals is compared with them all" with scenarios
       == "plainrows: S!B11: the tax is 89,300, but 10% of 892000, the sum of B5 B8 B10, is 89200, a difference of 100\n"
   })
 }
+
+test "a 小計 doesn't cover the tax of the group before it, but the 合計 does" with scenarios {
+  with_tool(() => {
+    slip = draw("""
+      得意先   | 品名        | 金額
+      山田商事 | 鋼材        | 800,000
+      "        | 銅線        | 6,000
+               | 小計        | 806,000
+               | 値引        | △6,000
+               | 消費税(10%) | 80,000
+      鈴木商会 | 鉄板        | 90,000
+      "        | 亜鉛        | 12,000
+               | 小計        | 102,000
+               | 消費税(10%) | 10,200
+               | 合計        | 992,200
+      """)
+    expect clean_list("totals", [slip])[1..] == [
+      `S,A1:C11,小計,label,金額,C4,"806,000",806000,,agrees,806000,0,C2:C3,`,
+      `S,A1:C11,小計,label,金額,C9,"102,000",102000,,agrees,102000,0,C7:C8,`,
+      `S,A1:C11,合計,label,金額,C11,"992,200",992200,,agrees,992200,0,C2:C3 C5:C8 C10,`,
+    ]
+  })
+}
