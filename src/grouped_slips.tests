@@ -95,3 +95,33 @@ test "a tax on the last group agrees, whatever tax-free groups are above it" (
 
   expect slip.report().adjustments.last()?.base == "{base}" and slip.report().problems() == []
 }
+
+test "right subtotals and taxes agree, however the groups are taxed" (
+  first: Batch,
+  more: List<Batch>,
+  has_units: Bool,
+) {
+  var slip = Slip(has_units), bases = List<Text>()
+  for batch in [first] + more.first_items(3) { bases.push("{slip.add_batch(batch)}") }
+  slip.add_total(each("合計", "総計", "税込合計", "累計"), slip.money)
+
+  report = slip.report()
+  expect report.problems() == [] and report.totals.all(total => total.status == :agrees)
+  expect report.adjustments.filter_map(row => row.base) == bases
+}
+
+test "a group of just charges, or an empty one, may follow a tax and have its own" (
+  first: Batch,
+  freight: Yen?,
+  last: Batch,
+  has_units: Bool,
+) {
+  var slip = Slip(has_units)
+  _ = slip.add_batch(first)
+  if freight is some(money) { slip.add_adjustment("運賃", money) }
+  slip.add_total("小計", freight else 0)
+  slip.add_adjustment("消費税", (freight else 0) / 10)
+  _ = slip.add_batch(last)
+  slip.add_total("合計", slip.money)
+  expect slip.report().problems() == []
+}
