@@ -13,8 +13,8 @@ These can give a wrong answer with exit code 0:
 
 These give exit code 1, though the sheet may be right:
 
-- Should a 小計 pass over the tax of the group before it? In 小計, 消費税, 銅線, 小計, the second 小計
-  covers that tax, unless it has 税抜 in its label or another total follows the tax.
+- Should a charge that comes after a group's tax stay with that group? In 小計, 消費税, 運賃, 銅線, 小計,
+  the second 小計 covers the 運賃, as it would with no tax.
 - Should a line that's a total by its figures or its layout be an adjustment if its label fits? It
   stays a total. So does a merged 運賃 that happens to be the sum of the lines above, and a 消費税 in
   the 単価 column that's under a double rule or follows a total with no label.
@@ -44,6 +44,7 @@ These give exit code 1, though the sheet may be right:
 16. No total or base adds an `included` line.
 17. With exit code 0, every checked tax differs from its rate times its exact base by less than 1 in
     its last printed place.
+18. Right subtotals and taxes agree, whether each 小計 has its own tax or one tax covers them all.
 
 ## How a sheet is read
 
@@ -220,6 +221,12 @@ Adjustments:
 - Any other total that would cover only adjustments also covers what the nearest such total
   above them does, unless all of its money agrees without. If it has no money, its other amounts
   decide. A plain 計, such as 税込合計, then counts as that total's level.
+- A tax that follows a total, with no shipment between them, belongs to that total's group, as do the
+  adjustments between them. A later total that covers shipments, but none of that group's, doesn't
+  cover them. Nor does a 小計 of only adjustments, or of 0, if its money agrees without them.
+- A tax that follows several totals belongs to all of their groups. If a group has no shipments, any
+  total that goes back past it covers its tax. 平均, 繰越, a total of taxes and a total that stands
+  above its lines have no such group.
 - Straight below an adjustment, a label that ends in 請求額 or 請求金額 is a 合計.
 - Empty rows and notes don't keep one line from being straight below another. 平均 and 繰越 are never
   the total above an adjustment.

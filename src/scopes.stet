@@ -44,6 +44,9 @@ pub type History {
   taxes: List<Size> = [],
   // Apart from averages and totals of taxes.
   totals: List<EarlierTotal> = [],
+  // The levels that had an amount before the first shipment, and so stand above their lines.
+  leading_levels: Set<Level> = Set(),
+  tails: List<Tail> = [],
   // The index of the line after the latest total of taxes.
   after_tax_total: Size = 0,
   // The key of the latest tax's label.
@@ -54,8 +57,13 @@ pub type History {
   last_row: Int = 0,
 }
 
-// `end` is the index of the line after it.
-data EarlierTotal { end: Size, scope: Scope }
+// `start` is the index of the line after the last shipment above it, and `end` of the line after
+// it.
+data EarlierTotal { start: Size, end: Size, level: Level, scope: Scope }
+
+// The `lines` from some totals down to a tax, with no goods among them. They belong to the groups
+// of those totals, which are given by their indexes in the history.
+data Tail { lines: Run, first_total: Size, last_total: Size }
 
 // `start` is the index of the line after the last shipment that had another unit.
 data NotedChange { start: Size, unit: Unit? }
@@ -117,6 +125,7 @@ pub fn History.add_shipment(
 
   if line.kind is :shipment { @goods.push(index) } else { @adjustments.push(index) }
   if line.is_tax() {
+    @add_tail(index)
     @taxes.push(index)
     @tax_label = line.adjustment()?.label.key
   }
@@ -126,6 +135,24 @@ pub fn History.add_shipment(
   @last_row = line.row
   @is_after_total = false
   if line.doubt is not none { @after_doubt = @end }
+}
+
+// A tax belongs with the totals since the last goods or tax. If there are none, it belongs where
+// that tax does.
+fn History.add_tail(edit self, tax: Size) {
+  last_goods = @goods.last() else -1
+  tail_above = @tails.last_items(1).first_where(tail => last_goods < tail.lines.end)
+  since = max(last_goods, @taxes.last() else -1)
+  first_total = @totals.partition_point(total => total.end <= since)
+  if first_total == @totals.size {
+    if tail_above is not none { @tails[@tails.size - 1].lines.end = tax + 1 }
+    return
+  }
+
+  last_total = @totals.size - 1
+  if @leading_levels.has(@totals[last_total].level) { return }
+  start = tail_above?.lines.end else @totals[first_total].start
+  @tails.push(Tail { lines: Run { start, end: tax + 1 }, first_total, last_total })
 }
 
 fn History.add_noted_units(edit self, line: Line, columns: [Column]) {
@@ -202,9 +229,15 @@ pub fn History.add_totals(
 
     if level != :figure and selection != :only_tax {
       @totals.push(EarlierTotal {
+        start: @end,
         end,
+        level,
         scope: Scope { ..scope, rank: if level == :running { 1 } else { rank } },
       })
+    }
+
+    if @end == 0 and level != :running and lines.any(line => line.has_nonzero_figure()) {
+      @leading_levels.add(level)
     }
   }
 
@@ -242,30 +275,103 @@ fn History.scope_of(
 
   // A 0 for a unit that had no shipments says nothing about how much the other lines cover.
   telling: [Line] = if nonzero.is_empty() { lines } else { nonzero }
-  candidates = @candidates(level, @group_name(lines[0], columns), selection)
+  name = @group_name(lines[0], columns)
+  var candidates = @candidates(level, name, selection)
   if selection == :only_tax {
-    with_taxes =
-      candidates.filter(scope => scope.runs.any(run => not among(@taxes, run).is_empty()))
-    return @best(telling, columns, with_taxes)
+    candidates.retain(scope => scope.runs.any(run => not among(@taxes, run).is_empty()))
   }
 
-  scopes = candidates.map(scope => {
-    if not @has_only_adjustments(scope) or @money_agrees(telling, columns, scope) { return scope }
-    @with_total_above(scope, level)
-  })
+  // The wider scopes of a name that's totaled often are slow to work out, and are seldom needed.
+  likeliest = @settle(try candidates.first(), telling, columns, level, name is not none)
+  if candidates.size == 1
+      or telling
+        .map(line => @fit(line, columns, likeliest))
+        .all(fit => fit.agreeing == fit.stated) {
+    return likeliest
+  }
 
-  @best(telling, columns, scopes)
+  others = candidates[1..].map(scope => @settle(scope, telling, columns, level, name is not none))
+  @best(telling, columns, [likeliest] + others)
+}
+
+// Turns a candidate into what the total on these lines would then cover.
+fn History.settle(
+  self,
+  take scope: Scope,
+  lines: [Line],
+  columns: [Column],
+  level: Level,
+  names_group: Bool,
+) -> Scope {
+  if scope.selection == :only_tax { return scope }
+  if not @has_only_adjustments(scope) { return @without_other_tails(scope, names_group) }
+  if @money_agrees(lines, columns, scope) { return scope }
+
+  // A group of just charges, or an empty one, may follow another group's tax.
+  if level == :subtotal {
+    own = @without_other_tails(scope, names_group)
+    if @money_agrees(lines, columns, own) { return own }
+  }
+
+  @with_total_above(scope, level)
 }
 
 // Tries a line as a plain 計, at each level.
 pub fn History.plain_fits(self, line: Line, columns: [Column], selection: Selection) -> List<Fit> {
-  @candidates(:plain, none, selection).map(scope => {
-    if not @has_only_adjustments(scope) or @money_agrees([copy line], columns, scope) {
-      return @fit(line, columns, scope)
+  var fits = List<Fit>()
+  for scope in take @candidates(:plain, none, selection) {
+    // This runs for every line, and only a total of adjustments needs the line in a list.
+    settled = if @has_only_adjustments(scope) {
+      @settle(scope, [copy line], columns, :plain, names_group: false)
+    } else {
+      @without_other_tails(scope, names_group: false)
     }
 
-    @fit(line, columns, @with_total_above(scope, :plain))
+    fits.push(@fit(line, columns, settled))
+  }
+
+  fits
+}
+
+// Cuts out the tails of the groups that a scope has no part of.
+fn History.without_other_tails(self, take scope: Scope, names_group: Bool) -> Scope {
+  if @tails.is_empty() { return scope }
+
+  var parts = List<Run>()
+  for run in scope.runs {
+    // Unless it picks its goods by name, it has all the groups that end below the first of them.
+    end = if names_group { run.end } else { among(@goods, run).first() else run.end }
+    var start = run.start
+    for tail in overlapping(@tails, Run { start, end }, each => each.lines) {
+      if @totals[tail.first_total..=tail.last_total].any(total => @has_part_of(scope, total)) {
+        continue
+      }
+
+      if start < tail.lines.start { parts.push(Run { start, end: tail.lines.start }) }
+      start = tail.lines.end
+    }
+
+    if start < run.end { parts.push(Run { start, end: run.end }) }
+  }
+
+  Scope { ..scope, runs: parts }
+}
+
+// Whether a scope has any of the goods in a total's group. If the group has none, it only has to go
+// back past the total.
+fn History.has_part_of(self, scope: Scope, total: EarlierTotal) -> Bool {
+  if @has_only_adjustments(total.scope) { return scope.runs[0].start < total.end }
+
+  group = total.scope.runs
+  overlapping(scope.runs, Run { start: group[0].start, end: total.end }, run => run).any(own => {
+    overlapping(group, own, run => run).any(run => not among(among(@goods, own), run).is_empty())
   })
+}
+
+// Returns the items that have a line in a run. Their lines are in order, and don't overlap.
+fn overlapping<T>(items: [T], run: Run, lines_of: fn(T) -> Run) -> [T] {
+  rest = items[items.partition_point(item => lines_of(item).end <= run.start)..]
+  rest[..rest.partition_point(item => lines_of(item).start < run.end)]
 }
 
 fn History.has_only_adjustments(self, scope: Scope) -> Bool {
@@ -492,13 +598,6 @@ fn sum_before(sums: [PartialSum], line: Int) -> PartialSum {
 
 // Returns the likeliest scope, unless another fits better and agrees in most of the columns.
 fn History.best(self, lines: [Line], columns: [Column], scopes: [Scope]) -> Scope? {
-  // The wider scopes of a name that's totaled often are slow to add up, and are seldom needed.
-  likeliest = try scopes.first()
-  if scopes.size == 1 { return likeliest }
-  if lines.map(line => @fit(line, columns, likeliest)).all(fit => fit.agreeing == fit.stated) {
-    return likeliest
-  }
-
   scopes.min_by(scope => {
     fits = lines.map(line => @fit(line, columns, scope))
     agreeing = fits.sum(fit => fit.agreeing)

@@ -125,3 +125,58 @@ test "the same headings after an amount billed start another table, as after a �
   slip = "品名 | 金額\n鋼材 | 800\n消費税 | 80\n{each("合計", "ご請求額")} | 880"
   expect report_of("{slip}\n{slip}").totals.map(total => "{total.table}") == ["A1:B4", "A5:B8"]
 }
+
+test "a tax and the adjustments that lead up to it stay with the total above them" {
+  label = each("小計", "計", "合計", "総計")
+  top = "鋼材 | 800; {label} | 800; 値引 | -100; {each("うち輸出", "平均", "累計")} | 700; VAT | 70"
+  expect totals_of("{top}; 鉄板 | 50; {label} | 50").last() == "B8 agrees B7"
+  expect totals_of("{top}; 鉄板 | 50; {label} | 20").last() == "B8 mismatch B7"
+  expect totals_of("{top}; 消費税 | 3; 運賃 | 5; 鉄板 | 50; {label} | 55").last()
+    == "B10 agrees B8:B9"
+  expect totals_of("{top}; 鉄板 | 50; 累計 | 820").last() == "B8 agrees B2 B4 B6:B7"
+}
+
+test "an adjustment stays with the next group unless it's between a total and a tax" {
+  expect totals_of("鋼材 | 800; 小計 | 800; 運賃 | 20; 鉄板 | 50; 消費税 | 7; 小計 | 77")[1]
+    == "B7 agrees B4:B6"
+}
+
+test "a total that passes over another group's tax is recognized by its figures" {
+  expect totals_of("鋼材 | 800; 小計 | 800; 消費税 | 80; 鉄板 | 50; 銅線 | 7; | 57")[1]
+    == "B7 agrees B5:B6"
+}
+
+test "a tax stays with its group past a 小計 of charges, and a total of taxes still covers it" {
+  top = "鋼材 | 800; 小計 | 800; 運賃 | 20; 小計 | 20; 消費税 | 82; 鉄板 | 50"
+  expect totals_of("{top}; 小計 | 50; 消費税 | 5; 消費税計 | 87; 合計 | 957")[2..]
+    == ["B8 agrees B7", "B10 agrees B6 B9", "B11 agrees B2 B4 B6:B7 B9"]
+}
+
+test "a 合計 covers the tax of a group that has no shipments" {
+  top = each("綿布 | 7; 合計 | 7", "※;※")
+  groups = "運賃 | 20; 小計 | 20; 消費税 | 2; 鉄板 | 50; 小計 | 50"
+  expect totals_of("{top}; {groups}; 合計 | 72").last_items(2)
+    == ["B8 agrees B7", "B9 agrees B4 B6:B7"]
+}
+
+test "only a 小計 of adjustments passes over the tax above it, and only if it then agrees" {
+  top = "鋼材 | 800; 合計 | 800; 消費税 | 80; 運賃 | 20"
+  expect totals_of("{top}; 小計 | 20")[1] == "B6 agrees B5"
+  expect totals_of("{top}; 小計 | 21")[1] == "B6 mismatch B2 B4:B5"
+  expect totals_of("{top}; {each("合計", "税込合計")} | 20")[1] == "B6 mismatch B2 B4:B5"
+}
+
+test "a group that's named has only the taxes of the totals that it has a part in" {
+  top = "得意先 | 品名 | 金額\n山田 | 鋼材 | 800\n鈴木 | 鉄板 | 50\n山田計 | | 800"
+  expect totals(report_of("{top}\n | 消費税 | 80\n鈴木計 | | 50"))[1] == "C6 agrees C3"
+
+  taxes = "鈴木計 | | 50\n山田 | 消費税 | 80\n鈴木 | 消費税 | 5"
+  expect totals(report_of("{top}\n{taxes}\n山田 計 | | 880\n鈴木 計 | | 55"))[2..]
+    == ["C8 agrees C2 C6", "C9 agrees C3 C7"]
+}
+
+test "a tax under a total that stands above its lines belongs with those lines" {
+  groups = "小計 | 880; 消費税 | 80; 鋼材 | 800; 中計 | 880; 小計 | 55; 消費税 | 5; 鉄板 | 50"
+  expect totals_of("{groups}; 中計 | 55")
+    == ["B2 agrees B3:B4", "B5 agrees B3:B4", "B6 agrees B7:B8", "B9 agrees B7:B8"]
+}
