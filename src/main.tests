@@ -988,3 +988,28 @@ test "a 小計 doesn't cover the tax of the group before it, but the 合計 does
     ]
   })
 }
+
+test "a 税込合計 that's 1 too many is said to be 1 off" with scenarios {
+  with_tool(() => {
+    slip = """
+      品名     | 金額
+      鋼材     | 800,000
+      銅線     | 6,000
+      小計     | 806,000
+      鉄板     | 90,000
+      亜鉛     | 12,000
+      小計     | 102,000
+      消費税   | 90,800
+      税込合計 | 998,801
+      """
+    result = run_command("--csv totals", input: export_of(slip))
+    expect result.stdout.lines()[1..] == [
+      `S,A1:B9,小計,label,金額,B4,"806,000",806000,,agrees,806000,0,B2:B3,`,
+      `S,A1:B9,小計,label,金額,B7,"102,000",102000,,agrees,102000,0,B5:B6,`,
+      `S,A1:B9,税込合計,label,金額,B9,"998,801",998801,,mismatch,998800,1,B2:B3 B5:B6 B8,`,
+    ]
+    expect result.exit_code == 1
+    expect result.stderr
+      == "plainrows: S!B9: the total is 998,801, but the sum of B2:B3 B5:B6 B8 is 998800, a difference of 1\n"
+  })
+}
