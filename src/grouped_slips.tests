@@ -13,7 +13,7 @@ data Batch { first: Group, second: Group?, third: Group?, discount: u8?, rounds_
 fn Batch.groups(self) -> List<Group> { [some(@first), @second, @third].filter_map(group => group) }
 
 // `money` is the sum of all but the totals.
-data Slip { lines: List<Text>, money: Int = 0 }
+data Slip { lines: List<Text>, money: Int = 0, taxes: Int = 0 }
 
 // With a 単位 column, what the totals cover is decided a second time.
 fn Slip.new(has_units: Bool) -> Slip {
@@ -54,6 +54,7 @@ fn Slip.add_batch(edit self, batch: Batch, error: Int = 0) -> Int {
   base = @add_untaxed(batch)
   tax = if batch.rounds_up { base.ceil_div(10) } else { base.floor_div(10) }
   @add_adjustment("消費税(10%)", tax + error)
+  @taxes += tax + error
   base
 }
 
@@ -124,4 +125,26 @@ test "a group of just charges, or an empty one, may follow a tax and have its ow
   _ = slip.add_batch(last)
   slip.add_total("合計", slip.money)
   expect slip.report().problems() == []
+}
+
+test "a plain 計 under an adjustment is said to be just as far off as it is" (
+  earlier: Batch?,
+  batch: Batch,
+  error: i8,
+  has_units: Bool,
+) {
+  var slip = Slip(has_units)
+  if earlier is some(above) { _ = slip.add_batch(above) }
+  taxes_above = slip.taxes
+  _ = slip.add_batch(batch)
+  (label, right) = each(
+    ("税込合計", slip.money),
+    ("計", slip.money),
+    ("税抜合計", slip.money - slip.taxes),
+    ("消費税合計", slip.taxes),
+    ("消費税計", slip.taxes - taxes_above),
+  )
+
+  slip.add_total(label, right + error % 30)
+  expect slip.report().totals.last()?.difference == "{error % 30}"
 }
