@@ -221,6 +221,10 @@ Adjustments:
 - Any other total that would cover only adjustments also covers what the nearest such total
   above them does, unless all of its money agrees without. If it has no money, its other amounts
   decide. A plain 計, such as 税込合計, then counts as that total's level.
+- If a plain 計, such as 税込合計 or 消費税合計, is straight below an adjustment and all of its money
+  agrees at no level, it covers the level that leaves the smallest difference in its last amount of
+  money, or on a tie the one with fewer lines. A level with no figures to add comes last. With no
+  金額, its money is its figures under headings such as 4月, unless their unit is of something else.
 - A tax that follows a total, with no shipment between them, belongs to that total's group, as do the
   adjustments between them. A later total that covers shipments, but none of that group's, doesn't
   cover them. Nor does a 小計 of only adjustments, or of 0, if its money agrees without them.

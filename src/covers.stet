@@ -1,7 +1,7 @@
 // Decides what each total covers, and each tax. This comes after the totals have been recognized,
 // since it needs the units, and a note beside the table may state those.
 import ./checks
-import ./grid { ColumnSet, Line, Run }
+import ./grid { Column, ColumnSet, Line, Run }
 import ./scopes { History }
 import ./shares
 import ./tables { Table }
@@ -35,7 +35,8 @@ pub fn find_covers(edit table: Table, earlier: [Table]) {
   has_section_units = table.columns.any(column => not column.units.by_section.is_empty())
   sets = if table.unit_columns().is_empty()
       and not has_section_units
-      and not mixes_units(table.lines) {
+      and not mixes_units(table.lines)
+      and not table.lines.any(line => was_taken_for_money(line, table.columns)) {
     single_totals(table.lines)
   } else {
     cover_in_units(edit table)
@@ -74,6 +75,15 @@ fn mixes_units(lines: [Line]) -> Bool {
   }
 
   keys.size > 1
+}
+
+// Under an adjustment, a total goes by its money. Only a unit shows that a figure under 4月 isn't
+// that.
+fn was_taken_for_money(line: Line, columns: [Column]) -> Bool {
+  line.total()?.is_under_adjustment == true
+    and line.entries.any(
+      entry => not entry.may_be_in_money() and columns[entry.column].meaning() is none
+    )
 }
 
 fn single_totals(lines: [Line]) -> List<Run> {

@@ -8,7 +8,7 @@ import ./content { Content }
 import ./headings { Heading }
 import ./shares { Share }
 import ./total_labels { Level }
-import ./units { Unit }
+import ./units { Unit, dimension_in_note }
 import ./vocabulary { Meaning, meaning_of, without_unit }
 
 // A column with no heading holds row headings if it's on the left, and is `unheaded` anywhere else.
@@ -95,6 +95,8 @@ pub data Total {
   selection: Selection,
   // Whether it's only known to be a total as a further line of the one above, in another unit.
   is_further_line: Bool = false,
+  // Whether the line just above, apart from notes, is an adjustment.
+  is_under_adjustment: Bool = false,
   covers: Runs = [],
   // Few lines have one, and a pointer keeps all the others small.
   share: Frozen<Share>? = none,
@@ -221,6 +223,11 @@ pub fn Entry.straddles(self) -> Bool { @last_column > @column }
 
 pub fn Entry.is_percentage(self) -> Bool {
   @source.figure() is some(figure) and (figure.unit == "%" or @unit?.key == "%")
+}
+
+// Whether it has no unit that's known to be of something else.
+pub fn Entry.may_be_in_money(self) -> Bool {
+  dimension_in_note(@unit?.key else "") is none | some(:money)
 }
 
 pub fn Entry.is_in_cases(self) -> Bool { @unit?.key == "件" }

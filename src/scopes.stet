@@ -291,7 +291,14 @@ fn History.scope_of(
   }
 
   others = candidates[1..].map(scope => @settle(scope, telling, columns, level, name is not none))
-  @best(telling, columns, [likeliest] + others)
+  scopes = [likeliest] + others
+  if level == :plain
+      and lines[0].total()?.is_under_adjustment == true
+      and @closest(telling, columns, scopes) is some(scope) {
+    return scope
+  }
+
+  @best(telling, columns, scopes)
 }
 
 // Turns a candidate into what the total on these lines would then cover.
@@ -384,25 +391,54 @@ fn among(indexes: [Size], run: Run) -> [Size] {
   rest[..rest.partition_point(index => index < run.end)]
 }
 
-// A total with no 金額 goes by its columns such as 4月, or else by its quantities.
-fn History.money_agrees(self, lines: [Line], columns: [Column], scope: Scope) -> Bool {
-  var money = List<Bool>(), unknown = List<Bool>(), quantities = List<Bool>()
+// How far one of a total's amounts is from a scope's sum, in either direction.
+data Gap { units: i128, has_figures: Bool, may_be_money: Bool }
+
+// Gives the gaps in a total's money. With no 金額, it goes by its columns such as 4月, or else by
+// its quantities.
+fn History.gaps(self, lines: [Line], columns: [Column], scope: Scope) -> List<Gap> {
+  var money = List<Gap>(), unknown = List<Gap>(), quantities = List<Gap>()
   for line in lines {
     for entry in line.entries {
       figure = entry.source.figure() else continue
       if columns[entry.column].role != :amount { continue }
 
-      agrees = @sum_for(entry, line, columns, scope).units == figure.amount.units
+      sum = @sum_for(entry, line, columns, scope)
+      gap = Gap {
+        units: (figure.amount.units - sum.units).abs(),
+        has_figures: sum.figures > 0,
+        may_be_money: true,
+      }
+
       match columns[entry.column].meaning() {
-        some(:money) => money.push(agrees)
-        none => unknown.push(agrees)
-        else => quantities.push(agrees)
+        some(:money) => money.push(gap)
+        none => unknown.push(Gap { ..gap, may_be_money: entry.may_be_in_money() })
+        else => quantities.push(Gap { ..gap, may_be_money: false })
       }
     }
   }
 
-  deciding = [money, unknown, quantities].first_where(each => not each.is_empty()) else return false
-  deciding.all(agrees => agrees)
+  if not money.is_empty() { money } else if not unknown.is_empty() { unknown } else { quantities }
+}
+
+fn History.money_agrees(self, lines: [Line], columns: [Column], scope: Scope) -> Bool {
+  gaps = @gaps(lines, columns, scope)
+  not gaps.is_empty() and gaps.all(gap => gap.units == 0)
+}
+
+// Returns the scope that's closest to a total's last amount of money, or on a tie the narrowest.
+// It's none if the total has no money, or if that agrees with one of the scopes.
+fn History.closest(self, lines: [Line], columns: [Column], scopes: [Scope]) -> Scope? {
+  gaps = scopes.map(scope => @gaps(lines, columns, scope).filter(gap => gap.may_be_money))
+  if gaps.any(each => each.all(gap => gap.units == 0)) { return none }
+
+  at = try List.filled_by(scopes.size, index => index).min_by(index => {
+    last = gaps[index][gaps[index].size - 1]
+    size = scopes[index].runs.sum(run => among(@goods, run).size + among(@adjustments, run).size)
+    (not last.has_figures, last.units, size)
+  })
+
+  scopes[at]
 }
 
 // Widens a scope of only adjustments by what the total above the first of them covers. A plain 計

@@ -180,3 +180,33 @@ test "a tax under a total that stands above its lines belongs with those lines" 
   expect totals_of("{groups}; 中計 | 55")
     == ["B2 agrees B3:B4", "B5 agrees B3:B4", "B6 agrees B7:B8", "B9 agrees B7:B8"]
 }
+
+const two_groups = "鋼材 | 800; 小計 | 800; 鉄板 | 100; 小計 | 100"
+
+test "a wrong plain 計 under an adjustment covers the closest level, or on a tie the narrower" {
+  top = "{two_groups}; 消費税 | 90; {each("", "※端数切捨", "うち消費税 | 5")}"
+  expect totals_of("{top}; 税込合計 | 591")[2] == "B8 mismatch B2 B4 B6"
+  expect totals_of("{top}; 税込合計 | 590")[2] == "B8 mismatch B4 B6"
+  expect totals_of("{top}; 税抜合計 | 899")[2] == "B8 mismatch B2 B4"
+}
+
+test "the narrower level wins a tie even if it's the less likely" {
+  expect totals_of("鋼材 | 100; 銅線 | 200; 鉄板 | 300; 亜鉛 | 50; 運賃 | 10; 計 | 360")
+    == ["B7 mismatch B5:B6"]
+}
+
+test "any other wrong total keeps its likeliest level" {
+  expect totals_of("{two_groups}; 消費税 | 90; 小計 | 991")[2] == "B7 mismatch B4 B6"
+  expect totals_of("{two_groups}; 消費税 | 90; 銅線 | 5; 計 | 996")[2] == "B8 mismatch B7"
+  expect totals_of("{two_groups}; 消費税 | 90; 平均 | 5; 計 | 991")[3] == "B8 mismatch B4 B6"
+}
+
+test "only the last amount of money chooses the closest level" {
+  groups = "鋼材 | 8 | 800\n小計 | 8 | 800\n鉄板 | 1 | 100\n小計 | 1 | 100\n運賃 | 1 | 90"
+  headings = each("数量 | 金額", "運賃 | 金額", "4月 | 5月")
+  expect totals(report_of("品名 | {headings}\n{groups}\n計 | 2 | 991"))[4..]
+    == ["B7 mismatch B2 B4 B6", "C7 mismatch C2 C4 C6"]
+  expect totals(
+    report_of("品名 | {each("数量 | 重量", "4月(t) | 5月(t)")}\n{groups}\n計 | | 991")
+  )[4] == "C7 mismatch C4 C6"
+}

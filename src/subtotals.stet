@@ -243,7 +243,15 @@ fn Reader.add_total(
 
   label = label_cell(line, labeled)
   selection = selection_of(label)
-  line.kind = :total(Total { label, name: labeled?.label.name, level, evidence, selection })
+  line.kind = :total(Total {
+    label,
+    name: labeled?.label.name,
+    level,
+    evidence,
+    selection,
+    is_under_adjustment: @is_under_adjustment,
+  })
+
   covers = @history.add_totals(index + 1, [[line]], @columns)
   line.set_covers(covers[0])
   if label is none { @has_unlabeled_totals = true }

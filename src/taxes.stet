@@ -7,7 +7,6 @@ import ./grid { Column, Entry, Line, Run, Total }
 import ./tables { Base, Levies, Levy, Table }
 import ./tax_checks { Comparison, is_within_last_place }
 import ./totals
-import ./units { dimension_in_note }
 import ./vocabulary { is_derived_rate }
 
 // `sets` has the lines that each of the table's totals takes.
@@ -145,6 +144,5 @@ pub spec fn is_tax_check_of(
 fn is_tax_amount(line: Line, column: Column, entry: Entry) -> Bool {
   if column.role != :amount or line.is_label_or_rate(entry) { return false }
   if column.meaning() is some(meaning) { return meaning == :money }
-  (line.adjustment()?.column else 0) < entry.column
-    and dimension_in_note(entry.unit?.key else "") is none | some(:money)
+  (line.adjustment()?.column else 0) < entry.column and entry.may_be_in_money()
 }
