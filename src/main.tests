@@ -1013,3 +1013,28 @@ test "a 税込合計 that's 1 too many is said to be 1 off" with scenarios {
       == "plainrows: S!B9: the total is 998,801, but the sum of B2:B3 B5:B6 B8 is 998800, a difference of 1\n"
   })
 }
+
+test "PENTAX and うちだ商店 are shipments" with scenarios {
+  with_tool(() => {
+    cameras = draw("""
+      品名          | 数量 | 金額
+      カメラ PENTAX | 10   | 800,000
+      銅線          | 5    | 6,000
+      Sales Tax 10% |      | 80,600
+      合計          | 15   | 886,600
+      """)
+    customers = draw("""
+      得意先     | 金額
+      うちだ商店 | 800,000
+      うち輸出   | 320,000
+      うちその他 | 480,000
+      山田商事   | 6,000
+      合計       | 806,000
+      """)
+    expect clean_list("adjustments", [cameras, Sheet { ..customers, name: "T" }])[1..] == [
+      `S,A1:C5,A4:C4,,tax,Sales Tax 10%,金額,C4,C4,"80,600",80600,,10,806000,C2:C3,agrees`,
+      `T,A1:B6,A3:B3,,included,うち輸出,金額,B3,B3,"320,000",320000,,,,,`,
+      `T,A1:B6,A4:B4,,included,うちその他,金額,B4,B4,"480,000",480000,,,,,`,
+    ]
+  })
+}
