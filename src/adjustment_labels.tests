@@ -58,3 +58,41 @@ test "every percentage in a text is a rate" {
 test "a label may have any text before its ending" (before: Text) {
   expect kind_of(cell_with("運賃").with_text("{before}品運賃")) is some(:charge | :included)
 }
+
+test "Tax or VAT only counts where it doesn't end a longer word" {
+  letter = each(0..26)
+  name = "{Char(u8(each(0x41, 0x61) + letter))}"
+  wide = "{Char.of(u32(0xff21 + letter)) else panic("it's a letter")}"
+  for ending in ["TAX", "vat", "Ｔａｘ", "T A X"] {
+    for dressing in dressings {
+      for word in ["{name}{ending}", "Tax {name}{ending}", "カメラ{wide}{ending}"] {
+        expect kind_of(cell_with(dressing.replace("X", word))) is none
+      }
+
+      for between in [" ", "-", "品", "10%", "TAX "] {
+        expect kind_of(cell_with(dressing.replace("X", "{name}{between}{ending}"))) == :tax
+      }
+    }
+  }
+}
+
+test "うち only counts where it doesn't begin a longer word in hiragana" {
+  kana = "{Char.of(u32(each(0x3041..0x3097))) else panic("it's a hiragana")}"
+  for dressing in dressings {
+    for word in ["うち{kana}", "うち{kana}商店", "う ち {kana} 商 店"] {
+      expect kind_of(cell_with(dressing.replace("X", word))) is none
+    }
+
+    for after in [
+      "その他",
+      "ネジ",
+      "A{kana}",
+      "輸出{kana}",
+      "({kana})",
+      "8%{kana}ん",
+      " ね{kana}",
+    ] {
+      expect kind_of(cell_with(dressing.replace("X", "うち{after}"))) == :included
+    }
+  }
+}
