@@ -4,8 +4,7 @@
 
 These can give a wrong answer with exit code 0:
 
-- Should a name that only happens to fit be an adjustment? Spaces and case are ignored, so PENTAX
-  and `Amount before tax` are taxes. With 品名 blank or missing, the customer うちだ商店 is `included`.
+- Should `Amount before tax` be a tax? It is, since it ends in Tax.
 - Should a tax that agrees be reported if its base left out 20※, or added 円 to ドル? A total is, but
   a tax is only reported for a mismatch.
 - Should a column of totals be checked across an `included` line? It is, since that counts nothing
@@ -204,8 +203,10 @@ Adjustments:
   spaces, brackets around it, anything bracketed after it, a rate, and a final き, 等 or 額 are ignored.
 - A line that would be a shipment is an adjustment of the first kind that its label fits. Of several
   cells that fit that kind, the last is the label.
-  - `included` begins with うち or 内消費税, but not うちわ.
-  - `tax` ends in 消費税, Tax or VAT.
+  - `included` begins with うち or 内消費税, but not うちわ. Nor does うち count straight before other
+    hiragana, except in うちその他. So `うち ねじ` fits, but not うちだ商店, even if it's spaced out.
+  - `tax` ends in 消費税, Tax or VAT. The last two don't count straight after a letter from A to Z, so
+    `Sales Tax` fits, but not PENTAX.
   - `discount` ends in 値引, 割引 or Discount.
   - `charge` ends in 運賃, 送料, 保険料, 手数料, 梱包費, Freight or Insurance.
 - With nothing but its label, it's a note. A ditto mark under that label still repeats it.

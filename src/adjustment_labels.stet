@@ -19,13 +19,43 @@ pub fn kind_of(cell: Cell) -> AdjustmentKind? {
   if not cell.is_words() or not may_be_label(cell.key) { return none }
 
   word = main_word(cell.text)
-  if starts_with_any(word, included_openings) and not word.starts_with("うちわ") {
+  if starts_with_any(word, included_openings) and not begins_with_name(word, cell.text) {
     return :included
   }
 
-  if ends_with_any(word, tax_endings) { return :tax }
+  if ends_with_any(word, tax_endings) and not ends_with_name(word, cell.text) { return :tax }
   if ends_with_any(word, discount_endings) { return :discount }
   if ends_with_any(word, charge_endings) { :charge } else { none }
+}
+
+// Whether うち only begins a longer word, as in うちだ商店. A space sets it apart, unless the word
+// is うちわ or is spaced out. Takes a text and its main word.
+fn begins_with_name(word: Str, text: Str) -> Bool {
+  if not word.starts_with("うち") { return false }
+  if word.starts_with("うちわ") { return true }
+
+  (before, rest) = text.cut_text("ち")
+  after = rest else return false
+  next = if before.ends_with("う") { after } else { after.trim_start() }
+  next.char_list().first() is some('\u{3041}'..='\u{309f}') and not word.starts_with("うちその他")
+}
+
+// Whether Tax or VAT only ends a longer word, as in PENTAX. The main word has lost its spaces, so
+// it's found again with each ending spoiled that comes straight after a letter.
+fn ends_with_name(word: Str, text: Str) -> Bool {
+  if word.ends_with("消費税") { return false }
+
+  lower = text.lower_ascii()
+  var spoiled = copy lower.bytes
+  for at in 1..lower.size {
+    if lower[at - 1].is_letter()
+        and lower[at] is 't' | 'v'
+        and lower[at + 1..].trim_start().starts_with("a") {
+      spoiled[at] = '_'
+    }
+  }
+
+  not ends_with_any(main_word(spoiled.utf8_lossy()), tax_endings)
 }
 
 // This only saves time. Each of the words has one of these characters, and most goods have none.

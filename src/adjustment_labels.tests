@@ -89,7 +89,7 @@ test "うち only counts where it doesn't begin a longer word in hiragana" {
       "A{kana}",
       "輸出{kana}",
       "({kana})",
-      "8%{kana}ん",
+      "8%の{kana}",
       " ね{kana}",
     ] {
       expect kind_of(cell_with(dressing.replace("X", "うち{after}"))) == :included
