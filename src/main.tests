@@ -1038,3 +1038,23 @@ test "PENTAX and うちだ商店 are shipments" with scenarios {
     ]
   })
 }
+
+test "Total before tax and Total incl. VAT are totals" with scenarios {
+  with_tool(() => {
+    invoice = draw("""
+      Description      | Qty | Amount
+      Steel            | 10  | 8,000.00
+      Copper           | 5   | 60.00
+      Subtotal         |     | 8,060.00
+      Freight          |     | 100.00
+      Total before tax |     | 8,160.00
+      VAT 10%          |     | 816.00
+      Total incl. VAT  |     | 8,976.00
+      """)
+    expect clean_list("totals", [invoice])[1..] == [
+      `S,A1:C8,Subtotal,label,Amount,C4,"8,060.00",8060,,agrees,8060,0,C2:C3,`,
+      `S,A1:C8,Total before tax,label,Amount,C6,"8,160.00",8160,,agrees,8160,0,C2:C3 C5,`,
+      `S,A1:C8,Total incl. VAT,label,Amount,C8,"8,976.00",8976,,agrees,8976,0,C2:C3 C5 C7,`,
+    ]
+  })
+}
