@@ -1,8 +1,9 @@
 // Generated slips: orderly ones whose totals and taxes are all right, and arbitrary ones.
 import random
 import ./drawing
-import ./report { Report }
+import ./report { Report, TotalRow }
 import ./summary { report_of }
+import ./text { tidy }
 
 type Class = goods | included | tax | other_adjustment | total | untaxed_total | tax_total | billed
 
@@ -192,4 +193,45 @@ test "a slip that's right has nothing to look at, and one wrong tax is all that'
   expect report.problems().map(problem => Text(problem.cut(':').0)) == wrong
   expect report.rows.count(row => row.heading == "金額") == 2 * orders.size
   expect report.adjustments.count(row => row.status is not none) == orders.size
+}
+
+// Gives the words for a total without tax, and for one with it.
+fn english_totals(edit rng: random.Rng) -> (Text, Text) {
+  pick = [
+    ["Total", "Subtotal", "Amount", "SUB-TOTAL", "ａｍｏｕｎｔ"],
+    ["before", "excl", "Excl.", "EXCLUDING", "before."],
+    ["after", "incl", "INCL.", "including", "Including."],
+    ["tax", "VAT", "Tax:", "VAT (10%)", "10% VAT"],
+  ].map(words => words[rng.below(words.size)])
+  ("{pick[0]} {pick[1]} {pick[3]}", "{pick[0]} {pick[2]} {pick[3]}")
+}
+
+test "a slip reads the same with its 税抜合計 and 税込合計 in English" (seed: u64) {
+  var rng = random.new(seed)
+  (untaxed, taxed) = english_totals(edit rng)
+  labels = ["鋼材", "銅線", "小計", "運賃", "VAT 10%", "税抜合計", "税込合計"]
+  lines = List.filled_by(2 + rng.below(10), _ => {
+    gap = ["", "", "", "\n", "\n\n"][rng.below(5)]
+    merged = ["", "<"][rng.below(2)]
+    "{gap}{labels[rng.below(labels.size)]} | {merged} | {[10, 11, 20, 100, 110][rng.below(5)]}"
+  })
+
+  picture = "Description | Qty | Amount\nSteel | 3 | 100\n{lines.join("\n")}"
+  japanese = report_of(picture)
+  english = report_of(picture.replace("税抜合計", untaxed).replace("税込合計", taxed))
+  expect english.rows == japanese.rows and english.adjustments == japanese.adjustments
+  expect english.totals == japanese.totals.map(total => TotalRow {
+    ..total,
+    label: total.label.map(
+      label => tidy(label.replace("税抜合計", untaxed).replace("税込合計", taxed))
+    ),
+  })
+}
+
+test "a column that's headed Amount before tax or Total incl. VAT holds the shipments' own values" {
+  sheet = "Item | Steel | Copper | {each("Amount before tax", "Total incl. VAT")}\nA | 5 | 7 | 12"
+  report = report_of(sheet)
+  expect report.totals == [] and report.rows.size == 4
+  again = "Amount before tax | Item\n5 | Steel"
+  expect report_of("{again}\n{again}").rows.size == 4
 }
