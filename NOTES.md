@@ -4,7 +4,8 @@
 
 These can give a wrong answer with exit code 0:
 
-- Should `Amount before tax` be a tax? It is, since it ends in Tax.
+- Should `Grand Total incl. VAT` and `Net amount before tax` be totals too? They're taxes, since
+  they end in VAT or Tax, and have more than the three words.
 - Should a tax that agrees be reported if its base left out 20※, or added 円 to ドル? A total is, but
   a tax is only reported for a mismatch.
 - Should a column of totals be checked across an `included` line? It is, since that counts nothing
@@ -215,6 +216,9 @@ Adjustments:
 - Totals cover adjustments as they do shipments, with the printed signs. None covers an `included`
   line, or an adjustment's label or rate. A cell with other digits too, as 80(10%) has, is covered.
 - A total with 税抜 in its label covers no tax.
+- Total, Subtotal or Amount, then before, excl or excluding, then Tax or VAT, is read as 税抜合計. With
+  after, incl or including, it's 税込合計. A full stop after that word is ignored, as is all that's
+  ignored in an adjustment's label, and `label` stays as printed. Over a column, it's only a heading.
 - 消費税計 or 消費税合計 covers only taxes, at whichever level adds up. Another total may cover the lines
   since it, or go back past it.
 - With no taxes to cover, it's a tax itself. It has none if there are shipments since the last tax,

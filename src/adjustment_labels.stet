@@ -3,7 +3,7 @@
 import ./amount { Amount }
 import ./cell { Cell }
 import ./text { contains_any, ends_with_any, key_of, starts_with_any }
-import ./total_labels { total_label }
+import ./total_labels { bare_name, total_label }
 import ./vocabulary { brackets }
 
 // An `included` line repeats part of another, so nothing adds it. The first that fits wins.
@@ -17,6 +17,7 @@ const charge_endings: [Str] = ["運賃", "送料", "保険料", "手数料", "�
 // Returns the first kind that a label fits.
 pub fn kind_of(cell: Cell) -> AdjustmentKind? {
   if not cell.is_words() or not may_be_label(cell.key) { return none }
+  if japanese_total(cell) is not none { return none }
 
   word = main_word(cell.text)
   if starts_with_any(word, included_openings) and not begins_with_name(word, cell.text) {
@@ -79,6 +80,22 @@ pub fn is_total_of_taxes(cell: Cell) -> Bool {
     else return word == "消費税" and total_label(cell)?.level == :plain
 
   main_word(name) == "消費税"
+}
+
+// Returns 税抜合計 for a label such as Total before tax, and 税込合計 for one such as Amount incl.
+// VAT.
+pub fn japanese_total(cell: Cell) -> Str? {
+  if not contains_any(cell.key, ["tax", "vat"]) { return none }
+  word = main_word(cell.text)
+  bare = bare_name(word)
+  opening =
+    try ["total", "subtotal", "sub-total", "amount"].first_where(each => bare.starts_with(each))
+  rest = bare[opening.size..]
+  match (try (rest.strip_suffix("tax") else rest.strip_suffix("vat"))).trim_suffix(".") {
+    "before" | "excl" | "excluding" => "税抜合計"
+    "after" | "incl" | "including" => "税込合計"
+    else => none
+  }
 }
 
 // Whether it's a label such as ご請求額, which is a 合計 if it's straight below an adjustment.

@@ -96,3 +96,10 @@ test "うち only counts where it doesn't begin a longer word in hiragana" {
     }
   }
 }
+
+test "only Total, Subtotal or Amount, one of six words, and Tax or VAT make an English total" {
+  dressed = each(dressings).replace("X", "Total excl. VAT")
+  expect japanese_total(cell_with(dressed)) == "税抜合計" and kind_of(cell_with(dressed)) is none
+  other = cell_with(each("Total Tax", "Total sales tax", "Price before tax", "Amount of VAT"))
+  expect japanese_total(other) is none and kind_of(other) == :tax
+}

@@ -3,7 +3,7 @@ import ./adjustment_labels { is_amount_billed, kind_of }
 import ./cell { Cell, are_amounts_in_words, bounds_of, filled, is_heading_row, rows_of }
 import ./headings { Heading }
 import ./noted_names { name_in }
-import ./total_labels { total_label }
+import ./total_labels { total_heading, total_label }
 import ./vocabulary { meaning_of }
 
 // `starts` are the sheet's columns at which another table starts, and `titles` are the headings
@@ -105,7 +105,7 @@ fn headings_between(group: [Cell], rows: [[Cell]], start: Int, end: Int) -> Set<
 fn positions(row: [Cell]) -> List<(Int, Text)> { row.map(cell => (Int(cell.at.left), cell.key)) }
 
 fn starts_headings(row: [Cell], earlier: [Cell], left: Int) -> Bool {
-  if row.size < 2 or total_label(row[0]) is not none { return false }
+  if row.size < 2 or total_heading(row[0]) is not none { return false }
   known = Set.of(positions(earlier))
   positions(row).any(position => known.has(position))
     or row.count(cell => cell.is_heading_word()) >= 2

@@ -1,6 +1,6 @@
 // Picks out the totals and adjustments among a table's lines. Ditto marks are resolved in the same
 // pass, since a mark looks past a total, and a total's sum depends on the marks above it.
-import ./adjustment_labels { is_amount_billed, is_total_of_taxes }
+import ./adjustment_labels { is_amount_billed, is_total_of_taxes, japanese_total }
 import ./adjustments
 import ./cell { Cell }
 import ./dittos
@@ -274,7 +274,7 @@ fn label_cell(line: Line, labeled: Labeled?) -> Cell? {
 fn selection_of(label: Cell?) -> Selection {
   cell = label else return :everything
   if is_total_of_taxes(cell) { return :only_tax }
-  if cell.key.contains("税抜") { :no_tax } else { :everything }
+  if (japanese_total(cell) else cell.key[..]).contains("税抜") { :no_tax } else { :everything }
 }
 
 // Returns false, and leaves the line alone, if it isn't a further line of the total above.

@@ -3,7 +3,7 @@ import ./checks { Check, Term }
 import ./content { Figure }
 import ./grid { Column, ColumnSet, ColumnTotal, Entry, Evidence, Line }
 import ./text { key_of }
-import ./total_labels { Level, total_label }
+import ./total_labels { Level, total_heading }
 import ./vocabulary { is_derived_rate, is_only_a_unit }
 
 pub fn find_total_columns(edit columns: List<Column>, lines: [Line]) {
@@ -33,7 +33,7 @@ data Mark { depth: Size, level: Level, is_certain: Bool, measure: List<Text> }
 
 fn mark_of(column: Column) -> Mark? {
   for depth, heading in column.headings {
-    label = total_label(heading) else continue
+    label = total_heading(heading) else continue
     if label.level is :running | :figure { continue }
     measure = keys_of(column, depth + 1)
     return Mark { depth, level: label.level, is_certain: label.is_certain, measure }

@@ -1,5 +1,6 @@
 // Recognizes the words that label a total.
 import unicode
+import ./adjustment_labels { japanese_total }
 import ./cell { Cell }
 import ./text { ends_with_any, key_of }
 import ./vocabulary { brackets, meaning_of, split_brackets }
@@ -52,9 +53,16 @@ const ordinary_words: [Str] = [
 
 pub fn total_label(cell: Cell) -> TotalLabel? {
   if not cell.is_words() or not may_be_label(cell.key) { return none }
+  if japanese_total(cell) is some(word) { return read_label(word, word) }
 
   spaced = with_label_apart(cell.text) else return read_label(cell.text, cell.key, cell.names_group)
   read_label(spaced, key_of(spaced))
+}
+
+// Over a column, Amount before tax says what the shipments' own money is.
+pub fn total_heading(cell: Cell) -> TotalLabel? {
+  label = try total_label(cell)
+  if japanese_total(cell) is none { label } else { none }
 }
 
 // Turns 佐藤物産(計) into 佐藤物産 計. The name may have brackets too, as (株)丸紅 does.
@@ -144,7 +152,7 @@ pub fn hidden_name(cell: Cell) -> HiddenName? {
 
 // This only saves time.
 fn may_be_label(key: Str) -> Bool {
-  text.contains_any(key, ["計", "総数", "total", "繰越", "平均"])
+  text.contains_any(key, ["計", "総数", "total", "amount", "繰越", "平均"])
 }
 
 // `unnumbered` lacks the number that tells 小計1 from 小計2.
