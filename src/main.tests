@@ -1058,3 +1058,25 @@ test "Total before tax and Total incl. VAT are totals" with scenarios {
     ]
   })
 }
+
+test "a tax that only agrees by leaving out a figure, or by mixing currencies, is reported"
+    with scenarios {
+  with_tool(() => {
+    (lines, record, finding) = each(
+      (
+        "鋼材 | 1,000\n銅線 | 200※\n消費税(10%) | 100",
+        "100,100,,10,1000,B2",
+        "100, but it leaves out text that has a digit: B3",
+      ),
+      (
+        "鋼材 | 1,000円\n銅線 | $200\n消費税(10%) | 120",
+        "120,120,,10,1200,B2:B3",
+        "120, but it adds money in different units: 円, $",
+      ),
+    )
+    result = run_command("--csv adjustments", input: export_of("品名 | 金額\n{lines}"))
+    expect result.stdout.lines()[1..]
+      == ["S,A1:B4,A4:B4,,tax,消費税(10%),金額,B4,B4,{record},agrees"]
+    expect (result.exit_code, result.stderr) == (1, "plainrows: S!B4: the tax is {finding}\n")
+  })
+}
