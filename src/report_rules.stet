@@ -62,7 +62,8 @@ spec fn are_adjustments_for(rows: [AdjustmentRow], places: [Place]) -> Bool {
 }
 
 // An adjustment's value is never a shipment's too, though it's given in the same way. A tax that's
-// checked has its rate and its exact base, and is a problem just when it doesn't agree.
+// checked has its rate and its exact base. It's in order just when it agrees, and its base neither
+// covers text that has a digit nor adds money in different units.
 spec fn is_adjustment_for(row: AdjustmentRow, place: Place) -> Bool {
   opaque
   entry = place.entry
@@ -79,12 +80,15 @@ spec fn is_adjustment_for(row: AdjustmentRow, place: Place) -> Bool {
       is_number_of(row.number, entry.source) and is_unit_of(row.unit, entry)
     })
     and if place.checked_tax() is some(check) {
+      covered = totals.base_cells(place.table, place.earlier, check.base, entry.column)
       is_tax_check_of(check, place.table, place.earlier, place.line, entry)
         and is_printed(row.rate, check.rate)
         and is_printed(row.base, check.sum)
         and row.base_cells == addresses_of(check.terms.added)
         and row.status == (if check.comparison.agrees { Status.agrees } else { Status.mismatch })
-        and (row.problem is none) == check.comparison.agrees
+        and (row.problem is none) == (check.comparison.agrees
+          and not covered.any(cell => is_text_with_digit(cell))
+          and not has_different_money(check.terms.added))
     } else {
       row.rate is none
         and row.base is none

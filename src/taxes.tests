@@ -112,3 +112,14 @@ test "each amount of a tax has its own base" {
   expect taxes_in("品名 | 4月 | 5月; {groups}; 消費税10% | 85 | 7")
     == ["B6 10% of 850 in B2 B4 agrees", "C6 10% of 70 in C4 agrees"]
 }
+
+test "a tax that agrees is reported just when a total of its base would be, and in the same words" {
+  cells = ["100", "100円", "$100", "100千円", "100※", "(5)", "未定", "-", ""]
+  (first, second, unit) = (each(cells), each(cells), each("", "円"))
+  lines = "品名 | 金額\n鋼材 | 1000\n銅線 | {first}\n運賃 | {second}\nうち輸出 | 20※"
+  sum = report_of("{lines}\n合計 | 0{unit}").totals[0].sum else panic("there's a figure to add")
+  total = report_of("{lines}\n合計 | {sum}{unit}")
+  tax = report_of("{lines}\n消費税100% | {sum}{unit}")
+  expect tax.adjustments.last()?.status == :agrees
+  expect tax.problems() == total.problems().map(problem => problem.replace("total", "tax"))
+}
