@@ -6,8 +6,8 @@ These can give a wrong answer with exit code 0:
 
 - Should `Grand Total incl. VAT` and `Net amount before tax` be totals too? They're taxes, since
   they end in VAT or Tax, and have more than the three words.
-- Should a tax that agrees be reported if its base left out 20※, or added 円 to ドル? A total is, but
-  a tax is only reported for a mismatch.
+- Should a tax be reported if its base has nothing but text such as 200※? A total would be, but such
+  a tax isn't checked, so it doesn't agree either.
 - Should a column of totals be checked across an `included` line? It is, since that counts nothing
   twice, and rule 3 would otherwise be lost there. It's the one exception to rule 16.
 
@@ -45,6 +45,8 @@ These give exit code 1, though the sheet may be right:
 17. With exit code 0, every checked tax differs from its rate times its exact base by less than 1 in
     its last printed place.
 18. Right subtotals and taxes agree, whether each 小計 has its own tax or one tax covers them all.
+19. With exit code 0, no tax agrees by leaving out text that has a digit, or by adding money in
+    different units.
 
 ## How a sheet is read
 
@@ -251,3 +253,5 @@ Adjustments:
   figure of the other, and leave a smaller difference. A 税抜合計 is a plain 計, and doesn't stop them.
 - A tax `agrees` if it differs from the base times the rate by less than 1 in its last printed place.
   One with no figures in its base, or straight above or below another tax, isn't checked.
+- A tax that agrees is still reported, as a total is, if its base left out text with a digit in it, or
+  added money in different units. Its `status` stays `agrees`.

@@ -58,8 +58,8 @@ pub data AdjustmentRow {
   base: Text? = none,
   base_cells: Text? = none,
   status: Status? = none,
-  // The message for a tax that doesn't agree.
-  problem: Text? = none,
+  // The messages for a tax that doesn't agree, or whose base is in doubt.
+  problems: List<Text> = [],
 }
 
 // One figure of a total. `difference` is `number` less `sum`, and `added` lists the cells in the
@@ -107,7 +107,7 @@ pub Row is Json { writes_null = true }
 
 pub AdjustmentRow is Json {
   writes_null = true
-  skip problem
+  skip problems
 }
 
 pub TotalRow is Json {
@@ -118,7 +118,7 @@ pub TotalRow is Json {
 pub Unplaced is Json { writes_null = true }
 
 pub Row is csv.Csv
-pub AdjustmentRow is csv.Csv { skip problem }
+pub AdjustmentRow is csv.Csv { skip problems }
 pub TotalRow is csv.Csv { skip hidden_figures, different_money }
 pub Note is csv.Csv
 pub Unplaced is csv.Csv
@@ -164,15 +164,15 @@ pub fn Report.problems(self) -> List<Text> {
     }
   }
 
-  // So is every tax that doesn't agree.
+  // So is every problem with a tax.
   claim every row in @adjustments {
-    if row.problem is some(problem) { result.has(problem) }
+    every problem in row.problems { result.has(problem) }
   }
 
   // It's empty just when no total, tax, shipment or cell needs a look.
   claim result.is_empty()
     == (@totals.all(total => not total.needs_a_look())
-      and @adjustments.all(row => row.problem is none)
+      and @adjustments.all(row => row.problems.is_empty())
       and by_shipment(@rows).all(rows => rows.first()?.doubt is none)
       and @unplaced.is_empty())
 
@@ -182,7 +182,7 @@ pub fn Report.problems(self) -> List<Text> {
 
   @totals.filter_map(total => total.problem())
     + @totals.filter_map(total => total.problem_with_money())
-    + @adjustments.filter_map(row => row.problem)
+    + @adjustments.flat_map(row => row.problems)
     + doubts
     + @unplaced.map(each => "{each.sheet}!{each.cell}: couldn't place {each.text}: {each.reason}")
 }
@@ -197,7 +197,7 @@ fn TotalRow.problem(self) -> Text? {
   is_empty_total = @status != :not_a_sum and @sum is none and @number == "0"
   if @status == :agrees or is_empty_total {
     if @hidden_figures.is_empty() { return none }
-    return "{@sheet}!{@cell}: the total is {@text}, but it leaves out text that has a digit: {list_areas(@hidden_figures)}"
+    return "{@sheet}!{@cell}: the total is {@text}, but {leaves_out(@hidden_figures)}"
   }
 
   finding = match (@sum, @difference) {
@@ -214,8 +214,14 @@ fn TotalRow.problem(self) -> Text? {
 
 fn TotalRow.problem_with_money(self) -> Text? {
   if @status != :agrees { return none }
-  "{@sheet}!{@cell}: the total is {@text}, but it adds money in different units: {try @different_money}"
+  "{@sheet}!{@cell}: the total is {@text}, but {mixes(try @different_money)}"
 }
+
+fn leaves_out(hidden_figures: [Area]) -> Text {
+  "it leaves out text that has a digit: {list_areas(hidden_figures)}"
+}
+
+fn mixes(units: Str) -> Text { "it adds money in different units: {units}" }
 
 // A table, with what's been worked out once for all of its rows.
 type Source { sheet: Str, earlier: [Table], table: read Table, title: Text?, headings: List<Text> }
@@ -419,6 +425,14 @@ fn Source.adjustment_row(
 
   row = @row(line, entry, row_headings)
   check = taxes.check_entry(@table, @earlier, line, entry)
+  proof if check is some(each) {
+    finds_text_with_digit(
+      each.terms,
+      entry.term(),
+      totals.base_cells(@table, @earlier, each.base, entry.column),
+    )
+  }
+
   AdjustmentRow {
     sheet: row.sheet,
     table: row.table,
@@ -436,20 +450,34 @@ fn Source.adjustment_row(
     base: check.map(each => "{each.sum}"),
     base_cells: check.map(each => addresses_of(each.terms.added)),
     status: check.map(each => if each.comparison.agrees { Status.agrees } else { Status.mismatch }),
-    problem: if check is some(each) and not each.comparison.agrees {
-      tax_problem(row, each)
-    } else {
-      none
-    },
+    problems: if check is some(each) { tax_problems(row, each) } else { [] },
   }
 }
 
-fn tax_problem(row: Row, check: TaxCheck) -> Text {
+fn tax_problems(row: Row, check: TaxCheck) -> List<Text> {
+  claim result.is_empty()
+    == (check.comparison.agrees
+      and hidden_figures_in(check.terms.left_out).is_empty()
+      and not has_different_money(check.terms.added))
+
+  var findings = List<Text>()
+  if check.comparison.agrees {
+    hidden_figures = hidden_figures_in(check.terms.left_out)
+    if not hidden_figures.is_empty() { findings.push(leaves_out(hidden_figures)) }
+    if checks.different_money(check.terms.added) is some(units) { findings.push(mixes(units)) }
+  } else {
+    findings.push(tax_mismatch(check))
+  }
+
+  findings.map(finding => "{row.sheet}!{row.cell}: the tax is {row.text}, but {finding}")
+}
+
+fn tax_mismatch(check: TaxCheck) -> Text {
   Comparison { exact, difference, .. } = check.comparison
   base = "{check.sum}, the sum of {addresses_of(check.terms.added)},"
   left_out = addresses_of(check.terms.left_out)
   aside = if left_out.is_empty() { "" } else { " (left out: {left_out})" }
-  "{row.sheet}!{row.cell}: the tax is {row.text}, but {check.rate}% of {base} is {exact}, a difference of {difference}{aside}"
+  "{check.rate}% of {base} is {exact}, a difference of {difference}{aside}"
 }
 
 fn Source.totals_in(self, line: Line) -> List<TotalRow> {

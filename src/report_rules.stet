@@ -86,15 +86,16 @@ spec fn is_adjustment_for(row: AdjustmentRow, place: Place) -> Bool {
         and is_printed(row.base, check.sum)
         and row.base_cells == addresses_of(check.terms.added)
         and row.status == (if check.comparison.agrees { Status.agrees } else { Status.mismatch })
-        and (row.problem is none) == (check.comparison.agrees
-          and not covered.any(cell => is_text_with_digit(cell))
-          and not has_different_money(check.terms.added))
+        and row.problems.is_empty()
+          == (check.comparison.agrees
+            and not covered.any(cell => is_text_with_digit(cell))
+            and not has_different_money(check.terms.added))
     } else {
       row.rate is none
         and row.base is none
         and row.base_cells is none
         and row.status is none
-        and row.problem is none
+        and row.problems.is_empty()
     }
 }
 
