@@ -234,7 +234,7 @@ Adjustments:
   金額, its money is its figures under headings such as 4月, unless their unit is of something else.
 - A tax that follows a total, with no shipment between them, belongs to that total's group, as do the
   adjustments between them. A later total that covers shipments, but none of that group's, doesn't
-  cover them. Nor does a 小計 of only adjustments, or of 0, if its money agrees without them.
+  cover them. Nor does a 小計 of only adjustments, or of 0, if its money only agrees without them.
 - A tax that follows several totals belongs to all of their groups. If a group has no shipments, any
   total that goes back past it covers its tax. 平均, 繰越, a total of taxes and a total that stands
   above its lines have no such group.

@@ -315,12 +315,10 @@ fn History.settle(
   if @money_agrees(lines, columns, scope) { return scope }
 
   // A group of just charges, or an empty one, may follow another group's tax.
-  if level == :subtotal {
-    own = @without_other_tails(scope, names_group)
-    if @money_agrees(lines, columns, own) { return own }
-  }
-
-  @with_total_above(scope, level)
+  widened = @with_total_above(scope, level)
+  if level != :subtotal or @money_agrees(lines, columns, widened) { return widened }
+  own = @without_other_tails(scope, names_group)
+  if @money_agrees(lines, columns, own) { own } else { widened }
 }
 
 // Tries a line as a plain 計, at each level.

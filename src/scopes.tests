@@ -166,6 +166,11 @@ test "only a 小計 of adjustments passes over the tax above it, and only if it 
   expect totals_of("{top}; {each("合計", "税込合計")} | 20")[1] == "B6 mismatch B2 B4:B5"
 }
 
+test "a 小計 of 0 after a tax still covers its group if that comes to 0" {
+  expect totals_of("鋼材 | 800; 小計 | 800; 値引 | -800; 消費税 | 0; 小計 | 0")[1]
+    == "B6 agrees B2 B4:B5"
+}
+
 test "a group that's named has only the taxes of the totals that it has a part in" {
   top = "得意先 | 品名 | 金額\n山田 | 鋼材 | 800\n鈴木 | 鉄板 | 50\n山田計 | | 800"
   expect totals(report_of("{top}\n | 消費税 | 80\n鈴木計 | | 50"))[1] == "C6 agrees C3"
