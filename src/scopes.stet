@@ -47,6 +47,8 @@ pub type History {
   // The levels that had an amount before the first shipment, and so stand above their lines.
   leading_levels: Set<Level> = Set(),
   tails: List<Tail> = [],
+  // The indexes of the tails whose totals don't cover the goods just above them.
+  strays: List<Size> = [],
   // The index of the line after the latest total of taxes.
   after_tax_total: Size = 0,
   // The key of the latest tax's label.
@@ -151,6 +153,9 @@ fn History.add_tail(edit self, tax: Size) {
 
   last_total = @totals.size - 1
   if @leading_levels.has(@totals[last_total].level) { return }
+  covered = @totals[first_total..].flat_map(total => total.scope.runs)
+  if not covered.any(run => run.start <= last_goods < run.end) { @strays.push(@tails.size) }
+
   start = tail_above?.lines.end else @totals[first_total].start
   @tails.push(Tail { lines: Run { start, end: tax + 1 }, first_total, last_total })
 }
@@ -283,10 +288,8 @@ fn History.scope_of(
 
   // The wider scopes of a name that's totaled often are slow to work out, and are seldom needed.
   likeliest = @settle(try candidates.first(), telling, columns, level, name is not none)
-  if candidates.size == 1
-      or telling
-        .map(line => @fit(line, columns, likeliest))
-        .all(fit => fit.agreeing == fit.stated) {
+  if candidates.size == 1 { return likeliest }
+  if telling.map(line => @fit(line, columns, likeliest)).all(fit => fit.agreeing == fit.stated) {
     return likeliest
   }
 
@@ -314,9 +317,10 @@ fn History.settle(
   if not @has_only_adjustments(scope) { return @without_other_tails(scope, names_group) }
   if @money_agrees(lines, columns, scope) { return scope }
 
-  // A group of just charges, or an empty one, may follow another group's tax.
   widened = @with_total_above(scope, level)
   if level != :subtotal or @money_agrees(lines, columns, widened) { return widened }
+
+  // A group of just charges, or an empty one, may follow another group's tax.
   own = @without_other_tails(scope, names_group)
   if @money_agrees(lines, columns, own) { own } else { widened }
 }
@@ -344,10 +348,17 @@ fn History.without_other_tails(self, take scope: Scope, names_group: Bool) -> Sc
 
   var parts = List<Run>()
   for run in scope.runs {
-    // Unless it picks its goods by name, it has all the groups that end below the first of them.
-    end = if names_group { run.end } else { among(@goods, run).first() else run.end }
+    // Below its first goods, a run has the goods just above each tail, and so has part of its
+    // group. That's only in doubt for a stray, in a scope that picks its goods by name.
+    first_goods = among(@goods, run).first() else run.end
+    var tails = copy overlapping(@tails, Run { ..run, end: first_goods }, tail => tail.lines)
+    if names_group {
+      strays = overlapping(@strays, Run { ..run, start: first_goods }, index => @tails[index].lines)
+      tails.extend(strays.map(index => @tails[index]))
+    }
+
     var start = run.start
-    for tail in overlapping(@tails, Run { start, end }, each => each.lines) {
+    for tail in tails {
       if @totals[tail.first_total..=tail.last_total].any(total => @has_part_of(scope, total)) {
         continue
       }

@@ -121,6 +121,29 @@ def taxed_customers():
     assert sum(adjustment["status"] == "agrees" for adjustment in adjustments) == GROUPS - 1
 
 
+def taxes_after_subtotals():
+    """Each tax is on two subtotals, and no total follows it. One customer has half of the groups."""
+    rows = [["得意先", "品名", "金額"]]
+    for group in range(GROUPS // 2):
+        for name in [f"第{group}商事", "山田商事"]:
+            rows += [[name, "鋼材", 100 - line] for line in range(8)] + [[f"{name} 計", "", 772]]
+        rows += [["", "消費税(10%)", 154]]
+    rows += [["税込合計", "", 1698 * (GROUPS // 2) + 1]]
+
+    code, adjustments, errors = convert(cells_of(rows), "adjustments")
+    assert code == 1 and errors.count("\n") == 1, errors[:200]
+    assert errors.endswith("a difference of 1\n")
+    assert [(tax["base"], tax["status"]) for tax in adjustments] == [("1544", "agrees")] * (GROUPS // 2)
+
+
+def wrong_totals_of_one_customer():
+    """Each 計 is wrong, so it's also tried on all of the customer's earlier groups and taxes."""
+    group = [["山田商事", "鋼材", 100 - line] for line in range(4)]
+    group += [["山田商事 計", "", 395], ["", "消費税(10%)", 39]]
+    code, totals, _ = convert(cells_of([["得意先", "品名", "金額"]] + group * GROUPS), "totals")
+    assert code == 1 and [total["difference"] for total in totals] == ["1"] * GROUPS
+
+
 def charges_after_taxes():
     """Each charge is tried as a total, of the others and of what the 税抜 total covers."""
     rows = [["品名", "金額"]] + [["鋼材", 70], ["消費税", 7]] * (2 * GROUPS)
@@ -179,6 +202,8 @@ lines_for_each_unit()
 shared_sections()
 customers()
 taxed_customers()
+taxes_after_subtotals()
+wrong_totals_of_one_customer()
 charges_after_taxes()
 late_shipments()
 weekly_totals()
