@@ -8,16 +8,13 @@ These can give a wrong answer with exit code 0:
   they end in VAT or Tax, and have more than the three words.
 - Should a tax be reported if its base has nothing but text such as 200※? A total would be, but such
   a tax isn't checked, so it doesn't agree either.
-- Should a column of totals be checked across an `included` line? It is, since that counts nothing
-  twice, and rule 3 would otherwise be lost there. It's the one exception to rule 16.
+- Should a tax whose base has no figures be tried on the wider one? It isn't checked, so nor is a tax
+  on all the groups if the last of them is empty.
 
 These give exit code 1, though the sheet may be right:
 
 - Should a charge that comes after a group's tax stay with that group? In 小計, 消費税, 運賃, 銅線, 小計,
   the second 小計 covers the 運賃, as it would with no tax.
-- Should a line that's a total by its figures or its layout be an adjustment if its label fits? It
-  stays a total. So does a merged 運賃 that happens to be the sum of the lines above, and a 消費税 in
-  the 単価 column that's under a double rule or follows a total with no label.
 
 ## Rules that always hold
 
@@ -41,7 +38,8 @@ These give exit code 1, though the sheet may be right:
     from the limit that README.md gives.
 14. With exit code 0, no total agrees by adding money in different units.
 15. Every value of an adjustment comes out once, in `adjustments`, and never as a shipment.
-16. No total or base adds an `included` line.
+16. No total down a column adds an `included` line, and no base does. A column of totals is still
+    checked across one, since that counts nothing twice.
 17. With exit code 0, every checked tax differs from its rate times its exact base by less than 1 in
     its last printed place.
 18. Right subtotals and taxes agree, whether each 小計 has its own tax or one tax covers them all.

@@ -27,9 +27,9 @@ Six shipments come out, and standard error says:
 
 The exit code is 0 if all is well, and 1 if the output is complete but has something to look at: a
 total that doesn't match, that passes only by leaving out text such as `20※`, or that adds money in
-different units; a tax that doesn't match its rate; a shipment that may be a total, or is below the
-final one; or a cell that couldn't be placed. Each of those is a line on standard error. It's 2 if
-the input can't be used, and 3 if output was lost.
+different units; a tax that doesn't match its rate, or whose base does either of those; a shipment
+that may be a total, or is below the final one; or a cell that couldn't be placed. Each of those is a
+line on standard error. It's 2 if the input can't be used, and 3 if output was lost.
 
 ## Input
 
@@ -99,6 +99,12 @@ its last printed place, so 600 and 601 would both agree here:
 
     plainrows: S!B6: the tax is 602, but 10% of 6005, the sum of B2 B4, is 600.5, a difference of 1.5
 
+Each 小計 may have its own tax, which the next group's 小計 doesn't cover, or one tax may cover several.
+A tax that doesn't agree with its own group is tried on all the lines back to the last tax or final
+total, and is compared with whichever is closer. In the same way, a wrong 税込合計 straight below an
+adjustment is compared with the closest level. Labels such as `Total before tax` and `Total incl. VAT`
+are read as 税抜合計 and 税込合計.
+
 A currency such as 元 or GBP, in a note of units or a 単位 column, goes to the money, as 円 does.
 
 ¥, $, US$, USD, JPY, EUR and € may stand before a number, in any case or width, with or without a
@@ -128,7 +134,11 @@ are settled:
 - 山田商事計 isn't a total if it stands above its group, or two empty rows below it. It's a shipment in
   doubt, or unplaced. But 朝日計, which ends as a period does, and 田中計 under (株)田中 still are totals.
 - Only the labels in NOTES.md make an adjustment. Others, such as 諸掛, 関税 and Shipping, stay shipments.
-- A tax's base includes tax-free lines, so a right tax on a slip that has any is a mismatch.
+- With no 品名, a name such as うち山商店 is taken for an `included` line.
+- A line that's a total by its figures or its layout stays one, even if it has an adjustment's label.
+  So does a merged 運賃 that happens to be the sum of the lines above, and a 消費税 in the 単価 column
+  that's under a double rule or follows a total with no label.
+- A tax's base includes tax-free lines, so a right tax on a group that has any is a mismatch.
 - A base only goes back to an earlier part of its table through a total that covers that part.
 - An adjustment's label that's alone and merged across columns heads a section, if lines follow it.
 - Thousands of 累計 lines, or of tables with wrong totals, are slow.
@@ -144,8 +154,8 @@ lines takes 10 to 15 seconds and 4 GB, or about twice as long if two tables shar
 The proofs start from how a sheet was read: which cells are its tables and their headings, which
 lines and columns are totals, which lines are adjustments and of what kind, which of their cells are
 labels and rates, which lines or columns each total covers, and which taxes are checked, at what
-rate and over which lines. Deciding those is only tested. Given them, this is proved for every input
-on which the program finishes:
+rate and over which lines, including which of its two bases is used. Deciding those is only tested.
+Given them, this is proved for every input on which the program finishes:
 
 - The report has one row for each value of each shipment, and none from a line or a column of
   totals. A value is any cell under a heading, except one that's merged across different headings,
@@ -174,6 +184,9 @@ on which the program finishes:
 - A checked tax's `base` is the exact sum that a total of those cells would have. The tax agrees just
   when it's less than 1 in its last printed place from the rate times that, and otherwise it's
   reported, so the exit code isn't 0. The wording of that message and its numbers are only tested.
+- A tax that agrees is something to look at just when its base covers text that has a digit, or adds
+  money in different units, so it never does either with exit code 0. Which units are money, and
+  which cells and units the message names, are only tested.
 - A total agrees just when it equals the exact sum of what it added, and otherwise the difference
   that's printed is exact. With no numbers there's no sum, not even zero. Joining the cells into
   ranges neither adds one nor drops one.
@@ -208,4 +221,6 @@ and sections that have their own units or are shared by tables side by side. The
 reads the same with rules or without, whether or not it touches the one above, and however a
 customer's name ends. On arbitrary sheets, they check each row's headings, work each total out again
 from the printed numbers, and read the JSON and the CSV of rows, totals and shipments back. On
-generated slips, they find each tax's base again and work the tax out.
+generated slips, they find each tax's base again and work the tax out. They check that right
+subtotals and taxes agree however the groups are taxed, and that a wrong 税込合計 is said to be just as
+far off as it is.
