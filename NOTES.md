@@ -2,19 +2,13 @@
 
 ## Open questions
 
-These can give a wrong answer with exit code 0:
-
-- Should `Grand Total incl. VAT` and `Net amount before tax` be totals too? They're taxes, since
-  they end in VAT or Tax, and have more than the three words.
-- Should a tax be reported if its base has nothing but text such as 200※? A total would be, but such
-  a tax isn't checked, so it doesn't agree either.
-- Should a tax whose base has no figures be tried on the wider one? It isn't checked, so nor is a tax
-  on all the groups if the last of them is empty.
-
 These give exit code 1, though the sheet may be right:
 
-- Should a charge that comes after a group's tax stay with that group? In 小計, 消費税, 運賃, 銅線, 小計,
-  the second 小計 covers the 運賃, as it would with no tax.
+- Should a total that's within rounding pass even if it leaves out text such as 20※, or adds 千円 to
+  万円? It's `rounded`, but rules 12 and 14 outrank that, so it's still reported as one that agrees is.
+- Should a figure with no unit count as 千円 if its total is in 千円, or if all that it adds is? It
+  doesn't. So under 4月(千円) | 5月(千円) | 合計, each line's 合計 has the allowance, but the one at their
+  foot has none.
 
 ## Rules that always hold
 
@@ -33,10 +27,10 @@ These give exit code 1, though the sheet may be right:
 10. A total printed with one currency never adds an amount printed with another.
 11. A figure never takes its unit from the note of a section that it isn't in. A total is in the
     sections of the shipments that it covers.
-12. With exit code 0, no total agrees by leaving out text that has a digit.
+12. With exit code 0, no total agrees by leaving out text that has a digit, even within rounding.
 13. Whether a group's subtotal is recognized doesn't depend on how the customer's name ends, apart
     from the limit that README.md gives.
-14. With exit code 0, no total agrees by adding money in different units.
+14. With exit code 0, no total agrees by adding money in different units, even within rounding.
 15. Every value of an adjustment comes out once, in `adjustments`, and never as a shipment.
 16. No total down a column adds an `included` line, and no base does. A column of totals is still
     checked across one, since that counts nothing twice.
@@ -45,6 +39,9 @@ These give exit code 1, though the sheet may be right:
 18. Right subtotals and taxes agree, whether each 小計 has its own tax or one tax covers them all.
 19. With exit code 0, no tax agrees by leaving out text that has a digit, or by adding money in
     different units.
+20. If a total is the right sum in yen of the figures that it adds, rounding them all, or cutting
+    them all off, to whole 千円 never makes it a mismatch.
+21. A total that's further off than the allowance for rounding is a mismatch, with exit code 1.
 
 ## How a sheet is read
 
@@ -173,19 +170,27 @@ Totals:
 - A column headed as a total is checked across, if it has columns of its own kind to add. A 合計 that's
   a quantity times a price is data, but 平均, 累計 and 前年比 aren't prices. 重量(t) and 重量(kg) are
   of one kind, unless the total has a column for each.
-- A total is compared with the shipments and not with other subtotals, and no rounding is allowed
-  for. Text is left out of the sum. So is a figure, just when it and the total are both printed with
-  units and these differ. Nothing is converted.
+- A total is compared with the shipments and not with other subtotals. Text is left out of the sum.
+  So is a figure, just when it and the total are both printed with units and these differ. Nothing is
+  converted.
+- A total that isn't its sum is `rounded` if every figure that it adds is in 千円, 万円, 百万円 or 億円,
+  and it's off by less than the number of those figures, counted in its own last printed place. A 0
+  is a figure, and so is a ditto mark for one. The total needn't have a unit itself.
+- A `rounded` total keeps a mismatch's line on standard error, with `, within rounding` after the
+  difference and before any cells left out. That line doesn't make the exit code 1.
+- Only exact sums decide which lines and columns are totals, and what each covers. A tax has no such
+  allowance, but 消費税合計 does, as does a tax's line in a column of totals.
 - A cell that's merged across different headings is left out of the total under each of them. One
   that's merged over several lines is only counted with the first.
 - Each of these is one unit, whatever its case or width: t, トン, MT and M/T; kg and キロ; 円, ¥ and JPY;
   $, ドル, 米ドル, USD and US$; ユーロ, EUR and €; L and リットル; m3 and CBM; ケース and C/S. Other
   spellings are different units, so 千円 isn't 円. The output keeps the sheet's own spelling.
-- A total that agrees is still reported, with those cells, if it left out text with a digit in it, such
-  as 20※, (5) or a date. Text with no digit doesn't count, nor does a figure in another unit.
-- A total with no unit that agrees is still reported, with the units, if it added money in different
-  ones, even 円 and 千円. A figure with no unit doesn't count. Money is a known currency, or another
-  common one such as 元, ウォン or GBP, with or without 千 or 百万 before it.
+- A total that agrees or is `rounded` is still reported, with those cells, if it left out text with a
+  digit in it, such as 20※, (5) or a date. Text with no digit doesn't count, nor does a figure in
+  another unit.
+- A total with no unit that agrees or is `rounded` is still reported, with the units, if it added
+  money in different ones, even 円 and 千円. A figure with no unit doesn't count. Money is a known
+  currency, or another common one such as 元, ウォン or GBP, with or without 千 or 百万 before it.
 - A total with no figures to add is reported unless it isn't a number, or is 0. A 0 is still
   reported, with those cells, if it left out text with a digit in it.
 - A column under a period, such as 4月 or 上旬, holds amounts whatever is in it, unless it's the
@@ -216,9 +221,10 @@ Adjustments:
 - Totals cover adjustments as they do shipments, with the printed signs. None covers an `included`
   line, or an adjustment's label or rate. A cell with other digits too, as 80(10%) has, is covered.
 - A total with 税抜 in its label covers no tax.
-- Total, Subtotal or Amount, then before, excl or excluding, then Tax or VAT, is read as 税抜合計. With
-  after, incl or including, it's 税込合計. A full stop after that word is ignored, as is all that's
-  ignored in an adjustment's label, and `label` stays as printed. Over a column, it's only a heading.
+- Total, Grand Total, Subtotal, Amount or Net amount, then before, excl or excluding, then Tax or VAT,
+  is read as 税抜合計. With after, incl or including, it's 税込合計. A full stop after that word is
+  ignored, as is all that's ignored in an adjustment's label, and `label` stays as printed. Over a
+  column, it's only a heading.
 - 消費税計 or 消費税合計 covers only taxes, at whichever level adds up. Another total may cover the lines
   since it, or go back past it.
 - With no taxes to cover, it's a tax itself. It has none if there are shipments since the last tax,

@@ -140,6 +140,11 @@ are settled:
   that's under a double rule or follows a total with no label.
 - A tax's base includes tax-free lines, so a right tax on a group that has any is a mismatch.
 - A base only goes back to an earlier part of its table through a total that covers that part.
+- A tax whose base has nothing but text such as 200※ isn't checked or reported.
+- A tax whose base has no figures isn't tried on the wider one, so a tax on all the groups isn't
+  checked if the last of them is empty.
+- A charge that comes after a group's tax goes with the next group. In 小計, 消費税, 運賃, 銅線, 小計,
+  the second 小計 covers the 運賃, so it's a mismatch if it leaves that out.
 - An adjustment's label that's alone and merged across columns heads a section, if lines follow it.
 - Thousands of 累計 lines, or of tables with wrong totals, are slow.
 
