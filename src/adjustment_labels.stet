@@ -82,14 +82,17 @@ pub fn is_total_of_taxes(cell: Cell) -> Bool {
   main_word(name) == "消費税"
 }
 
+const total_openings: [Str] = [
+  "total", "grandtotal", "subtotal", "sub-total", "amount", "netamount",
+]
+
 // Returns 税抜合計 for a label such as Total before tax, and 税込合計 for one such as Amount incl.
 // VAT.
 pub fn japanese_total(cell: Cell) -> Str? {
   if not contains_any(cell.key, ["tax", "vat"]) { return none }
   word = main_word(cell.text)
   bare = bare_name(word)
-  opening =
-    try ["total", "subtotal", "sub-total", "amount"].first_where(each => bare.starts_with(each))
+  opening = try total_openings.first_where(each => bare.starts_with(each))
   rest = bare[opening.size..]
   match (try (rest.strip_suffix("tax") else rest.strip_suffix("vat"))).trim_suffix(".") {
     "before" | "excl" | "excluding" => "税抜合計"

@@ -97,9 +97,13 @@ test "うち only counts where it doesn't begin a longer word in hiragana" {
   }
 }
 
-test "only Total, Subtotal or Amount, one of six words, and Tax or VAT make an English total" {
-  dressed = each(dressings).replace("X", "Total excl. VAT")
+test "only a word for a total, one of six words, and Tax or VAT make an English total" {
+  dressed = each(dressings).replace("X", "{each("Total", "Grand Total", "Net amount")} excl. VAT")
   expect japanese_total(cell_with(dressed)) == "税抜合計" and kind_of(cell_with(dressed)) is none
-  other = cell_with(each("Total Tax", "Total sales tax", "Price before tax", "Amount of VAT"))
-  expect japanese_total(other) is none and kind_of(other) == :tax
+  for text in [
+    "Total Tax", "Total sales tax", "Price before tax", "Amount of VAT", "Grand Total VAT",
+    "Net amount of tax", "Net before tax",
+  ] {
+    expect japanese_total(cell_with(text)) is none and kind_of(cell_with(text)) == :tax
+  }
 }

@@ -1059,6 +1059,23 @@ test "Total before tax and Total incl. VAT are totals" with scenarios {
   })
 }
 
+test "Net amount before tax and Grand Total incl. VAT are totals" with scenarios {
+  with_tool(() => {
+    invoice = draw("""
+      Description           | Qty | Amount
+      Steel                 | 10  | 8,000
+      Copper                | 5   | 160
+      Net amount before tax |     | 8,160
+      VAT 10%               |     | 816
+      Grand Total incl. VAT |     | 8,976
+      """)
+    expect clean_list("totals", [invoice])[1..] == [
+      `S,A1:C6,Net amount before tax,label,Amount,C4,"8,160",8160,,agrees,8160,0,C2:C3,`,
+      `S,A1:C6,Grand Total incl. VAT,label,Amount,C6,"8,976",8976,,agrees,8976,0,C2:C3 C5,`,
+    ]
+  })
+}
+
 test "a tax that only agrees by leaving out a figure, or by mixing currencies, is reported"
     with scenarios {
   with_tool(() => {

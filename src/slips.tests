@@ -198,7 +198,7 @@ test "a slip that's right has nothing to look at, and one wrong tax is all that'
 // Gives the words for a total without tax, and for one with it.
 fn english_totals(edit rng: random.Rng) -> (Text, Text) {
   pick = [
-    ["Total", "Subtotal", "Amount", "SUB-TOTAL", "ａｍｏｕｎｔ"],
+    ["Total", "Subtotal", "Amount", "SUB-TOTAL", "ａｍｏｕｎｔ", "Grand Total", "Net amount"],
     ["before", "excl", "Excl.", "EXCLUDING", "before."],
     ["after", "incl", "INCL.", "including", "Including."],
     ["tax", "VAT", "Tax:", "VAT (10%)", "10% VAT"],
@@ -229,9 +229,10 @@ test "a slip reads the same with its 税抜合計 and 税込合計 in English" (
 }
 
 test "a column that's headed Amount before tax or Total incl. VAT holds the shipments' own values" {
-  sheet = "Item | Steel | Copper | {each("Amount before tax", "Total incl. VAT")}\nA | 5 | 7 | 12"
-  report = report_of(sheet)
+  heading =
+    each("Amount before tax", "Total incl. VAT", "Net amount before tax", "Grand Total incl. VAT")
+  report = report_of("Item | Steel | Copper | {heading}\nA | 5 | 7 | 12")
   expect report.totals == [] and report.rows.size == 4
-  again = "Amount before tax | Item\n5 | Steel"
+  again = "{heading} | Item\n5 | Steel"
   expect report_of("{again}\n{again}").rows.size == 4
 }
