@@ -10,7 +10,7 @@ test "only the cell under 品名 is the label, unless that's blank" {
     """)
   expect adjustments(report)
     == ["charge 送料: 得意先=山田商事, 金額=20", "charge 保険料: 金額=5, 備考=値引"]
-  expect shipments(report).size == 2 and report.problems() == []
+  expect shipments(report).size == 2 and report.messages() == []
 }
 
 test "of several cells that fit, the label is the last of the first kind" {
@@ -30,7 +30,7 @@ test "a label is data wherever it stands, and is no unit and in no total" {
   expect adjustments(report) == ["charge 運賃(4月): 金額=20"]
   expect report.cells.filter(cell => cell.cell.top == 3).all(cell => cell.class == "data")
   expect totals(report) == ["B4 agrees B2", "D4 agrees D2:D3"]
-  expect report.totals.all(total => total.left_out == "") and report.problems() == []
+  expect report.totals.all(total => total.left_out == "") and report.messages() == []
 }
 
 test "a label in the 単位 column doesn't start a further line of a total" {
@@ -60,7 +60,7 @@ test "a label alone doesn't take a footnote's unit for itself" {
 test "an adjustment is never in doubt, even below the final total or if it adds up" {
   report = report_of("品名 | 金額\n鋼材 | 100\n銅線 | 200\n運賃 | 300\n合計 | 600\n値引 | △50")
   expect adjustments(report) == ["charge 運賃: 金額=300", "discount 値引: 金額=-50"]
-  expect report.problems() == []
+  expect report.messages() == []
 }
 
 test "totals cover adjustments with their printed signs, but no included line" {
@@ -75,7 +75,7 @@ test "totals cover adjustments with their printed signs, but no included line" {
     合計     | 780
     """)
   expect totals(report) == ["B6 agrees B2 B4:B5", "B8 agrees B2 B4:B5"]
-  expect report.totals.all(total => total.left_out == "") and report.problems() == []
+  expect report.totals.all(total => total.left_out == "") and report.messages() == []
 }
 
 test "no total covers a rate, but text that may hide an amount is still reported" {
@@ -83,7 +83,7 @@ test "no total covers a rate, but text that may hide an amount is still reported
   rate = each("5% |", "(5%) |", "料率 5% |", "5 | %")
   report = report_of("{top}\n手数料 | {rate} | 40\n合計 | 3 | | 840")
   expect report.totals.map(total => (total.added, total.left_out)) == [("B2", ""), ("D2:D3", "")]
-  expect report_of("{top}\n手数料 | | | 40(5%)\n合計 | 3 | | 800").problems()
+  expect report_of("{top}\n手数料 | | | 40(5%)\n合計 | 3 | | 800").messages()
     == ["S!D4: the total is 800, but it leaves out text that has a digit: D3"]
 }
 

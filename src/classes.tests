@@ -385,7 +385,7 @@ fn expect_total_is_exact(total: TotalRow, report: Report) {
   expect total.status == if difference == 0 { Status.agrees } else { Status.mismatch }
 
   finding = "S!{total.cell}: the total is {total.text}, but the sum of {total.added} is {terms.sum()}, a difference of {difference}"
-  expect report.problems().count(problem => problem.starts_with(finding))
+  expect report.messages().count(problem => problem.starts_with(finding))
     == if difference == 0 { 0 } else { 1 }
 }
 

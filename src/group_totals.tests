@@ -84,7 +84,7 @@ fn Plan.picture(self, customer: Str) -> Text {
 // Gives the whole report and its problems, with X for the customer.
 fn reading(picture: Str, customer: Str) -> Text {
   report = report_of(picture)
-  "{json.encode(report)} {report.problems()}".replace(customer, "X")
+  "{json.encode(report)} {report.messages()}".replace(customer, "X")
 }
 
 test "a customer's subtotal is read just as it is for 山田商事, however the name ends" (
@@ -100,7 +100,7 @@ test "a subtotal under its group covers just that group" (plan: Plan, customer: 
   report = report_of(Plan { ..plan, place: :below }.picture(customer.called))
   total = report.totals[0]
   expect total.recognized_by == :label and total.sum == ["1", "4", "13"][plan.count - 1]
-  expect report.problems().size == if plan.is_wrong { 1 } else { 0 }
+  expect report.messages().size == if plan.is_wrong { 1 } else { 0 }
 }
 
 test "a name with 計 set apart is a total, even if its group is written another way" {
@@ -127,7 +127,7 @@ test "goods stay shipments, whatever their group is called" {
       "品名 | 数量\n【{group}】\n部品 | 4\n{goods} | 4",
     )
   )
-  expect shipments(report).size == 2 and report.problems() == []
+  expect shipments(report).size == 2 and report.messages() == []
 }
 
 test "a label keeps its level beside a group whose name it only resembles" {

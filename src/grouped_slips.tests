@@ -75,8 +75,8 @@ test "a tax on several subtotals has them all for its base, and is only reported
   base = slip.add_batch(batch, error: 2 * (error % 10))
   report = slip.report()
   expect report.adjustments.last()?.base == "{base}"
-  expect report.problems().size == if error % 10 == 0 { 0 } else { 1 }
-  expect report.problems().all(problem => problem.contains("10% of {base},"))
+  expect report.messages().size == if error % 10 == 0 { 0 } else { 1 }
+  expect report.messages().all(problem => problem.contains("10% of {base},"))
 }
 
 test "a tax on the last group agrees, whatever tax-free groups are above it" (
@@ -94,7 +94,7 @@ test "a tax on the last group agrees, whatever tax-free groups are above it" (
     rounds_up: false,
   })
 
-  expect slip.report().adjustments.last()?.base == "{base}" and slip.report().problems() == []
+  expect slip.report().adjustments.last()?.base == "{base}" and slip.report().messages() == []
 }
 
 test "right subtotals and taxes agree, however the groups are taxed" (
@@ -107,7 +107,7 @@ test "right subtotals and taxes agree, however the groups are taxed" (
   slip.add_total(each("合計", "総計", "税込合計", "累計"), slip.money)
 
   report = slip.report()
-  expect report.problems() == [] and report.totals.all(total => total.status == :agrees)
+  expect report.messages() == [] and report.totals.all(total => total.status == :agrees)
   expect report.adjustments.filter_map(row => row.base) == bases
 }
 
@@ -124,7 +124,7 @@ test "a group of just charges, or an empty one, may follow a tax and have its ow
   slip.add_adjustment("消費税", (freight else 0) / 10)
   _ = slip.add_batch(last)
   slip.add_total("合計", slip.money)
-  expect slip.report().problems() == []
+  expect slip.report().messages() == []
 }
 
 test "a plain 計 under an adjustment is said to be just as far off as it is" (

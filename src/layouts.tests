@@ -288,7 +288,7 @@ test "a section and its units are read the same, however they're written" {
   names = ["横浜", "神戸"].map(port => Text(name.replace("X", port).cut(' ').0))
   expect values_in(report).filter(value => value.contains(" 重量="))
     == [" [{names[0]} / 4/1 / 鋼材] 重量=10t", " [{names[1]} / 4/2 / 銅線] 重量=500kg"]
-  expect report.rows.size == 8 and report.problems() == []
+  expect report.rows.size == 8 and report.messages() == []
 }
 
 test "tables side by side may each start a section with its own unit" {

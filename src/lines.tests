@@ -27,7 +27,7 @@ test "a blank isn't a ditto, and a ditto doesn't reach over one" {
     """)
   expect shipments(report) == ["港=横浜, 数量=10", "品名=銅線", "品名=鋼材", "品名=鉄板, 数量=5"]
   expect cells_classed(report, "unplaced") == "B2 A4 C4 A5"
-  expect report.problems()[0].ends_with("it's a ditto mark with no value above it")
+  expect report.messages()[0].ends_with("it's a ditto mark with no value above it")
 }
 
 test "a section's heading governs the lines under it" {

@@ -36,19 +36,19 @@ fn print_report(converted: report.Report, part: output.Part?) -> u8 {
   claim before io.write_stdout(text) { text == output.render(converted, part) }
   claim (result == 3) == not io.write_stdout returned _
 
-  // Otherwise each problem goes to standard error, and the exit code is 0 just when there are none.
+  // Otherwise each message goes to standard error, and the exit code is 0 just when there are none.
   claim if result != 3 {
-    result == (if converted.problems().is_empty() { 0 } else { 1 })
-      and every problem in converted.problems() { report_error(message: problem) called }
+    result == (if converted.messages().is_empty() { 0 } else { 1 })
+      and every line in converted.messages() { report_error(message: line) called }
   }
 
   io.write_stdout(output.render(converted, part)) catch e {
     return report_error(3, "the output is incomplete: {e}")
   }
 
-  problems = converted.problems()
-  for problem in problems { _ = report_error(1, problem) }
-  if problems.is_empty() { 0 } else { 1 }
+  messages = converted.messages()
+  for message in messages { _ = report_error(1, message) }
+  if messages.is_empty() { 0 } else { 1 }
 }
 
 fn main() -> u8 {

@@ -247,7 +247,7 @@ test "a total covers the same shipments wherever the units are stated" (
     expect summary.shipments(report).size == groups.sum(items => items.size)
 
     // A shipment that adds up by chance is put in doubt. There's nothing else to look at.
-    expect report.problems().all(problem => problem.ends_with("are the sum of the rows above"))
+    expect report.messages().all(problem => problem.ends_with("are the sum of the rows above"))
   }
 }
 
@@ -269,7 +269,7 @@ test "a total with no unit is reported just when it adds money in different unit
   report = report_of(layout.replace("X", unit).replace("Y", other))
   [total] = report.totals else panic("the sheet has one total")
   expect total.status == :agrees and total.unit is none
-  expect report.problems()
+  expect report.messages()
     == if first == second {
       []
     } else {
@@ -282,22 +282,22 @@ test "a total with no unit is reported just when it adds money in different unit
 test "goods in different units aren't reported, nor is one currency beside them or beside no unit" {
   (unit, other) = each(("t", "kg"), ("円", "kg"), ("円", ""), ("バンドル", "円"), ("束", "箱"))
   report = report_of("品名 | 4月 | 単位\n鋼材 | 10 | {unit}\n銅線 | 25 | {other}\n合計 | 35")
-  expect summary.totals(report) == ["B4 agrees B2:B3"] and report.problems() == []
+  expect summary.totals(report) == ["B4 agrees B2:B3"] and report.messages() == []
 }
 
 test "money that only a note can name is money too" {
   unit = each("元", "百万ドル", "千ユーロ", "GBP")
   sections = "【国内】 | 単位:円\n鋼材 | 10\n【海外】 | 単位:金額={unit}\n銅線 | 25"
-  expect report_of("品名 | 金額\n{sections}\n合計 | 35").problems()
+  expect report_of("品名 | 金額\n{sections}\n合計 | 35").messages()
     == ["S!B6: the total is 35, but it adds money in different units: 円, {unit}"]
 }
 
 test "a total that mixes money is still told what text it left out, or by how much it's wrong" {
   top = "品名 | 金額\n鋼材 | ¥10\n銅線 | $25\n鉄板 | 4※\n亜鉛 | JPY 2"
-  expect report_of("{top}\n合計 | 37").problems() == [
+  expect report_of("{top}\n合計 | 37").messages() == [
     "S!B6: the total is 37, but it leaves out text that has a digit: B4",
     "S!B6: the total is 37, but it adds money in different units: 円, $",
   ]
-  expect report_of("{top}\n合計 | 38").problems()
+  expect report_of("{top}\n合計 | 38").messages()
     == ["S!B6: the total is 38, but the sum of B2:B3 B5 is 37, a difference of 1 (left out: B4)"]
 }

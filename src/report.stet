@@ -155,12 +155,12 @@ fn read_sheet(sheet: Sheet) -> Reading {
   classes.classify(group_totals.mark(sheet.cells.map(cell => read_cell(cell))))
 }
 
-// Says what a person should look at before the rows are trusted.
-pub fn Report.problems(self) -> List<Text> {
+// Gives the lines for standard error.
+pub fn Report.messages(self) -> List<Text> {
   // Every mismatch is told, with the cells that were added and the difference.
   claim every total in @totals {
     if total.status == :mismatch and total.sum is not none {
-      result.any(problem => tells_mismatch(problem, total))
+      result.any(message => tells_mismatch(message, total))
     }
   }
 

@@ -57,7 +57,7 @@ test "cells that can't be placed are listed with the reason" {
     亜鉛 | 3
     鉛   | 4
     """)
-  expect report.problems().first_items(4) == [
+  expect report.messages().first_items(4) == [
     "S!F1: couldn't place 77: it isn't in any table",
     "S!D2: couldn't place 9: its column has no heading",
     "S!B3:C3: couldn't place 8: it's merged across columns that have different headings",

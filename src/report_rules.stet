@@ -186,9 +186,9 @@ spec fn is_printed(text: Text?, amount: Amount) -> Bool {
   text is some(printed) and prints(printed, amount.units)
 }
 
-spec fn tells_mismatch(problem: Text, total: TotalRow) -> Bool {
+spec fn tells_mismatch(message: Text, total: TotalRow) -> Bool {
   if total.sum is some(sum) and total.difference is some(difference) {
-    problem.starts_with(
+    message.starts_with(
       "{total.sheet}!{total.cell}: the total is {total.text}, but the sum of {total.added} is {sum}, a difference of {difference}"
     )
   }

@@ -117,7 +117,7 @@ test "each figure has the unit of the closest section that it's in, and each tot
     + report.totals.map(total => (total.cell, total.unit))
   expect figures.sorted_by(((cell, _)) => (cell.top, cell.left)).map(((_, unit)) => unit)
     == ledger.units
-  expect report.problems() == ledger.problems
+  expect report.messages() == ledger.problems
 }
 
 // Gives the unit of each of the shipments' figures, or a dash.

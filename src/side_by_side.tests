@@ -107,7 +107,7 @@ test "a section governs each table that it's merged across, and each keeps to it
   )
   expect report.cells.filter(cell => names.has(cell.text)).map(cell => cell.class)
     == ["heading", "heading", "heading"]
-  expect report.problems() == []
+  expect report.messages() == []
 }
 
 // Gives each figure's table, headings and unit.

@@ -124,7 +124,7 @@ test "the rules hold on any slip" (seed: u64) {
     }
 
     expect rows_in(tax.base_cells else "") == base
-    is_reported = report.problems().any(problem => problem.starts_with("S!{tax.cell}:"))
+    is_reported = report.messages().any(problem => problem.starts_with("S!{tax.cell}:"))
     if base.is_empty() {
       expect tax.status is none and not is_reported
     } else {
@@ -190,7 +190,7 @@ test "a slip that's right has nothing to look at, and one wrong tax is all that'
 
   lines.extend([place.line("消費税合計", all_taxes), place.line("総計", all)])
   report = report_of(lines.join("\n"))
-  expect report.problems().map(problem => Text(problem.cut(':').0)) == wrong
+  expect report.messages().map(problem => Text(problem.cut(':').0)) == wrong
   expect report.rows.count(row => row.heading == "金額") == 2 * orders.size
   expect report.adjustments.count(row => row.status is not none) == orders.size
 }

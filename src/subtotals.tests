@@ -22,7 +22,7 @@ test "a subtotal covers its own group, and the total covers every shipment" {
 test "a wrong total is still a total, and its mismatch is reported exactly" {
   report = report_of("品名 | 重量\n鋼材 | 10.25\n銅線 | 未定\n鉄板 | △0.5\n合計 | 9.7")
   expect shipments(report).size == 3
-  expect report.problems() == [
+  expect report.messages() == [
     "S!B5: the total is 9.7, but the sum of B2 B4 is 9.75, a difference of -0.05 (left out: B3)",
   ]
 }
@@ -77,13 +77,13 @@ test "running totals start at the top, and averages and unit prices aren't sums"
     """)
   expect totals(report)
     == ["B3 agrees B2", "B5 agrees B2 B4", "B6 agrees B2 B4", "C6 not_a_sum", "B7 not_a_sum"]
-  expect report.problems() == []
+  expect report.messages() == []
 }
 
 test "blanks don't add up to zero, and a blank total isn't checked" {
   report = report_of("品名 | 陸 | 海 | 空\n鋼材 | | 4 | 2\n小計 | 5 | | #REF!")
   expect report.totals.map(total => total.sum) == [none, some("2")]
-  expect report.problems() == [
+  expect report.messages() == [
     "S!B3: the total is 5, but there are no figures to add",
     "S!D3: the total is #REF!, but the sum of D2 is 2",
   ]
@@ -104,7 +104,7 @@ test "the subtotal of an empty group covers nothing" {
   report =
     report_of("品名 | 数量\n鋼材 | 4\n小計 | 4\n小計 | 0\n小計 |\n小計 |\n銅線 | 1\n合計 | 5")
   expect totals(report) == ["B3 agrees B2", "B4 nothing_to_add", "B8 agrees B2 B7"]
-  expect report.problems() == []
+  expect report.messages() == []
 }
 
 test "a line with no label that adds up is a total" {
@@ -120,7 +120,7 @@ test "a line with no label that adds up is a total" {
     """)
   expect shipments(report).size == 4
   expect report.totals.all(total => total.recognized_by == :arithmetic)
-  expect report.problems()
+  expect report.messages()
     == ["S!C7: the total is 121, but the sum of C5:C6 is 120, a difference of 1"]
 }
 
@@ -133,7 +133,7 @@ test "a line with no label that doesn't add up is a total under a double rule, o
   var sheet = drawing.draw("品名 | 数量\n鋼材 | 1\n銅線 | 5\n | 7\n鉄板 | 2\n亜鉛 | 8\n | 10")
   doubted = convert([sheet])
   expect totals(doubted) == ["B7 agrees B5:B6"]
-  expect doubted.problems()
+  expect doubted.messages()
     == ["S!A4:B4: kept as a shipment, but it may be a total: it has figures and no label"]
 
   sheet.cells[7].borders.top = :double
@@ -145,7 +145,7 @@ test "a label that ends in 計 needs arithmetic to make it a total" {
 
   gauge = report_of("品名 | 数量\n鋼材 | 4\n照度計 | 4")
   expect gauge.totals.is_empty() and gauge.rows[3].doubt == "its label ends in 計"
-  expect report_of("港 | 品名 | 数量\n横浜 | 鋼材 | 4\n神戸 | 照度計 | 9").problems() == []
+  expect report_of("港 | 品名 | 数量\n横浜 | 鋼材 | 4\n神戸 | 照度計 | 9").messages() == []
 }
 
 test "a name that's merged across the labels is a total if it adds up" {

@@ -73,7 +73,7 @@ test "a base follows its total to earlier parts, to the lines below, and over al
 test "a base leaves out text and other units, and a mismatch says so" {
   report =
     report_of("品名 | 金額\n鋼材 | 805円\n銅線 | $50\n鉄板 | 未定\n運賃 | 20\n消費税10% | ¥84")
-  expect report.problems() == [
+  expect report.messages() == [
     "S!B6: the tax is ¥84, but 10% of 825, the sum of B2 B5, is 82.5, a difference of 1.5 (left out: B3:B4)",
   ]
 }
@@ -121,5 +121,5 @@ test "a tax that agrees is reported just when a total of its base would be, and 
   total = report_of("{lines}\n合計 | {sum}{unit}")
   tax = report_of("{lines}\n消費税100% | {sum}{unit}")
   expect tax.adjustments.last()?.status == :agrees
-  expect tax.problems() == total.problems().map(problem => problem.replace("total", "tax"))
+  expect tax.messages() == total.messages().map(problem => problem.replace("total", "tax"))
 }

@@ -12,7 +12,7 @@ test "further lines may follow each other, a repeated label, or a unit with no f
     "\n | 500 | kg\n\n | 8 | 箱",
   )
   report = report_of("{goods}\n合計 | 10 | トン\n{rest}")
-  expect shipments(report).size == 3 and report.problems() == []
+  expect shipments(report).size == 3 and report.messages() == []
   expect report.totals.map(total => total.added) == ["B2", "B3", "B4"]
 }
 
@@ -87,7 +87,7 @@ test "the lines below are read as if a further line had never been a shipment" {
 
 test "a further line doesn't make totals of the other lines that have no label" {
   report = report_of("品名 | 数量\n鋼材 | 10t\n小計 | 10t\n | 0kg\n鉄板 | 4t\n | 9t")
-  expect report.problems()
+  expect report.messages()
     == ["S!A6:B6: kept as a shipment, but it may be a total: it has figures and no label"]
 }
 
@@ -119,7 +119,7 @@ test "a ditto mark repeats a total's label on a line with a new unit" {
 
 test "a line that may be the rest of a total isn't exported without a doubt" {
   report = report_of("{goods}\n合計 | 10 | トン\n | 500 | kg | {each("-", "概算")}")
-  expect report.problems()
+  expect report.messages()
     == ["S!A6:D6: kept as a shipment, but it may be a total: it has figures and no label"]
 
   by_item = "港 | 品名 | 数量\n横浜 | 鋼材 | 10\n神戸 | 銅線 | 25\n合計 | 鋼材 | 10\n | 銅線 | 25"

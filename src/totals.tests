@@ -93,7 +93,7 @@ test "a total is checked even if its column is mostly words" {
   (heading, word) = each(wordy_columns)
   mostly_words = "品名 | {heading}\n鋼材 | 10\n銅線 | 5\n亜鉛 | {word}\n綿布 | {word}\n時計 | {word}\n鉄板 | {word}"
   expect totals(report_of("{mostly_words}\n合計 | 15")) == ["B8 agrees B2:B3"]
-  expect report_of("{mostly_words}\n合計 | 99").problems()
+  expect report_of("{mostly_words}\n合計 | 99").messages()
     == ["S!B8: the total is 99, but the sum of B2:B3 is 15, a difference of 84 (left out: B4:B7)"]
   expect totals(report_of("品名 | {heading}\n鉛 | 7\n\n{mostly_words}\n合計 | 22"))
     == ["B11 agrees B2 B5:B6"]
@@ -110,7 +110,7 @@ test "a figure among a total's labels isn't a sum if it names a group, or has no
 }
 
 test "a month's total is reported if there are only words to add" {
-  expect report_of("品名 | 4月\n鋼材 | 約100\n銅線 | 約200\n合計 | 350").problems()
+  expect report_of("品名 | 4月\n鋼材 | 約100\n銅線 | 約200\n合計 | 350").messages()
     == ["S!B4: the total is 350, but there are no figures to add (left out: B2:B3)"]
 }
 
@@ -124,7 +124,7 @@ test "a total that agrees names just the text with a digit that it left out, dow
     鉄板 | 7kg    | 欠航
     合計 | 10t    | 6
     """)
-  expect report.problems() == [
+  expect report.messages() == [
     "S!D3: the total is 5, but it leaves out text that has a digit: B3",
     "S!B6: the total is 10t, but it leaves out text that has a digit: B3:B4",
   ]
@@ -139,7 +139,7 @@ test "a total of 0 with nothing to add names just the text with a digit, down or
     亜鉛 | 欠航   | -    | {zero}
     合計 | {zero} | {zero}
     """)
-  expect report.problems() == [
+  expect report.messages() == [
     "S!D2: the total is {zero}, but it leaves out text that has a digit: B2",
     "S!B4: the total is {zero}, but it leaves out text that has a digit: B2",
   ]
@@ -148,7 +148,7 @@ test "a total of 0 with nothing to add names just the text with a digit, down or
 test "a total with nothing to add isn't reported for a figure in another unit, or if it's a dash" {
   (figure, total) = each(("7kg", "0t"), ("20※", "-"))
   report = report_of("品名 | 4月\n鋼材 | {figure}\n合計 | {total}")
-  expect report.totals.map(each => each.status) == [:nothing_to_add] and report.problems() == []
+  expect report.totals.map(each => each.status) == [:nothing_to_add] and report.messages() == []
 }
 
 type Grade = words | figure | blank
@@ -185,8 +185,8 @@ test "a total in 件 is checked unless its column is mostly words and has no fig
   report = report_of("{picture}\n合計 | 6件 | 0")
   checked = report.totals.filter(total => total.heading == heading)
   if words > figures and not is_counted {
-    expect checked == [] and report.problems() == []
+    expect checked == [] and report.messages() == []
   } else if figures > 0 {
-    expect checked.any(total => total.text == "6件") and report.problems() != []
+    expect checked.any(total => total.text == "6件") and report.messages() != []
   }
 }
