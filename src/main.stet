@@ -36,9 +36,10 @@ fn print_report(converted: report.Report, part: output.Part?) -> u8 {
   claim before io.write_stdout(text) { text == output.render(converted, part) }
   claim (result == 3) == not io.write_stdout returned _
 
-  // Otherwise each message goes to standard error, and the exit code is 0 just when there are none.
+  // Otherwise each message goes to standard error, and the exit code is 0 just when there's
+  // nothing to look at.
   claim if result != 3 {
-    result == (if converted.messages().is_empty() { 0 } else { 1 })
+    result == (if converted.needs_a_look() { 1 } else { 0 })
       and every line in converted.messages() { report_error(message: line) called }
   }
 
@@ -46,9 +47,9 @@ fn print_report(converted: report.Report, part: output.Part?) -> u8 {
     return report_error(3, "the output is incomplete: {e}")
   }
 
-  messages = converted.messages()
-  for message in messages { _ = report_error(1, message) }
-  if messages.is_empty() { 0 } else { 1 }
+  exit_code: u8 = if converted.is_in_order() { 0 } else { 1 }
+  for message in converted.messages() { _ = report_error(exit_code, message) }
+  exit_code
 }
 
 fn main() -> u8 {

@@ -10,10 +10,11 @@ import ./captions
 import ./cell { Cell, bounds_of, read_cell }
 import ./checks { Check, Term, has_different_money, is_check_of }
 import ./classes { Reading, Verdict, is_adjustment_value, is_value }
-import ./content { is_written }
+import ./content { is_written, places_in, printed_places }
 import ./export { Sheet }
 import ./grid { Adjustment, Column, Entry, Evidence, Line }
 import ./group_totals
+import ./rounding { is_within_allowance }
 import ./tables { Table }
 import ./tax_checks { Comparison }
 import ./taxes { TaxCheck, is_tax_check_of }
@@ -38,7 +39,7 @@ pub data Row {
   doubt: Text?,
 }
 
-pub type Status = agrees | mismatch | unreadable | nothing_to_add | not_a_sum
+pub type Status = agrees | rounded | mismatch | unreadable | nothing_to_add | not_a_sum
 
 // One value of an adjustment, other than its label. The last four are only for a checked tax.
 pub data AdjustmentRow {
@@ -155,12 +156,22 @@ fn read_sheet(sheet: Sheet) -> Reading {
   classes.classify(group_totals.mark(sheet.cells.map(cell => read_cell(cell))))
 }
 
+// Whether the rows can be trusted without a person looking at anything first.
+pub fn Report.is_in_order(self) -> Bool {
+  claim result == not @needs_a_look()
+
+  @totals.all(total => total.is_in_order())
+    and @adjustments.all(row => row.problems.is_empty())
+    and by_shipment(@rows).all(rows => rows[0].doubt is none)
+    and @unplaced.is_empty()
+}
+
 // Gives the lines for standard error.
 pub fn Report.messages(self) -> List<Text> {
-  // Every mismatch is told, with the cells that were added and the difference.
+  // Every difference is told, with the cells that were added, even if it's within rounding.
   claim every total in @totals {
-    if total.status == :mismatch and total.sum is not none {
-      result.any(message => tells_mismatch(message, total))
+    if total.status is :mismatch | :rounded and total.sum is not none {
+      result.any(message => tells_difference(message, total))
     }
   }
 
@@ -169,51 +180,72 @@ pub fn Report.messages(self) -> List<Text> {
     every problem in row.problems { result.has(problem) }
   }
 
-  // It's empty just when no total, tax, shipment or cell needs a look.
-  claim result.is_empty()
-    == (@totals.all(total => not total.needs_a_look())
-      and @adjustments.all(row => row.problems.is_empty())
-      and by_shipment(@rows).all(rows => rows.first()?.doubt is none)
-      and @unplaced.is_empty())
+  // Something is said whenever a look is needed, and otherwise only if a total is rounded.
+  claim if @needs_a_look() { not result.is_empty() }
+  claim if not @needs_a_look() and @totals.all(total => total.status != :rounded) {
+    result.is_empty()
+  }
 
   doubts = by_shipment(@rows).filter_map(rows => {
     "{rows[0].sheet}!{rows[0].shipment}: kept as a shipment, but it may be a total: {try rows[0].doubt}"
   })
 
-  @totals.filter_map(total => total.problem())
+  @totals.flat_map(total => total.messages_on_sum())
     + @totals.filter_map(total => total.problem_with_money())
     + @adjustments.flat_map(row => row.problems)
     + doubts
     + @unplaced.map(each => "{each.sheet}!{each.cell}: couldn't place {each.text}: {each.reason}")
 }
 
-fn TotalRow.problem(self) -> Text? {
-  claim (result is not none) == @has_doubtful_sum()
-  claim if @status == :mismatch and @sum is not none {
-    result is some(problem) and tells_mismatch(problem, self)
+fn TotalRow.is_in_order(self) -> Bool {
+  claim result == not @needs_a_look()
+
+  (@status == :rounded or @disagreement() is none)
+    and @problem_with_text() is none
+    and @problem_with_money() is none
+}
+
+fn TotalRow.messages_on_sum(self) -> List<Text> {
+  claim if @status != :rounded { result.is_empty() == not @has_doubtful_sum() }
+  claim if @has_doubtful_sum() { not result.is_empty() }
+  claim if @status is :mismatch | :rounded and @sum is not none {
+    result.any(message => tells_difference(message, self))
   }
 
-  // A spreadsheet prints 0 as the total of nothing.
-  is_empty_total = @status != :not_a_sum and @sum is none and @number == "0"
-  if @status == :agrees or is_empty_total {
-    if @hidden_figures.is_empty() { return none }
-    return "{@sheet}!{@cell}: the total is {@text}, but {leaves_out(@hidden_figures)}"
-  }
+  var messages = List<Text>()
+  if @disagreement() is some(message) { messages.push(message) }
+  if @problem_with_text() is some(message) { messages.push(message) }
+  messages
+}
+
+// A spreadsheet prints 0 as the total of nothing.
+fn TotalRow.is_empty_total(self) -> Bool {
+  @status != :not_a_sum and @sum is none and @number == "0"
+}
+
+fn TotalRow.disagreement(self) -> Text? {
+  if @status is :agrees | :not_a_sum or @is_empty_total() { return none }
 
   finding = match (@sum, @difference) {
-    _ if @status == :not_a_sum => return none
     (some(sum), some(difference)) => "the sum of {@added} is {sum}, a difference of {difference}"
     (some(sum), none) => "the sum of {@added} is {sum}"
     (none, _) if @number is none => return none
     (none, _) => "there are no figures to add"
   }
 
+  excuse = if @status == :rounded { ", within rounding" } else { "" }
   aside = if @left_out.is_empty() { "" } else { " (left out: {@left_out})" }
-  "{@sheet}!{@cell}: the total is {@text}, but {finding}{aside}"
+  "{@sheet}!{@cell}: the total is {@text}, but {finding}{excuse}{aside}"
+}
+
+fn TotalRow.problem_with_text(self) -> Text? {
+  passes = @status is :agrees | :rounded or @is_empty_total()
+  if not passes or @hidden_figures.is_empty() { return none }
+  "{@sheet}!{@cell}: the total is {@text}, but {leaves_out(@hidden_figures)}"
 }
 
 fn TotalRow.problem_with_money(self) -> Text? {
-  if @status != :agrees { return none }
+  if @status is not :agrees | :rounded { return none }
   "{@sheet}!{@cell}: the total is {@text}, but {mixes(try @different_money)}"
 }
 
@@ -510,9 +542,13 @@ fn Source.total_row(self, entry: Entry, total: CheckedTotal) -> TotalRow {
     result.status == :not_a_sum
   }
 
+  added = total.check?.added else []
   (status, sum, difference): (Status, Text?, Text?) = match total.check?.outcome {
     some(:agrees(sum)) => (:agrees, "{sum}", "0")
-    some(:mismatch(sum, difference)) => (:mismatch, "{sum}", "{difference}")
+    some(:mismatch(sum, difference)) => {
+      is_rounded = rounding.explains(difference, places_in(entry.source.text), added)
+      (if is_rounded { :rounded } else { :mismatch }, "{sum}", "{difference}")
+    }
     some(:unreadable(sum)) => (:unreadable, "{sum}", none)
     some(:nothing_to_add) => (:nothing_to_add, none, none)
     none => (:not_a_sum, none, none)
@@ -531,10 +567,10 @@ fn Source.total_row(self, entry: Entry, total: CheckedTotal) -> TotalRow {
     status,
     sum,
     difference,
-    added: addresses_of(total.check?.added else []),
+    added: addresses_of(added),
     left_out: addresses_of(total.check?.left_out else []),
     hidden_figures: hidden_figures_in(total.check?.left_out else []),
-    different_money: checks.different_money(total.check?.added else []),
+    different_money: checks.different_money(added),
   }
 }
 

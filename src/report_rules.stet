@@ -123,8 +123,9 @@ spec fn are_totals_for(rows: [TotalRow], places: [Place]) -> Bool {
 }
 
 // A total's figure is never a shipment's value too. It's checked in the unit that it's printed
-// with. If it agrees, it needs a look just when it covers text that has a digit, or adds money in
-// different units. Any other number does, unless it's a 0 with nothing to add and no such text.
+// with. If it agrees, even within rounding, it needs a look just when it covers text that has a
+// digit, or adds money in different units. Any other number does, unless it's a 0 with nothing to
+// add and no such text.
 spec fn is_total_for(row: TotalRow, place: Place) -> Bool {
   opaque
   entry = place.entry
@@ -136,7 +137,7 @@ spec fn is_total_for(row: TotalRow, place: Place) -> Bool {
       covered = covered_cells(place.table, place.earlier, place.line, entry)
       is_check_of(check, entry.term(), terms_of(covered))
         and tells_of(row, check)
-        and if row.status == :agrees {
+        and if row.status is :agrees | :rounded {
           row.needs_a_look()
             == (covered.any(cell => is_text_with_digit(cell)) or has_different_money(check.added))
         } else if row.number is not none {
@@ -172,7 +173,7 @@ spec fn tells_of(row: TotalRow, check: Check) -> Bool {
     and (row.different_money is not none) == has_different_money(check.added)
     and match check.outcome {
       :agrees(sum) => row.status == :agrees and is_printed(row.sum, sum) and row.difference == "0"
-      :mismatch(sum, difference) => row.status == :mismatch
+      :mismatch(sum, difference) => row.status == status_for(difference, row.text, check.added)
         and is_printed(row.sum, sum)
         and is_printed(row.difference, difference)
       :unreadable(sum) =>
@@ -182,25 +183,38 @@ spec fn tells_of(row: TotalRow, check: Check) -> Bool {
     }
 }
 
+// Takes the text of a total that isn't its sum.
+spec fn status_for(difference: Amount, text: Text, added: [Term]) -> Status {
+  if is_within_allowance(difference, printed_places(text), added) { :rounded } else { :mismatch }
+}
+
 spec fn is_printed(text: Text?, amount: Amount) -> Bool {
   text is some(printed) and prints(printed, amount.units)
 }
 
-spec fn tells_mismatch(message: Text, total: TotalRow) -> Bool {
+spec fn tells_difference(message: Text, total: TotalRow) -> Bool {
   if total.sum is some(sum) and total.difference is some(difference) {
+    ending = if total.status == :rounded { ", within rounding" } else { "" }
     message.starts_with(
-      "{total.sheet}!{total.cell}: the total is {total.text}, but the sum of {total.added} is {sum}, a difference of {difference}"
+      "{total.sheet}!{total.cell}: the total is {total.text}, but the sum of {total.added} is {sum}, a difference of {difference}{ending}"
     )
   }
 }
 
+pub spec fn Report.needs_a_look(self) -> Bool {
+  @totals.any(total => total.needs_a_look())
+    or @adjustments.any(row => not row.problems.is_empty())
+    or by_shipment(@rows).any(rows => rows.first()?.doubt is not none)
+    or not @unplaced.is_empty()
+}
+
 spec fn TotalRow.needs_a_look(self) -> Bool {
-  @has_doubtful_sum() or (@status == :agrees and @different_money is not none)
+  @has_doubtful_sum() or (@status is :agrees | :rounded and @different_money is not none)
 }
 
 // A total with nothing to add is in order only if it isn't a number, or is 0 and hides no figure.
 spec fn TotalRow.has_doubtful_sum(self) -> Bool {
-  if @status == :agrees { return not @hidden_figures.is_empty() }
+  if @status is :agrees | :rounded { return not @hidden_figures.is_empty() }
   @status != :not_a_sum
     and (@sum is not none
       or (@number is some(number) and (number != "0" or not @hidden_figures.is_empty())))
