@@ -144,6 +144,17 @@ def wrong_totals_of_one_customer():
     assert code == 1 and [total["difference"] for total in totals] == ["1"] * GROUPS
 
 
+def rounded_summary():
+    """Each figure is 7,900 yen, cut off to 千円. Every total is right, and none is its sum."""
+    rows = [["単位:千円"], ["品名", "4月", "5月", "合計"]]
+    rows += ([["鋼材", 7, 7, 15]] * 9 + [["小計", 71, 71, 142]]) * GROUPS
+    rows += [["合計", 711 * GROUPS // 10, 711 * GROUPS // 10, 1422 * GROUPS // 10]]
+
+    code, totals, errors = convert(cells_of(rows), "totals")
+    assert code == 0 and [total["status"] for total in totals] == ["rounded"] * (12 * GROUPS + 3)
+    assert errors.count("\n") == errors.count(", within rounding\n") == len(totals), errors[:200]
+
+
 def charges_after_taxes():
     """Each charge is tried as a total, of the others and of what the 税抜 total covers."""
     rows = [["品名", "金額"]] + [["鋼材", 70], ["消費税", 7]] * (2 * GROUPS)
@@ -204,6 +215,7 @@ customers()
 taxed_customers()
 taxes_after_subtotals()
 wrong_totals_of_one_customer()
+rounded_summary()
 charges_after_taxes()
 late_shipments()
 weekly_totals()
