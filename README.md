@@ -29,7 +29,8 @@ The exit code is 0 if all is well, and 1 if the output is complete but has somet
 total that doesn't match, that passes only by leaving out text such as `20※`, or that adds money in
 different units; a tax that doesn't match its rate, or whose base does either of those; a shipment
 that may be a total, or is below the final one; or a cell that couldn't be placed. Each of those is a
-line on standard error. It's 2 if the input can't be used, and 3 if output was lost.
+line on standard error. So is a total that agrees within rounding, which leaves the exit code 0. It's
+2 if the input can't be used, and 3 if output was lost.
 
 ## Input
 
@@ -64,6 +65,12 @@ escaped. [NOTES.md](NOTES.md) has the rules by which a sheet is read.
 
 Units are never converted. A figure in another unit than its total's is `left_out` of the sum, and
 NOTES.md lists the spellings that count as one unit, such as t and トン.
+
+A total of figures that are all in 千円, 万円, 百万円 or 億円 may agree within rounding, down a column or
+across a line. It has to be off by less than the number of figures added, counted in its last printed
+place. So 895 over three figures may be 2 off, and 17.7 may be 0.2 off. Its `status` is `rounded`:
+
+    plainrows: S!C6: the total is 895, but the sum of C3:C5 is 894, a difference of 1, within rounding
 
 A section may have its own note of units: after its name in the same cell, as in `【神戸】（単位：kg）`,
 beside it, or alone on the next line. It governs just that section's lines, in every table that the
@@ -103,7 +110,7 @@ Each 小計 may have its own tax, which the next group's 小計 doesn't cover, o
 A tax that doesn't agree with its own group is tried on all the lines back to the last tax or final
 total, and is compared with whichever is closer. In the same way, a wrong 税込合計 straight below an
 adjustment is compared with the closest level. Labels such as `Total before tax` and `Total incl. VAT`
-are read as 税抜合計 and 税込合計.
+are read as 税抜合計 and 税込合計, as they are with `Grand Total` or `Net amount` in place of Total.
 
 A currency such as 元 or GBP, in a note of units or a 単位 column, goes to the money, as 円 does.
 
@@ -123,6 +130,10 @@ are settled:
   comes again.
 - A total's unlabeled line with a dash or a remark is a shipment in doubt, as `570 | kg | -` is.
 - A ditto mark under a total's label, with a new unit, repeats that label.
+- Only exact sums decide which lines are totals and what they cover. So in 千円, a total with no label
+  that's 1 off may be a shipment in doubt. A plain 計 of several groups, or a 合計 of a table in several
+  parts, may be compared with just the last of them, and be a mismatch.
+- A real mistake that's within the allowance for rounding passes, and that grows with each figure.
 - A 合計 doesn't add a 繰越, so one that includes it is a mismatch.
 - A total with no unit adds quantities in any units, such as tons and kilograms, and isn't reported
   for it.
@@ -195,10 +206,17 @@ Given them, this is proved for every input on which the program finishes:
 - A total agrees just when it equals the exact sum of what it added, and otherwise the difference
   that's printed is exact. With no numbers there's no sum, not even zero. Joining the cells into
   ranges neither adds one nor drops one.
-- A total that agrees is something to look at just when it covers text that has a digit, or adds
-  money in different units, so it never does either with exit code 0. A checked total of 0 with
-  nothing to add is one just when it covers such text. Which units are money, and which cells and
-  units the message names, are only tested.
+- A total that isn't its sum is `rounded` just when every figure that it adds has the unit 千円, 万円,
+  百万円 or 億円, and it's off by less than the allowance. Otherwise it's a mismatch, and the exit code
+  isn't 0.
+- If a total is the right sum in yen of the figures that it adds, and they're read as 千円, then
+  rounding it and them, or cutting them all off, to whole 千円 never makes it a mismatch. That's with
+  halves rounded away from zero, and cutting toward zero. Rounding to even and cutting downward are
+  only tested.
+- A total that agrees, even within rounding, is something to look at just when it covers text that
+  has a digit, or adds money in different units, so it never does either with exit code 0. A checked
+  total of 0 with nothing to add is one just when it covers such text. Which units are money, and
+  which cells and units the message names, are only tested.
 - A total never adds a figure that's printed with another unit or currency than its own, and a
   figure is left out for no other reason. One that's merged across different headings counts as
   text. Finding each figure's unit, including which section's note or 単位 column it comes from, and
@@ -208,9 +226,9 @@ Given them, this is proved for every input on which the program finishes:
   the line's. Deciding that the money is divided, finding the column, and picking any other
   shipment are only tested.
 - Once the report is printed, each mismatch is sent to standard error with the cells that were
-  added and the difference. The exit code is then 0 just when there's nothing to look at, and
-  otherwise 1. It's 3 just when printing failed. Apart from `--help`, it's never 0 or 1 without a
-  report.
+  added and the difference. So is each `rounded` total, with `, within rounding` after that. The exit
+  code is then 0 just when there's nothing to look at, and otherwise 1. It's 3 just when printing
+  failed. Apart from `--help`, it's never 0 or 1 without a report.
 
 Checked on every run, where the program would stop rather than print a result that breaks them:
 
@@ -227,5 +245,5 @@ reads the same with rules or without, whether or not it touches the one above, a
 customer's name ends. On arbitrary sheets, they check each row's headings, work each total out again
 from the printed numbers, and read the JSON and the CSV of rows, totals and shipments back. On
 generated slips, they find each tax's base again and work the tax out. They check that right
-subtotals and taxes agree however the groups are taxed, and that a wrong 税込合計 is said to be just as
-far off as it is.
+subtotals and taxes agree however the groups are taxed, that a wrong 税込合計 is said to be just as far
+off as it is, and that a slip in 千円 has the same totals, covers and taxes as in 円.

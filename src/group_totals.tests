@@ -81,7 +81,7 @@ fn Plan.picture(self, customer: Str) -> Text {
   lines.join("\n")
 }
 
-// Gives the whole report and its problems, with X for the customer.
+// Gives the whole report and its messages, with X for the customer.
 fn reading(picture: Str, customer: Str) -> Text {
   report = report_of(picture)
   "{json.encode(report)} {report.messages()}".replace(customer, "X")
