@@ -167,11 +167,18 @@ lines takes 10 to 15 seconds and 4 GB, or about twice as long if two tables shar
 
 ## What's proved and what's tested
 
-The proofs start from how a sheet was read: which cells are its tables and their headings, which
-lines and columns are totals, which lines are adjustments and of what kind, which of their cells are
-labels and rates, which lines or columns each total covers, and which taxes are checked, at what
-rate and over which lines, including which of its two bases is used. Deciding those is only tested.
-Given them, this is proved for every input on which the program finishes:
+The proofs start from how a sheet was read, and that reading is only tested. It decides:
+
+- which cells are tables, and which are their headings;
+- which texts are figures, and which columns hold amounts, prices, codes or labels;
+- each figure's unit, which spellings are one unit, and which units are money;
+- which lines and columns are totals, and what each covers, even in earlier parts of its table;
+- which lines are adjustments and of what kind, and which of their cells are labels and rates;
+- which taxes are checked, at what rate and over which lines.
+
+So a sheet that's misread can still give a wrong answer with exit code 0, and
+[REVIEWS.md](REVIEWS.md) has some that do. Given the reading, this is proved for every input on which
+the program finishes:
 
 - The report has one row for each value of each shipment, and none from a line or a column of
   totals. A value is any cell under a heading, except one that's merged across different headings,
@@ -182,53 +189,49 @@ Given them, this is proved for every input on which the program finishes:
   whole cell. A heading reaches past its own cell only over blanks that are ruled above and below.
   The order of the headings, sections and `row_headings` are only tested.
 - A row has a number just when its source is a figure and its column doesn't hold codes. That's
-  exactly the first number in its text, with its sign, and it's printed without rounding. Which
-  texts are figures, and which columns hold codes, is only tested.
-- Apart from spaces, a cell's text keeps each of its characters in order, in its ordinary form. A
-  full-width digit becomes the same digit, and no other character becomes a digit.
+  exactly the first number in its text, with its sign, and it's printed without rounding.
+- A cell's text keeps each of its digits, in order. A full-width digit becomes the same digit, and no
+  other character becomes a digit. That other characters are kept in their ordinary form, such as a
+  full-width minus sign or point, is only tested.
 - Empty text is read as blank, and never as a number or a ditto mark. Only a ditto mark takes its
   value from another line, and it takes the one in its own column. Choosing the line is only
   tested.
 - Each figure of a total in a column of amounts is listed and checked, unless it's an average, is
   carried over, is merged across different headings, or is in 件 in a column that's mostly words.
-  Finding such columns, and checking any figure in a column of labels, are only tested.
+  A total in a column that's taken for prices, codes or labels may go unchecked.
 - Each cell that a total covers is either added or listed as left out, once. It never adds a line
   of totals, and across a line, it never adds a column of totals. Down a column of totals, it adds
-  each line's own. Finding the earlier parts of a table, and their columns, is only tested.
+  each line's own.
 - No total down a column adds an `included` line, and no base does. A total that was read as 税抜
   adds no tax, nor does a base, and one that was read as 消費税計 adds only taxes.
 - A checked tax's `base` is the exact sum that a total of those cells would have. The tax agrees just
   when it's less than 1 in its last printed place from the rate times that, and otherwise it's
-  reported, so the exit code isn't 0. The wording of that message and its numbers are only tested.
-- A tax that agrees is something to look at just when its base covers text that has a digit, or adds
-  money in different units, so it never does either with exit code 0. Which units are money, and
-  which cells and units the message names, are only tested.
+  reported, so the exit code isn't 0.
 - A total agrees just when it equals the exact sum of what it added, and otherwise the difference
   that's printed is exact. With no numbers there's no sum, not even zero. Joining the cells into
   ranges neither adds one nor drops one.
-- A total that isn't its sum is `rounded` just when every figure that it adds has the unit 千円, 万円,
-  百万円 or 億円, and it's off by less than the allowance. Otherwise it's a mismatch, and the exit code
-  isn't 0.
-- If a total is the right sum in yen of the figures that it adds, and they're read as 千円, then
-  rounding it and them, or cutting them all off, to whole 千円 never makes it a mismatch. That's with
-  halves rounded away from zero, and cutting toward zero. Rounding to even and cutting downward are
-  only tested.
-- A total that agrees, even within rounding, is something to look at just when it covers text that
-  has a digit, or adds money in different units, so it never does either with exit code 0. A checked
-  total of 0 with nothing to add is one just when it covers such text. Which units are money, and
-  which cells and units the message names, are only tested.
-- A total never adds a figure that's printed with another unit or currency than its own, and a
-  figure is left out for no other reason. One that's merged across different headings counts as
-  text. Finding each figure's unit, including which section's note or 単位 column it comes from, and
-  which spellings are one unit, are only tested.
+- A total that differs from its sum is `rounded` just when every figure that it adds was read as 千円,
+  万円, 百万円 or 億円, and it's off by less than the allowance. Otherwise it's a mismatch, and the exit
+  code isn't 0.
+- A total that's the right sum in yen of the figures that it adds is never a mismatch once they're
+  all rounded, or all cut off, to whole 千円 and read as that. This is for halves rounded away from
+  zero, and cutting toward zero. Rounding to even and cutting downward are only tested. Rounding may
+  still keep a total from being found, or change what it's taken to cover.
+- A total or a tax that agrees, or a total that's `rounded`, is something to look at just when it
+  covers text that has a digit, or adds money that was read in different units. For a checked total
+  of 0 with nothing to add, only such text counts.
+- A total never adds a figure that was read in another unit or currency than its own, and a figure
+  is left out for no other reason. One that's merged across different headings counts as text.
 - When a total's money is divided among its lines by the units in one column, a line only covers
   the shipments that are picked for it. One whose figure there has a unit is picked just when that's
   the line's. Deciding that the money is divided, finding the column, and picking any other
   shipment are only tested.
-- Once the report is printed, each mismatch is sent to standard error with the cells that were
-  added and the difference. So is each `rounded` total, with `, within rounding` after that. The exit
-  code is then 0 just when there's nothing to look at, and otherwise 1. It's 3 just when printing
-  failed. Apart from `--help`, it's never 0 or 1 without a report.
+- Once the report is printed, each total that's a mismatch is sent to standard error with the cells
+  that were added and the difference. So is each `rounded` total, with `, within rounding` after
+  that. What any other message says is only tested, even the numbers for a wrong tax.
+- The exit code is then 0 just when the report has nothing to look at, and otherwise 1. It's 3 just
+  when printing failed. Apart from `--help`, it's never 0 or 1 without a report. That every unplaced
+  cell and every doubt gets into the report is only tested.
 
 Checked on every run, where the program would stop rather than print a result that breaks them:
 
@@ -237,13 +240,15 @@ Checked on every run, where the program would stop rather than print a result th
   about totals rely on this.
 - A value's source is its own cell, unless that's a ditto mark.
 
-Also only tested: finding notes and titles; putting a shipment in doubt; that a total is checked the
-same way wherever the sheet states the units; and writing addresses, the JSON and the CSV. The tests
-include generated ledgers whose meaning is known, with empty rows, columns of totals, mixed units,
-and sections that have their own units or are shared by tables side by side. They check that a table
-reads the same with rules or without, whether or not it touches the one above, and however a
-customer's name ends. On arbitrary sheets, they check each row's headings, work each total out again
-from the printed numbers, and read the JSON and the CSV of rows, totals and shipments back. On
-generated slips, they find each tax's base again and work the tax out. They check that right
-subtotals and taxes agree however the groups are taxed, that a wrong 税込合計 is said to be just as far
-off as it is, and that a slip in 千円 has the same totals, covers and taxes as in 円.
+Also only tested: finding notes and titles; the lists `notes` and `cells`; putting a shipment in
+doubt; that a total is checked the same way wherever the sheet states the units; and writing
+addresses, the JSON and the CSV.
+
+The tests include generated ledgers whose meaning is known, with empty rows, columns of totals,
+mixed units, and sections that have their own units or are shared by tables side by side. They check
+that a table reads the same with rules or without, whether or not it touches the one above, and
+however a customer's name ends. On arbitrary sheets, they check each row's headings, work each total
+out again from the printed numbers, and read the JSON and the CSV of rows, totals and shipments
+back. On generated slips, they find each tax's base again and work the tax out. They check that
+right subtotals and taxes agree however the groups are taxed, that a wrong 税込合計 is said to be just
+as far off as it is, and that a slip in 千円 has the same totals, covers and taxes as in 円.
