@@ -1,3 +1,4 @@
+import random
 import ./summary { cells_classed, report_of, shipments, totals }
 
 test "a column of totals is checked across, and isn't exported" {
@@ -112,4 +113,85 @@ test "a blank column is only one of a total's if it's like the one before it" {
   expect totals(report_of("品名 | 東京 | 大阪 | 合計\n鋼材 | 10 | | 500")) == ["D2 mismatch B2"]
   expect totals(report_of("品名 | 金額 | 消費税 | 合計\n鋼材 | 10 | | 500")) == ["D2 mismatch B2"]
   expect totals(report_of("品名 | 数量 | 確認 | 合計\n鋼材 | 10 | | 500")) == []
+}
+
+// What stands under one month. Each column has an upper and a lower heading, and X is the month.
+table Month    | upper: Str    | lower: Str         | cells: Str {
+  plain        | "X"           | "^"                | "A"
+  lettered     | "X"           | "(A)"              | "A"
+  with_rate    | "X | 達成率"  | "^ | ^"            | "A | 90%"
+  with_percent | "X | 進捗"    | "^ | ^"            | "A | 90%"
+  bare_percent | "X | 進捗(%)" | "^ | ^"            | "A | 90"
+  divided      | "X | < | <"   | "国内 | 輸出 | 計" | "A | B | S"
+}
+
+table Grand   | upper: Str | lower: Str      | cells: Str {
+  plain       | "合計"     | "^"             | "T"
+  over_label  | "合計"     | "計"            | "T"
+  over_money  | "合計"     | "金額"          | "T"
+  over_count  | "総計"     | "数量"          | "T"
+  over_sum    | "合計"     | "(A+B)"         | "T"
+  with_change | "合計 | <" | "金額 | 前年比" | "T | 60%"
+}
+
+test "however a 合計 is headed, each amount comes out once, and an error in it is told exactly" (
+  months: [Month; 3],
+  grand: Grand,
+  errors: [i8; 3],
+  seed: u64,
+) {
+  var rng = random.new(seed)
+  upper = List.filled_by(3, at => months[at].upper.replace("X", "{at + 4}月")) + [Text(grand.upper)]
+  lower = months.map(month => month.lower) + [grand.lower]
+  var lines: List<Text> = ["{upper.join(" | ")}", "{lower.join(" | ")}"]
+  caption = each("", "出荷実績", "出荷集計")
+  if caption != "" {
+    lines.insert(0, "{caption}{" | <".repeat(lines[0].count("|"))}")
+  }
+
+  for at, edit line in lines { line = "{if at == 0 { "品名" } else { "^" }} | {line}" }
+
+  var amounts = List<Text?>(), expected = List<(Text?, Text?)>()
+  for error in errors {
+    var line = "鋼材", sum = 0
+    for month in months {
+      first = 1000 + rng.below(900)
+      second = if month == :divided { 3000 + rng.below(900) } else { 0 }
+      cells = month.cells.replace("A", "{first}").replace("B", "{second}")
+      line.add(" | {cells.replace("S", "{first + second}")}")
+      amounts.push("{first}")
+      if month == :divided { amounts.push("{second}") }
+      sum += first + second
+    }
+
+    lines.push("{line} | {grand.cells.replace("T", "{sum + error}")}")
+    expected.push(("{sum}", "{error}"))
+  }
+
+  report = report_of(lines.join("\n"))
+  expect report.rows.map(row => row.number).filter(number => number is not none and number != "90")
+    == amounts
+  expect report.totals
+      .filter(total => total.label != "計" and total.status != :not_a_sum)
+      .map(total => (total.sum, total.difference))
+    == expected
+}
+
+test "a 合計 that's a quantity times a price is data, however it's headed" {
+  lower = each("^", "金額", "計", "(A×B)")
+  (headings, first, second) = each(
+    ("数量 | 単価", "10 | 80", "5 | 12"),
+    ("単価 | 数量", "80 | 10", "12 | 5"),
+    ("4月 | 5月 | 単価", "4 | 6 | 80", "2 | 3 | 12"),
+    ("数量 | 単価 | 掛率", "10 | 100 | 80%", "5 | 24 | 50%"),
+    ("定価 | 数量 | 掛率", "100 | 10 | 80%", "24 | 5 | 50%"),
+  )
+  (after, merged, charges) = each(("", "", ""), ("| 運賃 | 保険料", "| ^ | ^", "| 7 | 1"))
+  report = report_of("""
+    品名 | {headings} | 合計 {after}
+    ^ | {"^ | ".repeat(headings.count("|") + 1)}{lower} {merged}
+    鋼材 | {first} | 800 {charges}
+    銅線 | {second} | 60 {charges}
+    """)
+  expect report.totals == []
 }
