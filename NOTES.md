@@ -170,6 +170,15 @@ Totals:
 - A column headed as a total is checked across, if it has columns of its own kind to add. A 合計 that's
   a quantity times a price is data, but 平均, 累計 and 前年比 aren't prices. 重量(t) and 重量(kg) are
   of one kind, unless the total has a column for each.
+- Of several labels over a column, the lowest that has columns to add decides. So 合計 under 出荷集計
+  adds the columns beside it, as does 計 under 合計 unless those are totals.
+- A 合計 over 計, an amount's name such as 金額, or a formula such as (A+B), adds the amounts on its left,
+  apart from percentages and other totals. A rate under that 合計, such as 前年比, is `not_a_sum`.
+- A 合計 goes past a column of percentages, which has figures in % or a heading with 率 or (%), unless
+  more of its lines add up if it stops there.
+- In either case, at least half of its figures, apart from zeros, have to add up if the headings leave
+  a doubt: if it may be money that's worked out from a quantity, has other amounts under its label,
+  is over another word such as 予算, or comes before its columns. With one column to add, all have to.
 - A total is compared with the shipments and not with other subtotals. Text is left out of the sum.
   So is a figure, just when it and the total are both printed with units and these differ. Nothing is
   converted.

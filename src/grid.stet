@@ -8,8 +8,8 @@ import ./content { Content }
 import ./headings { Heading }
 import ./shares { Share }
 import ./total_labels { Level }
-import ./units { Unit, dimension_in_note }
-import ./vocabulary { Meaning, meaning_of, without_unit }
+import ./units { Unit, dimension_in_note, read_unit }
+import ./vocabulary { Meaning, meaning_of, unit_in_heading, without_unit }
 
 // A column with no heading holds row headings if it's on the left, and is `unheaded` anywhere else.
 pub type Role = row_heading | unheaded | code | label | amount | rate
@@ -149,6 +149,11 @@ pub fn Column.meaning(self) -> Meaning? {
 // Says what the column measures, however its unit is stated.
 pub fn Column.keys_without_units(self, depth: Size = 0) -> List<Text> {
   @headings[depth..].map(cell => Text(without_unit(cell.key))).filter(key => not key.is_empty())
+}
+
+// The lowest heading that states a unit decides.
+pub fn Column.unit_in_headings(self) -> Unit? {
+  @headings.filter_map(cell => read_unit(try unit_in_heading(cell.text), cell.at)).last()
 }
 
 pub fn Column.holds_labels(self) -> Bool { @role is :row_heading | :code | :label }

@@ -1,19 +1,30 @@
 // Picks out the columns that total other columns.
+import ./cell { Cell }
 import ./checks { Check, Term }
 import ./content { Figure }
 import ./grid { Column, ColumnSet, ColumnTotal, Entry, Evidence, Line }
 import ./text { key_of }
 import ./total_labels { Level, total_heading }
-import ./vocabulary { is_derived_rate, is_only_a_unit }
+import ./units { dimension_of }
+import ./vocabulary { is_derived_rate, is_only_a_unit, names_an_amount, split_brackets }
 
 pub fn find_total_columns(edit columns: List<Column>, lines: [Line]) {
   claim grid.same_headings(columns, old columns)
 
   shipments = lines.filter(line => line.has_values())
-  marks = columns.map(column => mark_of(column))
-  for index, mark in marks {
-    if mark is some(found) and columns[index].role == :amount {
-      columns[index].total = read_total(index, found, columns, marks, shipments)
+  marks = columns.map(column => marks_of(column))
+  marked = grid.headed_columns(columns)
+    .filter(index => not marks[index].is_empty() and columns[index].role == :amount)
+  if marked.is_empty() { return }
+  percentages = percentage_columns(columns, shipments)
+
+  // What the 計 under a 合計 adds depends on whether the columns beside it are totals.
+  for index in marked.sorted_by(index => marks[index].size > 1) {
+    for mark in likeliest_first(marks[index]) {
+      search = Search { index, mark, columns, marks, percentages, shipments }
+      total = search.read_total() else continue
+      columns[index].total = total
+      break
     }
   }
 
@@ -31,54 +42,88 @@ pub fn find_total_columns(edit columns: List<Column>, lines: [Line]) {
 // 数量 is below 合計.
 data Mark { depth: Size, level: Level, is_certain: Bool, measure: List<Text> }
 
-fn mark_of(column: Column) -> Mark? {
+fn marks_of(column: Column) -> List<Mark> {
+  var marks = List<Mark>()
   for depth, heading in column.headings {
     label = total_heading(heading) else continue
     if label.level is :running | :figure { continue }
     measure = keys_of(column, depth + 1)
-    return Mark { depth, level: label.level, is_certain: label.is_certain, measure }
+    marks.push(Mark { depth, level: label.level, is_certain: label.is_certain, measure })
   }
 
-  none
+  marks
+}
+
+// An upper label may only be a caption, as 出荷集計 is over 東京 | 大阪 | 合計.
+fn likeliest_first(marks: [Mark]) -> List<Mark> {
+  marks.filter(mark => mark.is_certain).reversed() + marks.filter(mark => not mark.is_certain)
 }
 
 fn keys_of(column: Column, depth: Size) -> List<Text> {
   column.headings[depth..].filter(cell => not is_only_a_unit(cell.text)).map(cell => cell.key)
 }
 
+fn percentage_columns(columns: [Column], shipments: [Line]) -> Set<Int> {
+  Set.of(grid.headed_columns(columns).filter(index => {
+    column = columns[index]
+    if column.unit_in_headings()?.key == "%" { return true }
+    column.role == :rate
+      and (column.headings.any(heading => split_brackets(heading.key).0.ends_with("率"))
+        or shipments.any(
+          line => line.kind is :shipment and line.entry_in(index)?.is_percentage() == true
+        ))
+  }))
+}
+
+// Looks for what the column at `index` adds up, going by one `mark` among its headings.
+type Search {
+  index: Size,
+  mark: read Mark,
+  columns: [Column],
+  marks: [List<Mark>],
+  percentages: read Set<Int>,
+  shipments: [Line],
+}
+
+fn Search.label(self) -> Cell { @columns[@index].headings[@mark.depth] }
+
+fn Search.leftward(self) -> List<Int> { List.filled_by(@index, step => @index - 1 - step) }
+
+fn Search.rightward(self) -> List<Int> {
+  List.filled_by(@columns.size - @index - 1, step => @index + 1 + step)
+}
+
 // A label isn't enough, since 合計 also heads a quantity times a price, which is the shipment's
 // own.
-fn read_total(
-  index: Size,
-  mark: Mark,
-  columns: [Column],
-  marks: [Mark?],
-  shipments: [Line],
-) -> ColumnTotal? {
-  leftward = List.filled_by(index, step => index - 1 - step)
-  rightward = List.filled_by(columns.size - index - 1, step => index + 1 + step)
-  var others = leftward
-  var candidates = candidates_among(others, index, mark, columns, marks, each => mark.heads(each))
-  follows_price = mark.depth == 0 and columns.get(index - 1) is some(before) and is_price(before)
-  if candidates.is_empty() and not follows_price {
-    others = rightward
-    candidates = candidates_among(others, index, mark, columns, marks, each => mark.heads(each))
+fn Search.read_total(self) -> ColumnTotal? {
+  var others = @leftward()
+  var candidates = @candidates_among(others, column => @mark.heads(column))
+  needs_wider = if @mark.measure.is_empty() {
+    not @percentages.is_empty()
+  } else {
+    candidates.all(covers => covers.size < 2)
   }
 
-  if candidates.is_empty() { return none }
-  covers = best_fit(candidates, index, shipments, check_as_written)
-  stated = shipments.count(line => line.entry_in(index)?.source.is_figure() == true)
-  evidence: Evidence = if mark.is_certain and covers.size >= 2 {
+  follows_price = @mark.depth == 0 and @columns.get(@index - 1) is some(before) and is_price(before)
+  if candidates.is_empty() and not follows_price {
+    others = @rightward()
+    candidates = @candidates_among(others, column => @mark.heads(column))
+  }
+
+  wider: List<ColumnSet> = if needs_wider { @wider_candidates() } else { [] }
+  if wider.is_empty() and candidates.is_empty() { return none }
+  covers = best_fit(wider + candidates, @index, @shipments, check_as_written)
+  stated = @shipments.count(line => line.entry_in(@index)?.source.is_figure() == true)
+  evidence: Evidence = if @mark.is_certain and covers.size >= 2 {
     :label
-  } else if 2 * count_adding_up(index, covers, shipments) > stated
-      and (mark.is_certain or covers.size >= 2) {
+  } else if 2 * count_adding_up(@index, covers, @shipments) > stated
+      and (@mark.is_certain or covers.size >= 2) {
     :arithmetic
   } else {
     return none
   }
 
-  choices = choices_among(others, index, mark, columns, marks)
-  ColumnTotal { label: columns[index].headings[mark.depth], evidence, choices }
+  ColumnTotal { label: @label(), evidence, choices: wider + @choices_among(others) }
 }
 
 fn is_price(column: Column) -> Bool {
@@ -90,21 +135,98 @@ fn Mark.heads(self, column: Column) -> Bool {
   keys_of(column, 0).last_items(@measure.size) == @measure
 }
 
+// Returns the other columns of amounts that are under the total's label.
+fn Search.siblings(self) -> List<Int> {
+  (@leftward() + @rightward()).filter(other => {
+    @columns[other].role == :amount
+      and @columns[other].headings.has(@label())
+      and not @percentages.has(other)
+  })
+}
+
+// Returns what a total could cover by going past percentages, and taking in amounts that aren't
+// headed as it is. Where the headings leave any doubt of that, its figures have to bear it out.
+fn Search.wider_candidates(self) -> List<ColumnSet> {
+  if @percentages.has(@index) { return [] }
+  siblings = @siblings()
+  sides = [@leftward(), @rightward()].map(
+    side => side.filter(other => not @percentages.has(other) and not siblings.has(other))
+  )
+  words = @columns[@index].headings[@mark.depth + 1..]
+    .filter(cell => not is_only_a_unit(cell.text) and total_heading(cell) is none)
+    .map(cell => cell.key)
+
+  // As 計 does under a 合計 whose 国内 and 輸出 are totals.
+  sums_totals = words.is_empty()
+    and not siblings.is_empty()
+    and siblings.all(other => @columns[other].total is not none)
+  is_whole = siblings.is_empty() and words.all(word => only_describes_sum(word))
+
+  // As 国内 is under a 合計 that has a 計 of its own.
+  is_part = not words.is_empty() and siblings.any(other => @marks[other].size > @marks[@index].size)
+
+  for at, others in sides {
+    alike = @candidates_among(others, column => words.all(word => keys_of(column, 0).has(word)))
+    unlike: List<ColumnSet> = if words.is_empty() or is_part {
+      []
+    } else {
+      @candidates_among(others, _ => true)
+    }
+
+    found = (alike + unlike).filter(covers => {
+      is_named = is_whole or (not words.is_empty() and alike.has(covers))
+      is_plain = at == 0 and (sums_totals or (is_named and not @may_be_product(covers)))
+      (is_plain and covers.size >= 2) or @is_borne_out(covers, others)
+    })
+
+    if not found.is_empty() { return found }
+  }
+
+  []
+}
+
+// As 金額, (税込) and A+B do under 合計, but not 予算.
+fn only_describes_sum(key: Str) -> Bool {
+  names_an_amount(key) or split_brackets(key).0.is_empty() or key.contains("+")
+}
+
+// Whether the total may be money that's worked out from these columns, and not their sum.
+fn Search.may_be_product(self, covers: ColumnSet) -> Bool {
+  meaning = @columns[@index].meaning()
+  meanings = covers.map(other => @columns[other].meaning())
+  if meaning is not none | some(:money) or meanings.all(each => each == :money) { return false }
+
+  meanings.any(each => each != meanings[0])
+    or @leftward().any(other => is_price(@columns[other]) and not @percentages.has(other))
+    or (meaning == :money and covers.any(other => {
+      @columns[other].unit_in_headings() is some(unit) and dimension_of(unit.key) != :money
+    }))
+}
+
+// Whether at least half of the total's figures, apart from zeros, are the sum of these columns. One
+// column has to be the only amount among the `others` and to match throughout, since it also
+// matches wherever a quantity is 1.
+fn Search.is_borne_out(self, covers: ColumnSet, others: [Int]) -> Bool {
+  telling = @shipments.filter(
+    line => line.entry_in(@index)?.source.figure() is some(figure) and figure.amount.units != 0
+  )
+  agreeing = count_adding_up(@index, covers, telling)
+  if covers.size >= 2 { return agreeing > 0 and 2 * agreeing >= telling.size }
+  agreeing > 0
+    and agreeing == telling.size
+    and others.count(other => @columns[other].role == :amount) == 1
+}
+
 // A total may also cover its measure with another unit in the heading, unless its label has a
 // column of its own for that one.
-fn choices_among(
-  others: [Int],
-  index: Size,
-  mark: Mark,
-  columns: [Column],
-  marks: [Mark?],
-) -> List<ColumnSet> {
-  label = columns[index].headings[mark.depth]
-  under_label =
-    columns.filter(column => column.headings.has(label)).filter_map(column => mark_of(column))
-  measure = columns[index].keys_without_units(mark.depth + 1)
-  candidates_among(others, index, mark, columns, marks, column => {
-    mark.heads(column)
+fn Search.choices_among(self, others: [Int]) -> List<ColumnSet> {
+  label = @label()
+  under_label = grid.headed_columns(@columns)
+    .filter(other => @columns[other].headings.has(label))
+    .filter_map(other => copy @marks[other].first_where(mark => mark.depth == @mark.depth))
+  measure = @columns[@index].keys_without_units(@mark.depth + 1)
+  @candidates_among(others, column => {
+    @mark.heads(column)
       or (column.keys_without_units().last_items(measure.size) == measure
         and not under_label.any(other => other.heads(column)))
   })
@@ -113,27 +235,30 @@ fn choices_among(
 // Returns the sets of columns that a total could cover, with the likeliest first. They're under the
 // same headings as its label, and measure the same thing. `others` start from the nearest.
 // allow(slow-guard): it has just sorted the same columns
-fn candidates_among(
+fn Search.candidates_among(
+  self,
   others: [Int],
-  index: Size,
-  mark: Mark,
-  columns: [Column],
-  marks: [Mark?],
   has_measure: fn(Column) -> Bool,
 ) -> List<ColumnSet> {
-  parent = columns[index].headings[..mark.depth]
-  var candidates = List<ColumnSet>(), covers = List<Int>(), meaning = columns[index].meaning()
+  parent = @columns[@index].headings[..@mark.depth]
+  var candidates = List<ColumnSet>(), covers = List<Int>(), meaning = @columns[@index].meaning()
   for other in others {
-    column = columns[other]
-    if column.headings.first_items(mark.depth) != parent { break }
-    if is_price(column) and mark.measure.is_empty() and meaning is none { break }
+    column = @columns[other]
+    if column.headings.first_items(@mark.depth) != parent { break }
+    if is_price(column) and @mark.measure.is_empty() and meaning is none { break }
     if column.role != :amount or not has_measure(column) { continue }
 
-    if marks[other] is some(inner) and (inner.is_certain or column.total is not none) {
-      ends_group = inner.depth == mark.depth and inner.level.rank >= mark.level.rank
+    inner = @marks[other].first_where(mark => {
+      mark.depth >= @mark.depth
+        and (mark.is_certain or column.total?.label == column.headings[mark.depth])
+    })
+
+    if inner is not none or column.total is not none {
+      ends_group =
+        inner is some(mark) and mark.depth == @mark.depth and mark.level.rank >= @mark.level.rank
       if ends_group and covers.size > (candidates.last()?.size else 0) {
         candidates.push(covers.sorted())
-        if mark.level != :plain { return candidates }
+        if @mark.level != :plain { return candidates }
       }
     } else if meaning is none or column.meaning() is none or column.meaning() == meaning {
       covers.push(other)

@@ -195,3 +195,35 @@ test "a 合計 that's a quantity times a price is data, however it's headed" {
     """)
   expect report.totals == []
 }
+
+test "the 計 under a 合計 adds the columns beside it, unless those are totals" {
+  expect totals(report_of("品名 | 合計 | < | <\n^ | 国内 | 輸出 | 計\n鋼材 | 1 | 5 | 7"))
+    == ["D3 mismatch B3:C3"]
+  expect totals(report_of("""
+    品名 | 4月  | <    | 5月  | <    | 合計 | <    | <
+    ^    | 国内 | 輸出 | 国内 | 輸出 | 計   | 国内 | 輸出
+    鋼材 | 1    | 5    | 2    | 8    | 17   | 3    | 13
+    """))
+    == ["F3 mismatch B3:E3", "G3 agrees B3 D3", "H3 agrees C3 E3"]
+}
+
+test "where the headings leave it open, a 合計 is a total if half of its figures add up" {
+  (upper, lower, cells) = each(
+    ("4月 | 5月 | 合計 | <", "^ | ^ | 数量 | 金額", "1 | 5 | T | 900"),
+    ("単価 | 4月 | 5月 | 合計", "^ | ^ | ^ | 金額", "100 | 1 | 5 | T"),
+    ("4月(t) | 5月(t) | 合計", "^ | ^ | 金額", "1 | 5 | T"),
+    ("4月 | 5月 | 合計", "^ | ^ | 予算", "1 | 5 | T"),
+    ("合計 | 4月 | 5月", "金額 | ^ | ^", "T | 1 | 5"),
+  )
+  top = "品名 | {upper}\n^ | {lower}\n鋼材 | {cells.replace("T", "600")}\n銅線 | "
+  expect report_of(top + cells.replace("T", "600")).totals == []
+  expect report_of(top + cells.replace("T", "6")).totals.map(total => total.difference)
+    == ["594", "0"]
+}
+
+test "a 合計 may stop at a percentage if it then adds up, and isn't the total of one discounted 金額" {
+  expect totals(report_of("品名 | 前年 | 達成率 | 4月 | 5月 | 合計\n鋼材 | 90 | 7% | 1 | 5 | 6"))
+    == ["F2 agrees D2:E2"]
+  lines = "鋼材 | 100 | | 100\n銅線 | 70 | | 70\n鉄板 | 200 | 10% | 180"
+  expect report_of("品名 | 金額 | 値引率 | 合計\n{lines}").totals == []
+}

@@ -88,9 +88,7 @@ fn units_by_column(table: Table) -> List<ColumnUnits> {
       is_unit_column: is_unit_column(columns, index),
       is_money: column.meaning() == :money,
       per_line: unit_columns[index],
-      in_heading: column.headings
-        .filter_map(cell => read_unit(try unit_in_heading(cell.text), cell.at))
-        .last(),
+      in_heading: column.unit_in_headings(),
     }
 
     if units.per_line is none or units.is_money {
