@@ -1390,3 +1390,71 @@ test "合計 over (A+B) isn't exported, but a quantity times a price is" with sc
     ]
   })
 }
+
+test "a line of words or a series inside a table isn't taken for headings" with scenarios {
+  with_tool(() => {
+    result = run_on("shipments", [
+      (
+        "S",
+        """
+          品名 | 数量 | 金額 | 備考
+          鋼材 | 10   | 800
+          運賃 | 一式 | 実費 | 着払運賃
+          鉄板 | 5    | 60
+          """,
+      ),
+      (
+        "T",
+        """
+          品名       | 数量 | 備考
+          鋼材       | 10
+          電源コード | 欠品 | 次回ロット
+          鉄板       | 5
+          """,
+      ),
+      (
+        "U",
+        """
+          品名 | 1 | 2 | 3 | 4
+          鋼材 | 5 | 7 | 4 | 1
+          銅線 | 1 | 2 | 3
+          鉄板 | 5 | 6 | 8
+          """,
+      ),
+      (
+        "V",
+        """
+          品名 | <     | 数量
+          鋼材 | SS400 | 未着
+          銅線 | C1100 | 20
+          """,
+      ),
+    ])
+    expect result.exit_code == 0
+    expect result.stdout.lines() == [
+      "sheet,table,title,shipment,row_headings,doubt,品名,数量,金額,備考,1,2,3,4,品名 (2)",
+      "S,A1:D4,,A2:D2,,,鋼材,10,800,,,,,,",
+      "S,A1:D4,,A4:D4,,,鉄板,5,60,,,,,,",
+      "T,A1:C4,,A2:C2,,,鋼材,10,,,,,,,",
+      "T,A1:C4,,A3:C3,,,電源コード,欠品,,次回ロット,,,,,",
+      "T,A1:C4,,A4:C4,,,鉄板,5,,,,,,,",
+      "U,A1:E4,,A2:E2,,,鋼材,,,,5,7,4,1,",
+      "U,A1:E4,,A3:E3,,,銅線,,,,1,2,3,,",
+      "U,A1:E4,,A4:E4,,,鉄板,,,,5,6,8,,",
+      "V,A1:C3,,A2:C2,,,鋼材,未着,,,,,,,SS400",
+      "V,A1:C3,,A3:C3,,,銅線,20,,,,,,,C1100",
+    ]
+  })
+}
+
+test "a charge whose amounts are words is listed, whatever its remark" with scenarios {
+  with_tool(() => {
+    picture =
+      "品名 | 数量 | 金額 | 備考\n鋼材 | 10 | 800\n運賃 | 一式 | 実費 | 着払運賃\n鉄板 | 5 | 60"
+    expect clean_list("adjustments", [draw(picture)])[1..] == [
+      "S,A1:D4,A3:D3,,charge,運賃,数量,B3,B3,一式,,,,,,",
+      "S,A1:D4,A3:D3,,charge,運賃,金額,C3,C3,実費,,,,,,",
+      "S,A1:D4,A3:D3,,charge,運賃,備考,D3,D3,着払運賃,,,,,,",
+    ]
+  })
+}
