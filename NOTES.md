@@ -42,6 +42,7 @@ These give exit code 1, though the sheet may be right:
 20. If a total is the right sum in yen of the figures that it adds, rounding them all, or cutting
     them all off, to whole 千円 never makes it a mismatch.
 21. A total that's further off than the allowance for rounding is a mismatch, with exit code 1.
+22. A shipment or charge with amounts such as 一式 never changes the headings below it.
 
 ## How a sheet is read
 
@@ -59,14 +60,17 @@ Tables and headings:
   a note of each. Neither widens a table's address, nor does a shorter table end at the empty rows
   next to one. Across an empty column, it's two tables if each side has names and figures.
 - Headings are words, dates, or a series such as years. Figures with none above them are unplaced.
-- After one empty row, a series such as 1, 2, 3 is a shipment's if it isn't years, is beside a name
-  that isn't a heading, and fits under the headings of a table that hasn't had its final total. But
-  it's new headings if its line has borders and the empty row has none at its sides, even with an
-  unruled title between them. A line that begins with a total's label is never taken for headings
-  there.
+- Inside a table, or after one empty row, a series such as 1, 2, 3 is a shipment's if it isn't years,
+  is beside a name that isn't a heading, and fits under the headings of a table that hasn't had its
+  final total. 運賃 and 電源コード are such names, but 商品コード isn't. After an empty row it's new
+  headings if its line has borders and the empty row has none at its sides, even with an unruled title
+  between them. A line that begins with a total's label is never taken for headings there.
 - A line with no figures is a shipment, and not headings, if most of its amounts are dashes or words
-  such as 未定, 一式, 少量, 実費 or 約10. After an empty row it also is if it has a ditto mark, or if its
-  amounts are blank and the next line has figures.
+  such as 未定, 未着, 少量 or 実費, or one is 一式 or like 約10, unless it repeats the first heading. It
+  also is if its amounts are blank and the next line has figures, or after an empty row, if it has a
+  ditto mark.
+- Such a line also stays in its table after two empty rows, or one below the final total, if it would
+  otherwise head lines of figures. Not if its only such words are like 無償, 非課税 or 欠品.
 - A heading governs the columns that it's merged or boxed over. A blank beside it isn't enough.
 - Columns with the same headings are numbered, as in `品名 (2)`. In the CSV of shipments, so is any
   column whose name is taken in either case, as `Title` is.

@@ -3,14 +3,15 @@
 import ./area { Area }
 import ./bridges { Bridge }
 import ./cell {
-  Cell, are_amounts_in_words, are_notes_of_units, bounds_of, could_be_year, filled, is_heading_row,
+  Cell, are_amounts_in_words, are_notes_of_units, bounds_of, filled, is_heading_row,
   is_name_with_units, rows_of,
 }
 import ./headings { plain_section_names }
 import ./noted_names { name_in }
 import ./seams
 import ./total_labels { is_certain_total }
-import ./vocabulary { meaning_of, unit_in_heading }
+import ./vocabulary { meaning_of, names_an_amount, unit_in_heading }
+import ./wordy_lines { amounts_in, are_unmistakable, headings_of, is_only_a_heading, is_under }
 
 // The `cells` are in reading order, and include blank ones for the sake of their borders.
 pub data Block { cells: List<Cell>, bridges: List<Bridge> }
@@ -208,6 +209,8 @@ fn is_continuation(axis: Axis, block: [Cell], before: [Cell], piece: [Cell], gap
     :rows => {
       start = count_section_rows(rows, before) else return false
       first = rows[start]
+      if would_head_lines(first, rows[start + 1..], block, before) { return true }
+
       is_body = if first.any(cell => cell.is_figure()) {
         not is_heading_row(first)
           or is_certain_total(first[0])
@@ -288,24 +291,14 @@ fn has_rules(row: [Cell]) -> Bool {
   row.any(cell => cell.has_side_rule() or cell.has_level_rule())
 }
 
-// A shipment's figures may happen to be 1, 2 and 3. It has a name that isn't a heading.
 fn is_series_by_chance(row: [Cell], block: [Cell], before: [Cell]) -> Bool {
-  names = row.filter(cell => not cell.is_figure())
-  headings = headings_of(block)
-  not names.is_empty()
-    and names.all(
-      name => meaning_of(name.key) is none and headings.all(each => each.key != name.key)
-    )
-    and not could_be_year(row.filter_map(cell => cell.figure())[0].amount)
-    and fits_open_table(row, block, before)
+  wordy_lines.is_series_by_chance(row, headings_of(block)) and fits_open_table(row, block, before)
 }
 
 // Takes a row with no figures. Headings would have other words over the figures, and no ditto
 // marks.
 fn is_shipment_in_words(row: [Cell], next: [Cell], block: [Cell], before: [Cell]) -> Bool {
-  figures = before.filter(cell => cell.is_figure() or cell.stands_for_figure())
-    + next.filter(cell => cell.is_figure())
-  amounts = row.filter(cell => figures.any(figure => figure.at.shares_column_with(cell.at)))
+  amounts = amounts_between(row, next, block, before)
   has_blank_amounts = amounts.is_empty()
     and next.any(cell => cell.is_figure())
     and not is_heading_row(next)
@@ -314,20 +307,36 @@ fn is_shipment_in_words(row: [Cell], next: [Cell], block: [Cell], before: [Cell]
     and fits_open_table(row, block, before)
 }
 
+// A line such as 運賃 | 一式 stays with the table above, even if that seems to have ended, where it
+// would otherwise be taken for the headings of the lines `below`.
+fn would_head_lines(row: [Cell], below: [[Cell]], block: [Cell], before: [Cell]) -> Bool {
+  next = below.first() else return false
+  row.any(cell => cell.stands_for_figure())
+    and is_heading_row(row)
+    and are_unmistakable(amounts_between(row, next, block, before))
+    and (not is_heading_row(next) or next.any(cell => cell.stands_for_figure()))
+    and below.any(cells => cells.any(cell => cell.is_figure()))
+    and block.any(cell => cell.is_figure())
+}
+
+fn amounts_between(row: [Cell], next: [Cell], block: [Cell], before: [Cell]) -> List<Cell> {
+  figures = before.filter(cell => cell.is_figure() or cell.stands_for_figure())
+    + next.filter(cell => cell.is_figure())
+  amounts_in(row, headings_of(block), cell => is_under(cell, figures))
+}
+
 // Whether a row is under the headings of a table that hasn't had its final total.
 fn fits_open_table(row: [Cell], block: [Cell], before: [Cell]) -> Bool {
   headings = headings_of(block)
   bounds = bounds_of(row)
-  if not row.all(cell => headings.any(each => each.at.shares_column_with(cell.at))) { return false }
-  above = before.filter(cell => cell.at.shares_column_with(bounds))
-  not seams.is_final_total(above) and not seams.has_amount_billed(rows_of(filled(above)))
-}
+  is_under_corner =
+    row[0].at.right < bounds_of(headings + row.last_items(1)).left and is_under(row[0], before)
+  if not row[if is_under_corner { 1 } else { 0 }..].all(cell => is_under(cell, headings)) {
+    return false
+  }
 
-// Returns all that's above a block's first figure or placeholder.
-fn headings_of(block: [Cell]) -> List<Cell> {
-  first_figure =
-    block.first_where(cell => cell.content is :figure(_) | :placeholder) else return filled(block)
-  filled(block[..block.partition_point(cell => cell.at.top < first_figure.at.top)])
+  above = before.filter(cell => cell.at.shares_column_with(bounds) and not headings.has(cell))
+  not seams.is_final_total(above) and not seams.has_amount_billed(rows_of(filled(above)))
 }
 
 // Takes titles off the top of a group, and footnotes off the bottom.
@@ -341,7 +350,7 @@ fn peel_margins(group: [Cell]) -> Cut? {
   }
 
   var first = 0, end = rows.size
-  while first < end and frame.is_caption(rows[first], rows.get(first + 1)) { first += 1 }
+  while first < end and frame.is_caption(rows[first], rows[first + 1..]) { first += 1 }
   while first < end and frame.is_footnote(rows[end - 1]) { end -= 1 }
   if first == 0 and end == rows.size { return none }
 
@@ -354,9 +363,10 @@ fn peel_margins(group: [Cell]) -> Cut? {
 // What's known of a group as a whole.
 data Frame { left: Int, right: Int, has_side_rules: Bool, has_ruled_figures: Bool }
 
-fn Frame.is_caption(self, row: [Cell], next: [Cell]?) -> Bool {
+fn Frame.is_caption(self, row: [Cell], below: [[Cell]]) -> Bool {
   cells = filled(row)
-  is_over_body = next is some(below) and not is_heading_row(filled(below))
+  is_over_body = below.first() is some(next)
+    and (not is_heading_row(filled(next)) or is_over_amounts_in_words(cells, below))
   var plain = cells.filter(cell => not cell.is_remark() and not is_field(cell, is_over_body))
 
   if not is_over_body and has_corner_unit(plain) {
@@ -378,6 +388,18 @@ fn Frame.is_caption(self, row: [Cell], next: [Cell]?) -> Bool {
     [title, date] => date.content is :date and title.is_words()
     else => false
   }
+}
+
+// Takes a row, and those below it. The first of those may be a line such as 運賃 | 一式.
+fn is_over_amounts_in_words(row: [Cell], below: [[Cell]]) -> Bool {
+  next = filled(below[0])
+  if not next.any(cell => cell.stands_for_figure()) or is_only_a_heading(next[0]) { return false }
+  figures = (below.first_where(cells => cells.any(cell => cell.is_figure())) else []).filter(
+    cell => cell.is_figure()
+  )
+  amounts = amounts_in(next, row, cell => is_under(cell, figures))
+  are_unmistakable(amounts)
+    or (are_amounts_in_words(amounts) and row.any(cell => names_an_amount(cell.key)))
 }
 
 // A unit is a heading instead if it's boxed, or is in a row with other headings or units.

@@ -29,7 +29,11 @@ pub fn read_content(text: Str) -> Content {
 
   // A dash in brackets may be a heading's, as the unit of a column that has none.
   if text is "-" | "--" | "ー" | "―" | "—" | "‐" | "…" | "×" | "/" | "?" { return :placeholder }
-  if word is "未定" | "不明" | "なし" | "無し" | "確認中" | "N/A" { :placeholder } else { :words }
+  if word is "未定" | "未着" | "不明" | "なし" | "無し" | "確認中" | "N/A" {
+    :placeholder
+  } else {
+    :words
+  }
 }
 
 const number_bytes = ascii_set("0123456789,.")

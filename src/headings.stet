@@ -5,7 +5,8 @@ import ./cell {
 }
 import ./noted_names { name_in }
 import ./total_labels { total_label }
-import ./vocabulary { meaning_of, names_an_amount, unit_in_heading }
+import ./vocabulary { heads_nothing, meaning_of, names_an_amount, unit_in_heading }
+import ./wordy_lines { amounts_in, is_only_a_heading }
 
 // `reach` is wider than the cell if its box takes in blank cells beside it.
 pub type Heading { pub readonly cell: Cell, pub readonly reach: Area }
@@ -205,24 +206,34 @@ fn is_subheading_row(
   over_figures = cells.filter(cell => every_column(cell).any(column => figure_columns.has(column)))
   is_all_words = cells.all(cell => cell.is_words())
   if is_all_words {
+    amounts =
+      amounts_in(cells, headings.map(heading => heading.cell), cell => over_figures.has(cell))
+    if amounts.any(cell => heads_nothing(cell.key)) { return false }
     if row.any(cell => closes_box(cell, lowest_over(cell, headings))) { return true }
     is_section = cells is [only]
       and only.at.left == left
       and lowest_over(only, headings) is not none
       and unit_in_heading(only.text) is none
-    has_name =
-      cells.any(cell => not over_figures.has(cell) and lowest_over(cell, headings) is not none)
-    if is_section or (has_name and are_amounts_in_words(over_figures)) { return false }
+
+    // Under an empty corner, a name may be the heading that's missing there.
+    has_name = cells.any(cell => {
+      not amounts.has(cell)
+        and (lowest_over(cell, headings) is not none
+          or (not is_only_a_heading(cell) and not amounts.any(each => divides(each, headings))))
+    })
+
+    if is_section or (has_name and are_amounts_in_words(amounts)) { return false }
     if over_figures.any(cell => names_a_measure(cell)) { return true }
   }
 
   // Otherwise it has to divide a wider heading, or supply one that's missing.
-  refining = cells.count(cell => {
-    above = lowest_over(cell, headings) else return true
-    above.reach.left < cell.at.left or above.reach.right > cell.at.right
-  })
-
+  refining = cells.count(cell => lowest_over(cell, headings) is none or divides(cell, headings))
   if is_all_words { refining > 0 and not over_figures.is_empty() } else { refining == cells.size }
+}
+
+fn divides(cell: Cell, headings: [Heading]) -> Bool {
+  lowest_over(cell, headings) is some(above)
+    and (above.reach.left < cell.at.left or above.reach.right > cell.at.right)
 }
 
 // A unit is a sign of a lower heading, but not if it follows what may be a section's name. Tables
@@ -250,7 +261,7 @@ fn is_partly_under(at: Area, heading: Heading) -> Bool {
     and (at.left < heading.reach.left or heading.reach.right < at.right)
 }
 
-fn every_column(cell: Cell) -> List<Int> {
+pub fn every_column(cell: Cell) -> List<Int> {
   List.filled_by(cell.at.right - cell.at.left + 1, offset => cell.at.left + offset)
 }
 

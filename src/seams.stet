@@ -1,10 +1,11 @@
 // Finds where two tables touch, with no empty row or column between them.
 import ./adjustment_labels { is_amount_billed, kind_of }
 import ./cell { Cell, are_amounts_in_words, bounds_of, filled, is_heading_row, rows_of }
-import ./headings { Heading }
+import ./headings { Heading, every_column }
 import ./noted_names { name_in }
 import ./total_labels { total_heading, total_label }
-import ./vocabulary { meaning_of }
+import ./vocabulary { heads_nothing, meaning_of }
+import ./wordy_lines { amounts_in, are_unmistakable, headings_of, is_series_by_chance, is_under }
 
 // `starts` are the sheet's columns at which another table starts, and `titles` are the headings
 // that are merged across those.
@@ -79,19 +80,75 @@ pub fn level_seams(group: [Cell]) -> List<Int> {
 
 // Returns the indexes of the rows at which headings start again.
 fn heading_starts(rows: [[Cell]], left: Int) -> List<Int> {
-  var starts = List<Int>(), has_figures = false
+  var starts = List<Int>(), has_figures = false, open = OpenTable { start: 0, end: 0 }
   for index, row in rows {
     if not is_heading_row(row) {
       has_figures = true
     } else if has_figures
         and index + 1 < rows.size
-        and starts_headings(row, rows[starts.last() else 0], left) {
+        and starts_headings(row, rows[open.start], left) {
+      open.read_up_to(index, rows)
+      if open.has_line(row, rows[index + 1]) { continue }
+
       starts.push(index)
       has_figures = false
+      open = OpenTable { start: index, end: index }
+    } else if index > 0 and row.any(cell => heads_nothing(cell.key)) {
+      has_figures = true
     }
   }
 
   starts
+}
+
+// What's known of a table from its rows `start` up to `end`. Most tables never have to be read.
+data OpenTable {
+  start: Size,
+  end: Size,
+  headings: List<Cell> = [],
+  figure_columns: Set<Int> = Set(),
+  has_lines: Bool = false,
+  has_final_total: Bool = false,
+}
+
+fn OpenTable.read_up_to(edit self, end: Size, rows: [[Cell]]) {
+  if @end == @start {
+    @headings = headings_of(rows[@start..end].flat_map(row => copy row))
+  }
+
+  for index in @end..end {
+    row = rows[index]
+    for cell in row {
+      if cell.is_figure() { @figure_columns.extend(every_column(cell)) }
+    }
+
+    // A total that stands above its lines doesn't end them.
+    if is_final_total(row) or has_amount_billed(rows[@start..=index].last_items(2)) {
+      @has_final_total = @has_lines
+    } else if not @headings.has(row[0]) {
+      @has_lines = true
+    }
+  }
+
+  @end = end
+}
+
+// Takes the row after those that were read, which looks like headings.
+fn OpenTable.has_line(self, row: [Cell], next: [Cell]) -> Bool {
+  if positions(@headings).has(positions(row)[0]) { return false }
+  if is_series_by_chance(row, @headings) { return not @has_final_total }
+
+  figures = next.filter(cell => cell.is_figure())
+  amounts = amounts_in(row, @headings, cell => {
+    every_column(cell).any(column => @figure_columns.has(column)) or is_under(cell, figures)
+  })
+
+  has_blank_amounts = not figures.is_empty()
+    and not is_heading_row(next)
+    and not row.any(cell => is_under(cell, figures))
+  are_amounts_in_words(amounts)
+    or are_unmistakable(amounts)
+    or (amounts.is_empty() and has_blank_amounts)
 }
 
 // Returns every level of the headings that the rows from `start` up to `end` have as a table.

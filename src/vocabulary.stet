@@ -55,13 +55,33 @@ pub fn is_derived_rate(key: Str) -> Bool {
 
 // Whether it's what a clerk writes in place of a figure. Several of these end as headings do.
 pub fn is_amount_in_words(key: Str) -> Bool {
-  amounts_in_words.has(key) or key.strip_prefix("約")?.bytes.first() is some('0'..='9')
+  amounts_in_words.has(key) or often_heads_amounts(key) or heads_nothing(key)
 }
 
 const amounts_in_words: [Str] = [
-  "一式", "少量", "微量", "適量", "全量", "同量", "若干", "少数", "多数", "同数", "別途", "実費",
-  "時価", "無償", "無料", "全額", "半額", "同額", "無税", "免税", "非課税", "欠品", "欠航", "休止",
+  "少量", "微量", "適量", "全量", "同量", "若干", "少数", "多数", "同数", "別途", "実費", "時価",
+  "全額", "半額", "同額",
 ]
+
+// These amounts in words are never headings.
+pub fn heads_nothing(key: Str) -> Bool {
+  key == "一式" or key.strip_prefix("約")?.bytes.first() is some('0'..='9')
+}
+
+// These are as likely to be over a column of figures as in it.
+pub fn often_heads_amounts(key: Str) -> Bool {
+  key is "無償" | "無料" | "無税" | "免税" | "非課税" | "欠品" | "欠航" | "休止"
+}
+
+// Whether it may only happen to end as a heading does, as 電源コード may, but not 商品コード.
+pub fn may_name_goods(key: Str) -> Bool {
+  ["コード", "商品", "ロット", "サイズ"].any(ending => {
+    start = key.strip_suffix(ending) else return false
+    not start.is_empty()
+      and meaning_of(start) is none
+      and not ends_with_any(start, ["品", "先", "客"])
+  })
+}
 
 // Splits off what a text has in brackets at its end, as in 重量(kg).
 pub fn split_brackets(text: Str) -> (Str, Str?) {

@@ -16,6 +16,7 @@ table Top    | picture: Str {
 table Amounts | cells: Str           | is_unmistakable: Bool {
   lump        | "一式 | | 実費"      | true
   rough       | "約10 | 少量 | 別途" | true
+  uncertain   | "一式 | | 要相談"    | true
   missing     | "欠品 | |"           | false
   late        | "未着 | |"           | false
   series      | "1 | 2 | 3"          | false
@@ -64,8 +65,9 @@ test "nor does one with an amount such as 一式 that follows the final total, o
   (top, amounts) = (each(Top.all), each(Amounts.all.filter(kind => kind.is_unmistakable)))
   total = "合計 | 5 | 7 | 12"
   between: List<Str> = each([total], [total, ""], ["", ""])
+  remark = each(remarks)
   for name in names {
-    line = "{name} | {amounts.cells} | {each(remarks)}"
+    line = "{name} | {amounts.cells} | {remark}"
     expect_is_only_a_line(top, goods[..1] + between, line, goods[1..])
   }
 }
@@ -86,4 +88,21 @@ test "headings still start again at the first heading, at years, and after the f
   )
   report = report_of("{Top.days.picture}\n{goods[0]}{above}\n{line}\n{goods[1]}")
   expect report.rows.filter(row => row.text == "鉄板").map(row => row.heading) == [line.cut(' ').0]
+}
+
+test "a table whose only line is a charge in words doesn't take in the next one" {
+  report = report_of("品名 | 数量 | 金額\n運賃 | 一式 | 実費\n品名 | 重量 | 金額\n銅線 | 5 | 7")
+  expect report.rows.map(row => row.heading) == ["品名", "重量", "金額"]
+}
+
+test "words such as 実費 are still lower headings beside no name, and a footnote after the table" {
+  expect report_of("品名 | 金額 | <\n | 時価 | 実費\n鋼材 | 10 | 5").rows.last()?.heading
+    == "金額 / 実費"
+  expect report_of("品名 | 金額\n鋼材 | 10\n合計 | 10\n\n送料 | 別途").notes.size == 2
+}
+
+test "a shipment with blank amounts isn't headings for ending as they do" {
+  first = each(goods[0], "運賃 | 一式 | | 実費")
+  report = report_of("{Top.measures.picture}\n{first}\n電源コード | | | | 次回ロット\n{goods[1]}")
+  expect headings_of_goods(report).last_items(3) == ["数量=20", "重量=6", "金額=26"]
 }

@@ -1,0 +1,60 @@
+// Tells a table's own lines from new headings, when their amounts are words such as 一式, or happen
+// to be a series such as 1, 2, 3.
+import ./adjustment_labels { kind_of }
+import ./cell { Cell, are_amounts_in_words, could_be_year, filled, is_heading_row, rows_of }
+import ./vocabulary {
+  heads_nothing, often_heads_amounts, may_name_goods, meaning_of, names_an_amount,
+}
+
+// Returns all that's above a block's first amount. The row that has that counts too if it's one of
+// headings, such as days.
+pub fn headings_of(block: [Cell]) -> List<Cell> {
+  first = block.first_where(is_amount) else return filled(block)
+  start = block.partition_point(cell => cell.at.top < first.at.top)
+  end = block.partition_point(cell => cell.at.top <= first.at.top)
+  (above, row) = (filled(block[..start]), filled(block[start..end]))
+  is_line = not is_heading_row(row)
+    or (rows_of(above).any(cells => cells.size > 1) and is_named_line_under(row, above))
+  if is_line { above } else { above + row }
+}
+
+fn is_amount(cell: Cell) -> Bool { cell.is_figure() or cell.stands_for_figure() }
+
+pub fn is_under(cell: Cell, headings: [Cell]) -> Bool {
+  headings.any(heading => heading.at.shares_column_with(cell.at))
+}
+
+// Whether a row has amounts that are under the headings, and words that aren't headings themselves.
+fn is_named_line_under(row: [Cell], headings: [Cell]) -> Bool {
+  names = row.filter(cell => not is_amount(cell))
+  not names.is_empty()
+    and not names.any(name => is_only_a_heading(name) or headings.any(each => each.key == name.key))
+    and row.all(cell => not is_amount(cell) or is_under(cell, headings))
+}
+
+pub fn is_only_a_heading(cell: Cell) -> Bool {
+  meaning_of(cell.key) is not none and not may_name_goods(cell.key) and kind_of(cell) is none
+}
+
+// Takes a row that could be headings. A shipment's figures may happen to be 1, 2 and 3.
+pub fn is_series_by_chance(row: [Cell], headings: [Cell]) -> Bool {
+  first = row.filter_map(cell => cell.figure()).first() else return false
+  not could_be_year(first.amount) and is_named_line_under(row, headings)
+}
+
+// Returns the cells of a row that stand where amounts do. A column of codes may have figures too,
+// and one of amounts may have none.
+pub fn amounts_in(row: [Cell], headings: [Cell], is_over_figures: fn(Cell) -> Bool) -> List<Cell> {
+  row.filter(cell => {
+    heading = headings.last_where(each => each.at.shares_column_with(cell.at))?.key else ""
+    if cell.stands_for_figure() { return is_over_figures(cell) or names_an_amount(heading) }
+    is_over_figures(cell) and meaning_of(heading) is not some(:name | :code)
+  })
+}
+
+// Whether they show a line not to be headings, even where a new table may start.
+pub fn are_unmistakable(amounts: [Cell]) -> Bool {
+  amounts.any(cell => heads_nothing(cell.key))
+    or (are_amounts_in_words(amounts)
+      and amounts.any(cell => cell.stands_for_figure() and not often_heads_amounts(cell.key)))
+}
