@@ -1,0 +1,92 @@
+// Notes of units whose figures are in thousands or millions.
+import ./summary { report_of }
+
+// Gives the units of a 重量 and a 金額.
+fn units_under(note: Str) -> List<Text?> {
+  report_of("{note}\n品名 | 重量 | 金額\n鋼材 | 3 | 7").rows[1..].map(row => row.unit)
+}
+
+// X is a unit of weight or of money.
+const multiplied: [Str] = [
+  "千X", "千 X", "万X", "百万 X", "百 万 X", "10億X", "1,000X", "1,000 X", "100 X", "1,000,000 X",
+  "thousand X", "Million X", "100 million X", "millions of X", "X million", "X billions",
+  "X in thousands", "X (million)", "X, million", "X 1,000", "X(千)", "X '000", "X bn",
+]
+
+fn without_spaces_in_kanji(unit: Str) -> Text {
+  unit
+    .replace("百 万", "百万")
+    .replace("千 円", "千円")
+    .replace("万 円", "万円")
+    .replace("千 元", "千元")
+    .replace("万 元", "万元")
+}
+
+test "a figure takes a note's whole unit, with its multiplier, and only if it's of that kind" {
+  (base, column) = each(("円", 1), ("JPY", 1), ("US$", 1), ("元", 1), ("トン", 0), ("kg", 0))
+  other = ["ドル", "t"][column]
+  for form in multiplied {
+    unit = form.replace("X", base)
+    var expected: List<Text?> = [none, none]
+    expected[column] = without_spaces_in_kanji(unit)
+    for note in [
+      "単位:Y",
+      "(単位:Y)",
+      "(Unit: Y)",
+      "※単位はY。",
+      "出荷表 単位:Y、税込",
+      "単 位:Y",
+    ] {
+      expect units_under(note.replace("Y", unit)) == expected
+    }
+
+    expected[1 - column] = other
+    for note in [
+      "単位:{other}、Y",
+      "単位:Y、{other}",
+      "単位:{["重量", "金額"][column]}=Y・{other}",
+    ] {
+      expect units_under(note.replace("Y", unit)) == expected
+    }
+  }
+}
+
+test "wherever a multiplier stands in a note, no figure takes the bare unit" {
+  (multiplier, base) =
+    (each("千", "百万", "million", "Thousands", "1,000"), each("円", "USD", "kg"))
+  for gap in ["", " ", ", ", "、", "・", " (", ")(", " in "] {
+    for unit in ["{multiplier}{gap}{base}", "{base}{gap}{multiplier}"] {
+      expect not units_under("単位:{unit}").has(base)
+    }
+  }
+}
+
+test "a section's note keeps its multiplier too" {
+  note = each("(単位:Y)", " Unit: Y", " | 単位:Y", "\n単位:Y", "(Y)")
+  unit = each("JPY million", "千 円", "1,000円", "百 万 円")
+  report = report_of("単位:円\n品名 | 金額\n【輸出】{note.replace("Y", unit)}\n鋼材 | 7")
+  expect report.rows[1].unit == without_spaces_in_kanji(unit)
+}
+
+test "a unit with a multiplier is another unit than the one without" {
+  sections = "【国内】(単位:JPY)\n鋼材 | 800\n【輸出】(単位:JPY million)\n銅線 | 60"
+  expect report_of("品名 | 金額\n{sections}\n合計 | 860").messages()
+    == ["S!B6: the total is 860, but it adds money in different units: JPY, JPY million"]
+}
+
+test "a note on unit prices gives no units, unless it names one for the price" {
+  table = "Item | Qty | Price | Amount\nSteel | 10 | 80 | 800"
+  (note, unit): (Str, Text?) = each(
+    ("Unit price in USD per kg", none),
+    ("Unit prices are in USD per kg", none),
+    ("Unit cost in thousand JPY", none),
+    ("Unit price: USD", "USD"),
+  )
+  expect report_of("{table}\nNote: {note}").rows[1..].map(row => row.unit) == [none, unit, none]
+}
+
+test "a note's other numbers aren't multipliers" {
+  aside =
+    each("(1ドル=100円)", " 為替 150円", "(20kg)", " 2026", " 10月", "(千ドル未満切捨)", "、4月1日")
+  expect units_under("単位:ドル{aside}") == [none, "ドル"]
+}
