@@ -43,6 +43,7 @@ These give exit code 1, though the sheet may be right:
     them all off, to whole 千円 never makes it a mismatch.
 21. A total that's further off than the allowance for rounding is a mismatch, with exit code 1.
 22. A shipment or charge with amounts such as 一式 never changes the headings below it.
+23. A figure never takes a note's unit without its multiplier.
 
 ## How a sheet is read
 
@@ -111,6 +112,13 @@ Values:
 - A note of units has 単位 before them, in its cell or on its row, or is just a unit in brackets. A
   word in it that isn't a known unit is only taken for one if it comes straight after 単位: or a
   heading's name, is one character, or is in katakana. So 税込 isn't one.
+- A note's unit is kept whole, as printed, with its multiplier before or after it: 十, 百, 千, 万, 億, 兆,
+  thousand, million, billion, trillion, mil, mln, mn, bn or a number. Spaces between kanji are dropped.
+  It's another unit of the same kind, so JPY million is money, but isn't JPY or 百万円.
+- A number after a unit is only a multiplier if it's 100, 1,000 and so on. In ドル(1ドル=150円) and
+  箱(20kg), what's in brackets is no unit. With no 単位, (1,000円) is a note of units, but (300円) isn't.
+- If a multiplier in a note is part of no unit, as in `Unit: USD (figures in thousands)`, the note only
+  gives the units that have their own. `Unit price in USD per kg` gives none, but `Unit price: USD` does.
 - A 単位 column is for the quantity next to it, on its left or else its right. If it's for none, as
   the first isn't in 金額 | 単位 | 数量 | 単位, a currency in it goes to the 金額 next to it, in the same
   order. No other unit goes to a 金額, which on such a line has the unit of its heading or a note.

@@ -10,7 +10,8 @@ fn units_under(note: Str) -> List<Text?> {
 const multiplied: [Str] = [
   "千X", "千 X", "万X", "百万 X", "百 万 X", "10億X", "1,000X", "1,000 X", "100 X", "1,000,000 X",
   "thousand X", "Million X", "100 million X", "millions of X", "X million", "X billions",
-  "X in thousands", "X (million)", "X, million", "X 1,000", "X(千)", "X '000", "X bn",
+  "X in thousands", "X (million)", "X, million", "X 1,000", "X(千)", "X '000", "X bn", "X x 1,000",
+  "X ×1,000",
 ]
 
 fn without_spaces_in_kanji(unit: Str) -> Text {
@@ -89,4 +90,21 @@ test "a note's other numbers aren't multipliers" {
   aside =
     each("(1ドル=100円)", " 為替 150円", "(20kg)", " 2026", " 10月", "(千ドル未満切捨)", "、4月1日")
   expect units_under("単位:ドル{aside}") == [none, "ドル"]
+}
+
+test "a unit that isn't known keeps its multiplier too, and a list may part units by spaces" {
+  (note, units): (Str, Str) = each(
+    ("単位:円、1,000束", "1,000束 | 円"),
+    ("単位:トン 千 円", "トン | 千円"),
+    ("単位:千束 千円 2026 4", "千束 | 千円"),
+    ("単位:千 米 ドル", "- | 千米 ドル"),
+    ("Unit: USD, thousand tons", "thousand tons | USD"),
+    ("Unit: million INR.", "million INR | -"),
+    ("Unit: kg thousand USD", "kg | thousand USD"),
+    ("Unit: JPY million kg", "kg | JPY million"),
+    ("Unit: USD (figures in thousands)", "- | -"),
+    ("単位 | 千 | 円", "- | -"),
+  )
+  report = report_of("{note}\n品名 | 数量 | 金額\n鋼材 | 3 | 7")
+  expect report.rows[1..].map(row => row.unit else "-").join(" | ") == units
 }

@@ -1,6 +1,6 @@
 // Units of measure.
-import unicode
 import ./area { Area }
+import ./multipliers { without_multiplier }
 import ./text { key_of }
 
 // `text` is how the unit is printed, `key` is how it's compared, and `at` is the cell that states
@@ -68,17 +68,20 @@ pub fn dimension_of(unit: Str) -> Dimension? {
   none
 }
 
-// Takes a unit's key. A note or a 単位 column may also give a unit that no figure is written with,
-// such as 百万ドル or 元.
-pub fn is_unit_of_money(key: Str) -> Bool {
-  currency = unicode.trim_where(key, c => c is '十' | '百' | '千' | '万' | '億')
-  basic_dimension(usual_spelling(currency) else currency) == :money
-    or other_currencies.has(currency)
-}
-
 // Takes a unit's key.
+pub fn is_unit_of_money(key: Str) -> Bool { dimension_in_note(key) == :money }
+
+// Takes a unit's key. A note or a 単位 column may also give a unit that no figure is written with,
+// such as 元 or 百万ドル. With a multiplier, a unit is another of the same kind.
 pub fn dimension_in_note(key: Str) -> Dimension? {
-  if is_unit_of_money(key) { :money } else { dimension_of(key) }
+  if basic_dimension(key) is some(dimension) { return dimension }
+
+  base = without_multiplier(key)
+  if other_currencies.has(base) { return :money }
+  if basic_dimension(usual_spelling(base) else base) is some(dimension) { return dimension }
+
+  (above, some(below)) = base.cut('/') else return none
+  dimension_of("{without_multiplier(above)}/{without_multiplier(below)}")
 }
 
 const other_currencies: [Str] = [

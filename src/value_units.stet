@@ -1,14 +1,9 @@
 // Finds the unit of each figure. The statement that's closest to the figure wins.
-import unicode
-import ./cell { Cell }
 import ./grid { Column, ColumnUnits, Entry, Line }
 import ./tables { Table }
-import ./text { key_of }
-import ./units {
-  Dimension, LineUnits, Unit, dimension_in_note, dimension_of, is_unit_of_money, read_unit,
-  unit_key,
-}
-import ./vocabulary { Meaning, meaning_of, split_brackets, unit_alone_in_note, unit_in_heading }
+import ./unit_notes { NotedUnit, units_in_notes }
+import ./units { Dimension, LineUnits, Unit, dimension_in_note, is_unit_of_money, read_unit }
+import ./vocabulary { Meaning, split_brackets }
 
 pub fn find_column_units(edit table: Table) {
   claim if (old table).is_under_headings() { table.is_under_headings() }
@@ -63,17 +58,6 @@ pub fn unit_key_in(line: Line, columns: [Column], index: Int) -> Text? {
   sources = columns[index].units
   if line.entry_in(index)?.unit is some(unit) { return unit.key }
   (if sources.is_unit_column { unit_in_line(line, index) } else { unit_beside(line, sources) })?.key
-}
-
-// A note may name the heading that a unit is for, as `subject`.
-data NotedUnit { unit: Unit, subject: Text? }
-
-fn units_in_notes(notes: [Cell]) -> List<NotedUnit> {
-  notes.flat_map(note => if lone_unit(note, notes) is some(unit) {
-    [NotedUnit { unit, subject: none }]
-  } else {
-    noted_units(note)
-  })
 }
 
 fn units_by_column(table: Table) -> List<ColumnUnits> {
@@ -179,49 +163,6 @@ fn is_unit_column(columns: [Column], index: Int) -> Bool {
 fn is_quantity(column: Column) -> Bool { column.role == :amount and column.meaning() != :money }
 
 fn is_money(column: Column) -> Bool { column.role == :amount and column.meaning() == :money }
-
-// Reads a note such as (千円), or a unit with 単位 in a cell to its left.
-fn lone_unit(note: Cell, notes: [Cell]) -> Unit? {
-  unit = try unit_alone_in_note(note.text)
-  is_marked = note.is_bracketed_unit()
-    or notes.any(other => other.at.top == note.at.top and other.key is "単位" | "単位:")
-  if is_marked { read_unit(unit, note.at) } else { none }
-}
-
-// Reads a note such as (単位:トン、千円) or 単位:重量=kg 金額=円, even if it ends a title.
-fn noted_units(note: Cell) -> List<NotedUnit> {
-  list = note.text.cut_text("単位").1 else note.text.cut_text("Unit").1 else return []
-  if not text.starts_with_any(list.trim_prefix("s").trim(), [":", "は", "…"])
-      and not list.starts_with(" ") {
-    return []
-  }
-
-  var found = List<NotedUnit>(), subject: Text? = none
-  has_colon = list.trim_prefix("s").trim().starts_with(":")
-  for word in unicode.split_where(list.trim_prefix("s"), c => is_separator(c)) {
-    if word.is_empty() { continue }
-    if dimension_of(word) is none and meaning_of(key_of(word)) is not none {
-      subject = key_of(word)
-    } else if looks_like_unit(word) or subject is not none or (has_colon and found.is_empty()) {
-      found.push(NotedUnit { unit: read_unit(word, note.at), subject: subject.take() })
-    }
-  }
-
-  found
-}
-
-// A note may go on with words such as 税込. A unit that isn't known is usually one character, as 束
-// is, or is in katakana.
-fn looks_like_unit(word: Str) -> Bool {
-  counter = key_of(word.trim_prefix("千").trim_prefix("万"))
-  dimension_in_note(unit_key(word)) is not none
-    or counter.char_count() == 1
-    or counter.char_list().all(c => c is 'ァ'..='ー')
-}
-
-fn is_separator(c: Char) -> Bool {
-  c is ' ' | ':' | '=' | ',' | '、' | '・' | '…' | '。' | 'は' | '(' | ')' | '[' | ']' | '【' | '】'
-}
 
 fn suiting_units(column: Column, noted: [NotedUnit]) -> List<NotedUnit> {
   keys = column.headings.map(heading => Text(split_brackets(heading.key).0))

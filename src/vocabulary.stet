@@ -1,4 +1,5 @@
 // What the words in headings mean. Each function takes a cell's key.
+import ./multipliers { has_number, is_round }
 import ./text { ends_with_any, key_of }
 import ./units
 
@@ -106,11 +107,16 @@ fn stated_unit(text: Str) -> Str {
   (inside else before).trim_prefix("単位").trim_prefix(":").trim()
 }
 
-// Returns the unit if that's all that a text says. A note may name any currency, as (元) does.
+// Returns the unit if that's all that a text says. A note may name any currency, as (元) does. Of
+// those with a number, (1,000円) may be a unit, but 1,000円 and (300円) are amounts.
 pub fn unit_alone_in_note(text: Str) -> Str? {
-  if split_brackets(text) is not ("", _) | (_, none) { return none }
+  (before, inside) = split_brackets(text)
+  if inside is not none and not before.is_empty() { return none }
+
   unit = stated_unit(text)
-  if units.dimension_in_note(key_of(unit)) is not none { unit } else { none }
+  key = key_of(unit)
+  if units.dimension_in_note(key) is none { return none }
+  if has_number(key) and (inside is none or not is_round(key, zeros: 3)) { none } else { unit }
 }
 
 pub fn is_only_a_unit(text: Str) -> Bool {
