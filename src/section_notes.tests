@@ -268,3 +268,45 @@ test "a subtotal names its section without the note" {
   picture = "品名 | 重量\n【横浜】\n鋼材 | 1\n【{name}】(単位:kg)\n銅線 | 5\n{name}計 | 7"
   expect totals_in(picture) == ["kg mismatch B5"]
 }
+
+// A section has a shipment of its own before its inner sections, or else starts with one of those.
+data Branch { has_note: Bool, has_own_line: Bool, inner: u8 }
+
+// `expected` has the row headings and the unit of each figure.
+data Outline { lines: List<Text>, expected: List<(Text, Text?)> = [] }
+
+const outline_units: [Str] = ["kg", "g", "lb"]
+
+// X stands for the name in each of the `marks`, which go from the outermost in.
+fn Outline.add(edit self, branches: [Branch], marks: [Str], path: Str, unit: Str) {
+  branch = branches[@lines.size % branches.size]
+  own_unit = if branch.has_note { outline_units[marks.size - 1] } else { unit }
+  note = if branch.has_note { "(単位:{own_unit})" } else { "" }
+  line = marks[0].replace("X", "港{@lines.size}{note}")
+  @lines.push(line)
+
+  own_path = "{path}{line.cut('|').0.trim()} / "
+  inner = if marks.size == 1 { 0 } else { branch.inner % 3 }
+  if inner == 0 or branch.has_own_line {
+    @lines.push("鋼材 | 7")
+    @expected.push(("{own_path}鋼材", own_unit))
+  }
+
+  for _ in 0..inner { @add(branches, marks[1..], own_path, own_unit) }
+}
+
+test "a figure has just the sections that it's in, whichever others have inner ones" (
+  branches: [Branch; 7],
+  full_at: u8,
+) {
+  marks: [Str] = each(["【X】", "■X"], ["■X", "【X】"], ["X | <", "○X"], ["◆X", "[X]", "●X"])
+  var outline = Outline { lines: ["単位:t", "品名 | 重量"] }
+  for at in 0..4 {
+    // One section has each level straight below the one before, which tells the marks apart.
+    full = Branch { ..branches[0], has_own_line: false, inner: 1 }
+    outline.add(if at == full_at % 4 { [full] } else { branches }, marks, "", "t")
+  }
+
+  figures = report_of(outline.lines.join("\n")).rows.filter(row => row.number is not none)
+  expect figures.map(row => (row.row_headings, row.unit)) == outline.expected
+}
