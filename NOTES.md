@@ -44,6 +44,8 @@ These give exit code 1, though the sheet may be right:
 21. A total that's further off than the allowance for rounding is a mismatch, with exit code 1.
 22. A shipment or charge with amounts such as 一式 never changes the headings below it.
 23. A figure never takes a note's unit without its multiplier.
+24. When marks tell the levels apart, a figure's sections and unit don't depend on whether another
+    section has inner ones.
 
 ## How a sheet is read
 
@@ -79,6 +81,11 @@ Tables and headings:
   `row_headings` of the values on their right.
 - Words alone on a line head a section if they're merged across columns, are marked as with 【 or ■,
   or stand in a first column that has no other names. Otherwise they're a shipment with blanks.
+- Where a section's name stands straight above one with a different mark, those marks are the outer and
+  inner levels throughout the table, and an outer section ends the inner one above it. Having no mark
+  counts as a mark. If two marks stand both ways round, the one that comes first is the outer.
+- Among names with one mark, the first run of them sets how deep they nest, and a shorter run replaces
+  the inner ones. A mark that's never next to another is read as that of the innermost section above.
 - A note of units that's after a section's name in its cell, on the right of it, or alone on the next
   line, governs just the lines that the section does. If the section has no shipments, it governs
   nothing. Straight under the headings, (kg) beside a plain word is a lower heading if no other

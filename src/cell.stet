@@ -96,7 +96,11 @@ pub fn CellFacts.is_heading_word(self) -> Bool {
   meaning_of(@key) is not none and not is_amount_in_words(@key)
 }
 
-pub fn CellFacts.has_section_mark(self) -> Bool { starts_with_any(@text, section_marks) }
+pub fn CellFacts.section_mark(self) -> Str? {
+  section_marks.first_where(mark => @text.starts_with(mark))
+}
+
+pub fn CellFacts.has_section_mark(self) -> Bool { @section_mark() is not none }
 
 const section_marks: [Str] = [
   "【", "[", "〔", "<", "《", "〈", "■", "□", "●", "○", "◆", "◇", "◎", "▼",

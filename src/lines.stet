@@ -1,7 +1,8 @@
 // Decides what each line of a table is.
-import ./cell { Cell, are_notes_of_units }
+import ./cell { are_notes_of_units }
 import ./grid { Column, Grid, Line, all_same_places }
 import ./noted_names { name_in }
+import ./sections
 import ./subtotals
 import ./total_labels { is_certain_total }
 
@@ -14,7 +15,7 @@ pub fn read_lines(grid: Grid) -> List<Line> {
   }
 
   mark_lone_cells(edit lines, grid)
-  assign_sections(edit lines)
+  sections.assign(edit lines)
   subtotals.find_totals(edit lines, grid.columns)
   lines
 }
@@ -74,22 +75,5 @@ fn mark_lone_cells(edit lines: List<Line>, grid: Grid) {
   for index in reverse 0..lines.size {
     if lines[index].kind == :shipment { break }
     if lines[index].kind is :section(_, _) { lines[index].kind = :note }
-  }
-}
-
-// The first run of section headings sets how deep they nest. A shorter run replaces the inner ones.
-fn assign_sections(edit lines: List<Line>) {
-  claim all_same_places(lines, old lines)
-
-  var sections = List<Cell>(), run = List<Cell>()
-  for edit line in lines {
-    if line.kind is :note { continue }
-    if line.kind is not :section(_, false) {
-      depth = if sections.is_empty() { run.size } else { sections.size }
-      sections = sections.first_items(max(depth - run.size, 0)) + run.last_items(depth)
-      run.clear()
-    }
-
-    if line.section_name() is some(name) { run.push(name) } else { line.sections = sections }
   }
 }

@@ -121,3 +121,19 @@ test "a section's unit may be in brackets, and its name may be plain" {
   expect shipments(report) == ["日付=4/1, 重量=10", "日付=4/2, 重量=500"]
   expect report.rows[3].unit == "kg"
 }
+
+test "marks don't change how sections with the same mark, or with one of no level, are read" {
+  (names, expected): ([Str], Str) = each(
+    (["【東】\n【関東】", "【東北】"], "【東】 / 【東北】"),
+    (["【東】\n【関東】\n■横浜", "【東北】"], "【東】 / 【東北】"),
+    (["【東】", "■横浜"], "■横浜"),
+    (["【東】\n■横浜", "◆川崎"], "【東】 / ◆川崎"),
+  )
+  expect row_headings("品名 | 数量{names.map(name => "\n{name}\n鋼材 | 7").join("")}")[1]
+    == "{expected} / 鋼材"
+}
+
+test "an empty inner section doesn't take in the next outer one" {
+  expect row_headings("品名 | 数量\n【東】\n鋼材 | 7\n■横浜\n【西】\n■神戸\n銅線 | 5")
+    == ["【東】 / 鋼材", "【西】 / ■神戸 / 銅線"]
+}
