@@ -227,6 +227,12 @@ Totals:
 - Any other column whose heading doesn't say what it holds, such as 東京, has labels if it's mostly
   words. No total across a line covers it. A total's figure below it is still checked if it's right
   of the label and has figures to add, unless it only repeats one of them, as a group's name would.
+- A column of figures whose heading is like a code's or a name's, such as Mサイズ, 商品, Milano or 月,
+  holds amounts if a total's line has a figure in it, right of the label, that doesn't just repeat one of
+  them. A 繰越 doesn't count, nor does a figure in 件 that's the number of lines.
+- It also does if a column of totals adds up on most lines only when such columns are added, from the
+  nearest outward. Lines whose total is 0 don't count. But a heading that ends in 番号 or the word No
+  always holds codes.
 - If a column's shipments are mostly words, whatever its heading, a total's figure in 件 there isn't
   checked and has no record, unless the column has figures in 件 or is headed 件数.
 

@@ -136,10 +136,12 @@ pub data Line {
 pub data Grid { columns: List<Column>, lines: List<Line> }
 
 // The lowest heading that means something decides. But the columns under 仕向地 or 日付 are each
-// one place or one day, and don't hold names or dates.
+// one place or one day, and don't hold names or dates. Nor does a column that's found to hold
+// amounts.
 pub fn Column.meaning(self) -> Meaning? {
   for depth, heading in reverse @headings {
     meaning = meaning_of(heading.key) else continue
+    if meaning is :name | :code and @role == :amount { continue }
     if depth == @headings.size - 1 or meaning is not :name | :code | :unit_name { return meaning }
   }
 
@@ -393,8 +395,9 @@ pub spec fn same_headings(columns: [Column], before: [Column]) -> Bool {
     and every i in 0..columns.size { columns[i].headings == before[i].headings }
 }
 
+// `amounts` has the indexes of columns that hold amounts, whatever their headings say.
 // allow(slow-guard): it goes through each line anyway
-pub fn arrange(headings: [Heading], body: [Cell]) -> Grid {
+pub fn arrange(headings: [Heading], body: [Cell], amounts: Set<Int> = Set()) -> Grid {
   claim are_placed(result.lines, result.columns, headings)
 
   rows = with_merged_cells(rows_of(body))
@@ -405,7 +408,7 @@ pub fn arrange(headings: [Heading], body: [Cell]) -> Grid {
     entries: cells.map(cell => place(cell, columns, printed)),
   })
 
-  assign_roles(edit columns, lines)
+  assign_roles(edit columns, lines, amounts)
 
   // An amount that's merged over several lines belongs to the first, or it would be counted again.
   for edit line in lines {
@@ -537,7 +540,7 @@ fn place(cell: Cell, columns: [Column], headings: ProofOnly<List<Heading>>) -> E
 
 data Census { figures: Int = 0, percentages: Int = 0, others: Int = 0 }
 
-fn assign_roles(edit columns: List<Column>, lines: [Line]) {
+fn assign_roles(edit columns: List<Column>, lines: [Line], amounts: Set<Int>) {
   claim same_headings(columns, old columns)
 
   var counts = List.filled(columns.size, Census {})
@@ -564,7 +567,11 @@ fn assign_roles(edit columns: List<Column>, lines: [Line]) {
       // A month in the table's corner is only its caption.
       is_for_figures = (is_past_labels and lowest.is_period())
         or (count.others == 0 and columns.get(index - 1)?.leads_on_to(columns[index]) == true)
-      role_of(columns[index].meaning(), count, is_for_figures)
+      if amounts.has(index) {
+        :amount
+      } else {
+        role_of(columns[index].meaning(), count, is_for_figures)
+      }
     } else if is_left_of_headings {
       :row_heading
     } else {

@@ -40,7 +40,7 @@ test "a table with totals reads the same under any headings as under 東京" (
   }
 
   note = each("", "単位:箱\n", "単位:千円\n")
-  top = "{note}{if has_dates { "月 | 日 | " } else { "" }}品名 | X{if shape == :foot { "" } else { " | 合計" }}"
+  top = "{note}{if has_dates { "年 | 月 | " } else { "" }}品名 | X{if shape == :foot { "" } else { " | 合計" }}"
   plain = List.filled(width, "東京")
   expect figures_in(report_of(top.replace("X", headings.join(" | ")) + body))
     == figures_in(report_of(top.replace("X", plain.join(" | ")) + body))

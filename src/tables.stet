@@ -6,6 +6,7 @@ import ./bridges { Bridge }
 import ./cell { Cell, bounds_of }
 import ./grid { Column, Grid, Line, LineKind, Runs }
 import ./headings { Heading, Parts }
+import ./hidden_amounts
 import ./lines
 import ./noted_names { name_in }
 import ./section_notes { SectionNotes }
@@ -61,8 +62,16 @@ pub fn read_table(block: Block) -> Table? {
   if not is_table(arranged) { return none }
   add_bridges(edit arranged.lines, block.bridges)
 
+  // Which columns hold amounts affects how the lines are read, so finding more starts it again.
+  var body = lines.read_lines(arranged)
+  amounts = hidden_amounts.find(arranged.columns, body)
+  if not amounts.is_empty() {
+    arranged = grid.arrange(parts.headings, parts.body, amounts)
+    add_bridges(edit arranged.lines, block.bridges)
+    body = lines.read_lines(arranged)
+  }
+
   var columns = copy arranged.columns
-  body = lines.read_lines(arranged)
   total_columns.find_total_columns(edit columns, body)
 
   heading_cells = parts.headings.map(heading => heading.cell) + parts.repeated_headings

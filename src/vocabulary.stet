@@ -38,6 +38,17 @@ const endings_by_meaning: [(Meaning, [Str])] = [
   (:quantity, ["量", "数", "容積", "qty", "quantity"]),
 ]
 
+// Takes a heading's text. Whether it ends in 番号 or the word No, as InvoiceNo does but Milano
+// doesn't.
+pub fn names_serial_number(text: Str) -> Bool {
+  word = split_brackets(text).0.trim().trim_suffix(".")
+  key = key_of(word)
+  if not key.ends_with("no") { return key.ends_with("番号") }
+
+  [before, n, _] = word.bytes.last_items(3) else return true
+  not (before.is_letter() and n.is_letter()) or (before is 'a'..='z' and n == 'N')
+}
+
 pub fn names_an_amount(key: Str) -> Bool {
   meaning_of(key) is some(:rate | :money | :weight | :count | :quantity)
 }
