@@ -1648,3 +1648,27 @@ test "figures under the weekdays 月 and 日 have numbers, but a date or a code 
     ]
   })
 }
+
+test "a 合計 that adds the currencies of a 通貨 column is reported" with scenarios {
+  with_tool(() => {
+    result = run_on("totals", [
+      (
+        "S",
+        """
+          品名 | 数量 | 通貨 | 金額
+          鋼材 | 10   | JPY  | 800000
+          銅線 | 500  | USD  | 1000
+          合計 | 510  |      | 801000
+          """,
+      ),
+    ])
+    expect result.exit_code == 1
+    expect result.stdout.lines()[1..] == [
+      "S,A1:D4,合計,label,数量,B4,510,510,,agrees,510,0,B2:B3,",
+      "S,A1:D4,合計,label,金額,D4,801000,801000,,agrees,801000,0,D2:D3,",
+    ]
+    expect result.stderr.contains(
+      "S!D4: the total is 801000, but it adds money in different units: JPY, USD"
+    )
+  })
+}
