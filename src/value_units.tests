@@ -170,3 +170,27 @@ test "any currency in a note or a 単位 column goes to the money, as 円 does" 
 test "a heading or a figure's own cell names only a known currency" {
   expect units_in("品名 | 金額(元)\n鋼材 | 7\n銅線 | 60元") == ["none"]
 }
+
+test "a 通貨 column is for just the nearest 金額, and no total adds its other currencies" (
+  left: List<Kind>,
+  right: List<Kind>,
+) {
+  (before, after) = (left.first_items(4), right.first_items(4))
+  var picture = "品名 | {(before.map(kind => kind.heading) + [each("通貨", "Currency")] + after.map(kind => kind.heading)).join(" | ")} | 重量"
+  for (name, currency) in [("鋼材", "JPY"), ("銅線", "USD"), ("合計", "JPY")] {
+    cells = before.map(kind => kind.text) + [currency] + after.map(kind => kind.text)
+    picture.add("\n{name} | {cells.join(" | ")} | 9")
+  }
+
+  var nearest: Int? = none
+  for distance in reverse 1..=4 {
+    if after.get(distance - 1) == :money { nearest = before.size + 2 + distance }
+    if before.get(before.size - distance) == :money { nearest = before.size + 2 - distance }
+  }
+
+  report = report_of(picture)
+  expected = [nearest].filter_map(column => column)
+  expect report.rows.filter(row => row.unit == "USD").map(row => Int(row.cell.left)) == expected
+  expect report.totals.filter(total => total.unit == "JPY").map(total => total.left_out)
+    == expected.map(column => "{drawing.square(3, column)}")
+}
