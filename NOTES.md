@@ -134,6 +134,8 @@ Values:
 - If a 単位 column is next to neither a quantity nor a 金額, a currency in it goes to the nearest 金額 on
   its left, or else its right, that has no 単位 column of its own. If several such columns have
   currencies, they choose from left to right, and each gets a different 金額.
+- A 通貨 or Currency column is a 単位 column for just the nearest 金額 that has none yet, the left one on
+  a tie. A currency in that 金額's own 単位 column comes first.
 
 Totals:
 

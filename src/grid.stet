@@ -9,7 +9,7 @@ import ./headings { Heading }
 import ./shares { Share }
 import ./total_labels { Level }
 import ./units { Unit, dimension_in_note, read_unit }
-import ./vocabulary { Meaning, meaning_of, unit_in_heading, without_unit }
+import ./vocabulary { Meaning, meaning_of, names_currencies, unit_in_heading, without_unit }
 
 // A column with no heading holds row headings if it's on the left, and is `unheaded` anywhere else.
 pub type Role = row_heading | unheaded | code | label | amount | rate
@@ -26,11 +26,13 @@ pub data Column {
 }
 
 // Where a column's figures get their units. `per_line` is the index of a 単位 column that gives
-// this one a unit on each line. A column of money takes only a currency from there.
+// this one a unit on each line. A column of money takes only a currency from there, or else from
+// its `currency_column`.
 pub data ColumnUnits {
   is_unit_column: Bool = false,
   is_money: Bool = false,
   per_line: Int? = none,
+  currency_column: Int? = none,
   in_heading: Unit? = none,
   // The sections whose notes suit the column, by the addresses of their names. One that gives it
   // two units has none here, and still outranks the table's note.
@@ -139,6 +141,7 @@ pub data Grid { columns: List<Column>, lines: List<Line> }
 // one place or one day, and don't hold names or dates. Nor does a column that's found to hold
 // amounts.
 pub fn Column.meaning(self) -> Meaning? {
+  if @holds_currencies() { return :unit_name }
   for depth, heading in reverse @headings {
     meaning = meaning_of(heading.key) else continue
     if meaning is :name | :code and @role == :amount { continue }
@@ -146,6 +149,11 @@ pub fn Column.meaning(self) -> Meaning? {
   }
 
   none
+}
+
+// A 通貨 column is a 単位 column that's only for money.
+pub fn Column.holds_currencies(self) -> Bool {
+  @headings.last() is some(lowest) and names_currencies(lowest.key)
 }
 
 // Says what the column measures, however its unit is stated.

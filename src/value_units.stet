@@ -62,16 +62,18 @@ pub fn unit_key_in(line: Line, columns: [Column], index: Int) -> Text? {
 
 fn units_by_column(table: Table) -> List<ColumnUnits> {
   columns = table.columns
-  unit_columns = unit_columns_by_column(table)
+  currency_columns = currency_columns_by_column(columns)
+  unit_columns = unit_columns_by_column(table, currency_columns)
   for_table = units_in_notes(table.captions)
   for_sections =
     table.section_notes.map((section, its_notes) => (section, units_in_notes(its_notes)))
   List.filled_by(columns.size, index => {
     column = columns[index]
     var units = ColumnUnits {
-      is_unit_column: is_unit_column(columns, index),
+      is_unit_column: column.meaning() == :unit_name,
       is_money: column.meaning() == :money,
       per_line: unit_columns[index],
+      currency_column: currency_columns[index],
       in_heading: column.unit_in_headings(),
     }
 
@@ -95,8 +97,12 @@ pub fn unit_of(entry: Entry, line: Line, sources: ColumnUnits, noted: Unit?) -> 
 }
 
 fn unit_beside(line: Line, sources: ColumnUnits) -> Unit? {
-  unit = try unit_in_line(line, try sources.per_line)
-  if sources.is_money and not is_currency(unit) { none } else { unit }
+  for column in [sources.per_line, sources.currency_column] {
+    unit = unit_in_line(line, column else continue) else continue
+    if not sources.is_money or is_currency(unit) { return unit }
+  }
+
+  none
 }
 
 fn is_currency(unit: Unit) -> Bool { is_unit_of_money(unit.key) }
@@ -114,19 +120,37 @@ fn unit_in_line(line: Line, column: Int) -> Unit? {
   read_unit(cell.text, cell.at)
 }
 
+// A 通貨 column is for the nearest column of money that has none yet, or the left one on a tie.
+fn currency_columns_by_column(columns: [Column]) -> List<Int?> {
+  var found: List<Int?> = List.filled(columns.size, none)
+  headed = grid.headed_columns(columns)
+  for position, index in headed {
+    if not columns[index].holds_currencies() { continue }
+    nearest = List
+        .filled_by(headed.size, at => at)
+        .filter(at => is_money(columns[headed[at]]) and found[headed[at]] is none)
+        .min_by(at => ((at - position).abs(), at))
+      else continue
+    found[headed[nearest]] = index
+  }
+
+  found
+}
+
 // The currencies in a 単位 column that's next to no amounts are for the nearest column of money on
 // its left, or else its right, that has no 単位 column yet.
-fn unit_columns_by_column(table: Table) -> List<Int?> {
+fn unit_columns_by_column(table: Table, currency_columns: [Int?]) -> List<Int?> {
   columns = table.columns
   var found = List.filled_by(columns.size, index => unit_column_of(columns, index))
-  for far in table.unit_columns() {
+  for far in table.unit_columns().filter(index => is_unit_column(columns, index)) {
     if [far - 1, far + 1].any(next => columns.get(next)?.role == :amount) { continue }
     if not table.lines.any(line => unit_in_line(line, far) is some(unit) and is_currency(unit)) {
       continue
     }
 
-    free = grid.headed_columns(columns)
-      .filter(index => is_money(columns[index]) and found[index] is none)
+    free = grid.headed_columns(columns).filter(
+      index => is_money(columns[index]) and found[index] is none and currency_columns[index] is none
+    )
     nearest = free.last_where(index => index < far) else free.first() else continue
     found[nearest] = far
   }
@@ -156,8 +180,11 @@ fn unit_column_of_quantity(columns: [Column], index: Int) -> Int? {
   if is_unit_column(columns, index - 1) and not is_taken { index - 1 } else { none }
 }
 
+// A 通貨 column doesn't count here.
 fn is_unit_column(columns: [Column], index: Int) -> Bool {
-  columns.get(index)?.meaning() == :unit_name
+  columns.get(index) is some(column)
+    and column.meaning() == :unit_name
+    and not column.holds_currencies()
 }
 
 fn is_quantity(column: Column) -> Bool { column.role == :amount and column.meaning() != :money }

@@ -194,3 +194,17 @@ test "a 通貨 column is for just the nearest 金額, and no total adds its othe
   expect report.totals.filter(total => total.unit == "JPY").map(total => total.left_out)
     == expected.map(column => "{drawing.square(3, column)}")
 }
+
+test "a total may have a line for each currency of a 通貨 column" {
+  lines = "鋼材 | 10 | JPY | 800\n銅線 | 5 | USD | 7\n鉄板 | 2 | \" | 9"
+  report = report_of("品名 | 数量 | 通貨 | 金額\n{lines}\n合計 | 10 | JPY | 800\n | 7 | USD | 17")
+  expect report.totals.map(total => "{total.status} {total.added}")
+    == ["agrees B2", "agrees D2", "agrees B3:B4", "mismatch D3:D4"]
+}
+
+test "each 通貨 column has its own 金額, which first takes a currency from its 単位 column" {
+  expect units_in("品名 | 通貨 | 金額 | 通貨 | 運賃\n鋼材 | JPY | 8 | USD | 5")
+    == ["JPY@B2", "USD@D2"]
+  expect units_in("品名 | 通貨 | 金額 | 単位\n鋼材 | JPY | 8 | 千円\n銅線 | USD | 5 | kg")
+    == ["千円@D2", "USD@B3"]
+}

@@ -53,6 +53,11 @@ pub fn names_an_amount(key: Str) -> Bool {
   meaning_of(key) is some(:rate | :money | :weight | :count | :quantity)
 }
 
+pub fn names_currencies(key: Str) -> Bool {
+  (key.starts_with("通貨") or key.starts_with("currency"))
+    and split_brackets(key).0 is "通貨" | "currency"
+}
+
 pub fn names_period(key: Str) -> Bool {
   word = split_brackets(key).0
   word is "上旬" | "中旬" | "下旬" | "上期" | "下期"
