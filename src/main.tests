@@ -1672,3 +1672,23 @@ test "a 合計 that adds the currencies of a 通貨 column is reported" with sce
     )
   })
 }
+
+test "three more marks that look like a ditto mark are read as one" with scenarios {
+  with_tool(() => {
+    result = run_on("totals", [
+      (
+        "T",
+        """
+          品名 | 数量
+          鋼材 | 10
+          銅線 | \u{301e}
+          鉄板 | \u{309b}
+          綿布 | \u{201c}
+          合計 | 40
+          """,
+      ),
+    ])
+    expect result.exit_code == 0
+    expect result.stdout.lines()[1..] == ["T,A1:B6,合計,label,数量,B6,40,40,,agrees,40,0,B2:B5,"]
+  })
+}
