@@ -137,3 +137,20 @@ test "an empty inner section doesn't take in the next outer one" {
   expect row_headings("品名 | 数量\n【東】\n鋼材 | 7\n■横浜\n【西】\n■神戸\n銅線 | 5")
     == ["【東】 / 鋼材", "【西】 / ■神戸 / 銅線"]
 }
+
+// The double strokes that a clerk's keyboard offers.
+const ditto_marks: [Str] = ["\u{301e}", "\u{309b}", "\u{201c}", "\u{201d}", "\u{2033}", "\u{ff02}"]
+
+test "every ditto mark repeats the same cells, but only if it's alone" {
+  mark = each(ditto_marks)
+  picture = "品名 | 数量 | 単位\nX | 10 | kg\n鋼材 | X | X\nX | | X\n銅線 | X | t\n合計 | 20 | kg"
+  (own, usual) = (
+    report_of(picture.replace("X", each(mark, " {mark}\u{3000}", "({mark})"))),
+    report_of(picture.replace("X", "同上")),
+  )
+  expect own.rows == usual.rows and own.totals == usual.totals
+  expect own.unplaced.map(each => each.cell) == usual.unplaced.map(each => each.cell)
+
+  worded = report_of("品名 | 数量\n鋼材 | 10\n{each("{mark}B", "カ{mark}", "{mark}特{mark}")} | 5")
+  expect worded.rows.all(row => row.source == row.cell)
+}
