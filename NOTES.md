@@ -104,7 +104,8 @@ Values:
   first, so that it's counted once. A value that's merged across different headings, at any level,
   is unplaced.
 - A ditto mark repeats the shipment or adjustment above, looking past totals and notes. Under a
-  blank, it's unplaced. It may be spaced out or in brackets, as may 未定.
+  blank, it's unplaced. It may be spaced out or in brackets, as may 未定. 〞, ゛ and “ are ditto marks
+  too, when they're alone in a cell.
 - △ and ▲ are minus signs. These stay text, with no number: a dash, 未定, (100), 1万2千, 007, anything
   under a heading such as 伝票No, and a number with over 15 digits on either side of its point.
 - A currency before a number is printed as the sheet spells it, except that ¥ is printed as 円. A minus

@@ -23,7 +23,8 @@ pub fn read_content(text: Str) -> Content {
   // Clerks space words out to fill a cell, and put them in brackets.
   unspaced = text.replace(" ", "")
   word = unspaced.strip_prefix("(")?.strip_suffix(")") else unspaced[..]
-  if word is "\u{3003}" | "同上" | "同" | "仝" | "々" | "\u{2033}" | "”" | "\"" | "''" {
+  if word is "\u{3003}" | "同上" | "同" | "仝" | "々" | "\u{2033}" | "”" | "“" | "\u{301e}"
+      | "\u{309b}" | "\"" | "''" {
     return :ditto
   }
 
