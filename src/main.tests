@@ -1692,3 +1692,29 @@ test "three more marks that look like a ditto mark are read as one" with scenari
     expect result.stdout.lines()[1..] == ["T,A1:B6,合計,label,数量,B6,40,40,,agrees,40,0,B2:B5,"]
   })
 }
+
+test "the foot of a 合計 column has the allowance of the 千円 that its lines add" with scenarios {
+  with_tool(() => {
+    result = run_on("totals", [
+      (
+        "U",
+        """
+          品名 | 4月(千円) | 5月(千円) | 合計
+          鋼材 | 800       | 700       | 1,501
+          銅線 | 61        | 52        | 113
+          鉄板 | 33        | 41        | 75
+          合計 | 895       | 794       | 1,690
+          """,
+      ),
+    ])
+    expect result.exit_code == 0
+    expect result.stdout.lines()[1..] == [
+      `U,A1:D5,合計,label,合計,D2,"1,501",1501,,rounded,1500,1,B2:C2,`,
+      "U,A1:D5,合計,label,合計,D3,113,113,,agrees,113,0,B3:C3,",
+      "U,A1:D5,合計,label,合計,D4,75,75,,rounded,74,1,B4:C4,",
+      "U,A1:D5,合計,label,4月(千円),B5,895,895,千円,rounded,894,1,B2:B4,",
+      "U,A1:D5,合計,label,5月(千円),C5,794,794,千円,rounded,793,1,C2:C4,",
+      `U,A1:D5,合計,label,合計,D5,"1,690",1690,,rounded,1689,1,D2:D4,`,
+    ]
+  })
+}
