@@ -118,8 +118,9 @@ test "a summary that's right in yen has no mismatch in 千円, down or across" (
 ) {
   var rng = random.new(seed)
   months = 2 + rng.below(3)
-  headings = List.filled_by(months, month => "{month + 4}月").join(" | ")
-  var lines: List<Text> = ["単位：千円", "品名 | {headings} | 合計"], all = List<List<Int>>()
+  (note, unit) = each(("単位：千円", ""), ("", "（千円）"))
+  headings = List.filled_by(months, month => "{month + 4}月{unit}").join(" | ")
+  var lines: List<Text> = [note, "品名 | {headings} | 合計"], all = List<List<Int>>()
   for _ in 0..1 + rng.below(3) {
     // Most of these are as far as they can be from what's printed.
     group = List.filled_by(1 + rng.below(4), _ => List.filled_by(months, _ => {
@@ -176,4 +177,36 @@ test "a tax has no allowance, but a total of taxes does" {
     """)
   expect report.adjustments.map(tax => tax.status) == [:mismatch, :agrees]
   expect totals(report) == ["B8 rounded B5 B7"] and not report.is_in_order()
+}
+
+// What a line has under 千円, 万円 and 円, and in its 合計.
+table Across | cells: Str | total: Int | unit: Str? {
+  thousands  | "800 | |"  | 800        | "千円"
+  myriads    | "| 61 |"   | 61         | "万円"
+  yen        | "| | 33"   | 33         | none
+  with_yen   | "7 | | 5"  | 12         | none
+  own_yen    | "9円 | |"  | 9          | none
+}
+
+test "the foot of a 合計 column is rounded just when each line adds only 千円 or the like" (
+  lines: [Across; 3],
+) {
+  error = each(-3, -2, 1, 2, 3)
+  body = lines.map(line => "鋼材 | {line.cells} | {line.total}").join("\n")
+  foot = "合計 | | | | {lines.sum(line => line.total) + error}"
+  report = report_of("品名 | 4月(千円) | 5月(万円) | 6月(円) | 合計\n{body}\n{foot}")
+
+  is_rounded = error.abs() < 3 and lines.all(line => line.unit is not none)
+  last = report.totals[report.totals.size - 1]
+  expect last.status == (if is_rounded { Status.rounded } else { Status.mismatch })
+  expect report.totals.all(total => total.unit is none)
+
+  // It doesn't pass by adding 千円 to 万円.
+  expect report.is_in_order() == (is_rounded and lines.all(line => line == lines[0]))
+}
+
+test "a 合計 of 0 with nothing to add counts as 千円 if its months are headed so" {
+  (unit, status) = each(("(千円)", Status.rounded), ("", Status.mismatch))
+  lines = "鋼材 | 8千円 | 7千円 | 15\n銅線 | | - | 0\n合計 | | | 16"
+  expect statuses("品名 | 4月{unit} | 5月{unit} | 合計\n{lines}").last() == status
 }
