@@ -2,13 +2,8 @@
 
 ## Open questions
 
-These give exit code 1, though the sheet may be right:
-
-- Should a total that's within rounding pass even if it leaves out text such as 20※, or adds 千円 to
-  万円? It's `rounded`, but rules 12 and 14 outrank that, so it's still reported as one that agrees is.
-- Should a figure with no unit count as 千円 if its total is in 千円, or if all that it adds is? It
-  doesn't. So under 4月(千円) | 5月(千円) | 合計, each line's 合計 has the allowance, but the one at their
-  foot has none.
+- Should a 通貨 column outrank 千円 in a heading or a note? It does, as a 単位 column would. So under
+  単位:千円, a 金額 beside JPY comes out in JPY, with exit code 0.
 
 ## Rules that always hold
 
@@ -207,6 +202,9 @@ Totals:
 - A total that isn't its sum is `rounded` if every figure that it adds is in 千円, 万円, 百万円 or 億円,
   and it's off by less than the number of those figures, counted in its own last printed place. A 0
   is a figure, and so is a ditto mark for one. The total needn't have a unit itself.
+- Down a column of totals, a figure with no unit counts as 千円 or the like if that's all that it adds on
+  its line, or with nothing to add, all that its columns' headings state. It gains no `unit`. A `rounded`
+  total is reported for mixing money if those units differ.
 - A `rounded` total keeps a mismatch's line on standard error, with `, within rounding` after the
   difference and before any cells left out. That line doesn't make the exit code 1.
 - Only exact sums decide which lines and columns are totals, and what each covers. A tax has no such

@@ -2,12 +2,24 @@
 import ./amount { Amount }
 import ./area { Area }
 import ./content { Content }
-import ./units { is_unit_of_money }
+import ./units { Unit, is_unit_of_money }
 
 // A total, or a nonempty cell that it covers. For a ditto mark, `content` is what it stands for.
 // `unit` is the key of its unit, wherever the sheet states that, and `spelling` is only for
-// messages.
-pub data Term { at: Area, content: Content, unit: Text?, has_digit: Bool, spelling: Text? = none }
+// messages. A total across a line may have an `added_unit` in place of one.
+pub data Term {
+  at: Area,
+  content: Content,
+  unit: Text?,
+  has_digit: Bool,
+  spelling: Text? = none,
+  added_unit: Unit? = none,
+}
+
+pub fn Term.in_added_unit(self) -> Term {
+  (none, some(added)) = (@unit, @added_unit) else return self
+  Term { ..self, unit: added.key, spelling: added.text }
+}
 
 // Whether it's text that a person might have added, such as 20※ or 1万2千.
 pub fn Term.may_hide_figure(self) -> Bool { @has_digit and @content is not :figure(_) }

@@ -2,6 +2,7 @@
 // since it needs the units, and a note beside the table may state those.
 import ./checks
 import ./grid { Column, ColumnSet, Line, Run }
+import ./rounding { is_rounded_unit }
 import ./scopes { History }
 import ./shares
 import ./tables { Table }
@@ -10,6 +11,7 @@ import ./total_columns { best_fit }
 import ./total_labels { Level }
 import ./total_lines { TotalLines }
 import ./totals
+import ./units { Unit }
 import ./value_units { assign_total_units, units_on }
 
 // `earlier` has the sheet's tables before this one.
@@ -45,6 +47,7 @@ pub fn find_covers(edit table: Table, earlier: [Table]) {
   point_leading_totals_down(edit table.lines, sets)
   for set in sets { continue_into_earlier_parts(edit table, earlier, set) }
   if has_section_units { settle_total_units(edit table, earlier) }
+  find_added_units(edit table.lines, table.columns)
   table.levies = taxes.find_levies(table, sets)
 }
 
@@ -60,6 +63,43 @@ fn settle_total_units(edit table: Table, earlier: [Table]) {
 
     assign_total_units(edit table.lines[index], table.columns, noted)
   }
+}
+
+// The foot of a column of totals has an allowance for rounding if those add only 千円 or the like.
+fn find_added_units(edit lines: List<Line>, columns: [Column]) {
+  claim grid.all_same_places(lines, old lines)
+
+  if columns.all(column => column.total is none) { return }
+  for edit line in lines {
+    if not line.has_values() { continue }
+    for index in 0..line.entries.size {
+      entry = line.entries[index]
+      total = columns[entry.column].total else continue
+      if entry.unit is not none { continue }
+      unit = rounded_unit_in(line, total.covers, columns)
+      line.entries[index].added_unit = unit
+    }
+  }
+}
+
+// With no figures to add, it goes by the columns' headings.
+fn rounded_unit_in(line: Line, covers: ColumnSet, columns: [Column]) -> Unit? {
+  var units = List<Unit?>()
+  for column in covers {
+    entry = line.entry_in(column) else continue
+    if not entry.source.is_figure() or entry.straddles() or line.is_label_or_rate(entry) {
+      continue
+    }
+
+    if not is_rounded_unit(entry.unit?.key) { return none }
+    units.push(entry.unit)
+  }
+
+  if units.is_empty() {
+    units = covers.map(column => columns[column].units.in_heading)
+  }
+
+  if units.all(unit => is_rounded_unit(unit?.key)) { try units.first() } else { none }
 }
 
 fn without_totals(columns: ColumnSet, is_total: [Bool]) -> ColumnSet {

@@ -52,9 +52,16 @@ pub data ColumnTotal {
 // A cell's place in a line. It's in just one column unless it straddles different headings, and
 // then `column` is the first. `source` holds the value, and is the cell itself unless that's a
 // ditto mark. A figure's `unit` may come from a note, so it's only filled in once the whole sheet
-// has been read.
-pub data Entry { cell: Cell, source: Cell, column: Size, last_column: Size, unit: Unit? = none }
-  where column <= last_column and (cell.content is :ditto or source.at == cell.at)
+// has been read. A total across a line that has none, and adds only 千円 or the like, has that as
+// its `added_unit`.
+pub data Entry {
+  cell: Cell,
+  source: Cell,
+  column: Size,
+  last_column: Size,
+  unit: Unit? = none,
+  added_unit: Unit? = none,
+} where column <= last_column and (cell.content is :ditto or source.at == cell.at)
 
 // A line's entries are looked up by a binary search, which would miss one that was out of order.
 pub type Entries = List<Entry>
@@ -292,6 +299,7 @@ pub fn Entry.term(self) -> Term {
     content: if @straddles() { :words } else { @source.content },
     unit: @unit?.key,
     spelling: @unit?.text,
+    added_unit: @added_unit,
     has_digit: @source.text.bytes.any(byte => byte.is_digit()),
   }
 }

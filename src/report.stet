@@ -570,8 +570,16 @@ fn Source.total_row(self, entry: Entry, total: CheckedTotal) -> TotalRow {
     added: addresses_of(added),
     left_out: addresses_of(total.check?.left_out else []),
     hidden_figures: hidden_figures_in(total.check?.left_out else []),
-    different_money: checks.different_money(added),
+    different_money: different_money_in(added, status),
   }
+}
+
+fn different_money_in(added: [Term], status: Status) -> Text? {
+  claim (result is not none) == mixes_money(added, status)
+
+  if checks.different_money(added) is some(units) { return units }
+  if status != :rounded { return none }
+  checks.different_money(added.map(term => term.in_added_unit()))
 }
 
 fn hidden_figures_in(left_out: [Term]) -> List<Area> {

@@ -139,7 +139,8 @@ spec fn is_total_for(row: TotalRow, place: Place) -> Bool {
         and tells_of(row, check)
         and if row.status is :agrees | :rounded {
           row.needs_a_look()
-            == (covered.any(cell => is_text_with_digit(cell)) or has_different_money(check.added))
+            == (covered.any(cell => is_text_with_digit(cell))
+              or mixes_money(check.added, row.status))
         } else if row.number is not none {
           row.needs_a_look()
             == (row.sum is not none
@@ -170,7 +171,7 @@ spec fn tells_of(row: TotalRow, check: Check) -> Bool {
   row.added == addresses_of(check.added)
     and row.left_out == addresses_of(check.left_out)
     and row.hidden_figures == hidden_figures_in(check.left_out)
-    and (row.different_money is not none) == has_different_money(check.added)
+    and (row.different_money is not none) == mixes_money(check.added, row.status)
     and match check.outcome {
       :agrees(sum) => row.status == :agrees and is_printed(row.sum, sum) and row.difference == "0"
       :mismatch(sum, difference) => row.status == status_for(difference, row.text, check.added)
@@ -181,6 +182,13 @@ spec fn tells_of(row: TotalRow, check: Check) -> Bool {
       :nothing_to_add =>
         row.status == :nothing_to_add and row.sum is none and row.difference is none
     }
+}
+
+// A total that's rounded also mixes money if the totals that it adds are of different units.
+spec fn mixes_money(added: [Term], status: Status) -> Bool {
+  opaque
+  has_different_money(added)
+    or (status == :rounded and has_different_money(added.map(term => term.in_added_unit())))
 }
 
 // Takes the text of a total that isn't its sum.

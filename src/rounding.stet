@@ -11,17 +11,20 @@ pub fn explains(difference: Amount, places: Int, added: [Term]) -> Bool {
   claim result == is_within_allowance(difference, places, added)
 
   last_place = i128(Int(10).pow(15 - places))
-  difference.units.abs() < last_place * added.size and added.all(term => is_rounded_unit(term.unit))
+  difference.units.abs() < last_place * added.size
+    and added.all(term => is_rounded_unit(term.unit else term.added_unit?.key))
 }
 
-fn is_rounded_unit(key: Text?) -> Bool { key is some("千円" | "万円" | "百万円" | "億円") }
+pub fn is_rounded_unit(key: Text?) -> Bool { key is some("千円" | "万円" | "百万円" | "億円") }
 
-// Every figure is in one of four units, and the difference either way is less than the number of
-// figures, counted in the total's last printed place.
+// Every figure is in one of four units, or has none and adds such figures across its line. The
+// difference either way is less than the number of figures, counted in the total's last printed
+// place.
 pub spec fn is_within_allowance(difference: Amount, places: Int, added: [Term]) -> Bool {
   allowance = added.size * Int(10).power(max(15 - places, 0))
   -allowance < difference.units < allowance and every term in added {
-    term.unit == "千円" or term.unit == "万円" or term.unit == "百万円" or term.unit == "億円"
+    unit = term.in_added_unit().unit
+    unit == "千円" or unit == "万円" or unit == "百万円" or unit == "億円"
   }
 }
 
