@@ -173,12 +173,15 @@ fn Search.wider_candidates(self) -> List<ColumnSet> {
       @candidates_among(others, _ => true)
     }
 
-    found = (alike + unlike).filter(covers => {
+    plain = (alike + unlike).filter(covers => {
       is_named = is_whole or (not words.is_empty() and alike.has(covers))
-      is_plain = at == 0 and (sums_totals or (is_named and not @may_be_product(covers)))
-      (is_plain and covers.size >= 2) or @is_borne_out(covers, others)
+      at == 0 and covers.size >= 2 and (sums_totals or (is_named and not @may_be_product(covers)))
     })
 
+    // A wide table has many choices, so only the best of those in doubt is tried in full.
+    best = best_fit(alike + unlike, @index, @shipments, check_as_written)
+    is_kept = not best.is_empty() and not plain.has(best) and @is_borne_out(best, others)
+    found = (alike + unlike).filter(covers => plain.has(covers) or (is_kept and covers == best))
     if not found.is_empty() { return found }
   }
 

@@ -194,6 +194,29 @@ def weekly_totals():
         assert plain < 4 * subtotal + 1, f"{shape}: {plain:.1f} s, against {subtotal:.1f} s"
 
 
+def weeks_beside_a_price():
+    """A price puts each 週計 that goes past a percentage in doubt, and each day is like a code."""
+    lines = GROUPS // 20
+    rows = [["品名", "単価"] + [*"日月火水木金土", "達成率", "週計"] * 53]
+    rows += [["鋼材", 9] + ([3] * 7 + ["5%", 21]) * 53] * lines
+    start = time.monotonic()
+    code, totals, _ = convert(cells_of(rows), "totals")
+    seconds = time.monotonic() - start
+    assert code == 0 and [total["sum"] for total in totals] == ["21"] * (53 * lines)
+    assert seconds < 6 * seconds_for_weeks("小計", 0, 0) + 1, f"{seconds:.1f} s"
+
+
+def lines_like_headings():
+    """Two lines in three look like headings, and the sections have inner ones by turns."""
+    rows = [["品名", 1, 2, 3, "備考"]]
+    for group in range(2 * GROUPS):
+        rows += [["【国内】(単位:1,000 kg)"], ["■東京"]] if group % 2 else [["【輸出】"]]
+        rows += [["鋼材", 5, 7, 40], ["銅線", 1, 2, 3], ["運賃", "一式", "実費", "", "着払運賃"]]
+    code, shipments, _ = convert(cells_of(rows), "shipments")
+    assert code == 0 and [line["1"] for line in shipments] == ["5", "1"] * (2 * GROUPS)
+    assert [line["1 unit"] for line in shipments] == ["", "", "1,000 kg", "1,000 kg"] * GROUPS
+
+
 def many_tables():
     table = [["横浜", "単位:kg"], ["品名", "数量"], ["鋼材", 5], ["合計", 5], []]
     code, totals, _ = convert(cells_of(table * (GROUPS // 5)), "totals")
@@ -219,5 +242,7 @@ rounded_summary()
 charges_after_taxes()
 late_shipments()
 weekly_totals()
+weeks_beside_a_price()
+lines_like_headings()
 many_tables()
 far_corner()
