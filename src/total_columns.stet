@@ -152,8 +152,10 @@ fn Search.wider_candidates(self) -> List<ColumnSet> {
   sides = [@leftward(), @rightward()].map(
     side => side.filter(other => not @percentages.has(other) and not siblings.has(other))
   )
-  words = @columns[@index].headings[@mark.depth + 1..]
-    .filter(cell => not is_only_a_unit(cell.text) and total_heading(cell) is none)
+  own = @columns[@index].headings
+  labels = @marks[@index].filter(mark => mark.is_certain).map(mark => own[mark.depth])
+  words = own[@mark.depth + 1..]
+    .filter(cell => not is_only_a_unit(cell.text) and not labels.has(cell))
     .map(cell => cell.key)
 
   // As 計 does under a 合計 whose 国内 and 輸出 are totals.

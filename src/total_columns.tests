@@ -213,6 +213,7 @@ test "where the headings leave it open, a 合計 is a total if half of its figur
     ("単価 | 4月 | 5月 | 合計", "^ | ^ | ^ | 金額", "100 | 1 | 5 | T"),
     ("4月(t) | 5月(t) | 合計", "^ | ^ | 金額", "1 | 5 | T"),
     ("4月 | 5月 | 合計", "^ | ^ | 予算", "1 | 5 | T"),
+    ("4月 | 5月 | 合計", "^ | ^ | 繰越", "1 | 5 | T"),
     ("合計 | 4月 | 5月", "金額 | ^ | ^", "T | 1 | 5"),
   )
   top = "品名 | {upper}\n^ | {lower}\n鋼材 | {cells.replace("T", "600")}\n銅線 | "
