@@ -67,6 +67,7 @@ fn noted_units(note: Cell) -> List<NotedUnit> {
 
     is_apart = not is_unit or (is_multiplier(key) and not is_named)
     if is_apart and hints_at_multiplier(key.trim_suffix("単位")) { has_stray = true }
+    if words.may_abbreviate_multiplier(start) { has_stray = true }
   }
 
   if has_stray { only_multiplied(found) } else { found }
@@ -137,6 +138,13 @@ fn Words.is_spaced(self, at: Int) -> Bool { @all.get(at)?.gap == " " }
 
 fn Words.is_subject(self, at: Int) -> Bool {
   dimension_of(@all[at].text) is none and meaning_of(@key(at, at + 1)) is not none
+}
+
+// The M in USD M may be a million, or meters.
+fn Words.may_abbreviate_multiplier(self, at: Int) -> Bool {
+  @all[at].text is "K" | "k" | "M" | "MM"
+    and ((at > 0 and @is_spaced(at) and is_unit_of_money(@key(at - 1, at)))
+      or (@is_spaced(at + 1) and is_unit_of_money(@key(at + 1, at + 2))))
 }
 
 // Enough for 百 万 人 民 元, or JPY in 100 millions.

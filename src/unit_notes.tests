@@ -103,6 +103,9 @@ test "a unit that isn't known keeps its multiplier too, and a list may part unit
     ("Unit: kg thousand USD", "kg | thousand USD"),
     ("Unit: JPY million kg", "kg | JPY million"),
     ("Unit: USD (figures in thousands)", "- | -"),
+    ("Unit: USD M", "- | -"),
+    ("Unit: K JPY", "- | -"),
+    ("Unit: USD, M", "M | USD"),
     ("単位 | 千 | 円", "- | -"),
   )
   report = report_of("{note}\n品名 | 数量 | 金額\n鋼材 | 3 | 7")
