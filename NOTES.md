@@ -102,7 +102,7 @@ Values:
   blank, it's unplaced. It may be spaced out or in brackets, as may 未定. 〞, ゛ and “ are ditto marks
   too, when they're alone in a cell.
 - △ and ▲ are minus signs. These stay text, with no number: a dash, 未定, (100), 1万2千, 007, anything
-  under a heading such as 伝票No, and a number with over 15 digits on either side of its point.
+  in a column of codes such as 伝票No, and a number with over 15 digits on either side of its point.
 - A currency before a number is printed as the sheet spells it, except that ¥ is printed as 円. A minus
   sign may come before or after it. After a number, or in a heading, ¥ and € aren't known.
 - Dates stay as they're written.
@@ -120,8 +120,9 @@ Values:
   It's another unit of the same kind, so JPY million is money, but isn't JPY or 百万円.
 - A number after a unit is only a multiplier if it's 100, 1,000 and so on. In ドル(1ドル=150円) and
   箱(20kg), what's in brackets is no unit. With no 単位, (1,000円) is a note of units, but (300円) isn't.
-- If a multiplier in a note is part of no unit, as in `Unit: USD (figures in thousands)`, the note only
-  gives the units that have their own. `Unit price in USD per kg` gives none, but `Unit price: USD` does.
+- If a multiplier in a note is part of no unit, as in `Unit: USD (figures in thousands)`, or may be
+  one, as in `USD M`, the note only gives the units that have their own. `Unit price in USD per kg`
+  gives none, but `Unit price: USD` does. 単 位 may be spaced out.
 - A 単位 column is for the quantity next to it, on its left or else its right. If it's for none, as
   the first isn't in 金額 | 単位 | 数量 | 単位, a currency in it goes to the 金額 next to it, in the same
   order. No other unit goes to a 金額, which on such a line has the unit of its heading or a note.

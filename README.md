@@ -72,6 +72,14 @@ place. So 895 over three figures may be 2 off, and 17.7 may be 0.2 off. Its `sta
 
     plainrows: S!C6: the total is 895, but the sum of C3:C5 is 894, a difference of 1, within rounding
 
+Under `4月(千円) | 5月(千円) | 合計`, the foot of 合計 has the allowance too, though it has no `unit`.
+
+A note's unit keeps its multiplier, as in `JPY million` or `1,000トン`. That's another unit than JPY or
+トン, and numbers aren't scaled by it.
+
+Sections nest by their marks. If `【国内】` stands straight above `■東京`, then throughout that table
+each 【 starts an outer section and each ■ an inner one.
+
 A section may have its own note of units: after its name in the same cell, as in `【神戸】（単位：kg）`,
 beside it, or alone on the next line. It governs just that section's lines, in every table that the
 name is merged across.
@@ -112,7 +120,12 @@ total, and is compared with whichever is closer. In the same way, a wrong 税込
 adjustment is compared with the closest level. Labels such as `Total before tax` and `Total incl. VAT`
 are read as 税抜合計 and 税込合計, as they are with `Grand Total` or `Net amount` in place of Total.
 
-A currency such as 元 or GBP, in a note of units or a 単位 column, goes to the money, as 円 does.
+A currency such as 元 or GBP, in a note of units or a 単位 column, goes to the money, as 円 does. A 通貨
+column is for the nearest 金額.
+
+A 合計 column adds the amounts on its left, apart from percentages and other totals, even if it's over
+計, 金額 or (A+B). One that's a quantity times a price is data. Figures under a heading such as Mサイズ,
+商品 or the weekday 月 are amounts if the table's totals show that.
 
 ¥, $, US$, USD, JPY, EUR and € may stand before a number, in any case or width, with or without a
 space. An amount with any other currency before it, such as `GBP 70`, stays text and has no number.
@@ -123,7 +136,15 @@ Exit code 0 doesn't show that a sheet was understood. NOTES.md has some open que
 are settled:
 
 - After an unruled empty row, years or unknown words are headings, as in `銅線 | 2000 | 2001` or
-  `銅線 | 応相談 | 応相談`.
+  `銅線 | 応相談 | 応相談`. With no empty row, they are if two words are like headings, as in
+  `電源コード | 応相談 | 次回ロット`, or a year is one of the headings above.
+- Above the final total, a table that's headed `船名 | 1 | 2 | 3` is more lines of the one that it
+  touches, since 船名 isn't a known heading. Below that total, `銅線 | 1 | 2 | 3` is new headings.
+- After two empty rows, or one below the final total, a line whose only amounts are like 欠品 or 無償 is
+  new headings.
+- A row of headings can't have 未着 in it, as it can't have 未定. Its table is unplaced.
+- Sections nest by their marks only if an outer name is straight above an inner one somewhere in the
+  table. If an empty ■ section above a 【 is the only such pair, ■ is taken for the outer mark.
 - With no rules, two plain words over the headings are upper headings, even `出荷表 | | 山田商事`.
 - Columns of only figures, one empty column away, belong to the table on their left.
 - Touching tables with different headings are one. They're only cut apart where the first heading
@@ -140,6 +161,25 @@ are settled:
 - A section's name with an empty row on both sides ends its table, and the lines below are unplaced.
 - Under a heading such as 東京, which doesn't say what it holds, a column of nothing but 20※ and 35※
   is taken for labels. Its 合計 has no record and isn't checked.
+- A 合計 column that could be a product, as under 単価 | 4月 | 5月 | 合計 over 金額, is data unless at least
+  half of its figures add up. So is one beside other amounts under the same label, or over a word such
+  as 予算. One that only leaves out the columns before a percentage may agree.
+- Under Mサイズ, 商品 or 月, figures aren't checked, and may have no `number`, if their table has no total,
+  or each total only repeats one of them. That holds for an earlier part of a table whose total is in a
+  later one. A 合計 column that adds up on most lines without them leaves them out.
+- A count of lines under 品番 or ID, as a bare 2 on a total's line, makes that a column of amounts, and
+  is a mismatch.
+- Under a heading that ends as a price or a balance does, such as Concentrate or 受注残, a total is
+  `not_a_sum`.
+- A heading's unit with a multiplier, as in 数量(1,000トン), isn't known, so a note's unit takes its place.
+  A 単位 with 1,000トン in the next cell is unplaced. `Unit: USD M` gives no unit.
+- A unit that isn't known is of no kind, even with a multiplier. So `million yen` goes to a 数量, as
+  `yen` does, and not to a 金額. Only 千円, 万円, 百万円 and 億円 have an allowance, and not JPY million.
+- A 通貨 column gives nothing to a 単価 or to months, and only gives the currencies that a 単位 column
+  would. So a 合計 that adds CHF to JPY passes.
+- A total's label in a 備考 left of the figures, such as 4月分合計, makes its line a total.
+- A ditto mark with other text, as in `〃 B`, is only text.
+- A date such as 4.10 under an unknown heading has the number 4.1.
 - Under 国内(円) | 輸出(ドル) | 合計, if no line has both, each line's 合計 has no unit, and the figure at
   their foot adds them and agrees.
 - 山田商事計 isn't a total if it stands above its group, or two empty rows below it. It's a shipment in
@@ -157,7 +197,8 @@ are settled:
 - A charge that comes after a group's tax goes with the next group. In 小計, 消費税, 運賃, 銅線, 小計,
   the second 小計 covers the 運賃, so it's a mismatch if it leaves that out.
 - An adjustment's label that's alone and merged across columns heads a section, if lines follow it.
-- Thousands of 累計 lines, or of tables with wrong totals, are slow.
+- Thousands of 累計 lines, or of tables with wrong totals, are slow. So are dozens of 週計 columns that
+  are wrong on every line.
 
 Each line is one shipment. A form that gives each shipment two lines, under two lines of headings, is
 read as two shipments, each under both headings.
@@ -172,6 +213,7 @@ The proofs start from how a sheet was read, and that reading is only tested. It 
 - which cells are tables, and which are their headings;
 - which texts are figures, and which columns hold amounts, prices, codes or labels;
 - each figure's unit, which spellings are one unit, and which units are money;
+- which totals across a line add only 千円 or the like;
 - which lines and columns are totals, and what each covers, even in earlier parts of its table;
 - which lines are adjustments and of what kind, and which of their cells are labels and rates;
 - which taxes are checked, at what rate and over which lines.
@@ -211,15 +253,16 @@ the program finishes:
   that's printed is exact. With no numbers there's no sum, not even zero. Joining the cells into
   ranges neither adds one nor drops one.
 - A total that differs from its sum is `rounded` just when every figure that it adds was read as 千円,
-  万円, 百万円 or 億円, and it's off by less than the allowance. Otherwise it's a mismatch, and the exit
-  code isn't 0.
+  万円, 百万円 or 億円, or as a total of those with no unit, and it's off by less than the allowance.
+  Otherwise it's a mismatch, and the exit code isn't 0.
 - A total that's the right sum in yen of the figures that it adds is never a mismatch once they're
   all rounded, or all cut off, to whole 千円 and read as that. This is for halves rounded away from
   zero, and cutting toward zero. Rounding to even and cutting downward are only tested. Rounding may
   still keep a total from being found, or change what it's taken to cover.
 - A total or a tax that agrees, or a total that's `rounded`, is something to look at just when it
-  covers text that has a digit, or adds money that was read in different units. For a checked total
-  of 0 with nothing to add, only such text counts.
+  covers text that has a digit, or adds money that was read in different units. If it's `rounded`,
+  that includes the units that gave it the allowance. For a checked total of 0 with nothing to add,
+  only such text counts.
 - A total never adds a figure that was read in another unit or currency than its own, and a figure
   is left out for no other reason. One that's merged across different headings counts as text.
 - When a total's money is divided among its lines by the units in one column, a line only covers
@@ -241,13 +284,16 @@ Checked on every run, where the program would stop rather than print a result th
 - A value's source is its own cell, unless that's a ditto mark.
 
 Also only tested: finding notes and titles; the lists `notes` and `cells`; putting a shipment in
-doubt; that a total is checked the same way wherever the sheet states the units; and writing
-addresses, the JSON and the CSV.
+doubt; that a total is checked the same way wherever the sheet states the units; that a line such as
+運賃 | 一式 never changes the headings, a note's unit keeps its multiplier, and sections nest by their
+marks; and writing addresses, the JSON and the CSV.
 
 The tests include generated ledgers whose meaning is known, with empty rows, columns of totals,
 mixed units, and sections that have their own units or are shared by tables side by side. They check
 that a table reads the same with rules or without, whether or not it touches the one above, and
-however a customer's name ends. On arbitrary sheets, they check each row's headings, work each total
+however a customer's name ends, a 合計 is headed, or its amounts' headings end.
+
+On arbitrary sheets, they check each row's headings, work each total
 out again from the printed numbers, and read the JSON and the CSV of rows, totals and shipments
 back. On generated slips, they find each tax's base again and work the tax out. They check that
 right subtotals and taxes agree however the groups are taxed, that a wrong 税込合計 is said to be just
