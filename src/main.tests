@@ -1718,3 +1718,69 @@ test "the foot of a 合計 column has the allowance of the 千円 that its lines
     ]
   })
 }
+
+test "a 金額 that's headed 円 stays in yen beside a 通貨 column" with scenarios {
+  with_tool(() => {
+    result = run_on("shipments", [
+      (
+        "S",
+        """
+          品名 | 通貨 | 単価 | 数量 | レート | 金額(円)
+          鋼材 | USD  | 8    | 100  | 150    | 120000
+          銅線 | EUR  | 6    | 10   | 160    | 9600
+          合計 |      |      | 110  |        | 129600
+          """,
+      ),
+    ])
+    expect result.exit_code == 0
+    expect result.stdout.lines() == [
+      "sheet,table,title,shipment,row_headings,doubt,品名,通貨,単価,数量,レート,金額(円),金額(円) unit",
+      "S,A1:F4,,A2:F2,,,鋼材,USD,8,100,150,120000,円",
+      "S,A1:F4,,A3:F3,,,銅線,EUR,6,10,160,9600,円",
+    ]
+  })
+}
+
+test "a 通貨 column passes over 円貨額, 邦貨 and 円換算額" with scenarios {
+  with_tool(() => {
+    result = run_on("shipments", [
+      (
+        "S",
+        """
+          品名 | 円貨額 | 通貨 | 外貨額
+          鋼材 | 120000 | USD  | 800
+          銅線 | 9600   | EUR  | 60
+          合計 | 129600
+          """,
+      ),
+      (
+        "T",
+        """
+          品名 | 通貨 | 金額   | <
+          ^    | ^    | 邦貨   | 外貨
+          鋼材 | USD  | 120000 | 800
+          銅線 | EUR  | 9600   | 60
+          """,
+      ),
+      (
+        "U",
+        """
+          単位:円
+          品名 | 通貨 | レート | 円換算額
+          鋼材 | USD  | 150    | 120000
+          銅線 | EUR  | 160    | 9600
+          """,
+      ),
+    ])
+    expect result.exit_code == 0
+    expect result.stdout.lines() == [
+      "sheet,table,title,shipment,row_headings,doubt,品名,円貨額,通貨,外貨額,外貨額 unit,金額 / 邦貨,金額 / 外貨,金額 / 外貨 unit,レート,円換算額,円換算額 unit",
+      "S,A1:D4,,A2:D2,,,鋼材,120000,USD,800,USD,,,,,,",
+      "S,A1:D4,,A3:D3,,,銅線,9600,EUR,60,EUR,,,,,,",
+      "T,A1:D4,,A3:D3,,,鋼材,,USD,,,120000,800,USD,,,",
+      "T,A1:D4,,A4:D4,,,銅線,,EUR,,,9600,60,EUR,,,",
+      "U,A2:D4,,A3:D3,,,鋼材,,USD,,,,,,150,120000,円",
+      "U,A2:D4,,A4:D4,,,銅線,,EUR,,,,,,160,9600,円",
+    ]
+  })
+}
