@@ -208,3 +208,66 @@ test "each 通貨 column has its own 金額, which first takes a currency from i
   expect units_in("品名 | 通貨 | 金額 | 単位\n鋼材 | JPY | 8 | 千円\n銅線 | USD | 5 | kg")
     == ["千円@D2", "USD@B3"]
 }
+
+// An upper and a lower heading that say what currency a column of money is in.
+const own_currencies: [(Str, Str)] = [
+  ("金額(円)", "^"),
+  ("金額(千円)", "^"),
+  ("金額(EUR)", "^"),
+  ("円貨額", "^"),
+  ("邦貨金額", "^"),
+  ("円換算額", "^"),
+  ("金額", "邦貨"),
+  ("金額", "(円)"),
+  ("円換算", "金額"),
+  ("4月(万円)", "金額"),
+  ("金額(¥)", "^"),
+  ("金額(円、税抜)", "^"),
+  ("金額(円)(税込)", "^"),
+  ("円建金額", "^"),
+  ("円金額", "^"),
+  ("金額(1,000円)", "^"),
+  ("Amount (JPY million)", "^"),
+  ("Yen amount", "^"),
+]
+
+// A column that has no kind is one of money, under the headings that are being tried.
+test "a 通貨 column gives nothing to a 金額 that states its currency, and takes nothing from it" (
+  left: List<Kind?>,
+  right: List<Kind?>,
+) {
+  (before, after) = (left.first_items(3), right.first_items(3) + [none])
+  (upper, lower) = each(own_currencies)
+  (note, unit) = each(("", "箱"), ("単位:千円", "箱"), ("", "千ドル"))
+  kinds = before + [some(Kind.remark)] + after
+  var cells = kinds.map(kind => if kind == :units { unit } else { kind?.text else "9" })
+  cells[before.size] = "USD"
+  below = kinds.map(kind => if kind is none { lower } else { "^" })
+  units = ["備考", "通貨"].map(heading => {
+    var top = kinds.map(kind => Text(kind?.heading else upper))
+    top[before.size] = heading
+    rows = ["品名 | {top.join(" | ")}", "^ | {below.join(" | ")}", "鋼材 | {cells.join(" | ")}"]
+    report_of("{note}\n{rows.join("\n")}").rows[1..].map(row => row.unit)
+  })
+
+  for at, kind in kinds {
+    if kind is none { expect units[1][at] == units[0][at] }
+  }
+
+  var nearest = List<Int>()
+  for distance in reverse 1..=3 {
+    for at in [before.size + distance, before.size - distance] {
+      if kinds.get(at) is some(some(:money)) { nearest = [at] }
+    }
+  }
+
+  if unit == "箱" {
+    expect List.filled_by(kinds.size, at => at).filter(at => units[1][at] == "USD") == nearest
+  }
+}
+
+test "a heading that only mentions yen, or names two currencies, leaves it to the 通貨 column" {
+  heading =
+    each("円盤売上", "金額(円/ドル)", "金額(円以外)", "外貨額(1ドル=150円)", "外貨額(@150円)")
+  expect units_in("品名 | 通貨 | {heading}\n鋼材 | USD | 8") == ["USD@B2"]
+}
