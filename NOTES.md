@@ -41,6 +41,7 @@
 23. A figure never takes a note's unit without its multiplier.
 24. When marks tell the levels apart, a figure's sections and unit don't depend on whether another
     section has inner ones.
+25. A figure whose heading says that it's in yen never takes another currency from a 通貨 column.
 
 ## How a sheet is read
 
@@ -133,6 +134,9 @@ Values:
   currencies, they choose from left to right, and each gets a different 金額.
 - A 通貨 or Currency column is a 単位 column for just the nearest 金額 that has none yet, the left one on
   a tie. A currency in that 金額's own 単位 column comes first.
+- It passes over a 金額 whose headings give it a unit of money, or have 円貨, 邦貨 or 円換算 in them. So it
+  does where a heading names yen and no other currency, as 円建金額, 金額(¥) and 金額(円、税抜) do. That 金額
+  has the unit that it would have with no 通貨 column, which may be none.
 
 Totals:
 

@@ -3,7 +3,7 @@ import ./grid { Column, ColumnUnits, Entry, Line }
 import ./tables { Table }
 import ./unit_notes { NotedUnit, units_in_notes }
 import ./units { Dimension, LineUnits, Unit, dimension_in_note, is_unit_of_money, read_unit }
-import ./vocabulary { Meaning, split_brackets }
+import ./vocabulary { Meaning, says_in_yen, split_brackets }
 
 pub fn find_column_units(edit table: Table) {
   claim if (old table).is_under_headings() { table.is_under_headings() }
@@ -64,6 +64,7 @@ fn units_by_column(table: Table) -> List<ColumnUnits> {
   columns = table.columns
   currency_columns = currency_columns_by_column(columns)
   unit_columns = unit_columns_by_column(table, currency_columns)
+  without_currencies = unit_columns_by_column(table, List.filled(columns.size, none))
   for_table = units_in_notes(table.captions)
   for_sections =
     table.section_notes.map((section, its_notes) => (section, units_in_notes(its_notes)))
@@ -72,7 +73,11 @@ fn units_by_column(table: Table) -> List<ColumnUnits> {
     var units = ColumnUnits {
       is_unit_column: column.meaning() == :unit_name,
       is_money: column.meaning() == :money,
-      per_line: unit_columns[index],
+      per_line: if states_currency(column) {
+        without_currencies[index]
+      } else {
+        unit_columns[index]
+      },
       currency_column: currency_columns[index],
       in_heading: column.unit_in_headings(),
     }
@@ -121,20 +126,26 @@ fn unit_in_line(line: Line, column: Int) -> Unit? {
 }
 
 // A 通貨 column is for the nearest column of money that has none yet, or the left one on a tie.
+// It passes over one whose headings state its currency.
 fn currency_columns_by_column(columns: [Column]) -> List<Int?> {
   var found: List<Int?> = List.filled(columns.size, none)
   headed = grid.headed_columns(columns)
+  open = List
+    .filled_by(headed.size, at => at)
+    .filter(at => is_money(columns[headed[at]]) and not states_currency(columns[headed[at]]))
   for position, index in headed {
     if not columns[index].holds_currencies() { continue }
-    nearest = List
-        .filled_by(headed.size, at => at)
-        .filter(at => is_money(columns[headed[at]]) and found[headed[at]] is none)
-        .min_by(at => ((at - position).abs(), at))
+    nearest = open.filter(at => found[headed[at]] is none).min_by(at => ((at - position).abs(), at))
       else continue
     found[headed[nearest]] = index
   }
 
   found
+}
+
+fn states_currency(column: Column) -> Bool {
+  (column.unit_in_headings() is some(unit) and is_currency(unit))
+    or column.headings.any(heading => says_in_yen(heading.text))
 }
 
 // The currencies in a 単位 column that's next to no amounts are for the nearest column of money on
