@@ -1784,3 +1784,88 @@ test "a 通貨 column passes over 円貨額, 邦貨 and 円換算額" with scena
     ]
   })
 }
+
+test "a note's multiplier goes to the lines in its currency" with scenarios {
+  with_tool(() => {
+    result = run_on("shipments", [
+      (
+        "S",
+        """
+          単位:千円
+          品名 | 通貨 | 金額
+          鋼材 | JPY  | 800
+          銅線 | 円   | 61
+          合計 |      | 862
+          """,
+      ),
+      (
+        "T",
+        """
+          Unit: thousand USD
+          品名 | Currency | 金額
+          鋼材 | USD      | 800
+          銅線 | US$      | 60
+          合計 |          | 860
+          """,
+      ),
+    ])
+    expect result.exit_code == 0
+    expect result.stdout.lines() == [
+      "sheet,table,title,shipment,row_headings,doubt,品名,通貨,金額,金額 unit,Currency",
+      "S,A2:C5,,A3:C3,,,鋼材,JPY,800,千円,",
+      "S,A2:C5,,A4:C4,,,銅線,円,61,千円,",
+      "T,A2:C5,,A3:C3,,,鋼材,,800,thousand USD,USD",
+      "T,A2:C5,,A4:C4,,,銅線,,60,thousand USD,US$",
+    ]
+    expect result.stderr.contains(
+      "S!C5: the total is 862, but the sum of C3:C4 is 861, a difference of 1, within rounding"
+    )
+  })
+}
+
+test "a 通貨 column outranks any other note, and a 単位 column outranks all" with scenarios {
+  with_tool(() => {
+    result = run_on("shipments", [
+      (
+        "S",
+        """
+          品名 | 通貨 | 金額
+          【国内】(単位:千円)
+          鋼材 | JPY  | 800
+          銅線 | USD  | 60
+          【その他】
+          鉄板 | JPY  | 500
+          """,
+      ),
+      (
+        "T",
+        """
+          単位:円
+          品名 | 通貨 | 金額
+          鋼材 | JPY  | 800
+          銅線 | USD  | 60
+          """,
+      ),
+      (
+        "U",
+        """
+          単位:千円
+          品名 | 金額 | 単位
+          鋼材 | 800
+          銅線 | 600  | 円
+          """,
+      ),
+    ])
+    expect result.exit_code == 0
+    expect result.stdout.lines() == [
+      "sheet,table,title,shipment,row_headings,doubt,品名,通貨,金額,金額 unit,単位",
+      "S,A1:C6,,A3:C3,【国内】(単位:千円),,鋼材,JPY,800,千円,",
+      "S,A1:C6,,A4:C4,【国内】(単位:千円),,銅線,USD,60,USD,",
+      "S,A1:C6,,A6:C6,【その他】,,鉄板,JPY,500,JPY,",
+      "T,A2:C4,,A3:C3,,,鋼材,JPY,800,JPY,",
+      "T,A2:C4,,A4:C4,,,銅線,USD,60,USD,",
+      "U,A2:C4,,A3:C3,,,鋼材,,800,千円,",
+      "U,A2:C4,,A4:C4,,,銅線,,600,円,円",
+    ]
+  })
+}
