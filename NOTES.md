@@ -2,8 +2,7 @@
 
 ## Open questions
 
-- Should a 通貨 column outrank 千円 in a heading or a note? It does, as a 単位 column would. So under
-  単位:千円, a 金額 beside JPY comes out in JPY, with exit code 0.
+None.
 
 ## Rules that always hold
 
@@ -42,6 +41,7 @@
 24. When marks tell the levels apart, a figure's sections and unit don't depend on whether another
     section has inner ones.
 25. A figure whose heading says that it's in yen never takes another currency from a 通貨 column.
+26. A 通貨 column never takes away the multiplier that a note gives to that same currency.
 
 ## How a sheet is read
 
@@ -137,6 +137,11 @@ Values:
 - It passes over a 金額 whose headings give it a unit of money, or have 円貨, 邦貨 or 円換算 in them. So it
   does where a heading names yen and no other currency, as 円建金額, 金額(¥) and 金額(円、税抜) do. That 金額
   has the unit that it would have with no 通貨 column, which may be none.
+- If the note that would govern a 金額 gives the line's 通貨 with a multiplier, the figure takes the note's
+  unit, even out of several, as in 単位:千円、千ドル. Any spelling of the currency counts, and here 元 is CNY
+  and ポンド is GBP. Any other 通貨 outranks a note, as does 千円 there, or a currency in a 単位 column.
+- A total with a 通貨 takes the unit that its shipments in that currency share, or else goes by the
+  table's note.
 
 Totals:
 

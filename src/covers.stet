@@ -149,8 +149,11 @@ fn cover_in_units(edit table: Table) -> List<Run> {
     if line.kind is not :total(_) or index < (sets.last()?.end else 0) { continue }
 
     total = total_at(index, table, history)
-    for edit each in table.lines[index..total.run().end] {
-      assign_total_units(edit each, table.columns, total.noted)
+    noted = table.lines[index..total.run().end].map(
+      each => history.likely_noted_units(each, line, table.columns)
+    )
+    for offset, edit each in table.lines[index..total.run().end] {
+      assign_total_units(edit each, table.columns, noted[offset])
     }
 
     for group in total.groups {
@@ -168,7 +171,7 @@ fn cover_in_units(edit table: Table) -> List<Run> {
 
 fn total_at(start: Size, table: Table, history: History) -> TotalLines {
   first = table.lines[start]
-  noted = history.likely_noted_units(first, table.columns)
+  noted = history.likely_noted_units(first, first, table.columns)
   var total =
     TotalLines(start, first, history.group_name(first, table.columns), table.columns, noted)
   for line in table.lines[start + 1..] {

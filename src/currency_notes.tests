@@ -4,7 +4,7 @@ import ./report { Report }
 import ./summary { report_of, totals }
 
 table Currency | spellings: [Str]        | multiplied: [Str] {
-  yen          | ["JPY", "円", "¥"]      | ["千円", "百万円", "JPY million", "1,000円"]
+  yen          | ["JPY", "円", "¥"]      | ["千円", "百万円", "JPY million"]
   dollar       | ["USD", "US$", "ドル"]  | ["千ドル", "thousand USD", "千米ドル"]
   yuan         | ["CNY", "元", "人民元"] | ["千元", "RMB million"]
 }
@@ -47,14 +47,15 @@ fn figures_in(report: Report) -> List<Text> {
 data Shipment { currency: Currency, unit: Str?, count: Int, money: Int }
 
 // Gives a total a line for each currency. It's in the unit that those shipments share, or else the
-// table's.
+// table's. If they share none, nothing says which of them its quantity is for, so it has none.
 fn Ledgers.add_total(edit self, label: Str, shipments: [Shipment], note: Note, spelling: Int) {
   for currency in Currency.all {
     own = shipments.filter(each => each.currency == currency)
     first = own.first() else continue
     is_shared = own.all(each => each.unit == first.unit)
+    count = if is_shared { "{own.sum(each => each.count)}" } else { "" }
     @add(
-      "{label} | {own.sum(each => each.count)} | {own.sum(each => each.money)}",
+      "{label} | {count} | {own.sum(each => each.money)}",
       currency.spellings[spelling],
       if is_shared { first.unit } else { unit_under(note, currency) },
     )
@@ -67,7 +68,7 @@ test "a currency with a note's multiplier reads as that whole unit would in a �
   var rng = random.new(seed)
   note = draw_note(edit rng)
   spelling = rng.below(3)
-  label = pick(edit rng, ["合計", "計"])
+  has_subtotals = rng.below(2) == 0
   var ledgers = Ledgers {
     noted: "{printed(note)}\n品名 | 数量 | 金額 | 通貨",
     explicit: "\n品名 | 数量 | 金額 | 単位",
@@ -88,13 +89,20 @@ test "a currency with a note's multiplier reads as that whole unit would in a �
       all.push(Shipment { currency, unit, count, money })
     }
 
-    if label == "合計" or rng.below(2) == 0 {
-      ledgers.add_total("小計", all[start..], note, spelling)
-    }
+    if has_subtotals { ledgers.add_total("小計", all[start..], note, spelling) }
   }
 
+  // A plain 計 only covers them all if it then adds up.
+  adds_up =
+    all.all(one => all.all(other => one.currency != other.currency or one.unit == other.unit))
+  label = if adds_up { pick(edit rng, ["合計", "計"]) } else { "合計" }
   ledgers.add_total(label, all, note, spelling)
   expect figures_in(report_of(ledgers.noted)) == figures_in(report_of(ledgers.explicit))
+}
+
+// A 単位 column can't hold this one, since there it's a figure.
+test "a note's multiplier may be a number" {
+  expect report_of("単位:1,000円\n品名 | 通貨 | 金額\n鋼材 | JPY | 8").rows[2].unit == "1,000円"
 }
 
 test "a currency outranks a note with no multiplier or no currency, and keeps one of its own" {

@@ -34,10 +34,10 @@ pub data ColumnUnits {
   per_line: Int? = none,
   currency_column: Int? = none,
   in_heading: Unit? = none,
-  // The sections whose notes suit the column, by the addresses of their names. One that gives it
-  // two units has none here, and still outranks the table's note.
-  by_section: Map<Area, Unit?> = Map(),
-  in_table_note: Unit? = none,
+  // The units that suit the column in each section's notes, by the address of its name. A section
+  // with none isn't here.
+  by_section: Map<Area, List<Unit>> = Map(),
+  in_table_note: List<Unit> = [],
 }
 
 // `covers` has the indexes of the columns that it adds up. It's one of the `choices`, which have

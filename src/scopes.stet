@@ -7,7 +7,7 @@ import ./noted_names { name_in }
 import ./shares { Share }
 import ./total_labels { Level, Rank, bare_name }
 import ./units { LineUnits, Unit, unit_key }
-import ./value_units { noted_unit, noted_unit_of_total, unit_of }
+import ./value_units { currency_of, currency_of_shipment, noted_unit, noted_unit_of_total, unit_of }
 
 // `rank` is what the total counts as for the totals that follow it. The lines before `untaxed_end`
 // come from a 税抜 total above, so their taxes aren't covered.
@@ -55,6 +55,8 @@ pub type History {
   tax_label: Text? = none,
   // Where the shipments' noted unit changes, in each column that a section's note suits.
   changes: Map<Int, List<NotedChange>> = Map(),
+  // In such a column, the noted unit of the latest shipment in each currency of its 通貨 column.
+  latest_in_currency: Map<(Int, Text), Unit?> = Map(),
   // The sheet's row of the latest shipment.
   last_row: Int = 0,
 }
@@ -164,6 +166,10 @@ fn History.add_noted_units(edit self, line: Line, columns: [Column]) {
   for index, column in columns {
     if column.units.by_section.is_empty() { continue }
     unit = noted_unit(line, column.units)
+    if currency_of_shipment(line, column.units, unit) is some(currency) {
+      @latest_in_currency[(index, currency)] = unit
+    }
+
     edit changes = @changes.get_or_insert(index, [])
     if changes.is_empty() or changes.last()?.unit?.key != unit?.key {
       changes.push(NotedChange { start: @end, unit })
@@ -171,26 +177,39 @@ fn History.add_noted_units(edit self, line: Line, columns: [Column]) {
   }
 }
 
-// Returns the noted unit of a total that covers these runs, each of which ends with a shipment.
-fn History.noted_unit_over(self, runs: [Run], columns: [Column], column: Int) -> Unit? {
+// Returns the noted unit of a total that covers these runs, each of which ends with a shipment. One
+// that states a currency can only agree in the unit that all of its shipments in that have, so the
+// latest of them will do.
+fn History.noted_unit_over(
+  self,
+  runs: [Run],
+  total: Line,
+  columns: [Column],
+  column: Int,
+) -> Unit? {
   sources = columns[column].units
-  changes = @changes.get(column) else return sources.in_table_note
+  changes = @changes.get(column) else return noted_unit_of_total([], total, sources)
+  if currency_of(total, sources) is some(currency) {
+    return @latest_in_currency.get((column, currency)) else noted_unit_of_total([], total, sources)
+  }
+
   noted = runs.map(run => {
     latest = changes[changes.partition_point(change => change.start < run.end) - 1]
     if latest.start <= run.start { latest.unit } else { none }
   })
 
-  noted_unit_of_total(noted, sources)
+  noted_unit_of_total(noted, total, sources)
 }
 
 // A total's lines are told apart by their units before it's settled what they cover. Until then,
-// they go by what the `first` was found to cover, unless it stands above its section's shipments.
-pub fn History.likely_noted_units(self, first: Line, columns: [Column]) -> List<Unit?> {
+// each `line` goes by what the `first` was found to cover, unless that stands above its section's
+// shipments.
+pub fn History.likely_noted_units(self, line: Line, first: Line, columns: [Column]) -> List<Unit?> {
   heads_section = first.sections.last() is some(name) and name.at.top > @last_row
   List.filled_by(columns.size, index => if heads_section {
-    noted_unit(first, columns[index].units)
+    noted_unit(line, columns[index].units)
   } else {
-    @noted_unit_over(first.total()?.covers else [], columns, index)
+    @noted_unit_over(first.total()?.covers else [], line, columns, index)
   })
 }
 
@@ -616,7 +635,7 @@ fn PartialSum.add_runs(edit self, sums: [PartialSum], runs: [Run], sign: Int) {
 // Gives a total's figure the unit that it would have if it covered the scope.
 fn History.in_scope(self, entry: Entry, line: Line, columns: [Column], scope: Scope) -> Entry {
   if not @changes.has(entry.column) { return entry }
-  noted = @noted_unit_over(scope.runs, columns, entry.column)
+  noted = @noted_unit_over(scope.runs, line, columns, entry.column)
   Entry { ..entry, unit: unit_of(entry, line, columns[entry.column].units, noted) }
 }
 

@@ -13,8 +13,9 @@ pub type TotalLines {
   group_name: Text?,
   // The key of the first line's label.
   pub readonly label: Text?,
-  // The unit that notes give to each column, which is the same on all the lines.
-  pub readonly noted: List<Unit?>,
+  // The unit that notes give to each column on the first line. That's enough to tell the lines
+  // apart.
+  noted: List<Unit?>,
   units: List<LineUnits>,
 }
 

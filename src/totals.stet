@@ -216,10 +216,11 @@ fn count_agreeing(table: Table, earlier: [Table], lines: [Line], column: Int) ->
 // its table that are among `earlier`.
 pub fn noted_unit_of(table: Table, earlier: [Table], line: Line, column: Int) -> Unit? {
   sources = table.columns[column].units
-  if sources.by_section.is_empty() { return sources.in_table_note }
+  if sources.by_section.is_empty() { return value_units.noted_unit(line, sources) }
 
   total = line.total() else panic("the line is a total")
   share = line.share_in(column)
+  currency = value_units.currency_of(line, sources)
   in_parts = earlier_parts(table, earlier, total.level).flat_map(part => {
     noted_units_on(
       part.lines,
@@ -227,13 +228,21 @@ pub fn noted_unit_of(table: Table, earlier: [Table], line: Line, column: Int) ->
       same_column(table, part, column),
       same_share(table, part, share),
       total.selection,
+      currency,
     )
   })
 
   own = total.covers.flat_map(
-    run => noted_units_on(table.lines[run.start..run.end], table, column, share, total.selection)
+    run => noted_units_on(
+      table.lines[run.start..run.end],
+      table,
+      column,
+      share,
+      total.selection,
+      currency,
+    )
   )
-  value_units.noted_unit_of_total(in_parts + own, sources)
+  value_units.noted_unit_of_total(in_parts + own, line, sources)
 }
 
 fn noted_units_on(
@@ -242,11 +251,15 @@ fn noted_units_on(
   column: Int,
   share: Share?,
   selection: Selection,
+  currency: Text?,
 ) -> List<Unit?> {
+  sources = table.columns[column].units
   var noted = List<Unit?>()
   for line in lines {
-    if line.is_addable(selection) and share?.has_line(line, table.columns) != false {
-      noted.push(value_units.noted_unit(line, table.columns[column].units))
+    if not line.is_addable(selection) or share?.has_line(line, table.columns) == false { continue }
+    unit = value_units.noted_unit(line, sources)
+    if currency is none or value_units.currency_of_shipment(line, sources, unit) == currency {
+      noted.push(unit)
     }
   }
 

@@ -34,6 +34,24 @@ table usual_spelling(key: Str) -> Str? {
   else                               => none
 }
 
+// Takes the key of a unit of money, and returns the same one for every spelling and multiple of its
+// currency.
+pub fn currency_key(key: Str) -> Text {
+  base = without_multiplier(key)
+  currency_code(base) else usual_spelling(base) else base
+}
+
+table currency_code(key: Str) -> Str? {
+  "元" or "人民元" or "rmb" => "cny"
+  "ウォン"                  => "krw"
+  "ポンド"                  => "gbp"
+  "バーツ"                  => "thb"
+  "香港ドル"                => "hkd"
+  "台湾ドル"                => "twd"
+  "豪ドル"                  => "aud"
+  else                      => none
+}
+
 // The key of the unit that a line has in each of some columns.
 pub type LineUnits = List<Text?>
 

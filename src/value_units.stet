@@ -1,8 +1,11 @@
 // Finds the unit of each figure. The statement that's closest to the figure wins.
 import ./grid { Column, ColumnUnits, Entry, Line }
+import ./multipliers { has_multiplier }
 import ./tables { Table }
 import ./unit_notes { NotedUnit, units_in_notes }
-import ./units { Dimension, LineUnits, Unit, dimension_in_note, is_unit_of_money, read_unit }
+import ./units {
+  Dimension, LineUnits, Unit, currency_key, dimension_in_note, is_unit_of_money, read_unit,
+}
 import ./vocabulary { Meaning, says_in_yen, split_brackets }
 
 pub fn find_column_units(edit table: Table) {
@@ -37,16 +40,43 @@ pub fn assign_total_units(edit line: Line, columns: [Column], noted: [Unit?]) {
 // The innermost of a line's sections whose note suits the column decides, or else the table's note.
 pub fn noted_unit(line: Line, sources: ColumnUnits) -> Unit? {
   for section in reverse line.sections {
-    if sources.by_section.get(section.at) is some(unit) { return unit }
+    if sources.by_section.get(section.at) is some(noted) { return unit_among(noted, line, sources) }
   }
 
-  sources.in_table_note
+  unit_among(sources.in_table_note, line, sources)
 }
 
-// Takes the noted units of a total's shipments.
-pub fn noted_unit_of_total(noted: [Unit?], sources: ColumnUnits) -> Unit? {
+// Takes the noted units of a total's shipments, or of those in its currency if it states one.
+pub fn noted_unit_of_total(noted: [Unit?], total: Line, sources: ColumnUnits) -> Unit? {
   if noted.last() is some(some(last)) and noted.all(unit => unit?.key == last.key) { return last }
-  sources.in_table_note
+
+  // Shipments in the bare currency share a unit too, whatever their notes give to other lines.
+  if not noted.is_empty()
+      and stated_currency(total, sources) is some(currency)
+      and not noted.any(each => each is some(unit) and is_multiple_of(unit, currency)) {
+    return none
+  }
+
+  unit_among(sources.in_table_note, total, sources)
+}
+
+// Of several units that suit a column, only a line's currency can pick one.
+fn unit_among(noted: [Unit], line: Line, sources: ColumnUnits) -> Unit? {
+  if noted.is_empty() { return none }
+  if only_unit(noted) is some(unit) { return unit }
+  currency = try currency_of(line, sources)
+  only_unit(noted.filter(unit => currency_key(unit.key) == currency))
+}
+
+// Returns the key of the currency that a 通貨 column gives to a line.
+pub fn currency_of(line: Line, sources: ColumnUnits) -> Text? {
+  currency_key((try stated_currency(line, sources)).key)
+}
+
+// Takes a shipment and its noted unit, which stands in for a blank in the 通貨 column.
+pub fn currency_of_shipment(line: Line, sources: ColumnUnits, noted: Unit?) -> Text? {
+  if sources.currency_column is none { return none }
+  currency_of(line, sources) else currency_key((try noted).key)
 }
 
 pub fn units_on(line: Line, columns: [Column]) -> LineUnits {
@@ -57,7 +87,8 @@ pub fn units_on(line: Line, columns: [Column]) -> LineUnits {
 pub fn unit_key_in(line: Line, columns: [Column], index: Int) -> Text? {
   sources = columns[index].units
   if line.entry_in(index)?.unit is some(unit) { return unit.key }
-  (if sources.is_unit_column { unit_in_line(line, index) } else { unit_beside(line, sources) })?.key
+  if sources.is_unit_column { return unit_in_line(line, index)?.key }
+  unit_beside(line, sources, noted_unit(line, sources))?.key
 }
 
 fn units_by_column(table: Table) -> List<ColumnUnits> {
@@ -83,10 +114,10 @@ fn units_by_column(table: Table) -> List<ColumnUnits> {
     }
 
     if units.per_line is none or units.is_money {
-      units.in_table_note = only_unit(suiting_units(column, for_table))
+      units.in_table_note = suiting_units(column, for_table)
       for (section, noted) in for_sections {
         suiting = suiting_units(column, noted)
-        if not suiting.is_empty() { units.by_section[section] = only_unit(suiting) }
+        if not suiting.is_empty() { units.by_section[section] = suiting }
       }
     }
 
@@ -98,16 +129,31 @@ fn units_by_column(table: Table) -> List<ColumnUnits> {
 pub fn unit_of(entry: Entry, line: Line, sources: ColumnUnits, noted: Unit?) -> Unit? {
   figure = try entry.source.figure()
   if figure.unit is some(unit) { return read_unit(unit, entry.source.at) }
-  unit_beside(line, sources) else sources.in_heading else noted
+  unit_beside(line, sources, noted) else sources.in_heading else noted
 }
 
-fn unit_beside(line: Line, sources: ColumnUnits) -> Unit? {
-  for column in [sources.per_line, sources.currency_column] {
-    unit = unit_in_line(line, column else continue) else continue
-    if not sources.is_money or is_currency(unit) { return unit }
+// A 単位 column names the unit itself. A 通貨 column only names the currency, which the `noted`
+// unit may be a multiple of.
+fn unit_beside(line: Line, sources: ColumnUnits, noted: Unit?) -> Unit? {
+  if sources.per_line is some(column)
+      and unit_in_line(line, column) is some(unit)
+      and (not sources.is_money or is_currency(unit)) {
+    return unit
   }
 
-  none
+  currency = try stated_currency(line, sources)
+  if noted is some(unit) and is_multiple_of(unit, currency) { unit } else { currency }
+}
+
+fn stated_currency(line: Line, sources: ColumnUnits) -> Unit? {
+  unit = try unit_in_line(line, try sources.currency_column)
+  if is_currency(unit) { unit } else { none }
+}
+
+fn is_multiple_of(unit: Unit, currency: Unit) -> Bool {
+  has_multiplier(unit.key)
+    and not has_multiplier(currency.key)
+    and currency_key(unit.key) == currency_key(currency.key)
 }
 
 fn is_currency(unit: Unit) -> Bool { is_unit_of_money(unit.key) }
@@ -202,25 +248,27 @@ fn is_quantity(column: Column) -> Bool { column.role == :amount and column.meani
 
 fn is_money(column: Column) -> Bool { column.role == :amount and column.meaning() == :money }
 
-fn suiting_units(column: Column, noted: [NotedUnit]) -> List<NotedUnit> {
+fn suiting_units(column: Column, noted: [NotedUnit]) -> List<Unit> {
   keys = column.headings.map(heading => Text(split_brackets(heading.key).0))
   named =
     noted.filter(each => each.subject is some(subject) and keys.any(key => key.ends_with(subject)))
 
   // A table in thousands of yen usually gives its unit prices in yen.
-  if not named.is_empty() or column.role != :amount {
+  suiting = if not named.is_empty() or column.role != :amount {
     named
   } else {
     noted.filter(
       each => each.subject is none and suits(column.meaning(), dimension_in_note(each.unit.key))
     )
   }
+
+  suiting.map(each => each.unit)
 }
 
 // If more than one unit would suit a column, none is guessed.
-fn only_unit(suiting: [NotedUnit]) -> Unit? {
+fn only_unit(suiting: [Unit]) -> Unit? {
   first = try suiting.first()
-  if suiting.all(each => each.unit.text == first.unit.text) { first.unit } else { none }
+  if suiting.all(each => each.text == first.text) { first } else { none }
 }
 
 table suits(meaning: Meaning?, dimension: Dimension?) -> Bool {
