@@ -1869,3 +1869,53 @@ test "a 通貨 column outranks any other note, and a 単位 column outranks all"
     ]
   })
 }
+
+test "each port's table keeps its own row of days" with scenarios {
+  with_tool(() => {
+    result = run_on("shipments", [
+      (
+        "S",
+        """
+          横浜 | 1  | 2   | 3 | 4  | 5
+          鋼材 | 10 | 4   | 7 | 30 | 2
+          銅線 | 5  | 60  | 9 |    | 8
+
+          神戸 | 1  | 2   | 3 | 4  | 5
+          鋼材 | 3  | 300 | 2 | 6  | 19
+          銅線 | 4  | 500 | 1 | 8
+          """,
+      ),
+      (
+        "T",
+        """
+          横浜 | 1  | 2   | 3 | 4  | 5 | 6
+          鋼材 | 10 | 4   | 7 | 30 | 2 | 9
+          神戸 | 1  | 2   | 3 | 4  | 5
+          銅線 | 4  | 500 | 1 | 8  | 3
+          """,
+      ),
+      (
+        "U",
+        """
+          品名 | 1 | 2 | 3 | 4 | 5
+          鋼材 | 5 | 7 | 4 | 1 | 9
+          銅線 | 1 | 2 | 3 | 4
+          鉄板 | 5 | 6 | 8 |   | 2
+          """,
+      ),
+    ])
+    expect result.exit_code == 0
+    expect result.stdout.lines() == [
+      "sheet,table,title,shipment,row_headings,doubt,横浜,1,2,3,4,5,神戸,6,品名",
+      "S,A1:F3,,A2:F2,,,鋼材,10,4,7,30,2,,,",
+      "S,A1:F3,,A3:F3,,,銅線,5,60,9,,8,,,",
+      "S,A5:F7,,A6:F6,,,,3,300,2,6,19,鋼材,,",
+      "S,A5:F7,,A7:F7,,,,4,500,1,8,,銅線,,",
+      "T,A1:G2,,A2:G2,,,鋼材,10,4,7,30,2,,9,",
+      "T,A3:F4,,A4:F4,,,,4,500,1,8,3,銅線,,",
+      "U,A1:F4,,A2:F2,,,,5,7,4,1,9,,,鋼材",
+      "U,A1:F4,,A3:F3,,,,1,2,3,4,,,,銅線",
+      "U,A1:F4,,A4:F4,,,,5,6,8,,2,,,鉄板",
+    ]
+  })
+}
