@@ -106,3 +106,82 @@ test "a shipment with blank amounts isn't headings for ending as they do" {
   report = report_of("{Top.measures.picture}\n{first}\n電源コード | | | | 次回ロット\n{goods[1]}")
   expect headings_of_goods(report).last_items(3) == ["数量=20", "重量=6", "金額=26"]
 }
+
+type Day = Int where 1 <= it <= 31
+type DayCount = Int where 5 <= it <= 31
+
+// A port's or a month's table, with a row of days for its headings.
+data Calendar { first_day: Day, days: DayCount, has_total: Bool, has_sums: Bool, follows_gap: Bool }
+
+fn Calendar.picture(self, name: Str) -> Text {
+  days = List.filled_by(@days, at => "{@first_day + at}") + if @has_sums { ["計"] } else { [] }
+  var lines: List<Text> = ["{name} | {days.join(" | ")}"]
+  for (label, figure) in [("鋼材", 70), ("銅線", 5), ("合計", 75)][..if @has_total {
+    3
+  } else {
+    2
+  }] {
+    sum = if @has_sums { " | {figure * @days}" } else { "" }
+    lines.push("{label}{" | {figure}".repeat(@days)}{sum}")
+  }
+
+  lines.join("\n")
+}
+
+fn values_in(report: Report) -> List<Text> {
+  report.rows.map(row => "{row.heading}={row.text}")
+    + report.totals.map(total => "{total.heading}={total.text} {total.status}")
+    + report.messages()
+}
+
+test "each table under five or more days reads as it does alone, whatever is above it" (
+  calendars: [Calendar; 2],
+  first: Top?,
+  is_ruled: Bool,
+) {
+  corners = each(["横浜", "神戸"], ["4月", "5月"], ["品名", "運賃"], ["銅線", "新商品"])
+  var alone = List<Text>(), sheet = ""
+  if first is some(top) { alone.push("{top.picture}\n{goods.join("\n")}") }
+  sheet.add(alone.join(""))
+  for at, calendar in calendars {
+    alone.push(calendar.picture(corners[at]))
+    sheet.add("\n{if calendar.follows_gap { "\n" } else { "" }}{calendar.picture(corners[at])}")
+  }
+
+  ruled: List<Str> = if is_ruled { ["A1:AZ30"] } else { [] }
+  expect values_in(report_of(sheet, ruled)).sorted()
+    == alone.flat_map(picture => values_in(report_of(picture))).sorted()
+}
+
+const five_days = "横浜 | 1 | 2 | 3 | 4 | 5"
+const five_figures = "鋼材 | 9 | 7 | 20 | 6 | 8"
+
+test "a port with no lines is unplaced, and neither a shipment nor the next port's headings" {
+  gap = each("", "\n")
+  (empty, used) = (five_days.replace("横浜", "神戸"), "{five_days}\n{five_figures}")
+  report = report_of(each("{empty}\n{gap}{used}", "{used}\n{gap}{empty}"))
+  expect report.rows.map(row => row.heading) == ["横浜", "1", "2", "3", "4", "5"]
+  expect report.unplaced.size == 6
+}
+
+test "a shorter series is still a line, and so is a long one beside a total's label" {
+  line = each(
+    "銅線 | 1 | 2 | 3 | 4",
+    "銅線 | 1 | 2 | 3 | 1 | 1",
+    "小計 | 1 | 2 | 3 | 4 | 5",
+    "山田商事計 | 1 | 2 | 3 | 4 | 5",
+  )
+  report = report_of("{five_days}\n{five_figures}\n{each("", "\n")}{line}\n{five_figures}")
+  expect report.rows.all(row => row.table.top == 1) and report.unplaced == []
+}
+
+test "short series in tables side by side don't make a long one" {
+  (top, line) = ("品名 | 4月 | 5月 | 6月", "鋼材 | 9 | 7 | 20")
+  rows = [top, line, "", "銅線 | 1 | 2 | 3", line].map(row => "{row} | | {row}")
+  expect report_of(rows.join("\n")).rows.count(row => row.text == "銅線") == 2
+}
+
+test "a table's first line may count up, if its headings don't do the same" {
+  report = report_of("品名 | 月 | 火 | 水 | 木 | 金\n銅線 | 1 | 2 | 3 | 4 | 5\n{five_figures}")
+  expect report.rows.filter(row => row.heading == "金").map(row => row.text) == ["5", "8"]
+}
