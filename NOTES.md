@@ -2,7 +2,9 @@
 
 ## Open questions
 
-None.
+- Should five figures that count up be headings on a table's first line too? Straight under headings
+  that are words, `銅線 | 1 | 2 | 3 | 4 | 5` is still a shipment. One line further down it's new headings,
+  as the ticket asks, and the exit code is 0.
 
 ## Rules that always hold
 
@@ -59,11 +61,14 @@ Tables and headings:
   a note of each. Neither widens a table's address, nor does a shorter table end at the empty rows
   next to one. Across an empty column, it's two tables if each side has names and figures.
 - Headings are words, dates, or a series such as years. Figures with none above them are unplaced.
-- Inside a table, or after one empty row, a series such as 1, 2, 3 is a shipment's if it isn't years,
+- Inside a table, or after one empty row, a series of three or four figures is a shipment's if it isn't years,
   is beside a name that isn't a heading, and fits under the headings of a table that hasn't had its
   final total. 運賃 and 電源コード are such names, but 商品コード isn't. After an empty row it's new
   headings if its line has borders and the empty row has none at its sides, even with an unruled title
   between them. A line that begins with a total's label is never taken for headings there.
+- A series of five or more is new headings beside any name but a total's label, with or without an empty
+  row above. A table's first line only is if its headings are such a series too. The figures are counted
+  from the nearest name, and 1, 2, 3, 1, 1 doesn't count. With no lines under it, such a row is unplaced.
 - A line with no figures is a shipment, and not headings, if most of its amounts are dashes or words
   such as 未定, 未着, 少量 or 実費, or one is 一式 or like 約10, unless it repeats the first heading. It
   also is if its amounts are blank and the next line has figures, or after an empty row, if it has a

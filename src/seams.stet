@@ -5,7 +5,9 @@ import ./headings { Heading, every_column }
 import ./noted_names { name_in }
 import ./total_labels { total_heading, total_label }
 import ./vocabulary { heads_nothing, meaning_of }
-import ./wordy_lines { amounts_in, are_unmistakable, headings_of, is_series_by_chance, is_under }
+import ./wordy_lines {
+  amounts_in, are_unmistakable, headings_of, is_long_series, is_series_by_chance, is_under,
+}
 
 // `starts` are the sheet's columns at which another table starts, and `titles` are the headings
 // that are merged across those.
@@ -81,9 +83,19 @@ pub fn level_seams(group: [Cell]) -> List<Int> {
 // Returns the indexes of the rows at which headings start again.
 fn heading_starts(rows: [[Cell]], left: Int) -> List<Int> {
   var starts = List<Int>(), has_figures = false, open = OpenTable { start: 0, end: 0 }
+  var has_long_series = false
   for index, row in rows {
     if not is_heading_row(row) {
       has_figures = true
+    } else if is_long_series(row) {
+      // A table under days may have no figures, and still end at the next row of them.
+      if has_figures or has_long_series {
+        starts.push(index)
+        has_figures = false
+        open = OpenTable { start: index, end: index }
+      }
+
+      has_long_series = true
     } else if has_figures
         and index + 1 < rows.size
         and starts_headings(row, rows[open.start], left) {
@@ -92,6 +104,7 @@ fn heading_starts(rows: [[Cell]], left: Int) -> List<Int> {
 
       starts.push(index)
       has_figures = false
+      has_long_series = false
       open = OpenTable { start: index, end: index }
     } else if index > 0 and row.any(cell => heads_nothing(cell.key)) {
       has_figures = true

@@ -2,6 +2,7 @@
 // to be a series such as 1, 2, 3.
 import ./adjustment_labels { kind_of }
 import ./cell { Cell, are_amounts_in_words, could_be_year, filled, is_heading_row, rows_of }
+import ./total_labels { total_label }
 import ./vocabulary {
   heads_nothing, often_heads_amounts, may_name_goods, meaning_of, names_an_amount,
 }
@@ -39,7 +40,20 @@ pub fn is_only_a_heading(cell: Cell) -> Bool {
 // Takes a row that could be headings. A shipment's figures may happen to be 1, 2 and 3.
 pub fn is_series_by_chance(row: [Cell], headings: [Cell]) -> Bool {
   first = row.filter_map(cell => cell.figure()).first() else return false
-  not could_be_year(first.amount) and is_named_line_under(row, headings)
+  not could_be_year(first.amount) and not is_long_series(row) and is_named_line_under(row, headings)
+}
+
+// Whether a row has a name that isn't a total's label, and a series that's too long to come by
+// chance. Another name on the row may start a table beside it, so the figures are counted anew.
+pub fn is_long_series(row: [Cell]) -> Bool {
+  start = row.find_where(cell => cell.is_figure()) else return false
+  start > 0
+    and is_heading_row(row)
+    and row[..start].all(cell => total_label(cell) is none)
+    and row.split_where(cell => cell.is_words() and total_label(cell) is none).any(cells => {
+      amounts = cells.filter_map(cell => cell.figure()?.amount)
+      amounts.size >= 5 and every i in 1..amounts.size { amounts[i] != amounts[i - 1] }
+    })
 }
 
 // Returns the cells of a row that stand where amounts do. A column of codes may have figures too,
