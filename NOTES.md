@@ -75,6 +75,9 @@ Tables and headings:
   ditto mark.
 - Such a line also stays in its table after two empty rows, or one below the final total, if it would
   otherwise head lines of figures. Not if its only such words are like 無償, 非課税 or 欠品.
+- A row with 未着 or 未定 is headings if it's the first of a table that has figures, and begins with the
+  heading of names or codes, such as 品名, 得意先 or 品番. So is the same row further down, or one where
+  touching tables are cut. Alone on a line and merged across columns, either word is read as any other.
 - A heading governs the columns that it's merged or boxed over. A blank beside it isn't enough.
 - Columns with the same headings are numbered, as in `品名 (2)`. In the CSV of shipments, so is any
   column whose name is taken in either case, as `Title` is.

@@ -8,6 +8,7 @@ import ./cell {
 }
 import ./headings { plain_section_names }
 import ./noted_names { name_in }
+import ./pending_words { could_be_pending_headings }
 import ./seams
 import ./total_labels { is_certain_total }
 import ./vocabulary { meaning_of, names_an_amount, unit_in_heading }
@@ -27,7 +28,20 @@ data Cut {
   bridges: Map<Area, Bridge> = Map(),
 }
 
+// Headings affect where a sheet is cut, so finding that 未着 is one starts it again.
 pub fn find_blocks(take cells: List<Cell>) -> Layout {
+  if not cells.any(cell => cell.is_pending_word()) { return lay_out(cells) }
+  loop {
+    layout = lay_out(cells)
+    headings = pending_words.find_headings(layout)
+    if headings.is_empty() { return layout }
+    for edit cell in cells {
+      if headings.has(cell.at) { cell = cell.as_heading() }
+    }
+  }
+}
+
+fn lay_out(take cells: List<Cell>) -> Layout {
   var layout = Layout {}, waiting: List<List<Cell>> = [cells], known = Map<Area, Bridge>()
   while waiting.pop() is some(group) {
     if group.all(cell => cell.is_blank()) { continue }
@@ -367,6 +381,8 @@ fn Frame.is_caption(self, row: [Cell], below: [[Cell]]) -> Bool {
   cells = filled(row)
   is_over_body = below.first() is some(next)
     and (not is_heading_row(filled(next)) or is_over_amounts_in_words(cells, below))
+    and (not could_be_pending_headings(filled(next))
+      or cells.any(cell => names_an_amount(cell.key)))
   var plain = cells.filter(cell => not cell.is_remark() and not is_field(cell, is_over_body))
 
   if not is_over_body and has_corner_unit(plain) {

@@ -43,6 +43,15 @@ pub fn CellFacts.with_text(self, text: Str) -> Cell {
 
 pub fn CellFacts.naming_group(self) -> Cell { Frozen.of(CellFacts { ..self, names_group: true }) }
 
+pub fn CellFacts.is_pending_word(self) -> Bool {
+  @content is :placeholder and contains_any(@key, ["未着", "未定"])
+}
+
+// Takes a cell that stands where a heading would, so that 未着 there is a word like any other.
+pub fn CellFacts.as_heading(self) -> Cell {
+  Frozen.of(CellFacts { ..self, content: if @is_pending_word() { :words } else { @content } })
+}
+
 pub fn CellFacts.is_blank(self) -> Bool { @content is :blank }
 
 pub fn CellFacts.is_words(self) -> Bool { @content is :words }
@@ -127,6 +136,10 @@ pub fn filled(cells: [Cell]) -> List<Cell> { cells.filter(cell => not cell.is_bl
 
 // Groups cells that are in reading order by the row that they start on.
 pub fn rows_of(cells: [Cell]) -> List<[Cell]> { cells.chunks_by(cell => cell.at.top) }
+
+pub fn positions(row: [Cell]) -> List<(Int, Text)> {
+  row.map(cell => (Int(cell.at.left), cell.key))
+}
 
 pub fn bounds_of(cells: [Cell]) -> Area {
   require not cells.is_empty()

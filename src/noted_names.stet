@@ -19,7 +19,9 @@ pub fn split(cell: Cell) -> NotedName {
     name = name[..start].trim()
   }
 
-  NotedName { name: if notes.is_empty() { cell } else { cell.with_text("{name}{closing}") }, notes }
+  if notes.is_empty() { return NotedName { name: cell, notes } }
+  bare = cell.with_text("{name}{closing}")
+  NotedName { name: if cell.at.is_wide() { bare.as_heading() } else { bare }, notes }
 }
 
 // The brackets around a name may take in its note too, as in 【神戸(kg)】.

@@ -33,7 +33,7 @@ table Top    | picture: Str {
 table Part     | picture: Str {
   goods        | "銅線 | 40 | 6 | 46"
   late         | "電源コード | 未着 | 未着 | 未着"
-  spaced_late  | "\n鉄板 | 未定 | 未定 | 未定"
+  spaced_late  | "\n鉄板 | 不明 | 不明 | 不明"
   spaced_count | "\n亜鉛 | 1 | 2 | 3"
   subtotal     | "小計 | 50 | 8 | 58"
   section      | "X | < | < | <\n綿布 | 7 | 9 | 16"

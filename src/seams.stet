@@ -1,8 +1,9 @@
 // Finds where two tables touch, with no empty row or column between them.
 import ./adjustment_labels { is_amount_billed, kind_of }
-import ./cell { Cell, are_amounts_in_words, bounds_of, filled, is_heading_row, rows_of }
+import ./cell { Cell, are_amounts_in_words, bounds_of, filled, is_heading_row, positions, rows_of }
 import ./headings { Heading, every_column }
 import ./noted_names { name_in }
+import ./pending_words { could_be_pending_headings }
 import ./total_labels { total_heading, total_label }
 import ./vocabulary { heads_nothing, meaning_of }
 import ./wordy_lines {
@@ -85,7 +86,7 @@ fn heading_starts(rows: [[Cell]], left: Int) -> List<Int> {
   var starts = List<Int>(), has_figures = false, open = OpenTable { start: 0, end: 0 }
   var has_long_series = false
   for index, row in rows {
-    if not is_heading_row(row) {
+    if not is_heading_row(row) and not could_be_pending_headings(row) {
       has_figures = true
     } else if is_long_series(row) {
       // A table under days may have no figures, and still end at the next row of them.
@@ -171,8 +172,6 @@ fn headings_between(group: [Cell], rows: [[Cell]], start: Int, end: Int) -> Set<
   found = headings.split_headings(group[from..to])?.headings else []
   Set.of(positions(found.map(heading => heading.cell)))
 }
-
-fn positions(row: [Cell]) -> List<(Int, Text)> { row.map(cell => (Int(cell.at.left), cell.key)) }
 
 fn starts_headings(row: [Cell], earlier: [Cell], left: Int) -> Bool {
   if row.size < 2 or total_heading(row[0]) is not none { return false }

@@ -41,8 +41,8 @@ fn notes_by_bridge(bridges: [Bridge], found: [Table], cells: [Cell]) -> SectionN
     if name_in(name).is_remark() or titles.has(name.at) { continue }
     own_row = rows.partition_point(row => row[0].at.top < name.at.top)
     by_bridge[name.at] = rows[own_row..].first_items(2).flat_map(row => {
-      notes =
-        filled(row).filter(cell => name.at.left <= cell.at.left <= last_column and cell != name)
+      notes = filled(row)
+        .filter(cell => name.at.left <= cell.at.left <= last_column and cell.at != name.at)
       is_inner = notes.any(cell => cell.has_section_mark() and not cell.is_remark())
       if are_notes_of_units(notes) and not is_inner { notes } else { [] }
     })

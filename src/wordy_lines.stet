@@ -2,6 +2,7 @@
 // to be a series such as 1, 2, 3.
 import ./adjustment_labels { kind_of }
 import ./cell { Cell, are_amounts_in_words, could_be_year, filled, is_heading_row, rows_of }
+import ./pending_words { could_be_pending_headings }
 import ./total_labels { total_label }
 import ./vocabulary {
   heads_nothing, often_heads_amounts, may_name_goods, meaning_of, names_an_amount,
@@ -14,8 +15,13 @@ pub fn headings_of(block: [Cell]) -> List<Cell> {
   start = block.partition_point(cell => cell.at.top < first.at.top)
   end = block.partition_point(cell => cell.at.top <= first.at.top)
   (above, row) = (filled(block[..start]), filled(block[start..end]))
-  is_line = not is_heading_row(row)
-    or (rows_of(above).any(cells => cells.size > 1) and is_named_line_under(row, above))
+  has_headings_above = rows_of(above).any(cells => cells.size > 1)
+  is_line = if is_heading_row(row) {
+    has_headings_above and is_named_line_under(row, above)
+  } else {
+    has_headings_above or not could_be_pending_headings(row)
+  }
+
   if is_line { above } else { above + row }
 }
 
