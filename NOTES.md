@@ -44,6 +44,8 @@
     section has inner ones.
 25. A figure whose heading says that it's in yen never takes another currency from a 通貨 column.
 26. A 通貨 column never takes away the multiplier that a note gives to that same currency.
+27. A right 合計 whose formula adds marked columns of amounts agrees, whatever other columns stand
+    among them.
 
 ## How a sheet is read
 
@@ -207,7 +209,15 @@ Totals:
   of one kind, unless the total has a column for each.
 - Of several labels over a column, the lowest that has columns to add decides. So 合計 under 出荷集計
   adds the columns beside it, as does 計 under 合計 unless those are totals.
-- A 合計 over 計, an amount's name such as 金額, or a formula such as (A+B), adds the amounts on its left,
+- A 合計 whose formula only adds marks adds just those columns, if each mark heads one column of amounts
+  on its left, and none is a total. One whose formula has a minus is data. Between words, a hyphen is only
+  a minus beside another operator, as in (前月+入庫-出庫), since 4-6月 is a range.
+- Marks are letters or ①, ② and so on. A mark or a formula is a lower heading, or is in brackets after a
+  heading, though ① needs none. (B)+(C) and (D=B+C) are (B+C). A letter that a formula adds is no unit,
+  even G, and a row of marks with a formula is headings, even if 品名 isn't merged down.
+- Of several columns with one mark, a 合計 takes the one with its own lower heading, such as 金額, or under
+  its own upper heading, such as 4月.
+- A 合計 over 計, an amount's name such as 金額, or any other formula, adds the amounts on its left,
   apart from percentages and other totals. A rate under that 合計, such as 前年比, is `not_a_sum`.
 - A 合計 goes past a column of percentages, which has figures in % or a heading with 率 or (%), unless
   more of its lines add up if it stops there.

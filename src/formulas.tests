@@ -1,6 +1,5 @@
 // Columns of totals whose headings have a formula, among columns that it doesn't name.
 import random
-import ./drawing { square }
 import ./summary { report_of, totals }
 
 // How a heading H has its mark or formula M.

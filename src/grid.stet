@@ -168,9 +168,12 @@ pub fn Column.keys_without_units(self, depth: Size = 0) -> List<Text> {
   @headings[depth..].map(cell => Text(without_unit(cell.key))).filter(key => not key.is_empty())
 }
 
-// The lowest heading that states a unit decides.
-pub fn Column.unit_in_headings(self) -> Unit? {
-  @headings.filter_map(cell => read_unit(try unit_in_heading(cell.text), cell.at)).last()
+// The lowest heading that states a unit decides. A letter such as G is no unit if it's one of the
+// `marks` that a formula adds.
+pub fn Column.unit_in_headings(self, marks: Set<Text> = Set()) -> Unit? {
+  @headings
+    .filter_map(cell => read_unit(try unit_in_heading(cell.text), cell.at))
+    .last_where(unit => not marks.has(unit.text))
 }
 
 pub fn Column.holds_labels(self) -> Bool { @role is :row_heading | :code | :label }

@@ -3,6 +3,7 @@ import ./area { Area }
 import ./cell {
   Cell, are_amounts_in_words, bounds_of, filled, is_heading_row, is_name_with_units, rows_of,
 }
+import ./formulas { are_marks_and_formulas }
 import ./noted_names { name_in }
 import ./total_labels { total_label }
 import ./vocabulary { heads_nothing, meaning_of, names_an_amount, unit_in_heading }
@@ -206,6 +207,7 @@ fn is_subheading_row(
   over_figures = cells.filter(cell => every_column(cell).any(column => figure_columns.has(column)))
   is_all_words = cells.all(cell => cell.is_words())
   if is_all_words {
+    if are_marks_and_formulas(cells) and not over_figures.is_empty() { return true }
     amounts =
       amounts_in(cells, headings.map(heading => heading.cell), cell => over_figures.has(cell))
     if amounts.any(cell => heads_nothing(cell.key)) { return false }

@@ -2,6 +2,7 @@
 import ./cell { Cell }
 import ./checks { Check, Term }
 import ./content { Figure }
+import ./formulas { formula_in, marks_in }
 import ./grid { Column, ColumnSet, ColumnTotal, Entry, Evidence, Line }
 import ./text { key_of }
 import ./total_labels { Level, total_heading }
@@ -17,11 +18,12 @@ pub fn find_total_columns(edit columns: List<Column>, lines: [Line]) {
     .filter(index => not marks[index].is_empty() and columns[index].role == :amount)
   if marked.is_empty() { return }
   percentages = percentage_columns(columns, shipments)
+  formula_marks = columns.map(column => column.headings.flat_map(heading => marks_in(heading)))
 
   // What the 計 under a 合計 adds depends on whether the columns beside it are totals.
   for index in marked.sorted_by(index => marks[index].size > 1) {
     for mark in likeliest_first(marks[index]) {
-      search = Search { index, mark, columns, marks, percentages, shipments }
+      search = Search { index, mark, columns, marks, formula_marks, percentages, shipments }
       total = search.read_total() else continue
       columns[index].total = total
       break
@@ -81,6 +83,8 @@ type Search {
   mark: read Mark,
   columns: [Column],
   marks: [List<Mark>],
+  // What a formula would call each column, such as B.
+  formula_marks: [List<Text>],
   percentages: read Set<Int>,
   shipments: [Line],
 }
@@ -94,8 +98,15 @@ fn Search.rightward(self) -> List<Int> {
 }
 
 // A label isn't enough, since 合計 also heads a quantity times a price, which is the shipment's
-// own.
+// own. So is a difference.
 fn Search.read_total(self) -> ColumnTotal? {
+  for depth in @mark.depth..@columns[@index].headings.size {
+    formula = formula_in(@columns[@index].headings[depth]) else continue
+    :sum(names) = formula else return none
+    covers = @columns_named(names, depth) else continue
+    return ColumnTotal { label: @label(), evidence: try @evidence_for(covers), choices: [covers] }
+  }
+
   var others = @leftward()
   var candidates = @candidates_among(others, column => @mark.heads(column))
   needs_wider = if @mark.measure.is_empty() {
@@ -112,18 +123,65 @@ fn Search.read_total(self) -> ColumnTotal? {
 
   wider: List<ColumnSet> = if needs_wider { @wider_candidates() } else { [] }
   if wider.is_empty() and candidates.is_empty() { return none }
-  covers = best_fit(wider + candidates, @index, @shipments, check_as_written)
+  evidence = try @evidence_for(best_fit(wider + candidates, @index, @shipments, check_as_written))
+  ColumnTotal { label: @label(), evidence, choices: wider + @choices_among(others) }
+}
+
+fn Search.evidence_for(self, covers: ColumnSet) -> Evidence? {
+  if @mark.is_certain and covers.size >= 2 { return :label }
   stated = @shipments.count(line => line.entry_in(@index)?.source.is_figure() == true)
-  evidence: Evidence = if @mark.is_certain and covers.size >= 2 {
-    :label
-  } else if 2 * count_adding_up(@index, covers, @shipments) > stated
-      and (@mark.is_certain or covers.size >= 2) {
-    :arithmetic
-  } else {
-    return none
+  adds_up = 2 * count_adding_up(@index, covers, @shipments) > stated
+  if adds_up and (@mark.is_certain or covers.size >= 2) { :arithmetic } else { none }
+}
+
+// Takes the marks that are added by a formula in the total's heading at `depth`. Returns none
+// unless each heads one column of amounts on its left. Marks may come again under each month, and
+// may be over several measures.
+// allow(slow-guard): it has just sorted the same columns
+fn Search.columns_named(self, names: [Text], depth: Size) -> ColumnSet? {
+  own = @columns[@index]
+  siblings = @siblings()
+  if @percentages.has(@index) or not (@mark.is_certain or siblings.is_empty()) { return none }
+  has_measures = siblings.any(other => @columns[other].headings.has(own.headings[depth]))
+  measure = Mark { ..@mark, measure: keys_of(own, depth + 1) }
+
+  var covers = List<Int>()
+  for name in names {
+    var found = @marked_with(name).filter(other => @may_be_added(other))
+    if found.size > 1 or has_measures { found.retain(other => measure.heads(@columns[other])) }
+    if found.size > 1 {
+      found.retain(
+        other => @columns[other].headings.first_items(@mark.depth) == own.headings[..@mark.depth]
+      )
+    }
+
+    [only] = found else return none
+
+    // A column with more labels than this one hasn't been read yet, and may be a total too.
+    is_total = @columns[only].total is not none or @marks[only].size > @marks[@index].size
+    if is_total or covers.has(only) { return none }
+    covers.push(only)
   }
 
-  ColumnTotal { label: @label(), evidence, choices: wider + @choices_among(others) }
+  covers.sorted()
+}
+
+// A letter's case only counts if some column has it in that case.
+fn Search.marked_with(self, name: Text) -> List<Int> {
+  exact = @leftward().filter(other => @formula_marks[other].has(name))
+  if not exact.is_empty() { return exact }
+  @leftward().filter(other => @formula_marks[other].any(mark => mark.equals_no_case_ascii(name)))
+}
+
+// A column that has no figures yet may have been taken for labels.
+fn Search.may_be_added(self, other: Int) -> Bool {
+  column = @columns[other]
+  if column.role != :label {
+    return column.role == :amount and not @percentages.has(other)
+  }
+
+  column.meaning() is none | some(:money | :weight | :count | :quantity)
+    and @shipments.all(line => line.entry_in(other)?.source.stands_for_figure() != false)
 }
 
 fn is_price(column: Column) -> Bool {

@@ -1,4 +1,5 @@
 // Finds the unit of each figure. The statement that's closest to the figure wins.
+import ./formulas { marks_added_in }
 import ./grid { Column, ColumnUnits, Entry, Line }
 import ./multipliers { has_multiplier }
 import ./tables { Table }
@@ -96,6 +97,7 @@ fn units_by_column(table: Table) -> List<ColumnUnits> {
   currency_columns = currency_columns_by_column(columns)
   unit_columns = unit_columns_by_column(table, currency_columns)
   without_currencies = unit_columns_by_column(table, List.filled(columns.size, none))
+  marks = Set.of(table.headings.flat_map(heading => marks_added_in(heading)))
   for_table = units_in_notes(table.captions)
   for_sections =
     table.section_notes.map((section, its_notes) => (section, units_in_notes(its_notes)))
@@ -110,7 +112,7 @@ fn units_by_column(table: Table) -> List<ColumnUnits> {
         unit_columns[index]
       },
       currency_column: currency_columns[index],
-      in_heading: column.unit_in_headings(),
+      in_heading: column.unit_in_headings(marks),
     }
 
     if units.per_line is none or units.is_money {
