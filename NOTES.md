@@ -71,6 +71,7 @@ Tables and headings:
 - A series of five or more is new headings beside any name but a total's label, with or without an empty
   row above. A table's first line only is if its headings are such a series too. The figures are counted
   from the nearest name, and 1, 2, 3, 1, 1 doesn't count. With no lines under it, such a row is unplaced.
+  It stays a line if a label is merged down beside it from a line above.
 - A line with no figures is a shipment, and not headings, if most of its amounts are dashes or words
   such as 未定, 未着, 少量 or 実費, or one is 一式 or like 約10, unless it repeats the first heading. It
   also is if its amounts are blank and the next line has figures, or after an empty row, if it has a

@@ -84,11 +84,15 @@ pub fn level_seams(group: [Cell]) -> List<Int> {
 // Returns the indexes of the rows at which headings start again.
 fn heading_starts(rows: [[Cell]], left: Int) -> List<Int> {
   var starts = List<Int>(), has_figures = false, open = OpenTable { start: 0, end: 0 }
-  var has_long_series = false
+  var has_long_series = false, last_line_row = 0
   for index, row in rows {
     if not is_heading_row(row) and not could_be_pending_headings(row) {
       has_figures = true
+      last_line_row = max(last_line_row, bounds_of(row).bottom)
     } else if is_long_series(row) {
+      // A label that's merged down from a line above keeps this one in its table.
+      if row[0].at.top <= last_line_row { continue }
+
       // A table under days may have no figures, and still end at the next row of them.
       if has_figures or has_long_series {
         starts.push(index)

@@ -175,6 +175,12 @@ test "a shorter series is still a line, and so is a long one beside a total's la
   expect report.rows.all(row => row.table.top == 1) and report.unplaced == []
 }
 
+test "a long series doesn't cut through a label that's merged down from a line" {
+  lines = "横浜 | {five_figures}\n^ | 銅線 | 1 | 2 | 3 | 4 | 5\n^ | {five_figures}"
+  report = report_of("港 | 品名 | 1 | 2 | 3 | 4 | 5\n{lines}")
+  expect report.rows.count(row => row.heading == "港") == 3
+}
+
 test "short series in tables side by side don't make a long one" {
   (top, line) = ("品名 | 4月 | 5月 | 6月", "鋼材 | 9 | 7 | 20")
   rows = [top, line, "", "銅線 | 1 | 2 | 3", line].map(row => "{row} | | {row}")
