@@ -86,6 +86,11 @@ test "under headings, a line with 未着 is a shipment whatever its name ends in
   expect shipments(report_of("品名 | {heading}\n{body}")).has("品名={name}, {heading}=未着")
 }
 
+test "a table whose only line is like headings with 未着 doesn't take in the next one" {
+  expect shipments(report_of("品名 | 数量\n商品 | 未着\n品名 | 重量\n銅線 | 5"))
+    == ["品名=商品, 数量=未着", "品名=銅線, 重量=5"]
+}
+
 test "a row with 未着 heads nothing if it begins with goods, has a dash, or is over no figures" {
   picture = each(
     "電源コード | 未着\n鋼材 | 10",

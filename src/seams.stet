@@ -111,7 +111,7 @@ fn heading_starts(rows: [[Cell]], left: Int) -> List<Int> {
       has_figures = false
       has_long_series = false
       open = OpenTable { start: index, end: index }
-    } else if index > 0 and row.any(cell => heads_nothing(cell.key)) {
+    } else if index > 0 and row.any(cell => heads_nothing(cell.key) or cell.is_pending_word()) {
       has_figures = true
     }
   }
