@@ -217,6 +217,28 @@ def lines_like_headings():
     assert [line["1 unit"] for line in shipments] == ["", "", "1,000 kg", "1,000 kg"] * GROUPS
 
 
+def ports_under_days():
+    rows = []
+    for port in range(GROUPS // 5):
+        rows += [[f"第{port}港", *range(1, 8)]] + [["鋼材"] + [port] * 7] * 4
+    code, values, _ = convert(cells_of(rows), "rows")
+    assert code == 0 and len(values) == 32 * (GROUPS // 5)
+    assert [value["heading"] for value in values[::32]] == [row[0] for row in rows[::5]]
+
+
+def stock_in_currencies():
+    """Each page is headed 未着 again, and has a formula, and its own note for two currencies."""
+    rows = []
+    for page in range(GROUPS):
+        rows += [["品名", "未着", "通貨", "金額(A)", "予算額(B)", "運賃(C)", "合計(A+C)"]]
+        rows += [[f"【第{page}便】(単位:千円、千ドル)"]]
+        rows += [["鋼材", "未着", "JPY", 70, 900, 5, 75], ["銅線", 3, "USD", 8, 900, 1, 9]] * 3
+        rows += [["小計", "", "JPY", 210], ["", "", "USD", 24]]
+    code, totals, errors = convert(cells_of(rows), "totals")
+    assert code == 0 and [total["status"] for total in totals] == ["agrees"] * (8 * GROUPS), errors[:200]
+    assert [total["unit"] for total in totals] == ([""] * 6 + ["千円", "千ドル"]) * GROUPS
+
+
 def many_tables():
     table = [["横浜", "単位:kg"], ["品名", "数量"], ["鋼材", 5], ["合計", 5], []]
     code, totals, _ = convert(cells_of(table * (GROUPS // 5)), "totals")
@@ -244,5 +266,7 @@ late_shipments()
 weekly_totals()
 weeks_beside_a_price()
 lines_like_headings()
+ports_under_days()
+stock_in_currencies()
 many_tables()
 far_corner()
