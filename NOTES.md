@@ -63,9 +63,9 @@ Tables and headings:
   a note of each. Neither widens a table's address, nor does a shorter table end at the empty rows
   next to one. Across an empty column, it's two tables if each side has names and figures.
 - Headings are words, dates, or a series such as years. Figures with none above them are unplaced.
-- Inside a table, or after one empty row, a series of three or four figures is a shipment's if it isn't years,
-  is beside a name that isn't a heading, and fits under the headings of a table that hasn't had its
-  final total. 運賃 and 電源コード are such names, but 商品コード isn't. After an empty row it's new
+- Inside a table, or after one empty row, a series of three or four figures is a shipment's if it isn't
+  years, is beside a name that isn't a heading, and fits under the headings of a table that hasn't had
+  its final total. 運賃 and 電源コード are such names, but 商品コード isn't. After an empty row it's new
   headings if its line has borders and the empty row has none at its sides, even with an unruled title
   between them. A line that begins with a total's label is never taken for headings there.
 - A series of five or more is new headings beside any name but a total's label, with or without an empty
@@ -211,8 +211,9 @@ Totals:
 - Of several labels over a column, the lowest that has columns to add decides. So 合計 under 出荷集計
   adds the columns beside it, as does 計 under 合計 unless those are totals.
 - A 合計 whose formula only adds marks adds just those columns, if each mark heads one column of amounts
-  on its left, and none is a total. One whose formula has a minus is data. Between words, a hyphen is only
-  a minus beside another operator, as in (前月+入庫-出庫), since 4-6月 is a range.
+  on its left, and none is a total. One whose formula has a minus is data. Between words, a hyphen is a
+  minus beside another operator, as in (前月+入庫-出庫). It also is between columns' own headings, as in
+  (入庫-出庫), unless at least half of the figures are sums. Between periods, as in 4-6月, it never is.
 - Marks are letters or ①, ② and so on. A mark or a formula is a lower heading, or is in brackets after a
   heading, though ① needs none. (B)+(C) and (D=B+C) are (B+C). A letter that a formula adds is no unit,
   even G, and a row of marks with a formula is headings, even if 品名 isn't merged down.

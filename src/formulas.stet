@@ -2,11 +2,12 @@
 // in 合計(B+C). This goes by a heading's text, since its key has 1 for ①.
 import unicode
 import ./cell { Cell }
-import ./text { contains_any }
+import ./text { contains_any, key_of }
 import ./vocabulary { brackets, names_period }
 
-// A `sum` only adds marks, each of them once. A `difference` has a minus.
-pub type Formula = sum(marks: List<Text>) | difference
+// A `sum` only adds marks, each of them once. A `difference` has a minus. Words that are
+// `hyphenated` may be a difference, a range or no formula at all.
+pub type Formula = sum(marks: List<Text>) | difference | hyphenated(words: List<Text>)
 
 pub fn marks_in(heading: Cell) -> List<Text> { parts_of(heading).filter(part => is_mark(part)) }
 
@@ -21,7 +22,8 @@ pub fn formula_in(heading: Cell) -> Formula? {
     }
   }
 
-  none
+  words = (try parts.first_where(part => part.has('-'))).split('-').map(word => key_of(word))
+  if words.any(word => names_period(word)) { none } else { :hyphenated(words) }
 }
 
 pub fn marks_added_in(heading: Cell) -> List<Text> {

@@ -123,6 +123,15 @@ test "any other formula leaves the total to its headings" {
   expect totals(report_of(nested)) == ["D2 agrees B2:C2", "F2 agrees B2:C2 E2"]
 }
 
+test "a hyphen between the columns' own headings is a minus, unless they add up as a range would" {
+  expect totals_over(each("(予算-国内)", "(予算-国内-輸出)")) == []
+  expect totals_over(each("(ex-works)", "(東京-大阪)")) == ["E3 mismatch B3:D3"]
+  expect totals(report_of("品名 | 月 | 火 | 水 | 計(月-水)\n鋼材 | 9 | 1 | 5 | 15"))
+    == ["E2 agrees B2:D2"]
+  expect totals(report_of("品名 | 4月 | 5月 | 計(4月-5月)\n鋼材 | 9 | 1 | 8"))
+    == ["D2 mismatch B2:C2"]
+}
+
 test "marks may come again under each month, or be over several measures" {
   expect totals(report_of("""
     品名 | 4月     | <       | <       | <       | 5月     | <       | <       | <

@@ -100,11 +100,22 @@ fn Search.rightward(self) -> List<Int> {
 // A label isn't enough, since 合計 also heads a quantity times a price, which is the shipment's
 // own. So is a difference.
 fn Search.read_total(self) -> ColumnTotal? {
+  var may_subtract = false
   for depth in @mark.depth..@columns[@index].headings.size {
     formula = formula_in(@columns[@index].headings[depth]) else continue
-    :sum(names) = formula else return none
-    covers = @columns_named(names, depth) else continue
-    return ColumnTotal { label: @label(), evidence: try @evidence_for(covers), choices: [covers] }
+    match formula {
+      :sum(names) => {
+        covers = @columns_named(names, depth) else continue
+        return ColumnTotal {
+          label: @label(),
+          evidence: try @evidence_for(covers),
+          choices: [covers],
+        }
+      }
+      :difference => return none
+      :hyphenated(words) =>
+        may_subtract = may_subtract or words.all(word => @has_heading_on_left(word))
+    }
   }
 
   var others = @leftward()
@@ -123,8 +134,14 @@ fn Search.read_total(self) -> ColumnTotal? {
 
   wider: List<ColumnSet> = if needs_wider { @wider_candidates() } else { [] }
   if wider.is_empty() and candidates.is_empty() { return none }
-  evidence = try @evidence_for(best_fit(wider + candidates, @index, @shipments, check_as_written))
+  covers = best_fit(wider + candidates, @index, @shipments, check_as_written)
+  if may_subtract and not @is_borne_out(covers, others) { return none }
+  evidence = try @evidence_for(covers)
   ColumnTotal { label: @label(), evidence, choices: wider + @choices_among(others) }
+}
+
+fn Search.has_heading_on_left(self, word: Str) -> Bool {
+  @columns[..@index].any(column => column.headings.any(cell => split_brackets(cell.key).0 == word))
 }
 
 fn Search.evidence_for(self, covers: ColumnSet) -> Evidence? {
