@@ -121,11 +121,23 @@ adjustment is compared with the closest level. Labels such as `Total before tax`
 are read as 税抜合計 and 税込合計, as they are with `Grand Total` or `Net amount` in place of Total.
 
 A currency such as 元 or GBP, in a note of units or a 単位 column, goes to the money, as 円 does. A 通貨
-column is for the nearest 金額.
+column is for the nearest 金額, passing over one whose headings state its currency, as 金額(円) and 円貨額
+do. It keeps a note's multiplier for the same currency, so under 単位:千円, 800 beside JPY is 800 千円.
 
 A 合計 column adds the amounts on its left, apart from percentages and other totals, even if it's over
 計, 金額 or (A+B). One that's a quantity times a price is data. Figures under a heading such as Mサイズ,
 商品 or the weekday 月 are amounts if the table's totals show that.
+
+A 合計 with a formula such as (B+C) or ②+③ adds just the columns that have those marks. One with a minus,
+such as (A+B-C), is data.
+
+    品名  予算  国内  輸出  合計
+          (A)   (B)   (C)   (B+C)
+    鋼材   100    20    70     90
+
+A series of five or more figures, as in `神戸 | 1 | 2 | 3 | 4 | 5`, starts a new table, unless it's beside a
+total's label. 未着 and 未定 may be headings in a first row such as `品名 | 倉庫 | 未着`, and name a section
+if they're alone on a line and merged across it.
 
 ¥, $, US$, USD, JPY, EUR and € may stand before a number, in any case or width, with or without a
 space. An amount with any other currency before it, such as `GBP 70`, stays text and has no number.
@@ -139,10 +151,18 @@ are settled:
   `銅線 | 応相談 | 応相談`. With no empty row, they are if two words are like headings, as in
   `電源コード | 応相談 | 次回ロット`, or a year is one of the headings above.
 - Above the final total, a table that's headed `船名 | 1 | 2 | 3` is more lines of the one that it
-  touches, since 船名 isn't a known heading. Below that total, `銅線 | 1 | 2 | 3` is new headings.
+  touches, since 船名 isn't a known heading. Below that total, `銅線 | 1 | 2 | 3` is new headings. The
+  same goes for four figures.
+- A real shipment of `銅線 | 1 | 2 | 3 | 4 | 5` is taken for headings, even with blanks between its figures.
+  It isn't on a first line under words, or beside a label that's merged down from another line.
+- Days that go past a month's end, as 30 | 31 | 1 do, aren't a series. Days under `神戸 | 5月`, with 神戸
+  merged down, don't start a new table if they touch one that shares neither word.
 - After two empty rows, or one below the final total, a line whose only amounts are like 欠品 or 無償 is
   new headings.
-- A row of headings can't have 未着 in it, as it can't have 未定. Its table is unplaced.
+- A first row with 未着 or 未定 has to begin with a known heading of names or codes. So a table under
+  `倉庫 | 入荷済 | 未着` is unplaced, as is one with 不明 or a dash for a heading. A lower row of headings with
+  未着 is a shipment, unless a heading is merged down beside it.
+- After one empty row, `得意先 | 未定` is a line of the table above, unless that begins with 得意先 too.
 - Sections nest by their marks only if an outer name is straight above an inner one somewhere in the
   table. If an empty ■ section above a 【 is the only such pair, ■ is taken for the outer mark.
 - With no rules, two plain words over the headings are upper headings, even `出荷表 | | 山田商事`.
@@ -177,6 +197,15 @@ are settled:
   `yen` does, and not to a 金額. Only 千円, 万円, 百万円 and 億円 have an allowance, and not JPY million.
 - A 通貨 column gives nothing to a 単価 or to months, and only gives the currencies that a 単位 column
   would. So a 合計 that adds CHF to JPY passes.
+- Under 単位:千円 or 単位:千, a line with USD is in plain USD. One with JPY is in plain JPY under 単位:千, or
+  under `Unit: million yen`, which isn't known as money.
+- 円貨額 has no unit unless something else gives it one, and it takes a note's even if that's 千ドル. A
+  通貨 column doesn't pass over 金額(元) or 金額(€), which aren't known in a heading.
+- A formula is ignored unless it has a minus or only adds marks, and its 合計 goes by its headings. So
+  it's ignored if it has (1), (ア) or words for marks, or names a total, a price or a balance such as 前月残,
+  or two columns that no other heading tells apart. A right total may then be a mismatch.
+- A 合計 with a minus isn't checked across, even if it means a range, as (A-C) may. Nor is one
+  over (月-金) if most of its figures are wrong. A mark such as (G) or (L) is read as a unit unless a formula adds it.
 - A total's label in a 備考 left of the figures, such as 4月分合計, makes its line a total.
 - A ditto mark with other text, as in `〃 B`, is only text.
 - A date such as 4.10 under an unknown heading has the number 4.1.
@@ -286,12 +315,14 @@ Checked on every run, where the program would stop rather than print a result th
 Also only tested: finding notes and titles; the lists `notes` and `cells`; putting a shipment in
 doubt; that a total is checked the same way wherever the sheet states the units; that a line such as
 運賃 | 一式 never changes the headings, a note's unit keeps its multiplier, and sections nest by their
-marks; and writing addresses, the JSON and the CSV.
+marks; that a 通貨 column leaves yen in yen and keeps a note's multiplier, and that a formula picks its
+columns; and writing addresses, the JSON and the CSV.
 
 The tests include generated ledgers whose meaning is known, with empty rows, columns of totals,
 mixed units, and sections that have their own units or are shared by tables side by side. They check
 that a table reads the same with rules or without, whether or not it touches the one above, and
-however a customer's name ends, a 合計 is headed, or its amounts' headings end.
+however a customer's name ends, a 合計 is headed, or its amounts' headings end. So does one under days,
+whatever is above it, and one with 未着 for a heading.
 
 On arbitrary sheets, they check each row's headings, work each total
 out again from the printed numbers, and read the JSON and the CSV of rows, totals and shipments
