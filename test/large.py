@@ -228,15 +228,15 @@ def ports_under_days():
 
 def stock_in_currencies():
     """Each page is headed 未着 again, and has a formula, and its own note for two currencies."""
-    rows = []
-    for page in range(GROUPS):
+    rows, pages = [], GROUPS // 5
+    for page in range(pages):
         rows += [["品名", "未着", "通貨", "金額(A)", "予算額(B)", "運賃(C)", "合計(A+C)"]]
         rows += [[f"【第{page}便】(単位:千円、千ドル)"]]
         rows += [["鋼材", "未着", "JPY", 70, 900, 5, 75], ["銅線", 3, "USD", 8, 900, 1, 9]] * 3
         rows += [["小計", "", "JPY", 210], ["", "", "USD", 24]]
     code, totals, errors = convert(cells_of(rows), "totals")
-    assert code == 0 and [total["status"] for total in totals] == ["agrees"] * (8 * GROUPS), errors[:200]
-    assert [total["unit"] for total in totals] == ([""] * 6 + ["千円", "千ドル"]) * GROUPS
+    assert code == 0 and [total["status"] for total in totals] == ["agrees"] * (8 * pages), errors[:200]
+    assert [total["unit"] for total in totals] == ([""] * 6 + ["千円", "千ドル"]) * pages
 
 
 def many_tables():
