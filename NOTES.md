@@ -1,51 +1,49 @@
 # Notes
 
-## Open questions
-
-- Should five figures that count up be headings on a table's first line too? Straight under headings
-  that are words, `銅線 | 1 | 2 | 3 | 4 | 5` is still a shipment. One line further down it's new headings,
-  as the ticket asks, and the exit code is 0.
-
 ## Rules that always hold
+
+Cells and values:
 
 1. Every cell with something in it is accounted for exactly once: as data, a heading, a total, a
    note or unplaced.
-2. A subtotal that was recognized never comes out as a shipment. Nor does any line of it, whether
+2. Every value comes out under the headings that are printed over it, with the address of its cell.
+   A shipment or charge with amounts such as 一式 never changes the headings below it.
+3. A blank never turns into a zero, or into the value above it.
+4. A number is never changed: full-width digits are read as the same digits, and nothing is rounded.
+5. A subtotal that was recognized never comes out as a shipment. Nor does any line of it, whether
    its label is repeated or left blank.
-3. When a total doesn't match its rows, I'm told which cells were added and the exact difference.
-4. A blank never turns into a zero, or into the value above it.
-5. Every value comes out under the headings that are printed over it, with the address of its cell.
-6. A number is never changed: full-width digits are read as the same digits, and nothing is rounded.
-7. A total that has a unit never has a figure of another unit in its sum.
-8. Every nonempty cell that a total covers is either added or listed as left out.
-9. A total is checked the same way wherever the sheet states the units, even if it has a line for
-   each.
-10. A total printed with one currency never adds an amount printed with another.
-11. A figure never takes its unit from the note of a section that it isn't in. A total is in the
-    sections of the shipments that it covers.
-12. With exit code 0, no total agrees by leaving out text that has a digit, even within rounding.
-13. Whether a group's subtotal is recognized doesn't depend on how the customer's name ends, apart
-    from the limit that README.md gives.
-14. With exit code 0, no total agrees by adding money in different units, even within rounding.
-15. Every value of an adjustment comes out once, in `adjustments`, and never as a shipment.
-16. No total down a column adds an `included` line, and no base does. A column of totals is still
-    checked across one, since that counts nothing twice.
-17. With exit code 0, every checked tax differs from its rate times its exact base by less than 1 in
+6. Whether a group's subtotal is recognized doesn't depend on how the customer's name ends, apart
+   from the limit that README.md gives.
+7. Every value of an adjustment comes out once, in `adjustments`, and never as a shipment.
+
+Totals and taxes:
+
+8. When a total doesn't match its rows, the user is told which cells were added and the exact
+   difference. If it's further off than the allowance for rounding, it's a mismatch, with exit code 1.
+9. Every nonempty cell that a total covers is either added or listed as left out.
+10. A total that has a unit or a currency never adds a figure that has another.
+11. No total down a column adds an `included` line, and no tax's base does. A column of totals is
+    still checked across one, since that counts nothing twice.
+12. With exit code 0, no total or tax agrees, even within rounding, by leaving out text that has a
+    digit, or by adding money in different units.
+13. With exit code 0, every checked tax differs from its rate times its exact base by less than 1 in
     its last printed place.
-18. Right subtotals and taxes agree, whether each 小計 has its own tax or one tax covers them all.
-19. With exit code 0, no tax agrees by leaving out text that has a digit, or by adding money in
-    different units.
-20. If a total is the right sum in yen of the figures that it adds, rounding them all, or cutting
-    them all off, to whole 千円 never makes it a mismatch.
-21. A total that's further off than the allowance for rounding is a mismatch, with exit code 1.
-22. A shipment or charge with amounts such as 一式 never changes the headings below it.
-23. A figure never takes a note's unit without its multiplier.
-24. When marks tell the levels apart, a figure's sections and unit don't depend on whether another
-    section has inner ones.
-25. A figure whose heading says that it's in yen never takes another currency from a 通貨 column.
-26. A 通貨 column never takes away the multiplier that a note gives to that same currency.
-27. A right 合計 whose formula adds marked columns of amounts agrees, whatever other columns stand
+14. Right subtotals and taxes agree, whether each 小計 has its own tax or one tax covers them all.
+15. A right 合計 whose formula adds marked columns of amounts agrees, whatever other columns stand
     among them.
+16. If a total is the right sum in yen of the figures that it adds, rounding them all, or cutting
+    them all off, to whole 千円 never makes it a mismatch.
+
+Units:
+
+17. A total is checked the same way wherever the sheet states the units, even if it has a line for
+    each.
+18. A figure never takes its unit from the note of a section that it isn't in, and a total is in the
+    sections of the shipments that it covers. When marks tell the levels apart, a figure's sections
+    and unit don't depend on whether another section has inner ones.
+19. A figure never takes a note's unit without its multiplier, and a 通貨 column never takes away the
+    multiplier that a note gives to that same currency.
+20. A figure whose heading says that it's in yen never takes another currency from a 通貨 column.
 
 ## How a sheet is read
 
