@@ -1,3 +1,5 @@
+import server/scenarios
+import ./command { run }
 import ./summary { report_of }
 
 const picture = """
@@ -45,4 +47,210 @@ test "every column of shipments has a name of its own, and its own values" {
   [names, values] = csv.rows(to_csv(report, :shipments), ',') else panic("there's one shipment")
   expect Set.of(names.map(name => name.lower_ascii())).size == names.size
   expect values[6..] == ["鋼材", "1", "kg", "5", "kg", "9", "kg"]
+}
+
+test "the list of rows has each value's headings, source and unit" with scenarios {
+  result = run("--csv rows", [
+    """
+      横浜港 |      |            | （単位：トン）
+      仕向地 | 品名 | 出荷量     | <
+      ^      | ^    | 上旬       | 下旬
+      釜山   | 鋼材 | １，２００ | △３０
+      "      | 銅線 |            | "
+      """,
+  ])
+  expect result.stdout.lines() == [
+    "sheet,table,title,shipment,row_headings,heading,heading_cells,cell,source,text,number,unit,unit_cell,doubt",
+    "S,A2:D5,横浜港,A4:D4,,仕向地,A2:A3,A4,A4,釜山,,,,",
+    "S,A2:D5,横浜港,A4:D4,釜山,品名,B2:B3,B4,B4,鋼材,,,,",
+    `S,A2:D5,横浜港,A4:D4,釜山 / 鋼材,出荷量 / 上旬,C2:D2 C3,C4,C4,"1,200",1200,トン,D1,`,
+    "S,A2:D5,横浜港,A4:D4,釜山 / 鋼材,出荷量 / 下旬,C2:D2 D3,D4,D4,△30,-30,トン,D1,",
+    "S,A2:D5,横浜港,A5:D5,,仕向地,A2:A3,A5,A4,釜山,,,,",
+    "S,A2:D5,横浜港,A5:D5,釜山,品名,B2:B3,B5,B5,銅線,,,,",
+    "S,A2:D5,横浜港,A5:D5,釜山 / 銅線,出荷量 / 下旬,C2:D2 D3,D5,D4,△30,-30,トン,D1,",
+  ]
+  expect (result.exit_code, result.stderr) == (0, "")
+}
+
+test "the list of cells has each one's class, and its text as it was written" with scenarios {
+  result = run("--csv cells", [
+    """
+      出荷表
+      品名     | 数量 | | | ７
+      【東京】
+      鋼材     | １０
+      銅線     | 5
+      合　計   | 15
+      ※速報値
+      """,
+  ])
+  expect result.stdout.lines() == [
+    "sheet,cell,class,text",
+    "S,A1,note,出荷表",
+    "S,A2,heading,品名",
+    "S,B2,heading,数量",
+    "S,E2,unplaced,７",
+    "S,A3,heading,【東京】",
+    "S,A4,data,鋼材",
+    "S,B4,data,１０",
+    "S,A5,data,銅線",
+    "S,B5,data,5",
+    "S,A6,total,合　計",
+    "S,B6,total,15",
+    "S,A7,note,※速報値",
+  ]
+  expect result.exit_code == 1
+  expect result.stderr.lines() == ["plainrows: S!E2: couldn't place 7: it isn't in any table"]
+}
+
+test "the list of notes has the tables that each stands by" with scenarios {
+  result = run("--csv notes", [
+    """
+      4月出荷表 | <    | < | <      | <
+      横浜港    |      |   | 神戸港
+      品名      | 数量 |   | 品名   | 数量
+      鋼材      | 10   |   | 綿布   | 3
+      銅線      | 25   |   | 石炭   | 4
+      ※速報値
+      """,
+  ])
+  expect result.stdout.lines() == [
+    "sheet,tables,cell,text",
+    "S,A3:B5 D3:E5,A1:E1,4月出荷表",
+    "S,A3:B5,A2,横浜港",
+    "S,D3:E5,D2,神戸港",
+    "S,A3:B5,A6,※速報値",
+  ]
+  expect (result.exit_code, result.stderr) == (0, "")
+}
+
+test "the list of unplaced cells has the reason for each" with scenarios {
+  result = run("--csv unplaced", [
+    """
+      品名 | 国内 | 輸出
+      鋼材 | 10
+      銅線 | 5    | "
+      鉄板 | 40   | <
+      亜鉛 | 7    | 3    | 99
+      """,
+    """
+      鋼材 | 10
+      銅線 | 35
+      """,
+  ])
+  expect result.stdout.lines() == [
+    "sheet,table,cell,text,reason",
+    "S,A1:D5,C3,\u{3003},it's a ditto mark with no value above it",
+    "S,A1:D5,B4:C4,40,it's merged across columns that have different headings",
+    "S,A1:D5,D5,99,its column has no heading",
+    `T,,A1,鋼材,"it's in a block that has no headings, or nothing under them"`,
+    `T,,B1,10,"it's in a block that has no headings, or nothing under them"`,
+    `T,,A2,銅線,"it's in a block that has no headings, or nothing under them"`,
+    `T,,B2,35,"it's in a block that has no headings, or nothing under them"`,
+  ]
+  expect result.exit_code == 1
+  expect result.stderr.contains("S!C3: couldn't place")
+}
+
+test "the JSON has every list, with null for what's missing and numbers as strings" with scenarios {
+  result = run("", ["品名 | 数量\n鋼材 | １０．５０\n合計 | 10.5"])
+  expect (result.exit_code, result.stderr) == (0, "")
+  expect result.stdout == """
+    \{
+      "rows": [
+        \{
+          "sheet": "S",
+          "table": "A1:B3",
+          "title": null,
+          "shipment": "A2:B2",
+          "row_headings": "",
+          "heading": "品名",
+          "heading_cells": "A1",
+          "cell": "A2",
+          "source": "A2",
+          "text": "鋼材",
+          "number": null,
+          "unit": null,
+          "unit_cell": null,
+          "doubt": null
+        },
+        \{
+          "sheet": "S",
+          "table": "A1:B3",
+          "title": null,
+          "shipment": "A2:B2",
+          "row_headings": "鋼材",
+          "heading": "数量",
+          "heading_cells": "B1",
+          "cell": "B2",
+          "source": "B2",
+          "text": "10.50",
+          "number": "10.5",
+          "unit": null,
+          "unit_cell": null,
+          "doubt": null
+        }
+      ],
+      "adjustments": [],
+      "totals": [
+        \{
+          "sheet": "S",
+          "table": "A1:B3",
+          "label": "合計",
+          "recognized_by": "label",
+          "heading": "数量",
+          "cell": "B3",
+          "text": "10.5",
+          "number": "10.5",
+          "unit": null,
+          "status": "agrees",
+          "sum": "10.5",
+          "difference": "0",
+          "added": "B2",
+          "left_out": ""
+        }
+      ],
+      "notes": [],
+      "unplaced": [],
+      "cells": [
+        \{
+          "sheet": "S",
+          "cell": "A1",
+          "class": "heading",
+          "text": "品名"
+        },
+        \{
+          "sheet": "S",
+          "cell": "B1",
+          "class": "heading",
+          "text": "数量"
+        },
+        \{
+          "sheet": "S",
+          "cell": "A2",
+          "class": "data",
+          "text": "鋼材"
+        },
+        \{
+          "sheet": "S",
+          "cell": "B2",
+          "class": "data",
+          "text": "１０．５０"
+        },
+        \{
+          "sheet": "S",
+          "cell": "A3",
+          "class": "total",
+          "text": "合計"
+        },
+        \{
+          "sheet": "S",
+          "cell": "B3",
+          "class": "total",
+          "text": "10.5"
+        }
+      ]
+    }
+
+    """
 }
