@@ -1,5 +1,7 @@
 // Ledgers that have both a 通貨 column and notes of units.
 import random
+import server/scenarios
+import ./command { run }
 import ./report { Report }
 import ./summary { report_of, totals }
 
@@ -133,4 +135,28 @@ test "a tax, a ditto mark and a total in an earlier part all go by the note's mu
     """)
   expect totals(report) == ["C8 agrees C3 C6:C7"]
   expect report.totals[0].unit == "千円" and report.adjustments[0].status == :agrees
+}
+
+test "a total's line for each currency has its own unit, and the allowance that goes with it"
+    with scenarios {
+  result = run("--csv totals", [
+    """
+      単位:千円
+      品名 | 通貨 | 金額
+      鋼材 | JPY  | 800
+      銅線 | USD  | 60
+      鉄板 | JPY  | 41
+      綿布 | USD  | 7
+      合計 | JPY  | 842
+           | USD  | 67
+      """,
+  ])
+  expect result.stdout.lines()[1..] == [
+    "S,A2:C8,合計,label,金額,C7,842,842,千円,rounded,841,1,C3 C5,C4 C6",
+    "S,A2:C8,,label,金額,C8,67,67,USD,agrees,67,0,C4 C6,C3 C5",
+  ]
+  expect result.exit_code == 0
+  expect result.stderr.lines() == [
+    "plainrows: S!C7: the total is 842, but the sum of C3 C5 is 841, a difference of 1, within rounding (left out: C4 C6)",
+  ]
 }

@@ -1,5 +1,7 @@
 // Columns of totals whose headings have a formula, among columns that it doesn't name.
 import random
+import server/scenarios
+import ./command { run }
 import ./summary { report_of, totals }
 
 // How a heading H has its mark or formula M.
@@ -158,4 +160,22 @@ test "a marked column may be blank, have its number unbracketed, or be headed as
 test "a row of marks with a formula is headings, though 品名 isn't merged down" {
   picture = "品名 | 予算 | 国内 | 輸出 | 合計\n | (A) | (B) | (C) | (B+C)\n鋼材 | 9 | 1 | 5 | 6"
   expect totals(report_of(picture)) == ["E3 agrees C3:D3"]
+}
+
+test "a formula that names a 小計 leaves the 合計 to add the amounts themselves" with scenarios {
+  result = run("--csv totals", [
+    """
+      品名 | 国内 | 輸出 | 小計    | 運賃 | 合計
+      ^    | (A)  | (B)  | (C=A+B) | (D)  | (C+D)
+      鋼材 | 10   | 20   | 30      | 5    | 35
+      銅線 | 5    | 7    | 12      | 1    | 13
+      """,
+  ])
+  expect result.stdout.lines()[1..] == [
+    "S,A1:F4,小計,label,小計 / (C=A+B),D3,30,30,,agrees,30,0,B3:C3,",
+    "S,A1:F4,合計,label,合計 / (C+D),F3,35,35,,agrees,35,0,B3:C3 E3,",
+    "S,A1:F4,小計,label,小計 / (C=A+B),D4,12,12,,agrees,12,0,B4:C4,",
+    "S,A1:F4,合計,label,合計 / (C+D),F4,13,13,,agrees,13,0,B4:C4 E4,",
+  ]
+  expect (result.exit_code, result.stderr) == (0, "")
 }

@@ -1,6 +1,7 @@
 // These tests run the real main on a simulated machine.
 import json
 import server/scenarios { CommandResult, run_command }
+import ./command { run_with_input }
 import ./drawing { draw }
 import ./export { Export, Sheet }
 
@@ -40,6 +41,20 @@ test "input that can't be used is refused with the reason" with scenarios {
       input: `{"sheets":[{"name":"4月","cells":[{"at":"A1:B2"},{"at":"B2"}]}]}`,
     ) == refusal("4月: cells A1:B2 and B2 overlap")
   })
+}
+
+test "nothing is printed if a later sheet is refused" with scenarios {
+  input = """
+    \{"sheets": [
+      \{"name": "S", "cells": [
+        \{"at": "A1", "text": "品名"}, \{"at": "B1", "text": "数量"},
+        \{"at": "A2", "text": "鋼材"}, \{"at": "B2", "text": "10"}
+      ]},
+      \{"name": "T", "cells": [\{"at": "A1:B2", "text": "品名"}, \{"at": "B2", "text": "数量"}]}
+    ]}
+    """
+  expect run_with_input(each("--csv rows", "april.json --csv rows"), input)
+    == refusal("T: cells A1:B2 and B2 overlap")
 }
 
 test "a mismatch is reported whichever list is printed" with scenarios {

@@ -1,5 +1,7 @@
 import server/scenarios
-import ./command { run }
+import ./command { export_of, run, run_with_input }
+import ./drawing { draw }
+import ./export { Sheet }
 import ./summary { report_of }
 
 const picture = """
@@ -50,7 +52,7 @@ test "every column of shipments has a name of its own, and its own values" {
 }
 
 test "the list of rows has each value's headings, source and unit" with scenarios {
-  result = run("--csv rows", [
+  result = run(each("--csv rows", "april.json --csv rows"), [
     """
       横浜港 |      |            | （単位：トン）
       仕向地 | 品名 | 出荷量     | <
@@ -253,4 +255,48 @@ test "the JSON has every list, with null for what's missing and numbers as strin
     }
 
     """
+}
+
+test "the list of totals says how each was recognized, and what it covers" with scenarios {
+  var ruled = draw("品名 | 数量\n鋼材 | 10\n銅線 | 25\n | 36")
+  ruled.cells[ruled.cells.size - 1].borders.top = :double
+  ledger = """
+    品名     | 数量
+    前月繰越 | 100
+    鋼材     | 10
+    銅線     | 25
+    小計     | 35
+    鉄板     | 7
+    亜鉛     | 6
+    小計     | 13
+    累計     | 48
+    平均     | 12
+    """
+  two_parts = """
+    品名 | 数量 | | 品名 | 数量
+    鋼材 | 10   | | 鉄板 | 7
+    銅線 | 25   | | 亜鉛 | 6
+         |      | | 合計 | 48
+    """
+  result = run_with_input("--csv totals", export_of([
+    draw("品名 | 数量\n鋼材 | 10\n銅線 | 25\n | 35"),
+    Sheet { ..ruled, name: "T" },
+    Sheet { ..draw(ledger), name: "U" },
+    Sheet { ..draw("品名 | 数量\n合計 | 42\n鋼材 | 10\n銅線 | 25\n鉄板 | 7"), name: "V" },
+    Sheet { ..draw(two_parts), name: "W" },
+  ]))
+  expect result.stdout.lines() == [
+    "sheet,table,label,recognized_by,heading,cell,text,number,unit,status,sum,difference,added,left_out",
+    "S,A1:B4,,arithmetic,数量,B4,35,35,,agrees,35,0,B2:B3,",
+    "T,A1:B4,,layout,数量,B4,36,36,,mismatch,35,1,B2:B3,",
+    "U,A1:B10,前月繰越,label,数量,B2,100,100,,not_a_sum,,,,",
+    "U,A1:B10,小計,label,数量,B5,35,35,,agrees,35,0,B3:B4,",
+    "U,A1:B10,小計,label,数量,B8,13,13,,agrees,13,0,B6:B7,",
+    "U,A1:B10,累計,label,数量,B9,48,48,,agrees,48,0,B3:B4 B6:B7,",
+    "U,A1:B10,平均,label,数量,B10,12,12,,not_a_sum,,,,",
+    "V,A1:B5,合計,label,数量,B2,42,42,,agrees,42,0,B3:B5,",
+    "W,D1:E4,合計,label,数量,E4,48,48,,agrees,48,0,B2:B3 E2:E3,",
+  ]
+  expect (result.exit_code, result.stderr)
+    == (1, "plainrows: T!B4: the total is 36, but the sum of B2:B3 is 35, a difference of 1\n")
 }

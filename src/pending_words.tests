@@ -1,5 +1,7 @@
 // 未着 and 未定 as headings, compared with a word that never stands for a figure.
 import random
+import server/scenarios
+import ./command { run }
 import ./report { Report }
 import ./summary { report_of, shipments }
 
@@ -100,4 +102,23 @@ test "a row with 未着 heads nothing if it begins with goods, has a dash, or is
     "納期 | 未定\n担当 | 山田",
   )
   expect report_of(picture).rows == []
+}
+
+test "a 合計 covers an earlier part of a table that's headed 未着" with scenarios {
+  result = run("--csv totals", [
+    """
+      品名 | 倉庫 | 未着
+      鋼材 | 10   | 2
+      銅線 | 5    | 1
+
+      品名 | 倉庫 | 未着
+      鉄板 | 7    | 4
+      合計 | 22   | 7
+      """,
+  ])
+  expect result.stdout.lines()[1..] == [
+    "S,A5:C7,合計,label,倉庫,B7,22,22,,agrees,22,0,B2:B3 B6,",
+    "S,A5:C7,合計,label,未着,C7,7,7,,agrees,7,0,C2:C3 C6,",
+  ]
+  expect (result.exit_code, result.stderr) == (0, "")
 }
