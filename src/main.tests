@@ -98,116 +98,6 @@ fn totals_in(picture: Str) -> (Int, List<Text>) {
   (result.exit_code, result.stdout.lines()[1..].map(line => Text(line)))
 }
 
-test "kilograms aren't added to tons that a 単位 column states" with scenarios {
-  with_tool(() => {
-    expect totals_in("品名 | 数量 | 単位\n鋼材 | 10 | トン\n銅線 | 500 | kg\n合計 | 510 | トン")
-      == (1, ["S,A1:C4,合計,label,数量,B4,510,510,トン,mismatch,10,500,B2,B3"])
-  })
-}
-
-test "tons aren't added to kilograms that a heading states" with scenarios {
-  with_tool(() => {
-    expect totals_in("品名 | 重量（kg）\n鋼材 | 2t\n銅線 | 500\n合計 | 502")
-      == (1, ["S,A1:B4,合計,label,重量(kg),B4,502,502,kg,mismatch,500,2,B3,B2"])
-  })
-}
-
-test "dollars aren't added to yen that a note states" with scenarios {
-  with_tool(() => {
-    expect totals_in("""
-           | （単位：円）
-      品名 | 金額
-      鋼材 | 8000
-      銅線 | $500
-      鉄板 | ￥2000
-      合計 | 10500
-      """)
-      == (1, ["S,A2:B6,合計,label,金額,B6,10500,10500,円,mismatch,10000,500,B3 B5,B4"])
-  })
-}
-
-test "a column in kilograms isn't added into a column of totals in tons" with scenarios {
-  with_tool(() => {
-    expect totals_in("""
-      品名 | 国内（トン） | 輸出（kg） | 合計（トン）
-      鋼材 | 10           | 500        | 510
-      銅線 | 2            | 30         | 2
-      """)
-      == (
-        1,
-        [
-          "S,A1:D3,合計(トン),label,合計(トン),D2,510,510,トン,mismatch,10,500,B2,C2",
-          "S,A1:D3,合計(トン),label,合計(トン),D3,2,2,トン,agrees,2,0,B3,C3",
-        ],
-      )
-  })
-}
-
-test "a total with no unit adds every figure" with scenarios {
-  with_tool(() => {
-    expect totals_in("品名 | 数量 | 単位\n時計 | 10 | 個\n綿布 | 25 | 箱\n合計 | 35")
-      == (0, ["S,A1:C4,合計,label,数量,B4,35,35,,agrees,35,0,B2:B3,"])
-  })
-}
-
-test "t and トン are one unit" with scenarios {
-  with_tool(() => {
-    expect totals_in("品名 | 数量\n鋼材 | 10t\n銅線 | 5トン\n合計 | 15トン")
-      == (0, ["S,A1:B4,合計,label,数量,B4,15トン,15,トン,agrees,15,0,B2:B3,"])
-  })
-}
-
-test "a 単位 column doesn't narrow the total of the money beside it" with scenarios {
-  with_tool(() => {
-    expect totals_in("""
-      品名 | 数量 | 単位 | 金額
-      鋼材 | 10   | トン | 800
-      銅線 | 500  | kg   | 60
-      鉄板 | 4    | トン | 300
-      合計 | 14   | トン | 1160
-      """)
-      == (
-        0,
-        [
-          "S,A1:D5,合計,label,数量,B5,14,14,トン,agrees,14,0,B2 B4,B3",
-          "S,A1:D5,合計,label,金額,D5,1160,1160,,agrees,1160,0,D2:D4,",
-        ],
-      )
-  })
-}
-
-test "a 小計 for each of three units covers the same shipments" with scenarios {
-  with_tool(() => {
-    expect totals_in("""
-      品名 | 数量 | 単位
-      鋼材 | 10   | トン
-      銅線 | 500  | kg
-      綿布 | 8    | 箱
-      小計 | 10   | トン
-      小計 | 500  | kg
-      小計 | 8    | 箱
-      鉄板 | 3    | t
-      銅線 | 60   | kg
-      銅管 | 7    | "
-      綿布 | 21   | 箱
-      小計 | 3    | トン
-      小計 | 67   | kg
-      小計 | 21   | 箱
-      """)
-      == (
-        0,
-        [
-          "S,A1:C14,小計,label,数量,B5,10,10,トン,agrees,10,0,B2,B3:B4",
-          "S,A1:C14,小計,label,数量,B6,500,500,kg,agrees,500,0,B3,B2 B4",
-          "S,A1:C14,小計,label,数量,B7,8,8,箱,agrees,8,0,B4,B2:B3",
-          "S,A1:C14,小計,label,数量,B12,3,3,トン,agrees,3,0,B8,B9:B11",
-          "S,A1:C14,小計,label,数量,B13,67,67,kg,agrees,67,0,B9:B10,B8 B11",
-          "S,A1:C14,小計,label,数量,B14,21,21,箱,agrees,21,0,B11,B8:B10",
-        ],
-      )
-  })
-}
-
 // Gives the exit code, and the lines of `--csv shipments`.
 fn shipments_in(picture: Str) -> (Int, List<Text>) {
   result = run_command("--csv shipments", input: export_of(picture))
@@ -269,127 +159,6 @@ test "a currency in a 単位 column is the unit of the 金額 beside it" with sc
       )
     expect totals_in("{top}\n合計 | 800500 | 円")
       == (1, ["S,A1:C4,合計,label,金額,B4,800500,800500,円,mismatch,800000,500,B2,B3"])
-  })
-}
-
-test "each unit's line of a total has the money of its own shipments" with scenarios {
-  with_tool(() => {
-    expect totals_in("""
-      品名 | 数量 | 単位 | 金額 | 運賃
-      鋼材 | 10   | トン | 800  | 30
-      銅線 | 500  | kg   | 60   | 5
-      亜鉛 | 70   | kg   | 65   | 7
-      鉄板 | 4    | トン | 300  | 20
-      合計 | 14   | トン | 1100 | 62
-      合計 | 570  | kg   | 125  |
-      """)
-      == (
-        0,
-        [
-          "S,A1:E7,合計,label,数量,B6,14,14,トン,agrees,14,0,B2 B5,B3:B4",
-          "S,A1:E7,合計,label,金額,D6,1100,1100,,agrees,1100,0,D2 D5,",
-          "S,A1:E7,合計,label,運賃,E6,62,62,,agrees,62,0,E2:E5,",
-          "S,A1:E7,合計,label,数量,B7,570,570,kg,agrees,570,0,B3:B4,B2 B5",
-          "S,A1:E7,合計,label,金額,D7,125,125,,agrees,125,0,D3:D4,",
-        ],
-      )
-  })
-}
-
-test "a 単位 column that's next to no quantity still tells a total's lines apart" with scenarios {
-  with_tool(() => {
-    expect totals_in("""
-      品名 | 数量 | 金額 | 単位
-      鋼材 | 10   | 800  | トン
-      銅線 | 500  | 60   | kg
-      鉄板 | 4    | 300  | トン
-      合計 | 14   | 1100 | トン
-      合計 | 500  | 60   | kg
-      """)
-      == (
-        0,
-        [
-          "S,A1:D6,合計,label,数量,B5,14,14,,agrees,14,0,B2 B4,",
-          "S,A1:D6,合計,label,金額,C5,1100,1100,,agrees,1100,0,C2 C4,",
-          "S,A1:D6,合計,label,数量,B6,500,500,,agrees,500,0,B3,",
-          "S,A1:D6,合計,label,金額,C6,60,60,,agrees,60,0,C3,",
-        ],
-      )
-  })
-}
-
-test "a total's second line isn't a shipment, though its label is written only once"
-    with scenarios {
-  with_tool(() => {
-    expect shipments_in("""
-      品名 | 数量 | 単位
-      鋼材 | 10   | トン
-      銅線 | 500  | kg
-      亜鉛 | 70   | kg
-      合計 | 10   | トン
-           | 570  | kg
-      """)
-      == (
-        0,
-        [
-          "sheet,table,title,shipment,row_headings,doubt,品名,数量,数量 unit,単位",
-          "S,A1:C6,,A2:C2,,,鋼材,10,トン,トン",
-          "S,A1:C6,,A3:C3,,,銅線,500,kg,kg",
-          "S,A1:C6,,A4:C4,,,亜鉛,70,kg,kg",
-        ],
-      )
-  })
-}
-
-test "a total's further line is checked, and isn't added into the next total" with scenarios {
-  with_tool(() => {
-    expect totals_in("""
-      品名 | 数量 | 単位
-      鋼材 | 10   | トン
-      銅線 | 500  | kg
-      亜鉛 | 70   | kg
-      小計 | 10   | トン
-           | 570  | kg
-      鉄板 | 4    | トン
-      銅線 | 30   | kg
-      小計 | 4    | トン
-           | 31   | kg
-      合計 | 14   | トン
-           | 600  | kg
-      """)
-      == (
-        1,
-        [
-          "S,A1:C12,小計,label,数量,B5,10,10,トン,agrees,10,0,B2,B3:B4",
-          "S,A1:C12,,label,数量,B6,570,570,kg,agrees,570,0,B3:B4,B2",
-          "S,A1:C12,小計,label,数量,B9,4,4,トン,agrees,4,0,B7,B8",
-          "S,A1:C12,,label,数量,B10,31,31,kg,mismatch,30,1,B8,B7",
-          "S,A1:C12,合計,label,数量,B11,14,14,トン,agrees,14,0,B2 B7,B3:B4 B8",
-          "S,A1:C12,,label,数量,B12,600,600,kg,agrees,600,0,B3:B4 B8,B2 B7",
-        ],
-      )
-  })
-}
-
-test "a total's further line has its own share of the money" with scenarios {
-  with_tool(() => {
-    expect totals_in("""
-      品名 | 数量   | 金額
-      鋼材 | 10t    | 800
-      銅線 | 500kg  | 60
-      鉄板 | 4トン  | 300
-      合計 | 14トン | 1100
-           | 500kg  | 65
-      """)
-      == (
-        1,
-        [
-          "S,A1:C6,合計,label,数量,B5,14トン,14,トン,agrees,14,0,B2 B4,B3",
-          "S,A1:C6,合計,label,金額,C5,1100,1100,,agrees,1100,0,C2 C4,",
-          "S,A1:C6,,label,数量,B6,500kg,500,kg,agrees,500,0,B3,B2 B4",
-          "S,A1:C6,,label,金額,C6,65,65,,mismatch,60,5,C3,",
-        ],
-      )
   })
 }
 
@@ -706,24 +475,6 @@ test "a note of units may be in the same cell as its section's name" with scenar
           "S,A1:B9,,A9:B9,【博多】 単位:kg,,亜鉛,500,kg",
         ],
       )
-  })
-}
-
-test "a total that agrees by adding yen to dollars is reported" with scenarios {
-  with_tool(() => {
-    picture = """
-      品名     | 金額
-      【国内】 | 単位：円
-      鋼材     | 1000
-      【海外】 | 単位：ドル
-      銅線     | 20
-      合計     | 1020
-      """
-    result = run_command("--csv totals", input: export_of(picture))
-    expect result.stdout.lines()[1..]
-      == ["S,A1:B6,合計,label,金額,B6,1020,1020,,agrees,1020,0,B3 B5,"]
-    expect (result.exit_code, result.stderr)
-      == (1, "plainrows: S!B6: the total is 1020, but it adds money in different units: 円, ドル\n")
   })
 }
 

@@ -1,6 +1,8 @@
 // Generated sheets that mix units, and state them in every place that they can be stated.
 import random
+import server/scenarios
 import ./area { Area }
+import ./command { run }
 import ./drawing { square }
 import ./summary { report_of }
 import ./text
@@ -300,4 +302,92 @@ test "a total that mixes money is still told what text it left out, or by how mu
   ]
   expect report_of("{top}\n合計 | 38").messages()
     == ["S!B6: the total is 38, but the sum of B2:B3 B5 is 37, a difference of 1 (left out: B4)"]
+}
+
+test "kilograms aren't added to tons that a 単位 column states" with scenarios {
+  result = run("--csv totals", [
+    "品名 | 数量 | 単位\n鋼材 | 10 | トン\n銅線 | 500 | kg\n合計 | 510 | トン",
+  ])
+  expect result.stdout.lines()[1..]
+    == ["S,A1:C4,合計,label,数量,B4,510,510,トン,mismatch,10,500,B2,B3"]
+  expect result.exit_code == 1
+  expect result.stderr.lines() == [
+    "plainrows: S!B4: the total is 510, but the sum of B2 is 10, a difference of 500 (left out: B3)",
+  ]
+}
+
+test "tons aren't added to kilograms that a heading states" with scenarios {
+  result = run("--csv totals", ["品名 | 重量（kg）\n鋼材 | 2t\n銅線 | 500\n合計 | 502"])
+  expect result.stdout.lines()[1..]
+    == ["S,A1:B4,合計,label,重量(kg),B4,502,502,kg,mismatch,500,2,B3,B2"]
+  expect result.exit_code == 1
+  expect result.stderr.lines() == [
+    "plainrows: S!B4: the total is 502, but the sum of B3 is 500, a difference of 2 (left out: B2)",
+  ]
+}
+
+test "dollars aren't added to yen that a note states" with scenarios {
+  result = run("--csv totals", [
+    """
+           | （単位：円）
+      品名 | 金額
+      鋼材 | 8000
+      銅線 | $500
+      鉄板 | ￥2000
+      合計 | 10500
+      """,
+  ])
+  expect result.stdout.lines()[1..]
+    == ["S,A2:B6,合計,label,金額,B6,10500,10500,円,mismatch,10000,500,B3 B5,B4"]
+  expect result.exit_code == 1
+  expect result.stderr.lines() == [
+    "plainrows: S!B6: the total is 10500, but the sum of B3 B5 is 10000, a difference of 500 (left out: B4)",
+  ]
+}
+
+test "a column in kilograms isn't added into a column of totals in tons" with scenarios {
+  result = run("--csv totals", [
+    """
+      品名 | 国内（トン） | 輸出（kg） | 合計（トン）
+      鋼材 | 10           | 500        | 510
+      銅線 | 2            | 30         | 2
+      """,
+  ])
+  expect result.stdout.lines()[1..] == [
+    "S,A1:D3,合計(トン),label,合計(トン),D2,510,510,トン,mismatch,10,500,B2,C2",
+    "S,A1:D3,合計(トン),label,合計(トン),D3,2,2,トン,agrees,2,0,B3,C3",
+  ]
+  expect result.exit_code == 1
+  expect result.stderr.lines() == [
+    "plainrows: S!D2: the total is 510, but the sum of B2 is 10, a difference of 500 (left out: C2)",
+  ]
+}
+
+test "a total with no unit adds every figure" with scenarios {
+  result = run("--csv totals", ["品名 | 数量 | 単位\n時計 | 10 | 個\n綿布 | 25 | 箱\n合計 | 35"])
+  expect result.stdout.lines()[1..] == ["S,A1:C4,合計,label,数量,B4,35,35,,agrees,35,0,B2:B3,"]
+  expect (result.exit_code, result.stderr) == (0, "")
+}
+
+test "t and トン are one unit" with scenarios {
+  result = run("--csv totals", ["品名 | 数量\n鋼材 | 10t\n銅線 | 5トン\n合計 | 15トン"])
+  expect result.stdout.lines()[1..]
+    == ["S,A1:B4,合計,label,数量,B4,15トン,15,トン,agrees,15,0,B2:B3,"]
+  expect (result.exit_code, result.stderr) == (0, "")
+}
+
+test "a total that agrees by adding yen to dollars is reported" with scenarios {
+  picture = """
+    品名     | 金額
+    【国内】 | 単位：円
+    鋼材     | 1000
+    【海外】 | 単位：ドル
+    銅線     | 20
+    合計     | 1020
+    """
+  result = run("--csv totals", [picture])
+  expect result.stdout.lines()[1..]
+    == ["S,A1:B6,合計,label,金額,B6,1020,1020,,agrees,1020,0,B3 B5,"]
+  expect (result.exit_code, result.stderr)
+    == (1, "plainrows: S!B6: the total is 1020, but it adds money in different units: 円, ドル\n")
 }

@@ -1,3 +1,5 @@
+import server/scenarios
+import ./command { run }
 import ./summary { report_of }
 
 // Gives what was checked for each total under 運賃.
@@ -98,4 +100,85 @@ test "a group's lines are one total, whichever units the group before it has" {
     神戸 | {label} | 8{second} | 4
     """)
     == ["agrees D2", "agrees D3", "agrees D4"]
+}
+
+test "a 単位 column doesn't narrow the total of the money beside it" with scenarios {
+  result = run("--csv totals", [
+    """
+      品名 | 数量 | 単位 | 金額
+      鋼材 | 10   | トン | 800
+      銅線 | 500  | kg   | 60
+      鉄板 | 4    | トン | 300
+      合計 | 14   | トン | 1160
+      """,
+  ])
+  expect result.stdout.lines()[1..] == [
+    "S,A1:D5,合計,label,数量,B5,14,14,トン,agrees,14,0,B2 B4,B3",
+    "S,A1:D5,合計,label,金額,D5,1160,1160,,agrees,1160,0,D2:D4,",
+  ]
+  expect (result.exit_code, result.stderr) == (0, "")
+}
+
+test "each unit's line of a total has the money of its own shipments" with scenarios {
+  result = run("--csv totals", [
+    """
+      品名 | 数量 | 単位 | 金額 | 運賃
+      鋼材 | 10   | トン | 800  | 30
+      銅線 | 500  | kg   | 60   | 5
+      亜鉛 | 70   | kg   | 65   | 7
+      鉄板 | 4    | トン | 300  | 20
+      合計 | 14   | トン | 1100 | 62
+      合計 | 570  | kg   | 125  |
+      """,
+  ])
+  expect result.stdout.lines()[1..] == [
+    "S,A1:E7,合計,label,数量,B6,14,14,トン,agrees,14,0,B2 B5,B3:B4",
+    "S,A1:E7,合計,label,金額,D6,1100,1100,,agrees,1100,0,D2 D5,",
+    "S,A1:E7,合計,label,運賃,E6,62,62,,agrees,62,0,E2:E5,",
+    "S,A1:E7,合計,label,数量,B7,570,570,kg,agrees,570,0,B3:B4,B2 B5",
+    "S,A1:E7,合計,label,金額,D7,125,125,,agrees,125,0,D3:D4,",
+  ]
+  expect (result.exit_code, result.stderr) == (0, "")
+}
+
+test "a 単位 column that's next to no quantity still tells a total's lines apart" with scenarios {
+  result = run("--csv totals", [
+    """
+      品名 | 数量 | 金額 | 単位
+      鋼材 | 10   | 800  | トン
+      銅線 | 500  | 60   | kg
+      鉄板 | 4    | 300  | トン
+      合計 | 14   | 1100 | トン
+      合計 | 500  | 60   | kg
+      """,
+  ])
+  expect result.stdout.lines()[1..] == [
+    "S,A1:D6,合計,label,数量,B5,14,14,,agrees,14,0,B2 B4,",
+    "S,A1:D6,合計,label,金額,C5,1100,1100,,agrees,1100,0,C2 C4,",
+    "S,A1:D6,合計,label,数量,B6,500,500,,agrees,500,0,B3,",
+    "S,A1:D6,合計,label,金額,C6,60,60,,agrees,60,0,C3,",
+  ]
+  expect (result.exit_code, result.stderr) == (0, "")
+}
+
+test "a total's further line has its own share of the money" with scenarios {
+  result = run("--csv totals", [
+    """
+      品名 | 数量   | 金額
+      鋼材 | 10t    | 800
+      銅線 | 500kg  | 60
+      鉄板 | 4トン  | 300
+      合計 | 14トン | 1100
+           | 500kg  | 65
+      """,
+  ])
+  expect result.stdout.lines()[1..] == [
+    "S,A1:C6,合計,label,数量,B5,14トン,14,トン,agrees,14,0,B2 B4,B3",
+    "S,A1:C6,合計,label,金額,C5,1100,1100,,agrees,1100,0,C2 C4,",
+    "S,A1:C6,,label,数量,B6,500kg,500,kg,agrees,500,0,B3,B2 B4",
+    "S,A1:C6,,label,金額,C6,65,65,,mismatch,60,5,C3,",
+  ]
+  expect result.exit_code == 1
+  expect result.stderr.lines()
+    == ["plainrows: S!C6: the total is 65, but the sum of C3 is 60, a difference of 5"]
 }

@@ -1,3 +1,5 @@
+import server/scenarios
+import ./command { run }
 import ./summary { cells_classed, report_of, shipments, totals }
 
 const goods: Str = "品名 | 数量 | 単位 | 備考\n鋼材 | 10 | トン\n銅線 | 500 | kg\n綿布 | 8 | 箱"
@@ -124,4 +126,86 @@ test "a line that may be the rest of a total isn't exported without a doubt" {
 
   by_item = "港 | 品名 | 数量\n横浜 | 鋼材 | 10\n神戸 | 銅線 | 25\n合計 | 鋼材 | 10\n | 銅線 | 25"
   expect report_of(by_item).rows.last()?.doubt is not none
+}
+
+test "a 小計 for each of three units covers the same shipments" with scenarios {
+  result = run("--csv totals", [
+    """
+      品名 | 数量 | 単位
+      鋼材 | 10   | トン
+      銅線 | 500  | kg
+      綿布 | 8    | 箱
+      小計 | 10   | トン
+      小計 | 500  | kg
+      小計 | 8    | 箱
+      鉄板 | 3    | t
+      銅線 | 60   | kg
+      銅管 | 7    | "
+      綿布 | 21   | 箱
+      小計 | 3    | トン
+      小計 | 67   | kg
+      小計 | 21   | 箱
+      """,
+  ])
+  expect result.stdout.lines()[1..] == [
+    "S,A1:C14,小計,label,数量,B5,10,10,トン,agrees,10,0,B2,B3:B4",
+    "S,A1:C14,小計,label,数量,B6,500,500,kg,agrees,500,0,B3,B2 B4",
+    "S,A1:C14,小計,label,数量,B7,8,8,箱,agrees,8,0,B4,B2:B3",
+    "S,A1:C14,小計,label,数量,B12,3,3,トン,agrees,3,0,B8,B9:B11",
+    "S,A1:C14,小計,label,数量,B13,67,67,kg,agrees,67,0,B9:B10,B8 B11",
+    "S,A1:C14,小計,label,数量,B14,21,21,箱,agrees,21,0,B11,B8:B10",
+  ]
+  expect (result.exit_code, result.stderr) == (0, "")
+}
+
+test "a total's second line isn't a shipment, though its label is written only once"
+    with scenarios {
+  result = run("--csv shipments", [
+    """
+      品名 | 数量 | 単位
+      鋼材 | 10   | トン
+      銅線 | 500  | kg
+      亜鉛 | 70   | kg
+      合計 | 10   | トン
+           | 570  | kg
+      """,
+  ])
+  expect result.exit_code == 0
+  expect result.stdout.lines() == [
+    "sheet,table,title,shipment,row_headings,doubt,品名,数量,数量 unit,単位",
+    "S,A1:C6,,A2:C2,,,鋼材,10,トン,トン",
+    "S,A1:C6,,A3:C3,,,銅線,500,kg,kg",
+    "S,A1:C6,,A4:C4,,,亜鉛,70,kg,kg",
+  ]
+}
+
+test "a total's further line is checked, and isn't added into the next total" with scenarios {
+  result = run("--csv totals", [
+    """
+      品名 | 数量 | 単位
+      鋼材 | 10   | トン
+      銅線 | 500  | kg
+      亜鉛 | 70   | kg
+      小計 | 10   | トン
+           | 570  | kg
+      鉄板 | 4    | トン
+      銅線 | 30   | kg
+      小計 | 4    | トン
+           | 31   | kg
+      合計 | 14   | トン
+           | 600  | kg
+      """,
+  ])
+  expect result.stdout.lines()[1..] == [
+    "S,A1:C12,小計,label,数量,B5,10,10,トン,agrees,10,0,B2,B3:B4",
+    "S,A1:C12,,label,数量,B6,570,570,kg,agrees,570,0,B3:B4,B2",
+    "S,A1:C12,小計,label,数量,B9,4,4,トン,agrees,4,0,B7,B8",
+    "S,A1:C12,,label,数量,B10,31,31,kg,mismatch,30,1,B8,B7",
+    "S,A1:C12,合計,label,数量,B11,14,14,トン,agrees,14,0,B2 B7,B3:B4 B8",
+    "S,A1:C12,,label,数量,B12,600,600,kg,agrees,600,0,B3:B4 B8,B2 B7",
+  ]
+  expect result.exit_code == 1
+  expect result.stderr.lines() == [
+    "plainrows: S!B10: the total is 31, but the sum of B8 is 30, a difference of 1 (left out: B7)",
+  ]
 }
