@@ -104,64 +104,6 @@ fn shipments_in(picture: Str) -> (Int, List<Text>) {
   (result.exit_code, result.stdout.lines().map(line => Text(line)))
 }
 
-test "amounts that begin with US$ or USD are added up" with scenarios {
-  with_tool(() => {
-    expect totals_in("""
-      品名 | 数量 | 金額
-      鋼材 | 10   | US$1,200.50
-      銅線 | 5    | USD 300
-      合計 | 15   | US$1,600.50
-      """)
-      == (
-        1,
-        [
-          "S,A1:C4,合計,label,数量,B4,15,15,,agrees,15,0,B2:B3,",
-          `S,A1:C4,合計,label,金額,C4,"US$1,600.50",1600.5,US$,mismatch,1500.5,100,C2:C3,`,
-        ],
-      )
-  })
-}
-
-test "a currency before a number is its unit, unless it isn't known" with scenarios {
-  with_tool(() => {
-    expect shipments_in("""
-      品名 | 金額
-      鋼材 | ＵＳ＄１，２００．５０
-      銅線 | JPY800,000
-      鉄板 | €30
-      綿布 | △EUR 5
-      亜鉛 | GBP 70
-      """)
-      == (
-        0,
-        [
-          "sheet,table,title,shipment,row_headings,doubt,品名,金額,金額 unit",
-          "S,A1:B6,,A2:B2,,,鋼材,1200.5,US$",
-          "S,A1:B6,,A3:B3,,,銅線,800000,JPY",
-          "S,A1:B6,,A4:B4,,,鉄板,30,€",
-          "S,A1:B6,,A5:B5,,,綿布,-5,EUR",
-          "S,A1:B6,,A6:B6,,,亜鉛,GBP 70,",
-        ],
-      )
-  })
-}
-
-test "a currency in a 単位 column is the unit of the 金額 beside it" with scenarios {
-  with_tool(() => {
-    top = "品名 | 金額 | 単位\n鋼材 | 800000 | 円\n銅線 | 500 | ドル"
-    expect totals_in("{top}\n鉄板 | 300000 | 円\n合計 | 1100000 | 円\n合計 | 500 | USD")
-      == (
-        0,
-        [
-          "S,A1:C6,合計,label,金額,B5,1100000,1100000,円,agrees,1100000,0,B2 B4,B3",
-          "S,A1:C6,合計,label,金額,B6,500,500,USD,agrees,500,0,B3,B2 B4",
-        ],
-      )
-    expect totals_in("{top}\n合計 | 800500 | 円")
-      == (1, ["S,A1:C4,合計,label,金額,B4,800500,800500,円,mismatch,800000,500,B2,B3"])
-  })
-}
-
 test "a section's note of units governs just its own lines" with scenarios {
   with_tool(() => {
     expect shipments_in("""
@@ -213,18 +155,6 @@ test "a total has the noted unit of all its shipments, or else the table's" with
           "S,A2:B11,合計,label,重量,B11,605,605,t,mismatch,35,570,B4:B5,B8:B9",
         ],
       )
-  })
-}
-
-test "a currency reaches a 金額 that its 単位 column isn't next to" with scenarios {
-  with_tool(() => {
-    expect totals_in("""
-      品名 | 金額 | 備考 | 単位
-      鋼材 | 10   |      | 円
-      銅線 | 20   | 至急 | USD
-      合計 | 30   |      | 円
-      """)
-      == (1, ["S,A1:D4,合計,label,金額,B4,30,30,円,mismatch,10,20,B2,B3"])
   })
 }
 
@@ -488,27 +418,6 @@ test "a total of 0 over nothing but text with digits is reported" with scenarios
     ]
     expect (result.exit_code, result.stderr)
       == (1, "plainrows: S!C4: the total is 0, but it leaves out text that has a digit: C2:C3\n")
-  })
-}
-
-test "a section's 元 goes to its money, which a total doesn't add to 円 in silence" with scenarios {
-  with_tool(() => {
-    picture = """
-      品名     | 数量 | 金額
-      【国内】 |      | 単位：円
-      鋼材     | 10   | 8,000
-      【上海】 |      | 単位：元
-      銅線     | 5    | 60
-      合計     | 15   | 8,060
-      """
-    result = run_command("--csv shipments", input: export_of(picture))
-    expect result.stdout.lines() == [
-      "sheet,table,title,shipment,row_headings,doubt,品名,数量,金額,金額 unit",
-      "S,A1:C6,,A3:C3,【国内】,,鋼材,10,8000,円",
-      "S,A1:C6,,A5:C5,【上海】,,銅線,5,60,元",
-    ]
-    expect (result.exit_code, result.stderr)
-      == (1, "plainrows: S!C6: the total is 8,060, but it adds money in different units: 円, 元\n")
   })
 }
 
@@ -1415,30 +1324,6 @@ test "figures under the weekdays 月 and 日 have numbers, but a date or a code 
   })
 }
 
-test "a 合計 that adds the currencies of a 通貨 column is reported" with scenarios {
-  with_tool(() => {
-    result = run_on("totals", [
-      (
-        "S",
-        """
-          品名 | 数量 | 通貨 | 金額
-          鋼材 | 10   | JPY  | 800000
-          銅線 | 500  | USD  | 1000
-          合計 | 510  |      | 801000
-          """,
-      ),
-    ])
-    expect result.exit_code == 1
-    expect result.stdout.lines()[1..] == [
-      "S,A1:D4,合計,label,数量,B4,510,510,,agrees,510,0,B2:B3,",
-      "S,A1:D4,合計,label,金額,D4,801000,801000,,agrees,801000,0,D2:D3,",
-    ]
-    expect result.stderr.contains(
-      "S!D4: the total is 801000, but it adds money in different units: JPY, USD"
-    )
-  })
-}
-
 test "three more marks that look like a ditto mark are read as one" with scenarios {
   with_tool(() => {
     result = run_on("totals", [
@@ -1481,157 +1366,6 @@ test "the foot of a 合計 column has the allowance of the 千円 that its lines
       "U,A1:D5,合計,label,4月(千円),B5,895,895,千円,rounded,894,1,B2:B4,",
       "U,A1:D5,合計,label,5月(千円),C5,794,794,千円,rounded,793,1,C2:C4,",
       `U,A1:D5,合計,label,合計,D5,"1,690",1690,,rounded,1689,1,D2:D4,`,
-    ]
-  })
-}
-
-test "a 金額 that's headed 円 stays in yen beside a 通貨 column" with scenarios {
-  with_tool(() => {
-    result = run_on("shipments", [
-      (
-        "S",
-        """
-          品名 | 通貨 | 単価 | 数量 | レート | 金額(円)
-          鋼材 | USD  | 8    | 100  | 150    | 120000
-          銅線 | EUR  | 6    | 10   | 160    | 9600
-          合計 |      |      | 110  |        | 129600
-          """,
-      ),
-    ])
-    expect result.exit_code == 0
-    expect result.stdout.lines() == [
-      "sheet,table,title,shipment,row_headings,doubt,品名,通貨,単価,数量,レート,金額(円),金額(円) unit",
-      "S,A1:F4,,A2:F2,,,鋼材,USD,8,100,150,120000,円",
-      "S,A1:F4,,A3:F3,,,銅線,EUR,6,10,160,9600,円",
-    ]
-  })
-}
-
-test "a 通貨 column passes over 円貨額, 邦貨 and 円換算額" with scenarios {
-  with_tool(() => {
-    result = run_on("shipments", [
-      (
-        "S",
-        """
-          品名 | 円貨額 | 通貨 | 外貨額
-          鋼材 | 120000 | USD  | 800
-          銅線 | 9600   | EUR  | 60
-          合計 | 129600
-          """,
-      ),
-      (
-        "T",
-        """
-          品名 | 通貨 | 金額   | <
-          ^    | ^    | 邦貨   | 外貨
-          鋼材 | USD  | 120000 | 800
-          銅線 | EUR  | 9600   | 60
-          """,
-      ),
-      (
-        "U",
-        """
-          単位:円
-          品名 | 通貨 | レート | 円換算額
-          鋼材 | USD  | 150    | 120000
-          銅線 | EUR  | 160    | 9600
-          """,
-      ),
-    ])
-    expect result.exit_code == 0
-    expect result.stdout.lines() == [
-      "sheet,table,title,shipment,row_headings,doubt,品名,円貨額,通貨,外貨額,外貨額 unit,金額 / 邦貨,金額 / 外貨,金額 / 外貨 unit,レート,円換算額,円換算額 unit",
-      "S,A1:D4,,A2:D2,,,鋼材,120000,USD,800,USD,,,,,,",
-      "S,A1:D4,,A3:D3,,,銅線,9600,EUR,60,EUR,,,,,,",
-      "T,A1:D4,,A3:D3,,,鋼材,,USD,,,120000,800,USD,,,",
-      "T,A1:D4,,A4:D4,,,銅線,,EUR,,,9600,60,EUR,,,",
-      "U,A2:D4,,A3:D3,,,鋼材,,USD,,,,,,150,120000,円",
-      "U,A2:D4,,A4:D4,,,銅線,,EUR,,,,,,160,9600,円",
-    ]
-  })
-}
-
-test "a note's multiplier goes to the lines in its currency" with scenarios {
-  with_tool(() => {
-    result = run_on("shipments", [
-      (
-        "S",
-        """
-          単位:千円
-          品名 | 通貨 | 金額
-          鋼材 | JPY  | 800
-          銅線 | 円   | 61
-          合計 |      | 862
-          """,
-      ),
-      (
-        "T",
-        """
-          Unit: thousand USD
-          品名 | Currency | 金額
-          鋼材 | USD      | 800
-          銅線 | US$      | 60
-          合計 |          | 860
-          """,
-      ),
-    ])
-    expect result.exit_code == 0
-    expect result.stdout.lines() == [
-      "sheet,table,title,shipment,row_headings,doubt,品名,通貨,金額,金額 unit,Currency",
-      "S,A2:C5,,A3:C3,,,鋼材,JPY,800,千円,",
-      "S,A2:C5,,A4:C4,,,銅線,円,61,千円,",
-      "T,A2:C5,,A3:C3,,,鋼材,,800,thousand USD,USD",
-      "T,A2:C5,,A4:C4,,,銅線,,60,thousand USD,US$",
-    ]
-    expect result.stderr.contains(
-      "S!C5: the total is 862, but the sum of C3:C4 is 861, a difference of 1, within rounding"
-    )
-  })
-}
-
-test "a 通貨 column outranks any other note, and a 単位 column outranks all" with scenarios {
-  with_tool(() => {
-    result = run_on("shipments", [
-      (
-        "S",
-        """
-          品名 | 通貨 | 金額
-          【国内】(単位:千円)
-          鋼材 | JPY  | 800
-          銅線 | USD  | 60
-          【その他】
-          鉄板 | JPY  | 500
-          """,
-      ),
-      (
-        "T",
-        """
-          単位:円
-          品名 | 通貨 | 金額
-          鋼材 | JPY  | 800
-          銅線 | USD  | 60
-          """,
-      ),
-      (
-        "U",
-        """
-          単位:千円
-          品名 | 金額 | 単位
-          鋼材 | 800
-          銅線 | 600  | 円
-          """,
-      ),
-    ])
-    expect result.exit_code == 0
-    expect result.stdout.lines() == [
-      "sheet,table,title,shipment,row_headings,doubt,品名,通貨,金額,金額 unit,単位",
-      "S,A1:C6,,A3:C3,【国内】(単位:千円),,鋼材,JPY,800,千円,",
-      "S,A1:C6,,A4:C4,【国内】(単位:千円),,銅線,USD,60,USD,",
-      "S,A1:C6,,A6:C6,【その他】,,鉄板,JPY,500,JPY,",
-      "T,A2:C4,,A3:C3,,,鋼材,JPY,800,JPY,",
-      "T,A2:C4,,A4:C4,,,銅線,USD,60,USD,",
-      "U,A2:C4,,A3:C3,,,鋼材,,800,千円,",
-      "U,A2:C4,,A4:C4,,,銅線,,600,円,円",
     ]
   })
 }

@@ -1,4 +1,4 @@
-// Ledgers that have both a 通貨 column and notes of units.
+// What a 通貨 column gives to the money beside it, with and without notes of units.
 import random
 import server/scenarios
 import ./command { run }
@@ -158,5 +158,140 @@ test "a total's line for each currency has its own unit, and the allowance that 
   expect result.exit_code == 0
   expect result.stderr.lines() == [
     "plainrows: S!C7: the total is 842, but the sum of C3 C5 is 841, a difference of 1, within rounding (left out: C4 C6)",
+  ]
+}
+
+test "a 合計 that adds the currencies of a 通貨 column is reported" with scenarios {
+  result = run("--csv totals", [
+    """
+      品名 | 数量 | 通貨 | 金額
+      鋼材 | 10   | JPY  | 800000
+      銅線 | 500  | USD  | 1000
+      合計 | 510  |      | 801000
+      """,
+  ])
+  expect result.exit_code == 1
+  expect result.stdout.lines()[1..] == [
+    "S,A1:D4,合計,label,数量,B4,510,510,,agrees,510,0,B2:B3,",
+    "S,A1:D4,合計,label,金額,D4,801000,801000,,agrees,801000,0,D2:D3,",
+  ]
+  expect result.stderr.contains(
+    "S!D4: the total is 801000, but it adds money in different units: JPY, USD"
+  )
+}
+
+test "a 金額 that's headed 円 stays in yen beside a 通貨 column" with scenarios {
+  result = run("--csv shipments", [
+    """
+      品名 | 通貨 | 単価 | 数量 | レート | 金額(円)
+      鋼材 | USD  | 8    | 100  | 150    | 120000
+      銅線 | EUR  | 6    | 10   | 160    | 9600
+      合計 |      |      | 110  |        | 129600
+      """,
+  ])
+  expect result.exit_code == 0
+  expect result.stdout.lines() == [
+    "sheet,table,title,shipment,row_headings,doubt,品名,通貨,単価,数量,レート,金額(円),金額(円) unit",
+    "S,A1:F4,,A2:F2,,,鋼材,USD,8,100,150,120000,円",
+    "S,A1:F4,,A3:F3,,,銅線,EUR,6,10,160,9600,円",
+  ]
+}
+
+test "a 通貨 column passes over 円貨額, 邦貨 and 円換算額" with scenarios {
+  result = run("--csv shipments", [
+    """
+      品名 | 円貨額 | 通貨 | 外貨額
+      鋼材 | 120000 | USD  | 800
+      銅線 | 9600   | EUR  | 60
+      合計 | 129600
+      """,
+    """
+      品名 | 通貨 | 金額   | <
+      ^    | ^    | 邦貨   | 外貨
+      鋼材 | USD  | 120000 | 800
+      銅線 | EUR  | 9600   | 60
+      """,
+    """
+      単位:円
+      品名 | 通貨 | レート | 円換算額
+      鋼材 | USD  | 150    | 120000
+      銅線 | EUR  | 160    | 9600
+      """,
+  ])
+  expect result.exit_code == 0
+  expect result.stdout.lines() == [
+    "sheet,table,title,shipment,row_headings,doubt,品名,円貨額,通貨,外貨額,外貨額 unit,金額 / 邦貨,金額 / 外貨,金額 / 外貨 unit,レート,円換算額,円換算額 unit",
+    "S,A1:D4,,A2:D2,,,鋼材,120000,USD,800,USD,,,,,,",
+    "S,A1:D4,,A3:D3,,,銅線,9600,EUR,60,EUR,,,,,,",
+    "T,A1:D4,,A3:D3,,,鋼材,,USD,,,120000,800,USD,,,",
+    "T,A1:D4,,A4:D4,,,銅線,,EUR,,,9600,60,EUR,,,",
+    "U,A2:D4,,A3:D3,,,鋼材,,USD,,,,,,150,120000,円",
+    "U,A2:D4,,A4:D4,,,銅線,,EUR,,,,,,160,9600,円",
+  ]
+}
+
+test "a note's multiplier goes to the lines in its currency" with scenarios {
+  result = run("--csv shipments", [
+    """
+      単位:千円
+      品名 | 通貨 | 金額
+      鋼材 | JPY  | 800
+      銅線 | 円   | 61
+      合計 |      | 862
+      """,
+    """
+      Unit: thousand USD
+      品名 | Currency | 金額
+      鋼材 | USD      | 800
+      銅線 | US$      | 60
+      合計 |          | 860
+      """,
+  ])
+  expect result.exit_code == 0
+  expect result.stdout.lines() == [
+    "sheet,table,title,shipment,row_headings,doubt,品名,通貨,金額,金額 unit,Currency",
+    "S,A2:C5,,A3:C3,,,鋼材,JPY,800,千円,",
+    "S,A2:C5,,A4:C4,,,銅線,円,61,千円,",
+    "T,A2:C5,,A3:C3,,,鋼材,,800,thousand USD,USD",
+    "T,A2:C5,,A4:C4,,,銅線,,60,thousand USD,US$",
+  ]
+  expect result.stderr.contains(
+    "S!C5: the total is 862, but the sum of C3:C4 is 861, a difference of 1, within rounding"
+  )
+}
+
+test "a 通貨 column outranks any other note, and a 単位 column outranks all" with scenarios {
+  result = run("--csv shipments", [
+    """
+      品名 | 通貨 | 金額
+      【国内】(単位:千円)
+      鋼材 | JPY  | 800
+      銅線 | USD  | 60
+      【その他】
+      鉄板 | JPY  | 500
+      """,
+    """
+      単位:円
+      品名 | 通貨 | 金額
+      鋼材 | JPY  | 800
+      銅線 | USD  | 60
+      """,
+    """
+      単位:千円
+      品名 | 金額 | 単位
+      鋼材 | 800
+      銅線 | 600  | 円
+      """,
+  ])
+  expect result.exit_code == 0
+  expect result.stdout.lines() == [
+    "sheet,table,title,shipment,row_headings,doubt,品名,通貨,金額,金額 unit,単位",
+    "S,A1:C6,,A3:C3,【国内】(単位:千円),,鋼材,JPY,800,千円,",
+    "S,A1:C6,,A4:C4,【国内】(単位:千円),,銅線,USD,60,USD,",
+    "S,A1:C6,,A6:C6,【その他】,,鉄板,JPY,500,JPY,",
+    "T,A2:C4,,A3:C3,,,鋼材,JPY,800,JPY,",
+    "T,A2:C4,,A4:C4,,,銅線,USD,60,USD,",
+    "U,A2:C4,,A3:C3,,,鋼材,,800,千円,",
+    "U,A2:C4,,A4:C4,,,銅線,,600,円,円",
   ]
 }
