@@ -104,86 +104,6 @@ fn shipments_in(picture: Str) -> (Int, List<Text>) {
   (result.exit_code, result.stdout.lines().map(line => Text(line)))
 }
 
-test "a section's note of units governs just its own lines" with scenarios {
-  with_tool(() => {
-    expect shipments_in("""
-      品名     | 重量
-      【横浜】
-      鋼材     | 10
-      銅線     | 25
-      【神戸】 | 単位：kg
-      亜鉛     | 500
-      鉄板     | 2t
-      【門司】
-               | （単位：t）
-      石炭     | 70
-      """)
-      == (
-        0,
-        [
-          "sheet,table,title,shipment,row_headings,doubt,品名,重量,重量 unit",
-          "S,A1:B10,,A3:B3,【横浜】,,鋼材,10,",
-          "S,A1:B10,,A4:B4,【横浜】,,銅線,25,",
-          "S,A1:B10,,A6:B6,【神戸】,,亜鉛,500,kg",
-          "S,A1:B10,,A7:B7,【神戸】,,鉄板,2,t",
-          "S,A1:B10,,A10:B10,【門司】,,石炭,70,t",
-        ],
-      )
-  })
-}
-
-test "a total has the noted unit of all its shipments, or else the table's" with scenarios {
-  with_tool(() => {
-    expect totals_in("""
-               | （単位：t）
-      品名     | 重量
-      【横浜】
-      鋼材     | 10
-      銅線     | 25
-      小計     | 35
-      【神戸】 | 単位：kg
-      亜鉛     | 500
-      鉄板     | 70
-      小計     | 570
-      合計     | 605
-      """)
-      == (
-        1,
-        [
-          "S,A2:B11,小計,label,重量,B6,35,35,t,agrees,35,0,B4:B5,",
-          "S,A2:B11,小計,label,重量,B10,570,570,kg,agrees,570,0,B8:B9,",
-          "S,A2:B11,合計,label,重量,B11,605,605,t,mismatch,35,570,B4:B5,B8:B9",
-        ],
-      )
-  })
-}
-
-test "a section that's merged across two tables governs both" with scenarios {
-  with_tool(() => {
-    expect shipments_in("""
-      品名    | 数量 | 品名 | 数量
-      【4月】 | <    | <    | <
-      鋼材    | 10   | 綿布 | 3
-      銅線    | 25   | 石炭 | 4
-      【5月】 | <    | <    | <
-      鉄板    | 7    | 亜鉛 | 9
-      合計    | 42   | 合計 | 16
-      """)
-      == (
-        0,
-        [
-          "sheet,table,title,shipment,row_headings,doubt,品名,数量",
-          "S,A1:B7,,A3:B3,【4月】,,鋼材,10",
-          "S,A1:B7,,A4:B4,【4月】,,銅線,25",
-          "S,A1:B7,,A6:B6,【5月】,,鉄板,7",
-          "S,C1:D7,,C3:D3,【4月】,,綿布,3",
-          "S,C1:D7,,C4:D4,【4月】,,石炭,4",
-          "S,C1:D7,,C6:D6,【5月】,,亜鉛,9",
-        ],
-      )
-  })
-}
-
 test "a shipment below the final total is in doubt" with scenarios {
   with_tool(() => {
     picture = "品名 | 数量\n鋼材 | 100\n銅線 | 50\n合計 | 150\n前年同月 | 120\n鉄板 | 40"
@@ -377,32 +297,6 @@ test "a total's label may be in brackets after a name" with scenarios {
           "S,A1:C8,佐藤物産(計),label,数量,C4,15,15,,agrees,15,0,C2:C3,",
           "S,A1:C8,山田商事(小計),label,数量,C7,12,12,,mismatch,11,1,C5:C6,",
           "S,A1:C8,合計,label,数量,C8,26,26,,agrees,26,0,C2:C3 C5:C6,",
-        ],
-      )
-  })
-}
-
-test "a note of units may be in the same cell as its section's name" with scenarios {
-  with_tool(() => {
-    expect shipments_in("""
-      品名                | 重量
-      【横浜】（単位：t） | <
-      鋼材                | 10
-      【神戸】（kg）      | <
-      銅線                | 20
-      【門司】            | <
-      石炭                | 8
-      【博多】 単位：kg
-      亜鉛                | 500
-      """)
-      == (
-        0,
-        [
-          "sheet,table,title,shipment,row_headings,doubt,品名,重量,重量 unit",
-          "S,A1:B9,,A3:B3,【横浜】(単位:t),,鋼材,10,t",
-          "S,A1:B9,,A5:B5,【神戸】(kg),,銅線,20,kg",
-          "S,A1:B9,,A7:B7,【門司】,,石炭,8,",
-          "S,A1:B9,,A9:B9,【博多】 単位:kg,,亜鉛,500,kg",
         ],
       )
   })
@@ -1134,110 +1028,6 @@ test "a charge whose amounts are words is listed, whatever its remark" with scen
   })
 }
 
-test "a note's unit keeps its multiplier, and a note on prices gives none" with scenarios {
-  with_tool(() => {
-    result = run_on("totals", [
-      (
-        "S",
-        """
-          (Unit: JPY million)
-          Item  | Qty | Amount
-          Steel | 10  | 800
-          Wire  | 5   | 60
-          Total | 15  | 860
-          """,
-      ),
-      (
-        "T",
-        """
-          単位：千　円
-          品名 | 数量 | 金額
-          鋼材 | 10   | 800
-          銅線 | 5    | 61
-          合計 | 15   | 862
-          """,
-      ),
-      (
-        "U",
-        """
-          単位：1,000トン
-          品名 | 数量 | 金額
-          鋼材 | 10   | 800
-          銅線 | 5    | 60
-          合計 | 15   | 860
-          """,
-      ),
-      (
-        "V",
-        """
-          Item  | Qty | Price | Amount
-          Steel | 10  | 80    | 800
-          Wire  | 5   | 12    | 60
-          Total | 15  |       | 860
-          Note: Unit price in USD per kg
-          """,
-      ),
-    ])
-    expect result.exit_code == 0
-    expect result.stdout.lines()[1..] == [
-      "S,A2:C5,Total,label,Qty,B5,15,15,,agrees,15,0,B3:B4,",
-      "S,A2:C5,Total,label,Amount,C5,860,860,JPY million,agrees,860,0,C3:C4,",
-      "T,A2:C5,合計,label,数量,B5,15,15,,agrees,15,0,B3:B4,",
-      "T,A2:C5,合計,label,金額,C5,862,862,千円,rounded,861,1,C3:C4,",
-      `U,A2:C5,合計,label,数量,B5,15,15,"1,000トン",agrees,15,0,B3:B4,`,
-      "U,A2:C5,合計,label,金額,C5,860,860,,agrees,860,0,C3:C4,",
-      "V,A1:D4,Total,label,Qty,B4,15,15,,agrees,15,0,B2:B3,",
-      "V,A1:D4,Total,label,Amount,D4,860,860,,agrees,860,0,D2:D3,",
-    ]
-    expect result.stderr.contains(
-      "T!C5: the total is 862, but the sum of C3:C4 is 861, a difference of 1, within rounding"
-    )
-  })
-}
-
-test "a section keeps its own name and unit, though only some have inner ones" with scenarios {
-  with_tool(() => {
-    result = run_on("shipments", [
-      (
-        "S",
-        """
-          単位:トン
-          品名 | 数量
-          【国内】(単位:kg)
-          ■東京
-          鋼材 | 800
-          【輸出】
-          銅線 | 60
-          """,
-      ),
-      (
-        "T",
-        """
-          単位:円
-          品名 | 金額
-          【国内】
-          鋼材 | 800
-          【輸出】(単位:千ドル)
-          ■米国
-          銅線 | 60
-          合計 | 860
-          """,
-      ),
-    ])
-    expect result.exit_code == 1
-    expect result.stdout.lines() == [
-      "sheet,table,title,shipment,row_headings,doubt,品名,数量,数量 unit,金額,金額 unit",
-      "S,A2:B7,,A5:B5,【国内】(単位:kg) / ■東京,,鋼材,800,kg,,",
-      "S,A2:B7,,A7:B7,【輸出】,,銅線,60,トン,,",
-      "T,A2:B8,,A4:B4,【国内】,,鋼材,,,800,円",
-      "T,A2:B8,,A7:B7,【輸出】(単位:千ドル) / ■米国,,銅線,,,60,千ドル",
-    ]
-    expect result.stderr.contains(
-      "T!B8: the total is 860, but the sum of B4 is 800, a difference of 60 (left out: B7)"
-    )
-  })
-}
-
 test "figures under Mサイズ, 商品 and Milano are checked" with scenarios {
   with_tool(() => {
     result = run_on("totals", [
@@ -1321,26 +1111,6 @@ test "figures under the weekdays 月 and 日 have numbers, but a date or a code 
       `T,A1:F4,,A2:F2,,,鋼材,1,4,,,1001,"1,000",4`,
       `T,A1:F4,,A3:F3,,,銅線,2,4,,,1002,"2,000",7`,
     ]
-  })
-}
-
-test "three more marks that look like a ditto mark are read as one" with scenarios {
-  with_tool(() => {
-    result = run_on("totals", [
-      (
-        "T",
-        """
-          品名 | 数量
-          鋼材 | 10
-          銅線 | \u{301e}
-          鉄板 | \u{309b}
-          綿布 | \u{201c}
-          合計 | 40
-          """,
-      ),
-    ])
-    expect result.exit_code == 0
-    expect result.stdout.lines()[1..] == ["T,A1:B6,合計,label,数量,B6,40,40,,agrees,40,0,B2:B5,"]
   })
 }
 

@@ -1,4 +1,6 @@
 // Generated ledgers whose sections have their own notes of units.
+import server/scenarios
+import ./command { run }
 import ./summary { cells_classed, report_of }
 
 // A note suits 重量, 金額, both or neither.
@@ -309,4 +311,81 @@ test "a figure has just the sections that it's in, whichever others have inner o
 
   figures = report_of(outline.lines.join("\n")).rows.filter(row => row.number is not none)
   expect figures.map(row => (row.row_headings, row.unit)) == outline.expected
+}
+
+test "a section's note of units governs just its own lines" with scenarios {
+  result = run("--csv shipments", [
+    """
+      品名     | 重量
+      【横浜】
+      鋼材     | 10
+      銅線     | 25
+      【神戸】 | 単位：kg
+      亜鉛     | 500
+      鉄板     | 2t
+      【門司】
+               | （単位：t）
+      石炭     | 70
+      """,
+  ])
+  expect result.exit_code == 0
+  expect result.stdout.lines() == [
+    "sheet,table,title,shipment,row_headings,doubt,品名,重量,重量 unit",
+    "S,A1:B10,,A3:B3,【横浜】,,鋼材,10,",
+    "S,A1:B10,,A4:B4,【横浜】,,銅線,25,",
+    "S,A1:B10,,A6:B6,【神戸】,,亜鉛,500,kg",
+    "S,A1:B10,,A7:B7,【神戸】,,鉄板,2,t",
+    "S,A1:B10,,A10:B10,【門司】,,石炭,70,t",
+  ]
+}
+
+test "a total has the noted unit of all its shipments, or else the table's" with scenarios {
+  result = run("--csv totals", [
+    """
+               | （単位：t）
+      品名     | 重量
+      【横浜】
+      鋼材     | 10
+      銅線     | 25
+      小計     | 35
+      【神戸】 | 単位：kg
+      亜鉛     | 500
+      鉄板     | 70
+      小計     | 570
+      合計     | 605
+      """,
+  ])
+  expect result.stdout.lines()[1..] == [
+    "S,A2:B11,小計,label,重量,B6,35,35,t,agrees,35,0,B4:B5,",
+    "S,A2:B11,小計,label,重量,B10,570,570,kg,agrees,570,0,B8:B9,",
+    "S,A2:B11,合計,label,重量,B11,605,605,t,mismatch,35,570,B4:B5,B8:B9",
+  ]
+  expect result.exit_code == 1
+  expect result.stderr.lines() == [
+    "plainrows: S!B11: the total is 605, but the sum of B4:B5 is 35, a difference of 570 (left out: B8:B9)",
+  ]
+}
+
+test "a note of units may be in the same cell as its section's name" with scenarios {
+  result = run("--csv shipments", [
+    """
+      品名                | 重量
+      【横浜】（単位：t） | <
+      鋼材                | 10
+      【神戸】（kg）      | <
+      銅線                | 20
+      【門司】            | <
+      石炭                | 8
+      【博多】 単位：kg
+      亜鉛                | 500
+      """,
+  ])
+  expect result.exit_code == 0
+  expect result.stdout.lines() == [
+    "sheet,table,title,shipment,row_headings,doubt,品名,重量,重量 unit",
+    "S,A1:B9,,A3:B3,【横浜】(単位:t),,鋼材,10,t",
+    "S,A1:B9,,A5:B5,【神戸】(kg),,銅線,20,kg",
+    "S,A1:B9,,A7:B7,【門司】,,石炭,8,",
+    "S,A1:B9,,A9:B9,【博多】 単位:kg,,亜鉛,500,kg",
+  ]
 }

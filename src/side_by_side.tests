@@ -1,5 +1,7 @@
 // Generated tables that stand side by side, and share the headings of their sections.
+import server/scenarios
 import ./area { Area }
+import ./command { run }
 import ./summary { report_of }
 
 type Gap = Int where 0 <= it <= 2
@@ -155,4 +157,28 @@ test "a section still holds one table together across an empty column" {
     ("品名 | | 数量 | 備考", "鋼材 | | 10 | 至急"),
   )
   expect figures_in("{headings}\n【4月】 | < | < | <\n{line}") == ["A1:D3 【4月】 / 鋼材 10"]
+}
+
+test "a section that's merged across two tables governs both" with scenarios {
+  result = run("--csv shipments", [
+    """
+      品名    | 数量 | 品名 | 数量
+      【4月】 | <    | <    | <
+      鋼材    | 10   | 綿布 | 3
+      銅線    | 25   | 石炭 | 4
+      【5月】 | <    | <    | <
+      鉄板    | 7    | 亜鉛 | 9
+      合計    | 42   | 合計 | 16
+      """,
+  ])
+  expect result.exit_code == 0
+  expect result.stdout.lines() == [
+    "sheet,table,title,shipment,row_headings,doubt,品名,数量",
+    "S,A1:B7,,A3:B3,【4月】,,鋼材,10",
+    "S,A1:B7,,A4:B4,【4月】,,銅線,25",
+    "S,A1:B7,,A6:B6,【5月】,,鉄板,7",
+    "S,C1:D7,,C3:D3,【4月】,,綿布,3",
+    "S,C1:D7,,C4:D4,【4月】,,石炭,4",
+    "S,C1:D7,,C6:D6,【5月】,,亜鉛,9",
+  ]
 }

@@ -1,4 +1,6 @@
 // Notes of units whose figures are in thousands or millions.
+import server/scenarios
+import ./command { run }
 import ./summary { report_of }
 
 // Gives the units of a 重量 and a 金額.
@@ -110,4 +112,51 @@ test "a unit that isn't known keeps its multiplier too, and a list may part unit
   )
   report = report_of("{note}\n品名 | 数量 | 金額\n鋼材 | 3 | 7")
   expect report.rows[1..].map(row => row.unit else "-").join(" | ") == units
+}
+
+test "a note's unit keeps its multiplier, and a note on prices gives none" with scenarios {
+  result = run("--csv totals", [
+    """
+      (Unit: JPY million)
+      Item  | Qty | Amount
+      Steel | 10  | 800
+      Wire  | 5   | 60
+      Total | 15  | 860
+      """,
+    """
+      単位：千　円
+      品名 | 数量 | 金額
+      鋼材 | 10   | 800
+      銅線 | 5    | 61
+      合計 | 15   | 862
+      """,
+    """
+      単位：1,000トン
+      品名 | 数量 | 金額
+      鋼材 | 10   | 800
+      銅線 | 5    | 60
+      合計 | 15   | 860
+      """,
+    """
+      Item  | Qty | Price | Amount
+      Steel | 10  | 80    | 800
+      Wire  | 5   | 12    | 60
+      Total | 15  |       | 860
+      Note: Unit price in USD per kg
+      """,
+  ])
+  expect result.exit_code == 0
+  expect result.stdout.lines()[1..] == [
+    "S,A2:C5,Total,label,Qty,B5,15,15,,agrees,15,0,B3:B4,",
+    "S,A2:C5,Total,label,Amount,C5,860,860,JPY million,agrees,860,0,C3:C4,",
+    "T,A2:C5,合計,label,数量,B5,15,15,,agrees,15,0,B3:B4,",
+    "T,A2:C5,合計,label,金額,C5,862,862,千円,rounded,861,1,C3:C4,",
+    `U,A2:C5,合計,label,数量,B5,15,15,"1,000トン",agrees,15,0,B3:B4,`,
+    "U,A2:C5,合計,label,金額,C5,860,860,,agrees,860,0,C3:C4,",
+    "V,A1:D4,Total,label,Qty,B4,15,15,,agrees,15,0,B2:B3,",
+    "V,A1:D4,Total,label,Amount,D4,860,860,,agrees,860,0,D2:D3,",
+  ]
+  expect result.stderr.contains(
+    "T!C5: the total is 862, but the sum of C3:C4 is 861, a difference of 1, within rounding"
+  )
 }
