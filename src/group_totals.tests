@@ -1,5 +1,7 @@
 // Generated ledgers that are grouped by customer, and have to be read alike whoever that is.
 import json
+import server/scenarios
+import ./command { run }
 import ./summary { report_of, shipments, totals }
 
 // With 計 after it, each ends as goods do, or as another label does.
@@ -151,4 +153,122 @@ test "a column of a customer's totals is found as it is for 山田商事" {
   picture = "品名 | X | < | <\n^ | 陸 | 海 | X計\n鋼材 | 1 | 4 | 5"
   report = report_of(picture.replace("X", each("山田商事", "鈴木商会", "漁業組合")))
   expect totals(report) == ["D3 agrees B3:C3"]
+}
+
+test "the subtotals of 鈴木商会 and 大林建設 aren't shipments" with scenarios {
+  result = run("--csv shipments", [
+    """
+      得意先       | 品名 | 数量 | 金額
+      山田商事     | 鋼材 | 10   | 800
+      "            | 銅線 | 5    | 60
+      山田商事　計 |      | 15   | 860
+      鈴木商会     | 鋼材 | 3    | 240
+      "            | 銅線 | 7    | 40
+      鈴木商会　計 |      | 10   | 280
+      大林建設     | 鉄板 | 4    | 90
+      大林建設　計 |      | 4    | 90
+      合計         |      | 29   | 1230
+      """,
+  ])
+  expect result.exit_code == 0
+  expect result.stdout.lines() == [
+    "sheet,table,title,shipment,row_headings,doubt,得意先,品名,数量,金額",
+    "S,A1:D10,,A2:D2,,,山田商事,鋼材,10,800",
+    "S,A1:D10,,A3:D3,,,山田商事,銅線,5,60",
+    "S,A1:D10,,A5:D5,,,鈴木商会,鋼材,3,240",
+    "S,A1:D10,,A6:D6,,,鈴木商会,銅線,7,40",
+    "S,A1:D10,,A8:D8,,,大林建設,鉄板,4,90",
+  ]
+}
+
+test "a wrong subtotal of 大林建設 is a mismatch" with scenarios {
+  result = run("--csv totals", [
+    """
+      得意先     | 品名 | 数量
+      山田商事   | 鋼材 | 10
+      "          | 銅線 | 5
+      山田商事計 |      | 15
+      大林建設   | 鋼材 | 3
+      "          | 銅線 | 7
+      大林建設計 |      | 11
+      """,
+  ])
+  expect result.stdout.lines()[1..] == [
+    "S,A1:C7,山田商事計,label,数量,C4,15,15,,agrees,15,0,C2:C3,",
+    "S,A1:C7,大林建設計,label,数量,C7,11,11,,mismatch,10,1,C5:C6,",
+  ]
+  expect result.exit_code == 1
+  expect result.stderr.lines()
+    == ["plainrows: S!C7: the total is 11, but the sum of C5:C6 is 10, a difference of 1"]
+}
+
+test "a subtotal may name a section that ends in 会" with scenarios {
+  result = run("--csv totals", [
+    """
+      日付             | 品名   | 数量
+      【漁業協会】     | <      | <
+      4/1              | 漁網   | 12
+      4/2              | ロープ | 5
+      漁業協会計       | <      | 18
+      【(株)鈴木商会】 | <      | <
+      4/1              | 鋼材   | 3
+      4/3              | 銅線   | 8
+      鈴木商会 計      |        | 12
+      """,
+  ])
+  expect result.stdout.lines()[1..] == [
+    "S,A1:C9,漁業協会計,label,数量,C5,18,18,,mismatch,17,1,C3:C4,",
+    "S,A1:C9,鈴木商会 計,label,数量,C9,12,12,,mismatch,11,1,C7:C8,",
+  ]
+  expect result.exit_code == 1
+  expect result.stderr.lines() == [
+    "plainrows: S!C5: the total is 18, but the sum of C3:C4 is 17, a difference of 1",
+    "plainrows: S!C9: the total is 12, but the sum of C7:C8 is 11, a difference of 1",
+  ]
+}
+
+test "goods that end in 計 are shipments, even in a group that's named like them" with scenarios {
+  result = run("--csv shipments", [
+    """
+      分類 | 品名     | 数量
+      温度 | センサー | 12
+      "    | 温度計   | 25
+      雑貨 | 時 計    | 10
+      "    | 置時計   | 4
+      図面 | 基本設計 | 2
+      合計 |          | 53
+      """,
+  ])
+  expect result.exit_code == 0
+  expect result.stdout.lines() == [
+    "sheet,table,title,shipment,row_headings,doubt,分類,品名,数量",
+    "S,A1:C7,,A2:C2,,,温度,センサー,12",
+    "S,A1:C7,,A3:C3,,,温度,温度計,25",
+    "S,A1:C7,,A4:C4,,,雑貨,時 計,10",
+    "S,A1:C7,,A5:C5,,,雑貨,置時計,4",
+    "S,A1:C7,,A6:C6,,,図面,基本設計,2",
+  ]
+}
+
+test "a total's label may be in brackets after a name" with scenarios {
+  result = run("--csv totals", [
+    """
+      得意先           | 品名 | 数量
+      佐藤物産         | 鋼材 | 10
+      "                | 銅線 | 5
+      佐藤物産（計）   |      | 15
+      山田商事         | 鋼材 | 3
+      "                | 銅線 | 8
+      山田商事（小計） |      | 12
+      合計             |      | 26
+      """,
+  ])
+  expect result.stdout.lines()[1..] == [
+    "S,A1:C8,佐藤物産(計),label,数量,C4,15,15,,agrees,15,0,C2:C3,",
+    "S,A1:C8,山田商事(小計),label,数量,C7,12,12,,mismatch,11,1,C5:C6,",
+    "S,A1:C8,合計,label,数量,C8,26,26,,agrees,26,0,C2:C3 C5:C6,",
+  ]
+  expect result.exit_code == 1
+  expect result.stderr.lines()
+    == ["plainrows: S!C7: the total is 12, but the sum of C5:C6 is 11, a difference of 1"]
 }

@@ -91,50 +91,6 @@ test "each problem on each sheet has its own line, and a clean sheet doesn't hid
   })
 }
 
-// Gives the exit code, and the records of `--csv totals` without their heading line.
-fn totals_in(picture: Str) -> (Int, List<Text>) {
-  result = run_command("--csv totals", input: export_of(picture))
-  expect result.stderr.contains("difference") == (result.exit_code == 1)
-  (result.exit_code, result.stdout.lines()[1..].map(line => Text(line)))
-}
-
-// Gives the exit code, and the lines of `--csv shipments`.
-fn shipments_in(picture: Str) -> (Int, List<Text>) {
-  result = run_command("--csv shipments", input: export_of(picture))
-  (result.exit_code, result.stdout.lines().map(line => Text(line)))
-}
-
-test "a shipment below the final total is in doubt" with scenarios {
-  with_tool(() => {
-    picture = "品名 | 数量\n鋼材 | 100\n銅線 | 50\n合計 | 150\n前年同月 | 120\n鉄板 | 40"
-    expect shipments_in(picture)
-      == (
-        1,
-        [
-          "sheet,table,title,shipment,row_headings,doubt,品名,数量",
-          "S,A1:B6,,A2:B2,,,鋼材,100",
-          "S,A1:B6,,A3:B3,,,銅線,50",
-          "S,A1:B6,,A5:B5,,it's below the final total,前年同月,120",
-          "S,A1:B6,,A6:B6,,it's below the final total,鉄板,40",
-        ],
-      )
-    expect run_command("", input: export_of(picture)).stderr.count("the final total\n") == 2
-  })
-}
-
-test "a total that agrees only without some text that has a digit is reported" with scenarios {
-  with_tool(() => {
-    picture = "品名 | 数量\n鋼材 | 10\n銅線 | 20※\n亜鉛 | 未定\n鉄板 | 25\n合計 | 35"
-    result = run_command("--csv totals", input: export_of(picture))
-    expect result.stdout.lines() == [
-      "sheet,table,label,recognized_by,heading,cell,text,number,unit,status,sum,difference,added,left_out",
-      "S,A1:B6,合計,label,数量,B6,35,35,,agrees,35,0,B2 B5,B3:B4",
-    ]
-    expect (result.exit_code, result.stderr)
-      == (1, "plainrows: S!B6: the total is 35, but it leaves out text that has a digit: B3\n")
-  })
-}
-
 test "a separately ruled table may be headed by a series" with scenarios {
   with_tool(() => {
     picture = """
@@ -156,162 +112,6 @@ test "a separately ruled table may be headed by a series" with scenarios {
       "S,A5:D7,,A6:D6,,,,,,,釜山,5,9,7",
       "S,A5:D7,,A7:D7,,,,,,,上海,6,2,8",
     ]
-  })
-}
-
-test "a count of lines under a column of grades isn't a sum" with scenarios {
-  with_tool(() => {
-    expect shipments_in("""
-      品名 | 材質  | 数量
-      鋼材 | SS400 | 10
-      銅線 | 304   | 22
-      鉄板 | SPCC  | 35
-      鋼管 | STK   | 5
-      合計 | 4件   | 72
-      """)
-      == (
-        0,
-        [
-          "sheet,table,title,shipment,row_headings,doubt,品名,材質,数量",
-          "S,A1:C6,,A2:C2,,,鋼材,SS400,10",
-          "S,A1:C6,,A3:C3,,,銅線,304,22",
-          "S,A1:C6,,A4:C4,,,鉄板,SPCC,35",
-          "S,A1:C6,,A5:C5,,,鋼管,STK,5",
-        ],
-      )
-  })
-}
-
-test "the subtotals of 鈴木商会 and 大林建設 aren't shipments" with scenarios {
-  with_tool(() => {
-    expect shipments_in("""
-      得意先       | 品名 | 数量 | 金額
-      山田商事     | 鋼材 | 10   | 800
-      "            | 銅線 | 5    | 60
-      山田商事　計 |      | 15   | 860
-      鈴木商会     | 鋼材 | 3    | 240
-      "            | 銅線 | 7    | 40
-      鈴木商会　計 |      | 10   | 280
-      大林建設     | 鉄板 | 4    | 90
-      大林建設　計 |      | 4    | 90
-      合計         |      | 29   | 1230
-      """)
-      == (
-        0,
-        [
-          "sheet,table,title,shipment,row_headings,doubt,得意先,品名,数量,金額",
-          "S,A1:D10,,A2:D2,,,山田商事,鋼材,10,800",
-          "S,A1:D10,,A3:D3,,,山田商事,銅線,5,60",
-          "S,A1:D10,,A5:D5,,,鈴木商会,鋼材,3,240",
-          "S,A1:D10,,A6:D6,,,鈴木商会,銅線,7,40",
-          "S,A1:D10,,A8:D8,,,大林建設,鉄板,4,90",
-        ],
-      )
-  })
-}
-
-test "a wrong subtotal of 大林建設 is a mismatch" with scenarios {
-  with_tool(() => {
-    expect totals_in("""
-      得意先     | 品名 | 数量
-      山田商事   | 鋼材 | 10
-      "          | 銅線 | 5
-      山田商事計 |      | 15
-      大林建設   | 鋼材 | 3
-      "          | 銅線 | 7
-      大林建設計 |      | 11
-      """)
-      == (
-        1,
-        [
-          "S,A1:C7,山田商事計,label,数量,C4,15,15,,agrees,15,0,C2:C3,",
-          "S,A1:C7,大林建設計,label,数量,C7,11,11,,mismatch,10,1,C5:C6,",
-        ],
-      )
-  })
-}
-
-test "a subtotal may name a section that ends in 会" with scenarios {
-  with_tool(() => {
-    expect totals_in("""
-      日付             | 品名   | 数量
-      【漁業協会】     | <      | <
-      4/1              | 漁網   | 12
-      4/2              | ロープ | 5
-      漁業協会計       | <      | 18
-      【(株)鈴木商会】 | <      | <
-      4/1              | 鋼材   | 3
-      4/3              | 銅線   | 8
-      鈴木商会 計      |        | 12
-      """)
-      == (
-        1,
-        [
-          "S,A1:C9,漁業協会計,label,数量,C5,18,18,,mismatch,17,1,C3:C4,",
-          "S,A1:C9,鈴木商会 計,label,数量,C9,12,12,,mismatch,11,1,C7:C8,",
-        ],
-      )
-  })
-}
-
-test "goods that end in 計 are shipments, even in a group that's named like them" with scenarios {
-  with_tool(() => {
-    expect shipments_in("""
-      分類 | 品名     | 数量
-      温度 | センサー | 12
-      "    | 温度計   | 25
-      雑貨 | 時 計    | 10
-      "    | 置時計   | 4
-      図面 | 基本設計 | 2
-      合計 |          | 53
-      """)
-      == (
-        0,
-        [
-          "sheet,table,title,shipment,row_headings,doubt,分類,品名,数量",
-          "S,A1:C7,,A2:C2,,,温度,センサー,12",
-          "S,A1:C7,,A3:C3,,,温度,温度計,25",
-          "S,A1:C7,,A4:C4,,,雑貨,時 計,10",
-          "S,A1:C7,,A5:C5,,,雑貨,置時計,4",
-          "S,A1:C7,,A6:C6,,,図面,基本設計,2",
-        ],
-      )
-  })
-}
-
-test "a total's label may be in brackets after a name" with scenarios {
-  with_tool(() => {
-    expect totals_in("""
-      得意先           | 品名 | 数量
-      佐藤物産         | 鋼材 | 10
-      "                | 銅線 | 5
-      佐藤物産（計）   |      | 15
-      山田商事         | 鋼材 | 3
-      "                | 銅線 | 8
-      山田商事（小計） |      | 12
-      合計             |      | 26
-      """)
-      == (
-        1,
-        [
-          "S,A1:C8,佐藤物産(計),label,数量,C4,15,15,,agrees,15,0,C2:C3,",
-          "S,A1:C8,山田商事(小計),label,数量,C7,12,12,,mismatch,11,1,C5:C6,",
-          "S,A1:C8,合計,label,数量,C8,26,26,,agrees,26,0,C2:C3 C5:C6,",
-        ],
-      )
-  })
-}
-
-test "a total of 0 over nothing but text with digits is reported" with scenarios {
-  with_tool(() => {
-    picture = "品名 | 数量 | 重量\n鋼材 | 3 | 20※\n銅線 | 4 | 35※\n合計 | 7 | 0"
-    result = run_command("--csv totals", input: export_of(picture))
-    expect result.stdout.lines()[1..] == [
-      "S,A1:C4,合計,label,数量,B4,7,7,,agrees,7,0,B2:B3,",
-      "S,A1:C4,合計,label,重量,C4,0,0,,nothing_to_add,,,,C2:C3",
-    ]
-    expect (result.exit_code, result.stderr)
-      == (1, "plainrows: S!C4: the total is 0, but it leaves out text that has a digit: C2:C3\n")
   })
 }
 

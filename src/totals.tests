@@ -1,3 +1,5 @@
+import server/scenarios
+import ./command { run }
 import ./summary { report_of, totals }
 
 fn two_parts(last_on_left: Str, total: Int) -> List<Text> {
@@ -189,4 +191,47 @@ test "a total in 件 is checked unless its column is mostly words and has no fig
   } else if figures > 0 {
     expect checked.any(total => total.text == "6件") and report.messages() != []
   }
+}
+
+test "a total that agrees only without some text that has a digit is reported" with scenarios {
+  picture = "品名 | 数量\n鋼材 | 10\n銅線 | 20※\n亜鉛 | 未定\n鉄板 | 25\n合計 | 35"
+  result = run("--csv totals", [picture])
+  expect result.stdout.lines() == [
+    "sheet,table,label,recognized_by,heading,cell,text,number,unit,status,sum,difference,added,left_out",
+    "S,A1:B6,合計,label,数量,B6,35,35,,agrees,35,0,B2 B5,B3:B4",
+  ]
+  expect (result.exit_code, result.stderr)
+    == (1, "plainrows: S!B6: the total is 35, but it leaves out text that has a digit: B3\n")
+}
+
+test "a total of 0 over nothing but text with digits is reported" with scenarios {
+  picture = "品名 | 数量 | 重量\n鋼材 | 3 | 20※\n銅線 | 4 | 35※\n合計 | 7 | 0"
+  result = run("--csv totals", [picture])
+  expect result.stdout.lines()[1..] == [
+    "S,A1:C4,合計,label,数量,B4,7,7,,agrees,7,0,B2:B3,",
+    "S,A1:C4,合計,label,重量,C4,0,0,,nothing_to_add,,,,C2:C3",
+  ]
+  expect (result.exit_code, result.stderr)
+    == (1, "plainrows: S!C4: the total is 0, but it leaves out text that has a digit: C2:C3\n")
+}
+
+test "a count of lines under a column of grades isn't a sum" with scenarios {
+  result = run("--csv shipments", [
+    """
+      品名 | 材質  | 数量
+      鋼材 | SS400 | 10
+      銅線 | 304   | 22
+      鉄板 | SPCC  | 35
+      鋼管 | STK   | 5
+      合計 | 4件   | 72
+      """,
+  ])
+  expect result.exit_code == 0
+  expect result.stdout.lines() == [
+    "sheet,table,title,shipment,row_headings,doubt,品名,材質,数量",
+    "S,A1:C6,,A2:C2,,,鋼材,SS400,10",
+    "S,A1:C6,,A3:C3,,,銅線,304,22",
+    "S,A1:C6,,A4:C4,,,鉄板,SPCC,35",
+    "S,A1:C6,,A5:C5,,,鋼管,STK,5",
+  ]
 }
