@@ -1,3 +1,5 @@
+import server/scenarios
+import ./command { run }
 import ./drawing { cells_of, draw }
 
 fn cell_with(text: Str) -> Cell { cells_of(draw(text))[0] }
@@ -106,4 +108,66 @@ test "only a word for a total, one of six words, and Tax or VAT make an English 
   ] {
     expect japanese_total(cell_with(text)) is none and kind_of(cell_with(text)) == :tax
   }
+}
+
+test "PENTAX and うちだ商店 are shipments" with scenarios {
+  cameras = """
+    品名          | 数量 | 金額
+    カメラ PENTAX | 10   | 800,000
+    銅線          | 5    | 6,000
+    Sales Tax 10% |      | 80,600
+    合計          | 15   | 886,600
+    """
+  customers = """
+    得意先     | 金額
+    うちだ商店 | 800,000
+    うち輸出   | 320,000
+    うちその他 | 480,000
+    山田商事   | 6,000
+    合計       | 806,000
+    """
+  result = run("--csv adjustments", [cameras, customers])
+  expect (result.exit_code, result.stderr) == (0, "")
+  expect result.stdout.lines()[1..] == [
+    `S,A1:C5,A4:C4,,tax,Sales Tax 10%,金額,C4,C4,"80,600",80600,,10,806000,C2:C3,agrees`,
+    `T,A1:B6,A3:B3,,included,うち輸出,金額,B3,B3,"320,000",320000,,,,,`,
+    `T,A1:B6,A4:B4,,included,うちその他,金額,B4,B4,"480,000",480000,,,,,`,
+  ]
+}
+
+test "Total before tax and Total incl. VAT are totals" with scenarios {
+  invoice = """
+    Description      | Qty | Amount
+    Steel            | 10  | 8,000.00
+    Copper           | 5   | 60.00
+    Subtotal         |     | 8,060.00
+    Freight          |     | 100.00
+    Total before tax |     | 8,160.00
+    VAT 10%          |     | 816.00
+    Total incl. VAT  |     | 8,976.00
+    """
+  result = run("--csv totals", [invoice])
+  expect (result.exit_code, result.stderr) == (0, "")
+  expect result.stdout.lines()[1..] == [
+    `S,A1:C8,Subtotal,label,Amount,C4,"8,060.00",8060,,agrees,8060,0,C2:C3,`,
+    `S,A1:C8,Total before tax,label,Amount,C6,"8,160.00",8160,,agrees,8160,0,C2:C3 C5,`,
+    `S,A1:C8,Total incl. VAT,label,Amount,C8,"8,976.00",8976,,agrees,8976,0,C2:C3 C5 C7,`,
+  ]
+}
+
+test "Net amount before tax and Grand Total incl. VAT are totals" with scenarios {
+  invoice = """
+    Description           | Qty | Amount
+    Steel                 | 10  | 8,000
+    Copper                | 5   | 160
+    Net amount before tax |     | 8,160
+    VAT 10%               |     | 816
+    Grand Total incl. VAT |     | 8,976
+    """
+  result = run("--csv totals", [invoice])
+  expect (result.exit_code, result.stderr) == (0, "")
+  expect result.stdout.lines()[1..] == [
+    `S,A1:C6,Net amount before tax,label,Amount,C4,"8,160",8160,,agrees,8160,0,C2:C3,`,
+    `S,A1:C6,Grand Total incl. VAT,label,Amount,C6,"8,976",8976,,agrees,8976,0,C2:C3 C5,`,
+  ]
 }

@@ -1,3 +1,5 @@
+import server/scenarios
+import ./command { run }
 import ./summary { adjustments, cells_classed, report_of, shipments, totals }
 
 test "only the cell under 品名 is the label, unless that's blank" {
@@ -104,4 +106,40 @@ test "a total above its lines, or in a later part of its table, covers adjustmen
   expect totals(report_of("品名 | 金額\n合計 | 820\n{lines}")) == ["B2 agrees B3 B5"]
   expect totals(report_of("品名 | 金額\n{lines}\n\n品名 | 金額\n銅線 | 5\n合計 | 825"))
     == ["B8 agrees B2 B4 B7"]
+}
+
+test "a slip's discount, freight and tax are listed apart from its shipments" with scenarios {
+  slip = """
+    品名           | 数量 | 単位 | 単価   | 金額    | 備考
+    鋼材（運賃込） | 10   | トン | 80,000 | 800,000
+    うちわ         | 50   | 本   | 120    | 6,000   | 着払運賃
+    小計           |      |      |        | 806,000
+    出精値引き     |      |      |        | △6,000
+    海上運賃       | 1    | 式   | 20,000 | 20,000  | 横浜発
+    保険料
+    消 費 税       |      |      | 10%    | 82,000
+    ご請求額       |      |      |        | 902,000
+    （うち消費税） |      |      |        | 82,000
+    """
+  result = run("--csv shipments", [slip])
+  expect (result.exit_code, result.stderr) == (0, "")
+  expect result.stdout.lines() == [
+    `sheet,table,title,shipment,row_headings,doubt,品名,数量,数量 unit,単位,単価,金額,備考`,
+    `S,A1:F10,,A2:F2,,,鋼材(運賃込),10,トン,トン,80000,800000,`,
+    `S,A1:F10,,A3:F3,,,うちわ,50,本,本,120,6000,着払運賃`,
+  ]
+  other = run("--csv adjustments", [slip])
+  expect (other.exit_code, other.stderr) == (0, "")
+  expect other.stdout.lines() == [
+    `sheet,table,line,row_headings,kind,label,heading,cell,source,text,number,unit,rate,base,base_cells,status`,
+    `S,A1:F10,A5:F5,,discount,出精値引き,金額,E5,E5,"△6,000",-6000,,,,,`,
+    `S,A1:F10,A6:F6,,charge,海上運賃,数量,B6,B6,1,1,式,,,,`,
+    `S,A1:F10,A6:F6,,charge,海上運賃,単位,C6,C6,式,,,,,,`,
+    `S,A1:F10,A6:F6,,charge,海上運賃,単価,D6,D6,"20,000",20000,,,,,`,
+    `S,A1:F10,A6:F6,,charge,海上運賃,金額,E6,E6,"20,000",20000,,,,,`,
+    `S,A1:F10,A6:F6,,charge,海上運賃,備考,F6,F6,横浜発,,,,,,`,
+    `S,A1:F10,A8:F8,,tax,消 費 税,単価,D8,D8,10%,10,%,,,,`,
+    `S,A1:F10,A8:F8,,tax,消 費 税,金額,E8,E8,"82,000",82000,,10,820000,E2:E3 E5:E6,agrees`,
+    `S,A1:F10,A10:F10,,included,(うち消費税),金額,E10,E10,"82,000",82000,,,,,`,
+  ]
 }

@@ -122,351 +122,6 @@ fn clean_list(part: Str, take sheets: List<Sheet>) -> List<Text> {
   result.stdout.lines().map(line => Text(line))
 }
 
-test "a slip's discount, freight and tax are listed apart from its shipments" with scenarios {
-  with_tool(() => {
-    slip = draw("""
-      品名           | 数量 | 単位 | 単価   | 金額    | 備考
-      鋼材（運賃込） | 10   | トン | 80,000 | 800,000
-      うちわ         | 50   | 本   | 120    | 6,000   | 着払運賃
-      小計           |      |      |        | 806,000
-      出精値引き     |      |      |        | △6,000
-      海上運賃       | 1    | 式   | 20,000 | 20,000  | 横浜発
-      保険料
-      消 費 税       |      |      | 10%    | 82,000
-      ご請求額       |      |      |        | 902,000
-      （うち消費税） |      |      |        | 82,000
-      """)
-    expect clean_list("shipments", [slip]) == [
-      `sheet,table,title,shipment,row_headings,doubt,品名,数量,数量 unit,単位,単価,金額,備考`,
-      `S,A1:F10,,A2:F2,,,鋼材(運賃込),10,トン,トン,80000,800000,`,
-      `S,A1:F10,,A3:F3,,,うちわ,50,本,本,120,6000,着払運賃`,
-    ]
-    expect clean_list("adjustments", [slip]) == [
-      `sheet,table,line,row_headings,kind,label,heading,cell,source,text,number,unit,rate,base,base_cells,status`,
-      `S,A1:F10,A5:F5,,discount,出精値引き,金額,E5,E5,"△6,000",-6000,,,,,`,
-      `S,A1:F10,A6:F6,,charge,海上運賃,数量,B6,B6,1,1,式,,,,`,
-      `S,A1:F10,A6:F6,,charge,海上運賃,単位,C6,C6,式,,,,,,`,
-      `S,A1:F10,A6:F6,,charge,海上運賃,単価,D6,D6,"20,000",20000,,,,,`,
-      `S,A1:F10,A6:F6,,charge,海上運賃,金額,E6,E6,"20,000",20000,,,,,`,
-      `S,A1:F10,A6:F6,,charge,海上運賃,備考,F6,F6,横浜発,,,,,,`,
-      `S,A1:F10,A8:F8,,tax,消 費 税,単価,D8,D8,10%,10,%,,,,`,
-      `S,A1:F10,A8:F8,,tax,消 費 税,金額,E8,E8,"82,000",82000,,10,820000,E2:E3 E5:E6,agrees`,
-      `S,A1:F10,A10:F10,,included,(うち消費税),金額,E10,E10,"82,000",82000,,,,,`,
-    ]
-  })
-}
-
-test "合計(税抜), a merged 消費税 and 合計(税込) add up" with scenarios {
-  with_tool(() => {
-    slip = draw("""
-      品名          | 数量 | 単価   | 金額
-      鋼材          | 10   | 80,000 | 800,000
-      銅線          | 5    | 1,200  | 6,000
-      合計（税抜）  | 15   |        | 806,000
-      消費税（10%） | <    | <      | 80,600
-      合計（税込）  | 15   |        | 886,600
-      """)
-    expect clean_list("totals", [slip])[1..] == [
-      `S,A1:D6,合計(税抜),label,数量,B4,15,15,,agrees,15,0,B2:B3,`,
-      `S,A1:D6,合計(税抜),label,金額,D4,"806,000",806000,,agrees,806000,0,D2:D3,`,
-      `S,A1:D6,合計(税込),label,数量,B6,15,15,,agrees,15,0,B2:B3,`,
-      `S,A1:D6,合計(税込),label,金額,D6,"886,600",886600,,agrees,886600,0,D2:D3 D5,`,
-    ]
-  })
-}
-
-test "charges may have their own 小計, and 消費税合計 may be the tax itself" with scenarios {
-  with_tool(() => {
-    slip = draw("""
-      品名       | 数量 | 金額
-      鋼材       | 100  | 800,000
-      うち輸出   | 40   | 320,000
-      銅線       | 50   | 6,000
-      小計       | 150  | 806,000
-      運賃       |      | 20,000
-      保険料     |      | 1,500
-      小計       |      | 21,500
-      消費税合計 |      | 82,750
-      合計       | 150  | 910,250
-      """)
-    expect clean_list("totals", [slip])[1..] == [
-      `S,A1:C10,小計,label,数量,B5,150,150,,agrees,150,0,B2 B4,`,
-      `S,A1:C10,小計,label,金額,C5,"806,000",806000,,agrees,806000,0,C2 C4,`,
-      `S,A1:C10,小計,label,金額,C8,"21,500",21500,,agrees,21500,0,C6:C7,`,
-      `S,A1:C10,合計,label,数量,B10,150,150,,agrees,150,0,B2 B4,`,
-      `S,A1:C10,合計,label,金額,C10,"910,250",910250,,agrees,910250,0,C2 C4 C6:C7 C9,`,
-    ]
-  })
-}
-
-test "each customer has a tax, and the foot has totals without it, of it and with it"
-    with scenarios {
-  with_tool(() => {
-    slip = draw("""
-      日付 | 得意先      | 品名        | 数量 | 金額
-      4/1  | 山田商事    | 鋼材        | 10   | 800,000
-      "    | "           | 運賃        |      | 20,000
-           | 山田商事 計 |             |      | 820,000
-           |             | 消費税(10%) |      | 82,000
-           |             | 税込計      |      | 902,000
-      4/2  | 鈴木商会    | 銅線        | 5    | 6,005
-           | 鈴木商会 計 |             |      | 6,005
-           |             | 消費税(10%) |      | 600
-           |             | 税込計      |      | 6,605
-           |             | 税抜合計    |      | 826,005
-           |             | 消費税合計  |      | 82,600
-           |             | 税込合計    |      | 908,605
-      """)
-    expect clean_list("totals", [slip])[1..] == [
-      `S,A1:E13,山田商事 計,label,金額,E4,"820,000",820000,,agrees,820000,0,E2:E3,`,
-      `S,A1:E13,税込計,arithmetic,金額,E6,"902,000",902000,,agrees,902000,0,E2:E3 E5,`,
-      `S,A1:E13,鈴木商会 計,label,金額,E8,"6,005",6005,,agrees,6005,0,E7,`,
-      `S,A1:E13,税込計,arithmetic,金額,E10,"6,605",6605,,agrees,6605,0,E7 E9,`,
-      `S,A1:E13,税抜合計,label,金額,E11,"826,005",826005,,agrees,826005,0,E2:E3 E7,`,
-      `S,A1:E13,消費税合計,label,金額,E12,"82,600",82600,,agrees,82600,0,E5 E9,`,
-      `S,A1:E13,税込合計,label,金額,E13,"908,605",908605,,agrees,908605,0,E2:E3 E5 E7 E9,`,
-    ]
-  })
-}
-
-test "a tax that's out by a whole yen is reported" with scenarios {
-  with_tool(() => {
-    picture = """
-      品名     | 数量 | 単価      | 金額
-      【横浜】
-      鋼材     | 5    | 1,201     | 6,005
-               |      | 消費税10% | 601
-      【神戸】
-      銅線     | 5    | 1,200     | 6,000
-               |      | 消費税10% | 601
-      合計     | 10   |           | 13,207
-      """
-    result = run_command("--csv adjustments", input: export_of(picture))
-    expect result.stdout.lines()[1..] == [
-      `S,A1:D8,A4:D4,【横浜】,tax,消費税10%,金額,D4,D4,601,601,,10,6005,D3,agrees`,
-      `S,A1:D8,A7:D7,【神戸】,tax,消費税10%,金額,D7,D7,601,601,,10,6000,D6,mismatch`,
-    ]
-    expect (result.exit_code, result.stderr)
-      == (
-        1,
-        "plainrows: S!D7: the tax is 601, but 10% of 6000, the sum of D6, is 600, a difference of 1\n",
-      )
-
-    record = json.parse(run_command("", input: export_of(picture)).stdout).at("adjustments").item(1)
-    expect ["kind", "rate", "base", "status"].map(name => Text(record.at(name).text()))
-      == ["tax", "10", "6000", "mismatch"]
-  })
-}
-
-test "VAT is checked to the cent, and taxes at two rates aren't checked" with scenarios {
-  with_tool(() => {
-    invoice = draw("""
-      Customer        | Description   | Quantity | Amount
-      Nippon Freight  | Steel         | 10       | US$8,000.00
-      Pacific Trading | Copper        | 5        | US$62.50
-      "               | Ocean Freight |          | US$450.00
-                      | VAT 7.5%      |          | US$638.44
-                      | Total         |          | US$9,150.94
-      """)
-    slip = draw("""
-      品名        | 金額
-      鋼材        | 10,000
-      緑茶        | 5,000
-      消費税(10%) | 1,000
-      消費税(8%)  | 400
-      合計        | 16,400
-      """)
-    expect clean_list("adjustments", [invoice, Sheet { ..slip, name: "T" }])[1..] == [
-      `S,A1:D6,A4:D4,,charge,Ocean Freight,Customer,A4,A3,Pacific Trading,,,,,,`,
-      `S,A1:D6,A4:D4,,charge,Ocean Freight,Amount,D4,D4,US$450.00,450,US$,,,,`,
-      `S,A1:D6,A5:D5,,tax,VAT 7.5%,Amount,D5,D5,US$638.44,638.44,US$,7.5,8512.5,D2:D4,agrees`,
-      `T,A1:B6,A4:B4,,tax,消費税(10%),金額,B4,B4,"1,000",1000,,,,,`,
-      `T,A1:B6,A5:B5,,tax,消費税(8%),金額,B5,B5,400,400,,,,,`,
-    ]
-  })
-}
-
-test "one tax may be on several subtotals, or on just the last" with scenarios {
-  with_tool(() => {
-    groups = """
-      仕向地 | 品名 | 数量 | 金額
-      横浜   | 鋼材 | 10   | 800,000
-      "      | 銅線 | 5    | 6,000
-      小計   |      | 15   | 806,000
-      神戸   | 鉄板 | 3    | 90,000
-      "      | 亜鉛 | 4    | 12,000
-      小計   |      | 7    | 102,000
-      """
-    on_both = draw("{groups}\n | 消費税(10%) | | 90,800\n合計 | | 22 | 998,800")
-    on_last = draw("{groups}\n | 消費税(10%) | | 10,200\n合計 | | 22 | 918,200")
-    expect clean_list("adjustments", [on_both, Sheet { ..on_last, name: "T" }])[1..] == [
-      `S,A1:D9,A8:D8,,tax,消費税(10%),金額,D8,D8,"90,800",90800,,10,908000,D2:D3 D5:D6,agrees`,
-      `T,A1:D9,A8:D8,,tax,消費税(10%),金額,D8,D8,"10,200",10200,,10,102000,D5:D6,agrees`,
-    ]
-  })
-}
-
-test "a wrong tax on several subtotals is compared with them all" with scenarios {
-  with_tool(() => {
-    slip = """
-      品名        | 金額
-      綿布        | 5,000
-      消費税(10%) | 500
-      合計        | 5,500
-      鋼材        | 800,000
-      うち特注    | 300,000
-      小計        | 800,000
-      鉄板        | 90,000
-      小計        | 90,000
-      運賃        | 2,000
-      消費税(10%) | 89,300
-      合計        | 981,300
-      """
-    result = run_command("--csv adjustments", input: export_of(slip))
-    expect result.stdout.lines()[1..] == [
-      `S,A1:B12,A3:B3,,tax,消費税(10%),金額,B3,B3,500,500,,10,5000,B2,agrees`,
-      `S,A1:B12,A6:B6,,included,うち特注,金額,B6,B6,"300,000",300000,,,,,`,
-      `S,A1:B12,A10:B10,,charge,運賃,金額,B10,B10,"2,000",2000,,,,,`,
-      `S,A1:B12,A11:B11,,tax,消費税(10%),金額,B11,B11,"89,300",89300,,10,892000,B5 B8 B10,mismatch`,
-    ]
-    expect result.exit_code == 1
-    expect result.stderr
-      == "plainrows: S!B11: the tax is 89,300, but 10% of 892000, the sum of B5 B8 B10, is 89200, a difference of 100\n"
-  })
-}
-
-test "a 小計 doesn't cover the tax of the group before it, but the 合計 does" with scenarios {
-  with_tool(() => {
-    slip = draw("""
-      得意先   | 品名        | 金額
-      山田商事 | 鋼材        | 800,000
-      "        | 銅線        | 6,000
-               | 小計        | 806,000
-               | 値引        | △6,000
-               | 消費税(10%) | 80,000
-      鈴木商会 | 鉄板        | 90,000
-      "        | 亜鉛        | 12,000
-               | 小計        | 102,000
-               | 消費税(10%) | 10,200
-               | 合計        | 992,200
-      """)
-    expect clean_list("totals", [slip])[1..] == [
-      `S,A1:C11,小計,label,金額,C4,"806,000",806000,,agrees,806000,0,C2:C3,`,
-      `S,A1:C11,小計,label,金額,C9,"102,000",102000,,agrees,102000,0,C7:C8,`,
-      `S,A1:C11,合計,label,金額,C11,"992,200",992200,,agrees,992200,0,C2:C3 C5:C8 C10,`,
-    ]
-  })
-}
-
-test "a 税込合計 that's 1 too many is said to be 1 off" with scenarios {
-  with_tool(() => {
-    slip = """
-      品名     | 金額
-      鋼材     | 800,000
-      銅線     | 6,000
-      小計     | 806,000
-      鉄板     | 90,000
-      亜鉛     | 12,000
-      小計     | 102,000
-      消費税   | 90,800
-      税込合計 | 998,801
-      """
-    result = run_command("--csv totals", input: export_of(slip))
-    expect result.stdout.lines()[1..] == [
-      `S,A1:B9,小計,label,金額,B4,"806,000",806000,,agrees,806000,0,B2:B3,`,
-      `S,A1:B9,小計,label,金額,B7,"102,000",102000,,agrees,102000,0,B5:B6,`,
-      `S,A1:B9,税込合計,label,金額,B9,"998,801",998801,,mismatch,998800,1,B2:B3 B5:B6 B8,`,
-    ]
-    expect result.exit_code == 1
-    expect result.stderr
-      == "plainrows: S!B9: the total is 998,801, but the sum of B2:B3 B5:B6 B8 is 998800, a difference of 1\n"
-  })
-}
-
-test "PENTAX and うちだ商店 are shipments" with scenarios {
-  with_tool(() => {
-    cameras = draw("""
-      品名          | 数量 | 金額
-      カメラ PENTAX | 10   | 800,000
-      銅線          | 5    | 6,000
-      Sales Tax 10% |      | 80,600
-      合計          | 15   | 886,600
-      """)
-    customers = draw("""
-      得意先     | 金額
-      うちだ商店 | 800,000
-      うち輸出   | 320,000
-      うちその他 | 480,000
-      山田商事   | 6,000
-      合計       | 806,000
-      """)
-    expect clean_list("adjustments", [cameras, Sheet { ..customers, name: "T" }])[1..] == [
-      `S,A1:C5,A4:C4,,tax,Sales Tax 10%,金額,C4,C4,"80,600",80600,,10,806000,C2:C3,agrees`,
-      `T,A1:B6,A3:B3,,included,うち輸出,金額,B3,B3,"320,000",320000,,,,,`,
-      `T,A1:B6,A4:B4,,included,うちその他,金額,B4,B4,"480,000",480000,,,,,`,
-    ]
-  })
-}
-
-test "Total before tax and Total incl. VAT are totals" with scenarios {
-  with_tool(() => {
-    invoice = draw("""
-      Description      | Qty | Amount
-      Steel            | 10  | 8,000.00
-      Copper           | 5   | 60.00
-      Subtotal         |     | 8,060.00
-      Freight          |     | 100.00
-      Total before tax |     | 8,160.00
-      VAT 10%          |     | 816.00
-      Total incl. VAT  |     | 8,976.00
-      """)
-    expect clean_list("totals", [invoice])[1..] == [
-      `S,A1:C8,Subtotal,label,Amount,C4,"8,060.00",8060,,agrees,8060,0,C2:C3,`,
-      `S,A1:C8,Total before tax,label,Amount,C6,"8,160.00",8160,,agrees,8160,0,C2:C3 C5,`,
-      `S,A1:C8,Total incl. VAT,label,Amount,C8,"8,976.00",8976,,agrees,8976,0,C2:C3 C5 C7,`,
-    ]
-  })
-}
-
-test "Net amount before tax and Grand Total incl. VAT are totals" with scenarios {
-  with_tool(() => {
-    invoice = draw("""
-      Description           | Qty | Amount
-      Steel                 | 10  | 8,000
-      Copper                | 5   | 160
-      Net amount before tax |     | 8,160
-      VAT 10%               |     | 816
-      Grand Total incl. VAT |     | 8,976
-      """)
-    expect clean_list("totals", [invoice])[1..] == [
-      `S,A1:C6,Net amount before tax,label,Amount,C4,"8,160",8160,,agrees,8160,0,C2:C3,`,
-      `S,A1:C6,Grand Total incl. VAT,label,Amount,C6,"8,976",8976,,agrees,8976,0,C2:C3 C5,`,
-    ]
-  })
-}
-
-test "a tax that only agrees by leaving out a figure, or by mixing currencies, is reported"
-    with scenarios {
-  with_tool(() => {
-    (lines, record, finding) = each(
-      (
-        "鋼材 | 1,000\n銅線 | 200※\n消費税(10%) | 100",
-        "100,100,,10,1000,B2",
-        "100, but it leaves out text that has a digit: B3",
-      ),
-      (
-        "鋼材 | 1,000円\n銅線 | $200\n消費税(10%) | 120",
-        "120,120,,10,1200,B2:B3",
-        "120, but it adds money in different units: 円, $",
-      ),
-    )
-    result = run_command("--csv adjustments", input: export_of("品名 | 金額\n{lines}"))
-    expect result.stdout.lines()[1..]
-      == ["S,A1:B4,A4:B4,,tax,消費税(10%),金額,B4,B4,{record},agrees"]
-    expect (result.exit_code, result.stderr) == (1, "plainrows: S!B4: the tax is {finding}\n")
-  })
-}
-
 // Gives the exit code, the records of `--csv totals`, and the lines on standard error.
 fn checked(picture: Str) -> (Int, List<Text>, List<Text>) {
   result = run_command("--csv totals", input: export_of(picture))

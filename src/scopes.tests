@@ -1,3 +1,5 @@
+import server/scenarios
+import ./command { run }
 import ./summary { report_of, totals }
 
 // Takes lines of a label and its money, with ; between them. The first is on row 2.
@@ -214,4 +216,123 @@ test "only the last amount of money chooses the closest level" {
   expect totals(
     report_of("品名 | {each("数量 | 重量", "4月(t) | 5月(t)")}\n{groups}\n計 | | 991")
   )[4] == "C7 mismatch C4 C6"
+}
+
+test "合計(税抜), a merged 消費税 and 合計(税込) add up" with scenarios {
+  slip = """
+    品名          | 数量 | 単価   | 金額
+    鋼材          | 10   | 80,000 | 800,000
+    銅線          | 5    | 1,200  | 6,000
+    合計（税抜）  | 15   |        | 806,000
+    消費税（10%） | <    | <      | 80,600
+    合計（税込）  | 15   |        | 886,600
+    """
+  result = run("--csv totals", [slip])
+  expect (result.exit_code, result.stderr) == (0, "")
+  expect result.stdout.lines()[1..] == [
+    `S,A1:D6,合計(税抜),label,数量,B4,15,15,,agrees,15,0,B2:B3,`,
+    `S,A1:D6,合計(税抜),label,金額,D4,"806,000",806000,,agrees,806000,0,D2:D3,`,
+    `S,A1:D6,合計(税込),label,数量,B6,15,15,,agrees,15,0,B2:B3,`,
+    `S,A1:D6,合計(税込),label,金額,D6,"886,600",886600,,agrees,886600,0,D2:D3 D5,`,
+  ]
+}
+
+test "charges may have their own 小計, and 消費税合計 may be the tax itself" with scenarios {
+  slip = """
+    品名       | 数量 | 金額
+    鋼材       | 100  | 800,000
+    うち輸出   | 40   | 320,000
+    銅線       | 50   | 6,000
+    小計       | 150  | 806,000
+    運賃       |      | 20,000
+    保険料     |      | 1,500
+    小計       |      | 21,500
+    消費税合計 |      | 82,750
+    合計       | 150  | 910,250
+    """
+  result = run("--csv totals", [slip])
+  expect (result.exit_code, result.stderr) == (0, "")
+  expect result.stdout.lines()[1..] == [
+    `S,A1:C10,小計,label,数量,B5,150,150,,agrees,150,0,B2 B4,`,
+    `S,A1:C10,小計,label,金額,C5,"806,000",806000,,agrees,806000,0,C2 C4,`,
+    `S,A1:C10,小計,label,金額,C8,"21,500",21500,,agrees,21500,0,C6:C7,`,
+    `S,A1:C10,合計,label,数量,B10,150,150,,agrees,150,0,B2 B4,`,
+    `S,A1:C10,合計,label,金額,C10,"910,250",910250,,agrees,910250,0,C2 C4 C6:C7 C9,`,
+  ]
+}
+
+test "each customer has a tax, and the foot has totals without it, of it and with it"
+    with scenarios {
+  slip = """
+    日付 | 得意先      | 品名        | 数量 | 金額
+    4/1  | 山田商事    | 鋼材        | 10   | 800,000
+    "    | "           | 運賃        |      | 20,000
+         | 山田商事 計 |             |      | 820,000
+         |             | 消費税(10%) |      | 82,000
+         |             | 税込計      |      | 902,000
+    4/2  | 鈴木商会    | 銅線        | 5    | 6,005
+         | 鈴木商会 計 |             |      | 6,005
+         |             | 消費税(10%) |      | 600
+         |             | 税込計      |      | 6,605
+         |             | 税抜合計    |      | 826,005
+         |             | 消費税合計  |      | 82,600
+         |             | 税込合計    |      | 908,605
+    """
+  result = run("--csv totals", [slip])
+  expect (result.exit_code, result.stderr) == (0, "")
+  expect result.stdout.lines()[1..] == [
+    `S,A1:E13,山田商事 計,label,金額,E4,"820,000",820000,,agrees,820000,0,E2:E3,`,
+    `S,A1:E13,税込計,arithmetic,金額,E6,"902,000",902000,,agrees,902000,0,E2:E3 E5,`,
+    `S,A1:E13,鈴木商会 計,label,金額,E8,"6,005",6005,,agrees,6005,0,E7,`,
+    `S,A1:E13,税込計,arithmetic,金額,E10,"6,605",6605,,agrees,6605,0,E7 E9,`,
+    `S,A1:E13,税抜合計,label,金額,E11,"826,005",826005,,agrees,826005,0,E2:E3 E7,`,
+    `S,A1:E13,消費税合計,label,金額,E12,"82,600",82600,,agrees,82600,0,E5 E9,`,
+    `S,A1:E13,税込合計,label,金額,E13,"908,605",908605,,agrees,908605,0,E2:E3 E5 E7 E9,`,
+  ]
+}
+
+test "a 小計 doesn't cover the tax of the group before it, but the 合計 does" with scenarios {
+  slip = """
+    得意先   | 品名        | 金額
+    山田商事 | 鋼材        | 800,000
+    "        | 銅線        | 6,000
+             | 小計        | 806,000
+             | 値引        | △6,000
+             | 消費税(10%) | 80,000
+    鈴木商会 | 鉄板        | 90,000
+    "        | 亜鉛        | 12,000
+             | 小計        | 102,000
+             | 消費税(10%) | 10,200
+             | 合計        | 992,200
+    """
+  result = run("--csv totals", [slip])
+  expect (result.exit_code, result.stderr) == (0, "")
+  expect result.stdout.lines()[1..] == [
+    `S,A1:C11,小計,label,金額,C4,"806,000",806000,,agrees,806000,0,C2:C3,`,
+    `S,A1:C11,小計,label,金額,C9,"102,000",102000,,agrees,102000,0,C7:C8,`,
+    `S,A1:C11,合計,label,金額,C11,"992,200",992200,,agrees,992200,0,C2:C3 C5:C8 C10,`,
+  ]
+}
+
+test "a 税込合計 that's 1 too many is said to be 1 off" with scenarios {
+  slip = """
+    品名     | 金額
+    鋼材     | 800,000
+    銅線     | 6,000
+    小計     | 806,000
+    鉄板     | 90,000
+    亜鉛     | 12,000
+    小計     | 102,000
+    消費税   | 90,800
+    税込合計 | 998,801
+    """
+  result = run("--csv totals", [slip])
+  expect result.stdout.lines()[1..] == [
+    `S,A1:B9,小計,label,金額,B4,"806,000",806000,,agrees,806000,0,B2:B3,`,
+    `S,A1:B9,小計,label,金額,B7,"102,000",102000,,agrees,102000,0,B5:B6,`,
+    `S,A1:B9,税込合計,label,金額,B9,"998,801",998801,,mismatch,998800,1,B2:B3 B5:B6 B8,`,
+  ]
+  expect result.exit_code == 1
+  expect result.stderr
+    == "plainrows: S!B9: the total is 998,801, but the sum of B2:B3 B5:B6 B8 is 998800, a difference of 1\n"
 }

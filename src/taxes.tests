@@ -1,3 +1,6 @@
+import json
+import server/scenarios
+import ./command { run }
 import ./summary { report_of }
 
 // Gives each checked amount's cell, rate, base and status.
@@ -122,4 +125,125 @@ test "a tax that agrees is reported just when a total of its base would be, and 
   tax = report_of("{lines}\n消費税100% | {sum}{unit}")
   expect tax.adjustments.last()?.status == :agrees
   expect tax.messages() == total.messages().map(problem => problem.replace("total", "tax"))
+}
+
+test "a tax that's out by a whole yen is reported" with scenarios {
+  picture = """
+    品名     | 数量 | 単価      | 金額
+    【横浜】
+    鋼材     | 5    | 1,201     | 6,005
+             |      | 消費税10% | 601
+    【神戸】
+    銅線     | 5    | 1,200     | 6,000
+             |      | 消費税10% | 601
+    合計     | 10   |           | 13,207
+    """
+  result = run("--csv adjustments", [picture])
+  expect result.stdout.lines()[1..] == [
+    `S,A1:D8,A4:D4,【横浜】,tax,消費税10%,金額,D4,D4,601,601,,10,6005,D3,agrees`,
+    `S,A1:D8,A7:D7,【神戸】,tax,消費税10%,金額,D7,D7,601,601,,10,6000,D6,mismatch`,
+  ]
+  expect (result.exit_code, result.stderr)
+    == (
+      1,
+      "plainrows: S!D7: the tax is 601, but 10% of 6000, the sum of D6, is 600, a difference of 1\n",
+    )
+
+  record = json.parse(run("", [picture]).stdout).at("adjustments").item(1)
+  expect ["kind", "rate", "base", "status"].map(name => Text(record.at(name).text()))
+    == ["tax", "10", "6000", "mismatch"]
+}
+
+test "VAT is checked to the cent, and taxes at two rates aren't checked" with scenarios {
+  invoice = """
+    Customer        | Description   | Quantity | Amount
+    Nippon Freight  | Steel         | 10       | US$8,000.00
+    Pacific Trading | Copper        | 5        | US$62.50
+    "               | Ocean Freight |          | US$450.00
+                    | VAT 7.5%      |          | US$638.44
+                    | Total         |          | US$9,150.94
+    """
+  slip = """
+    品名        | 金額
+    鋼材        | 10,000
+    緑茶        | 5,000
+    消費税(10%) | 1,000
+    消費税(8%)  | 400
+    合計        | 16,400
+    """
+  result = run("--csv adjustments", [invoice, slip])
+  expect (result.exit_code, result.stderr) == (0, "")
+  expect result.stdout.lines()[1..] == [
+    `S,A1:D6,A4:D4,,charge,Ocean Freight,Customer,A4,A3,Pacific Trading,,,,,,`,
+    `S,A1:D6,A4:D4,,charge,Ocean Freight,Amount,D4,D4,US$450.00,450,US$,,,,`,
+    `S,A1:D6,A5:D5,,tax,VAT 7.5%,Amount,D5,D5,US$638.44,638.44,US$,7.5,8512.5,D2:D4,agrees`,
+    `T,A1:B6,A4:B4,,tax,消費税(10%),金額,B4,B4,"1,000",1000,,,,,`,
+    `T,A1:B6,A5:B5,,tax,消費税(8%),金額,B5,B5,400,400,,,,,`,
+  ]
+}
+
+test "one tax may be on several subtotals, or on just the last" with scenarios {
+  groups = """
+    仕向地 | 品名 | 数量 | 金額
+    横浜   | 鋼材 | 10   | 800,000
+    "      | 銅線 | 5    | 6,000
+    小計   |      | 15   | 806,000
+    神戸   | 鉄板 | 3    | 90,000
+    "      | 亜鉛 | 4    | 12,000
+    小計   |      | 7    | 102,000
+    """
+  on_both = "{groups}\n | 消費税(10%) | | 90,800\n合計 | | 22 | 998,800"
+  on_last = "{groups}\n | 消費税(10%) | | 10,200\n合計 | | 22 | 918,200"
+  result = run("--csv adjustments", [on_both, on_last])
+  expect (result.exit_code, result.stderr) == (0, "")
+  expect result.stdout.lines()[1..] == [
+    `S,A1:D9,A8:D8,,tax,消費税(10%),金額,D8,D8,"90,800",90800,,10,908000,D2:D3 D5:D6,agrees`,
+    `T,A1:D9,A8:D8,,tax,消費税(10%),金額,D8,D8,"10,200",10200,,10,102000,D5:D6,agrees`,
+  ]
+}
+
+test "a wrong tax on several subtotals is compared with them all" with scenarios {
+  slip = """
+    品名        | 金額
+    綿布        | 5,000
+    消費税(10%) | 500
+    合計        | 5,500
+    鋼材        | 800,000
+    うち特注    | 300,000
+    小計        | 800,000
+    鉄板        | 90,000
+    小計        | 90,000
+    運賃        | 2,000
+    消費税(10%) | 89,300
+    合計        | 981,300
+    """
+  result = run("--csv adjustments", [slip])
+  expect result.stdout.lines()[1..] == [
+    `S,A1:B12,A3:B3,,tax,消費税(10%),金額,B3,B3,500,500,,10,5000,B2,agrees`,
+    `S,A1:B12,A6:B6,,included,うち特注,金額,B6,B6,"300,000",300000,,,,,`,
+    `S,A1:B12,A10:B10,,charge,運賃,金額,B10,B10,"2,000",2000,,,,,`,
+    `S,A1:B12,A11:B11,,tax,消費税(10%),金額,B11,B11,"89,300",89300,,10,892000,B5 B8 B10,mismatch`,
+  ]
+  expect result.exit_code == 1
+  expect result.stderr
+    == "plainrows: S!B11: the tax is 89,300, but 10% of 892000, the sum of B5 B8 B10, is 89200, a difference of 100\n"
+}
+
+test "a tax that only agrees by leaving out a figure, or by mixing currencies, is reported"
+    with scenarios {
+  (lines, record, finding) = each(
+    (
+      "鋼材 | 1,000\n銅線 | 200※\n消費税(10%) | 100",
+      "100,100,,10,1000,B2",
+      "100, but it leaves out text that has a digit: B3",
+    ),
+    (
+      "鋼材 | 1,000円\n銅線 | $200\n消費税(10%) | 120",
+      "120,120,,10,1200,B2:B3",
+      "120, but it adds money in different units: 円, $",
+    ),
+  )
+  result = run("--csv adjustments", ["品名 | 金額\n{lines}"])
+  expect result.stdout.lines()[1..] == ["S,A1:B4,A4:B4,,tax,消費税(10%),金額,B4,B4,{record},agrees"]
+  expect (result.exit_code, result.stderr) == (1, "plainrows: S!B4: the tax is {finding}\n")
 }
