@@ -122,194 +122,6 @@ fn clean_list(part: Str, take sheets: List<Sheet>) -> List<Text> {
   result.stdout.lines().map(line => Text(line))
 }
 
-// Gives the exit code, the records of `--csv totals`, and the lines on standard error.
-fn checked(picture: Str) -> (Int, List<Text>, List<Text>) {
-  result = run_command("--csv totals", input: export_of(picture))
-  messages = result.stderr.lines().map(line => Text(line.trim_prefix("plainrows: ")))
-  (result.exit_code, result.stdout.lines()[1..].map(line => Text(line)), messages)
-}
-
-test "a total in 千円 that's within rounding is told, with exit code 0" with scenarios {
-  with_tool(() => {
-    summary = """
-      出荷表 |      | 単位：千円
-      品名   | 数量 | 金額
-      鋼材   | 10   | 800
-      銅線   | 5    | 61
-      鉄板   | 6    | 33
-      合計   | 21   | 895
-      """
-    message =
-      "S!C6: the total is 895, but the sum of C3:C5 is 894, a difference of 1, within rounding"
-    expect checked(summary)
-      == (
-        0,
-        [
-          "S,A2:C6,合計,label,数量,B6,21,21,,agrees,21,0,B3:B5,",
-          "S,A2:C6,合計,label,金額,C6,895,895,千円,rounded,894,1,C3:C5,",
-        ],
-        [message],
-      )
-
-    result = run_command("--csv shipments", input: export_of(summary))
-    expect (result.exit_code, result.stderr) == (0, "plainrows: {message}\n")
-    expect result.stdout.lines()[1..] == [
-      "S,A2:C6,出荷表,A3:C3,,,鋼材,10,800,千円",
-      "S,A2:C6,出荷表,A4:C4,,,銅線,5,61,千円",
-      "S,A2:C6,出荷表,A5:C5,,,鉄板,6,33,千円",
-    ]
-
-    expect run_command("", input: export_of(summary)).stdout.contains(`"status": "rounded"`)
-  })
-}
-
-test "the allowance goes either way, and a 合計 has one for all of its shipments" with scenarios {
-  with_tool(() => {
-    expect checked("""
-      品名 | 金額（万円）
-      鋼材 | 800
-      銅線 | 61
-      鉄板 | 33
-      小計 | 896
-      綿布 | 47
-      鋼管 | 120
-      小計 | 166
-      合計 | 1,065
-      """)
-      == (
-        0,
-        [
-          "S,A1:B9,小計,label,金額(万円),B5,896,896,万円,rounded,894,2,B2:B4,",
-          "S,A1:B9,小計,label,金額(万円),B8,166,166,万円,rounded,167,-1,B6:B7,",
-          `S,A1:B9,合計,label,金額(万円),B9,"1,065",1065,万円,rounded,1061,4,B2:B4 B6:B7,`,
-        ],
-        [
-          "S!B5: the total is 896, but the sum of B2:B4 is 894, a difference of 2, within rounding",
-          "S!B8: the total is 166, but the sum of B6:B7 is 167, a difference of -1, within rounding",
-          "S!B9: the total is 1,065, but the sum of B2:B4 B6:B7 is 1061, a difference of 4, within rounding",
-        ],
-      )
-  })
-}
-
-test "a dash adds nothing to the allowance" with scenarios {
-  with_tool(() => {
-    expect checked("""
-      品名 | 金額（千円）
-      鋼材 | 800
-      銅線 | －
-      鉄板 | 33
-      小計 | 835
-      綿布 | 47
-      鋼管 | 120
-      小計 | 168
-      合計 | 1,000
-      """)
-      == (
-        1,
-        [
-          "S,A1:B9,小計,label,金額(千円),B5,835,835,千円,mismatch,833,2,B2 B4,B3",
-          "S,A1:B9,小計,label,金額(千円),B8,168,168,千円,rounded,167,1,B6:B7,",
-          `S,A1:B9,合計,label,金額(千円),B9,"1,000",1000,千円,agrees,1000,0,B2 B4 B6:B7,B3`,
-        ],
-        [
-          "S!B5: the total is 835, but the sum of B2 B4 is 833, a difference of 2 (left out: B3)",
-          "S!B8: the total is 168, but the sum of B6:B7 is 167, a difference of 1, within rounding",
-        ],
-      )
-  })
-}
-
-test "the allowance is counted in the total's last printed place" with scenarios {
-  with_tool(() => {
-    expect checked("""
-      品名 | 金額
-      鋼材 | 12.3百万円
-      銅線 | 4.5百万円
-      鉄板 | 0.7百万円
-      小計 | 17.7百万円
-      綿布 | 8.1百万円
-      鋼管 | 2.6百万円
-      小計 | 10.9百万円
-      """)
-      == (
-        1,
-        [
-          "S,A1:B8,小計,label,金額,B5,17.7百万円,17.7,百万円,rounded,17.5,0.2,B2:B4,",
-          "S,A1:B8,小計,label,金額,B8,10.9百万円,10.9,百万円,mismatch,10.7,0.2,B6:B7,",
-        ],
-        [
-          "S!B5: the total is 17.7百万円, but the sum of B2:B4 is 17.5, a difference of 0.2, within rounding",
-          "S!B8: the total is 10.9百万円, but the sum of B6:B7 is 10.7, a difference of 0.2",
-        ],
-      )
-  })
-}
-
-test "トン and 円 get no allowance" with scenarios {
-  with_tool(() => {
-    (exit_code, records, messages) = checked("""
-      品名 | 重量（トン） | 運賃（円） | 金額（億円）
-      鋼材 | 10           | 5,200      | 80
-      銅線 | 5            | 3,100      | 6
-      鉄板 | 6            | 900        | 3
-      合計 | 22           | 9,201      | 90
-      """)
-    expect exit_code == 1
-      and messages.map(message => message.cut(':').0) == ["S!B5", "S!C5", "S!D5"]
-    expect records == [
-      "S,A1:D5,合計,label,重量(トン),B5,22,22,トン,mismatch,21,1,B2:B4,",
-      `S,A1:D5,合計,label,運賃(円),C5,"9,201",9201,円,mismatch,9200,1,C2:C4,`,
-      "S,A1:D5,合計,label,金額(億円),D5,90,90,億円,rounded,89,1,D2:D4,",
-    ]
-  })
-}
-
-test "a total across a line has the allowance too" with scenarios {
-  with_tool(() => {
-    (exit_code, records, messages) = checked("""
-      売上表 |     |     | 単位：千円
-      品名   | 4月 | 5月 | 合計
-      鋼材   | 800 | 410 | 1,211
-      銅線   | 61  | 27  | 88
-      合計   | 862 | 437 | 1,300
-      """)
-    expect exit_code == 0
-      and messages.map(message => message.ends_with("within rounding")) == [true, true, true]
-    expect records == [
-      `S,A2:D5,合計,label,合計,D3,"1,211",1211,千円,rounded,1210,1,B3:C3,`,
-      "S,A2:D5,合計,label,合計,D4,88,88,千円,agrees,88,0,B4:C4,",
-      "S,A2:D5,合計,label,4月,B5,862,862,千円,rounded,861,1,B3:B4,",
-      "S,A2:D5,合計,label,5月,C5,437,437,千円,agrees,437,0,C3:C4,",
-      `S,A2:D5,合計,label,合計,D5,"1,300",1300,千円,rounded,1299,1,D3:D4,`,
-    ]
-  })
-}
-
-test "a rounded total that leaves out a figure, or mixes money, still has exit code 1"
-    with scenarios {
-  with_tool(() => {
-    (lines, cells, aside, finding) = each(
-      (
-        "銅線 | 61千円\n鉄板 | 20※",
-        "B4",
-        " (left out: B4)",
-        "it leaves out text that has a digit: B4",
-      ),
-      ("銅線 | 61万円\n鉄板 |", "", "", "it adds money in different units: 千円, 万円"),
-    )
-    expect checked("品名 | 金額\n鋼材 | 800千円\n{lines}\n合計 | 862")
-      == (
-        1,
-        ["S,A1:B5,合計,label,金額,B5,862,862,,rounded,861,1,B2:B3,{cells}"],
-        [
-          "S!B5: the total is 862, but the sum of B2:B3 is 861, a difference of 1, within rounding{aside}",
-          "S!B5: the total is 862, but {finding}",
-        ],
-      )
-  })
-}
-
 // Takes the name and the picture of each sheet.
 fn run_on(part: Str, pictures: [(Str, Str)]) -> CommandResult {
   sheets = pictures.map(((name, picture)) => Sheet { ..draw(picture), name })
@@ -565,32 +377,6 @@ test "figures under the weekdays 月 and 日 have numbers, but a date or a code 
       "S,A1:F3,,A3:F3,,,銅線,4,8,15,1,,,",
       `T,A1:F4,,A2:F2,,,鋼材,1,4,,,1001,"1,000",4`,
       `T,A1:F4,,A3:F3,,,銅線,2,4,,,1002,"2,000",7`,
-    ]
-  })
-}
-
-test "the foot of a 合計 column has the allowance of the 千円 that its lines add" with scenarios {
-  with_tool(() => {
-    result = run_on("totals", [
-      (
-        "U",
-        """
-          品名 | 4月(千円) | 5月(千円) | 合計
-          鋼材 | 800       | 700       | 1,501
-          銅線 | 61        | 52        | 113
-          鉄板 | 33        | 41        | 75
-          合計 | 895       | 794       | 1,690
-          """,
-      ),
-    ])
-    expect result.exit_code == 0
-    expect result.stdout.lines()[1..] == [
-      `U,A1:D5,合計,label,合計,D2,"1,501",1501,,rounded,1500,1,B2:C2,`,
-      "U,A1:D5,合計,label,合計,D3,113,113,,agrees,113,0,B3:C3,",
-      "U,A1:D5,合計,label,合計,D4,75,75,,rounded,74,1,B4:C4,",
-      "U,A1:D5,合計,label,4月(千円),B5,895,895,千円,rounded,894,1,B2:B4,",
-      "U,A1:D5,合計,label,5月(千円),C5,794,794,千円,rounded,793,1,C2:C4,",
-      `U,A1:D5,合計,label,合計,D5,"1,690",1690,,rounded,1689,1,D2:D4,`,
     ]
   })
 }

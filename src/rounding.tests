@@ -1,4 +1,6 @@
 import random
+import server/scenarios
+import ./command { run }
 import ./report { Status, TotalRow }
 import ./summary { report_of, totals }
 
@@ -209,4 +211,195 @@ test "a 合計 of 0 with nothing to add counts as 千円 if its months are heade
   (unit, status) = each(("(千円)", Status.rounded), ("", Status.mismatch))
   lines = "鋼材 | 8千円 | 7千円 | 15\n銅線 | | - | 0\n合計 | | | 16"
   expect statuses("品名 | 4月{unit} | 5月{unit} | 合計\n{lines}").last() == status
+}
+
+test "a total in 千円 that's within rounding is told, with exit code 0" with scenarios {
+  summary = """
+    出荷表 |      | 単位：千円
+    品名   | 数量 | 金額
+    鋼材   | 10   | 800
+    銅線   | 5    | 61
+    鉄板   | 6    | 33
+    合計   | 21   | 895
+    """
+  message =
+    "S!C6: the total is 895, but the sum of C3:C5 is 894, a difference of 1, within rounding"
+  result = run("--csv totals", [summary])
+  expect result.exit_code == 0
+  expect result.stdout.lines()[1..] == [
+    "S,A2:C6,合計,label,数量,B6,21,21,,agrees,21,0,B3:B5,",
+    "S,A2:C6,合計,label,金額,C6,895,895,千円,rounded,894,1,C3:C5,",
+  ]
+  expect result.stderr.lines() == ["plainrows: {message}"]
+
+  shipped = run("--csv shipments", [summary])
+  expect (shipped.exit_code, shipped.stderr) == (0, "plainrows: {message}\n")
+  expect shipped.stdout.lines()[1..] == [
+    "S,A2:C6,出荷表,A3:C3,,,鋼材,10,800,千円",
+    "S,A2:C6,出荷表,A4:C4,,,銅線,5,61,千円",
+    "S,A2:C6,出荷表,A5:C5,,,鉄板,6,33,千円",
+  ]
+
+  expect run("", [summary]).stdout.contains(`"status": "rounded"`)
+}
+
+test "the allowance goes either way, and a 合計 has one for all of its shipments" with scenarios {
+  result = run("--csv totals", [
+    """
+      品名 | 金額（万円）
+      鋼材 | 800
+      銅線 | 61
+      鉄板 | 33
+      小計 | 896
+      綿布 | 47
+      鋼管 | 120
+      小計 | 166
+      合計 | 1,065
+      """,
+  ])
+  expect result.exit_code == 0
+  expect result.stdout.lines()[1..] == [
+    "S,A1:B9,小計,label,金額(万円),B5,896,896,万円,rounded,894,2,B2:B4,",
+    "S,A1:B9,小計,label,金額(万円),B8,166,166,万円,rounded,167,-1,B6:B7,",
+    `S,A1:B9,合計,label,金額(万円),B9,"1,065",1065,万円,rounded,1061,4,B2:B4 B6:B7,`,
+  ]
+  expect result.stderr.lines() == [
+    "plainrows: S!B5: the total is 896, but the sum of B2:B4 is 894, a difference of 2, within rounding",
+    "plainrows: S!B8: the total is 166, but the sum of B6:B7 is 167, a difference of -1, within rounding",
+    "plainrows: S!B9: the total is 1,065, but the sum of B2:B4 B6:B7 is 1061, a difference of 4, within rounding",
+  ]
+}
+
+test "a dash adds nothing to the allowance" with scenarios {
+  result = run("--csv totals", [
+    """
+      品名 | 金額（千円）
+      鋼材 | 800
+      銅線 | －
+      鉄板 | 33
+      小計 | 835
+      綿布 | 47
+      鋼管 | 120
+      小計 | 168
+      合計 | 1,000
+      """,
+  ])
+  expect result.exit_code == 1
+  expect result.stdout.lines()[1..] == [
+    "S,A1:B9,小計,label,金額(千円),B5,835,835,千円,mismatch,833,2,B2 B4,B3",
+    "S,A1:B9,小計,label,金額(千円),B8,168,168,千円,rounded,167,1,B6:B7,",
+    `S,A1:B9,合計,label,金額(千円),B9,"1,000",1000,千円,agrees,1000,0,B2 B4 B6:B7,B3`,
+  ]
+  expect result.stderr.lines() == [
+    "plainrows: S!B5: the total is 835, but the sum of B2 B4 is 833, a difference of 2 (left out: B3)",
+    "plainrows: S!B8: the total is 168, but the sum of B6:B7 is 167, a difference of 1, within rounding",
+  ]
+}
+
+test "the allowance is counted in the total's last printed place" with scenarios {
+  result = run("--csv totals", [
+    """
+      品名 | 金額
+      鋼材 | 12.3百万円
+      銅線 | 4.5百万円
+      鉄板 | 0.7百万円
+      小計 | 17.7百万円
+      綿布 | 8.1百万円
+      鋼管 | 2.6百万円
+      小計 | 10.9百万円
+      """,
+  ])
+  expect result.exit_code == 1
+  expect result.stdout.lines()[1..] == [
+    "S,A1:B8,小計,label,金額,B5,17.7百万円,17.7,百万円,rounded,17.5,0.2,B2:B4,",
+    "S,A1:B8,小計,label,金額,B8,10.9百万円,10.9,百万円,mismatch,10.7,0.2,B6:B7,",
+  ]
+  expect result.stderr.lines() == [
+    "plainrows: S!B5: the total is 17.7百万円, but the sum of B2:B4 is 17.5, a difference of 0.2, within rounding",
+    "plainrows: S!B8: the total is 10.9百万円, but the sum of B6:B7 is 10.7, a difference of 0.2",
+  ]
+}
+
+test "トン and 円 get no allowance" with scenarios {
+  result = run("--csv totals", [
+    """
+      品名 | 重量（トン） | 運賃（円） | 金額（億円）
+      鋼材 | 10           | 5,200      | 80
+      銅線 | 5            | 3,100      | 6
+      鉄板 | 6            | 900        | 3
+      合計 | 22           | 9,201      | 90
+      """,
+  ])
+  expect result.exit_code == 1
+    and result.stderr.lines().map(message => message.trim_prefix("plainrows: ").cut(':').0)
+      == ["S!B5", "S!C5", "S!D5"]
+  expect result.stdout.lines()[1..] == [
+    "S,A1:D5,合計,label,重量(トン),B5,22,22,トン,mismatch,21,1,B2:B4,",
+    `S,A1:D5,合計,label,運賃(円),C5,"9,201",9201,円,mismatch,9200,1,C2:C4,`,
+    "S,A1:D5,合計,label,金額(億円),D5,90,90,億円,rounded,89,1,D2:D4,",
+  ]
+}
+
+test "a total across a line has the allowance too" with scenarios {
+  result = run("--csv totals", [
+    """
+      売上表 |     |     | 単位：千円
+      品名   | 4月 | 5月 | 合計
+      鋼材   | 800 | 410 | 1,211
+      銅線   | 61  | 27  | 88
+      合計   | 862 | 437 | 1,300
+      """,
+  ])
+  expect result.exit_code == 0
+    and result.stderr.lines().map(message => message.ends_with("within rounding"))
+      == [true, true, true]
+  expect result.stdout.lines()[1..] == [
+    `S,A2:D5,合計,label,合計,D3,"1,211",1211,千円,rounded,1210,1,B3:C3,`,
+    "S,A2:D5,合計,label,合計,D4,88,88,千円,agrees,88,0,B4:C4,",
+    "S,A2:D5,合計,label,4月,B5,862,862,千円,rounded,861,1,B3:B4,",
+    "S,A2:D5,合計,label,5月,C5,437,437,千円,agrees,437,0,C3:C4,",
+    `S,A2:D5,合計,label,合計,D5,"1,300",1300,千円,rounded,1299,1,D3:D4,`,
+  ]
+}
+
+test "a rounded total that leaves out a figure, or mixes money, still has exit code 1"
+    with scenarios {
+  (lines, cells, aside, finding) = each(
+    (
+      "銅線 | 61千円\n鉄板 | 20※",
+      "B4",
+      " (left out: B4)",
+      "it leaves out text that has a digit: B4",
+    ),
+    ("銅線 | 61万円\n鉄板 |", "", "", "it adds money in different units: 千円, 万円"),
+  )
+  result = run("--csv totals", ["品名 | 金額\n鋼材 | 800千円\n{lines}\n合計 | 862"])
+  expect result.exit_code == 1
+  expect result.stdout.lines()[1..]
+    == ["S,A1:B5,合計,label,金額,B5,862,862,,rounded,861,1,B2:B3,{cells}"]
+  expect result.stderr.lines() == [
+    "plainrows: S!B5: the total is 862, but the sum of B2:B3 is 861, a difference of 1, within rounding{aside}",
+    "plainrows: S!B5: the total is 862, but {finding}",
+  ]
+}
+
+test "the foot of a 合計 column has the allowance of the 千円 that its lines add" with scenarios {
+  result = run("--csv totals", [
+    """
+      品名 | 4月(千円) | 5月(千円) | 合計
+      鋼材 | 800       | 700       | 1,501
+      銅線 | 61        | 52        | 113
+      鉄板 | 33        | 41        | 75
+      合計 | 895       | 794       | 1,690
+      """,
+  ])
+  expect result.exit_code == 0
+  expect result.stdout.lines()[1..] == [
+    `S,A1:D5,合計,label,合計,D2,"1,501",1501,,rounded,1500,1,B2:C2,`,
+    "S,A1:D5,合計,label,合計,D3,113,113,,agrees,113,0,B3:C3,",
+    "S,A1:D5,合計,label,合計,D4,75,75,,rounded,74,1,B4:C4,",
+    "S,A1:D5,合計,label,4月(千円),B5,895,895,千円,rounded,894,1,B2:B4,",
+    "S,A1:D5,合計,label,5月(千円),C5,794,794,千円,rounded,793,1,C2:C4,",
+    `S,A1:D5,合計,label,合計,D5,"1,690",1690,,rounded,1689,1,D2:D4,`,
+  ]
 }
