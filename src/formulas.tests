@@ -179,3 +179,63 @@ test "a formula that names a 小計 leaves the 合計 to add the amounts themsel
   ]
   expect (result.exit_code, result.stderr) == (0, "")
 }
+
+test "a 合計 adds just the columns that its formula names" with scenarios {
+  result = run("--csv totals", [
+    """
+      品名 | 予算 | 国内 | 輸出 | 合計
+      ^    | (A)  | (B)  | (C)  | (B+C)
+      鋼材 | 100  | 20   | 70   | 90
+      銅線 | 50   | 15   | 30   | 46
+      """,
+    """
+      品名 | 国内(A) | 予算(B) | 輸出(C) | 合計(A+C)
+      鋼材 | 20      | 100     | 70      | 90
+      銅線 | 15      | 50      | 30      | 45
+      """,
+    """
+      品名 | 予算 | 国内 | 輸出 | 合計
+      ^    | ①    | ②    | ③    | ②+③
+      鋼材 | 100  | 20   | 70   | 90
+      銅線 | 50   | 15   | 30   | 45
+      """,
+  ])
+  expect result.exit_code == 1
+  expect result.stdout.lines() == [
+    "sheet,table,label,recognized_by,heading,cell,text,number,unit,status,sum,difference,added,left_out",
+    "S,A1:E4,合計,label,合計 / (B+C),E3,90,90,,agrees,90,0,C3:D3,",
+    "S,A1:E4,合計,label,合計 / (B+C),E4,46,46,,mismatch,45,1,C4:D4,",
+    "T,A1:E3,合計(A+C),label,合計(A+C),E2,90,90,,agrees,90,0,B2 D2,",
+    "T,A1:E3,合計(A+C),label,合計(A+C),E3,45,45,,agrees,45,0,B3 D3,",
+    "U,A1:E4,合計,label,合計 / ②+③,E3,90,90,,agrees,90,0,C3:D3,",
+    "U,A1:E4,合計,label,合計 / ②+③,E4,45,45,,agrees,45,0,C4:D4,",
+  ]
+  expect result.stderr.contains(
+    "S!E4: the total is 46, but the sum of C4:D4 is 45, a difference of 1"
+  )
+}
+
+test "a 合計 whose formula has a minus is data" with scenarios {
+  result = run("--csv shipments", [
+    """
+      品名 | 前月 | 入庫 | 出庫 | 合計
+      ^    | (A)  | (B)  | (C)  | (A+B-C)
+      鋼材 | 10   | 20   | 5    | 25
+      銅線 | 5    | 15   | 3    | 17
+      合計 | 15   | 35   | 8    | 42
+      """,
+    """
+      品名 | 前月(A) | 入庫(B) | 出庫(C) | 合計(A+B-C)
+      鋼材 | 10      | 20      | 5       | 25
+      銅線 | 5       | 15      | 3       | 17
+      """,
+  ])
+  expect result.exit_code == 0
+  expect result.stdout.lines() == [
+    "sheet,table,title,shipment,row_headings,doubt,品名,前月 / (A),入庫 / (B),出庫 / (C),合計 / (A+B-C),前月(A),入庫(B),出庫(C),合計(A+B-C)",
+    "S,A1:E5,,A3:E3,,,鋼材,10,20,5,25,,,,",
+    "S,A1:E5,,A4:E4,,,銅線,5,15,3,17,,,,",
+    "T,A1:E3,,A2:E2,,,鋼材,,,,,10,20,5,25",
+    "T,A1:E3,,A3:E3,,,銅線,,,,,5,15,3,17",
+  ]
+}

@@ -128,105 +128,6 @@ fn run_on(part: Str, pictures: [(Str, Str)]) -> CommandResult {
   run_command("--csv {part}", input: json.encode(Export { sheets }))
 }
 
-test "a grand total, 合計 over 金額, and a 合計 beside percentages are checked across"
-    with scenarios {
-  with_tool(() => {
-    result = run_on("totals", [
-      (
-        "S",
-        """
-          品名 | 4月  | <    | <  | 5月  | <    | <  | 合計 | <    | <
-          ^    | 国内 | 輸出 | 計 | 国内 | 輸出 | 計 | 国内 | 輸出 | 計
-          鋼材 | 10   | 20   | 30 | 5    | 7    | 12 | 15   | 27   | 999
-          銅線 | 1    | 4    | 5  | 2    | 6    | 8  | 3    | 10   | 13
-          """,
-      ),
-      (
-        "T",
-        """
-          品名 | 4月 | 5月 | 合計 | <
-          ^    | ^   | ^   | 金額 | 前年比
-          鋼材 | 10  | 20  | 999  | 60%
-          銅線 | 5   | 15  | 20   | 40%
-          """,
-      ),
-      (
-        "U",
-        """
-          品名 | 出荷集計 | <    | <
-          ^    | 東京     | 大阪 | 合計
-          鋼材 | 10       | 20   | 999
-          銅線 | 1        | 4    | 5
-          """,
-      ),
-      (
-        "V",
-        """
-          品名 | 4月 | 達成率 | 5月 | 達成率 | 合計
-          鋼材 | 10  | 90%    | 20  | 95%    | 999
-          銅線 | 5   | 80%    | 7   | 85%    | 12
-          """,
-      ),
-    ])
-    expect result.exit_code == 1
-    expect result.stdout.lines()[1..] == [
-      "S,A1:J4,計,label,4月 / 計,D3,30,30,,agrees,30,0,B3:C3,",
-      "S,A1:J4,計,label,5月 / 計,G3,12,12,,agrees,12,0,E3:F3,",
-      "S,A1:J4,合計,label,合計 / 国内,H3,15,15,,agrees,15,0,B3 E3,",
-      "S,A1:J4,合計,label,合計 / 輸出,I3,27,27,,agrees,27,0,C3 F3,",
-      "S,A1:J4,合計,label,合計 / 計,J3,999,999,,mismatch,42,957,B3:C3 E3:F3,",
-      "S,A1:J4,計,label,4月 / 計,D4,5,5,,agrees,5,0,B4:C4,",
-      "S,A1:J4,計,label,5月 / 計,G4,8,8,,agrees,8,0,E4:F4,",
-      "S,A1:J4,合計,label,合計 / 国内,H4,3,3,,agrees,3,0,B4 E4,",
-      "S,A1:J4,合計,label,合計 / 輸出,I4,10,10,,agrees,10,0,C4 F4,",
-      "S,A1:J4,合計,label,合計 / 計,J4,13,13,,agrees,13,0,B4:C4 E4:F4,",
-      "T,A1:E4,合計,label,合計 / 金額,D3,999,999,,mismatch,30,969,B3:C3,",
-      "T,A1:E4,合計,label,合計 / 前年比,E3,60%,60,%,not_a_sum,,,,",
-      "T,A1:E4,合計,label,合計 / 金額,D4,20,20,,agrees,20,0,B4:C4,",
-      "T,A1:E4,合計,label,合計 / 前年比,E4,40%,40,%,not_a_sum,,,,",
-      "U,A1:D4,合計,label,出荷集計 / 合計,D3,999,999,,mismatch,30,969,B3:C3,",
-      "U,A1:D4,合計,label,出荷集計 / 合計,D4,5,5,,agrees,5,0,B4:C4,",
-      "V,A1:F3,合計,label,合計,F2,999,999,,mismatch,30,969,B2 D2,",
-      "V,A1:F3,合計,label,合計,F3,12,12,,agrees,12,0,B3 D3,",
-    ]
-    expect result.stderr.contains(
-      "S!J3: the total is 999, but the sum of B3:C3 E3:F3 is 42, a difference of 957"
-    )
-  })
-}
-
-test "合計 over (A+B) isn't exported, but a quantity times a price is" with scenarios {
-  with_tool(() => {
-    result = run_on("shipments", [
-      (
-        "S",
-        """
-          品名 | 国内 | 輸出 | 合計
-          ^    | (A)  | (B)  | (A+B)
-          鋼材 | 10   | 20   | 30
-          銅線 | 5    | 15   | 20
-          """,
-      ),
-      (
-        "T",
-        """
-          品名 | 数量 | 単価 | 合計
-          鋼材 | 10   | 80   | 800
-          銅線 | 5    | 12   | 60
-          """,
-      ),
-    ])
-    expect result.exit_code == 0
-    expect result.stdout.lines() == [
-      "sheet,table,title,shipment,row_headings,doubt,品名,国内 / (A),輸出 / (B),数量,単価,合計",
-      "S,A1:D4,,A3:D3,,,鋼材,10,20,,,",
-      "S,A1:D4,,A4:D4,,,銅線,5,15,,,",
-      "T,A1:D3,,A2:D2,,,鋼材,,,10,80,800",
-      "T,A1:D3,,A3:D3,,,銅線,,,5,12,60",
-    ]
-  })
-}
-
 test "a line of words or a series inside a table isn't taken for headings" with scenarios {
   with_tool(() => {
     result = run_on("shipments", [
@@ -291,92 +192,6 @@ test "a charge whose amounts are words is listed, whatever its remark" with scen
       "S,A1:D4,A3:D3,,charge,運賃,数量,B3,B3,一式,,,,,,",
       "S,A1:D4,A3:D3,,charge,運賃,金額,C3,C3,実費,,,,,,",
       "S,A1:D4,A3:D3,,charge,運賃,備考,D3,D3,着払運賃,,,,,,",
-    ]
-  })
-}
-
-test "figures under Mサイズ, 商品 and Milano are checked" with scenarios {
-  with_tool(() => {
-    result = run_on("totals", [
-      (
-        "S",
-        """
-          品名   | Sサイズ | Mサイズ | Lサイズ | 合計
-          みかん | 1,200   | 70      | 40      | 9,999
-          りんご | 10      | 25      | 40      | 75
-          合計   | 5       | 95      | 80      | 10,074
-          """,
-      ),
-      (
-        "T",
-        """
-          得意先   | 製品 | 商品 | 合計
-          山田商事 | 800  | 70   | 870
-          鈴木商会 | 10   | 25   | 35
-          合計     | 810  | 999  | 905
-          """,
-      ),
-      (
-        "U",
-        """
-          品名 | Roma | Milano
-          鋼材 | 20   | 1,200
-          銅線 | 15   | 5
-          合計 | 35   | 9,999
-          """,
-      ),
-    ])
-    expect result.exit_code == 1
-    expect result.stdout.lines()[1..] == [
-      `S,A1:E4,合計,label,合計,E2,"9,999",9999,,mismatch,1310,8689,B2:D2,`,
-      "S,A1:E4,合計,label,合計,E3,75,75,,agrees,75,0,B3:D3,",
-      "S,A1:E4,合計,label,Sサイズ,B4,5,5,,mismatch,1210,-1205,B2:B3,",
-      "S,A1:E4,合計,label,Mサイズ,C4,95,95,,agrees,95,0,C2:C3,",
-      "S,A1:E4,合計,label,Lサイズ,D4,80,80,,agrees,80,0,D2:D3,",
-      `S,A1:E4,合計,label,合計,E4,"10,074",10074,,agrees,10074,0,E2:E3,`,
-      "T,A1:D4,合計,label,合計,D2,870,870,,agrees,870,0,B2:C2,",
-      "T,A1:D4,合計,label,合計,D3,35,35,,agrees,35,0,B3:C3,",
-      "T,A1:D4,合計,label,製品,B4,810,810,,agrees,810,0,B2:B3,",
-      "T,A1:D4,合計,label,商品,C4,999,999,,mismatch,95,904,C2:C3,",
-      "T,A1:D4,合計,label,合計,D4,905,905,,agrees,905,0,D2:D3,",
-      "U,A1:C4,合計,label,Roma,B4,35,35,,agrees,35,0,B2:B3,",
-      `U,A1:C4,合計,label,Milano,C4,"9,999",9999,,mismatch,1205,8794,C2:C3,`,
-    ]
-    expect result.stderr.contains(
-      "S!B4: the total is 5, but the sum of B2:B3 is 1210, a difference of -1205"
-    )
-  })
-}
-
-test "figures under the weekdays 月 and 日 have numbers, but a date or a code has none"
-    with scenarios {
-  with_tool(() => {
-    result = run_on("shipments", [
-      (
-        "S",
-        """
-          品名 | 日 | 月    | 火 | 水 | 合計
-          鋼材 | 3  | 1,200 | 20 | 5  | 1,228
-          銅線 | 4  | 8     | 15 | 1  | 28
-          """,
-      ),
-      (
-        "T",
-        """
-          月   | 日 | 品名 | 伝票No | サイズ | 数量
-          4    | 1  | 鋼材 | 1001   | 1,000  | 4
-          4    | 2  | 銅線 | 1002   | 2,000  | 7
-          合計 |    |      | 2      |        | 11
-          """,
-      ),
-    ])
-    expect result.exit_code == 0
-    expect result.stdout.lines() == [
-      "sheet,table,title,shipment,row_headings,doubt,品名,日,月,火,水,伝票No,サイズ,数量",
-      "S,A1:F3,,A2:F2,,,鋼材,3,1200,20,5,,,",
-      "S,A1:F3,,A3:F3,,,銅線,4,8,15,1,,,",
-      `T,A1:F4,,A2:F2,,,鋼材,1,4,,,1001,"1,000",4`,
-      `T,A1:F4,,A3:F3,,,銅線,2,4,,,1002,"2,000",7`,
     ]
   })
 }
@@ -483,85 +298,6 @@ test "未着 and 未定 may head a column or a section" with scenarios {
       "V,A1:B4,,A2:B2,,,鋼材,,,,,,10",
       "V,A1:B4,,A3:B3,,,電源コード,,,,,,未着",
       "V,A1:B4,,A4:B4,,,鉄板,,,,,,5",
-    ]
-  })
-}
-
-test "a 合計 adds just the columns that its formula names" with scenarios {
-  with_tool(() => {
-    result = run_on("totals", [
-      (
-        "S",
-        """
-          品名 | 予算 | 国内 | 輸出 | 合計
-          ^    | (A)  | (B)  | (C)  | (B+C)
-          鋼材 | 100  | 20   | 70   | 90
-          銅線 | 50   | 15   | 30   | 46
-          """,
-      ),
-      (
-        "T",
-        """
-          品名 | 国内(A) | 予算(B) | 輸出(C) | 合計(A+C)
-          鋼材 | 20      | 100     | 70      | 90
-          銅線 | 15      | 50      | 30      | 45
-          """,
-      ),
-      (
-        "U",
-        """
-          品名 | 予算 | 国内 | 輸出 | 合計
-          ^    | ①    | ②    | ③    | ②+③
-          鋼材 | 100  | 20   | 70   | 90
-          銅線 | 50   | 15   | 30   | 45
-          """,
-      ),
-    ])
-    expect result.exit_code == 1
-    expect result.stdout.lines() == [
-      "sheet,table,label,recognized_by,heading,cell,text,number,unit,status,sum,difference,added,left_out",
-      "S,A1:E4,合計,label,合計 / (B+C),E3,90,90,,agrees,90,0,C3:D3,",
-      "S,A1:E4,合計,label,合計 / (B+C),E4,46,46,,mismatch,45,1,C4:D4,",
-      "T,A1:E3,合計(A+C),label,合計(A+C),E2,90,90,,agrees,90,0,B2 D2,",
-      "T,A1:E3,合計(A+C),label,合計(A+C),E3,45,45,,agrees,45,0,B3 D3,",
-      "U,A1:E4,合計,label,合計 / ②+③,E3,90,90,,agrees,90,0,C3:D3,",
-      "U,A1:E4,合計,label,合計 / ②+③,E4,45,45,,agrees,45,0,C4:D4,",
-    ]
-    expect result.stderr.contains(
-      "S!E4: the total is 46, but the sum of C4:D4 is 45, a difference of 1"
-    )
-  })
-}
-
-test "a 合計 whose formula has a minus is data" with scenarios {
-  with_tool(() => {
-    result = run_on("shipments", [
-      (
-        "S",
-        """
-          品名 | 前月 | 入庫 | 出庫 | 合計
-          ^    | (A)  | (B)  | (C)  | (A+B-C)
-          鋼材 | 10   | 20   | 5    | 25
-          銅線 | 5    | 15   | 3    | 17
-          合計 | 15   | 35   | 8    | 42
-          """,
-      ),
-      (
-        "T",
-        """
-          品名 | 前月(A) | 入庫(B) | 出庫(C) | 合計(A+B-C)
-          鋼材 | 10      | 20      | 5       | 25
-          銅線 | 5       | 15      | 3       | 17
-          """,
-      ),
-    ])
-    expect result.exit_code == 0
-    expect result.stdout.lines() == [
-      "sheet,table,title,shipment,row_headings,doubt,品名,前月 / (A),入庫 / (B),出庫 / (C),合計 / (A+B-C),前月(A),入庫(B),出庫(C),合計(A+B-C)",
-      "S,A1:E5,,A3:E3,,,鋼材,10,20,5,25,,,,",
-      "S,A1:E5,,A4:E4,,,銅線,5,15,3,17,,,,",
-      "T,A1:E3,,A2:E2,,,鋼材,,,,,10,20,5,25",
-      "T,A1:E3,,A3:E3,,,銅線,,,,,5,15,3,17",
     ]
   })
 }

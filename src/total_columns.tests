@@ -1,4 +1,6 @@
 import random
+import server/scenarios
+import ./command { run }
 import ./summary { cells_classed, report_of, shipments, totals }
 
 test "a column of totals is checked across, and isn't exported" {
@@ -227,4 +229,81 @@ test "a 合計 may stop at a percentage if it then adds up, and isn't the total 
     == ["F2 agrees D2:E2"]
   lines = "鋼材 | 100 | | 100\n銅線 | 70 | | 70\n鉄板 | 200 | 10% | 180"
   expect report_of("品名 | 金額 | 値引率 | 合計\n{lines}").totals == []
+}
+
+test "a grand total, 合計 over 金額, and a 合計 beside percentages are checked across"
+    with scenarios {
+  result = run("--csv totals", [
+    """
+      品名 | 4月  | <    | <  | 5月  | <    | <  | 合計 | <    | <
+      ^    | 国内 | 輸出 | 計 | 国内 | 輸出 | 計 | 国内 | 輸出 | 計
+      鋼材 | 10   | 20   | 30 | 5    | 7    | 12 | 15   | 27   | 999
+      銅線 | 1    | 4    | 5  | 2    | 6    | 8  | 3    | 10   | 13
+      """,
+    """
+      品名 | 4月 | 5月 | 合計 | <
+      ^    | ^   | ^   | 金額 | 前年比
+      鋼材 | 10  | 20  | 999  | 60%
+      銅線 | 5   | 15  | 20   | 40%
+      """,
+    """
+      品名 | 出荷集計 | <    | <
+      ^    | 東京     | 大阪 | 合計
+      鋼材 | 10       | 20   | 999
+      銅線 | 1        | 4    | 5
+      """,
+    """
+      品名 | 4月 | 達成率 | 5月 | 達成率 | 合計
+      鋼材 | 10  | 90%    | 20  | 95%    | 999
+      銅線 | 5   | 80%    | 7   | 85%    | 12
+      """,
+  ])
+  expect result.exit_code == 1
+  expect result.stdout.lines()[1..] == [
+    "S,A1:J4,計,label,4月 / 計,D3,30,30,,agrees,30,0,B3:C3,",
+    "S,A1:J4,計,label,5月 / 計,G3,12,12,,agrees,12,0,E3:F3,",
+    "S,A1:J4,合計,label,合計 / 国内,H3,15,15,,agrees,15,0,B3 E3,",
+    "S,A1:J4,合計,label,合計 / 輸出,I3,27,27,,agrees,27,0,C3 F3,",
+    "S,A1:J4,合計,label,合計 / 計,J3,999,999,,mismatch,42,957,B3:C3 E3:F3,",
+    "S,A1:J4,計,label,4月 / 計,D4,5,5,,agrees,5,0,B4:C4,",
+    "S,A1:J4,計,label,5月 / 計,G4,8,8,,agrees,8,0,E4:F4,",
+    "S,A1:J4,合計,label,合計 / 国内,H4,3,3,,agrees,3,0,B4 E4,",
+    "S,A1:J4,合計,label,合計 / 輸出,I4,10,10,,agrees,10,0,C4 F4,",
+    "S,A1:J4,合計,label,合計 / 計,J4,13,13,,agrees,13,0,B4:C4 E4:F4,",
+    "T,A1:E4,合計,label,合計 / 金額,D3,999,999,,mismatch,30,969,B3:C3,",
+    "T,A1:E4,合計,label,合計 / 前年比,E3,60%,60,%,not_a_sum,,,,",
+    "T,A1:E4,合計,label,合計 / 金額,D4,20,20,,agrees,20,0,B4:C4,",
+    "T,A1:E4,合計,label,合計 / 前年比,E4,40%,40,%,not_a_sum,,,,",
+    "U,A1:D4,合計,label,出荷集計 / 合計,D3,999,999,,mismatch,30,969,B3:C3,",
+    "U,A1:D4,合計,label,出荷集計 / 合計,D4,5,5,,agrees,5,0,B4:C4,",
+    "V,A1:F3,合計,label,合計,F2,999,999,,mismatch,30,969,B2 D2,",
+    "V,A1:F3,合計,label,合計,F3,12,12,,agrees,12,0,B3 D3,",
+  ]
+  expect result.stderr.contains(
+    "S!J3: the total is 999, but the sum of B3:C3 E3:F3 is 42, a difference of 957"
+  )
+}
+
+test "合計 over (A+B) isn't exported, but a quantity times a price is" with scenarios {
+  result = run("--csv shipments", [
+    """
+      品名 | 国内 | 輸出 | 合計
+      ^    | (A)  | (B)  | (A+B)
+      鋼材 | 10   | 20   | 30
+      銅線 | 5    | 15   | 20
+      """,
+    """
+      品名 | 数量 | 単価 | 合計
+      鋼材 | 10   | 80   | 800
+      銅線 | 5    | 12   | 60
+      """,
+  ])
+  expect result.exit_code == 0
+  expect result.stdout.lines() == [
+    "sheet,table,title,shipment,row_headings,doubt,品名,国内 / (A),輸出 / (B),数量,単価,合計",
+    "S,A1:D4,,A3:D3,,,鋼材,10,20,,,",
+    "S,A1:D4,,A4:D4,,,銅線,5,15,,,",
+    "T,A1:D3,,A2:D2,,,鋼材,,,10,80,800",
+    "T,A1:D3,,A3:D3,,,銅線,,,5,12,60",
+  ]
 }
