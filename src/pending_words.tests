@@ -122,3 +122,45 @@ test "a 合計 covers an earlier part of a table that's headed 未着" with scen
   ]
   expect (result.exit_code, result.stderr) == (0, "")
 }
+
+test "未着 and 未定 may head a column or a section" with scenarios {
+  result = run("--csv shipments", [
+    """
+      4月在庫表
+      品名 | 倉庫 | 未着 | 合計
+      鋼材 | 10   | 2    | 12
+      銅線 | 5    | 1    | 6
+      """,
+    """
+      得意先   | 確定 | 未定
+      山田商事 | 10   | 2
+      鈴木商会 | 5    | 1
+      """,
+    """
+      品名   | 数量
+      未着   | <
+      鋼材   | 10
+      入荷済 | <
+      銅線   | 5
+      """,
+    """
+      品名       | 数量
+      鋼材       | 10
+      電源コード | 未着
+      鉄板       | 5
+      """,
+  ])
+  expect result.exit_code == 0
+  expect result.stdout.lines() == [
+    "sheet,table,title,shipment,row_headings,doubt,品名,倉庫,未着,得意先,確定,未定,数量",
+    "S,A2:D4,4月在庫表,A3:D3,,,鋼材,10,2,,,,",
+    "S,A2:D4,4月在庫表,A4:D4,,,銅線,5,1,,,,",
+    "T,A1:C3,,A2:C2,,,,,,山田商事,10,2,",
+    "T,A1:C3,,A3:C3,,,,,,鈴木商会,5,1,",
+    "U,A1:B5,,A3:B3,未着,,鋼材,,,,,,10",
+    "U,A1:B5,,A5:B5,入荷済,,銅線,,,,,,5",
+    "V,A1:B4,,A2:B2,,,鋼材,,,,,,10",
+    "V,A1:B4,,A3:B3,,,電源コード,,,,,,未着",
+    "V,A1:B4,,A4:B4,,,鉄板,,,,,,5",
+  ]
+}

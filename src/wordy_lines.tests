@@ -1,4 +1,6 @@
 // Lines that resemble headings, put in every place of every kind of table.
+import server/scenarios
+import ./command { run }
 import ./report { Report }
 import ./summary { report_of }
 
@@ -190,4 +192,118 @@ test "short series in tables side by side don't make a long one" {
 test "a table's first line may count up, if its headings don't do the same" {
   report = report_of("品名 | 月 | 火 | 水 | 木 | 金\n銅線 | 1 | 2 | 3 | 4 | 5\n{five_figures}")
   expect report.rows.filter(row => row.heading == "金").map(row => row.text) == ["5", "8"]
+}
+
+test "a separately ruled table may be headed by a series" with scenarios {
+  picture = """
+    品名   | 4月 | 5月 | 6月
+    鋼材   | 10  | 20  | 4
+    銅線   | 11  | 25  | 7
+
+    横浜港 | 1   | 2   | 3
+    釜山   | 5   | 9   | 7
+    上海   | 6   | 2   | 8
+    """
+  result = run("--csv shipments", [picture], ruled: ["A1:D3", "A5:D7"])
+  expect result.exit_code == 0
+  expect result.stdout.lines() == [
+    "sheet,table,title,shipment,row_headings,doubt,品名,4月,5月,6月,横浜港,1,2,3",
+    "S,A1:D3,,A2:D2,,,鋼材,10,20,4,,,,",
+    "S,A1:D3,,A3:D3,,,銅線,11,25,7,,,,",
+    "S,A5:D7,,A6:D6,,,,,,,釜山,5,9,7",
+    "S,A5:D7,,A7:D7,,,,,,,上海,6,2,8",
+  ]
+}
+
+test "a line of words or a series inside a table isn't taken for headings" with scenarios {
+  result = run("--csv shipments", [
+    """
+      品名 | 数量 | 金額 | 備考
+      鋼材 | 10   | 800
+      運賃 | 一式 | 実費 | 着払運賃
+      鉄板 | 5    | 60
+      """,
+    """
+      品名       | 数量 | 備考
+      鋼材       | 10
+      電源コード | 欠品 | 次回ロット
+      鉄板       | 5
+      """,
+    """
+      品名 | 1 | 2 | 3 | 4
+      鋼材 | 5 | 7 | 4 | 1
+      銅線 | 1 | 2 | 3
+      鉄板 | 5 | 6 | 8
+      """,
+    """
+      品名 | <     | 数量
+      鋼材 | SS400 | 未着
+      銅線 | C1100 | 20
+      """,
+  ])
+  expect result.exit_code == 0
+  expect result.stdout.lines() == [
+    "sheet,table,title,shipment,row_headings,doubt,品名,数量,金額,備考,1,2,3,4,品名 (2)",
+    "S,A1:D4,,A2:D2,,,鋼材,10,800,,,,,,",
+    "S,A1:D4,,A4:D4,,,鉄板,5,60,,,,,,",
+    "T,A1:C4,,A2:C2,,,鋼材,10,,,,,,,",
+    "T,A1:C4,,A3:C3,,,電源コード,欠品,,次回ロット,,,,,",
+    "T,A1:C4,,A4:C4,,,鉄板,5,,,,,,,",
+    "U,A1:E4,,A2:E2,,,鋼材,,,,5,7,4,1,",
+    "U,A1:E4,,A3:E3,,,銅線,,,,1,2,3,,",
+    "U,A1:E4,,A4:E4,,,鉄板,,,,5,6,8,,",
+    "V,A1:C3,,A2:C2,,,鋼材,未着,,,,,,,SS400",
+    "V,A1:C3,,A3:C3,,,銅線,20,,,,,,,C1100",
+  ]
+}
+
+test "a charge whose amounts are words is listed, whatever its remark" with scenarios {
+  picture =
+    "品名 | 数量 | 金額 | 備考\n鋼材 | 10 | 800\n運賃 | 一式 | 実費 | 着払運賃\n鉄板 | 5 | 60"
+  result = run("--csv adjustments", [picture])
+  expect (result.exit_code, result.stderr) == (0, "")
+  expect result.stdout.lines()[1..] == [
+    "S,A1:D4,A3:D3,,charge,運賃,数量,B3,B3,一式,,,,,,",
+    "S,A1:D4,A3:D3,,charge,運賃,金額,C3,C3,実費,,,,,,",
+    "S,A1:D4,A3:D3,,charge,運賃,備考,D3,D3,着払運賃,,,,,,",
+  ]
+}
+
+test "each port's table keeps its own row of days" with scenarios {
+  result = run("--csv shipments", [
+    """
+      横浜 | 1  | 2   | 3 | 4  | 5
+      鋼材 | 10 | 4   | 7 | 30 | 2
+      銅線 | 5  | 60  | 9 |    | 8
+
+      神戸 | 1  | 2   | 3 | 4  | 5
+      鋼材 | 3  | 300 | 2 | 6  | 19
+      銅線 | 4  | 500 | 1 | 8
+      """,
+    """
+      横浜 | 1  | 2   | 3 | 4  | 5 | 6
+      鋼材 | 10 | 4   | 7 | 30 | 2 | 9
+      神戸 | 1  | 2   | 3 | 4  | 5
+      銅線 | 4  | 500 | 1 | 8  | 3
+      """,
+    """
+      品名 | 1 | 2 | 3 | 4 | 5
+      鋼材 | 5 | 7 | 4 | 1 | 9
+      銅線 | 1 | 2 | 3 | 4
+      鉄板 | 5 | 6 | 8 |   | 2
+      """,
+  ])
+  expect result.exit_code == 0
+  expect result.stdout.lines() == [
+    "sheet,table,title,shipment,row_headings,doubt,横浜,1,2,3,4,5,神戸,6,品名",
+    "S,A1:F3,,A2:F2,,,鋼材,10,4,7,30,2,,,",
+    "S,A1:F3,,A3:F3,,,銅線,5,60,9,,8,,,",
+    "S,A5:F7,,A6:F6,,,,3,300,2,6,19,鋼材,,",
+    "S,A5:F7,,A7:F7,,,,4,500,1,8,,銅線,,",
+    "T,A1:G2,,A2:G2,,,鋼材,10,4,7,30,2,,9,",
+    "T,A3:F4,,A4:F4,,,,4,500,1,8,3,銅線,,",
+    "U,A1:F4,,A2:F2,,,,5,7,4,1,9,,,鋼材",
+    "U,A1:F4,,A3:F3,,,,1,2,3,4,,,,銅線",
+    "U,A1:F4,,A4:F4,,,,5,6,8,,2,,,鉄板",
+  ]
 }
