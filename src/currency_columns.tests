@@ -2,8 +2,8 @@
 import random
 import server/scenarios
 import ./command { run }
-import ./report { Report }
-import ./summary { report_of, totals }
+import ./drawing { pick }
+import ./summary { figures_in, report_of, totals }
 
 table Currency | spellings: [Str]        | multiplied: [Str] {
   yen          | ["JPY", "円", "¥"]      | ["千円", "百万円", "JPY million"]
@@ -13,8 +13,6 @@ table Currency | spellings: [Str]        | multiplied: [Str] {
 
 // Each note is a list of currencies with multipliers.
 type Note = List<(Currency, Str)>
-
-fn pick(edit rng: random.Rng, texts: [Str]) -> Str { texts[rng.below(texts.size)] }
 
 fn draw_note(edit rng: random.Rng) -> Note {
   var note = Note()
@@ -39,11 +37,6 @@ data Ledgers { noted: Text, explicit: Text }
 fn Ledgers.add(edit self, cells: Str, currency: Str, unit: Str?) {
   @noted.add("\n{cells} | {currency}")
   @explicit.add("\n{cells} | {unit else currency}")
-}
-
-fn figures_in(report: Report) -> List<Text> {
-  report.rows.filter_map(row => "{row.cell} {try row.number} {row.unit else "-"}")
-    + report.totals.map(total => "{total.cell} {total.status} {total.added} {total.unit else "-"}")
 }
 
 data Shipment { currency: Currency, unit: Str?, count: Int, money: Int }

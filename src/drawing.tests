@@ -1,6 +1,7 @@
 // Lets a test draw a sheet as text. Cells are separated by |. A cell that holds < is merged with
 // the one on its left, and one that holds ^ with the one above. A " stands for the Japanese ditto
 // mark, which can't be written in source code without an escape.
+import random
 import ./area { Area }
 import ./cell { Cell, read_cell }
 import ./export { Borders, ExportedCell, Sheet }
@@ -62,3 +63,25 @@ fn outline(at: Area, box: Area) -> Borders {
 }
 
 pub fn cells_of(sheet: Sheet) -> List<Cell> { sheet.cells.map(cell => read_cell(cell)) }
+
+// Takes a list of ranges, such as C2:C4 C6.
+pub fn cells_in(list: Str) -> List<Area> {
+  var cells = List<Area>()
+  for address in list.words() {
+    range = area(address)
+    for row in range.top..=range.bottom {
+      for column in range.left..=range.right { cells.push(square(row, column)) }
+    }
+  }
+
+  cells
+}
+
+pub fn rows_in(list: Str) -> List<Int> { cells_in(list).map(cell => Int(cell.top)) }
+
+// Puts two words in place of the X and the Y in a picture.
+pub fn filled_in(picture: Str, words: (Str, Str)) -> Text {
+  picture.replace("X", words.0).replace("Y", words.1)
+}
+
+pub fn pick(edit rng: random.Rng, choices: [Str]) -> Str { choices[rng.below(choices.size)] }

@@ -2,19 +2,11 @@
 import random
 import server/scenarios
 import ./command { run }
-import ./report { Report }
-import ./summary { report_of, totals }
+import ./summary { figures_in, report_of, totals }
 
 const misleading: [Str] = [
   "Mサイズ", "商品", "新商品", "Milano", "MILANO", "月", "日", "電源コード", "大ロット", "東京",
 ]
-
-// Gives all that's said of each figure, apart from its headings.
-fn figures_in(report: Report) -> List<Text> {
-  report.rows.map(row => "{row.cell} {row.number else "-"} {row.unit else "-"}")
-    + report.totals.map(total => "{total.cell} {total.status} {total.added} {total.unit else "-"}")
-    + report.messages()
-}
 
 type Totals = foot | across | both
 

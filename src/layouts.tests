@@ -1,14 +1,7 @@
 // Generated sheets that say the same thing in different layouts, and have to be read alike.
-import ./drawing { draw }
+import ./drawing { draw, filled_in }
 import ./report { Report, convert }
-import ./summary { report_of }
-
-// Gives all that's said of each value, apart from where it is.
-fn values_in(report: Report) -> List<Text> {
-  report.rows.map(row => {
-    "{row.title else ""} [{row.row_headings}] {row.heading}={row.text}{row.unit else ""}"
-  })
-}
+import ./summary { report_of, values_in }
 
 // Each has two forms, which differ where the picture has X and Y.
 table Top     | picture: Str                             | first: (Str, Str) | second: (Str, Str) {
@@ -31,10 +24,6 @@ table Caption | picture: Str {
   bracketed   | "X | | (Y)\n"
   split       | "X | 単位 | Y\n"
   unit_first  | " | | 単位:Y\nX\n"
-}
-
-fn filled_in(picture: Str, words: (Str, Str)) -> Text {
-  picture.replace("X", words.0).replace("Y", words.1)
 }
 
 data Stacked { is_second_form: Bool, has_total: Bool }

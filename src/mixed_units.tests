@@ -1,13 +1,10 @@
 // Generated sheets that mix units, and state them in every place that they can be stated.
 import random
 import server/scenarios
-import ./area { Area }
 import ./command { run }
-import ./drawing { square }
+import ./drawing { cells_in, pick, rows_in, square }
 import ./summary { report_of }
 import ./text
-
-fn pick(edit rng: random.Rng, choices: [Str]) -> Text { choices[rng.below(choices.size)] }
 
 // Has totals down its columns and across its lines, most of which are wrong.
 fn arbitrary_sheet(seed: u64) -> Text {
@@ -33,19 +30,6 @@ fn arbitrary_sheet(seed: u64) -> Text {
   }
 
   lines.join("\n")
-}
-
-// Takes a list of ranges, such as C2:C4 C6.
-fn cells_in(list: Str) -> List<Area> {
-  var cells = List<Area>()
-  for address in list.words() {
-    range = drawing.area(address)
-    for row in range.top..=range.bottom {
-      for column in range.left..=range.right { cells.push(square(row, column)) }
-    }
-  }
-
-  cells
 }
 
 data Printed { number: Text?, unit: Text? }
@@ -229,8 +213,6 @@ fn ledger_of(groups: [List<Item>], style: Style, place: Place) -> Ledger {
   ledger.add_total(if layout == :plain_total { "計" } else { "合計" }, all)
   ledger
 }
-
-fn rows_in(list: Str) -> List<Int> { cells_in(list).map(cell => Int(cell.top)) }
 
 test "a total covers the same shipments wherever the units are stated" (
   first: Group,

@@ -123,7 +123,7 @@ test "each figure has the unit of the closest section that it's in, and each tot
 }
 
 // Gives the unit of each of the shipments' figures, or a dash.
-fn units_in(picture: Str) -> Text {
+fn bare_units_in(picture: Str) -> Text {
   report_of(picture).rows
     .filter(row => row.number is not none)
     .map(row => row.unit else "-")
@@ -135,7 +135,7 @@ fn totals_in(picture: Str) -> List<Text> {
 }
 
 test "a section's note doesn't outrank a cell, a 単位 column or a heading" {
-  expect units_in("""
+  expect bare_units_in("""
     品名     | 陸 | 海(t) | 空 | 単位
     【神戸】 | 単位:kg
     鋼材     | 1  | 5     | 9  | 箱
@@ -145,29 +145,29 @@ test "a section's note doesn't outrank a cell, a 単位 column or a heading" {
 }
 
 test "a section that gives a column two units gives it none, and not the table's" {
-  expect units_in("単位:t\n品名 | 重量\n【神戸】 | 単位:kg、g\n鋼材 | 1\n【門司】\n銅線 | 5")
+  expect bare_units_in("単位:t\n品名 | 重量\n【神戸】 | 単位:kg、g\n鋼材 | 1\n【門司】\n銅線 | 5")
     == "- t"
 }
 
 test "a ditto mark has the unit of its own section" {
-  expect units_in("品名 | 重量\n【横浜】 | 単位:t\n鋼材 | 1\n【神戸】\n銅線 | \"") == "t -"
+  expect bare_units_in("品名 | 重量\n【横浜】 | 単位:t\n鋼材 | 1\n【神戸】\n銅線 | \"") == "t -"
 }
 
 test "a note that's further from a section's name is the table's" {
   top = "品名 | 重量\n【横浜】\n鋼材 | 1\n【神戸】"
   rest = each("※速報\n単位:kg\n銅線 | 5", "銅線 | 5\n単位:kg", "銅線 | 5\n【備考】 | 単位:kg")
-  expect units_in("{top}\n{rest}") == "kg kg"
-  expect units_in("品名 | 重量\n鋼材 | 1\n\n■注意事項\n※単位はkg") == "kg"
+  expect bare_units_in("{top}\n{rest}") == "kg kg"
+  expect bare_units_in("品名 | 重量\n鋼材 | 1\n\n■注意事項\n※単位はkg") == "kg"
 }
 
 test "a section with no shipments gives its unit to nothing" {
   top = each("", "【横浜】\n")
-  expect units_in("品名 | 重量\n{top}鋼材 | 1\n【神戸】{each(" | ", "\n")}単位:kg") == "-"
-  expect units_in("日付 | 重量\n横浜\n4/1 | 1\n神戸\n単位:kg") == "-"
+  expect bare_units_in("品名 | 重量\n{top}鋼材 | 1\n【神戸】{each(" | ", "\n")}単位:kg") == "-"
+  expect bare_units_in("日付 | 重量\n横浜\n4/1 | 1\n神戸\n単位:kg") == "-"
 }
 
 test "a section's note between two tables is for neither's other lines" {
-  expect units_in("""
+  expect bare_units_in("""
     品名     | 重量 |         | 品名 | 重量
     鋼材     | 1    |         | 綿布 | 3
     【神戸】 |      | 単位:kg | 石炭 | 9
@@ -234,7 +234,7 @@ test "a note in its section's cell governs that section, and leaves the layout a
   (layout, note) = (each(layouts), each(notes_in_cell))
   picture = layout.replace("X", note.replace("Z", "t")).replace("Y", note.replace("Z", "kg"))
   expect layout_of(picture) == layout_of(layout.replace("X", "").replace("Y", ""))
-  expect units_in(picture) == "t kg -"
+  expect bare_units_in(picture) == "t kg -"
 }
 
 test "a note in its cell doesn't make a section of what wouldn't be one" {
@@ -247,22 +247,22 @@ test "a note in its cell doesn't make a section of what wouldn't be one" {
 test "a section with no shipments gives the note in its cell to nothing" {
   top = each("", "【横浜】\n")
   last = each("【神戸】(単位:kg)", "【神戸】 単位:kg | <", "【神戸】単位:kg\n【門司】単位:kg")
-  expect units_in("品名 | 重量\n{top}鋼材 | 1\n{last}{each("", "\n合計 | 1")}") == "-"
-  expect units_in("日付 | 重量\n横浜\n4/1 | 1\n神戸(単位:kg)") == "-"
+  expect bare_units_in("品名 | 重量\n{top}鋼材 | 1\n{last}{each("", "\n合計 | 1")}") == "-"
+  expect bare_units_in("日付 | 重量\n横浜\n4/1 | 1\n神戸(単位:kg)") == "-"
 }
 
 test "a title or a footnote that ends in a note of units is still the table's" {
   table = "品名 | 重量\n【横浜】\n鋼材 | 1"
-  expect units_in("【4月】(単位:kg)\n{table}") == "kg"
+  expect bare_units_in("【4月】(単位:kg)\n{table}") == "kg"
   footnote =
     each("【備考】単位:kg", "(注)単位:kg", "重量(単位:kg) | <", "上記の単位:kg | <", "概算 単位:kg")
-  expect units_in("{table}\n{footnote}") == "kg"
+  expect bare_units_in("{table}\n{footnote}") == "kg"
 }
 
 test "a lower heading with a unit isn't taken for a section" {
-  expect units_in("出荷 | 備考\n重量(kg)\n10 | 至急") == "kg"
-  expect units_in("品名 | 重量\n | 正味(kg)\n鋼材 | 10") == "kg"
-  expect units_in("品名 | 陸 | 海\n | 【国内】(t) | 【輸出】(kg)\n鋼材 | 10 | 5") == "t kg"
+  expect bare_units_in("出荷 | 備考\n重量(kg)\n10 | 至急") == "kg"
+  expect bare_units_in("品名 | 重量\n | 正味(kg)\n鋼材 | 10") == "kg"
+  expect bare_units_in("品名 | 陸 | 海\n | 【国内】(t) | 【輸出】(kg)\n鋼材 | 10 | 5") == "t kg"
 }
 
 test "a subtotal names its section without the note" {

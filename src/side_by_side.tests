@@ -113,13 +113,13 @@ test "a section governs each table that it's merged across, and each keeps to it
 }
 
 // Gives each figure's table, headings and unit.
-fn figures_in(picture: Str) -> List<Text> {
+fn figures_by_table(picture: Str) -> List<Text> {
   report_of(picture).rows
     .filter_map(row => "{row.table} {row.row_headings} {try row.number}{row.unit else ""}")
 }
 
 test "a section doesn't govern a table that it doesn't reach, and may have inner ones in each" {
-  expect figures_in("""
+  expect figures_by_table("""
     品名    | 数量 | 品名    | 数量 | 品名 | 数量
     ■4月    | <    | <       | <    | 鉛   | 1
     【陸】  |      | 【海】  |      | 錫   | 5
@@ -129,7 +129,7 @@ test "a section doesn't govern a table that it doesn't reach, and may have inner
 }
 
 test "tables that share a section may each have their own unit under it" {
-  expect figures_in("""
+  expect figures_by_table("""
     品名    | 重量   | 品名 | 重量
     【4月】 | <      | <    | <
             | 単位:t |      | 単位:kg
@@ -156,7 +156,7 @@ test "a section still holds one table together across an empty column" {
     ("品名 | 数量 | | 備考", "鋼材 | 10 | | 至急"),
     ("品名 | | 数量 | 備考", "鋼材 | | 10 | 至急"),
   )
-  expect figures_in("{headings}\n【4月】 | < | < | <\n{line}") == ["A1:D3 【4月】 / 鋼材 10"]
+  expect figures_by_table("{headings}\n【4月】 | < | < | <\n{line}") == ["A1:D3 【4月】 / 鋼材 10"]
 }
 
 test "a section that's merged across two tables governs both" with scenarios {

@@ -1,6 +1,6 @@
 // Generated slips: orderly ones whose totals and taxes are all right, and arbitrary ones.
 import random
-import ./drawing
+import ./drawing { rows_in }
 import ./report { Report, TotalRow }
 import ./summary { report_of }
 import ./text { tidy }
@@ -25,14 +25,6 @@ table Step      | label: Str      | class: Class {
   untaxed_plain | "税抜合計"      | :untaxed_total
   of_taxes      | "消費税計"      | :tax_total
   billed        | "ご請求額"      | :billed
-}
-
-// Takes a list of cells in one column.
-fn rows_in(list: Str) -> List<Int> {
-  list.words().list().flat_map(address => {
-    range = drawing.area(address)
-    List.filled_by(range.bottom - range.top + 1, offset => range.top + offset)
-  })
 }
 
 // The base as NOTES.md words it.

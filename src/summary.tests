@@ -27,3 +27,25 @@ pub fn cells_classed(report: Report, class: Str) -> Text {
 pub fn totals(report: Report) -> List<Text> {
   report.totals.map(total => "{total.cell} {total.status} {total.added}".trim())
 }
+
+// Gives all that's said of each figure, apart from its headings.
+pub fn figures_in(report: Report) -> List<Text> {
+  report.rows.map(row => "{row.cell} {row.number else "-"} {row.unit else "-"}")
+    + report.totals.map(total => "{total.cell} {total.status} {total.added} {total.unit else "-"}")
+    + report.messages()
+}
+
+// Gives all that's said of each value, apart from where it is.
+pub fn values_in(report: Report) -> List<Text> {
+  report.rows.map(row => {
+    "{row.title else ""} [{row.row_headings}] {row.heading}={row.text}{row.unit else ""}"
+  })
+}
+
+// Gives each number's unit, and the cell that states it.
+pub fn units_in(picture: Str) -> List<Text> {
+  report_of(picture).rows.filter(row => row.number is not none).map(row => {
+    (some(unit), some(at)) = (row.unit, row.unit_cell) else return "none"
+    "{unit}@{at}"
+  })
+}

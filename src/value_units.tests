@@ -1,13 +1,5 @@
 import ./drawing
-import ./summary { report_of }
-
-// Gives each number's unit, and the cell that states it.
-fn units_in(picture: Str) -> List<Text> {
-  report_of(picture).rows.filter(row => row.number is not none).map(row => {
-    (some(unit), some(at)) = (row.unit, row.unit_cell) else return "none"
-    "{unit}@{at}"
-  })
-}
+import ./summary { report_of, units_in }
 
 test "a unit in the corner applies to the amounts that it suits" {
   expect units_in(" | | （単位：千円）\n品名 | 4月 | 5月\n鋼材 | 1 | 5") == ["千円@C1", "千円@C1"]

@@ -130,7 +130,7 @@ fn Calendar.picture(self, name: Str) -> Text {
   lines.join("\n")
 }
 
-fn values_in(report: Report) -> List<Text> {
+fn reading_of(report: Report) -> List<Text> {
   report.rows.map(row => "{row.heading}={row.text}")
     + report.totals.map(total => "{total.heading}={total.text} {total.status}")
     + report.messages()
@@ -151,8 +151,8 @@ test "each table under five or more days reads as it does alone, whatever is abo
   }
 
   ruled: List<Str> = if is_ruled { ["A1:AZ30"] } else { [] }
-  expect values_in(report_of(sheet, ruled)).sorted()
-    == alone.flat_map(picture => values_in(report_of(picture))).sorted()
+  expect reading_of(report_of(sheet, ruled)).sorted()
+    == alone.flat_map(picture => reading_of(report_of(picture))).sorted()
 }
 
 const five_days = "横浜 | 1 | 2 | 3 | 4 | 5"
