@@ -1,6 +1,8 @@
 // Currencies before a number, in a note of units and in a 単位 column.
 import server/scenarios
 import ./command { run }
+import ./drawing { ColumnKind }
+import ./summary { report_of, units_in }
 
 test "amounts that begin with US$ or USD are added up" with scenarios {
   result = run("--csv totals", [
@@ -93,4 +95,87 @@ test "a section's 元 goes to its money, which a total doesn't add to 円 in sil
   ]
   expect (result.exit_code, result.stderr)
     == (1, "plainrows: S!C6: the total is 8,060, but it adds money in different units: 円, 元\n")
+}
+
+test "a 単位 column that's for no quantity gives a currency to the 金額 on its left, or else right" {
+  unit = each("円", "千円", "ドル", "usd", "¥", "€")
+  expect units_in("品名 | 金額 | 単位 | 運賃\n鋼材 | 8 | {unit} | 5") == ["{unit}@C2", "none"]
+  expect units_in("品名 | 単価 | 単位 | 金額\n鋼材 | 8 | {unit} | 5") == ["none", "{unit}@C2"]
+  expect units_in("品名 | 金額 | 単位 | 数量 | 単位\n鋼材 | 8 | {unit} | 5 | kg")
+    == ["{unit}@C2", "kg@E2"]
+}
+
+test "a 金額 takes no other unit from a 単位 column, and none that a quantity takes" {
+  unit = each("kg", "箱", "円/kg", "式")
+  expect units_in("品名 | 数量 | 金額 | 単位\n鋼材 | 8 | 5 | {unit}") == ["none", "none"]
+  expect units_in("品名 | 金額 | 単位 | 数量\n鋼材 | 8 | 円 | 5") == ["none", "円@C2"]
+  expect units_in("品名 | 数量 | 単位 | 金額\n鋼材 | 8 | 円 | 5") == ["円@C2", "none"]
+}
+
+test "a 金額 keeps its noted unit on the lines that state no currency" {
+  expect units_in("""
+    単位:千円
+    品名 | 金額 | 単位
+    鋼材 | $1   | 円
+    銅線 | 2    | ドル
+    鉄板 | 4    | "
+    亜鉛 | 8    | kg
+    綿布 | 16   |
+    """)
+    == ["$@B3", "ドル@C4", "ドル@C4", "千円@A1", "千円@A1"]
+}
+
+// The currencies are in a 単位 column between the `left` columns and the `right` ones.
+test "a currency that's next to no amount goes to one 金額, and no total adds another currency" (
+  left: List<ColumnKind>,
+  right: List<ColumnKind>,
+  has_price: Bool,
+) {
+  before = left.first_items(4) + [if has_price { ColumnKind.price } else { ColumnKind.remark }]
+  kinds = before + [ColumnKind.units, ColumnKind.remark] + right.first_items(4)
+  var picture = "品名 | {kinds.map(kind => kind.heading).join(" | ")}"
+  for (name, currency) in [("鋼材", "円"), ("銅線", "USD"), ("合計", "円")] {
+    var cells = kinds.map(kind => kind.text)
+    cells[before.size] = currency
+    picture.add("\n{name} | {cells.join(" | ")}")
+  }
+
+  // Another 単位 column is a 金額's own if no quantity has it, and no 金額 on its left.
+  free = List.filled_by(kinds.size, at => at).filter(at => {
+    has_next = kinds.get(at + 1) == :units
+      and (kinds.get(at + 2) != :quantity or kinds.get(at + 3) == :units)
+    has_previous = kinds.get(at - 1) == :units and kinds.get(at - 2) is not some(:money | :quantity)
+    kinds[at] == :money and not has_next and not has_previous
+  })
+
+  nearest = free.last_where(at => at < before.size) else free.first()
+  expected = nearest.map(at => (at + 2, "{drawing.square(3, at + 2)}"))
+  found = report_of(picture).totals.filter(total => total.unit == "円")
+  expect found.map(total => (Int(total.cell.left), total.left_out))
+    == [expected].filter_map(each => each)
+}
+
+// Each has X where the currency is stated.
+const currency_places: [Str] = [
+  "単位:X\n品名 | 数量 | 金額\n鋼材 | 3 | 7",
+  "単位:トン、X\n品名 | 数量 | 金額\n鋼材 | 3 | 7",
+  " | | (X)\n品名 | 個数 | 金額\n鋼材 | 3 | 7",
+  " | 単位 | X\n品名 | 数量 | 金額\n鋼材 | 3 | 7",
+  "(X) | 数量 | 金額\n鋼材 | 3 | 7",
+  "品名 | 数量 | 金額\n【上海】(X)\n鋼材 | 3 | 7",
+  "品名 | 数量 | 金額\n【上海】 | | (X)\n鋼材 | 3 | 7",
+  "品名 | 数量 | 金額 | 単位\n鋼材 | 3 | 7 | X",
+  "品名 | 単位 | 備考 | 金額\n鋼材 | X | 至急 | 7",
+]
+
+test "any currency in a note or a 単位 column goes to the money, as 円 does" {
+  picture = each(currency_places)
+  currency = each("元", "GBP", "人民元", "千元", "ウォン", "百万ドル")
+  found = units_in(picture.replace("X", currency))
+  expect found == units_in(picture.replace("X", "円")).map(unit => unit.replace("円", currency))
+  expect found[found.size - 1].starts_with(currency)
+}
+
+test "a heading or a figure's own cell names only a known currency" {
+  expect units_in("品名 | 金額(元)\n鋼材 | 7\n銅線 | 60元") == ["none"]
 }

@@ -2,8 +2,8 @@
 import random
 import server/scenarios
 import ./command { run }
-import ./drawing { pick }
-import ./summary { figures_in, report_of, totals }
+import ./drawing { ColumnKind, pick }
+import ./summary { figures_in, report_of, totals, units_in }
 
 table Currency | spellings: [Str]        | multiplied: [Str] {
   yen          | ["JPY", "円", "¥"]      | ["千円", "百万円", "JPY million"]
@@ -287,4 +287,105 @@ test "a 通貨 column outranks any other note, and a 単位 column outranks all"
     "U,A2:C4,,A3:C3,,,鋼材,,800,千円,",
     "U,A2:C4,,A4:C4,,,銅線,,600,円,円",
   ]
+}
+
+test "a 通貨 column is for just the nearest 金額, and no total adds its other currencies" (
+  left: List<ColumnKind>,
+  right: List<ColumnKind>,
+) {
+  (before, after) = (left.first_items(4), right.first_items(4))
+  var picture = "品名 | {(before.map(kind => kind.heading) + [each("通貨", "Currency")] + after.map(kind => kind.heading)).join(" | ")} | 重量"
+  for (name, currency) in [("鋼材", "JPY"), ("銅線", "USD"), ("合計", "JPY")] {
+    cells = before.map(kind => kind.text) + [currency] + after.map(kind => kind.text)
+    picture.add("\n{name} | {cells.join(" | ")} | 9")
+  }
+
+  var nearest: Int? = none
+  for distance in reverse 1..=4 {
+    if after.get(distance - 1) == :money { nearest = before.size + 2 + distance }
+    if before.get(before.size - distance) == :money { nearest = before.size + 2 - distance }
+  }
+
+  report = report_of(picture)
+  expected = [nearest].filter_map(column => column)
+  expect report.rows.filter(row => row.unit == "USD").map(row => Int(row.cell.left)) == expected
+  expect report.totals.filter(total => total.unit == "JPY").map(total => total.left_out)
+    == expected.map(column => "{drawing.square(3, column)}")
+}
+
+test "a total may have a line for each currency of a 通貨 column" {
+  lines = "鋼材 | 10 | JPY | 800\n銅線 | 5 | USD | 7\n鉄板 | 2 | \" | 9"
+  report = report_of("品名 | 数量 | 通貨 | 金額\n{lines}\n合計 | 10 | JPY | 800\n | 7 | USD | 17")
+  expect report.totals.map(total => "{total.status} {total.added}")
+    == ["agrees B2", "agrees D2", "agrees B3:B4", "mismatch D3:D4"]
+}
+
+test "each 通貨 column has its own 金額, which first takes a currency from its 単位 column" {
+  expect units_in("品名 | 通貨 | 金額 | 通貨 | 運賃\n鋼材 | JPY | 8 | USD | 5")
+    == ["JPY@B2", "USD@D2"]
+  expect units_in("品名 | 通貨 | 金額 | 単位\n鋼材 | JPY | 8 | 千円\n銅線 | USD | 5 | kg")
+    == ["千円@D2", "USD@B3"]
+}
+
+// An upper and a lower heading that say what currency a column of money is in.
+const own_currencies: [(Str, Str)] = [
+  ("金額(円)", "^"),
+  ("金額(千円)", "^"),
+  ("金額(EUR)", "^"),
+  ("円貨額", "^"),
+  ("邦貨金額", "^"),
+  ("円換算額", "^"),
+  ("金額", "邦貨"),
+  ("金額", "(円)"),
+  ("円換算", "金額"),
+  ("4月(万円)", "金額"),
+  ("金額(¥)", "^"),
+  ("金額(円、税抜)", "^"),
+  ("金額(円)(税込)", "^"),
+  ("円建金額", "^"),
+  ("円金額", "^"),
+  ("金額(1,000円)", "^"),
+  ("Amount (JPY million)", "^"),
+  ("Yen amount", "^"),
+]
+
+// A column that has no kind is one of money, under the headings that are being tried.
+test "a 通貨 column gives nothing to a 金額 that states its currency, and takes nothing from it" (
+  left: List<ColumnKind?>,
+  right: List<ColumnKind?>,
+) {
+  (before, after) = (left.first_items(3), right.first_items(3) + [none])
+  (upper, lower) = each(own_currencies)
+  (note, unit) = each(("", "箱"), ("単位:千円", "箱"), ("", "千ドル"))
+  kinds = before + [some(ColumnKind.remark)] + after
+  var cells = kinds.map(kind => if kind == :units { unit } else { kind?.text else "9" })
+  cells[before.size] = "USD"
+  below = kinds.map(kind => if kind is none { lower } else { "^" })
+  units = ["備考", "通貨"].map(heading => {
+    var top = kinds.map(kind => Text(kind?.heading else upper))
+    top[before.size] = heading
+    rows = ["品名 | {top.join(" | ")}", "^ | {below.join(" | ")}", "鋼材 | {cells.join(" | ")}"]
+    report_of("{note}\n{rows.join("\n")}").rows[1..].map(row => row.unit)
+  })
+
+  for at, kind in kinds {
+    if kind is none { expect units[1][at] == units[0][at] }
+  }
+
+  var nearest = List<Int>()
+  for distance in reverse 1..=3 {
+    for at in [before.size + distance, before.size - distance] {
+      if kinds.get(at) is some(some(:money)) { nearest = [at] }
+    }
+  }
+
+  if unit == "箱" {
+    expect List.filled_by(kinds.size, at => at).filter(at => units[1][at] == "USD") == nearest
+  }
+}
+
+test "a heading that only mentions yen, or names two currencies, leaves it to the 通貨 column" {
+  heading =
+    each("円盤売上", "金額(円/ドル)", "金額(円以外)", "外貨額(1ドル=150円)", "外貨額(@150円)")
+  expect units_in("品名 | 通貨 | {heading}\n鋼材 | USD | 8") == ["USD@B2"]
 }

@@ -85,3 +85,12 @@ pub fn filled_in(picture: Str, words: (Str, Str)) -> Text {
 }
 
 pub fn pick(edit rng: random.Rng, choices: [Str]) -> Str { choices[rng.below(choices.size)] }
+
+// A column that a generated table may have, with what each line has under it.
+pub table ColumnKind | heading: Str | text: Str {
+  money              | "金額"       | "7"
+  quantity           | "数量"       | "5"
+  price              | "単価"       | "3"
+  remark             | "備考"       | "至急"
+  units              | "単位"       | "箱"
+}

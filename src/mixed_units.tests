@@ -1,4 +1,4 @@
-// Generated sheets that mix units, and state them in every place that they can be stated.
+// Totals over figures in different units, wherever those are stated.
 import random
 import server/scenarios
 import ./command { run }
