@@ -1,7 +1,8 @@
-// Generated ledgers whose sections have their own notes of units.
+// Sections that have their own notes of units.
 import server/scenarios
 import ./command { run }
-import ./summary { cells_classed, report_of }
+import ./drawing { filled_in }
+import ./summary { cells_classed, report_of, values_in }
 
 // A note suits 重量, 金額, both or neither.
 table Note  | text: Str     | weight: Str? | money: Str? {
@@ -388,4 +389,66 @@ test "a note of units may be in the same cell as its section's name" with scenar
     "S,A1:B9,,A7:B7,【門司】,,石炭,8,",
     "S,A1:B9,,A9:B9,【博多】 単位:kg,,亜鉛,500,kg",
   ]
+}
+
+test "a section is read the same whether its unit is beside its name or under it" {
+  name = each("【X】 |", "■X |", "X | <")
+  (first, second) = (each("", "単位:t"), each("", "単位:t", "(単位:kg)"))
+  gap = each("", "\n")
+  readings = [" | ", "\n | | "].map(between => values_in(report_of("""
+    品名 | 仕向地 | 重量
+    {name.replace("X", "横浜")}{if first == "" { "" } else { between }}{first}
+    鋼材 | 釜山 | 10{gap}
+    {name.replace("X", "神戸")}{if second == "" { "" } else { between }}{second}
+    銅線 | 上海 | 500
+    """)))
+  expect readings[0] == readings[1] and readings[0].size == 6
+}
+
+test "a section and its units are read the same, however they're written" {
+  name = each("【X】 |", "X | <", "X |")
+  note = each("単位:Y | 単位:円", "(Y) | (円)", "[Y] | [円]", "単位 | Y", "(単位 Y) |", "(Y) | <")
+  (between, gap) = (each(" | ", "\n | | "), each("", "\n"))
+  sections = [("横浜", "t"), ("神戸", "kg")].map(words => filled_in("{name}{between}{note}", words))
+  report = report_of("""
+    日付 | 品名 | 重量 | 金額
+    {sections[0]}
+    4/1 | 鋼材 | 10 | 800{gap}
+    {sections[1]}
+    4/2 | 銅線 | 500 | 60
+    """)
+  names = ["横浜", "神戸"].map(port => Text(name.replace("X", port).cut(' ').0))
+  expect values_in(report).filter(value => value.contains(" 重量="))
+    == [" [{names[0]} / 4/1 / 鋼材] 重量=10t", " [{names[1]} / 4/2 / 銅線] 重量=500kg"]
+  expect report.rows.size == 8 and report.messages() == []
+}
+
+test "tables side by side may each start a section with its own unit" {
+  (between, gap) = (each(true, false), each("", "\n"))
+  sections = if between {
+    "【A】 | 単位:t | | 【B】 | 単位:kg"
+  } else {
+    "【A】 | | | 【B】\n | (t) | | | (kg)"
+  }
+
+  report =
+    report_of("品名 | 重量 | | 品名 | 重量\n鉛 | 1 | | 錫 | 5{gap}\n{sections}\n鉛 | 9 | | 錫 | 4")
+  expect values_in(report).filter(value => value.contains(" 重量="))
+    == [" [鉛] 重量=1", " [【A】 / 鉛] 重量=9t", " [錫] 重量=5", " [【B】 / 錫] 重量=4kg"]
+}
+
+test "headings and names aren't lost for looking like a section with its unit" {
+  (top, expected): (Str, Str) = each(
+    ("品名 | 重量 | 金額\n | [kg] | [円]", "金額 / [円]"),
+    ("品名 | 重量 | 金額\n | 【正味】 | (円)", "金額 / (円)"),
+    ("区分 | 重量 | 金額\n(連番) | (kg) | (円)", "金額 / (円)"),
+    ("品名 | 数量 | 単価\n鉛 | 1 | 9\n\n | [kg] | [円]", "[円]"),
+  )
+  expect report_of("{top}\n4/1 | 10 | 5").rows.last()?.heading == expected
+
+  merged = report_of("品名 | < | 数量 | 備考\n鋼材 | < | 10\n銅線 | < | | (箱)\n鉄板 | < | 5")
+  expect merged.rows.map(row => "{row.text}{row.unit else ""}")
+    == ["鋼材", "10", "銅線", "(箱)", "鉄板", "5"]
+  expect values_in(report_of("品名 | 数量\n■輸出\n【箱】\n鋼材 | 10"))[1]
+    == " [■輸出 / 【箱】 / 鋼材] 数量=10"
 }

@@ -1,5 +1,6 @@
 import server/scenarios
 import ./command { run }
+import ./summary { report_of, values_in }
 
 test "a section keeps its own name and unit, though only some have inner ones" with scenarios {
   result = run("--csv shipments", [
@@ -34,4 +35,19 @@ test "a section keeps its own name and unit, though only some have inner ones" w
   expect result.stderr.contains(
     "T!B8: the total is 860, but the sum of B4 is 800, a difference of 60 (left out: B7)"
   )
+}
+
+test "sections govern their own shipments, whatever they're called and however they're spaced" {
+  name = each("便", "商品", "運賃", "数量")
+  (inner, path) = each(("", ""), ("\n【横浜】", " / 【横浜】"))
+  gap = each("", "\n")
+  report = report_of("""
+    品名 | 数量
+    輸出{name} | <{inner}
+    鋼材 | 10{gap}
+    国内{name} | <{inner}
+    銅線 | 5
+    """)
+  expect values_in(report).filter(value => value.contains(" 数量="))
+    == [" [輸出{name}{path} / 鋼材] 数量=10", " [国内{name}{path} / 銅線] 数量=5"]
 }

@@ -1,4 +1,4 @@
-import ./drawing
+import ./drawing { filled_in }
 import ./report { convert }
 import ./summary { cells_classed, report_of, shipments, totals }
 
@@ -211,4 +211,76 @@ test "an empty first group doesn't turn the other subtotals upside down" {
 test "a 合計 of 0 above the rows is checked, though another follows them" {
   expect totals(report_of("品名 | 数量\n合計 | 0\n鋼材 | 10\n合計 | 10"))
     == ["B2 mismatch B3", "B4 agrees B3"]
+}
+
+// Where a line states its unit.
+table UnitPlace | headings: Str | picture: Str {
+  nowhere       | "数量"        | "X"
+  in_cell       | "数量"        | "XY"
+  after         | "数量 | 単位" | "X | Y"
+  before        | "単位 | 数量" | "Y | X"
+}
+
+fn UnitPlace.cells(self, quantity: Str, unit: Str) -> Text { filled_in(@picture, (quantity, unit)) }
+
+test "a line with a name of its own is a shipment, whatever its remark and wherever its unit" {
+  place = each(UnitPlace.all)
+  label = each("小計", "計", "釜山計")
+  port = each("釜山", "\"")
+  (quantity, unit) = each(("10", "t"), ("4", "t"), ("未定", ""), ("", ""))
+  remark = each("", "次月繰越", "4月合計", "平均")
+  report = report_of("""
+    港 | 品名 | {place.headings} | 備考
+    釜山 | 鋼材 | {place.cells("10", "t")} |
+    {label} | | {place.cells("10", "t")} |
+    {port} | 鉄板 | {place.cells(quantity, unit)} | {remark}
+    """)
+  expect report.rows.filter(row => row.heading is "港" | "品名").map(row => row.text)
+    == ["釜山", "鋼材", "釜山", "鉄板"]
+}
+
+test "a total whose label is left blank is never exported without a doubt, even if it's wrong" {
+  place = each(UnitPlace.all)
+  remark = each("", "-", "概算")
+  error = each(0, 1)
+  (first, rest): (Text, List<(Str, Int, Str)>) = each(
+    ("", [("", 35, "t")]),
+    ("合計 | | {place.cells("35", "t")}\n", [("", 500, "kg"), ("", 8, "箱")]),
+    ("合計 | 鋼材 | {place.cells("35", "t")}\n", [("銅線", 500, "kg"), ("綿布", 8, "箱")]),
+  )
+  lines =
+    rest.map(((name, sum, unit)) => " | {name} | {place.cells("{sum + error}", unit)} | {remark}")
+  report = report_of("""
+    港 | 品名 | {place.headings} | 備考
+    横浜 | 銅線 | {place.cells("500", "kg")}
+    横浜 | 綿布 | {place.cells("8", "箱")}
+    神戸 | 鋼材 | {place.cells("10", "t")}
+    神戸 | 鋼材 | {place.cells("25", "t")}
+    {first}{lines.join("\n")}
+    """)
+  expect report.rows.all(row => (row.doubt is none) == (row.cell.top <= 5))
+}
+
+test "each subtotal has its own group, whichever groups are empty" (
+  sizes: [u8; 4],
+  is_above: Bool,
+) {
+  nothing = each("0", "-", "")
+  var lines: List<Text> = ["品名 | 数量"], expected = List<Text?>()
+  for group, size in sizes {
+    quantities = List.filled_by(size % 3, at => 100 * group + at + 1)
+    subtotal: Text = if quantities.is_empty() {
+      "小計 | {nothing}"
+    } else {
+      "小計 | {quantities.sum()}"
+    }
+
+    shipped = quantities.map(quantity => "鋼材 | {quantity}")
+    lines.append(if is_above { [subtotal] + shipped } else { shipped + [subtotal] })
+    if not quantities.is_empty() { expected.push("{quantities.sum()}") }
+  }
+
+  report = report_of(lines.join("\n"))
+  expect report.totals.map(total => total.sum).filter(sum => sum is not none) == expected
+  expect report.totals.all(total => total.status is :agrees | :nothing_to_add)
 }

@@ -307,3 +307,31 @@ test "合計 over (A+B) isn't exported, but a quantity times a price is" with sc
     "T,A1:D3,,A3:D3,,,銅線,,,5,12,60",
   ]
 }
+
+table Shipped | text: Str | number: Int? {
+  figure      | "7"       | 7
+  blank       | ""        | none
+  dash        | "-"       | none
+  words       | "欠航"    | none
+}
+
+// Each line has a figure in its `steady` column.
+test "a column of totals adds or lists every month on its line" (
+  lines: [[Shipped; 3]; 4],
+  steady: u8,
+) {
+  months = each("4月 | 5月 | 6月", "上旬 | 中旬 | 下旬", "4/1 | 4/2 | 4/3", "2024 | 2025 | 2026")
+  (other, value) = each(("", ""), ("平均 |", "3 |"), ("前年比 |", "95% |"), ("累計 |", "90 |"))
+  var picture = "品名 | {months} | {other} 合計", expected = List<(Text?, Bool)>()
+  for line in lines {
+    var cells = line
+    cells[steady % 3] = :figure
+    picture.add("\n鋼材 | {cells.map(cell => cell.text).join(" | ")} | {value} 100")
+    expected.push(
+      ("{cells.sum(cell => cell.number else 0)}", cells.any(cell => cell is :dash | :words))
+    )
+  }
+
+  expect report_of(picture).totals.map(total => (total.sum, not total.left_out.is_empty()))
+    == expected
+}

@@ -1,7 +1,7 @@
-// Notes of units whose figures are in thousands or millions.
+// What a note of units says, with or without a multiplier.
 import server/scenarios
 import ./command { run }
-import ./summary { report_of }
+import ./summary { report_of, values_in }
 
 // Gives the units of a 重量 and a 金額.
 fn units_under(note: Str) -> List<Text?> {
@@ -159,4 +159,28 @@ test "a note's unit keeps its multiplier, and a note on prices gives none" with 
   expect result.stderr.contains(
     "T!C5: the total is 862, but the sum of C3:C4 is 861, a difference of 1, within rounding"
   )
+}
+
+test "a note gives its unit to the amounts that it suits, and no other word as a unit" {
+  (unit, expected): (Str, List<Text?>) = each(
+    ("トン", ["トン", none]),
+    ("束", ["束", none]),
+    ("千円", [none, "千円"]),
+    ("€", [none, "€"]),
+    ("千円、束", ["束", "千円"]),
+    ("円・ドラム", ["ドラム", "円"]),
+  )
+  aside = each("", "、税込", "・税抜", " 4月1日現在", "(四捨五入)", " 速報値")
+  note = each("単位:{unit}{aside}", "(単位 {unit}{aside})", "※単位は{unit}{aside}")
+  report = report_of("{each("", " | | ")}{note}\n品名 | 数量 | 金額\n鋼材 | 3 | 7")
+  expect report.rows[1..].map(row => row.unit) == expected
+}
+
+test "a unit that's alone in a corner is read as if 単位 stood before it" {
+  unit = each("トン", "kg", "千円", "箱")
+  note = each(" | ({unit})", " | 【{unit}】", "単位 | {unit}", "単位: | {unit}")
+  table = "\n品名 | 4月 | 5月\n鋼材 | 3 | 7"
+  ruled: [Str] = if each(true, false) { ["A3:C4"] } else { [] }
+  expect values_in(report_of("横浜\n | {note}{table}", ruled))
+    == values_in(report_of("横浜\n | | 単位:{unit}{table}"))
 }

@@ -1,7 +1,8 @@
-// Lines that resemble headings, put in every place of every kind of table.
+// Lines that resemble headings, and headings that resemble lines.
 import server/scenarios
 import ./command { run }
-import ./report { Report }
+import ./drawing { draw }
+import ./report { Report, convert }
 import ./summary { report_of }
 
 // Each has a column of names, three of amounts and one of remarks.
@@ -306,4 +307,85 @@ test "each port's table keeps its own row of days" with scenarios {
     "U,A1:F4,,A3:F3,,,,1,2,3,4,,,,銅線",
     "U,A1:F4,,A4:F4,,,,5,6,8,,2,,,鉄板",
   ]
+}
+
+table Wordy | line: Str {
+  sample    | "見本 | 釜山 | 少量 | 無償"
+  insurance | "保険料 | 釜山 | 一式 | 実費"
+  packing   | "梱包費 | | 一式 | 別途"
+  rough     | "鉄板 | 上海 | 約10 | 約800"
+  undecided | "鉄板 | 上海 | 未定 | -"
+  unpriced  | "鉄板 | 上海 | 少量 |"
+  unshipped | "鉄板 | 上海 | |"
+}
+
+const goods_headings: [Str] = ["品名 | 仕向地 | 数量 | 金額", "品名 | < | 数量 | 金額"]
+
+test "a line with no figures comes out under its headings, wherever it stands" {
+  var lines: List<Text> = ["鋼材 | 釜山 | 10 | 800", "銅線 | 上海 | 25 | 60", "亜鉛 | 釜山 | 7 | 9"]
+  at = each(0..3)
+  lines.insert(at, each(Wordy.all).line)
+  expected = lines.flat_map(line => line.split('|').filter_map(part => {
+    if part.is_blank() { none } else { Text(part.trim()) }
+  }))
+
+  if at > 0 and each(true, false) { lines.insert(at, "") }
+  report = report_of("{each(goods_headings)}\n{lines.join("\n")}")
+  values = report.rows.map(row => (row.cell.top, row.text))
+    + report.adjustments
+      .chunks_by(row => row.line)
+      .flat_map(
+        rows => [(rows[0].cell.top, rows[0].label)] + rows.map(row => (row.cell.top, row.text))
+      )
+  expect values.sorted_by(value => value.0).map(value => value.1) == expected
+  expect report.rows.all(row => row.heading_cells is "A1" | "B1" | "A1:B1" | "C1" | "D1")
+  expect report.adjustments.all(row => row.heading is "品名 (2)" | "仕向地" | "数量" | "金額")
+}
+
+test "headings aren't lost for looking like a corner's unit, or like amounts in words" {
+  (top, ruled, expected): (Str, [Str], Str) = each(
+    ("品名 | (kg) | <\n | 陸 | 海", [], "(kg) / 海"),
+    (" | kg | <\n品名 | 陸 | 海", ["A1:C3"], "kg / 海"),
+    ("品名 | 金額 | <\n | 非課税 | 免税", [], "金額 / 免税"),
+    (" | 金額 | <\n品名 | 非課税 | 免税", [], "金額 / 免税"),
+  )
+  expect report_of("{top}\n鋼材 | 10 | 5", ruled).rows.map(row => row.heading).get(2) == expected
+}
+
+test "amounts in words beside an empty corner aren't new headings" {
+  report = report_of(" | 東京 | 大阪\n鋼材 | 10 | 5\n | 約10 | 約20\n銅線 | 1 | 7")
+  expect report.rows.size == 6 and report.rows.all(row => row.heading is "東京" | "大阪")
+}
+
+test "a series after an empty row is headings if its own box starts there, and else a shipment" {
+  series = each("1 | 2 | 3", "11 | 12 | 1")
+  title = each("", "【神戸】")
+  top = "品名 | 4月 | 5月 | 6月\n鋼材 | 10 | 20 | 4"
+  lower = "横浜港 | {series}\n釜山 | 5 | 9 | 7"
+  between = if title == "" { "銅線 | 8 | 1 | 6\n | | |" } else { " | | |\n{title} | | |" }
+  picture = "{top}\n{between}\n{lower}"
+  (ranges, is_new): ([Str], Bool) = each(
+    (["A1:D2", "A5:D6"], true),
+    (["A5:D6"], true),
+    (["A5:D5"], true),
+    ([], false),
+    (["A1:D2"], false),
+    (["A6:D6"], false),
+    (["A1:D6"], false),
+  )
+  sheet = if each(true, false) {
+    draw(picture, ruled: ranges)
+  } else {
+    draw(picture, boxed: ranges)
+  }
+
+  expect convert([sheet]).rows.filter(row => row.text == "釜山").map(row => row.heading)
+    == [if is_new { "横浜港" } else { "品名" }]
+}
+
+test "a ruled series after an empty row stays in its table if it's a total, or is in a ruled section" {
+  rest = each("小計 | 1 | 2 | 3\n銅線 | 5 | 9 | 7", "【神戸】 | | |\n銅線 | 1 | 2 | 3")
+  report =
+    report_of("品名 | 4月 | 5月 | 6月\n鋼材 | 1 | 2 | 3\n\n{rest}", ruled: ["A1:D2", "A4:D5"])
+  expect report.rows.map(row => "{row.table}") == List.filled(8, Text("A1:D5"))
 }
