@@ -2,7 +2,7 @@
 import server/scenarios
 import ./command { run }
 import ./drawing { filled_in }
-import ./summary { cells_classed, report_of, values_in }
+import ./summary { cells_classed, report_of, shipments, values_in }
 
 // A note suits 重量, 金額, both or neither.
 table Note  | text: Str     | weight: Str? | money: Str? {
@@ -451,4 +451,18 @@ test "headings and names aren't lost for looking like a section with its unit" {
     == ["鋼材", "10", "銅線", "(箱)", "鉄板", "5"]
   expect values_in(report_of("品名 | 数量\n■輸出\n【箱】\n鋼材 | 10"))[1]
     == " [■輸出 / 【箱】 / 鋼材] 数量=10"
+}
+
+test "a section with a unit beside its name is a section, and doesn't take the unit above" {
+  report = report_of("品名 | 重量\n【横浜】 | 単位:t\n鋼材 | 10\n【神戸】 | 単位:kg\n銅線 | 500")
+  expect shipments(report) == ["品名=鋼材, 重量=10", "品名=銅線, 重量=500"]
+  expect report.rows[3].row_headings == "【神戸】 / 銅線" and report.rows[3].unit == "kg"
+}
+
+test "a section's unit may be in brackets, and its name may be plain" {
+  top = "日付 | 重量\n【横浜】 | 単位:t\n4/1 | 10"
+  report =
+    report_of("{top}\n{each("【神戸】 | (kg)", "【神戸】\n | (kg)", "神戸 | 単位:kg")}\n4/2 | 500")
+  expect shipments(report) == ["日付=4/1, 重量=10", "日付=4/2, 重量=500"]
+  expect report.rows[3].unit == "kg"
 }

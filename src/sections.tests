@@ -1,6 +1,6 @@
 import server/scenarios
 import ./command { run }
-import ./summary { report_of, values_in }
+import ./summary { cells_classed, report_of, shipments, values_in }
 
 test "a section keeps its own name and unit, though only some have inner ones" with scenarios {
   result = run("--csv shipments", [
@@ -50,4 +50,49 @@ test "sections govern their own shipments, whatever they're called and however t
     """)
   expect values_in(report).filter(value => value.contains(" 数量="))
     == [" [輸出{name}{path} / 鋼材] 数量=10", " [国内{name}{path} / 銅線] 数量=5"]
+}
+
+fn row_headings(picture: Str) -> List<Text> {
+  report_of(picture).rows.filter(row => row.heading == "数量").map(row => row.row_headings)
+}
+
+test "a section's heading governs the lines under it" {
+  expect row_headings("""
+    品名     | 数量
+    東日本   | <
+    【横浜】 |
+    鋼材     | 1
+    【川崎】 |
+    銅線     | 2
+    西日本   | <
+    【神戸】 |
+    鉄板     | 3
+    """)
+    == ["東日本 / 【横浜】 / 鋼材", "東日本 / 【川崎】 / 銅線", "西日本 / 【神戸】 / 鉄板"]
+}
+
+test "a plain word alone is a section under dates, and a shipment under names" {
+  expect row_headings("日付 | 数量\n横浜 |\n4/1 | 1") == ["横浜 / 4/1"]
+  expect shipments(report_of("品名 | 数量\n鋼材 |\n銅線 | 1")) == ["品名=鋼材", "品名=銅線, 数量=1"]
+}
+
+test "the first section's name isn't a heading of the columns" {
+  expect row_headings("品名 | 数量\n輸出商品 | <\n鋼材 | 10\n国内商品 | <\n銅線 | 5")
+    == ["輸出商品 / 鋼材", "国内商品 / 銅線"]
+}
+
+test "marks don't change how sections with the same mark, or with one of no level, are read" {
+  (names, expected): ([Str], Str) = each(
+    (["【東】\n【関東】", "【東北】"], "【東】 / 【東北】"),
+    (["【東】\n【関東】\n■横浜", "【東北】"], "【東】 / 【東北】"),
+    (["【東】", "■横浜"], "■横浜"),
+    (["【東】\n■横浜", "◆川崎"], "【東】 / ◆川崎"),
+  )
+  expect row_headings("品名 | 数量{names.map(name => "\n{name}\n鋼材 | 7").join("")}")[1]
+    == "{expected} / 鋼材"
+}
+
+test "an empty inner section doesn't take in the next outer one" {
+  expect row_headings("品名 | 数量\n【東】\n鋼材 | 7\n■横浜\n【西】\n■神戸\n銅線 | 5")
+    == ["【東】 / 鋼材", "【西】 / ■神戸 / 銅線"]
 }

@@ -3,7 +3,7 @@ import server/scenarios
 import ./command { run }
 import ./drawing { draw }
 import ./report { Report, convert }
-import ./summary { report_of }
+import ./summary { cells_classed, report_of, shipments }
 
 // Each has a column of names, three of amounts and one of remarks.
 table Top    | picture: Str {
@@ -388,4 +388,19 @@ test "a ruled series after an empty row stays in its table if it's a total, or i
   report =
     report_of("品名 | 4月 | 5月 | 6月\n鋼材 | 1 | 2 | 3\n\n{rest}", ruled: ["A1:D2", "A4:D5"])
   expect report.rows.map(row => "{row.table}") == List.filled(8, Text("A1:D5"))
+}
+
+test "a shipment whose amounts are in words isn't taken for headings" {
+  expect shipments(report_of("品名 | 数量 | 金額\n見本 | 少量 | 無償\n銅線 | 20 | 5"))
+    == ["品名=見本, 数量=少量, 金額=無償", "品名=銅線, 数量=20, 金額=5"]
+  gap = each("", "\n")
+  picture = "品名 | 数量 | 金額\n鋼材 | 10 | 800\n{gap}保険料 | 一式 | 実費\n銅線 | 20 | 5"
+  expect summary.adjustments(report_of(picture)) == ["charge 保険料: 数量=一式, 金額=実費"]
+  expect shipments(report_of(picture.replace("保険料", "検査料")))[1..]
+    == ["品名=検査料, 数量=一式, 金額=実費", "品名=銅線, 数量=20, 金額=5"]
+}
+
+test "a shipment with no figures after an empty row isn't a note" {
+  expect shipments(report_of("品名 | 仕向地 | 数量\n鋼材 | 釜山 | 10\n\n銅線 | 上海 | 未定"))
+    == ["品名=鋼材, 仕向地=釜山, 数量=10", "品名=銅線, 仕向地=上海, 数量=未定"]
 }
