@@ -7,12 +7,14 @@ import ./cell {
   is_name_with_units, rows_of,
 }
 import ./headings { plain_section_names }
+import ./line_or_headings {
+  amounts_in, are_unmistakable, ends_in_final_total, headings_of, is_only_a_heading, is_under,
+}
 import ./noted_names { name_in }
 import ./pending_words { could_be_pending_headings }
 import ./seams
 import ./total_labels { is_certain_total }
 import ./vocabulary { meaning_of, names_an_amount, unit_in_heading }
-import ./wordy_lines { amounts_in, are_unmistakable, headings_of, is_only_a_heading, is_under }
 
 // The `cells` are in reading order, and include blank ones for the sake of their borders.
 pub data Block { cells: List<Cell>, bridges: List<Bridge> }
@@ -306,7 +308,8 @@ fn has_rules(row: [Cell]) -> Bool {
 }
 
 fn is_series_by_chance(row: [Cell], block: [Cell], before: [Cell]) -> Bool {
-  wordy_lines.is_series_by_chance(row, headings_of(block)) and fits_open_table(row, block, before)
+  line_or_headings.is_series_by_chance(row, headings_of(block))
+    and fits_open_table(row, block, before)
 }
 
 // Takes a row with no figures. Headings would have other words over the figures, and no ditto
@@ -349,8 +352,10 @@ fn fits_open_table(row: [Cell], block: [Cell], before: [Cell]) -> Bool {
     return false
   }
 
-  above = before.filter(cell => cell.at.shares_column_with(bounds) and not headings.has(cell))
-  not seams.is_final_total(above) and not seams.has_amount_billed(rows_of(filled(above)))
+  above =
+    filled(before).filter(cell => cell.at.shares_column_with(bounds) and not headings.has(cell))
+  rows = rows_of(above)
+  not any end in 1..=rows.size { ends_in_final_total(rows[..end]) }
 }
 
 // Takes titles off the top of a group, and footnotes off the bottom.

@@ -7,7 +7,7 @@ import ./formulas { are_marks_and_formulas }
 import ./noted_names { name_in }
 import ./total_labels { total_label }
 import ./vocabulary { heads_nothing, meaning_of, names_an_amount, unit_in_heading }
-import ./wordy_lines { amounts_in, is_only_a_heading }
+import ./line_or_headings { amounts_in, is_only_a_heading }
 
 // `reach` is wider than the cell if its box takes in blank cells beside it.
 pub type Heading { pub readonly cell: Cell, pub readonly reach: Area }

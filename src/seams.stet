@@ -1,14 +1,14 @@
 // Finds where two tables touch, with no empty row or column between them.
-import ./adjustment_labels { is_amount_billed, kind_of }
 import ./cell { Cell, are_amounts_in_words, bounds_of, filled, is_heading_row, positions, rows_of }
 import ./headings { Heading, every_column }
+import ./line_or_headings {
+  amounts_in, are_unmistakable, ends_in_final_total, headings_of, is_long_series,
+  is_series_by_chance, is_under,
+}
 import ./noted_names { name_in }
 import ./pending_words { could_be_pending_headings }
 import ./total_labels { total_heading, total_label }
 import ./vocabulary { heads_nothing, meaning_of }
-import ./wordy_lines {
-  amounts_in, are_unmistakable, headings_of, is_long_series, is_series_by_chance, is_under,
-}
 
 // `starts` are the sheet's columns at which another table starts, and `titles` are the headings
 // that are merged across those.
@@ -69,8 +69,7 @@ pub fn level_seams(group: [Cell]) -> List<Int> {
     is_new_page = top == index
       and positions(rows[index]) == positions(rows[first])
       and printed.has_all(own)
-      and not is_final_total(rows[index - 1])
-      and not has_amount_billed(rows[..index].last_items(2))
+      and not ends_in_final_total(rows[..index])
     if not is_new_page {
       seams.push(rows[top][0].at.top)
       first = index
@@ -141,7 +140,7 @@ fn OpenTable.read_up_to(edit self, end: Size, rows: [[Cell]]) {
     }
 
     // A total that stands above its lines doesn't end them.
-    if is_final_total(row) or has_amount_billed(rows[@start..=index].last_items(2)) {
+    if ends_in_final_total(rows[@start..=index]) {
       @has_final_total = @has_lines
     } else if not @headings.has(row[0]) {
       @has_lines = true
@@ -214,16 +213,4 @@ fn is_title(row: [Cell]) -> Bool {
     and only.is_words()
     and total_label(only) is none
     and (only.at.is_wide() or not only.has_side_rule())
-}
-
-pub fn is_final_total(row: [Cell]) -> Bool {
-  row.any(cell => total_label(cell)?.level is some(:total | :grand))
-}
-
-// Whether one of the rows is a 請求額 that's a 合計, for being straight below an adjustment.
-pub fn has_amount_billed(rows: [[Cell]]) -> Bool {
-  any index in 1..rows.size {
-    rows[index].any(cell => is_amount_billed(cell))
-      and rows[index - 1].any(cell => kind_of(cell) is not none)
-  }
 }

@@ -1,11 +1,11 @@
 // Tells a table's own lines from new headings, when their amounts are words such as 一式, or happen
 // to be a series such as 1, 2, 3.
-import ./adjustment_labels { kind_of }
+import ./adjustment_labels { is_amount_billed, kind_of }
 import ./cell { Cell, are_amounts_in_words, could_be_year, filled, is_heading_row, rows_of }
 import ./pending_words { could_be_pending_headings }
 import ./total_labels { total_label }
 import ./vocabulary {
-  heads_nothing, often_heads_amounts, may_name_goods, meaning_of, names_an_amount,
+  heads_nothing, may_name_goods, meaning_of, names_an_amount, often_heads_amounts,
 }
 
 // Returns all that's above a block's first amount. The row that has that counts too if it's one of
@@ -77,4 +77,13 @@ pub fn are_unmistakable(amounts: [Cell]) -> Bool {
   amounts.any(cell => heads_nothing(cell.key))
     or (are_amounts_in_words(amounts)
       and amounts.any(cell => cell.stands_for_figure() and not often_heads_amounts(cell.key)))
+}
+
+// Whether the last of these rows is a 合計 or a 総計. A 請求額 is one if it's straight below an
+// adjustment.
+pub fn ends_in_final_total(rows: [[Cell]]) -> Bool {
+  last = rows.last() else return false
+  last.any(cell => total_label(cell)?.level is some(:total | :grand))
+    or (last.any(cell => is_amount_billed(cell))
+      and (rows.get(rows.size - 2) else []).any(cell => kind_of(cell) is not none))
 }
