@@ -2,16 +2,14 @@
 // empty rows and columns, peels off titles and footnotes, and repeats until nothing more comes off.
 import ./area { Area }
 import ./bridges { Bridge }
-import ./cell {
-  Cell, are_amounts_in_words, are_notes_of_units, bounds_of, filled, is_heading_row,
-  is_name_with_units, rows_of,
-}
+import ./cell { Cell, are_notes_of_units, bounds_of, filled, is_name_with_units, rows_of }
 import ./headings { plain_section_names }
 import ./line_or_headings {
-  amounts_in, are_unmistakable, ends_in_final_total, headings_of, is_only_a_heading, is_under,
+  amounts_in, are_amounts_in_words, are_unmistakable, ends_in_final_total, headings_of,
+  is_heading_row, is_only_a_heading, is_over_first_line, is_under,
 }
 import ./noted_names { name_in }
-import ./pending_words { could_be_pending_headings }
+import ./pending_words
 import ./seams
 import ./total_labels { is_certain_total }
 import ./vocabulary { meaning_of, names_an_amount, unit_in_heading }
@@ -384,10 +382,7 @@ data Frame { left: Int, right: Int, has_side_rules: Bool, has_ruled_figures: Boo
 
 fn Frame.is_caption(self, row: [Cell], below: [[Cell]]) -> Bool {
   cells = filled(row)
-  is_over_body = below.first() is some(next)
-    and (not is_heading_row(filled(next)) or is_over_amounts_in_words(cells, below))
-    and (not could_be_pending_headings(filled(next))
-      or cells.any(cell => names_an_amount(cell.key)))
+  is_over_body = is_over_first_line(cells, below)
   var plain = cells.filter(cell => not cell.is_remark() and not is_field(cell, is_over_body))
 
   if not is_over_body and has_corner_unit(plain) {
@@ -409,18 +404,6 @@ fn Frame.is_caption(self, row: [Cell], below: [[Cell]]) -> Bool {
     [title, date] => date.content is :date and title.is_words()
     else => false
   }
-}
-
-// Takes a row, and those below it. The first of those may be a line such as 運賃 | 一式.
-fn is_over_amounts_in_words(row: [Cell], below: [[Cell]]) -> Bool {
-  next = filled(below[0])
-  if not next.any(cell => cell.stands_for_figure()) or is_only_a_heading(next[0]) { return false }
-  figures = (below.first_where(cells => cells.any(cell => cell.is_figure())) else []).filter(
-    cell => cell.is_figure()
-  )
-  amounts = amounts_in(next, row, cell => is_under(cell, figures))
-  are_unmistakable(amounts)
-    or (are_amounts_in_words(amounts) and row.any(cell => names_an_amount(cell.key)))
 }
 
 // A unit is a heading instead if it's boxed, or is in a row with other headings or units.

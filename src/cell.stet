@@ -1,5 +1,4 @@
 // A cell, with its text normalized and read.
-import ./amount { Amount }
 import ./area { Area }
 import ./content { Content, Figure, is_written }
 import ./export { Borders, ExportedCell }
@@ -149,35 +148,6 @@ pub fn bounds_of(cells: [Cell]) -> Area {
   bounds
 }
 
-// Whether a row could hold column headings. They're words, or else a series such as years or days.
-pub fn is_heading_row(row: [Cell]) -> Bool {
-  if row.any(cell => cell.content is :ditto | :placeholder) { return false }
-  if row.count(cell => cell.content is :date and not cell.at.is_wide()) == 1 { return false }
-  amounts = row.filter_map(cell => cell.figure()?.amount)
-  amounts.is_empty() or is_series(amounts)
-}
-
-// Takes the cells that a row has in columns of figures. One alone may be a heading, as 無償 is
-// beside 有償.
-pub fn are_amounts_in_words(cells: [Cell]) -> Bool {
-  2 * cells.count(cell => cell.stands_for_figure()) > cells.size
-}
-
-// Years may count down, months go on from 12 to 1, and a series may start again under each group.
-fn is_series(amounts: [Amount]) -> Bool {
-  one = Amount.whole(1).units
-  numbers = amounts.map(amount => amount.units)
-  is_year = could_be_year(amounts[0])
-  if numbers.size < (if is_year { 2 } else { 3 }) { return false }
-
-  step = if is_year and numbers[1] < numbers[0] { -one } else { one }
-  every i in 1..numbers.size {
-    numbers[i] == numbers[i - 1] + step
-      or (numbers[i - 1] == 12 * one and numbers[i] == one)
-      or (numbers[i] == numbers[0] and i >= (if is_year { 2 } else { 3 }))
-  }
-}
-
-pub fn could_be_year(amount: Amount) -> Bool {
-  Amount.whole(1950).units <= amount.units <= Amount.whole(2100).units
+pub fn every_column(cell: Cell) -> List<Int> {
+  List.filled_by(cell.at.right - cell.at.left + 1, offset => cell.at.left + offset)
 }

@@ -2,7 +2,8 @@
 // rest of the sheet tells 大林建設計 from 基本設計, or 田中計 from 東京中計. This comes before
 // anything else is read, so that such a label is treated everywhere as 山田商事計 is.
 import unicode
-import ./cell { Cell, filled, is_heading_row, is_name_with_units, rows_of }
+import ./cell { Cell, filled, is_name_with_units, rows_of }
+import ./line_or_headings { is_heading_row }
 import ./noted_names { name_in }
 import ./text { key_of }
 import ./total_labels { bare_name, hidden_name }

@@ -1,13 +1,11 @@
 // Separates a block's rows of column headings from its body.
 import ./area { Area }
-import ./cell {
-  Cell, are_amounts_in_words, bounds_of, filled, is_heading_row, is_name_with_units, rows_of,
-}
+import ./cell { Cell, bounds_of, every_column, filled, is_name_with_units, rows_of }
 import ./formulas { are_marks_and_formulas }
+import ./line_or_headings { amounts_in, are_amounts_in_words, is_heading_row, is_only_a_heading }
 import ./noted_names { name_in }
 import ./total_labels { total_label }
 import ./vocabulary { heads_nothing, meaning_of, names_an_amount, unit_in_heading }
-import ./line_or_headings { amounts_in, is_only_a_heading }
 
 // `reach` is wider than the cell if its box takes in blank cells beside it.
 pub type Heading { pub readonly cell: Cell, pub readonly reach: Area }
@@ -261,10 +259,6 @@ fn without_sections_notes(cells: [Cell], headings: [Heading], left: Int) -> List
 fn is_partly_under(at: Area, heading: Heading) -> Bool {
   at.shares_column_with(heading.reach)
     and (at.left < heading.reach.left or heading.reach.right < at.right)
-}
-
-pub fn every_column(cell: Cell) -> List<Int> {
-  List.filled_by(cell.at.right - cell.at.left + 1, offset => cell.at.left + offset)
 }
 
 fn names_a_measure(cell: Cell) -> Bool {

@@ -2,7 +2,8 @@
 // section. Only the sheet's layout tells which.
 import ./area { Area }
 import ./blocks { Layout }
-import ./cell { Cell, are_notes_of_units, filled, is_heading_row, positions, rows_of }
+import ./cell { Cell, are_notes_of_units, filled, positions, rows_of }
+import ./line_or_headings { is_heading_row }
 import ./vocabulary { may_name_goods, meaning_of, names_serial_number }
 
 // Returns where a layout has them as headings, if they haven't been read as words yet.

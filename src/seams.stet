@@ -1,12 +1,11 @@
 // Finds where two tables touch, with no empty row or column between them.
-import ./cell { Cell, are_amounts_in_words, bounds_of, filled, is_heading_row, positions, rows_of }
-import ./headings { Heading, every_column }
+import ./cell { Cell, bounds_of, every_column, filled, positions, rows_of }
+import ./headings { Heading }
 import ./line_or_headings {
-  amounts_in, are_unmistakable, ends_in_final_total, headings_of, is_long_series,
-  is_series_by_chance, is_under,
+  amounts_in, are_amounts_in_words, are_unmistakable, ends_in_final_total, headings_of,
+  is_heading_row, is_long_series, is_series_by_chance, is_under, look_of,
 }
 import ./noted_names { name_in }
-import ./pending_words { could_be_pending_headings }
 import ./total_labels { total_heading, total_label }
 import ./vocabulary { heads_nothing, meaning_of }
 
@@ -85,7 +84,7 @@ fn heading_starts(rows: [[Cell]], left: Int) -> List<Int> {
   var starts = List<Int>(), has_figures = false, open = OpenTable { start: 0, end: 0 }
   var has_long_series = false, last_line_row = 0
   for index, row in rows {
-    if not is_heading_row(row) and not could_be_pending_headings(row) {
+    if look_of(row) == :line {
       has_figures = true
       last_line_row = max(last_line_row, bounds_of(row).bottom)
     } else if is_long_series(row) {
