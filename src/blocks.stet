@@ -4,14 +4,10 @@ import ./area { Area }
 import ./bridges { Bridge }
 import ./cell { Cell, are_notes_of_units, bounds_of, filled, is_name_with_units, rows_of }
 import ./headings { plain_section_names }
-import ./line_or_headings {
-  amounts_in, are_amounts_in_words, are_unmistakable, ends_in_final_total, headings_of,
-  is_heading_row, is_only_a_heading, is_over_first_line, is_under,
-}
+import ./line_or_headings { Gap, is_over_first_line }
 import ./noted_names { name_in }
 import ./pending_words
 import ./seams
-import ./total_labels { is_certain_total }
 import ./vocabulary { meaning_of, names_an_amount, unit_in_heading }
 
 // The `cells` are in reading order, and include blank ones for the sake of their borders.
@@ -222,18 +218,12 @@ fn is_continuation(axis: Axis, block: [Cell], before: [Cell], piece: [Cell], gap
     // The piece has no headings of its own. It may begin with the names of sections.
     :rows => {
       start = count_section_rows(rows, before) else return false
-      first = rows[start]
-      if would_head_lines(first, rows[start + 1..], block, before) { return true }
-
-      is_body = if first.any(cell => cell.is_figure()) {
-        not is_heading_row(first)
-          or is_certain_total(first[0])
-          or (not starts_box(first, rows[..start]) and is_series_by_chance(first, block, before))
-      } else {
-        gap == 1 and is_shipment_in_words(first, rows.get(start + 1) else [], block, before)
-      }
-
-      is_body and (gap == 1 or first.any(cell => is_certain_total(cell)))
+      Gap {
+        block,
+        before,
+        height: gap,
+        is_before_box: starts_box(rows[start], rows[..start]),
+      }.is_before_line(rows[start], rows[start + 1..])
     }
     // The piece is level with the one before, and has figures but nothing to say what they're of.
     :columns => {
@@ -303,57 +293,6 @@ fn starts_box(row: [Cell], names: [[Cell]]) -> Bool { has_rules(row) and not nam
 
 fn has_rules(row: [Cell]) -> Bool {
   row.any(cell => cell.has_side_rule() or cell.has_level_rule())
-}
-
-fn is_series_by_chance(row: [Cell], block: [Cell], before: [Cell]) -> Bool {
-  line_or_headings.is_series_by_chance(row, headings_of(block))
-    and fits_open_table(row, block, before)
-}
-
-// Takes a row with no figures. Headings would have other words over the figures, and no ditto
-// marks.
-fn is_shipment_in_words(row: [Cell], next: [Cell], block: [Cell], before: [Cell]) -> Bool {
-  amounts = amounts_between(row, next, block, before)
-  has_blank_amounts = amounts.is_empty()
-    and next.any(cell => cell.is_figure())
-    and not is_heading_row(next)
-    and not row.any(cell => cell.is_heading_word())
-  (has_blank_amounts or are_amounts_in_words(amounts) or row.any(cell => cell.content is :ditto))
-    and fits_open_table(row, block, before)
-}
-
-// A line such as 運賃 | 一式 stays with the table above, even if that seems to have ended, where it
-// would otherwise be taken for the headings of the lines `below`.
-fn would_head_lines(row: [Cell], below: [[Cell]], block: [Cell], before: [Cell]) -> Bool {
-  next = below.first() else return false
-  row.any(cell => cell.stands_for_figure())
-    and is_heading_row(row)
-    and are_unmistakable(amounts_between(row, next, block, before))
-    and (not is_heading_row(next) or next.any(cell => cell.stands_for_figure()))
-    and below.any(cells => cells.any(cell => cell.is_figure()))
-    and block.any(cell => cell.is_figure())
-}
-
-fn amounts_between(row: [Cell], next: [Cell], block: [Cell], before: [Cell]) -> List<Cell> {
-  figures = before.filter(cell => cell.is_figure() or cell.stands_for_figure())
-    + next.filter(cell => cell.is_figure())
-  amounts_in(row, headings_of(block), cell => is_under(cell, figures))
-}
-
-// Whether a row is under the headings of a table that hasn't had its final total.
-fn fits_open_table(row: [Cell], block: [Cell], before: [Cell]) -> Bool {
-  headings = headings_of(block)
-  bounds = bounds_of(row)
-  is_under_corner =
-    row[0].at.right < bounds_of(headings + row.last_items(1)).left and is_under(row[0], before)
-  if not row[if is_under_corner { 1 } else { 0 }..].all(cell => is_under(cell, headings)) {
-    return false
-  }
-
-  above =
-    filled(before).filter(cell => cell.at.shares_column_with(bounds) and not headings.has(cell))
-  rows = rows_of(above)
-  not any end in 1..=rows.size { ends_in_final_total(rows[..end]) }
 }
 
 // Takes titles off the top of a group, and footnotes off the bottom.

@@ -2,10 +2,10 @@
 import ./area { Area }
 import ./cell { Cell, bounds_of, every_column, filled, is_name_with_units, rows_of }
 import ./formulas { are_marks_and_formulas }
-import ./line_or_headings { amounts_in, are_amounts_in_words, is_heading_row, is_only_a_heading }
+import ./line_or_headings { amounts_in, is_heading_row, is_line_under_headings, is_only_a_heading }
 import ./noted_names { name_in }
 import ./total_labels { total_label }
-import ./vocabulary { heads_nothing, meaning_of, names_an_amount, unit_in_heading }
+import ./vocabulary { meaning_of, names_an_amount, unit_in_heading }
 
 // `reach` is wider than the cell if its box takes in blank cells beside it.
 pub type Heading { pub readonly cell: Cell, pub readonly reach: Area }
@@ -208,12 +208,7 @@ fn is_subheading_row(
     if are_marks_and_formulas(cells) and not over_figures.is_empty() { return true }
     amounts =
       amounts_in(cells, headings.map(heading => heading.cell), cell => over_figures.has(cell))
-    if amounts.any(cell => heads_nothing(cell.key)) { return false }
-    if row.any(cell => closes_box(cell, lowest_over(cell, headings))) { return true }
-    is_section = cells is [only]
-      and only.at.left == left
-      and lowest_over(only, headings) is not none
-      and unit_in_heading(only.text) is none
+    is_in_box = row.any(cell => closes_box(cell, lowest_over(cell, headings)))
 
     // Under an empty corner, a name may be the heading that's missing there.
     has_name = cells.any(cell => {
@@ -222,7 +217,14 @@ fn is_subheading_row(
           or (not is_only_a_heading(cell) and not amounts.any(each => divides(each, headings))))
     })
 
-    if is_section or (has_name and are_amounts_in_words(amounts)) { return false }
+    if is_line_under_headings(amounts, has_name, closes_box: is_in_box) { return false }
+    if is_in_box { return true }
+
+    is_section = cells is [only]
+      and only.at.left == left
+      and lowest_over(only, headings) is not none
+      and unit_in_heading(only.text) is none
+    if is_section { return false }
     if over_figures.any(cell => names_a_measure(cell)) { return true }
   }
 

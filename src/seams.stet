@@ -1,9 +1,8 @@
 // Finds where two tables touch, with no empty row or column between them.
-import ./cell { Cell, bounds_of, every_column, filled, positions, rows_of }
+import ./cell { Cell, bounds_of, filled, positions, rows_of }
 import ./headings { Heading }
 import ./line_or_headings {
-  amounts_in, are_amounts_in_words, are_unmistakable, ends_in_final_total, headings_of,
-  is_heading_row, is_long_series, is_series_by_chance, is_under, look_of,
+  TableAbove, are_amounts_in_words, ends_in_final_total, is_heading_row, is_long_series, look_of,
 }
 import ./noted_names { name_in }
 import ./total_labels { total_heading, total_label }
@@ -81,7 +80,7 @@ pub fn level_seams(group: [Cell]) -> List<Int> {
 
 // Returns the indexes of the rows at which headings start again.
 fn heading_starts(rows: [[Cell]], left: Int) -> List<Int> {
-  var starts = List<Int>(), has_figures = false, open = OpenTable { start: 0, end: 0 }
+  var starts = List<Int>(), has_figures = false, open = TableAbove(0)
   var has_long_series = false, last_line_row = 0
   for index, row in rows {
     if look_of(row) == :line {
@@ -95,76 +94,25 @@ fn heading_starts(rows: [[Cell]], left: Int) -> List<Int> {
       if has_figures or has_long_series {
         starts.push(index)
         has_figures = false
-        open = OpenTable { start: index, end: index }
+        open = TableAbove(index)
       }
 
       has_long_series = true
     } else if has_figures
         and index + 1 < rows.size
         and starts_headings(row, rows[open.start], left) {
-      open.read_up_to(index, rows)
-      if open.has_line(row, rows[index + 1]) { continue }
+      if open.has_line(index, rows) { continue }
 
       starts.push(index)
       has_figures = false
       has_long_series = false
-      open = OpenTable { start: index, end: index }
+      open = TableAbove(index)
     } else if index > 0 and row.any(cell => heads_nothing(cell.key) or cell.is_pending_word()) {
       has_figures = true
     }
   }
 
   starts
-}
-
-// What's known of a table from its rows `start` up to `end`. Most tables never have to be read.
-data OpenTable {
-  start: Size,
-  end: Size,
-  headings: List<Cell> = [],
-  figure_columns: Set<Int> = Set(),
-  has_lines: Bool = false,
-  has_final_total: Bool = false,
-}
-
-fn OpenTable.read_up_to(edit self, end: Size, rows: [[Cell]]) {
-  if @end == @start {
-    @headings = headings_of(rows[@start..end].flat_map(row => copy row))
-  }
-
-  for index in @end..end {
-    row = rows[index]
-    for cell in row {
-      if cell.is_figure() { @figure_columns.extend(every_column(cell)) }
-    }
-
-    // A total that stands above its lines doesn't end them.
-    if ends_in_final_total(rows[@start..=index]) {
-      @has_final_total = @has_lines
-    } else if not @headings.has(row[0]) {
-      @has_lines = true
-    }
-  }
-
-  @end = end
-}
-
-// Takes the row after those that were read, which looks like headings.
-fn OpenTable.has_line(self, row: [Cell], next: [Cell]) -> Bool {
-  if positions(@headings).has(positions(row)[0]) { return false }
-  if is_series_by_chance(row, @headings) { return not @has_final_total }
-
-  figures = next.filter(cell => cell.is_figure())
-  amounts = amounts_in(row, @headings, cell => {
-    every_column(cell).any(column => @figure_columns.has(column)) or is_under(cell, figures)
-  })
-
-  has_blank_amounts = not figures.is_empty()
-    and not is_heading_row(next)
-    and not row.any(cell => is_under(cell, figures))
-  are_amounts_in_words(amounts)
-    or are_unmistakable(amounts)
-    or (amounts.is_empty() and has_blank_amounts)
 }
 
 // Returns every level of the headings that the rows from `start` up to `end` have as a table.
