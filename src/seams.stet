@@ -80,39 +80,64 @@ pub fn level_seams(group: [Cell]) -> List<Int> {
 
 // Returns the indexes of the rows at which headings start again.
 fn heading_starts(rows: [[Cell]], left: Int) -> List<Int> {
-  var starts = List<Int>(), has_figures = false, open = TableAbove(0)
-  var has_long_series = false, last_line_row = 0
-  for index, row in rows {
-    if look_of(row) == :line {
-      has_figures = true
-      last_line_row = max(last_line_row, bounds_of(row).bottom)
-    } else if is_long_series(row) {
-      // A label that's merged down from a line above keeps this one in its table.
-      if row[0].at.top <= last_line_row { continue }
-
-      // A table under days may have no figures, and still end at the next row of them.
-      if has_figures or has_long_series {
-        starts.push(index)
-        has_figures = false
-        open = TableAbove(index)
-      }
-
-      has_long_series = true
-    } else if has_figures
-        and index + 1 < rows.size
-        and starts_headings(row, rows[open.start], left) {
-      if open.has_line(index, rows) { continue }
-
-      starts.push(index)
-      has_figures = false
-      has_long_series = false
-      open = TableAbove(index)
-    } else if index > 0 and row.any(cell => heads_nothing(cell.key) or cell.is_pending_word()) {
-      has_figures = true
-    }
+  var starts = List<Int>(), open = OpenTable { rows, left, above: TableAbove(0) }
+  for index in 0..rows.size {
+    if open.add_row(index) { starts.push(index) }
   }
 
   starts
+}
+
+// The table that the latest of a group's `rows` is in. `left` is the group's first column.
+type OpenTable {
+  rows: [[Cell]],
+  left: Int,
+  above: TableAbove,
+  has_body: Bool = false,
+  has_long_series: Bool = false,
+  // The last of the sheet's rows that a line reaches, even one of an earlier table.
+  lines_bottom: Int = 0,
+}
+
+// Takes each row in turn. Returns whether it starts another table, which is then the open one.
+fn OpenTable.add_row(edit self, index: Size) -> Bool {
+  row = @rows[index]
+  if look_of(row) == :line {
+    @has_body = true
+    @lines_bottom = max(@lines_bottom, bounds_of(row).bottom)
+    return false
+  }
+
+  if is_long_series(row) { return @add_long_series(index) }
+  if @has_body and index + 1 < @rows.size and starts_headings(row, @rows[@above.start], @left) {
+    if @above.has_line(index, @rows) { return false }
+    @start_at(index)
+    return true
+  }
+
+  // A table's only lines may be like 運賃 | 一式 or 商品 | 未着.
+  if index > 0 and row.any(cell => heads_nothing(cell.key) or cell.is_pending_word()) {
+    @has_body = true
+  }
+
+  false
+}
+
+fn OpenTable.add_long_series(edit self, index: Size) -> Bool {
+  // A label that's merged down from a line above keeps this one in its table.
+  if @rows[index][0].at.top <= @lines_bottom { return false }
+
+  // A table under days may have no lines, and still end at the next row of them.
+  is_new = @has_body or @has_long_series
+  if is_new { @start_at(index) }
+  @has_long_series = true
+  is_new
+}
+
+fn OpenTable.start_at(edit self, index: Size) {
+  @above = TableAbove(index)
+  @has_body = false
+  @has_long_series = false
 }
 
 // Returns every level of the headings that the rows from `start` up to `end` have as a table.
