@@ -143,7 +143,7 @@ fn cover_in_units(edit table: Table) -> List<Run> {
   for index in 0..table.lines.size {
     line = table.lines[index]
     if line.is_addable() {
-      history.add_shipment(index, line, table.columns, units_on(line, table.columns))
+      history.add_line(index, line, table.columns, units_on(line, table.columns))
     }
 
     if line.kind is not :total(_) or index < (sets.last()?.end else 0) { continue }
@@ -173,9 +173,9 @@ fn total_at(start: Size, table: Table, history: History) -> TotalLines {
   first = table.lines[start]
   noted = history.likely_noted_units(first, first, table.columns)
   var total =
-    TotalLines(start, first, history.group_name(first, table.columns), table.columns, noted)
+    TotalLines(start, first, history.names.named_by(first, table.columns), table.columns, noted)
   for line in table.lines[start + 1..] {
-    if not total.add(line, history.group_name(line, table.columns), table.columns) { break }
+    if not total.add(line, history.names.named_by(line, table.columns), table.columns) { break }
   }
 
   total

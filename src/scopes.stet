@@ -1,17 +1,16 @@
 // Works out which shipments a total covers, from what has come before it in the table. Here an
 // adjustment counts as a shipment, unless it's `included`.
 import ./amount { Amount }
-import ./area { Area }
 import ./grid { Column, Entry, Line, Run, Selection, Total }
-import ./noted_names { name_in }
-import ./shares { Share }
+import ./group_names { GroupNames }
+import ./running_sums { PartialSum, RunningSums }
 import ./total_labels { Level, Rank, bare_name }
 import ./units { LineUnits, Unit, unit_key }
 import ./value_units { currency_of, currency_of_shipment, noted_unit, noted_unit_of_total, unit_of }
 
 // `rank` is what the total counts as for the totals that follow it. The lines before `untaxed_end`
 // come from a 税抜 total above, so their taxes aren't covered.
-data Scope { runs: List<Run>, rank: Rank, selection: Selection, untaxed_end: Size = 0 }
+pub data Scope { runs: List<Run>, rank: Rank, selection: Selection, untaxed_end: Size = 0 }
 
 // One above the highest rank, so that no total ends it.
 const whole_table = 5
@@ -19,7 +18,8 @@ const whole_table = 5
 // Totals are recognized before any unit is known, by a history in which figures have none and a
 // 単位 column is like any other. If units matter, a second history then decides what they cover.
 pub type History {
-  unit_columns: List<Int>,
+  pub readonly names: GroupNames,
+  sums: RunningSums = RunningSums(),
   // The index of the line after the latest shipment.
   end: Size = 0,
   // For each rank, the index of the line after the latest total of that rank or a higher one.
@@ -27,17 +27,6 @@ pub type History {
   // The index of the line after the latest shipment that may have been a total.
   after_doubt: Size = 0,
   is_after_total: Bool = false,
-  // The name that each column last had. It's only used to group lines, and is never exported.
-  names: Map<Int, Text> = Map(),
-  // What a label may call each section: all of its text, or just its name if that has a note.
-  section_names: Map<Area, List<Text>> = Map(),
-  runs_by_name: Map<Text, List<Run>> = Map(),
-  // Shipments are of one kind if they have the same unit in each column. The kinds are numbered.
-  kinds: Map<LineUnits, Int> = Map(),
-  // The sum so far, at each line that has one of the figures.
-  sums: Map<Figures, List<PartialSum>> = Map(),
-  // The same for the taxes alone.
-  tax_sums: Map<Figures, List<PartialSum>> = Map(),
   // The indexes of the lines that are goods, of those that are adjustments, and of the taxes.
   goods: List<Size> = [],
   adjustments: List<Size> = [],
@@ -72,61 +61,21 @@ data Tail { lines: Run, first_total: Size, last_total: Size }
 // `start` is the index of the line after the last shipment that had another unit.
 data NotedChange { start: Size, unit: Unit? }
 
-type Figures =
-  | all_in(column: Int)
-  | in_unit(column: Int, unit: Text?)
-  | of_kind(column: Int, kind: Int)
+pub fn History.new(take unit_columns: List<Int> = []) -> History {
+  History { names: GroupNames(unit_columns) }
+}
 
-data PartialSum { line: Int = -1, units: i128 = 0, figures: Int = 0, nonzero: Int = 0 }
-
-pub fn History.new(take unit_columns: List<Int> = []) -> History { History { unit_columns } }
-
-// The line's `units` are only needed if a total may divide its figures among its lines.
-pub fn History.add_shipment(
+// Takes a line that a total may add: a shipment, or an adjustment that isn't `included`. Its
+// `units` are only needed if a total may divide its figures among its lines.
+pub fn History.add_line(
   edit self,
   index: Size,
   line: Line,
   columns: [Column],
   take units: LineUnits? = none,
 ) {
-  kind = units.map(each => @kinds.get_or_insert(each, @kinds.size))
-  for entry in line.entries {
-    column = columns[entry.column]
-    if column.holds_labels() {
-      @names[entry.column] = if @unit_columns.has(entry.column) {
-        unit_key(entry.source.text)
-      } else {
-        bare_name(entry.source.key)
-      }
-    } else if column.role == :amount
-        and not entry.straddles()
-        and not line.is_label_or_rate(entry)
-        and entry.source.figure() is some(figure) {
-      @add_figure(:all_in(entry.column), index, line, figure.amount)
-      @add_figure(:in_unit(entry.column, entry.unit?.key), index, line, figure.amount)
-      if kind is some(number) {
-        @add_figure(:of_kind(entry.column, number), index, line, figure.amount)
-      }
-    }
-  }
-
-  var names = Set.of(@names.values())
-  for section in line.sections {
-    names.extend(@section_names.get_or_insert_by(section.at, () => {
-      [Text(bare_name(section.key)), Text(bare_name(name_in(section).key))]
-    }))
-  }
-
-  for name in names {
-    if name.is_empty() { continue }
-    edit runs = @runs_by_name.get_or_insert(name, [])
-    if edit runs.last() is some(run) and run.end == @end {
-      run.end = index + 1
-    } else {
-      runs.push(Run { start: index, end: index + 1 })
-    }
-  }
-
+  @sums.add_line(index, line, columns, units)
+  @names.add_line(index, line, columns, @end)
   if line.kind is :shipment { @goods.push(index) } else { @adjustments.push(index) }
   if line.is_tax() {
     @add_tail(index)
@@ -213,24 +162,6 @@ pub fn History.likely_noted_units(self, line: Line, first: Line, columns: [Colum
   })
 }
 
-fn History.add_figure(edit self, take figures: Figures, index: Size, line: Line, amount: Amount) {
-  if line.is_tax() {
-    add_to(edit @tax_sums.get_or_insert(figures, []), index, amount)
-  }
-
-  add_to(edit @sums.get_or_insert(figures, []), index, amount)
-}
-
-fn add_to(edit sums: List<PartialSum>, index: Size, amount: Amount) {
-  before = sums.last() else PartialSum {}
-  sums.push(PartialSum {
-    line: index,
-    units: before.units + amount.units,
-    figures: before.figures + 1,
-    nonzero: before.nonzero + if amount.units == 0 { 0 } else { 1 },
-  })
-}
-
 // Takes the lines of one total, which come just before `end`, and returns what each covers. The
 // lines in each of the `groups` cover the same shipments.
 pub fn History.add_totals(
@@ -275,8 +206,6 @@ pub fn History.add_totals(
   covers
 }
 
-pub fn History.has_name(self, name: Str) -> Bool { @runs_by_name.has(name) }
-
 // Whether a 消費税計 here has taxes to cover. One after further shipments may be their own tax. It
 // is if the last tax had the same `label`, or belonged to a slip that a 合計 has ended.
 pub fn History.has_taxes_for(self, label: Str) -> Bool {
@@ -299,7 +228,7 @@ fn History.scope_of(
 
   // A 0 for a unit that had no shipments says nothing about how much the other lines cover.
   telling: [Line] = if nonzero.is_empty() { lines } else { nonzero }
-  name = @group_name(lines[0], columns)
+  name = @names.named_by(lines[0], columns)
   var candidates = @candidates(level, name, selection)
   if selection == :only_tax {
     candidates.retain(scope => scope.runs.any(run => not among(@taxes, run).is_empty()))
@@ -514,7 +443,7 @@ fn History.covered_runs(self, scope: Scope) -> List<Run> {
   parts.filter(part => not @is_empty(part))
 }
 
-fn Scope.untaxed_part(self, run: Run) -> Run {
+pub fn Scope.untaxed_part(self, run: Run) -> Run {
   Run { start: min(run.start, @untaxed_end), end: min(run.end, @untaxed_end) }
 }
 
@@ -522,28 +451,12 @@ fn amounts_on(line: Line) -> List<Amount> {
   line.entries.filter_map(entry => entry.source.figure()?.amount)
 }
 
-// The group is named in the label, or else in a cell beside it. The unit in a 単位 column is only
-// that of one figure, and doesn't name a group.
-pub fn History.group_name(self, line: Line, columns: [Column]) -> Text? {
-  if line.total()?.name is some(name) and @known_name(name) is some(known) { return known }
-  line.entries
-    .filter(entry => columns[entry.column].holds_labels() and not @unit_columns.has(entry.column))
-    .filter_map(entry => @known_name(bare_name(entry.source.key)))
-    .last()
-}
-
-// A label such as トン計 names the shipments that have that unit in a 単位 column, in any spelling.
-fn History.known_name(self, name: Str) -> Text? {
-  if @has_name(name) { return name }
-  if not @unit_columns.is_empty() and @has_name(unit_key(name)) { unit_key(name) } else { none }
-}
-
 // Returns what a total here could cover, with the likeliest first. Only a label that leaves the
 // question open has more than one, so that arithmetic can't explain away a wrong total.
 fn History.candidates(self, level: Level, name: Str?, selection: Selection) -> List<Scope> {
   lowest = if level == :running { whole_table } else { level.rank }
   var plain = List<Scope>(), named = List<Scope>()
-  runs = name.map(each => @runs_by_name.get(each) else []) else []
+  runs = name.map(each => @names.runs_of(each)) else []
   for rank in lowest..=whole_table {
     // A total that comes straight after another is a total of those above.
     start = @starts[rank]
@@ -600,36 +513,7 @@ fn History.fit(self, line: Line, columns: [Column], scope: Scope) -> Fit {
 
 // Adds up what one of a total's figures would, if it covered the scope.
 fn History.sum_for(self, entry: Entry, line: Line, columns: [Column], scope: Scope) -> PartialSum {
-  var sum = PartialSum {}
-  for added in @figures_added_by(
-    @in_scope(entry, line, columns, scope),
-    line.share_in(entry.column),
-  ) {
-    if scope.selection == :only_tax {
-      sum.add_runs(@tax_sums.get(added) else [], scope.runs, 1)
-      continue
-    }
-
-    sum.add_runs(@sums.get(added) else [], scope.runs, 1)
-    if scope.selection == :no_tax {
-      sum.add_runs(@tax_sums.get(added) else [], scope.runs, -1)
-    } else if scope.untaxed_end > 0 {
-      sum.add_runs(@tax_sums.get(added) else [], scope.runs.map(run => scope.untaxed_part(run)), -1)
-    }
-  }
-
-  sum
-}
-
-fn PartialSum.add_runs(edit self, sums: [PartialSum], runs: [Run], sign: Int) {
-  if sums.is_empty() { return }
-  for run in runs {
-    before = sum_before(sums, run.start)
-    after = sum_before(sums, run.end)
-    @units += sign * (after.units - before.units)
-    @figures += sign * (after.figures - before.figures)
-    @nonzero += sign * (after.nonzero - before.nonzero)
-  }
+  @sums.sum_for(@in_scope(entry, line, columns, scope), line.share_in(entry.column), scope)
 }
 
 // Gives a total's figure the unit that it would have if it covered the scope.
@@ -637,27 +521,6 @@ fn History.in_scope(self, entry: Entry, line: Line, columns: [Column], scope: Sc
   if not @changes.has(entry.column) { return entry }
   noted = @noted_unit_over(scope.runs, line, columns, entry.column)
   Entry { ..entry, unit: unit_of(entry, line, columns[entry.column].units, noted) }
-}
-
-fn History.figures_added_by(self, total: Entry, share: Share?) -> List<Figures> {
-  if share is some(own) {
-    return @kinds.filter_map((units, kind) => {
-      unit = units[total.column]
-      can_add = total.unit is none or unit is none or unit == total.unit?.key
-      if can_add and own.has(own.key_columns.map(key => units[key])) {
-        Figures.of_kind(total.column, kind)
-      } else {
-        none
-      }
-    })
-  }
-
-  unit = total.unit else return [:all_in(total.column)]
-  [:in_unit(total.column, unit.key), :in_unit(total.column, none)]
-}
-
-fn sum_before(sums: [PartialSum], line: Int) -> PartialSum {
-  sums.get(sums.partition_point(sum => sum.line < line) - 1) else PartialSum {}
 }
 
 // Returns the likeliest scope, unless another fits better and agrees in most of the columns.

@@ -99,7 +99,7 @@ fn Reader.read(edit self, index: Size, edit line: Line) {
     :shipment(doubt) => {
       @is_under_total = @is_under_total and @may_continue_total(line)
       line.doubt = doubt else (if @is_under_total { :under_total } else { none })
-      @history.add_shipment(index, line, @columns)
+      @history.add_line(index, line, @columns)
       @last_shipment = line.entries
       @total_above = none
       @is_under_adjustment = false
@@ -141,7 +141,7 @@ fn Reader.add_adjustment(edit self, index: Size, edit line: Line, adjustment: Ad
   }
 
   line.kind = :adjustment(Adjustment { ..adjustment, worded_rates: adjustments.worded_rates(line) })
-  if line.is_addable() { @history.add_shipment(index, line, @columns) }
+  if line.is_addable() { @history.add_line(index, line, @columns) }
   @is_under_total = false
   @is_under_adjustment = true
   @last_shipment = line.entries
@@ -153,7 +153,7 @@ type Judgment = total(Evidence) | shipment(Doubt?)
 // Round figures often add up by chance, so arithmetic only makes a total of a line that's also
 // unlike the shipments above it. Any other line that adds up is kept, and is put in doubt.
 fn Reader.judge(self, line: Line, labeled: Labeled?) -> Judgment {
-  if labeled?.label is some(label) and (label.is_certain or @history.has_name(label.name)) {
+  if labeled?.label is some(label) and (label.is_certain or @history.names.has(label.name)) {
     return :total(:label)
   }
 
@@ -300,7 +300,7 @@ fn Reader.extend_total(edit self, index: Size, line: Line) -> Bool {
 
 // allow(slow-guard): it goes through the line anyway
 fn Reader.group_name(self, line: Line) -> Text? {
-  @history.group_name(Line { ..line, entries: @without_unit_cells(line.entries) }, @columns)
+  @history.names.named_by(Line { ..line, entries: @without_unit_cells(line.entries) }, @columns)
 }
 
 fn Reader.without_unit_cells(self, entries: [Entry]) -> List<Entry> {
@@ -341,5 +341,5 @@ fn Reader.is_breakdown(self, total: [Entry]) -> Bool {
 
 fn Reader.names_group_after(self, label: Entry, entries: [Entry]) -> Bool {
   @without_unit_cells(entries)
-    .any(entry => entry.column > label.column and @history.has_name(bare_name(entry.source.key)))
+    .any(entry => entry.column > label.column and @history.names.has(bare_name(entry.source.key)))
 }
