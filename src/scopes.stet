@@ -1,9 +1,11 @@
 // Works out which shipments a total covers, from what has come before it in the table. Here an
 // adjustment counts as a shipment, unless it's `included`.
 import ./amount { Amount }
+import ./earlier_lines { EarlierLines, among }
 import ./grid { Column, Entry, Line, Run, Selection, Total }
 import ./group_names { GroupNames }
 import ./running_sums { PartialSum, RunningSums }
+import ./tax_tails { Tails }
 import ./total_labels { Level, Rank, bare_name }
 import ./units { LineUnits, Unit, unit_key }
 import ./value_units { currency_of, currency_of_shipment, noted_unit, noted_unit_of_total, unit_of }
@@ -20,28 +22,19 @@ const whole_table = 5
 pub type History {
   pub readonly names: GroupNames,
   sums: RunningSums = RunningSums(),
-  // The index of the line after the latest shipment.
-  end: Size = 0,
+  lines: EarlierLines = EarlierLines(),
+  tails: Tails = Tails(),
   // For each rank, the index of the line after the latest total of that rank or a higher one.
   starts: List<Size> = List.filled(whole_table + 1, 0),
   // The index of the line after the latest shipment that may have been a total.
   after_doubt: Size = 0,
   is_after_total: Bool = false,
-  // The indexes of the lines that are goods, of those that are adjustments, and of the taxes.
-  goods: List<Size> = [],
-  adjustments: List<Size> = [],
-  taxes: List<Size> = [],
   // Apart from averages and totals of taxes.
   totals: List<EarlierTotal> = [],
   // The levels that had an amount before the first shipment, and so stand above their lines.
   leading_levels: Set<Level> = Set(),
-  tails: List<Tail> = [],
-  // The indexes of the tails whose totals don't cover the goods just above them.
-  strays: List<Size> = [],
   // The index of the line after the latest total of taxes.
   after_tax_total: Size = 0,
-  // The key of the latest tax's label.
-  tax_label: Text? = none,
   // Where the shipments' noted unit changes, in each column that a section's note suits.
   changes: Map<Int, List<NotedChange>> = Map(),
   // In such a column, the noted unit of the latest shipment in each currency of its 通貨 column.
@@ -52,11 +45,7 @@ pub type History {
 
 // `start` is the index of the line after the last shipment above it, and `end` of the line after
 // it.
-data EarlierTotal { start: Size, end: Size, level: Level, scope: Scope }
-
-// The `lines` from some totals down to a tax, with no goods among them. They belong to the groups
-// of those totals, which are given by their indexes in the history.
-data Tail { lines: Run, first_total: Size, last_total: Size }
+pub data EarlierTotal { start: Size, end: Size, level: Level, scope: Scope }
 
 // `start` is the index of the line after the last shipment that had another unit.
 data NotedChange { start: Size, unit: Unit? }
@@ -75,40 +64,13 @@ pub fn History.add_line(
   take units: LineUnits? = none,
 ) {
   @sums.add_line(index, line, columns, units)
-  @names.add_line(index, line, columns, @end)
-  if line.kind is :shipment { @goods.push(index) } else { @adjustments.push(index) }
-  if line.is_tax() {
-    @add_tail(index)
-    @taxes.push(index)
-    @tax_label = line.adjustment()?.label.key
-  }
-
+  @names.add_line(index, line, columns, @lines.end)
   @add_noted_units(line, columns)
-  @end = index + 1
+  if line.is_tax() { @tails.add_tax(index, @lines, @totals, @leading_levels) }
+  @lines.add(index, line)
   @last_row = line.row
   @is_after_total = false
-  if line.doubt is not none { @after_doubt = @end }
-}
-
-// A tax belongs with the totals since the last goods or tax. If there are none, it belongs where
-// that tax does.
-fn History.add_tail(edit self, tax: Size) {
-  last_goods = @goods.last() else -1
-  tail_above = @tails.last_items(1).first_where(tail => last_goods < tail.lines.end)
-  since = max(last_goods, @taxes.last() else -1)
-  first_total = @totals.partition_point(total => total.end <= since)
-  if first_total == @totals.size {
-    if tail_above is not none { @tails[@tails.size - 1].lines.end = tax + 1 }
-    return
-  }
-
-  last_total = @totals.size - 1
-  if @leading_levels.has(@totals[last_total].level) { return }
-  covered = @totals[first_total..].flat_map(total => total.scope.runs)
-  if not covered.any(run => run.start <= last_goods < run.end) { @strays.push(@tails.size) }
-
-  start = tail_above?.lines.end else @totals[first_total].start
-  @tails.push(Tail { lines: Run { start, end: tax + 1 }, first_total, last_total })
+  if line.doubt is not none { @after_doubt = @lines.end }
 }
 
 fn History.add_noted_units(edit self, line: Line, columns: [Column]) {
@@ -121,7 +83,7 @@ fn History.add_noted_units(edit self, line: Line, columns: [Column]) {
 
     edit changes = @changes.get_or_insert(index, [])
     if changes.is_empty() or changes.last()?.unit?.key != unit?.key {
-      changes.push(NotedChange { start: @end, unit })
+      changes.push(NotedChange { start: @lines.end, unit })
     }
   }
 }
@@ -184,14 +146,14 @@ pub fn History.add_totals(
 
     if level != :figure and selection != :only_tax {
       @totals.push(EarlierTotal {
-        start: @end,
+        start: @lines.end,
         end,
         level,
         scope: Scope { ..scope, rank: if level == :running { 1 } else { rank } },
       })
     }
 
-    if @end == 0 and level != :running and lines.any(line => line.has_nonzero_figure()) {
+    if @lines.end == 0 and level != :running and lines.any(line => line.has_nonzero_figure()) {
       @leading_levels.add(level)
     }
   }
@@ -209,9 +171,9 @@ pub fn History.add_totals(
 // Whether a 消費税計 here has taxes to cover. One after further shipments may be their own tax. It
 // is if the last tax had the same `label`, or belonged to a slip that a 合計 has ended.
 pub fn History.has_taxes_for(self, label: Str) -> Bool {
-  last = @taxes.last() else return false
-  if (@goods.last() else 0) <= last { return true }
-  @tax_label != label and not (last < @starts[Level.total.rank] < @end)
+  last = @lines.taxes.last() else return false
+  if (@lines.goods.last() else 0) <= last { return true }
+  @lines.tax_label != label and not (last < @starts[Level.total.rank] < @lines.end)
 }
 
 fn History.scope_of(
@@ -231,7 +193,7 @@ fn History.scope_of(
   name = @names.named_by(lines[0], columns)
   var candidates = @candidates(level, name, selection)
   if selection == :only_tax {
-    candidates.retain(scope => scope.runs.any(run => not among(@taxes, run).is_empty()))
+    candidates.retain(scope => scope.runs.any(run => not among(@lines.taxes, run).is_empty()))
   }
 
   // The wider scopes of a name that's totaled often are slow to work out, and are seldom needed.
@@ -262,14 +224,17 @@ fn History.settle(
   names_group: Bool,
 ) -> Scope {
   if scope.selection == :only_tax { return scope }
-  if not @has_only_adjustments(scope) { return @without_other_tails(scope, names_group) }
+  if not @lines.are_only_adjustments(scope.runs) {
+    return @tails.cut_from(scope, names_group, @lines, @totals)
+  }
+
   if @money_agrees(lines, columns, scope) { return scope }
 
   widened = @with_total_above(scope, level)
   if level != :subtotal or @money_agrees(lines, columns, widened) { return widened }
 
   // A group of just charges, or an empty one, may follow another group's tax.
-  own = @without_other_tails(scope, names_group)
+  own = @tails.cut_from(scope, names_group, @lines, @totals)
   if @money_agrees(lines, columns, own) { own } else { widened }
 }
 
@@ -278,74 +243,16 @@ pub fn History.plain_fits(self, line: Line, columns: [Column], selection: Select
   var fits = List<Fit>()
   for scope in take @candidates(:plain, none, selection) {
     // This runs for every line, and only a total of adjustments needs the line in a list.
-    settled = if @has_only_adjustments(scope) {
+    settled = if @lines.are_only_adjustments(scope.runs) {
       @settle(scope, [copy line], columns, :plain, names_group: false)
     } else {
-      @without_other_tails(scope, names_group: false)
+      @tails.cut_from(scope, names_group: false, lines: @lines, totals: @totals)
     }
 
     fits.push(@fit(line, columns, settled))
   }
 
   fits
-}
-
-// Cuts out the tails of the groups that a scope has no part of.
-fn History.without_other_tails(self, take scope: Scope, names_group: Bool) -> Scope {
-  if @tails.is_empty() { return scope }
-
-  var parts = List<Run>()
-  for run in scope.runs {
-    // Below its first goods, a run has the goods just above each tail, and so has part of its
-    // group. That's only in doubt for a stray, in a scope that picks its goods by name.
-    first_goods = among(@goods, run).first() else run.end
-    var tails = copy overlapping(@tails, Run { ..run, end: first_goods }, tail => tail.lines)
-    if names_group {
-      strays = overlapping(@strays, Run { ..run, start: first_goods }, index => @tails[index].lines)
-      tails.extend(strays.map(index => @tails[index]))
-    }
-
-    var start = run.start
-    for tail in tails {
-      if @totals[tail.first_total..=tail.last_total].any(total => @has_part_of(scope, total)) {
-        continue
-      }
-
-      if start < tail.lines.start { parts.push(Run { start, end: tail.lines.start }) }
-      start = tail.lines.end
-    }
-
-    if start < run.end { parts.push(Run { start, end: run.end }) }
-  }
-
-  Scope { ..scope, runs: parts }
-}
-
-// Whether a scope has any of the goods in a total's group. If the group has none, it only has to go
-// back past the total.
-fn History.has_part_of(self, scope: Scope, total: EarlierTotal) -> Bool {
-  if @has_only_adjustments(total.scope) { return scope.runs[0].start < total.end }
-
-  group = total.scope.runs
-  overlapping(scope.runs, Run { start: group[0].start, end: total.end }, run => run).any(own => {
-    overlapping(group, own, run => run).any(run => not among(among(@goods, own), run).is_empty())
-  })
-}
-
-// Returns the items that have a line in a run. Their lines are in order, and don't overlap.
-fn overlapping<T>(items: [T], run: Run, lines_of: fn(T) -> Run) -> [T] {
-  rest = items[items.partition_point(item => lines_of(item).end <= run.start)..]
-  rest[..rest.partition_point(item => lines_of(item).start < run.end)]
-}
-
-fn History.has_only_adjustments(self, scope: Scope) -> Bool {
-  not @adjustments.is_empty() and scope.runs.all(run => among(@goods, run).is_empty())
-}
-
-// Returns those of some lines' indexes that are in a run.
-fn among(indexes: [Size], run: Run) -> [Size] {
-  rest = indexes[indexes.partition_point(index => index < run.start)..]
-  rest[..rest.partition_point(index => index < run.end)]
 }
 
 // How far one of a total's amounts is from a scope's sum, in either direction.
@@ -391,7 +298,7 @@ fn History.closest(self, lines: [Line], columns: [Column], scopes: [Scope]) -> S
 
   at = try List.filled_by(scopes.size, index => index).min_by(index => {
     last = gaps[index][gaps[index].size - 1]
-    size = scopes[index].runs.sum(run => among(@goods, run).size + among(@adjustments, run).size)
+    size = scopes[index].runs.sum(run => @lines.count_in(run))
     (not last.has_figures, last.units, size)
   })
 
@@ -402,11 +309,12 @@ fn History.closest(self, lines: [Line], columns: [Column], scopes: [Scope]) -> S
 // then counts as that total's level.
 fn History.with_total_above(self, scope: Scope, level: Level) -> Scope {
   own = scope.runs[0]
-  first = among(@adjustments, own)[0]
+  first = among(@lines.adjustments, own)[0]
   above =
     @totals.get(@totals.partition_point(total => total.end <= first) - 1)?.scope else return scope
   var runs = copy above.runs
-  if edit runs.last() is some(last) and @is_empty(Run { start: last.end, end: own.start }) {
+  if edit runs.last() is some(last)
+      and @lines.count_in(Run { start: last.end, end: own.start }) == 0 {
     last.end = own.end
   } else {
     runs.push(own)
@@ -421,10 +329,6 @@ fn History.with_total_above(self, scope: Scope, level: Level) -> Scope {
   }
 }
 
-fn History.is_empty(self, run: Run) -> Bool {
-  among(@goods, run).is_empty() and among(@adjustments, run).is_empty()
-}
-
 // Returns a scope's runs, cut at the taxes that its selection doesn't already leave out.
 fn History.covered_runs(self, scope: Scope) -> List<Run> {
   if scope.untaxed_end == 0 or scope.selection == :no_tax { return scope.runs }
@@ -432,7 +336,7 @@ fn History.covered_runs(self, scope: Scope) -> List<Run> {
   var parts = List<Run>()
   for run in scope.runs {
     var start = run.start
-    for tax in among(@taxes, scope.untaxed_part(run)) {
+    for tax in among(@lines.taxes, scope.untaxed_part(run)) {
       parts.push(Run { start, end: tax })
       start = tax + 1
     }
@@ -440,7 +344,7 @@ fn History.covered_runs(self, scope: Scope) -> List<Run> {
     parts.push(Run { start, end: run.end })
   }
 
-  parts.filter(part => not @is_empty(part))
+  parts.filter(part => @lines.count_in(part) > 0)
 }
 
 pub fn Scope.untaxed_part(self, run: Run) -> Run {
@@ -460,10 +364,10 @@ fn History.candidates(self, level: Level, name: Str?, selection: Selection) -> L
   for rank in lowest..=whole_table {
     // A total that comes straight after another is a total of those above.
     start = @starts[rank]
-    if start >= @end or (rank > lowest and start == @starts[rank - 1]) { continue }
+    if start >= @lines.end or (rank > lowest and start == @starts[rank - 1]) { continue }
 
     if plain.is_empty() or (level == :plain and name is none) {
-      plain.push(Scope { runs: [Run { start, end: @end }], rank: min(rank, 4), selection })
+      plain.push(Scope { runs: [Run { start, end: @lines.end }], rank: min(rank, 4), selection })
     }
 
     since = runs[runs.partition_point(run => run.end <= start)..]
@@ -474,14 +378,18 @@ fn History.candidates(self, level: Level, name: Str?, selection: Selection) -> L
   }
 
   // One total that was missed mustn't hide all those after it.
-  if level == :plain and @starts[1] < @after_doubt < @end {
-    plain.insert(1, Scope { runs: [Run { start: @after_doubt, end: @end }], rank: 1, selection })
+  if level == :plain and @starts[1] < @after_doubt < @lines.end {
+    plain.insert(1, Scope {
+      runs: [Run { start: @after_doubt, end: @lines.end }],
+      rank: 1,
+      selection,
+    })
   }
 
   // A total of taxes may end a group, or be only one of the lines that lead up to a group's total.
-  if lowest == 1 and @starts[1] < @after_tax_total < @end {
+  if lowest == 1 and @starts[1] < @after_tax_total < @lines.end {
     plain.insert(0, Scope {
-      runs: [Run { start: @after_tax_total, end: @end }],
+      runs: [Run { start: @after_tax_total, end: @lines.end }],
       rank: 1,
       selection,
     })
