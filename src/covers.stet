@@ -10,6 +10,7 @@ import ./taxes
 import ./total_columns { best_fit }
 import ./total_labels { Level }
 import ./total_lines { TotalLines }
+import ./total_units
 import ./totals
 import ./units { Unit }
 import ./value_units { assign_total_units, units_on }
@@ -58,7 +59,7 @@ fn settle_total_units(edit table: Table, earlier: [Table]) {
     total = table.lines[index].total() else continue
     noted = List.filled_by(table.columns.size, column => {
       parts = if total.continued_columns.has(column) { earlier } else { [] }
-      totals.noted_unit_of(table, parts, table.lines[index], column)
+      total_units.settled_unit(table, parts, table.lines[index], column)
     })
 
     assign_total_units(edit table.lines[index], table.columns, noted)
@@ -150,7 +151,7 @@ fn cover_in_units(edit table: Table) -> List<Run> {
 
     total = total_at(index, table, history)
     noted = table.lines[index..total.run().end].map(
-      each => history.likely_noted_units(each, line, table.columns)
+      each => history.noted.likely_units(each, line, table.columns)
     )
     for offset, edit each in table.lines[index..total.run().end] {
       assign_total_units(edit each, table.columns, noted[offset])
@@ -171,7 +172,7 @@ fn cover_in_units(edit table: Table) -> List<Run> {
 
 fn total_at(start: Size, table: Table, history: History) -> TotalLines {
   first = table.lines[start]
-  noted = history.likely_noted_units(first, first, table.columns)
+  noted = history.noted.likely_units(first, first, table.columns)
   var total =
     TotalLines(start, first, history.names.named_by(first, table.columns), table.columns, noted)
   for line in table.lines[start + 1..] {

@@ -7,6 +7,7 @@ import ./group_names { GroupNames }
 import ./running_sums { PartialSum, RunningSums }
 import ./tax_tails { Tails }
 import ./total_labels { Level, Rank, bare_name }
+import ./total_units { NotedUnits }
 import ./units { LineUnits, Unit, unit_key }
 import ./value_units { currency_of, currency_of_shipment, noted_unit, noted_unit_of_total, unit_of }
 
@@ -21,6 +22,7 @@ const whole_table = 5
 // 単位 column is like any other. If units matter, a second history then decides what they cover.
 pub type History {
   pub readonly names: GroupNames,
+  pub readonly noted: NotedUnits = NotedUnits(),
   sums: RunningSums = RunningSums(),
   lines: EarlierLines = EarlierLines(),
   tails: Tails = Tails(),
@@ -35,20 +37,11 @@ pub type History {
   leading_levels: Set<Level> = Set(),
   // The index of the line after the latest total of taxes.
   after_tax_total: Size = 0,
-  // Where the shipments' noted unit changes, in each column that a section's note suits.
-  changes: Map<Int, List<NotedChange>> = Map(),
-  // In such a column, the noted unit of the latest shipment in each currency of its 通貨 column.
-  latest_in_currency: Map<(Int, Text), Unit?> = Map(),
-  // The sheet's row of the latest shipment.
-  last_row: Int = 0,
 }
 
 // `start` is the index of the line after the last shipment above it, and `end` of the line after
 // it.
 pub data EarlierTotal { start: Size, end: Size, level: Level, scope: Scope }
-
-// `start` is the index of the line after the last shipment that had another unit.
-data NotedChange { start: Size, unit: Unit? }
 
 pub fn History.new(take unit_columns: List<Int> = []) -> History {
   History { names: GroupNames(unit_columns) }
@@ -65,63 +58,11 @@ pub fn History.add_line(
 ) {
   @sums.add_line(index, line, columns, units)
   @names.add_line(index, line, columns, @lines.end)
-  @add_noted_units(line, columns)
+  @noted.add_line(line, columns, @lines.end)
   if line.is_tax() { @tails.add_tax(index, @lines, @totals, @leading_levels) }
   @lines.add(index, line)
-  @last_row = line.row
   @is_after_total = false
   if line.doubt is not none { @after_doubt = @lines.end }
-}
-
-fn History.add_noted_units(edit self, line: Line, columns: [Column]) {
-  for index, column in columns {
-    if column.units.by_section.is_empty() { continue }
-    unit = noted_unit(line, column.units)
-    if currency_of_shipment(line, column.units, unit) is some(currency) {
-      @latest_in_currency[(index, currency)] = unit
-    }
-
-    edit changes = @changes.get_or_insert(index, [])
-    if changes.is_empty() or changes.last()?.unit?.key != unit?.key {
-      changes.push(NotedChange { start: @lines.end, unit })
-    }
-  }
-}
-
-// Returns the noted unit of a total that covers these runs, each of which ends with a shipment. One
-// that states a currency can only agree in the unit that all of its shipments in that have, so the
-// latest of them will do.
-fn History.noted_unit_over(
-  self,
-  runs: [Run],
-  total: Line,
-  columns: [Column],
-  column: Int,
-) -> Unit? {
-  sources = columns[column].units
-  changes = @changes.get(column) else return noted_unit_of_total([], total, sources)
-  if currency_of(total, sources) is some(currency) {
-    return @latest_in_currency.get((column, currency)) else noted_unit_of_total([], total, sources)
-  }
-
-  noted = runs.map(run => {
-    latest = changes[changes.partition_point(change => change.start < run.end) - 1]
-    if latest.start <= run.start { latest.unit } else { none }
-  })
-
-  noted_unit_of_total(noted, total, sources)
-}
-
-// A total's lines are told apart by their units before it's settled what they cover. Until then,
-// each `line` goes by what the `first` was found to cover, unless that stands above its section's
-// shipments.
-pub fn History.likely_noted_units(self, line: Line, first: Line, columns: [Column]) -> List<Unit?> {
-  heads_section = first.sections.last() is some(name) and name.at.top > @last_row
-  List.filled_by(columns.size, index => if heads_section {
-    noted_unit(line, columns[index].units)
-  } else {
-    @noted_unit_over(first.total()?.covers else [], line, columns, index)
-  })
 }
 
 // Takes the lines of one total, which come just before `end`, and returns what each covers. The
@@ -421,14 +362,11 @@ fn History.fit(self, line: Line, columns: [Column], scope: Scope) -> Fit {
 
 // Adds up what one of a total's figures would, if it covered the scope.
 fn History.sum_for(self, entry: Entry, line: Line, columns: [Column], scope: Scope) -> PartialSum {
-  @sums.sum_for(@in_scope(entry, line, columns, scope), line.share_in(entry.column), scope)
-}
-
-// Gives a total's figure the unit that it would have if it covered the scope.
-fn History.in_scope(self, entry: Entry, line: Line, columns: [Column], scope: Scope) -> Entry {
-  if not @changes.has(entry.column) { return entry }
-  noted = @noted_unit_over(scope.runs, line, columns, entry.column)
-  Entry { ..entry, unit: unit_of(entry, line, columns[entry.column].units, noted) }
+  @sums.sum_for(
+    @noted.covering(scope.runs, entry, line, columns),
+    line.share_in(entry.column),
+    scope,
+  )
 }
 
 // Returns the likeliest scope, unless another fits better and agrees in most of the columns.

@@ -260,7 +260,7 @@ fn Reader.add_total(
   @is_under_adjustment = false
   @total_labels = line.entries
   if @knows_units and not @extend_total(index, line) {
-    noted = @history.likely_noted_units(line, line, @columns)
+    noted = @history.noted.likely_units(line, line, @columns)
     @latest_total = TotalLines(index, line, @group_name(line), @columns, noted)
   }
 }

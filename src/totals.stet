@@ -6,7 +6,7 @@ import ./grid { Column, Entry, Evidence, Line, Run, Runs, Selection, Total, head
 import ./shares { Share }
 import ./tables { Base, Table }
 import ./total_labels { Level }
-import ./units { Unit }
+import ./total_units
 import ./value_units
 
 // `check` is none for a figure that isn't a sum, such as an average or a unit price.
@@ -206,64 +206,10 @@ fn may_go_back(total: Total) -> Bool {
 fn count_agreeing(table: Table, earlier: [Table], lines: [Line], column: Int) -> Int {
   lines.count(line => {
     entry = line.entry_in(column) else return false
-    noted = noted_unit_of(table, earlier, line, column)
+    noted = total_units.settled_unit(table, earlier, line, column)
     unit = value_units.unit_of(entry, line, table.columns[column].units, noted)
     check_down(table, earlier, line, Entry { ..entry, unit }).outcome is :agrees(_)
   })
-}
-
-// Returns the unit that notes give to a total in one column, if it also covers the earlier parts of
-// its table that are among `earlier`.
-pub fn noted_unit_of(table: Table, earlier: [Table], line: Line, column: Int) -> Unit? {
-  sources = table.columns[column].units
-  if sources.by_section.is_empty() { return value_units.noted_unit(line, sources) }
-
-  total = line.total() else panic("the line is a total")
-  share = line.share_in(column)
-  currency = value_units.currency_of(line, sources)
-  in_parts = earlier_parts(table, earlier, total.level).flat_map(part => {
-    noted_units_on(
-      part.lines,
-      part,
-      same_column(table, part, column),
-      same_share(table, part, share),
-      total.selection,
-      currency,
-    )
-  })
-
-  own = total.covers.flat_map(
-    run => noted_units_on(
-      table.lines[run.start..run.end],
-      table,
-      column,
-      share,
-      total.selection,
-      currency,
-    )
-  )
-  value_units.noted_unit_of_total(in_parts + own, line, sources)
-}
-
-fn noted_units_on(
-  lines: [Line],
-  table: Table,
-  column: Int,
-  share: Share?,
-  selection: Selection,
-  currency: Text?,
-) -> List<Unit?> {
-  sources = table.columns[column].units
-  var noted = List<Unit?>()
-  for line in lines {
-    if not line.is_addable(selection) or share?.has_line(line, table.columns) == false { continue }
-    unit = value_units.noted_unit(line, sources)
-    if currency is none or value_units.currency_of_shipment(line, sources, unit) == currency {
-      noted.push(unit)
-    }
-  }
-
-  noted
 }
 
 // A total covers every shipment in the earlier parts of its table.
@@ -316,13 +262,13 @@ fn terms_of_parts(
   terms
 }
 
-fn same_share(table: Table, part: Table, share: Share?) -> Share? {
+pub fn same_share(table: Table, part: Table, share: Share?) -> Share? {
   own = try share
   Share { ..own, key_columns: own.key_columns.map(key => same_column(table, part, key)) }
 }
 
 // Returns the index that one of a table's columns has in another part of it.
-fn same_column(table: Table, part: Table, column: Int) -> Int {
+pub fn same_column(table: Table, part: Table, column: Int) -> Int {
   position = headed_columns(table.columns).find(column) else panic("the column has a heading")
   headed_columns(part.columns)[position]
 }
