@@ -8,7 +8,7 @@ import ./line_or_headings { Gap, is_over_first_line }
 import ./noted_names { name_in }
 import ./pending_words
 import ./seams
-import ./vocabulary { meaning_of, names_an_amount, unit_in_heading }
+import ./vocabulary { meaning_of, unit_in_heading }
 
 // The `cells` are in reading order, and include blank ones for the sake of their borders.
 pub data Block { cells: List<Cell>, bridges: List<Bridge> }

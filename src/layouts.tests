@@ -1,5 +1,5 @@
 // A table has to read the same whether or not it has rules, and whether or not it touches another.
-import ./drawing { draw, filled_in }
+import ./drawing { filled_in }
 import ./summary { report_of, values_in }
 
 // Each has two forms, which differ where the picture has X and Y.

@@ -3,7 +3,7 @@ import server/scenarios
 import ./command { run }
 import ./drawing { draw }
 import ./report { Report, convert }
-import ./summary { cells_classed, report_of, shipments }
+import ./summary { report_of, shipments }
 
 // Each has a column of names, three of amounts and one of remarks.
 table Top    | picture: Str {

@@ -2,7 +2,7 @@
 import random
 import server/scenarios
 import ./command { run }
-import ./drawing { cells_in, pick, rows_in, square }
+import ./drawing { cells_in, pick, rows_in }
 import ./summary { report_of }
 import ./text
 

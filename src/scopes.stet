@@ -2,14 +2,14 @@
 // adjustment counts as a shipment, unless it's `included`.
 import ./amount { Amount }
 import ./earlier_lines { EarlierLines, among }
-import ./grid { Column, Entry, Line, Run, Selection, Total }
+import ./fits { Comparer, Fit }
+import ./grid { Column, Line, Run, Selection, Total }
 import ./group_names { GroupNames }
-import ./running_sums { PartialSum, RunningSums }
+import ./running_sums { RunningSums }
 import ./tax_tails { Tails }
-import ./total_labels { Level, Rank, bare_name }
+import ./total_labels { Level, Rank }
 import ./total_units { NotedUnits }
-import ./units { LineUnits, Unit, unit_key }
-import ./value_units { currency_of, currency_of_shipment, noted_unit, noted_unit_of_total, unit_of }
+import ./units { LineUnits }
 
 // `rank` is what the total counts as for the totals that follow it. The lines before `untaxed_end`
 // come from a 税抜 total above, so their taxes aren't covered.
@@ -140,7 +140,9 @@ fn History.scope_of(
   // The wider scopes of a name that's totaled often are slow to work out, and are seldom needed.
   likeliest = @settle(try candidates.first(), telling, columns, level, name is not none)
   if candidates.size == 1 { return likeliest }
-  if telling.map(line => @fit(line, columns, likeliest)).all(fit => fit.agreeing == fit.stated) {
+
+  comparer = @comparer(columns)
+  if telling.map(line => comparer.fit(line, likeliest)).all(fit => fit.agreeing == fit.stated) {
     return likeliest
   }
 
@@ -148,11 +150,11 @@ fn History.scope_of(
   scopes = [likeliest] + others
   if level == :plain
       and lines[0].total()?.is_under_adjustment == true
-      and @closest(telling, columns, scopes) is some(scope) {
+      and comparer.closest(telling, scopes, @lines) is some(scope) {
     return scope
   }
 
-  @best(telling, columns, scopes)
+  comparer.best(telling, scopes)
 }
 
 // Turns a candidate into what the total on these lines would then cover.
@@ -169,19 +171,20 @@ fn History.settle(
     return @tails.cut_from(scope, names_group, @lines, @totals)
   }
 
-  if @money_agrees(lines, columns, scope) { return scope }
+  comparer = @comparer(columns)
+  if comparer.money_agrees(lines, scope) { return scope }
 
   widened = @with_total_above(scope, level)
-  if level != :subtotal or @money_agrees(lines, columns, widened) { return widened }
+  if level != :subtotal or comparer.money_agrees(lines, widened) { return widened }
 
   // A group of just charges, or an empty one, may follow another group's tax.
   own = @tails.cut_from(scope, names_group, @lines, @totals)
-  if @money_agrees(lines, columns, own) { own } else { widened }
+  if comparer.money_agrees(lines, own) { own } else { widened }
 }
 
 // Tries a line as a plain 計, at each level.
 pub fn History.plain_fits(self, line: Line, columns: [Column], selection: Selection) -> List<Fit> {
-  var fits = List<Fit>()
+  var found = List<Fit>()
   for scope in take @candidates(:plain, none, selection) {
     // This runs for every line, and only a total of adjustments needs the line in a list.
     settled = if @lines.are_only_adjustments(scope.runs) {
@@ -190,60 +193,10 @@ pub fn History.plain_fits(self, line: Line, columns: [Column], selection: Select
       @tails.cut_from(scope, names_group: false, lines: @lines, totals: @totals)
     }
 
-    fits.push(@fit(line, columns, settled))
+    found.push(@comparer(columns).fit(line, settled))
   }
 
-  fits
-}
-
-// How far one of a total's amounts is from a scope's sum, in either direction.
-data Gap { units: i128, has_figures: Bool, may_be_money: Bool }
-
-// Gives the gaps in a total's money. With no 金額, it goes by its columns such as 4月, or else by
-// its quantities.
-fn History.gaps(self, lines: [Line], columns: [Column], scope: Scope) -> List<Gap> {
-  var money = List<Gap>(), unknown = List<Gap>(), quantities = List<Gap>()
-  for line in lines {
-    for entry in line.entries {
-      figure = entry.source.figure() else continue
-      if columns[entry.column].role != :amount { continue }
-
-      sum = @sum_for(entry, line, columns, scope)
-      gap = Gap {
-        units: (figure.amount.units - sum.units).abs(),
-        has_figures: sum.figures > 0,
-        may_be_money: true,
-      }
-
-      match columns[entry.column].meaning() {
-        some(:money) => money.push(gap)
-        none => unknown.push(Gap { ..gap, may_be_money: entry.may_be_in_money() })
-        else => quantities.push(Gap { ..gap, may_be_money: false })
-      }
-    }
-  }
-
-  if not money.is_empty() { money } else if not unknown.is_empty() { unknown } else { quantities }
-}
-
-fn History.money_agrees(self, lines: [Line], columns: [Column], scope: Scope) -> Bool {
-  gaps = @gaps(lines, columns, scope)
-  not gaps.is_empty() and gaps.all(gap => gap.units == 0)
-}
-
-// Returns the scope that's closest to a total's last amount of money, or on a tie the narrowest.
-// It's none if the total has no money, or if that agrees with one of the scopes.
-fn History.closest(self, lines: [Line], columns: [Column], scopes: [Scope]) -> Scope? {
-  gaps = scopes.map(scope => @gaps(lines, columns, scope).filter(gap => gap.may_be_money))
-  if gaps.any(each => each.all(gap => gap.units == 0)) { return none }
-
-  at = try List.filled_by(scopes.size, index => index).min_by(index => {
-    last = gaps[index][gaps[index].size - 1]
-    size = scopes[index].runs.sum(run => @lines.count_in(run))
-    (not last.has_figures, last.units, size)
-  })
-
-  scopes[at]
+  found
 }
 
 // Widens a scope of only adjustments by what the total above the first of them covers. A plain 計
@@ -339,41 +292,6 @@ fn History.candidates(self, level: Level, name: Str?, selection: Selection) -> L
   named + plain
 }
 
-// How a total's amounts compare with a scope's sums. A sum of fewer than two nonzero figures may
-// agree, but it isn't `convincing`.
-pub data Fit { stated: Int = 0, agreeing: Int = 0, convincing: Int = 0 }
-
-fn History.fit(self, line: Line, columns: [Column], scope: Scope) -> Fit {
-  var fit = Fit {}
-  for entry in line.entries {
-    figure = entry.source.figure() else continue
-    if columns[entry.column].role != :amount { continue }
-
-    sum = @sum_for(entry, line, columns, scope)
-    fit.stated += 1
-    if sum.figures > 0 and sum.units == figure.amount.units {
-      fit.agreeing += 1
-      if sum.nonzero >= 2 { fit.convincing += 1 }
-    }
-  }
-
-  fit
-}
-
-// Adds up what one of a total's figures would, if it covered the scope.
-fn History.sum_for(self, entry: Entry, line: Line, columns: [Column], scope: Scope) -> PartialSum {
-  @sums.sum_for(
-    @noted.covering(scope.runs, entry, line, columns),
-    line.share_in(entry.column),
-    scope,
-  )
-}
-
-// Returns the likeliest scope, unless another fits better and agrees in most of the columns.
-fn History.best(self, lines: [Line], columns: [Column], scopes: [Scope]) -> Scope? {
-  scopes.min_by(scope => {
-    fits = lines.map(line => @fit(line, columns, scope))
-    agreeing = fits.sum(fit => fit.agreeing)
-    if 2 * agreeing > fits.sum(fit => fit.stated) { -agreeing } else { 0 }
-  })
+fn History.comparer(self, columns: [Column]) -> Comparer {
+  Comparer { columns, sums: @sums, noted: @noted }
 }

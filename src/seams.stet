@@ -2,7 +2,7 @@
 import ./cell { Cell, bounds_of, filled, positions, rows_of }
 import ./headings { Heading }
 import ./line_or_headings {
-  TableAbove, are_amounts_in_words, ends_in_final_total, is_heading_row, is_long_series, look_of,
+  TableAbove, are_amounts_in_words, ends_in_final_total, is_long_series, look_of,
 }
 import ./noted_names { name_in }
 import ./total_labels { total_heading, total_label }

@@ -1,6 +1,6 @@
 import server/scenarios
 import ./command { run }
-import ./summary { cells_classed, report_of, shipments, values_in }
+import ./summary { report_of, shipments, values_in }
 
 test "a section keeps its own name and unit, though only some have inner ones" with scenarios {
   result = run("--csv shipments", [
