@@ -13,7 +13,7 @@ import ./total_lines { TotalLines }
 import ./total_units
 import ./totals
 import ./units { Unit }
-import ./value_units { assign_total_units, units_on }
+import ./value_units { assign_units, units_on }
 
 // `earlier` has the sheet's tables before this one.
 pub fn find_covers(edit table: Table, earlier: [Table]) {
@@ -62,7 +62,7 @@ fn settle_total_units(edit table: Table, earlier: [Table]) {
       total_units.settled_unit(table, parts, table.lines[index], column)
     })
 
-    assign_total_units(edit table.lines[index], table.columns, noted)
+    assign_units(edit table.lines[index], table.columns, noted)
   }
 }
 
@@ -154,7 +154,7 @@ fn cover_in_units(edit table: Table) -> List<Run> {
       each => history.noted.likely_units(each, line, table.columns)
     )
     for offset, edit each in table.lines[index..total.run().end] {
-      assign_total_units(edit each, table.columns, noted[offset])
+      assign_units(edit each, table.columns, noted[offset])
     }
 
     for group in total.groups {

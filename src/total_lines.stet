@@ -4,7 +4,7 @@ import ./adjustment_labels
 import ./dittos
 import ./grid { Column, Entry, Line, LineKind, Run, Total }
 import ./units { LineUnits, Unit, differ }
-import ./value_units { assign_total_units, units_on }
+import ./value_units { assign_units, units_on }
 
 // The lines of one total, so far. Most totals have just one.
 pub type TotalLines {
@@ -37,7 +37,7 @@ pub fn TotalLines.new(
 }
 
 fn units_with(noted: [Unit?], take line: Line, columns: [Column]) -> LineUnits {
-  assign_total_units(edit line, columns, noted)
+  assign_units(edit line, columns, noted)
   units_on(line, columns)
 }
 

@@ -15,25 +15,16 @@ pub fn find_column_units(edit table: Table) {
   for index, units in units_by_column(table) { table.columns[index].units = units }
 }
 
-// Goes by the notes over the line itself. A total's noted units come from its shipments instead.
-pub fn assign_units(edit line: Line, columns: [Column]) {
+// A total passes the unit that notes give to it in each column as `for_total`, since that comes
+// from its shipments. Otherwise a line goes by the notes over itself.
+pub fn assign_units(edit line: Line, columns: [Column], for_total: [Unit?]? = none) {
   claim grid.same_places(line, old line)
 
   for index in 0..line.entries.size {
     entry = line.entries[index]
     sources = columns[entry.column].units
-    unit = unit_of(entry, line, sources, noted_unit(line, sources))
-    line.entries[index].unit = unit
-  }
-}
-
-// `noted` has the unit that notes give to each column.
-pub fn assign_total_units(edit line: Line, columns: [Column], noted: [Unit?]) {
-  claim grid.same_places(line, old line)
-
-  for index in 0..line.entries.size {
-    entry = line.entries[index]
-    unit = unit_of(entry, line, columns[entry.column].units, noted[entry.column])
+    noted = if for_total is some(units) { units[entry.column] } else { noted_unit(line, sources) }
+    unit = unit_of(entry, line, sources, noted)
     line.entries[index].unit = unit
   }
 }
@@ -96,7 +87,6 @@ fn units_by_column(table: Table) -> List<ColumnUnits> {
   columns = table.columns
   currency_columns = currency_columns_by_column(columns)
   unit_columns = unit_columns_by_column(table, currency_columns)
-  without_currencies = unit_columns_by_column(table, List.filled(columns.size, none))
   marks = Set.of(table.headings.flat_map(heading => marks_added_in(heading)))
   for_table = units_in_notes(table.captions)
   for_sections =
@@ -106,11 +96,7 @@ fn units_by_column(table: Table) -> List<ColumnUnits> {
     var units = ColumnUnits {
       is_unit_column: column.meaning() == :unit_name,
       is_money: column.meaning() == :money,
-      per_line: if states_currency(column) {
-        without_currencies[index]
-      } else {
-        unit_columns[index]
-      },
+      per_line: unit_columns[index],
       currency_column: currency_columns[index],
       in_heading: column.unit_in_headings(marks),
     }
@@ -196,9 +182,22 @@ fn states_currency(column: Column) -> Bool {
     or column.headings.any(heading => says_in_yen(heading.text))
 }
 
-// The currencies in a 単位 column that's next to no amounts are for the nearest column of money on
-// its left, or else its right, that has no 単位 column yet.
+// A 単位 column that's next to no amounts skips a 金額 that has a 通貨 column, and so may reach one
+// that states its own currency. But that one has to read as it would with no 通貨 column in the
+// table, so the 単位 columns are handed out a second time for it, as if there were none.
 fn unit_columns_by_column(table: Table, currency_columns: [Int?]) -> List<Int?> {
+  usual = hand_out_unit_columns(table, currency_columns)
+  if currency_columns.all(column => column is none) { return usual }
+
+  as_if_none = hand_out_unit_columns(table, List.filled(usual.size, none))
+  List.filled_by(usual.size, index => {
+    if states_currency(table.columns[index]) { as_if_none[index] } else { usual[index] }
+  })
+}
+
+// The currencies in a 単位 column that's next to no amounts are for the nearest column of money on
+// its left, or else its right, that has no 単位 or 通貨 column yet.
+fn hand_out_unit_columns(table: Table, currency_columns: [Int?]) -> List<Int?> {
   columns = table.columns
   var found = List.filled_by(columns.size, index => unit_column_of(columns, index))
   for far in table.unit_columns().filter(index => is_unit_column(columns, index)) {
