@@ -1,13 +1,13 @@
 // Decides what each total covers, and each tax. This comes after the totals have been recognized,
 // since it needs the units, and a note beside the table may state those.
 import ./checks
+import ./column_fits { best_fit }
 import ./grid { Column, ColumnSet, Line, Run }
 import ./rounding { is_rounded_unit }
 import ./scopes { History }
 import ./shares
 import ./tables { Table }
 import ./taxes
-import ./total_columns { best_fit }
 import ./total_labels { Level }
 import ./total_lines { TotalLines }
 import ./total_units
