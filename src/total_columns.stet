@@ -1,4 +1,11 @@
 // Picks out the columns that total other columns.
+//
+// That takes two rounds, since no units are known yet. Here, `candidates` are the sets of columns
+// that a total is tried on by the text of the cells alone, to decide whether it's a total at all.
+// If it is, it keeps its `choices`, and covers.stet picks one of those once the units are known.
+// They can take in more than the candidates do, such as 重量(kg) for a total of 重量(t).
+part formula_columns
+
 import ./cell { Cell }
 import ./column_fits { best_fit, check_as_written, count_adding_up }
 import ./column_labels { ColumnLabel, keys_of, labels_over, likeliest_first }
@@ -73,106 +80,63 @@ fn Search.rightward(self) -> List<Int> {
 // A label isn't enough, since 合計 also heads a quantity times a price, which is the shipment's
 // own. So is a difference.
 fn Search.read_total(self) -> ColumnTotal? {
-  var may_subtract = false
-  for depth in @label.depth..@columns[@index].headings.size {
-    formula = formula_in(@columns[@index].headings[depth]) else continue
-    match formula {
-      :sum(added) => {
-        covers = @columns_marked(added, depth) else continue
-        return ColumnTotal {
-          label: @label_cell(),
-          evidence: try @evidence_for(covers),
-          choices: [covers],
-        }
-      }
-      :difference => return none
-      :hyphenated(words) =>
-        may_subtract = may_subtract or words.all(word => @has_heading_on_left(word))
+  match @read_formula() {
+    :adds(covers) => ColumnTotal {
+      label: @label_cell(),
+      evidence: try @evidence_for(covers),
+      choices: [covers],
     }
+    :subtracts => none
+    :may_subtract => @read_by_headings(must_add_up: true)
+    :nothing => @read_by_headings(must_add_up: false)
   }
+}
 
-  var others = @leftward()
-  var candidates = @candidates_among(others, column => @label.heads(column))
-  needs_wider = if @label.measure.is_empty() {
-    not @percentages.is_empty()
+fn Search.read_by_headings(self, must_add_up: Bool) -> ColumnTotal? {
+  left = @side_with(@leftward())
+  side = if left.candidates.is_empty() and not @follows_price() {
+    @side_with(@rightward())
   } else {
-    candidates.all(covers => covers.size < 2)
+    left
   }
 
-  follows_price =
-    @label.depth == 0 and @columns.get(@index - 1) is some(before) and is_price(before)
-  if candidates.is_empty() and not follows_price {
-    others = @rightward()
-    candidates = @candidates_among(others, column => @label.heads(column))
-  }
+  wider: List<ColumnSet> = if @needs_wider(left) { @wider_candidates() } else { [] }
+  if wider.is_empty() and side.candidates.is_empty() { return none }
 
-  wider: List<ColumnSet> = if needs_wider { @wider_candidates() } else { [] }
-  if wider.is_empty() and candidates.is_empty() { return none }
-  covers = best_fit(wider + candidates, @index, @shipments, check_as_written)
-  if may_subtract and not @is_borne_out(covers, others) { return none }
+  covers = best_fit(wider + side.candidates, @index, @shipments, check_as_written)
+  if must_add_up and not @is_borne_out(covers, side.others) { return none }
   evidence = try @evidence_for(covers)
-  ColumnTotal { label: @label_cell(), evidence, choices: wider + @choices_among(others) }
+  ColumnTotal { label: @label_cell(), evidence, choices: wider + @choices_among(side.others) }
 }
 
-fn Search.has_heading_on_left(self, word: Str) -> Bool {
-  @columns[..@index].any(column => column.headings.any(cell => split_brackets(cell.key).0 == word))
+// The columns on one side of a total, from the nearest, and the candidates among those that are
+// headed as it is.
+data Side { others: List<Int>, candidates: List<ColumnSet> }
+
+fn Search.side_with(self, take others: List<Int>) -> Side {
+  candidates = @candidates_among(others, column => @label.heads(column))
+  Side { others, candidates }
 }
 
+// Such a 合計 is a product, and isn't for the columns on its right.
+fn Search.follows_price(self) -> Bool {
+  @label.depth == 0 and @columns.get(@index - 1) is some(before) and is_price(before)
+}
+
+// A percentage may have cut a bare label's candidates short. A label over a word such as 金額 may
+// have too few columns on its `left` that are headed with that word.
+fn Search.needs_wider(self, left: Side) -> Bool {
+  if @label.measure.is_empty() { return not @percentages.is_empty() }
+  left.candidates.all(covers => covers.size < 2)
+}
+
+// A certain label over several columns is enough. With only one of those, most lines have to add
+// up.
 fn Search.evidence_for(self, covers: ColumnSet) -> Evidence? {
   if @label.is_certain and covers.size >= 2 { return :label }
   stated = @shipments.count(line => line.entry_in(@index)?.source.is_figure() == true)
   adds_up = 2 * count_adding_up(@index, covers, @shipments) > stated
   if adds_up and (@label.is_certain or covers.size >= 2) { :arithmetic } else { none }
-}
-
-// Takes the marks that are added by a formula in the total's heading at `depth`. Returns none
-// unless each heads one column of amounts on its left. Marks may come again under each month, and
-// may be over several measures.
-// allow(slow-guard): it has just sorted the same columns
-fn Search.columns_marked(self, added: [Text], depth: Size) -> ColumnSet? {
-  own = @columns[@index]
-  siblings = @siblings()
-  if @percentages.has(@index) or not (@label.is_certain or siblings.is_empty()) { return none }
-  has_measures = siblings.any(other => @columns[other].headings.has(own.headings[depth]))
-  measure = ColumnLabel { ..@label, measure: keys_of(own, depth + 1) }
-
-  var covers = List<Int>()
-  for mark in added {
-    var found = @marked_with(mark).filter(other => @may_be_added(other))
-    if found.size > 1 or has_measures { found.retain(other => measure.heads(@columns[other])) }
-    if found.size > 1 {
-      found.retain(
-        other => @columns[other].headings.first_items(@label.depth) == own.headings[..@label.depth]
-      )
-    }
-
-    [only] = found else return none
-
-    // A column with more labels than this one hasn't been read yet, and may be a total too.
-    is_total = @columns[only].total is not none or @labels[only].size > @labels[@index].size
-    if is_total or covers.has(only) { return none }
-    covers.push(only)
-  }
-
-  covers.sorted()
-}
-
-// A letter's case only counts if some column has it in that case.
-fn Search.marked_with(self, mark: Text) -> List<Int> {
-  exact = @leftward().filter(other => @marks[other].has(mark))
-  if not exact.is_empty() { return exact }
-  @leftward().filter(other => @marks[other].any(its => its.equals_no_case_ascii(mark)))
-}
-
-// A column that has no figures yet may have been taken for labels.
-fn Search.may_be_added(self, other: Int) -> Bool {
-  column = @columns[other]
-  if column.role != :label {
-    return column.role == :amount and not @percentages.has(other)
-  }
-
-  column.meaning() is none | some(:money | :weight | :count | :quantity)
-    and @shipments.all(line => line.entry_in(other)?.source.stands_for_figure() != false)
 }
 
 fn is_price(column: Column) -> Bool {
@@ -267,8 +231,8 @@ fn Search.is_borne_out(self, covers: ColumnSet, others: [Int]) -> Bool {
     and others.count(other => @columns[other].role == :amount) == 1
 }
 
-// A total may also cover its measure with another unit in the heading, unless its label has a
-// column of its own for that one.
+// Returns the candidates again, but takes in the total's measure with another unit in the heading,
+// unless its label has a column of its own for that one.
 fn Search.choices_among(self, others: [Int]) -> List<ColumnSet> {
   cell = @label_cell()
   under_label = grid.headed_columns(@columns)
