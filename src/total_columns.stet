@@ -153,50 +153,70 @@ fn Search.siblings(self) -> List<Int> {
 }
 
 // Returns what a total could cover by going past percentages, and taking in amounts that aren't
-// headed as it is. Where the headings leave any doubt of that, its figures have to bear it out.
+// headed as it is. Where the headings leave any doubt of that, its figures have to bear it out, as
+// they always do for columns on its right.
 fn Search.wider_candidates(self) -> List<ColumnSet> {
   if @percentages.has(@index) { return [] }
   siblings = @siblings()
-  sides = [@leftward(), @rightward()].map(
-    side => side.filter(other => not @percentages.has(other) and not siblings.has(other))
-  )
-  own = @columns[@index].headings
-  label_cells = @labels[@index].filter(label => label.is_certain).map(label => own[label.depth])
-  words = own[@label.depth + 1..]
-    .filter(cell => not is_only_a_unit(cell.text) and not label_cells.has(cell))
-    .map(cell => cell.key)
+  words = @words_under_label()
+  standing = @standing(words, siblings)
 
-  // As 計 does under a 合計 whose 国内 and 輸出 are totals.
-  sums_totals = words.is_empty()
-    and not siblings.is_empty()
-    and siblings.all(other => @columns[other].total is not none)
-  is_whole = siblings.is_empty() and words.all(word => only_describes_sum(word))
-
-  // As 国内 is under a 合計 that has a 計 of its own.
-  is_part =
-    not words.is_empty() and siblings.any(other => @labels[other].size > @labels[@index].size)
-
-  for at, others in sides {
+  for (side, is_left) in [(@leftward(), true), (@rightward(), false)] {
+    others = side.filter(other => not @percentages.has(other) and not siblings.has(other))
     alike = @candidates_among(others, column => words.all(word => keys_of(column, 0).has(word)))
-    unlike: List<ColumnSet> = if words.is_empty() or is_part {
-      []
-    } else {
-      @candidates_among(others, _ => true)
+    var candidates = copy alike
+    if not words.is_empty() and standing != :part {
+      candidates.append(@candidates_among(others, _ => true))
     }
 
-    plain = (alike + unlike).filter(covers => {
-      is_named = is_whole or (not words.is_empty() and alike.has(covers))
-      at == 0 and covers.size >= 2 and (sums_totals or (is_named and not @may_be_product(covers)))
-    })
+    sure = candidates.filter(covers => is_left and @is_sure_of(covers, standing, alike))
 
-    // A wide table has many choices, so only the best of those in doubt is tried in full.
-    best = best_fit(alike + unlike, @index, @shipments, check_as_written)
-    is_kept = not best.is_empty() and not plain.has(best) and @is_borne_out(best, others)
-    found = (alike + unlike).filter(covers => plain.has(covers) or (is_kept and covers == best))
-    if not found.is_empty() { return found }
+    // A wide table has many candidates, so only the best of those in doubt is tried in full.
+    best = best_fit(candidates, @index, @shipments, check_as_written)
+    adds_up = not best.is_empty() and not sure.has(best) and @is_borne_out(best, others)
+    candidates.retain(covers => sure.has(covers) or (adds_up and covers == best))
+    if not candidates.is_empty() { return candidates }
   }
 
   []
+}
+
+// Returns the keys of the headings below the label, apart from units and further labels such as 計.
+fn Search.words_under_label(self) -> List<Text> {
+  own = @columns[@index].headings
+  label_cells = @labels[@index].filter(label => label.is_certain).map(label => own[label.depth])
+  own[@label.depth + 1..]
+    .filter(cell => not is_only_a_unit(cell.text) and not label_cells.has(cell))
+    .map(cell => cell.key)
+}
+
+// What a column is among those that are under one label.
+type Standing =
+  | whole           // the only one, over nothing or a word such as 金額
+  | sum_of_totals   // 計, under a 合計 whose 国内 and 輸出 are totals
+  | sum_of_amounts  // 計, beside columns that aren't all totals
+  | part            // 国内, under a 合計 that has a 計 of its own
+  | named           // any other that's over a word, such as 予算
+
+fn Search.standing(self, words: [Text], siblings: [Int]) -> Standing {
+  if siblings.is_empty() and words.all(word => only_describes_sum(word)) { return :whole }
+  if words.is_empty() {
+    are_totals = siblings.all(other => @columns[other].total is not none)
+    return if are_totals { :sum_of_totals } else { :sum_of_amounts }
+  }
+
+  if siblings.any(other => @labels[other].size > @labels[@index].size) { :part } else { :named }
+}
+
+// Whether the headings alone show that the total may add these columns. The candidates that are
+// `alike` have its own words among their headings.
+fn Search.is_sure_of(self, covers: ColumnSet, standing: Standing, alike: [ColumnSet]) -> Bool {
+  covers.size >= 2 and match standing {
+    :sum_of_totals => true
+    :sum_of_amounts => false
+    :whole => not @may_be_product(covers)
+    :part | :named => alike.has(covers) and not @may_be_product(covers)
+  }
 }
 
 // As 金額, (税込) and A+B do under 合計, but not 予算.
