@@ -1,5 +1,6 @@
 // What kind of thing a cell holds, judged by its text alone.
 import ./amount { Amount, spells }
+import ./currencies { signs_before_numbers }
 import ./units
 
 // A number, with the unit that's written in its own cell.
@@ -43,19 +44,6 @@ const digits = ascii_set("0123456789")
 // Japanese accounts write a minus as △ or ▲. Brackets aren't read as one, since here they more
 // often mean "of which".
 const minus_signs: [Str] = ["-", "△", "▲"]
-
-// What may stand before a number, with its unit if that isn't printed as it's written. The yen sign
-// has the backslash's code in Japanese fonts.
-const currency_signs: [(Str, Str?)] = [
-  ("¥", "円"),
-  ("\\", "円"),
-  ("$", none),
-  ("US$", none),
-  ("USD", none),
-  ("JPY", none),
-  ("EUR", none),
-  ("€", none),
-]
 
 // The number in a text is its whole first run of digits, commas and points, apart from a point that
 // closes a price. It's negative just when a minus sign comes before it.
@@ -131,9 +119,11 @@ fn skip_minus(edit text: Str) -> Bool {
 
 fn skip_currency(edit text: Str) -> Text? {
   claim (old text).ends_with(text)
+
+  // It never skips a minus sign. In UTF-8, both △ and ▲ have 0x96 for their middle byte.
   claim every c in (old text).bytes[..(old text).size - text.size] { c != '-' and c != 0x96 }
 
-  for (sign, currency) in currency_signs {
+  for (sign, currency) in signs_before_numbers {
     written = text.first_bytes(sign.size)
     if written.bytes.equals_no_case_ascii(sign) {
       text = text[written.size..].trim_start()

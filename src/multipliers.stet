@@ -1,5 +1,6 @@
 // The part of a unit that says how many of it are meant, as in 千ドル, JPY million and 1,000トン.
 // Each function takes a key.
+import ./currencies { other_currency }
 import ./text { contains_any }
 
 const in_full: [Str] = ["thousand", "million", "billion", "trillion"]
@@ -18,7 +19,9 @@ fn without_first(key: Str) -> Str {
 
   if in_english.first_where(word => rest.starts_with(word)) is some(word) {
     rest = rest[word.size..]
-    if rest != "sgd" { rest = rest.trim_prefix("s") }
+
+    // A key has no spaces, so the s that's next may end "millions" or begin "sgd".
+    if other_currency(rest) is none { rest = rest.trim_prefix("s") }
   }
 
   if rest == key { return key }

@@ -1,5 +1,6 @@
-// Units of measure.
+// Units of measure. Those of money are spelled out in currencies.stet.
 import ./area { Area }
+import ./currencies { is_known_anywhere, main_currency, other_currency }
 import ./multipliers { without_multiplier }
 import ./text { key_of }
 
@@ -23,33 +24,19 @@ pub fn unit_key(unit: Str) -> Text {
 }
 
 table usual_spelling(key: Str) -> Str? {
-  "トン" or "mt" or "m/t"            => "t"
-  "キロ"                             => "kg"
-  "¥" or "jpy"                       => "円"
-  "$" or "ドル" or "米ドル" or "us$" => "usd"
-  "ユーロ" or "€"                    => "eur"
-  "リットル"                         => "l"
-  "cbm"                              => "m3"
-  "c/s"                              => "ケース"
-  else                               => none
+  "トン" or "mt" or "m/t" => "t"
+  "キロ"                  => "kg"
+  "リットル"              => "l"
+  "cbm"                   => "m3"
+  "c/s"                   => "ケース"
+  else                    => main_currency(key)
 }
 
 // Takes the key of a unit of money, and returns the same one for every spelling and multiple of its
 // currency.
 pub fn currency_key(key: Str) -> Text {
   base = without_multiplier(key)
-  currency_code(base) else usual_spelling(base) else base
-}
-
-table currency_code(key: Str) -> Str? {
-  "元" or "人民元" or "rmb" => "cny"
-  "ウォン"                  => "krw"
-  "ポンド"                  => "gbp"
-  "バーツ"                  => "thb"
-  "香港ドル"                => "hkd"
-  "台湾ドル"                => "twd"
-  "豪ドル"                  => "aud"
-  else                      => none
+  other_currency(base) else usual_spelling(base) else base
 }
 
 // The key of the unit that a line has in each of some columns.
@@ -95,28 +82,21 @@ pub fn dimension_in_note(key: Str) -> Dimension? {
   if basic_dimension(key) is some(dimension) { return dimension }
 
   base = without_multiplier(key)
-  if other_currencies.has(base) { return :money }
+  if other_currency(base) is not none { return :money }
   if basic_dimension(usual_spelling(base) else base) is some(dimension) { return dimension }
 
   (above, some(below)) = base.cut('/') else return none
   dimension_of("{without_multiplier(above)}/{without_multiplier(below)}")
 }
 
-const other_currencies: [Str] = [
-  "元", "人民元", "ウォン", "ポンド", "バーツ", "香港ドル", "台湾ドル", "豪ドル", "cny", "rmb",
-  "krw", "gbp", "thb", "hkd", "twd", "aud", "sgd",
-]
-
 table basic_dimension(key: Str) -> Dimension? {
-  "円" or "千円" or "万円" or "百万円" or "億円" or "jpy" => :money
-  "$" or "ドル" or "千ドル" or "米ドル" or "usd" or "us$" or "ユーロ" or "eur" => :money
   "g" or "kg" or "t" or "mt" or "m/t" or "キロ" or "トン" or "千トン" or "lb" => :weight
   "m" or "m2" or "m3" or "l" or "kl" or "リットル" or "cbm" => :extent
   "個" or "千個" or "箱" or "本" or "枚" or "台" or "袋" or "件" or "缶" or "巻" => :count
   "梱" or "俵" or "点" or "ケース" or "パレット" or "ダース" or "セット" => :count
   "pcs" or "c/s" or "ctn" or "teu" => :count
   "%"                              => :ratio
-  else                             => none
+  else                             => if is_known_anywhere(key) { :money } else { none }
 }
 
 expect dimension_of("㎏") == :weight

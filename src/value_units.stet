@@ -1,4 +1,5 @@
 // Finds the unit of each figure. The statement that's closest to the figure wins.
+import ./currencies { says_in_yen }
 import ./formulas { marks_added_in }
 import ./grid { Column, ColumnUnits, Entry, Line }
 import ./multipliers { has_multiplier }
@@ -7,7 +8,7 @@ import ./unit_notes { NotedUnit, units_in_notes }
 import ./units {
   Dimension, LineUnits, Unit, currency_key, dimension_in_note, is_unit_of_money, read_unit,
 }
-import ./vocabulary { Meaning, says_in_yen, split_brackets }
+import ./vocabulary { Meaning, split_brackets }
 
 pub fn find_column_units(edit table: Table) {
   claim if (old table).is_under_headings() { table.is_under_headings() }

@@ -1,7 +1,6 @@
 // What the words in headings mean. Each function takes a cell's key.
-import unicode
-import ./multipliers { has_number, is_round, without_multiplier }
-import ./text { contains_any, ends_with_any, key_of, starts_with_any }
+import ./multipliers { has_number, is_round }
+import ./text { ends_with_any, key_of }
 import ./units
 
 // A code only looks like a number, and a rate is a number that makes no sense to add up.
@@ -57,25 +56,6 @@ pub fn names_an_amount(key: Str) -> Bool {
 pub fn names_currencies(key: Str) -> Bool {
   (key.starts_with("通貨") or key.starts_with("currency"))
     and split_brackets(key).0 is "通貨" | "currency"
-}
-
-// Takes a heading's text. It may say so without stating a unit, as 円貨額 and 金額(円、税抜) do,
-// but 金額(円/ドル) leaves it open.
-pub fn says_in_yen(text: Str) -> Bool {
-  if contains_any(key_of(text), ["円貨", "邦貨", "円換算"]) { return true }
-  currencies = unicode.split_where(text, parts_words)
-    .map(word => key_of(word))
-    .filter(word => names_yen(word) or units.is_unit_of_money(word) or word is "外貨" | "外貨建")
-  not currencies.is_empty() and currencies.all(names_yen)
-}
-
-fn parts_words(c: Char) -> Bool {
-  c == ' ' or (unicode.is_punctuation_or_symbol(c) and c is not '¥' | '$' | '€' | '@')
-}
-
-fn names_yen(word: Str) -> Bool {
-  units.unit_key(without_multiplier(word)) is "円" | "日本円" | "yen"
-    or starts_with_any(word, ["円建", "円金額", "円価", "円額"])
 }
 
 pub fn names_period(key: Str) -> Bool {
