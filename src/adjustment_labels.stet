@@ -19,7 +19,7 @@ pub fn kind_of(cell: Cell) -> AdjustmentKind? {
   if not cell.is_words() or not may_be_label(cell.key) { return none }
   if japanese_total(cell) is not none { return none }
 
-  word = main_word(cell.text)
+  word = stem_of(cell.text)
   if starts_with_any(word, included_openings) and not begins_with_name(word, cell.text) {
     return :included
   }
@@ -30,7 +30,7 @@ pub fn kind_of(cell: Cell) -> AdjustmentKind? {
 }
 
 // Whether うち only begins a longer word, as in うちだ商店. A space sets it apart, unless the word
-// is うちわ or is spaced out. Takes a text and its main word.
+// is うちわ or is spaced out. Takes a text and its stem.
 fn begins_with_name(word: Str, text: Str) -> Bool {
   if not word.starts_with("うち") { return false }
   if word.starts_with("うちわ") { return true }
@@ -41,7 +41,7 @@ fn begins_with_name(word: Str, text: Str) -> Bool {
   next.char_list().first() is some('\u{3041}'..='\u{309f}') and not word.starts_with("うちその他")
 }
 
-// Whether Tax or VAT only ends a longer word, as in PENTAX. The main word has lost its spaces, so
+// Whether Tax or VAT only ends a longer word, as in PENTAX. The stem has lost its spaces, so
 // it's found again with each ending spoiled that comes straight after a letter.
 fn ends_with_name(word: Str, text: Str) -> Bool {
   if word.ends_with("消費税") { return false }
@@ -56,7 +56,7 @@ fn ends_with_name(word: Str, text: Str) -> Bool {
     }
   }
 
-  not ends_with_any(main_word(spoiled.utf8_lossy()), tax_endings)
+  not ends_with_any(stem_of(spoiled.utf8_lossy()), tax_endings)
 }
 
 // This only saves time. Each of the words has one of these characters, and most goods have none.
@@ -74,12 +74,12 @@ fn may_be_label(key: Str) -> Bool {
 // Whether it's 消費税計 or 消費税合計, which may be written as 消費税等合計額 or 消費税(計).
 pub fn is_total_of_taxes(cell: Cell) -> Bool {
   if cell.key.size < "消費税計".size or not cell.key.contains("消費税") { return false }
-  word = main_word(cell.text)
+  word = stem_of(cell.text)
   name = word.strip_suffix("合計")
     else word.strip_suffix("計")
     else return word == "消費税" and total_label(cell)?.level == :plain
 
-  main_word(name) == "消費税"
+  stem_of(name) == "消費税"
 }
 
 const total_openings: [Str] = [
@@ -90,7 +90,7 @@ const total_openings: [Str] = [
 // VAT.
 pub fn japanese_total(cell: Cell) -> Str? {
   if not contains_any(cell.key, ["tax", "vat"]) { return none }
-  word = main_word(cell.text)
+  word = stem_of(cell.text)
   bare = bare_name(word)
   opening = try total_openings.first_where(each => bare.starts_with(each))
   rest = bare[opening.size..]
@@ -110,7 +110,7 @@ pub fn is_amount_billed(cell: Cell) -> Bool {
 }
 
 // Returns a label's key without all that's ignored in it.
-fn main_word(text: Str) -> Text {
+fn stem_of(text: Str) -> Text {
   key = key_of(split_rates(text).rest)
   var word = key[..]
   while (without_last_brackets(word) else without_final(word)) is some(shorter) { word = shorter }

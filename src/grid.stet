@@ -183,7 +183,7 @@ pub fn Column.may_hold_amounts(self) -> Bool {
 }
 
 // Takes one of a total's entries.
-pub fn Column.is_tally(self, entry: Entry) -> Bool { @has_tallies and entry.is_in_cases() }
+pub fn Column.is_tally(self, entry: Entry) -> Bool { @has_tallies and entry.has_tally_unit() }
 
 pub fn headed_columns(columns: [Column]) -> List<Int> {
   List
@@ -255,7 +255,8 @@ pub fn Entry.may_be_in_money(self) -> Bool {
   dimension_in_note(@unit?.key else "") is none | some(:money)
 }
 
-pub fn Entry.is_in_cases(self) -> Bool { @unit?.key == "件" }
+// 件 counts orders or lines, so on a total's line it may be a tally and not a sum.
+pub fn Entry.has_tally_unit(self) -> Bool { @unit?.key == "件" }
 
 // Returns the entries that have any part in the columns from `first` to `last`.
 fn Line.entries_in(self, first: Int, last: Int) -> [Entry] {

@@ -125,21 +125,23 @@ pub fn Table.find_tallies(edit self) {
   for line in @lines {
     if line.kind is not :total(_) { continue }
     counted.extend(
-      line.entries.filter(entry => entry.is_in_cases()).map(entry => Int(entry.column))
+      line.entries.filter(entry => entry.has_tally_unit()).map(entry => Int(entry.column))
     )
   }
 
-  for index in counted { @columns[index].has_tallies = @is_wordy_without_cases(index) }
+  for index in counted {
+    @columns[index].has_tallies = @is_wordy_without_tally_unit(index)
+  }
 }
 
 // A column's role also goes by its heading and its totals, so the shipments are counted here.
-fn Table.is_wordy_without_cases(self, index: Int) -> Bool {
+fn Table.is_wordy_without_tally_unit(self, index: Int) -> Bool {
   column = @columns[index]
   var words = 0, figures = 0
   for line in @lines {
     entry = line.entry_in(index) else continue
     if not line.has_values() { continue }
-    if entry.is_in_cases() { return false }
+    if entry.has_tally_unit() { return false }
     if entry.source.is_figure() { figures += 1 }
     if entry.source.content is :words | :date { words += 1 }
   }

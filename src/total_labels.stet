@@ -87,7 +87,7 @@ fn with_label_apart(text: Str) -> Text? {
 fn is_certain_label(text: Str) -> Bool { read_label(text, key_of(text))?.is_certain == true }
 
 fn read_label(text: Str, key: Str, names_group: Bool = false) -> TotalLabel? {
-  word = main_word(key)
+  word = without_brackets(key)
   unnumbered = unicode.trim_where(word, c => c.is_digit())
   is_apart = has_name_apart(text)
   var label = if (is_apart or names_group) and unnumbered != "計" {
@@ -110,8 +110,8 @@ pub fn bare_name(key: Str) -> Str { unicode.trim_where(key, is_between_words) }
 
 fn is_between_words(c: Char) -> Bool { c == ' ' or unicode.is_punctuation_or_symbol(c) }
 
-// Leaves out what's in brackets after the word, too.
-fn main_word(text: Str) -> Str {
+// Returns a label's bare name, and leaves out what's in brackets after it too.
+fn without_brackets(text: Str) -> Str {
   (before, inside) = split_brackets(text)
   bare_name(if before.is_empty() { inside else "" } else { before })
 }
@@ -120,7 +120,7 @@ fn main_word(text: Str) -> Str {
 // 東京 小 計 and 照 度 計 are.
 fn has_name_apart(text: Str) -> Bool {
   if not text.contains(" 計") { return false }
-  name = main_word(text).strip_suffix(" 計") else return false
+  name = without_brackets(text).strip_suffix(" 計") else return false
   words = name.split(' ').list()
   if words.size > 1 and words.last_items(2).all(word => word.char_count() == 1) { return false }
   last = unicode.split_where(name, is_between_words).last() else ""
@@ -137,13 +137,13 @@ pub data HiddenName { name: Text, is_like_goods: Bool }
 
 pub fn hidden_name(cell: Cell) -> HiddenName? {
   if not cell.is_words() or not cell.key.contains("計") { return none }
-  word = main_word(cell.key)
+  word = without_brackets(cell.key)
   name = try word.strip_suffix("計")
   is_like_goods = ends_with_any(word, ordinary_words)
   if not is_like_goods and not endings.any(((ending, _)) => word.ends_with(ending)) { return none }
 
   // 温度計 and 東京 小計 are what they seem, even beside groups named 温度 and 東京小.
-  if is_known_word(word) or is_known_word(try main_word(cell.text).split(' ').last()) {
+  if is_known_word(word) or is_known_word(try without_brackets(cell.text).split(' ').last()) {
     return none
   }
 

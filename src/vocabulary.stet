@@ -1,4 +1,5 @@
-// What the words in headings mean. Each function takes a cell's key.
+// What the words in headings mean. Most functions take a cell's `key`. Those that take its `text`
+// need its case, or return a unit as it's printed. `split_brackets` takes either.
 import ./multipliers { has_number, is_round }
 import ./text { ends_with_any, key_of }
 import ./units
