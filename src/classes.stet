@@ -1,15 +1,9 @@
-// Gives every nonempty cell of a sheet its one class.
+// Says which one class a nonempty cell has, from where it was found to be.
 import ./area { Area }
-import ./blocks
 import ./bridges { Bridge }
-import ./captions
-import ./cell { Cell, filled }
-import ./covers
+import ./cell { Cell }
 import ./grid { Column, Entry, LineKind }
-import ./late_lines
-import ./section_notes
 import ./tables { Table }
-import ./value_units
 
 pub type Class = data | heading | total | note | unplaced(Reason)
 
@@ -25,96 +19,14 @@ pub table Reason | message: Str {
 // by.
 pub data Verdict { cell: Cell, class: Class, tables: List<Area> = [] }
 
-pub data Reading { tables: List<Table>, verdicts: List<Verdict> }
-
-// The cells have to be in reading order, which the verdicts are too.
-pub fn classify(cells: [Cell]) -> Reading {
-  // Each nonempty cell has exactly one verdict, and nothing else has any.
-  claim result.verdicts.map(verdict => verdict.cell.at)
-    == cells.filter(cell => cell.content is not :blank).map(cell => cell.at)
-
-  claim every table in result.tables { table.covers_no_total_column() }
-
-  // Each cell of each table is in the column that has just the headings that are over it.
-  claim every table in result.tables { table.is_under_headings() }
-
-  layout = blocks.find_blocks(cells)
-  var found = List<Table>(), verdicts = layout.loose.map(cell => loose_verdict(cell))
-  var first_verdicts = List<Size>()
-  for block in layout.blocks {
-    invariant every table in found { table.is_under_headings() }
-
-    if tables.read_table(block) is some(table) {
-      first_verdicts.push(verdicts.size)
-      verdicts.append(verdicts_in(table))
-      found.push(table)
-    } else {
-      verdicts.append(verdicts_without_table(filled(block.cells)))
-    }
-  }
-
-  verdicts.append(shared_verdicts(layout.shared, found))
-  attach_notes(edit verdicts, edit found)
-  section_notes.hand_out(edit found, layout.shared, cells)
-  for index in 0..found.size {
-    invariant every table in found { table.is_under_headings() }
-    invariant every table in found[..index] { table.covers_no_total_column() }
-
-    edit table = found[index]
-    value_units.find_column_units(edit table)
-    if table.find_further_lines() {
-      for offset, verdict in verdicts_in(table) {
-        verdicts[first_verdicts[index] + offset] = verdict
-      }
-    }
-
-    for edit line in table.lines { value_units.assign_units(edit line, table.columns) }
-    covers.find_covers(edit found[index], found[..index])
-    found[index].find_tallies()
-  }
-
-  late_lines.put_in_doubt(edit found)
-  verdicts.sort_by(verdict => (verdict.cell.at.top, verdict.cell.at.left))
-  if verdicts.map(verdict => verdict.cell.at) != filled(cells).map(cell => cell.at) {
-    panic("a cell was lost or classified twice")
-  }
-
-  Reading { tables: found, verdicts }
-}
-
-fn attach_notes(edit verdicts: List<Verdict>, edit found: List<Table>) {
-  claim if every table in old found { table.is_under_headings() } {
-    every table in found { table.is_under_headings() }
-  }
-
-  areas = found.map(table => table.at)
-  note_rows = Set.of(verdicts.filter_map(each => if each.class == :note {
-    Int(each.cell.at.top)
-  } else {
-    none
-  }))
-
-  for edit verdict in verdicts {
-    if verdict.class != :note { continue }
-    near: List<Int> = if verdict.tables is [own] {
-      [areas.find(own) else panic("a note's table was found")]
-    } else {
-      captions.tables_near(verdict.cell, areas, note_rows)
-    }
-
-    verdict.tables = near.map(index => areas[index])
-    for index in near { found[index].captions.push(verdict.cell) }
-  }
-}
-
 fn looks_like_data(cell: Cell) -> Bool { cell.content is :figure(_) | :ditto }
 
-fn loose_verdict(cell: Cell) -> Verdict {
+pub fn loose_verdict(cell: Cell) -> Verdict {
   Verdict { cell, class: if looks_like_data(cell) { :unplaced(:outside_tables) } else { :note } }
 }
 
 // A cell that's merged across tables is a heading if it heads a section in any of them.
-fn shared_verdicts(shared: [Bridge], found: [Table]) -> List<Verdict> {
+pub fn shared_verdicts(shared: [Bridge], found: [Table]) -> List<Verdict> {
   names = Set.of(found.flat_map(table => table.lines.filter_map(line => line.section_name()?.at)))
   shared.map(bridge => Verdict {
     cell: bridge.cell,
@@ -123,7 +35,7 @@ fn shared_verdicts(shared: [Bridge], found: [Table]) -> List<Verdict> {
 }
 
 // Words that stand beside figures may be a shipment's labels, so they aren't passed off as notes.
-fn verdicts_without_table(cells: [Cell]) -> List<Verdict> {
+pub fn verdicts_without_table(cells: [Cell]) -> List<Verdict> {
   has_data = cells.any(cell => looks_like_data(cell))
   cells.map(cell => Verdict {
     cell,
@@ -131,7 +43,7 @@ fn verdicts_without_table(cells: [Cell]) -> List<Verdict> {
   })
 }
 
-fn verdicts_in(table: Table) -> List<Verdict> {
+pub fn verdicts_in(table: Table) -> List<Verdict> {
   var verdicts = table.headings.map(cell => Verdict { cell, class: :heading, tables: [table.at] })
   for cell in table.notes {
     verdicts.push(Verdict { cell, class: :note, tables: [table.at] })

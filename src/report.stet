@@ -9,11 +9,12 @@ import ./area { Area, list_areas }
 import ./captions
 import ./cell { Cell, bounds_of, read_cell }
 import ./checks { Check, Term, has_different_money, is_check_of }
-import ./classes { Reading, Verdict, is_adjustment_value, is_value }
+import ./classes { Verdict, is_adjustment_value, is_value }
 import ./content { is_written, places_in, printed_places }
 import ./export { Sheet }
 import ./grid { Adjustment, Column, Entry, Evidence, Line }
 import ./group_totals
+import ./readings { Reading }
 import ./rounding { is_within_allowance }
 import ./tables { Table }
 import ./tax_checks { Comparison }
@@ -153,7 +154,7 @@ pub fn convert(sheets: [Sheet]) -> Report {
 }
 
 fn read_sheet(sheet: Sheet) -> Reading {
-  classes.classify(group_totals.mark(sheet.cells.map(cell => read_cell(cell))))
+  readings.read_cells(group_totals.mark(sheet.cells.map(cell => read_cell(cell))))
 }
 
 // Whether the rows can be trusted without a person looking at anything first.

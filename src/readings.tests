@@ -2,6 +2,7 @@
 import csv
 import json
 import random
+import ./area { Area }
 import ./drawing { draw, square }
 import ./export { Borders, ExportedCell, Sheet }
 import ./output
@@ -428,7 +429,7 @@ fn expect_output_reads_back(report: Report) {
 
 fn expect_rules_hold(sheet: Sheet) {
   report = convert([sheet])
-  verdicts = classify(drawing.cells_of(sheet)).verdicts
+  verdicts = read_cells(drawing.cells_of(sheet)).verdicts
   texts = Map.of(sheet.cells, cell => (cell.at, cell.text))
   class_at = Map.of(report.cells, cell => (cell.cell, cell.class))
   classed = List.filled_by(5, index => {
