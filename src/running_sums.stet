@@ -73,38 +73,36 @@ fn add_to(edit sums: List<PartialSum>, index: Size, amount: Amount) {
 // Adds up what one of a total's figures would, if it covered the scope.
 pub fn RunningSums.sum_for(self, total: Entry, share: Share?, scope: Scope) -> PartialSum {
   var sum = PartialSum {}
-  for added in @figures_added_by(total, share) {
-    if scope.selection == :only_tax {
-      sum.add_runs(@tax_sums.get(added) else [], scope.runs, 1)
-      continue
+  if share is some(own) {
+    for units, kind in @kinds {
+      unit = units[total.column]
+      can_add = total.unit is none or unit is none or unit == total.unit?.key
+      if can_add and own.has(own.key_columns.map(key => units[key])) {
+        @add_up(edit sum, :of_kind(total.column, kind), scope)
+      }
     }
-
-    sum.add_runs(@sums.get(added) else [], scope.runs, 1)
-    if scope.selection == :no_tax {
-      sum.add_runs(@tax_sums.get(added) else [], scope.runs, -1)
-    } else if scope.untaxed_end > 0 {
-      sum.add_runs(@tax_sums.get(added) else [], scope.runs.map(run => scope.untaxed_part(run)), -1)
-    }
+  } else if total.unit is some(unit) {
+    @add_up(edit sum, :in_unit(total.column, unit.key), scope)
+    @add_up(edit sum, :in_unit(total.column, none), scope)
+  } else {
+    @add_up(edit sum, :all_in(total.column), scope)
   }
 
   sum
 }
 
-fn RunningSums.figures_added_by(self, total: Entry, share: Share?) -> List<Figures> {
-  if share is some(own) {
-    return @kinds.filter_map((units, kind) => {
-      unit = units[total.column]
-      can_add = total.unit is none or unit is none or unit == total.unit?.key
-      if can_add and own.has(own.key_columns.map(key => units[key])) {
-        Figures.of_kind(total.column, kind)
-      } else {
-        none
-      }
-    })
+fn RunningSums.add_up(self, edit sum: PartialSum, added: Figures, scope: Scope) {
+  if scope.selection == :only_tax {
+    sum.add_runs(@tax_sums.get(added) else [], scope.runs, 1)
+    return
   }
 
-  unit = total.unit else return [:all_in(total.column)]
-  [:in_unit(total.column, unit.key), :in_unit(total.column, none)]
+  sum.add_runs(@sums.get(added) else [], scope.runs, 1)
+  if scope.selection == :no_tax {
+    sum.add_runs(@tax_sums.get(added) else [], scope.runs, -1)
+  } else if scope.untaxed_end > 0 {
+    sum.add_runs(@tax_sums.get(added) else [], scope.runs.map(run => scope.untaxed_part(run)), -1)
+  }
 }
 
 fn PartialSum.add_runs(edit self, sums: [PartialSum], runs: [Run], sign: Int) {
