@@ -144,96 +144,194 @@ space. An amount with any other currency before it, such as `GBP 70`, stays text
 
 ## Limits
 
-Exit code 0 doesn't show that a sheet was understood. NOTES.md has some open questions, and these
-are settled:
+Exit code 0 doesn't show that a sheet was understood. Under each subject, the first list has what can
+give a **wrong answer with exit code 0**, so check those by eye. The second has what the program gets
+wrong but reports, with exit code 1. In the examples, `|` parts the cells of a row.
 
-- After an unruled empty row, years or unknown words are headings, as in `銅線 | 2000 | 2001` or
-  `銅線 | 応相談 | 応相談`. With no empty row, they are if two words are like headings, as in
+### Tables and headings
+
+Wrong with exit code 0:
+
+- After an unruled empty row, years or unknown words are taken for headings, as in `銅線 | 2000 | 2001`
+  or `銅線 | 応相談 | 応相談`. With no empty row, they are if two words are like headings, as in
   `電源コード | 応相談 | 次回ロット`, or a year is one of the headings above.
-- Above the final total, a table that's headed `船名 | 1 | 2 | 3` is more lines of the one that it
-  touches, since 船名 isn't a known heading. Below that total, `銅線 | 1 | 2 | 3` is new headings. The
-  same goes for four figures.
 - A real shipment of `銅線 | 1 | 2 | 3 | 4 | 5` is taken for headings, even with blanks between its figures.
-  It isn't on a first line under words, or beside a label that's merged down from another line.
-- Days that go past a month's end, as 30 | 31 | 1 do, aren't a series. Days under `神戸 | 5月`, with 神戸
-  merged down, don't start a new table if they touch one that shares neither word.
-- After two empty rows, or one below the final total, a line whose only amounts are like 欠品 or 無償 is
-  new headings.
-- A first row with 未着 or 未定 has to begin with a known heading of names or codes. So a table under
-  `倉庫 | 入荷済 | 未着` is unplaced, as is one with 不明 or a dash for a heading. A lower row of headings with
-  未着 is a shipment, unless a heading is merged down beside it.
+  It stays a shipment on a table's first line under words, or beside a label that's merged down from
+  another line.
+- With three or four such figures, a table that's headed `船名 | 1 | 2 | 3` is read as more lines of the one
+  that it touches, since 船名 isn't a known heading. Below the final total, `銅線 | 1 | 2 | 3` is taken for
+  headings if it follows an empty row, or the table is headed 1 | 2 | 3 too.
+- Days that go past a month's end, as 30 | 31 | 1 do, aren't headings. They're a line of the table above,
+  or unplaced if there's none. Days under `神戸 | 5月`, with 神戸 merged down, don't start a new table if
+  they touch one that shares neither word.
+- After two empty rows, or one below the final total, a line whose only amounts are like 欠品, 無償 or
+  非課税 is taken for headings.
+- A lower row of headings such as `実績 | 見込` under `4月 | 5月`, or one with 未着, is exported as a shipment
+  unless a heading is merged down beside it.
 - After one empty row, `得意先 | 未定` is a line of the table above, unless that begins with 得意先 too.
-- Sections nest by their marks only if an outer name is straight above an inner one somewhere in the
-  table. If an empty ■ section above a 【 is the only such pair, ■ is taken for the outer mark.
 - With no rules, two plain words over the headings are upper headings, even `出荷表 | | 山田商事`.
 - Columns of only figures, one empty column away, belong to the table on their left.
-- Touching tables with different headings are one. They're only cut apart where the first heading
-  comes again.
-- A total's unlabeled line with a dash or a remark is a shipment in doubt, as `570 | kg | -` is.
-- A ditto mark under a total's label, with a new unit, repeats that label.
-- Only exact sums decide which lines are totals and what they cover. So in 千円, a total with no label
-  that's 1 off may be a shipment in doubt. A plain 計 of several groups, or a 合計 of a table in several
-  parts, may be compared with just the last of them, and be a mismatch.
-- A real mistake that's within the allowance for rounding passes, and that grows with each figure.
-- A 合計 doesn't add a 繰越, so one that includes it is a mismatch.
-- A total with no unit adds quantities in any units, such as tons and kilograms, and isn't reported
-  for it.
+- Tables that touch side by side are read as one, unless the first heading comes again.
+- Each line is one shipment. A form that gives each shipment two lines, under two lines of headings, is
+  read as two shipments, each under both headings.
+
+Reported:
+
+- A first row with 未着 or 未定 has to begin with a known heading of names or codes. So a table under
+  `倉庫 | 入荷済 | 未着` is unplaced, as is one with 不明 or a dash for a heading.
+
+### Sections and values
+
+Wrong with exit code 0:
+
+- Sections nest by their marks only if an outer name is straight above an inner one somewhere in the
+  table. If an empty ■ section above a 【 is the only such pair, ■ is taken for the outer mark.
+- A ditto mark under an adjustment repeats that, and not the shipment above it. So under
+  `うち輸出 | 4 | 300`, the line `銅線 | 〃 | 60` has the quantity 4.
+- A ditto mark with other text, as in `〃 B`, is only text.
+- A date such as 4.10 under an unknown heading has the number 4.1.
+
+Reported:
+
 - A section's name with an empty row on both sides ends its table, and the lines below are unplaced.
+
+### Which lines are totals
+
+Wrong with exit code 0:
+
+- A shipment is taken for a total, and is lost, if a remark left of its figures has a total's label.
+  That happens with 3月繰越分 and LME 4月平均, which aren't checked, and with 4月分合計, which may be a
+  mismatch.
+- Goods that end in 計 are lost if they add up by chance, as `風速計 | 30` does after 10 and 20.
+- A wrong total that's labeled `計 2件`, `計 東京` or `Totals` is exported as a shipment. A right one is too,
+  but is put in doubt.
+- Only exact sums find a total whose label is uncertain. So in 千円, a right 総額 line that's 1 off is
+  exported as a shipment, and its money is counted twice.
+- A section's name with its sums beside it, as in `【東京】 | 15 | 860`, is a shipment.
+- 前頁より and 次頁へ are shipments. Such a line is only put in doubt if it's the sum of those above.
+- A total that shares a cell with its label, as in `合計 999円`, isn't checked. `合計金額:¥999` is a note.
+
+Reported:
+
+- A total's unlabeled line with a dash or a remark is a shipment in doubt, as `570 | kg | -` is. In 千円, a
+  total with no label that's 1 off may be one too.
+- A ditto mark under a total's label, with a new unit, repeats that label. So a shipment that's written
+  that way is checked as a total.
+- 山田商事計 isn't a total if it stands above its group, or two empty rows below it. It's a shipment in
+  doubt, or unplaced. But 朝日計, which ends as a period does, and 田中計 under (株)田中 still are totals.
+
+### Checking a total down a column
+
+Wrong with exit code 0:
+
+- A real mistake that's within the allowance for rounding passes, and that grows with each figure. A
+  合計 of 51 lines in 千円 may miss a whole shipment of 41.
+- A total with no unit adds quantities in any units, such as tons and kilograms.
+- A figure such as 500€ stays text, so a total of such figures isn't checked if it's written that way too.
 - Under a heading such as 東京, which doesn't say what it holds, a column of nothing but 20※ and 35※
   is taken for labels. Its 合計 has no record and isn't checked.
-- A 合計 column that could be a product, as under 単価 | 4月 | 5月 | 合計 over 金額, is data unless at least
-  half of its figures add up. So is one beside other amounts under the same label, or over a word such
-  as 予算. One that only leaves out the columns before a percentage may agree.
 - Under Mサイズ, 商品 or 月, figures aren't checked, and may have no `number`, if their table has no total,
   or each total only repeats one of them. That holds for an earlier part of a table whose total is in a
   later one. A 合計 column that adds up on most lines without them leaves them out.
-- A count of lines under 品番 or ID, as a bare 2 on a total's line, makes that a column of amounts, and
-  is a mismatch.
 - Under a heading that ends as a price or a balance does, such as Concentrate or 受注残, a total is
   `not_a_sum`.
-- A heading's unit with a multiplier, as in 数量(1,000トン), isn't known, so a note's unit takes its place.
-  A 単位 with 1,000トン in the next cell is unplaced. `Unit: USD M` gives no unit.
-- A unit that isn't known is of no kind, even with a multiplier. So `million yen` goes to a 数量, as
-  `yen` does, and not to a 金額. Only 千円, 万円, 百万円 and 億円 have an allowance, and not JPY million.
-- A 通貨 column gives nothing to a 単価 or to months, and only gives the currencies that a 単位 column
-  would. So a 合計 that adds CHF to JPY passes.
-- Under 単位:千円 or 単位:千, a line with USD is in plain USD. One with JPY is in plain JPY under 単位:千, or
-  under `Unit: million yen`, which isn't known as money.
-- 円貨額 has no unit unless something else gives it one, and it takes a note's even if that's 千ドル. A
-  通貨 column doesn't pass over 金額(元) or 金額(€), which aren't known in a heading.
-- A formula is ignored unless it has a minus or only adds marks, and its 合計 goes by its headings. So
-  it's ignored if it has (1), (ア) or words for marks, or names a total, a price or a balance such as 前月残,
-  or two columns that no other heading tells apart. A right total may then be a mismatch.
+
+Reported as a mismatch, though the total is right:
+
+- A 合計 doesn't add a 繰越, so one that includes it doesn't agree.
+- Only exact sums decide what a total covers. So in 千円, a plain 計 of several groups, or a 合計 of a
+  table in several parts, may be compared with just the last of them.
+- A count of lines under 品番 or ID, as a bare 2 on a total's line, makes that a column of amounts.
+- A 月計 line's closing date under 日, right of the label, is checked as a sum of the days.
+
+### Columns of totals
+
+Wrong with exit code 0:
+
+- Some columns of sums are exported as values, so their money is counted twice. These are 第1四半期 or
+  年間 beside their months, a customer's 小計 that's merged down beside the 金額 that it adds, and in 千円, a
+  国内計 that's only right within rounding.
+- A 合計 column that could be a product, as under 単価 | 4月 | 5月 | 合計 over 金額, is data unless at least
+  half of its figures add up. So is one beside other amounts under the same label, or over a word such
+  as 予算. One that only leaves out the columns before a percentage may agree.
+- A slip's 合計 isn't checked under `数量 | 単価 | 小計 | 消費税 | 合計`.
 - A 合計 with a minus isn't checked across, even if it means a range, as (A-C) may. Nor is one
-  over (月-金) if most of its figures are wrong. A mark such as (G) or (L) is read as a unit unless a formula adds it.
-- A total's label in a 備考 left of the figures, such as 4月分合計, makes its line a total.
-- A ditto mark with other text, as in `〃 B`, is only text.
-- A date such as 4.10 under an unknown heading has the number 4.1.
+  over (月-金) if most of its figures are wrong.
 - Under 国内(円) | 輸出(ドル) | 合計, if no line has both, each line's 合計 has no unit, and the figure at
   their foot adds them and agrees.
-- 山田商事計 isn't a total if it stands above its group, or two empty rows below it. It's a shipment in
-  doubt, or unplaced. But 朝日計, which ends as a period does, and 田中計 under (株)田中 still are totals.
+
+Reported as a mismatch, though the total is right:
+
+- A 合計 with no formula adds a 前年 or 予算 on its left. It also adds a year under 年度, and a serial number
+  under 項番.
+- A formula is ignored unless it has a minus or only adds marks, and its 合計 then goes by its headings.
+  So it's ignored if it has (1), (ア) or words for marks, or names a total, a price or a balance such as
+  前月残, or two columns that no other heading tells apart.
+
+### Units and currencies
+
+Wrong with exit code 0:
+
+- A note's unit takes the place of one that isn't known in a heading. That happens with 元, €, 百万ドル and
+  1,000トン, and with 円 that's followed by more, as in 運賃(円、税抜) or 金額(円)(税込). Under 単位:千円, such
+  a 運賃 is exported as 千円, and its total has the allowance for rounding.
+- 単位:千円 also goes to figures that aren't money, as under 人員 or コンテナ, or on a line such as 数量(t)
+  under months. An upper heading such as 4月(千円) goes to a 数量 below it. The allowance goes with it.
+- A 単位 column only reaches the first month. Under `品名 | 単位 | 4月 | 5月`, the figures of 5月 have no
+  unit, or a note's.
+- A unit that isn't known is of no kind, even with a multiplier. So `million yen` goes to a 数量, as
+  `yen` does, and not to a 金額. `Unit: USD M` gives no unit.
+- A 通貨 column gives nothing to a 単価 or to months, and only gives the currencies that a 単位 column
+  would. So a 合計 that adds CHF to JPY passes. It doesn't pass over 金額(元) or 金額(€).
+- Under 単位:千円 or 単位:千, a line with USD is in plain USD. One with JPY is in plain JPY under 単位:千, or
+  under `Unit: million yen`.
+- 円貨額 has no unit unless something else gives it one, and it takes a note's even if that's 千ドル.
+- A mark such as (G) or (L) is read as a unit unless a formula adds it.
+
+Reported:
+
+- A 単位 with 1,000トン in the next cell is unplaced.
+- JPY million has no allowance for rounding, so a right total in that may be a mismatch.
+
+### Adjustments and taxes
+
+Wrong with exit code 0:
+
 - Only the labels in NOTES.md make an adjustment. Others, such as 諸掛, 関税 and Shipping, stay shipments.
 - With no 品名, a name such as うち山商店 is taken for an `included` line.
+- A 値引 with no minus sign is added. So a total that adds it too agrees, and one that takes it off is a
+  mismatch.
 - A line that's a total by its figures or its layout stays one, even if it has an adjustment's label.
   So does a merged 運賃 that happens to be the sum of the lines above, and a 消費税 in the 単価 column
   that's under a double rule or follows a total with no label.
-- A tax's base includes tax-free lines, so a right tax on a group that has any is a mismatch.
-- A base only goes back to an earlier part of its table through a total that covers that part.
-- A tax whose base has nothing but text such as 200※ isn't checked or reported.
+- An adjustment's label that's alone and merged across columns heads a section, if lines follow it.
+- A tax whose base has nothing but text such as 200※ isn't checked.
 - A tax whose base has no figures isn't tried on the wider one, so a tax on all the groups isn't
   checked if the last of them is empty.
+
+Reported as a mismatch, though the slip is right:
+
+- A tax's base includes tax-free lines.
+- A base only goes back to an earlier part of its table through a total that covers that part.
 - A charge that comes after a group's tax goes with the next group. In 小計, 消費税, 運賃, 銅線, 小計,
-  the second 小計 covers the 運賃, so it's a mismatch if it leaves that out.
-- An adjustment's label that's alone and merged across columns heads a section, if lines follow it.
-- Thousands of 累計 lines, or of tables with wrong totals, are slow. So are dozens of 週計 columns that
-  are wrong on every line.
+  the second 小計 is taken to cover the 運賃.
 
-Each line is one shipment. A form that gives each shipment two lines, under two lines of headings, is
-read as two shipments, each under both headings.
+### Time and memory
 
-A sheet of 100,000 lines and four columns takes about a second and 450 MB. A full one of a million
-lines takes 10 to 15 seconds and 4 GB, or about twice as long if two tables share its sections.
+These were measured on a machine with four cores, on sheets that have four cells to a line.
+
+| Sheet | Output | Time | Memory |
+|-|-|-|-|
+| 100,000 lines | CSV or JSON | 1 s | 0.5 to 0.6 GB |
+| A million lines, with subtotals and ditto marks | CSV | 9 s | 4.4 GB |
+| The same | JSON | 14 s | 6.0 GB |
+| A million lines, with a 合計 column | CSV | 12 s | 4.6 GB |
+| A million lines, with a 通貨 column | CSV | 14 s | 4.2 GB |
+| A million lines, in two tables that share their sections | CSV | 21 s | 3.9 GB |
+
+Times vary from run to run, and one table of a million lines has taken up to 19 s. Thousands of 累計
+lines, or of tables with wrong totals, are slow. So are dozens of 週計 columns that are wrong on every
+line.
 
 ## What's proved and what's tested
 
@@ -247,9 +345,8 @@ The proofs start from how a sheet was read, and that reading is only tested. It 
 - which lines are adjustments and of what kind, and which of their cells are labels and rates;
 - which taxes are checked, at what rate and over which lines.
 
-So a sheet that's misread can still give a wrong answer with exit code 0, and
-[REVIEWS.md](REVIEWS.md) has some that do. Given the reading, this is proved for every input on which
-the program finishes:
+So a sheet that's misread can still give a wrong answer with exit code 0, as the limits above
+show. Given the reading, this is proved for every input on which the program finishes:
 
 - The report has one row for each value of each shipment, and none from a line or a column of
   totals. A value is any cell under a heading, except one that's merged across different headings,
