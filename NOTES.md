@@ -113,8 +113,9 @@ Values:
   too, when they're alone in a cell.
 - △ and ▲ are minus signs. These stay text, with no number: a dash, 未定, (100), 1万2千, 007, anything
   in a column of codes such as 伝票No, and a number with over 15 digits on either side of its point.
-- A currency before a number is printed as the sheet spells it, except that ¥ is printed as 円. A minus
-  sign may come before or after it. After a number, or in a heading, ¥ and € aren't known.
+- ¥, $, US$, USD, JPY, EUR and € may stand before a number, in any case or width, with or without a
+  space, and with a minus sign on either side. ¥ is then printed as 円. An amount with any other
+  currency before it, such as `GBP 70`, stays text.
 - Dates stay as they're written.
 - A unit comes from the cell, or else a 単位 column, or else the heading, or else a note. A note's unit
   only goes to amounts that it suits, and not at all if two would. Numbers aren't scaled by it.
@@ -137,7 +138,7 @@ Values:
   the first isn't in 金額 | 単位 | 数量 | 単位, a currency in it goes to the 金額 next to it, in the same
   order. No other unit goes to a 金額, which on such a line has the unit of its heading or a note.
 - In a note of units or a 単位 column, a currency is any unit of money, such as ¥, €, 元, ポンド, GBP or
-  百万ドル. In a heading or a figure's own cell, those last four aren't known.
+  百万ドル. None of those six is known in a heading, or after a number.
 - If a 単位 column is next to neither a quantity nor a 金額, a currency in it goes to the nearest 金額 on
   its left, or else its right, that has no 単位 column of its own. If several such columns have
   currencies, they choose from left to right, and each gets a different 金額.

@@ -1,14 +1,21 @@
 # plainrows
 
-Turns spreadsheets that are laid out for printing into database rows. It finds each table and the
-headings over every value, follows merged cells and ditto marks, reads full-width digits and units,
-and keeps subtotals, taxes, freight and discounts out of the shipments while checking the arithmetic.
+plainrows is a command that turns spreadsheets that are laid out for printing into rows for a
+database. It's made for the shipment tables of a Japanese trading house, which have merged headings,
+ditto marks, tables side by side, and subtotals among the data.
 
-    stet build -o plainrows
-    ./plainrows examples/april.json --csv shipments    # one list, as CSV
-    ./plainrows examples/april.json                    # everything, as JSON
+It reads a JSON export of the cells, finds each table, and prints every value with its headings, its
+unit and the address of its cell. It keeps totals and taxes out of the shipments, checks their
+arithmetic, and tells you what doesn't add up.
 
-With no file it reads standard input. The example has two tables side by side, and one wrong total:
+The arithmetic is proved, but the way that a sheet's layout is read is only tested, and some layouts
+are misread with no warning. See [Limits](#limits) and
+[What's proved and what's tested](#whats-proved-and-whats-tested) before you rely on it.
+
+## Running it
+
+The file examples/april.json holds this sheet. It has two tables side by side, and its 上海計 of 790 is
+wrong.
 
     横浜港                  （単位：トン）    神戸港
     仕向地  品名      出荷量                  品名    数量（箱）
@@ -21,18 +28,45 @@ With no file it reads standard input. The example has two tables side by side, a
     上海計            ７９０      ２００
     合計            ２，０２５．５ ５００
 
-Six shipments come out, and standard error says:
+In this folder, build the program with Stet, and ask it for the shipments:
+
+    stet build -o plainrows
+    ./plainrows examples/april.json --csv shipments
+
+It prints the six shipments, and none of the totals:
+
+    sheet,table,title,shipment,row_headings,doubt,仕向地,品名,出荷量 / 上旬,出荷量 / 上旬 unit,出荷量 / 下旬,出荷量 / 下旬 unit,数量(箱),数量(箱) unit
+    4月,A2:D10,横浜港,A4:D4,,,釜山,鋼材,1200,トン,300,トン,,
+    4月,A2:D10,横浜港,A5:D5,,,釜山,銅線,45.5,トン,,,,
+    4月,A2:D10,横浜港,A7:D7,,,上海,鋼材,800,トン,100,トン,,
+    4月,A2:D10,横浜港,A8:D8,,,上海,鉄板,-20,トン,100,トン,,
+    4月,F2:G6,神戸港,F4:G4,,,,置時計,,,,,10,箱
+    4月,F2:G6,神戸港,F5:G5,,,,温度計,,,,,25,箱
+
+It also reports the wrong total on standard error, and exits with 1:
 
     plainrows: 4月!C9: the total is 790, but the sum of C7:C8 is 780, a difference of 10
 
-The exit code is 0 if all is well, and 1 if the output is complete but has something to look at: a
-total that doesn't match, that passes only by leaving out text such as `20※`, or that adds money in
-different units; a tax that doesn't match its rate, or whose base does either of those; a shipment
-that may be a total, or is below the final one; or a cell that couldn't be placed. Each of those is a
-line on standard error. So is a total that agrees within rounding, which leaves the exit code 0. It's
-2 if the input can't be used, and 3 if output was lost.
+Without `--csv`, it prints all of its lists as JSON. Without a file, it reads standard input.
+
+| Exit code | What it means |
+|-|-|
+| 0 | The program found nothing to look at. |
+| 1 | The output is complete, but there's something to look at. |
+| 2 | The input can't be used, and nothing was printed. |
+| 3 | Some of the output was lost. |
+
+Each thing to look at has a line on standard error. It's one of these:
+
+- A total doesn't match its rows, or a tax doesn't match its rate.
+- A total or a tax only agrees by leaving out text that has a digit, such as `20※`, or by adding money in
+  different units.
+- A shipment is in doubt, because it may be a total or is below the final one.
+- A cell couldn't be placed.
 
 ## Input
+
+The program doesn't open a spreadsheet itself. You export its cells in this form:
 
 ```json
 {"sheets": [{"name": "4月", "cells": [
@@ -49,57 +83,43 @@ List a blank cell only if it has borders. Overlapping cells and unknown fields a
 
 ## Output
 
-| List | One record for each |
+`--csv` takes the name of one of these lists.
+
+| List | What it has |
 |-|-|
-| `rows` | value of a shipment, with its `heading`, `row_headings`, `cell`, `text`, `number` and `unit`. `source` is the cell that a ditto mark stands for. A blank has no record |
-| `shipments` | line of a table, with a column for each heading. It has the same values as `rows`, and is only in CSV |
-| `adjustments` | value of a `tax`, `discount`, `charge` or `included` line, other than its `label`. A tax that was checked has its `rate`, `base`, `base_cells` and `status` |
-| `totals` | figure of a total, with its `status`, the `sum` of the cells that were `added`, the `difference`, and the cells `left_out` |
-| `notes` | title, footnote or remark, with the `tables` that it stands by |
-| `unplaced` | cell that couldn't be placed, with the `reason` |
-| `cells` | nonempty cell, with its `class` and its original text |
+| `shipments` | Each line of goods is one record, with a column for each heading. This list has the same values as `rows`, and isn't in the JSON. |
+| `rows` | Each value of a shipment is one record, with its `heading`, `row_headings`, `cell`, `text`, `number` and `unit`. `source` is the cell that a ditto mark stands for. A blank has no record. |
+| `adjustments` | Each value of a `tax`, `discount`, `charge` or `included` line, other than its `label`, is one record. A tax that was checked has its `rate`, `base`, `base_cells` and `status`. |
+| `totals` | Each figure of a total is one record, with its `status`, the `sum` of the cells that were `added`, the `difference`, and the cells `left_out`. |
+| `notes` | Each title, footnote or remark is listed with the `tables` that it stands by. |
+| `unplaced` | Each cell that couldn't be placed is listed with the `reason`. |
+| `cells` | Each nonempty cell is listed with its `class` and its original text. |
 
 `sheet`, `shipment` and `heading` together identify a row. Numbers are exact decimals, and are
-strings in JSON. The CSV is UTF-8 and is meant for a database: text that begins with `=` isn't
-escaped. [NOTES.md](NOTES.md) has the rules by which a sheet is read.
+strings in JSON. Dates, labels and units keep the sheet's own spelling. The CSV is UTF-8 and is meant
+for a database, so text that begins with `=` isn't escaped.
 
-Units are never converted. A figure in another unit than its total's is `left_out` of the sum, and
-NOTES.md lists the spellings that count as one unit, such as t and トン.
+## How the figures are checked
 
-A total of figures that are all in 千円, 万円, 百万円 or 億円 may agree within rounding, down a column or
-across a line. It has to be off by less than the number of figures added, counted in its last printed
-place. So 895 over three figures may be 2 off, and 17.7 may be 0.2 off. Its `status` is `rounded`:
+This is the outline, and [NOTES.md](NOTES.md) has the rules in full.
+
+**Totals.** A total may be a line, such as 小計 or 合計, or a column. It's compared with the shipments
+that it covers, and not with other subtotals. Text is left out of the sum.
+
+**Units.** A figure's unit comes from its own cell, or else a 単位 or 通貨 column, or else its heading, or
+else a note such as 単位:トン. Units are never converted, and numbers are never scaled. A figure is left
+out of a sum if it and the total have different units.
+
+**Rounding.** A total may agree within rounding if every figure that it adds is in 千円, 万円, 百万円 or
+億円. It has to be off by less than the number of those figures, counted in its last printed place. This
+is its allowance, so 895 over three figures may be 2 off, and 17.7 may be 0.2 off. Its `status` is then
+`rounded`. It has a line on standard error, but doesn't make the exit code 1:
 
     plainrows: S!C6: the total is 895, but the sum of C3:C5 is 894, a difference of 1, within rounding
 
-Under `4月(千円) | 5月(千円) | 合計`, the foot of 合計 has the allowance too, though it has no `unit`.
-
-A note's unit keeps its multiplier, as in `JPY million` or `1,000トン`. That's another unit than JPY or
-トン, and numbers aren't scaled by it.
-
-Sections nest by their marks. If `【国内】` stands straight above `■東京`, then throughout that table
-each 【 starts an outer section and each ■ an inner one.
-
-A section may have its own note of units: after its name in the same cell, as in `【神戸】（単位：kg）`,
-beside it, or alone on the next line. It governs just that section's lines, in every table that the
-name is merged across.
-
-A customer's subtotal may be labeled `大林建設計`, `鈴木商会 計` or `佐藤物産（計）`, whatever the name ends
-in. Goods such as 置時計 and 基本設計 are shipments.
-
-A total may have a line for each unit or currency, with its label repeated or written only once.
-If the money is on each of those lines, each is checked against the shipments in its own unit. If
-it's on just one, it's checked against them all.
-
-    品名  数量  単位  金額
-    鋼材    10  トン   800
-    銅線   500  kg      60
-    合計    10  トン   800
-           500  kg      60
-
-Lines such as 消費税, 値引, 運賃 and うち輸出 are adjustments. Totals cover them with their printed
-signs, but never an `included` line such as うち輸出, which repeats part of another. A 税抜 total
-covers no tax, and 消費税合計 covers only taxes.
+**Adjustments.** Lines such as 消費税, 値引, 運賃 and うち輸出 are adjustments, and not shipments. Totals
+add them with their printed signs, but never add an `included` line such as うち輸出, which repeats part
+of another. A total with 税抜 in its label adds no tax.
 
     品名            金額
     鋼材           6,000
@@ -109,38 +129,11 @@ covers no tax, and 消費税合計 covers only taxes.
     消費税（10%）    602
     合計（税込）   6,607
 
-A tax that prints one rate is checked against the lines above it. It may be rounded either way in
-its last printed place, so 600 and 601 would both agree here:
+**Taxes.** A tax that prints one rate is checked against the lines above it, which are its base. It
+agrees if it's less than 1 in its last printed place from the rate times that base. So in the slip
+above, 600 and 601 would both agree, but 602 is reported:
 
     plainrows: S!B6: the tax is 602, but 10% of 6005, the sum of B2 B4, is 600.5, a difference of 1.5
-
-Each 小計 may have its own tax, which the next group's 小計 doesn't cover, or one tax may cover several.
-A tax that doesn't agree with its own group is tried on all the lines back to the last tax or final
-total, and is compared with whichever is closer. In the same way, a wrong 税込合計 straight below an
-adjustment is compared with the closest level. Labels such as `Total before tax` and `Total incl. VAT`
-are read as 税抜合計 and 税込合計, as they are with `Grand Total` or `Net amount` in place of Total.
-
-A currency such as 元 or GBP, in a note of units or a 単位 column, goes to the money, as 円 does. A 通貨
-column is for the nearest 金額, passing over one whose headings state its currency, as 金額(円) and 円貨額
-do. It keeps a note's multiplier for the same currency, so under 単位:千円, 800 beside JPY is 800 千円.
-
-A 合計 column adds the amounts on its left, apart from percentages and other totals, even if it's over
-計, 金額 or (A+B). One that's a quantity times a price is data. Figures under a heading such as Mサイズ,
-商品 or the weekday 月 are amounts if the table's totals show that.
-
-A 合計 with a formula such as (B+C) or ②+③ adds just the columns that have those marks. One with a minus,
-such as (A+B-C), is data.
-
-    品名  予算  国内  輸出  合計
-          (A)   (B)   (C)   (B+C)
-    鋼材   100    20    70     90
-
-A series of five or more figures, as in `神戸 | 1 | 2 | 3 | 4 | 5`, starts a new table, unless it's beside a
-total's label. 未着 and 未定 may be headings in a first row such as `品名 | 倉庫 | 未着`, and name a section
-if they're alone on a line and merged across it.
-
-¥, $, US$, USD, JPY, EUR and € may stand before a number, in any case or width, with or without a
-space. An amount with any other currency before it, such as `GBP 70`, stays text and has no number.
 
 ## Limits
 
@@ -335,6 +328,9 @@ line.
 
 ## What's proved and what's tested
 
+What's proved holds for every input, and the compiler checks that. What's tested has only been tried
+on examples and on generated sheets.
+
 The proofs start from how a sheet was read, and that reading is only tested. It decides:
 
 - which cells are tables, and which are their headings;
@@ -402,18 +398,22 @@ show. Given the reading, this is proved for every input on which the program fin
   when printing failed. Apart from `--help`, it's never 0 or 1 without a report. That every unplaced
   cell and every doubt gets into the report is only tested.
 
-Checked on every run, where the program would stop rather than print a result that breaks them:
+These rules are checked on every run, and the program would stop rather than break one:
 
 - Each nonempty cell has exactly one class.
 - A line's cells are in order, and a total doesn't cover the same line or column twice. The proofs
   about totals rely on this.
 - A value's source is its own cell, unless that's a ditto mark.
 
-Also only tested: finding notes and titles; the lists `notes` and `cells`; putting a shipment in
-doubt; that a total is checked the same way wherever the sheet states the units; that a line such as
-運賃 | 一式 never changes the headings, a note's unit keeps its multiplier, and sections nest by their
-marks; that a 通貨 column leaves yen in yen and keeps a note's multiplier, and that a formula picks its
-columns; and writing addresses, the JSON and the CSV.
+These are also only tested:
+
+- Notes and titles are found, the right shipments are put in doubt, and the lists `notes` and `cells`
+  are right.
+- A total is checked the same way wherever the sheet states the units.
+- A line such as 運賃 | 一式 never changes the headings, and sections nest by their marks.
+- A note's unit keeps its multiplier. A 通貨 column keeps that too, and leaves yen in yen.
+- A formula picks its total's columns.
+- Addresses, the JSON and the CSV are written correctly.
 
 The tests include generated ledgers whose meaning is known, with empty rows, columns of totals,
 mixed units, and sections that have their own units or are shared by tables side by side. They check
@@ -426,3 +426,32 @@ out again from the printed numbers, and read the JSON and the CSV of rows, total
 back. On generated slips, they find each tax's base again and work the tax out. They check that
 right subtotals and taxes agree however the groups are taxed, that a wrong 税込合計 is said to be just
 as far off as it is, and that a slip in 千円 has the same totals, covers and taxes as in 円.
+
+## Finding your way in the code
+
+`stet test` runs the tests, and `stet prove` proves the claims. A change has to pass `.ci/run`.
+
+Start at src/readings.stet, which has the steps by which a sheet is read. Each file of code begins by
+saying what it's for. A subject's tests are in its `.tests` files, whether they call a function or run
+the whole command.
+
+| Subject | Code in src/ | Tests in src/ |
+|-|-|-|
+| Command line and input | main, export | main, export |
+| Output | report, report_rules, output | report, output |
+| Numbers and text | amount, content, text, cell | amount, content |
+| Finding tables | blocks, seams, bridges | blocks, layouts, side_by_side |
+| Headings, and lines that look like them | headings, line_or_headings, pending_words | headings, line_or_headings, pending_words |
+| Columns, lines and cells' classes | tables, grid, hidden_amounts, lines, classes | grid, hidden_amounts, lines, readings |
+| Sections and ditto marks | sections, dittos | sections, dittos |
+| Which lines are totals | subtotals, total_labels, group_totals, total_lines, late_lines | subtotals, total_labels, group_totals, total_lines, late_lines |
+| What a total covers | covers, scopes, fits, shares, tax_tails | covers, scopes, shares |
+| Columns of totals | total_columns, formula_columns, formulas | total_columns, formulas |
+| Checking a total | totals, checks, rounding | totals, checks, rounding, mixed_units |
+| Units | units, value_units, unit_notes, section_notes, total_units | value_units, unit_notes, section_notes |
+| Currencies | currencies, value_units | currencies, currency_columns |
+| Adjustments and taxes | adjustments, adjustment_labels, taxes, tax_checks | adjustments, adjustment_labels, taxes, tax_checks, slips, grouped_slips |
+
+Three files have the tests' helpers: drawing.tests draws a sheet from text, summary.tests shortens a
+report, and command.tests runs the command. The scripts in test/ run the built program on the example
+above, and on long sheets.
