@@ -47,6 +47,8 @@ Units:
 
 ## How a sheet is read
 
+README.md has the outline and the limits, which aren't repeated here.
+
 Tables and headings:
 
 - A cell with only spaces is blank. Exported text is on one line, with full-width ASCII made narrow.
@@ -69,13 +71,11 @@ Tables and headings:
 - A series of five or more is new headings beside any name but a total's label, with or without an empty
   row above. A table's first line only is if its headings are such a series too. The figures are counted
   from the nearest name, and 1, 2, 3, 1, 1 doesn't count. With no lines under it, such a row is unplaced.
-  It stays a line if a label is merged down beside it from a line above.
 - A line with no figures is a shipment, and not headings, if most of its amounts are dashes or words
   such as 未定, 未着, 少量 or 実費, or one is 一式 or like 約10, unless it repeats the first heading. It
   also is if its amounts are blank and the next line has figures, or after an empty row, if it has a
-  ditto mark.
-- Such a line also stays in its table after two empty rows, or one below the final total, if it would
-  otherwise head lines of figures. Not if its only such words are like 無償, 非課税 or 欠品.
+  ditto mark. After two empty rows, or one below the final total, a line with such words stays in its
+  table if it would otherwise head lines of figures.
 - A row with 未着 or 未定 is headings if it's the first of a table that has figures, and begins with the
   heading of names or codes, such as 品名, 得意先 or 品番. So is the same row further down, or one where
   touching tables are cut. Alone on a line and merged across columns, either word is read as any other.
@@ -116,13 +116,12 @@ Values:
 - ¥, $, US$, USD, JPY, EUR and € may stand before a number, in any case or width, with or without a
   space, and with a minus sign on either side. ¥ is then printed as 円. An amount with any other
   currency before it, such as `GBP 70`, stays text.
-- Dates stay as they're written.
-- A unit comes from the cell, or else a 単位 column, or else the heading, or else a note. A note's unit
-  only goes to amounts that it suits, and not at all if two would. Numbers aren't scaled by it.
-  The label of a total or an adjustment isn't a unit, even in a 単位 column.
-- Of the notes that suit a column, an inner section's outranks an outer one's, and that the table's,
-  even if it has two units and so gives none. A total takes the noted unit that all of its shipments
-  share, or else the table's.
+- A note's unit only goes to amounts that it suits, and not at all if two would. Of the notes that suit a
+  column, an inner section's outranks an outer one's, and that the table's, even if it has two units and
+  so gives none.
+- A total takes the noted unit that all of its shipments share, or else the table's. One with a 通貨 goes
+  by its shipments in that currency.
+- The label of a total or an adjustment isn't a unit, even in a 単位 column.
 - A note of units has 単位 before them, in its cell or on its row, or is just a unit in brackets. A
   word in it that isn't a known unit is only taken for one if it comes straight after 単位: or a
   heading's name, is one character, or is in katakana. So 税込 isn't one.
@@ -150,8 +149,6 @@ Values:
 - If the note that would govern a 金額 gives the line's 通貨 with a multiplier, the figure takes the note's
   unit, even out of several, as in 単位:千円、千ドル. Any spelling of the currency counts, and here 元 is CNY
   and ポンド is GBP. Any other 通貨 outranks a note, as does 千円 there, or a currency in a 単位 column.
-- A total with a 通貨 takes the unit that its shipments in that currency share, or else goes by the
-  table's note.
 
 Totals:
 
@@ -165,7 +162,7 @@ Totals:
 - A label may be followed by what it measures, as in 4月合計額 or 前月繰越高, or by a name that's set
   apart, as in 小計 東京, 小計:東京 or 小計A.
 - A label in brackets after a name, as in 佐藤物産(計) or 金額(合計), is read as if a space set it apart,
-  on a line or over a column. Its `label` keeps the brackets.
+  on a line or over a column.
 - On a line that has another label, a total's label after the amounts is only a remark, even if
   they're blank.
 - A line with no label, or with one that's merged across columns, is a total if at least half of its
@@ -197,8 +194,8 @@ Totals:
   group. Each group may have a line for each unit.
 - The unit in a total's 単位 cell doesn't name a group, so a total of one line has all of the money.
   A label such as トン計 does: it covers the shipments that have that unit in the 単位 column.
-- Recognizing a total by its arithmetic ignores units, except that across a line it leaves out a
-  figure whose own cell spells its unit differently from the total's cell.
+- When arithmetic decides whether a column is a total, it leaves out a figure whose own cell spells its
+  unit differently from the total's cell. No other unit counts in recognizing a total by its figures.
 - A level of total that comes before the first shipment covers the lines below it, unless it's a
   group's total that's 0 or blank there, and has a figure after the last shipment.
 - A final total also covers earlier tables with the same headings, apart from their units, if that
@@ -225,30 +222,21 @@ Totals:
 - In either case, at least half of its figures, apart from zeros, have to add up if the headings leave
   a doubt: if it may be money that's worked out from a quantity, has other amounts under its label,
   is over another word such as 予算, or comes before its columns. With one column to add, all have to.
-- A total is compared with the shipments and not with other subtotals. Text is left out of the sum.
-  So is a figure, just when it and the total are both printed with units and these differ. Nothing is
-  converted.
-- A total that isn't its sum is `rounded` if every figure that it adds is in 千円, 万円, 百万円 or 億円,
-  and it's off by less than the number of those figures, counted in its own last printed place. A 0
-  is a figure, and so is a ditto mark for one. The total needn't have a unit itself.
+- For the allowance, a 0 is a figure, and so is a ditto mark for one. The total needn't have a unit
+  itself. 消費税合計 has the allowance, as does a tax's line in a column of totals.
 - Down a column of totals, a figure with no unit counts as 千円 or the like if that's all that it adds on
   its line, or with nothing to add, all that its columns' headings state. It gains no `unit`. A `rounded`
   total is reported for mixing money if those units differ.
-- A `rounded` total keeps a mismatch's line on standard error, with `, within rounding` after the
-  difference and before any cells left out. That line doesn't make the exit code 1.
-- Only exact sums decide which lines and columns are totals, and what each covers. A tax has no such
-  allowance, but 消費税合計 does, as does a tax's line in a column of totals.
 - A cell that's merged across different headings is left out of the total under each of them. One
   that's merged over several lines is only counted with the first.
 - Each of these is one unit, whatever its case or width: t, トン, MT and M/T; kg and キロ; 円, ¥ and JPY;
   $, ドル, 米ドル, USD and US$; ユーロ, EUR and €; L and リットル; m3 and CBM; ケース and C/S. Other
-  spellings are different units, so 千円 isn't 円. The output keeps the sheet's own spelling.
-- A total that agrees or is `rounded` is still reported, with those cells, if it left out text with a
-  digit in it, such as 20※, (5) or a date. Text with no digit doesn't count, nor does a figure in
-  another unit.
-- A total with no unit that agrees or is `rounded` is still reported, with the units, if it added
-  money in different ones, even 円 and 千円. A figure with no unit doesn't count. Money is a known
-  currency, or another common one such as 元, ウォン or GBP, with or without 千 or 百万 before it.
+  spellings are different units, so 千円 isn't 円.
+- For rule 12, text with a digit is such as 20※, (5) or a date, and not a figure in another unit. Money is
+  a known currency, or another common one such as 元, ウォン or GBP, with or without 千 or 百万 before it. 円
+  and 千円 are different units, and a figure with no unit doesn't count. The report names those cells or
+  units, and the `status` is still `agrees` or `rounded`.
+- A message lists the cells that were left out last, even after `, within rounding`.
 - A total with no figures to add is reported unless it isn't a number, or is 0. A 0 is still
   reported, with those cells, if it left out text with a digit in it.
 - A column under a period, such as 4月 or 上旬, holds amounts whatever is in it, unless it's the
@@ -282,13 +270,10 @@ Adjustments:
 - With nothing but its label, it's a note. A ditto mark under that label still repeats it.
 - An adjustment is never in doubt. Its label is data wherever it stands. Its other cells are classed
   as a shipment's are, so one in a column of totals is checked across, and not as a tax.
-- Totals cover adjustments as they do shipments, with the printed signs. None covers an `included`
-  line, or an adjustment's label or rate. A cell with other digits too, as 80(10%) has, is covered.
-- A total with 税抜 in its label covers no tax.
+- No total covers an adjustment's label or rate. A cell with other digits too, as 80(10%) has, is covered.
 - Total, Grand Total, Subtotal, Amount or Net amount, then before, excl or excluding, then Tax or VAT,
   is read as 税抜合計. With after, incl or including, it's 税込合計. A full stop after that word is
-  ignored, as is all that's ignored in an adjustment's label, and `label` stays as printed. Over a
-  column, it's only a heading.
+  ignored, as is all that's ignored in an adjustment's label. Over a column, it's only a heading.
 - 消費税計 or 消費税合計 covers only taxes, at whichever level adds up. Another total may cover the lines
   since it, or go back past it.
 - With no taxes to cover, it's a tax itself. It has none if there are shipments since the last tax,
@@ -309,9 +294,9 @@ Adjustments:
 - Straight below an adjustment, a label that ends in 請求額 or 請求金額 is a 合計.
 - Empty rows and notes don't keep one line from being straight below another. 平均 and 繰越 are never
   the total above an adjustment.
-- A tax is checked if it prints one rate, in its label or other cells, even twice. A percentage
-  under a heading such as 構成比 or 前年比 isn't a rate.
-- Each of its amounts is checked, apart from quantities and unit prices. Under a heading such as 4月,
+- A tax's one rate may be in its label or other cells, even twice. A percentage under a heading such as
+  構成比 or 前年比 isn't a rate.
+- Each of a tax's amounts is checked, apart from quantities and unit prices. Under a heading such as 4月,
   that's a figure on the right of the label, unless it has a known unit that isn't money.
 - The `base` is the sum of the shipments, charges and discounts above it, back to the last total or
   tax. If those include no shipment, it also has the ones that that total covers, on all of its
@@ -319,7 +304,4 @@ Adjustments:
 - An amount that doesn't agree with that base is tried on all the shipments, charges and discounts
   back to the last tax, 合計 or 総計, or the top of its table. Those are its base if they include each
   figure of the other, and leave a smaller difference. A 税抜合計 is a plain 計, and doesn't stop them.
-- A tax `agrees` if it differs from the base times the rate by less than 1 in its last printed place.
-  One with no figures in its base, or straight above or below another tax, isn't checked.
-- A tax that agrees is still reported, as a total is, if its base left out text with a digit in it, or
-  added money in different units. Its `status` stays `agrees`.
+- A tax with no figures in its base, or straight above or below another tax, isn't checked.
